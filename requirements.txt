@@ -1,0 +1,1 @@
+# The glue uses only Python's standard library.

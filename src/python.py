@@ -1,0 +1,365 @@
+"""The Python side of python.stet: reads source with ast, and resolves its names with symtable."""
+
+import ast
+import itertools
+import struct
+import symtable
+import warnings
+from contextlib import contextmanager
+from dataclasses import dataclass, field
+
+from stet import (
+    Action, Argument, BadSyntax, Container, Expression, Function, Literal, Loop, Module, Name,
+    Parameter, Passing, Role, Scope, Span, Statement,
+)
+
+# Warnings about the game's style are no concern of this program's.
+warnings.simplefilter("ignore")
+
+NONE = Expression.literal(Literal.nothing)
+OPERATORS = {
+    ast.Add: "+", ast.Sub: "-", ast.Mult: "*", ast.Div: "/", ast.FloorDiv: "//", ast.Mod: "%",
+    ast.Pow: "**", ast.MatMult: "@", ast.LShift: "<<", ast.RShift: ">>", ast.BitOr: "|",
+    ast.BitAnd: "&", ast.BitXor: "^", ast.Not: "not", ast.USub: "-", ast.UAdd: "+", ast.Invert: "~",
+    ast.Eq: "==", ast.NotEq: "!=", ast.Lt: "<", ast.LtE: "<=", ast.Gt: ">", ast.GtE: ">=",
+    ast.Is: "is", ast.IsNot: "is not", ast.In: "in", ast.NotIn: "not in",
+}
+ROLES = {
+    "staticmethod": Role.static_method, "classmethod": Role.class_method,
+    "property": Role.getter, "cached_property": Role.getter,
+}
+
+
+def parse(source, package):
+    text = source.removeprefix("\ufeff")
+    try:
+        return Reader(source, symtable.symtable(text, "game", "exec"), package).module(ast.parse(text))
+    except SyntaxError as error:
+        raise BadSyntax(error.lineno or 1, error.msg)
+    except ValueError as error:
+        raise BadSyntax(1, str(error))
+    except (RecursionError, MemoryError):
+        raise BadSyntax(1, "the code is nested too deeply")
+
+
+def literal(value):
+    if value is None:
+        return Literal.nothing
+    if isinstance(value, bool):
+        return Literal.truth(value)
+    if isinstance(value, int):
+        return Literal.whole(value) if abs(value) < 2**63 else Literal.other(hex(value))
+    if isinstance(value, float):
+        return Literal.real(struct.unpack("<Q", struct.pack("<d", value))[0])
+    if isinstance(value, str) and not any("\ud800" <= char <= "\udfff" for char in value):
+        return Literal.text(value)
+    return Literal.other(ascii(value))
+
+
+def last_name(node):
+    """Returns the last part of a dotted name, such as a decorator's."""
+    return getattr(node, "attr", None) or getattr(node, "id", None)
+
+
+def tables_below(table):
+    for child in table.get_children():
+        yield child
+        yield from tables_below(child)
+
+
+@dataclass
+class Level:
+    """The module, class or function whose body is being read."""
+
+    name: str = ""
+    is_class: bool = False
+    local_names: set = field(default_factory=set)
+    global_names: set = field(default_factory=set)
+    parameters: list = field(default_factory=list)
+    bound: list = field(default_factory=list)
+
+
+class Reader:
+    def __init__(self, source, table, package):
+        self.package = package
+        self.tables = {(each.get_name(), each.get_lineno()): each for each in tables_below(table)}
+        lines = source.encode().splitlines(keepends=True)
+        self.line_starts = [0, *itertools.accumulate(map(len, lines))]
+        if source.startswith("\ufeff"):
+            self.line_starts[0] = 3
+        self.levels = [Level()]
+        self.functions = []
+        self.imports = []
+        self.sites = itertools.count()
+
+    def module(self, tree):
+        return Module(self.block(tree.body), self.functions, list(dict.fromkeys(self.imports)))
+
+    def span(self, node):
+        start = self.line_starts[node.lineno - 1] + node.col_offset
+        return Span(start, self.line_starts[node.end_lineno - 1] + node.end_col_offset, node.lineno)
+
+    def site(self):
+        return next(self.sites)
+
+    # Names
+
+    def mangled(self, name):
+        """Spells a private name, such as self.__count, the way that Python stores it."""
+        classes = [level.name for level in self.levels if level.is_class]
+        if classes and name.startswith("__") and not name.endswith("__"):
+            return "_" + classes[-1].lstrip("_") + name
+        return name
+
+    def resolve(self, name):
+        name = self.mangled(name)
+        for depth, level in enumerate(reversed(self.levels)):
+            if level.is_class and depth > 0:
+                continue
+            if name in level.global_names:
+                break
+            if name in level.local_names:
+                return Name(name, Scope.local(depth))
+        return Name(name, Scope.module)
+
+    def binding(self, name):
+        resolved = self.resolve(name)
+        self.levels[-1].bound.append(resolved.id)
+        return Expression.variable(resolved)
+
+    def temporary(self):
+        scope = Scope.local(0) if len(self.levels) > 1 else Scope.module
+        name = Name(f"<{self.site()}>", scope)
+        self.levels[-1].bound.append(name.id)
+        return Expression.variable(name)
+
+    @contextmanager
+    def inside(self, node, name):
+        level = Level(name, isinstance(node, ast.ClassDef))
+        if not isinstance(node, ast.Lambda):
+            for symbol in self.tables[name, node.lineno].get_symbols():
+                if symbol.is_declared_global():
+                    level.global_names.add(symbol.get_name())
+                elif symbol.is_local():
+                    level.local_names.add(symbol.get_name())
+        self.levels.append(level)
+        yield level
+        self.levels.pop()
+
+    # Statements
+
+    def block(self, nodes):
+        statements = []
+        for node in nodes:
+            bound = self.levels[-1].bound
+            first = len(bound)
+            actions = list(getattr(self, "do_" + type(node).__name__, self.do_nothing)(node))
+            binds = list(dict.fromkeys(bound[first:]))
+            statements += [self.statement(node, action, binds) for action in actions]
+        return statements
+
+    def statement(self, node, action, binds=()):
+        return Statement(self.span(node), action, list(binds))
+
+    def do_nothing(self, node):
+        return []
+
+    def do_Expr(self, node):
+        yield Action.evaluate(self.value(node.value))
+
+    def do_Assign(self, node):
+        yield Action.assign(self.values(node.targets), self.value(node.value), self.span(node.value))
+
+    def do_AnnAssign(self, node):
+        if node.value:
+            yield Action.assign([self.value(node.target)], self.value(node.value), self.span(node.value))
+
+    def do_AugAssign(self, node):
+        operator = OPERATORS[type(node.op)]
+        yield Action.update(self.site(), self.value(node.target), operator, self.value(node.value))
+
+    def do_Delete(self, node):
+        return map(Action.delete, self.values(node.targets))
+
+    def do_If(self, node):
+        yield Action.branch(self.value(node.test), self.block(node.body), self.block(node.orelse))
+
+    def do_While(self, node):
+        yield Action.repeat(self.value(node.test), self.loop(node))
+
+    def do_For(self, node):
+        yield Action.for_each(self.value(node.target), self.value(node.iter), self.loop(node))
+
+    def loop(self, node):
+        return Loop(self.block(node.body), self.block(node.orelse))
+
+    def do_Return(self, node):
+        yield Action.give_back(self.value(node.value))
+
+    def do_Break(self, node):
+        yield Action.leave_loop
+
+    def do_Continue(self, node):
+        yield Action.next_turn
+
+    def do_Raise(self, node):
+        yield Action.throw
+
+    def imported(self, dotted):
+        self.imports.append(dotted)
+        return Expression.imported(dotted)
+
+    def do_Import(self, node):
+        for alias in node.names:
+            top = alias.name.partition(".")[0]
+            yield Action.evaluate(self.imported(alias.name))
+            module = self.imported(alias.name if alias.asname else top)
+            yield Action.assign([self.binding(alias.asname or top)], module, None)
+
+    def do_ImportFrom(self, node):
+        above = self.package.split(".") if node.level and self.package else []
+        parts = above[: len(above) - node.level + 1] + ([node.module] if node.module else [])
+        dotted = ".".join(parts)
+        module = self.imported(dotted)
+        for alias in node.names:
+            if alias.name == "*":
+                yield Action.import_all(dotted)
+                continue
+            # The name may turn out to be a module in that package.
+            yield Action.evaluate(self.imported(".".join([*parts, alias.name])))
+            value = Expression.attribute(module, alias.name)
+            yield Action.assign([self.binding(alias.asname or alias.name)], value, None)
+
+    def do_FunctionDef(self, node):
+        name, role, wrappers = node.name, Role.plain, []
+        for decorator in node.decorator_list:
+            if last_name(decorator) in ("setter", "deleter"):
+                name = f"<{last_name(decorator)}>{name}"
+            elif last_name(decorator) in ROLES:
+                role = ROLES[last_name(decorator)]
+            else:
+                wrappers.append(decorator)
+        function = self.decorated(self.function(node, node.name, role), wrappers)
+        target = self.binding(name) if name == node.name else Expression.variable(Name(name, Scope.local(0)))
+        yield Action.assign([target], function, None)
+
+    def do_ClassDef(self, node):
+        bases = self.values(node.bases)
+        with self.inside(node, node.name):
+            definition = self.define(node, Role.class_body, [], self.block(node.body), bases)
+        yield Action.assign([self.binding(node.name)], self.decorated(definition, node.decorator_list), None)
+
+    do_AsyncFor = do_For
+    do_AsyncFunctionDef = do_FunctionDef
+
+    # Functions
+
+    def decorated(self, definition, decorators):
+        for decorator in reversed(decorators):
+            definition = self.operation("decorate", [self.value(decorator), definition])
+        return definition
+
+    def function(self, node, name, role):
+        arguments = node.args
+        positional = arguments.posonlyargs + arguments.args
+        defaults = [None] * (len(positional) - len(arguments.defaults)) + arguments.defaults
+        declared = [
+            *zip(positional, itertools.repeat(Passing.positional), defaults),
+            (arguments.vararg, Passing.extra_positional, None),
+            *zip(arguments.kwonlyargs, itertools.repeat(Passing.keyword_only), arguments.kw_defaults),
+            (arguments.kwarg, Passing.extra_keywords, None),
+        ]
+        default_values = self.values(default for _, _, default in declared if default)
+        with self.inside(node, name) as level:
+            parameters = [
+                Parameter(self.mangled(argument.arg), passing, default and self.span(default))
+                for argument, passing, default in declared
+                if argument
+            ]
+            level.parameters = [parameter.name for parameter in parameters]
+            level.local_names.update(level.parameters)
+            return self.define(node, role, parameters, self.function_body(node), default_values)
+
+    def function_body(self, node):
+        if isinstance(node, ast.Lambda):
+            return [self.statement(node, Action.give_back(self.value(node.body)))]
+        return self.block(node.body)
+
+    def define(self, node, role, parameters, body, operands):
+        name = ".".join(level.name for level in self.levels[1:])
+        self.functions.append(Function(name, self.span(node), role, parameters, body))
+        return Expression.definition(len(self.functions) - 1, operands)
+
+    # Expressions
+
+    def value(self, node):
+        if node is None:
+            return NONE
+        return getattr(self, "get_" + type(node).__name__, self.get_other)(node)
+
+    def values(self, nodes):
+        return [self.value(node) for node in nodes]
+
+    def operation(self, operator, operands):
+        return Expression.operation(self.site(), operator, operands)
+
+    def get_other(self, node):
+        operands = [child for child in ast.iter_child_nodes(node) if isinstance(child, ast.expr)]
+        return self.operation("text", self.values(operands))
+
+    def get_Constant(self, node):
+        return Expression.literal(literal(node.value))
+
+    def get_Name(self, node):
+        if isinstance(node.ctx, ast.Load):
+            return Expression.variable(self.resolve(node.id))
+        return self.binding(node.id)
+
+    def get_Attribute(self, node):
+        return Expression.attribute(self.value(node.value), self.mangled(node.attr))
+
+    def get_Subscript(self, node):
+        return Expression.item(self.site(), self.value(node.value), self.value(node.slice))
+
+    def get_Slice(self, node):
+        return Expression.slice(self.values([node.lower, node.upper, node.step]))
+
+    def get_Starred(self, node):
+        return Expression.starred(self.value(node.value))
+
+    def get_Await(self, node):
+        return self.value(node.value)
+
+    def get_Lambda(self, node):
+        return self.function(node, "<lambda>", Role.plain)
+
+    def get_Call(self, node):
+        arguments = [Argument("", self.value(argument)) for argument in node.args]
+        arguments += [Argument(each.arg or "**", self.value(each.value)) for each in node.keywords]
+        is_in_method = len(self.levels) > 2 and self.levels[-2].is_class and self.levels[-1].parameters
+        if getattr(node.func, "id", None) == "super" and is_in_method and not arguments:
+            receiver = Expression.variable(Name(self.levels[-1].parameters[0], Scope.local(0)))
+            arguments = [Argument("", Expression.enclosing(1)), Argument("", receiver)]
+        return Expression.call(self.site(), self.value(node.func), arguments)
+
+    def get_BinOp(self, node):
+        return self.operation(OPERATORS[type(node.op)], self.values([node.left, node.right]))
+
+    def get_UnaryOp(self, node):
+        return self.operation(OPERATORS[type(node.op)], [self.value(node.operand)])
+
+    def get_Compare(self, node):
+        operator = " ".join(OPERATORS[type(each)] for each in node.ops)
+        return self.operation(operator, self.values([node.left, *node.comparators]))
+
+    def get_IfExp(self, node):
+        return Expression.choice(*self.values([node.test, node.body, node.orelse]))
+
+    def get_List(self, node):
+        return Expression.display(self.site(), Container.list, self.values(node.elts))
+
+    def get_Tuple(self, node):
+        return Expression.display(self.site(), Container.tuple, self.values(node.elts))
+
+    def get_Set(self, node):
+        return Expression.display(self.site(), Container.set, self.values(node.elts))

@@ -1,0 +1,86 @@
+// Python source as a small syntax tree. python.py answers the port with Python's ast and symtable
+// modules, and rewrites the rest of the language in these few forms. It never runs the source.
+
+// A range of bytes in a file, and the line that it starts on.
+pub data Span { start: Size, end: Size, line: Size }
+
+// A float is kept as its bits, so that it can be a key. `other` holds Python's spelling.
+pub type Literal = nothing | truth(Bool) | whole(Int) | real(u64) | text(Text) | other(Text)
+
+// A local belongs to the function or class body that is this many levels out.
+pub type Scope = module | local(Size)
+
+// Names that the rewriting makes up begin with "<".
+pub data Name { id: Text, scope: Scope }
+
+pub type Container = list | tuple | dict | set
+
+// A site is a number that tells one expression from the others in its file.
+pub type Expression =
+  | literal(Literal)
+  | variable(Name)
+  | attribute(Expression, Text)
+  | item(Site, Expression, Expression)
+  | slice(List<Expression>)
+  | call(Site, Expression, List<Argument>)
+  | operation(Site, Text, List<Expression>)
+  | choice(Expression, Expression, Expression)
+  | display(Site, Container, List<Expression>)
+  | starred(Expression)
+  | block(List<Statement>, Expression)
+  | definition(Size, List<Expression>)  // A function and its defaults, or a class and its bases.
+  | enclosing(Size)                     // The class whose body is this many levels out.
+  | imported(Text)
+
+pub type Site = Size
+
+// The label is "" for a positional argument, and "**" for a dictionary that's spread.
+pub data Argument { label: Text, value: Expression }
+
+pub data Statement {
+  span: Span,
+  action: Action,
+  binds: List<Text>,  // The names that it assigns, at any depth.
+}
+
+pub type Action =
+  | evaluate(Expression)
+  | assign(List<Expression>, Expression, Span?)  // The span is the value's, if it can be reused.
+  | update(Site, Expression, Text, Expression)
+  | delete(Expression)
+  | branch(Expression, List<Statement>, List<Statement>)
+  | repeat(Expression, Loop)
+  | for_each(Expression, Expression, Loop)
+  | attempt(List<Statement>, List<List<Statement>>, List<Statement>)
+  | give_back(Expression)
+  | leave_loop
+  | next_turn
+  | throw
+  | import_all(Text)
+
+pub data Loop { body: List<Statement>, otherwise: List<Statement> }
+
+pub type Passing = positional | keyword_only | extra_positional | extra_keywords
+pub data Parameter { name: Text, passing: Passing, default_span: Span? }
+pub type Role = plain | static_method | class_method | getter | class_body
+
+pub data Function {
+  name: Text,  // With the classes and functions around it, as in Game.run.
+  span: Span,
+  role: Role,
+  parameters: List<Parameter>,
+  body: List<Statement>,
+}
+
+pub data Module {
+  body: List<Statement>,
+  functions: List<Function>,
+  imports: List<Text>,  // Every dotted name that might be a module.
+}
+
+pub data BadSyntax { line: Int, message: Text }
+
+pub port Python {
+  // `package` is the dotted name that relative imports start from.
+  parse(source: Str, package: Str) readonly -> Module fails BadSyntax
+}
