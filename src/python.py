@@ -17,6 +17,8 @@ from stet import (
 warnings.simplefilter("ignore")
 
 NONE = Expression.literal(Literal.nothing)
+TRUE = Expression.literal(Literal.truth(True))
+FALSE = Expression.literal(Literal.truth(False))
 OPERATORS = {
     ast.Add: "+", ast.Sub: "-", ast.Mult: "*", ast.Div: "/", ast.FloorDiv: "//", ast.Mod: "%",
     ast.Pow: "**", ast.MatMult: "@", ast.LShift: "<<", ast.RShift: ">>", ast.BitOr: "|",
@@ -61,6 +63,19 @@ def last_name(node):
     return getattr(node, "attr", None) or getattr(node, "id", None)
 
 
+def cannot_fail(node):
+    is_plain = isinstance(node, ast.Assign) and all(isinstance(each, ast.Name) for each in node.targets)
+    return is_plain and all(isinstance(each, (ast.Constant, ast.List, ast.Load)) for each in ast.walk(node.value))
+
+
+def is_generator(function):
+    return any(
+        isinstance(child, (ast.Yield, ast.YieldFrom)) or is_generator(child)
+        for child in ast.iter_child_nodes(function)
+        if not isinstance(child, (ast.FunctionDef, ast.AsyncFunctionDef, ast.Lambda))
+    )
+
+
 def tables_below(table):
     for child in table.get_children():
         yield child
@@ -77,6 +92,9 @@ class Level:
     global_names: set = field(default_factory=set)
     parameters: list = field(default_factory=list)
     bound: list = field(default_factory=list)
+    renamed: dict = field(default_factory=dict)  # The variables of the comprehensions being read.
+    exits: list = field(default_factory=list)  # The open finally blocks, with None for each loop.
+    yielded: object = None  # The list that stands for a generator's items.
 
 
 class Reader:
@@ -114,6 +132,8 @@ class Reader:
     def resolve(self, name):
         name = self.mangled(name)
         for depth, level in enumerate(reversed(self.levels)):
+            if name in level.renamed:
+                return Name(level.renamed[name], Scope.module if level is self.levels[0] else Scope.local(depth))
             if level.is_class and depth > 0:
                 continue
             if name in level.global_names:
@@ -149,13 +169,16 @@ class Reader:
     # Statements
 
     def block(self, nodes):
+        """Calls each node's do_ method, which yields actions, or statements from inside the node."""
         statements = []
         for node in nodes:
             bound = self.levels[-1].bound
             first = len(bound)
             actions = list(getattr(self, "do_" + type(node).__name__, self.do_nothing)(node))
             binds = list(dict.fromkeys(bound[first:]))
-            statements += [self.statement(node, action, binds) for action in actions]
+            statements += [
+                each if isinstance(each, Statement) else self.statement(node, each, binds) for each in actions
+            ]
         return statements
 
     def statement(self, node, action, binds=()):
@@ -191,19 +214,92 @@ class Reader:
         yield Action.for_each(self.value(node.target), self.value(node.iter), self.loop(node))
 
     def loop(self, node):
-        return Loop(self.block(node.body), self.block(node.orelse))
+        with self.exit_through(None):
+            body = self.block(node.body)
+        return Loop(body, self.block(node.orelse))
+
+    @contextmanager
+    def exit_through(self, finalizer):
+        self.levels[-1].exits.append(finalizer)
+        yield
+        self.levels[-1].exits.pop()
+
+    def finalizers(self, is_leaving_function):
+        """Yields the finally blocks that a return, or else a break or a continue, passes through."""
+        for finalizer in reversed(self.levels[-1].exits):
+            if finalizer is None and not is_leaving_function:
+                return
+            yield from (statement.action for statement in finalizer or [])
 
     def do_Return(self, node):
-        yield Action.give_back(self.value(node.value))
+        result = self.levels[-1].yielded or self.value(node.value)
+        if finalizers := list(self.finalizers(True)):
+            kept = self.temporary()
+            yield from [Action.assign([kept], result, None), *finalizers]
+            result = kept
+        yield Action.give_back(result)
 
     def do_Break(self, node):
-        yield Action.leave_loop
+        return [*self.finalizers(False), Action.leave_loop]
 
     def do_Continue(self, node):
-        yield Action.next_turn
+        return [*self.finalizers(False), Action.next_turn]
 
     def do_Raise(self, node):
         yield Action.throw
+
+    def do_Try(self, node):
+        finalizer = self.block(node.finalbody)
+        with self.exit_through(finalizer):
+            # No handler can start before the statements that can't fail have run.
+            safe = list(itertools.takewhile(cannot_fail, node.body))
+            before, body = self.block(safe), self.block(node.body[len(safe):])
+            handlers = [self.block(handler.body) for handler in node.handlers]
+            attempt = Action.attempt(body, handlers, self.block(node.orelse))
+        return [*before, attempt, *finalizer]
+
+    def do_With(self, node):
+        closings = []
+        for item in node.items:
+            manager = self.temporary()
+            yield Action.assign([manager], self.value(item.context_expr), None)
+            target = self.value(item.optional_vars) if item.optional_vars else self.temporary()
+            yield Action.assign([target], self.method_call(manager, "__enter__"), None)
+            closings.insert(0, self.statement(node, Action.evaluate(self.method_call(manager, "__exit__"))))
+        with self.exit_through(closings):
+            body = self.block(node.body)
+        yield from body + closings
+
+    def do_Match(self, node):
+        subject = self.temporary()
+        yield Action.assign([subject], self.value(node.subject), None)
+        rest = []
+        for case in reversed(node.cases):
+            test = self.pattern_test(case.pattern, subject)
+            body = [self.statement(node, each) for each in self.captures(case.pattern, subject)]
+            if case.guard:
+                test = Expression.block(body, Expression.choice(test, self.value(case.guard), FALSE))
+            action = Action.branch(test, body + self.block(case.body), rest)
+            rest = [self.statement(node, action, self.levels[-1].bound)]
+        yield rest[0].action
+
+    def pattern_test(self, pattern, subject):
+        if isinstance(pattern, ast.MatchValue):
+            return self.operation("==", [subject, self.value(pattern.value)])
+        if isinstance(pattern, ast.MatchAs):
+            return self.pattern_test(pattern.pattern, subject) if pattern.pattern else TRUE
+        return self.operation("matches", [subject])
+
+    def captures(self, pattern, subject):
+        if name := getattr(pattern, "name", None) or getattr(pattern, "rest", None):
+            yield Action.assign([self.binding(name)], subject, None)
+        for attribute, part in zip(getattr(pattern, "kwd_attrs", []), getattr(pattern, "kwd_patterns", [])):
+            yield from self.captures(part, Expression.attribute(subject, attribute))
+        if getattr(pattern, "pattern", None):
+            yield from self.captures(pattern.pattern, subject)
+        for part in getattr(pattern, "patterns", []):
+            any_item = Expression.item(self.site(), subject, self.operation("matches", []))
+            yield from self.captures(part, subject if isinstance(pattern, ast.MatchOr) else any_item)
 
     def imported(self, dotted):
         self.imports.append(dotted)
@@ -250,6 +346,8 @@ class Reader:
         yield Action.assign([self.binding(node.name)], self.decorated(definition, node.decorator_list), None)
 
     do_AsyncFor = do_For
+    do_AsyncWith = do_With
+    do_TryStar = do_Try
     do_AsyncFunctionDef = do_FunctionDef
 
     # Functions
@@ -283,7 +381,11 @@ class Reader:
     def function_body(self, node):
         if isinstance(node, ast.Lambda):
             return [self.statement(node, Action.give_back(self.value(node.body)))]
-        return self.block(node.body)
+        if not is_generator(node):
+            return self.block(node.body)
+        items = self.levels[-1].yielded = self.temporary()
+        first = self.statement(node, Action.assign([items], self.empty(Container.list), None))
+        return [first, *self.block(node.body), self.statement(node, Action.give_back(items))]
 
     def define(self, node, role, parameters, body, operands):
         name = ".".join(level.name for level in self.levels[1:])
@@ -302,6 +404,13 @@ class Reader:
 
     def operation(self, operator, operands):
         return Expression.operation(self.site(), operator, operands)
+
+    def method_call(self, receiver, name, *operands):
+        arguments = [Argument("", operand) for operand in operands]
+        return Expression.call(self.site(), Expression.attribute(receiver, name), arguments)
+
+    def empty(self, container):
+        return Expression.display(self.site(), container, [])
 
     def get_other(self, node):
         operands = [child for child in ast.iter_child_nodes(node) if isinstance(child, ast.expr)]
@@ -363,3 +472,65 @@ class Reader:
 
     def get_Set(self, node):
         return Expression.display(self.site(), Container.set, self.values(node.elts))
+
+    def get_Dict(self, node):
+        entries = self.temporary()
+        steps = [self.statement(node, Action.assign([entries], self.empty(Container.dict), None))]
+        for key, value in zip(node.keys, node.values):
+            if key:
+                target = Expression.item(self.site(), entries, self.value(key))
+                action = Action.assign([target], self.value(value), self.span(value))
+            else:
+                action = Action.evaluate(self.method_call(entries, "update", self.value(value)))
+            steps.append(self.statement(value, action))
+        return Expression.block(steps, entries)
+
+    def get_BoolOp(self, node):
+        result = self.value(node.values[-1])
+        for operand in reversed(node.values[:-1]):
+            first = self.temporary()
+            arms = (result, first) if isinstance(node.op, ast.And) else (first, result)
+            step = self.statement(operand, Action.assign([first], self.value(operand), None))
+            result = Expression.block([step], Expression.choice(first, *arms))
+        return result
+
+    def get_NamedExpr(self, node):
+        target = self.value(node.target)
+        action = Action.assign([target], self.value(node.value), self.span(node.value))
+        return Expression.block([self.statement(node, action)], target)
+
+    def get_Yield(self, node):
+        adding = "append" if isinstance(node, ast.Yield) else "extend"
+        return self.method_call(self.levels[-1].yielded or NONE, adding, self.value(node.value))
+
+    get_YieldFrom = get_Yield
+
+    def get_ListComp(self, node):
+        return self.comprehension(node, Container.list, "append", node.elt)
+
+    get_GeneratorExp = get_ListComp
+
+    def get_SetComp(self, node):
+        return self.comprehension(node, Container.set, "add", node.elt)
+
+    def get_DictComp(self, node):
+        return self.comprehension(node, Container.dict, "__setitem__", node.key, node.value)
+
+    def comprehension(self, node, container, adding, *parts):
+        level, result = self.levels[-1], self.temporary()
+        outer_names = dict(level.renamed)
+        clauses = []
+        for clause in node.generators:
+            source = self.value(clause.iter)
+            for each in ast.walk(clause.target):
+                if isinstance(each, ast.Name):
+                    level.renamed[self.mangled(each.id)] = f"<{self.site()}>"
+            clauses.append((self.value(clause.target), source, self.values(clause.ifs)))
+        action = Action.evaluate(self.method_call(result, adding, *self.values(parts)))
+        level.renamed = outer_names
+        for target, source, tests in reversed(clauses):
+            for test in reversed(tests):
+                action = Action.branch(test, [self.statement(node, action)], [])
+            action = Action.for_each(target, source, Loop([self.statement(node, action)], []))
+        start = Action.assign([result], self.empty(container), None)
+        return Expression.block([self.statement(node, start), self.statement(node, action)], result)

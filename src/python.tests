@@ -45,3 +45,42 @@ test "source that Python rejects is refused, with its line" {
   expect parse("a = 1\u{0}") fails BadSyntax { .. }
   expect parse("a = " + "1 + ".repeat(5000) + "1") fails BadSyntax { .. }
 }
+
+test "a comprehension's variable doesn't touch the global of the same name" {
+  module = parse("row = [x for x in x]")
+  expect not module.body[0].binds.has("x") and module.body[0].binds.has("row")
+}
+
+test "a return runs the finally block that it leaves" {
+  module = parse("""
+    def restart():
+        try:
+            return load()
+        finally:
+            del cache
+    """)
+  :attempt(body, _, _) = module.functions[0].body[0].action else panic("the body is one try")
+  expect body.size == 3 and body[1].action is :delete(_) and body[2].action is :give_back(_)
+}
+
+test "every form of statement and expression is read" {
+  module = parse("""
+    async def run(a, /, b=1, *rest, c, d=2, **more):
+        async with a as x, b:
+            async for y in x:
+                await y
+        match a:
+            case 1 | 2 as n if n: pass
+            case [first, *others]: pass
+            case \{"k": v, **left}: pass
+            case Point(0, y=height): pass
+            case _: pass
+        try:
+            assert (n := a or b and not c), f"\{a!r:>\{b}}"
+        except* OSError as error:
+            raise
+        yield \{k: v for k, v in more.items() if v}, \{*rest}, \{**more, 1: ...}, b"x"[::2]
+        yield from (lambda q=1: [z for z in q] if 0 < q < 2 ** 70 else -1j)()
+    """)
+  expect module.functions.map(function => copy function.name) == ["run.<lambda>", "run"]
+}
