@@ -1,0 +1,126 @@
+// The game's objects, as the tracer knows them. Modules, classes and the frames of calls are
+// objects too, so every piece of state is a cell of some object. Writes can be undone, which lets
+// the tracer follow each arm of a branch from the same state and then merge what they did.
+import ./python { Container }
+import ./values { Atom, Id, Value, just }
+
+// A function or a class body: the position of its source in the game, and its own in that source.
+pub data Code { source: Size, index: Size }
+
+pub type Kind =
+  | module(Size)
+  | class(Code)
+  | function(Code)
+  | frame
+  | instance(Id)
+  | super_proxy(Id, Id)  // What super() returns: the class to look above, and the receiver.
+  | container(Container)
+  | foreign  // Made by a library.
+
+pub type Key =
+  | attribute(Text)
+  | item(Atom)
+  | others  // The items whose index or key isn't known.
+  | other_keys
+  | shape   // A sequence's size if its order is known, and otherwise how the object came to be.
+  | parent  // The scope around a function, a class or a frame.
+  | bases
+
+pub data Cell { object: Id, key: Key }
+
+type Object { kind: Kind, cells: Map<Key, Value> }
+
+pub type Memory {
+  objects: List<Object> = [],
+  trail: List<(Cell, Value?)> = [],  // Each write, with what it replaced.
+}
+
+// A moment that can be gone back to.
+pub data Mark { write_count: Size, object_count: Size }
+
+// What one path through some code wrote, since a Mark.
+pub type Writes = Map<Cell, Value>
+
+pub fn attribute(object: Id, name: Str) -> Cell { Cell { object, key: :attribute(name) } }
+
+pub fn Memory.new() -> Memory { Memory {} }
+
+// Every object has a shape, so a path created just the objects whose shapes are in its Writes.
+pub fn Memory.allocate(edit self, kind: Kind, take shape: Value) -> Id {
+  id = @objects.size
+  @objects.push(Object { kind, cells: Map() })
+  @set(Cell { object: id, key: :shape }, shape)
+  id
+}
+
+pub fn Memory.kind(self, id: Id) -> Kind { @objects[id].kind }
+
+pub fn Memory.object_count(self) -> Size { @objects.size }
+
+pub fn Memory.get(self, cell: Cell) -> Value {
+  @objects[cell.object].cells.get(cell.key) else just(:absent)
+}
+
+pub fn Memory.at(self, object: Id, key: Key) -> Value { @get(Cell { object, key }) }
+
+// The keys that an object may have, oldest first.
+pub fn Memory.keys(self, id: Id) -> List<Key> {
+  @objects[id].cells.filter_map((key, value) => {
+    if value.size == 1 and value.has(:absent) { none } else { copy key }
+  })
+}
+
+pub fn Memory.set(edit self, cell: Cell, take value: Value) {
+  @trail.push((cell, @objects[cell.object].cells.put(cell.key, value)))
+}
+
+pub fn Memory.mark(self) -> Mark {
+  Mark { write_count: @trail.size, object_count: @objects.size }
+}
+
+pub fn Memory.writes_since(self, mark: Mark) -> Writes {
+  var writes = Writes()
+  for (cell, _) in @trail[mark.write_count..] {
+    if not writes.has(cell) { writes[cell] = @get(cell) }
+  }
+
+  writes
+}
+
+// Objects that were made since the mark keep their ids, since a path's Writes may refer to them.
+pub fn Memory.undo(edit self, mark: Mark) {
+  for (cell, replaced) in take @trail.split_off(mark.write_count).reversed() {
+    edit cells = @objects[cell.object].cells
+    if take replaced is some(value) { cells[cell.key] = value } else { cells.swap_remove(cell.key) }
+  }
+}
+
+// Goes back to the mark, and makes the state that of having taken any one of the paths.
+pub fn Memory.merge(edit self, mark: Mark, take paths: List<Writes>) {
+  @undo(mark)
+  path_count = paths.size
+  var outcomes = Map<Cell, List<Value>>(), makers = Map<Id, Int>()
+  for writes in take paths {
+    for cell, value in writes {
+      if cell.key is :shape and cell.object >= mark.object_count { makers.increment(cell.object) }
+      outcomes.get_or_insert(cell, []).push(value)
+    }
+  }
+
+  for cell, written in outcomes {
+    // An object that one path made doesn't exist on the others, so they have no say in its cells.
+    voters = makers.get(cell.object) else path_count
+    @set(cell, if voters == 1 { written[0] } else { merged(@get(cell), written, voters) })
+  }
+}
+
+// Returns a cell's value after `path_count` paths, of which some wrote it and the rest left it
+// alone.
+fn merged(before: Value, written: [Value], path_count: Int) -> Value {
+  // What play left in a cell is only gone if every path has written the cell.
+  claim every atom in before {
+    if atom is :stale(_) and written.size < path_count { result.has(atom) }
+  }
+
+  if written.size < path_count { values.either([before] + written) } else { values.either(written) }
+}

@@ -1,0 +1,45 @@
+import ./values { whole }
+
+type Slot = a | b | c
+type Small = Int where 0 <= it <= 3
+type Paths = List<List<(Slot, Small)>> where 1 <= it.size <= 5
+
+test "a merge holds exactly what some path would leave" (paths: Paths) {
+  var memory = Memory.new()
+  module = memory.allocate(:module(0), whole(0))
+  for slot in Slot.all { memory.set(attribute(module, slot.name), just(:stale(0))) }
+
+  mark = memory.mark()
+  var outcomes = List<Writes>()
+  for path in paths {
+    for (slot, n) in path { memory.set(attribute(module, slot.name), whole(n)) }
+    outcomes.push(memory.writes_since(mark))
+    memory.undo(mark)
+  }
+
+  memory.merge(mark, outcomes)
+  for slot in Slot.all {
+    expected = paths.map(path => {
+      (_, n) = path.last_where(write => write.0 == slot) else return Atom.stale(0)
+      Atom.literal(:whole(n))
+    })
+
+    expect memory.get(attribute(module, slot.name)) == Set.of(expected)
+  }
+}
+
+test "an object that only one path makes keeps its exact contents" {
+  var memory = Memory.new()
+  mark = memory.mark()
+  made = memory.allocate(:foreign, whole(0))
+  memory.set(attribute(made, "x"), whole(5))
+  memory.merge(mark, [memory.writes_since(mark), Writes()])
+  expect memory.get(attribute(made, "x")) == whole(5)
+}
+
+test "many constants become one term, but what play left is kept" {
+  var outcomes = List.filled_by(40, n => whole(n))
+  outcomes.push(just(:stale(7)))
+  value = values.either(outcomes)
+  expect value.size == 2 and value.has(:stale(7))
+}
