@@ -1,0 +1,152 @@
+part of tracer
+
+fn Tracer.evaluate(edit self, expression: Expression) -> Value {
+  match expression {
+    :literal(literal) => just(:literal(literal))
+    :variable(name) => @read_variable(name)
+    :attribute(owner, name) => @get_attribute(@evaluate(owner), name)
+    :call(_, callee, arguments) => {
+      function = @evaluate(callee)
+      @call(function, @evaluate_arguments(arguments))
+    }
+    :operation(_, operator, operands) => @operate(operator, @evaluate_all(operands))
+    :choice(test, if_true, if_false) => @choose(@decide(test), (edit tracer, is_true) => {
+      if is_true { tracer.evaluate(if_true) } else { tracer.evaluate(if_false) }
+    })
+    :block(statements, result) => {
+      @run_all(statements)
+      @evaluate(result)
+    }
+    :definition(index, operands) => @define(Code { source: @here().source, index }, operands)
+    :imported(name) => @import_module(name)
+    else => just(:term("?"))
+  }
+}
+
+fn Tracer.evaluate_all(edit self, expressions: [Expression]) -> List<Value> {
+  var results = List<Value>()
+  for expression in expressions { results.push(@evaluate(expression)) }
+  results
+}
+
+// Returns none if the test may go either way.
+fn Tracer.decide(edit self, test: Expression) -> Bool? { @truth(@evaluate(test)) }
+
+fn Tracer.choose<E>(
+  edit self,
+  answer: Bool?,
+  follow: fn(edit Tracer, Bool) -> Value fails E,
+) -> Value {
+  if answer is some(is_true) { return follow(edit self, is_true) }
+  @fork(2, (edit tracer, arm) => follow(edit tracer, arm == 0))
+}
+
+fn Tracer.truth(self, value: Value) -> Bool? {
+  answers = value.map(atom => @truth_of(atom))
+  first = try answers.first()
+  if answers.all(answer => answer == first) { first } else { none }
+}
+
+fn Tracer.truth_of(self, atom: Atom) -> Bool? {
+  match atom {
+    :literal(literal) => literals.truth(literal)
+    :method(_, _) => true
+    :object(id) => if @memory.kind(id) is :foreign { none } else { true }
+    else => none
+  }
+}
+
+fn Tracer.operate(edit self, operator: Str, operands: [Value]) -> Value {
+  if @fold(operator, operands) is some(folded) { return folded }
+  match operands {
+    [decorator, decorated] if operator == "decorate" => return @decorate(decorator, decorated)
+    [only] if operator == "not" => if @truth(only) is some(is_true) {
+      return truth_value(not is_true)
+    }
+    [left, right] if operator is "is" | "is not" | "==" | "!=" => {
+      if @are_identical(left, right) is some(is_same) {
+        return truth_value(is_same == (operator is "is" | "=="))
+      }
+    }
+    else => {}
+  }
+
+  if operands.size != 2 { return @derive_call(operator, operands) }
+  @derive(operands, texts => "({texts.join(" {operator} ")})")
+}
+
+fn Tracer.fold(self, operator: Str, operands: [Value]) -> Value? {
+  constants = operands.filter_map(only_literal)
+  if constants.size < operands.size { return none }
+  just(:literal(try literals.fold(operator, constants)))
+}
+
+fn truth_value(is_true: Bool) -> Value { just(:literal(:truth(is_true))) }
+
+// Answers only where `is` and `==` are sure to agree.
+fn Tracer.are_identical(self, left: Value, right: Value) -> Bool? {
+  match (try only_atom(left), try only_atom(right)) {
+    (:object(id), :literal(:nothing)) => if @memory.kind(id) is :foreign { none } else { false }
+    (:library(a), :library(b)) if a == b => true
+    (:object(a), :object(b)) if a == b => true
+    else => none
+  }
+}
+
+// The scopes that are this many levels out from the current one.
+fn Tracer.frames_at(self, depth: Size) -> List<Id> {
+  var frames: List<Id> = [@here().frame]
+  for _ in 0..depth {
+    frames = frames.flat_map(frame => values.objects(@memory.at(frame, :parent)))
+  }
+
+  frames
+}
+
+fn Tracer.holders(self, name: Name) -> List<Id> {
+  match name.scope {
+    :module => [@here().module]
+    :local(depth) => @frames_at(depth)
+  }
+}
+
+fn Tracer.read_variable(edit self, name: Name) -> Value {
+  var value = Value()
+  holders = @holders(name)
+  for holder in holders { value.add_all(present(@read(attribute(holder, name.id)))) }
+  if not value.is_empty() { return value }
+  if name.scope is :module { return just(:library(name.id)) }
+
+  // A class's body sees the global until it has assigned a name of its own.
+  is_in_class = holders.any(holder => @memory.kind(holder) is :class(_))
+  if is_in_class { @read_variable(Name { id: name.id, scope: :module }) } else { value }
+}
+
+fn Tracer.write_variable(edit self, name: Name, value: Value) {
+  for holder in @holders(name) { @write(attribute(holder, name.id), value) }
+}
+
+fn Tracer.get_attribute(edit self, owner: Value, name: Str) -> Value {
+  @for_atoms(owner, (edit tracer, atom) => tracer.attribute_of(atom, name))
+}
+
+fn Tracer.attribute_of(edit self, owner: Atom, name: Str) -> Value {
+  match owner {
+    :object(id) => @object_attribute(id, name)
+    :library(path) => just(:library("{path}.{name}"))
+    :literal(:nothing) | :absent => Value()
+    else => @derive([just(owner)], texts => "{texts[0]}.{name}")
+  }
+}
+
+fn Tracer.object_attribute(edit self, id: Id, name: Str) -> Value {
+  own = present(@read(attribute(id, name)))
+  if own.is_empty() { just(:member(id, name)) } else { own }
+}
+
+fn Tracer.set_attribute(edit self, owner: Value, name: Str, value: Value) {
+  _ = @for_atoms(owner, (edit tracer, atom) => {
+    if atom is :object(id) { tracer.write(attribute(id, name), value) }
+    Value()
+  })
+}

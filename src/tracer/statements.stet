@@ -1,0 +1,84 @@
+part of tracer
+
+fn Tracer.run_all(edit self, statements: [Statement]) {
+  for statement in statements {
+    if not @is_live { return }
+    @run(statement)
+  }
+}
+
+fn Tracer.run(edit self, statement: Statement) {
+  match statement.action {
+    :evaluate(expression) => _ = @evaluate(expression)
+    :assign(targets, expression, _) => {
+      value = @evaluate(expression)
+      for target in targets { @assign(target, value) }
+    }
+    :update(_, target, operator, operand) => @update(target, operator, operand)
+    :delete(target) => @assign(target, just(:absent))
+    :branch(test, if_true, if_false) => @run_branch(test, if_true, if_false)
+    :give_back(expression) => @give_back(@evaluate(expression))
+    :throw => @is_live = false
+    :import_all(name) => @import_all(name)
+    else => {}
+  }
+}
+
+fn Tracer.assign(edit self, target: Expression, value: Value) {
+  match target {
+    :variable(name) => @write_variable(name, value)
+    :attribute(owner, name) => @set_attribute(@evaluate(owner), name, value)
+    else => {}
+  }
+}
+
+// Follows `target += operand` and its like.
+fn Tracer.update(edit self, target: Expression, operator: Str, operand: Expression) {
+  before = @evaluate(target)
+  @assign(target, @operate(operator, [before, @evaluate(operand)]))
+}
+
+fn Tracer.run_branch(edit self, test: Expression, if_true: [Statement], if_false: [Statement]) {
+  _ = @choose(@decide(test), (edit tracer, is_true) => {
+    tracer.run_all(if is_true { if_true } else { if_false })
+    Value()
+  })
+}
+
+fn Tracer.give_back(edit self, value: Value) {
+  if not @is_live { return }
+  writes = @memory.writes_since(@here().returns.mark)
+  @here().returns.paths.push(writes)
+  @here().result.add_all(value)
+  @is_live = false
+}
+
+fn Tracer.run_module(edit self, source: Size) {
+  name = if source == 0 { "__main__" } else { copy @game.sources[source].name }
+  @memory.set(attribute(source, "__name__"), just(:literal(:text(name))))
+  syntax = @syntax(source)
+  _ = @run_body(
+    Activation { source, module: source, frame: source, returns: @exits() },
+    syntax.body,
+  )
+}
+
+fn Tracer.import_module(edit self, name: Str) -> Value {
+  source = @game.position(name) else return just(:library(name))
+  (package, last) = name.cut_last('.')
+  if last is some(own_name) {
+    @set_attribute(@import_module(package), own_name, just(:object(source)))
+  }
+
+  if present(@memory.get(attribute(source, "__name__"))).is_empty() { @run_module(source) }
+  just(:object(source))
+}
+
+fn Tracer.import_all(edit self, name: Str) {
+  module = only_object(@import_module(name)) else return
+  for key in @memory.keys(module) {
+    :attribute(id) = key else continue
+    if id.starts_with("_") or id.starts_with("<") { continue }
+    @write(attribute(@here().module, id), @read(attribute(module, id)))
+  }
+}

@@ -1,0 +1,133 @@
+// Follows a game's code without running it. Constants are worked out exactly, what a library
+// returns is known by how it was made, and a branch that can't be decided is followed both ways.
+part expressions, statements, calls
+
+import /src/game { Game }
+import /src/literals
+import /src/memory { Cell, Code, Key, Kind, Mark, Memory, Writes, attribute }
+import /src/python { Argument, Expression, Function, Module, Name, Span, Statement }
+import /src/values {
+  Atom, Id, Value, first_stale, just, none_value, only_atom, only_literal, only_object, present,
+  whole,
+}
+
+pub type Tracer {
+  pub readonly game: Game,
+  pub readonly memory: Memory,  // Each module's id is its source's position in the game.
+  is_live: Bool = true,         // False on a path that has returned, raised or exited.
+  stack: List<Activation> = [],
+}
+
+// A call in progress, or a module's or a class's body.
+type Activation {
+  source: Size,
+  module: Id,
+  frame: Id,
+  code: Code? = none,
+  returns: Exits,
+  result: Value = Value(),
+}
+
+// The paths that have jumped to one spot, such as the end of a call.
+type Exits { mark: Mark, paths: List<Writes> = [] }
+
+pub fn Tracer.new(take game: Game) -> Tracer {
+  var memory = Memory.new()
+  for source in 0..game.sources.size { _ = memory.allocate(:module(source), whole(0)) }
+  Tracer { game, memory }
+}
+
+pub fn Tracer.start_up(edit self) { @run_module(0) }
+
+fn Tracer.here(self) -> edit Activation { @stack.last() else panic("code only runs in a call") }
+
+fn Tracer.syntax(self, source: Size) -> Frozen<Module> { @game.sources[source].syntax }
+
+pub fn Tracer.function(self, code: Code) -> read Function {
+  @game.sources[code.source].syntax.functions[code.index]
+}
+
+fn Tracer.exits(self) -> Exits { Exits { mark: @memory.mark() } }
+
+fn Tracer.allocate(edit self, kind: Kind, take shape: Value) -> Id { @memory.allocate(kind, shape) }
+
+fn Tracer.read(edit self, cell: Cell) -> Value { @memory.get(cell) }
+
+fn Tracer.write(edit self, cell: Cell, take value: Value) {
+  if @is_live { @memory.set(cell, value) }
+}
+
+// Follows each of several alternatives from the current state, and merges what they do and return.
+fn Tracer.fork<E>(edit self, count: Int, follow: fn(edit Tracer, Int) -> Value fails E) -> Value {
+  if count == 0 or not @is_live { return Value() }
+  if count == 1 { return follow(edit self, 0) }
+
+  var exits = @exits(), results = List<Value>()
+  for alternative in 0..count {
+    @memory.undo(exits.mark)
+    @is_live = true
+    result = follow(edit self, alternative)
+    if @is_live {
+      exits.paths.push(@memory.writes_since(exits.mark))
+      results.push(result)
+    }
+  }
+
+  @is_live = false
+  @join(exits)
+  values.either(results)
+}
+
+// Does something to each thing that a value may be.
+fn Tracer.for_atoms<E>(
+  edit self,
+  value: Value,
+  follow: fn(edit Tracer, Atom) -> Value fails E,
+) -> Value {
+  @fork(value.size, (edit tracer, at) => follow(edit tracer, value.key_at(at)))
+}
+
+// Goes on from the paths that jumped here, and from the current one if it's still live.
+fn Tracer.join(edit self, take exits: Exits) {
+  if exits.paths.is_empty() { return }
+  if @is_live { exits.paths.push(@memory.writes_since(exits.mark)) }
+  @memory.merge(exits.mark, exits.paths)
+  @is_live = true
+}
+
+// Returns a value that's only known by how it's made. One that's made from what play left is stale.
+fn Tracer.derive(self, operands: [Value], spell: fn([Text]) -> Text) -> Value {
+  for operand in operands {
+    if @stale_in(operand) is some(change) { return just(:stale(change)) }
+  }
+
+  just(values.term(spell(operands.map(operand => @describe(operand)))))
+}
+
+fn Tracer.derive_call(self, name: Str, operands: [Value]) -> Value {
+  @derive(operands, texts => "{name}({texts.join(", ")})")
+}
+
+fn Tracer.stale_in(self, value: Value) -> Size? { first_stale(value) }
+
+// Returns a short text for a value. Values that were made in the same way get the same text.
+pub fn Tracer.describe(self, value: Value) -> Text {
+  value.map(atom => @describe_atom(atom)).sorted().join(" or ")
+}
+
+fn Tracer.describe_atom(self, atom: Atom) -> Text {
+  match atom {
+    :absent => "unset"
+    :literal(literal) => literals.spell(literal)
+    :term(text) | :library(text) => text
+    :stale(_) => "what play left"
+    :method(function, _) => @describe_atom(:object(function))
+    :member(owner, name) => "{@describe_atom(:object(owner))}.{name}"
+    :object(id) => match @memory.kind(id) {
+      :module(source) => @game.sources[source].name
+      :class(code) | :function(code) => @function(code).name
+      :instance(class) => "{@describe_atom(:object(class))}(...)"
+      else => @describe(@memory.at(id, :shape))
+    }
+  }
+}

@@ -1,0 +1,41 @@
+import /src/samples { game_of }
+
+// Starts the game, and describes its global `x`.
+fn x_after(source: Str) -> Text {
+  var tracer = Tracer.new(game_of(source))
+  tracer.start_up()
+  tracer.describe(tracer.memory.get(attribute(0, "x")))
+}
+
+test "constants, calls and closures are followed" {
+  expect x_after("W = 800\nx = W // 2\nx += 1") == "401"
+  expect x_after("def f(a, b=2, *, c=3): return a * b + c\nx = f(5, c=1)") == "11"
+  expect x_after("x = 1\ndef f(): x = 2\nf()") == "1"
+  expect x_after("x = 1\ndef f():\n  global x\n  x = 2\nf()") == "2"
+  expect x_after("def add(n): return lambda m: n + m\nx = add(2)(3)") == "5"
+  expect x_after("def f(n): return f(n + 1)\nx = f(0)") == "f(3)"
+}
+
+test "a branch that can't be decided is followed both ways" {
+  expect x_after("x = 1\nif unknown: x = 2") == "1 or 2"
+  expect x_after("x = 1\nif unknown: x = 2\nelse: x = 3") == "2 or 3"
+  expect x_after("x = 1\nif __name__ == '__main__': x = 2") == "2"
+  expect x_after("x = 1\nif unknown:\n  x = 2\n  raise Error") == "1"
+  expect x_after("""
+    def f():
+        global x
+        x = 1
+        if unknown: return
+        x = 2
+    f()
+    """)
+    == "1 or 2"
+}
+
+test "imports share a module's globals" {
+  expect x_after("import world\nworld.n += 1\nx = world.n\n--- world.py\nn = 1") == "2"
+  expect x_after("from world import *\nx = n\n--- world.py\nn = 1") == "1"
+  expect x_after("import a.b\nx = a.b.n\n--- a/b.py\nfrom . import c\nn = c.n\n--- a/c.py\nn = 4")
+    == "4"
+  expect x_after("from pygame import K_UP as x") == "pygame.K_UP"
+}
