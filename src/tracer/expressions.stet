@@ -5,6 +5,13 @@ fn Tracer.evaluate(edit self, expression: Expression) -> Value {
     :literal(literal) => just(:literal(literal))
     :variable(name) => @read_variable(name)
     :attribute(owner, name) => @get_attribute(@evaluate(owner), name)
+    :item(_, owner, index) => {
+      container = @evaluate(owner)
+      @get_item(container, @evaluate(index))
+    }
+    :slice(bounds) => @derive_call("slice", @evaluate_all(bounds))
+    :display(_, container, elements) => @new_container(container, @evaluate_items(elements))
+    :starred(inner) => @items_of(@evaluate(inner)).any()
     :call(_, callee, arguments) => {
       function = @evaluate(callee)
       @call(function, @evaluate_arguments(arguments))
@@ -51,7 +58,11 @@ fn Tracer.truth_of(self, atom: Atom) -> Bool? {
   match atom {
     :literal(literal) => literals.truth(literal)
     :method(_, _) => true
-    :object(id) => if @memory.kind(id) is :foreign { none } else { true }
+    :object(id) => match @memory.kind(id) {
+      :foreign => none
+      :container(_) => (try @size_of(id)) > 0
+      else => true
+    }
     else => none
   }
 }
@@ -127,14 +138,13 @@ fn Tracer.write_variable(edit self, name: Name, value: Value) {
 }
 
 fn Tracer.get_attribute(edit self, owner: Value, name: Str) -> Value {
-  @for_atoms(owner, (edit tracer, atom) => tracer.attribute_of(atom, name))
+  @for_atoms(usable(owner), (edit tracer, atom) => tracer.attribute_of(atom, name))
 }
 
 fn Tracer.attribute_of(edit self, owner: Atom, name: Str) -> Value {
   match owner {
     :object(id) => @object_attribute(id, name)
     :library(path) => just(:library("{path}.{name}"))
-    :literal(:nothing) | :absent => Value()
     else => @derive([just(owner)], texts => "{texts[0]}.{name}")
   }
 }
@@ -145,7 +155,7 @@ fn Tracer.object_attribute(edit self, id: Id, name: Str) -> Value {
 }
 
 fn Tracer.set_attribute(edit self, owner: Value, name: Str, value: Value) {
-  _ = @for_atoms(owner, (edit tracer, atom) => {
+  _ = @for_atoms(usable(owner), (edit tracer, atom) => {
     if atom is :object(id) { tracer.write(attribute(id, name), value) }
     Value()
   })

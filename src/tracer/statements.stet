@@ -28,6 +28,15 @@ fn Tracer.assign(edit self, target: Expression, value: Value) {
   match target {
     :variable(name) => @write_variable(name, value)
     :attribute(owner, name) => @set_attribute(@evaluate(owner), name, value)
+    :item(_, owner, index) => {
+      container = @evaluate(owner)
+      @set_item(container, @evaluate(index), value)
+    }
+    :display(_, _, targets) => if value.has(:absent) {
+      for each in targets { @assign(each, value) }
+    } else {
+      @unpack(targets, value)
+    }
     else => {}
   }
 }

@@ -1,15 +1,18 @@
 // Follows a game's code without running it. Constants are worked out exactly, what a library
 // returns is known by how it was made, and a branch that can't be decided is followed both ways.
-part expressions, statements, calls
+part calls, containers, expressions, statements
 
 import /src/game { Game }
 import /src/literals
 import /src/memory { Cell, Code, Key, Kind, Mark, Memory, Writes, attribute }
-import /src/python { Argument, Expression, Function, Module, Name, Span, Statement }
+import /src/python { Argument, Container, Expression, Function, Module, Name, Span, Statement }
 import /src/values {
-  Atom, Id, Value, first_stale, just, none_value, only_atom, only_literal, only_object, present,
-  whole,
+  Atom, Id, Value, first_stale, just, none_value, only_atom, only_literal, only_object, only_whole,
+  present, whole,
 }
+
+// How many levels of containers a term takes account of.
+const deepest_description = 3
 
 pub type Tracer {
   pub readonly game: Game,
@@ -108,26 +111,62 @@ fn Tracer.derive_call(self, name: Str, operands: [Value]) -> Value {
   @derive(operands, texts => "{name}({texts.join(", ")})")
 }
 
-fn Tracer.stale_in(self, value: Value) -> Size? { first_stale(value) }
+// Finds something that play left, in the value or in the containers that it holds.
+fn Tracer.stale_in(self, value: Value, depth: Int = deepest_description) -> Size? {
+  if first_stale(value) is some(change) { return change }
+  if depth == 0 { return none }
+  for id in values.objects(value) {
+    if @memory.kind(id) is not :container(_) | :foreign { continue }
+    for key in @memory.keys(id) {
+      if @stale_in(@memory.at(id, key), depth - 1) is some(change) { return change }
+    }
+  }
 
-// Returns a short text for a value. Values that were made in the same way get the same text.
-pub fn Tracer.describe(self, value: Value) -> Text {
-  value.map(atom => @describe_atom(atom)).sorted().join(" or ")
+  none
 }
 
-fn Tracer.describe_atom(self, atom: Atom) -> Text {
+// Returns a short text for a value. Values that were made in the same way get the same text.
+pub fn Tracer.describe(self, value: Value, depth: Int = deepest_description) -> Text {
+  value.map(atom => @describe_atom(atom, depth)).sorted().join(" or ")
+}
+
+fn Tracer.describe_atom(self, atom: Atom, depth: Int = deepest_description) -> Text {
   match atom {
     :absent => "unset"
     :literal(literal) => literals.spell(literal)
     :term(text) | :library(text) => text
     :stale(_) => "what play left"
     :method(function, _) => @describe_atom(:object(function))
-    :member(owner, name) => "{@describe_atom(:object(owner))}.{name}"
+    :member(owner, name) => "{@describe_atom(:object(owner), depth)}.{name}"
     :object(id) => match @memory.kind(id) {
       :module(source) => @game.sources[source].name
       :class(code) | :function(code) => @function(code).name
       :instance(class) => "{@describe_atom(:object(class))}(...)"
+      :container(container) => @describe_container(id, container, depth)
       else => @describe(@memory.at(id, :shape))
     }
+  }
+}
+
+fn Tracer.describe_container(self, id: Id, container: Container, depth: Int) -> Text {
+  if depth == 0 { return "..." }
+  items = @contents(id)
+  var texts = items.each.map(item => @describe(item, depth - 1))
+  if container is :dict {
+    for at, key in @keys_of(id).each { texts[at] = "{@describe(key, depth - 1)}: {texts[at]}" }
+  }
+
+  if items.shape is not none { texts.push("...") }
+  enclose(container, texts)
+}
+
+// Returns Python source for a container, given that of its items.
+pub fn enclose(container: Container, items: [Text]) -> Text {
+  inside = items.join(", ")
+  match container {
+    :list => "[{inside}]"
+    :tuple => if items.size == 1 { "({inside},)" } else { "({inside})" }
+    :set if items.is_empty() => "set()"
+    :set | :dict => "\{{inside}}"
   }
 }

@@ -39,3 +39,13 @@ test "imports share a module's globals" {
     == "4"
   expect x_after("from pygame import K_UP as x") == "pygame.K_UP"
 }
+
+test "lists and dictionaries are shared, and known item by item" {
+  expect x_after("x = [1, 2]\ny = x\ny[-1] = 5") == "[1, 5]"
+  expect x_after("x = \{'a': [1], 'b': 2}\nx['a'][0] += 1\ndel x['b']") == `{"a": [2]}`
+  expect x_after("a, (b, c) = 1, [2, 3]\nx = (c, *[b, a])") == "(3, 2, 1)"
+  expect x_after("x = [1, 2, 3]\ndel x[0]") == "[2, 3]"
+  expect x_after("x = [1, 2]\nx[unknown] = 0") == "[0 or 1, 0 or 2]"
+  expect x_after("x = [] or \{1, 1}") == "\{1}"
+  expect x_after("x = []\nx = [x]\nx[0] = x") == "[[[...]]]"
+}
