@@ -52,6 +52,10 @@ fn Tracer.call_atom(edit self, callee: Atom, arguments: Arguments) -> Value {
     return @call_function(id, code, arguments)
   }
 
+  if callee is :member(id, name) and @memory.kind(id) is :container(_) {
+    if @container_method(id, name, arguments) is some(result) { return result }
+  }
+
   @derive_call(@describe_atom(callee), arguments.all())
 }
 

@@ -231,7 +231,7 @@ fn Tracer.write_any_item(edit self, id: Id, index: Value, value: Value) {
   }
 
   for key in @memory.keys(id) {
-    if key is :item(_) { @write_maybe(Cell { object: id, key }, written) }
+    if key is :item(_) | :others { @write_maybe(Cell { object: id, key }, written) }
   }
 }
 

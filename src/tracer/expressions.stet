@@ -7,7 +7,11 @@ fn Tracer.evaluate(edit self, expression: Expression) -> Value {
     :attribute(owner, name) => @get_attribute(@evaluate(owner), name)
     :item(_, owner, index) => {
       container = @evaluate(owner)
-      @get_item(container, @evaluate(index))
+      if index is :slice(bounds) {
+        @get_slice(container, @evaluate_all(bounds))
+      } else {
+        @get_item(container, @evaluate(index))
+      }
     }
     :slice(bounds) => @derive_call("slice", @evaluate_all(bounds))
     :display(_, container, elements) => @new_container(container, @evaluate_items(elements))
@@ -79,6 +83,7 @@ fn Tracer.operate(edit self, operator: Str, operands: [Value]) -> Value {
         return truth_value(is_same == (operator is "is" | "=="))
       }
     }
+    [left, right] => if @combine(operator, left, right) is some(made) { return made }
     else => {}
   }
 

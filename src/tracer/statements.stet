@@ -30,7 +30,11 @@ fn Tracer.assign(edit self, target: Expression, value: Value) {
     :attribute(owner, name) => @set_attribute(@evaluate(owner), name, value)
     :item(_, owner, index) => {
       container = @evaluate(owner)
-      @set_item(container, @evaluate(index), value)
+      if index is :slice(bounds) {
+        @set_slice(container, @evaluate_all(bounds), value)
+      } else {
+        @set_item(container, @evaluate(index), value)
+      }
     }
     :display(_, _, targets) => if value.has(:absent) {
       for each in targets { @assign(each, value) }
@@ -44,7 +48,22 @@ fn Tracer.assign(edit self, target: Expression, value: Value) {
 // Follows `target += operand` and its like.
 fn Tracer.update(edit self, target: Expression, operator: Str, operand: Expression) {
   before = @evaluate(target)
-  @assign(target, @operate(operator, [before, @evaluate(operand)]))
+  amount = @evaluate(operand)
+  after = @for_atoms(before, (edit tracer, atom) => {
+    if tracer.update_in_place(atom, operator, amount) { return just(atom) }
+    tracer.operate(operator, [just(atom), amount])
+  })
+
+  :item(_, owner, index) = target else return @assign(target, after)
+
+  // The key was just read, so this can't add one.
+  container = @evaluate(owner)
+  key = @evaluate(index)
+  if only_object(container) is some(id) and @is_keyed(id) and @exact_cell(id, key) is none {
+    @write_any_item(id, key, after)
+  } else {
+    @set_item(container, key, after)
+  }
 }
 
 fn Tracer.run_branch(edit self, test: Expression, if_true: [Statement], if_false: [Statement]) {

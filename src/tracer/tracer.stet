@@ -1,6 +1,6 @@
 // Follows a game's code without running it. Constants are worked out exactly, what a library
 // returns is known by how it was made, and a branch that can't be decided is followed both ways.
-part calls, containers, expressions, statements
+part calls, containers, expressions, methods, statements
 
 import /src/game { Game }
 import /src/literals

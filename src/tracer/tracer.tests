@@ -49,3 +49,16 @@ test "lists and dictionaries are shared, and known item by item" {
   expect x_after("x = [] or \{1, 1}") == "\{1}"
   expect x_after("x = []\nx = [x]\nx[0] = x") == "[[[...]]]"
 }
+
+test "methods and operators change a container, or make a new one" {
+  expect x_after("x = [1]\nx.append(2)\nx.extend((3, 4))\nx.pop(0)\nx.remove(3)") == "[2, 4]"
+  expect x_after("x = [1]\ny = x\ny += [2]\ny = y + [3]") == "[1, 2]"
+  expect x_after("x = [1, 2]\ny = x[:]\nz = x.copy()\ny.clear()\nz.pop()") == "[1, 2]"
+  expect x_after("x = [[0]] * 2\nx[0][0] = 1") == "[[1], [1]]"
+  expect x_after("x = [1, 2, 3]\nx[:] = x[-2:]") == "[2, 3]"
+  expect x_after("x = [1]\ndel x[:]") == "[]"
+  expect x_after("x = \{**\{'a': 1}}\nx.update(b=x.get('c', 2))\nx.pop('a')") == `{"b": 2}`
+  expect x_after("x = \{}\nx.setdefault('a', []).append(1)") == `{"a": [1]}`
+  expect x_after("x = \{'a': 1}.items()") == `[("a", 1)]`
+  expect x_after("x = [2, 1]\nx.sort()") == "[2, 1, ...]"
+}

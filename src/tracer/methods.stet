@@ -1,0 +1,279 @@
+// The methods, slices and operators of Python's containers.
+part of tracer
+
+fn Arguments.at(self, position: Size) -> Value { @positional.get(position) else Value() }
+
+// Returns none if the container has no such method.
+fn Tracer.container_method(edit self, id: Id, name: Str, arguments: Arguments) -> Value? {
+  first = arguments.at(0)
+  match name {
+    "clear" => @clear(id)
+    "copy" => return @shallow_copy(id)
+    "__setitem__" => @set_item_of(:object(id), first, arguments.at(1))
+    else => {
+      return if @is_keyed(id) {
+        @keyed_method(id, name, arguments)
+      } else {
+        @list_method(id, name, arguments)
+      }
+    }
+  }
+
+  none_value()
+}
+
+fn Tracer.list_method(edit self, id: Id, name: Str, arguments: Arguments) -> Value? {
+  first = arguments.at(0)
+  match name {
+    "append" => @extend(id, Items { each: [first] })
+    "extend" => @extend(id, @items_of(first))
+    "appendleft" => @insert(id, whole(0), first)
+    "insert" => @insert(id, first, arguments.at(1))
+    "pop" | "popleft" => {
+      index = if first.is_empty() {
+        whole(if name == "pop" { -1 } else { 0 })
+      } else {
+        copy first
+      }
+
+      taken = @item_of(:object(id), index)
+      @remove_at(id, index)
+      return taken
+    }
+    "remove" => @remove_at(id, @index_of(id, first))
+    "sort" | "reverse" | "rotate" => @reshape(id, name, [])
+    else => return none
+  }
+
+  none_value()
+}
+
+fn Tracer.keyed_method(edit self, id: Id, name: Str, arguments: Arguments) -> Value? {
+  first = arguments.at(0)
+  match name {
+    "add" => @set_entry(id, first, first)
+    "discard" | "remove" => @set_entry(id, first, just(:absent))
+    "update" => @update_entries(id, arguments)
+    "keys" => return @new_container(:list, @keys_of(id))
+    "values" => return @new_container(:list, @contents(id))
+    "items" => return @new_container(:list, @zip([@keys_of(id), @contents(id)]))
+    "get" | "pop" | "setdefault" => {
+      fallback = arguments.positional.get(1) else none_value()
+      found = @item_of(:object(id), first)
+      is_there = @exact_cell(id, first) is some(cell) and not @memory.get(cell).has(:absent)
+      result = if is_there { found } else { found.union(fallback) }
+      if name == "pop" { @set_entry(id, first, just(:absent)) }
+      if name == "setdefault" and not is_there { @set_entry(id, first, result) }
+      return result
+    }
+    "popitem" | "subtract" | "move_to_end" => @reshape(id, name, arguments.all())
+    else => if name.ends_with("_update") {
+      @reshape(id, name, arguments.all())
+    } else {
+      return none
+    }
+  }
+
+  none_value()
+}
+
+fn Tracer.extend(edit self, id: Id, items: Items) {
+  if @exact_size(id) is some(size) and size + items.each.size <= longest_exact_list {
+    if size == 0 { return @fill(id, items) }
+    if items.shape is none {
+      for at, item in items.each { @write(Cell { object: id, key: index_key(size + at) }, item) }
+      return @write(shape_of(id), whole(size + items.each.size))
+    }
+  }
+
+  @write_maybe(Cell { object: id, key: :others }, items.any())
+  @reshape(id, "extend", [items.shape else whole(items.each.size)])
+}
+
+fn Tracer.insert(edit self, id: Id, index: Value, item: Value) {
+  if @exact_size(id) is some(size) and only_whole(index) is some(at) and 0 <= at <= size {
+    var items = @contents(id)
+    items.each.insert(at, item)
+    return @refill(id, items)
+  }
+
+  @write_maybe(Cell { object: id, key: :others }, item)
+  @reshape(id, "insert", [index])
+}
+
+fn Tracer.index_of(self, id: Id, item: Value) -> Value {
+  items = @contents(id)
+  is_known = items.shape is none and item.size == 1 and items.each.all(each => each.size == 1)
+  if is_known and items.each.find(item) is some(at) {
+    whole(at)
+  } else {
+    @derive_call("index", [item])
+  }
+}
+
+fn Tracer.update_entries(edit self, id: Id, arguments: Arguments) {
+  for source in arguments.positional {
+    if @memory.kind(id) is :container(:set) {
+      @fill(id, @items_of(source))
+    } else {
+      _ = @for_atoms(source, (edit tracer, atom) => {
+        tracer.copy_entries(id, atom)
+        Value()
+      })
+    }
+  }
+
+  for label, value in arguments.keywords { @set_entry(id, text_value(label), value) }
+}
+
+fn Tracer.copy_entries(edit self, id: Id, source: Atom) {
+  if source is :object(from) and @is_keyed(from) {
+    for key in @memory.keys(from) {
+      value = @memory.at(from, key)
+      if key is :shape {
+        if value != whole(0) { @write(shape_of(id), value) }
+      } else if key is :item(_) and not value.has(:absent) {
+        @write(Cell { object: id, key }, value)
+      } else {
+        @write_maybe(Cell { object: id, key }, value)
+      }
+    }
+
+    return
+  }
+
+  pairs = @items_of_atom(source)
+  for pair in pairs.each {
+    @set_entry(id, @get_item(pair, whole(0)), @get_item(pair, whole(1)))
+  }
+
+  if pairs.shape is some(shape) { @reshape(id, "update", [shape]) }
+}
+
+fn Tracer.shallow_copy(edit self, id: Id) -> Value {
+  twin = @allocate(@memory.kind(id), @memory.get(shape_of(id)))
+  for key in @memory.keys(id) { @write(Cell { object: twin, key }, @memory.at(id, key)) }
+  just(:object(twin))
+}
+
+// Returns a tuple for each position that all the columns have.
+fn Tracer.zip(edit self, columns: [Items]) -> Items {
+  if columns.any(column => column.shape is not none) {
+    shape = @derive_call("zip", columns.map(column => column.shape else whole(column.each.size)))
+    return Items { each: [@new_tuple(columns.map(column => column.any()))], shape }
+  }
+
+  var rows = List<Value>()
+  for at in 0..(columns.map(column => column.each.size).min() else 0) {
+    rows.push(@new_tuple(columns.map(column => copy column.each[at])))
+  }
+
+  Items { each: rows }
+}
+
+fn is_whole_slice(bounds: [Value]) -> Bool { bounds.all(bound => bound == none_value()) }
+
+// Where a slice's bound falls in a sequence. Like Python, this moves one that's outside to the end.
+fn slice_bound(bound: Value, size: Size, if_none: Int) -> Int? {
+  if bound == none_value() { return if_none }
+  at = try only_whole(bound)
+  (if at < 0 { at + size } else { at }).clamp(0, size)
+}
+
+fn Tracer.get_slice(edit self, owner: Value, bounds: [Value]) -> Value {
+  if owner.all(values.is_plain) { return @derive_call("slice", [owner] + bounds) }
+  var items = @items_of(owner)
+  size = items.each.size
+  if items.shape is none
+      and bounds[2] == none_value()
+      and slice_bound(bounds[0], size, 0) is some(start)
+      and slice_bound(bounds[1], size, size) is some(end) {
+    items.each = copy items.each[start..max(start, end)]
+  } else if not is_whole_slice(bounds) {
+    items.shape = @derive_call("slice", [items.shape else whole(size)] + bounds)
+  }
+
+  @new_container(@sequence_kind(owner) else :list, items)
+}
+
+fn Tracer.set_slice(edit self, owner: Value, bounds: [Value], value: Value) {
+  items = if value.has(:absent) { Items { each: [] } } else { @items_of(value) }
+  _ = @for_atoms(usable(owner), (edit tracer, atom) => {
+    (:object(id) | :member(id, _)) = atom else return Value()
+    if is_whole_slice(bounds) and tracer.memory.kind(id) is :container(_) {
+      tracer.refill(id, items)
+    } else {
+      tracer.write_maybe(Cell { object: id, key: :others }, items.any())
+      tracer.reshape(id, "splice", bounds)
+    }
+
+    Value()
+  })
+}
+
+fn Tracer.container_kind(self, value: Value) -> Container? {
+  for id in values.objects(value) {
+    if @memory.kind(id) is :container(container) { return container }
+  }
+
+  none
+}
+
+fn Tracer.sequence_kind(self, value: Value) -> Container? {
+  container = try @container_kind(value)
+  if container is :list | :tuple { container } else { none }
+}
+
+// Returns none unless the operator makes a new container.
+fn Tracer.combine(edit self, operator: Str, left: Value, right: Value) -> Value? {
+  container = try (@container_kind(left) else @container_kind(right))
+  match (operator, container) {
+    ("+", :list | :tuple) | ("|", :set) => {
+      @new_container(container, @concatenate([@items_of(left), @items_of(right)]))
+    }
+    ("*", :list | :tuple) => {
+      (sequence, count) = if @container_kind(left) is none { (right, left) } else { (left, right) }
+      @new_container(container, @repeated(@items_of(sequence), count))
+    }
+    ("|", :dict) => @new_dict(Arguments { positional: [left, right] })
+    ("-" | "&" | "^", :set) => {
+      each = @items_of(left).each + @items_of(right).each
+      @new_container(:set, Items { each, shape: @derive_call(operator, [left, right]) })
+    }
+    else => none
+  }
+}
+
+fn Tracer.new_dict(edit self, arguments: Arguments) -> Value {
+  id = @allocate(:container(:dict), whole(0))
+  @update_entries(id, arguments)
+  just(:object(id))
+}
+
+fn Tracer.repeated(self, items: Items, count: Value) -> Items {
+  if items.shape is none
+      and only_whole(count) is some(n)
+      and 0 <= n <= longest_exact_list
+      and n * items.each.size <= longest_exact_list {
+    return @concatenate(List.filled(n, items))
+  }
+
+  Items {
+    each: items.each,
+    shape: @derive_call("repeat", [items.shape else whole(items.each.size), count]),
+  }
+}
+
+// Follows `+=` and its like, where they change an object and don't make a new one.
+fn Tracer.update_in_place(edit self, target: Atom, operator: Str, operand: Value) -> Bool {
+  :object(id) = target else return false
+  match (@memory.kind(id), operator) {
+    (:container(:tuple), _) => return false
+    (:container(:list), "+") => @extend(id, @items_of(operand))
+    (:container(:dict | :set), "|") => @update_entries(id, Arguments { positional: [operand] })
+    (:container(_), _) => @reshape(id, operator, [operand])
+    else => return false
+  }
+
+  true
+}
