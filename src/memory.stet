@@ -17,6 +17,8 @@ pub type Kind =
   | container(Container)
   | foreign  // Made by a library.
 
+pub fn Kind.is_data(self) -> Bool { self is :instance(_) | :container(_) | :foreign }
+
 pub type Key =
   | attribute(Text)
   | item(Atom)

@@ -35,6 +35,8 @@ ROLES = {
 def parse(source, package):
     text = source.removeprefix("\ufeff")
     try:
+        # Only the compiler rejects such things as a break outside a loop. Its code is thrown away.
+        compile(text, "game", "exec", dont_inherit=True)
         return Reader(source, symtable.symtable(text, "game", "exec"), package).module(ast.parse(text))
     except SyntaxError as error:
         raise BadSyntax(error.lineno or 1, error.msg)

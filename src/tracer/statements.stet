@@ -20,7 +20,11 @@ fn Tracer.run(edit self, statement: Statement) {
     :give_back(expression) => @give_back(@evaluate(expression))
     :throw => @is_live = false
     :import_all(name) => @import_all(name)
-    else => {}
+    :repeat(test, the_loop) => @run_while(test, the_loop)
+    :for_each(target, source, the_loop) => @run_for(target, source, the_loop)
+    :leave_loop => @leave_loop()
+    :next_turn => @next_turn()
+    :attempt(body, handlers, otherwise) => @run_try(body, handlers, otherwise)
   }
 }
 
@@ -49,10 +53,7 @@ fn Tracer.assign(edit self, target: Expression, value: Value) {
 fn Tracer.update(edit self, target: Expression, operator: Str, operand: Expression) {
   before = @evaluate(target)
   amount = @evaluate(operand)
-  after = @for_atoms(before, (edit tracer, atom) => {
-    if tracer.update_in_place(atom, operator, amount) { return just(atom) }
-    tracer.operate(operator, [just(atom), amount])
-  })
+  after = @updated(before, operator, amount)
 
   :item(_, owner, index) = target else return @assign(target, after)
 
@@ -64,6 +65,14 @@ fn Tracer.update(edit self, target: Expression, operator: Str, operand: Expressi
   } else {
     @set_item(container, key, after)
   }
+}
+
+fn Tracer.updated(edit self, before: Value, operator: Str, amount: Value) -> Value {
+  if values.objects(before).is_empty() { return @operate(operator, [before, amount]) }
+  @for_atoms(before, (edit tracer, atom) => {
+    if tracer.update_in_place(atom, operator, amount) { return just(atom) }
+    tracer.operate(operator, [just(atom), amount])
+  })
 }
 
 fn Tracer.run_branch(edit self, test: Expression, if_true: [Statement], if_false: [Statement]) {

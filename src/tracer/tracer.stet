@@ -1,11 +1,14 @@
 // Follows a game's code without running it. Constants are worked out exactly, what a library
 // returns is known by how it was made, and a branch that can't be decided is followed both ways.
-part calls, containers, expressions, methods, statements
+part calls, containers, expressions, loops, methods, statements
 
+import graph
 import /src/game { Game }
 import /src/literals
 import /src/memory { Cell, Code, Key, Kind, Mark, Memory, Writes, attribute }
-import /src/python { Argument, Container, Expression, Function, Module, Name, Span, Statement }
+import /src/python {
+  Argument, Container, Expression, Function, Loop, Module, Name, Span, Statement,
+}
 import /src/values {
   Atom, Id, Value, first_stale, just, none_value, only_atom, only_literal, only_object, only_whole,
   present, whole,
@@ -19,6 +22,8 @@ pub type Tracer {
   pub readonly memory: Memory,  // Each module's id is its source's position in the game.
   is_live: Bool = true,         // False on a path that has returned, raised or exited.
   stack: List<Activation> = [],
+  turn_budget: Int = most_turns,
+  attempts: List<Writes> = [],  // For each open `try`, all that its body has written.
 }
 
 // A call in progress, or a module's or a class's body.
@@ -29,6 +34,7 @@ type Activation {
   code: Code? = none,
   returns: Exits,
   result: Value = Value(),
+  loops: List<OpenLoop> = [],
 }
 
 // The paths that have jumped to one spot, such as the end of a call.
@@ -57,7 +63,13 @@ fn Tracer.allocate(edit self, kind: Kind, take shape: Value) -> Id { @memory.all
 fn Tracer.read(edit self, cell: Cell) -> Value { @memory.get(cell) }
 
 fn Tracer.write(edit self, cell: Cell, take value: Value) {
-  if @is_live { @memory.set(cell, value) }
+  if not @is_live { return }
+  for edit attempted in @attempts {
+    edit so_far = attempted.get_or_insert(cell, Value())
+    so_far = values.either([so_far, value])
+  }
+
+  @memory.set(cell, value)
 }
 
 // Follows each of several alternatives from the current state, and merges what they do and return.

@@ -62,3 +62,27 @@ test "methods and operators change a container, or make a new one" {
   expect x_after("x = \{'a': 1}.items()") == `[("a", 1)]`
   expect x_after("x = [2, 1]\nx.sort()") == "[2, 1, ...]"
 }
+
+test "a loop over known items is followed turn by turn" {
+  expect x_after("x = [n * 2 for n in (1, 2, 3) if n != 2]") == "[2, 6]"
+  expect x_after("x = \{k: 0 for k in 'ab'}") == `{"a": 0, "b": 0}`
+  expect x_after("x = 0\nwhile x < 5: x += 2") == "6"
+  expect x_after("for x in 1, 2, 3:\n  if x == 1: continue\n  break\nelse: x = 9") == "2"
+  expect x_after("for x in 1, 2:\n  if unknown: break\nelse: x = 9") == "1 or 2 or 9"
+  expect x_after("def f():\n  yield 1\n  yield from [2]\nx = [*f()]") == "[1, 2]"
+}
+
+test "any other loop may take any number of turns" {
+  expect x_after("x = 0\nfor line in lines: x = 1") == "loop(size(lines), 0, 1)"
+  expect x_after("x = 0\nwhile unknown:\n  x = 1\n  break") == "0 or 1"
+  expect x_after("x = 0\nwhile True:\n  x = 1\n  if unknown: break") == "1"
+  expect x_after("x = [[1] for line in lines]\nfor row in x: row[0] = 2") == "[[2], ...]"
+  expect x_after("x = 0\nwhile x >= 0: x += 1") == "loop(True, 1000, 1001)"
+}
+
+test "a handler may start anywhere in its try" {
+  expect x_after("x = 0\ntry:\n  load()\n  x = 1\nexcept: pass") == "0 or 1"
+  expect x_after("x = 0\ntry:\n  x = 1\n  load()\nexcept: pass") == "1"
+  expect x_after("try: x = 1 + 1\nexcept OSError: x = 3\nfinally: y = 0") == "2 or 3"
+  expect x_after("match key:\n  case 1: x = 1\n  case _: x = 2") == "1 or 2"
+}

@@ -1,0 +1,193 @@
+// A loop over known items is followed turn by turn. Any other is followed for one turn, and what
+// that changes is then only known by how it was made.
+part of tracer
+
+// How many turns are followed one by one. Loops that are inside each other share this.
+const most_turns = 40_000
+const most_while_turns = 1000
+
+// After this many turns that may have been the last, the rest are followed as one.
+const most_early_exits = 32
+
+type OpenLoop { breaks: Exits, continues: Exits }
+
+fn Tracer.open_loop(edit self) {
+  open = OpenLoop { breaks: @exits(), continues: @exits() }
+  @here().loops.push(open)
+}
+
+fn Tracer.innermost_loop(self) -> edit OpenLoop {
+  @here().loops.last() else panic("Python only accepts a break or a continue in a loop")
+}
+
+fn Tracer.close_loop(edit self, otherwise: [Statement]) {
+  finished = @here().loops.pop() else panic("the loop was opened")
+  @run_all(otherwise)
+  @join(finished.breaks)
+}
+
+fn Tracer.leave_loop(edit self) {
+  writes = @memory.writes_since(@innermost_loop().breaks.mark)
+  @innermost_loop().breaks.paths.push(writes)
+  @is_live = false
+}
+
+fn Tracer.next_turn(edit self) {
+  writes = @memory.writes_since(@innermost_loop().continues.mark)
+  @innermost_loop().continues.paths.push(writes)
+  @is_live = false
+}
+
+fn Tracer.early_exit_count(self) -> Int {
+  @innermost_loop().breaks.paths.size + @here().returns.paths.size
+}
+
+// Follows one of a loop's `turn_count` turns.
+fn Tracer.turn(edit self, body: [Statement], turn_count: Int) {
+  fresh = @exits()
+  @innermost_loop().continues = fresh
+  budget = @turn_budget
+  @turn_budget = budget / max(turn_count, 1)
+  @run_all(body)
+  @turn_budget = budget
+  continues = replace(edit @innermost_loop().continues, @exits())
+  @join(continues)
+}
+
+fn Tracer.run_for(edit self, target: Expression, source: Expression, the_loop: Loop) {
+  items = @items_of(@evaluate(source))
+  @open_loop()
+  count = items.each.size
+  var done = 0
+  if items.shape is none and count <= @turn_budget {
+    most_exits = @early_exit_count() + most_early_exits
+    while done < count and @is_live and @early_exit_count() < most_exits {
+      @assign(target, items.each[done])
+      @turn(the_loop.body, count)
+      done += 1
+    }
+  }
+
+  if @is_live and done < count {
+    shape = items.shape else @derive_call("turns", [whole(count - done)])
+    @run_uncounted(target, Items { each: items.each[done..], shape }, the_loop.body)
+  }
+
+  @close_loop(the_loop.otherwise)
+}
+
+// Each object that the loop may see gets a turn of its own. So `for e in enemies: e.hp = 3` is
+// known to reach every enemy, even if their number isn't known, unless play has changed the list.
+fn Tracer.run_uncounted(edit self, target: Expression, items: Items, body: [Statement]) {
+  mark = @memory.mark()
+  any_item = items.any()
+  var visited = values.objects(any_item)
+  if visited.size > @turn_budget { visited.clear() }
+  var turns = visited.map(id => just(:object(id)))
+  rest = if visited.is_empty() {
+    copy any_item
+  } else {
+    any_item.filter(atom => atom is not :object(_))
+  }
+
+  if not rest.is_empty() { turns.push(rest) }
+
+  for item in turns {
+    @assign(target, item)
+    @turn(body, turns.size)
+    if not @is_live { break }
+  }
+
+  if first_stale(any_item) is not none { visited.clear() }
+  @widen(mark, items.shape else Value(), @reachable(visited))
+}
+
+fn Tracer.run_while(edit self, test: Expression, the_loop: Loop) {
+  @open_loop()
+  is_endless = test is :literal(literal) and literals.truth(literal) == true
+  most_exits = @early_exit_count() + most_early_exits
+  var turns_left = if is_endless { 0 } else { min(@turn_budget, most_while_turns) }
+  while @is_live {
+    condition = @evaluate(test)
+    answer = @truth(condition)
+    if answer == false { break }
+    if answer is none or turns_left == 0 or @early_exit_count() >= most_exits {
+      mark = @memory.mark()
+      @turn(the_loop.body, 1)
+      is_repeating = @is_live
+      @widen(mark, condition, Set())
+      if is_endless and is_repeating { @turn(the_loop.body, 1) }
+      if is_endless { @is_live = false }
+      break
+    }
+
+    @turn(the_loop.body, most_early_exits)
+    turns_left -= 1
+  }
+
+  @close_loop(the_loop.otherwise)
+}
+
+// Turns the effect of one turn into that of any number of turns, which may be none.
+fn Tracer.widen(edit self, mark: Mark, count: Value, spared: Set<Id>) {
+  writes = if @is_live { @memory.writes_since(mark) } else { Writes() }
+  @memory.undo(mark)
+  @is_live = true
+  for cell, after in writes {
+    is_new = cell.object >= mark.object_count
+    before = @memory.get(cell)
+    if is_new or spared.has(cell.object) or before == after {
+      @write(cell, after)
+      continue
+    }
+
+    var value = before.union(after).filter(atom => not values.is_plain(atom))
+    if cell.key is :others | :other_keys { value = present(value) }
+    plain = [before.filter(values.is_plain), after.filter(values.is_plain)]
+    if plain.any(part => not part.is_empty()) or first_stale(count) is not none {
+      value.add_all(@derive_call("loop", [count, plain[0], plain[1]]))
+    }
+
+    @write(cell, value)
+  }
+}
+
+// The given objects and the data that they hold, at any depth. Code and modules aren't data.
+pub fn Tracer.reachable(self, starts: [Id]) -> Set<Id> {
+  graph.reachable(starts, id => {
+    if not @memory.kind(id).is_data() { return [] }
+    @memory.keys(id).flat_map(key => values.objects(@memory.at(id, key)))
+  })
+}
+
+// A handler may start after any of the body's writes, or before them all.
+fn Tracer.run_try(
+  edit self,
+  body: [Statement],
+  handlers: [List<Statement>],
+  otherwise: [Statement],
+) {
+  mark = @memory.mark()
+  @attempts.push(Writes())
+  @run_all(body)
+  attempted = @attempts.pop() else panic("the attempt was just pushed")
+  @run_all(otherwise)
+
+  var exits = Exits { mark }
+  for handler in handlers {
+    if @is_live { exits.paths.push(@memory.writes_since(mark)) }
+    @memory.undo(mark)
+    @is_live = true
+    for cell, value in attempted {
+      if cell.object >= mark.object_count {
+        @write(cell, value)
+      } else {
+        @write(cell, values.either([@memory.get(cell), value]))
+      }
+    }
+
+    @run_all(handler)
+  }
+
+  @join(exits)
+}
