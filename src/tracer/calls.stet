@@ -3,31 +3,89 @@ part of tracer
 // How many calls of one function are followed inside each other.
 const deepest_recursion = 3
 
-data Arguments { positional: List<Value> = [], keywords: Map<Text, Value> = Map() }
+data Arguments {
+  positional: List<Value> = [],
+  keywords: Map<Text, Value> = Map(),
+  spread: Value = Value(),  // What a * or a ** passes to parameters that can't be told.
+}
 
-fn Arguments.all(self) -> List<Value> { @positional + @keywords.values() }
+fn Arguments.all(self) -> List<Value> {
+  var all = @positional + @keywords.values()
+  if not @spread.is_empty() { all.push(@spread) }
+  all
+}
+
+fn Arguments.after(self, receiver: Value) -> Arguments {
+  Arguments { ..self, positional: [receiver] + @positional }
+}
 
 fn Tracer.evaluate_arguments(edit self, arguments: [Argument]) -> Arguments {
   var result = Arguments {}
   for argument in arguments {
+    if argument.value is :starred(inner) {
+      items = @items_of(@evaluate(inner))
+      if items.shape is none {
+        result.positional.append(items.each)
+      } else {
+        result.spread.add_all(items.any())
+      }
+
+      continue
+    }
+
     value = @evaluate(argument.value)
-    if argument.label.is_empty() {
-      result.positional.push(value)
-    } else {
-      result.keywords[argument.label] = value
+    match argument.label {
+      "" => result.positional.push(value)
+      "**" => @spread_keywords(value, edit result)
+      else => result.keywords[argument.label] = value
     }
   }
 
   result
 }
 
+fn Tracer.spread_keywords(edit self, dictionary: Value, edit arguments: Arguments) {
+  for atom in dictionary {
+    :object(id) = atom else {
+      arguments.spread.add_all(@part_of(atom))
+      continue
+    }
+
+    for key in @memory.keys(id) {
+      value = present(@memory.at(id, key))
+      match key {
+        :item(:literal(:text(label))) =>
+          arguments.keywords.get_or_insert(label, Value()).add_all(value)
+        :others => arguments.spread.add_all(value)
+        else => {}
+      }
+    }
+  }
+}
+
 // As in Python, a function keeps its defaults, so every call that leaves one out shares it.
 fn Tracer.define(edit self, code: Code, operands: [Expression]) -> Value {
-  defaults = @evaluate_all(operands)
+  evaluated = @evaluate_all(operands)
+  if @function(code).role is :class_body { return @define_class(code, evaluated) }
+
   id = @allocate(:function(code), whole(0))
   @write(Cell { object: id, key: :parent }, just(:object(@here().frame)))
-  for at, default in defaults {
-    @write(Cell { object: id, key: :item(:literal(:whole(at))) }, default)
+  defaulted = @function(code).parameters.filter(parameter => parameter.default_span is not none)
+  var positional = List<Value>(), keywords = Map<Text, Value>()
+  for at, parameter in defaulted {
+    if parameter.passing is :positional {
+      positional.push(evaluated[at])
+    } else {
+      keywords[parameter.name] = evaluated[at]
+    }
+  }
+
+  if not positional.is_empty() {
+    @write(attribute(id, "__defaults__"), @new_tuple(positional))
+  }
+
+  if not keywords.is_empty() {
+    @write(attribute(id, "__kwdefaults__"), @new_dict(Arguments { keywords }))
   }
 
   just(:object(id))
@@ -48,12 +106,20 @@ fn Tracer.call(edit self, callee: Value, arguments: Arguments) -> Value {
 }
 
 fn Tracer.call_atom(edit self, callee: Atom, arguments: Arguments) -> Value {
-  if callee is :object(id) and @memory.kind(id) is :function(code) {
-    return @call_function(id, code, arguments)
-  }
-
-  if callee is :member(id, name) and @memory.kind(id) is :container(_) {
-    if @container_method(id, name, arguments) is some(result) { return result }
+  match callee {
+    :method(function, receiver) =>
+      return @call_atom(:object(function), arguments.after(just(:object(receiver))))
+    :object(id) => match @memory.kind(id) {
+      :function(code) => return @call_function(id, code, arguments)
+      :class(_) => return @construct(id, arguments)
+      :instance(_) => return @call(@object_attribute(id, "__call__"), arguments)
+      else => {}
+    }
+    :member(id, name) if @memory.kind(id) is :container(_) => {
+      if @container_method(id, name, arguments) is some(result) { return result }
+    }
+    :library("super") => return @super_of(arguments.at(0), arguments.at(1))
+    else => {}
   }
 
   @derive_call(@describe_atom(callee), arguments.all())
@@ -78,20 +144,42 @@ fn Tracer.call_function(edit self, id: Id, code: Code, arguments: Arguments) -> 
 fn Tracer.bind_parameters(edit self, id: Id, function: Function, frame: Id, arguments: Arguments) {
   var default_count = 0
   for at, parameter in function.parameters {
-    var value = copy arguments.keywords.get(parameter.name)
-    if parameter.passing is :positional and at < arguments.positional.size {
-      value = arguments.positional[at]
-    }
+    var value = arguments.keywords.get(parameter.name) else arguments.spread
+    has_default = parameter.default_span is not none
+    is_named = arguments.keywords.has(parameter.name)
+    match parameter.passing {
+      :positional => {
+        if at < arguments.positional.size {
+          value = arguments.positional[at]
+        } else if has_default and not is_named {
+          value.add_all(@get_item(@read(attribute(id, "__defaults__")), whole(default_count)))
+        }
 
-    if parameter.default_span is not none {
-      if value is none {
-        value = @read(Cell { object: id, key: :item(:literal(:whole(default_count))) })
+        if has_default { default_count += 1 }
       }
+      :keyword_only => if has_default and not is_named {
+        value.add_all(@get_item(@read(attribute(id, "__kwdefaults__")), text_value(parameter.name)))
+      }
+      :extra_positional => {
+        var items = Items { each: arguments.positional[min(at, arguments.positional.size)..] }
+        if not arguments.spread.is_empty() {
+          items = Items { each: items.each + [arguments.spread], shape: @derive_call("spread", []) }
+        }
 
-      default_count += 1
+        value = @new_container(:tuple, items)
+      }
+      :extra_keywords => {
+        keywords = arguments.keywords.filter(
+          (label, _) => function.parameters.all(each => each.name != label)
+        )
+        value = @new_dict(Arguments { keywords })
+      }
     }
 
-    @write(attribute(frame, parameter.name), value else just(:term(parameter.name)))
+    @write(
+      attribute(frame, parameter.name),
+      if value.is_empty() { @derive_call(parameter.name, []) } else { value },
+    )
   }
 }
 

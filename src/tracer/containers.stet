@@ -134,7 +134,16 @@ fn Tracer.items_of_atom(edit self, atom: Atom) -> Items {
     :literal(:text(text)) => Items { each: text.char_list().map(char => text_value("{char}")) }
     :object(id) if @is_keyed(id) => @keys_of(id)
     :object(id) if @memory.kind(id) is :container(_) => @contents(id)
-    else => Items { each: [@part_of(atom)], shape: @derive_call("size", [just(atom)]) }
+    else => {
+      if @call_special(atom, "__iter__", []) is some(iterator)
+          and @container_kind(iterator) is not none {
+        return @items_of(
+          iterator.filter(each => each is :object(id) and @memory.kind(id) is :container(_))
+        )
+      }
+
+      Items { each: [@part_of(atom)], shape: @derive_call("size", [just(atom)]) }
+    }
   }
 }
 
@@ -188,6 +197,7 @@ fn Tracer.get_item(edit self, owner: Value, index: Value) -> Value {
 }
 
 fn Tracer.item_of(edit self, owner: Atom, index: Value) -> Value {
+  if @call_special(owner, "__getitem__", [index]) is some(item) { return item }
   :object(id) = owner else {
     items = @items_of_atom(owner)
     if items.shape is none and only_whole(index) is some(at) and items.each.get(at) is some(char) {
@@ -215,6 +225,7 @@ fn Tracer.set_item(edit self, owner: Value, index: Value, value: Value) {
 }
 
 fn Tracer.set_item_of(edit self, owner: Atom, index: Value, value: Value) {
+  if @call_special(owner, "__setitem__", [index, value]) is not none { return }
   (:object(id) | :member(id, _)) = owner else return
   if @is_keyed(id) { return @set_entry(id, index, value) }
   if value.has(:absent) { return @remove_at(id, index) }

@@ -30,7 +30,7 @@ fn Tracer.evaluate(edit self, expression: Expression) -> Value {
     }
     :definition(index, operands) => @define(Code { source: @here().source, index }, operands)
     :imported(name) => @import_module(name)
-    else => just(:term("?"))
+    :enclosing(depth) => Set.of(@frames_at(depth).map(id => Atom.object(id)))
   }
 }
 
@@ -65,6 +65,9 @@ fn Tracer.truth_of(self, atom: Atom) -> Bool? {
     :object(id) => match @memory.kind(id) {
       :foreign => none
       :container(_) => (try @size_of(id)) > 0
+      :instance(class)
+        if ["__bool__", "__len__"].any(name => not @inherited(@lineage(class), name).is_empty()) =>
+          none
       else => true
     }
     else => none
@@ -83,7 +86,15 @@ fn Tracer.operate(edit self, operator: Str, operands: [Value]) -> Value {
         return truth_value(is_same == (operator is "is" | "=="))
       }
     }
-    [left, right] => if @combine(operator, left, right) is some(made) { return made }
+    [left, right] => {
+      if @combine(operator, left, right) is some(made) { return made }
+      if left.any(atom => @has_operator(atom, operator)) {
+        return @for_atoms(left, (edit tracer, atom) => {
+          tracer.call_operator(atom, "", operator, right)
+            else tracer.derive_call(operator, [just(atom), right])
+        })
+      }
+    }
     else => {}
   }
 
@@ -149,19 +160,17 @@ fn Tracer.get_attribute(edit self, owner: Value, name: Str) -> Value {
 fn Tracer.attribute_of(edit self, owner: Atom, name: Str) -> Value {
   match owner {
     :object(id) => @object_attribute(id, name)
+    :method(function, _) => @object_attribute(function, name)
+    :member(_, "[]") => just(owner)
+    :member(id, part) => @object_attribute(id, "{part}.{name}")
     :library(path) => just(:library("{path}.{name}"))
     else => @derive([just(owner)], texts => "{texts[0]}.{name}")
   }
 }
 
-fn Tracer.object_attribute(edit self, id: Id, name: Str) -> Value {
-  own = present(@read(attribute(id, name)))
-  if own.is_empty() { just(:member(id, name)) } else { own }
-}
-
 fn Tracer.set_attribute(edit self, owner: Value, name: Str, value: Value) {
   _ = @for_atoms(usable(owner), (edit tracer, atom) => {
-    if atom is :object(id) { tracer.write(attribute(id, name), value) }
+    tracer.set_attribute_of(atom, name, value)
     Value()
   })
 }

@@ -71,7 +71,8 @@ fn Tracer.updated(edit self, before: Value, operator: Str, amount: Value) -> Val
   if values.objects(before).is_empty() { return @operate(operator, [before, amount]) }
   @for_atoms(before, (edit tracer, atom) => {
     if tracer.update_in_place(atom, operator, amount) { return just(atom) }
-    tracer.operate(operator, [just(atom), amount])
+    tracer.call_operator(atom, "i", operator, amount)
+      else tracer.operate(operator, [just(atom), amount])
   })
 }
 

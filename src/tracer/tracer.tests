@@ -86,3 +86,44 @@ test "a handler may start anywhere in its try" {
   expect x_after("try: x = 1 + 1\nexcept OSError: x = 3\nfinally: y = 0") == "2 or 3"
   expect x_after("match key:\n  case 1: x = 1\n  case _: x = 2") == "1 or 2"
 }
+
+test "a default argument is shared between calls" {
+  expect x_after("def f(n, seen=[]):\n  seen.append(n)\n  return seen\nf(1)\nx = f(2)") == "[1, 2]"
+  expect x_after("def f(*, seen=[]): seen.append(1)\nf()\nx = f.__kwdefaults__") == `{"seen": [1]}`
+  expect x_after("""
+    def twice(f):
+        def wrapper(*args, **named): return 2 * f(*args, **named)
+        return wrapper
+    @twice
+    def add(a, b): return a + b
+    x = add(1, b=2)
+    """)
+    == "6"
+}
+
+test "classes, their instances and what they inherit" {
+  expect x_after("""
+    class Actor:
+        count = 0
+        everyone = []
+        def __init__(self, hp):
+            Actor.count += 1
+            self.everyone.append(hp)
+            self.hp = hp
+        @property
+        def hp(self): return self.__hp
+        @hp.setter
+        def hp(self, value): self.__hp = value * 10
+        @classmethod
+        def total(cls): return cls.count
+    class Bat(Actor):
+        def __init__(self): super().__init__(2)
+        def __add__(self, n): return n + 1
+    bat = Bat()
+    Actor(3)
+    bat.count += 5
+    x = bat.hp, bat.total(), bat.count, Bat.everyone, bat + 1
+    """)
+    == "(20, 2, 7, [2, 3], 2)"
+  expect x_after("import enum\nclass S(enum.Enum):\n  A = enum.auto()\nx = S.A") == "S.A"
+}
