@@ -115,14 +115,13 @@ fn Tracer.call_atom(edit self, callee: Atom, arguments: Arguments) -> Value {
       :instance(_) => return @call(@object_attribute(id, "__call__"), arguments)
       else => {}
     }
-    :member(id, name) if @memory.kind(id) is :container(_) => {
-      if @container_method(id, name, arguments) is some(result) { return result }
-    }
-    :library("super") => return @super_of(arguments.at(0), arguments.at(1))
+    :member(id, name) => return @call_member(id, name, arguments)
+    :library(path) => return @call_library(path, arguments)
+    :stale(_) => return just(callee)
     else => {}
   }
 
-  @derive_call(@describe_atom(callee), arguments.all())
+  @new_foreign(@derive_call(@describe_atom(callee), arguments.all()), arguments)
 }
 
 fn Tracer.call_function(edit self, id: Id, code: Code, arguments: Arguments) -> Value {

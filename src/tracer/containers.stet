@@ -198,6 +198,7 @@ fn Tracer.get_item(edit self, owner: Value, index: Value) -> Value {
 
 fn Tracer.item_of(edit self, owner: Atom, index: Value) -> Value {
   if @call_special(owner, "__getitem__", [index]) is some(item) { return item }
+  if owner is :member(id, "__dict__") { return @get_named(just(:object(id)), index) }
   :object(id) = owner else {
     items = @items_of_atom(owner)
     if items.shape is none and only_whole(index) is some(at) and items.each.get(at) is some(char) {
@@ -208,6 +209,11 @@ fn Tracer.item_of(edit self, owner: Atom, index: Value) -> Value {
   }
 
   if @memory.kind(id) is not :container(_) { return @picked(@items_of_atom(owner), index) }
+  @supply_default(id, index)
+  @entry(id, index)
+}
+
+fn Tracer.entry(edit self, id: Id, index: Value) -> Value {
   cell = @exact_cell(id, index) else return @picked(@contents(id), index)
   present(@read(cell).union(@memory.at(id, :others)))
 }
@@ -226,12 +232,14 @@ fn Tracer.set_item(edit self, owner: Value, index: Value, value: Value) {
 
 fn Tracer.set_item_of(edit self, owner: Atom, index: Value, value: Value) {
   if @call_special(owner, "__setitem__", [index, value]) is not none { return }
+  if owner is :member(id, "__dict__") { return @set_named(just(:object(id)), index, value) }
   (:object(id) | :member(id, _)) = owner else return
   if @is_keyed(id) { return @set_entry(id, index, value) }
   if value.has(:absent) { return @remove_at(id, index) }
   if @exact_cell(id, index) is some(cell) { return @write(cell, value) }
   @write_any_item(id, index, value)
   if @exact_size(id) is none { @write_maybe(Cell { object: id, key: :others }, value) }
+  if @memory.kind(id) is not :container(_) { @reshape(id, "set", [index]) }
 }
 
 fn Tracer.write_any_item(edit self, id: Id, index: Value, value: Value) {

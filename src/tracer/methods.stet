@@ -59,7 +59,7 @@ fn Tracer.keyed_method(edit self, id: Id, name: Str, arguments: Arguments) -> Va
     "items" => return @new_container(:list, @zip([@keys_of(id), @contents(id)]))
     "get" | "pop" | "setdefault" => {
       fallback = arguments.positional.get(1) else none_value()
-      found = @item_of(:object(id), first)
+      found = @entry(id, first)
       is_there = @exact_cell(id, first) is some(cell) and not @memory.get(cell).has(:absent)
       result = if is_there { found } else { found.union(fallback) }
       if name == "pop" { @set_entry(id, first, just(:absent)) }

@@ -1,6 +1,6 @@
 // Follows a game's code without running it. Constants are worked out exactly, what a library
 // returns is known by how it was made, and a branch that can't be decided is followed both ways.
-part calls, classes, containers, expressions, loops, methods, statements
+part calls, classes, containers, expressions, library, loops, methods, statements
 
 import graph
 import /src/game { Game }

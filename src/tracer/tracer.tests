@@ -127,3 +127,25 @@ test "classes, their instances and what they inherit" {
     == "(20, 2, 7, [2, 3], 2)"
   expect x_after("import enum\nclass S(enum.Enum):\n  A = enum.auto()\nx = S.A") == "S.A"
 }
+
+test "Python's built-in functions" {
+  expect x_after("x = [(i, c) for i, c in enumerate('ab', 1)]") == `[(1, "a"), (2, "b")]`
+  expect x_after("x = list(range(10, 0, -4)), len(range(3, 3)), max(1, 2)") == "([10, 6, 2], 0, 2)"
+  expect x_after("x = dict(zip('ab', reversed([1, 2])), c=3)") == `{"a": 2, "b": 1, "c": 3}`
+  expect x_after("x = len(range(10 ** 9))") == "size(range(1000000000))"
+  expect x_after("x = 1\nglobals()['x'] = 2") == "2"
+  expect x_after("class A: n = 1\nsetattr(A, 'n', 2)\nx = getattr(A(), 'n')") == "2"
+  expect x_after("import sys\nx = 1\nif unknown:\n  x = 2\n  sys.exit()") == "1"
+}
+
+test "a shallow copy shares what a deep copy doesn't" {
+  expect x_after("import copy\nx = [[1]]\ncopy.copy(x)[0].append(2)") == "[[1, 2]]"
+  expect x_after("import copy\nx = [[1]]\ncopy.deepcopy(x)[0].append(2)") == "[[1]]"
+  expect x_after("x = [[1]]\nlist(x)[0].append(2)") == "[[1, 2]]"
+}
+
+test "what a library returns is known by how it was made" {
+  expect x_after("import random\nx = random.randint(1, 2 * 3)") == "random.randint(1, 6)"
+  expect x_after("from pygame import Surface\nx = Surface((8, 8))") == "pygame.Surface((8, 8))"
+  expect x_after("import collections as c\nx = c.defaultdict(list)\nx[1].append(2)") == "\{1: [2]}"
+}

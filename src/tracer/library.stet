@@ -1,0 +1,302 @@
+// What's known about Python's library. Any other call is taken to leave its arguments alone, and to
+// return a new object that may hold their items.
+part of tracer
+
+// These return numbers, strings and other values that can't be changed.
+const scalar_functions = words("""
+  abs all any bool chr divmod float format hasattr hash id input int isinstance len ord pow print
+  repr round str sum randint randrange random uniform gauss time monotonic perf_counter get_ticks
+  """)
+
+// These return some of the items of their last positional argument, or of their first.
+const selecting_functions = words("sorted filter")
+const sampling_functions = words("sample choices")
+
+// These change their first argument, and may add their second to it.
+const changing_functions =
+  words("shuffle heappush heappop heapify heapreplace insort insort_left insort_right")
+
+// Methods with these names change an object, whichever library made it.
+const changing_methods = words("""
+  append appendleft extend insert pop popleft popitem remove sort reverse add discard setdefault put
+  put_nowait get_nowait
+  """)
+
+fn words(text: Str) -> Set<Text> { Set.of(text.words().map(word => copy word)) }
+
+fn last_part(dotted: Str) -> Str { dotted.cut_last('.').1 else dotted }
+
+fn Tracer.call_library(edit self, path: Str, arguments: Arguments) -> Value {
+  if @call_builtin(path, arguments) is some(result) { return result }
+  name = last_part(path)
+  first = arguments.at(0)
+  if @fold(path, arguments.all()) is some(folded) { return folded }
+  if scalar_functions.has(name) or path.starts_with("math.") {
+    return @derive_call(path, arguments.all())
+  }
+
+  if selecting_functions.has(path) {
+    return @selection(path, if path == "filter" { arguments.at(1) } else { first }, arguments)
+  }
+
+  if sampling_functions.has(name) { return @selection(path, first, arguments) }
+  if changing_functions.has(name) { return @change(first, name, arguments.at(1)) }
+  match name {
+    "deepcopy" => {
+      var copies = Map<Id, Id>()
+      @deep_copy(first, edit copies)
+    }
+    "copy" => @for_atoms(first, (edit tracer, atom) => {
+      if atom is :object(id) and tracer.memory.kind(id).is_data() {
+        tracer.shallow_copy(id)
+      } else {
+        just(atom)
+      }
+    })
+    "choice" => @picked(@items_of(first), @derive_call(path, [first]))
+    "deque" => @new_container(:list, @items_of_first(arguments))
+    "OrderedDict" => @new_dict(arguments)
+    "defaultdict" => @new_default_dict(first, Arguments {
+      ..arguments,
+      positional: arguments.positional.last_items(max(arguments.positional.size - 1, 0)),
+    })
+    "Counter" if first.is_empty() => @new_default_dict(just(:library("int")), arguments)
+    "exit" | "_exit" | "execv" | "execl" => @exit()
+    else => @new_foreign(@derive_call(path, arguments.all()), arguments)
+  }
+}
+
+// Returns none if the function isn't one of Python's built-in ones that need special care.
+fn Tracer.call_builtin(edit self, name: Str, arguments: Arguments) -> Value? {
+  first = arguments.at(0)
+  second = arguments.at(1)
+  match name {
+    "list" | "iter" => @new_container(:list, @items_of_first(arguments))
+    "tuple" => @new_container(:tuple, @items_of_first(arguments))
+    "set" | "frozenset" => @new_container(:set, @items_of_first(arguments))
+    "dict" => @new_dict(arguments)
+    "dict.fromkeys" => {
+      id = @allocate(:container(:dict), whole(0))
+      keys = @items_of(first)
+      for key in keys.each {
+        @set_entry(id, key, if second.is_empty() { none_value() } else { copy second })
+      }
+
+      if keys.shape is some(shape) { @reshape(id, name, [shape]) }
+      just(:object(id))
+    }
+    "range" => @new_container(:list, @range(arguments.positional))
+    "reversed" => {
+      items = @items_of(first)
+      @new_container(:list, Items { each: items.each.reversed(), shape: items.shape })
+    }
+    "enumerate" => {
+      items = @items_of(first)
+      start = arguments.keywords.get("start") else arguments.positional.get(1) else whole(0)
+      end = @operate("+", [start, items.shape else whole(items.each.size)])
+      @new_container(:list, @zip([@range([start, end]), items]))
+    }
+    "zip" => {
+      var columns = List<Items>()
+      for column in arguments.positional { columns.push(@items_of(column)) }
+      @new_container(:list, @zip(columns))
+    }
+    "map" => {
+      items = @items_of(second)
+      var each = List<Value>()
+      for item in items.each { each.push(@call(first, Arguments { positional: [item] })) }
+      @new_container(:list, Items { each, shape: items.shape })
+    }
+    "len" if @container_kind(first) is not none => {
+      items = @items_of(first)
+      items.shape else whole(items.each.size)
+    }
+    "min" | "max" if arguments.positional.size == 1 =>
+      @picked(@items_of(first), @derive_call(name, [first]))
+    "min" | "max" => @fold(name, arguments.all()) else @derive_call(name, arguments.all())
+    "next" => @change(first, name, Value()).union(second)
+    "int" if first.is_empty() => whole(0)
+    "super" => @super_of(first, second)
+    "type" if only_object(first) is some(id) and @memory.kind(id) is :instance(class) =>
+      just(:object(class))
+    "type" => @get_attribute(first, "__class__")
+    "getattr" => @get_named(first, second).union(arguments.at(2))
+    "setattr" => {
+      @set_named(first, second, arguments.at(2))
+      none_value()
+    }
+    "vars" if not first.is_empty() => @get_attribute(first, "__dict__")
+    "globals" => just(:member(@here().module, "__dict__"))
+    "quit" => @exit()
+    else => none
+  }
+}
+
+fn Tracer.exit(edit self) -> Value {
+  @is_live = false
+  Value()
+}
+
+fn Tracer.items_of_first(edit self, arguments: Arguments) -> Items {
+  if arguments.positional.is_empty() { Items { each: [] } } else { @items_of(arguments.at(0)) }
+}
+
+fn Tracer.range(self, bounds: [Value]) -> Items {
+  unknown = Items {
+    each: [@derive_call("item of range", bounds)],
+    shape: @derive_call("range", bounds),
+  }
+
+  (start, end, step) = match bounds.map(only_whole) {
+    [some(end)] => (0, end, 1)
+    [some(start), some(end)] => (start, end, 1)
+    [some(start), some(end), some(step)] if step != 0 => (start, end, step)
+    else => return unknown
+  }
+
+  distance = i128(end) - i128(start)
+  count = (distance + i128(step) - i128(step.sign())) / i128(step)
+  if count > longest_exact_list { return unknown }
+  Items {
+    each: List.filled_by(Int(max(count, 0)), at => whole(Int(i128(start) + i128(at) * i128(step)))),
+  }
+}
+
+fn Tracer.selection(edit self, name: Str, source: Value, arguments: Arguments) -> Value {
+  each = @items_of(source).each
+  @new_container(:list, Items { each, shape: @derive_call(name, arguments.all()) })
+}
+
+// Changes the objects in some way that's only known by its name. Returns one of their items.
+fn Tracer.change(edit self, target: Value, how: Str, added: Value) -> Value {
+  taken = @picked(@items_of(target), text_value(how))
+  _ = @for_atoms(target, (edit tracer, atom) => {
+    (:object(id) | :member(id, _)) = atom else return Value()
+    if not tracer.memory.kind(id).is_data() { return Value() }
+    if not added.is_empty() { tracer.write_maybe(Cell { object: id, key: :others }, added) }
+    tracer.reshape(id, how, [])
+    Value()
+  })
+
+  taken
+}
+
+fn Tracer.new_foreign(edit self, shape: Value, arguments: Arguments) -> Value {
+  id = @allocate(:foreign, shape)
+  for source in values.objects(values.either(arguments.all())) {
+    if @memory.kind(source) is not :container(_) { continue }
+    held = @contents(source).any().filter(atom => atom is :object(_))
+    if not held.is_empty() { @write_maybe(Cell { object: id, key: :others }, held) }
+  }
+
+  just(:object(id))
+}
+
+fn Tracer.call_member(edit self, id: Id, name: Str, arguments: Arguments) -> Value {
+  if @memory.kind(id) is :container(_) and @container_method(id, name, arguments) is some(result) {
+    return result
+  }
+
+  if name == "__dict__.update" {
+    entries = only_object(@new_dict(arguments)) else panic("a new dictionary is one object")
+    for key in @memory.keys(entries) {
+      if key is :item(label) {
+        @set_named(just(:object(id)), just(label), @memory.at(entries, key))
+      }
+    }
+
+    return none_value()
+  }
+
+  method = last_part(name)
+  owner = just(:object(id))
+  is_changing = changing_methods.has(method)
+    or method.ends_with("_ip")
+    or (method == "update" and not arguments.all().is_empty() and @memory.kind(id) is :foreign)
+  if is_changing {
+    return @change(owner, method, values.either(arguments.all()))
+  }
+
+  match method {
+    "copy" if @memory.kind(id) is :foreign => @shallow_copy(id)
+    "get" | "values" | "items" | "__enter__" => @part_of(:object(id))
+    else => @new_foreign(
+      @derive_call(
+        @describe_atom(:member(id, name)),
+        [@memory.get(shape_of(id))] + arguments.all(),
+      ),
+      arguments,
+    )
+  }
+}
+
+fn Tracer.new_default_dict(edit self, factory: Value, arguments: Arguments) -> Value {
+  dictionary = @new_dict(arguments)
+  for id in values.objects(dictionary) { @write(attribute(id, "default_factory"), factory) }
+  dictionary
+}
+
+// Gives a defaultdict an entry for the key, unless it's sure to have one.
+fn Tracer.supply_default(edit self, id: Id, key: Value) {
+  factory = usable(@memory.get(attribute(id, "default_factory")))
+  if factory.is_empty() { return }
+  _ = @keyed_method(id, "setdefault", Arguments { positional: [key, @call(factory, Arguments {})] })
+}
+
+// `copies` has the copy of each object that has been reached so far.
+fn Tracer.deep_copy(edit self, value: Value, edit copies: Map<Id, Id>) -> Value {
+  var result = Value()
+  for atom in value {
+    :object(id) = atom else {
+      result.add_all(
+        if atom is :member(_, _) { @derive_call("copy", [just(atom)]) } else { just(atom) }
+      )
+      continue
+    }
+
+    if @memory.kind(id).is_data() and not copies.has(id) {
+      twin = @allocate(@memory.kind(id), @memory.get(shape_of(id)))
+      copies[id] = twin
+      for key in @memory.keys(id) {
+        @write(Cell { object: twin, key }, @deep_copy(@memory.at(id, key), edit copies))
+      }
+    }
+
+    result.put(:object(copies.get(id) else id))
+  }
+
+  result
+}
+
+// The attributes that a computed name may stand for.
+fn Tracer.named(self, owner: Value, name: Value) -> List<Text> {
+  known = name.filter_map(atom => if atom is :literal(:text(text)) { copy text } else { none })
+  if known.size == name.size { return known }
+  var holders = values.objects(owner)
+  for id in copy holders {
+    if @memory.kind(id) is :instance(class) { holders.append(@lineage(class)) }
+  }
+
+  all = holders
+    .flat_map(id => @memory.keys(id))
+    .filter_map(key => if key is :attribute(text) and not text.starts_with("__") {
+      copy text
+    } else {
+      none
+    })
+
+  Set.of(known + all).into_list()
+}
+
+fn Tracer.get_named(edit self, owner: Value, name: Value) -> Value {
+  names = @named(owner, name)
+  @fork(names.size, (edit tracer, at) => tracer.get_attribute(owner, names[at]))
+}
+
+fn Tracer.set_named(edit self, owner: Value, name: Value, value: Value) {
+  names = @named(owner, name)
+  _ = @fork(names.size, (edit tracer, at) => {
+    tracer.set_attribute(owner, names[at], value)
+    Value()
+  })
+}
