@@ -134,10 +134,18 @@ fn Tracer.call_function(edit self, id: Id, code: Code, arguments: Arguments) -> 
   syntax = @syntax(code.source)
   function = syntax.functions[code.index]
   @bind_parameters(id, function, frame, arguments)
-  @run_body(
-    Activation { source: code.source, module: code.source, frame, code, returns: @exits() },
-    function.body,
-  )
+  activation = Activation {
+    source: code.source,
+    module: code.source,
+    frame,
+    code,
+    returns: @exits(),
+  }
+
+  is_play = @entries.plays.has(code)
+  if is_play or code == @entries.restart { @note_arguments(code, frame) }
+  if is_play { @reach_play(activation, function.body) }
+  @run_body(activation, function.body)
 }
 
 fn Tracer.bind_parameters(edit self, id: Id, function: Function, frame: Id, arguments: Arguments) {

@@ -28,6 +28,12 @@ fn last_part(dotted: Str) -> Str { dotted.cut_last('.').1 else dotted }
 
 fn Tracer.call_library(edit self, path: Str, arguments: Arguments) -> Value {
   if @call_builtin(path, arguments) is some(result) { return result }
+
+  // Nobody has pressed anything before the game starts.
+  if @is_seeking and path.ends_with("event.get") {
+    return @new_container(:list, Items { each: [] })
+  }
+
   name = last_part(path)
   first = arguments.at(0)
   if @fold(path, arguments.all()) is some(folded) { return folded }

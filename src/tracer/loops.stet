@@ -56,6 +56,11 @@ fn Tracer.turn(edit self, body: [Statement], turn_count: Int) {
 
 fn Tracer.run_for(edit self, target: Expression, source: Expression, the_loop: Loop) {
   items = @items_of(@evaluate(source))
+  if @here().is_main_loop and items.shape is not none {
+    @assign(target, items.any())
+    return @seek_play(the_loop.body)
+  }
+
   @open_loop()
   count = items.each.size
   var done = 0
@@ -103,6 +108,8 @@ fn Tracer.run_uncounted(edit self, target: Expression, items: Items, body: [Stat
 }
 
 fn Tracer.run_while(edit self, test: Expression, the_loop: Loop) {
+  if @here().is_main_loop or not @is_seeking { @seek_play(the_loop.body) }
+  if @here().is_main_loop { return }
   @open_loop()
   is_endless = test is :literal(literal) and literals.truth(literal) == true
   most_exits = @early_exit_count() + most_early_exits

@@ -77,6 +77,7 @@ fn Tracer.updated(edit self, before: Value, operator: Str, amount: Value) -> Val
 }
 
 fn Tracer.run_branch(edit self, test: Expression, if_true: [Statement], if_false: [Statement]) {
+  if @here().is_main_loop { return @seek_in_branch(test, if_true, if_false) }
   _ = @choose(@decide(test), (edit tracer, is_true) => {
     tracer.run_all(if is_true { if_true } else { if_false })
     Value()

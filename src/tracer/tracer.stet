@@ -1,8 +1,9 @@
 // Follows a game's code without running it. Constants are worked out exactly, what a library
 // returns is known by how it was made, and a branch that can't be decided is followed both ways.
-part calls, classes, containers, expressions, library, loops, methods, statements
+part calls, classes, containers, expressions, library, loops, methods, startup, statements
 
 import graph
+import /src/entries { Entries }
 import /src/game { Game }
 import /src/literals
 import /src/memory { Cell, Code, Key, Kind, Mark, Memory, Writes, attribute }
@@ -19,10 +20,13 @@ const deepest_description = 3
 
 pub type Tracer {
   pub readonly game: Game,
+  pub readonly entries: Entries,
   pub readonly memory: Memory,  // Each module's id is its source's position in the game.
   is_live: Bool = true,         // False on a path that has returned, raised or exited.
   stack: List<Activation> = [],
   turn_budget: Int = most_turns,
+  is_seeking: Bool = false,  // True while a loop is searched for the call of play.
+  seen_arguments: Map<Code, Map<Text, Value>> = Map(),  // Of play and of the restart.
   attempts: List<Writes> = [],  // For each open `try`, all that its body has written.
 }
 
@@ -35,18 +39,17 @@ type Activation {
   returns: Exits,
   result: Value = Value(),
   loops: List<OpenLoop> = [],
+  is_main_loop: Bool = false,
 }
 
 // The paths that have jumped to one spot, such as the end of a call.
 type Exits { mark: Mark, paths: List<Writes> = [] }
 
-pub fn Tracer.new(take game: Game) -> Tracer {
+pub fn Tracer.new(take game: Game, take entries: Entries) -> Tracer {
   var memory = Memory.new()
   for source in 0..game.sources.size { _ = memory.allocate(:module(source), whole(0)) }
-  Tracer { game, memory }
+  Tracer { game, entries, memory }
 }
-
-pub fn Tracer.start_up(edit self) { @run_module(0) }
 
 fn Tracer.here(self) -> edit Activation { @stack.last() else panic("code only runs in a call") }
 

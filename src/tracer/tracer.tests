@@ -1,9 +1,16 @@
+import /src/entries
 import /src/samples { game_of }
+
+fn started(source: Str) -> Tracer {
+  game = game_of(source)
+  var tracer = Tracer.new(game, entries.find(game, ["play"], "restart"))
+  tracer.start_up()
+  tracer
+}
 
 // Starts the game, and describes its global `x`.
 fn x_after(source: Str) -> Text {
-  var tracer = Tracer.new(game_of(source))
-  tracer.start_up()
+  tracer = started("def play(): pass\ndef restart(): pass\n{source}")
   tracer.describe(tracer.memory.get(attribute(0, "x")))
 }
 
@@ -148,4 +155,38 @@ test "what a library returns is known by how it was made" {
   expect x_after("import random\nx = random.randint(1, 2 * 3)") == "random.randint(1, 6)"
   expect x_after("from pygame import Surface\nx = Surface((8, 8))") == "pygame.Surface((8, 8))"
   expect x_after("import collections as c\nx = c.defaultdict(list)\nx[1].append(2)") == "\{1: [2]}"
+}
+
+test "the start is the state that play first sees" {
+  expect x_after("x = 1\ndef main():\n  global x\n  x = 2\n  play()\n  x = 3\nmain()") == "2"
+  expect x_after("""
+    x = None
+    def restart():
+        global x
+        x = 1
+    def play():
+        global x
+        restart()
+        while True: x = 2
+    play()
+    """)
+    == "1"
+}
+
+test "a main loop is taken to reach play with nothing pressed" {
+  expect x_after("""
+    import pygame
+    x = [1]
+    def poll():
+        for event in pygame.event.get(): x.append(2)
+    while True:
+        x.append(3)
+        poll()
+        for key in keys(): x.append(4)
+        if pressed(): x.append(5)
+        play()
+    """)
+    == "[1, 3]"
+  expect x_after("x = 'menu'\nwhile True:\n  if x == 'menu': menu()\n  elif x == 'game': play()")
+    == `"game"`
 }
