@@ -102,6 +102,7 @@ fn Tracer.is_game_code(self, atom: Atom) -> Bool {
 }
 
 fn Tracer.call(edit self, callee: Value, arguments: Arguments) -> Value {
+  if @is_playing() { return @call_all(callee, arguments) }
   @for_atoms(callee, (edit tracer, atom) => tracer.call_atom(atom, arguments))
 }
 
@@ -125,6 +126,7 @@ fn Tracer.call_atom(edit self, callee: Atom, arguments: Arguments) -> Value {
 }
 
 fn Tracer.call_function(edit self, id: Id, code: Code, arguments: Arguments) -> Value {
+  if @is_playing() { return @call_in_play(id, code, arguments) }
   if @stack.count(activation => activation.code == code) >= deepest_recursion {
     return @derive_call(@function(code).name, arguments.all())
   }

@@ -39,7 +39,13 @@ fn Tracer.exact_size(self, id: Id) -> Int? {
 }
 
 fn Tracer.new_container(edit self, container: Container, items: Items) -> Value {
-  id = @allocate(:container(container), whole(0))
+  size = if container is :list | :tuple {
+    items.shape else whole(items.each.size)
+  } else {
+    whole(0)
+  }
+
+  id = @allocate(:container(container), size)
   @fill(id, items)
   just(:object(id))
 }
@@ -56,7 +62,13 @@ fn Tracer.fill(edit self, id: Id, items: Items) {
     return
   }
 
-  for at, item in items.each { @write(Cell { object: id, key: index_key(at) }, item) }
+  // In play, a list may be made from its own items again and again, and mustn't grow each time.
+  if @is_playing() and items.shape is not none {
+    @write(Cell { object: id, key: :others }, items.any())
+  } else {
+    for at, item in items.each { @write(Cell { object: id, key: index_key(at) }, item) }
+  }
+
   @write(shape_of(id), items.shape else whole(items.each.size))
 }
 

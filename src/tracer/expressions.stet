@@ -1,37 +1,63 @@
 part of tracer
 
+// Keeps a loop such as `node = node.parent` from making new names without end.
+const longest_dotted_name = 5
+
 fn Tracer.evaluate(edit self, expression: Expression) -> Value {
   match expression {
     :literal(literal) => just(:literal(literal))
     :variable(name) => @read_variable(name)
     :attribute(owner, name) => @get_attribute(@evaluate(owner), name)
-    :item(_, owner, index) => {
-      container = @evaluate(owner)
-      if index is :slice(bounds) {
-        @get_slice(container, @evaluate_all(bounds))
-      } else {
-        @get_item(container, @evaluate(index))
-      }
-    }
+    :item(site, owner, index) => @evaluate_item(site, @evaluate(owner), index)
     :slice(bounds) => @derive_call("slice", @evaluate_all(bounds))
-    :display(_, container, elements) => @new_container(container, @evaluate_items(elements))
-    :starred(inner) => @items_of(@evaluate(inner)).any()
-    :call(_, callee, arguments) => {
-      function = @evaluate(callee)
-      @call(function, @evaluate_arguments(arguments))
+    :display(site, container, elements) => {
+      items = @evaluate_items(elements)
+      @site = site
+      @new_container(container, items)
     }
-    :operation(_, operator, operands) => @operate(operator, @evaluate_all(operands))
+    :starred(inner) => @items_of(@evaluate(inner)).any()
+    :call(site, callee, arguments) => {
+      function = @evaluate_callee(callee)
+      evaluated = @evaluate_arguments(arguments)
+      @site = site
+      @call(function, evaluated)
+    }
+    :operation(site, operator, operands) => {
+      evaluated = @evaluate_all(operands)
+      @site = site
+      @operate(operator, evaluated)
+    }
     :choice(test, if_true, if_false) => @choose(@decide(test), (edit tracer, is_true) => {
       if is_true { tracer.evaluate(if_true) } else { tracer.evaluate(if_false) }
     })
     :block(statements, result) => {
+      was_in_expression = replace(edit @here().is_in_expression, true)
       @run_all(statements)
+      @here().is_in_expression = was_in_expression
       @evaluate(result)
     }
     :definition(index, operands) => @define(Code { source: @here().source, index }, operands)
     :imported(name) => @import_module(name)
     :enclosing(depth) => Set.of(@frames_at(depth).map(id => Atom.object(id)))
   }
+}
+
+fn Tracer.evaluate_item(edit self, site: Site, owner: Value, index: Expression) -> Value {
+  :slice(bounds) = index else {
+    key = @evaluate(index)
+    @site = site
+    return @get_item(owner, key)
+  }
+
+  evaluated = @evaluate_all(bounds)
+  @site = site
+  @get_slice(owner, evaluated)
+}
+
+fn Tracer.evaluate_callee(edit self, callee: Expression) -> Value {
+  :attribute(receiver, name) = callee else return @evaluate(callee)
+  owner = @evaluate(receiver)
+  @get_attribute(owner, name).union(@guess_methods(owner, name))
 }
 
 fn Tracer.evaluate_all(edit self, expressions: [Expression]) -> List<Value> {
@@ -41,7 +67,10 @@ fn Tracer.evaluate_all(edit self, expressions: [Expression]) -> List<Value> {
 }
 
 // Returns none if the test may go either way.
-fn Tracer.decide(edit self, test: Expression) -> Bool? { @truth(@evaluate(test)) }
+fn Tracer.decide(edit self, test: Expression) -> Bool? {
+  answer = @truth(@evaluate(test))
+  if @is_playing() { none } else { answer }
+}
 
 fn Tracer.choose<E>(
   edit self,
@@ -138,6 +167,7 @@ fn Tracer.holders(self, name: Name) -> List<Id> {
 }
 
 fn Tracer.read_variable(edit self, name: Name) -> Value {
+  if name.scope == :local(0) and @here().recent.get(name.id) is some(latest) { return latest }
   var value = Value()
   holders = @holders(name)
   for holder in holders { value.add_all(present(@read(attribute(holder, name.id)))) }
@@ -151,6 +181,16 @@ fn Tracer.read_variable(edit self, name: Name) -> Value {
 
 fn Tracer.write_variable(edit self, name: Name, value: Value) {
   for holder in @holders(name) { @write(attribute(holder, name.id), value) }
+  if not @is_playing() { return }
+  match name.scope {
+    :local(0) => if not @here().is_in_expression {
+      @here().recent[name.id] = present(value)
+    } else {
+      @forget([name.id])
+    }
+    :local(_) => for edit activation in @stack { activation.recent.swap_remove(name.id) }
+    :module => {}
+  }
 }
 
 fn Tracer.get_attribute(edit self, owner: Value, name: Str) -> Value {
@@ -162,6 +202,7 @@ fn Tracer.attribute_of(edit self, owner: Atom, name: Str) -> Value {
     :object(id) => @object_attribute(id, name)
     :method(function, _) => @object_attribute(function, name)
     :member(_, "[]") => just(owner)
+    :member(_, path) | :library(path) if path.count(".") >= longest_dotted_name => just(owner)
     :member(id, part) => @object_attribute(id, "{part}.{name}")
     :library(path) => just(:library("{path}.{name}"))
     else => @derive([just(owner)], texts => "{texts[0]}.{name}")

@@ -139,7 +139,7 @@ fn Tracer.call_builtin(edit self, name: Str, arguments: Arguments) -> Value? {
 }
 
 fn Tracer.exit(edit self) -> Value {
-  @is_live = false
+  if not @is_playing() { @is_live = false }
   Value()
 }
 

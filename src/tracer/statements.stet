@@ -3,7 +3,10 @@ part of tracer
 fn Tracer.run_all(edit self, statements: [Statement]) {
   for statement in statements {
     if not @is_live { return }
-    @run(statement)
+    outer = @here().span
+    if not @here().is_in_expression { @here().span = statement.span }
+    if not (@is_playing() and @run_in_play(statement)) { @run(statement) }
+    @here().span = outer
   }
 }
 
@@ -14,7 +17,7 @@ fn Tracer.run(edit self, statement: Statement) {
       value = @evaluate(expression)
       for target in targets { @assign(target, value) }
     }
-    :update(_, target, operator, operand) => @update(target, operator, operand)
+    :update(site, target, operator, operand) => @update(site, target, operator, operand)
     :delete(target) => @assign(target, just(:absent))
     :branch(test, if_true, if_false) => @run_branch(test, if_true, if_false)
     :give_back(expression) => @give_back(@evaluate(expression))
@@ -50,9 +53,10 @@ fn Tracer.assign(edit self, target: Expression, value: Value) {
 }
 
 // Follows `target += operand` and its like.
-fn Tracer.update(edit self, target: Expression, operator: Str, operand: Expression) {
+fn Tracer.update(edit self, site: Site, target: Expression, operator: Str, operand: Expression) {
   before = @evaluate(target)
   amount = @evaluate(operand)
+  @site = site
   after = @updated(before, operator, amount)
 
   :item(_, owner, index) = target else return @assign(target, after)

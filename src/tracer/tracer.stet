@@ -1,6 +1,6 @@
 // Follows a game's code without running it. Constants are worked out exactly, what a library
 // returns is known by how it was made, and a branch that can't be decided is followed both ways.
-part calls, classes, containers, expressions, library, loops, methods, startup, statements
+part calls, classes, containers, expressions, library, loops, methods, play, startup, statements
 
 import graph
 import /src/entries { Entries }
@@ -8,7 +8,7 @@ import /src/game { Game }
 import /src/literals
 import /src/memory { Cell, Code, Key, Kind, Mark, Memory, Writes, attribute }
 import /src/python {
-  Argument, Container, Expression, Function, Loop, Module, Name, Span, Statement,
+  Argument, Container, Expression, Function, Loop, Module, Name, Site, Span, Statement,
 }
 import /src/values {
   Atom, Id, Value, first_stale, just, none_value, only_atom, only_literal, only_object, only_whole,
@@ -22,13 +22,22 @@ pub type Tracer {
   pub readonly game: Game,
   pub readonly entries: Entries,
   pub readonly memory: Memory,  // Each module's id is its source's position in the game.
-  is_live: Bool = true,         // False on a path that has returned, raised or exited.
+  pub readonly changes: List<Change> = [],  // A stale atom holds a position in this list.
+  phase: Phase = :startup,
+  round: Round = Round {},
+  site: Site = 0,        // Of the expression that is being worked out.
+  is_live: Bool = true,  // False on a path that has returned, raised or exited.
   stack: List<Activation> = [],
   turn_budget: Int = most_turns,
   is_seeking: Bool = false,  // True while a loop is searched for the call of play.
   seen_arguments: Map<Code, Map<Text, Value>> = Map(),  // Of play and of the restart.
   attempts: List<Writes> = [],  // For each open `try`, all that its body has written.
 }
+
+type Phase = startup | play
+
+// The startup never defines a function that was named as play or as the restart.
+pub data NeverDefined { name: Text }
 
 // A call in progress, or a module's or a class's body.
 type Activation {
@@ -40,6 +49,11 @@ type Activation {
   result: Value = Value(),
   loops: List<OpenLoop> = [],
   is_main_loop: Bool = false,
+  span: Span = Span { start: 0, end: 0, line: 1 },  // Of the statement that is being followed.
+  is_in_expression: Bool = false,
+
+  // In play, the locals whose latest value is known. The frame has every value that they've had.
+  recent: Map<Text, Value> = Map(),
 }
 
 // The paths that have jumped to one spot, such as the end of a call.
@@ -61,11 +75,15 @@ pub fn Tracer.function(self, code: Code) -> read Function {
 
 fn Tracer.exits(self) -> Exits { Exits { mark: @memory.mark() } }
 
-fn Tracer.allocate(edit self, kind: Kind, take shape: Value) -> Id { @memory.allocate(kind, shape) }
+fn Tracer.allocate(edit self, kind: Kind, take shape: Value) -> Id {
+  if not @is_playing() { return @memory.allocate(kind, shape) }
+  @made_at(Birthplace { frame: @here().frame, source: @here().source, site: @site, kind }, shape)
+}
 
 fn Tracer.read(edit self, cell: Cell) -> Value { @memory.get(cell) }
 
 fn Tracer.write(edit self, cell: Cell, take value: Value) {
+  if @is_playing() { return @accumulate(cell, value) }
   if not @is_live { return }
   for edit attempted in @attempts {
     edit so_far = attempted.get_or_insert(cell, Value())
@@ -79,6 +97,11 @@ fn Tracer.write(edit self, cell: Cell, take value: Value) {
 fn Tracer.fork<E>(edit self, count: Int, follow: fn(edit Tracer, Int) -> Value fails E) -> Value {
   if count == 0 or not @is_live { return Value() }
   if count == 1 { return follow(edit self, 0) }
+  if @is_playing() {
+    var result = Value()
+    for alternative in 0..count { result.add_all(follow(edit self, alternative)) }
+    return result
+  }
 
   var exits = @exits(), results = List<Value>()
   for alternative in 0..count {
@@ -115,6 +138,7 @@ fn Tracer.join(edit self, take exits: Exits) {
 
 // Returns a value that's only known by how it's made. One that's made from what play left is stale.
 fn Tracer.derive(self, operands: [Value], spell: fn([Text]) -> Text) -> Value {
+  if @is_playing() { return unknown() }
   for operand in operands {
     if @stale_in(operand) is some(change) { return just(:stale(change)) }
   }

@@ -8,6 +8,13 @@ fn started(source: Str) -> Tracer {
   tracer
 }
 
+// The lines at which play changes something that was there at the start.
+fn lines_changed(source: Str) -> List<Int> {
+  var tracer = started("{source}\ndef restart(): pass")
+  tracer.play()
+  Set.of(tracer.changes.map(change => Int(change.span.line))).into_list().sorted()
+}
+
 // Starts the game, and describes its global `x`.
 fn x_after(source: Str) -> Text {
   tracer = started("def play(): pass\ndef restart(): pass\n{source}")
@@ -189,4 +196,54 @@ test "a main loop is taken to reach play with nothing pressed" {
     == "[1, 3]"
   expect x_after("x = 'menu'\nwhile True:\n  if x == 'menu': menu()\n  elif x == 'game': play()")
     == `"game"`
+}
+
+test "play's changes are found through calls, aliases and later turns of a loop" {
+  expect lines_changed("""
+    a, b, c, rows = [0], [0], [0], [[0]]
+    same = 1
+    def grow(items):
+        items.append(1)
+    def play():
+        global same
+        same = 1
+        target = a
+        while True:
+            target[0] = 2
+            target = b
+            grow(c)
+            for row in list(rows): row.pop()
+    """)
+    == [4, 10, 13]
+}
+
+test "a local that now holds a copy doesn't stand for the original" {
+  expect lines_changed("""
+    TEMPLATE = [[1]]
+    def shuffled(items):
+        items = list(items)
+        items.pop()
+        return items
+    def play():
+        for row in TEMPLATE: print(row)
+        for row in [[], shuffled(TEMPLATE)]: row.append(2)
+    """)
+    == []
+}
+
+test "callbacks, and methods of objects that were lost track of, are part of play" {
+  expect lines_changed("""
+    ticks = kills = 0
+    class Bat:
+        def die(self):
+            global kills
+            kills += 1
+    def tick():
+        global ticks
+        ticks += 1
+    def play(bats):
+        window.after(16, tick)
+        for bat in bats: bat.die()
+    """)
+    == [5, 8]
 }

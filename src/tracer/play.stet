@@ -1,0 +1,218 @@
+// Play may take any path, any number of times. So here a write only adds to what a cell may hold,
+// and the code is followed again until nothing more is added. A cell that existed before play gets
+// a stale atom if play may change it. The objects that play makes are merged by where they're made.
+part of tracer
+
+// A cell that play may change, and the first statement that was found to change it.
+pub data Change { cell: Cell, source: Size, span: Span }
+
+// Where an object is made: in which frame if that matters, in which source, and at which site.
+data Birthplace { frame: Id?, source: Size, site: Site, kind: Kind, code: Code? = none }
+
+type Round {
+  first_new: Id = 0,
+  made: Map<Birthplace, Id> = Map(),
+  followed: Set<Id> = Set(),  // The frames whose code has been followed in this pass.
+  has_grown: Bool = false,
+  is_guessing: Bool = false,
+}
+
+fn unknown() -> Value { just(:term("?")) }
+
+fn Tracer.is_playing(self) -> Bool { @phase is :play }
+
+pub fn Tracer.play(edit self) {
+  @settle()
+  @phase = :play
+  @round = Round { first_new: @memory.object_count() }
+  calls = @entries.plays.map(code => (code, @function_object(code), @arguments_for(code)))
+  for is_guessing in [false, true] {
+    @round.is_guessing = is_guessing
+    loop {
+      @round.has_grown = false
+      @round.followed.clear()
+      for (code, function, keywords) in calls {
+        id = function else fail NeverDefined { name: @function(code).name }
+        _ = @call_function(id, code, Arguments { keywords })
+      }
+
+      if not @round.has_grown { break }
+    }
+  }
+}
+
+fn Tracer.made_at(edit self, place: Birthplace, take shape: Value) -> Id {
+  if @round.made.get(place) is some(id) {
+    @accumulate(shape_of(id), shape)
+    return id
+  }
+
+  id = @memory.allocate(place.kind, shape)
+  @round.made[place] = id
+  id
+}
+
+fn Tracer.accumulate(edit self, cell: Cell, value: Value) {
+  before = @memory.get(cell)
+  var after = copy before
+  if cell.object >= @round.first_new {
+    after.add_all(value)
+    after = present(after)
+    if after.count(values.is_plain) > values.most_plain_atoms or after.has(:term("?")) {
+      after = after.filter(atom => not values.is_plain(atom)).union(unknown())
+    }
+
+    // A stale atom here would only be replaced on its way to an older cell.
+    if first_stale(after) is not none {
+      after = after.filter(atom => atom is not :stale(_)).union(unknown())
+    }
+
+    if after.is_empty() { return }
+  } else {
+    if not value.is_empty() and before.has_all(value) and not value.has(:term("?")) { return }
+    after.add_all(value.filter(atom => atom is :object(_) | :method(_, _) | :member(_, _)))
+    if first_stale(before) is none {
+      after.put(:stale(@changes.size))
+      @changes.push(Change { cell, source: @here().source, span: @here().span })
+    }
+  }
+
+  if after == before { return }
+  @memory.set(cell, after)
+  @round.has_grown = true
+}
+
+// A function has one frame for each place that calls it, and is followed once in each pass.
+fn Tracer.call_in_play(edit self, id: Id, code: Code, arguments: Arguments) -> Value {
+  is_restart = code == @entries.restart
+  (source, site) = if is_restart { (code.source, Site(0)) } else { (@here().source, @site) }
+  frame = @made_at(Birthplace { frame: none, source, site, kind: :frame, code }, whole(0))
+  @write(Cell { object: frame, key: :parent }, @memory.at(id, :parent))
+  syntax = @syntax(code.source)
+  function = syntax.functions[code.index]
+  @bind_parameters(id, function, frame, arguments)
+
+  // What the restart does isn't play's doing.
+  if is_restart {
+    @note_arguments(code, frame)
+    return unknown()
+  }
+
+  result = Cell { object: frame, key: :others }
+  if @round.followed.add(frame) {
+    site_before = @site
+    activation = Activation {
+      source: code.source,
+      module: code.source,
+      frame,
+      code,
+      returns: @exits(),
+    }
+
+    @write(result, @run_body(activation, function.body))
+    @site = site_before
+  }
+
+  present(@memory.get(result))
+}
+
+// Calls each function once, with all of the receivers that it's bound to.
+fn Tracer.call_all(edit self, callee: Value, arguments: Arguments) -> Value {
+  var result = Value(), receivers = Map<Id, Value>()
+  for atom in callee {
+    if atom is :method(function, receiver) {
+      receivers.get_or_insert(function, Value()).put(:object(receiver))
+      continue
+    }
+
+    result.add_all(@call_atom(atom, arguments))
+    is_container = atom is :member(id, _) and @memory.kind(id) is :container(_)
+    if not is_container and atom is not :object(_) { @call_back(arguments) }
+  }
+
+  for function, bound in receivers {
+    result.add_all(@call_atom(:object(function), arguments.after(bound)))
+  }
+
+  result
+}
+
+// A library may call a function that it's given, as a timer or a sort does.
+fn Tracer.call_back(edit self, arguments: Arguments) {
+  passed = values.either(arguments.all())
+  callbacks = passed.filter(
+    atom => atom is :method(_, _) or (atom is :object(id) and @memory.kind(id) is :function(_))
+  )
+  if callbacks.is_empty() { return }
+  others = passed.difference(callbacks)
+  spread = others.union(@items_of(others).any()).union(unknown())
+  _ = @call_all(callbacks, Arguments { spread })
+}
+
+// If the receiver has been lost track of, a call may be of any of the game's methods of that name.
+fn Tracer.guess_methods(edit self, owner: Value, name: Str) -> Value {
+  if not @is_playing() or not @round.is_guessing { return Value() }
+  if not owner.all(atom => atom is :term(_) | :stale(_) | :literal(:nothing)) { return Value() }
+  var methods = Value()
+  for id in 0..@memory.object_count() {
+    if @memory.kind(id) is not :class(_) { continue }
+    for function in values.objects(@memory.get(attribute(id, name))) {
+      if @memory.kind(function) is not :function(_) { continue }
+      stand_in =
+        @made_at(Birthplace { frame: none, source: 0, site: 0, kind: :instance(id) }, whole(0))
+      methods.add_all(@bind(:object(function), stand_in))
+    }
+  }
+
+  methods
+}
+
+// Follows every part of a compound statement once. A local that was assigned before it is only
+// known to still have that value if the statement doesn't assign it.
+fn Tracer.run_in_play(edit self, statement: Statement) -> Bool {
+  match statement.action {
+    :branch(test, if_true, if_false) => {
+      _ = @evaluate(test)
+      @run_apart(if_true)
+      @run_apart(if_false)
+    }
+    :repeat(test, the_loop) => {
+      @forget(statement.binds)
+      _ = @evaluate(test)
+      @run_apart(the_loop.body)
+      @run_apart(the_loop.otherwise)
+    }
+    :for_each(target, source, the_loop) => {
+      item = @items_of(@evaluate(source)).any()
+      @forget(statement.binds)
+      @assign(target, item)
+      @run_apart(the_loop.body)
+      @run_apart(the_loop.otherwise)
+    }
+    :attempt(body, handlers, otherwise) => {
+      @run_apart(body)
+      @forget(statement.binds)
+      for handler in handlers { @run_apart(handler) }
+      @run_apart(otherwise)
+    }
+    :give_back(expression) => {
+      result = @evaluate(expression)
+      @here().result.add_all(result)
+    }
+    :leave_loop | :next_turn | :throw => {}
+    else => return false
+  }
+
+  @forget(statement.binds)
+  true
+}
+
+fn Tracer.run_apart(edit self, statements: [Statement]) {
+  before = copy @here().recent
+  @run_all(statements)
+  @here().recent.retain((name, value) => before.get(name) == value)
+}
+
+fn Tracer.forget(edit self, names: [Text]) {
+  for name in names { @here().recent.swap_remove(name) }
+}
