@@ -110,10 +110,12 @@ class Reader:
         self.levels = [Level()]
         self.functions = []
         self.imports = []
+        self.reassigned = set()
         self.sites = itertools.count()
 
     def module(self, tree):
-        return Module(self.block(tree.body), self.functions, list(dict.fromkeys(self.imports)))
+        body = self.block(tree.body)
+        return Module(body, self.functions, list(dict.fromkeys(self.imports)), sorted(self.reassigned))
 
     def span(self, node):
         start = self.line_starts[node.lineno - 1] + node.col_offset
@@ -147,6 +149,8 @@ class Reader:
     def binding(self, name):
         resolved = self.resolve(name)
         self.levels[-1].bound.append(resolved.id)
+        if resolved.scope == Scope.module and len(self.levels) > 1:
+            self.reassigned.add(resolved.id)
         return Expression.variable(resolved)
 
     def temporary(self):
@@ -427,6 +431,8 @@ class Reader:
         return self.binding(node.id)
 
     def get_Attribute(self, node):
+        if not isinstance(node.ctx, ast.Load) and len(self.levels) > 1:
+            self.reassigned.add(self.mangled(node.attr))
         return Expression.attribute(self.value(node.value), self.mangled(node.attr))
 
     def get_Subscript(self, node):

@@ -75,7 +75,8 @@ pub data Function {
 pub data Module {
   body: List<Statement>,
   functions: List<Function>,
-  imports: List<Text>,  // Every dotted name that might be a module.
+  imports: List<Text>,     // Every dotted name that might be a module.
+  reassigned: List<Text>,  // The globals and attributes that its functions assign.
 }
 
 pub data BadSyntax { line: Int, message: Text }

@@ -127,30 +127,34 @@ fn Tracer.call_atom(edit self, callee: Atom, arguments: Arguments) -> Value {
 
 fn Tracer.call_function(edit self, id: Id, code: Code, arguments: Arguments) -> Value {
   if @is_playing() { return @call_in_play(id, code, arguments) }
+  is_play = @entries.plays.has(code)
+  if is_play and @phase is :restart {
+    @leave_restart(@stack[0].span)
+    return Value()
+  }
+
   if @stack.count(activation => activation.code == code) >= deepest_recursion {
     return @derive_call(@function(code).name, arguments.all())
   }
 
-  frame = @allocate(:frame, whole(0))
+  frame = @new_frame(id, code, arguments)
+  syntax = @syntax(code.source)
+  body = syntax.functions[code.index].body
+  if @phase is :startup and (is_play or code == @entries.restart) { @note_arguments(code, frame) }
+  if is_play { @reach_play(@activation(code, frame), body) }
+  @run_body(@activation(code, frame), body)
+}
+
+fn Tracer.new_frame(edit self, id: Id, code: Code, arguments: Arguments) -> Id {
+  frame = @memory.allocate(:frame, whole(0))
+  @bind_parameters(id, code, frame, arguments)
+  frame
+}
+
+fn Tracer.bind_parameters(edit self, id: Id, code: Code, frame: Id, arguments: Arguments) {
   @write(Cell { object: frame, key: :parent }, @memory.at(id, :parent))
   syntax = @syntax(code.source)
   function = syntax.functions[code.index]
-  @bind_parameters(id, function, frame, arguments)
-  activation = Activation {
-    source: code.source,
-    module: code.source,
-    frame,
-    code,
-    returns: @exits(),
-  }
-
-  is_play = @entries.plays.has(code)
-  if is_play or code == @entries.restart { @note_arguments(code, frame) }
-  if is_play { @reach_play(activation, function.body) }
-  @run_body(activation, function.body)
-}
-
-fn Tracer.bind_parameters(edit self, id: Id, function: Function, frame: Id, arguments: Arguments) {
   var default_count = 0
   for at, parameter in function.parameters {
     var value = arguments.keywords.get(parameter.name) else arguments.spread

@@ -68,8 +68,9 @@ fn Tracer.evaluate_all(edit self, expressions: [Expression]) -> List<Value> {
 
 // Returns none if the test may go either way.
 fn Tracer.decide(edit self, test: Expression) -> Bool? {
+  unsettled_before = @unsettled_reads
   answer = @truth(@evaluate(test))
-  if @is_playing() { none } else { answer }
+  if @is_playing() or @unsettled_reads > unsettled_before { none } else { answer }
 }
 
 fn Tracer.choose<E>(

@@ -39,7 +39,9 @@ fn Tracer.next_turn(edit self) {
 }
 
 fn Tracer.early_exit_count(self) -> Int {
-  @innermost_loop().breaks.paths.size + @here().returns.paths.size
+  @innermost_loop().breaks.paths.size
+    + @here().returns.paths.size
+    + @restart_run.exits.sum(exit => exit.paths.size)
 }
 
 // Follows one of a loop's `turn_count` turns.
@@ -108,7 +110,7 @@ fn Tracer.run_uncounted(edit self, target: Expression, items: Items, body: [Stat
 }
 
 fn Tracer.run_while(edit self, test: Expression, the_loop: Loop) {
-  if @here().is_main_loop or not @is_seeking { @seek_play(the_loop.body) }
+  if @phase is :startup and (@here().is_main_loop or not @is_seeking) { @seek_play(the_loop.body) }
   if @here().is_main_loop { return }
   @open_loop()
   is_endless = test is :literal(literal) and literals.truth(literal) == true

@@ -87,10 +87,7 @@ fn Tracer.call_in_play(edit self, id: Id, code: Code, arguments: Arguments) -> V
   is_restart = code == @entries.restart
   (source, site) = if is_restart { (code.source, Site(0)) } else { (@here().source, @site) }
   frame = @made_at(Birthplace { frame: none, source, site, kind: :frame, code }, whole(0))
-  @write(Cell { object: frame, key: :parent }, @memory.at(id, :parent))
-  syntax = @syntax(code.source)
-  function = syntax.functions[code.index]
-  @bind_parameters(id, function, frame, arguments)
+  @bind_parameters(id, code, frame, arguments)
 
   // What the restart does isn't play's doing.
   if is_restart {
@@ -101,15 +98,8 @@ fn Tracer.call_in_play(edit self, id: Id, code: Code, arguments: Arguments) -> V
   result = Cell { object: frame, key: :others }
   if @round.followed.add(frame) {
     site_before = @site
-    activation = Activation {
-      source: code.source,
-      module: code.source,
-      frame,
-      code,
-      returns: @exits(),
-    }
-
-    @write(result, @run_body(activation, function.body))
+    syntax = @syntax(code.source)
+    @write(result, @run_body(@activation(code, frame), syntax.functions[code.index].body))
     @site = site_before
   }
 

@@ -82,13 +82,15 @@ fn Tracer.updated(edit self, before: Value, operator: Str, amount: Value) -> Val
 
 fn Tracer.run_branch(edit self, test: Expression, if_true: [Statement], if_false: [Statement]) {
   if @here().is_main_loop { return @seek_in_branch(test, if_true, if_false) }
-  _ = @choose(@decide(test), (edit tracer, is_true) => {
+  answer = @decide(test)
+  _ = @choose(if @is_choice_of_paths(test) { none } else { answer }, (edit tracer, is_true) => {
     tracer.run_all(if is_true { if_true } else { if_false })
     Value()
   })
 }
 
 fn Tracer.give_back(edit self, value: Value) {
+  if @is_in_restart() { return @leave_restart(@here().span) }
   if not @is_live { return }
   writes = @memory.writes_since(@here().returns.mark)
   @here().returns.paths.push(writes)

@@ -1,6 +1,16 @@
 // Follows a game's code without running it. Constants are worked out exactly, what a library
 // returns is known by how it was made, and a branch that can't be decided is followed both ways.
-part calls, classes, containers, expressions, library, loops, methods, play, startup, statements
+part calls
+part classes
+part containers
+part expressions
+part library
+part loops
+part methods
+part play
+part restart
+part startup
+part statements
 
 import graph
 import /src/entries { Entries }
@@ -25,6 +35,11 @@ pub type Tracer {
   pub readonly changes: List<Change> = [],  // A stale atom holds a position in this list.
   phase: Phase = :startup,
   round: Round = Round {},
+  restart_run: RestartRun,
+  // The restart's statement that is in progress.
+  outermost: Span = Span { start: 0, end: 0, line: 1 },
+  reassigned: Set<Text>,  // The names of globals and attributes that any function assigns.
+  unsettled_reads: Int = 0,
   site: Site = 0,        // Of the expression that is being worked out.
   is_live: Bool = true,  // False on a path that has returned, raised or exited.
   stack: List<Activation> = [],
@@ -34,7 +49,7 @@ pub type Tracer {
   attempts: List<Writes> = [],  // For each open `try`, all that its body has written.
 }
 
-type Phase = startup | play
+type Phase = startup | play | restart
 
 // The startup never defines a function that was named as play or as the restart.
 pub data NeverDefined { name: Text }
@@ -62,7 +77,8 @@ type Exits { mark: Mark, paths: List<Writes> = [] }
 pub fn Tracer.new(take game: Game, take entries: Entries) -> Tracer {
   var memory = Memory.new()
   for source in 0..game.sources.size { _ = memory.allocate(:module(source), whole(0)) }
-  Tracer { game, entries, memory }
+  reassigned = Set.of(game.sources.flat_map(source => copy source.syntax.reassigned))
+  Tracer { game, entries, restart_run: RestartRun { mark: memory.mark() }, memory, reassigned }
 }
 
 fn Tracer.here(self) -> edit Activation { @stack.last() else panic("code only runs in a call") }
@@ -80,7 +96,14 @@ fn Tracer.allocate(edit self, kind: Kind, take shape: Value) -> Id {
   @made_at(Birthplace { frame: @here().frame, source: @here().source, site: @site, kind }, shape)
 }
 
-fn Tracer.read(edit self, cell: Cell) -> Value { @memory.get(cell) }
+fn Tracer.read(edit self, cell: Cell) -> Value {
+  if @is_unsettled(cell) { @unsettled_reads += 1 }
+  @memory.get(cell)
+}
+
+fn Tracer.activation(self, code: Code, frame: Id) -> Activation {
+  Activation { source: code.source, module: code.source, frame, code, returns: @exits() }
+}
 
 fn Tracer.write(edit self, cell: Cell, take value: Value) {
   if @is_playing() { return @accumulate(cell, value) }
@@ -90,6 +113,7 @@ fn Tracer.write(edit self, cell: Cell, take value: Value) {
     so_far = values.either([so_far, value])
   }
 
+  if @phase is :restart { _ = @restart_run.touched.get_or_insert(cell, @outermost) }
   @memory.set(cell, value)
 }
 

@@ -15,6 +15,23 @@ fn lines_changed(source: Str) -> List<Int> {
   Set.of(tracer.changes.map(change => Int(change.span.line))).into_list().sorted()
 }
 
+// Describes `x` after play has changed it, and a restart with this body has run.
+fn x_after_restart(body: Str, rest: Str = "") -> Text {
+  var tracer = started("""
+    x, hard, SIZE = 0, False, 5
+    def play():
+        global x
+        x += 1
+    def restart():
+        global x
+        {body.replace("\n", "\n    ")}
+    {rest}
+    """)
+  tracer.play()
+  _ = tracer.restart()
+  tracer.describe(tracer.memory.get(attribute(0, "x")))
+}
+
 // Starts the game, and describes its global `x`.
 fn x_after(source: Str) -> Text {
   tracer = started("def play(): pass\ndef restart(): pass\n{source}")
@@ -246,4 +263,26 @@ test "callbacks, and methods of objects that were lost track of, are part of pla
         for bat in bats: bat.die()
     """)
     == [5, 8]
+}
+
+test "what play left survives unless every path overwrites it" {
+  left = "0 or what play left"
+  expect x_after_restart("x = 0") == "0"
+  expect x_after_restart("if hard: x = 0\nelse: x = 0") == "0"
+  expect x_after_restart("if hard: raise Error\nx = 0") == "0"
+  expect x_after_restart("x = 0\nplay()\nx = 9") == "0"
+  expect x_after_restart("x -= 1") == "what play left"
+  expect x_after_restart("if not hard: x = 0") == left
+  expect x_after_restart("if hard: return\nx = 0") == left
+  expect x_after_restart("if ask(): play()\nx = 0") == left
+  expect x_after_restart("try:\n  load()\n  x = 0\nexcept OSError: pass") == left
+  expect x_after_restart("for _ in saves(): x = 0").contains("what play left")
+  expect x_after_restart("raise SystemExit") fails NeverReturns { .. }
+}
+
+test "a helper's test is decided, unless a menu may have changed what it reads" {
+  helper = "def clear():\n  global x\n  if SIZE > 1 and not hard: x = 0\n"
+  expect x_after_restart("clear()", helper) == "0"
+  expect x_after_restart("clear()", helper + "def menu():\n  global hard\n  hard = True")
+    == "0 or what play left"
 }

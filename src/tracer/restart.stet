@@ -1,0 +1,71 @@
+// Follows every path through the restart, from the state that play may have left.
+part of tracer
+
+// A way out of the restart: a return, a call of play, or with no span the end of its body.
+pub data Exit { span: Span?, paths: List<Writes> }
+
+pub data RestartRun {
+  mark: Mark,
+  frame: Id = 0,
+  exits: List<Exit> = [],
+
+  // The cells that some path writes, each with the first of the restart's own statements to do so.
+  touched: Map<Cell, Span> = Map(),
+}
+
+// Every path through the restart raises an error or ends the program.
+pub data NeverReturns { name: Text }
+
+// Leaves the state as that of having taken any one of the paths.
+pub fn Tracer.restart(edit self) -> RestartRun {
+  code = @entries.restart
+  id = @function_object(code) else fail NeverDefined { name: @function(code).name }
+  @settle()
+  @phase = :restart
+  @restart_run = RestartRun { mark: @memory.mark() }
+  @restart_run.frame = @new_frame(id, code, Arguments { keywords: @arguments_for(code) })
+  @stack = [@activation(code, @restart_run.frame)]
+  syntax = @syntax(code.source)
+  for statement in syntax.functions[code.index].body {
+    @outermost = statement.span
+    @run_all([statement])
+  }
+
+  @leave_restart(none)
+  if @restart_run.exits.is_empty() { fail NeverReturns { name: @function(code).name } }
+  @memory.merge(@restart_run.mark, @restart_run.exits.flat_map(exit => copy exit.paths))
+  @settle()
+  @restart_run
+}
+
+// Whether the code being followed is the restart's own, and not that of a function that it calls.
+fn Tracer.is_in_restart(self) -> Bool { @phase is :restart and @stack.size == 1 }
+
+fn Tracer.leave_restart(edit self, span: Span?) {
+  if not @is_live { return }
+  writes = @memory.writes_since(@restart_run.mark)
+  if edit @restart_run.exits.first_where(exit => exit.span == span) is some(exit) {
+    exit.paths.push(writes)
+  } else {
+    @restart_run.exits.push(Exit { span, paths: [writes] })
+  }
+
+  @is_live = false
+}
+
+// Each `if` in the restart's own body is a choice of paths, whatever its test is known to be. The
+// exceptions are those in loops, which build things, and `if x is None`, which fills in a default.
+fn Tracer.is_choice_of_paths(self, test: Expression) -> Bool {
+  @is_in_restart()
+    and @here().loops.is_empty()
+    and test is not :literal(_) | :operation(_, "is" | "is not", _)
+}
+
+// A menu may have set a global since the start, so a test can't rely on one that any function sets.
+fn Tracer.is_unsettled(self, cell: Cell) -> Bool {
+  :attribute(name) = cell.key else return false
+  @phase is :restart
+    and @reassigned.has(name)
+    and not @restart_run.touched.has(cell)
+    and @memory.kind(cell.object) is :module(_) | :class(_)
+}
