@@ -126,3 +126,10 @@ fn merged(before: Value, written: [Value], path_count: Int) -> Value {
 
   if written.size < path_count { values.either([before] + written) } else { values.either(written) }
 }
+
+// For each cell, how many writes came before its first.
+pub fn Memory.first_writes(self) -> Map<Cell, Int> {
+  var firsts = Map<Cell, Int>()
+  for at, (cell, _) in @trail { _ = firsts.get_or_insert(cell, at) }
+  firsts
+}

@@ -65,6 +65,17 @@ def last_name(node):
     return getattr(node, "attr", None) or getattr(node, "id", None)
 
 
+def assigned_once(node):
+    """Yields the names that a module defines outside its loops, other than by importing them."""
+    for child in ast.iter_child_nodes(node):
+        if isinstance(child, (ast.FunctionDef, ast.AsyncFunctionDef, ast.ClassDef)):
+            yield child.name
+        elif isinstance(child, ast.Name) and isinstance(child.ctx, ast.Store):
+            yield child.id
+        elif not isinstance(child, (ast.For, ast.While, ast.comprehension)):
+            yield from assigned_once(child)
+
+
 def cannot_fail(node):
     is_plain = isinstance(node, ast.Assign) and all(isinstance(each, ast.Name) for each in node.targets)
     return is_plain and all(isinstance(each, (ast.Constant, ast.List, ast.Load)) for each in ast.walk(node.value))
@@ -111,11 +122,14 @@ class Reader:
         self.functions = []
         self.imports = []
         self.reassigned = set()
+        self.state_names = set()
         self.sites = itertools.count()
 
     def module(self, tree):
         body = self.block(tree.body)
-        return Module(body, self.functions, list(dict.fromkeys(self.imports)), sorted(self.reassigned))
+        self.state_names.update(assigned_once(tree))
+        imports = list(dict.fromkeys(self.imports))
+        return Module(body, self.functions, imports, sorted(self.reassigned), sorted(self.state_names))
 
     def span(self, node):
         start = self.line_starts[node.lineno - 1] + node.col_offset
@@ -144,6 +158,8 @@ class Reader:
                 break
             if name in level.local_names:
                 return Name(name, Scope.local(depth))
+        if len(self.levels) > 1:
+            self.state_names.add(name)
         return Name(name, Scope.module)
 
     def binding(self, name):

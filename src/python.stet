@@ -77,6 +77,9 @@ pub data Module {
   functions: List<Function>,
   imports: List<Text>,     // Every dotted name that might be a module.
   reassigned: List<Text>,  // The globals and attributes that its functions assign.
+
+  // Its globals, less the variables of top-level loops and the imports that no function uses.
+  state_names: List<Text>,
 }
 
 pub data BadSyntax { line: Int, message: Text }

@@ -115,7 +115,11 @@ pub fn Tracer.contents(self, id: Id) -> Items {
     each.push(present(value))
   }
 
-  Items { each, shape: if is_exact { none } else { @derive_call("size", [shape]) } }
+  if is_exact { return Items { each } }
+  Items {
+    each,
+    shape: if only_atom(shape) is some(:term(_)) { shape } else { @derive_call("size", [shape]) },
+  }
 }
 
 // A dictionary's keys, in the order of its `contents`.

@@ -163,7 +163,7 @@ test "Python's built-in functions" {
   expect x_after("x = [(i, c) for i, c in enumerate('ab', 1)]") == `[(1, "a"), (2, "b")]`
   expect x_after("x = list(range(10, 0, -4)), len(range(3, 3)), max(1, 2)") == "([10, 6, 2], 0, 2)"
   expect x_after("x = dict(zip('ab', reversed([1, 2])), c=3)") == `{"a": 2, "b": 1, "c": 3}`
-  expect x_after("x = len(range(10 ** 9))") == "size(range(1000000000))"
+  expect x_after("x = len(range(10 ** 9))") == "range(1000000000)"
   expect x_after("x = 1\nglobals()['x'] = 2") == "2"
   expect x_after("class A: n = 1\nsetattr(A, 'n', 2)\nx = getattr(A(), 'n')") == "2"
   expect x_after("import sys\nx = 1\nif unknown:\n  x = 2\n  sys.exit()") == "1"

@@ -1,0 +1,162 @@
+// Compares what a place holds after the restart with what it held at the start.
+import graph
+import ./literals
+import ./memory { Cell, Key }
+import ./places { Place, Survey, keys_in_either }
+import ./tracer/tracer { Tracer }
+import ./values { Atom, Id, Value, first_stale, only_object, present }
+
+pub data Comparison { start: read Tracer, after: read Tracer, survey: read Survey }
+
+// What reading the cell gives. An attribute that an object lacks comes from its class.
+pub fn visible(state: Tracer, cell: Cell) -> Value {
+  own = state.memory.get(cell)
+  :attribute(name) = cell.key else return own
+  if not own.has(:absent) { return own }
+  inherited = match state.memory.kind(cell.object) {
+    :instance(class) => state.inherited(state.lineage(class), name)
+    :class(_) => state.inherited(state.lineage(cell.object), name)
+    else => Value()
+  }
+
+  if inherited.is_empty() { own } else { present(own).union(inherited) }
+}
+
+pub fn Comparison.is_restored(self, place: Place) -> Bool {
+  cell = place.cell_in(@after) else return false
+  var assumed = Set<(Id, Id)>()
+  @cells_match(place.start_cell, cell, edit assumed)
+}
+
+// `assumed` has the pairs of objects that match, or are being compared further up.
+fn Comparison.cells_match(self, before: Cell, now: Cell, edit assumed: Set<(Id, Id)>) -> Bool {
+  start_value = visible(@start, before)
+
+  // A name with no starting value only has to be rid of what play left in it.
+  if before.key is :attribute(_)
+      and present(start_value).is_empty()
+      and @start.memory.kind(before.object) is not :foreign {
+    return @first_leftover(now) is none
+  }
+
+  if before.key is :attribute(_) {
+    return @values_match(present(start_value), present(visible(@after, now)), edit assumed)
+  }
+
+  @values_match(start_value, visible(@after, now), edit assumed)
+}
+
+// Two values match if each thing that one may be is something that the other may be.
+fn Comparison.values_match(self, before: Value, now: Value, edit assumed: Set<(Id, Id)>) -> Bool {
+  if first_stale(now) is not none { return false }
+  var is_matched = List.filled(before.size, false)
+  for at in 0..now.size {
+    // The two are usually in the same order, so the search begins at the same position.
+    found = @find_match(before, at, now.key_at(at), edit assumed) else return false
+    is_matched[found] = true
+  }
+
+  for at in 0..before.size {
+    if not is_matched[at]
+        and not now.any(atom => @atoms_match(before.key_at(at), atom, edit assumed)) {
+      return false
+    }
+  }
+
+  true
+}
+
+fn Comparison.find_match(
+  self,
+  before: Value,
+  first: Size,
+  atom: Atom,
+  edit assumed: Set<(Id, Id)>,
+) -> Size? {
+  for offset in 0..before.size {
+    at = (first + offset) % before.size
+    if @atoms_match(before.key_at(at), atom, edit assumed) { return at }
+  }
+
+  none
+}
+
+fn Comparison.atoms_match(self, before: Atom, now: Atom, edit assumed: Set<(Id, Id)>) -> Bool {
+  match (before, now) {
+    (:literal(a), :literal(b)) => literals.are_equal(a, b)
+    (:object(a), :object(b)) => @objects_match(a, b, edit assumed)
+    (:method(f, a), :method(g, b)) =>
+      @objects_match(f, g, edit assumed) and @objects_match(a, b, edit assumed)
+    (:member(a, x), :member(b, y)) => x == y and @objects_match(a, b, edit assumed)
+    else => before == now
+  }
+}
+
+fn Comparison.objects_match(self, before: Id, now: Id, edit assumed: Set<(Id, Id)>) -> Bool {
+  kind = @start.memory.kind(before)
+  if kind != @after.memory.kind(now) { return false }
+
+  // An opened object's fields are places of their own.
+  if not kind.is_data() or @survey.opened.get(before) == now { return true }
+  assumed_before = assumed.size
+  if not assumed.add((before, now)) { return true }
+  is_match = if kind is :container(:list | :tuple) {
+    @sequences_match(before, now, edit assumed)
+  } else {
+    keys_in_either(@start, before, @after, now).all(key => {
+      @cells_match(Cell { object: before, key }, Cell { object: now, key }, edit assumed)
+    })
+  }
+
+  // Whatever was found to match since then may have relied on this pair.
+  while not is_match and assumed.size > assumed_before {
+    assumed.swap_remove(copy assumed.key_at(assumed.size - 1))
+  }
+
+  is_match
+}
+
+fn Comparison.sequences_match(self, before: Id, now: Id, edit assumed: Set<(Id, Id)>) -> Bool {
+  a = @start.contents(before)
+  b = @after.contents(now)
+  if a.shape != b.shape { return false }
+  if a.shape is not none { return @values_match(a.any(), b.any(), edit assumed) }
+  if a.each.size != b.each.size { return false }
+  for at, item in a.each {
+    if not @values_match(item, b.each[at], edit assumed) { return false }
+  }
+
+  true
+}
+
+// The objects that belong to a value: those that it leads to, short of any that were opened.
+pub fn owned(state: Tracer, value: Value, opened: Set<Id>) -> Set<Id> {
+  graph.reachable(held(state, value, opened), id => {
+    state.memory.keys(id).flat_map(key => held(state, state.memory.at(id, key), opened))
+  })
+}
+
+fn held(state: Tracer, value: Value, opened: Set<Id>) -> List<Id> {
+  value.filter_map(atom => {
+    (:object(id) | :member(id, _)) = atom else return none
+    if state.memory.kind(id).is_data() and not opened.has(id) { id } else { none }
+  })
+}
+
+// Something that play left, and the cell that holds it after the restart.
+pub data Remnant { cell: Cell, change: Size }
+
+// Searches a cell of the later state, and the objects that belong to it.
+pub fn Comparison.first_leftover(self, cell: Cell) -> Remnant? {
+  value = visible(@after, cell)
+  if first_stale(value) is some(change) { return Remnant { cell, change } }
+  for object in owned(@after, value, @survey.replacements) {
+    for key in @after.memory.keys(object) {
+      if first_stale(@after.memory.at(object, key)) is some(change) {
+        return Remnant { cell: Cell { object, key }, change }
+      }
+    }
+  }
+
+  none
+}

@@ -1,0 +1,198 @@
+// Divides a game's state into the places that are checked one by one: globals, class attributes,
+// default arguments, and the fields of the objects that those hold.
+import ./literals
+import ./memory { Cell, Key }
+import ./tracer/tracer { Tracer }
+import ./values { Id, Value, just, only_object }
+
+pub type Root =
+  | module(Id)
+  | parameter(Text, Id)  // An object that the restart is given, such as self.
+  | unnamed(Id)  // A function or a class that no global leads to, such as one that's been wrapped.
+
+pub fn Root.object(self) -> Id {
+  match self {
+    :module(id) | :parameter(_, id) | :unnamed(id) => id
+  }
+}
+
+pub data Place {
+  root: Root,
+  keys: List<Key>,
+  label: Text,  // What the report calls it.
+  name: Text,   // The last name in its label.
+  start_cell: Cell,
+}
+
+// The cell that the place is in some state, unless an object on the way is no longer known.
+pub fn Place.cell_in(self, state: Tracer) -> Cell? {
+  var holder = @root.object()
+  for key in @keys[..@keys.size - 1] { holder = try only_object(state.memory.at(holder, key)) }
+  Cell { object: holder, key: @start_cell.key }
+}
+
+// Python source for the keys, such as `.stats["hp"]`.
+pub fn spell_keys(keys: [Key]) -> Text {
+  keys
+    .map(key => match key {
+      :attribute(name) => ".{name}"
+      :item(:literal(literal)) => "[{literals.spell(literal)}]"
+      else => panic("a place's keys are attributes and literal items")
+    })
+    .join("")
+}
+
+pub data Survey {
+  places: List<Place> = [],  // Of two names for the same thing, the older comes first.
+
+  // The objects that are checked field by field: each at the start, and what has taken its place.
+  opened: Map<Id, Id> = Map(),
+  replacements: Set<Id> = Set(),  // The values of `opened`.
+}
+
+pub fn survey(start: Tracer, after: Tracer) -> Survey {
+  var result = Survey {}, waiting = Deque<Place>()
+  for name, value in after.arguments_for(after.entries.restart) {
+    id = only_object(value) else continue
+    if id >= start.memory.object_count() or not can_open(start, id, after, id) { continue }
+    result.opened[id] = id
+    for place in fields(start, after, :parameter(name, id), [], name, id, id) {
+      waiting.push_back(place)
+    }
+  }
+
+  for place in globals(start, after) { waiting.push_back(place) }
+  result.open_all(start, after, edit waiting)
+  for id in 0..start.memory.object_count() {
+    (:function(code) | :class(code)) = start.memory.kind(id) else continue
+    if result.opened.has(id) { continue }
+    result.opened[id] = id
+    for place in fields(start, after, :unnamed(id), [], start.function(code).name, id, id) {
+      waiting.push_back(place)
+    }
+
+    result.open_all(start, after, edit waiting)
+  }
+
+  result.replacements = Set.of(result.opened.values())
+  result
+}
+
+fn globals(start: Tracer, after: Tracer) -> List<Place> {
+  var places = List<Place>()
+  for module, source in start.game.sources {
+    state_names = Set.of(source.syntax.state_names)
+    for key in keys_in_either(start, module, after, module) {
+      :attribute(name) = key else continue
+      cell = Cell { object: module, key }
+      if name.starts_with("<")
+          or not (state_names.has(name) or start.memory.get(cell) == just(:absent)) {
+        continue
+      }
+
+      label = if module == 0 { copy name } else { "{source.name}.{name}" }
+      places.push(Place { root: :module(module), keys: [key], label, name, start_cell: cell })
+    }
+  }
+
+  ages = start.memory.first_writes()
+  places.sorted_by(place => ages.get(place.start_cell) else Int.max_value())
+}
+
+fn Survey.open_all(edit self, start: Tracer, after: Tracer, edit waiting: Deque<Place>) {
+  while waiting.pop_front() is some(place) {
+    cell = place.cell_in(after) else panic("a place's holders were opened")
+    if only_object(start.memory.get(place.start_cell)) is some(before)
+        and only_object(after.memory.get(cell)) is some(now)
+        and not @opened.has(before)
+        and can_open(start, before, after, now) {
+      @opened[before] = now
+      for field in fields(start, after, place.root, place.keys, place.label, before, now) {
+        waiting.push_back(field)
+      }
+    } else {
+      @places.push(place)
+    }
+  }
+}
+
+// An object is opened if it's a record of fields, and is still the same sort of record.
+fn can_open(start: Tracer, before: Id, after: Tracer, now: Id) -> Bool {
+  kind = start.memory.kind(before)
+  if kind != after.memory.kind(now)
+      or start.memory.at(before, :shape) != after.memory.at(now, :shape) {
+    return false
+  }
+
+  keys = keys_in_either(start, before, after, now)
+  match kind {
+    :class(_) | :function(_) => before == now
+    :instance(_) => keys.all(key => key is :shape | :attribute(_))
+    :container(:dict) => keys.size > 1 and keys.all(key => {
+      key is :shape
+        or (key is :item(:literal(:text(_)))
+          and not start.memory.at(before, key).has(:absent)
+          and not after.memory.at(now, key).has(:absent))
+    })
+    else => false
+  }
+}
+
+pub fn keys_in_either(start: Tracer, before: Id, after: Tracer, now: Id) -> List<Key> {
+  Set.of(start.memory.keys(before) + after.memory.keys(now)).into_list()
+}
+
+fn fields(
+  start: Tracer,
+  after: Tracer,
+  root: Root,
+  path: [Key],
+  label: Str,
+  before: Id,
+  now: Id,
+) -> List<Place> {
+  var places = List<Place>()
+  for key in keys_in_either(start, before, after, now) {
+    (:attribute(name) | :item(:literal(:text(name)))) = key else continue
+    if key is :attribute(_) and name.starts_with("<") { continue }
+    if key is :attribute("__defaults__" | "__kwdefaults__")
+        and after.memory.at(now, key) == start.memory.at(before, key) {
+      places.append(defaults(start, root, path + [key], label, before))
+      continue
+    }
+
+    start_cell = Cell { object: before, key }
+    places.push(Place {
+      root,
+      keys: path + [key],
+      label: label + spell_keys([key]),
+      name,
+      start_cell,
+    })
+  }
+
+  places
+}
+
+// `path` ends with the function's __defaults__ or __kwdefaults__.
+fn defaults(start: Tracer, root: Root, path: [Key], label: Str, function: Id) -> List<Place> {
+  :function(code) = start.memory.kind(function) else return []
+  holder_key = path[path.size - 1]
+  holder = only_object(start.memory.at(function, holder_key)) else return []
+  is_positional = holder_key is :attribute("__defaults__")
+  parameters = start.function(code).parameters.filter(parameter => {
+    parameter.default_span is not none and (parameter.passing is :positional) == is_positional
+  })
+
+  List.filled_by(parameters.size, at => {
+    name = parameters[at].name
+    key = Key.item(:literal(if is_positional { :whole(at) } else { :text(name) }))
+    Place {
+      root,
+      keys: path + [key],
+      label: "{label}({name}=)",
+      name,
+      start_cell: Cell { object: holder, key },
+    }
+  })
+}
