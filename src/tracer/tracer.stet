@@ -33,6 +33,7 @@ pub type Tracer {
   pub readonly entries: Entries,
   pub readonly memory: Memory,  // Each module's id is its source's position in the game.
   pub readonly changes: List<Change> = [],  // A stale atom holds a position in this list.
+  pub readonly reads: Set<Cell> = Set(),  // The cells that have been read since the startup.
   phase: Phase = :startup,
   round: Round = Round {},
   restart_run: RestartRun,
@@ -97,6 +98,7 @@ fn Tracer.allocate(edit self, kind: Kind, take shape: Value) -> Id {
 }
 
 fn Tracer.read(edit self, cell: Cell) -> Value {
+  if @phase is not :startup and @memory.kind(cell.object) is not :frame { @reads.add(cell) }
   if @is_unsettled(cell) { @unsettled_reads += 1 }
   @memory.get(cell)
 }

@@ -1,0 +1,215 @@
+// Plays two rounds, and works out what the restart leaves over and why. The second round shows what
+// goes wrong only after a restart, as when the restart hands play a template and not a copy of it.
+import ./comparison { Comparison, Remnant, owned, visible }
+import ./entries { Entries }
+import ./game { Game }
+import ./memory { Cell, attribute }
+import ./places { Place, Survey }
+import ./tracer/tracer { Change, RestartRun, Tracer }
+import ./values { Id, Value, first_stale, just, only_object, present }
+
+pub type Reason =
+  | forgotten
+  | some_paths(List<Size>)  // The lines where the restart leaves without it, if they're known.
+  | local_instead(Size)     // The line where the restart assigns a local of the same name.
+  | built_from(Text)        // Another place, whose leftover the restart puts in this one.
+  | incomplete              // The restart changes it, but something of play's stays.
+  | wrong_value(Text)
+  | no_start
+
+pub data Leftover {
+  place: Place,
+  reason: Reason,
+  start_value: Text,
+  change: Change?,      // One of play's changes to it.
+  is_indirect: Bool,    // That change doesn't use its name.
+  aliases: List<Text>,  // Other places that hold what was changed.
+  is_template: Bool,
+}
+
+// The states that a check went through. `after` and `run` are those of the last restart.
+pub data Findings {
+  leftovers: List<Leftover>,
+  changed_by_restart: List<Place>,  // These differ from the start too, but play has no part in it.
+  start: Tracer,
+  after: Tracer,
+  run: RestartRun,
+}
+
+const round_count = 2
+
+pub fn check(game: Game, entries: Entries) -> Findings {
+  var after = Tracer.new(game, entries)
+  after.start_up()
+  start = copy after
+  var leftovers = Map<Text, Leftover>()
+  var changed_by_restart = Map<Text, Place>()
+  var last_run: RestartRun? = none
+  for _ in 0..round_count {
+    after.play()
+    run = after.restart()
+    survey = places.survey(start, after)
+    review = Review.new(Comparison { start, after, survey }, run)
+    for at, place in survey.places {
+      if leftovers.has(place.label) or review.comparison.is_restored(place) { continue }
+      if review.leftover(at) is some(leftover) {
+        leftovers[place.label] = leftover
+      } else {
+        changed_by_restart[place.label] = place
+      }
+    }
+
+    last_run = run
+  }
+
+  changed_by_restart.retain((label, _) => not leftovers.has(label))
+  run = last_run else panic("there's at least one round")
+  Findings {
+    leftovers: leftovers.values(),
+    changed_by_restart: changed_by_restart.values(),
+    start,
+    after,
+    run,
+  }
+}
+
+// Which places each cell belongs to, by their positions in the survey, oldest name first.
+type Owners { of_cell: Map<Cell, Size> = Map(), of_object: Map<Id, List<Size>> = Map() }
+
+fn Owners.add(edit self, state: Tracer, opened: Set<Id>, place: Size, cell: Cell) {
+  _ = @of_cell.get_or_insert(cell, place)
+  for id in owned(state, state.memory.get(cell), opened) {
+    @of_object.get_or_insert(id, []).push_unique(place)
+  }
+}
+
+fn Owners.of(self, cell: Cell) -> List<Size> {
+  if @of_cell.get(cell) is some(place) { [place] } else { @of_object.get(cell.object) else [] }
+}
+
+type Review {
+  comparison: Comparison,
+  run: read RestartRun,
+  owners: Owners,
+  first_changes: Map<Size, Change>,  // For each place that play changes.
+  touched: Set<Size>,                // The places that the restart writes to, or into.
+}
+
+fn Review.new(comparison: Comparison, run: read RestartRun) -> Review {
+  var owners = Owners {}
+  opened = Set.of(comparison.survey.opened.keys())
+  for at, place in comparison.survey.places {
+    owners.add(comparison.start, opened, at, place.start_cell)
+  }
+
+  var first_changes = Map<Size, Change>()
+  for change in comparison.after.changes {
+    for place in owners.of(change.cell) { _ = first_changes.get_or_insert(place, change) }
+  }
+
+  for at, place in comparison.survey.places {
+    if place.cell_in(comparison.after) is some(cell) {
+      owners.add(comparison.after, comparison.survey.replacements, at, cell)
+    }
+  }
+
+  touched = Set.of(run.touched.keys().flat_map(cell => owners.of(cell)))
+  Review { comparison, run, owners, first_changes, touched }
+}
+
+fn Review.place(self, at: Size) -> read Place { @comparison.survey.places[at] }
+
+// Explains a place that differs from the start. Returns none if play has no part in that.
+fn Review.leftover(self, at: Size) -> Leftover? {
+  Comparison { start, after, .. } = @comparison
+  place = @place(at)
+  cell = place.cell_in(after) else panic("the survey is of this state")
+  remnant = @comparison.first_leftover(cell)
+  if remnant is none and not @first_changes.has(at) { return none }
+
+  // What's left may be of a change to some other place, which the restart then copied.
+  var change = copy @first_changes.get(at)
+  if remnant is some(found) and after.changes[found.change].cell == found.cell {
+    change = after.changes[found.change]
+  }
+
+  var leftover = Leftover {
+    place,
+    reason: @reason(at, cell, remnant),
+    start_value: start.describe(visible(start, place.start_cell)),
+    change,
+    is_indirect: false,
+    aliases: [],
+    is_template: false,
+  }
+
+  if change is some(made) { @find_aliases(at, made, edit leftover) }
+  leftover
+}
+
+fn Review.reason(self, at: Size, cell: Cell, remnant: Remnant?) -> Reason {
+  Comparison { start, after, .. } = @comparison
+  place = @place(at)
+  restart = after.function(after.entries.restart)
+  is_global = place.root == :module(after.entries.restart.source) and place.keys.size == 1
+  if is_global
+      and not restart.parameters.any(parameter => parameter.name == place.name)
+      and @run.touched.get(attribute(@run.frame, place.name)) is some(span) {
+    return :local_instead(span.line)
+  }
+
+  if present(visible(start, place.start_cell)).is_empty() { return :no_start }
+  found = remnant else return :wrong_value(after.describe(visible(after, cell)))
+  if not @touched.has(at) { return :forgotten }
+  for written in [cell, found.cell] {
+    if @run.touched.has(written) and after.memory.get(written).size > 1 {
+      return :some_paths(@exits_without(written))
+    }
+  }
+
+  source = @owners.of(after.changes[found.change].cell).first() else return :incomplete
+  if source == at { :incomplete } else { :built_from(@place(source).label) }
+}
+
+fn Review.exits_without(self, cell: Cell) -> List<Size> {
+  @run.exits
+    .filter(exit => exit.paths.all(writes => not writes.has(cell)))
+    .filter_map(exit => exit.span?.line)
+}
+
+fn Review.find_aliases(self, at: Size, change: Change, edit leftover: Leftover) {
+  Comparison { start, after, survey } = @comparison
+  place = @place(at)
+  words =
+    Set.of(identifiers(start.game.sources[change.source].text[change.span.start..change.span.end]))
+  var holder_name = copy place.name, holders = @owners.of(change.cell)
+  is_field = @owners.of_cell.has(change.cell)
+  if is_field {
+    // A field has an alias if the change goes through another name for the object that has it.
+    if place.keys.size < 2 { return }
+    :attribute(name) = place.keys[place.keys.size - 2] else return
+    holder_name = name
+    for other, each in survey.places {
+      if words.has(each.name)
+          and each.cell_in(after) is some(cell)
+          and after.memory.get(cell).has(:object(change.cell.object)) {
+        holders.push(other)
+      }
+    }
+  }
+
+  leftover.aliases = holders.filter(other => other != at).map(other => copy @place(other).label)
+  leftover.is_indirect =
+    not words.has(holder_name) and not (is_field and leftover.aliases.is_empty())
+  is_constant = holder_name == holder_name.upper_ascii() or not after.reads.has(place.start_cell)
+  leftover.is_template = leftover.is_indirect and is_constant and holders.first() == at
+}
+
+pub fn is_in_name(byte: u8) -> Bool {
+  byte.is_letter() or byte.is_digit() or byte == '_' or byte >= 0x80
+}
+
+// The words in some source, which include every name that it uses.
+pub fn identifiers(source: Str) -> List<Text> {
+  source.bytes.split_where(byte => not is_in_name(byte)).map(word => word.utf8_lossy())
+}

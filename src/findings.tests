@@ -1,0 +1,108 @@
+import ./samples { game_of }
+
+fn findings_of(source: Str) -> Findings {
+  game = game_of(source)
+  check(game, entries.find(game, ["play"], "restart"))
+}
+
+fn reasons(source: Str) -> List<(Text, Reason)> {
+  findings_of(source).leftovers.map(leftover => (copy leftover.place.label, copy leftover.reason))
+}
+
+fn templates(source: Str) -> List<(Text, List<Text>)> {
+  findings_of(source).leftovers
+    .filter(leftover => leftover.is_template)
+    .map(leftover => (copy leftover.place.label, copy leftover.aliases))
+}
+
+test "each leftover has its reason" {
+  expect reasons("""
+    enemies, score, lives, level, speed, ammo, coins, wave = [], 0, 3, 1, 2, 6, 0, []
+    def play():
+        global score, lives, level, speed, ammo, coins, last_hit
+        enemies.append(1)
+        wave.pop()
+        score = lives = level = speed = ammo = coins = last_hit = ask()
+    def restart():
+        global lives, speed, ammo, coins
+        score = 0
+        lives = 5
+        speed = level * 2
+        wave.append(1)
+        ammo = 6
+        if ask(): return
+        coins = 0
+    """)
+    == [
+      ("enemies", :forgotten),
+      ("score", :local_instead(9)),
+      ("lives", :wrong_value("5")),
+      ("level", :forgotten),
+      ("speed", :built_from("level")),
+      ("coins", :some_paths([14])),
+      ("wave", :incomplete),
+      ("last_hit", :no_start),
+    ]
+}
+
+fn game_with_template(first: Str, again: Str, change: Str) -> Text {
+  """
+    import copy
+    WAVE = [\{"hp": 3}]
+    enemies = {first}
+    def play():
+        {change}
+    def restart():
+        global enemies
+        enemies = {again}
+    """
+}
+
+test "a template is spotted when play alters it through another name" {
+  hurt = `for enemy in enemies: enemy["hp"] -= 1`
+  altered: List<(Text, List<Text>)> = [("WAVE", ["enemies"])]
+  expect templates(game_with_template("WAVE", "WAVE", "enemies.pop()")) == altered
+  expect templates(game_with_template("WAVE[:]", "list(WAVE)", hurt)) == altered
+  expect reasons(game_with_template("WAVE", "WAVE[:]", hurt))
+    == [("WAVE", :forgotten), ("enemies", :built_from("WAVE"))]
+
+  // Only the round after a restart alters this one.
+  expect templates(game_with_template("copy.deepcopy(WAVE)", "WAVE", hurt)) == altered
+}
+
+test "a copy that's deep enough leaves nothing over" {
+  hurt = `for enemy in enemies: enemy["hp"] -= 1`
+  expect reasons(game_with_template("WAVE[:]", "list(WAVE)", "enemies.pop()")) == []
+  expect reasons(game_with_template("copy.deepcopy(WAVE)", "[dict(e) for e in WAVE]", hurt)) == []
+}
+
+test "a template's field is spotted too" {
+  expect templates("""
+    START = \{"hp": 3}
+    stats = START
+    def play(): stats["hp"] -= 1
+    def restart():
+        global stats
+        stats = START
+    """)
+    == [(`START["hp"]`, ["stats"])]
+}
+
+test "a name that was imported keeps the old list" {
+  expect reasons("""
+    import world
+    from world import enemies
+    def play(): enemies.append(1)
+    def restart(): world.enemies = []
+    --- world.py
+    enemies = []
+    """)
+    == [("enemies", :forgotten)]
+}
+
+test "what only the restart changes isn't a leftover" {
+  found =
+    findings_of("rounds = 1\ndef play(): pass\ndef restart():\n  global rounds\n  rounds += 1")
+  expect found.leftovers.is_empty()
+    and found.changed_by_restart.map(place => copy place.label) == ["rounds"]
+}
