@@ -169,7 +169,7 @@ fn text_value(text: Str) -> Value { just(:literal(:text(text))) }
 fn Tracer.part_of(self, atom: Atom) -> Value {
   match atom {
     :object(id) => @contents(id).any().union(just(:member(id, "[]")))
-    :member(id, name) => @part_of(:object(id))
+    :member(id, _) => @part_of(:object(id))
     :literal(:nothing) | :absent => Value()
     else => @derive_call("item", [just(atom)])
   }

@@ -154,7 +154,7 @@ fn Tracer.widen(edit self, mark: Mark, count: Value, spared: Set<Id>) {
     if cell.key is :others | :other_keys { value = present(value) }
     plain = [before.filter(values.is_plain), after.filter(values.is_plain)]
     if plain.any(part => not part.is_empty()) or first_stale(count) is not none {
-      value.add_all(@derive_call("loop", [count, plain[0], plain[1]]))
+      value.add_all(@derive_call("loop", [copy count, plain[0], plain[1]]))
     }
 
     @write(cell, value)

@@ -33,7 +33,7 @@ pub fn Tracer.play(edit self) {
       @round.followed.clear()
       for (code, function, keywords) in calls {
         id = function else fail NeverDefined { name: @function(code).name }
-        _ = @call_function(id, code, Arguments { keywords })
+        _ = @call_function(id, code, Arguments { keywords }) catch Started(_) { only_in_startup() }
       }
 
       if not @round.has_grown { break }

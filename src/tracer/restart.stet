@@ -23,12 +23,17 @@ pub fn Tracer.restart(edit self) -> RestartRun {
   @settle()
   @phase = :restart
   @restart_run = RestartRun { mark: @memory.mark() }
-  @restart_run.frame = @new_frame(id, code, Arguments { keywords: @arguments_for(code) })
+  @restart_run.frame = @new_frame(id, code, Arguments {
+    keywords: @arguments_for(code),
+  }) catch Started(_) {
+    only_in_startup()
+  }
+
   @stack = [@activation(code, @restart_run.frame)]
   syntax = @syntax(code.source)
   for statement in syntax.functions[code.index].body {
     @outermost = statement.span
-    @run_all([statement])
+    @run_all([statement]) catch Started(_) { only_in_startup() }
   }
 
   @leave_restart(none)

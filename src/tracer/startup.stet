@@ -4,6 +4,8 @@ part of tracer
 // Unwinds the startup when it gets to play.
 type Started {}
 
+fn only_in_startup() -> never { panic("only the startup stops when it gets to play") }
+
 // If the script never calls play itself, as when a library does, the start is the script's end.
 pub fn Tracer.start_up(edit self) {
   @run_module(0) catch Started(_) {}

@@ -112,7 +112,7 @@ fn Tracer.write(edit self, cell: Cell, take value: Value) {
   if not @is_live { return }
   for edit attempted in @attempts {
     edit so_far = attempted.get_or_insert(cell, Value())
-    so_far = values.either([so_far, value])
+    so_far = values.either([so_far, copy value])
   }
 
   if @phase is :restart { _ = @restart_run.touched.get_or_insert(cell, @outermost) }

@@ -1,0 +1,71 @@
+// Words the findings for the crew.
+import printf
+import ./findings { Findings, Leftover }
+import ./game { Game }
+import ./tracer/tracer { Change }
+
+// A longer value or line of code is cut short.
+const widest_quote = 72
+
+pub fn leftovers(found: Findings) -> Text {
+  game = found.start.game
+  restart = "{found.start.function(found.start.entries.restart).name}()"
+  var text = if found.leftovers.is_empty() {
+    "No leftovers: {restart} restores all that play changes.\n"
+  } else {
+    "{found.leftovers.size.with_noun("leftover", "leftovers")} after {restart}:\n"
+  }
+
+  for leftover in found.leftovers {
+    text.add("\n{quote(leftover.place.label)}\n")
+    if leftover.change is some(change) { text.add("  {change_line(game, leftover, change)}\n") }
+    text.add("  {reason_line(leftover, restart)}\n")
+  }
+
+  if not found.changed_by_restart.is_empty() {
+    labels = found.changed_by_restart.map(place => quote(place.label))
+    text.add("\nChanged by {restart}, but not by play: {labels.join(", ")}\n")
+  }
+
+  text
+}
+
+fn change_line(game: Game, leftover: Leftover, change: Change) -> Text {
+  source = game.sources[change.source]
+  code = source.text[change.span.start..change.span.end].cut('\n').0.trim()
+  through = if leftover.aliases.is_empty() {
+    "another name"
+  } else {
+    quote(leftover.aliases.join(", "))
+  }
+
+  what = if leftover.is_template {
+    "It's a template, and play alters it through {through}"
+  } else if leftover.is_indirect {
+    "Play changes it through another name"
+  } else {
+    "Play changes it"
+  }
+
+  "{what}, at {quote(source.file)}:{change.span.line}: {quote(code)}"
+}
+
+fn reason_line(leftover: Leftover, restart: Str) -> Text {
+  start = quote(leftover.start_value)
+  match leftover.reason {
+    :forgotten => "{restart} never restores it to {start}"
+    :some_paths([]) => "Only some paths through {restart} restore it to {start}"
+    :some_paths([line, ..]) => "{restart} can leave at line {line} without restoring it to {start}"
+    :local_instead(line) =>
+      "{restart} assigns a local of that name at line {line}, for want of `global`"
+    :built_from(label) => "{restart} makes it from {quote(label)}, which play has changed"
+    :incomplete => "{restart} changes it, but not back to {start}"
+    :wrong_value(value) => "{restart} leaves it as {quote(value)}, but it starts as {start}"
+    :no_start => "It doesn't exist at the start, and {restart} keeps what play put there"
+  }
+}
+
+pub fn quote(text: Str) -> Text {
+  safe = printf.replace_control_chars(text)
+  if safe.size <= widest_quote { safe } else { "{safe.first_bytes(widest_quote - 3)}..." }
+}
