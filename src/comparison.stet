@@ -30,6 +30,7 @@ pub fn Comparison.is_restored(self, place: Place) -> Bool {
 
 // `assumed` has the pairs of objects that match, or are being compared further up.
 fn Comparison.cells_match(self, before: Cell, now: Cell, edit assumed: Set<(Id, Id)>) -> Bool {
+  if @after.persists(before) { return true }
   start_value = visible(@start, before)
 
   // A name with no starting value only has to be rid of what play left in it.

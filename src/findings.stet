@@ -31,6 +31,7 @@ pub data Leftover {
 pub data Findings {
   leftovers: List<Leftover>,
   changed_by_restart: List<Place>,  // These differ from the start too, but play has no part in it.
+  kept: List<Place>,                // These are marked to persist.
   start: Tracer,
   after: Tracer,
   run: RestartRun,
@@ -38,15 +39,31 @@ pub data Findings {
 
 const round_count = 2
 
-pub fn check(game: Game, entries: Entries) -> Findings {
+// A name that was given to persist, and that fits no place.
+pub data UnknownState { name: Text }
+
+fn cells_named(names: [Text], start: Tracer, after: Tracer) -> List<Cell> {
+  if names.is_empty() { return [] }
+  survey = places.survey(start, after)
+  all = survey.places + survey.kept + places.survey(start, start).places
+  names.flat_map(name => {
+    cells = all.filter(place => place.answers_to(name)).map(place => place.start_cell)
+    if cells.is_empty() { fail UnknownState { name } }
+    cells
+  })
+}
+
+pub fn check(game: Game, entries: Entries, persisting: [Text] = []) -> Findings {
   var after = Tracer.new(game, entries)
   after.start_up()
   start = copy after
   var leftovers = Map<Text, Leftover>()
   var changed_by_restart = Map<Text, Place>()
   var last_run: RestartRun? = none
-  for _ in 0..round_count {
+  var kept = List<Place>()
+  for round in 0..round_count {
     after.play()
+    after.keep(if round == 0 { cells_named(persisting, start, after) } else { [] }, start)
     run = after.restart()
     survey = places.survey(start, after)
     review = Review.new(Comparison { start, after, survey }, run)
@@ -60,6 +77,7 @@ pub fn check(game: Game, entries: Entries) -> Findings {
     }
 
     last_run = run
+    kept = survey.kept
   }
 
   changed_by_restart.retain((label, _) => not leftovers.has(label))
@@ -67,6 +85,7 @@ pub fn check(game: Game, entries: Entries) -> Findings {
   Findings {
     leftovers: leftovers.values(),
     changed_by_restart: changed_by_restart.values(),
+    kept,
     start,
     after,
     run,

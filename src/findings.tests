@@ -1,8 +1,8 @@
 import ./samples { game_of }
 
-fn findings_of(source: Str) -> Findings {
+fn findings_of(source: Str, persisting: [Text] = []) -> Findings {
   game = game_of(source)
-  check(game, entries.find(game, ["play"], "restart"))
+  check(game, entries.find(game, ["play"], "restart"), persisting)
 }
 
 fn reasons(source: Str) -> List<(Text, Reason)> {
@@ -105,4 +105,65 @@ test "what only the restart changes isn't a leftover" {
     findings_of("rounds = 1\ndef play(): pass\ndef restart():\n  global rounds\n  rounds += 1")
   expect found.leftovers.is_empty()
     and found.changed_by_restart.map(place => copy place.label) == ["rounds"]
+}
+
+fn game_with_records(mark: Str) -> Text {
+  """
+    best = 0  {mark}
+    {mark}
+    scores = []
+    stats = \{"wins": 0,  {mark}
+             "shots": 0}
+    class Player:
+        record = 0  {mark}
+        def __init__(self):
+            self.coins = 0  {mark}
+            self.hp = 3 + self.coins
+    def sprite(name, cache=\{}):  {mark}
+        cache[name] = 1
+    player = Player()
+    title = "# persist"
+    def play():
+        global best, title
+        best = title = stats["wins"] = stats["shots"] = player.record = player.coins = player.hp = ask()
+        scores.append(best)
+        sprite(ask())
+    def restart():
+        global best
+        best = max(best, stats["shots"])
+        player.hp = 3 + player.coins
+    """
+}
+
+fn labels(found: Findings) -> Text {
+  found.leftovers.map(leftover => copy leftover.place.label).join(" ")
+}
+
+test "what's marked to persist is left alone, and the rest isn't" {
+  expect labels(findings_of(game_with_records("")))
+    == `best scores title stats["wins"] stats["shots"] sprite(cache=) player.coins player.hp player.record`
+  expect labels(findings_of(game_with_records("# persist"))) == `title stats["shots"]`
+  names: List<Text> = ["best", "scores", `stats["wins"]`, "record", "player.coins", "sprite"]
+  expect labels(findings_of(game_with_records(""), names)) == `title stats["shots"]`
+  expect findings_of(game_with_records(""), ["bets"]) fails UnknownState { name: "bets" }
+}
+
+test "a mark doesn't spread to what the marked state only refers to" {
+  expect labels(findings_of("""
+    class Game:
+        def __init__(self):
+            self.score = 0
+            self.stats = Stats(self)  # persist
+    class Stats:
+        def __init__(self, game): self.game, self.wins = game, 0
+    game, enemies = Game(), []
+    last_wave = None  # persist
+    def play():
+        global last_wave
+        last_wave = enemies
+        enemies.append(1)
+        game.score = game.stats.wins = 1
+    def restart(): pass
+    """))
+    == "enemies game.score"
 }

@@ -5,7 +5,7 @@ import cli
 import io
 import system
 import ./entries { EntryError }
-import ./findings
+import ./findings { UnknownState }
 import ./game { Game, NotPython }
 import ./report
 import ./tracer/tracer { NeverDefined, NeverReturns }
@@ -13,14 +13,18 @@ import ./tracer/tracer { NeverDefined, NeverReturns }
 // Finds the state that play changes and a restart forgets to restore.
 data Options {
   script: cli.File,
-  plays: Names,   // the play loop, such as update or Game.run; repeat it for each event handler
+  plays: Names,  // the play loop, such as update or Game.run; repeat it for each event handler
   restart: Text,  // the function that begins a new game
+  persisting: List<Text> = [],  // state to leave alone, as a "# persist" comment does
 }
 
 type Names = List<Text> where it.size > 0, "has to be given"
 
 Options is cli.Cli {
-  script as "GAME.py", plays as "--play NAME", restart as "--restart NAME"
+  script as "GAME.py",
+  plays as "--play NAME",
+  restart as "--restart NAME",
+  persisting as "--persist NAME"
 }
 
 fn read_game(script: cli.File) -> Game {
@@ -34,7 +38,8 @@ fn read_game(script: cli.File) -> Game {
 
 fn run(options: Options) -> u8 {
   loaded = read_game(options.script)
-  found = findings.check(loaded, entries.find(loaded, options.plays, options.restart))
+  found =
+    findings.check(loaded, entries.find(loaded, options.plays, options.restart), options.persisting)
   io.write_stdout(report.leftovers(found))
   if found.leftovers.is_empty() { 0 } else { 1 }
 }
@@ -55,6 +60,7 @@ fn main() -> u8 {
       io.Error(problem) => "{problem.unquoted()}"
       NotPython(problem) => "{problem.file}:{problem.line}: {problem.message}"
       EntryError(problem) => entry_message(problem)
+      UnknownState(state) => "there's no state named {state.name} to persist"
       NeverDefined(function) => "the script starts play before it has defined {function.name}"
       NeverReturns(function) => "every path through {function.name} raises an error or exits"
     }

@@ -45,6 +45,8 @@ pub fn spell_keys(keys: [Key]) -> Text {
 pub data Survey {
   places: List<Place> = [],  // Of two names for the same thing, the older comes first.
 
+  kept: List<Place> = [],  // These are marked to persist.
+
   // The objects that are checked field by field: each at the start, and what has taken its place.
   opened: Map<Id, Id> = Map(),
   replacements: Set<Id> = Set(),  // The values of `opened`.
@@ -101,6 +103,11 @@ fn globals(start: Tracer, after: Tracer) -> List<Place> {
 
 fn Survey.open_all(edit self, start: Tracer, after: Tracer, edit waiting: Deque<Place>) {
   while waiting.pop_front() is some(place) {
+    if is_kept(start, after, place) {
+      @kept.push(place)
+      continue
+    }
+
     cell = place.cell_in(after) else panic("a place's holders were opened")
     if only_object(start.memory.get(place.start_cell)) is some(before)
         and only_object(after.memory.get(cell)) is some(now)
@@ -114,6 +121,19 @@ fn Survey.open_all(edit self, start: Tracer, after: Tracer, edit waiting: Deque<
       @places.push(place)
     }
   }
+}
+
+fn is_kept(start: Tracer, after: Tracer, place: Place) -> Bool {
+  after.persists(place.start_cell)
+    or (only_object(start.memory.get(place.start_cell)) is some(object)
+      and after.persists(Cell { object, key: :shape }))
+}
+
+// Whether a name that the crew gave is the place's label, or that of something that it's part of.
+// The name may leave out what comes before a dot, such as the module.
+pub fn Place.answers_to(self, name: Str) -> Bool {
+  label = ".{@label}."
+  [".", "[", "("].any(next => label.contains(".{name}{next}"))
 }
 
 // An object is opened if it's a record of fields, and is still the same sort of record.

@@ -1,9 +1,12 @@
 """The Python side of python.stet: reads source with ast, and resolves its names with symtable."""
 
 import ast
+import io
 import itertools
+import re
 import struct
 import symtable
+import tokenize
 import warnings
 from contextlib import contextmanager
 from dataclasses import dataclass, field
@@ -19,6 +22,7 @@ warnings.simplefilter("ignore")
 NONE = Expression.literal(Literal.nothing)
 TRUE = Expression.literal(Literal.truth(True))
 FALSE = Expression.literal(Literal.truth(False))
+PERSIST = re.compile(r"#\s*persist", re.IGNORECASE)
 OPERATORS = {
     ast.Add: "+", ast.Sub: "-", ast.Mult: "*", ast.Div: "/", ast.FloorDiv: "//", ast.Mod: "%",
     ast.Pow: "**", ast.MatMult: "@", ast.LShift: "<<", ast.RShift: ">>", ast.BitOr: "|",
@@ -63,6 +67,17 @@ def literal(value):
 def last_name(node):
     """Returns the last part of a dotted name, such as a decorator's."""
     return getattr(node, "attr", None) or getattr(node, "id", None)
+
+
+def lines_marked_to_persist(source):
+    """A comment marks its own line, or the next one if it's alone on its line."""
+    if not PERSIST.search(source):
+        return set()
+    return {
+        token.start[0] + token.line.lstrip().startswith("#")
+        for token in tokenize.generate_tokens(io.StringIO(source.removeprefix("\ufeff"), newline=None).readline)
+        if token.type == tokenize.COMMENT and PERSIST.search(token.string)
+    }
 
 
 def assigned_once(node):
@@ -118,6 +133,7 @@ class Reader:
         self.line_starts = [0, *itertools.accumulate(map(len, lines))]
         if source.startswith("\ufeff"):
             self.line_starts[0] = 3
+        self.marked_lines = lines_marked_to_persist(source)
         self.levels = [Level()]
         self.functions = []
         self.imports = []
@@ -204,7 +220,17 @@ class Reader:
         return statements
 
     def statement(self, node, action, binds=()):
-        return Statement(self.span(node), action, list(binds))
+        return Statement(self.span(node), action, list(binds), self.persists(node))
+
+    def persists(self, node):
+        lines = self.marked_lines & {node.lineno, node.end_lineno}
+        if lines and node.lineno != node.end_lineno:
+            # In a dictionary that's spread over several lines, a comment is about its own entry.
+            lines -= {
+                value.lineno for each in ast.walk(node) if isinstance(each, ast.Dict) for value in each.values
+                if value is not node
+            }
+        return bool(lines)
 
     def do_nothing(self, node):
         return []
@@ -392,7 +418,7 @@ class Reader:
         default_values = self.values(default for _, _, default in declared if default)
         with self.inside(node, name) as level:
             parameters = [
-                Parameter(self.mangled(argument.arg), passing, default and self.span(default))
+                Parameter(self.mangled(argument.arg), passing, default and self.span(default), self.persists(argument))
                 for argument, passing, default in declared
                 if argument
             ]

@@ -41,6 +41,7 @@ pub data Statement {
   span: Span,
   action: Action,
   binds: List<Text>,  // The names that it assigns, at any depth.
+  persists: Bool,     // It has a `# persist` comment.
 }
 
 pub type Action =
@@ -61,7 +62,7 @@ pub type Action =
 pub data Loop { body: List<Statement>, otherwise: List<Statement> }
 
 pub type Passing = positional | keyword_only | extra_positional | extra_keywords
-pub data Parameter { name: Text, passing: Passing, default_span: Span? }
+pub data Parameter { name: Text, passing: Passing, default_span: Span?, persists: Bool }
 pub type Role = plain | static_method | class_method | getter | class_body
 
 pub data Function {

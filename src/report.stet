@@ -2,6 +2,7 @@
 import printf
 import ./findings { Findings, Leftover }
 import ./game { Game }
+import ./places { Place }
 import ./tracer/tracer { Change }
 
 // A longer value or line of code is cut short.
@@ -22,12 +23,14 @@ pub fn leftovers(found: Findings) -> Text {
     text.add("  {reason_line(leftover, restart)}\n")
   }
 
-  if not found.changed_by_restart.is_empty() {
-    labels = found.changed_by_restart.map(place => quote(place.label))
-    text.add("\nChanged by {restart}, but not by play: {labels.join(", ")}\n")
-  }
-
   text
+    + list_line("Changed by {restart}, but not by play", found.changed_by_restart)
+    + list_line("Left alone, as marked to persist", found.kept)
+}
+
+fn list_line(heading: Str, places: [Place]) -> Text {
+  if places.is_empty() { return "" }
+  "\n{heading}: {places.map(place => quote(place.label)).join(", ")}\n"
 }
 
 fn change_line(game: Game, leftover: Leftover, change: Change) -> Text {

@@ -88,6 +88,14 @@ fn Tracer.define(edit self, code: Code, operands: [Expression]) -> Value {
     @write(attribute(id, "__kwdefaults__"), @new_dict(Arguments { keywords }))
   }
 
+  for at, parameter in defaulted {
+    if parameter.persists {
+      @persisted.objects.add_all(
+        Set.of(values.objects(evaluated[at]).flat_map(held => @parts_of(held).into_list()))
+      )
+    }
+  }
+
   just(:object(id))
 }
 

@@ -313,7 +313,7 @@ fn Tracer.unpack(edit self, targets: [Expression], value: Value) {
     if target is :starred(rest) {
       @assign(rest, @new_container(:list, Items {
         each: [parts[at]],
-        shape: @derive_call("rest", [value]),
+        shape: @derive_call("rest", [copy value]),
       }))
     } else {
       @assign(target, parts[at])

@@ -68,9 +68,10 @@ fn Tracer.is_choice_of_paths(self, test: Expression) -> Bool {
 
 // A menu may have set a global since the start, so a test can't rely on one that any function sets.
 fn Tracer.is_unsettled(self, cell: Cell) -> Bool {
+  if @phase is not :restart { return false }
+  if @persists(cell) { return true }
   :attribute(name) = cell.key else return false
-  @phase is :restart
-    and @reassigned.has(name)
+  @reassigned.has(name)
     and not @restart_run.touched.has(cell)
     and @memory.kind(cell.object) is :module(_) | :class(_)
 }

@@ -6,6 +6,7 @@ fn Tracer.run_all(edit self, statements: [Statement]) {
     outer = @here().span
     if not @here().is_in_expression { @here().span = statement.span }
     if not (@is_playing() and @run_in_play(statement)) { @run(statement) }
+    if statement.persists { @mark_statement(statement.action) }
     @here().span = outer
   }
 }

@@ -7,6 +7,7 @@ part expressions
 part library
 part loops
 part methods
+part persist
 part play
 part restart
 part startup
@@ -18,7 +19,7 @@ import /src/game { Game }
 import /src/literals
 import /src/memory { Cell, Code, Key, Kind, Mark, Memory, Writes, attribute }
 import /src/python {
-  Argument, Container, Expression, Function, Loop, Module, Name, Site, Span, Statement,
+  Action, Argument, Container, Expression, Function, Loop, Module, Name, Site, Span, Statement,
 }
 import /src/values {
   Atom, Id, Value, first_stale, just, none_value, only_atom, only_literal, only_object, only_whole,
@@ -34,6 +35,7 @@ pub type Tracer {
   pub readonly memory: Memory,  // Each module's id is its source's position in the game.
   pub readonly changes: List<Change> = [],  // A stale atom holds a position in this list.
   pub readonly reads: Set<Cell> = Set(),  // The cells that have been read since the startup.
+  persisted: Persisted = Persisted {},
   phase: Phase = :startup,
   round: Round = Round {},
   restart_run: RestartRun,
@@ -115,7 +117,11 @@ fn Tracer.write(edit self, cell: Cell, take value: Value) {
     so_far = values.either([so_far, copy value])
   }
 
-  if @phase is :restart { _ = @restart_run.touched.get_or_insert(cell, @outermost) }
+  if @phase is :restart {
+    _ = @restart_run.touched.get_or_insert(cell, @outermost)
+    if first_stale(value) is not none and @persists(cell) { return }
+  }
+
   @memory.set(cell, value)
 }
 

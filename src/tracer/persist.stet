@@ -1,0 +1,75 @@
+// State that's marked to persist. Whatever it holds is right, so it's never stale, and nor is
+// anything that the restart works out from it.
+part of tracer
+
+pub type Persisted { cells: Set<Cell> = Set(), objects: Set<Id> = Set() }
+
+pub fn Tracer.persists(self, cell: Cell) -> Bool {
+  if @persisted.cells.has(cell) or @persisted.objects.has(cell.object) { return true }
+  if @persisted.cells.is_empty() { return false }
+
+  // A mark on a class's attribute covers the instances and subclasses that assign their own.
+  class = match @memory.kind(cell.object) {
+    :instance(class) => class
+    :class(_) => cell.object
+    else => return false
+  }
+
+  @lineage(class).any(object => @persisted.cells.has(Cell { object, key: cell.key }))
+}
+
+// Marks the cells, and what all the marked cells held at the start. Call this after play, whose
+// changes to them it takes back.
+pub fn Tracer.keep(edit self, cells: [Cell], start: Tracer) {
+  @persisted.cells.extend(cells)
+  for cell in copy @persisted.cells {
+    if cell.object >= start.memory.object_count() { continue }
+    for held in values.objects(start.memory.get(cell)) {
+      @persisted.objects.add_all(start.parts_of(held))
+    }
+  }
+
+  for change in copy @changes {
+    if not @persists(change.cell) { continue }
+    is_original = change.cell.object < start.memory.object_count()
+    value = if is_original { start.memory.get(change.cell) } else { @memory.get(change.cell) }
+    @memory.set(change.cell, value.filter(atom => atom is not :stale(_)))
+  }
+}
+
+// An object's parts don't include older instances, such as the game that it belongs to.
+fn Tracer.parts_of(self, whole: Id) -> Set<Id> {
+  if not @memory.kind(whole).is_data() { return Set() }
+  graph.reachable([whole], id => {
+    @memory.keys(id).flat_map(key => values.objects(@memory.at(id, key))).filter(part => {
+      @memory.kind(part).is_data() and (part > whole or @memory.kind(part) is not :instance(_))
+    })
+  })
+}
+
+// Marks what an assignment's target names.
+fn Tracer.mark_target(edit self, target: Expression) {
+  match target {
+    :variable(name) => for holder in @holders(name) {
+      @persisted.cells.add(attribute(holder, name.id))
+    }
+    :attribute(owner, name) => for id in values.objects(@evaluate(owner)) {
+      @persisted.cells.add(attribute(id, name))
+    }
+    :item(_, owner, index) => {
+      owners = values.objects(@evaluate(owner))
+      key = @evaluate(index)
+      @persisted.cells.extend(owners.filter_map(id => @exact_cell(id, key)))
+    }
+    :display(_, _, targets) => for each in targets { @mark_target(each) }
+    else => {}
+  }
+}
+
+fn Tracer.mark_statement(edit self, action: Action) {
+  match action {
+    :assign(targets, _, _) => for target in targets { @mark_target(target) }
+    :update(_, target, _, _) => @mark_target(target)
+    else => {}
+  }
+}
