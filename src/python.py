@@ -13,7 +13,7 @@ from dataclasses import dataclass, field
 
 from stet import (
     Action, Argument, BadSyntax, Container, Expression, Function, Literal, Loop, Module, Name,
-    Parameter, Passing, Role, Scope, Span, Statement,
+    Outline, Parameter, Passing, Role, Scope, Span, Statement,
 )
 
 # Warnings about the game's style are no concern of this program's.
@@ -437,8 +437,23 @@ class Reader:
 
     def define(self, node, role, parameters, body, operands):
         name = ".".join(level.name for level in self.levels[1:])
-        self.functions.append(Function(name, self.span(node), role, parameters, body))
+        self.functions.append(Function(name, self.span(node), role, parameters, body, self.outline(node)))
         return Expression.definition(len(self.functions) - 1, operands)
+
+    def outline(self, node):
+        if isinstance(node, ast.Lambda):
+            return Outline(self.span(node), None, self.span(node), [], [])
+        spans = [self.statement_span(each) for each in node.body]
+        code = spans[ast.get_docstring(node) is not None:]
+        level = self.levels[-1]
+        return Outline(spans[0], code[0] if code else None, spans[-1], sorted(level.global_names), sorted(level.local_names))
+
+    def statement_span(self, node):
+        """Takes in a definition's decorators, which ast leaves out."""
+        span = self.span(node)
+        for first in getattr(node, "decorator_list", [])[:1]:
+            return Span(self.line_starts[first.lineno - 1] + node.col_offset, span.end, first.lineno)
+        return span
 
     # Expressions
 

@@ -71,6 +71,16 @@ pub data Function {
   role: Role,
   parameters: List<Parameter>,
   body: List<Statement>,
+  outline: Outline,
+}
+
+// What it takes to add lines to a function. The spans are of the statements directly in its body.
+pub data Outline {
+  first: Span,
+  first_code: Span?,  // The first that isn't a docstring.
+  last: Span,
+  globals: List<Text>,
+  locals: List<Text>,
 }
 
 pub data Module {
