@@ -31,6 +31,13 @@ pub fn Place.cell_in(self, state: Tracer) -> Cell? {
   Cell { object: holder, key: @start_cell.key }
 }
 
+// The one object that the place holds in some state.
+pub fn Place.object_in(self, state: Tracer) -> Id? {
+  var object = @root.object()
+  for key in @keys { object = try only_object(state.memory.at(object, key)) }
+  object
+}
+
 // Python source for the keys, such as `.stats["hp"]`.
 pub fn spell_keys(keys: [Key]) -> Text {
   keys

@@ -1,6 +1,7 @@
 """The Python side of python.stet: reads source with ast, and resolves its names with symtable."""
 
 import ast
+import builtins
 import io
 import itertools
 import re
@@ -12,8 +13,8 @@ from contextlib import contextmanager
 from dataclasses import dataclass, field
 
 from stet import (
-    Action, Argument, BadSyntax, Container, Expression, Function, Literal, Loop, Module, Name,
-    Outline, Parameter, Passing, Role, Scope, Span, Statement,
+    Action, Argument, BadSyntax, Container, Expression, Function, Literal, Loop, Mention, Module,
+    Name, Outline, Parameter, Passing, Role, Scope, Span, Statement,
 )
 
 # Warnings about the game's style are no concern of this program's.
@@ -116,6 +117,7 @@ class Level:
 
     name: str = ""
     is_class: bool = False
+    start: int = 0
     local_names: set = field(default_factory=set)
     global_names: set = field(default_factory=set)
     parameters: list = field(default_factory=list)
@@ -129,7 +131,8 @@ class Reader:
     def __init__(self, source, table, package):
         self.package = package
         self.tables = {(each.get_name(), each.get_lineno()): each for each in tables_below(table)}
-        lines = source.encode().splitlines(keepends=True)
+        self.source = source.encode()
+        lines = self.source.splitlines(keepends=True)
         self.line_starts = [0, *itertools.accumulate(map(len, lines))]
         if source.startswith("\ufeff"):
             self.line_starts[0] = 3
@@ -139,13 +142,15 @@ class Reader:
         self.imports = []
         self.reassigned = set()
         self.state_names = set()
+        self.mentions = {}
         self.sites = itertools.count()
 
     def module(self, tree):
         body = self.block(tree.body)
         self.state_names.update(assigned_once(tree))
         imports = list(dict.fromkeys(self.imports))
-        return Module(body, self.functions, imports, sorted(self.reassigned), sorted(self.state_names))
+        mentions = [self.mentions[start] for start in sorted(self.mentions)]
+        return Module(body, self.functions, imports, sorted(self.reassigned), sorted(self.state_names), mentions)
 
     def span(self, node):
         start = self.line_starts[node.lineno - 1] + node.col_offset
@@ -193,7 +198,7 @@ class Reader:
 
     @contextmanager
     def inside(self, node, name):
-        level = Level(name, isinstance(node, ast.ClassDef))
+        level = Level(name, isinstance(node, ast.ClassDef), self.span(node).start)
         if not isinstance(node, ast.Lambda):
             for symbol in self.tables[name, node.lineno].get_symbols():
                 if symbol.is_declared_global():
@@ -482,7 +487,17 @@ class Reader:
     def get_Constant(self, node):
         return Expression.literal(literal(node.value))
 
+    def note_mention(self, node):
+        name, span = self.resolve(node.id), self.span(node)
+        # Before Python 3.12, a name in an f-string may have the wrong position.
+        if name.id.startswith("<") or self.source[span.start:span.end] != node.id.encode():
+            return
+        owner = None if name.scope == Scope.module else self.levels[-1 - name.scope._0].start
+        is_assigned = not isinstance(node.ctx, ast.Load)
+        self.mentions[span.start] = Mention(span.start, span.end, name.id, owner, is_assigned, hasattr(builtins, name.id))
+
     def get_Name(self, node):
+        self.note_mention(node)
         if isinstance(node.ctx, ast.Load):
             return Expression.variable(self.resolve(node.id))
         return self.binding(node.id)

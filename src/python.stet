@@ -83,6 +83,16 @@ pub data Outline {
   locals: List<Text>,
 }
 
+// A use of a variable, other than a comprehension's own.
+pub data Mention {
+  start: Size,
+  end: Size,
+  id: Text,
+  owner: Size?,  // Where the function or class that it belongs to starts, or none for a global.
+  is_assigned: Bool,
+  is_built_in: Bool,
+}
+
 pub data Module {
   body: List<Statement>,
   functions: List<Function>,
@@ -91,6 +101,7 @@ pub data Module {
 
   // Its globals, less the variables of top-level loops and the imports that no function uses.
   state_names: List<Text>,
+  mentions: List<Mention>,  // In order.
 }
 
 pub data BadSyntax { line: Int, message: Text }

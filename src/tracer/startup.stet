@@ -30,6 +30,7 @@ fn Tracer.settle(edit self) {
   @is_seeking = false
   @turn_budget = most_turns
   @attempts.clear()
+  @history.current = none
 }
 
 // A play function that calls the restart before its loop starts from what that call leaves.
@@ -58,12 +59,14 @@ fn is_call_of(statement: Statement, name: Str) -> Bool {
 fn Tracer.seek_play(edit self, body: [Statement]) {
   mark = @memory.mark()
   before = copy @here()
+  write_count = @history.writes.size
   was_seeking = replace(edit @is_seeking, true)
   @here().is_main_loop = true
   @open_loop()
   @run_all(body)
   @is_seeking = was_seeking
   @here() = before
+  @history.writes.truncate(write_count)
   @memory.undo(mark)
   @is_live = true
 }

@@ -5,7 +5,9 @@ fn Tracer.run_all(edit self, statements: [Statement]) {
     if not @is_live { return }
     outer = @here().span
     if not @here().is_in_expression { @here().span = statement.span }
+    @begin_step(statement)
     if not (@is_playing() and @run_in_play(statement)) { @run(statement) }
+    @end_step()
     if statement.persists { @mark_statement(statement.action) }
     @here().span = outer
   }

@@ -4,6 +4,7 @@ part calls
 part classes
 part containers
 part expressions
+part history
 part library
 part loops
 part methods
@@ -19,7 +20,8 @@ import /src/game { Game }
 import /src/literals
 import /src/memory { Cell, Code, Key, Kind, Mark, Memory, Writes, attribute }
 import /src/python {
-  Action, Argument, Container, Expression, Function, Loop, Module, Name, Site, Span, Statement,
+  Action, Argument, Container, Expression, Function, Literal, Loop, Module, Name, Site, Span,
+  Statement,
 }
 import /src/values {
   Atom, Id, Value, first_stale, just, none_value, only_atom, only_literal, only_object, only_whole,
@@ -35,6 +37,7 @@ pub type Tracer {
   pub readonly memory: Memory,  // Each module's id is its source's position in the game.
   pub readonly changes: List<Change> = [],  // A stale atom holds a position in this list.
   pub readonly reads: Set<Cell> = Set(),  // The cells that have been read since the startup.
+  pub readonly history: History = History {},
   persisted: Persisted = Persisted {},
   phase: Phase = :startup,
   round: Round = Round {},
@@ -122,6 +125,7 @@ fn Tracer.write(edit self, cell: Cell, take value: Value) {
     if first_stale(value) is not none and @persists(cell) { return }
   }
 
+  @record_write(cell)
   @memory.set(cell, value)
 }
 

@@ -1,0 +1,44 @@
+// Records which statements built the starting state, so that a patch can repeat them.
+part of tracer
+
+// One run of one statement.
+pub data Step {
+  source: Size,
+  frame: Id,
+  span: Span,
+  value: Span?,               // What it assigns, if it's a plain assignment.
+  parent: Size?,              // The step that it's part of, or that called its function.
+  is_finished: Bool = false,  // False for those that are still running when play begins.
+  is_whole_statement: Bool,   // False for a part of an expression, such as a dictionary's entry.
+}
+
+pub data Write { cell: Cell, step: Size, replaced: Literal? }
+
+pub data History { steps: List<Step> = [], writes: List<Write> = [], current: Size? = none }
+
+fn Tracer.begin_step(edit self, statement: Statement) {
+  if @phase is not :startup { return }
+  step = Step {
+    source: @here().source,
+    frame: @here().frame,
+    span: statement.span,
+    value: if statement.action is :assign(_, _, value) { value } else { none },
+    parent: @history.current,
+    is_whole_statement: not @here().is_in_expression,
+  }
+
+  @history.current = @history.steps.size
+  @history.steps.push(step)
+}
+
+fn Tracer.end_step(edit self) {
+  current = @history.current else return
+  @history.steps[current].is_finished = true
+  @history.current = @history.steps[current].parent
+}
+
+fn Tracer.record_write(edit self, cell: Cell) {
+  step = @history.current else return
+  if @memory.kind(cell.object) is :frame { return }
+  @history.writes.push(Write { cell, step, replaced: only_literal(@memory.get(cell)) })
+}

@@ -1,0 +1,193 @@
+// Rewrites code from elsewhere in the game so that it means the same inside the restart.
+import ./findings { identifiers }
+import ./literals
+import ./memory { Key, attribute }
+import ./places { Place, Root, spell_keys }
+import ./python { Function, Mention, Span }
+import ./tracer/tracer { Step, Tracer, enclose }
+import ./values { Id, Value, just, only_atom, only_object, present }
+
+// Lines for the restart, with what they need there.
+pub data Snippet {
+  lines: List<Text> = [],
+  globals: List<Text> = [],  // The restart has to declare these.
+  imports: List<Text> = [],
+}
+
+pub type Wording {
+  start: read Tracer,
+  restart: read Function,
+  home: Id,                           // The restart's module.
+  taken: Set<Text>,                   // Every word in the restart.
+  paths: Map<Id, (Root, List<Key>)>,  // How to reach each object that has a name.
+}
+
+pub fn Wording.new(start: read Tracer, places: [Place]) -> Wording {
+  home = start.entries.restart.source
+  restart = start.function(start.entries.restart)
+  var paths = Map<Id, (Root, List<Key>)>()
+  for place in places {
+    if place.root is :unnamed(_) { continue }
+    for size in 0..=place.keys.size {
+      path = Place { ..place, keys: place.keys[..size] }
+      if path.object_in(start) is some(id) { _ = paths.get_or_insert(id, (place.root, path.keys)) }
+    }
+  }
+
+  taken = Set.of(identifiers(start.game.sources[home].text[restart.span.start..restart.span.end]))
+  Wording { start, restart, home, taken, paths }
+}
+
+// Returns source for what the keys lead to, or none if the restart can't reach it.
+pub fn Wording.path(
+  self,
+  root: Root,
+  keys: [Key],
+  is_assigned: Bool,
+  edit snippet: Snippet,
+) -> Text? {
+  match (root, keys) {
+    (:module(module), [:attribute(name), ..]) => {
+      @global(module, name, is_assigned and keys.size == 1, edit snippet) + spell_keys(keys[1..])
+    }
+    (:parameter(name, _), _) => name + spell_keys(keys)
+    else => none
+  }
+}
+
+fn Wording.global(self, module: Id, name: Str, is_assigned: Bool, edit snippet: Snippet) -> Text {
+  is_hidden = @restart.outline.locals.has(name)
+  if module == @home {
+    if is_hidden { return "globals()[{literals.spell(:text(name))}]" }
+    if is_assigned { snippet.globals.push_unique(name) }
+    return name
+  }
+
+  if not is_assigned and not is_hidden and @is_same_constant(module, name) { return name }
+  "{@module_name(module, edit snippet)}.{name}"
+}
+
+// Whether the restart's module has the name too, for something that never changes.
+fn Wording.is_same_constant(self, module: Id, name: Str) -> Bool {
+  value = @start.memory.get(attribute(module, name))
+  value == @start.memory.get(attribute(@home, name))
+    and not value.has(:absent)
+    and values.objects(value).all(id => not @start.memory.kind(id).is_data())
+    and @start.game.sources.all(source => not source.syntax.reassigned.has(name))
+}
+
+fn Wording.module_name(self, module: Id, edit snippet: Snippet) -> Text {
+  // Importing the main script by its own name would run it a second time.
+  dotted = if module == 0 { "__main__" } else { copy @start.game.sources[module].name }
+  for key in @start.memory.keys(@home) {
+    :attribute(name) = key else continue
+    if module != 0
+        and @start.memory.at(@home, key) == just(:object(module))
+        and not @restart.outline.locals.has(name) {
+      return name
+    }
+  }
+
+  alias = "{dotted.replace(".", "_")}_module"
+  is_free = not dotted.has('.')
+    and not @taken.has(dotted)
+    and @start.memory.get(attribute(@home, dotted)).has(:absent)
+  snippet.imports.push_unique(
+    if is_free { "import {dotted}" } else { "import {dotted} as {alias}" }
+  )
+  if is_free { dotted } else { alias }
+}
+
+// Returns source for a value that's made of literals and named objects, such as `[(1, 2), Bat]`.
+pub fn Wording.value(self, value: Value, edit snippet: Snippet, inside: [Id] = []) -> Text? {
+  atom = try only_atom(value)
+  if atom is :literal(literal) { return literals.spell(literal) }
+  :object(id) = atom else return none
+  :container(container) = @start.memory.kind(id) else return @object(id, edit snippet)
+  items = @start.contents(id)
+  if items.shape is not none
+      or inside.has(id)
+      or @start.memory.keys(id).any(key => key is :attribute(_)) {
+    return none
+  }
+
+  var texts = List<Text>()
+  keys = @start.keys_of(id).each
+  for at, item in items.each {
+    text = try @value(item, edit snippet, inside + [id])
+    texts.push(
+      if container is :dict { "{try @value(keys[at], edit snippet)}: {text}" } else { text }
+    )
+  }
+
+  enclose(container, texts)
+}
+
+fn Wording.object(self, id: Id, edit snippet: Snippet) -> Text? {
+  (root, keys) = try @paths.get(id)
+  @path(root, keys, false, edit snippet)
+}
+
+// Returns the lines of some source in a step's scope, or none if they use what the restart can't.
+pub fn Wording.restate(self, step: Step, span: Span, edit snippet: Snippet) -> List<Text>? {
+  source = @start.game.sources[step.source]
+  if identifiers(source.text[span.start..span.end])
+      .any(word => word is "return" | "yield" | "await" | "global" | "nonlocal" | "super") {
+    return none
+  }
+
+  all = source.syntax.mentions
+  mentions = all[
+    all.partition_point(each => each.start < span.start)..all.partition_point(
+      each => each.start < span.end
+    )
+  ]
+  assigned = Set.of(mentions.filter(each => each.is_assigned).map(each => copy each.id))
+  var text = "", copied = span.start
+  for mention in mentions {
+    text.add(source.text[copied..mention.start])
+    text.add(try @name(step, mention, assigned.has(mention.id), edit snippet))
+    copied = mention.end
+  }
+
+  text.add(source.text[copied..span.end])
+  line = source.text[..span.start].cut_last('\n').1 else source.text[..span.start]
+  margin = line[..line.size - line.trim_start().size]
+  text.lines().map(each => copy each.trim_prefix(margin))
+}
+
+fn Wording.name(
+  self,
+  step: Step,
+  mention: Mention,
+  is_assigned: Bool,
+  edit snippet: Snippet,
+) -> Text? {
+  name = mention.id
+  temporary = if @taken.has(name) { "{name}_" } else { copy name }
+  if mention.owner is none {
+    is_state = @start.game.sources[step.source].syntax.state_names.has(name)
+    if is_assigned and not is_state { return temporary }
+    if mention.is_built_in and @start.memory.get(attribute(step.source, name)).has(:absent) {
+      return name
+    }
+
+    return @global(step.source, name, is_assigned, edit snippet)
+  }
+
+  // It's a parameter of a lambda, or the like, inside the lines themselves.
+  if mention.owner is some(owner) and owner >= step.span.start { return name }
+  if @start.memory.kind(step.frame) is :class(_) {
+    return "{try @object(step.frame, edit snippet)}.{name}"
+  }
+
+  if is_assigned { return temporary }
+
+  // A local stands for the value that it was left with.
+  value = present(@start.memory.get(attribute(step.frame, name)))
+  if only_object(value) is some(id) and @start.memory.kind(id) is not :container(:tuple) {
+    return @object(id, edit snippet)
+  }
+
+  @value(value, edit snippet)
+}
