@@ -2,6 +2,7 @@
 // default arguments, and the fields of the objects that those hold.
 import ./literals
 import ./memory { Cell, Key }
+import ./python { Span }
 import ./tracer/tracer { Tracer }
 import ./values { Id, Value, just, only_object }
 
@@ -22,6 +23,7 @@ pub data Place {
   label: Text,  // What the report calls it.
   name: Text,   // The last name in its label.
   start_cell: Cell,
+  default_span: Span? = none,  // The source of its starting value, if it's a default argument.
 }
 
 // The cell that the place is in some state, unless an object on the way is no longer known.
@@ -220,6 +222,7 @@ fn defaults(start: Tracer, root: Root, path: [Key], label: Str, function: Id) ->
       label: "{label}({name}=)",
       name,
       start_cell: Cell { object: holder, key },
+      default_span: parameters[at].default_span,
     }
   })
 }

@@ -244,7 +244,9 @@ class Reader:
         yield Action.evaluate(self.value(node.value))
 
     def do_Assign(self, node):
-        yield Action.assign(self.values(node.targets), self.value(node.value), self.span(node.value))
+        is_unpacked = any(isinstance(target, (ast.Tuple, ast.List)) for target in node.targets)
+        span = None if is_unpacked else self.span(node.value)
+        yield Action.assign(self.values(node.targets), self.value(node.value), span)
 
     def do_AnnAssign(self, node):
         if node.value:

@@ -22,7 +22,7 @@ pub type Wording {
   paths: Map<Id, (Root, List<Key>)>,  // How to reach each object that has a name.
 }
 
-pub fn Wording.new(start: read Tracer, places: [Place]) -> Wording {
+pub fn Wording.new(start: read Tracer, take places: List<Place>) -> Wording {
   home = start.entries.restart.source
   restart = start.function(start.entries.restart)
   var paths = Map<Id, (Root, List<Key>)>()

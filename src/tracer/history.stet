@@ -9,7 +9,6 @@ pub data Step {
   value: Span?,               // What it assigns, if it's a plain assignment.
   parent: Size?,              // The step that it's part of, or that called its function.
   is_finished: Bool = false,  // False for those that are still running when play begins.
-  is_whole_statement: Bool,   // False for a part of an expression, such as a dictionary's entry.
 }
 
 pub data Write { cell: Cell, step: Size, replaced: Literal? }
@@ -24,7 +23,6 @@ fn Tracer.begin_step(edit self, statement: Statement) {
     span: statement.span,
     value: if statement.action is :assign(_, _, value) { value } else { none },
     parent: @history.current,
-    is_whole_statement: not @here().is_in_expression,
   }
 
   @history.current = @history.steps.size

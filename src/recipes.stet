@@ -1,0 +1,231 @@
+// Proposes ways to give a place its starting value, best first. These are guesses from how the
+// startup built it, and drafts.stet only uses one that it has seen to work.
+import ./comparison { owned, visible }
+import ./findings { Findings, identifiers }
+import ./literals
+import ./memory { Cell, Key }
+import ./places { Place }
+import ./python { Container, Span }
+import ./tracer/tracer { Step, Tracer, Write }
+import ./values { Id, Value, only_object, present }
+import ./wording { Snippet, Wording }
+
+pub type Recipes {
+  start: read Tracer,
+  after: read Tracer,
+  places: [Place],
+  opened: Set<Id>,
+  wording: Wording,
+  writes_to: Map<Id, List<Size>>,  // For each object, positions in the history's writes.
+  holders: Map<Id, List<Size>>,    // For each object, the places that hold it at the start.
+}
+
+pub fn Recipes.new(start: read Tracer, after: read Tracer, survey: read places.Survey) -> Recipes {
+  var writes_to = Map<Id, List<Size>>(), holders = Map<Id, List<Size>>()
+  for at, write in start.history.writes { writes_to.get_or_insert(write.cell.object, []).push(at) }
+  for at, place in survey.places {
+    if only_object(start.memory.get(place.start_cell)) is some(id)
+        and start.memory.kind(id).is_data() {
+      holders.get_or_insert(id, []).push(at)
+    }
+  }
+
+  wording = Wording.new(start, survey.places + survey.kept)
+  Recipes {
+    start,
+    after,
+    places: survey.places,
+    opened: Set.of(survey.opened.keys()),
+    wording,
+    writes_to,
+    holders,
+  }
+}
+
+pub fn Recipes.for_place(self, place: Place) -> List<Snippet> {
+  value = visible(@start, place.start_cell)
+  if present(value).is_empty() { return [] }
+  var recipes = List<Snippet?>()
+  recipes.push(@from_other_name(place))
+  if @binding(place.start_cell) is some(at) {
+    binding = @start.history.writes[at].step
+    for builders in @ways_of_building(value, at) {
+      for rewinds in [false, true] {
+        recipes.push(@from_value(place, binding, builders, rewinds))
+        if place.default_span is none {
+          recipes.push(@from_steps(place, [@lift(binding, false)] + builders, rewinds))
+        }
+      }
+    }
+  }
+
+  var snippet = Snippet {}
+  if @wording.value(value, edit snippet) is some(text) {
+    recipes.push(@assignment(place, [text], snippet))
+  }
+
+  var distinct = List<Snippet>()
+  for recipe in recipes.filter_map(each => copy each) { distinct.push_unique(recipe) }
+  distinct
+}
+
+// The line that first gave the place a value, if that reads no other state, as `enemies = []`
+// doesn't.
+pub fn Recipes.blank(self, place: Place) -> Snippet? {
+  writes = @writes_of(place.start_cell).map(at => @step(@start.history.writes[at].step))
+  step = try writes.last_where(each => each.value is not none)
+  span = try step.value
+  if @start.game.sources[step.source].syntax.mentions.any(
+    each => span.start <= each.start < span.end and not each.is_built_in
+  ) {
+    return none
+  }
+
+  var snippet = Snippet {}
+  lines = try @wording.restate(step, span, edit snippet)
+  @assignment(place, lines, snippet)
+}
+
+fn Recipes.step(self, at: Size) -> read Step { @start.history.steps[at] }
+
+fn Recipes.writes_of(self, cell: Cell) -> List<Size> {
+  (@writes_to.get(cell.object) else return []).filter(at => @start.history.writes[at].cell == cell)
+}
+
+// The startup's last write to the cell.
+fn Recipes.binding(self, cell: Cell) -> Size? { @writes_of(cell).last() }
+
+// A counter's value is a side effect of what was counted, so its line is best left for last.
+pub fn Recipes.is_counter(self, place: Place) -> Bool {
+  at = @binding(place.start_cell) else return false
+  write = @start.history.writes[at]
+  @step(write.step).value is none and write.replaced is not none
+}
+
+fn Recipes.from_other_name(self, place: Place) -> Snippet? {
+  first = @places[(try @holders.get(try only_object(@start.memory.get(place.start_cell))))[0]]
+  if first.start_cell == place.start_cell or place.default_span is not none { return none }
+  var snippet = Snippet {}
+  target = try @wording.path(place.root, place.keys, true, edit snippet)
+  line = "{target} = {try @wording.path(first.root, first.keys, false, edit snippet)}"
+  Snippet { ..snippet, lines: [line] }
+}
+
+// A container that has other names is refilled, so that they all see it reset. So is a default.
+fn Recipes.refilled_as(self, place: Place) -> Container? {
+  value = @start.memory.get(place.start_cell)
+  id = try only_object(value)
+  is_shared = place.default_span is not none or (try @holders.get(id)).size > 1
+  if not is_shared or @after.memory.get(try place.cell_in(@after)) != value { return none }
+  if @start.memory.kind(id) is :container(container) and container is not :tuple {
+    container
+  } else {
+    none
+  }
+}
+
+fn Recipes.assignment(self, place: Place, value: [Text], take snippet: Snippet) -> Snippet? {
+  refill = @refilled_as(place)
+  if refill is none and place.default_span is not none { return none }
+  target = try @wording.path(place.root, place.keys, refill is none, edit snippet)
+  text = value.join("\n")
+  code = match refill {
+    none => "{target} = {text}"
+    some(_) if text is "[]" | "\{}" | "set()" => "{target}.clear()"
+    some(:list) if text.starts_with("[") => "{target}[:] = {text}"
+    some(:list) => "{target}.clear()\n{target}.extend({text})"
+    some(_) => "{target}.clear()\n{target}.update({text})"
+  }
+
+  snippet.lines.append(code.lines().map(line => copy line))
+  snippet
+}
+
+// Repeats the value that a step assigned, and then the steps that built on it.
+fn Recipes.from_value(
+  self,
+  place: Place,
+  binding: Size,
+  builders: [Size],
+  rewinds: Bool,
+) -> Snippet? {
+  var snippet = if rewinds { try @rewind(place, [binding] + builders) } else { Snippet {} }
+  step = @step(binding)
+  lines = try @wording.restate(step, try (place.default_span else step.value), edit snippet)
+  @add_steps(try @assignment(place, lines, snippet), builders)
+}
+
+fn Recipes.from_steps(self, place: Place, steps: [Size], rewinds: Bool) -> Snippet? {
+  distinct = Set.of(steps).into_list()
+  @add_steps(if rewinds { try @rewind(place, distinct) } else { Snippet {} }, distinct)
+}
+
+fn Recipes.add_steps(self, take snippet: Snippet, steps: [Size]) -> Snippet? {
+  restart_name = @start.function(@start.entries.restart).name.split('.').last()
+  for at in steps {
+    lines = try @wording.restate(@step(at), @step(at).span, edit snippet)
+
+    // Definitions and imports would make locals, and the restart mustn't call itself.
+    if lines.flat_map(identifiers)
+        .any(word => word is "def" | "class" | "import" or word == restart_name) {
+      return none
+    }
+
+    snippet.lines.append(lines)
+  }
+
+  snippet
+}
+
+// Sets the counters that some steps advance back to where they were before those steps.
+fn Recipes.rewind(self, place: Place, steps: [Size]) -> Snippet? {
+  var snippet = Snippet {}
+  for other in @places {
+    if other.start_cell == place.start_cell or not @is_counter(other) { continue }
+    writes = @writes_of(other.start_cell).map(at => @start.history.writes[at])
+    first =
+      writes.first_where(write => steps.any(step => @is_within(write.step, step))) else continue
+    snippet = try @assignment(other, [literals.spell(try first.replaced)], snippet)
+  }
+
+  if snippet.lines.is_empty() { none } else { snippet }
+}
+
+fn Recipes.is_within(self, inner: Size, outer: Size) -> Bool {
+  var at = inner
+  while at > outer { at = @step(at).parent else return false }
+  at == outer
+}
+
+// Returns the largest finished statement around a step, in its own function or, with `is_far`,
+// among the calls that led to it from the top of a module.
+fn Recipes.lift(self, start: Size, is_far: Bool) -> Size {
+  var at = start
+  while @step(at).parent is some(parent) and @step(parent).is_finished {
+    is_call = @step(parent).frame != @step(at).frame
+    if is_call and (not is_far or @start.memory.kind(@step(at).frame) is not :frame) { break }
+    at = parent
+  }
+
+  at
+}
+
+// The steps that changed a value after the write that bound it. They're given both as the
+// statements that made the changes and as those that led to them, with the shorter list first.
+fn Recipes.ways_of_building(self, value: Value, bound_at: Size) -> List<List<Size>> {
+  binding = @step(@start.history.writes[bound_at].step)
+  var later = List<Size>()
+  for id in owned(@start, value, @opened) {
+    for at in @writes_to.get(id) else continue {
+      frame = @step(@start.history.writes[at].step).frame
+      is_own =
+        value.has(:object(id)) or frame == binding.frame or @start.memory.kind(frame) is :module(_)
+      if at > bound_at and is_own { later.push(at) }
+    }
+  }
+
+  steps = later.sorted().map(at => @start.history.writes[at].step)
+  [false, true]
+    .map(is_far => Set.of(steps.map(step => @lift(step, is_far))).into_list())
+    .sorted_by(way => way.size)
+}
