@@ -56,7 +56,7 @@ test "objects, classes and defaults are checked field by field" {
         player.x, player.hp = 0, 3
         stats["shots"] = 0
     """)
-    == `Player.count player.y stats["hits"] Player.hit(log=) Player.hit(seen=)`
+    == `Player.count Player.hit(log=) Player.hit(seen=) player.y stats["hits"]`
 }
 
 test "lists of unknown length match if they're made in the same way" {

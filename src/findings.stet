@@ -37,6 +37,8 @@ pub data Findings {
   run: RestartRun,
 }
 
+pub fn Findings.labels(self) -> List<Text> { @leftovers.map(leftover => copy leftover.place.label) }
+
 const round_count = 2
 
 // A name that was given to persist, and that fits no place.

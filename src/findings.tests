@@ -135,16 +135,14 @@ fn game_with_records(mark: Str) -> Text {
     """
 }
 
-fn labels(found: Findings) -> Text {
-  found.leftovers.map(leftover => copy leftover.place.label).join(" ")
-}
+fn labels(found: Findings) -> Text { found.labels().join(" ") }
 
 test "what's marked to persist is left alone, and the rest isn't" {
   expect labels(findings_of(game_with_records("")))
-    == `best scores title stats["wins"] stats["shots"] sprite(cache=) player.coins player.hp player.record`
-  expect labels(findings_of(game_with_records("# persist"))) == `title stats["shots"]`
+    == `best scores stats["wins"] stats["shots"] sprite(cache=) player.coins player.hp title player.record`
+  expect labels(findings_of(game_with_records("# persist"))) == `stats["shots"] title`
   names: List<Text> = ["best", "scores", `stats["wins"]`, "record", "player.coins", "sprite"]
-  expect labels(findings_of(game_with_records(""), names)) == `title stats["shots"]`
+  expect labels(findings_of(game_with_records(""), names)) == `stats["shots"] title`
   expect findings_of(game_with_records(""), ["bets"]) fails UnknownState { name: "bets" }
 }
 
@@ -165,5 +163,5 @@ test "a mark doesn't spread to what the marked state only refers to" {
         game.score = game.stats.wins = 1
     def restart(): pass
     """))
-    == "enemies game.score"
+    == "game.score enemies"
 }

@@ -85,6 +85,7 @@ pub fn survey(start: Tracer, after: Tracer) -> Survey {
     result.open_all(start, after, edit waiting)
   }
 
+  result.places = oldest_first(result.places, start)
   result.replacements = Set.of(result.opened.values())
   result
 }
@@ -106,6 +107,10 @@ fn globals(start: Tracer, after: Tracer) -> List<Place> {
     }
   }
 
+  oldest_first(places, start)
+}
+
+fn oldest_first(places: [Place], start: Tracer) -> List<Place> {
   ages = start.memory.first_writes()
   places.sorted_by(place => ages.get(place.start_cell) else Int.max_value())
 }

@@ -129,6 +129,7 @@ fn Recipes.assignment(self, place: Place, value: [Text], take snippet: Snippet) 
   if refill is none and place.default_span is not none { return none }
   target = try @wording.path(place.root, place.keys, refill is none, edit snippet)
   text = value.join("\n")
+  if text == target { return none }
   code = match refill {
     none => "{target} = {text}"
     some(_) if text is "[]" | "\{}" | "set()" => "{target}.clear()"

@@ -112,6 +112,7 @@ fn Tracer.run_module(edit self, source: Size) {
 }
 
 fn Tracer.import_module(edit self, name: Str) -> Value {
+  if name == "__main__" { return just(:object(0)) }
   source = @game.position(name) else return just(:library(name))
   (package, last) = name.cut_last('.')
   if last is some(own_name) {

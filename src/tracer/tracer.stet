@@ -13,10 +13,11 @@ part play
 part restart
 part startup
 part statements
+part trials
 
 import graph
 import /src/entries { Entries }
-import /src/game { Game }
+import /src/game { Game, Source }
 import /src/literals
 import /src/memory { Cell, Code, Key, Kind, Mark, Memory, Writes, attribute }
 import /src/python {
@@ -36,9 +37,11 @@ pub type Tracer {
   pub readonly entries: Entries,
   pub readonly memory: Memory,  // Each module's id is its source's position in the game.
   pub readonly changes: List<Change> = [],  // A stale atom holds a position in this list.
-  pub readonly reads: Set<Cell> = Set(),  // The cells that have been read since the startup.
+  // The cells that have been read since the startup, or in a trial.
+  pub readonly reads: Set<Cell> = Set(),
   pub readonly history: History = History {},
   persisted: Persisted = Persisted {},
+  module_count: Size,
   phase: Phase = :startup,
   round: Round = Round {},
   restart_run: RestartRun,
@@ -84,7 +87,15 @@ pub fn Tracer.new(take game: Game, take entries: Entries) -> Tracer {
   var memory = Memory.new()
   for source in 0..game.sources.size { _ = memory.allocate(:module(source), whole(0)) }
   reassigned = Set.of(game.sources.flat_map(source => copy source.syntax.reassigned))
-  Tracer { game, entries, restart_run: RestartRun { mark: memory.mark() }, memory, reassigned }
+  module_count = game.sources.size
+  Tracer {
+    game,
+    entries,
+    module_count,
+    restart_run: RestartRun { mark: memory.mark() },
+    memory,
+    reassigned,
+  }
 }
 
 fn Tracer.here(self) -> edit Activation { @stack.last() else panic("code only runs in a call") }
@@ -109,7 +120,13 @@ fn Tracer.read(edit self, cell: Cell) -> Value {
 }
 
 fn Tracer.activation(self, code: Code, frame: Id) -> Activation {
-  Activation { source: code.source, module: code.source, frame, code, returns: @exits() }
+  Activation {
+    source: code.source,
+    module: @module_of(code.source),
+    frame,
+    code,
+    returns: @exits(),
+  }
 }
 
 fn Tracer.write(edit self, cell: Cell, take value: Value) {

@@ -1,0 +1,168 @@
+// Chooses the reset lines for each way out of the restart. A recipe is only used if, when it's
+// traced from there, it restores its place and disturbs nothing else.
+import ./comparison { Comparison, owned }
+import ./edits { Addition }
+import ./findings { Findings }
+import ./game { NotPython, Source }
+import ./memory { Cell }
+import ./order
+import ./places { Place, Survey }
+import ./recipes { Recipes }
+import ./tracer/tracer { Exit, Tracer, Trial }
+import ./values { Id, Value }
+import ./wording { Snippet }
+
+pub data Draft { globals: List<Text> = [], additions: List<Addition> = [] }
+
+data Candidate { snippet: Snippet, code: Source }
+
+// A leftover, and the ways that it might be reset.
+data Job { place: Place, candidates: List<Candidate> }
+
+type Drafter {
+  found: read Findings,
+  survey: read Survey,
+  arguments: Map<Text, Value>,
+  jobs: List<Job>,
+  job_of: Map<Cell, Size>,  // By the job's cell, both at the start and after the restart.
+}
+
+pub fn draft(found: Findings) -> Draft {
+  survey = places.survey(found.start, found.after)
+  drafter = Drafter.new(found, survey)
+  sequence = order.dependencies_first(drafter.needs())
+  var result = Draft {}, state = copy found.after
+  for exit in found.run.exits {
+    state.go_to(found.run, exit)
+    chosen = drafter.choose_all(sequence, edit state)
+    imports = Set.of(chosen.flat_map(snippet => copy snippet.imports)).into_list()
+    result.globals.append(chosen.flat_map(snippet => copy snippet.globals))
+    result.additions.push(Addition {
+      before: exit.span,
+      lines: imports + chosen.flat_map(snippet => copy snippet.lines),
+    })
+  }
+
+  result
+}
+
+fn Drafter.new(found: read Findings, survey: read Survey) -> Drafter {
+  recipes = Recipes.new(found.start, found.after, survey)
+  labels = Set.of(found.labels())
+  opened = Set.of(survey.opened.keys())
+  var jobs = List<Job>(), job_of = Map<Cell, Size>()
+  for place in survey.places
+      .filter(each => labels.has(each.label))
+      .sorted_by(each => recipes.is_counter(each)) {
+    job_of[place.start_cell] = jobs.size
+    if place.cell_in(found.after) is some(cell) { job_of[cell] = jobs.size }
+    snippets = if holds_kept_state(found, place, opened) {
+      List<Snippet>()
+    } else {
+      recipes.for_place(place)
+    }
+
+    jobs.push(Job { place, candidates: snippets.filter_map(snippet => compile(found, snippet)) })
+  }
+
+  Drafter {
+    found,
+    survey,
+    arguments: found.after.arguments_for(found.after.entries.restart),
+    jobs,
+    job_of,
+  }
+}
+
+// Making such a value anew would lose the part of it that's meant to persist.
+fn holds_kept_state(found: Findings, place: Place, opened: Set<Id>) -> Bool {
+  owned(found.start, found.start.memory.get(place.start_cell), opened).any(object => {
+    found.start.memory.keys(object).any(key => found.after.persists(Cell { object, key }))
+  })
+}
+
+// Returns none if the lines aren't valid Python, as when a name in an f-string has been reworded.
+fn compile(found: Findings, snippet: Snippet) -> Candidate? {
+  parameters =
+    found.start.function(found.start.entries.restart).parameters.map(each => copy each.name)
+  body = snippet.globals.map(name => "global {name}") + snippet.imports + snippet.lines
+  text = "def trial({parameters.join(", ")}):\n{body.map(line => "    {line}\n").join("")}"
+  code = game.parse("<trial>", "<trial>", text) catch NotPython(_) { return none }
+  Candidate { snippet, code }
+}
+
+// The other jobs whose places some lines read, and don't set for themselves.
+fn Drafter.jobs_read(self, job: Size, trial: Trial) -> List<Int> {
+  trial.reads.filter_map(cell => {
+    other = try @job_of.get(cell)
+    if other == job or trial.writes.has(cell) { none } else { Int(other) }
+  })
+}
+
+// What each job's best candidate depends on.
+fn Drafter.needs(self) -> List<List<Int>> {
+  var state = copy @found.start, needs = List<List<Int>>()
+  for at, job in @jobs {
+    mark = state.memory.mark()
+    best = job.candidates.first() else {
+      needs.push([])
+      continue
+    }
+
+    needs.push(@jobs_read(at, state.try_out(best.code, @arguments)))
+    state.undo(mark)
+  }
+
+  needs
+}
+
+fn Drafter.is_restored(self, place: Place, state: Tracer) -> Bool {
+  Comparison { start: @found.start, after: state, survey: @survey }.is_restored(place)
+}
+
+fn Drafter.choose_all(self, sequence: [Int], edit state: Tracer) -> List<Snippet> {
+  var chosen = List<Snippet>()
+  for job in sequence {
+    if @is_restored(@jobs[job].place, state) { continue }
+    for candidate in @jobs[job].candidates {
+      if @attempt(job, candidate, edit state) {
+        chosen.push(candidate.snippet)
+        break
+      }
+    }
+  }
+
+  chosen
+}
+
+// Leaves the candidate's effects in the state if it works, and otherwise takes them back.
+fn Drafter.attempt(self, job: Size, candidate: Candidate, edit state: Tracer) -> Bool {
+  place = @jobs[job].place
+  mark = state.memory.mark()
+  kept_cells = @survey.kept.map(kept => kept.cell_in(state))
+  trial = state.try_out(candidate.code, @arguments)
+  does_its_job = @is_restored(place, state)
+    and not trial.writes.any(cell => state.persists(cell))
+    and @survey.kept.map(kept => kept.cell_in(state)) == kept_cells
+  if does_its_job
+      and trial.writes.all(cell => cell == place.cell_in(state))
+      and @jobs_read(job, trial).is_empty() {
+    return true
+  }
+
+  broken = if does_its_job {
+    @survey.places.filter(each => not @is_restored(each, state))
+  } else {
+    List<Place>()
+  }
+
+  state.undo(mark)
+  is_sound = does_its_job
+    and broken.all(each => not @is_restored(each, state))
+    and @jobs_read(job, trial).all(other => @is_restored(@jobs[other].place, state))
+    and not @found.changed_by_restart.any(
+      each => each.cell_in(state) is some(cell) and trial.writes.has(cell)
+    )
+  if is_sound { _ = state.try_out(candidate.code, @arguments) }
+  is_sound
+}

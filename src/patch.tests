@@ -1,0 +1,141 @@
+import ./samples { game_of }
+
+fn patch_for(source: Str) -> Patch { propose(checked(game_of(source)), checked) }
+
+fn checked(loaded: Game) -> Findings {
+  findings.check(loaded, entries.find(loaded, ["play"], "restart"))
+}
+
+// The lines that the patch adds, without their indentation, and then what it leaves over.
+fn added(source: Str) -> List<Text> {
+  patch = patch_for(source)
+  patch.diff.lines()
+      .filter(line => line.starts_with("+") and not line.starts_with("+++"))
+      .map(line => copy line[1..].trim())
+    + patch.remaining.map(label => "still {label}")
+}
+
+test "a line comes after the values that it depends on" {
+  expect added("""
+    delay = None
+    level = 1
+    speed = level * 2
+    delay = 100 // speed
+    lives = 3
+    bonus = lives + 1
+    def play():
+        global delay, level, speed, lives, bonus
+        delay = speed = level = lives = bonus = ask()
+    def restart():
+        global lives
+        lives = 3
+    """)
+    == [
+      "global level, speed, delay, bonus",
+      "level = 1",
+      "speed = level * 2",
+      "delay = 100 // speed",
+      "bonus = lives + 1",
+    ]
+}
+
+test "a value isn't made from something that has moved on since" {
+  expect added("""
+    level = 1
+    speed = level * 2
+    level = 5
+    def play():
+        global speed
+        speed += 1
+    def restart(): pass
+    """)
+    == ["def restart():", "global speed", "pass", "speed = 2"]
+}
+
+test "each way out of the restart gets the lines that it lacks" {
+  expect patch_for("""
+    score, lives = 0, 3
+    ammo = 6
+    def play():
+        global ammo, lives
+        ammo = lives = 0
+    def restart():
+        global ammo
+        if ask():
+            return
+        ammo = 6
+        play()
+    """).text
+    .ends_with("""
+      def restart():
+          global score, lives
+          global ammo
+          if ask():
+              score, lives = 0, 3
+              ammo = 6
+              return
+          ammo = 6
+          score, lives = 0, 3
+          play()
+
+      """)
+}
+
+test "a template is restored before what's copied from it" {
+  expect added("""
+    WAVE = [\{"hp": 3}]
+    enemies = list(WAVE)
+    def play():
+        for enemy in enemies: enemy["hp"] -= 1
+    def restart():
+        global enemies
+        enemies = list(WAVE)
+    """)
+    == ["global WAVE", `WAVE = [{"hp": 3}]`, "enemies = list(WAVE)"]
+}
+
+test "class attributes, defaults and fields" {
+  expect added("""
+    class Bat:
+        count = 0
+        def __init__(self, trail=[]):
+            Bat.count += 1
+            self.x = 8 * 10
+            self.trail = trail
+    bats = [Bat(), Bat()]
+    boss = Bat()
+    def play():
+        bats.append(Bat())
+        boss.x += 1
+        boss.trail.append(1)
+    def restart():
+        pass
+    """)
+    == [
+      "global bats",
+      "Bat.__init__.__defaults__[0].clear()",
+      "bats = [Bat(), Bat()]",
+      "boss.x = 8 * 10",
+      "Bat.count = 3",
+    ]
+}
+
+test "what persists is never reset, even if that leaves work to do by hand" {
+  expect added("""
+    score = best = 0
+    best = 0  # persist
+    class Player:
+        def __init__(self):
+            self.hp = 3
+            self.coins = 0  # persist
+    team = [Player()]
+    x, wins = 0, 0
+    def play():
+        global score, best, x, wins
+        score = best = x = wins = team[0].hp = team[0].coins = ask()
+    def restart():
+        global wins
+        wins += 1  # persist
+    """)
+    == ["global score, x", "score = 0", "x = 0", "still team"]
+}
