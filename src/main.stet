@@ -5,17 +5,19 @@ import cli
 import io
 import system
 import ./entries { EntryError }
-import ./findings { UnknownState }
+import ./findings { Findings, UnknownState }
 import ./game { Game, NotPython }
+import ./patch
 import ./report
 import ./tracer/tracer { NeverDefined, NeverReturns }
 
-// Finds the state that play changes and a restart forgets to restore.
+// Finds the state that play changes and a restart forgets to restore, and drafts the missing lines.
 data Options {
   script: cli.File,
   plays: Names,  // the play loop, such as update or Game.run; repeat it for each event handler
   restart: Text,  // the function that begins a new game
   persisting: List<Text> = [],  // state to leave alone, as a "# persist" comment does
+  is_patch_only: Bool,  // print only the patch, to apply with "patch -p1" in the script's folder
 }
 
 type Names = List<Text> where it.size > 0, "has to be given"
@@ -24,7 +26,8 @@ Options is cli.Cli {
   script as "GAME.py",
   plays as "--play NAME",
   restart as "--restart NAME",
-  persisting as "--persist NAME"
+  persisting as "--persist NAME",
+  is_patch_only as "--patch"
 }
 
 fn read_game(script: cli.File) -> Game {
@@ -36,11 +39,20 @@ fn read_game(script: cli.File) -> Game {
   })
 }
 
+fn check(loaded: Game, options: Options) -> Findings {
+  findings.check(loaded, entries.find(loaded, options.plays, options.restart), options.persisting)
+}
+
 fn run(options: Options) -> u8 {
-  loaded = read_game(options.script)
-  found =
-    findings.check(loaded, entries.find(loaded, options.plays, options.restart), options.persisting)
-  io.write_stdout(report.leftovers(found))
+  found = check(read_game(options.script), options)
+  proposal = patch.propose(found, changed => check(changed, options))
+  if options.is_patch_only {
+    io.write_stdout(proposal.diff)
+    if not proposal.remaining.is_empty() { io.print_error(report.remaining(proposal).trim()) }
+  } else {
+    io.write_stdout(report.leftovers(found) + report.patch(proposal))
+  }
+
   if found.leftovers.is_empty() { 0 } else { 1 }
 }
 

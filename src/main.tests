@@ -19,6 +19,19 @@ const script = """
 
 const world = "WAVE = ['bat', 'rat']\nenemies = WAVE\n"
 
+const patch_text = """
+  --- a/game.py
+  +++ b/game.py
+  @@ -8,5 +8,6 @@
+       global score
+       score = 0
+       world.enemies = world.WAVE
+  +    world.WAVE[:] = ['bat', 'rat']
+   def idle(): pass
+   def give_up(): exit()
+
+  """
+
 fn with_game(scene: fn()) {
   files = [("jam/game.py", script), ("jam/world.py", world), ("jam/broken.py", "x = = 1")]
   scenarios.run(main, autostart: false, files: files.map(x => (x.0, x.1.bytes)), scene)
@@ -39,9 +52,14 @@ test "leftovers are listed, and the exit code says whether there are any" with s
           Play changes it, at game.py:6: world.enemies.pop()
           restart() makes it from world.WAVE, which play has changed
 
+        {patch_text}
         """,
     }
 
+    expect run_command("jam/game.py --play play --restart restart --patch")
+      == CommandResult { exit_code: 1, stdout: patch_text }
+    expect run_command("jam/game.py --play play --restart restart --persist WAVE --patch")
+      == CommandResult {}
     expect run_command("jam/game.py --play idle --restart restart")
       == CommandResult { stdout: "No leftovers: restart() restores all that play changes.\n" }
   })

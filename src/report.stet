@@ -2,6 +2,7 @@
 import printf
 import ./findings { Findings, Leftover }
 import ./game { Game }
+import ./patch { Patch }
 import ./places { Place }
 import ./tracer/tracer { Change }
 
@@ -26,6 +27,15 @@ pub fn leftovers(found: Findings) -> Text {
   text
     + list_line("Changed by {restart}, but not by play", found.changed_by_restart)
     + list_line("Left alone, as marked to persist", found.kept)
+}
+
+pub fn patch(proposal: Patch) -> Text {
+  remaining(proposal) + if proposal.diff.is_empty() { "" } else { "\n{proposal.diff}" }
+}
+
+pub fn remaining(proposal: Patch) -> Text {
+  if proposal.remaining.is_empty() { return "" }
+  "\nNot fixed by the patch, so reset by hand: {proposal.remaining.map(quote).join(", ")}\n"
 }
 
 fn list_line(heading: Str, places: [Place]) -> Text {

@@ -33,6 +33,10 @@ expect_exit 1 "$PROGRAM" jam/game.py --play play --restart restart
 expect_text out 'world.enemies'
 test ! -e the-game-ran
 
+expect_exit 1 "$PROGRAM" jam/game.py --play play --restart restart --patch
+patch -p1 -d jam < out
+expect_exit 0 "$PROGRAM" jam/game.py --play play --restart restart
+
 expect_exit 2 "$PROGRAM" missing.py --play play --restart restart
 expect_text err 'no such file or folder'
 
