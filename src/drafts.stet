@@ -7,6 +7,7 @@ import ./game { NotPython, Source }
 import ./memory { Cell }
 import ./order
 import ./places { Place, Survey }
+import ./python { Span }
 import ./recipes { Recipes }
 import ./tracer/tracer { Exit, Tracer, Trial }
 import ./values { Id, Value }
@@ -44,6 +45,40 @@ pub fn draft(found: Findings) -> Draft {
   }
 
   result
+}
+
+// A line that empties a place, to go before the first of the restart's statements that adds to it.
+pub data Blank { place: Place, snippet: Snippet, before: Span }
+
+pub fn blanks(found: Findings) -> List<Blank> {
+  unfinished = found.leftovers.filter(leftover => leftover.reason is :incomplete)
+  if unfinished.is_empty() { return [] }
+  survey = places.survey(found.start, found.after)
+  recipes = Recipes.new(found.start, found.after, survey)
+  opened = Set.of(survey.opened.keys())
+  unfinished.filter_map(leftover => {
+    place = leftover.place
+    if holds_kept_state(found, place, opened) { return none }
+    cell = try place.cell_in(found.after)
+    parts = owned(found.after, found.after.memory.get(cell), survey.replacements)
+    spans = found.run.touched.filter_map((each, span) => if each == cell or parts.has(each.object) {
+      span
+    } else {
+      none
+    })
+
+    Blank { place, snippet: try recipes.blank(place), before: try spans.min_by(span => span.start) }
+  })
+}
+
+pub fn combine(chosen: [Blank]) -> Draft {
+  Draft {
+    globals: chosen.flat_map(blank => copy blank.snippet.globals),
+    additions: chosen.map(blank => Addition {
+      before: blank.before,
+      lines: blank.snippet.imports + blank.snippet.lines,
+    }),
+  }
 }
 
 fn Drafter.new(found: read Findings, survey: read Survey) -> Drafter {

@@ -23,30 +23,34 @@ pub fn add_lines(
 
   outline = function.outline
   undeclared = Set.of(globals).filter(name => not outline.globals.has(name)).into_list()
-  declaration: List<Text> = if undeclared.is_empty() {
-    []
-  } else {
-    ["global {undeclared.join(", ")}"]
-  }
-
-  var waiting = Map<Span?, List<Text>>()
+  if undeclared.is_empty() and additions.all(each => each.lines.is_empty()) { return source.text }
 
   // The first statement always has an entry, so that a one-line function is split.
+  var waiting = Map<Span?, List<Text>>(), edits = List<Edit>()
   waiting[outline.first] = []
-  waiting.get_or_insert(outline.first_code, []).append(declaration)
+  if outline.first_code is some(span) and source.text[span.start..].starts_with("global ") {
+    edits.push(Edit {
+      start: span.end,
+      end: span.end,
+      text: undeclared.map(name => ", {name}").join(""),
+    })
+  } else if not undeclared.is_empty() {
+    waiting[outline.first_code] = ["global {undeclared.join(", ")}"]
+  }
+
   for addition in additions {
     waiting.get_or_insert(addition.before, []).extend(addition.lines)
   }
 
-  if waiting.all((_, lines) => lines.is_empty()) { return source.text }
-
-  edits = waiting.map((before, lines) => {
-    if before is some(span) {
-      layout.before(span, lines)
-    } else {
-      layout.after(outline.last, outline.first, lines)
-    }
-  })
+  for before, lines in waiting {
+    edits.push(
+      if before is some(span) {
+        layout.before(span, lines)
+      } else {
+        layout.after(outline.last, outline.first, lines)
+      }
+    )
+  }
 
   var text = "", copied = 0
   for change in edits.sorted_by(change => change.start) {

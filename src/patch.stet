@@ -4,7 +4,8 @@ import ./drafts { Draft }
 import ./edits
 import ./entries { Entries }
 import ./findings { Findings }
-import ./game { Game }
+import ./game { Game, NotPython }
+import ./places { Place }
 
 pub data Patch {
   text: Text,             // The restart's file as it would be.
@@ -20,7 +21,8 @@ pub fn propose<E>(found: Findings, check: fn(Game) -> Findings fails E) -> Patch
     return Patch { text: original.text, diff: "", remaining: [] }
   }
 
-  patched = check(apply(found, drafts.draft(found)))
+  prepared = mend_own_lines(found, check)
+  patched = apply(prepared, drafts.draft(prepared), check)
   text = patched.start.game.sources[home].text
   Patch {
     text,
@@ -29,13 +31,48 @@ pub fn propose<E>(found: Findings, check: fn(Game) -> Findings fails E) -> Patch
   }
 }
 
-fn apply(found: Findings, draft: Draft) -> Game {
+// Some of the restart's own lines would do their job if only a line came before them: `score = 0`
+// needs its `global`, and a loop that appends to a list needs the list to be emptied first.
+fn mend_own_lines<E>(found: Findings, check: fn(Game) -> Findings fails E) -> Findings {
+  globals = found.leftovers
+    .filter(each => each.reason is :local_instead(_))
+    .map(each => copy each.place.name)
+  declared = apply(found, Draft { globals }, check)
+  blanks = drafts.blanks(declared)
+  if blanks.is_empty() { return declared }
+
+  all_tried = apply(declared, drafts.combine(blanks), check)
+  working = blanks.filter(blank => is_mended(blank.place, declared, all_tried))
+  mended = if working.size == blanks.size {
+    all_tried
+  } else {
+    apply(declared, drafts.combine(working), check)
+  }
+
+  if mended.labels().all(label => declared.labels().has(label)) { mended } else { declared }
+}
+
+// The startup may call the restart too, so a new line there mustn't change the starting value.
+fn is_mended(place: Place, before: Findings, after: Findings) -> Bool {
+  not after.labels().has(place.label)
+    and starting_text(place, before) == starting_text(place, after)
+}
+
+fn starting_text(place: Place, found: Findings) -> Text? {
+  same = try places.survey(found.start, found.start).places
+    .first_where(each => each.label == place.label)
+  found.start.describe(found.start.memory.get(same.start_cell))
+}
+
+// If the file's layout is so odd that the new lines break it, they're left out.
+fn apply<E>(found: Findings, draft: Draft, check: fn(Game) -> Findings fails E) -> Findings {
   restart = found.start.entries.restart
-  var result = copy found.start.game
-  edit source = result.sources[restart.source]
+  var changed = copy found.start.game
+  edit source = changed.sources[restart.source]
   text = edits.add_lines(source, found.start.function(restart), draft.globals, draft.additions)
-  source = game.parse(source.name, source.file, text)
-  result
+  if text == source.text { return found }
+  source = game.parse(source.name, source.file, text) catch NotPython(_) { return found }
+  check(changed)
 }
 
 fn unified_diff(file: Str, before: Str, after: Str) -> Text {

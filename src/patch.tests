@@ -31,7 +31,7 @@ test "a line comes after the values that it depends on" {
         lives = 3
     """)
     == [
-      "global level, speed, delay, bonus",
+      "global lives, level, speed, delay, bonus",
       "level = 1",
       "speed = level * 2",
       "delay = 100 // speed",
@@ -68,8 +68,7 @@ test "each way out of the restart gets the lines that it lacks" {
     """).text
     .ends_with("""
       def restart():
-          global score, lives
-          global ammo
+          global ammo, score, lives
           if ask():
               score, lives = 0, 3
               ammo = 6
@@ -82,7 +81,7 @@ test "each way out of the restart gets the lines that it lacks" {
 }
 
 test "a template is restored before what's copied from it" {
-  expect added("""
+  patch = patch_for("""
     WAVE = [\{"hp": 3}]
     enemies = list(WAVE)
     def play():
@@ -91,7 +90,8 @@ test "a template is restored before what's copied from it" {
         global enemies
         enemies = list(WAVE)
     """)
-    == ["global WAVE", `WAVE = [{"hp": 3}]`, "enemies = list(WAVE)"]
+  expect patch.remaining.is_empty()
+  expect patch.text.ends_with("    WAVE = [\{\"hp\": 3}]\n    enemies = list(WAVE)\n")
 }
 
 test "class attributes, defaults and fields" {
@@ -137,5 +137,39 @@ test "what persists is never reset, even if that leaves work to do by hand" {
         global wins
         wins += 1  # persist
     """)
-    == ["global score, x", "score = 0", "x = 0", "still team"]
+    == ["global wins, score, x", "score = 0", "x = 0", "still team"]
+}
+
+test "the restart's own lines are made to work where they can be" {
+  patch = patch_for("""
+    class Bat:
+        count = 0
+        def __init__(self):
+            Bat.count += 1
+            self.number = Bat.count
+    score = 0
+    bats = []
+    walls = ["edge"]
+    def play():
+        global score
+        score += 1
+        bats.append(Bat())
+        walls.pop()
+    def restart():
+        score = 0
+        for _ in range(3):
+            bats.append(Bat())
+    restart()
+    """)
+  expect patch.text.contains("""
+    def restart():
+        global score, bats, walls
+        score = 0
+        Bat.count = 0
+        bats = []
+        for _ in range(3):
+            bats.append(Bat())
+        walls = ["edge"]
+    restart()
+    """)
 }
