@@ -165,3 +165,62 @@ test "a mark doesn't spread to what the marked state only refers to" {
     """))
     == "game.score enemies"
 }
+
+test "a rectangle's position is the same state, whichever name sets it" {
+  expect labels(findings_of("""
+    import pygame
+    SPAWN = pygame.Vector2(5, 5)
+    ball, paddle, position = pygame.Rect(90, 40, 20, 20), pygame.Rect((0, 0), (8, 8)), SPAWN
+    ship = pygame.image.load("ship.png").get_rect(midbottom=(50, 99))
+    def play():
+        global position
+        ball.move_ip(1, 1)
+        paddle.right = paddle.top = ship.x = ask()
+        position += (1, 0)
+        screen.blit(image, ship)
+    def restart():
+        ball.center = 100, 50
+        paddle.x = 0
+        ship.midbottom = 50, 99
+    """))
+    == "SPAWN paddle position"
+}
+
+fn game_with_sprites(restart: Str) -> Text {
+  """
+    import pygame
+    everything, bats = pygame.sprite.Group(), pygame.sprite.Group()
+    kills = 0
+    class Bat(pygame.sprite.Sprite):
+        def __init__(self): super().__init__(everything, bats)
+        def update(self):
+            global kills
+            kills += 1
+            self.kill()
+    def play():
+        Bat()
+        everything.update()
+    def restart():
+        {restart}
+    """
+}
+
+test "sprites join and leave their groups" {
+  expect labels(findings_of(game_with_sprites("pass"))) == "everything bats kills"
+  expect labels(findings_of(game_with_sprites("bats.empty()"))) == "everything kills"
+  expect labels(findings_of(game_with_sprites("for sprite in everything: sprite.kill()")))
+    == "kills"
+}
+
+test "a loop that only removes items empties the list" {
+  expect labels(findings_of("""
+    a, b, c = [], [], []
+    def play():
+        for each in a, b, c: each.append(1)
+    def restart():
+        while a: a.pop()
+        for item in b[:]: b.remove(item)
+        for item in c: c.remove(item)  # This one skips every other item.
+    """))
+    == "c"
+}

@@ -264,9 +264,31 @@ class Reader:
 
     def do_While(self, node):
         yield Action.repeat(self.value(node.test), self.loop(node))
+        yield from self.emptying(node, node.test)
 
     def do_For(self, node):
         yield Action.for_each(self.value(node.target), self.value(node.iter), self.loop(node))
+        yield from self.emptying(node, node.iter)
+
+    def emptying(self, node, source):
+        """Spells out the effect of a loop whose only job is to remove everything from a collection."""
+        if len(node.body) != 1 or not isinstance(node.body[0], ast.Expr):
+            return
+        header, body = ast.unparse(source), ast.unparse(node.body[0])
+        call = node.body[0].value
+        if not isinstance(call, ast.Call) or not isinstance(call.func, ast.Attribute):
+            return
+        holder = call.func.value
+        name = ast.unparse(holder)
+        if isinstance(node, ast.While):
+            is_emptied = header in (name, f"len({name}) > 0") and call.func.attr in ("pop", "popleft", "popitem")
+        else:
+            item = ast.unparse(node.target)
+            if body == f"{item}.kill()":
+                yield Action.evaluate(self.method_call(self.value(source), "<kill all>"))
+            is_emptied = header in (f"{name}[:]", f"list({name})", f"{name}.copy()") and body == f"{name}.remove({item})"
+        if is_emptied:
+            yield Action.evaluate(self.method_call(self.value(holder), "clear"))
 
     def loop(self, node):
         with self.exit_through(None):

@@ -130,8 +130,11 @@ fn Recipes.assignment(self, place: Place, value: [Text], take snippet: Snippet) 
   target = try @wording.path(place.root, place.keys, refill is none, edit snippet)
   text = value.join("\n")
   if text == target { return none }
+  is_group = only_object(@start.memory.get(place.start_cell)) is some(id) and @start.is_group(id)
   code = match refill {
     none => "{target} = {text}"
+    some(_) if is_group and text.ends_with("()") => "{target}.empty()"
+    some(_) if is_group => "{target}.empty()\n{target}.add({text})"
     some(_) if text is "[]" | "\{}" | "set()" => "{target}.clear()"
     some(:list) if text.starts_with("[") => "{target}[:] = {text}"
     some(:list) => "{target}.clear()\n{target}.extend({text})"

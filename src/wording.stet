@@ -107,6 +107,7 @@ pub fn Wording.value(self, value: Value, edit snippet: Snippet, inside: [Id] = [
   items = @start.contents(id)
   if items.shape is not none
       or inside.has(id)
+      or @start.is_group(id)
       or @start.memory.keys(id).any(key => key is :attribute(_)) {
     return none
   }

@@ -129,7 +129,12 @@ fn Tracer.operate(edit self, operator: Str, operands: [Value]) -> Value {
   }
 
   if operands.size != 2 { return @derive_call(operator, operands) }
-  @derive(operands, texts => "({texts.join(" {operator} ")})")
+  result = @derive(operands, texts => "({texts.join(" {operator} ")})")
+
+  // Arithmetic on a library's objects, such as vectors, makes another that play could change.
+  is_foreign =
+    operands.any(operand => values.objects(operand).any(id => @memory.kind(id) is :foreign))
+  if is_foreign { @new_foreign(result, Arguments {}) } else { result }
 }
 
 fn Tracer.fold(self, operator: Str, operands: [Value]) -> Value? {

@@ -28,6 +28,7 @@ fn last_part(dotted: Str) -> Str { dotted.cut_last('.').1 else dotted }
 
 fn Tracer.call_library(edit self, path: Str, arguments: Arguments) -> Value {
   if @call_builtin(path, arguments) is some(result) { return result }
+  if @call_pygame(path, arguments) is some(result) { return result }
 
   // Nobody has pressed anything before the game starts.
   if @is_seeking and path.ends_with("event.get") {
@@ -199,6 +200,7 @@ fn Tracer.new_foreign(edit self, shape: Value, arguments: Arguments) -> Value {
 }
 
 fn Tracer.call_member(edit self, id: Id, name: Str, arguments: Arguments) -> Value {
+  if @call_pygame_method(id, name, arguments) is some(result) { return result }
   if @memory.kind(id) is :container(_) and @container_method(id, name, arguments) is some(result) {
     return result
   }
@@ -226,13 +228,7 @@ fn Tracer.call_member(edit self, id: Id, name: Str, arguments: Arguments) -> Val
   match method {
     "copy" if @memory.kind(id) is :foreign => @shallow_copy(id)
     "get" | "values" | "items" | "__enter__" => @part_of(:object(id))
-    else => @new_foreign(
-      @derive_call(
-        @describe_atom(:member(id, name)),
-        [@memory.get(shape_of(id))] + arguments.all(),
-      ),
-      arguments,
-    )
+    else => @new_foreign(@derive_call(name, [owner] + arguments.all()), arguments)
   }
 }
 

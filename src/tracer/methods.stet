@@ -272,6 +272,7 @@ fn Tracer.update_in_place(edit self, target: Atom, operator: Str, operand: Value
     (:container(:list), "+") => @extend(id, @items_of(operand))
     (:container(:dict | :set), "|") => @update_entries(id, Arguments { positional: [operand] })
     (:container(_), _) => @reshape(id, operator, [operand])
+    _ if @has_position(id) => @move(id, operator, [operand])
     else => return false
   }
 

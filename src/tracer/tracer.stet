@@ -10,6 +10,7 @@ part loops
 part methods
 part persist
 part play
+part pygame
 part restart
 part startup
 part statements
@@ -42,6 +43,7 @@ pub type Tracer {
   pub readonly history: History = History {},
   persisted: Persisted = Persisted {},
   module_count: Size,
+  groups: Set<Id> = Set(),  // The lists that stand for groups of sprites.
   phase: Phase = :startup,
   round: Round = Round {},
   restart_run: RestartRun,
@@ -235,6 +237,10 @@ fn Tracer.describe_atom(self, atom: Atom, depth: Int = deepest_description) -> T
       :class(code) | :function(code) => @function(code).name
       :instance(class) => "{@describe_atom(:object(class))}(...)"
       :container(container) => @describe_container(id, container, depth)
+      _ if @has_position(id) and depth > 0 => {
+        position = ["x", "y"].map(name => @describe(@memory.get(attribute(id, name)), depth - 1))
+        "{@describe(@memory.at(id, :shape))} at ({position.join(", ")})"
+      }
       else => @describe(@memory.at(id, :shape))
     }
   }

@@ -1,0 +1,234 @@
+// What's known about pygame, where most jam games keep their state: rectangles, vectors and groups.
+part of tracer
+
+// A rectangle's position is kept as its x and y, whichever name it's set by.
+type Anchor = near | middle | far
+
+table anchors(name: Str) -> (Anchor?, Anchor?) {
+  "left"            => (:near, none)
+  "centerx"         => (:middle, none)
+  "right"           => (:far, none)
+  "top"             => (none, :near)
+  "centery"         => (none, :middle)
+  "bottom"          => (none, :far)
+  "topleft" or "xy" => (:near, :near)
+  "midtop"          => (:middle, :near)
+  "topright"        => (:far, :near)
+  "midleft"         => (:near, :middle)
+  "center"          => (:middle, :middle)
+  "midright"        => (:far, :middle)
+  "bottomleft"      => (:near, :far)
+  "midbottom"       => (:middle, :far)
+  "bottomright"     => (:far, :far)
+  else              => (none, none)
+}
+
+data Axis { position: Str, size: Str, anchor: Anchor }
+
+fn axes(name: Str) -> List<Axis> {
+  (across, down) = anchors(name)
+  var result = List<Axis>()
+  if across is some(anchor) { result.push(Axis { position: "x", size: "width", anchor }) }
+  if down is some(anchor) { result.push(Axis { position: "y", size: "height", anchor }) }
+  result
+}
+
+fn Tracer.has_position(self, id: Id) -> Bool {
+  @memory.kind(id) is :foreign and not @memory.get(attribute(id, "<positioned>")).has(:absent)
+}
+
+fn Tracer.new_positioned(edit self, path: Str, fields: [(Str, Value)]) -> Id {
+  id = @allocate(:foreign, just(:term(last_part(path))))
+  @write(attribute(id, "<positioned>"), none_value())
+  for (name, value) in fields { @write(attribute(id, name), value) }
+  id
+}
+
+// Moves a coordinate between an edge and an anchor, where `operator` is + or -.
+fn Tracer.shift(edit self, id: Id, axis: Axis, coordinate: Value, operator: Str) -> Value {
+  size = @object_attribute(id, axis.size)
+  match axis.anchor {
+    :near => coordinate
+    :middle => @operate(operator, [coordinate, @operate("//", [size, whole(2)])])
+    :far => @operate(operator, [coordinate, size])
+  }
+}
+
+fn Tracer.get_anchor(edit self, id: Id, name: Str) -> Value? {
+  if not @has_position(id) or axes(name).is_empty() { return none }
+  var coordinates = List<Value>()
+  for axis in axes(name) {
+    coordinates.push(@shift(id, axis, @read(attribute(id, axis.position)), "+"))
+  }
+
+  if coordinates.size == 1 { copy coordinates[0] } else { @new_tuple(coordinates) }
+}
+
+fn Tracer.set_anchor(edit self, id: Id, name: Str, value: Value) -> Bool {
+  all = axes(name)
+  if not @has_position(id) or all.is_empty() { return false }
+  coordinates = if all.size == 1 { [value] } else { @numbers([value], 2) }
+  for at, axis in all {
+    @write(attribute(id, axis.position), @shift(id, axis, coordinates[at], "-"))
+  }
+
+  true
+}
+
+// pygame takes its numbers one by one, in pairs, or as another rectangle or vector.
+fn Tracer.numbers(edit self, arguments: [Value], count: Size) -> List<Value> {
+  if arguments.size == count { return arguments }
+  if arguments.is_empty() { return List.filled(count, whole(0)) }
+  share = count / arguments.size
+  if share * arguments.size != count {
+    return List.filled(count, @derive_call("number", arguments))
+  }
+
+  var numbers = List<Value>()
+  for argument in arguments {
+    source = only_object(argument)
+    for at, name in ["x", "y", "width", "height"][..share] {
+      is_positioned = source is some(id) and @has_position(id)
+      numbers.push(
+        if is_positioned { @get_attribute(argument, name) } else { @get_item(argument, whole(at)) }
+      )
+    }
+  }
+
+  numbers
+}
+
+// Returns none if the function isn't one of pygame's that need special care.
+fn Tracer.call_pygame(edit self, path: Str, arguments: Arguments) -> Value? {
+  match last_part(path) {
+    "Rect" | "FRect" => {
+      n = @numbers(arguments.positional, 4)
+      just(:object(@new_positioned("Rect", [
+        ("x", n[0]),
+        ("y", n[1]),
+        ("width", n[2]),
+        ("height", n[3]),
+      ])))
+    }
+    "Vector2" => {
+      n = @numbers(arguments.positional, 2)
+      just(:object(@new_positioned("Vector2", [("x", n[0]), ("y", n[1])])))
+    }
+    "Group" | "RenderPlain" | "RenderUpdates" | "LayeredUpdates" | "OrderedUpdates" => {
+      group = @new_container(:list, @sprites_in(arguments))
+      @groups.extend(values.objects(group))
+      group
+    }
+    "spritecollideany" => @picked(@items_of(arguments.at(1)), unknown())
+    "spritecollide" =>
+      @collisions(arguments.at(1), arguments.keywords.get("dokill") else arguments.at(2))
+    "groupcollide" => {
+      hit = @items_of(@collisions(arguments.at(0), arguments.at(2))).any()
+      by = @collisions(arguments.at(1), arguments.at(3))
+      hits = @new_dict(Arguments {})
+      @set_item(hits, hit.union(unknown()), by)
+      hits
+    }
+    else => none
+  }
+}
+
+pub fn Tracer.is_group(self, id: Id) -> Bool { @groups.has(id) }
+
+// A group's methods take sprites, or collections of them.
+fn Tracer.sprites_in(edit self, arguments: Arguments) -> Items {
+  var parts = List<Items>()
+  for argument in arguments.positional {
+    parts.push(
+      if @container_kind(argument) is none {
+        Items { each: [argument] }
+      } else {
+        @items_of(argument)
+      }
+    )
+  }
+
+  if not arguments.spread.is_empty() {
+    parts.push(Items { each: [arguments.spread], shape: unknown() })
+  }
+
+  @concatenate(parts)
+}
+
+fn Tracer.collisions(edit self, group: Value, should_kill: Value) -> Value {
+  items = @items_of(group)
+  if @truth(should_kill) != false {
+    for id in @groups_with(items.any()) { @reshape(id, "kill", []) }
+  }
+
+  @new_container(:list, Items { each: items.each, shape: unknown() })
+}
+
+fn Tracer.groups_with(self, sprites: Value) -> List<Id> {
+  objects = sprites.filter(atom => atom is :object(_))
+  @groups
+    .filter(id => @exists(id) and @contents(id).each.any(item => item.has_any(objects)))
+    .into_list()
+}
+
+// Returns none if the method isn't one of pygame's that need special care.
+fn Tracer.call_pygame_method(edit self, id: Id, name: Str, arguments: Arguments) -> Value? {
+  itself = just(:object(id))
+  if name is "get_rect" | "get_frect" and @memory.kind(id) is :foreign {
+    return @rect_of(itself, arguments)
+  }
+
+  if name == "<kill all>" {
+    doomed = @contents(id).any()
+    for group in @groups_with(doomed) {
+      if values.objects(@contents(group).any()).all(sprite => doomed.has(:object(sprite))) {
+        @clear(group)
+      }
+    }
+  } else if @is_group(id) {
+    match name {
+      "add" => @extend(id, @sprites_in(arguments))
+      "empty" => @clear(id)
+      "sprites" | "copy" => return @shallow_copy(id)
+      "update" => _ = @call(@get_attribute(@contents(id).any(), name), arguments)
+      "clear" => {}  // This one only draws.
+      else => return none
+    }
+  } else if @memory.kind(id) is :instance(_) and name == "kill" {
+    for group in @groups_with(itself) { @remove_at(group, @index_of(group, itself)) }
+  } else if @memory.kind(id) is :instance(_) and name is "__init__" | "add" {
+    for argument in arguments.all() {
+      targets =
+        values.objects(argument).flat_map(each => [each] + values.objects(@contents(each).any()))
+      for group in targets.filter(each => @is_group(each)) {
+        @extend(group, Items { each: [itself] })
+      }
+    }
+  } else if @has_position(id) and name == "update" {
+    _ = @set_anchor(id, "topleft", @new_tuple(@numbers(arguments.positional, 2)))
+  } else if @has_position(id) and (name.ends_with("_ip") or name == "scale_to_length") {
+    @move(id, name, arguments.all())
+  } else {
+    return none
+  }
+
+  none_value()
+}
+
+fn Tracer.rect_of(edit self, surface: Value, arguments: Arguments) -> Value {
+  size = [@derive_call("width", [surface]), @derive_call("height", [surface])]
+  id = @new_positioned("Rect", [
+    ("x", whole(0)),
+    ("y", whole(0)),
+    ("width", size[0]),
+    ("height", size[1]),
+  ])
+  for name, value in arguments.keywords { @set_attribute_of(:object(id), name, value) }
+  just(:object(id))
+}
+
+fn Tracer.move(edit self, id: Id, how: Str, operands: [Value]) {
+  for name in ["x", "y"] {
+    @write(attribute(id, name), @derive_call(how, [@memory.get(attribute(id, name))] + operands))
+  }
+}
