@@ -173,3 +173,24 @@ test "the restart's own lines are made to work where they can be" {
     restart()
     """)
 }
+
+test "a dataclass has the constructor that Python would give it" {
+  expect added("""
+    from dataclasses import dataclass, field
+    @dataclass
+    class Actor:
+        name: str
+        hp: int = 3
+    @dataclass(eq=False)
+    class Hero(Actor):
+        bag: list = field(default_factory=list)
+        best: int = field(default=0)  # persist
+    hero = Hero("Ann", hp=5)
+    def play():
+        hero.hp = hero.best = ask()
+        hero.bag.append("key")
+    def restart():
+        pass
+    """)
+    == ["hero.hp = 5", "hero.bag = []"]
+}

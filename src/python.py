@@ -143,6 +143,7 @@ class Reader:
         self.reassigned = set()
         self.state_names = set()
         self.mentions = {}
+        self.dataclass_fields = {}
         self.sites = itertools.count()
 
     def module(self, tree):
@@ -419,8 +420,46 @@ class Reader:
     def do_ClassDef(self, node):
         bases = self.values(node.bases)
         with self.inside(node, node.name):
-            definition = self.define(node, Role.class_body, [], self.block(node.body), bases)
+            body = self.block(node.body) + self.dataclass_constructor(node)
+            definition = self.define(node, Role.class_body, [], body, bases)
         yield Action.assign([self.binding(node.name)], self.decorated(definition, node.decorator_list), None)
+
+    def dataclass_constructor(self, node):
+        """Returns the statement that defines a dataclass's __init__, if it needs one."""
+        if "dataclass" not in [last_name(getattr(each, "func", each)) for each in node.decorator_list]:
+            return []
+        fields = {}
+        for base in node.bases:
+            fields.update(self.dataclass_fields.get(last_name(base), {}))
+        for each in node.body:
+            if isinstance(each, ast.AnnAssign) and "ClassVar" not in ast.unparse(each.annotation):
+                fields[last_name(each.target)] = each
+        self.dataclass_fields[node.name] = fields
+        if "__init__" in self.levels[-1].local_names:
+            return []
+
+        self.levels.append(Level("__init__", start=self.span(node).start))
+        instance = Expression.variable(Name("self", Scope.local(0)))
+        parameters, defaults, body = [Parameter("self", Passing.positional, None, False)], [], []
+        for name, declaration in fields.items():
+            value, default = Expression.variable(Name(name, Scope.local(0))), declaration.value
+            if last_name(getattr(default, "func", None)) == "field":
+                options = {keyword.arg: keyword.value for keyword in default.keywords}
+                default = options.get("default")
+                if "default_factory" in options:
+                    made = Expression.call(self.site(), self.value(options["default_factory"]), [])
+                    value = Expression.choice(self.operation("is", [value, NONE]), made, value)
+            # A dataclass can't have a mutable default, so none is shared.
+            if declaration.value or defaults:
+                defaults.append(default)
+            parameters.append(Parameter(name, Passing.positional, self.span(declaration) if defaults else None, False))
+            body.append(self.statement(declaration, Action.assign([Expression.attribute(instance, name)], value, None)))
+        body.append(self.statement(node, Action.evaluate(self.method_call(instance, "__post_init__"))))
+        self.define(node, Role.plain, parameters, body, [])
+        index = len(self.functions) - 1
+        self.levels.pop()
+        target = Expression.variable(Name("__init__", Scope.local(0)))
+        return [self.statement(node, Action.assign([target], Expression.definition(index, self.values(defaults)), None))]
 
     do_AsyncFor = do_For
     do_AsyncWith = do_With

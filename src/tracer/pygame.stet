@@ -201,7 +201,7 @@ fn Tracer.call_pygame_method(edit self, id: Id, name: Str, arguments: Arguments)
       targets =
         values.objects(argument).flat_map(each => [each] + values.objects(@contents(each).any()))
       for group in targets.filter(each => @is_group(each)) {
-        @extend(group, Items { each: [itself] })
+        @extend(group, Items { each: [copy itself] })
       }
     }
   } else if @has_position(id) and name == "update" {
