@@ -95,6 +95,10 @@ fn Comparison.atoms_match(self, before: Atom, now: Atom, edit assumed: Set<(Id, 
 
 fn Comparison.objects_match(self, before: Id, now: Id, edit assumed: Set<(Id, Id)>) -> Bool {
   kind = @start.memory.kind(before)
+  if kind is :function(a) and @after.memory.kind(now) is :function(b) {
+    return @start.source_of(a) == @after.source_of(b)
+  }
+
   if kind != @after.memory.kind(now) { return false }
 
   // An opened object's fields are places of their own.

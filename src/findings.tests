@@ -224,3 +224,27 @@ test "a loop that only removes items empties the list" {
     """))
     == "c"
 }
+
+test "menus that all lead to each other are traced quickly" {
+  var source: Text =
+    "score = 0\ndef play():\n  global score\n  score += 1\ndef restart(): screen0()\n"
+  for screen in 0..12 {
+    source.add("def screen{screen}():\n  while True:\n    if back(): return\n")
+    for other in 0..12 { source.add("    if button(): screen{other}()\n") }
+  }
+
+  expect labels(findings_of(source + "screen0()\nplay()")) == "score"
+}
+
+test "two lambdas with the same code are the same value" {
+  expect labels(findings_of("""
+    move = aim = lambda x: x + 1
+    def play():
+        global move, aim
+        move = aim = None
+    def restart():
+        global move, aim
+        move, aim = lambda x: x + 1, lambda x: x + 2
+    """))
+    == "aim"
+}

@@ -141,9 +141,7 @@ fn Tracer.call_function(edit self, id: Id, code: Code, arguments: Arguments) -> 
     return Value()
   }
 
-  if @stack.count(activation => activation.code == code) >= deepest_recursion {
-    return @derive_call(@function(code).name, arguments.all())
-  }
+  if @is_too_recursive(code) { return @derive_call(@function(code).name, arguments.all()) }
 
   frame = @new_frame(id, code, arguments)
   syntax = @syntax(code.source)
@@ -151,6 +149,21 @@ fn Tracer.call_function(edit self, id: Id, code: Code, arguments: Arguments) -> 
   if @phase is :startup and (is_play or code == @entries.restart) { @note_arguments(code, frame) }
   if is_play { @reach_play(@activation(code, frame), body) }
   @run_body(@activation(code, frame), body)
+}
+
+// Menus often call each other, and following each way that a player might wander would never end.
+// So once a call that may or may not happen has led back to a function, none of the functions on
+// the way is followed again.
+fn Tracer.is_too_recursive(edit self, code: Code) -> Bool {
+  head = @stack.find_where(call => {
+    (call.code == code or call.cycle.has(code))
+      and (call.open_forks < @open_forks or call.is_main_loop)
+  })
+
+  at = head else return @stack.count(call => call.code == code) >= deepest_recursion
+  callers = @stack[at..].filter_map(call => call.code)
+  @stack[at].cycle.extend(callers)
+  true
 }
 
 fn Tracer.new_frame(edit self, id: Id, code: Code, arguments: Arguments) -> Id {

@@ -102,7 +102,14 @@ fn Tracer.object_attribute(edit self, id: Id, name: Str) -> Value {
     else => present(own)
   }
 
-  if found.is_empty() { just(:member(receiver, name)) } else { found }
+  if not found.is_empty() { return found }
+
+  // A module may have got the name from a library, by `import *`.
+  if kind is :module(_) and name != "__dict__" {
+    just(:library(name))
+  } else {
+    just(:member(receiver, name))
+  }
 }
 
 fn Tracer.set_attribute_of(edit self, owner: Atom, name: Str, value: Value) {

@@ -51,6 +51,7 @@ pub type Tracer {
   outermost: Span = Span { start: 0, end: 0, line: 1 },
   reassigned: Set<Text>,  // The names of globals and attributes that any function assigns.
   unsettled_reads: Int = 0,
+  open_forks: Int = 0,
   site: Site = 0,        // Of the expression that is being worked out.
   is_live: Bool = true,  // False on a path that has returned, raised or exited.
   stack: List<Activation> = [],
@@ -75,6 +76,8 @@ type Activation {
   result: Value = Value(),
   loops: List<OpenLoop> = [],
   is_main_loop: Bool = false,
+  open_forks: Int = 0,  // When it was called.
+  cycle: Set<Code> = Set(),  // The functions that it has called, and that led back to it.
   span: Span = Span { start: 0, end: 0, line: 1 },  // Of the statement that is being followed.
   is_in_expression: Bool = false,
 
@@ -108,6 +111,11 @@ pub fn Tracer.function(self, code: Code) -> read Function {
   @game.sources[code.source].syntax.functions[code.index]
 }
 
+pub fn Tracer.source_of(self, code: Code) -> Str {
+  span = @function(code).span
+  @game.sources[code.source].text[span.start..span.end]
+}
+
 fn Tracer.exits(self) -> Exits { Exits { mark: @memory.mark() } }
 
 fn Tracer.allocate(edit self, kind: Kind, take shape: Value) -> Id {
@@ -128,6 +136,7 @@ fn Tracer.activation(self, code: Code, frame: Id) -> Activation {
     frame,
     code,
     returns: @exits(),
+    open_forks: @open_forks,
   }
 }
 
@@ -159,6 +168,7 @@ fn Tracer.fork<E>(edit self, count: Int, follow: fn(edit Tracer, Int) -> Value f
   }
 
   var exits = @exits(), results = List<Value>()
+  @open_forks += 1
   for alternative in 0..count {
     @memory.undo(exits.mark)
     @is_live = true
@@ -169,6 +179,7 @@ fn Tracer.fork<E>(edit self, count: Int, follow: fn(edit Tracer, Int) -> Value f
     }
   }
 
+  @open_forks -= 1
   @is_live = false
   @join(exits)
   values.either(results)
