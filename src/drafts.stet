@@ -170,15 +170,20 @@ fn Drafter.choose_all(self, sequence: [Int], edit state: Tracer) -> List<Snippet
   chosen
 }
 
+// Replacing such an object would lose its kept fields, and whatever else refers to it would keep
+// the old one.
+fn Drafter.holds_opened_object(self, cell: Cell, state: Tracer) -> Bool {
+  values.objects(state.memory.get(cell)).any(id => @survey.replacements.has(id))
+}
+
 // Leaves the candidate's effects in the state if it works, and otherwise takes them back.
 fn Drafter.attempt(self, job: Size, candidate: Candidate, edit state: Tracer) -> Bool {
   place = @jobs[job].place
   mark = state.memory.mark()
-  kept_cells = @survey.kept.map(kept => kept.cell_in(state))
+
   trial = state.try_out(candidate.code, @arguments)
-  does_its_job = @is_restored(place, state)
-    and not trial.writes.any(cell => state.persists(cell))
-    and @survey.kept.map(kept => kept.cell_in(state)) == kept_cells
+  does_its_job = @is_restored(place, state) and not trial.writes.any(cell => state.persists(cell))
+
   if does_its_job
       and trial.writes.all(cell => cell == place.cell_in(state))
       and @jobs_read(job, trial).is_empty() {
@@ -193,6 +198,9 @@ fn Drafter.attempt(self, job: Size, candidate: Candidate, edit state: Tracer) ->
 
   state.undo(mark)
   is_sound = does_its_job
+    and not trial.writes.any(
+      cell => cell != place.cell_in(state) and @holds_opened_object(cell, state)
+    )
     and broken.all(each => not @is_restored(each, state))
     and @jobs_read(job, trial).all(other => @is_restored(@jobs[other].place, state))
     and not @found.changed_by_restart.any(

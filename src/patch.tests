@@ -194,3 +194,30 @@ test "a dataclass has the constructor that Python would give it" {
     """)
     == ["hero.hp = 5", "hero.bag = []"]
 }
+
+test "a sprite is reset in place, since its groups still hold it" {
+  expect added("""
+    import pygame
+    class Ship(pygame.sprite.Sprite):
+        def __init__(self):
+            self.rect = pygame.Rect(0, 0, 8, 8)
+            self.rect.centerx = 50
+            self.rect.bottom = 90
+    ship = Ship()
+    sprites, rocks = pygame.sprite.Group(ship), None
+    rocks = pygame.sprite.Group()
+    def play():
+        ship.rect.x += 1
+        rocks.add(Ship())
+    def restart():
+        rocks.add(Ship())
+    restart()
+    """)
+    == [
+      "global rocks",
+      "rocks = pygame.sprite.Group()",
+      "ship.rect = pygame.Rect(0, 0, 8, 8)",
+      "ship.rect.centerx = 50",
+      "ship.rect.bottom = 90",
+    ]
+}

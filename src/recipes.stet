@@ -75,9 +75,10 @@ pub fn Recipes.blank(self, place: Place) -> Snippet? {
   writes = @writes_of(place.start_cell).map(at => @step(@start.history.writes[at].step))
   step = try writes.last_where(each => each.value is not none)
   span = try step.value
-  if @start.game.sources[step.source].syntax.mentions.any(
-    each => span.start <= each.start < span.end and not each.is_built_in
-  ) {
+  mentions = @start.game.sources[step.source].syntax.mentions.filter(
+    each => span.start <= each.start < span.end
+  )
+  if not mentions.all(each => each.owner is none and @wording.is_constant(step.source, each.id)) {
     return none
   }
 
@@ -217,7 +218,8 @@ fn Recipes.lift(self, start: Size, is_far: Bool) -> Size {
 // The steps that changed a value after the write that bound it. They're given both as the
 // statements that made the changes and as those that led to them, with the shorter list first.
 fn Recipes.ways_of_building(self, value: Value, bound_at: Size) -> List<List<Size>> {
-  binding = @step(@start.history.writes[bound_at].step)
+  binding_at = @start.history.writes[bound_at].step
+  binding = @step(binding_at)
   var later = List<Size>()
   for id in owned(@start, value, @opened) {
     for at in @writes_to.get(id) else continue {
@@ -229,7 +231,11 @@ fn Recipes.ways_of_building(self, value: Value, bound_at: Size) -> List<List<Siz
   }
 
   steps = later.sorted().map(at => @start.history.writes[at].step)
-  [false, true]
-    .map(is_far => Set.of(steps.map(step => @lift(step, is_far))).into_list())
-    .sorted_by(way => way.size)
+  near = Set.of(steps.map(step => @lift(step, false))).into_list()
+  far = Set.of(steps.map(step => @lift(step, true))).into_list()
+  if far.any(step => @is_within(binding_at, step)) {
+    [near]
+  } else {
+    [near, far].sorted_by(way => way.size)
+  }
 }

@@ -72,7 +72,12 @@ fn Wording.is_same_constant(self, module: Id, name: Str) -> Bool {
   value = @start.memory.get(attribute(module, name))
   value == @start.memory.get(attribute(@home, name))
     and not value.has(:absent)
-    and values.objects(value).all(id => not @start.memory.kind(id).is_data())
+    and @is_constant(module, name)
+}
+
+pub fn Wording.is_constant(self, module: Id, name: Str) -> Bool {
+  values.objects(@start.memory.get(attribute(module, name)))
+      .all(id => not @start.memory.kind(id).is_data())
     and @start.game.sources.all(source => not source.syntax.reassigned.has(name))
 }
 
