@@ -248,3 +248,18 @@ test "two lambdas with the same code are the same value" {
     """))
     == "aim"
 }
+
+test "a change deep inside a library's object is seen, however many parts it has" {
+  expect labels(findings_of("""
+    import json
+    level, untouched = json.load(file), json.load(file)
+    def play():
+        level["rooms"][0].bats.pop()
+        node, part = untouched, library
+        while node:
+            node = node.a or node.b or node.c or node.d or node.e or node.f or node.g or node.h
+            part = part.a or part.b or part.c or part.d or part.e or part.f or part.g or part.h
+    def restart(): pass
+    """))
+    == "level"
+}

@@ -10,11 +10,13 @@ pub type Atom =
   | absent  // The name or the key isn't there.
   | literal(Literal)
   | object(Id)
-  | method(Id, Id)    // A function of the game's, and its receiver.
-  | member(Id, Text)  // A method or a part of an object, whose code isn't the game's.
-  | library(Text)     // A dotted name from outside the game, such as pygame.K_UP or len.
-  | term(Text)        // A value that's only known by how it's made, such as random.randint(1, 6).
-  | stale(Size)       // Whatever play left behind. The number says which change of play's that was.
+  | method(Id, Id)  // A function of the game's, and its receiver.
+  // A method or a part of an object, whose code isn't the game's. In its name, [] stands for any
+  // part at any depth.
+  | member(Id, Text)
+  | library(Text)  // A dotted name from outside the game, such as pygame.K_UP or len.
+  | term(Text)     // A value that's only known by how it's made, such as random.randint(1, 6).
+  | stale(Size)    // Whatever play left behind. The number says which change of play's that was.
 
 pub type Value = Set<Atom>
 

@@ -118,7 +118,7 @@ fn Tracer.set_attribute_of(edit self, owner: Atom, name: Str, value: Value) {
         and @call_special(owner, "<setter>{name}", [value]) is none {
       @write(attribute(id, name), value)
     }
-    :member(id, part) if part == "[]" => @reshape(id, "set", [value])
+    :member(id, part) if part.starts_with("[]") => @reshape(id, "set", [value])
     :member(id, part) => @write(attribute(id, "{part}.{name}"), value)
     else => {}
   }

@@ -207,9 +207,9 @@ fn Tracer.attribute_of(edit self, owner: Atom, name: Str) -> Value {
   match owner {
     :object(id) => @object_attribute(id, name)
     :method(function, _) => @object_attribute(function, name)
-    :member(_, "[]") => just(owner)
-    :member(_, path) | :library(path) if path.count(".") >= longest_dotted_name => just(owner)
+    :member(id, part) if part.has('.') or part == "[]" => just(:member(id, "[].{name}"))
     :member(id, part) => @object_attribute(id, "{part}.{name}")
+    :library(path) if path.count(".") >= longest_dotted_name => just(owner)
     :library(path) => just(:library("{path}.{name}"))
     else => @derive([just(owner)], texts => "{texts[0]}.{name}")
   }

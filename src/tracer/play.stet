@@ -57,6 +57,11 @@ fn Tracer.accumulate(edit self, cell: Cell, value: Value) {
   var after = copy before
   if cell.object >= @round.first_new {
     after.add_all(value)
+    if after.count(atom => atom is :library(_)) > values.most_plain_atoms {
+      after.retain(atom => atom is not :library(_) or before.has(atom))
+      after.add_all(unknown())
+    }
+
     after = present(after)
     if after.count(values.is_plain) > values.most_plain_atoms or after.has(:term("?")) {
       after = after.filter(atom => not values.is_plain(atom)).union(unknown())
