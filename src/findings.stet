@@ -1,5 +1,6 @@
-// Plays two rounds, and works out what the restart leaves over and why. The second round shows what
-// goes wrong only after a restart, as when the restart hands play a template and not a copy of it.
+// Plays round after round until nothing new turns up, and works out what the restart leaves over
+// and why. Later rounds show what goes wrong only after a restart, as when the restart hands play a
+// template and not a copy of it.
 import ./comparison { Comparison, Remnant, owned, visible }
 import ./entries { Entries }
 import ./game { Game }
@@ -39,7 +40,10 @@ pub data Findings {
 
 pub fn Findings.labels(self) -> List<Text> { @leftovers.map(leftover => copy leftover.place.label) }
 
-const round_count = 2
+// Every place that differs from the start.
+pub fn Findings.differing(self) -> List<Text> {
+  @labels() + @changed_by_restart.map(place => copy place.label)
+}
 
 // A name that was given to persist, and that fits no place.
 pub data UnknownState { name: Text }
@@ -62,8 +66,8 @@ pub fn check(game: Game, entries: Entries, persisting: [Text] = []) -> Findings 
   var leftovers = Map<Text, Leftover>()
   var changed_by_restart = Map<Text, Place>()
   var last_run: RestartRun? = none
-  var kept = List<Place>()
-  for round in 0..round_count {
+  var round = 0, discoveries = 0
+  loop {
     after.play()
     after.keep(if round == 0 { cells_named(persisting, start, after) } else { [] }, start)
     run = after.restart()
@@ -78,19 +82,26 @@ pub fn check(game: Game, entries: Entries, persisting: [Text] = []) -> Findings 
       }
     }
 
-    last_run = run
-    kept = survey.kept
-  }
+    // Both counts only grow, and the game has only so many cells and places.
+    altered = Set.of(
+      after.changes
+        .map(change => change.cell)
+        .filter(cell => cell.object < start.memory.object_count())
+    )
+    discoveries_before =
+      replace(edit discoveries, altered.size + leftovers.size + changed_by_restart.size)
+    round += 1
+    if round == 1 or discoveries > discoveries_before { continue }
 
-  changed_by_restart.retain((label, _) => not leftovers.has(label))
-  run = last_run else panic("there's at least one round")
-  Findings {
-    leftovers: leftovers.values(),
-    changed_by_restart: changed_by_restart.values(),
-    kept,
-    start,
-    after,
-    run,
+    changed_by_restart.retain((label, _) => not leftovers.has(label))
+    return Findings {
+      leftovers: leftovers.values(),
+      changed_by_restart: changed_by_restart.values(),
+      kept: survey.kept,
+      start,
+      after,
+      run,
+    }
   }
 }
 
@@ -126,6 +137,14 @@ fn Review.new(comparison: Comparison, run: read RestartRun) -> Review {
   var first_changes = Map<Size, Change>()
   for change in comparison.after.changes {
     for place in owners.of(change.cell) { _ = first_changes.get_or_insert(place, change) }
+  }
+
+  // Play may also change a field by replacing the object that has it.
+  replaced = Map.of(comparison.after.changes.reversed(), change => (change.cell, change))
+  for at, place in comparison.survey.places {
+    for cell in place.holding_cells(comparison.start) {
+      if replaced.get(cell) is some(change) { _ = first_changes.get_or_insert(at, change) }
+    }
   }
 
   for at, place in comparison.survey.places {

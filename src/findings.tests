@@ -263,3 +263,29 @@ test "a change deep inside a library's object is seen, however many parts it has
     """))
     == "level"
 }
+
+test "a template that only reaches play after several restarts is spotted" {
+  expect labels(findings_of("""
+    WAVE, next_wave, enemies = [1], [1], [1]
+    def play(): enemies.pop()
+    def restart():
+        global enemies, next_wave
+        enemies, next_wave = next_wave, WAVE
+    """))
+    == "WAVE next_wave enemies"
+}
+
+test "a field is compared even if play only replaces the object that has it" {
+  expect reasons("""
+    class Hero:
+        def __init__(self, hp): self.hp = hp
+    hero = Hero(2)
+    def play():
+        global hero
+        hero = Hero(9)
+    def restart():
+        global hero
+        hero = Hero(3)
+    """)
+    == [("hero.hp", :wrong_value("3"))]
+}

@@ -27,8 +27,16 @@ pub fn propose<E>(found: Findings, check: fn(Game) -> Findings fails E) -> Patch
   Patch {
     text,
     diff: unified_diff(original.file, original.text, text),
-    remaining: patched.labels(),
+    remaining: unsettled(found, patched),
   }
+}
+
+// What differs from the start in a patched game, apart from what only the restart changed all
+// along.
+fn unsettled(before: Findings, patched: Findings) -> List<Text> {
+  patched.labels() + patched.changed_by_restart
+    .map(place => copy place.label)
+    .filter(label => before.changed_by_restart.all(place => place.label != label))
 }
 
 // Some of the restart's own lines would do their job if only a line came before them: `score = 0`
@@ -49,12 +57,17 @@ fn mend_own_lines<E>(found: Findings, check: fn(Game) -> Findings fails E) -> Fi
     apply(declared, drafts.combine(working), check)
   }
 
-  if mended.labels().all(label => declared.labels().has(label)) { mended } else { declared }
+  if unsettled(declared, mended)
+      .all(label => mended.labels().has(label) and declared.labels().has(label)) {
+    mended
+  } else {
+    declared
+  }
 }
 
 // The startup may call the restart too, so a new line there mustn't change the starting value.
 fn is_mended(place: Place, before: Findings, after: Findings) -> Bool {
-  not after.labels().has(place.label)
+  not after.differing().has(place.label)
     and starting_text(place, before) == starting_text(place, after)
 }
 

@@ -33,6 +33,13 @@ pub fn Place.cell_in(self, state: Tracer) -> Cell? {
   Cell { object: holder, key: @start_cell.key }
 }
 
+// The cells on the way to the place.
+pub fn Place.holding_cells(self, state: Tracer) -> List<Cell> {
+  List.filled_by(@keys.size - 1, size => size).filter_map(size => {
+    Cell { object: try Place { ..self, keys: @keys[..size] }.object_in(state), key: @keys[size] }
+  })
+}
+
 // The one object that the place holds in some state.
 pub fn Place.object_in(self, state: Tracer) -> Id? {
   var object = @root.object()

@@ -125,10 +125,10 @@ def listed(report, heading):
 
 
 def with_aliases(names, source):
-    """An object with two names is reported under the older one."""
+    """An object with two names is reported under just one."""
     for older, newer in [("D", "d"), ("P", "p")]:
-        if older in names and f"\n{newer} = {older}\n" in source:
-            names = names | {newer}
+        if names & {older, newer} and f"\n{newer} = {older}\n" in source:
+            names = names | {older, newer}
     return names
 
 
