@@ -65,7 +65,6 @@ pub fn check(game: Game, entries: Entries, persisting: [Text] = []) -> Findings 
   start = copy after
   var leftovers = Map<Text, Leftover>()
   var changed_by_restart = Map<Text, Place>()
-  var last_run: RestartRun? = none
   var round = 0, discoveries = 0
   loop {
     after.play()
@@ -82,14 +81,9 @@ pub fn check(game: Game, entries: Entries, persisting: [Text] = []) -> Findings 
       }
     }
 
-    // Both counts only grow, and the game has only so many cells and places.
-    altered = Set.of(
-      after.changes
-        .map(change => change.cell)
-        .filter(cell => cell.object < start.memory.object_count())
-    )
-    discoveries_before =
-      replace(edit discoveries, altered.size + leftovers.size + changed_by_restart.size)
+    // These counts only grow, and the game has only so many objects, names and places.
+    discoveries_before = discoveries
+    discoveries = altered_count(start, after) + leftovers.size + changed_by_restart.size
     round += 1
     if round == 1 or discoveries > discoveries_before { continue }
 
@@ -103,6 +97,18 @@ pub fn check(game: Game, entries: Entries, persisting: [Text] = []) -> Findings 
       run,
     }
   }
+}
+
+// How many of the starting objects and their attributes play has changed so far.
+fn altered_count(start: Tracer, after: Tracer) -> Int {
+  cells = after.changes
+    .map(change => change.cell)
+    .filter(cell => cell.object < start.memory.object_count())
+  Set.of(cells.map(cell => if cell.key is :attribute(_) {
+    copy cell
+  } else {
+    Cell { object: cell.object, key: :shape }
+  })).size
 }
 
 // Which places each cell belongs to, by their positions in the survey, oldest name first.

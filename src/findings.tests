@@ -289,3 +289,15 @@ test "a field is compared even if play only replaces the object that has it" {
     """)
     == [("hero.hp", :wrong_value("3"))]
 }
+
+test "a list that grows with every round doesn't keep the rounds going" {
+  expect labels(findings_of("""
+    xs = ys = [0, 1]
+    def play():
+        global xs
+        ys[:] = [9]
+        xs = xs + [5]
+    def restart(): ys[:] = xs
+    """))
+    == "xs ys"
+}

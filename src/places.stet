@@ -36,7 +36,10 @@ pub fn Place.cell_in(self, state: Tracer) -> Cell? {
 // The cells on the way to the place.
 pub fn Place.holding_cells(self, state: Tracer) -> List<Cell> {
   List.filled_by(@keys.size - 1, size => size).filter_map(size => {
-    Cell { object: try Place { ..self, keys: @keys[..size] }.object_in(state), key: @keys[size] }
+    Cell {
+      object: try Place { ..self, keys: copy @keys[..size] }.object_in(state),
+      key: @keys[size],
+    }
   })
 }
 

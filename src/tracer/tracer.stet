@@ -217,13 +217,17 @@ fn Tracer.derive_call(self, name: Str, operands: [Value]) -> Value {
 }
 
 // Finds something that play left, in the value or in the containers that it holds.
-fn Tracer.stale_in(self, value: Value, depth: Int = deepest_description) -> Size? {
+fn Tracer.stale_in(self, value: Value) -> Size? {
   if first_stale(value) is some(change) { return change }
-  if depth == 0 { return none }
-  for id in values.objects(value) {
+  var seen = Set.of(values.objects(value)), next = 0
+  while next < seen.size {
+    id = seen.key_at(next)
+    next += 1
     if @memory.kind(id) is not :container(_) | :foreign { continue }
     for key in @memory.keys(id) {
-      if @stale_in(@memory.at(id, key), depth - 1) is some(change) { return change }
+      held = @memory.at(id, key)
+      if first_stale(held) is some(change) { return change }
+      seen.extend(values.objects(held))
     }
   }
 
@@ -232,7 +236,9 @@ fn Tracer.stale_in(self, value: Value, depth: Int = deepest_description) -> Size
 
 // Returns a short text for a value. Values that were made in the same way get the same text.
 pub fn Tracer.describe(self, value: Value, depth: Int = deepest_description) -> Text {
-  value.map(atom => @describe_atom(atom, depth)).sorted().join(" or ")
+  // Something that may be any of several containers would take too long to spell out in full.
+  inner_depth = if value.size > 2 { min(depth, 1) } else { depth }
+  value.map(atom => @describe_atom(atom, inner_depth)).sorted().join(" or ")
 }
 
 fn Tracer.describe_atom(self, atom: Atom, depth: Int = deepest_description) -> Text {
@@ -258,7 +264,7 @@ fn Tracer.describe_atom(self, atom: Atom, depth: Int = deepest_description) -> T
 }
 
 fn Tracer.describe_container(self, id: Id, container: Container, depth: Int) -> Text {
-  if depth == 0 { return "..." }
+  if depth == 0 or @is_playing() { return "..." }
   items = @contents(id)
   var texts = items.each.map(item => @describe(item, depth - 1))
   if container is :dict {
