@@ -63,6 +63,18 @@ pub fn Memory.get(self, cell: Cell) -> Value {
   @objects[cell.object].cells.get(cell.key) else just(:absent)
 }
 
+// Whether a cell already has a stale atom, and every object that the value refers to.
+pub fn Memory.covers(self, cell: Cell, value: Value) -> Bool {
+  held = @objects[cell.object].cells.get(cell.key) else return false
+  value.all(atom => not values.is_reference(atom) or held.has(atom))
+    and values.first_stale(held) is not none
+}
+
+// Whether a cell already has all of the value's atoms.
+pub fn Memory.has_all(self, cell: Cell, value: Value) -> Bool {
+  @objects[cell.object].cells.get(cell.key) is some(held) and held.has_all(value)
+}
+
 pub fn Memory.at(self, object: Id, key: Key) -> Value { @get(Cell { object, key }) }
 
 // The keys that an object may have, oldest first.
@@ -74,6 +86,11 @@ pub fn Memory.keys(self, id: Id) -> List<Key> {
 
 pub fn Memory.set(edit self, cell: Cell, take value: Value) {
   @trail.push((cell, @objects[cell.object].cells.put(cell.key, value)))
+}
+
+// A write that can't be undone, and so takes no room to remember.
+pub fn Memory.overwrite(edit self, cell: Cell, take value: Value) {
+  @objects[cell.object].cells[cell.key] = value
 }
 
 pub fn Memory.mark(self) -> Mark {

@@ -18,6 +18,7 @@ pub type Recipes {
   wording: Wording,
   writes_to: Map<Id, List<Size>>,  // For each object, positions in the history's writes.
   holders: Map<Id, List<Size>>,    // For each object, the places that hold it at the start.
+  counters: List<Int> = [],        // Positions in `places`.
 }
 
 pub fn Recipes.new(start: read Tracer, after: read Tracer, survey: read places.Survey) -> Recipes {
@@ -31,7 +32,7 @@ pub fn Recipes.new(start: read Tracer, after: read Tracer, survey: read places.S
   }
 
   wording = Wording.new(start, survey.places + survey.kept)
-  Recipes {
+  var recipes = Recipes {
     start,
     after,
     places: survey.places,
@@ -40,6 +41,10 @@ pub fn Recipes.new(start: read Tracer, after: read Tracer, survey: read places.S
     writes_to,
     holders,
   }
+
+  recipes.counters =
+    List.filled_by(survey.places.size, at => at).filter(at => recipes.is_counter(survey.places[at]))
+  recipes
 }
 
 pub fn Recipes.for_place(self, place: Place) -> List<Snippet> {
@@ -185,9 +190,10 @@ fn Recipes.add_steps(self, take snippet: Snippet, steps: [Size]) -> Snippet? {
 // Sets the counters that some steps advance back to where they were before those steps.
 fn Recipes.rewind(self, place: Place, steps: [Size]) -> Snippet? {
   var snippet = Snippet {}
-  for other in @places {
-    if other.start_cell == place.start_cell or not @is_counter(other) { continue }
-    writes = @writes_of(other.start_cell).map(at => @start.history.writes[at])
+  for at in @counters {
+    other = @places[at]
+    if other.start_cell == place.start_cell { continue }
+    writes = @writes_of(other.start_cell).map(each => @start.history.writes[each])
     first =
       writes.first_where(write => steps.any(step => @is_within(write.step, step))) else continue
     snippet = try @assignment(other, [literals.spell(try first.replaced)], snippet)

@@ -44,6 +44,8 @@ pub fn term(text: Str) -> Atom {
 // A plain atom holds nothing that play could change, and nothing that it has changed.
 pub fn is_plain(atom: Atom) -> Bool { atom is :literal(_) | :term(_) }
 
+pub fn is_reference(atom: Atom) -> Bool { atom is :object(_) | :method(_, _) | :member(_, _) }
+
 pub fn only_atom(value: Value) -> Atom? {
   if value.size == 1 { value.key_at(0) } else { none }
 }

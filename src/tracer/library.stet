@@ -199,6 +199,14 @@ fn Tracer.new_foreign(edit self, shape: Value, arguments: Arguments) -> Value {
   just(:object(id))
 }
 
+// Whether a library's method is taken neither to change its receiver nor to give out its parts.
+fn is_inert(method: Str) -> Bool {
+  not changing_methods.has(method)
+    and not method.ends_with("_ip")
+    and method is not "update" | "scale_to_length" | "copy" | "get" | "values" | "items"
+      | "__enter__"
+}
+
 fn Tracer.call_member(edit self, id: Id, name: Str, arguments: Arguments) -> Value {
   if @call_pygame_method(id, name, arguments) is some(result) { return result }
   if @memory.kind(id) is :container(_) and @container_method(id, name, arguments) is some(result) {

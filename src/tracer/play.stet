@@ -53,9 +53,11 @@ fn Tracer.made_at(edit self, place: Birthplace, take shape: Value) -> Id {
 }
 
 fn Tracer.accumulate(edit self, cell: Cell, value: Value) {
+  is_new = cell.object >= @round.first_new
+  if (if is_new { @memory.has_all(cell, value) } else { @memory.covers(cell, value) }) { return }
   before = @memory.get(cell)
   var after = copy before
-  if cell.object >= @round.first_new {
+  if is_new {
     after.add_all(value)
     if after.count(atom => atom is :library(_)) > values.most_plain_atoms {
       after.retain(atom => atom is not :library(_) or before.has(atom))
@@ -75,7 +77,7 @@ fn Tracer.accumulate(edit self, cell: Cell, value: Value) {
     if after.is_empty() { return }
   } else {
     if not value.is_empty() and before.has_all(value) and not value.has(:term("?")) { return }
-    after.add_all(value.filter(atom => atom is :object(_) | :method(_, _) | :member(_, _)))
+    after.add_all(value.filter(values.is_reference))
     if first_stale(before) is none {
       after.put(:stale(@changes.size))
       @changes.push(Change { cell, source: @here().source, span: @here().span })
@@ -83,7 +85,7 @@ fn Tracer.accumulate(edit self, cell: Cell, value: Value) {
   }
 
   if after == before { return }
-  @memory.set(cell, after)
+  @memory.overwrite(cell, after)
   @round.has_grown = true
 }
 
@@ -113,18 +115,34 @@ fn Tracer.call_in_play(edit self, id: Id, code: Code, arguments: Arguments) -> V
 
 // Calls each function once, with all of the receivers that it's bound to.
 fn Tracer.call_all(edit self, callee: Value, arguments: Arguments) -> Value {
-  var result = Value(), receivers = Map<Id, Value>()
+  var result = Value()
+  var receivers = Map<Id, Value>()
+  var inert_methods = Set<Text>()
+  var reaches_library = false
   for atom in callee {
-    if atom is :method(function, receiver) {
-      receivers.get_or_insert(function, Value()).put(:object(receiver))
-      continue
+    match atom {
+      :method(function, receiver) => {
+        receivers.get_or_insert(function, Value()).put(:object(receiver))
+        continue
+      }
+      :member(id, name) => {
+        if @memory.kind(id) is not :container(_) { reaches_library = true }
+
+        // Such a call gives the same answer for every receiver, and there may be thousands.
+        if @memory.kind(id) is :foreign
+            and is_inert(last_part(name))
+            and not inert_methods.add(name) {
+          continue
+        }
+      }
+      :object(_) => {}
+      else => reaches_library = true
     }
 
     result.add_all(@call_atom(atom, arguments))
-    is_container = atom is :member(id, _) and @memory.kind(id) is :container(_)
-    if not is_container and atom is not :object(_) { @call_back(arguments) }
   }
 
+  if reaches_library { @call_back(arguments) }
   for function, bound in receivers {
     result.add_all(@call_atom(:object(function), arguments.after(bound)))
   }

@@ -1,0 +1,59 @@
+#!/usr/bin/env python3
+"""Checks and patches a game that's far larger than a jam's, with $PROGRAM."""
+import os
+import subprocess
+
+KINDS = 60
+source = """\
+import random
+import pygame
+class Tile:
+    def __init__(self, x, y):
+        self.rect = pygame.Rect(x * 8, y * 8, 8, 8)
+        self.is_dug = False
+tiles = [[Tile(x, y) for x in range(80)] for y in range(60)]
+stars = [[random.random(), random.random()] for _ in range(1000)]
+actors = []
+"""
+for n in range(KINDS):
+    source += f"""\
+kills_{n} = {f"kills_{n - 1} + 1" if n else 0}
+class Actor{n}:
+    spawned = 0
+    def __init__(self, x):
+        Actor{n}.spawned += 1
+        self.rect = pygame.Rect(x, 0, 8, 8)
+        self.target = None
+        self.label = font.render(str(x))
+    def update(self):
+        global kills_{n}
+        self.rect.x += random.choice([-1, 1])
+        for other in actors:
+            if other.rect.colliderect(self.rect):
+                self.target = other
+                kills_{n} += 1
+        if random.random() < 0.1:
+            actors.append(Actor{(n + 1) % KINDS}(self.rect.x))
+        tiles[self.rect.y // 8][self.rect.x // 8].is_dug = True
+"""
+source += """\
+def play():
+    actors.append(Actor0(0))
+    while True:
+        for actor in actors:
+            actor.update()
+        for star in stars:
+            star[1] += 1
+def restart():
+    for row in tiles:
+        for tile in row:
+            tile.is_dug = False
+"""
+with open("game.py", "w") as file:
+    file.write(source)
+
+command = [os.environ["PROGRAM"], "game.py", "--play", "play", "--restart", "restart"]
+report = subprocess.run(command, capture_output=True, text=True).stdout
+assert report.startswith(f"{2 * KINDS + 2} leftovers"), report[:2000]
+subprocess.run(["patch", "-s", "-p1"], input=report, text=True, check=True)
+subprocess.run(command, check=True)
