@@ -221,3 +221,26 @@ test "a sprite is reset in place, since its groups still hold it" {
       "ship.rect.bottom = 90",
     ]
 }
+
+test "a file is opened again before it's read again" {
+  expect added("""
+    import json
+    walls = []
+    with open("walls.txt") as f:
+        for line in f: walls.append(line)
+    g = open("rooms.json")
+    rooms = json.load(g)
+    def play():
+        walls.pop()
+        rooms.pop()
+    def restart():
+        pass
+    """)
+    == [
+      "global walls, f",
+      "walls = []",
+      `with open("walls.txt") as f:`,
+      "for line in f: walls.append(line)",
+      "still rooms",
+    ]
+}

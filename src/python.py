@@ -337,6 +337,11 @@ class Reader:
         return [*before, attempt, *finalizer]
 
     def do_With(self, node):
+        # This stays one statement, so that a patch never repeats the body without what it opens.
+        steps = [each if isinstance(each, Statement) else Statement(self.span(node), each, [], False) for each in self.with_steps(node)]
+        yield Action.branch(TRUE, steps, [])
+
+    def with_steps(self, node):
         closings = []
         for item in node.items:
             manager = self.temporary()

@@ -171,6 +171,14 @@ fn Wording.name(
 ) -> Text? {
   name = mention.id
   temporary = if @taken.has(name) { "{name}_" } else { copy name }
+  holder = if mention.owner is none { step.source } else { step.frame }
+
+  // A file that the startup has read can't be read again without opening it again.
+  if not is_assigned
+      and @start.describe(@start.memory.get(attribute(holder, name))).starts_with("open(") {
+    return none
+  }
+
   if mention.owner is none {
     is_state = @start.game.sources[step.source].syntax.state_names.has(name)
     if is_assigned and not is_state { return temporary }
