@@ -228,7 +228,7 @@ fn Review.find_aliases(self, at: Size, change: Change, edit leftover: Leftover) 
   place = @place(at)
   words =
     Set.of(identifiers(start.game.sources[change.source].text[change.span.start..change.span.end]))
-  var holder_name = copy place.name, holders = @owners.of(change.cell)
+  var holder_name = own_name(place), holders = @owners.of(change.cell)
   is_field = @owners.of_cell.has(change.cell)
   if is_field {
     // A field has an alias if the change goes through another name for the object that has it.
@@ -251,7 +251,14 @@ fn Review.find_aliases(self, at: Size, change: Change, edit leftover: Leftover) 
   leftover.is_template = leftover.is_indirect and is_constant and holders.first() == at
 }
 
-pub fn is_in_name(byte: u8) -> Bool {
+// The name that a direct change would use: a constant's if the place is in one, and else its last.
+fn own_name(place: Place) -> Text {
+  if place.default_span is not none { return place.name }
+  names = place.keys.filter_map(key => if key is :attribute(name) { copy name } else { none })
+  names.first_where(name => name == name.upper_ascii()) else names.last() else place.name
+}
+
+fn is_in_name(byte: u8) -> Bool {
   byte.is_letter() or byte.is_digit() or byte == '_' or byte >= 0x80
 }
 

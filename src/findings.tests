@@ -301,3 +301,13 @@ test "a list that grows with every round doesn't keep the rounds going" {
     """))
     == "xs ys"
 }
+
+test "a template's list is spotted when a shallow copy has it under the same key" {
+  expect templates("""
+    START = \{"bag": []}
+    hero = dict(START)
+    def play(): hero["bag"].append(1)
+    def restart(): pass
+    """)
+    == [(`START["bag"]`, [`hero["bag"]`])]
+}
