@@ -4,7 +4,7 @@ fn first_return(statements: [Statement]) -> Span? {
   statements
     .filter_map(statement => match statement.action {
       :give_back(_) => statement.span
-      :branch(_, if_true, _) => first_return(if_true)
+      :branch(arms, _) => first_return(arms[0].body)
       else => none
     })
     .first()

@@ -19,6 +19,8 @@ fn fold_unary(operator: Str, operand: Literal) -> Literal? {
     ("int", :whole(_)) => operand
     ("int", :real(bits)) => :whole(try F64.from_bits(bits).trunc().to_int())
     ("float", _) => real(try number(operand))
+    ("str", :text(_)) => operand
+    ("str", :whole(n)) => :text("{n}")
     ("len", :text(text)) => :whole(text.char_count())
     else => none
   }

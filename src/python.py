@@ -2,23 +2,31 @@
 
 import ast
 import builtins
+import functools
 import io
 import itertools
 import re
 import struct
 import symtable
+import sys
 import tokenize
 import warnings
 from contextlib import contextmanager
 from dataclasses import dataclass, field
 
 from stet import (
-    Action, Argument, BadSyntax, Container, Expression, Function, Literal, Loop, Mention, Module,
+    Action, Argument, Arm, BadSyntax, Container, Expression, Function, Literal, Loop, Mention, Module,
     Name, Outline, Parameter, Passing, Role, Scope, Span, Statement,
 )
 
 # Warnings about the game's style are no concern of this program's.
 warnings.simplefilter("ignore")
+
+# Python nests each elif in the one before it, and some of the searches here are recursive.
+sys.setrecursionlimit(4000)
+
+# Stet doesn't accept a value that's nested much more deeply than this.
+DEEPEST_TREE = 250
 
 NONE = Expression.literal(Literal.nothing)
 TRUE = Expression.literal(Literal.truth(True))
@@ -42,13 +50,28 @@ def parse(source, package):
     try:
         # Only the compiler rejects such things as a break outside a loop. Its code is thrown away.
         compile(text, "game", "exec", dont_inherit=True)
-        return Reader(source, symtable.symtable(text, "game", "exec"), package).module(ast.parse(text))
+        module = Reader(source, symtable.symtable(text, "game", "exec"), package).module(ast.parse(text))
+        check_depth(module, 0, 1)
+        return module
     except SyntaxError as error:
         raise BadSyntax(error.lineno or 1, error.msg)
     except ValueError as error:
         raise BadSyntax(1, str(error))
     except (RecursionError, MemoryError):
         raise BadSyntax(1, "the code is nested too deeply")
+
+
+def check_depth(part, depth, line):
+    if depth > DEEPEST_TREE:
+        raise BadSyntax(line, "the code is nested too deeply")
+    if isinstance(part, Statement):
+        line = part.span.line
+    if isinstance(part, (list, tuple)) and not hasattr(part, "__match_args__"):
+        for each in part:
+            check_depth(each, depth, line)
+    elif isinstance(part, (Module, Function, Statement, Action, Arm, Loop, Expression, Argument)):
+        for name in getattr(part, "__match_args__", ()):
+            check_depth(getattr(part, name), depth + 1, line)
 
 
 def literal(value):
@@ -261,7 +284,11 @@ class Reader:
         return map(Action.delete, self.values(node.targets))
 
     def do_If(self, node):
-        yield Action.branch(self.value(node.test), self.block(node.body), self.block(node.orelse))
+        arms, rest = [], [node]
+        while len(rest) == 1 and isinstance(rest[0], ast.If):
+            arms.append(Arm(self.value(rest[0].test), self.block(rest[0].body)))
+            rest = rest[0].orelse
+        yield Action.branch(arms, self.block(rest))
 
     def do_While(self, node):
         yield Action.repeat(self.value(node.test), self.loop(node))
@@ -339,7 +366,7 @@ class Reader:
     def do_With(self, node):
         # This stays one statement, so that a patch never repeats the body without what it opens.
         steps = [each if isinstance(each, Statement) else Statement(self.span(node), each, [], False) for each in self.with_steps(node)]
-        yield Action.branch(TRUE, steps, [])
+        yield Action.branch([Arm(TRUE, steps)], [])
 
     def with_steps(self, node):
         closings = []
@@ -356,15 +383,14 @@ class Reader:
     def do_Match(self, node):
         subject = self.temporary()
         yield Action.assign([subject], self.value(node.subject), None)
-        rest = []
-        for case in reversed(node.cases):
+        arms = []
+        for case in node.cases:
             test = self.pattern_test(case.pattern, subject)
             body = [self.statement(node, each) for each in self.captures(case.pattern, subject)]
             if case.guard:
                 test = Expression.block(body, Expression.choice(test, self.value(case.guard), FALSE))
-            action = Action.branch(test, body + self.block(case.body), rest)
-            rest = [self.statement(node, action, self.levels[-1].bound)]
-        yield rest[0].action
+            arms.append(Arm(test, body + self.block(case.body)))
+        yield Action.branch(arms, [])
 
     def pattern_test(self, pattern, subject):
         if isinstance(pattern, ast.MatchValue):
@@ -550,7 +576,16 @@ class Reader:
 
     def get_other(self, node):
         operands = [child for child in ast.iter_child_nodes(node) if isinstance(child, ast.expr)]
-        return self.operation("text", self.values(operands))
+        return self.operation(type(node).__name__, self.values(operands))
+
+    def get_JoinedStr(self, node):
+        parts = self.values(node.values) or [Expression.literal(Literal.text(""))]
+        return functools.reduce(lambda left, right: self.operation("+", [left, right]), parts)
+
+    def get_FormattedValue(self, node):
+        if node.format_spec or node.conversion != -1:
+            return self.operation("format", self.values([node.value, node.format_spec]))
+        return self.operation("str", [self.value(node.value)])
 
     def get_Constant(self, node):
         return Expression.literal(literal(node.value))
@@ -678,7 +713,7 @@ class Reader:
         level.renamed = outer_names
         for target, source, tests in reversed(clauses):
             for test in reversed(tests):
-                action = Action.branch(test, [self.statement(node, action)], [])
+                action = Action.branch([Arm(test, [self.statement(node, action)])], [])
             action = Action.for_each(target, source, Loop([self.statement(node, action)], []))
         start = Action.assign([result], self.empty(container), None)
         return Expression.block([self.statement(node, start), self.statement(node, action)], result)

@@ -49,7 +49,7 @@ pub type Action =
   | assign(List<Expression>, Expression, Span?)  // The span is the value's, if it can be reused.
   | update(Site, Expression, Text, Expression)
   | delete(Expression)
-  | branch(Expression, List<Statement>, List<Statement>)
+  | branch(List<Arm>, List<Statement>)
   | repeat(Expression, Loop)
   | for_each(Expression, Expression, Loop)
   | attempt(List<Statement>, List<List<Statement>>, List<Statement>)
@@ -58,6 +58,9 @@ pub type Action =
   | next_turn
   | throw
   | import_all(Text)
+
+// An `if` or an `elif`.
+pub data Arm { test: Expression, body: List<Statement> }
 
 pub data Loop { body: List<Statement>, otherwise: List<Statement> }
 

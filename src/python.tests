@@ -42,6 +42,7 @@ test "relative imports start from the package" {
 test "source that Python rejects is refused, with its line" {
   expect parse("a = 1\ndef f(:\n") fails BadSyntax { line: 2, .. }
   expect parse("def f(x):\n    global x\n") fails BadSyntax { line: 2, .. }
+  expect parse("\na = a" + ".b".repeat(260)) fails BadSyntax { line: 2, .. }
   expect parse("break") fails BadSyntax { line: 1, .. }
   expect parse("a = 1\u{0}") fails BadSyntax { .. }
   expect parse("a = " + "1 + ".repeat(5000) + "1") fails BadSyntax { .. }
@@ -84,4 +85,8 @@ test "every form of statement and expression is read" {
         await (lambda q=1: [z for z in q] if 0 < q < 2 ** 70 else -1j)()
     """)
   expect module.functions.map(function => copy function.name) == ["run.<lambda>", "run"]
+}
+
+test "a long chain of elifs is read" {
+  expect parse("if a: pass\n" + "elif a: pass\n".repeat(400)).body.size == 1
 }

@@ -64,7 +64,8 @@ fn change_line(game: Game, leftover: Leftover, change: Change) -> Text {
 }
 
 fn reason_line(leftover: Leftover, restart: Str) -> Text {
-  start = quote(leftover.start_value)
+  is_plain = leftover.start_value.size <= widest_quote and not leftover.start_value.contains("...")
+  start = if is_plain { quote(leftover.start_value) } else { "its starting value" }
   match leftover.reason {
     :forgotten => "{restart} never restores it to {start}"
     :some_paths([]) => "Only some paths through {restart} restore it to {start}"
@@ -73,7 +74,7 @@ fn reason_line(leftover: Leftover, restart: Str) -> Text {
       "{restart} assigns a local of that name at line {line}, for want of `global`"
     :built_from(label) => "{restart} makes it from {quote(label)}, which play has changed"
     :incomplete => "{restart} changes it, but not back to {start}"
-    :wrong_value(value) => "{restart} leaves it as {quote(value)}, but it starts as {start}"
+    :wrong_value(value) => "{restart} leaves it as {quote(value)}, and not {start}"
     :no_start => "It doesn't exist at the start, and {restart} keeps what play put there"
   }
 }

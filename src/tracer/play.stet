@@ -184,10 +184,13 @@ fn Tracer.guess_methods(edit self, owner: Value, name: Str) -> Value {
 // known to still have that value if the statement doesn't assign it.
 fn Tracer.run_in_play(edit self, statement: Statement) -> Bool {
   match statement.action {
-    :branch(test, if_true, if_false) => {
-      _ = @evaluate(test)
-      @run_apart(if_true)
-      @run_apart(if_false)
+    :branch(arms, otherwise) => {
+      for arm in arms {
+        _ = @evaluate(arm.test)
+        @run_apart(arm.body)
+      }
+
+      @run_apart(otherwise)
     }
     :repeat(test, the_loop) => {
       @forget(statement.binds)

@@ -72,14 +72,15 @@ fn Tracer.seek_play(edit self, body: [Statement]) {
 }
 
 // In a main loop, either arm may lead to play. If neither does, only the likelier one is kept.
-fn Tracer.seek_in_branch(edit self, test: Expression, if_true: [Statement], if_false: [Statement]) {
+fn Tracer.seek_in_branch(edit self, arms: [Arm], otherwise: [Statement]) {
+  test = arms[0].test
   is_likely = @decide(test) else false
   var exits = @exits()
   for is_true in [is_likely, not is_likely] {
     @memory.undo(exits.mark)
     @is_live = true
     if is_true and not is_likely { @assume(test) }
-    @run_all(if is_true { if_true } else { if_false })
+    if is_true { @run_all(arms[0].body) } else { @run_branch(arms[1..], otherwise) }
     if @is_live and exits.paths.is_empty() { exits.paths.push(@memory.writes_since(exits.mark)) }
   }
 

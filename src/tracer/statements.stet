@@ -22,7 +22,7 @@ fn Tracer.run(edit self, statement: Statement) {
     }
     :update(site, target, operator, operand) => @update(site, target, operator, operand)
     :delete(target) => @assign(target, just(:absent))
-    :branch(test, if_true, if_false) => @run_branch(test, if_true, if_false)
+    :branch(arms, otherwise) => @run_branch(arms, otherwise)
     :give_back(expression) => @give_back(@evaluate(expression))
     :throw => @is_live = false
     :import_all(name) => @import_all(name)
@@ -83,11 +83,12 @@ fn Tracer.updated(edit self, before: Value, operator: Str, amount: Value) -> Val
   })
 }
 
-fn Tracer.run_branch(edit self, test: Expression, if_true: [Statement], if_false: [Statement]) {
-  if @here().is_main_loop { return @seek_in_branch(test, if_true, if_false) }
-  answer = @decide(test)
-  _ = @choose(if @is_choice_of_paths(test) { none } else { answer }, (edit tracer, is_true) => {
-    tracer.run_all(if is_true { if_true } else { if_false })
+fn Tracer.run_branch(edit self, arms: [Arm], otherwise: [Statement]) {
+  [arm, ..] = arms else return @run_all(otherwise)
+  if @here().is_main_loop { return @seek_in_branch(arms, otherwise) }
+  answer = @decide(arm.test)
+  _ = @choose(if @is_choice_of_paths(arm.test) { none } else { answer }, (edit tracer, is_true) => {
+    if is_true { tracer.run_all(arm.body) } else { tracer.run_branch(arms[1..], otherwise) }
     Value()
   })
 }

@@ -22,7 +22,7 @@ import /src/game { Game, Source }
 import /src/literals
 import /src/memory { Cell, Code, Key, Kind, Mark, Memory, Writes, attribute }
 import /src/python {
-  Action, Argument, Container, Expression, Function, Literal, Loop, Module, Name, Site, Span,
+  Action, Argument, Arm, Container, Expression, Function, Literal, Loop, Module, Name, Site, Span,
   Statement,
 }
 import /src/values {

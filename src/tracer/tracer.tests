@@ -39,6 +39,7 @@ fn x_after(source: Str) -> Text {
 }
 
 test "constants, calls and closures are followed" {
+  expect x_after("n = 1\nx = f'Level \{n}'") == `"Level 1"`
   expect x_after("W = 800\nx = W // 2\nx += 1") == "401"
   expect x_after("def f(a, b=2, *, c=3): return a * b + c\nx = f(5, c=1)") == "11"
   expect x_after("x = 1\ndef f(): x = 2\nf()") == "1"
