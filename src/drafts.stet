@@ -4,7 +4,7 @@ import ./comparison { Comparison, owned }
 import ./edits { Addition }
 import ./findings { Findings }
 import ./game { NotPython, Source }
-import ./memory { Cell }
+import ./memory { Cell, Mark }
 import ./order
 import ./places { Place, Survey }
 import ./python { Span }
@@ -34,7 +34,7 @@ pub fn draft(found: Findings) -> Draft {
   sequence = order.dependencies_first(drafter.needs())
   var result = Draft {}, state = copy found.after
   for exit in found.run.exits {
-    state.go_to(found.run, exit)
+    state.go_to(found.run.mark, exit.paths)
     chosen = drafter.choose_all(sequence, edit state)
     imports = Set.of(chosen.flat_map(snippet => copy snippet.imports)).into_list()
     result.globals.append(chosen.flat_map(snippet => copy snippet.globals))
@@ -156,11 +156,11 @@ fn Drafter.is_restored(self, place: Place, state: Tracer) -> Bool {
 }
 
 fn Drafter.choose_all(self, sequence: [Int], edit state: Tracer) -> List<Snippet> {
-  var chosen = List<Snippet>()
+  var chosen = List<Snippet>(), undefined = @found.start.history.late_cells()
   for job in sequence {
     if @is_restored(@jobs[job].place, state) { continue }
     for candidate in @jobs[job].candidates {
-      if @attempt(job, candidate, edit state) {
+      if @attempt(job, candidate, edit state, edit undefined) {
         chosen.push(candidate.snippet)
         break
       }
@@ -177,35 +177,45 @@ fn Drafter.holds_opened_object(self, cell: Cell, state: Tracer) -> Bool {
 }
 
 // Leaves the candidate's effects in the state if it works, and otherwise takes them back.
-fn Drafter.attempt(self, job: Size, candidate: Candidate, edit state: Tracer) -> Bool {
-  place = @jobs[job].place
+// `undefined` has the cells that the restart can't read when the startup calls it.
+fn Drafter.attempt(
+  self,
+  job: Size,
+  candidate: Candidate,
+  edit state: Tracer,
+  edit undefined: Set<Cell>,
+) -> Bool {
   mark = state.memory.mark()
-
   trial = state.try_out(candidate.code, @arguments)
-  does_its_job = @is_restored(place, state) and not trial.writes.any(cell => state.persists(cell))
-
-  if does_its_job
-      and trial.writes.all(cell => cell == place.cell_in(state))
-      and @jobs_read(job, trial).is_empty() {
-    return true
-  }
-
-  broken = if does_its_job {
-    @survey.places.filter(each => not @is_restored(each, state))
-  } else {
-    List<Place>()
-  }
-
-  state.undo(mark)
-  is_sound = does_its_job
-    and not trial.writes.any(
-      cell => cell != place.cell_in(state) and @holds_opened_object(cell, state)
-    )
-    and broken.all(each => not @is_restored(each, state))
-    and @jobs_read(job, trial).all(other => @is_restored(@jobs[other].place, state))
-    and not @found.changed_by_restart.any(
-      each => each.cell_in(state) is some(cell) and trial.writes.has(cell)
-    )
-  if is_sound { _ = state.try_out(candidate.code, @arguments) }
+  is_sound = @is_restored(@jobs[job].place, state)
+    and not trial.writes.any(cell => state.persists(cell))
+    and not trial.reads.any(cell => undefined.has(cell) and not trial.writes.has(cell))
+    and @disturbs_nothing(job, trial, mark, edit state)
+  if is_sound { undefined.remove_all(trial.writes) } else { state.undo(mark) }
   is_sound
+}
+
+// Compares the state after a trial with the one at `mark`, before it.
+fn Drafter.disturbs_nothing(self, job: Size, trial: Trial, mark: Mark, edit state: Tracer) -> Bool {
+  own_cell = @jobs[job].place.cell_in(state)
+  side_effects = trial.writes.filter(cell => cell != own_cell)
+  needs = @jobs_read(job, trial)
+  if side_effects.is_empty() and needs.is_empty() { return true }
+
+  differing = if side_effects.is_empty() {
+    List<Place>()
+  } else {
+    @survey.places.filter(each => not @is_restored(each, state))
+  }
+
+  writes = state.memory.writes_since(mark)
+  state.undo(mark)
+  is_harmless = needs.all(other => @is_restored(@jobs[other].place, state))
+    and differing.all(each => not @is_restored(each, state))
+    and not side_effects.any(cell => @holds_opened_object(cell, state))
+    and not @found.changed_by_restart.any(
+      each => each.cell_in(state) is some(cell) and side_effects.has(cell)
+    )
+  state.go_to(mark, [writes])
+  is_harmless
 }

@@ -244,3 +244,26 @@ test "a file is opened again before it's read again" {
       "still rooms",
     ]
 }
+
+test "a line doesn't use what the startup only defines after it has called the restart" {
+  expect added("""
+    def play():
+        global speed, level, delay
+        speed = level = delay = stats["hp"] = ask()
+    def restart():
+        pass
+    restart()
+    BASE = 2
+    speed = BASE * 2
+    level = 1
+    delay = level + 1
+    stats = \{"hp": 3}
+    """)
+    == [
+      "global speed, level, delay",
+      "speed = 4",
+      "level = 1",
+      "delay = level + 1",
+      `still stats["hp"]`,
+    ]
+}

@@ -148,7 +148,12 @@ fn Tracer.call_function(edit self, id: Id, code: Code, arguments: Arguments) -> 
   body = syntax.functions[code.index].body
   if @phase is :startup and (is_play or code == @entries.restart) { @note_arguments(code, frame) }
   if is_play { @reach_play(@activation(code, frame), body) }
-  @run_body(@activation(code, frame), body)
+  result = @run_body(@activation(code, frame), body)
+  if @phase is :startup and code == @entries.restart and @history.first_restart is none {
+    @history.first_restart = @history.writes.size
+  }
+
+  result
 }
 
 // Menus often call each other, and following each way that a player might wander would never end.

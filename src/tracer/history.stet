@@ -13,7 +13,13 @@ pub data Step {
 
 pub data Write { cell: Cell, step: Size, replaced: Literal? }
 
-pub data History { steps: List<Step> = [], writes: List<Write> = [], current: Size? = none }
+pub data History {
+  steps: List<Step> = [],
+  writes: List<Write> = [],
+  current: Size? = none,
+  // How many writes there had been when the startup first finished a restart.
+  first_restart: Size? = none,
+}
 
 fn Tracer.begin_step(edit self, statement: Statement) {
   if @phase is not :startup { return }
@@ -39,4 +45,11 @@ fn Tracer.record_write(edit self, cell: Cell) {
   step = @history.current else return
   if @memory.kind(cell.object) is :frame { return }
   @history.writes.push(Write { cell, step, replaced: only_literal(@memory.get(cell)) })
+}
+
+// The cells that don't exist yet when the startup itself calls the restart.
+pub fn History.late_cells(self) -> Set<Cell> {
+  count = @first_restart else return Set()
+  cells = @writes.map(write => write.cell)
+  Set.of(cells[count..]).difference(Set.of(cells[..count]))
 }

@@ -60,6 +60,7 @@ fn Tracer.seek_play(edit self, body: [Statement]) {
   mark = @memory.mark()
   before = copy @here()
   write_count = @history.writes.size
+  first_restart = @history.first_restart
   was_seeking = replace(edit @is_seeking, true)
   @here().is_main_loop = true
   @open_loop()
@@ -67,6 +68,7 @@ fn Tracer.seek_play(edit self, body: [Statement]) {
   @is_seeking = was_seeking
   @here() = before
   @history.writes.truncate(write_count)
+  @history.first_restart = first_restart
   @memory.undo(mark)
   @is_live = true
 }
