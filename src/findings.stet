@@ -65,7 +65,7 @@ pub fn check(game: Game, entries: Entries, persisting: [Text] = []) -> Findings 
   start = copy after
   var leftovers = Map<Text, Leftover>()
   var changed_by_restart = Map<Text, Place>()
-  var round = 0, discoveries = 0
+  var round = 0, discoveries = 0, sharings = List<Sharing>()
   loop {
     after.play()
     after.keep(if round == 0 { cells_named(persisting, start, after) } else { [] }, start)
@@ -85,7 +85,10 @@ pub fn check(game: Game, entries: Entries, persisting: [Text] = []) -> Findings 
     discoveries_before = discoveries
     discoveries = altered_count(start, after) + leftovers.size + changed_by_restart.size
     round += 1
-    if round == 1 or discoveries > discoveries_before { continue }
+    latest = sharing(review.comparison)
+    is_sharing_new = not sharings.has(latest)
+    sharings.push(latest)
+    if is_sharing_new or discoveries > discoveries_before { continue }
 
     changed_by_restart.retain((label, _) => not leftovers.has(label))
     return Findings {
@@ -97,6 +100,23 @@ pub fn check(game: Game, entries: Entries, persisting: [Text] = []) -> Findings 
       run,
     }
   }
+}
+
+// Which places hold the same object after a restart, and which object that is if it's a starting
+// one. Until this repeats, a later round may reach something by a new name.
+type Sharing = Set<(Id?, List<Text>)>
+
+fn sharing(comparison: Comparison) -> Sharing {
+  Comparison { start, after, survey } = comparison
+  var owners = Owners {}
+  for at, place in survey.places {
+    if place.cell_in(after) is some(cell) { owners.add(after, survey.replacements, at, cell) }
+  }
+
+  Set.of(owners.of_object.map((id, holders) => {
+    original: Id? = if id < start.memory.object_count() { id } else { none }
+    (original, holders.map(at => copy survey.places[at].label))
+  }))
 }
 
 // How many of the starting objects and their attributes play has changed so far.

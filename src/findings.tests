@@ -311,3 +311,17 @@ test "a template's list is spotted when a shallow copy has it under the same key
     """)
     == [(`START["bag"]`, [`hero["bag"]`])]
 }
+
+test "rounds go on while the restart keeps changing which names share a list" {
+  expect labels(findings_of("""
+    front = back = log = []
+    def play(): log.append(3)
+    def restart():
+        global front, back
+        back[:] = front
+        back = front
+        front.clear()
+        front = []
+    """))
+    == "log"
+}
