@@ -141,6 +141,20 @@ fn merged(before: Value, written: [Value], path_count: Int) -> Value {
     if atom is :stale(_) and written.size < path_count { result.has(atom) }
   }
 
+  // Nor is it gone if some path wrote it back, or wrote something that was made from it.
+  claim every value in written {
+    every atom in value {
+      if atom is :stale(_) { result.has(atom) }
+    }
+  }
+
+  // But if every path has written the cell, only what they wrote can be stale.
+  claim every atom in result {
+    if atom is :stale(_) and written.size >= path_count {
+      any value in written { value.has(atom) }
+    }
+  }
+
   if written.size < path_count { values.either([before] + written) } else { values.either(written) }
 }
 

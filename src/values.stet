@@ -86,6 +86,13 @@ pub fn either(outcomes: [Value]) -> Value {
     every atom in outcome { is_plain(atom) or result.has(atom) }
   }
 
+  // Nothing is stale afterwards unless it was on some path.
+  claim every atom in result {
+    if atom is :stale(_) {
+      any outcome in outcomes { outcome.has(atom) }
+    }
+  }
+
   // A value is only known to be one constant if no path gives it anything else.
   claim every atom in result {
     if result.size == 1 and atom is :literal(_) {
