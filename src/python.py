@@ -314,7 +314,8 @@ class Reader:
             item = ast.unparse(node.target)
             if body == f"{item}.kill()":
                 yield Action.evaluate(self.method_call(self.value(source), "<kill all>"))
-            is_emptied = header in (f"{name}[:]", f"list({name})", f"{name}.copy()") and body == f"{name}.remove({item})"
+            copies = (f"{name}[:]", f"list({name})", f"{name}.copy()")
+            is_emptied = header in copies and body == f"{name}.remove({item})"
         if is_emptied:
             yield Action.evaluate(self.method_call(self.value(holder), "clear"))
 
@@ -365,7 +366,10 @@ class Reader:
 
     def do_With(self, node):
         # This stays one statement, so that a patch never repeats the body without what it opens.
-        steps = [each if isinstance(each, Statement) else Statement(self.span(node), each, [], False) for each in self.with_steps(node)]
+        steps = [
+            each if isinstance(each, Statement) else Statement(self.span(node), each, [], False)
+            for each in self.with_steps(node)
+        ]
         yield Action.branch([Arm(TRUE, steps)], [])
 
     def with_steps(self, node):
@@ -490,7 +494,8 @@ class Reader:
         index = len(self.functions) - 1
         self.levels.pop()
         target = Expression.variable(Name("__init__", Scope.local(0)))
-        return [self.statement(node, Action.assign([target], Expression.definition(index, self.values(defaults)), None))]
+        constructor = Expression.definition(index, self.values(defaults))
+        return [self.statement(node, Action.assign([target], constructor, None))]
 
     do_AsyncFor = do_For
     do_AsyncWith = do_With
@@ -545,7 +550,8 @@ class Reader:
         spans = [self.statement_span(each) for each in node.body]
         code = spans[ast.get_docstring(node) is not None:]
         level = self.levels[-1]
-        return Outline(spans[0], code[0] if code else None, spans[-1], sorted(level.global_names), sorted(level.local_names))
+        first_code = code[0] if code else None
+        return Outline(spans[0], first_code, spans[-1], sorted(level.global_names), sorted(level.local_names))
 
     def statement_span(self, node):
         """Takes in a definition's decorators, which ast leaves out."""
@@ -597,7 +603,8 @@ class Reader:
             return
         owner = None if name.scope == Scope.module else self.levels[-1 - name.scope._0].start
         is_assigned = not isinstance(node.ctx, ast.Load)
-        self.mentions[span.start] = Mention(span.start, span.end, name.id, owner, is_assigned, hasattr(builtins, name.id))
+        is_built_in = hasattr(builtins, name.id)
+        self.mentions[span.start] = Mention(span.start, span.end, name.id, owner, is_assigned, is_built_in)
 
     def get_Name(self, node):
         self.note_mention(node)
