@@ -6,6 +6,9 @@
   frame should move the guard to the caller.
 - **How is state marked to persist?** SPEC.md doesn't say. It's a `# persist` comment on a line that
   assigns it, or `--persist NAME`.
+- **Is a restart wrong to set a value other than the starting one, such as `state = "playing"` in a
+  game that starts in its menu?** It's reported, since SPEC.md compares restored values with starting
+  ones. Mark it to persist if it's meant.
 
 ## Rules that must always hold
 1. If play can leave something changed for the next round, I'm told, even when it changed it through
@@ -15,3 +18,25 @@
 4. Each proposed line comes after the values it depends on.
 5. The patch only adds to my code, it applies, and it fixes each leftover that it says it fixes.
 6. My game is never run, and my files are never changed.
+
+## Other rules
+- The starting state is the one that play first sees, with nothing pressed on the way. If play calls
+  the restart before its loop, it's what that call leaves. If the script never calls play, it's the
+  state at the script's end.
+- A value is restored if it's equal to the starting one, or made in the same way from things that
+  play hasn't changed. So a new `random.randint(1, 6)` counts.
+- Play may take any branch. When it calls the restart, what that does isn't play's change.
+- Every `if` in the restart's own body may go either way, except in a loop or with an `is` test.
+  Elsewhere a test is worked out from constants, unless it reads what persists, or a global or a
+  class attribute that some function assigns.
+- A path through the restart ends at a return, at its end, or where it calls play. One that raises an
+  error or exits doesn't count, and a handler may start anywhere in its `try`.
+- What only the restart changes, such as a count of rounds, is mentioned but isn't a leftover.
+- Something that play creates, and that has no starting value, is a leftover unless the restart
+  overwrites it. No line is drafted for it.
+- An object with two names has its fields reported under just one of them.
+- Reset lines go just before each way out of the restart, so that its own code can still read the
+  last round's score. The exceptions are a missing `global`, and a line that empties what the
+  restart then adds to. A line that sets a wrong value is kept, and the right one follows it.
+- A `--persist` name that fits nothing is an error. So is naming a function that's nested in another.
+- Source has to be UTF-8. An import is the game's own if its file is in or below the script's folder.
