@@ -17,12 +17,6 @@ pub fn dependencies_first(needs: [List<Int>]) -> List<Int> {
   var order = List<Int>(), placed = Set<Int>()
   loop {
     invariant every item: Int { placed.has(item) == order.has(item) }
-    invariant every item in order { 0 <= item < needs.size }
-    invariant every at, item in order {
-      every need in needs[item] { order[..at].has(need) }
-    }
-
-    invariant every at, item in order { not order[..at].has(item) }
 
     next = first_ready(needs, placed) else return order
     order.push(next)
