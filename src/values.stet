@@ -93,11 +93,12 @@ pub fn either(outcomes: [Value]) -> Value {
     }
   }
 
-  // A value is only known to be one constant if no path gives it anything else.
+  // A constant is only kept along with all else that any path gives, so it's never taken as certain
+  // when it isn't.
   claim every atom in result {
-    if result.size == 1 and atom is :literal(_) {
+    if atom is :literal(_) {
       every outcome in outcomes {
-        every other in outcome { other == atom }
+        every other in outcome { result.has(other) }
       }
     }
   }
