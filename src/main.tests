@@ -81,3 +81,86 @@ test "a game that can't be checked is refused" with scenarios {
     expect run_command("jam/game.py --restart restart").exit_code == 2
   })
 }
+
+// Checks a game of one file, whose functions are named play and restart.
+fn expect_result(source: Str, expected: CommandResult, options: Str = "") {
+  scenarios.run(main, autostart: false, files: [("game.py", source.bytes)], () => {
+    expect run_command("game.py --play play --restart restart {options}") == expected
+  })
+}
+
+test "a list doesn't pass for a deque" with scenarios {
+  source = """
+    from collections import deque
+    snake = deque([(5, 5), (4, 5)])
+
+    def play():
+        snake.appendleft((6, 5))
+
+    def restart():
+        global snake
+        snake = [(5, 5), (4, 5)]
+
+    """
+  expect_result(source, CommandResult {
+    exit_code: 1,
+    stdout: """
+      1 leftover after restart():
+
+      snake
+        Play changes it, at game.py:5: snake.appendleft((6, 5))
+        restart() leaves it as [(5, 5), (4, 5)], and not deque([(5, 5), (4, 5)])
+
+      --- a/game.py
+      +++ b/game.py
+      @@ -7,3 +7,4 @@
+       def restart():
+           global snake
+           snake = [(5, 5), (4, 5)]
+      +    snake = deque([(5, 5), (4, 5)])
+
+      """,
+  })
+}
+
+test "a deque's maxlen and a defaultdict's factory are compared and shown" with scenarios {
+  source = """
+    from collections import defaultdict, deque
+    trail = deque(maxlen=5)
+    bag = defaultdict(int)
+
+    def play():
+        trail.append(1)
+        bag["gold"] += 1
+
+    def restart():
+        global trail, bag
+        trail = deque()
+        bag = \{}
+
+    """
+  expect_result(source, CommandResult {
+    exit_code: 1,
+    stdout: """
+      2 leftovers after restart():
+
+      trail
+        Play changes it, at game.py:6: trail.append(1)
+        restart() leaves it as deque([]), and not deque([], maxlen=5)
+
+      bag
+        Play changes it, at game.py:7: bag["gold"] += 1
+        restart() leaves it as \{}, and not defaultdict(int)
+
+      --- a/game.py
+      +++ b/game.py
+      @@ -10,3 +10,5 @@
+           global trail, bag
+           trail = deque()
+           bag = \{}
+      +    trail = deque(maxlen=5)
+      +    bag = defaultdict(int)
+
+      """,
+  })
+}

@@ -267,3 +267,15 @@ test "a line doesn't use what the startup only defines after it has called the r
       `still stats["hp"]`,
     ]
 }
+
+test "a value that's written out keeps its kind" {
+  expect added("""
+    from collections import deque
+    START = [(5, 5), (4, 5)]
+    snake = deque(START)
+    def play(): snake.appendleft((6, 5))
+    def restart():
+        START.reverse()
+    """)
+    == ["global snake", "snake = deque([(5, 5), (4, 5)])"]
+}
