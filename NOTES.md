@@ -1,15 +1,5 @@
 # Notes
 
-## Open questions
-- **Is a guard such as `if not game_over: return` a path through the restart?** SPEC.md says every
-  path, so it is, and the patch resets the state there too. A crew that calls its restart on every
-  frame should move the guard to the caller.
-- **How is state marked to persist?** SPEC.md doesn't say. It's a `# persist` comment on a line that
-  assigns it, or `--persist NAME`.
-- **Is a restart wrong to set a value other than the starting one, such as `state = "playing"` in a
-  game that starts in its menu?** It's reported, since SPEC.md compares restored values with starting
-  ones. Mark it to persist if it's meant.
-
 ## Rules that must always hold
 1. If play can leave something changed for the next round, I'm told, even when it changed it through
    another name.
@@ -25,10 +15,15 @@
   state at the script's end.
 - A value is restored if it's equal to the starting one, or made in the same way from things that
   play hasn't changed. So a new `random.randint(1, 6)` counts.
+- A value other than the starting one is reported even if the restart sets it on purpose, such as
+  `state = "playing"` in a game that starts in its menu. Mark it to persist if it's meant.
+- State is marked to persist by a `# persist` comment on a line that assigns it, or `--persist NAME`.
 - Play may take any branch. When it calls the restart, what that does isn't play's change.
 - Every `if` in the restart's own body may go either way, except in a loop or with an `is` test.
   Elsewhere a test is worked out from constants, unless it reads what persists, or a global or a
   class attribute that some function assigns.
+- A guard such as `if not game_over: return` is a path, so the patch resets the state there too. A
+  crew that calls its restart on every frame should move the guard to the caller.
 - A path through the restart ends at a return, at its end, or where it calls play. One that raises an
   error or exits doesn't count, and a handler may start anywhere in its `try`.
 - What only the restart changes, such as a count of rounds, is mentioned but isn't a leftover.
