@@ -6,7 +6,8 @@
 2. Nothing counts as reset unless every path through my restart gives it its starting value.
 3. What I marked to persist is never listed as a leftover, and the patch never resets it.
 4. Each proposed line comes after the values it depends on.
-5. The patch only adds to my code, it applies, and it fixes each leftover that it says it fixes.
+5. The patch only adds to my code, it applies, and it never swaps my container for another kind. What
+   it calls fixed is fixed in the running game.
 6. My game is never run, and my files are never changed.
 
 ## Other rules
@@ -15,6 +16,8 @@
   state at the script's end.
 - A value is restored if it's equal to the starting one, or made in the same way from things that
   play hasn't changed. So a new `random.randint(1, 6)` counts.
+- A container's kind is part of its value, and so are a deque's `maxlen` and a defaultdict's factory.
+  A frozenset isn't a set, and a range, an iterator or a group of sprites isn't a list.
 - A value other than the starting one is reported even if the restart sets it on purpose, such as
   `state = "playing"` in a game that starts in its menu. Mark it to persist if it's meant.
 - State is marked to persist by a `# persist` comment on a line that assigns it, or `--persist NAME`.

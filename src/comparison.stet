@@ -105,7 +105,7 @@ fn Comparison.objects_match(self, before: Id, now: Id, edit assumed: Set<(Id, Id
   if not kind.is_data() or @survey.opened.get(before) == now { return true }
   assumed_before = assumed.size
   if not assumed.add((before, now)) { return true }
-  is_match = if kind is :container(:list | :tuple) {
+  is_match = if kind is :container(:list | :tuple, _) {
     @sequences_match(before, now, edit assumed)
   } else {
     keys_in_either(@start, before, @after, now).all(key => {
@@ -125,6 +125,7 @@ fn Comparison.sequences_match(self, before: Id, now: Id, edit assumed: Set<(Id, 
   a = @start.contents(before)
   b = @after.contents(now)
   if a.shape != b.shape { return false }
+  if not @values_match(@start.setting(before), @after.setting(now), edit assumed) { return false }
   if a.shape is not none { return @values_match(a.any(), b.any(), edit assumed) }
   if a.each.size != b.each.size { return false }
   for at, item in a.each {

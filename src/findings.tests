@@ -325,3 +325,9 @@ test "rounds go on while the restart keeps changing which names share a list" {
     """))
     == "log"
 }
+
+test "a list doesn't pass for a group of sprites" {
+  expect reasons(
+    game_with_sprites("global bats, kills; everything.empty(); bats, kills = [], 0")
+  )[0] == ("bats", :wrong_value("[]"))
+}

@@ -7,6 +7,21 @@ import ./values { Atom, Id, Value, just }
 // A function or a class body: the position of its source in the game, and its own in that source.
 pub data Code { source: Size, index: Size }
 
+// What a container really is. Its Container only says which of the plain ones it acts like.
+// `setting` is the attribute that's given when it's made.
+pub table Variety | class: Str    | setting: Str? {
+  plain           | ""            | none
+  deque           | "deque"       | "maxlen"
+  default_dict    | "defaultdict" | "default_factory"
+  counter         | "Counter"     | "default_factory"
+  ordered_dict    | "OrderedDict" | none
+  frozen_set      | "frozenset"   | none
+  group           | "Group"       | none
+  range           | ""            | none
+  iterator        | ""            | none
+  view            | ""            | none
+}
+
 pub type Kind =
   | module(Size)
   | class(Code)
@@ -14,10 +29,10 @@ pub type Kind =
   | frame
   | instance(Id)
   | super_proxy(Id, Id)  // What super() returns: the class to look above, and the receiver.
-  | container(Container)
+  | container(Container, Variety)
   | foreign  // Made by a library.
 
-pub fn Kind.is_data(self) -> Bool { self is :instance(_) | :container(_) | :foreign }
+pub fn Kind.is_data(self) -> Bool { self is :instance(_) | :container(_, _) | :foreign }
 
 pub type Key =
   | attribute(Text)

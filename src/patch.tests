@@ -279,3 +279,16 @@ test "a value that's written out keeps its kind" {
     """)
     == ["global snake", "snake = deque([(5, 5), (4, 5)])"]
 }
+
+test "a container's class is named as the restart can name it" {
+  game = """
+    from collections import defaultdict as Bag
+    START = \{"potion": 2}
+    bag = Bag(int, START)
+    def play(): bag["gold"] += 1
+    """
+  restart = "def restart():\n    START.clear()"
+  expect added("{game}\n{restart}") == ["global bag", `bag = Bag(int, {"potion": 2})`]
+  expect added("import world\nfrom world import START, play\n{restart}\n--- world.py\n{game}")
+    == ["import collections", `world.bag = collections.defaultdict(int, {"potion": 2})`]
+}

@@ -172,7 +172,7 @@ fn can_open(start: Tracer, before: Id, after: Tracer, now: Id) -> Bool {
   match kind {
     :class(_) | :function(_) => before == now
     :instance(_) => keys.all(key => key is :shape | :attribute(_))
-    :container(:dict) => keys.size > 1 and keys.all(key => {
+    :container(:dict, _) => keys.size > 1 and keys.all(key => {
       key is :shape
         or (key is :item(:literal(:text(_)))
           and not start.memory.at(before, key).has(:absent)

@@ -536,7 +536,7 @@ class Reader:
         if not is_generator(node):
             return self.block(node.body)
         items = self.levels[-1].yielded = self.temporary()
-        first = self.statement(node, Action.assign([items], self.empty(Container.list), None))
+        first = self.statement(node, Action.assign([items], self.operation("generator", []), None))
         return [first, *self.block(node.body), self.statement(node, Action.give_back(items))]
 
     def define(self, node, role, parameters, body, operands):
@@ -696,17 +696,18 @@ class Reader:
     get_YieldFrom = get_Yield
 
     def get_ListComp(self, node):
-        return self.comprehension(node, Container.list, "append", node.elt)
+        return self.comprehension(node, self.empty(Container.list), "append", node.elt)
 
-    get_GeneratorExp = get_ListComp
+    def get_GeneratorExp(self, node):
+        return self.comprehension(node, self.operation("generator", []), "append", node.elt)
 
     def get_SetComp(self, node):
-        return self.comprehension(node, Container.set, "add", node.elt)
+        return self.comprehension(node, self.empty(Container.set), "add", node.elt)
 
     def get_DictComp(self, node):
-        return self.comprehension(node, Container.dict, "__setitem__", node.key, node.value)
+        return self.comprehension(node, self.empty(Container.dict), "__setitem__", node.key, node.value)
 
-    def comprehension(self, node, container, adding, *parts):
+    def comprehension(self, node, empty, adding, *parts):
         level, result = self.levels[-1], self.temporary()
         outer_names = dict(level.renamed)
         clauses = []
@@ -722,5 +723,5 @@ class Reader:
             for test in reversed(tests):
                 action = Action.branch([Arm(test, [self.statement(node, action)])], [])
             action = Action.for_each(target, source, Loop([self.statement(node, action)], []))
-        start = Action.assign([result], self.empty(container), None)
+        start = Action.assign([result], empty, None)
         return Expression.block([self.statement(node, start), self.statement(node, action)], result)

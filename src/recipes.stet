@@ -3,10 +3,9 @@
 import ./comparison { owned, visible }
 import ./findings { Findings, identifiers }
 import ./literals
-import ./memory { Cell, Key }
+import ./memory { Cell, Key, Kind }
 import ./places { Place }
-import ./python { Container, Span }
-import ./tracer/tracer { Step, Tracer, Write }
+import ./tracer/tracer { Items, Step, Tracer, Write }
 import ./values { Id, Value, only_object, present }
 import ./wording { Snippet, Wording }
 
@@ -118,15 +117,15 @@ fn Recipes.from_other_name(self, place: Place) -> Snippet? {
 }
 
 // A container that has other names is refilled, so that they all see it reset. So is a default.
-fn Recipes.refilled_as(self, place: Place) -> Container? {
+fn Recipes.refilled_as(self, place: Place) -> Kind? {
   value = @start.memory.get(place.start_cell)
   id = try only_object(value)
   is_shared = place.default_span is not none or (try @holders.get(id)).size > 1
   if not is_shared or @after.memory.get(try place.cell_in(@after)) != value { return none }
-  if @start.memory.kind(id) is :container(container) and container is not :tuple {
-    container
-  } else {
-    none
+  match @start.memory.kind(id) {
+    :container(:tuple, _) | :container(_, :frozen_set | :range | :iterator | :view) => none
+    :container(container, variety) => :container(container, variety)
+    else => none
   }
 }
 
@@ -136,14 +135,17 @@ fn Recipes.assignment(self, place: Place, value: [Text], take snippet: Snippet) 
   target = try @wording.path(place.root, place.keys, refill is none, edit snippet)
   text = value.join("\n")
   if text == target { return none }
-  is_group = only_object(@start.memory.get(place.start_cell)) is some(id) and @start.is_group(id)
+  is_empty = text is "[]" | "\{}" | "set()"
+    or (only_object(@start.memory.get(place.start_cell)) is some(id)
+      and @start.variety(id) is not :plain
+      and @start.contents(id) == Items { each: [] })
   code = match refill {
     none => "{target} = {text}"
-    some(_) if is_group and text.ends_with("()") => "{target}.empty()"
-    some(_) if is_group => "{target}.empty()\n{target}.add({text})"
-    some(_) if text is "[]" | "\{}" | "set()" => "{target}.clear()"
-    some(:list) if text.starts_with("[") => "{target}[:] = {text}"
-    some(:list) => "{target}.clear()\n{target}.extend({text})"
+    some(:container(_, :group)) if text.ends_with("()") => "{target}.empty()"
+    some(:container(_, :group)) => "{target}.empty()\n{target}.add({text})"
+    some(_) if is_empty => "{target}.clear()"
+    some(:container(:list, :plain)) if text.starts_with("[") => "{target}[:] = {text}"
+    some(:container(:list, _)) => "{target}.clear()\n{target}.extend({text})"
     some(_) => "{target}.clear()\n{target}.update({text})"
   }
 

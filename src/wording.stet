@@ -5,7 +5,7 @@ import ./memory { Key, attribute }
 import ./places { Place, Root, spell_keys }
 import ./python { Function, Mention, Span }
 import ./tracer/tracer { Step, Tracer, enclose }
-import ./values { Id, Value, just, only_atom, only_object, present }
+import ./values { Atom, Id, Value, just, only_atom, only_object, present }
 
 // Lines for the restart, with what they need there.
 pub data Snippet {
@@ -83,16 +83,23 @@ pub fn Wording.is_constant(self, module: Id, name: Str) -> Bool {
 
 fn Wording.module_name(self, module: Id, edit snippet: Snippet) -> Text {
   // Importing the main script by its own name would run it a second time.
-  dotted = if module == 0 { "__main__" } else { copy @start.game.sources[module].name }
+  if module == 0 { return @imported("__main__", edit snippet) }
+  @name_for(:object(module)) else @imported(@start.game.sources[module].name, edit snippet)
+}
+
+// A global of the restart's module that holds the atom, and that the restart can see.
+fn Wording.name_for(self, atom: Atom) -> Text? {
   for key in @start.memory.keys(@home) {
     :attribute(name) = key else continue
-    if module != 0
-        and @start.memory.at(@home, key) == just(:object(module))
-        and not @restart.outline.locals.has(name) {
+    if @start.memory.at(@home, key) == just(atom) and not @restart.outline.locals.has(name) {
       return name
     }
   }
 
+  none
+}
+
+fn Wording.imported(self, dotted: Str, edit snippet: Snippet) -> Text {
   alias = "{dotted.replace(".", "_")}_module"
   is_free = not dotted.has('.')
     and not @taken.has(dotted)
@@ -108,12 +115,11 @@ pub fn Wording.value(self, value: Value, edit snippet: Snippet, inside: [Id] = [
   atom = try only_atom(value)
   if atom is :literal(literal) { return literals.spell(literal) }
   :object(id) = atom else return none
-  :container(container) = @start.memory.kind(id) else return @object(id, edit snippet)
+  :container(container, variety) = @start.memory.kind(id) else return @object(id, edit snippet)
   items = @start.contents(id)
   if items.shape is not none
       or inside.has(id)
-      or @start.is_group(id)
-      or @start.memory.keys(id).any(key => key is :attribute(_)) {
+      or @start.memory.keys(id).any(key => key is :attribute(name) and variety.setting != name) {
     return none
   }
 
@@ -126,7 +132,35 @@ pub fn Wording.value(self, value: Value, edit snippet: Snippet, inside: [Id] = [
     )
   }
 
-  enclose(container, texts)
+  class = match variety {
+    :plain => ""
+    :frozen_set => try @library(variety.class, edit snippet)
+    :deque | :default_dict | :counter | :ordered_dict =>
+      try @library("collections.{variety.class}", edit snippet)
+    :group | :range | :iterator | :view => return none
+  }
+
+  setting = match only_atom(@start.setting(id)) {
+    some(:library(path)) => try @library(path, edit snippet)
+    else => try @value(@start.setting(id), edit snippet, inside + [id])
+  }
+
+  enclose(container, variety, texts, class, setting)
+}
+
+// Returns source for one of Python's own classes, or for what the restart's module has imported.
+fn Wording.library(self, path: Str, edit snippet: Snippet) -> Text? {
+  if @name_for(:library(path)) is some(name) { return name }
+  match path.cut_last('.') {
+    ("collections", some(class)) => {
+      module = @name_for(:library("collections")) else @imported("collections", edit snippet)
+      "{module}.{class}"
+    }
+    ("bool" | "dict" | "float" | "frozenset" | "int" | "list" | "set" | "str" | "tuple", none)
+      if @start.memory.get(attribute(@home, path)).has(:absent)
+        and not @restart.outline.locals.has(path) => path
+    else => none
+  }
 }
 
 fn Wording.object(self, id: Id, edit snippet: Snippet) -> Text? {
@@ -199,7 +233,7 @@ fn Wording.name(
 
   // A local stands for the value that it was left with.
   value = present(@start.memory.get(attribute(step.frame, name)))
-  if only_object(value) is some(id) and @start.memory.kind(id) is not :container(:tuple) {
+  if only_object(value) is some(id) and @start.memory.kind(id) is not :container(:tuple, _) {
     return @object(id, edit snippet)
   }
 

@@ -28,25 +28,33 @@ fn constant_key(atom: Atom) -> Key? {
 }
 
 // A set is kept as a dictionary whose values are its keys.
-pub fn Tracer.is_keyed(self, id: Id) -> Bool { @memory.kind(id) is :container(:dict | :set) }
+pub fn Tracer.is_keyed(self, id: Id) -> Bool { @memory.kind(id) is :container(:dict | :set, _) }
 
 fn Tracer.exact_size(self, id: Id) -> Int? {
-  if @memory.kind(id) is :container(:list | :tuple) {
+  if @memory.kind(id) is :container(:list | :tuple, _) {
     only_whole(@memory.get(shape_of(id)))
   } else {
     none
   }
 }
 
-fn Tracer.new_container(edit self, container: Container, items: Items) -> Value {
+fn Tracer.new_container(
+  edit self,
+  container: Container,
+  items: Items,
+  variety: Variety = :plain,
+  setting: Value = Value(),
+) -> Value {
   size = if container is :list | :tuple {
     items.shape else whole(items.each.size)
   } else {
     whole(0)
   }
 
-  id = @allocate(:container(container), size)
+  id = @allocate(:container(container, variety), size)
+  @set_up(id, setting)
   @fill(id, items)
+  @drop_overflow(id)
   just(:object(id))
 }
 
@@ -149,12 +157,12 @@ fn Tracer.items_of_atom(edit self, atom: Atom) -> Items {
   match atom {
     :literal(:text(text)) => Items { each: text.char_list().map(char => text_value("{char}")) }
     :object(id) if @is_keyed(id) => @keys_of(id)
-    :object(id) if @memory.kind(id) is :container(_) => @contents(id)
+    :object(id) if @memory.kind(id) is :container(_, _) => @contents(id)
     else => {
       if @call_special(atom, "__iter__", []) is some(iterator)
-          and @container_kind(iterator) is not none {
+          and @first_container(iterator) is not none {
         return @items_of(
-          iterator.filter(each => each is :object(id) and @memory.kind(id) is :container(_))
+          iterator.filter(each => each is :object(id) and @memory.kind(id) is :container(_, _))
         )
       }
 
@@ -224,7 +232,7 @@ fn Tracer.item_of(edit self, owner: Atom, index: Value) -> Value {
     return @picked(items, index)
   }
 
-  if @memory.kind(id) is not :container(_) { return @picked(@items_of_atom(owner), index) }
+  if @memory.kind(id) is not :container(_, _) { return @picked(@items_of_atom(owner), index) }
   @supply_default(id, index)
   @entry(id, index)
 }
@@ -255,7 +263,7 @@ fn Tracer.set_item_of(edit self, owner: Atom, index: Value, value: Value) {
   if @exact_cell(id, index) is some(cell) { return @write(cell, value) }
   @write_any_item(id, index, value)
   if @exact_size(id) is none { @write_maybe(Cell { object: id, key: :others }, value) }
-  if @memory.kind(id) is not :container(_) { @reshape(id, "set", [index]) }
+  if @memory.kind(id) is not :container(_, _) { @reshape(id, "set", [index]) }
 }
 
 fn Tracer.write_any_item(edit self, id: Id, index: Value, value: Value) {

@@ -94,7 +94,7 @@ fn Tracer.truth_of(self, atom: Atom) -> Bool? {
     :method(_, _) => true
     :object(id) => match @memory.kind(id) {
       :foreign => none
-      :container(_) => (try @size_of(id)) > 0
+      :container(_, _) => (try @size_of(id)) > 0
       :instance(class)
         if ["__bool__", "__len__"].any(name => not @inherited(@lineage(class), name).is_empty()) =>
           none
@@ -107,6 +107,7 @@ fn Tracer.truth_of(self, atom: Atom) -> Bool? {
 fn Tracer.operate(edit self, operator: Str, operands: [Value]) -> Value {
   if @fold(operator, operands) is some(folded) { return folded }
   match operands {
+    [] if operator == "generator" => return @new_iterator(Items { each: [] })
     [decorator, decorated] if operator == "decorate" => return @decorate(decorator, decorated)
     [only] if operator == "not" => if @truth(only) is some(is_true) {
       return truth_value(not is_true)

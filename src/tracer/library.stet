@@ -61,13 +61,13 @@ fn Tracer.call_library(edit self, path: Str, arguments: Arguments) -> Value {
       }
     })
     "choice" => @picked(@items_of(first), @derive_call(path, [first]))
-    "deque" => @new_container(:list, @items_of_first(arguments))
-    "OrderedDict" => @new_dict(arguments)
-    "defaultdict" => @new_default_dict(first, Arguments {
-      ..arguments,
-      positional: arguments.positional.last_items(max(arguments.positional.size - 1, 0)),
-    })
-    "Counter" if first.is_empty() => @new_default_dict(just(:library("int")), arguments)
+    "deque" => @new_deque(arguments)
+    "OrderedDict" => @new_dict(arguments, :ordered_dict)
+    "defaultdict" => {
+      positional = arguments.positional.last_items(max(arguments.positional.size - 1, 0))
+      @new_dict(Arguments { ..arguments, positional }, :default_dict, first)
+    }
+    "Counter" if first.is_empty() => @new_dict(arguments, :counter, just(:library("int")))
     "exit" | "_exit" | "execv" | "execl" => @exit()
     else => @new_foreign(@derive_call(path, arguments.all()), arguments)
   }
@@ -78,12 +78,14 @@ fn Tracer.call_builtin(edit self, name: Str, arguments: Arguments) -> Value? {
   first = arguments.at(0)
   second = arguments.at(1)
   match name {
-    "list" | "iter" => @new_container(:list, @items_of_first(arguments))
+    "list" => @new_container(:list, @items_of_first(arguments))
+    "iter" => @new_iterator(@items_of_first(arguments))
     "tuple" => @new_container(:tuple, @items_of_first(arguments))
-    "set" | "frozenset" => @new_container(:set, @items_of_first(arguments))
+    "set" => @new_container(:set, @items_of_first(arguments))
+    "frozenset" => @new_container(:set, @items_of_first(arguments), :frozen_set)
     "dict" => @new_dict(arguments)
     "dict.fromkeys" => {
-      id = @allocate(:container(:dict), whole(0))
+      id = @allocate(:container(:dict, :plain), whole(0))
       keys = @items_of(first)
       for key in keys.each {
         @set_entry(id, key, if second.is_empty() { none_value() } else { copy second })
@@ -92,29 +94,29 @@ fn Tracer.call_builtin(edit self, name: Str, arguments: Arguments) -> Value? {
       if keys.shape is some(shape) { @reshape(id, name, [shape]) }
       just(:object(id))
     }
-    "range" => @new_container(:list, @range(arguments.positional))
+    "range" => @new_container(:list, @range(arguments.positional), :range)
     "reversed" => {
       items = @items_of(first)
-      @new_container(:list, Items { each: items.each.reversed(), shape: items.shape })
+      @new_iterator(Items { each: items.each.reversed(), shape: items.shape })
     }
     "enumerate" => {
       items = @items_of(first)
       start = arguments.keywords.get("start") else arguments.positional.get(1) else whole(0)
       end = @operate("+", [start, items.shape else whole(items.each.size)])
-      @new_container(:list, @zip([@range([start, end]), items]))
+      @new_iterator(@zip([@range([start, end]), items]))
     }
     "zip" => {
       var columns = List<Items>()
       for column in arguments.positional { columns.push(@items_of(column)) }
-      @new_container(:list, @zip(columns))
+      @new_iterator(@zip(columns))
     }
     "map" => {
       items = @items_of(second)
       var each = List<Value>()
       for item in items.each { each.push(@call(first, Arguments { positional: [item] })) }
-      @new_container(:list, Items { each, shape: items.shape })
+      @new_iterator(Items { each, shape: items.shape })
     }
-    "len" if @container_kind(first) is not none => {
+    "len" if @first_container(first) is not none => {
       items = @items_of(first)
       items.shape else whole(items.each.size)
     }
@@ -171,7 +173,8 @@ fn Tracer.range(self, bounds: [Value]) -> Items {
 
 fn Tracer.selection(edit self, name: Str, source: Value, arguments: Arguments) -> Value {
   each = @items_of(source).each
-  @new_container(:list, Items { each, shape: @derive_call(name, arguments.all()) })
+  items = Items { each, shape: @derive_call(name, arguments.all()) }
+  @new_container(:list, items, if name == "filter" { :iterator } else { :plain })
 }
 
 // Changes the objects in some way that's only known by its name. Returns one of their items.
@@ -191,7 +194,7 @@ fn Tracer.change(edit self, target: Value, how: Str, added: Value) -> Value {
 fn Tracer.new_foreign(edit self, shape: Value, arguments: Arguments) -> Value {
   id = @allocate(:foreign, shape)
   for source in values.objects(values.either(arguments.all())) {
-    if @memory.kind(source) is not :container(_) { continue }
+    if @memory.kind(source) is not :container(_, _) { continue }
     held = @contents(source).any().filter(atom => atom is :object(_))
     if not held.is_empty() { @write_maybe(Cell { object: id, key: :others }, held) }
   }
@@ -209,7 +212,8 @@ fn is_inert(method: Str) -> Bool {
 
 fn Tracer.call_member(edit self, id: Id, name: Str, arguments: Arguments) -> Value {
   if @call_pygame_method(id, name, arguments) is some(result) { return result }
-  if @memory.kind(id) is :container(_) and @container_method(id, name, arguments) is some(result) {
+  if @memory.kind(id) is :container(_, _)
+      and @container_method(id, name, arguments) is some(result) {
     return result
   }
 
@@ -238,12 +242,6 @@ fn Tracer.call_member(edit self, id: Id, name: Str, arguments: Arguments) -> Val
     "get" | "values" | "items" | "__enter__" => @part_of(:object(id))
     else => @new_foreign(@derive_call(name, [owner] + arguments.all()), arguments)
   }
-}
-
-fn Tracer.new_default_dict(edit self, factory: Value, arguments: Arguments) -> Value {
-  dictionary = @new_dict(arguments)
-  for id in values.objects(dictionary) { @write(attribute(id, "default_factory"), factory) }
-  dictionary
 }
 
 // Gives a defaultdict an entry for the key, unless it's sure to have one.

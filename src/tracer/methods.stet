@@ -45,6 +45,7 @@ fn Tracer.list_method(edit self, id: Id, name: Str, arguments: Arguments) -> Val
     else => return none
   }
 
+  @drop_overflow(id, keeps_first: name == "appendleft")
   none_value()
 }
 
@@ -54,9 +55,9 @@ fn Tracer.keyed_method(edit self, id: Id, name: Str, arguments: Arguments) -> Va
     "add" => @set_entry(id, first, first)
     "discard" | "remove" => @set_entry(id, first, just(:absent))
     "update" => @update_entries(id, arguments)
-    "keys" => return @new_container(:list, @keys_of(id))
-    "values" => return @new_container(:list, @contents(id))
-    "items" => return @new_container(:list, @zip([@keys_of(id), @contents(id)]))
+    "keys" => return @new_container(:list, @keys_of(id), :view)
+    "values" => return @new_container(:list, @contents(id), :view)
+    "items" => return @new_container(:list, @zip([@keys_of(id), @contents(id)]), :view)
     "get" | "pop" | "setdefault" => {
       fallback = arguments.positional.get(1) else none_value()
       found = @entry(id, first)
@@ -113,7 +114,7 @@ fn Tracer.index_of(self, id: Id, item: Value) -> Value {
 
 fn Tracer.update_entries(edit self, id: Id, arguments: Arguments) {
   for source in arguments.positional {
-    if @memory.kind(id) is :container(:set) {
+    if @memory.kind(id) is :container(:set, _) {
       @fill(id, @items_of(source))
     } else {
       _ = @for_atoms(source, (edit tracer, atom) => {
@@ -134,7 +135,7 @@ fn Tracer.copy_entries(edit self, id: Id, source: Atom) {
         if value != whole(0) { @write(shape_of(id), value) }
       } else if key is :item(_) and not value.has(:absent) {
         @write(Cell { object: id, key }, value)
-      } else {
+      } else if key is not :attribute(_) {
         @write_maybe(Cell { object: id, key }, value)
       }
     }
@@ -193,14 +194,18 @@ fn Tracer.get_slice(edit self, owner: Value, bounds: [Value]) -> Value {
     items.shape = @derive_call("slice", [items.shape else whole(size)] + bounds)
   }
 
-  @new_container(@sequence_kind(owner) else :list, items)
+  if @first_container(owner) is some(model) and not @is_keyed(model) {
+    @new_like(model, items)
+  } else {
+    @new_container(:list, items)
+  }
 }
 
 fn Tracer.set_slice(edit self, owner: Value, bounds: [Value], value: Value) {
   items = if value.has(:absent) { Items { each: [] } } else { @items_of(value) }
   _ = @for_atoms(usable(owner), (edit tracer, atom) => {
     (:object(id) | :member(id, _)) = atom else return Value()
-    if is_whole_slice(bounds) and tracer.memory.kind(id) is :container(_) {
+    if is_whole_slice(bounds) and tracer.memory.kind(id) is :container(_, _) {
       tracer.refill(id, items)
     } else {
       tracer.write_maybe(Cell { object: id, key: :others }, items.any())
@@ -211,41 +216,47 @@ fn Tracer.set_slice(edit self, owner: Value, bounds: [Value], value: Value) {
   })
 }
 
-fn Tracer.container_kind(self, value: Value) -> Container? {
+fn Tracer.first_container(self, value: Value) -> Id? {
   for id in values.objects(value) {
-    if @memory.kind(id) is :container(container) { return container }
+    if @memory.kind(id) is :container(_, _) { return id }
   }
 
   none
 }
 
-fn Tracer.sequence_kind(self, value: Value) -> Container? {
-  container = try @container_kind(value)
-  if container is :list | :tuple { container } else { none }
-}
-
 // Returns none unless the operator makes a new container.
 fn Tracer.combine(edit self, operator: Str, left: Value, right: Value) -> Value? {
-  container = try (@container_kind(left) else @container_kind(right))
+  model = try (@first_container(left) else @first_container(right))
+  :container(container, _) = @memory.kind(model) else panic("the model is a container")
   match (operator, container) {
     ("+", :list | :tuple) | ("|", :set) => {
-      @new_container(container, @concatenate([@items_of(left), @items_of(right)]))
+      @new_like(model, @concatenate([@items_of(left), @items_of(right)]))
     }
     ("*", :list | :tuple) => {
-      (sequence, count) = if @container_kind(left) is none { (right, left) } else { (left, right) }
-      @new_container(container, @repeated(@items_of(sequence), count))
+      (sequence, count) = if @first_container(left) is none { (right, left) } else { (left, right) }
+      @new_like(model, @repeated(@items_of(sequence), count))
     }
-    ("|", :dict) => @new_dict(Arguments { positional: [left, right] })
+    ("|", :dict) => {
+      // A subclass of dict has its way, on whichever side it is.
+      lead = if @variety(model) is :plain { @first_container(right) else model } else { model }
+      @new_dict(Arguments { positional: [left, right] }, @variety(lead), @setting(lead))
+    }
     ("-" | "&" | "^", :set) => {
       each = @items_of(left).each + @items_of(right).each
-      @new_container(:set, Items { each, shape: @derive_call(operator, [left, right]) })
+      @new_like(model, Items { each, shape: @derive_call(operator, [left, right]) })
     }
     else => none
   }
 }
 
-fn Tracer.new_dict(edit self, arguments: Arguments) -> Value {
-  id = @allocate(:container(:dict), whole(0))
+fn Tracer.new_dict(
+  edit self,
+  arguments: Arguments,
+  variety: Variety = :plain,
+  setting: Value = Value(),
+) -> Value {
+  id = @allocate(:container(:dict, variety), whole(0))
+  @set_up(id, setting)
   @update_entries(id, arguments)
   just(:object(id))
 }
@@ -268,13 +279,14 @@ fn Tracer.repeated(self, items: Items, count: Value) -> Items {
 fn Tracer.update_in_place(edit self, target: Atom, operator: Str, operand: Value) -> Bool {
   :object(id) = target else return false
   match (@memory.kind(id), operator) {
-    (:container(:tuple), _) => return false
-    (:container(:list), "+") => @extend(id, @items_of(operand))
-    (:container(:dict | :set), "|") => @update_entries(id, Arguments { positional: [operand] })
-    (:container(_), _) => @reshape(id, operator, [operand])
+    (:container(:tuple, _) | :container(_, :frozen_set), _) => return false
+    (:container(:list, _), "+") => @extend(id, @items_of(operand))
+    (:container(:dict | :set, _), "|") => @update_entries(id, Arguments { positional: [operand] })
+    (:container(_, _), _) => @reshape(id, operator, [operand])
     _ if @has_position(id) => @move(id, operator, [operand])
     else => return false
   }
 
+  @drop_overflow(id)
   true
 }

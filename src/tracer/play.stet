@@ -126,7 +126,7 @@ fn Tracer.call_all(edit self, callee: Value, arguments: Arguments) -> Value {
         continue
       }
       :member(id, name) => {
-        if @memory.kind(id) is not :container(_) { reaches_library = true }
+        if @memory.kind(id) is not :container(_, _) { reaches_library = true }
 
         // Such a call gives the same answer for every receiver, and there may be thousands.
         if @memory.kind(id) is :foreign

@@ -114,11 +114,8 @@ fn Tracer.call_pygame(edit self, path: Str, arguments: Arguments) -> Value? {
       n = @numbers(arguments.positional, 2)
       just(:object(@new_positioned("Vector2", [("x", n[0]), ("y", n[1])])))
     }
-    "Group" | "RenderPlain" | "RenderUpdates" | "LayeredUpdates" | "OrderedUpdates" => {
-      group = @new_container(:list, @sprites_in(arguments))
-      @groups.extend(values.objects(group))
-      group
-    }
+    "Group" | "RenderPlain" | "RenderUpdates" | "LayeredUpdates" | "OrderedUpdates" =>
+      @new_container(:list, @sprites_in(arguments), :group)
     "spritecollideany" => @picked(@items_of(arguments.at(1)), unknown())
     "spritecollide" =>
       @collisions(arguments.at(1), arguments.keywords.get("dokill") else arguments.at(2))
@@ -133,14 +130,12 @@ fn Tracer.call_pygame(edit self, path: Str, arguments: Arguments) -> Value? {
   }
 }
 
-pub fn Tracer.is_group(self, id: Id) -> Bool { @groups.has(id) }
-
 // A group's methods take sprites, or collections of them.
 fn Tracer.sprites_in(edit self, arguments: Arguments) -> Items {
   var parts = List<Items>()
   for argument in arguments.positional {
     parts.push(
-      if @container_kind(argument) is none {
+      if @first_container(argument) is none {
         Items { each: [argument] }
       } else {
         @items_of(argument)
@@ -185,11 +180,12 @@ fn Tracer.call_pygame_method(edit self, id: Id, name: Str, arguments: Arguments)
         @clear(group)
       }
     }
-  } else if @is_group(id) {
+  } else if @variety(id) is :group {
     match name {
       "add" => @extend(id, @sprites_in(arguments))
       "empty" => @clear(id)
-      "sprites" | "copy" => return @shallow_copy(id)
+      "sprites" => return @new_container(:list, @contents(id))
+      "copy" => return @shallow_copy(id)
       "update" => _ = @call(@get_attribute(@contents(id).any(), name), arguments)
       "clear" => {}  // This one only draws.
       else => return none
@@ -200,7 +196,7 @@ fn Tracer.call_pygame_method(edit self, id: Id, name: Str, arguments: Arguments)
     for argument in arguments.all() {
       targets =
         values.objects(argument).flat_map(each => [each] + values.objects(@contents(each).any()))
-      for group in targets.filter(each => @is_group(each)) {
+      for group in targets.filter(each => @variety(each) is :group) {
         @extend(group, Items { each: [copy itself] })
       }
     }

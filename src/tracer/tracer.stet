@@ -15,12 +15,13 @@ part restart
 part startup
 part statements
 part trials
+part varieties
 
 import graph
 import /src/entries { Entries }
 import /src/game { Game, Source }
 import /src/literals
-import /src/memory { Cell, Code, Key, Kind, Mark, Memory, Writes, attribute }
+import /src/memory { Cell, Code, Key, Kind, Mark, Memory, Variety, Writes, attribute }
 import /src/python {
   Action, Argument, Arm, Container, Expression, Function, Literal, Loop, Module, Name, Site, Span,
   Statement,
@@ -119,8 +120,14 @@ pub fn Tracer.source_of(self, code: Code) -> Str {
 fn Tracer.exits(self) -> Exits { Exits { mark: @memory.mark() } }
 
 fn Tracer.allocate(edit self, kind: Kind, take shape: Value) -> Id {
-  if not @is_playing() { return @memory.allocate(kind, shape) }
-  @made_at(Birthplace { frame: @here().frame, source: @here().source, site: @site, kind }, shape)
+  id = if @is_playing() {
+    @made_at(Birthplace { frame: @here().frame, source: @here().source, site: @site, kind }, shape)
+  } else {
+    @memory.allocate(kind, shape)
+  }
+
+  if kind is :container(_, :group) { @groups.add(id) }
+  id
 }
 
 fn Tracer.read(edit self, cell: Cell) -> Value {
@@ -223,7 +230,7 @@ fn Tracer.stale_in(self, value: Value) -> Size? {
   while next < seen.size {
     id = seen.key_at(next)
     next += 1
-    if @memory.kind(id) is not :container(_) | :foreign { continue }
+    if @memory.kind(id) is not :container(_, _) | :foreign { continue }
     for key in @memory.keys(id) {
       held = @memory.at(id, key)
       if first_stale(held) is some(change) { return change }
@@ -253,7 +260,7 @@ fn Tracer.describe_atom(self, atom: Atom, depth: Int = deepest_description) -> T
       :module(source) => @game.sources[source].name
       :class(code) | :function(code) => @function(code).name
       :instance(class) => "{@describe_atom(:object(class))}(...)"
-      :container(container) => @describe_container(id, container, depth)
+      :container(container, _) => @describe_container(id, container, depth)
       _ if @has_position(id) and depth > 0 => {
         position = ["x", "y"].map(name => @describe(@memory.get(attribute(id, name)), depth - 1))
         "{@describe(@memory.at(id, :shape))} at ({position.join(", ")})"
@@ -272,16 +279,6 @@ fn Tracer.describe_container(self, id: Id, container: Container, depth: Int) -> 
   }
 
   if items.shape is not none { texts.push("...") }
-  enclose(container, texts)
-}
-
-// Returns Python source for a container, given that of its items.
-pub fn enclose(container: Container, items: [Text]) -> Text {
-  inside = items.join(", ")
-  match container {
-    :list => "[{inside}]"
-    :tuple => if items.size == 1 { "({inside},)" } else { "({inside})" }
-    :set if items.is_empty() => "set()"
-    :set | :dict => "\{{inside}}"
-  }
+  variety = @variety(id)
+  enclose(container, variety, texts, variety.class, @describe(@setting(id), depth - 1))
 }

@@ -179,7 +179,8 @@ test "a shallow copy shares what a deep copy doesn't" {
 test "what a library returns is known by how it was made" {
   expect x_after("import random\nx = random.randint(1, 2 * 3)") == "random.randint(1, 6)"
   expect x_after("from pygame import Surface\nx = Surface((8, 8))") == "pygame.Surface((8, 8))"
-  expect x_after("import collections as c\nx = c.defaultdict(list)\nx[1].append(2)") == "\{1: [2]}"
+  expect x_after("import collections as c\nx = c.defaultdict(list)\nx[1].append(2)")
+    == "defaultdict(list, \{1: [2]})"
 }
 
 test "the start is the state that play first sees" {
