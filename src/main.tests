@@ -164,3 +164,49 @@ test "a deque's maxlen and a defaultdict's factory are compared and shown" with 
       """,
   })
 }
+
+test "a level that's loaded from a file gets a true and readable reason" with scenarios {
+  source = """
+    import json
+
+    def load():
+        with open("level.json") as f:
+            return json.load(f)
+
+    level = load()
+    enemies = level["enemies"]
+
+    def play():
+        for e in enemies:
+            e["hp"] -= 1
+
+    def restart():
+        global enemies, level
+        enemies = level["enemies"]
+
+    """
+  expect_result(source, CommandResult {
+    exit_code: 1,
+    stdout: """
+      2 leftovers after restart():
+
+      level
+        Play changes it through another name, at game.py:12: e["hp"] -= 1
+        restart() never restores it to its starting value
+
+      enemies
+        Play changes it through another name, at game.py:12: e["hp"] -= 1
+        restart() makes it from level, which play has changed
+
+      --- a/game.py
+      +++ b/game.py
+      @@ -14,3 +14,5 @@
+       def restart():
+           global enemies, level
+           enemies = level["enemies"]
+      +    level = load()
+      +    enemies = level["enemies"]
+
+      """,
+  })
+}
