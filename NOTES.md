@@ -8,7 +8,8 @@
 4. Each proposed line comes after the values it depends on.
 5. The patch only adds to my code, it applies, and it never swaps my container for another kind. What
    it calls fixed is fixed in the running game.
-6. My game is never run, and my files are never changed.
+6. Each reason in the report is true of my code.
+7. My game is never run, and my files are never changed.
 
 ## Other rules
 - The starting state is the one that play first sees, with nothing pressed on the way. If play calls
@@ -32,6 +33,9 @@
 - What only the restart changes, such as a count of rounds, is mentioned but isn't a leftover.
 - Something that play creates, and that has no starting value, is a leftover unless the restart
   overwrites it. No line is drafted for it.
+- The report only shows a value that reads as Python, or as a position such as `Rect at (100, 100)`.
+  Otherwise it says "its starting value". If the value that's left can't be shown, or would read the
+  same as the starting one, it says "changes it, but not back to" that.
 - An object with two names has its fields reported under just one of them.
 - Reset lines go just before each way out of the restart, so that its own code can still read the
   last round's score. The exceptions are a missing `global`, and a line that empties what the

@@ -15,13 +15,13 @@ pub type Reason =
   | local_instead(Size)     // The line where the restart assigns a local of the same name.
   | built_from(Text)        // Another place, whose leftover the restart puts in this one.
   | incomplete              // The restart changes it, but something of play's stays.
-  | wrong_value(Text)
+  | wrong_value(Text?)
   | no_start
 
 pub data Leftover {
   place: Place,
   reason: Reason,
-  start_value: Text,
+  start_value: Text?,   // None if it can't be shown, as for a wrong value.
   change: Change?,      // One of play's changes to it.
   is_indirect: Bool,    // That change doesn't use its name.
   aliases: List<Text>,  // Other places that hold what was changed.
@@ -202,7 +202,7 @@ fn Review.leftover(self, at: Size) -> Leftover? {
   var leftover = Leftover {
     place,
     reason: @reason(at, cell, remnant),
-    start_value: start.describe(visible(start, place.start_cell)),
+    start_value: start.show(visible(start, place.start_cell)),
     change,
     is_indirect: false,
     aliases: [],
@@ -225,7 +225,7 @@ fn Review.reason(self, at: Size, cell: Cell, remnant: Remnant?) -> Reason {
   }
 
   if present(visible(start, place.start_cell)).is_empty() { return :no_start }
-  found = remnant else return :wrong_value(after.describe(visible(after, cell)))
+  found = remnant else return :wrong_value(after.show(visible(after, cell)))
   if not @touched.has(at) { return :forgotten }
   for written in [cell, found.cell] {
     if @run.touched.has(written) and after.memory.get(written).size > 1 {

@@ -64,8 +64,11 @@ fn change_line(game: Game, leftover: Leftover, change: Change) -> Text {
 }
 
 fn reason_line(leftover: Leftover, restart: Str) -> Text {
-  is_plain = leftover.start_value.size <= widest_quote and not leftover.start_value.contains("...")
-  start = if is_plain { quote(leftover.start_value) } else { "its starting value" }
+  start = match leftover.start_value {
+    some(text) if text.size <= widest_quote and not text.contains("...") => quote(text)
+    else => "its starting value"
+  }
+
   match leftover.reason {
     :forgotten => "{restart} never restores it to {start}"
     :some_paths([]) => "Only some paths through {restart} restore it to {start}"
@@ -73,8 +76,9 @@ fn reason_line(leftover: Leftover, restart: Str) -> Text {
     :local_instead(line) =>
       "{restart} assigns a local of that name at line {line}, for want of `global`"
     :built_from(label) => "{restart} makes it from {quote(label)}, which play has changed"
-    :incomplete => "{restart} changes it, but not back to {start}"
-    :wrong_value(value) => "{restart} leaves it as {quote(value)}, and not {start}"
+    :wrong_value(some(value)) if leftover.start_value != value and quote(value) != start =>
+      "{restart} leaves it as {quote(value)}, and not {start}"
+    :incomplete | :wrong_value(_) => "{restart} changes it, but not back to {start}"
     :no_start => "It doesn't exist at the start, and {restart} keeps what play put there"
   }
 }

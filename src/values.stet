@@ -21,7 +21,7 @@ pub type Atom =
 pub type Value = Set<Atom>
 
 // A longer term is shortened, so that a loop can't grow one without limit.
-const longest_term = 160
+pub const longest_term = 160
 
 // A value that may be more plain atoms than this becomes one term.
 pub const most_plain_atoms = 16

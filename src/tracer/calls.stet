@@ -130,7 +130,7 @@ fn Tracer.call_atom(edit self, callee: Atom, arguments: Arguments) -> Value {
     else => {}
   }
 
-  @new_foreign(@derive_call(@describe_atom(callee), arguments.all()), arguments)
+  @new_foreign(@derive_outside_call(callee, arguments), arguments)
 }
 
 fn Tracer.call_function(edit self, id: Id, code: Code, arguments: Arguments) -> Value {

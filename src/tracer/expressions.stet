@@ -129,8 +129,12 @@ fn Tracer.operate(edit self, operator: Str, operands: [Value]) -> Value {
     else => {}
   }
 
-  if operands.size != 2 { return @derive_call(operator, operands) }
-  result = @derive(operands, texts => "({texts.join(" {operator} ")})")
+  if operator is "-" | "+" | "~" | "not" | "str" and operands.size == 1 {
+    return @derive_code(operands, texts => "{operator}({texts[0]})")
+  }
+
+  if operands.size != 2 or operator == "format" { return @derive_call(operator, operands) }
+  result = @derive_code(operands, texts => "({texts.join(" {operator} ")})")
 
   // Arithmetic on a library's objects, such as vectors, makes another that play could change.
   is_foreign =
@@ -212,7 +216,7 @@ fn Tracer.attribute_of(edit self, owner: Atom, name: Str) -> Value {
     :member(id, part) => @object_attribute(id, "{part}.{name}")
     :library(path) if path.count(".") >= longest_dotted_name => just(owner)
     :library(path) => just(:library("{path}.{name}"))
-    else => @derive([just(owner)], texts => "{texts[0]}.{name}")
+    else => @derive_code([just(owner)], texts => "{texts[0]}.{name}")
   }
 }
 

@@ -39,7 +39,7 @@ fn Tracer.call_library(edit self, path: Str, arguments: Arguments) -> Value {
   first = arguments.at(0)
   if @fold(path, arguments.all()) is some(folded) { return folded }
   if scalar_functions.has(name) or path.starts_with("math.") {
-    return @derive_call(path, arguments.all())
+    return @derive_outside_call(:library(path), arguments)
   }
 
   if selecting_functions.has(path) {
@@ -69,7 +69,7 @@ fn Tracer.call_library(edit self, path: Str, arguments: Arguments) -> Value {
     }
     "Counter" if first.is_empty() => @new_dict(arguments, :counter, just(:library("int")))
     "exit" | "_exit" | "execv" | "execl" => @exit()
-    else => @new_foreign(@derive_call(path, arguments.all()), arguments)
+    else => @new_foreign(@derive_outside_call(:library(path), arguments), arguments)
   }
 }
 
@@ -122,7 +122,8 @@ fn Tracer.call_builtin(edit self, name: Str, arguments: Arguments) -> Value? {
     }
     "min" | "max" if arguments.positional.size == 1 =>
       @picked(@items_of(first), @derive_call(name, [first]))
-    "min" | "max" => @fold(name, arguments.all()) else @derive_call(name, arguments.all())
+    "min" | "max" =>
+      @fold(name, arguments.all()) else @derive_outside_call(:library(name), arguments)
     "next" => @change(first, name, Value()).union(second)
     "int" if first.is_empty() => whole(0)
     "super" => @super_of(first, second)

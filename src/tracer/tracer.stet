@@ -12,6 +12,7 @@ part persist
 part play
 part pygame
 part restart
+part showing
 part startup
 part statements
 part trials
@@ -44,7 +45,8 @@ pub type Tracer {
   pub readonly history: History = History {},
   persisted: Persisted = Persisted {},
   module_count: Size,
-  groups: Set<Id> = Set(),  // The lists that stand for groups of sprites.
+  groups: Set<Id> = Set(),             // The lists that stand for groups of sprites.
+  spellings: Map<Text, Text> = Map(),  // Python source, for the terms that have any.
   phase: Phase = :startup,
   round: Round = Round {},
   restart_run: RestartRun,
