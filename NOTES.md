@@ -33,6 +33,8 @@
 - What only the restart changes, such as a count of rounds, is mentioned but isn't a leftover.
 - Something that play creates, and that has no starting value, is a leftover unless the restart
   overwrites it. No line is drafted for it.
+- "Only some paths" is said once a path has been found that restores the value. The search tries 200
+  routes, and if none does, the reason is that the restart changes it, or makes it from a leftover.
 - The report only shows a value that reads as Python, or as a position such as `Rect at (100, 100)`.
   Otherwise it says "its starting value". If the value that's left can't be shown, or would read the
   same as the starting one, it says "changes it, but not back to" that.

@@ -5,6 +5,7 @@ import ./comparison { Comparison, Remnant, owned, visible }
 import ./entries { Entries }
 import ./game { Game }
 import ./memory { Cell, attribute }
+import ./paths { Paths }
 import ./places { Place, Survey }
 import ./tracer/tracer { Change, RestartRun, Tracer }
 import ./values { Id, Value, first_stale, just, only_object, present }
@@ -71,9 +72,15 @@ pub fn check(game: Game, entries: Entries, persisting: [Text] = []) -> Findings 
     after.keep(if round == 0 { cells_named(persisting, start, after) } else { [] }, start)
     run = after.restart()
     survey = places.survey(start, after)
-    review = Review.new(Comparison { start, after, survey }, run)
-    for at, place in survey.places {
-      if leftovers.has(place.label) or review.comparison.is_restored(place) { continue }
+    var review = Review.new(Comparison { start, after, survey }, run)
+    differing = List.filled_by(survey.places.size, at => Size(at)).filter(at => {
+      not leftovers.has(survey.places[at].label)
+        and not review.comparison.is_restored(survey.places[at])
+    })
+
+    review.trace_paths(differing)
+    for at in differing {
+      place = survey.places[at]
       if review.leftover(at) is some(leftover) {
         leftovers[place.label] = leftover
       } else {
@@ -151,6 +158,8 @@ type Review {
   owners: Owners,
   first_changes: Map<Size, Change>,  // For each place that play changes.
   touched: Set<Size>,                // The places that the restart writes to, or into.
+  // The places whose reason is :some_paths, with its lines.
+  partial: Map<Size, List<Size>> = Map(),
 }
 
 fn Review.new(comparison: Comparison, run: read RestartRun) -> Review {
@@ -184,6 +193,31 @@ fn Review.new(comparison: Comparison, run: read RestartRun) -> Review {
 }
 
 fn Review.place(self, at: Size) -> read Place { @comparison.survey.places[at] }
+
+// Looks into the places where the restart may or may not have overwritten what play left.
+fn Review.trace_paths(edit self, differing: [Size]) {
+  after = @comparison.after
+  unsure = differing.filter_map(at => {
+    cell = try @place(at).cell_in(after)
+    remnant = try @comparison.first_leftover(cell)
+    written = try [cell, remnant.cell].first_where(
+      each => @run.touched.has(each) and after.memory.get(each).size > 1
+    )
+    (at, copy written)
+  })
+
+  if unsure.is_empty() { return }
+  var traced = Paths.new(@comparison, @run), wanted = List<Size>()
+  for (at, written) in unsure {
+    lines = traced.exits_without(written, @place(at))
+    if lines.is_empty() { wanted.push(at) } else { @partial[at] = lines }
+  }
+
+  restored = traced.ever_restored(wanted.map(at => copy @place(at)))
+  for at in wanted {
+    if restored.has(@place(at).label) { @partial[at] = [] }
+  }
+}
 
 // Explains a place that differs from the start. Returns none if play has no part in that.
 fn Review.leftover(self, at: Size) -> Leftover? {
@@ -227,20 +261,35 @@ fn Review.reason(self, at: Size, cell: Cell, remnant: Remnant?) -> Reason {
   if present(visible(start, place.start_cell)).is_empty() { return :no_start }
   found = remnant else return :wrong_value(after.show(visible(after, cell)))
   if not @touched.has(at) { return :forgotten }
-  for written in [cell, found.cell] {
-    if @run.touched.has(written) and after.memory.get(written).size > 1 {
-      return :some_paths(@exits_without(written))
-    }
-  }
-
-  source = @owners.of(after.changes[found.change].cell).first() else return :incomplete
-  if source == at { :incomplete } else { :built_from(@place(source).label) }
+  if @partial.get(at) is some(lines) { return :some_paths(lines) }
+  sources = @owners.of(after.changes[found.change].cell)
+  if sources.first() == at { return :incomplete }
+  source = sources.first_where(each => @is_made_from(at, each, found)) else return :incomplete
+  :built_from(@place(source).label)
 }
 
-fn Review.exits_without(self, cell: Cell) -> List<Size> {
-  @run.exits
-    .filter(exit => exit.paths.all(writes => not writes.has(cell)))
-    .filter_map(exit => exit.span?.line)
+// Sharing what play changed isn't enough. The restart has to read the source, and to put the
+// remnant somewhere that's the place's own.
+fn Review.is_made_from(self, at: Size, source: Size, remnant: Remnant) -> Bool {
+  Comparison { start, after, survey } = @comparison
+  own = @place(at).start_cell
+
+  // If they're two names for one object, the restart may as well have made it from itself.
+  if @run.reads.has(own)
+      and only_object(start.memory.get(own)) is some(id)
+      and @place(source).object_in(start) == id {
+    return false
+  }
+
+  shared = @place(at).holding_cells(after)
+  var ways_in = @place(source).holding_cells(after).filter(cell => not shared.has(cell))
+  if @place(source).cell_in(after) is some(cell) { ways_in.push(cell) }
+  ways_in.any(cell => @run.reads.has(cell)) and @run.written.any((cell, value) => {
+    @owners.of(cell).has(at)
+      and not @owners.of(cell).has(source)
+      and (value.has(:stale(remnant.change))
+        or owned(after, value, survey.replacements).has(remnant.cell.object))
+  })
 }
 
 fn Review.find_aliases(self, at: Size, change: Change, edit leftover: Leftover) {

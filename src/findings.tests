@@ -331,3 +331,29 @@ test "a list doesn't pass for a group of sprites" {
     game_with_sprites("global bats, kills; everything.empty(); bats, kills = [], 0")
   )[0] == ("bats", :wrong_value("[]"))
 }
+
+test "a list isn't said to be made from another that it only shares" {
+  expect reasons("""
+    xs = ys = [1, 2]
+    def play(): xs.append(7)
+    def restart():
+        global ys
+        if ask(): xs.append(1)
+        else: ys = {each("[4]", "ys + [1]")}
+    """)
+    == [("xs", :incomplete), ("ys", :incomplete)]
+}
+
+test "nor is it if the restart only may have replaced it" {
+  expect reasons("""
+    xs = ys = [1, 2]
+    def play(): xs.append(7)
+    def restart():
+        global ys
+        try: ys = load()
+        except OSError: pass
+        while ask(): ys = [4]
+        xs.append(1)
+    """)
+    == [("xs", :incomplete), ("ys", :incomplete)]
+}

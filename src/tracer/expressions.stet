@@ -27,9 +27,13 @@ fn Tracer.evaluate(edit self, expression: Expression) -> Value {
       @site = site
       @operate(operator, evaluated)
     }
-    :choice(test, if_true, if_false) => @choose(@decide(test), (edit tracer, is_true) => {
-      if is_true { tracer.evaluate(if_true) } else { tracer.evaluate(if_false) }
-    })
+    :choice(test, if_true, if_false) => @choose(
+      @decide(test),
+      :expression,
+      (edit tracer, is_true) => {
+        if is_true { tracer.evaluate(if_true) } else { tracer.evaluate(if_false) }
+      },
+    )
     :block(statements, result) => {
       was_in_expression = replace(edit @here().is_in_expression, true)
       @run_all(statements)
@@ -76,10 +80,19 @@ fn Tracer.decide(edit self, test: Expression) -> Bool? {
 fn Tracer.choose<E>(
   edit self,
   answer: Bool?,
+  sort: CrossingSort,
   follow: fn(edit Tracer, Bool) -> Value fails E,
 ) -> Value {
   if answer is some(is_true) { return follow(edit self, is_true) }
-  @fork(2, (edit tracer, arm) => follow(edit tracer, arm == 0))
+  way = @way(sort)
+  @fork(2, (edit tracer, arm) => {
+    if (way, arm) is (:first, 1) | (:second, 0) {
+      tracer.is_live = false
+      return Value()
+    }
+
+    follow(edit tracer, arm == 0)
+  })
 }
 
 fn Tracer.truth(self, value: Value) -> Bool? {

@@ -139,6 +139,7 @@ fn Tracer.run_while(edit self, test: Expression, the_loop: Loop) {
 
 // Turns the effect of one turn into that of any number of turns, which may be none.
 fn Tracer.widen(edit self, mark: Mark, count: Value, spared: Set<Id>) {
+  if @way(:turns) is :first { return }
   writes = if @is_live { @memory.writes_since(mark) } else { Writes() }
   @memory.undo(mark)
   @is_live = true
@@ -157,7 +158,7 @@ fn Tracer.widen(edit self, mark: Mark, count: Value, spared: Set<Id>) {
       value.add_all(@derive_call("loop", [copy count, plain[0], plain[1]]))
     }
 
-    @write(cell, value)
+    if first_stale(count) is none { @store(cell, value) } else { @write(cell, value) }
   }
 }
 
@@ -176,11 +177,14 @@ fn Tracer.run_try(
   handlers: [List<Statement>],
   otherwise: [Statement],
 ) {
+  way = if handlers.is_empty() { Way.first } else { @way(:handlers) }
   mark = @memory.mark()
   @attempts.push(Writes())
   @run_all(body)
   attempted = @attempts.pop() else panic("the attempt was just pushed")
+  if way is :second { @is_live = false }
   @run_all(otherwise)
+  if way is :first { return }
 
   var exits = Exits { mark }
   for handler in handlers {
@@ -191,7 +195,7 @@ fn Tracer.run_try(
       if cell.object >= mark.object_count {
         @write(cell, value)
       } else {
-        @write(cell, values.either([@memory.get(cell), value]))
+        @store(cell, values.either([@memory.get(cell), value]))
       }
     }
 

@@ -11,6 +11,9 @@ pub data RestartRun {
 
   // The cells that some path writes, each with the first of the restart's own statements to do so.
   touched: Map<Cell, Span> = Map(),
+  written: Writes = Map(),  // All that any path writes to each cell, other than plain values.
+  reads: Set<Cell> = Set(),
+  crossings: Set<Crossing> = Set(),  // Only noted along a route.
 }
 
 // Every path through the restart raises an error or ends the program.

@@ -87,10 +87,14 @@ fn Tracer.run_branch(edit self, arms: [Arm], otherwise: [Statement]) {
   [arm, ..] = arms else return @run_all(otherwise)
   if @here().is_main_loop { return @seek_in_branch(arms, otherwise) }
   answer = @decide(arm.test)
-  _ = @choose(if @is_choice_of_paths(arm.test) { none } else { answer }, (edit tracer, is_true) => {
-    if is_true { tracer.run_all(arm.body) } else { tracer.run_branch(arms[1..], otherwise) }
-    Value()
-  })
+  _ = @choose(
+    if @is_choice_of_paths(arm.test) { none } else { answer },
+    :arm(arms.size),
+    (edit tracer, is_true) => {
+      if is_true { tracer.run_all(arm.body) } else { tracer.run_branch(arms[1..], otherwise) }
+      Value()
+    },
+  )
 }
 
 fn Tracer.give_back(edit self, value: Value) {

@@ -12,6 +12,7 @@ part persist
 part play
 part pygame
 part restart
+part routes
 part showing
 part startup
 part statements
@@ -50,6 +51,7 @@ pub type Tracer {
   phase: Phase = :startup,
   round: Round = Round {},
   restart_run: RestartRun,
+  route: Route? = none,
   // The restart's statement that is in progress.
   outermost: Span = Span { start: 0, end: 0, line: 1 },
   reassigned: Set<Text>,  // The names of globals and attributes that any function assigns.
@@ -133,7 +135,11 @@ fn Tracer.allocate(edit self, kind: Kind, take shape: Value) -> Id {
 }
 
 fn Tracer.read(edit self, cell: Cell) -> Value {
-  if @phase is not :startup and @memory.kind(cell.object) is not :frame { @reads.add(cell) }
+  if @phase is not :startup and @memory.kind(cell.object) is not :frame {
+    @reads.add(cell)
+    if @phase is :restart { @restart_run.reads.add(cell) }
+  }
+
   if @is_unsettled(cell) { @unsettled_reads += 1 }
   @memory.get(cell)
 }
@@ -150,6 +156,15 @@ fn Tracer.activation(self, code: Code, frame: Id) -> Activation {
 }
 
 fn Tracer.write(edit self, cell: Cell, take value: Value) {
+  if @phase is :restart and @is_live and not value.all(values.is_plain) {
+    @restart_run.written.get_or_insert(cell, Value()).add_all(value)
+  }
+
+  @store(cell, value)
+}
+
+// Unlike a write, this may only be putting back what the cell had, in case some code didn't run.
+fn Tracer.store(edit self, cell: Cell, take value: Value) {
   if @is_playing() { return @accumulate(cell, value) }
   if not @is_live { return }
   for edit attempted in @attempts {
