@@ -210,3 +210,137 @@ test "a level that's loaded from a file gets a true and readable reason" with sc
       """,
   })
 }
+
+test "a list that the play loop holds is restored in place" with scenarios {
+  source = """
+    enemies = []
+
+    def restart():
+        print("New game")
+
+    def play(foes):
+        while True:
+            foes.append("bat")
+            if input():
+                restart()
+
+    play(enemies)
+
+    """
+  patch = """
+    --- a/game.py
+    +++ b/game.py
+    @@ -2,6 +2,7 @@
+    {" "}
+     def restart():
+         print("New game")
+    +    enemies.clear()
+    {" "}
+     def play(foes):
+         while True:
+
+    """
+  expect_result(source, CommandResult { exit_code: 1, stdout: patch }, "--patch")
+}
+
+test "replacing a list that the play loop holds doesn't reset it" with scenarios {
+  source = """
+    enemies = []
+
+    def restart():
+        global enemies
+        enemies = []
+
+    def play():
+        foes = enemies
+        while True:
+            foes.append("bat")
+            if input():
+                restart()
+
+    play()
+
+    """
+  expect_result(source, CommandResult {
+    exit_code: 1,
+    stdout: """
+      1 leftover after restart():
+
+      enemies
+        Play changes it through another name, at game.py:10: foes.append("bat")
+        restart() replaces it, but play still holds the old one as foes
+
+      Not fixed by the patch, so reset by hand: enemies
+
+      """,
+  })
+}
+
+test "nor does replacing a player that it holds" with scenarios {
+  source = """
+    class Player:
+        def __init__(self):
+            self.hp = 3
+
+    player = Player()
+
+    def restart():
+        global player
+        player = Player()
+
+    def play(hero):
+        while True:
+            hero.hp -= 1
+            if hero.hp <= 0:
+                restart()
+
+    play(player)
+
+    """
+  stderr = "Not fixed by the patch, so reset by hand: player\n"
+  expect_result(source, CommandResult { exit_code: 1, stderr }, "--patch")
+}
+
+const all_clear = "No leftovers: restart() restores all that play changes.\n"
+
+test "a local that's fetched on each frame is fine" with scenarios {
+  source = """
+    enemies = [\{"hp": 3}]
+
+    def restart():
+        global enemies
+        enemies = [\{"hp": 3}]
+
+    def play():
+        while True:
+            foes = enemies
+            for foe in foes:
+                foe["hp"] -= 1
+            if input():
+                restart()
+
+    play()
+
+    """
+  expect_result(source, CommandResult { stdout: all_clear })
+}
+
+test "so is a play loop that ends before the restart" with scenarios {
+  source = """
+    enemies = []
+
+    def restart():
+        global enemies
+        enemies = []
+
+    def play(foes):
+        while input():
+            foes.append("bat")
+
+    while True:
+        play(enemies)
+        restart()
+
+    """
+  expect_result(source, CommandResult { stdout: all_clear })
+}
