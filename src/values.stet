@@ -46,6 +46,11 @@ pub fn is_plain(atom: Atom) -> Bool { atom is :literal(_) | :term(_) }
 
 pub fn is_reference(atom: Atom) -> Bool { atom is :object(_) | :method(_, _) | :member(_, _) }
 
+// The object that a reference keeps hold of.
+pub fn referent(atom: Atom) -> Id? {
+  if atom is :object(id) | :method(_, id) | :member(id, _) { id } else { none }
+}
+
 pub fn only_atom(value: Value) -> Atom? {
   if value.size == 1 { value.key_at(0) } else { none }
 }

@@ -225,6 +225,7 @@ fn Tracer.bind_parameters(edit self, id: Id, code: Code, frame: Id, arguments: A
 fn Tracer.run_body(edit self, take activation: Activation, body: [Statement]) -> Value {
   @stack.push(activation)
   @run_all(body)
+  @return_in_play(Literal.nothing)
   var finished = @stack.pop() else panic("the call was just pushed")
   if @is_live { finished.result.add_all(none_value()) }
   @join(finished.returns)

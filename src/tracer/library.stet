@@ -143,9 +143,13 @@ fn Tracer.call_builtin(edit self, name: Str, arguments: Arguments) -> Value? {
 }
 
 fn Tracer.exit(edit self) -> Value {
-  if not @is_playing() { @is_live = false }
+  if @is_playing() { return exiting() }
+  @is_live = false
   Value()
 }
+
+// What an exit gives in play, where the code after it is still followed.
+fn exiting() -> Value { just(:term("<exit>")) }
 
 fn Tracer.items_of_first(edit self, arguments: Arguments) -> Items {
   if arguments.positional.is_empty() { Items { each: [] } } else { @items_of(arguments.at(0)) }

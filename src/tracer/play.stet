@@ -15,6 +15,13 @@ type Round {
   followed: Set<Id> = Set(),  // The frames whose code has been followed in this pass.
   has_grown: Bool = false,
   is_guessing: Bool = false,
+  restart_calls: Int = 0,                        // Direct or not.
+  endings: Map<Id, Map<Cell, Literal>> = Map(),  // The aftermath in which each frame may return.
+  open_whiles: Int = 0,
+  // Those that carry on after a restart, by frame and start.
+  lasting_loops: Set<(Id, Size)> = Set(),
+  watches: List<Watch> = [],  // One for each of those that is open.
+  holds: List<Hold> = [],
 }
 
 fn unknown() -> Value { just(:term("?")) }
@@ -31,6 +38,7 @@ pub fn Tracer.play(edit self) {
     loop {
       @round.has_grown = false
       @round.followed.clear()
+      @round.holds.clear()
       for (code, function, keywords) in calls {
         id = function else fail NeverDefined { name: @function(code).name }
         _ = @call_function(id, code, Arguments { keywords }) catch Started(_) { only_in_startup() }
@@ -42,13 +50,10 @@ pub fn Tracer.play(edit self) {
 }
 
 fn Tracer.made_at(edit self, place: Birthplace, take shape: Value) -> Id {
-  if @round.made.get(place) is some(id) {
-    @accumulate(shape_of(id), shape)
-    return id
-  }
-
-  id = @memory.allocate(place.kind, shape)
-  @round.made[place] = id
+  earlier = copy @round.made.get(place)
+  id = earlier else @memory.allocate(place.kind, shape)
+  for edit watch in @round.watches { watch.made.add(id) }
+  if earlier is none { @round.made[place] = id } else { @accumulate(shape_of(id), shape) }
   id
 }
 
@@ -91,25 +96,27 @@ fn Tracer.accumulate(edit self, cell: Cell, value: Value) {
 
 // A function has one frame for each place that calls it, and is followed once in each pass.
 fn Tracer.call_in_play(edit self, id: Id, code: Code, arguments: Arguments) -> Value {
+  call_site = @site
   is_restart = code == @entries.restart
-  (source, site) = if is_restart { (code.source, Site(0)) } else { (@here().source, @site) }
+  (source, site) = if is_restart { (code.source, Site(0)) } else { (@here().source, call_site) }
   frame = @made_at(Birthplace { frame: none, source, site, kind: :frame, code }, whole(0))
   @bind_parameters(id, code, frame, arguments)
 
   // What the restart does isn't play's doing.
   if is_restart {
     @note_arguments(code, frame)
+    @come_back(frame, call_site, Map())
     return unknown()
   }
 
-  result = Cell { object: frame, key: :others }
+  result = result_of(frame)
   if @round.followed.add(frame) {
-    site_before = @site
     syntax = @syntax(code.source)
     @write(result, @run_body(@activation(code, frame), syntax.functions[code.index].body))
-    @site = site_before
+    @site = call_site
   }
 
+  @come_back(frame, call_site, copy @round.endings.get(frame))
   present(@memory.get(result))
 }
 
@@ -185,37 +192,72 @@ fn Tracer.guess_methods(edit self, owner: Value, name: Str) -> Value {
 fn Tracer.run_in_play(edit self, statement: Statement) -> Bool {
   match statement.action {
     :branch(arms, otherwise) => {
+      var taken: Aftermath = none
       for arm in arms {
         _ = @evaluate(arm.test)
+        rest = @pass_test(arm.test)
         @run_apart(arm.body)
+        taken = @jump(taken)
+        @rejoin(rest)
       }
 
       @run_apart(otherwise)
+      @rejoin(taken)
     }
-    :repeat(test, the_loop) => {
-      @forget(statement.binds)
-      _ = @evaluate(test)
-      @run_apart(the_loop.body)
-      @run_apart(the_loop.otherwise)
-    }
+    :repeat(test, the_loop) => @watch_while(statement, test, the_loop)
     :for_each(target, source, the_loop) => {
       item = @items_of(@evaluate(source)).any()
       @forget(statement.binds)
+      skipping = copy @here().aftermath
       @assign(target, item)
-      @run_apart(the_loop.body)
+      breaks = @run_turn_in_play(the_loop.body)
+      @rejoin(skipping)
       @run_apart(the_loop.otherwise)
+      @rejoin(breaks)
     }
     :attempt(body, handlers, otherwise) => {
-      @run_apart(body)
+      raised = @run_attempted(body)
+      finished = @jump(none)
       @forget(statement.binds)
-      for handler in handlers { @run_apart(handler) }
+      var handled: Aftermath = none
+      for handler in handlers {
+        @rejoin(raised)
+        @run_apart(handler)
+        handled = @jump(handled)
+      }
+
+      @rejoin(finished)
       @run_apart(otherwise)
+      @rejoin(handled)
     }
     :give_back(expression) => {
       result = @evaluate(expression)
       @here().result.add_all(result)
+      @return_in_play(@known(expression))
     }
-    :leave_loop | :next_turn | :throw => {}
+    :throw => @return_in_play(none)
+    :leave_loop => {
+      breaks = @jump(copy @here().jumps.breaks)
+      @here().jumps.breaks = breaks
+    }
+    :next_turn => {
+      continues = @jump(copy @here().jumps.continues)
+      @here().jumps.continues = continues
+    }
+    :evaluate(expression) => {
+      if @evaluate(expression) == exiting() { @here().aftermath = none }
+      return true
+    }
+    :assign(targets, expression, _) => {
+      value = @evaluate(expression)
+      constant = @known(expression)
+      for target in targets {
+        @assign(target, value)
+        @note_flag(target, constant)
+      }
+
+      return true
+    }
     else => return false
   }
 

@@ -35,8 +35,12 @@ fn Tracer.run(edit self, statement: Statement) {
 }
 
 fn Tracer.assign(edit self, target: Expression, value: Value) {
+  if @is_playing() { @note_flag(target, none) }
   match target {
-    :variable(name) => @write_variable(name, value)
+    :variable(name) => {
+      @note_assignment(name)
+      @write_variable(name, value)
+    }
     :attribute(owner, name) => @set_attribute(@evaluate(owner), name, value)
     :item(_, owner, index) => {
       container = @evaluate(owner)
@@ -61,6 +65,11 @@ fn Tracer.update(edit self, site: Site, target: Expression, operator: Str, opera
   amount = @evaluate(operand)
   @site = site
   after = @updated(before, operator, amount)
+
+  if target is :variable(name) and @is_playing() {
+    @note_flag(target, none)
+    return @write_variable(name, after)
+  }
 
   :item(_, owner, index) = target else return @assign(target, after)
 

@@ -1,10 +1,12 @@
 // Follows a game's code without running it. Constants are worked out exactly, what a library
 // returns is known by how it was made, and a branch that can't be decided is followed both ways.
+part aftermath
 part calls
 part classes
 part containers
 part expressions
 part history
+part holding
 part library
 part loops
 part methods
@@ -88,6 +90,9 @@ type Activation {
 
   // In play, the locals whose latest value is known. The frame has every value that they've had.
   recent: Map<Text, Value> = Map(),
+  assigned: Set<Text> = Set(),  // In play, the locals that have been assigned so far.
+  aftermath: Aftermath = none,
+  jumps: Jumps = Jumps {},  // In play, those of the innermost loop.
 }
 
 // The paths that have jumped to one spot, such as the end of a call.

@@ -288,3 +288,86 @@ test "a helper's test is decided, unless a menu may have changed what it reads" 
   expect x_after_restart("clear()", helper + "def menu():\n  global hard\n  hard = True")
     == "0 or what play left"
 }
+
+// The names of the locals that play holds across a restart, if it has this body.
+fn held(body: Str) -> Text {
+  var tracer = started("""
+    import sys
+    enemies, on = [], True
+    def restart(): pass
+    def again(): restart()
+    def died():
+        if ask():
+            restart()
+            return True
+        return False
+    def run(things):
+        while True: again()
+    def play(foes):
+        global on
+        {body.replace("\n", "\n    ")}
+    play(enemies)
+    """)
+  tracer.play()
+  Set.of(tracer.holds().map(hold => copy hold.name)).into_list().join(" ")
+}
+
+fn looping(test: Str, body: Str) -> Text {
+  held("going = True\nwhile {test}:\n  {body.replace("\n", "\n  ")}")
+}
+
+test "play holds its parameters while a loop calls the restart and carries on" {
+  for body in [
+    "restart()",
+    "if ask(): again()",
+    "if died(): continue\nreturn",
+    "if not died(): return",
+    "restart()\nif ask(): break",
+    "restart()\nask() and sys.exit()",
+    "for event in events():\n  restart()\n  break",
+    "while ask():\n  restart()\n  break",
+    "try:\n  restart()\n  raise Over\nexcept Over: pass",
+    "restart()\ngoing = False\nif ask(): going = True",
+    "if ask(): restart()\nelse: going = False",
+    "foes += [1]\nrestart()",
+  ] {
+    expect looping("going", body) == "foes"
+  }
+
+  expect looping("on", "on = False\nrestart()") == "foes"
+  expect looping("died()", "pass") == "foes"
+}
+
+test "a loop that ends after the restart holds nothing" {
+  for body in [
+    "pass",
+    "if ask(): return restart()",
+    "if ask():\n  again()\n  break",
+    "if died(): break",
+    "restart()\nraise Over",
+    "restart()\nsys.exit()",
+    "with lock:\n  restart()\n  return",
+    "for event in events():\n  if event:\n    restart()\n    going = False",
+    "if ask():\n  going = False\n  restart()",
+    "over = died()\nif over: return",
+  ] {
+    expect looping("going", body) == ""
+  }
+
+  expect looping("on", "restart()\non = False") == ""
+  expect looping("not died()", "pass") == ""
+  expect held("restart()\nwhile ask(): pass\nrestart()") == ""
+}
+
+test "a local is held if it's assigned before the loop, and not in it" {
+  expect held("a = b = enemies\nn = 1\nwhile True:\n  restart()\n  b = enemies\nc = enemies")
+    == "foes a"
+  expect held("add = enemies.append\nwhile True: add(restart())") == "add foes"
+  expect held("run(enemies)") == "things foes"
+  expect held("def fetch():\n  nonlocal foes\n  foes = enemies\nwhile True: fetch(restart())")
+    == "fetch"
+
+  // An inner loop only holds what it uses.
+  expect looping("True", "foes = enemies\nwhile events(): restart()") == ""
+  expect looping("True", "foes = enemies\nwhile foes: restart()") == "foes"
+}

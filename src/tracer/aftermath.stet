@@ -1,0 +1,141 @@
+// Follows where play goes once it has called the restart, to tell a loop that carries on into the
+// next round from one that's left by a return, a break or a flag.
+part of tracer
+
+// The constants that are known on every path that has called the restart, or none if no path has.
+// A call's result is kept like a local that's named after its site.
+type Aftermath = Map<Cell, Literal>?
+
+// The paths that have called the restart, and then left a turn of a loop early.
+type Jumps { breaks: Aftermath = none, continues: Aftermath = none }
+
+fn either_aftermath(a: Aftermath, b: Aftermath) -> Aftermath {
+  first = a else return b
+  second = b else return a
+  first.filter((cell, literal) => second.get(cell) == literal)
+}
+
+// Adds the current path to those that have gone somewhere else.
+fn Tracer.jump(edit self, earlier: Aftermath) -> Aftermath {
+  either_aftermath(earlier, @here().aftermath.take())
+}
+
+fn Tracer.rejoin(edit self, other: Aftermath) {
+  merged = @jump(other)
+  @here().aftermath = merged
+}
+
+// Follows code that may raise an error anywhere. Returns the aftermath that a handler would have.
+fn Tracer.run_attempted(edit self, body: [Statement]) -> Aftermath {
+  was_restarted = @here().aftermath is not none
+  calls_before = @round.restart_calls
+  @run_apart(body)
+  if was_restarted or @round.restart_calls > calls_before { Map() } else { none }
+}
+
+// A call may have called the restart. `ending` is how it comes back if it has.
+fn Tracer.come_back(edit self, frame: Id, site: Site, ending: Aftermath) {
+  var known = copy ending else return
+  here = @here().frame
+  if known.swap_remove(result_of(frame)) is some(result) { known[call_cell(here, site)] = result }
+  for name, value in @here().recent {
+    if only_literal(value) is some(literal) { known[attribute(here, name)] = literal }
+  }
+
+  @round.restart_calls += 1
+  @rejoin(known)
+}
+
+fn result_of(frame: Id) -> Cell { Cell { object: frame, key: :others } }
+
+fn call_cell(frame: Id, site: Site) -> Cell { attribute(frame, "<{site}>") }
+
+// Leaves the function that's being followed. A raise is taken as a return of nothing known.
+fn Tracer.return_in_play(edit self, result: Literal?) {
+  if @here().aftermath is none { return }
+  frame = @here().frame
+  @learn(result_of(frame), result)
+  ending = @jump(copy @round.endings.get(frame)) else panic("this path has restarted")
+  if @round.endings.put(frame, ending) != ending { @round.has_grown = true }
+}
+
+fn Tracer.learn(edit self, cell: Cell, literal: Literal?) {
+  for edit activation in @stack {
+    if edit activation.aftermath is some(known) { known.swap_remove(cell) }
+  }
+
+  if literal is some(value) and edit @here().aftermath is some(known) { known[cell] = value }
+}
+
+// The cells that a variable such as `running`, or a field such as `self.running`, may be.
+fn Tracer.flag_cells(edit self, expression: Expression) -> List<Cell> {
+  match expression {
+    :variable(name) => @holders(name).map(holder => attribute(holder, name.id))
+    :attribute(owner, name) if owner is :variable(_) =>
+      values.objects(@evaluate(owner)).map(id => attribute(id, name))
+    else => []
+  }
+}
+
+// Notes that the target has been given a constant, or with none something else.
+fn Tracer.note_flag(edit self, target: Expression, literal: Literal?) {
+  if @stack.all(activation => activation.aftermath is none) { return }
+  cells = @flag_cells(target)
+  for cell in cells {
+    @learn(cell, if cells.size == 1 { copy literal } else { none })
+  }
+}
+
+// The constant that an expression is on the paths that have called the restart.
+fn Tracer.known(edit self, expression: Expression) -> Literal? {
+  if @here().aftermath is none { return none }
+  cell = match expression {
+    :literal(literal) => return literal
+    :operation(_, operator, operands) => {
+      var constants = List<Literal>()
+      for operand in operands { constants.push(try @known(operand)) }
+      return literals.fold(operator, constants)
+    }
+    :call(site, _, _) => call_cell(@here().frame, site)
+    else => {
+      [only] = @flag_cells(expression) else return none
+      copy only
+    }
+  }
+
+  copy (try @here().aftermath).get(cell)
+}
+
+// Goes on as if a test that was just worked out is true. Returns the aftermath if it's false.
+fn Tracer.pass_test(edit self, test: Expression) -> Aftermath {
+  match if @known(test) is some(literal) { literals.truth(literal) } else { none } {
+    some(true) => none
+    some(false) => @jump(none)
+    none => copy @here().aftermath
+  }
+}
+
+// Follows a turn of a loop, and returns the aftermath of its breaks.
+fn Tracer.run_turn_in_play(edit self, body: [Statement]) -> Aftermath {
+  outer = replace(edit @here().jumps, Jumps {})
+  @run_apart(body)
+  jumps = replace(edit @here().jumps, outer)
+  @rejoin(jumps.continues)
+  jumps.breaks
+}
+
+// Follows a `while` loop. Returns whether it may call the restart and then take another turn.
+fn Tracer.run_while_in_play(edit self, test: Expression, the_loop: Loop) -> Bool {
+  var leaving: Aftermath = if @jump(none) is none { none } else { Map() }
+  _ = @evaluate(test)
+  leaving = either_aftermath(leaving, @pass_test(test))
+  breaks = @run_turn_in_play(the_loop.body)
+  leaving = either_aftermath(leaving, @pass_test(test))
+  carries_on = @here().aftermath is not none
+
+  // A later turn may leave in any way, with nothing known.
+  @here().aftermath = if carries_on { Map() } else { leaving }
+  @run_apart(the_loop.otherwise)
+  @rejoin(breaks)
+  carries_on
+}
