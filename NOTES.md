@@ -2,7 +2,7 @@
 
 ## Rules that must always hold
 1. If play can leave something changed for the next round, I'm told, even when it changed it through
-   another name.
+   another name, or holds it in a local while its loop goes on into the next round.
 2. Nothing counts as reset unless every path through my restart gives it its starting value.
 3. What I marked to persist is never listed as a leftover, and the patch never resets it.
 4. Each proposed line comes after the values it depends on.

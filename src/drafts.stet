@@ -54,7 +54,7 @@ pub fn blanks(found: Findings) -> List<Blank> {
   unfinished = found.leftovers.filter(leftover => leftover.reason is :incomplete)
   if unfinished.is_empty() { return [] }
   survey = places.survey(found.start, found.after)
-  recipes = Recipes.new(found.start, found.after, survey)
+  recipes = Recipes.new(found, survey)
   opened = Set.of(survey.opened.keys())
   unfinished.filter_map(leftover => {
     place = leftover.place
@@ -82,16 +82,18 @@ pub fn combine(chosen: [Blank]) -> Draft {
 }
 
 fn Drafter.new(found: read Findings, survey: read Survey) -> Drafter {
-  recipes = Recipes.new(found.start, found.after, survey)
+  recipes = Recipes.new(found, survey)
   labels = Set.of(found.labels())
   opened = Set.of(survey.opened.keys())
+  replaced =
+    found.leftovers.filter(each => each.reason is :replaced(_)).map(each => copy each.place.label)
   var jobs = List<Job>(), job_of = Map<Cell, Size>()
   for place in survey.places
       .filter(each => labels.has(each.label))
       .sorted_by(each => recipes.is_counter(each)) {
     job_of[place.start_cell] = jobs.size
     if place.cell_in(found.after) is some(cell) { job_of[cell] = jobs.size }
-    snippets = if holds_kept_state(found, place, opened) {
+    snippets = if replaced.has(place.label) or holds_kept_state(found, place, opened) {
       List<Snippet>()
     } else {
       recipes.for_place(place)
@@ -186,9 +188,11 @@ fn Drafter.attempt(
   edit undefined: Set<Cell>,
 ) -> Bool {
   mark = state.memory.mark()
+  in_place = @found.held.filter(held => not held.is_replaced(state, @survey, Set()))
   trial = state.try_out(candidate.code, @arguments)
   is_sound = @is_restored(@jobs[job].place, state)
     and not trial.writes.any(cell => state.persists(cell))
+    and not in_place.any(held => held.is_replaced(state, @survey, trial.writes))
     and not trial.reads.any(cell => undefined.has(cell) and not trial.writes.has(cell))
     and @disturbs_nothing(job, trial, mark, edit state)
   if is_sound { undefined.remove_all(trial.writes) } else { state.undo(mark) }

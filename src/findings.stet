@@ -4,6 +4,7 @@
 import ./comparison { Comparison, Remnant, owned, visible }
 import ./entries { Entries }
 import ./game { Game }
+import ./holdings { Held }
 import ./memory { Cell, attribute }
 import ./paths { Paths }
 import ./places { Place, Survey }
@@ -18,6 +19,7 @@ pub type Reason =
   | incomplete              // The restart changes it, but something of play's stays.
   | wrong_value(Text?)
   | no_start
+  | replaced(Text)  // The local in which play still holds the old object.
 
 pub data Leftover {
   place: Place,
@@ -34,12 +36,15 @@ pub data Findings {
   leftovers: List<Leftover>,
   changed_by_restart: List<Place>,  // These differ from the start too, but play has no part in it.
   kept: List<Place>,                // These are marked to persist.
+  held: List<Held>,                 // These have to stay in their places.
   start: Tracer,
   after: Tracer,
   run: RestartRun,
 }
 
 pub fn Findings.labels(self) -> List<Text> { @leftovers.map(leftover => copy leftover.place.label) }
+
+pub fn Findings.is_held(self, place: Place) -> Bool { @held.any(each => each.place == place) }
 
 // Every place that differs from the start.
 pub fn Findings.differing(self) -> List<Text> {
@@ -70,6 +75,7 @@ pub fn check(game: Game, entries: Entries, persisting: [Text] = []) -> Findings 
   loop {
     after.play()
     after.keep(if round == 0 { cells_named(persisting, start, after) } else { [] }, start)
+    played: Tracer? = if after.holds().is_empty() { none } else { copy after }
     run = after.restart()
     survey = places.survey(start, after)
     var review = Review.new(Comparison { start, after, survey }, run)
@@ -79,13 +85,31 @@ pub fn check(game: Game, entries: Entries, persisting: [Text] = []) -> Findings 
     })
 
     review.trace_paths(differing)
+    var fresh = Map<Text, Leftover>()
     for at in differing {
       place = survey.places[at]
       if review.leftover(at) is some(leftover) {
-        leftovers[place.label] = leftover
+        fresh[place.label] = leftover
       } else {
         changed_by_restart[place.label] = place
       }
+    }
+
+    held = if played is some(state) {
+      holdings.find(review.comparison, state, run)
+    } else {
+      List<Held>()
+    }
+
+    writes = Set.of(run.touched.keys())
+    for each in reverse held {
+      if each.is_replaced(after, survey, writes) {
+        fresh[each.place.label] = replaced_leftover(each, start)
+      }
+    }
+
+    for place in places.oldest_first(fresh.values().map(leftover => copy leftover.place), start) {
+      leftovers[place.label] = fresh.get(place.label) else panic("the place came from there")
     }
 
     // These counts only grow, and the game has only so many objects, names and places.
@@ -102,11 +126,28 @@ pub fn check(game: Game, entries: Entries, persisting: [Text] = []) -> Findings 
       leftovers: leftovers.values(),
       changed_by_restart: changed_by_restart.values(),
       kept: survey.kept,
+      held,
       start,
       after,
       run,
     }
   }
+}
+
+fn replaced_leftover(held: Held, start: Tracer) -> Leftover {
+  Leftover {
+    place: held.place,
+    reason: :replaced(held.local),
+    start_value: none,
+    change: held.change,
+    is_indirect: not words_of(held.change, start).has(own_name(held.place)),
+    aliases: [],
+    is_template: false,
+  }
+}
+
+fn words_of(change: Change, state: Tracer) -> Set<Text> {
+  Set.of(identifiers(state.game.sources[change.source].text[change.span.start..change.span.end]))
 }
 
 // Which places hold the same object after a restart, and which object that is if it's a starting
@@ -295,8 +336,7 @@ fn Review.is_made_from(self, at: Size, source: Size, remnant: Remnant) -> Bool {
 fn Review.find_aliases(self, at: Size, change: Change, edit leftover: Leftover) {
   Comparison { start, after, survey } = @comparison
   place = @place(at)
-  words =
-    Set.of(identifiers(start.game.sources[change.source].text[change.span.start..change.span.end]))
+  words = words_of(change, start)
   var holder_name = own_name(place), holders = @owners.of(change.cell)
   is_field = @owners.of_cell.has(change.cell)
   if is_field {
@@ -316,7 +356,10 @@ fn Review.find_aliases(self, at: Size, change: Change, edit leftover: Leftover) 
   leftover.aliases = holders.filter(other => other != at).map(other => copy @place(other).label)
   leftover.is_indirect =
     not words.has(holder_name) and not (is_field and leftover.aliases.is_empty())
-  is_constant = holder_name == holder_name.upper_ascii() or not after.reads.has(place.start_cell)
+
+  // What play is simply given as an argument is no template, though play never reads its name.
+  is_unused = not after.reads.has(place.start_cell) and not leftover.aliases.is_empty()
+  is_constant = holder_name == holder_name.upper_ascii() or is_unused
   leftover.is_template = leftover.is_indirect and is_constant and holders.first() == at
 }
 

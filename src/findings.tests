@@ -357,3 +357,52 @@ test "nor is it if the restart only may have replaced it" {
     """)
     == [("xs", :incomplete), ("ys", :incomplete)]
 }
+
+fn game_holding(before: Str, change: Str, restart: Str) -> Text {
+  """
+    class Hero:
+        def __init__(self): self.hp, self.bag = 3, []
+    score, enemies, hero = 0, [\{"hp": 3}], Hero()
+    def restart():
+        global score, enemies, hero
+        {restart}
+    def play():
+        {before}
+        while True:
+            {change}
+            if ask(): restart()
+    """
+}
+
+test "what play holds and changes isn't reset by a new object" {
+  anew = `enemies, hero = [{"hp": 3}], Hero()`
+  for (before, change, label) in [
+    ("it = enemies", `for e in it: e["hp"] -= 1`, "enemies"),
+    ("it = enemies", "enemies.pop()", "enemies"),
+    ("it = enemies[0]", `it["hp"] -= 1`, "enemies"),
+    ("it = enemies.pop", "it()", "enemies"),
+    ("it = [enemies, 1]", "it[0].pop()", "enemies"),
+    ("it = hero", "it.bag.append(1)", "hero"),
+    ("it = hero.bag", "it.append(1)", "hero.bag"),
+  ] {
+    expect reasons(game_holding(before, change, anew)) == [(label, :replaced("it"))]
+  }
+
+  for restart in ["enemies.clear(); {anew}", "if ask(): {anew}"] {
+    expect reasons(game_holding("it = enemies", "it.pop()", restart))
+      == [("enemies", :replaced("it"))]
+  }
+}
+
+test "it's fine if it's restored in place, never changed, or passed to play afresh" {
+  expect reasons(game_holding("it = enemies", "it.pop()", `enemies[:] = [{"hp": 3}]`)) == []
+  expect reasons(game_holding("it = hero", "it.bag.append(1)", "hero.bag = []")) == []
+  expect reasons(game_holding("it = hero", "enemies.pop()", `enemies, hero = [{"hp": 3}], Hero()`))
+    == []
+  expect reasons(game_holding("it = hero", "it.hp -= 1", "hero = Hero(); play()")) == []
+  expect labels(findings_of(game_holding("it = hero", "it.hp -= 1", "hero = Hero()"), ["hp"])) == ""
+}
+
+test "what play is given isn't a template" {
+  expect templates("foes = []\ndef play(it): it.append(1)\ndef restart(): pass\nplay(foes)") == []
+}

@@ -179,3 +179,12 @@ pub fn Memory.first_writes(self) -> Map<Cell, Int> {
   for at, (cell, _) in @trail { _ = firsts.get_or_insert(cell, at) }
   firsts
 }
+
+// The cells that have had the atom, and have been written since.
+pub fn Memory.former_holders(self, atom: Atom) -> Set<Cell> {
+  Set.of(@trail.filter_map(((cell, replaced)) => if replaced is some(value) and value.has(atom) {
+    copy cell
+  } else {
+    none
+  }))
+}

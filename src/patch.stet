@@ -43,7 +43,7 @@ fn unsettled(before: Findings, patched: Findings) -> List<Text> {
 // needs its `global`, and a loop that appends to a list needs the list to be emptied first.
 fn mend_own_lines<E>(found: Findings, check: fn(Game) -> Findings fails E) -> Findings {
   globals = found.leftovers
-    .filter(each => each.reason is :local_instead(_))
+    .filter(each => each.reason is :local_instead(_) and not found.is_held(each.place))
     .map(each => copy each.place.name)
   declared = apply(found, Draft { globals }, check)
   blanks = drafts.blanks(declared)

@@ -292,3 +292,32 @@ test "a container's class is named as the restart can name it" {
   expect added("import world\nfrom world import START, play\n{restart}\n--- world.py\n{game}")
     == ["import collections", `world.bag = collections.defaultdict(int, {"potion": 2})`]
 }
+
+test "what the play loop holds is restored in place, or else by hand" {
+  expect added("""
+    import pygame
+    from collections import deque
+    trail, ball = deque(maxlen=5), pygame.Rect(0, 0, 8, 8)
+    score, walls = 0, [1]
+    rows = [[0], [0]]
+    bats = []
+    def play(trail, ball, top, ends, flock):
+        global score
+        while True:
+            for each in trail, top, ends, flock: each.append(1)
+            score = ball.x = ask()
+            restart()
+    def restart():
+        bats = []
+    play(trail, ball, rows[0], walls, bats)
+    """)
+    == [
+      "global score",
+      "trail.clear()",
+      "score = 0",
+      "walls[:] = [1]",
+      `globals()["bats"].clear()`,
+      "still ball",
+      "still rows",
+    ]
+}

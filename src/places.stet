@@ -64,7 +64,8 @@ pub fn spell_keys(keys: [Key]) -> Text {
 pub data Survey {
   places: List<Place> = [],  // Of two names for the same thing, the older comes first.
 
-  kept: List<Place> = [],  // These are marked to persist.
+  kept: List<Place> = [],     // These are marked to persist.
+  records: List<Place> = [],  // These hold the objects that were opened.
 
   // The objects that are checked field by field: each at the start, and what has taken its place.
   opened: Map<Id, Id> = Map(),
@@ -120,7 +121,7 @@ fn globals(start: Tracer, after: Tracer) -> List<Place> {
   oldest_first(places, start)
 }
 
-fn oldest_first(places: [Place], start: Tracer) -> List<Place> {
+pub fn oldest_first(places: [Place], start: Tracer) -> List<Place> {
   ages = start.memory.first_writes()
   places.sorted_by(place => ages.get(place.start_cell) else Int.max_value())
 }
@@ -138,6 +139,7 @@ fn Survey.open_all(edit self, start: Tracer, after: Tracer, edit waiting: Deque<
         and not @opened.has(before)
         and can_open(start, before, after, now) {
       @opened[before] = now
+      @records.push(place)
       for field in fields(start, after, place.root, place.keys, place.label, before, now) {
         waiting.push_back(field)
       }

@@ -10,6 +10,7 @@ import ./values { Id, Value, only_object, present }
 import ./wording { Snippet, Wording }
 
 pub type Recipes {
+  found: read Findings,
   start: read Tracer,
   after: read Tracer,
   places: [Place],
@@ -20,7 +21,8 @@ pub type Recipes {
   counters: List<Int> = [],        // Positions in `places`.
 }
 
-pub fn Recipes.new(start: read Tracer, after: read Tracer, survey: read places.Survey) -> Recipes {
+pub fn Recipes.new(found: read Findings, survey: read places.Survey) -> Recipes {
+  Findings { start, after, .. } = found
   var writes_to = Map<Id, List<Size>>(), holders = Map<Id, List<Size>>()
   for at, write in start.history.writes { writes_to.get_or_insert(write.cell.object, []).push(at) }
   for at, place in survey.places {
@@ -32,6 +34,7 @@ pub fn Recipes.new(start: read Tracer, after: read Tracer, survey: read places.S
 
   wording = Wording.new(start, survey.places + survey.kept)
   var recipes = Recipes {
+    found,
     start,
     after,
     places: survey.places,
@@ -116,11 +119,13 @@ fn Recipes.from_other_name(self, place: Place) -> Snippet? {
   Snippet { ..snippet, lines: [line] }
 }
 
-// A container that has other names is refilled, so that they all see it reset. So is a default.
+// A container that has other names is refilled, so that they all see it reset. So is a default,
+// and one that the play loop holds.
 fn Recipes.refilled_as(self, place: Place) -> Kind? {
   value = @start.memory.get(place.start_cell)
   id = try only_object(value)
-  is_shared = place.default_span is not none or (try @holders.get(id)).size > 1
+  is_shared =
+    place.default_span is not none or @found.is_held(place) or (try @holders.get(id)).size > 1
   if not is_shared or @after.memory.get(try place.cell_in(@after)) != value { return none }
   match @start.memory.kind(id) {
     :container(:tuple, _) | :container(_, :frozen_set | :range | :iterator | :view) => none

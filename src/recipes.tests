@@ -7,9 +7,7 @@ fn recipes_for_x(source: Str) -> List<Text> {
   found = findings.check(game, entries.find(game, ["play"], "restart"))
   survey = places.survey(found.start, found.after)
   place = survey.places.first_where(each => each.name == "x") else panic("there's no x")
-  Recipes.new(found.start, found.after, survey)
-    .for_place(place)
-    .map(recipe => recipe.lines.join(" / "))
+  Recipes.new(found, survey).for_place(place).map(recipe => recipe.lines.join(" / "))
 }
 
 test "the startup's own words come first, and the plain value last" {

@@ -79,6 +79,7 @@ fn reason_line(leftover: Leftover, restart: Str) -> Text {
     :wrong_value(some(value)) if leftover.start_value != value and quote(value) != start =>
       "{restart} leaves it as {quote(value)}, and not {start}"
     :incomplete | :wrong_value(_) => "{restart} changes it, but not back to {start}"
+    :replaced(local) => "{restart} replaces it, but play still holds the old one as {quote(local)}"
     :no_start => "It doesn't exist at the start, and {restart} keeps what play put there"
   }
 }

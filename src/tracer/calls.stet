@@ -137,7 +137,7 @@ fn Tracer.call_function(edit self, id: Id, code: Code, arguments: Arguments) -> 
   if @is_playing() { return @call_in_play(id, code, arguments) }
   is_play = @entries.plays.has(code)
   if is_play and @phase is :restart {
-    @leave_restart(@stack[0].span)
+    @leave_restart(@stack[0].span, calls_play: true)
     return Value()
   }
 

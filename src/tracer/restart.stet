@@ -8,6 +8,7 @@ pub data RestartRun {
   mark: Mark,
   frame: Id = 0,
   exits: List<Exit> = [],
+  comes_back: Bool = false,  // Some path ends other than by calling play.
 
   // The cells that some path writes, each with the first of the restart's own statements to do so.
   touched: Map<Cell, Span> = Map(),
@@ -49,8 +50,9 @@ pub fn Tracer.restart(edit self) -> RestartRun {
 // Whether the code being followed is the restart's own, and not that of a function that it calls.
 fn Tracer.is_in_restart(self) -> Bool { @phase is :restart and @stack.size == 1 }
 
-fn Tracer.leave_restart(edit self, span: Span?) {
+fn Tracer.leave_restart(edit self, span: Span?, calls_play: Bool = false) {
   if not @is_live { return }
+  if not calls_play { @restart_run.comes_back = true }
   writes = @memory.writes_since(@restart_run.mark)
   if edit @restart_run.exits.first_where(exit => exit.span == span) is some(exit) {
     exit.paths.push(writes)

@@ -1,0 +1,130 @@
+// Matches what a running play loop holds with the places that have it. If play changes such an
+// object, only restoring it in place resets it.
+import ./comparison { Comparison, owned }
+import ./memory { Cell }
+import ./places { Place, Survey }
+import ./tracer/tracer { Change, Hold, RestartRun, Tracer }
+import ./values { Atom, Id, just }
+
+// An object of a place's that play holds and changes.
+pub data Held {
+  place: Place,
+  atom: Atom,
+  is_whole: Bool,  // False if it's only a part of the place's value.
+  local: Text,
+  change: Change,
+}
+
+// Whether some writes may have taken the object out of its place. `state` is the one after them.
+pub fn Held.is_replaced(self, state: Tracer, survey: Survey, writes: Set<Cell>) -> Bool {
+  cell = @place.cell_in(state) else return true
+  value = state.memory.get(cell)
+  if not @is_whole {
+    return not owned(state, value, survey.replacements).has(object_of(@atom))
+  }
+
+  is_same = value.has(@atom) and value.all(atom => atom == @atom or atom is :term(_) | :stale(_))
+  not is_same and (@place.holding_cells(state) + [cell]).any(each => writes.has(each))
+}
+
+fn object_of(atom: Atom) -> Id { values.referent(atom) else panic("only references are held") }
+
+type Search {
+  comparison: Comparison,
+  played: read Tracer,
+  writes: Set<Cell>,  // The restart's.
+  places: List<Place>,
+  part_of: Map<Id, List<Size>> = Map(),  // The places that own each object at the start.
+  seen: Set<Atom> = Set(),
+  found: List<Held> = [],
+}
+
+// `played` is the state before the restart.
+pub fn find(comparison: Comparison, played: Tracer, run: RestartRun) -> List<Held> {
+  // A restart that always calls play itself begins the next round afresh.
+  if not run.comes_back { return [] }
+  Comparison { start, survey, .. } = comparison
+  var search = Search {
+    comparison,
+    played,
+    writes: Set.of(run.touched.keys()),
+    places: survey.places + survey.records + survey.kept,
+  }
+
+  opened = Set.of(survey.opened.keys())
+  for at, place in copy search.places {
+    for id in owned(start, start.memory.get(place.start_cell), opened) {
+      search.part_of.get_or_insert(id, []).push(at)
+    }
+  }
+
+  for hold in played.holds() { search.follow(hold) }
+  search.found.filter(held => not survey.kept.has(held.place))
+}
+
+// Goes through the objects that only play has, such as a list of its own, to the game's state.
+fn Search.follow(edit self, hold: Hold) {
+  Comparison { after, survey, .. } = @comparison
+  var waiting = copy hold.value, next = 0
+  while next < waiting.size {
+    reference = copy waiting.key_at(next)
+    next += 1
+    id = values.referent(reference) else continue
+    kind = after.memory.kind(id)
+    atom = if reference is :member(_, _) and kind is :foreign { reference } else { :object(id) }
+    if not kind.is_data() or not @seen.add(atom) { continue }
+    if @place(atom, hold.name) or survey.opened.has(id) { continue }
+    for key in after.memory.keys(id) {
+      value = after.memory.at(id, key)
+      if values.first_stale(value) is none { waiting.add_all(value) }
+    }
+  }
+}
+
+// Returns whether any place has the atom. If play changes it, that's noted for each of them.
+fn Search.place(edit self, atom: Atom, local: Str) -> Bool {
+  start = @comparison.start
+  id = object_of(atom)
+  var whole = @places.filter(place => start.memory.get(place.start_cell).has(atom))
+  owners = if whole.is_empty() {
+    (@part_of.get(id) else []).map(at => copy @places[at])
+  } else {
+    List<Place>()
+  }
+
+  // Play, or an earlier restart, may have made it.
+  if whole.is_empty() and owners.is_empty() {
+    whole = @places.filter(
+      place => place.cell_in(@played) is some(cell) and @played.memory.get(cell).has(atom)
+    )
+  }
+
+  // Or the startup may have called the restart since it gave the object to play.
+  if whole.is_empty() and owners.is_empty() {
+    former = start.memory.former_holders(atom).intersection(@writes)
+    whole = @places.filter(place => former.has(place.start_cell))
+  }
+
+  if whole.is_empty() and owners.is_empty() { return false }
+  change = @change_to(id) else return true
+  for place in whole + owners {
+    @found.push(Held { place, atom, is_whole: owners.is_empty(), local, change })
+  }
+
+  true
+}
+
+// One of play's changes to an object or its parts. The parts that the restart keeps, and whose
+// fields are checked for themselves, are left out. So is what persists.
+fn Search.change_to(self, id: Id) -> Change? {
+  survey = @comparison.survey
+  kept = survey.kept.filter_map(place => place.cell_in(@played))
+  staying = survey.opened.filter((before, now) => before == now).keys()
+    + kept.flat_map(cell => values.objects(@played.memory.get(cell)))
+  parts = owned(@played, just(:object(id)), Set.of(staying.filter(each => each != id)))
+  copy @played.changes.first_where(change => {
+    parts.has(change.cell.object)
+      and not @played.persists(change.cell)
+      and not kept.has(change.cell)
+  })
+}
