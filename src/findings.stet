@@ -4,7 +4,7 @@
 import ./comparison { Comparison, Remnant, owned, visible }
 import ./entries { Entries }
 import ./game { Game }
-import ./holdings { Held }
+import ./holdings { Held, Holdings }
 import ./memory { Cell, attribute }
 import ./paths { Paths }
 import ./places { Place, Survey }
@@ -20,6 +20,7 @@ pub type Reason =
   | wrong_value(Text?)
   | no_start
   | replaced(Text)  // The local in which play still holds the old object.
+  | only_in_play    // The place is one of play's own locals.
 
 pub data Leftover {
   place: Place,
@@ -57,7 +58,10 @@ pub data UnknownState { name: Text }
 fn cells_named(names: [Text], start: Tracer, after: Tracer) -> List<Cell> {
   if names.is_empty() { return [] }
   survey = places.survey(start, after)
-  all = survey.places + survey.kept + places.survey(start, start).places
+  all = survey.places
+    + survey.kept
+    + places.survey(start, start).places
+    + after.holds().map(holdings.place_of)
   names.flat_map(name => {
     cells = all.filter(place => place.answers_to(name)).map(place => place.start_cell)
     if cells.is_empty() { fail UnknownState { name } }
@@ -95,16 +99,25 @@ pub fn check(game: Game, entries: Entries, persisting: [Text] = []) -> Findings 
       }
     }
 
-    held = if played is some(state) {
+    Holdings { held, strays } = if played is some(state) {
       holdings.find(review.comparison, state, run)
     } else {
-      List<Held>()
+      Holdings {}
     }
 
     writes = Set.of(run.touched.keys())
     for each in reverse held {
-      if each.is_replaced(after, survey, writes) {
-        fresh[each.place.label] = replaced_leftover(each, start)
+      if not each.is_replaced(after, survey, writes) { continue }
+      fresh[each.place.label] = held_leftover(each.place, :replaced(each.local), each.change, start)
+    }
+
+    var kept = copy survey.kept
+    for stray in strays {
+      if after.persists(stray.place.start_cell)
+          or persisting.any(name => stray.place.answers_to(name)) {
+        kept.push(stray.place)
+      } else if leftovers.all((_, each) => each.reason != :replaced(stray.place.name)) {
+        fresh[stray.place.label] = held_leftover(stray.place, :only_in_play, stray.change, start)
       }
     }
 
@@ -125,7 +138,7 @@ pub fn check(game: Game, entries: Entries, persisting: [Text] = []) -> Findings 
     return Findings {
       leftovers: leftovers.values(),
       changed_by_restart: changed_by_restart.values(),
-      kept: survey.kept,
+      kept,
       held,
       start,
       after,
@@ -134,13 +147,13 @@ pub fn check(game: Game, entries: Entries, persisting: [Text] = []) -> Findings 
   }
 }
 
-fn replaced_leftover(held: Held, start: Tracer) -> Leftover {
+fn held_leftover(place: Place, reason: Reason, change: Change, start: Tracer) -> Leftover {
   Leftover {
-    place: held.place,
-    reason: :replaced(held.local),
+    place,
+    reason,
     start_value: none,
-    change: held.change,
-    is_indirect: not words_of(held.change, start).has(own_name(held.place)),
+    change,
+    is_indirect: not words_of(change, start).has(own_name(place)),
     aliases: [],
     is_template: false,
   }

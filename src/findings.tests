@@ -406,3 +406,48 @@ test "it's fine if it's restored in place, never changed, or passed to play afre
 test "what play is given isn't a template" {
   expect templates("foes = []\ndef play(it): it.append(1)\ndef restart(): pass\nplay(foes)") == []
 }
+
+test "an object that only play has is a leftover if its loop changes it" {
+  for (before, change) in [
+    ("it = []", "it.append(1)"),
+    ("it = list(enemies)", "it.pop()"),
+    ("it = Hero()", "it.bag.append(Hero())"),
+  ] {
+    expect reasons(game_holding(before, change, "pass")) == [("play.it", :only_in_play)]
+    expect reasons(game_holding("{before}  # persist", change, "pass")) == []
+    expect labels(findings_of(game_holding(before, change, "pass"), ["it"])) == ""
+  }
+
+  expect reasons(game_holding("it = Hero(); it.hp = 5", "print(it, Hero())", "pass")) == []
+  expect reasons(game_holding("it = []", "it = [1]; it.pop()", "pass")) == []
+  expect reasons(
+    game_holding("it = []; enemies.append(it)", "enemies[-1].clear()", `enemies[:] = [{"hp": 3}]`)
+  ) == []
+  expect reasons(game_holding("it = []", "it.append(1)", "pass") + "; it.clear()") == []
+  expect reasons(game_holding("it = Hero()", "it.hp -= 1", "pass") + "; it.hp = 3") == []
+  expect reasons("""
+    def restart(it): it.clear()
+    def play(given):
+        made = []
+        while True:
+            given.append(1)
+            made.append(1)
+            restart(made)
+    play([])
+    """)
+    == [("play.given", :only_in_play)]
+}
+
+test "an object is still known by the name that it had before play's first restart" {
+  expect reasons("""
+    enemies = []
+    def restart():
+        global enemies
+        enemies = []
+    def play(foes):
+        restart()
+        while True: foes.append(restart())
+    play(enemies)
+    """)
+    == [("enemies", :replaced("foes"))]
+}

@@ -29,6 +29,23 @@ pub fn Held.is_replaced(self, state: Tracer, survey: Survey, writes: Set<Cell>) 
 
 fn object_of(atom: Atom) -> Id { values.referent(atom) else panic("only references are held") }
 
+// A local that the loop uses and whose object no place has, with a change of play's to it that
+// outlasts the restart.
+pub data Stray { place: Place, change: Change }
+
+pub data Holdings { held: List<Held> = [], strays: List<Stray> = [] }
+
+// The place's cell is in one of play's frames, so it isn't there at the start.
+pub fn place_of(hold: Hold) -> Place {
+  Place {
+    root: :unnamed(hold.cell.object),
+    keys: [hold.cell.key],
+    label: hold.label,
+    name: hold.name,
+    start_cell: hold.cell,
+  }
+}
+
 type Search {
   comparison: Comparison,
   played: read Tracer,
@@ -36,13 +53,13 @@ type Search {
   places: List<Place>,
   part_of: Map<Id, List<Size>> = Map(),  // The places that own each object at the start.
   seen: Set<Atom> = Set(),
-  found: List<Held> = [],
+  found: Holdings = Holdings {},
 }
 
 // `played` is the state before the restart.
-pub fn find(comparison: Comparison, played: Tracer, run: RestartRun) -> List<Held> {
+pub fn find(comparison: Comparison, played: Tracer, run: RestartRun) -> Holdings {
   // A restart that always calls play itself begins the next round afresh.
-  if not run.comes_back { return [] }
+  if not run.comes_back { return Holdings {} }
   Comparison { start, survey, .. } = comparison
   var search = Search {
     comparison,
@@ -59,7 +76,8 @@ pub fn find(comparison: Comparison, played: Tracer, run: RestartRun) -> List<Hel
   }
 
   for hold in played.holds() { search.follow(hold) }
-  search.found.filter(held => not survey.kept.has(held.place))
+  search.found.held.retain(held => not survey.kept.has(held.place))
+  search.found
 }
 
 // Goes through the objects that only play has, such as a list of its own, to the game's state.
@@ -76,7 +94,14 @@ fn Search.follow(edit self, hold: Hold) {
     if @place(atom, hold.name) or survey.opened.has(id) { continue }
     for key in after.memory.keys(id) {
       value = after.memory.at(id, key)
-      if values.first_stale(value) is none { waiting.add_all(value) }
+      change = values.first_stale(value) else {
+        waiting.add_all(value)
+        continue
+      }
+
+      if hold.is_used and @found.strays.all(stray => stray.place.label != hold.label) {
+        @found.strays.push(Stray { place: place_of(hold), change: after.changes[change] })
+      }
     }
   }
 }
@@ -108,7 +133,7 @@ fn Search.place(edit self, atom: Atom, local: Str) -> Bool {
   if whole.is_empty() and owners.is_empty() { return false }
   change = @change_to(id) else return true
   for place in whole + owners {
-    @found.push(Held { place, atom, is_whole: owners.is_empty(), local, change })
+    @found.held.push(Held { place, atom, is_whole: owners.is_empty(), local, change })
   }
 
   true

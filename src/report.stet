@@ -80,6 +80,7 @@ fn reason_line(leftover: Leftover, restart: Str) -> Text {
       "{restart} leaves it as {quote(value)}, and not {start}"
     :incomplete | :wrong_value(_) => "{restart} changes it, but not back to {start}"
     :replaced(local) => "{restart} replaces it, but play still holds the old one as {quote(local)}"
+    :only_in_play => "Play holds it from before its loop, and {restart} can leave it changed"
     :no_start => "It doesn't exist at the start, and {restart} keeps what play put there"
   }
 }

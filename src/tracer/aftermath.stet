@@ -3,7 +3,8 @@
 part of tracer
 
 // The constants that are known on every path that has called the restart, or none if no path has.
-// A call's result is kept like a local that's named after its site.
+// A call's result is kept like a local that's named after its site, and a container that has been
+// cleared has a shape of 0.
 type Aftermath = Map<Cell, Literal>?
 
 // The paths that have called the restart, and then left a turn of a loop early.
@@ -124,18 +125,18 @@ fn Tracer.run_turn_in_play(edit self, body: [Statement]) -> Aftermath {
   jumps.breaks
 }
 
-// Follows a `while` loop. Returns whether it may call the restart and then take another turn.
-fn Tracer.run_while_in_play(edit self, test: Expression, the_loop: Loop) -> Bool {
+// Follows a `while` loop. Returns the aftermath in which it takes another turn.
+fn Tracer.run_while_in_play(edit self, test: Expression, the_loop: Loop) -> Aftermath {
   var leaving: Aftermath = if @jump(none) is none { none } else { Map() }
   _ = @evaluate(test)
   leaving = either_aftermath(leaving, @pass_test(test))
   breaks = @run_turn_in_play(the_loop.body)
   leaving = either_aftermath(leaving, @pass_test(test))
-  carries_on = @here().aftermath is not none
+  carrying_on = @jump(none)
 
   // A later turn may leave in any way, with nothing known.
-  @here().aftermath = if carries_on { Map() } else { leaving }
+  @here().aftermath = if carrying_on is none { leaving } else { Map() }
   @run_apart(the_loop.otherwise)
   @rejoin(breaks)
-  carries_on
+  carrying_on
 }

@@ -191,6 +191,7 @@ fn Tracer.holders(self, name: Name) -> List<Id> {
 }
 
 fn Tracer.read_variable(edit self, name: Name) -> Value {
+  @note_use(name)
   if name.scope == :local(0) and @here().recent.get(name.id) is some(latest) { return latest }
   var value = Value()
   holders = @holders(name)

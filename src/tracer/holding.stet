@@ -3,53 +3,55 @@
 part of tracer
 
 // `cell` is the parameter or the local, and `label` names it along with its function.
-pub data Hold { cell: Cell, name: Text, label: Text, value: Value }
+pub data Hold { cell: Cell, name: Text, label: Text, value: Value, is_used: Bool = false }
 
 // What the latest play may take past a restart.
 pub fn Tracer.holds(self) -> [Hold] { @round.holds }
 
 // What's noted while such a loop is followed.
-type Watch { assigned: Set<Cell> = Set(), made: Set<Id> = Set() }
+type Watch {
+  assigned: Set<Cell> = Set(),
+  used: Set<Cell> = Set(),
+  made: Set<Id> = Set(),
+  changes: Map<Cell, Change> = Map(),  // To the objects that play made before the loop.
+}
 
 // A loop is only watched in the passes after the one that finds it to carry on.
 fn Tracer.watch_while(edit self, statement: Statement, test: Expression, the_loop: Loop) {
   spot = (@here().frame, statement.span.start)
   is_watched = @round.lasting_loops.has(spot)
-  holds = if is_watched { @locals_before(statement.span) } else { List<Hold>() }
+  holds = if is_watched {
+    @stack.reversed().flat_map(each => @locals_of(each))
+  } else {
+    List<Hold>()
+  }
+
   if is_watched { @round.watches.push(Watch {}) }
   @forget(statement.binds)
   @round.open_whiles += 1
-  if @run_while_in_play(test, the_loop) and @round.lasting_loops.add(spot) {
-    @round.has_grown = true
-  }
-
+  aftermath = @run_while_in_play(test, the_loop)
   @round.open_whiles -= 1
+  if aftermath is not none and @round.lasting_loops.add(spot) { @round.has_grown = true }
   if not is_watched { return }
 
   watch = @round.watches.pop() else panic("the watch was pushed")
-  for hold in holds {
-    // A frame has every value that a local has had, even one that only this loop makes.
-    value = hold.value.filter(atom => values.referent(atom) is some(id) and not watch.made.has(id))
-    if not value.is_empty() and not watch.assigned.has(hold.cell) {
-      @round.holds.push(Hold { ..hold, value })
+  for cell, change in watch.changes {
+    // The loop may see to it itself, as with `restart(); bullets.clear()`.
+    is_reset = aftermath is some(known) and (known.has(cell) or known.has(shape_of(cell.object)))
+    if not watch.made.has(cell.object) and not is_reset {
+      _ = @round.loop_changes.get_or_insert(cell, change)
     }
   }
-}
 
-// The locals that a loop uses come first. If it's inside another, that one may fetch the rest
-// again, so they're left to it.
-fn Tracer.locals_before(self, the_loop: Span) -> List<Hold> {
-  used = Set.of(
-    @game.sources[@here().source].syntax.mentions
-      .filter(each => each.owner is not none and the_loop.start <= each.start < the_loop.end)
-      .map(each => copy each.id)
-  )
-  own = @locals_of(@here())
-  first = own.filter(hold => used.has(hold.name))
-  if @round.open_whiles > 0 { return first }
-  first
-    + own.filter(hold => not used.has(hold.name))
-    + @stack[..@stack.size - 1].reversed().flat_map(caller => @locals_of(caller))
+  for hold in holds.sorted_by(each => not watch.used.has(each.cell)) {
+    // A loop around this one may fetch again what this one doesn't use, so that's left to it.
+    is_used = watch.used.has(hold.cell)
+    if watch.assigned.has(hold.cell) or (@round.open_whiles > 0 and not is_used) { continue }
+
+    // A frame has every value that a local has had, even one that only this loop makes.
+    value = hold.value.filter(atom => values.referent(atom) is some(id) and not watch.made.has(id))
+    if not value.is_empty() { @round.holds.push(Hold { ..hold, value, is_used }) }
+  }
 }
 
 fn Tracer.locals_of(self, activation: Activation) -> List<Hold> {
@@ -73,4 +75,27 @@ fn Tracer.note_assignment(edit self, name: Name) {
   if @round.watches.is_empty() { return }
   cells = @holders(name).map(holder => attribute(holder, name.id))
   for edit watch in @round.watches { watch.assigned.extend(cells) }
+}
+
+fn Tracer.note_use(edit self, name: Name) {
+  if @round.watches.is_empty() or name.scope is :module { return }
+  cells = @holders(name).map(holder => attribute(holder, name.id))
+  for edit watch in @round.watches { watch.used.extend(cells) }
+}
+
+fn Tracer.note_loop_change(edit self, cell: Cell) {
+  if @round.watches.is_empty() or not @memory.kind(cell.object).is_data() { return }
+  change = Change { cell, source: @here().source, span: @here().span }
+  for edit watch in @round.watches {
+    if not watch.made.has(cell.object) { _ = watch.changes.get_or_insert(cell, change) }
+  }
+}
+
+// What play made before such a loop outlasts the round, so the loop's changes to it are stale too.
+// The passes have to be over, since they take stale atoms out of what play has made.
+fn Tracer.leave_loop_changes(edit self) {
+  for cell, change in @round.loop_changes {
+    @memory.overwrite(cell, @memory.get(cell).union(just(:stale(@changes.size))))
+    @changes.push(change)
+  }
 }

@@ -22,6 +22,7 @@ type Round {
   lasting_loops: Set<(Id, Size)> = Set(),
   watches: List<Watch> = [],  // One for each of those that is open.
   holds: List<Hold> = [],
+  loop_changes: Map<Cell, Change> = Map(),
 }
 
 fn unknown() -> Value { just(:term("?")) }
@@ -47,6 +48,8 @@ pub fn Tracer.play(edit self) {
       if not @round.has_grown { break }
     }
   }
+
+  @leave_loop_changes()
 }
 
 fn Tracer.made_at(edit self, place: Birthplace, take shape: Value) -> Id {
@@ -59,6 +62,7 @@ fn Tracer.made_at(edit self, place: Birthplace, take shape: Value) -> Id {
 
 fn Tracer.accumulate(edit self, cell: Cell, value: Value) {
   is_new = cell.object >= @round.first_new
+  if is_new { @note_loop_change(cell) }
   if (if is_new { @memory.has_all(cell, value) } else { @memory.covers(cell, value) }) { return }
   before = @memory.get(cell)
   var after = copy before
