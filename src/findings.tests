@@ -451,3 +451,22 @@ test "an object is still known by the name that it had before play's first resta
     """)
     == [("enemies", :replaced("foes"))]
 }
+
+test "a number that's read from a loaded level isn't taken for a part of it" {
+  (hurt, label) = each((`level["foes"]`, ""), ("foes", "level"))
+  expect labels(findings_of("""
+    level = json.load(file)
+    def restart():
+        global level
+        level = json.load(file)
+    def hurt(bats):
+        for bat in bats: bat["hp"] -= 1
+    def play():
+        width, foes = level["width"], level["foes"]
+        while True:
+            draw(width + 1)
+            hurt({hurt})
+            restart()
+    """))
+    == label
+}

@@ -20,12 +20,14 @@ type Watch {
 fn Tracer.watch_while(edit self, statement: Statement, test: Expression, the_loop: Loop) {
   spot = (@here().frame, statement.span.start)
   is_watched = @round.lasting_loops.has(spot)
-  holds = if is_watched {
+  var holds = if is_watched {
     @stack.reversed().flat_map(each => @locals_of(each))
   } else {
     List<Hold>()
   }
 
+  var probes = List<Id?>()
+  for at, hold in holds { probes.push(@add_probe(hold, at)) }
   if is_watched { @round.watches.push(Watch {}) }
   @forget(statement.binds)
   @round.open_whiles += 1
@@ -43,6 +45,11 @@ fn Tracer.watch_while(edit self, statement: Statement, test: Expression, the_loo
     }
   }
 
+  for at, edit hold in holds {
+    is_changed = watch.changes.any((cell, _) => probes[at] == cell.object)
+    hold.value.retain(atom => not @is_probe(atom) and (is_changed or not @is_library_part(atom)))
+  }
+
   for hold in holds.sorted_by(each => not watch.used.has(each.cell)) {
     // A loop around this one may fetch again what this one doesn't use, so that's left to it.
     is_used = watch.used.has(hold.cell)
@@ -52,6 +59,37 @@ fn Tracer.watch_while(edit self, statement: Statement, test: Expression, the_loo
     value = hold.value.filter(atom => values.referent(atom) is some(id) and not watch.made.has(id))
     if not value.is_empty() { @round.holds.push(Hold { ..hold, value, is_used }) }
   }
+}
+
+// A part of a library's object, such as `level["width"]`, may be a mere number. So such a local is
+// also given a part of a stand-in, and is only held if the loop changes that.
+fn Tracer.add_probe(edit self, hold: Hold, position: Size) -> Id? {
+  if not hold.value.any(atom => @is_library_part(atom)) { return none }
+  place = Birthplace {
+    frame: @here().frame,
+    source: @here().source,
+    site: position,
+    kind: :foreign,
+    code: @here().code,
+  }
+
+  probe = @made_at(place, unknown())
+  @round.probes.add(probe)
+  @write(hold.cell, just(:member(probe, "[]")))
+  for edit activation in @stack {
+    if activation.frame == hold.cell.object
+        and edit activation.recent.get(hold.name) is some(value) {
+      value.put(:member(probe, "[]"))
+    }
+  }
+
+  probe
+}
+
+fn Tracer.is_probe(self, atom: Atom) -> Bool { atom is :member(id, _) and @round.probes.has(id) }
+
+fn Tracer.is_library_part(self, atom: Atom) -> Bool {
+  atom is :member(id, name) and @memory.kind(id) is :foreign and is_inert(last_part(name))
 }
 
 fn Tracer.locals_of(self, activation: Activation) -> List<Hold> {

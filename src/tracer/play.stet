@@ -22,6 +22,7 @@ type Round {
   lasting_loops: Set<(Id, Size)> = Set(),
   watches: List<Watch> = [],  // One for each of those that is open.
   holds: List<Hold> = [],
+  probes: Set<Id> = Set(),
   loop_changes: Map<Cell, Change> = Map(),
 }
 
