@@ -470,3 +470,8 @@ test "a number that's read from a loaded level isn't taken for a part of it" {
     """))
     == label
 }
+
+test "extendleft changes a deque" {
+  expect reasons("snake = deque([1])\ndef play(): snake.extendleft([2])\ndef restart(): pass")
+    == [("snake", :forgotten)]
+}
