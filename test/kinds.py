@@ -73,3 +73,18 @@ assert len(result.by_hand) == len(ITERATORS) + 1, result.context
 for restart in [[], moving_on]:
     source = game(CHANGEABLE, "{}.clear()", restart) + "".join(f"w{n} = v{n}\n" for n in range(len(CHANGEABLE)))
     assert not check_patch(source, len(CHANGEABLE)).by_hand
+
+# Whichever of its methods changes a container, the change is seen.
+calls = []
+for start in ["[2, 1]", "deque([2, 1])", "{2, 1}", "{2: 1, 1: 2}", "OrderedDict({2: 1, 1: 2})", "defaultdict(int, {2: 1})"]:
+    for method in [name for name in dir(eval(start, played(PRELUDE))) if not name.startswith("_")]:
+        for arguments in ["", "2", "3", "0, 3", "{2: 3}", "{3: 3}"]:
+            try:
+                if repr(played(f"{PRELUDE}v = {start}\nv.{method}({arguments})")["v"]) != value_of(start):
+                    calls.append((start, f"{method}({arguments})"))
+            except (TypeError, ValueError, LookupError):
+                pass
+play = "".join(f"    v{n}.{call}\n" for n, (_, call) in enumerate(calls))
+result = check(game([start for start, _ in calls], "pass", []).replace("def restart", play + "def restart"))
+missed = [call for n, call in enumerate(calls) if f"v{n}" not in result.reasons]
+assert len(calls) > 50 and not missed, missed
