@@ -18,8 +18,8 @@ const changing_functions =
 
 // Methods with these names change an object, whichever library made it.
 const changing_methods = words("""
-  append appendleft extend insert pop popleft popitem remove sort reverse add discard setdefault put
-  put_nowait get_nowait
+  append appendleft extend extendleft insert pop popleft popitem remove sort reverse add discard
+  setdefault put put_nowait get_nowait
   """)
 
 fn words(text: Str) -> Set<Text> { Set.of(text.words().map(word => copy word)) }
