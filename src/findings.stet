@@ -99,26 +99,14 @@ pub fn check(game: Game, entries: Entries, persisting: [Text] = []) -> Findings 
       }
     }
 
-    Holdings { held, strays } = if played is some(state) {
-      holdings.find(review.comparison, state, run)
+    holding = if played is some(state) {
+      holdings.find(review.comparison, state, run, persisting)
     } else {
       Holdings {}
     }
 
-    writes = Set.of(run.touched.keys())
-    for each in reverse held {
-      if not each.is_replaced(after, survey, writes) { continue }
-      fresh[each.place.label] = held_leftover(each.place, :replaced(each.local), each.change, start)
-    }
-
-    var kept = copy survey.kept
-    for stray in strays {
-      if after.persists(stray.place.start_cell)
-          or persisting.any(name => stray.place.answers_to(name)) {
-        kept.push(stray.place)
-      } else if leftovers.all((_, each) => each.reason != :replaced(stray.place.name)) {
-        fresh[stray.place.label] = held_leftover(stray.place, :only_in_play, stray.change, start)
-      }
+    for leftover in held_leftovers(holding, leftovers, start) {
+      fresh[leftover.place.label] = leftover
     }
 
     for place in places.oldest_first(fresh.values().map(leftover => copy leftover.place), start) {
@@ -138,13 +126,25 @@ pub fn check(game: Game, entries: Entries, persisting: [Text] = []) -> Findings 
     return Findings {
       leftovers: leftovers.values(),
       changed_by_restart: changed_by_restart.values(),
-      kept,
-      held,
+      kept: survey.kept + holding.kept,
+      held: holding.held,
       start,
       after,
       run,
     }
   }
+}
+
+// Of two for one place, the better comes last. `known` has the leftovers of earlier rounds.
+fn held_leftovers(holding: Holdings, known: Map<Text, Leftover>, start: Tracer) -> List<Leftover> {
+  // A local that's already been blamed isn't listed again for the new object that it has next
+  // round.
+  strays = holding.strays.filter(
+    stray => known.all((_, each) => each.reason != :replaced(stray.place.name))
+  )
+  holding.replaced.reversed()
+      .map(each => held_leftover(each.place, :replaced(each.local), each.change, start))
+    + strays.map(stray => held_leftover(stray.place, :only_in_play, stray.change, start))
 }
 
 fn held_leftover(place: Place, reason: Reason, change: Change, start: Tracer) -> Leftover {

@@ -33,7 +33,12 @@ fn object_of(atom: Atom) -> Id { values.referent(atom) else panic("only referenc
 // outlasts the restart.
 pub data Stray { place: Place, change: Change }
 
-pub data Holdings { held: List<Held> = [], strays: List<Stray> = [] }
+pub data Holdings {
+  held: List<Held> = [],
+  replaced: List<Held> = [],  // Those of them that the restart takes out of their places.
+  strays: List<Stray> = [],
+  kept: List<Place> = [],  // These would be strays, but are marked to persist.
+}
 
 // The place's cell is in one of play's frames, so it isn't there at the start.
 pub fn place_of(hold: Hold) -> Place {
@@ -53,14 +58,20 @@ type Search {
   places: List<Place>,
   part_of: Map<Id, List<Size>> = Map(),  // The places that own each object at the start.
   seen: Set<Atom> = Set(),
-  found: Holdings = Holdings {},
+  held: List<Held> = [],
+  strays: List<Stray> = [],
 }
 
 // `played` is the state before the restart.
-pub fn find(comparison: Comparison, played: Tracer, run: RestartRun) -> Holdings {
+pub fn find(
+  comparison: Comparison,
+  played: Tracer,
+  run: RestartRun,
+  persisting: [Text],
+) -> Holdings {
   // A restart that always calls play itself begins the next round afresh.
   if not run.comes_back { return Holdings {} }
-  Comparison { start, survey, .. } = comparison
+  Comparison { start, after, survey } = comparison
   var search = Search {
     comparison,
     played,
@@ -76,8 +87,17 @@ pub fn find(comparison: Comparison, played: Tracer, run: RestartRun) -> Holdings
   }
 
   for hold in played.holds() { search.follow(hold) }
-  search.found.held.retain(held => not survey.kept.has(held.place))
-  search.found
+  held = search.held.filter(each => not survey.kept.has(each.place))
+  kept = search.strays.map(stray => copy stray.place).filter(place => {
+    after.persists(place.start_cell) or persisting.any(name => place.answers_to(name))
+  })
+
+  Holdings {
+    replaced: held.filter(each => each.is_replaced(after, survey, search.writes)),
+    strays: search.strays.filter(stray => not kept.has(stray.place)),
+    held,
+    kept,
+  }
 }
 
 // Goes through the objects that only play has, such as a list of its own, to the game's state.
@@ -99,8 +119,8 @@ fn Search.follow(edit self, hold: Hold) {
         continue
       }
 
-      if hold.is_used and @found.strays.all(stray => stray.place.label != hold.label) {
-        @found.strays.push(Stray { place: place_of(hold), change: after.changes[change] })
+      if hold.is_used and @strays.all(stray => stray.place.label != hold.label) {
+        @strays.push(Stray { place: place_of(hold), change: after.changes[change] })
       }
     }
   }
@@ -133,7 +153,7 @@ fn Search.place(edit self, atom: Atom, local: Str) -> Bool {
   if whole.is_empty() and owners.is_empty() { return false }
   change = @change_to(id) else return true
   for place in whole + owners {
-    @found.held.push(Held { place, atom, is_whole: owners.is_empty(), local, change })
+    @held.push(Held { place, atom, is_whole: owners.is_empty(), local, change })
   }
 
   true

@@ -122,6 +122,7 @@ fn globals(start: Tracer, after: Tracer) -> List<Place> {
 }
 
 pub fn oldest_first(places: [Place], start: Tracer) -> List<Place> {
+  if places.size < 2 { return places }
   ages = start.memory.first_writes()
   places.sorted_by(place => ages.get(place.start_cell) else Int.max_value())
 }
