@@ -1,5 +1,13 @@
 # Notes
 
+## Open questions
+- **Should any assignment in the loop let go of a local?** The rule says "unless the loop assigns them
+  again", so it does, even if it's only on some paths or is made from the old value, as in
+  `foes = [f for f in foes if f.alive]`. Such a game can keep its old enemies without being told. Only
+  `foes += more` doesn't count, since it leaves the list where it was.
+- **Is an object that only play has a leftover?** The rule covers whatever play's locals held, so a
+  `bullets = []` above the loop is listed as `play.bullets`, though SPEC.md speaks of global state.
+
 ## Rules that must always hold
 1. If play can leave something changed for the next round, I'm told, even when it changed it through
    another name, or holds it in a local while its loop goes on into the next round.
@@ -30,6 +38,14 @@
   crew that calls its restart on every frame should move the guard to the caller.
 - A path through the restart ends at a return, at its end, or where it calls play. One that raises an
   error or exits doesn't count, and a handler may start anywhere in its `try`.
+- A loop carries on after the restart unless every path from that call returns, breaks, raises, exits
+  or has set the loop's flag to a constant that ends it. A restart that always calls play itself
+  begins the next round afresh.
+- Where the restart replaces what play holds and changes, or drops it from a list, no line is drafted.
+  Where it forgets it, only a line that restores it in place is.
+- An object that only play has is a leftover if the loop uses and changes it, unless the restart
+  overwrites the change, or the loop clears it or sets the field to a constant after restarting. No
+  line is drafted for it. It can be marked to persist like other state.
 - What only the restart changes, such as a count of rounds, is mentioned but isn't a leftover.
 - Something that play creates, and that has no starting value, is a leftover unless the restart
   overwrites it. No line is drafted for it.

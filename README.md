@@ -35,12 +35,33 @@ To apply the patch, here to a copy of the example:
   that the restart is given, such as `self`.
 - It exits with 0 if nothing is left over, 1 if something is, and 2 if the game couldn't be checked.
 
+## How far locals are followed
+
+When a `while` loop in play calls the restart, directly or not, and carries on afterwards, play still
+holds whatever its parameters and locals held before that loop, unless the loop assigns them again.
+If play changes such an object, only restoring it in place resets it:
+
+- If the restart forgets it, the patch restores it in place, as with `enemies.clear()`, or else lists
+  it to reset by hand.
+- If the restart gives its name a new object, you're told that "play still holds the old one". Restore
+  it in place yourself, or fetch the local again in the loop.
+- If only play has it, as with `bullets = []` above the loop, it's listed as `play.bullets`.
+
+A local that's fetched on each frame is fine, and so is a loop that ends before play is called afresh.
+These aren't followed:
+
+- a local that the loop assigns anywhere, even from its old value, so no number or text is
+- the locals of whatever calls play, and a loop that's a `for`
+- a restart that's only called by a library, as a key binding that's made before the loop is
+- a part of a library's object, such as `level["enemies"]` from a JSON file, unless the loop changes
+  it through that local
+
 ## What it can't see
 
-Locals and closures' variables, `exec`, and what a library keeps inside itself, such as a turtle's
-position or the random seed. It does know Python's containers, and pygame's rectangles, vectors and
-groups. A game takes from a tenth of a second to some seconds, but very reflective code, like
-Python's own `copy` module, can take far longer.
+Closures' variables, `exec`, and what a library keeps inside itself, such as a turtle's position or the
+random seed. It does know Python's containers, including their kinds and a deque's `maxlen`, and
+pygame's rectangles, vectors and groups. A game takes from a tenth of a second to some seconds, but
+very reflective code, like Python's own `copy` module, can take far longer.
 
 ## What's proved, and what's tested
 
@@ -55,10 +76,13 @@ Python's own `copy` module, can take far longer.
   program read files and nothing more.
 - **Only tested:** everything else, including finding play's changes, comparing values and leaving
   alone what persists. test/against_python.py makes up games and really plays them, to see that no
-  leftover is missed, that the patch fixes what it says, and that the high score is untouched.
+  leftover is missed, that the patch fixes what it says, and that the high score is untouched. Python
+  also judges loops that restart and carry on (test/running_loops.py), containers' kinds
+  (test/kinds.py) and whether the report's reasons are true (test/reasons.py).
 
 ## How it works
 
 src/python.py turns the source into a small tree, with `ast` and `symtable`. src/tracer/ follows that
 through the startup, play and the restart, and src/findings.stet compares the result with the start.
+src/holdings.stet adds what the play loop holds, and src/paths.stet finds the paths that restore a value.
 src/recipes.stet proposes reset lines, and src/drafts.stet keeps those that work.
