@@ -63,6 +63,9 @@ random seed. It does know Python's containers, including their kinds and a deque
 pygame's rectangles, vectors and groups. A game takes from a tenth of a second to some seconds, but
 very reflective code, like Python's own `copy` module, can take far longer.
 
+When it isn't sure, it lists the value. So it may list one that every path does restore, as when one
+path refills a list and another replaces it.
+
 ## What's proved, and what's tested
 
 - **Proved:** given what each reset line depends on, the lines are put in an order where each comes

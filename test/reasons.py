@@ -104,7 +104,8 @@ for seed in range(first, first + count):
     result, start, endings = check(source), {}, list(paths(source))
     exec(source, start)
     for name, reason in result.reasons.items():
-        # A library's object is known too roughly to tell whether it's restored, so it may be listed when it is.
+        # The check errs on the side of listing, as after a reverse() or when one path refills what another
+        # replaces. No reason is true of such a name, so they're only counted.
         if all(game[name] == start[name] for game, _ in endings):
             sorts["restored"] += 1
             continue
@@ -118,3 +119,4 @@ for seed in range(first, first + count):
 # Giving one vague reason for everything would pass the checks above.
 print(dict(sorts))
 assert all(sorts[sort] >= count // 20 for sort in ["some", "never", "leaves", "changes", "wrong", "from"])
+assert sorts["restored"] * 50 < sorts.total()
