@@ -1,23 +1,22 @@
 # Notes
 
 ## Open questions
-- **Should any assignment in the loop let go of a local?** The rule says "unless the loop assigns them
-  again", so it does, even if it's only on some paths or is made from the old value, as in
-  `foes = [f for f in foes if f.alive]`. Such a game can keep its old enemies without being told. Only
-  `foes += more` doesn't count, since it leaves the list where it was.
-- **Is an object that only play has a leftover?** The rule covers whatever play's locals held, so a
-  `bullets = []` above the loop is listed as `play.bullets`, though SPEC.md speaks of global state.
+None.
 
 ## Rules that must always hold
 1. If play can leave something changed for the next round, I'm told, even when it changed it through
    another name, or holds it in a local while its loop goes on into the next round.
-2. Nothing counts as reset unless every path through my restart gives it its starting value.
-3. What I marked to persist is never listed as a leftover, and the patch never resets it.
+2. Nothing counts as reset unless every path through my restart gives it its starting value,
+   wherever it was made.
+3. What I marked to persist is never listed as a leftover, nor the reason that something is, and the
+   patch never resets it.
 4. Each proposed line comes after the values it depends on.
 5. The patch only adds to my code, it applies, and it never swaps my container for another kind. What
    it calls fixed is fixed in the running game.
 6. Each reason in the report is true of my code.
 7. My game is never run, and my files are never changed.
+8. Moving the setup of my globals from the top of the script to just above play's loop changes neither
+   which leftovers are listed nor what the patch resets.
 
 ## Other rules
 - The starting state is the one that play first sees, with nothing pressed on the way. If play calls
@@ -41,6 +40,8 @@
 - A loop carries on after the restart unless every path from that call returns, breaks, raises, exits
   or has set the loop's flag to a constant that ends it. A restart that always calls play itself
   begins the next round afresh.
+- Any assignment in the loop lets go of a local, even on only some paths. `foes += more` doesn't, since
+  it leaves the list where it was.
 - Where the restart replaces what play holds and changes, or drops it from a list, no line is drafted.
   Where it forgets it, only a line that restores it in place is.
 - An object that only play has is a leftover if the loop uses and changes it, unless the restart
