@@ -344,3 +344,238 @@ test "so is a play loop that ends before the restart" with scenarios {
     """
   expect_result(source, CommandResult { stdout: all_clear })
 }
+
+// Checks a game of one file, whose play is named main.
+fn expect_report(source: Str, options: Str, exit_code: u8, report: Str) {
+  scenarios.run(main, autostart: false, files: [("game.py", source.bytes)], () => {
+    expect run_command("game.py --play main {options}")
+      == CommandResult { exit_code, stdout: report }
+  })
+}
+
+test "a game that's made above the loop has a starting value" with scenarios {
+  source = """
+    class Game:
+        def __init__(self):
+            self.lives = 3
+        def reset(self):
+            self.lives = 2
+
+    def main():
+        game = Game()
+        while True:
+            game.lives -= 1
+            if game.lives == 0:
+                game.reset()
+
+    main()
+
+    """
+  report = """
+    1 leftover after Game.reset():
+
+    self.lives
+      Play changes it, at game.py:10: game.lives -= 1
+      Game.reset() leaves it as 2, and not 3
+
+    --- a/game.py
+    +++ b/game.py
+    @@ -3,6 +3,7 @@
+             self.lives = 3
+         def reset(self):
+             self.lives = 2
+    +        self.lives = 3
+    {" "}
+     def main():
+         game = Game()
+
+    """
+  expect_report(source, "--restart Game.reset", 1, report)
+}
+
+test "its restart may give it a new player" with scenarios {
+  source = """
+    class Player:
+        def __init__(self):
+            self.hp = 3
+
+    class Game:
+        def __init__(self):
+            self.reset()
+        def reset(self):
+            self.player = Player()
+            self.enemies = []
+        def update(self):
+            self.player.hp -= 1
+            self.enemies.append(\{"y": 0})
+            self.enemies = [e for e in self.enemies if e["y"] < 600]
+            for e in self.enemies:
+                e["y"] += 1
+
+    def main():
+        game = Game()
+        while True:
+            game.update()
+            if game.player.hp == 0:
+                game.reset()
+
+    main()
+
+    """
+  report = """
+    No leftovers: Game.reset() restores all that play changes.
+
+    """
+  expect_report(source, "--restart Game.reset", 0, report)
+}
+
+test "its fields can be marked to persist" with scenarios {
+  source = """
+    class Game:
+        def __init__(self):
+            self.score = 0
+            self.best = 0
+        def reset(self):
+            self.score = 0
+        def update(self):
+            self.score += 1
+            self.best = max(self.best, self.score)
+
+    def main():
+        game = Game()
+        while True:
+            game.update()
+            if input():
+                game.reset()
+
+    main()
+
+    """
+  report = """
+    No leftovers: Game.reset() restores all that play changes.
+
+    Left alone, as marked to persist: self.best
+
+    """
+  expect_report(source, "--restart Game.reset --persist best", 0, report)
+}
+
+test "globals that are set above the loop aren't play's changes" with scenarios {
+  source = """
+    import pygame
+    lives = 3
+
+    def reset():
+        global lives
+        lives = 5
+
+    def main():
+        global SCREEN, CLOCK, lives
+        pygame.init()
+        SCREEN = pygame.display.set_mode((400, 600))
+        CLOCK = pygame.time.Clock()
+        lives = 5
+        while True:
+            lives -= 1
+            if lives == 0:
+                reset()
+            SCREEN.fill((0, 0, 0))
+            CLOCK.tick(60)
+
+    main()
+
+    """
+  report = """
+    No leftovers: reset() restores all that play changes.
+
+    """
+  expect_report(source, "--restart reset", 0, report)
+}
+
+test "each field that the restart forgets is named and patched" with scenarios {
+  source = """
+    class Game:
+        def __init__(self):
+            self.enemies = []
+            self.wave = 1
+            self.lives = 3
+        def reset(self):
+            self.lives = 3
+        def update(self):
+            self.enemies.append("bat")
+            self.wave += 1
+            self.lives -= 1
+
+    def main():
+        game = Game()
+        while True:
+            game.update()
+            if game.lives == 0:
+                game.reset()
+
+    main()
+
+    """
+  report = """
+    2 leftovers after Game.reset():
+
+    self.enemies
+      Play changes it, at game.py:9: self.enemies.append("bat")
+      Game.reset() never restores it to []
+
+    self.wave
+      Play changes it, at game.py:10: self.wave += 1
+      Game.reset() never restores it to 1
+
+    --- a/game.py
+    +++ b/game.py
+    @@ -5,6 +5,8 @@
+             self.lives = 3
+         def reset(self):
+             self.lives = 3
+    +        self.enemies = []
+    +        self.wave = 1
+         def update(self):
+             self.enemies.append("bat")
+             self.wave += 1
+
+    """
+  expect_report(source, "--restart Game.reset", 1, report)
+}
+
+test "so is each entry of a dictionary that it's given" with scenarios {
+  source = """
+    def reset(state):
+        state["score"] = 0
+
+    def main():
+        state = \{"score": 0, "lives": 3}
+        while True:
+            state["score"] += 1
+            state["lives"] -= 1
+            if input():
+                reset(state)
+
+    main()
+
+    """
+  report = """
+    1 leftover after reset():
+
+    state["lives"]
+      Play changes it, at game.py:8: state["lives"] -= 1
+      reset() never restores it to 3
+
+    --- a/game.py
+    +++ b/game.py
+    @@ -1,5 +1,6 @@
+     def reset(state):
+         state["score"] = 0
+    +    state["lives"] = 3
+    {" "}
+     def main():
+         state = \{"score": 0, "lives": 3}
+
+    """
+  expect_report(source, "--restart reset", 1, report)
+}
