@@ -160,9 +160,10 @@ def check(seed):
     return len(leftovers), len(remaining), len(leftovers - differing)
 
 
-first, count = (list(map(int, sys.argv[1:])) + [0, 120][len(sys.argv) - 1:])
-reported, unpatched, unconfirmed = map(sum, zip(*map(check, range(first, first + count))))
-print(f"{reported} leftovers, of which {unpatched} were left to fix by hand and {unconfirmed} never showed in play")
+if __name__ == "__main__":
+    first, count = (list(map(int, sys.argv[1:])) + [0, 120][len(sys.argv) - 1:])
+    reported, unpatched, unconfirmed = map(sum, zip(*map(check, range(first, first + count))))
+    print(f"{reported} leftovers, of which {unpatched} were left to fix by hand and {unconfirmed} never showed in play")
 
-# Reporting everything, or drafting nothing, would pass the checks above.
-assert unpatched * 10 < reported and unconfirmed * 5 < reported
+    # Reporting everything, or drafting nothing, would pass the checks above.
+    assert unpatched * 10 < reported and unconfirmed * 5 < reported

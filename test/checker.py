@@ -5,11 +5,11 @@ import subprocess
 import types
 
 
-def check(source):
+def check(source, *options):
     """Returns each leftover's reason, the labels to reset by hand, the patched game, and all of that as text."""
     with open("game.py", "w") as file:
         file.write(source)
-    command = [os.environ["PROGRAM"], "game.py", "--play", "play", "--restart", "restart"]
+    command = [os.environ["PROGRAM"], "game.py", "--play", "play", "--restart", "restart", *options]
     run = subprocess.run(command, capture_output=True, text=True, timeout=60)
     context = f"\n{source}\n{run.stdout}{run.stderr}"
     report, _, patch = run.stdout.partition("\n--- a/")

@@ -1,0 +1,105 @@
+#!/usr/bin/env python3
+"""Makes up games that are set up above their loop, and really plays them to see how each round starts.
+
+Usage: setups.py [FIRST_SEED [COUNT]]
+"""
+import collections
+import random
+import sys
+
+from checker import check
+
+PRELUDE = """\
+from collections import deque
+from dataclasses import dataclass, field
+@dataclass
+class Actor:
+    hp: int = 3
+    bag: list = field(default_factory=list)
+    best: int = field(default=0, repr=False)
+"""
+
+# Lines that make `it`, changes to it, lines that restore it in place, and lines that only seem to.
+THINGS = [
+    (
+        "it = Actor()", ["it.hp -= 1", "it.bag.append(1)", "it.hp -= 1; it.bag.append(1)"],
+        ["it.hp = 3; it.bag = []", "it.bag.clear(); it.hp = 3"], ["it.hp = 2; it.bag = []", "it.hp = 3", "it.bag = [1]"],
+    ),
+    ("it = Actor(); it.hp = 5", ["it.hp -= 1"], ["it.hp = 5"], ["it.hp = 3"]),
+    (
+        "it = Actor(bag=[Actor()])", ["it.bag[0].hp -= 1", "it.bag.append(Actor(1))"],
+        ["it.bag = [Actor()]"], ["it.bag = [Actor(2)]", "it.bag.clear()"],
+    ),
+    (
+        "it = {'hp': 3, 'bag': []}", ["it['hp'] -= 1", "it['bag'].append(1)"],
+        ["it['hp'] = 3; it['bag'] = []", "it.update(hp=3, bag=[])"], ["it.update(hp=2, bag=[1])"],
+    ),
+]
+
+# The restart is given the object, or finds it in a global.
+HOMES = ["given", "global"]
+
+# What comes after the setup. PLAY is the loop, and ARGUMENTS are the restart's.
+LAYOUTS = ["PLAY", "if ready():\n    PLAY", "try:\n    PLAY\nfinally:\n    ready()", "run(ARGUMENTS)"]
+LOOP = "while True:\n    see(it)\n    {change}\n    if over():\n        restart({arguments})\n        {afterwards}"
+
+
+def indent(code):
+    return code.replace("\n", "\n    ")
+
+
+def make_game(rng):
+    """Returns the source, the options to check it with, and the start of the labels that it should get."""
+    making, changes, right, wrong = rng.choice(THINGS)
+    home = rng.choice(HOMES)
+    change, reset = rng.choice(changes), rng.choice(rng.choice([right, right, wrong, ["pass"]]))
+    options = []
+    if making.startswith("it = Actor") and rng.random() < 0.5:
+        mark, options = rng.choice([("  # persist", []), ("", ["--persist", "best"])])
+        change += f"\n    it.best += 1{mark}"
+
+    arguments = "it" if home == "given" else ""
+    loop = LOOP.format(change=change, arguments=arguments, afterwards="pass")
+    layout = rng.choice(LAYOUTS).replace("ARGUMENTS", arguments)
+    source = PRELUDE + f"""\
+def restart({arguments}):
+    {reset}
+def run({arguments}):
+    {indent(loop) if "PLAY" not in layout else "pass"}
+def play():
+    {"global it" if home == "global" else "pass"}
+    {making}
+    {indent(layout.replace("    PLAY", "    " + indent(loop)).replace("PLAY", loop))}
+play()
+"""
+    return source, options, "it"
+
+
+def is_spoiled(source):
+    """Plays three rounds of two frames, and says whether any of them starts differently from the first."""
+    frames = []
+
+    def see(thing):
+        frames.append(repr(thing))
+        if len(frames) == 6:
+            raise SystemExit
+
+    try:
+        exec(source, {"__name__": "__main__", "see": see, "over": lambda: len(frames) % 2 == 0, "ready": lambda: True})
+    except SystemExit:
+        return len(set(frames[::2])) > 1
+
+
+first, count = (list(map(int, sys.argv[1:])) + [0, 150][len(sys.argv) - 1:])
+outcomes = collections.Counter()
+for seed in range(first, first + count):
+    source, options, label = make_game(random.Random(seed))
+    result = check(source, *options)
+    context = f"seed {seed}, with {options} {result.context}"
+    assert is_spoiled(source) == bool(result.reasons), f"misjudged: {context}"
+    assert all(each.startswith(label) and "best" not in each for each in result.reasons), f"misnamed: {context}"
+    assert not result.by_hand and not is_spoiled(result.patched), f"not patched: {context}"
+    outcomes["listed" if result.reasons else "clear"] += 1
+
+print(dict(outcomes))
+assert len(outcomes) == 2 and min(outcomes.values()) >= count // 4
