@@ -28,6 +28,12 @@ pub fn Comparison.is_restored(self, place: Place) -> Bool {
   @cells_match(place.start_cell, cell, edit assumed)
 }
 
+// Whether an object of the start's is as it was, apart from some others that it leads to.
+pub fn Comparison.is_intact(self, id: Id, apart_from: Set<Id>) -> Bool {
+  var assumed = Set.of(apart_from.map(each => (each, each)))
+  id < @start.memory.object_count() and @objects_match(id, id, edit assumed)
+}
+
 // `assumed` has the pairs of objects that match, or are being compared further up.
 fn Comparison.cells_match(self, before: Cell, now: Cell, edit assumed: Set<(Id, Id)>) -> Bool {
   if @after.persists(before) { return true }

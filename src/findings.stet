@@ -69,15 +69,29 @@ fn cells_named(names: [Text], start: Tracer, after: Tracer) -> List<Cell> {
   })
 }
 
+fn after_play(take state: Tracer) -> Tracer {
+  state.play()
+  state
+}
+
+// Returns the starting state, and the one that the first round leaves. It takes a round to find out
+// whether play has a setup.
+fn first_round(game: Game, entries: Entries) -> (Tracer, Tracer) {
+  var at_call = Tracer.new(game, entries)
+  at_call.start_up()
+  played = after_play(at_call)
+  at_loop = played.start_at_loop() else return (at_call, played)
+  (at_loop, after_play(at_loop))
+}
+
 pub fn check(game: Game, entries: Entries, persisting: [Text] = []) -> Findings {
-  var after = Tracer.new(game, entries)
-  after.start_up()
-  start = copy after
+  (start, first_played) = first_round(game, entries)
+  var after = first_played
   var leftovers = Map<Text, Leftover>()
   var changed_by_restart = Map<Text, Place>()
   var round = 0, discoveries = 0, sharings = List<Sharing>()
   loop {
-    after.play()
+    if round > 0 { after.play() }
     after.keep(if round == 0 { cells_named(persisting, start, after) } else { [] }, start)
     played: Tracer? = if after.holds().is_empty() { none } else { copy after }
     run = after.restart()

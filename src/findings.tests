@@ -475,3 +475,49 @@ test "extendleft changes a deque" {
   expect reasons("snake = deque([1])\ndef play(): snake.extendleft([2])\ndef restart(): pass")
     == [("snake", :forgotten)]
 }
+
+// Play changes `lives` in a loop that comes after the setup, and the restart sets it to 5.
+fn game_with_setup(setup: Str, script: Str = "play()") -> Text {
+  """
+    lives, keys, stars = 3, [], []
+    def restart():
+        global lives
+        lives = 5
+    def press(): keys.append(1)
+    def run():
+        global lives
+        while ask():
+            lives -= 1
+            if ask(): restart()
+    def play():
+        global lives, screen
+        {setup.replace("\n", "\n    ")}
+    {script}
+    """
+}
+
+fn left_after(setup: Str, script: Str = "play()") -> Text {
+  labels(findings_of(game_with_setup(setup, script)))
+}
+
+test "what play does before its loop is setup, whoever calls play" {
+  script = each("play()", "curses.wrapper(play)", "while True: play()")
+  expect left_after("lives, screen = 5, make_screen()\nrun()", script) == ""
+  expect left_after("lives = 4\nrun()", script) == "lives"
+}
+
+test "what it does after the loop isn't, and nor is anything if there's no such loop" {
+  expect left_after("lives = 5\nstars.append(1)\nrun()\npress()") == "keys"
+  expect left_after("lives = 5\nstars.append(1)\nwhile ask(): lives -= 1") == "lives stars"
+}
+
+test "a function that the setup gives to a library is still part of play" {
+  expect left_after("lives = 5\nwindow.bind('a', press)\nrun()") == "keys"
+  expect left_after("lives = 5\nsorted([1], key=lambda n: press())\nrun()") == ""
+  expect reasons(game_holding("it = []; bind(lambda: it.append(1))", "print(it)", "pass"))
+    == [("play.it", :only_in_play)]
+}
+
+test "what only play has may change once its loop is over" {
+  expect reasons(game_holding("it = []", "print(it)", "pass") + "\n    it.append(1)") == []
+}

@@ -58,6 +58,7 @@ type Search {
   places: List<Place>,
   part_of: Map<Id, List<Size>> = Map(),  // The places that own each object at the start.
   seen: Set<Atom> = Set(),
+  placed: Set<Id> = Set(),  // Those of them that a place has.
   held: List<Held> = [],
   strays: List<Stray> = [],
 }
@@ -103,7 +104,7 @@ pub fn find(
 // Goes through the objects that only play has, such as a list of its own, to the game's state.
 fn Search.follow(edit self, hold: Hold) {
   Comparison { after, survey, .. } = @comparison
-  var waiting = copy hold.value, next = 0
+  var waiting = copy hold.value, next = 0, first_change: Change? = none
   while next < waiting.size {
     reference = copy waiting.key_at(next)
     next += 1
@@ -111,18 +112,25 @@ fn Search.follow(edit self, hold: Hold) {
     kind = after.memory.kind(id)
     atom = if reference is :member(_, _) and kind is :foreign { reference } else { :object(id) }
     if not kind.is_data() or not @seen.add(atom) { continue }
-    if @place(atom, hold.name) or survey.opened.has(id) { continue }
-    for key in after.memory.keys(id) {
-      value = after.memory.at(id, key)
-      change = values.first_stale(value) else {
-        waiting.add_all(value)
-        continue
-      }
-
-      if hold.is_used and @strays.all(stray => stray.place.label != hold.label) {
-        @strays.push(Stray { place: place_of(hold), change: after.changes[change] })
-      }
+    if @place(atom, hold.name) or survey.opened.has(id) {
+      @placed.add(id)
+      continue
     }
+
+    for key in @played.memory.keys(id) {
+      cell = Cell { object: id, key }
+      if after.persists(cell) { continue }
+      if first_change is none { first_change = @played.loop_change(cell) }
+      value = after.memory.get(cell)
+      if values.first_stale(value) is none { waiting.add_all(value) }
+    }
+  }
+
+  change = first_change else return
+  if hold.is_used
+      and @strays.all(stray => stray.place.label != hold.label)
+      and not hold.value.all(atom => @comparison.is_intact(object_of(atom), @placed)) {
+    @strays.push(Stray { place: place_of(hold), change })
   }
 }
 

@@ -237,8 +237,10 @@ fn Recipes.ways_of_building(self, value: Value, bound_at: Size) -> List<List<Siz
   for id in owned(@start, value, @opened) {
     for at in @writes_to.get(id) else continue {
       frame = @step(@start.history.writes[at].step).frame
-      is_own =
-        value.has(:object(id)) or frame == binding.frame or @start.memory.kind(frame) is :module(_)
+      is_own = value.has(:object(id))
+        or frame == binding.frame
+        or @start.memory.kind(frame) is :module(_)
+        or @start.is_setup_frame(frame)
       if at > bound_at and is_own { later.push(at) }
     }
   }

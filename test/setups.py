@@ -27,7 +27,7 @@ THINGS = [
     ),
     ("it = Actor(); it.hp = 5", ["it.hp -= 1"], ["it.hp = 5"], ["it.hp = 3"]),
     (
-        "it = Actor(bag=[Actor()])", ["it.bag[0].hp -= 1", "it.bag.append(Actor(1))"],
+        "it = Actor(bag=[Actor()])", ["for each in it.bag: each.hp -= 1", "it.bag.append(Actor(1))"],
         ["it.bag = [Actor()]"], ["it.bag = [Actor(2)]", "it.bag.clear()"],
     ),
     (
@@ -96,9 +96,13 @@ for seed in range(first, first + count):
     source, options, label = make_game(random.Random(seed))
     result = check(source, *options)
     context = f"seed {seed}, with {options} {result.context}"
-    assert is_spoiled(source) == bool(result.reasons), f"misjudged: {context}"
+    # What only the restart changes is mentioned, but isn't a leftover and isn't patched.
+    is_mentioned = "Changed by restart(), but not by play" in result.context
+    assert is_spoiled(source) == bool(result.reasons or is_mentioned), f"misjudged: {context}"
     assert all(each.startswith(label) and "best" not in each for each in result.reasons), f"misnamed: {context}"
-    assert not result.by_hand and not is_spoiled(result.patched), f"not patched: {context}"
+    assert is_spoiled(result.patched) == bool(result.by_hand or is_mentioned), f"wrongly patched: {context}"
+    # No line is drafted for actors that a constructor was given, even at the top of the script.
+    assert not result.by_hand or "bag=[Actor()]" in source, f"not patched: {context}"
     outcomes["listed" if result.reasons else "clear"] += 1
 
 print(dict(outcomes))

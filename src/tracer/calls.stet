@@ -111,6 +111,7 @@ fn Tracer.is_game_code(self, atom: Atom) -> Bool {
 
 fn Tracer.call(edit self, callee: Value, arguments: Arguments) -> Value {
   if @is_playing() { return @call_all(callee, arguments) }
+  if @setup.is_running { @note_callbacks(callee, arguments) }
   @for_atoms(callee, (edit tracer, atom) => tracer.call_atom(atom, arguments))
 }
 
@@ -147,7 +148,8 @@ fn Tracer.call_function(edit self, id: Id, code: Code, arguments: Arguments) -> 
   syntax = @syntax(code.source)
   body = syntax.functions[code.index].body
   if @phase is :startup and (is_play or code == @entries.restart) { @note_arguments(code, frame) }
-  if is_play { @reach_play(@activation(code, frame), body) }
+  if @is_setup_due(code) { @run_setup(@activation(code, frame), body) }
+  if is_play and not @setup.is_running { @reach_play(@activation(code, frame), body) }
   result = @run_body(@activation(code, frame), body)
   if @phase is :startup and code == @entries.restart and @history.first_restart is none {
     @history.first_restart = @history.writes.size

@@ -8,17 +8,21 @@ pub data Hold { cell: Cell, name: Text, label: Text, value: Value, is_used: Bool
 // What the latest play may take past a restart.
 pub fn Tracer.holds(self) -> [Hold] { @round.holds }
 
+// The first change to a cell that such a loop makes, or a handler while it runs.
+pub fn Tracer.loop_change(self, cell: Cell) -> Change? { @round.loop_changes.get(cell) }
+
 // What's noted while such a loop is followed.
 type Watch {
   assigned: Set<Cell> = Set(),
   used: Set<Cell> = Set(),
   made: Set<Id> = Set(),
-  changes: Map<Cell, Change> = Map(),  // To the objects that play made before the loop.
+  changes: Map<Cell, Change> = Map(),  // To the objects that were there before the loop.
 }
 
 // A loop is only watched in the passes after the one that finds it to carry on.
 fn Tracer.watch_while(edit self, statement: Statement, test: Expression, the_loop: Loop) {
-  spot = (@here().frame, statement.span.start)
+  @take_over_setup()
+  spot = (@here().frame, @spot())
   is_watched = @round.lasting_loops.has(spot)
   var holds = if is_watched {
     @stack.reversed().flat_map(each => @locals_of(each))
@@ -30,11 +34,16 @@ fn Tracer.watch_while(edit self, statement: Statement, test: Expression, the_loo
   for at, hold in holds { probes.push(@add_probe(hold, at)) }
   if is_watched { @round.watches.push(Watch {}) }
   @forget(statement.binds)
+  if @setup.loops.has(spot.1) { @call_setup_callbacks() }
   @round.open_whiles += 1
   aftermath = @run_while_in_play(test, the_loop)
   @round.open_whiles -= 1
-  if aftermath is not none and @round.lasting_loops.add(spot) { @round.has_grown = true }
-  if not is_watched { return }
+  if not is_watched {
+    if aftermath is none { return }
+    @round.lasting_loops[spot] = @current_play()
+    @round.has_grown = true
+    return
+  }
 
   watch = @round.watches.pop() else panic("the watch was pushed")
   for cell, change in watch.changes {
@@ -60,6 +69,9 @@ fn Tracer.watch_while(edit self, statement: Statement, test: Expression, the_loo
     if not value.is_empty() { @round.holds.push(Hold { ..hold, value, is_used }) }
   }
 }
+
+// The script's top level is at the bottom of the stack.
+fn Tracer.current_play(self) -> Code { @stack[1].code else panic("play is a function") }
 
 // A part of a library's object, such as `level["width"]`, may be a mere number. So such a local is
 // also given a part of a stand-in, and is only held if the loop changes that.
@@ -122,8 +134,12 @@ fn Tracer.note_use(edit self, name: Name) {
 }
 
 fn Tracer.note_loop_change(edit self, cell: Cell) {
-  if @round.watches.is_empty() or not @memory.kind(cell.object).is_data() { return }
+  if @round.lasting_loops.is_empty() or not @memory.kind(cell.object).is_data() { return }
   change = Change { cell, source: @here().source, span: @here().span }
+  if cell.object < @round.first_new and not @has_setup(@current_play()) {
+    _ = @round.loop_changes.get_or_insert(cell, change)
+  }
+
   for edit watch in @round.watches {
     if not watch.made.has(cell.object) { _ = watch.changes.get_or_insert(cell, change) }
   }
@@ -133,6 +149,7 @@ fn Tracer.note_loop_change(edit self, cell: Cell) {
 // The passes have to be over, since they take stale atoms out of what play has made.
 fn Tracer.leave_loop_changes(edit self) {
   for cell, change in @round.loop_changes {
+    if cell.object < @round.first_new { continue }
     @memory.overwrite(cell, @memory.get(cell).union(just(:stale(@changes.size))))
     @changes.push(change)
   }

@@ -11,15 +11,17 @@ data Birthplace { frame: Id?, source: Size, site: Site, kind: Kind, code: Code? 
 
 type Round {
   first_new: Id = 0,
-  made: Map<Birthplace, Id> = Map(),
-  followed: Set<Id> = Set(),  // The frames whose code has been followed in this pass.
+  stage: Stage = :rounds,
+  made: Map<(Stage, Birthplace), Id> = Map(),
+  taken_over: Map<Id, Id> = Map(),  // The setup's frame in which each of these went on.
+  followed: Set<Id> = Set(),        // The frames whose code has been followed in this pass.
   has_grown: Bool = false,
   is_guessing: Bool = false,
   restart_calls: Int = 0,                        // Direct or not.
   endings: Map<Id, Map<Cell, Literal>> = Map(),  // The aftermath in which each frame may return.
   open_whiles: Int = 0,
-  // Those that carry on after a restart, by frame and start.
-  lasting_loops: Set<(Id, Size)> = Set(),
+  // Those that carry on after a restart, by frame and spot, each with a play that leads to it.
+  lasting_loops: Map<(Id, Spot), Code> = Map(),
   watches: List<Watch> = [],  // One for each of those that is open.
   holds: List<Hold> = [],
   probes: Set<Id> = Set(),
@@ -43,7 +45,9 @@ pub fn Tracer.play(edit self) {
       @round.holds.clear()
       for (code, function, keywords) in calls {
         id = function else fail NeverDefined { name: @function(code).name }
+        if @has_setup(code) { @round.stage = :setup }
         _ = @call_function(id, code, Arguments { keywords }) catch Started(_) { only_in_startup() }
+        @round.stage = :rounds
       }
 
       if not @round.has_grown { break }
@@ -54,16 +58,22 @@ pub fn Tracer.play(edit self) {
 }
 
 fn Tracer.made_at(edit self, place: Birthplace, take shape: Value) -> Id {
-  earlier = copy @round.made.get(place)
+  earlier = copy @round.made.get((@round.stage, place))
   id = earlier else @memory.allocate(place.kind, shape)
   for edit watch in @round.watches { watch.made.add(id) }
-  if earlier is none { @round.made[place] = id } else { @accumulate(shape_of(id), shape) }
+  if earlier is none {
+    @round.made[(@round.stage, place)] = id
+  } else {
+    @accumulate(shape_of(id), shape)
+  }
+
   id
 }
 
 fn Tracer.accumulate(edit self, cell: Cell, value: Value) {
-  is_new = cell.object >= @round.first_new
-  if is_new { @note_loop_change(cell) }
+  if @round.stage is :setup and cell.object < @round.first_new { return }
+  is_new = cell.object >= @round.first_new or @is_setup_frame(cell.object)
+  @note_loop_change(cell)
   if (if is_new { @memory.has_all(cell, value) } else { @memory.covers(cell, value) }) { return }
   before = @memory.get(cell)
   var after = copy before
@@ -109,7 +119,7 @@ fn Tracer.call_in_play(edit self, id: Id, code: Code, arguments: Arguments) -> V
 
   // What the restart does isn't play's doing.
   if is_restart {
-    @note_arguments(code, frame)
+    if @round.stage is :rounds { @note_arguments(code, frame) }
     @come_back(frame, call_site, Map())
     return unknown()
   }
@@ -121,7 +131,8 @@ fn Tracer.call_in_play(edit self, id: Id, code: Code, arguments: Arguments) -> V
     @site = call_site
   }
 
-  @come_back(frame, call_site, copy @round.endings.get(frame))
+  last_frame = @round.taken_over.get(frame) else frame
+  @come_back(last_frame, call_site, copy @round.endings.get(last_frame))
   present(@memory.get(result))
 }
 
@@ -165,13 +176,15 @@ fn Tracer.call_all(edit self, callee: Value, arguments: Arguments) -> Value {
 // A library may call a function that it's given, as a timer or a sort does.
 fn Tracer.call_back(edit self, arguments: Arguments) {
   passed = values.either(arguments.all())
-  callbacks = passed.filter(
-    atom => atom is :method(_, _) or (atom is :object(id) and @memory.kind(id) is :function(_))
-  )
+  callbacks = passed.filter(atom => @is_callback(atom))
   if callbacks.is_empty() { return }
   others = passed.difference(callbacks)
   spread = others.union(@items_of(others).any()).union(unknown())
   _ = @call_all(callbacks, Arguments { spread })
+}
+
+fn Tracer.is_callback(self, atom: Atom) -> Bool {
+  atom is :method(_, _) or (atom is :object(id) and @memory.kind(id) is :function(_))
 }
 
 // If the receiver has been lost track of, a call may be of any of the game's methods of that name.

@@ -1,4 +1,4 @@
-// Finds the starting state, which is the one that play first sees.
+// Finds the starting state, which is the one that play first sees, or its loop if it has a setup.
 part of tracer
 
 // Unwinds the startup when it gets to play.
@@ -6,7 +6,7 @@ type Started {}
 
 fn only_in_startup() -> never { panic("only the startup stops when it gets to play") }
 
-// If the script never calls play itself, as when a library does, the start is the script's end.
+// If the script never calls play itself, as when a library does, play comes at the script's end.
 pub fn Tracer.start_up(edit self) {
   @run_module(0) catch Started(_) {}
   @settle()
@@ -15,12 +15,25 @@ pub fn Tracer.start_up(edit self) {
     @settle()
   }
 
-  for code in @entries.plays + [@entries.restart] {
-    class = @class_of(code) else continue
-    if @function(code).role is not :plain or @receiver_for(class) is not none { continue }
-    _ = @construct(class, Arguments {}) catch Started(_) { Value() }
+  for code in copy @entries.plays { @provide_receiver(code) }
+  for code in copy @entries.plays {
+    if not @is_setup_due(code) { continue }
+    id = @function_object(code) else continue
+    _ = @call_function(id, code, Arguments { keywords: @arguments_for(code) }) catch Started(_) {
+      Value()
+    }
+
     @settle()
   }
+
+  @provide_receiver(@entries.restart)
+}
+
+fn Tracer.provide_receiver(edit self, method: Code) {
+  class = @class_of(method) else return
+  if @function(method).role is not :plain or @receiver_for(class) is not none { return }
+  _ = @construct(class, Arguments {}) catch Started(_) { Value() }
+  @settle()
 }
 
 // Forgets the calls that were in progress, and goes back to the script's top level.
@@ -28,6 +41,7 @@ fn Tracer.settle(edit self) {
   @stack = [Activation { source: 0, module: 0, frame: 0, returns: @exits() }]
   @is_live = true
   @is_seeking = false
+  @setup.is_running = false
   @turn_budget = most_turns
   @attempts.clear()
   @history.current = none

@@ -15,6 +15,7 @@ part play
 part pygame
 part restart
 part routes
+part setup
 part showing
 part startup
 part statements
@@ -51,6 +52,7 @@ pub type Tracer {
   groups: Set<Id> = Set(),             // The lists that stand for groups of sprites.
   spellings: Map<Text, Text> = Map(),  // Python source, for the terms that have any.
   phase: Phase = :startup,
+  setup: Setup = Setup {},
   round: Round = Round {},
   restart_run: RestartRun,
   route: Route? = none,
@@ -140,7 +142,9 @@ fn Tracer.allocate(edit self, kind: Kind, take shape: Value) -> Id {
 }
 
 fn Tracer.read(edit self, cell: Cell) -> Value {
-  if @phase is not :startup and @memory.kind(cell.object) is not :frame {
+  if @phase is not :startup
+      and @round.stage is :rounds
+      and @memory.kind(cell.object) is not :frame {
     @reads.add(cell)
     if @phase is :restart { @restart_run.reads.add(cell) }
   }
