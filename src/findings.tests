@@ -521,3 +521,28 @@ test "a function that the setup gives to a library is still part of play" {
 test "what only play has may change once its loop is over" {
   expect reasons(game_holding("it = []", "print(it)", "pass") + "\n    it.append(1)") == []
 }
+
+test "a setting that only the setup assigns decides a helper's test" {
+  (menu, left) = each(("", ""), ("def menu():\n  global hard\n  hard = True", "lives"))
+  expect labels(findings_of("""
+    class Config: cheats = None
+    def refill():
+        global lives
+        if not hard and not Config.cheats: lives = 3
+    def restart(): refill()
+    def play():
+        global lives, hard
+        lives, hard = 3, False
+        Config.cheats = False
+        while True:
+            lives -= 1
+            restart()
+    {menu}
+    """))
+    == left
+}
+
+test "a local that a loop in the setup has finished with holds nothing" {
+  anew = `enemies = [{"hp": 3}]`
+  expect reasons(game_holding("for it in enemies: pass", `enemies[0]["hp"] -= 1`, anew)) == []
+}

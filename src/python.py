@@ -15,8 +15,8 @@ from contextlib import contextmanager
 from dataclasses import dataclass, field
 
 from stet import (
-    Action, Argument, Arm, BadSyntax, Container, Expression, Function, Literal, Loop, Mention, Module,
-    Name, Outline, Parameter, Passing, Role, Scope, Span, Statement,
+    Action, Argument, Arm, Assignment, BadSyntax, Container, Expression, Function, Literal, Loop, Mention,
+    Module, Name, Outline, Parameter, Passing, Role, Scope, Span, Statement,
 )
 
 # Warnings about the game's style are no concern of this program's.
@@ -163,7 +163,8 @@ class Reader:
         self.levels = [Level()]
         self.functions = []
         self.imports = []
-        self.reassigned = set()
+        self.reassigned = []
+        self.statement_start = 0
         self.state_names = set()
         self.mentions = {}
         self.dataclass_fields = {}
@@ -174,7 +175,7 @@ class Reader:
         self.state_names.update(assigned_once(tree))
         imports = list(dict.fromkeys(self.imports))
         mentions = [self.mentions[start] for start in sorted(self.mentions)]
-        return Module(body, self.functions, imports, sorted(self.reassigned), sorted(self.state_names), mentions)
+        return Module(body, self.functions, imports, self.reassigned, sorted(self.state_names), mentions)
 
     def span(self, node):
         start = self.line_starts[node.lineno - 1] + node.col_offset
@@ -211,7 +212,7 @@ class Reader:
         resolved = self.resolve(name)
         self.levels[-1].bound.append(resolved.id)
         if resolved.scope == Scope.module and len(self.levels) > 1:
-            self.reassigned.add(resolved.id)
+            self.reassigned.append(Assignment(resolved.id, self.statement_start))
         return Expression.variable(resolved)
 
     def temporary(self):
@@ -237,8 +238,9 @@ class Reader:
 
     def block(self, nodes):
         """Calls each node's do_ method, which yields actions, or statements from inside the node."""
-        statements = []
+        statements, outer_start = [], self.statement_start
         for node in nodes:
+            self.statement_start = self.span(node).start
             bound = self.levels[-1].bound
             first = len(bound)
             actions = list(getattr(self, "do_" + type(node).__name__, self.do_nothing)(node))
@@ -246,6 +248,7 @@ class Reader:
             statements += [
                 each if isinstance(each, Statement) else self.statement(node, each, binds) for each in actions
             ]
+        self.statement_start = outer_start
         return statements
 
     def statement(self, node, action, binds=()):
@@ -614,7 +617,7 @@ class Reader:
 
     def get_Attribute(self, node):
         if not isinstance(node.ctx, ast.Load) and len(self.levels) > 1:
-            self.reassigned.add(self.mangled(node.attr))
+            self.reassigned.append(Assignment(self.mangled(node.attr), self.statement_start))
         return Expression.attribute(self.value(node.value), self.mangled(node.attr))
 
     def get_Subscript(self, node):

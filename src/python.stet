@@ -96,11 +96,14 @@ pub data Mention {
   is_built_in: Bool,
 }
 
+// `start` is where its statement starts.
+pub data Assignment { name: Text, start: Size }
+
 pub data Module {
   body: List<Statement>,
   functions: List<Function>,
-  imports: List<Text>,     // Every dotted name that might be a module.
-  reassigned: List<Text>,  // The globals and attributes that its functions assign.
+  imports: List<Text>,           // Every dotted name that might be a module.
+  reassigned: List<Assignment>,  // Those that its functions make to globals and attributes.
 
   // Its globals, less the variables of top-level loops and the imports that no function uses.
   state_names: List<Text>,

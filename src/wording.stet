@@ -78,7 +78,7 @@ fn Wording.is_same_constant(self, module: Id, name: Str) -> Bool {
 pub fn Wording.is_constant(self, module: Id, name: Str) -> Bool {
   values.objects(@start.memory.get(attribute(module, name)))
       .all(id => not @start.memory.kind(id).is_data())
-    and @start.game.sources.all(source => not source.syntax.reassigned.has(name))
+    and not @start.reassigned.has(name)
 }
 
 fn Wording.module_name(self, module: Id, edit snippet: Snippet) -> Text {

@@ -15,6 +15,7 @@ from checker import check
 EXTRAS = [
     "xs.append(a)", "grow(ys)", "P.hit(1)", "Actor.count = 5", "note(0)", "a += 1", "D['hp'] = 9", "restart()",
     "for n in range(2):\n    xs.append(n)", "if flip():\n    b = 7", "while len(xs) < 4:\n    xs.append(0)",
+    "for n in range(2):\n    line = [n]\n    T.append(line)", "for each in rows:\n    each.append(0)",
 ]
 
 

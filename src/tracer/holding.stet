@@ -3,7 +3,14 @@
 part of tracer
 
 // `cell` is the parameter or the local, and `label` names it along with its function.
-pub data Hold { cell: Cell, name: Text, label: Text, value: Value, is_used: Bool = false }
+pub data Hold {
+  cell: Cell,
+  name: Text,
+  label: Text,
+  value: Value,
+  is_temporary: Bool,
+  is_used: Bool = false,
+}
 
 // What the latest play may take past a restart.
 pub fn Tracer.holds(self) -> [Hold] { @round.holds }
@@ -64,6 +71,9 @@ fn Tracer.watch_while(edit self, statement: Statement, test: Expression, the_loo
     is_used = watch.used.has(hold.cell)
     if watch.assigned.has(hold.cell) or (@round.open_whiles > 0 and not is_used) { continue }
 
+    // A loop in the setup may leave a local behind, such as the last `row` that it added to a grid.
+    if not is_used and hold.is_temporary { continue }
+
     // A frame has every value that a local has had, even one that only this loop makes.
     value = hold.value.filter(atom => values.referent(atom) is some(id) and not watch.made.has(id))
     if not value.is_empty() { @round.holds.push(Hold { ..hold, value, is_used }) }
@@ -114,6 +124,7 @@ fn Tracer.locals_of(self, activation: Activation) -> List<Hold> {
       name,
       label: "{function.name}.{name}",
       value: activation.recent.get(name) else @memory.get(cell),
+      is_temporary: activation.temporaries.has(name),
     }
   })
 }

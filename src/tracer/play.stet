@@ -280,6 +280,10 @@ fn Tracer.run_in_play(edit self, statement: Statement) -> Bool {
   }
 
   @forget(statement.binds)
+  if @round.stage is :setup and statement.action is :repeat(_, _) | :for_each(_, _, _) {
+    @here().temporaries.extend(statement.binds)
+  }
+
   true
 }
 

@@ -60,6 +60,13 @@ fn Tracer.reach_loop(edit self) {
     @setup.callers[code] = Caller { frame: call.frame, locals: @locals_in(call.frame) }
   }
 
+  // What the setup assigns is as settled as it would be at the top of the script.
+  own_steps = @history.steps.filter(step => @is_setup_frame(step.frame))
+  @reassigned = reassigned_names(@game, Set.of(own_steps.map(step => Spot {
+    source: step.source,
+    start: step.span.start,
+  })))
+
   fail Started {}
 }
 

@@ -58,7 +58,8 @@ pub type Tracer {
   route: Route? = none,
   // The restart's statement that is in progress.
   outermost: Span = Span { start: 0, end: 0, line: 1 },
-  reassigned: Set<Text>,  // The names of globals and attributes that any function assigns.
+  // The names of globals and attributes that any function assigns, other than in play's setup.
+  pub readonly reassigned: Set<Text>,
   unsettled_reads: Int = 0,
   open_forks: Int = 0,
   site: Site = 0,        // Of the expression that is being worked out.
@@ -92,7 +93,8 @@ type Activation {
 
   // In play, the locals whose latest value is known. The frame has every value that they've had.
   recent: Map<Text, Value> = Map(),
-  assigned: Set<Text> = Set(),  // In play, the locals that have been assigned so far.
+  assigned: Set<Text> = Set(),     // In play, the locals that have been assigned so far.
+  temporaries: Set<Text> = Set(),  // Those of them that a loop in the setup assigns.
   aftermath: Aftermath = none,
   jumps: Jumps = Jumps {},  // In play, those of the innermost loop.
 }
@@ -103,7 +105,7 @@ type Exits { mark: Mark, paths: List<Writes> = [] }
 pub fn Tracer.new(take game: Game, take entries: Entries) -> Tracer {
   var memory = Memory.new()
   for source in 0..game.sources.size { _ = memory.allocate(:module(source), whole(0)) }
-  reassigned = Set.of(game.sources.flat_map(source => copy source.syntax.reassigned))
+  reassigned = reassigned_names(game, Set())
   module_count = game.sources.size
   Tracer {
     game,
@@ -113,6 +115,17 @@ pub fn Tracer.new(take game: Game, take entries: Entries) -> Tracer {
     memory,
     reassigned,
   }
+}
+
+fn reassigned_names(game: Game, apart_from: Set<Spot>) -> Set<Text> {
+  var names = Set<Text>()
+  for source, file in game.sources {
+    for each in file.syntax.reassigned {
+      if not apart_from.has(Spot { source, start: each.start }) { names.add(each.name) }
+    }
+  }
+
+  names
 }
 
 fn Tracer.here(self) -> edit Activation { @stack.last() else panic("code only runs in a call") }
