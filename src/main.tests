@@ -579,3 +579,39 @@ test "so is each entry of a dictionary that it's given" with scenarios {
     """
   expect_report(source, "--restart reset", 1, report)
 }
+
+test "a list that the restart is given has to get its items back" with scenarios {
+  source = """
+    def reset(snake):
+        snake.clear()
+
+    def main():
+        snake = [(5, 5), (4, 5)]
+        while True:
+            snake.insert(0, (6, 5))
+            if input():
+                reset(snake)
+
+    main()
+
+    """
+  report = """
+    1 leftover after reset():
+
+    snake
+      Play changes it, at game.py:7: snake.insert(0, (6, 5))
+      reset() leaves it as [], and not [(5, 5), (4, 5)]
+
+    --- a/game.py
+    +++ b/game.py
+    @@ -1,5 +1,6 @@
+     def reset(snake):
+         snake.clear()
+    +    snake[:] = [(5, 5), (4, 5)]
+    {" "}
+     def main():
+         snake = [(5, 5), (4, 5)]
+
+    """
+  expect_report(source, "--restart reset", 1, report)
+}
