@@ -34,6 +34,19 @@ THINGS = [
         "it = {'hp': 3, 'bag': []}", ["it['hp'] -= 1", "it['bag'].append(1)"],
         ["it['hp'] = 3; it['bag'] = []", "it.update(hp=3, bag=[])"], ["it.update(hp=2, bag=[1])"],
     ),
+    ("it = {'hp': 3}", ["it['key'] = 1"], ["it.clear(); it['hp'] = 3"], ["it.clear()", "it['hp'] = 3"]),
+    (
+        "it = [(5, 5), (4, 5)]", ["it.insert(0, (6, 5))", "it[0] = (6, 5)"],
+        ["it[:] = [(5, 5), (4, 5)]", "it.clear(); it.extend([(5, 5), (4, 5)])"],
+        ["it.clear()", "it[:] = [(5, 5)]", "it[:] = [(5, 5), (4, 5)]; it.append((3, 5))"],
+    ),
+    ("it = []", ["it.append(1)", "it += [1]"], ["it.clear()", "del it[:]"], ["it.clear(); it.append(1)"]),
+    (
+        "it = []; it.append(Actor(1)); it.append(Actor(2))", ["for each in it: each.hp -= 1"],
+        ["it[:] = [Actor(1), Actor(2)]"], ["it[:] = [Actor(), Actor()]", "for each in it: each.hp = 1"],
+    ),
+    ("it = deque([1], 9)", ["it.appendleft(2)"], ["it.clear(); it.append(1)"], ["it.clear()"]),
+    ("it = {1}", ["it.add(2)"], ["it.clear(); it.add(1)"], ["it.clear()"]),
 ]
 
 # The restart is given the object, or finds it in a global.
@@ -59,15 +72,17 @@ def make_game(rng):
         change += f"\n    it.best += 1{mark}"
 
     arguments = "it" if home == "given" else ""
+    declaration = "global it" if home == "global" else "pass"
     loop = LOOP.format(change=change, arguments=arguments, afterwards="pass")
     layout = rng.choice(LAYOUTS).replace("ARGUMENTS", arguments)
     source = PRELUDE + f"""\
 def restart({arguments}):
     {reset}
 def run({arguments}):
+    {declaration}
     {indent(loop) if "PLAY" not in layout else "pass"}
 def play():
-    {"global it" if home == "global" else "pass"}
+    {declaration}
     {making}
     {indent(layout.replace("    PLAY", "    " + indent(loop)).replace("PLAY", loop))}
 play()
