@@ -60,6 +60,7 @@ fn cells_named(names: [Text], start: Tracer, after: Tracer) -> List<Cell> {
   survey = places.survey(start, after)
   all = survey.places
     + survey.kept
+    + survey.renamed
     + places.survey(start, start).places
     + after.holds().map(holdings.place_of)
   names.flat_map(name => {
@@ -80,8 +81,12 @@ fn first_round(game: Game, entries: Entries) -> (Tracer, Tracer) {
   var at_call = Tracer.new(game, entries)
   at_call.start_up()
   played = after_play(at_call)
-  at_loop = played.start_at_loop() else return (at_call, played)
-  (at_loop, after_play(at_loop))
+  var start = played.start_at_loop() else return (at_call, played)
+  var after = after_play(start)
+  arguments = after.arguments_for(entries.restart)
+  start.note_given(arguments)
+  after.note_given(arguments)
+  (start, after)
 }
 
 pub fn check(game: Game, entries: Entries, persisting: [Text] = []) -> Findings {
@@ -385,7 +390,9 @@ fn Review.find_aliases(self, at: Size, change: Change, edit leftover: Leftover) 
     not words.has(holder_name) and not (is_field and leftover.aliases.is_empty())
 
   // What play is simply given as an argument is no template, though play never reads its name.
-  is_unused = not after.reads.has(place.start_cell) and not leftover.aliases.is_empty()
+  is_unused = place.root is not :given(_)
+    and not after.reads.has(place.start_cell)
+    and not leftover.aliases.is_empty()
   is_constant = holder_name == holder_name.upper_ascii() or is_unused
   leftover.is_template = leftover.is_indirect and is_constant and holders.first() == at
 }

@@ -546,3 +546,34 @@ test "a local that a loop in the setup has finished with holds nothing" {
   anew = `enemies = [{"hp": 3}]`
   expect reasons(game_holding("for it in enemies: pass", `enemies[0]["hp"] -= 1`, anew)) == []
 }
+
+// The loop changes `body`, and gives it to a restart that calls it `snake`.
+fn game_giving(top: Str, setup: Str, restart: Str = "pass") -> Text {
+  """
+    {top}
+    def restart(snake):
+        {restart}
+    def play():
+        {setup}
+        while True:
+            body.append(1)
+            if ask(): restart(body)
+    """
+}
+
+test "a list that the restart is given has the restart's name for it, wherever it was made" {
+  (top, setup) = each(("body = []", "pass"), ("", "global body; body = []"), ("", "body = []"))
+  expect reasons(game_giving(top, setup)) == [("snake", :forgotten)]
+  expect reasons(game_giving(top, setup, "snake.clear()")) == []
+  for found in [
+    findings_of(game_giving(top, setup), ["snake"]),
+    findings_of(game_giving(top, setup), ["body"]),
+    findings_of(game_giving(top, setup).replace("[]", "[]  # persist")),
+  ] {
+    expect labels(found) == "" and found.kept.size == 1
+  }
+}
+
+test "a global that the restart is given may still be replaced, since the loop doesn't hold it" {
+  expect reasons(game_giving("body = []", "pass", "global body; body = []")) == []
+}

@@ -321,3 +321,29 @@ test "what the play loop holds is restored in place, or else by hand" {
       "still rows",
     ]
 }
+
+test "a list that the restart is given is refilled as the setup filled it" {
+  expect added("""
+    class Bat: pass
+    def wave(): return [Bat()]
+    def restart(bats, rats, trail): pass
+    def play():
+        size = 2
+        flock = wave()
+        rats = []
+        for n in range(size): rats.append(Bat())
+        trail, unused = [(0, 0)], []
+        while True:
+            for each in flock, rats, trail: each.pop()
+            restart(flock, rats, trail)
+    """)
+    == [
+      "def restart(bats, rats, trail):",
+      "pass",
+      "bats.clear()",
+      "bats.extend(wave())",
+      "rats.clear()",
+      "for n in range(2): rats.append(Bat())",
+      "trail[:] = [(0, 0)]",
+    ]
+}

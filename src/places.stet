@@ -9,11 +9,12 @@ import ./values { Id, Value, just, only_object }
 pub type Root =
   | module(Id)
   | parameter(Text, Id)  // An object that the restart is given, such as self.
+  | given(Id)  // A frame with the restart's arguments, for those that are checked whole.
   | unnamed(Id)  // A function or a class that no global leads to, such as one that's been wrapped.
 
 pub fn Root.object(self) -> Id {
   match self {
-    :module(id) | :parameter(_, id) | :unnamed(id) => id
+    :module(id) | :parameter(_, id) | :given(id) | :unnamed(id) => id
   }
 }
 
@@ -66,6 +67,7 @@ pub data Survey {
 
   kept: List<Place> = [],     // These are marked to persist.
   records: List<Place> = [],  // These hold the objects that were opened.
+  renamed: List<Place> = [],  // These hold what the restart is given, and its name is used instead.
 
   // The objects that are checked field by field: each at the start, and what has taken its place.
   opened: Map<Id, Id> = Map(),
@@ -96,9 +98,36 @@ pub fn survey(start: Tracer, after: Tracer) -> Survey {
     result.open_all(start, after, edit waiting)
   }
 
+  for name in after.arguments_for(after.entries.restart).keys() {
+    result.add_given(start, after, name)
+  }
+
   result.places = oldest_first(result.places, start)
   result.replacements = Set.of(result.opened.values())
   result
+}
+
+// Adds a place for an argument of the restart's that wasn't opened, such as a list.
+fn Survey.add_given(edit self, start: Tracer, after: Tracer, name: Str) {
+  cell = start.given_cell(name) else return
+  value = start.memory.get(cell)
+  if values.objects(value).any(id => @opened.has(id)) { return }
+
+  // It keeps another name if that's a default or persists, or if the next round has a new object
+  // there.
+  others = (@places + @kept).filter(place => start.memory.get(place.start_cell) == value)
+  if others.any(place => {
+    place.default_span is not none
+      or @kept.has(place)
+      or place.object_in(after) != only_object(value)
+  }) {
+    return
+  }
+
+  @places.retain(place => not others.has(place))
+  @renamed.append(others)
+  place = Place { root: :given(cell.object), keys: [cell.key], label: name, name, start_cell: cell }
+  if is_kept(start, after, place) { @kept.push(place) } else { @places.push(place) }
 }
 
 fn globals(start: Tracer, after: Tracer) -> List<Place> {

@@ -54,7 +54,7 @@ pub fn Recipes.for_place(self, place: Place) -> List<Snippet> {
   if present(value).is_empty() { return [] }
   var recipes = List<Snippet?>()
   recipes.push(@from_other_name(place))
-  if @binding(place.start_cell) is some(at) {
+  if @binding(@first_cell(place)) is some(at) {
     binding = @start.history.writes[at].step
     for builders in @ways_of_building(value, at) {
       for rewinds in [false, true] {
@@ -79,7 +79,7 @@ pub fn Recipes.for_place(self, place: Place) -> List<Snippet> {
 // The line that first gave the place a value, if that reads no other state, as `enemies = []`
 // doesn't.
 pub fn Recipes.blank(self, place: Place) -> Snippet? {
-  writes = @writes_of(place.start_cell).map(at => @step(@start.history.writes[at].step))
+  writes = @writes_of(@first_cell(place)).map(at => @step(@start.history.writes[at].step))
   step = try writes.last_where(each => each.value is not none)
   span = try step.value
   mentions = @start.game.sources[step.source].syntax.mentions.filter(
@@ -98,6 +98,19 @@ fn Recipes.step(self, at: Size) -> read Step { @start.history.steps[at] }
 
 fn Recipes.writes_of(self, cell: Cell) -> List<Size> {
   (@writes_to.get(cell.object) else return []).filter(at => @start.history.writes[at].cell == cell)
+}
+
+// Where the startup put the place's value. What the restart is given was made under another name.
+fn Recipes.first_cell(self, place: Place) -> Cell {
+  if place.root is not :given(_) { return place.start_cell }
+  value = @start.memory.get(place.start_cell)
+  write = @start.history.writes.first_where(each => {
+    @start.memory.get(each.cell) == value
+      and (@start.memory.kind(each.cell.object) is not :frame
+        or @start.is_setup_frame(each.cell.object))
+  })
+
+  copy write?.cell else place.start_cell
 }
 
 // The startup's last write to the cell.
@@ -120,12 +133,14 @@ fn Recipes.from_other_name(self, place: Place) -> Snippet? {
 }
 
 // A container that has other names is refilled, so that they all see it reset. So is a default,
-// and one that the play loop holds.
+// and one that the play loop holds or gives to the restart.
 fn Recipes.refilled_as(self, place: Place) -> Kind? {
   value = @start.memory.get(place.start_cell)
   id = try only_object(value)
-  is_shared =
-    place.default_span is not none or @found.is_held(place) or (try @holders.get(id)).size > 1
+  is_shared = place.default_span is not none
+    or place.root is :given(_)
+    or @found.is_held(place)
+    or (try @holders.get(id)).size > 1
   if not is_shared or @after.memory.get(try place.cell_in(@after)) != value { return none }
   match @start.memory.kind(id) {
     :container(:tuple, _) | :container(_, :frozen_set | :range | :iterator | :view) => none

@@ -50,6 +50,7 @@ pub fn Wording.path(
     (:module(module), [:attribute(name), ..]) => {
       @global(module, name, is_assigned and keys.size == 1, edit snippet) + spell_keys(keys[1..])
     }
+    (:given(_), [:attribute(name)]) if not is_assigned => name
     (:parameter(name, _), _) => name + spell_keys(keys)
     else => none
   }

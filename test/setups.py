@@ -101,7 +101,7 @@ def is_spoiled(source):
 
     try:
         exec(source, {"__name__": "__main__", "see": see, "over": lambda: len(frames) % 2 == 0, "ready": lambda: True})
-    except SystemExit:
+    except (SystemExit, IndexError):  # A round that starts with no snake may crash.
         return len(set(frames[::2])) > 1
 
 

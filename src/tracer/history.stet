@@ -43,7 +43,7 @@ fn Tracer.end_step(edit self) {
 
 fn Tracer.record_write(edit self, cell: Cell) {
   step = @history.current else return
-  if @memory.kind(cell.object) is :frame { return }
+  if @memory.kind(cell.object) is :frame and not @setup.is_running { return }
   @history.writes.push(Write { cell, step, replaced: only_literal(@memory.get(cell)) })
 }
 

@@ -15,6 +15,7 @@ type Setup {
   is_running: Bool = false,
   callers: Map<Code, Caller> = Map(),  // Empty unless it has got to a loop.
   callbacks: List<Arguments> = [],  // Of the calls that gave a library one of the game's functions.
+  given: Id? = none,  // A frame for the restart's arguments. It's the start's last object.
 }
 
 // Play is followed from its top, to find its way to the loop. Until then it changes nothing.
@@ -38,7 +39,26 @@ pub fn Tracer.start_at_loop(self) -> Tracer? {
   }
 
   start.start_up()
-  if start.setup.callers.is_empty() { none } else { start }
+  if start.setup.callers.is_empty() { return none }
+  start.setup.given = start.memory.allocate(:frame, whole(0))
+  start
+}
+
+// Only a round of play shows what the restart is given. This gives each such object a cell.
+pub fn Tracer.note_given(edit self, arguments: Map<Text, Value>) {
+  frame = @setup.given else return
+  @seen_arguments[@entries.restart] = arguments
+  for name, value in arguments {
+    if only_object(value) is some(id) and id < frame and @memory.kind(id).is_data() {
+      @memory.set(attribute(frame, name), value)
+    }
+  }
+}
+
+// The cell that holds an object of the start's, which the restart is given under this name.
+pub fn Tracer.given_cell(self, name: Str) -> Cell? {
+  cell = attribute(try @setup.given, name)
+  if @memory.get(cell).has(:absent) { none } else { cell }
 }
 
 fn Tracer.spot(self) -> Spot { Spot { source: @here().source, start: @here().span.start } }
