@@ -615,3 +615,32 @@ test "a list that the restart is given has to get its items back" with scenarios
     """
   expect_report(source, "--restart reset", 1, report)
 }
+
+test "nor is a list reset because the loop clears it after restarting" with scenarios {
+  source = """
+    def reset():
+        print("New game")
+
+    def main():
+        snake = [(5, 5), (4, 5)]
+        while True:
+            snake.insert(0, (6, 5))
+            if input():
+                reset()
+                snake.clear()
+
+    main()
+
+    """
+  report = """
+    1 leftover after reset():
+
+    main.snake
+      Play changes it, at game.py:7: snake.insert(0, (6, 5))
+      Play holds it from before its loop, and reset() can leave it changed
+
+    Not fixed by the patch, so reset by hand: main.snake
+
+    """
+  expect_report(source, "--restart reset", 1, report)
+}
