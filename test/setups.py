@@ -43,18 +43,40 @@ THINGS = [
     ("it = []", ["it.append(1)", "it += [1]"], ["it.clear()", "del it[:]"], ["it.clear(); it.append(1)"]),
     (
         "it = []; it.append(Actor(1)); it.append(Actor(2))", ["for each in it: each.hp -= 1"],
-        ["it[:] = [Actor(1), Actor(2)]"], ["it[:] = [Actor(), Actor()]", "for each in it: each.hp = 1"],
+        ["it[:] = [Actor(1), Actor(2)]"], ["it[:] = [Actor(), Actor()]", "it[0].hp = it[1].hp = 1"],
     ),
     ("it = deque([1], 9)", ["it.appendleft(2)"], ["it.clear(); it.append(1)"], ["it.clear()"]),
     ("it = {1}", ["it.add(2)"], ["it.clear(); it.add(1)"], ["it.clear()"]),
 ]
 
-# The restart is given the object, or finds it in a global.
-HOMES = ["given", "global"]
+# The restart is given the object, or finds it in a global, or it's play's own and the loop resets it.
+HOMES = ["given", "global", "own"]
 
 # What comes after the setup. PLAY is the loop, and ARGUMENTS are the restart's.
 LAYOUTS = ["PLAY", "if ready():\n    PLAY", "try:\n    PLAY\nfinally:\n    ready()", "run(ARGUMENTS)"]
-LOOP = "while True:\n    see(it)\n    {change}\n    if over():\n        restart({arguments})\n        {afterwards}"
+LOOP = "while True:\n    see(it)\n    {change}\n    {ending}"
+
+# How a loop resets its own object with the line RESET. Some do it on only some paths.
+ENDINGS = [
+    "if over(): restart(); RESET", "if died(): RESET", "if died(): mend(it)", "start_again(it)",
+    "if not over(): continue\nrestart()\nRESET", "again = died()\nif again: RESET",
+    "if over():\n    restart()\n    if not ready(): return\n    RESET\nwhile not ready(): pass",
+    "while over() and ready(): restart(); RESET", "if over():\n    restart()\n    if not ready(): RESET",
+    "if over() and ready(): restart()\nelif not ready(): restart(); RESET",
+]
+HELPERS = """\
+def died():
+    if over():
+        restart()
+        return True
+    return False
+def mend(it):
+    {reset}
+def start_again(it):
+    if over():
+        restart()
+        {reset}
+"""
 
 
 def indent(code):
@@ -71,13 +93,14 @@ def make_game(rng):
         mark, options = rng.choice([("  # persist", []), ("", ["--persist", "best"])])
         change += f"\n    it.best += 1{mark}"
 
-    arguments = "it" if home == "given" else ""
+    parameters, arguments = "it" if home == "given" else "", "" if home == "global" else "it"
+    ending = rng.choice(ENDINGS).replace("RESET", reset) if home == "own" else f"if over(): restart({parameters})"
     declaration = "global it" if home == "global" else "pass"
-    loop = LOOP.format(change=change, arguments=arguments, afterwards="pass")
+    loop = LOOP.format(change=change, ending=indent(ending))
     layout = rng.choice(LAYOUTS).replace("ARGUMENTS", arguments)
-    source = PRELUDE + f"""\
-def restart({arguments}):
-    {reset}
+    source = PRELUDE + (HELPERS.format(reset=reset) if home == "own" else "") + f"""\
+def restart({parameters}):
+    {"pass" if home == "own" else reset}
 def run({arguments}):
     {declaration}
     {indent(loop) if "PLAY" not in layout else "pass"}
@@ -87,20 +110,21 @@ def play():
     {indent(layout.replace("    PLAY", "    " + indent(loop)).replace("PLAY", loop))}
 play()
 """
-    return source, options, "it"
+    return source, options, ("play.it", "run.it") if home == "own" else "it"
 
 
 def is_spoiled(source):
     """Plays three rounds of two frames, and says whether any of them starts differently from the first."""
-    frames = []
+    frames, answers = [], []
 
     def see(thing):
         frames.append(repr(thing))
         if len(frames) == 6:
             raise SystemExit
+        answers[:] = [len(frames) % 2 == 0]
 
     try:
-        exec(source, {"__name__": "__main__", "see": see, "over": lambda: len(frames) % 2 == 0, "ready": lambda: True})
+        exec(source, {"__name__": "__main__", "see": see, "over": lambda: answers and answers.pop(), "ready": lambda: True})
     except (SystemExit, IndexError):  # A round that starts with no snake may crash.
         return len(set(frames[::2])) > 1
 
@@ -117,7 +141,7 @@ for seed in range(first, first + count):
     assert all(each.startswith(label) and "best" not in each for each in result.reasons), f"misnamed: {context}"
     assert is_spoiled(result.patched) == bool(result.by_hand or is_mentioned), f"wrongly patched: {context}"
     # No line is drafted for actors that a constructor was given, even at the top of the script.
-    assert not result.by_hand or "bag=[Actor()]" in source, f"not patched: {context}"
+    assert not result.by_hand or "bag=[Actor()]" in source or label != "it", f"not patched: {context}"
     outcomes["listed" if result.reasons else "clear"] += 1
 
 print(dict(outcomes))
