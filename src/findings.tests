@@ -577,3 +577,43 @@ test "a list that the restart is given has the restart's name for it, wherever i
 test "a global that the restart is given may still be replaced, since the loop doesn't hold it" {
   expect reasons(game_giving("body = []", "pass", "global body; body = []")) == []
 }
+
+// Whether a snake that only play has is listed, if each turn of the loop ends with these lines.
+fn is_snake_listed(ending: Str) -> Bool {
+  labels(findings_of("""
+    def restart(): pass
+    def play_round(snake):
+        while ask(): snake.pop()
+    def play():
+        snake = [5, 4]
+        while True:
+            snake.insert(0, 6)
+            {ending.replace("\n", "\n        ")}
+    """))
+    == "play.snake"
+}
+
+test "the loop only resets an object of its own by giving it its starting value, on every path" {
+  for ending in [
+    "if ask(): restart(); snake[:] = [5, 4]",
+    "if ask():\n  restart()\n  snake.clear()\n  for n in 5, 4: snake.append(n)\nsnake.pop()",
+    "if ask():\n  restart()\n  if ask(): snake[:] = [5, 4]\n  else: snake[:] = 5, 4",
+    "if ask(): restart(); snake[:] = [5, 4]\nif ask(): restart(); snake[:] = [5, 4]",
+    "if ask(): restart(); break\nif ask(): restart(); snake[:] = [5, 4]",
+    "restart()\nsnake[:] = [5, 4]\nplay_round(snake)",
+  ] {
+    expect not is_snake_listed(ending)
+  }
+
+  for ending in [
+    "if ask(): restart(); snake[:] = [5]",
+    "if ask(): restart(); snake[:] = [5, 4]; snake.append(3)",
+    "if ask():\n  restart()\n  snake[:] = [5, 4]\n  if ask(): snake.pop()",
+    "if ask():\n  restart()\n  if ask(): continue\n  snake[:] = [5, 4]",
+    "if ask(): restart(); snake[:] = [5, 4]\nif ask(): restart()",
+    "if ask(): snake[:] = [5, 4]; restart()\nelse: snake[:] = [5, 4]; snake.pop(); restart()",
+    "try:\n  restart()\n  save()\n  snake[:] = [5, 4]\nexcept OSError: pass",
+  ] {
+    expect is_snake_listed(ending)
+  }
+}

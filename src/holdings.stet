@@ -4,7 +4,7 @@ import ./comparison { Comparison, owned }
 import ./memory { Cell }
 import ./places { Place, Survey }
 import ./tracer/tracer { Change, Hold, RestartRun, Tracer }
-import ./values { Atom, Id, just }
+import ./values { Atom, Id, Value, just }
 
 // An object of a place's that play holds and changes.
 pub data Held {
@@ -31,7 +31,7 @@ fn object_of(atom: Atom) -> Id { values.referent(atom) else panic("only referenc
 
 // A local that the loop uses and whose object no place has, with a change of play's to it that
 // outlasts the restart.
-pub data Stray { place: Place, change: Change }
+pub data Stray { place: Place, value: Value, change: Change }
 
 pub data Holdings {
   held: List<Held> = [],
@@ -88,6 +88,7 @@ pub fn find(
   }
 
   for hold in played.holds() { search.follow(hold) }
+  search.drop_restored()
   held = search.held.filter(each => not survey.kept.has(each.place))
   kept = search.strays.map(stray => copy stray.place).filter(place => {
     after.persists(place.start_cell) or persisting.any(name => place.answers_to(name))
@@ -126,12 +127,27 @@ fn Search.follow(edit self, hold: Hold) {
     }
   }
 
-  change = first_change else return
+  stray = Stray { place: place_of(hold), value: hold.value, change: first_change else return }
   if hold.is_used
-      and @strays.all(stray => stray.place.label != hold.label)
-      and not hold.value.all(atom => @comparison.is_intact(object_of(atom), @placed)) {
-    @strays.push(Stray { place: place_of(hold), change })
+      and @strays.all(each => each.place.label != hold.label)
+      and not @is_intact(stray, after) {
+    @strays.push(stray)
   }
+}
+
+fn Search.is_intact(self, stray: Stray, state: Tracer) -> Bool {
+  comparison = Comparison { ..@comparison, after: state }
+  stray.value.all(atom => comparison.is_intact(object_of(atom), @placed))
+}
+
+// Leaves out the strays that the loop gives their starting values after each restart.
+fn Search.drop_restored(edit self) {
+  if @strays.is_empty() { return }
+  restored = @played.restored_by_loop(@comparison.after, state => {
+    Set.of(@strays.filter(stray => @is_intact(stray, state)).map(stray => stray.place.start_cell))
+  })
+
+  @strays.retain(stray => not restored.has(stray.place.start_cell))
 }
 
 // Returns whether any place has the atom. If play changes it, that's noted for each of them.

@@ -2,10 +2,18 @@
 // next round from one that's left by a return, a break or a flag.
 part of tracer
 
-// The constants that are known on every path that has called the restart, or none if no path has.
-// A call's result is kept like a local that's named after its site, and a container that has been
-// cleared has a shape of 0.
-type Aftermath = Map<Cell, Literal>?
+// What's known on every path that has called the restart, or none if no path has.
+type Aftermath = Knowledge?
+
+data Knowledge {
+  // A call's result is kept like a local that's named after its site.
+  constants: Map<Cell, Literal> = Map(),
+  restored: Set<Cell> = Set(),  // The locals whose objects a sequel has restored.
+}
+
+fn without_constants(aftermath: Aftermath) -> Aftermath {
+  Knowledge { restored: (try aftermath).restored }
+}
 
 // The paths that have called the restart, and then left a turn of a loop early.
 type Jumps { breaks: Aftermath = none, continues: Aftermath = none }
@@ -13,7 +21,10 @@ type Jumps { breaks: Aftermath = none, continues: Aftermath = none }
 fn either_aftermath(a: Aftermath, b: Aftermath) -> Aftermath {
   first = a else return b
   second = b else return a
-  first.filter((cell, literal) => second.get(cell) == literal)
+  Knowledge {
+    constants: first.constants.filter((cell, literal) => second.constants.get(cell) == literal),
+    restored: first.restored.intersection(second.restored),
+  }
 }
 
 // Adds the current path to those that have gone somewhere else.
@@ -28,19 +39,22 @@ fn Tracer.rejoin(edit self, other: Aftermath) {
 
 // Follows code that may raise an error anywhere. Returns the aftermath that a handler would have.
 fn Tracer.run_attempted(edit self, body: [Statement]) -> Aftermath {
-  was_restarted = @here().aftermath is not none
+  before = without_constants(@here().aftermath)
   calls_before = @round.restart_calls
   @run_apart(body)
-  if was_restarted or @round.restart_calls > calls_before { Map() } else { none }
+  if @round.restart_calls > calls_before { Knowledge {} } else { before }
 }
 
 // A call may have called the restart. `ending` is how it comes back if it has.
 fn Tracer.come_back(edit self, frame: Id, site: Site, ending: Aftermath) {
   var known = copy ending else return
   here = @here().frame
-  if known.swap_remove(result_of(frame)) is some(result) { known[call_cell(here, site)] = result }
+  if known.constants.swap_remove(result_of(frame)) is some(result) {
+    known.constants[call_cell(here, site)] = result
+  }
+
   for name, value in @here().recent {
-    if only_literal(value) is some(literal) { known[attribute(here, name)] = literal }
+    if only_literal(value) is some(literal) { known.constants[attribute(here, name)] = literal }
   }
 
   @round.restart_calls += 1
@@ -62,10 +76,12 @@ fn Tracer.return_in_play(edit self, result: Literal?) {
 
 fn Tracer.learn(edit self, cell: Cell, literal: Literal?) {
   for edit activation in @stack {
-    if edit activation.aftermath is some(known) { known.swap_remove(cell) }
+    if edit activation.aftermath is some(known) { known.constants.swap_remove(cell) }
   }
 
-  if literal is some(value) and edit @here().aftermath is some(known) { known[cell] = value }
+  if literal is some(value) and edit @here().aftermath is some(known) {
+    known.constants[cell] = value
+  }
 }
 
 // The cells that a variable such as `running`, or a field such as `self.running`, may be.
@@ -104,7 +120,7 @@ fn Tracer.known(edit self, expression: Expression) -> Literal? {
     }
   }
 
-  copy (try @here().aftermath).get(cell)
+  copy (try @here().aftermath).constants.get(cell)
 }
 
 // Goes on as if a test that was just worked out is true. Returns the aftermath if it's false.
@@ -127,15 +143,19 @@ fn Tracer.run_turn_in_play(edit self, body: [Statement]) -> Aftermath {
 
 // Follows a `while` loop. Returns the aftermath in which it takes another turn.
 fn Tracer.run_while_in_play(edit self, test: Expression, the_loop: Loop) -> Aftermath {
-  var leaving: Aftermath = if @jump(none) is none { none } else { Map() }
+  var leaving = without_constants(@jump(none))
   _ = @evaluate(test)
   leaving = either_aftermath(leaving, @pass_test(test))
   breaks = @run_turn_in_play(the_loop.body)
   leaving = either_aftermath(leaving, @pass_test(test))
   carrying_on = @jump(none)
 
-  // A later turn may leave in any way, with nothing known.
-  @here().aftermath = if carrying_on is none { leaving } else { Map() }
+  // A later turn may leave in any way, with no constant known.
+  if carrying_on is not none {
+    leaving = without_constants(either_aftermath(leaving, carrying_on))
+  }
+
+  @here().aftermath = leaving
   @run_apart(the_loop.otherwise)
   @rejoin(breaks)
   carrying_on

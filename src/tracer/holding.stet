@@ -10,6 +10,7 @@ pub data Hold {
   value: Value,
   is_temporary: Bool,
   is_used: Bool = false,
+  is_restored: Bool = false,  // By the loop itself, after each restart.
 }
 
 // What the latest play may take past a restart.
@@ -54,11 +55,7 @@ fn Tracer.watch_while(edit self, statement: Statement, test: Expression, the_loo
 
   watch = @round.watches.pop() else panic("the watch was pushed")
   for cell, change in watch.changes {
-    // The loop may see to it itself, as with `restart(); bullets.clear()`.
-    is_reset = aftermath is some(known) and (known.has(cell) or known.has(shape_of(cell.object)))
-    if not watch.made.has(cell.object) and not is_reset {
-      _ = @round.loop_changes.get_or_insert(cell, change)
-    }
+    if not watch.made.has(cell.object) { _ = @round.loop_changes.get_or_insert(cell, change) }
   }
 
   for at, edit hold in holds {
@@ -76,7 +73,10 @@ fn Tracer.watch_while(edit self, statement: Statement, test: Expression, the_loo
 
     // A frame has every value that a local has had, even one that only this loop makes.
     value = hold.value.filter(atom => values.referent(atom) is some(id) and not watch.made.has(id))
-    if not value.is_empty() { @round.holds.push(Hold { ..hold, value, is_used }) }
+    is_restored = aftermath is some(known) and known.restored.has(hold.cell)
+    if not value.is_empty() {
+      @round.holds.push(Hold { ..hold, value, is_used, is_restored })
+    }
   }
 }
 

@@ -111,6 +111,7 @@ fn Tracer.run_uncounted(edit self, target: Expression, items: Items, body: [Stat
 
 fn Tracer.run_while(edit self, test: Expression, the_loop: Loop) {
   @reach_loop()
+  @restart_run.has_looped = true
   if @phase is :startup and (@here().is_main_loop or not @is_seeking) { @seek_play(the_loop.body) }
   if @here().is_main_loop { return }
   @open_loop()

@@ -7,10 +7,7 @@ fn Arguments.at(self, position: Size) -> Value { @positional.get(position) else 
 fn Tracer.container_method(edit self, id: Id, name: Str, arguments: Arguments) -> Value? {
   first = arguments.at(0)
   match name {
-    "clear" => {
-      @clear(id)
-      @learn(shape_of(id), Literal.whole(0))
-    }
+    "clear" => @clear(id)
     "copy" => return @shallow_copy(id)
     "__setitem__" => @set_item_of(:object(id), first, arguments.at(1))
     else => {

@@ -10,6 +10,7 @@ pub data Change { cell: Cell, source: Size, span: Span }
 data Birthplace { frame: Id?, source: Size, site: Site, kind: Kind, code: Code? = none }
 
 type Round {
+  calls: List<(Code, Id, Map<Text, Value>)> = [],  // Each play function, and its arguments.
   first_new: Id = 0,
   stage: Stage = :rounds,
   made: Map<(Stage, Birthplace), Id> = Map(),
@@ -17,8 +18,8 @@ type Round {
   followed: Set<Id> = Set(),        // The frames whose code has been followed in this pass.
   has_grown: Bool = false,
   is_guessing: Bool = false,
-  restart_calls: Int = 0,                        // Direct or not.
-  endings: Map<Id, Map<Cell, Literal>> = Map(),  // The aftermath in which each frame may return.
+  restart_calls: Int = 0,               // Direct or not.
+  endings: Map<Id, Knowledge> = Map(),  // The aftermath in which each frame may return.
   open_whiles: Int = 0,
   // Those that carry on after a restart, by frame and spot, each with a play that leads to it.
   lasting_loops: Map<(Id, Spot), Code> = Map(),
@@ -26,6 +27,8 @@ type Round {
   holds: List<Hold> = [],
   probes: Set<Id> = Set(),
   loop_changes: Map<Cell, Change> = Map(),
+  sequels: Map<SequelId, Sequel> = Map(),
+  restored_by: Map<SequelId, Set<Cell>> = Map(),  // Empty until the sequels have been tried.
 }
 
 fn unknown() -> Value { just(:term("?")) }
@@ -35,26 +38,36 @@ fn Tracer.is_playing(self) -> Bool { @phase is :play }
 pub fn Tracer.play(edit self) {
   @settle()
   @phase = :play
-  @round = Round { first_new: @memory.object_count() }
-  calls = @entries.plays.map(code => (code, @function_object(code), @arguments_for(code)))
+  calls = @entries.plays.map(code => {
+    function = @function_object(code) else fail NeverDefined { name: @function(code).name }
+    (code, function, @arguments_for(code))
+  })
+
+  @round = Round { calls, first_new: @memory.object_count() }
   for is_guessing in [false, true] {
     @round.is_guessing = is_guessing
-    loop {
-      @round.has_grown = false
-      @round.followed.clear()
-      @round.holds.clear()
-      for (code, function, keywords) in calls {
-        id = function else fail NeverDefined { name: @function(code).name }
-        if @has_setup(code) { @round.stage = :setup }
-        _ = @call_function(id, code, Arguments { keywords }) catch Started(_) { only_in_startup() }
-        @round.stage = :rounds
-      }
-
-      if not @round.has_grown { break }
-    }
+    @follow_plays()
   }
 
   @leave_loop_changes()
+}
+
+fn Tracer.follow_plays(edit self) {
+  loop {
+    @round.has_grown = false
+    @round.followed.clear()
+    @round.holds.clear()
+    for (code, function, keywords) in copy @round.calls {
+      if @has_setup(code) { @round.stage = :setup }
+      _ = @call_function(function, code, Arguments { keywords }) catch Started(_) {
+        only_in_startup()
+      }
+
+      @round.stage = :rounds
+    }
+
+    if not @round.has_grown { return }
+  }
 }
 
 fn Tracer.made_at(edit self, place: Birthplace, take shape: Value) -> Id {
@@ -120,7 +133,7 @@ fn Tracer.call_in_play(edit self, id: Id, code: Code, arguments: Arguments) -> V
   // What the restart does isn't play's doing.
   if is_restart {
     if @round.stage is :rounds { @note_arguments(code, frame) }
-    @come_back(frame, call_site, Map())
+    @come_back(frame, call_site, Knowledge {})
     return unknown()
   }
 

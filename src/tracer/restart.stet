@@ -9,6 +9,7 @@ pub data RestartRun {
   frame: Id = 0,
   exits: List<Exit> = [],
   comes_back: Bool = false,  // Some path ends other than by calling play.
+  has_looped: Bool = false,  // Some path has come to a `while` loop.
 
   // The cells that some path writes, each with the first of the restart's own statements to do so.
   touched: Map<Cell, Span> = Map(),

@@ -1,8 +1,11 @@
 part of tracer
 
 fn Tracer.run_all(edit self, statements: [Statement]) {
-  for statement in statements {
+  var sequel_end = 0
+  for at, statement in statements {
     if not @is_live { return }
+    if @is_playing() and at >= sequel_end { sequel_end = at + @note_sequel(statements[at..]) }
+    restart_calls = @round.restart_calls
     outer = @here().span
     if not @here().is_in_expression { @here().span = statement.span }
     @begin_step(statement)
@@ -10,6 +13,7 @@ fn Tracer.run_all(edit self, statements: [Statement]) {
     @end_step()
     if statement.persists { @mark_statement(statement.action) }
     @here().span = outer
+    if @round.restart_calls > restart_calls { sequel_end = 0 }
   }
 }
 

@@ -15,6 +15,7 @@ part play
 part pygame
 part restart
 part routes
+part sequels
 part setup
 part showing
 part startup
