@@ -62,7 +62,9 @@ fn cells_named(names: [Text], start: Tracer, after: Tracer) -> List<Cell> {
     + survey.kept
     + survey.renamed
     + places.survey(start, start).places
-    + after.holds().map(holdings.place_of)
+    + after.holds()
+      .map(holdings.place_of)
+      .flat_map(local => [copy local] + places.inside(start, local))
   names.flat_map(name => {
     cells = all.filter(place => place.answers_to(name)).map(place => place.start_cell)
     if cells.is_empty() { fail UnknownState { name } }
@@ -244,6 +246,7 @@ fn Review.new(comparison: Comparison, run: read RestartRun) -> Review {
 
   var first_changes = Map<Size, Change>()
   for change in comparison.after.changes {
+    if comparison.after.persists(change.cell) { continue }
     for place in owners.of(change.cell) { _ = first_changes.get_or_insert(place, change) }
   }
 

@@ -617,3 +617,22 @@ test "the loop only resets an object of its own by giving it its starting value,
     expect is_snake_listed(ending)
   }
 }
+
+fn kept_labels(found: Findings) -> Text { found.kept.map(place => copy place.label).join(" ") }
+
+test "a field of an object that only play has can be marked to persist" {
+  (change, field) = each(("it.hp -= 1", "hp"), ("it.bag.append(1)", "bag"))
+  found = findings_of(game_holding("it = Hero()", change, "pass"), [field])
+  expect labels(found) == "" and kept_labels(found) == "hero.{field} play.it.{field}"
+  expect labels(findings_of(game_holding("it = Hero()", "it.hp = it.bag = 0", "pass"), [field]))
+    == "play.it"
+}
+
+test "a change to what persists doesn't make a leftover of what only the restart changes" {
+  found = findings_of("""
+    rounds = [\{"best": 0}]
+    def play(): rounds[0]["best"] += 1  # persist
+    def restart(): rounds.append(1)
+    """)
+  expect labels(found) == "" and found.differing() == ["rounds"]
+}

@@ -37,7 +37,8 @@ pub data Holdings {
   held: List<Held> = [],
   replaced: List<Held> = [],  // Those of them that the restart takes out of their places.
   strays: List<Stray> = [],
-  kept: List<Place> = [],  // These would be strays, but are marked to persist.
+  // These locals or their fields would make strays, but are marked to persist.
+  kept: List<Place> = [],
 }
 
 // The place's cell is in one of play's frames, so it isn't there at the start.
@@ -55,12 +56,14 @@ type Search {
   comparison: Comparison,
   played: read Tracer,
   writes: Set<Cell>,  // The restart's.
+  persisting: [Text],
   places: List<Place>,
   part_of: Map<Id, List<Size>> = Map(),  // The places that own each object at the start.
   seen: Set<Atom> = Set(),
   placed: Set<Id> = Set(),  // Those of them that a place has.
   held: List<Held> = [],
   strays: List<Stray> = [],
+  kept: List<Place> = [],
 }
 
 // `played` is the state before the restart.
@@ -77,6 +80,7 @@ pub fn find(
     comparison,
     played,
     writes: Set.of(run.touched.keys()),
+    persisting,
     places: survey.places + survey.records + survey.kept,
   }
 
@@ -90,22 +94,18 @@ pub fn find(
   for hold in played.holds() { search.follow(hold) }
   search.drop_restored()
   held = search.held.filter(each => not survey.kept.has(each.place))
-  kept = search.strays.map(stray => copy stray.place).filter(place => {
-    after.persists(place.start_cell) or persisting.any(name => place.answers_to(name))
-  })
-
   Holdings {
     replaced: held.filter(each => each.is_replaced(after, survey, search.writes)),
-    strays: search.strays.filter(stray => not kept.has(stray.place)),
+    strays: search.strays,
     held,
-    kept,
+    kept: search.kept,
   }
 }
 
 // Goes through the objects that only play has, such as a list of its own, to the game's state.
 fn Search.follow(edit self, hold: Hold) {
   Comparison { after, survey, .. } = @comparison
-  var waiting = copy hold.value, next = 0, first_change: Change? = none
+  var waiting = copy hold.value, next = 0, own_cells = List<Cell>()
   while next < waiting.size {
     reference = copy waiting.key_at(next)
     next += 1
@@ -120,17 +120,35 @@ fn Search.follow(edit self, hold: Hold) {
 
     for key in @played.memory.keys(id) {
       cell = Cell { object: id, key }
-      if after.persists(cell) { continue }
-      if first_change is none { first_change = @played.loop_change(cell) }
+      own_cells.push(cell)
       value = after.memory.get(cell)
-      if values.first_stale(value) is none { waiting.add_all(value) }
+      if values.first_stale(value) is none and not after.persists(cell) { waiting.add_all(value) }
     }
   }
 
-  stray = Stray { place: place_of(hold), value: hold.value, change: first_change else return }
-  if hold.is_used
-      and @strays.all(each => each.place.label != hold.label)
-      and not @is_intact(stray, after) {
+  if hold.is_used and not own_cells.is_empty() { @judge(hold, own_cells) }
+}
+
+// Sorts out a local that leads to objects which only play has.
+fn Search.judge(edit self, hold: Hold, own_cells: [Cell]) {
+  Comparison { start, after, .. } = @comparison
+  place = place_of(hold)
+  if after.persists(place.start_cell) or @persisting.any(name => place.answers_to(name)) {
+    @kept.push_unique(place)
+    return
+  }
+
+  for field in places.inside(start, place) {
+    if after.persists(field.start_cell) and own_cells.has(field.start_cell) {
+      @kept.push_unique(field)
+    }
+  }
+
+  changed =
+    own_cells.filter(cell => not after.persists(cell)).filter_map(cell => @played.loop_change(cell))
+  change = changed.first() else return
+  stray = Stray { place, value: hold.value, change }
+  if @strays.all(each => each.place.label != hold.label) and not @is_intact(stray, after) {
     @strays.push(stray)
   }
 }

@@ -107,6 +107,15 @@ pub fn survey(start: Tracer, after: Tracer) -> Survey {
   result
 }
 
+// The places inside one that no survey comes to, as they are at the start.
+pub fn inside(start: Tracer, place: Place) -> List<Place> {
+  if place.start_cell.object >= start.memory.object_count() { return [] }
+  var result = Survey {}, waiting = Deque<Place>()
+  waiting.push_back(place)
+  result.open_all(start, start, edit waiting)
+  (result.places + result.kept).filter(each => each != place)
+}
+
 // Adds a place for an argument of the restart's that wasn't opened, such as a list.
 fn Survey.add_given(edit self, start: Tracer, after: Tracer, name: Str) {
   cell = start.given_cell(name) else return
