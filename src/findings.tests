@@ -636,3 +636,21 @@ test "a change to what persists doesn't make a leftover of what only the restart
     """)
   expect labels(found) == "" and found.differing() == ["rounds"]
 }
+
+test "what the restart is given is still checked if the loop makes it again" {
+  filtering = game_giving("", "body = [1]", "RESET").replace("body.append(1)", "body = [2] + body")
+  expect reasons(filtering.replace("RESET", "pass")) == [("snake", :forgotten)]
+  expect reasons(filtering.replace("RESET", "snake[:] = [1]")) == []
+  expect reasons("""
+    class Game:
+        def __init__(self): self.lives, self.width = 3, 640
+        def restart(self): self.lives = 2
+    def play():
+        game = Game()
+        while True:
+            game.lives -= 1
+            if ask(): game = Game()
+            if ask(): game.restart()
+    """)
+    == [("self.lives", :wrong_value("2"))]
+}

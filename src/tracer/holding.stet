@@ -21,7 +21,7 @@ pub fn Tracer.loop_change(self, cell: Cell) -> Change? { @round.loop_changes.get
 
 // What's noted while such a loop is followed.
 type Watch {
-  assigned: Set<Cell> = Set(),
+  assigned: Map<Cell, Change> = Map(),
   used: Set<Cell> = Set(),
   made: Set<Id> = Set(),
   changes: Map<Cell, Change> = Map(),  // To the objects that were there before the loop.
@@ -64,9 +64,14 @@ fn Tracer.watch_while(edit self, statement: Statement, test: Expression, the_loo
   }
 
   for hold in holds.sorted_by(each => not watch.used.has(each.cell)) {
+    if watch.assigned.get(hold.cell) is some(change) {
+      @round.let_go[hold.cell] = change
+      continue
+    }
+
     // A loop around this one may fetch again what this one doesn't use, so that's left to it.
     is_used = watch.used.has(hold.cell)
-    if watch.assigned.has(hold.cell) or (@round.open_whiles > 0 and not is_used) { continue }
+    if @round.open_whiles > 0 and not is_used { continue }
 
     // A loop in the setup may leave a local behind, such as the last `row` that it added to a grid.
     if not is_used and hold.is_temporary { continue }
@@ -135,7 +140,9 @@ fn Tracer.note_assignment(edit self, name: Name) {
   if name.scope == :local(0) { @here().assigned.add(name.id) }
   if @round.watches.is_empty() { return }
   cells = @holders(name).map(holder => attribute(holder, name.id))
-  for edit watch in @round.watches { watch.assigned.extend(cells) }
+  for change in cells.map(cell => @change_here(cell)) {
+    for edit watch in @round.watches { _ = watch.assigned.get_or_insert(change.cell, change) }
+  }
 }
 
 fn Tracer.note_use(edit self, name: Name) {
@@ -146,7 +153,7 @@ fn Tracer.note_use(edit self, name: Name) {
 
 fn Tracer.note_loop_change(edit self, cell: Cell) {
   if @round.lasting_loops.is_empty() or not @memory.kind(cell.object).is_data() { return }
-  change = Change { cell, source: @here().source, span: @here().span }
+  change = @change_here(cell)
   if cell.object < @round.first_new and not @has_setup(@current_play()) {
     _ = @round.loop_changes.get_or_insert(cell, change)
   }
@@ -159,9 +166,14 @@ fn Tracer.note_loop_change(edit self, cell: Cell) {
 // What play made before such a loop outlasts the round, so the loop's changes to it are stale too.
 // The passes have to be over, since they take stale atoms out of what play has made.
 fn Tracer.leave_loop_changes(edit self) {
-  for cell, change in @round.loop_changes {
-    if cell.object < @round.first_new { continue }
-    @memory.overwrite(cell, @memory.get(cell).union(just(:stale(@changes.size))))
-    @changes.push(change)
+  for change in @round.loop_changes.values() {
+    if change.cell.object >= @round.first_new { @leave_change(change) }
   }
+}
+
+fn Tracer.leave_change(edit self, change: Change) {
+  before = @memory.get(change.cell)
+  if first_stale(before) is not none { return }
+  @memory.overwrite(change.cell, before.union(just(:stale(@changes.size))))
+  @changes.push(change)
 }

@@ -27,6 +27,7 @@ type Round {
   holds: List<Hold> = [],
   probes: Set<Id> = Set(),
   loop_changes: Map<Cell, Change> = Map(),
+  let_go: Map<Cell, Change> = Map(),  // The locals that were held until such a loop assigned them.
   sequels: Map<SequelId, Sequel> = Map(),
   restored_by: Map<SequelId, Set<Cell>> = Map(),  // Empty until the sequels have been tried.
 }
@@ -50,6 +51,7 @@ pub fn Tracer.play(edit self) {
   }
 
   @leave_loop_changes()
+  @settle_restart_arguments()
 }
 
 fn Tracer.follow_plays(edit self) {
@@ -83,6 +85,10 @@ fn Tracer.made_at(edit self, place: Birthplace, take shape: Value) -> Id {
   id
 }
 
+fn Tracer.change_here(self, cell: Cell) -> Change {
+  Change { cell, source: @here().source, span: @here().span }
+}
+
 fn Tracer.accumulate(edit self, cell: Cell, value: Value) {
   if @round.stage is :setup and cell.object < @round.first_new { return }
   is_new = cell.object >= @round.first_new or @is_setup_frame(cell.object)
@@ -113,7 +119,7 @@ fn Tracer.accumulate(edit self, cell: Cell, value: Value) {
     after.add_all(value.filter(values.is_reference))
     if first_stale(before) is none {
       after.put(:stale(@changes.size))
-      @changes.push(Change { cell, source: @here().source, span: @here().span })
+      @changes.push(@change_here(cell))
     }
   }
 

@@ -139,3 +139,30 @@ fn Tracer.take_over_setup(edit self) {
     for name, value in caller.locals { call.recent[name] = value }
   }
 }
+
+// Play may make an object again that the setup made. The setup's stands for both, since only that
+// has a starting value.
+pub fn Tracer.originals(self, value: Value) -> Value {
+  last = @setup.given else return value
+  if not value.any(atom => values.referent(atom) is some(id) and id < last) { return value }
+  value.filter(atom => values.referent(atom).map(id => id < last) else true)
+}
+
+// The loop may give a local a new object, and then give that to the restart. If it's a list or a
+// set, that's how the loop changes it.
+fn Tracer.settle_restart_arguments(edit self) {
+  for name, given in copy @seen_arguments.get(@entries.restart) else return {
+    var value = @originals(given)
+    for cell, change in copy @round.let_go {
+      local = @memory.get(cell)
+      original = only_object(@originals(local)) else continue
+      if local.size == 1 or not local.has_all(given) { continue }
+      value = just(:object(original))
+      if @memory.kind(original) is :container(:list | :set, _) {
+        @leave_change(Change { ..change, cell: shape_of(original) })
+      }
+    }
+
+    @seen_arguments[@entries.restart][name] = value
+  }
+}
