@@ -654,3 +654,29 @@ test "what the restart is given is still checked if the loop makes it again" {
     """)
     == [("self.lives", :wrong_value("2"))]
 }
+
+test "a setup that runs again is a change, where it builds on what the last round left" {
+  setup = "lives, screen = 5, []\nscreen.append(1)\nstars.append(1)\nrun()"
+  expect left_after(setup) == ""
+  expect left_after(setup, each("while True: play()", "window.on_frame(play)")) == "stars"
+  expect left_after("{setup}\nif ask(): play()") == "stars"
+  expect labels(
+    findings_of(game_with_setup(setup, "while True: play()").replace("while ask()", "while True"))
+  ) == ""
+}
+
+test "nor is the rest of a loop around it setup, once it has been reached" {
+  expect left_after("lives = 5\nstars.append(1)\nfor level in 1, 2:\n  press()\n  run()") == "keys"
+  expect labels(findings_of("""
+    first, second = [1], [1]
+    def restart(): first[:] = [1]
+    def play():
+        for level in first, second:
+            shots = [0]
+            while ask():
+                level.pop()
+                shots.pop()
+                if ask(): restart(); shots[:] = [0]
+    """))
+    == "second"
+}

@@ -147,7 +147,7 @@ fn Search.judge(edit self, hold: Hold, own_cells: [Cell]) {
   changed =
     own_cells.filter(cell => not after.persists(cell)).filter_map(cell => @played.loop_change(cell))
   change = changed.first() else return
-  stray = Stray { place, value: hold.value, change }
+  stray = Stray { place, value: after.originals(hold.value), change }
   if @strays.all(each => each.place.label != hold.label) and not @is_intact(stray, after) {
     @strays.push(stray)
   }

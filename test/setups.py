@@ -53,7 +53,11 @@ THINGS = [
 HOMES = ["given", "global", "own"]
 
 # What comes after the setup. PLAY is the loop, and ARGUMENTS are the restart's.
-LAYOUTS = ["PLAY", "if ready():\n    PLAY", "try:\n    PLAY\nfinally:\n    ready()", "run(ARGUMENTS)"]
+LAYOUTS = [
+    "PLAY", "if ready():\n    PLAY", "try:\n    PLAY\nfinally:\n    ready()", "run(ARGUMENTS)",
+    "for level in 1, 2:\n    PLAY", "for level in levels():\n    run(ARGUMENTS)",
+]
+SCRIPTS = ["play()", "while True: play()", "launch(play)"]
 LOOP = "while True:\n    see(it)\n    {change}\n    {ending}"
 
 # How a loop resets its own object with the line RESET. Some do it on only some paths.
@@ -108,7 +112,7 @@ def play():
     {declaration}
     {making}
     {indent(layout.replace("    PLAY", "    " + indent(loop)).replace("PLAY", loop))}
-play()
+{rng.choice(SCRIPTS)}
 """
     return source, options, ("play.it", "run.it") if home == "own" else "it"
 
@@ -123,8 +127,9 @@ def is_spoiled(source):
             raise SystemExit
         answers[:] = [len(frames) % 2 == 0]
 
+    library = {"ready": lambda: True, "levels": lambda: [1, 2], "launch": lambda function: function()}
     try:
-        exec(source, {"__name__": "__main__", "see": see, "over": lambda: answers and answers.pop(), "ready": lambda: True})
+        exec(source, {"__name__": "__main__", "see": see, "over": lambda: answers and answers.pop(), **library})
     except (SystemExit, IndexError):  # A round that starts with no snake may crash.
         return len(set(frames[::2])) > 1
 

@@ -9,10 +9,10 @@ const most_while_turns = 1000
 // After this many turns that may have been the last, the rest are followed as one.
 const most_early_exits = 32
 
-type OpenLoop { breaks: Exits, continues: Exits }
+type OpenLoop { spot: Spot, breaks: Exits, continues: Exits }
 
 fn Tracer.open_loop(edit self) {
-  open = OpenLoop { breaks: @exits(), continues: @exits() }
+  open = OpenLoop { spot: @spot(), breaks: @exits(), continues: @exits() }
   @here().loops.push(open)
 }
 
@@ -109,13 +109,17 @@ fn Tracer.run_uncounted(edit self, target: Expression, items: Items, body: [Stat
   @widen(mark, items.shape else Value(), @reachable(visited))
 }
 
+fn is_always_true(test: Expression) -> Bool {
+  test is :literal(literal) and literals.truth(literal) == true
+}
+
 fn Tracer.run_while(edit self, test: Expression, the_loop: Loop) {
-  @reach_loop()
+  @reach_loop(test, the_loop)
   @restart_run.has_looped = true
   if @phase is :startup and (@here().is_main_loop or not @is_seeking) { @seek_play(the_loop.body) }
   if @here().is_main_loop { return }
   @open_loop()
-  is_endless = test is :literal(literal) and literals.truth(literal) == true
+  is_endless = is_always_true(test)
   most_exits = @early_exit_count() + most_early_exits
   var turns_left = if is_endless { 0 } else { min(@turn_budget, most_while_turns) }
   while @is_live {

@@ -60,12 +60,9 @@ fn Tracer.follow_plays(edit self) {
     @round.followed.clear()
     @round.holds.clear()
     for (code, function, keywords) in copy @round.calls {
-      if @has_setup(code) { @round.stage = :setup }
       _ = @call_function(function, code, Arguments { keywords }) catch Started(_) {
         only_in_startup()
       }
-
-      @round.stage = :rounds
     }
 
     if not @round.has_grown { return }
@@ -90,7 +87,7 @@ fn Tracer.change_here(self, cell: Cell) -> Change {
 }
 
 fn Tracer.accumulate(edit self, cell: Cell, value: Value) {
-  if @round.stage is :setup and cell.object < @round.first_new { return }
+  if @is_setting_up(cell) { return }
   is_new = cell.object >= @round.first_new or @is_setup_frame(cell.object)
   @note_loop_change(cell)
   if (if is_new { @memory.has_all(cell, value) } else { @memory.covers(cell, value) }) { return }
@@ -128,8 +125,16 @@ fn Tracer.accumulate(edit self, cell: Cell, value: Value) {
   @round.has_grown = true
 }
 
-// A function has one frame for each place that calls it, and is followed once in each pass.
 fn Tracer.call_in_play(edit self, id: Id, code: Code, arguments: Arguments) -> Value {
+  was_in_rounds = @round.stage is :rounds
+  @round.stage = @stage_of_call(code)
+  result = @follow_call(id, code, arguments)
+  if was_in_rounds { @round.stage = :rounds }
+  result
+}
+
+// A function has one frame for each place that calls it, and is followed once in each pass.
+fn Tracer.follow_call(edit self, id: Id, code: Code, arguments: Arguments) -> Value {
   call_site = @site
   is_restart = code == @entries.restart
   (source, site) = if is_restart { (code.source, Site(0)) } else { (@here().source, call_site) }
@@ -243,6 +248,7 @@ fn Tracer.run_in_play(edit self, statement: Statement) -> Bool {
     }
     :repeat(test, the_loop) => @watch_while(statement, test, the_loop)
     :for_each(target, source, the_loop) => {
+      @take_over_setup()
       item = @items_of(@evaluate(source)).any()
       @forget(statement.binds)
       skipping = copy @here().aftermath
@@ -299,7 +305,7 @@ fn Tracer.run_in_play(edit self, statement: Statement) -> Bool {
   }
 
   @forget(statement.binds)
-  if @round.stage is :setup and statement.action is :repeat(_, _) | :for_each(_, _, _) {
+  if @round.stage is not :rounds and statement.action is :repeat(_, _) | :for_each(_, _, _) {
     @here().temporaries.extend(statement.binds)
   }
 

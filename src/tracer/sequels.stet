@@ -76,7 +76,10 @@ fn Tracer.try_sequel(
 ) -> Set<Cell> {
   @settle()
   @restart_run = RestartRun { mark: @memory.mark() }
-  for name, value in sequel.recent { @memory.set(attribute(frame, name), value) }
+  for name, value in @locals_in(frame) {
+    @memory.set(attribute(frame, name), @originals(sequel.recent.get(name) else value))
+  }
+
   @stack.push(@activation(sequel.code, frame))
   var restored = Set<Cell>(), latest = Set<Cell>()
   for statement in sequel.statements {

@@ -15,11 +15,18 @@ type Setup {
   is_running: Bool = false,
   callers: Map<Code, Caller> = Map(),  // Empty unless it has got to a loop.
   callbacks: List<Arguments> = [],  // Of the calls that gave a library one of the game's functions.
+  outer_loop: Spot? = none,  // A loop of play's around that one. Its later turns aren't setup.
+  is_repeated: Bool = false,  // Play may be called again once its loop is over.
+  first_new: Id = 0,  // The first object that the setup made.
+  open_forks: Int = 0,  // When it began.
+  reads: Set<Cell> = Set(),
+  assigned: Set<Cell> = Set(),  // Those that it always assigns, before it reads them.
   given: Id? = none,  // A frame for the restart's arguments. It's the start's last object.
 }
 
 // Play is followed from its top, to find its way to the loop. Until then it changes nothing.
-type Stage = setup | rounds
+// If play is called again, though, its setup may change what the last round left.
+type Stage = setup | setup_again | rounds
 
 // These have finished with a function by the time that they return.
 const prompt_callers = words("map filter sorted min max defaultdict")
@@ -68,14 +75,19 @@ fn Tracer.is_setup_due(self, play: Code) -> Bool { @setup.depth is none and @set
 fn Tracer.run_setup(edit self, take activation: Activation, body: [Statement]) {
   @setup.depth = @stack.size
   @setup.is_running = true
+  @setup.first_new = @memory.object_count()
+  @setup.open_forks = @open_forks
+  if @stack.any(call => not call.loops.is_empty()) { @setup.is_repeated = true }
   _ = @run_body(activation, body)
   fail Started {}
 }
 
 // Ends the startup, if the `while` loop that it has come to is one that carries on.
-fn Tracer.reach_loop(edit self) {
+fn Tracer.reach_loop(edit self, test: Expression, the_loop: Loop) {
   if not @setup.is_running or not @setup.loops.has(@spot()) { return }
+  if is_always_true(test) and not may_jump(the_loop.body) { @setup.is_repeated = false }
   for call in @stack[(@setup.depth else panic("the setup has begun"))..] {
+    if @setup.outer_loop is none { @setup.outer_loop = call.loops.first()?.spot }
     code = call.code else continue
     @setup.callers[code] = Caller { frame: call.frame, locals: @locals_in(call.frame) }
   }
@@ -88,6 +100,23 @@ fn Tracer.reach_loop(edit self) {
   })))
 
   fail Started {}
+}
+
+fn Tracer.note_setup_write(edit self, cell: Cell) {
+  if cell.key is :attribute(_) | :item(_)
+      and @open_forks == @setup.open_forks
+      and not @setup.reads.has(cell) {
+    @setup.assigned.add(cell)
+  }
+}
+
+// Whether a write in play is only the setup's way of giving a cell its starting value.
+fn Tracer.is_setting_up(self, cell: Cell) -> Bool {
+  cell.object < @round.first_new and match @round.stage {
+    :setup => true
+    :setup_again => cell.object >= @setup.first_new or @setup.assigned.has(cell)
+    :rounds => false
+  }
 }
 
 fn Tracer.locals_in(self, frame: Id) -> Map<Text, Value> {
@@ -128,15 +157,48 @@ fn Tracer.has_setup(self, code: Code) -> Bool {
   @setup.callers.has(code) and @entries.plays.has(code)
 }
 
-// At the loop, play's calls take over the setup's frames, and so the objects that it made.
+fn Tracer.stage_of_call(self, code: Code) -> Stage {
+  if @round.stage is not :rounds or not @has_setup(code) { return @round.stage }
+  if @stack.size == 1 and not @setup.is_repeated { :setup } else { :setup_again }
+}
+
+// At a loop that ends the setup, play's calls take over its frames, and so the objects that it
+// made.
 fn Tracer.take_over_setup(edit self) {
-  if @round.stage is :rounds or not @setup.loops.has(@spot()) { return }
-  @round.stage = :rounds
+  spot = @spot()
+  if not @setup.loops.has(spot) and @setup.outer_loop != spot { return }
+  stage = replace(edit @round.stage, :rounds)
+  if stage is :rounds { return @add_originals() }
   for edit call in @stack {
     caller = @setup.callers.get(call.code else continue) else continue
+    if call.frame == caller.frame { continue }
+    for name, original in caller.locals {
+      var value = copy original
+
+      // A later call of play may fetch other objects.
+      if stage is :setup_again {
+        current = call.recent.get(name) else @memory.get(attribute(call.frame, name))
+        value.add_all(current.filter(atom => atom is :object(id) and id < @round.first_new))
+      }
+
+      call.recent[name] = value
+    }
+
     @round.taken_over[call.frame] = caller.frame
     call.frame = caller.frame
-    for name, value in caller.locals { call.recent[name] = value }
+  }
+}
+
+// An outer loop may have made a local's object again.
+fn Tracer.add_originals(edit self) {
+  for at in 0..@stack.size {
+    caller = copy @setup.callers.get(@stack[at].code else continue) else continue
+    for name, original in caller.locals {
+      cell = attribute(@stack[at].frame, name)
+      if values.objects(@memory.get(cell)).all(id => id < @round.first_new) { continue }
+      @write(cell, original)
+      if edit @stack[at].recent.get(name) is some(value) { value.add_all(original) }
+    }
   }
 }
 

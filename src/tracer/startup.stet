@@ -19,6 +19,7 @@ pub fn Tracer.start_up(edit self) {
   for code in copy @entries.plays {
     if not @is_setup_due(code) { continue }
     id = @function_object(code) else continue
+    @setup.is_repeated = true
     _ = @call_function(id, code, Arguments { keywords: @arguments_for(code) }) catch Started(_) {
       Value()
     }

@@ -163,6 +163,7 @@ fn Tracer.read(edit self, cell: Cell) -> Value {
     if @phase is :restart { @restart_run.reads.add(cell) }
   }
 
+  if @setup.is_running { @setup.reads.add(cell) }
   if @is_unsettled(cell) { @unsettled_reads += 1 }
   @memory.get(cell)
 }
@@ -200,6 +201,7 @@ fn Tracer.store(edit self, cell: Cell, take value: Value) {
     if first_stale(value) is not none and @persists(cell) { return }
   }
 
+  if @setup.is_running { @note_setup_write(cell) }
   @record_write(cell)
   @memory.set(cell, value)
 }
