@@ -680,3 +680,53 @@ test "nor is the rest of a loop around it setup, once it has been reached" {
     """))
     == "second"
 }
+
+test "nothing is pressed on the way to the loop" {
+  for menu in [
+    "if input(): lives = 1",
+    "keys_down = pygame.key.get_pressed()\nif keys_down[K_h]: lives = 1",
+    "lives = 0\nif input() == 'hard': lives = 1\nelse: lives = 5",
+    "lives = 0\nif input(): lives = 5\nelse: return",
+    "for event in pygame.event.get(): lives = 1",
+    "while input(): lives += 1",
+    "lives = 0\nwhile True:\n  lives = 5\n  if input(): break",
+    "waiting = True\nwhile waiting:\n  for event in pygame.event.get():\n    lives, waiting = 1, False",
+    "def title():\n  while True:\n    for event in pygame.event.get():\n      press()\n      return\ntitle()",
+  ] {
+    source = game_with_setup("lives = 5\n{menu}\nrun()\nlives -= 1")
+    expect labels(findings_of("import pygame\n{source}")) == ""
+  }
+
+  expect left_after("if input():\n  lives = 5\n  run()") == ""
+  expect left_after("lives = 5\nif coin(): lives = 1\nrun()") == "lives"
+}
+
+test "but what a press makes or sets isn't overlooked" {
+  menu = each("if input():\n    MENU", "while True:\n    if input():\n      MENU\n      break")
+  expect labels(findings_of("""
+    boss, hard, score = None, False, 0
+    def clear():
+      global score
+      if not hard: score = 0
+    def restart(): clear()
+    def play():
+      global boss, hard, score
+      {menu.replace("MENU", "boss, hard = [3], True")}
+      while True:
+        score += boss.pop()
+        restart()
+    """))
+    == "boss score"
+}
+
+test "menus on the way to the loop that all lead to each other are traced quickly" {
+  (header, press) =
+    each(("while True", "input()"), ("while True", "button()"), ("if ask()", "input()"))
+  var menus: Text = ""
+  for screen in 0..12 {
+    menus.add("def screen{screen}():\n  {header}:\n    if {press}: return\n")
+    for other in 0..12 { menus.add("    if {press}: screen{other}()\n") }
+  }
+
+  expect left_after("lives = 5\nscreen0()\nrun()", "{menus}play()") == ""
+}

@@ -71,10 +71,15 @@ fn Tracer.evaluate_all(edit self, expressions: [Expression]) -> List<Value> {
 }
 
 // Returns none if the test may go either way.
-fn Tracer.decide(edit self, test: Expression) -> Bool? {
+fn Tracer.decide(edit self, test: Expression) -> Bool? { @weigh(test).1 }
+
+// Returns the test's value too.
+fn Tracer.weigh(edit self, test: Expression) -> (Value, Bool?) {
   unsettled_before = @unsettled_reads
-  answer = @truth(@evaluate(test))
-  if @is_playing() or @unsettled_reads > unsettled_before { none } else { answer }
+  condition = @evaluate(test)
+  is_open = @is_playing() or @unsettled_reads > unsettled_before
+  answer = if is_open { none } else { @truth(condition) }
+  (condition, answer)
 }
 
 fn Tracer.choose<E>(

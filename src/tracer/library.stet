@@ -31,7 +31,8 @@ fn Tracer.call_library(edit self, path: Str, arguments: Arguments) -> Value {
   if @call_pygame(path, arguments) is some(result) { return result }
 
   // Nobody has pressed anything before the game starts.
-  if @is_seeking and path.ends_with("event.get") {
+  @note_poll(path)
+  if path.ends_with("event.get") and @has_no_events() {
     return @new_container(:list, Items { each: [] })
   }
 

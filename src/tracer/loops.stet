@@ -116,12 +116,19 @@ fn is_always_true(test: Expression) -> Bool {
 fn Tracer.run_while(edit self, test: Expression, the_loop: Loop) {
   @reach_loop(test, the_loop)
   @restart_run.has_looped = true
+  if @wait_for_press(test, the_loop) { return }
   if @phase is :startup and (@here().is_main_loop or not @is_seeking) { @seek_play(the_loop.body) }
-  if @here().is_main_loop { return }
+  if not @here().is_main_loop {
+    @run_turns(test, the_loop, min(@turn_budget, most_while_turns))
+  }
+}
+
+// Follows a `while` loop turn by turn for up to `most` turns, and the rest as one.
+fn Tracer.run_turns(edit self, test: Expression, the_loop: Loop, most: Int) {
   @open_loop()
   is_endless = is_always_true(test)
   most_exits = @early_exit_count() + most_early_exits
-  var turns_left = if is_endless { 0 } else { min(@turn_budget, most_while_turns) }
+  var turns_left = if is_endless { 0 } else { most }
   while @is_live {
     condition = @evaluate(test)
     answer = @truth(condition)

@@ -47,6 +47,7 @@ pub fn Tracer.start_at_loop(self) -> Tracer? {
 
   start.start_up()
   if start.setup.callers.is_empty() { return none }
+  start.reassigned.add_all(start.presses.names)
   start.setup.given = start.memory.allocate(:frame, whole(0))
   start
 }

@@ -43,6 +43,7 @@ fn Tracer.settle(edit self) {
   @is_live = true
   @is_seeking = false
   @setup.is_running = false
+  @presses.waiting_since = none
   @turn_budget = most_turns
   @attempts.clear()
   @history.current = none
@@ -70,8 +71,8 @@ fn is_call_of(statement: Statement, name: Str) -> Bool {
 }
 
 // Looks through a main loop for the call of play, as if the player had pressed nothing on the way.
-// If there's none, it leaves the state as it was.
-fn Tracer.seek_play(edit self, body: [Statement]) {
+// If there's none, it leaves the state as it was, or with `keeps_turn` as a whole turn leaves it.
+fn Tracer.seek_play(edit self, body: [Statement], keeps_turn: Bool = false) {
   mark = @memory.mark()
   before = copy @here()
   write_count = @history.writes.size
@@ -82,6 +83,7 @@ fn Tracer.seek_play(edit self, body: [Statement]) {
   @run_all(body)
   @is_seeking = was_seeking
   @here() = before
+  if keeps_turn and @is_live { return }
   @history.writes.truncate(write_count)
   @history.first_restart = first_restart
   @memory.undo(mark)

@@ -99,7 +99,8 @@ fn Tracer.updated(edit self, before: Value, operator: Str, amount: Value) -> Val
 fn Tracer.run_branch(edit self, arms: [Arm], otherwise: [Statement]) {
   [arm, ..] = arms else return @run_all(otherwise)
   if @here().is_main_loop { return @seek_in_branch(arms, otherwise) }
-  answer = @decide(arm.test)
+  (condition, answer) = @weigh(arm.test)
+  if @is_press(condition) { return @run_unpressed(arms, otherwise) }
   _ = @choose(
     if @is_choice_of_paths(arm.test) { none } else { answer },
     :arm(arms.size),

@@ -12,6 +12,7 @@ part loops
 part methods
 part persist
 part play
+part presses
 part pygame
 part restart
 part routes
@@ -54,6 +55,7 @@ pub type Tracer {
   spellings: Map<Text, Text> = Map(),  // Python source, for the terms that have any.
   phase: Phase = :startup,
   setup: Setup = Setup {},
+  presses: Presses = Presses {},
   round: Round = Round {},
   restart_run: RestartRun,
   route: Route? = none,
@@ -191,6 +193,7 @@ fn Tracer.write(edit self, cell: Cell, take value: Value) {
 fn Tracer.store(edit self, cell: Cell, take value: Value) {
   if @is_playing() { return @accumulate(cell, value) }
   if not @is_live { return }
+  if @presses.waiting_since is some(first_new) and not @accept_press(cell, first_new) { return }
   for edit attempted in @attempts {
     edit so_far = attempted.get_or_insert(cell, Value())
     so_far = values.either([so_far, copy value])
