@@ -24,10 +24,6 @@ type Setup {
   given: Id? = none,  // A frame for the restart's arguments. It's the start's last object.
 }
 
-// Play is followed from its top, to find its way to the loop. Until then it changes nothing.
-// If play is called again, though, its setup may change what the last round left.
-type Stage = setup | setup_again | rounds
-
 // These have finished with a function by the time that they return.
 const prompt_callers = words("map filter sorted min max defaultdict")
 
@@ -50,23 +46,6 @@ pub fn Tracer.start_at_loop(self) -> Tracer? {
   start.reassigned.add_all(start.presses.names)
   start.setup.given = start.memory.allocate(:frame, whole(0))
   start
-}
-
-// Only a round of play shows what the restart is given. This gives each such object a cell.
-pub fn Tracer.note_given(edit self, arguments: Map<Text, Value>) {
-  frame = @setup.given else return
-  @seen_arguments[@entries.restart] = arguments
-  for name, value in arguments {
-    if only_object(value) is some(id) and id < frame and @memory.kind(id).is_data() {
-      @memory.set(attribute(frame, name), value)
-    }
-  }
-}
-
-// The cell that holds an object of the start's, which the restart is given under this name.
-pub fn Tracer.given_cell(self, name: Str) -> Cell? {
-  cell = attribute(try @setup.given, name)
-  if @memory.get(cell).has(:absent) { none } else { cell }
 }
 
 fn Tracer.spot(self) -> Spot { Spot { source: @here().source, start: @here().span.start } }
@@ -111,15 +90,6 @@ fn Tracer.note_setup_write(edit self, cell: Cell) {
   }
 }
 
-// Whether a write in play is only the setup's way of giving a cell its starting value.
-fn Tracer.is_setting_up(self, cell: Cell) -> Bool {
-  cell.object < @round.first_new and match @round.stage {
-    :setup => true
-    :setup_again => cell.object >= @setup.first_new or @setup.assigned.has(cell)
-    :rounds => false
-  }
-}
-
 fn Tracer.locals_in(self, frame: Id) -> Map<Text, Value> {
   Map.of_pairs(@memory.keys(frame).filter_map(key => {
     :attribute(name) = key else return none
@@ -141,91 +111,6 @@ fn Tracer.note_callbacks(edit self, callee: Value, arguments: Arguments) {
   }
 }
 
-fn Tracer.call_setup_callbacks(edit self) {
-  for arguments in copy @setup.callbacks {
-    // Some were only given on a path that the setup tried and took back.
-    if values.objects(values.either(arguments.all())).all(id => @exists(id)) {
-      @call_back(arguments)
-    }
-  }
-}
-
 pub fn Tracer.is_setup_frame(self, id: Id) -> Bool {
   @setup.callers.any((_, caller) => caller.frame == id)
-}
-
-fn Tracer.has_setup(self, code: Code) -> Bool {
-  @setup.callers.has(code) and @entries.plays.has(code)
-}
-
-fn Tracer.stage_of_call(self, code: Code) -> Stage {
-  if @round.stage is not :rounds or not @has_setup(code) { return @round.stage }
-  if @stack.size == 1 and not @setup.is_repeated { :setup } else { :setup_again }
-}
-
-// At a loop that ends the setup, play's calls take over its frames, and so the objects that it
-// made.
-fn Tracer.take_over_setup(edit self) {
-  spot = @spot()
-  if not @setup.loops.has(spot) and @setup.outer_loop != spot { return }
-  stage = replace(edit @round.stage, :rounds)
-  if stage is :rounds { return @add_originals() }
-  for edit call in @stack {
-    caller = @setup.callers.get(call.code else continue) else continue
-    if call.frame == caller.frame { continue }
-    for name, original in caller.locals {
-      var value = copy original
-
-      // A later call of play may fetch other objects.
-      if stage is :setup_again {
-        current = call.recent.get(name) else @memory.get(attribute(call.frame, name))
-        value.add_all(current.filter(atom => atom is :object(id) and id < @round.first_new))
-      }
-
-      call.recent[name] = value
-    }
-
-    @round.taken_over[call.frame] = caller.frame
-    call.frame = caller.frame
-  }
-}
-
-// An outer loop may have made a local's object again.
-fn Tracer.add_originals(edit self) {
-  for at in 0..@stack.size {
-    caller = copy @setup.callers.get(@stack[at].code else continue) else continue
-    for name, original in caller.locals {
-      cell = attribute(@stack[at].frame, name)
-      if values.objects(@memory.get(cell)).all(id => id < @round.first_new) { continue }
-      @write(cell, original)
-      if edit @stack[at].recent.get(name) is some(value) { value.add_all(original) }
-    }
-  }
-}
-
-// Play may make an object again that the setup made. The setup's stands for both, since only that
-// has a starting value.
-pub fn Tracer.originals(self, value: Value) -> Value {
-  last = @setup.given else return value
-  if not value.any(atom => values.referent(atom) is some(id) and id < last) { return value }
-  value.filter(atom => values.referent(atom).map(id => id < last) else true)
-}
-
-// The loop may give a local a new object, and then give that to the restart. If it's a list or a
-// set, that's how the loop changes it.
-fn Tracer.settle_restart_arguments(edit self) {
-  for name, given in copy @seen_arguments.get(@entries.restart) else return {
-    var value = @originals(given)
-    for cell, change in copy @round.let_go {
-      local = @memory.get(cell)
-      original = only_object(@originals(local)) else continue
-      if local.size == 1 or not local.has_all(given) { continue }
-      value = just(:object(original))
-      if @memory.kind(original) is :container(:list | :set, _) {
-        @leave_change(Change { ..change, cell: shape_of(original) })
-      }
-    }
-
-    @seen_arguments[@entries.restart][name] = value
-  }
 }

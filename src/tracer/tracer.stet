@@ -5,6 +5,7 @@ part calls
 part classes
 part containers
 part expressions
+part given
 part history
 part holding
 part library
@@ -21,6 +22,7 @@ part setup
 part showing
 part startup
 part statements
+part takeover
 part trials
 part varieties
 

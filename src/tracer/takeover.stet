@@ -1,0 +1,73 @@
+// How play goes on from its setup, which the startup has already run.
+part of tracer
+
+// Play is followed from its top, to find its way to the loop. Until then it changes nothing.
+// If play is called again, though, its setup may change what the last round left.
+type Stage = setup | setup_again | rounds
+
+// Whether a write in play is only the setup's way of giving a cell its starting value.
+fn Tracer.is_setting_up(self, cell: Cell) -> Bool {
+  cell.object < @round.first_new and match @round.stage {
+    :setup => true
+    :setup_again => cell.object >= @setup.first_new or @setup.assigned.has(cell)
+    :rounds => false
+  }
+}
+
+fn Tracer.has_setup(self, code: Code) -> Bool {
+  @setup.callers.has(code) and @entries.plays.has(code)
+}
+
+fn Tracer.stage_of_call(self, code: Code) -> Stage {
+  if @round.stage is not :rounds or not @has_setup(code) { return @round.stage }
+  if @stack.size == 1 and not @setup.is_repeated { :setup } else { :setup_again }
+}
+
+// At a loop that ends the setup, play's calls take over its frames, and so the objects that it
+// made.
+fn Tracer.take_over_setup(edit self) {
+  spot = @spot()
+  if not @setup.loops.has(spot) and @setup.outer_loop != spot { return }
+  stage = replace(edit @round.stage, :rounds)
+  if stage is :rounds { return @add_originals() }
+  for edit call in @stack {
+    caller = @setup.callers.get(call.code else continue) else continue
+    if call.frame == caller.frame { continue }
+    for name, original in caller.locals {
+      var value = copy original
+
+      // A later call of play may fetch other objects.
+      if stage is :setup_again {
+        current = call.recent.get(name) else @memory.get(attribute(call.frame, name))
+        value.add_all(current.filter(atom => atom is :object(id) and id < @round.first_new))
+      }
+
+      call.recent[name] = value
+    }
+
+    @round.taken_over[call.frame] = caller.frame
+    call.frame = caller.frame
+  }
+}
+
+// An outer loop may have made a local's object again.
+fn Tracer.add_originals(edit self) {
+  for at in 0..@stack.size {
+    caller = copy @setup.callers.get(@stack[at].code else continue) else continue
+    for name, original in caller.locals {
+      cell = attribute(@stack[at].frame, name)
+      if values.objects(@memory.get(cell)).all(id => id < @round.first_new) { continue }
+      @write(cell, original)
+      if edit @stack[at].recent.get(name) is some(value) { value.add_all(original) }
+    }
+  }
+}
+
+fn Tracer.call_setup_callbacks(edit self) {
+  for arguments in copy @setup.callbacks {
+    // Some were only given on a path that the setup tried and took back.
+    if values.objects(values.either(arguments.all())).all(id => @exists(id)) {
+      @call_back(arguments)
+    }
+  }
+}
