@@ -730,3 +730,41 @@ test "menus on the way to the loop that all lead to each other are traced quickl
 
   expect left_after("lives = 5\nscreen0()\nrun()", "{menus}play()") == ""
 }
+
+test "of several loops the first gives the start, and a later one that of what's made for it" {
+  (lives, left) = each(("3", ""), ("2", "self.lives"))
+  expect labels(findings_of("""
+    import pygame
+    score = 0
+    class Game:
+        def __init__(self): self.lives = 3
+        def restart(self):
+            global score
+            score, self.lives = 0, {lives}
+    def title():
+        while True:
+            for event in pygame.event.get(): return
+    def play():
+        global score
+        while True:
+            title()
+            score += 1
+            game = Game()
+            while ask():
+                game.lives -= 1
+                if ask(): game.restart()
+    play()
+    """))
+    == left
+}
+
+test "an object whose starting value isn't found never counts as reset" {
+  expect reasons("""
+    def restart(snake): snake.clear()
+    def loop():
+        snake = [1]
+        while True: restart(snake.append(2) or snake)
+    def play(): timer.start(loop)
+    """)
+    == [("loop.snake", :only_in_play)]
+}

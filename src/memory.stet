@@ -70,6 +70,11 @@ pub fn Memory.allocate(edit self, kind: Kind, take shape: Value) -> Id {
   id
 }
 
+// Copies in the objects that a later state has, and this one doesn't yet.
+pub fn Memory.add_objects_of(edit self, later: Memory) {
+  @objects.extend(later.objects[@objects.size..])
+}
+
 pub fn Memory.kind(self, id: Id) -> Kind { @objects[id].kind }
 
 pub fn Memory.object_count(self) -> Size { @objects.size }

@@ -52,11 +52,14 @@ THINGS = [
 # The restart is given the object, or finds it in a global, or it's play's own and the loop resets it.
 HOMES = ["given", "global", "own"]
 
-# What comes after the setup. PLAY is the loop, and ARGUMENTS are the restart's.
+# What comes after the setup. PLAY is the loop, and ARGUMENTS are what it needs.
 LAYOUTS = [
     "PLAY", "if ready():\n    PLAY", "try:\n    PLAY\nfinally:\n    ready()", "run(ARGUMENTS)",
     "for level in 1, 2:\n    PLAY", "for level in levels():\n    run(ARGUMENTS)",
 ]
+
+# Another loop that carries on after a restart, around the setup of a local or before it.
+OTHER_LOOPS = ["while True:\n    SETUP", "while not ready():\n    restart()\nSETUP"]
 SCRIPTS = ["play()", "while True: play()", "launch(play)"]
 LOOP = "while True:\n    see(it)\n    {change}\n    {ending}"
 
@@ -102,6 +105,11 @@ def make_game(rng):
     declaration = "global it" if home == "global" else "pass"
     loop = LOOP.format(change=change, ending=indent(ending))
     layout = rng.choice(LAYOUTS).replace("ARGUMENTS", arguments)
+    setup = making + "\n" + layout.replace("    PLAY", "    " + indent(loop)).replace("PLAY", loop)
+    if home != "global" and rng.random() < 0.3:
+        other = rng.choice(OTHER_LOOPS if home == "own" else OTHER_LOOPS[:1])
+        setup = other.replace("    SETUP", "    " + indent(setup)).replace("SETUP", setup)
+
     source = PRELUDE + (HELPERS.format(reset=reset) if home == "own" else "") + f"""\
 def restart({parameters}):
     {"pass" if home == "own" else reset}
@@ -110,8 +118,7 @@ def run({arguments}):
     {indent(loop) if "PLAY" not in layout else "pass"}
 def play():
     {declaration}
-    {making}
-    {indent(layout.replace("    PLAY", "    " + indent(loop)).replace("PLAY", loop))}
+    {indent(setup)}
 {rng.choice(SCRIPTS)}
 """
     return source, options, ("play.it", "run.it") if home == "own" else "it"

@@ -114,7 +114,7 @@ fn is_always_true(test: Expression) -> Bool {
 }
 
 fn Tracer.run_while(edit self, test: Expression, the_loop: Loop) {
-  @reach_loop(test, the_loop)
+  if @reach_loop(test, the_loop) { return }
   @restart_run.has_looped = true
   if @wait_for_press(test, the_loop) { return }
   if @phase is :startup and (@here().is_main_loop or not @is_seeking) { @seek_play(the_loop.body) }

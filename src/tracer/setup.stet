@@ -9,18 +9,26 @@ data Spot { source: Size, start: Size }
 data Caller { frame: Id, locals: Map<Text, Value> }
 
 type Setup {
-  loops: Set<Spot> = Set(),  // Those that carry on after a restart.
-  plays: Set<Code> = Set(),  // The play functions that lead to them.
-  depth: Size? = none,       // Of play in the stack, once the setup has begun.
+  // These are known beforehand, from a round of play.
+  loops: Set<Spot> = Set(),     // Those that carry on after a restart.
+  plays: Set<Code> = Set(),     // The play functions that lead to them.
+  looks_further: Bool = false,  // There are several, and they change objects that play makes.
+
+  // These are of the moment when it began.
+  depth: Size? = none,  // Of play in the stack.
+  first_new: Id = 0,
+  open_forks: Int = 0,
+
   is_running: Bool = false,
-  callers: Map<Code, Caller> = Map(),  // Empty unless it has got to a loop.
-  callbacks: List<Arguments> = [],  // Of the calls that gave a library one of the game's functions.
-  outer_loop: Spot? = none,  // A loop of play's around that one. Its later turns aren't setup.
-  is_repeated: Bool = false,  // Play may be called again once its loop is over.
-  first_new: Id = 0,  // The first object that the setup made.
-  open_forks: Int = 0,  // When it began.
   reads: Set<Cell> = Set(),
-  assigned: Set<Cell> = Set(),  // Those that it always assigns, before it reads them.
+  assigned: Set<Cell> = Set(),      // Those that it always assigns, before it reads them.
+  callbacks: List<Arguments> = [],  // Of the calls that gave a library one of the game's functions.
+  sightings: Sightings? = none,
+
+  reached: Map<Spot, Map<Code, Caller>> = Map(),  // The loops that it has come to, in order.
+  frames: Set<Id> = Set(),  // Those of their callers.
+  outer_loop: Spot? = none,  // A loop of play's around the first. Its later turns aren't setup.
+  is_repeated: Bool = false,  // Play may be called again once that loop is over.
   given: Id? = none,  // A frame for the restart's arguments. It's the start's last object.
 }
 
@@ -36,16 +44,32 @@ pub fn Tracer.start_at_loop(self) -> Tracer? {
   if not restarted.restart().comes_back { return none }
 
   var start = Tracer.new(@game, @entries)
+  loops = Set.of(@round.lasting_loops.keys().map(each => each.1))
   start.setup = Setup {
-    loops: Set.of(@round.lasting_loops.keys().map(each => each.1)),
+    looks_further: loops.size > 1
+      and @round.loop_changes.any((cell, _) => cell.object >= @round.first_new),
+    loops,
     plays: Set.of(@round.lasting_loops.values()),
   }
 
   start.start_up()
-  if start.setup.callers.is_empty() { return none }
+  if start.setup.reached.is_empty() { return none }
+  start.drop_temporaries()
   start.reassigned.add_all(start.presses.names)
   start.setup.given = start.memory.allocate(:frame, whole(0))
   start
+}
+
+// A line such as `it = {"hp": 3}` fills a temporary. If it ran again, it would seem to fill the old
+// one.
+fn Tracer.drop_temporaries(edit self) {
+  for frame in copy @setup.frames {
+    for key in @memory.keys(frame) {
+      if key is :attribute(name) and name.starts_with("<") {
+        @memory.set(Cell { object: frame, key }, just(:absent))
+      }
+    }
+  }
 }
 
 fn Tracer.spot(self) -> Spot { Spot { source: @here().source, start: @here().span.start } }
@@ -62,28 +86,42 @@ fn Tracer.run_setup(edit self, take activation: Activation, body: [Statement]) {
   fail Started {}
 }
 
-// Ends the startup, if the `while` loop that it has come to is one that carries on.
-fn Tracer.reach_loop(edit self, test: Expression, the_loop: Loop) {
-  if not @setup.is_running or not @setup.loops.has(@spot()) { return }
-  if is_always_true(test) and not may_jump(the_loop.body) { @setup.is_repeated = false }
-  for call in @stack[(@setup.depth else panic("the setup has begun"))..] {
-    if @setup.outer_loop is none { @setup.outer_loop = call.loops.first()?.spot }
-    code = call.code else continue
-    @setup.callers[code] = Caller { frame: call.frame, locals: @locals_in(call.frame) }
+// Returns whether the `while` loop that the startup has come to is one that carries on.
+fn Tracer.reach_loop(edit self, test: Expression, the_loop: Loop) -> Bool {
+  spot = @spot()
+  if not @setup.is_running or not @setup.loops.has(spot) { return false }
+  if @setup.reached.has(spot) { return true }
+  calls = @stack[(@setup.depth else panic("the setup has begun"))..]
+  callers = Map.of_pairs(calls.filter_map(call => {
+    (try call.code, Caller { frame: call.frame, locals: @locals_in(call.frame) })
+  }))
+
+  outer_loop = calls.filter_map(call => call.loops.first()?.spot).first()
+  @setup.frames.extend(callers.values().map(caller => caller.frame))
+  if @setup.reached.is_empty() {
+    @setup.outer_loop = outer_loop
+    if is_always_true(test) and not may_jump(the_loop.body) { @setup.is_repeated = false }
+    @settle_names()
   }
 
-  // What the setup assigns is as settled as it would be at the top of the script.
-  own_steps = @history.steps.filter(step => @is_setup_frame(step.frame))
-  @reassigned = reassigned_names(@game, Set.of(own_steps.map(step => Spot {
-    source: step.source,
-    start: step.span.start,
-  })))
+  @setup.reached[spot] = callers
+  if not @setup.looks_further { fail Started {} }
+  @note_sighting(callers)
+  if @setup.reached.size == @setup.loops.size { fail Started {} }
+  @seek_play(the_loop.body)
+  true
+}
 
-  fail Started {}
+// What the setup assigns is as settled as it would be at the top of the script.
+fn Tracer.settle_names(edit self) {
+  own_steps = @history.steps.filter(step => @is_setup_frame(step.frame))
+  spots = own_steps.map(step => Spot { source: step.source, start: step.span.start })
+  @reassigned = reassigned_names(@game, Set.of(spots))
 }
 
 fn Tracer.note_setup_write(edit self, cell: Cell) {
-  if cell.key is :attribute(_) | :item(_)
+  if @setup.reached.is_empty()
+      and cell.key is :attribute(_) | :item(_)
       and @open_forks == @setup.open_forks
       and not @setup.reads.has(cell) {
     @setup.assigned.add(cell)
@@ -93,6 +131,7 @@ fn Tracer.note_setup_write(edit self, cell: Cell) {
 fn Tracer.locals_in(self, frame: Id) -> Map<Text, Value> {
   Map.of_pairs(@memory.keys(frame).filter_map(key => {
     :attribute(name) = key else return none
+    if name.starts_with("<") { return none }
     (copy name, present(@memory.at(frame, key)))
   }))
 }
@@ -111,6 +150,4 @@ fn Tracer.note_callbacks(edit self, callee: Value, arguments: Arguments) {
   }
 }
 
-pub fn Tracer.is_setup_frame(self, id: Id) -> Bool {
-  @setup.callers.any((_, caller) => caller.frame == id)
-}
+pub fn Tracer.is_setup_frame(self, id: Id) -> Bool { @setup.frames.has(id) }

@@ -39,6 +39,7 @@ fn Tracer.provide_receiver(edit self, method: Code) {
 
 // Forgets the calls that were in progress, and goes back to the script's top level.
 fn Tracer.settle(edit self) {
+  @return_to_sightings()
   @stack = [Activation { source: 0, module: 0, frame: 0, returns: @exits() }]
   @is_live = true
   @is_seeking = false

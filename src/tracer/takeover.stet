@@ -15,7 +15,9 @@ fn Tracer.is_setting_up(self, cell: Cell) -> Bool {
 }
 
 fn Tracer.has_setup(self, code: Code) -> Bool {
-  @setup.callers.has(code) and @entries.plays.has(code)
+  not @setup.reached.is_empty()
+    and @setup.reached.value_at(0).has(code)
+    and @entries.plays.has(code)
 }
 
 fn Tracer.stage_of_call(self, code: Code) -> Stage {
@@ -29,9 +31,14 @@ fn Tracer.take_over_setup(edit self) {
   spot = @spot()
   if not @setup.loops.has(spot) and @setup.outer_loop != spot { return }
   stage = replace(edit @round.stage, :rounds)
-  if stage is :rounds { return @add_originals() }
+  if stage is not :rounds { @take_over_frames(stage) }
+  if copy @setup.reached.get(spot) is some(callers) { @add_originals(callers) }
+}
+
+fn Tracer.take_over_frames(edit self, stage: Stage) {
+  callers = @setup.reached.value_at(0)
   for edit call in @stack {
-    caller = @setup.callers.get(call.code else continue) else continue
+    caller = callers.get(call.code else continue) else continue
     if call.frame == caller.frame { continue }
     for name, original in caller.locals {
       var value = copy original
@@ -50,13 +57,15 @@ fn Tracer.take_over_setup(edit self) {
   }
 }
 
-// An outer loop may have made a local's object again.
-fn Tracer.add_originals(edit self) {
+// Play has made its own copy of each object that it makes after the setup, or again in an outer
+// loop.
+fn Tracer.add_originals(edit self, callers: Map<Code, Caller>) {
   for at in 0..@stack.size {
-    caller = copy @setup.callers.get(@stack[at].code else continue) else continue
+    caller = callers.get(@stack[at].code else continue) else continue
     for name, original in caller.locals {
       cell = attribute(@stack[at].frame, name)
-      if values.objects(@memory.get(cell)).all(id => id < @round.first_new) { continue }
+      current = @stack[at].recent.get(name) else @memory.get(cell)
+      if values.objects(current).all(id => id < @round.first_new) { continue }
       @write(cell, original)
       if edit @stack[at].recent.get(name) is some(value) { value.add_all(original) }
     }
@@ -66,7 +75,7 @@ fn Tracer.add_originals(edit self) {
 fn Tracer.call_setup_callbacks(edit self) {
   for arguments in copy @setup.callbacks {
     // Some were only given on a path that the setup tried and took back.
-    if values.objects(values.either(arguments.all())).all(id => @exists(id)) {
+    if values.either(arguments.all()).filter_map(values.referent).all(id => @exists(id)) {
       @call_back(arguments)
     }
   }

@@ -20,6 +20,7 @@ part routes
 part sequels
 part setup
 part showing
+part sightings
 part startup
 part statements
 part takeover
