@@ -4,7 +4,7 @@ import ./comparison { Comparison, owned }
 import ./edits { Addition }
 import ./findings { Findings }
 import ./game { NotPython, Source }
-import ./memory { Cell, Mark }
+import ./memory { Cell, Mark, attribute }
 import ./order
 import ./places { Place, Survey }
 import ./python { Span }
@@ -48,10 +48,14 @@ pub fn draft(found: Findings) -> Draft {
 }
 
 // A line that empties a place, to go before the first of the restart's statements that adds to it.
+// Or it resets an argument before the restart gives that name to something else.
 pub data Blank { place: Place, snippet: Snippet, before: Span }
 
 pub fn blanks(found: Findings) -> List<Blank> {
-  unfinished = found.leftovers.filter(leftover => leftover.reason is :incomplete)
+  unfinished = found.leftovers.filter(leftover => {
+    leftover.reason is :incomplete or rebinding(found, leftover.place) is not none
+  })
+
   if unfinished.is_empty() { return [] }
   survey = places.survey(found.start, found.after)
   recipes = Recipes.new(found, survey)
@@ -67,8 +71,23 @@ pub fn blanks(found: Findings) -> List<Blank> {
       none
     })
 
-    Blank { place, snippet: try recipes.blank(place), before: try spans.min_by(span => span.start) }
+    before = rebinding(found, place) else try spans.min_by(span => span.start)
+    Blank { place, snippet: try recipes.blank(place), before }
   })
+}
+
+// The statement after which the restart's parameter may no longer lead to the place.
+fn rebinding(found: Findings, place: Place) -> Span? {
+  name = match place.root {
+    :parameter(parameter, _) => parameter
+    :given(_) => place.name
+    else => return none
+  }
+
+  given = found.start.memory.get(try found.start.given_cell(name))
+  if found.after.memory.get(attribute(found.run.frame, name)) == given { return none }
+  found.start.function(found.start.entries.restart).body
+    .first_where(each => each.binds.has(name))?.span
 }
 
 pub fn combine(chosen: [Blank]) -> Draft {
@@ -93,7 +112,9 @@ fn Drafter.new(found: read Findings, survey: read Survey) -> Drafter {
       .sorted_by(each => recipes.is_counter(each)) {
     job_of[place.start_cell] = jobs.size
     if place.cell_in(found.after) is some(cell) { job_of[cell] = jobs.size }
-    snippets = if replaced.has(place.label) or holds_kept_state(found, place, opened) {
+    snippets = if replaced.has(place.label)
+        or rebinding(found, place) is not none
+        or holds_kept_state(found, place, opened) {
       List<Snippet>()
     } else {
       recipes.for_place(place)

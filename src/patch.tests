@@ -347,3 +347,20 @@ test "a list that the restart is given is refilled as the setup filled it" {
       "trail[:] = [(0, 0)]",
     ]
 }
+
+test "an argument is reset before the restart gives its name to a new object" {
+  expect patch_for("""
+    def restart(snake, stats):
+        print(snake)
+        snake, stats = [5], \{"hp": 3}
+    def play():
+        snake, stats = None, \{"hp": 3}
+        snake = [5]
+        while True:
+            stats["hp"] = snake.pop()
+            restart(snake, stats)
+    """).text
+      .lines()[1..5]
+      .map(line => line.trim())
+    == ["print(snake)", `stats["hp"] = 3`, "snake[:] = [5]", `snake, stats = [5], {"hp": 3}`]
+}
