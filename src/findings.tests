@@ -768,3 +768,20 @@ test "an object whose starting value isn't found never counts as reset" {
     """)
     == [("loop.snake", :only_in_play)]
 }
+
+test "a game that only the loop makes starts as it's made" {
+  (lives, left) = each(("5", ""), ("3", "self.lives"))
+  expect labels(findings_of("""
+    class Game:
+        def __init__(self, screen, lives=3): self.screen, self.lives = screen, lives
+        def restart(self): self.lives = {lives}
+    def play():
+        screen, game = make_screen(), None
+        while True:
+            for event in events(): game = Game(screen, 5)
+            game.lives -= 1
+            if ask(): game.restart()
+    play()
+    """))
+    == left
+}

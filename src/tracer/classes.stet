@@ -140,7 +140,7 @@ fn Tracer.call_operator(edit self, left: Atom, prefix: Str, operator: Str, right
 fn Tracer.construct(edit self, class: Id, arguments: Arguments) -> Value {
   id = @allocate(:instance(class), whole(0))
   _ = @call(@object_attribute(id, "__init__"), arguments)
-  just(:object(id))
+  if @is_playing() { @with_stand_in(id, class, arguments) } else { just(:object(id)) }
 }
 
 // Follows `super(class, receiver)`.

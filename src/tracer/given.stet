@@ -44,3 +44,22 @@ fn Tracer.settle_restart_arguments(edit self) {
     @seen_arguments[@entries.restart][name] = value
   }
 }
+
+// If only the loop makes the restart's `self`, the startup makes one to stand for it, from the
+// constants that play gives its class.
+fn Tracer.with_stand_in(edit self, made: Id, class: Id, arguments: Arguments) -> Value {
+  @round.constructions[@memory.kind(class)] = Arguments {
+    positional: arguments.positional.map(constant_or_unknown),
+    keywords: Map.of_pairs(
+      arguments.keywords.map((label, value) => (copy label, constant_or_unknown(value)))
+    ),
+  }
+
+  var value = just(:object(made))
+  if @setup.stand_in is some(id) and @memory.kind(id) == :instance(class) { value.put(:object(id)) }
+  value
+}
+
+fn constant_or_unknown(value: Value) -> Value {
+  if only_literal(value) is none { unknown() } else { value }
+}

@@ -28,6 +28,7 @@ type Round {
   probes: Set<Id> = Set(),
   loop_changes: Map<Cell, Change> = Map(),
   let_go: Map<Cell, Change> = Map(),  // The locals that were held until such a loop assigned them.
+  constructions: Map<Kind, Arguments> = Map(),  // The constants that each class was last given.
   sequels: Map<SequelId, Sequel> = Map(),
   restored_by: Map<SequelId, Set<Cell>> = Map(),  // Empty until the sequels have been tried.
 }

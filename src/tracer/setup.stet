@@ -13,6 +13,7 @@ type Setup {
   loops: Set<Spot> = Set(),     // Those that carry on after a restart.
   plays: Set<Code> = Set(),     // The play functions that lead to them.
   looks_further: Bool = false,  // There are several, and they change objects that play makes.
+  constructions: Map<Kind, Arguments> = Map(),
 
   // These are of the moment when it began.
   depth: Size? = none,  // Of play in the stack.
@@ -29,6 +30,7 @@ type Setup {
   frames: Set<Id> = Set(),  // Those of their callers.
   outer_loop: Spot? = none,  // A loop of play's around the first. Its later turns aren't setup.
   is_repeated: Bool = false,  // Play may be called again once that loop is over.
+  stand_in: Id? = none,  // For the restart's `self`, if the setup made none.
   given: Id? = none,  // A frame for the restart's arguments. It's the start's last object.
 }
 
@@ -49,6 +51,7 @@ pub fn Tracer.start_at_loop(self) -> Tracer? {
     looks_further: loops.size > 1
       and @round.loop_changes.any((cell, _) => cell.object >= @round.first_new),
     loops,
+    constructions: @round.constructions,
     plays: Set.of(@round.lasting_loops.values()),
   }
 

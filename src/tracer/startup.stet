@@ -33,7 +33,12 @@ pub fn Tracer.start_up(edit self) {
 fn Tracer.provide_receiver(edit self, method: Code) {
   class = @class_of(method) else return
   if @function(method).role is not :plain or @receiver_for(class) is not none { return }
-  _ = @construct(class, Arguments {}) catch Started(_) { Value() }
+  arguments = copy @setup.constructions.get(@memory.kind(class)) else Arguments {}
+  receiver = @construct(class, arguments) catch Started(_) { Value() }
+  if method == @entries.restart and not @setup.reached.is_empty() {
+    @setup.stand_in = only_object(receiver)
+  }
+
   @settle()
 }
 
