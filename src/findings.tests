@@ -785,3 +785,21 @@ test "a game that only the loop makes starts as it's made" {
     """))
     == left
 }
+
+test "a menu's event may be the only way to the setup" {
+  menu = "while True:\n  for event in pygame.event.get():\n    if event.key: START"
+  expect left_after("lives = 5\nrun()", "import pygame\n{menu.replace("START", "play()")}") == ""
+  expect left_after("import pygame\n{menu.replace("START", "lives = 5; return run()")}") == ""
+  expect reasons("""
+    import pygame
+    def restart(snake): snake.clear()
+    def run():
+      snake = [1]
+      while ask():
+        snake.append(1)
+        restart(snake)
+    def play():
+      {menu.replace("START", "run()").replace("\n", "\n  ")}
+    """)
+    == [("snake", :wrong_value("[]"))]
+}

@@ -46,12 +46,20 @@ fn Tracer.wait_for_press(edit self, test: Expression, the_loop: Loop) -> Bool {
   @seek_play(the_loop.body)
   if @presses.polls == polls { return false }
 
+  @seek_with_events(the_loop.body)
   if is_entered { @seek_play(the_loop.body, keeps_turn: true) }
   @presses.filled.clear()
   @presses.waiting_since = @memory.object_count()
   @run_turns(test, the_loop, 0)
   @presses.waiting_since = none
   true
+}
+
+// A menu may only lead to play's loop when there's an event. What's done on that way is all kept.
+fn Tracer.seek_with_events(edit self, body: [Statement]) {
+  before = replace(edit @presses.waiting_since, Id(0))
+  @seek_play(body)
+  @presses.waiting_since = before
 }
 
 fn Tracer.is_press(self, condition: Value) -> Bool {

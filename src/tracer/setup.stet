@@ -82,6 +82,7 @@ fn Tracer.is_setup_due(self, play: Code) -> Bool { @setup.depth is none and @set
 fn Tracer.run_setup(edit self, take activation: Activation, body: [Statement]) {
   @setup.depth = @stack.size
   @setup.is_running = true
+  @presses.waiting_since = none
   @setup.first_new = @memory.object_count()
   @setup.open_forks = @open_forks
   if @stack.any(call => not call.loops.is_empty()) { @setup.is_repeated = true }
@@ -112,6 +113,7 @@ fn Tracer.reach_loop(edit self, test: Expression, the_loop: Loop) -> Bool {
   @note_sighting(callers)
   if @setup.reached.size == @setup.loops.size { fail Started {} }
   @seek_play(the_loop.body)
+  @seek_with_events(the_loop.body)
   true
 }
 
