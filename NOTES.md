@@ -1,7 +1,15 @@
 # Notes
 
 ## Open questions
-None.
+- **Is a setup still setup when it runs again?** If play calls itself, or its loop can end and the
+  script calls it in a loop or leaves that to a library, I take a plain `lives = 5` there as setup
+  again, but `stars.append(star)` on an older list as play's change, so that rule 1 holds.
+- **Should a play function that's called on each frame have a setup?** By the rule it does, if it has
+  `while events: ... restart()`. A `score += 1` above that loop is then in the starting state, so a
+  restart that sets 0 is told to set 1. Naming the function with the outer loop avoids that.
+- **What's the starting value of something that the loop itself makes and gives to the restart?** For
+  `self`, I take a new object of its class, made from the constants that play passes. A list or a
+  dictionary has none, and isn't checked, since the loop's assignment lets go of it.
 
 ## Rules that must always hold
 1. If play can leave something changed for the next round, I'm told, even when it changed it through
@@ -19,9 +27,13 @@ None.
    which leftovers are listed nor what the patch resets.
 
 ## Other rules
-- The starting state is the one that play first sees, with nothing pressed on the way. If play calls
-  the restart before its loop, it's what that call leaves. If the script never calls play, it's the
-  state at the script's end.
+- If play has no setup, the starting state is the one that it first sees, with nothing pressed on the
+  way. If it calls the restart before its loop, it's what that call leaves. If the script never calls
+  play, play is taken to begin at the script's end.
+- On the way to a loop that carries on, a test of `input()` or of the keys is false, and there are no
+  events. A screen that waits for a press is passed, and only gives values to what had none or None.
+- A function that the setup gives to a library, such as a key's handler, is part of play. So is what
+  comes after the loop, and all of a loop that's around it, from its second turn.
 - A value is restored if it's equal to the starting one, or made in the same way from things that
   play hasn't changed. So a new `random.randint(1, 6)` counts.
 - A container's kind is part of its value, and so are a deque's `maxlen` and a defaultdict's factory.
@@ -32,7 +44,7 @@ None.
 - Play may take any branch. When it calls the restart, what that does isn't play's change.
 - Every `if` in the restart's own body may go either way, except in a loop or with an `is` test.
   Elsewhere a test is worked out from constants, unless it reads what persists, or a global or a
-  class attribute that some function assigns.
+  class attribute that some function assigns, other than play in its setup.
 - A guard such as `if not game_over: return` is a path, so the patch resets the state there too. A
   crew that calls its restart on every frame should move the guard to the caller.
 - A path through the restart ends at a return, at its end, or where it calls play. One that raises an
@@ -44,9 +56,15 @@ None.
   it leaves the list where it was.
 - Where the restart replaces what play holds and changes, or drops it from a list, no line is drafted.
   Where it forgets it, only a line that restores it in place is.
-- An object that only play has is a leftover if the loop uses and changes it, unless the restart
-  overwrites the change, or the loop clears it or sets the field to a constant after restarting. No
-  line is drafted for it. It can be marked to persist like other state.
+- An object that only play has is a leftover if the loop uses and changes it, unless the restart gives
+  it its starting value, or the lines that follow each restart in that turn do. Those are judged up to
+  the end of their block, or a jump, or a `while`. No line is drafted for it. It and its fields can be
+  marked to persist like other state.
+- Such an object is always listed if its starting value can't be found, as when a library calls the
+  function with the loop. So are several that the restart is given in turn under one name.
+- A local that only a loop in the setup uses, such as `row`, holds nothing.
+- A list that the restart is given keeps its own name if it's a default argument, or a global that the
+  restart replaces.
 - What only the restart changes, such as a count of rounds, is mentioned but isn't a leftover.
 - Something that play creates, and that has no starting value, is a leftover unless the restart
   overwrites it. No line is drafted for it.
@@ -57,7 +75,8 @@ None.
   same as the starting one, it says "changes it, but not back to" that.
 - An object with two names has its fields reported under just one of them.
 - Reset lines go just before each way out of the restart, so that its own code can still read the
-  last round's score. The exceptions are a missing `global`, and a line that empties what the
-  restart then adds to. A line that sets a wrong value is kept, and the right one follows it.
+  last round's score. The exceptions are a missing `global`, a line that empties what the restart
+  then adds to, and one that resets an argument before the restart assigns its name. A line that
+  sets a wrong value is kept, and the right one follows it.
 - A `--persist` name that fits nothing is an error. So is naming a function that's nested in another.
 - Source has to be UTF-8. An import is the game's own if its file is in or below the script's folder.

@@ -32,25 +32,38 @@ To apply the patch, here to a copy of the example:
 - To leave something alone, put `# persist` on a line that assigns it, or just above one, or pass
   `--persist high_score`. That works for fields, dictionary entries and default arguments too.
 - It checks globals, class attributes, default arguments, the objects that those hold, and an object
-  that the restart is given, such as `self`.
+  that the restart is given, such as `self`. That's listed under the restart's name for it, as
+  `self.enemies`, `state["lives"]` or `snake`, and is restored in place.
 - It exits with 0 if nothing is left over, 1 if something is, and 2 if the game couldn't be checked.
+
+## A game that's set up above its loop
+
+When a `while` loop in play calls the restart, directly or not, and carries on afterwards, what play
+does before it first reaches that loop is setup, as `game = Game()` is. The starting state is the one
+that the loop first sees, with nothing pressed on the way.
+
+**If several loops fit, it's the first that play reaches,** and so the outer of two. An object that
+play only makes after that starts as the next such loop first sees it.
 
 ## How far locals are followed
 
-When a `while` loop in play calls the restart, directly or not, and carries on afterwards, play still
-holds whatever its parameters and locals held before that loop, unless the loop assigns them again.
-If play changes such an object, only restoring it in place resets it:
+In such a loop, play still holds whatever its parameters and locals held before it, unless the loop
+assigns them again. If play changes such an object, only restoring it in place resets it:
 
 - If the restart forgets it, the patch restores it in place, as with `enemies.clear()`, or else lists
   it to reset by hand.
 - If the restart gives its name a new object, you're told that "play still holds the old one". Restore
   it in place yourself, or fetch the local again in the loop.
-- If only play has it, as with `bullets = []` above the loop, it's listed as `play.bullets`.
+- If only play has it, as with `bullets = []` above the loop, it's listed as `play.bullets`, unless
+  the loop gives it its starting value after every restart.
 
 A local that's fetched on each frame is fine, and so is a loop that ends before play is called afresh.
 These aren't followed:
 
-- a local that the loop assigns anywhere, even from its old value, so no number or text is
+- a local that the loop assigns anywhere, even from its old value, so no number or text is. But if
+  the setup made its object and the restart is given that, it's still checked
+- a list or a dictionary that's first made inside the innermost such loop, even if the restart is
+  given it
 - the locals of whatever calls play, and a loop that's a `for`
 - a restart that's only called by a library, as a key binding that's made before the loop is
 - a part of a library's object, such as `level["enemies"]` from a JSON file, unless the loop changes
@@ -80,12 +93,14 @@ path refills a list and another replaces it.
 - **Only tested:** everything else, including finding play's changes, comparing values and leaving
   alone what persists. test/against_python.py makes up games and really plays them, to see that no
   leftover is missed, that the patch fixes what it says, and that the high score is untouched. Python
-  also judges loops that restart and carry on (test/running_loops.py), containers' kinds
-  (test/kinds.py) and whether the report's reasons are true (test/reasons.py).
+  also judges loops that restart and carry on (test/running_loops.py), games that are set up above
+  such a loop (test/setups.py), containers' kinds (test/kinds.py) and whether the report's reasons are
+  true (test/reasons.py). test/moved_setup.py checks that moving a setup there changes no answer.
 
 ## How it works
 
 src/python.py turns the source into a small tree, with `ast` and `symtable`. src/tracer/ follows that
 through the startup, play and the restart, and src/findings.stet compares the result with the start.
+If a first round finds a loop that carries on, src/tracer/setup.stet starts again and runs up to it.
 src/holdings.stet adds what the play loop holds, and src/paths.stet finds the paths that restore a value.
 src/recipes.stet proposes reset lines, and src/drafts.stet keeps those that work.
