@@ -78,6 +78,13 @@ fn Layout.indent(self, span: Span) -> Text {
   if lead.is_blank() { margin } else if margin.has('\t') { "{margin}\t" } else { "{margin}    " }
 }
 
+// Whether a backslash joins the line to one that ends in a colon or a semicolon.
+fn Layout.is_continued(self, line_start: Size) -> Bool {
+  above = @text[..line_start].trim_suffix(@newline).strip_suffix("\\") else return false
+  code = above.trim_end()
+  code.ends_with(":") or code.ends_with(";") or code.ends_with("\\")
+}
+
 fn Layout.block(self, indent: Str, lines: [Text]) -> Text {
   lines
     .map(line => if line.is_empty() { copy @newline } else { "{indent}{line}{@newline}" })
@@ -88,7 +95,7 @@ fn Layout.before(self, span: Span, lines: [Text]) -> Edit {
   lead = @lead(span)
   indent = @indent(span)
   start = @line_start(span.start)
-  if lead.is_blank() {
+  if lead.is_blank() and not @is_continued(start) {
     return Edit { start, end: start, text: @block(indent, lines) }
   }
 

@@ -39,3 +39,8 @@ test "a statement that shares its line is moved to one of its own" {
   expect with_reset("def f():\n  global x\n  if a: g(); return\n")
     == "def f():\n  global x\n  if a: g(); x = 0; return\n"
 }
+
+test "a statement that's joined on by a backslash stays in its block" {
+  expect with_reset("def f():\n  global x\n  if a: g(); \\\n  return\n")
+    == "def f():\n  global x\n  if a: g(); \\\n  x = 0; return\n"
+}

@@ -1,25 +1,70 @@
 """Runs $PROGRAM on a game whose functions are named play and restart, for the scripts beside this."""
+import ast
 import os
 import re
 import subprocess
 import types
 
 
+def files_of(source):
+    """A line such as "--- world.py" begins another file. What comes before the first is game.py."""
+    parts = ["game.py", *re.split(r"^--- (\S+)\n", source, flags=re.MULTILINE)]
+    return dict(zip(parts[::2], parts[1::2]))
+
+
+def read(name):
+    with open(name, "rb") as file:
+        return file.read().decode()
+
+
+def has_only_grown(old, new, is_in_restart=False):
+    """Whether two syntax trees only differ by statements and global names that the restart has gained."""
+    if type(old) is not type(new):
+        return False
+    if isinstance(old, list):
+        if is_in_restart and old and isinstance(old[0], ast.stmt):
+            rest = iter(new)
+            return all(any(has_only_grown(each, other, True) for other in rest) for each in old)
+        return len(old) == len(new) and all(has_only_grown(a, b, is_in_restart) for a, b in zip(old, new))
+    if not isinstance(old, ast.AST):
+        return old == new
+    if is_in_restart and isinstance(old, ast.Global):
+        return old.names == new.names[:len(old.names)]
+    if isinstance(old, ast.FunctionDef):
+        is_in_restart = old.name == "restart"
+        if ast.get_docstring(old) != ast.get_docstring(new):
+            return False
+    return all(has_only_grown(value, getattr(new, field), is_in_restart) for field, value in ast.iter_fields(old))
+
+
 def check(source, *options):
-    """Returns each leftover's reason, the labels to reset by hand, the patched game, and all of that as text."""
-    with open("game.py", "w") as file:
-        file.write(source)
+    """Returns each leftover's reason, the labels to reset by hand, the patched game, and all of that as text.
+
+    Whatever the game, its files have to be left alone, and the patch has to apply and only add to the restart.
+    """
+    files = files_of(source)
+    for name, text in files.items():
+        with open(name, "wb") as file:
+            file.write(text.encode())
     command = [os.environ["PROGRAM"], "game.py", "--play", "play", "--restart", "restart", *options]
-    run = subprocess.run(command, capture_output=True, text=True, timeout=60)
-    context = f"\n{source}\n{run.stdout}{run.stderr}"
-    report, _, patch = run.stdout.partition("\n--- a/")
+    run = subprocess.run(command, capture_output=True, timeout=120)
+    output = run.stdout.decode()
+    context = f"\n{source}\n{output}{run.stderr.decode()}"
+    report, _, patch = output.partition("\n--- a/")
     reasons = dict(re.findall(r"^(\S.*)\n(?:  .*\n)?  (.*)$", report, re.MULTILINE))
     assert run.returncode == (1 if reasons else 0), context
+    assert files == {name: read(name) for name in files}, f"a file was changed, with {context}"
+
     if patch:
-        subprocess.run(["patch", "-s", "-p1"], input=run.stdout, text=True, check=True)
-    by_hand = re.search("reset by hand: (.*)", report)
-    with open("game.py") as file:
-        return types.SimpleNamespace(
-            reasons=reasons, by_hand=by_hand.group(1).split(", ") if by_hand else [], patched=file.read(),
-            context=context,
-        )
+        subprocess.run(["patch", "-s", "-p1", "--binary", "--fuzz=0"], input=run.stdout, check=True)
+    for name, text in files.items():
+        assert has_only_grown(ast.parse(text.encode()), ast.parse(read(name).encode())), f"more than adds: {context}"
+
+    def listed(heading):
+        line = re.search(f"^{heading}.*?: (.*)", report, re.MULTILINE)
+        return line[1].split(", ") if line else []
+
+    return types.SimpleNamespace(
+        reasons=reasons, by_hand=listed("Not fixed"), by_restart=listed("Changed by"), kept=listed("Left alone"),
+        patched="".join(f"--- {name}\n" * (name != "game.py") + read(name) for name in files), context=context,
+    )
