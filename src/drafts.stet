@@ -47,6 +47,15 @@ pub fn draft(found: Findings) -> Draft {
   result
 }
 
+// The names that the restart assigns as locals, where it means the globals.
+pub fn declarations(found: Findings) -> Draft {
+  Draft {
+    globals: found.leftovers
+      .filter(each => each.reason is :local_instead(_) and not found.is_held(each.place))
+      .map(each => copy each.place.name),
+  }
+}
+
 // A line that empties a place, to go before the first of the restart's statements that adds to it.
 // Or it resets an argument before the restart gives that name to something else.
 pub data Blank { place: Place, snippet: Snippet, before: Span }

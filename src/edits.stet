@@ -1,13 +1,11 @@
 // Adds lines to the restart, in the file's own indentation and line endings.
 import ./game { Source }
+import ./insertions { Insertion, only_adds }
 import ./python { Function, Span }
 
 // Lines to add before a statement, or with no span at the end of the function. A line's own
 // indentation is counted from the statement's.
 pub data Addition { before: Span?, lines: List<Text> }
-
-// An edit only ever replaces blank space.
-data Edit { start: Size, end: Size, text: Text }
 
 // Returns the file's new text. `globals` are names for the function to declare.
 pub fn add_lines(
@@ -16,6 +14,17 @@ pub fn add_lines(
   globals: [Text],
   additions: [Addition],
 ) -> Text {
+  claim only_adds(source.text.bytes, result.bytes)
+
+  insertions.insert_all(source.text, lay_out(source, function, globals, additions))
+}
+
+fn lay_out(
+  source: Source,
+  function: Function,
+  globals: [Text],
+  additions: [Addition],
+) -> List<Insertion> {
   layout = Layout {
     text: source.text,
     newline: if source.text.contains("\r\n") { "\r\n" } else { "\n" },
@@ -23,17 +32,13 @@ pub fn add_lines(
 
   outline = function.outline
   undeclared = Set.of(globals).filter(name => not outline.globals.has(name)).into_list()
-  if undeclared.is_empty() and additions.all(each => each.lines.is_empty()) { return source.text }
+  if undeclared.is_empty() and additions.all(each => each.lines.is_empty()) { return [] }
 
   // The first statement always has an entry, so that a one-line function is split.
-  var waiting = Map<Span?, List<Text>>(), edits = List<Edit>()
+  var waiting = Map<Span?, List<Text>>(), edits = List<Insertion>()
   waiting[outline.first] = []
   if outline.first_code is some(span) and source.text[span.start..].starts_with("global ") {
-    edits.push(Edit {
-      start: span.end,
-      end: span.end,
-      text: undeclared.map(name => ", {name}").join(""),
-    })
+    edits.push(Insertion { at: span.end, text: undeclared.map(name => ", {name}").join("") })
   } else if not undeclared.is_empty() {
     waiting[outline.first_code] = ["global {undeclared.join(", ")}"]
   }
@@ -52,14 +57,7 @@ pub fn add_lines(
     )
   }
 
-  var text = "", copied = 0
-  for change in edits.sorted_by(change => change.start) {
-    text.add(source.text[copied..change.start])
-    text.add(change.text)
-    copied = change.end
-  }
-
-  text + source.text[copied..]
+  edits
 }
 
 data Layout { text: Str, newline: Str }
@@ -91,32 +89,34 @@ fn Layout.block(self, indent: Str, lines: [Text]) -> Text {
     .join("")
 }
 
-fn Layout.before(self, span: Span, lines: [Text]) -> Edit {
+fn Layout.before(self, span: Span, lines: [Text]) -> Insertion {
   lead = @lead(span)
   indent = @indent(span)
   start = @line_start(span.start)
   if lead.is_blank() and not @is_continued(start) {
-    return Edit { start, end: start, text: @block(indent, lines) }
+    return Insertion { at: start, text: @block(indent, lines) }
   }
 
   if lead.trim_end().ends_with(":") {
-    text = "{@newline}{@block(indent, lines)}{indent}"
-    return Edit { start: start + lead.trim_end().size, end: span.start, text }
+    // The gap after the colon becomes part of the statement's indentation, if it fits there.
+    gap = lead[lead.trim_end().size..]
+    text = "{@newline}{@block(indent, lines)}"
+    if indent.strip_suffix(gap) is some(rest) {
+      return Insertion { at: span.start - gap.size, text: text + rest }
+    }
+
+    return Insertion { at: span.start, text: text + indent }
   }
 
-  Edit { start: span.start, end: span.start, text: lines.map(line => "{line}; ").join("") }
+  Insertion { at: span.start, text: lines.map(line => "{line}; ").join("") }
 }
 
 // Adds lines after the body that runs from `first` to `last`.
-fn Layout.after(self, last: Span, first: Span, lines: [Text]) -> Edit {
+fn Layout.after(self, last: Span, first: Span, lines: [Text]) -> Insertion {
   block = @block(@indent(first), lines)
   if @text[last.end..].find('\n') is some(offset) {
-    return Edit { start: last.end + offset + 1, end: last.end + offset + 1, text: block }
+    return Insertion { at: last.end + offset + 1, text: block }
   }
 
-  Edit {
-    start: @text.size,
-    end: @text.size,
-    text: if lines.is_empty() { "" } else { "{@newline}{block}" },
-  }
+  Insertion { at: @text.size, text: if lines.is_empty() { "" } else { "{@newline}{block}" } }
 }

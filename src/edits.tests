@@ -44,3 +44,8 @@ test "a statement that's joined on by a backslash stays in its block" {
   expect with_reset("def f():\n  global x\n  if a: g(); \\\n  return\n")
     == "def f():\n  global x\n  if a: g(); \\\n  x = 0; return\n"
 }
+
+test "a gap that can't be part of the indentation is left after the colon" {
+  expect with_reset("def f():\n\tglobal x\n\tif a: return\n")
+    == "def f():\n\tglobal x\n\tif a: \n\t\tx = 0\n\t\treturn\n"
+}

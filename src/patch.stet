@@ -4,7 +4,8 @@ import ./drafts { Draft }
 import ./edits
 import ./entries { Entries }
 import ./findings { Findings }
-import ./game { Game, NotPython }
+import ./game { Game, NotPython, Source }
+import ./insertions { only_adds }
 import ./places { Place }
 
 pub data Patch {
@@ -13,22 +14,52 @@ pub data Patch {
   remaining: List<Text>,  // The labels of the leftovers that the patched game would still have.
 }
 
+// The restart's file with the lines that have been added so far, and what a check of that finds.
+data Version { source: Source, found: Findings }
+
+spec fn grows_into(before: Version, after: Version) -> Bool {
+  only_adds(before.source.text.bytes, after.source.text.bytes)
+}
+
+proof fn grows_twice(first: Version, second: Version, third: Version) {
+  require grows_into(first, second), grows_into(second, third)
+  claim grows_into(first, third)
+
+  insertions.adds_twice(first.source.text.bytes, second.source.text.bytes, third.source.text.bytes)
+}
+
 // `check` finds the leftovers of a changed copy of the game.
 pub fn propose<E>(found: Findings, check: fn(Game) -> Findings fails E) -> Patch {
-  home = found.start.entries.restart.source
-  original = found.start.game.sources[home]
-  if found.leftovers.is_empty() {
-    return Patch { text: original.text, diff: "", remaining: [] }
+  // The patch only adds to the restart's file, and the diff is of just that change.
+  claim if succeeds { only_adds(home(found).text.bytes, result.text.bytes) }
+  claim if succeeds {
+    result.diff == unified_diff(home(found).file, home(found).text, result.text)
   }
 
-  prepared = mend_own_lines(found, check)
-  patched = apply(prepared, drafts.draft(prepared), check)
-  text = patched.start.game.sources[home].text
+  original = home(found)
+  patched = add_resets(Version { source: original, found }, check)
   Patch {
-    text,
-    diff: unified_diff(original.file, original.text, text),
-    remaining: unsettled(found, patched),
+    text: patched.source.text,
+    diff: unified_diff(original.file, original.text, patched.source.text),
+    remaining: unsettled(found, patched.found),
   }
+}
+
+fn add_resets<E>(original: Version, check: fn(Game) -> Findings fails E) -> Version {
+  claim if succeeds { grows_into(original, result) }
+
+  proof insertions.adds_nothing(original.source.text.bytes)
+  if original.found.leftovers.is_empty() { return original }
+  declared = apply(original, drafts.declarations(original.found), check)
+  prepared = add_blanks(declared, check)
+  proof grows_twice(original, declared, prepared)
+  patched = apply(prepared, drafts.draft(prepared.found), check)
+  proof grows_twice(original, prepared, patched)
+  patched
+}
+
+fn home(found: Findings) -> read Source {
+  found.start.game.sources[found.start.entries.restart.source]
 }
 
 // What differs from the start in a patched game, apart from what only the restart changed all
@@ -39,30 +70,27 @@ fn unsettled(before: Findings, patched: Findings) -> List<Text> {
     .filter(label => before.changed_by_restart.all(place => place.label != label))
 }
 
-// Some of the restart's own lines would do their job if only a line came before them: `score = 0`
-// needs its `global`, and a loop that appends to a list needs the list to be emptied first.
-fn mend_own_lines<E>(found: Findings, check: fn(Game) -> Findings fails E) -> Findings {
-  globals = found.leftovers
-    .filter(each => each.reason is :local_instead(_) and not found.is_held(each.place))
-    .map(each => copy each.place.name)
-  declared = apply(found, Draft { globals }, check)
-  blanks = drafts.blanks(declared)
-  if blanks.is_empty() { return declared }
+// A loop of the restart's that appends to a list would do its job if the list were emptied first.
+fn add_blanks<E>(before: Version, check: fn(Game) -> Findings fails E) -> Version {
+  claim if succeeds { grows_into(before, result) }
 
-  all_tried = apply(declared, drafts.combine(blanks), check)
-  working = blanks.filter(blank => is_mended(blank.place, declared, all_tried))
+  proof insertions.adds_nothing(before.source.text.bytes)
+  blanks = drafts.blanks(before.found)
+  if blanks.is_empty() { return before }
+
+  all_tried = apply(before, drafts.combine(blanks), check)
+  working = blanks.filter(blank => is_mended(blank.place, before.found, all_tried.found))
   mended = if working.size == blanks.size {
     all_tried
   } else {
-    apply(declared, drafts.combine(working), check)
+    apply(before, drafts.combine(working), check)
   }
 
-  if unsettled(declared, mended)
-      .all(label => mended.labels().has(label) and declared.labels().has(label)) {
-    mended
-  } else {
-    declared
-  }
+  if is_no_worse(before.found, mended.found) { mended } else { before }
+}
+
+fn is_no_worse(before: Findings, after: Findings) -> Bool {
+  unsettled(before, after).all(label => after.labels().has(label) and before.labels().has(label))
 }
 
 // The startup may call the restart too, so a new line there mustn't change the starting value.
@@ -78,14 +106,21 @@ fn starting_text(place: Place, found: Findings) -> Text? {
 }
 
 // If the file's layout is so odd that the new lines break it, they're left out.
-fn apply<E>(found: Findings, draft: Draft, check: fn(Game) -> Findings fails E) -> Findings {
-  restart = found.start.entries.restart
-  var changed = copy found.start.game
-  edit source = changed.sources[restart.source]
-  text = edits.add_lines(source, found.start.function(restart), draft.globals, draft.additions)
-  if text == source.text { return found }
-  source = game.parse(source.name, source.file, text) catch NotPython(_) { return found }
-  check(changed)
+fn apply<E>(before: Version, draft: Draft, check: fn(Game) -> Findings fails E) -> Version {
+  claim if succeeds { grows_into(before, result) }
+
+  proof insertions.adds_nothing(before.source.text.bytes)
+  start = before.found.start
+  restart = start.entries.restart
+  text = edits.add_lines(before.source, start.function(restart), draft.globals, draft.additions)
+  if text == before.source.text { return before }
+  source = game.parse(before.source.name, before.source.file, text) catch NotPython(_) {
+    return before
+  }
+
+  var changed = copy start.game
+  changed.sources[restart.source] = source
+  Version { source, found: check(changed) }
 }
 
 fn unified_diff(file: Str, before: Str, after: Str) -> Text {
