@@ -60,6 +60,7 @@ fn cells_named(names: [Text], start: Tracer, after: Tracer) -> List<Cell> {
   survey = places.survey(start, after)
   all = survey.places
     + survey.kept
+    + survey.records
     + survey.renamed
     + places.survey(start, start).places
     + after.holds()
@@ -91,6 +92,21 @@ fn first_round(game: Game, entries: Entries) -> (Tracer, Tracer) {
   (start, after)
 }
 
+// Follows the restart once play's changes to what persists have been taken back. Also returns the
+// state before it, if play holds anything.
+fn restart_keeping(named: [Cell], start: Tracer, edit state: Tracer) -> (Tracer?, RestartRun) {
+  loop {
+    state.keep(named, start)
+    played: Tracer? = if state.holds().is_empty() { none } else { copy state }
+    marked = state.marked_count(start)
+    run = state.restart()
+
+    // A mark in the restart is only found by following it.
+    if state.marked_count(start) == marked { return (played, run) }
+    state.undo(run.mark)
+  }
+}
+
 pub fn check(game: Game, entries: Entries, persisting: [Text] = []) -> Findings {
   (start, first_played) = first_round(game, entries)
   var after = first_played
@@ -99,9 +115,8 @@ pub fn check(game: Game, entries: Entries, persisting: [Text] = []) -> Findings 
   var round = 0, discoveries = 0, sharings = List<Sharing>()
   loop {
     if round > 0 { after.play() }
-    after.keep(if round == 0 { cells_named(persisting, start, after) } else { [] }, start)
-    played: Tracer? = if after.holds().is_empty() { none } else { copy after }
-    run = after.restart()
+    named = if round == 0 { cells_named(persisting, start, after) } else { List<Cell>() }
+    (played, run) = restart_keeping(named, start, edit after)
     survey = places.survey(start, after)
     var review = Review.new(Comparison { start, after, survey }, run)
     differing = List.filled_by(survey.places.size, at => Size(at)).filter(at => {

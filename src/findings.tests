@@ -803,3 +803,38 @@ test "a menu's event may be the only way to the setup" {
     """)
     == [("snake", :wrong_value("[]"))]
 }
+
+// Play changes `shown`, and the restart works it out from `table` again.
+fn game_showing(table: Str, change: Str, restart: Str) -> Text {
+  """
+    table = {table}
+    shown = len(table)
+    def play():
+        global shown
+        {change}
+        shown = ask()
+    def restart():
+        global shown, table
+        {restart}
+        shown = len(table)
+    """
+}
+
+test "what persists is no reason to list what's made from it" {
+  expect reasons(game_showing("[]", "table.append(1)", "table = table[:3]  # persist")) == []
+  expect reasons(game_showing("[]  # persist", "pass", "table.append(shown)")) == []
+  expect reasons(game_showing("[]  # persist", "table.append(1)", "table = sorted(table)")) == []
+  named = game_showing(`{"ann": 1}`, "table['ann'] += 1", "table = \{**table, 'bo': 0}")
+  expect findings_of(named, ["table"]).labels() == []
+}
+
+test "other state that the restart stores in what persists is still checked" {
+  expect reasons("""
+    table = []  # persist
+    bag = []
+    def play():
+        for each in table: each.append(1)
+    def restart(): table.append(bag)
+    """)
+    == [("bag", :forgotten)]
+}

@@ -37,6 +37,30 @@ pub fn Tracer.keep(edit self, cells: [Cell], start: Tracer) {
   }
 }
 
+// How many of the start's cells are marked.
+pub fn Tracer.marked_count(self, start: Tracer) -> Int {
+  @persisted.cells.count(cell => cell.object < start.memory.object_count())
+}
+
+// Takes back a write of the restart's to what persists, as `keep` does play's, and returns whether
+// it did. One that stores other state there has to stay, since play may reach that state by it.
+fn Tracer.takes_back(edit self, cell: Cell, value: Value) -> Bool {
+  if not @persists(cell) { return false }
+  if first_stale(value) is not none { return true }
+  first_new = @restart_run.mark.object_count
+  is_first = cell.key is :attribute(_) and @memory.get(cell).has(:absent)
+  if is_first or cell.object >= first_new { return false }
+  holds_other_state = @reachable(value.filter_map(values.referent)).any(id => {
+    id < first_new and @memory.kind(id).is_data() and not @persisted.objects.has(id)
+  })
+
+  if holds_other_state and @exact_size(cell.object) is not none {
+    @memory.set(shape_of(cell.object), unknown())
+  }
+
+  not holds_other_state
+}
+
 // An object's parts don't include older instances, such as the game that it belongs to.
 fn Tracer.parts_of(self, whole: Id) -> Set<Id> {
   if not @memory.kind(whole).is_data() { return Set() }

@@ -197,14 +197,14 @@ fn Tracer.store(edit self, cell: Cell, take value: Value) {
   if @is_playing() { return @accumulate(cell, value) }
   if not @is_live { return }
   if @presses.waiting_since is some(first_new) and not @accept_press(cell, first_new) { return }
+  if @phase is :restart {
+    _ = @restart_run.touched.get_or_insert(cell, @outermost)
+    if @takes_back(cell, value) { return }
+  }
+
   for edit attempted in @attempts {
     edit so_far = attempted.get_or_insert(cell, Value())
     so_far = values.either([so_far, copy value])
-  }
-
-  if @phase is :restart {
-    _ = @restart_run.touched.get_or_insert(cell, @outermost)
-    if first_stale(value) is not none and @persists(cell) { return }
   }
 
   if @setup.is_running { @note_setup_write(cell) }
