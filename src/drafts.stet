@@ -18,7 +18,11 @@ pub data Draft { globals: List<Text> = [], additions: List<Addition> = [] }
 data Candidate { snippet: Snippet, code: Source }
 
 // A leftover, and the ways that it might be reset.
-data Job { place: Place, candidates: List<Candidate> }
+data Job {
+  place: Place,
+  candidates: List<Candidate>,
+  keepers: List<Id>,  // The objects with persisting fields that the place has to go on leading to.
+}
 
 type Drafter {
   found: read Findings,
@@ -49,11 +53,13 @@ pub fn draft(found: Findings) -> Draft {
 
 // The names that the restart assigns as locals, where it means the globals.
 pub fn declarations(found: Findings) -> Draft {
-  Draft {
-    globals: found.leftovers
-      .filter(each => each.reason is :local_instead(_) and not found.is_held(each.place))
-      .map(each => copy each.place.name),
-  }
+  meant = found.leftovers.filter(each => {
+    each.reason is :local_instead(_)
+      and not found.is_held(each.place)
+      and not holds_kept_state(found, each.place, Set())
+  })
+
+  Draft { globals: meant.map(each => copy each.place.name) }
 }
 
 // A line that empties a place, to go before the first of the restart's statements that adds to it.
@@ -69,20 +75,41 @@ pub fn blanks(found: Findings) -> List<Blank> {
   survey = places.survey(found.start, found.after)
   recipes = Recipes.new(found, survey)
   opened = Set.of(survey.opened.keys())
-  unfinished.filter_map(leftover => {
+  arguments = found.after.arguments_for(found.after.entries.restart)
+  var state = copy found.after, result = List<Blank>()
+  for leftover in unfinished {
     place = leftover.place
-    if holds_kept_state(found, place, opened) { return none }
-    cell = try place.cell_in(found.after)
-    parts = owned(found.after, found.after.memory.get(cell), survey.replacements)
-    spans = found.run.touched.filter_map((each, span) => if each == cell or parts.has(each.object) {
-      span
-    } else {
-      none
-    })
+    if holds_kept_state(found, place, opened) { continue }
+    before = rebinding(found, place) else first_write(found, survey, place) else continue
+    candidate = compile(found, recipes.blank(place) else continue) else continue
+    mark = state.memory.mark()
+    if try_sparing(candidate, arguments, edit state) is not none {
+      result.push(Blank { place, snippet: candidate.snippet, before })
+    }
 
-    before = rebinding(found, place) else try spans.min_by(span => span.start)
-    Blank { place, snippet: try recipes.blank(place), before }
+    state.undo(mark)
+  }
+
+  result
+}
+
+// The first of the restart's statements that writes to the place, or into it.
+fn first_write(found: Findings, survey: Survey, place: Place) -> Span? {
+  cell = try place.cell_in(found.after)
+  parts = owned(found.after, found.after.memory.get(cell), survey.replacements)
+  spans = found.run.touched.filter_map((each, span) => if each == cell or parts.has(each.object) {
+    span
+  } else {
+    none
   })
+
+  spans.min_by(span => span.start)
+}
+
+// Traces a candidate's lines. Returns none if they'd write to anything that persists.
+fn try_sparing(candidate: Candidate, arguments: Map<Text, Value>, edit state: Tracer) -> Trial? {
+  trial = state.try_out(candidate.code, arguments)
+  if trial.writes.any(cell => state.persists(cell)) { none } else { trial }
 }
 
 // The statement after which the restart's parameter may no longer lead to the place.
@@ -129,7 +156,15 @@ fn Drafter.new(found: read Findings, survey: read Survey) -> Drafter {
       recipes.for_place(place)
     }
 
-    jobs.push(Job { place, candidates: snippets.filter_map(snippet => compile(found, snippet)) })
+    jobs.push(Job {
+      place,
+      candidates: snippets.filter_map(snippet => compile(found, snippet)),
+      keepers: if found.after.marked_count(found.start) == 0 {
+        []
+      } else {
+        keepers(found, survey, place)
+      },
+    })
   }
 
   Drafter {
@@ -143,9 +178,21 @@ fn Drafter.new(found: read Findings, survey: read Survey) -> Drafter {
 
 // Making such a value anew would lose the part of it that's meant to persist.
 fn holds_kept_state(found: Findings, place: Place, opened: Set<Id>) -> Bool {
-  owned(found.start, found.start.memory.get(place.start_cell), opened).any(object => {
-    found.start.memory.keys(object).any(key => found.after.persists(Cell { object, key }))
-  })
+  owned(found.start, found.start.memory.get(place.start_cell), opened)
+    .any(id => found.after.has_persisting_part(id))
+}
+
+fn keepers(found: Findings, survey: Survey, place: Place) -> List<Id> {
+  owned(found.start, found.start.memory.get(place.start_cell), Set())
+    .filter(id => found.after.has_persisting_part(id))
+    .filter_map(id => copy survey.opened.get(id))
+}
+
+fn Job.has_keepers(self, state: Tracer) -> Bool {
+  if @keepers.is_empty() { return true }
+  cell = @place.cell_in(state) else return false
+  parts = owned(state, state.memory.get(cell), Set())
+  @keepers.all(id => parts.has(id))
 }
 
 // Returns none if the lines aren't valid Python, as when a name in an f-string has been reworded.
@@ -219,9 +266,13 @@ fn Drafter.attempt(
 ) -> Bool {
   mark = state.memory.mark()
   in_place = @found.held.filter(held => not held.is_replaced(state, @survey, Set()))
-  trial = state.try_out(candidate.code, @arguments)
+  trial = try_sparing(candidate, @arguments, edit state) else {
+    state.undo(mark)
+    return false
+  }
+
   is_sound = @is_restored(@jobs[job].place, state)
-    and not trial.writes.any(cell => state.persists(cell))
+    and @jobs[job].has_keepers(state)
     and not in_place.any(held => held.is_replaced(state, @survey, trial.writes))
     and not trial.reads.any(cell => undefined.has(cell) and not trial.writes.has(cell))
     and @disturbs_nothing(job, trial, mark, edit state)

@@ -104,6 +104,9 @@ pub fn Memory.keys(self, id: Id) -> List<Key> {
   })
 }
 
+// As `keys`, with those that the object has lost.
+pub fn Memory.keys_ever(self, id: Id) -> List<Key> { @objects[id].cells.keys() }
+
 pub fn Memory.set(edit self, cell: Cell, take value: Value) {
   @trail.push((cell, @objects[cell.object].cells.put(cell.key, value)))
 }

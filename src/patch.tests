@@ -364,3 +364,58 @@ test "an argument is reset before the restart gives its name to a new object" {
       .map(line => line.trim())
     == ["print(snake)", `stats["hp"] = 3`, "snake[:] = [5]", `snake, stats = [5], {"hp": 3}`]
 }
+
+test "a missing `global` isn't added if the restart's own line would then reset what persists" {
+  expect added("""
+    state = \{
+        "best": [],  # persist
+        "lives": 3,
+    }
+    def play(): state["key"] = 1
+    def restart():
+        state = \{"best": [], "lives": 3}
+    """)
+    == ["still state"]
+}
+
+test "a list isn't emptied by a line that would also reset what persists" {
+  expect added("""
+    scores = []  # persist
+    def no_shots():
+        scores.clear()
+        return []
+    shots = no_shots()
+    shots.append(0)
+    def play(): shots.append(1)
+    def restart():
+        shots.append(0)
+    """)
+    == ["global shots", "shots = [0]"]
+}
+
+test "a dictionary isn't made anew if play adds an entry that persists" {
+  expect added("""
+    state = \{"lives": 3}
+    def play():
+        state["key"] = 1
+        state["best"] = [1]  # persist
+    def restart(): pass
+    """)
+    == ["still state"]
+}
+
+test "nor is a list, if that would drop an object with a field that persists" {
+  source = """
+    class Player:
+        def __init__(self):
+            self.scores = []  # persist
+    FIRST
+    def play(): players.append(1)
+    def restart():
+        pass
+    """
+  expect added(source.replace("FIRST", "players = [Player()]\nhero = players[0]"))
+    == ["global players", "players = [hero]"]
+  expect added(source.replace("FIRST", "hero = Player()\nplayers = [hero]"))
+    == ["global players", "players = [hero]"]
+}

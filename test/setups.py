@@ -17,6 +17,7 @@ class Actor:
     hp: int = 3
     bag: list = field(default_factory=list)
     best: int = field(default=0, repr=False)
+    best_runs: list = field(default_factory=list, repr=False)
 """
 
 # Lines that make `it`, changes to it, lines that restore it in place, and lines that only seem to.
@@ -97,8 +98,8 @@ def make_game(rng):
     change, reset = rng.choice(changes), rng.choice(rng.choice([right, right, wrong, ["pass"]]))
     options = []
     if making.startswith("it = Actor") and rng.random() < 0.5:
-        mark, options = rng.choice([("  # persist", []), ("", ["--persist", "best"])])
-        change += f"\n    it.best += 1{mark}"
+        mark, options = rng.choice([("  # persist", []), ("", ["--persist", "best", "--persist", "best_runs"])])
+        change += f"\n    it.best += 1{mark}\n    it.best_runs += [[]]{mark}\n    it.best_runs[0].append(it.hp)"
 
     parameters, arguments = "it" if home == "given" else "", "" if home == "global" else "it"
     ending = rng.choice(ENDINGS).replace("RESET", reset) if home == "own" else f"if over(): restart({parameters})"

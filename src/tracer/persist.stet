@@ -18,6 +18,10 @@ pub fn Tracer.persists(self, cell: Cell) -> Bool {
   @lineage(class).any(object => @persisted.cells.has(Cell { object, key: cell.key }))
 }
 
+pub fn Tracer.has_persisting_part(self, id: Id) -> Bool {
+  @memory.keys_ever(id).any(key => @persists(Cell { object: id, key }))
+}
+
 // Marks the cells, and what all the marked cells held at the start. Call this after play, whose
 // changes to them it takes back.
 pub fn Tracer.keep(edit self, cells: [Cell], start: Tracer) {
