@@ -33,6 +33,15 @@ type Drafter {
 }
 
 pub fn draft(found: Findings) -> Draft {
+  // Each line has been traced, and was seen to leave alone what persists.
+  claim every addition in result.additions {
+    every line in addition.lines {
+      any try_sparing(candidate, _, _) returned some(_) {
+        candidate.snippet.lines.has(line) or candidate.snippet.imports.has(line)
+      }
+    }
+  }
+
   survey = places.survey(found.start, found.after)
   drafter = Drafter.new(found, survey)
   sequence = order.dependencies_first(drafter.needs())
@@ -67,6 +76,11 @@ pub fn declarations(found: Findings) -> Draft {
 pub data Blank { place: Place, snippet: Snippet, before: Span }
 
 pub fn blanks(found: Findings) -> List<Blank> {
+  // Each has been traced, and was seen to leave alone what persists.
+  claim every blank in result {
+    any try_sparing(candidate, _, _) returned some(_) { candidate.snippet == blank.snippet }
+  }
+
   unfinished = found.leftovers.filter(leftover => {
     leftover.reason is :incomplete or rebinding(found, leftover.place) is not none
   })
@@ -108,6 +122,12 @@ fn first_write(found: Findings, survey: Survey, place: Place) -> Span? {
 
 // Traces a candidate's lines. Returns none if they'd write to anything that persists.
 fn try_sparing(candidate: Candidate, arguments: Map<Text, Value>, edit state: Tracer) -> Trial? {
+  claim if result is not none {
+    last Tracer.try_out(_, code, _) returned trial
+      and identical(code, candidate.code)
+      and every cell in trial.writes { not state.is_marked(cell) }
+  }
+
   trial = state.try_out(candidate.code, arguments)
   if trial.writes.any(cell => state.persists(cell)) { none } else { trial }
 }
@@ -235,6 +255,10 @@ fn Drafter.is_restored(self, place: Place, state: Tracer) -> Bool {
 }
 
 fn Drafter.choose_all(self, sequence: [Int], edit state: Tracer) -> List<Snippet> {
+  claim every snippet in result {
+    any try_sparing(candidate, _, _) returned some(_) { candidate.snippet == snippet }
+  }
+
   var chosen = List<Snippet>(), undefined = @found.start.history.late_cells()
   for job in sequence {
     if @is_restored(@jobs[job].place, state) { continue }

@@ -108,6 +108,37 @@ fn restart_keeping(named: [Cell], start: Tracer, edit state: Tracer) -> (Tracer?
 }
 
 pub fn check(game: Game, entries: Entries, persisting: [Text] = []) -> Findings {
+  // Nothing that's marked to persist, or that `--persist` names, is listed.
+  claim if succeeds {
+    every leftover in result.leftovers { is_unmarked(leftover.place, result.after, persisting) }
+  }
+
+  claim if succeeds {
+    every place in result.changed_by_restart { is_unmarked(place, result.after, persisting) }
+  }
+
+  // But a game with no marks is told of all that was found.
+  claim if succeeds and persisting.is_empty() and result.after.has_no_marks() {
+    last play_rounds returned all and all.leftovers.size == result.leftovers.size
+  }
+
+  var found = play_rounds(game, entries, persisting)
+
+  // A later round may find a mark on something that an earlier one listed.
+  found.leftovers.retain(leftover => not is_left_alone(leftover.place, found.after, persisting))
+  found.changed_by_restart.retain(place => not is_left_alone(place, found.after, persisting))
+  found
+}
+
+spec fn is_unmarked(place: Place, state: Tracer, persisting: [Text]) -> Bool {
+  not state.is_marked(place.start_cell) and every name in persisting { name != place.label }
+}
+
+fn is_left_alone(place: Place, state: Tracer, persisting: [Text]) -> Bool {
+  state.persists(place.start_cell) or persisting.any(name => place.answers_to(name))
+}
+
+fn play_rounds(game: Game, entries: Entries, persisting: [Text]) -> Findings {
   (start, first_played) = first_round(game, entries)
   var after = first_played
   var leftovers = Map<Text, Leftover>()

@@ -197,6 +197,8 @@ fn is_kept(start: Tracer, after: Tracer, place: Place) -> Bool {
 // Whether a name that the crew gave is the place's label, or that of something that it's part of.
 // The name may leave out what comes before a dot, such as the module.
 pub fn Place.answers_to(self, name: Str) -> Bool {
+  claim if name == @label { result }
+
   label = ".{@label}."
   [".", "[", "("].any(next => label.contains(".{name}{next}"))
 }

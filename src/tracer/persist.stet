@@ -4,7 +4,19 @@ part of tracer
 
 pub type Persisted { cells: Set<Cell> = Set(), objects: Set<Id> = Set() }
 
+// Whether the cell has a mark of its own, or is in an object that a marked cell held at the start.
+pub spec fn Tracer.is_marked(self, cell: Cell) -> Bool {
+  @persisted.cells.has(cell) or @persisted.objects.has(cell.object)
+}
+
+pub spec fn Tracer.has_no_marks(self) -> Bool {
+  @persisted.cells.is_empty() and @persisted.objects.is_empty()
+}
+
 pub fn Tracer.persists(self, cell: Cell) -> Bool {
+  claim if @is_marked(cell) { result }
+  claim if @has_no_marks() { not result }
+
   if @persisted.cells.has(cell) or @persisted.objects.has(cell.object) { return true }
   if @persisted.cells.is_empty() { return false }
 
@@ -25,6 +37,11 @@ pub fn Tracer.has_persisting_part(self, id: Id) -> Bool {
 // Marks the cells, and what all the marked cells held at the start. Call this after play, whose
 // changes to them it takes back.
 pub fn Tracer.keep(edit self, cells: [Cell], start: Tracer) {
+  claim every cell in cells { @is_marked(cell) }
+  claim every cell: Cell {
+    if (old self).is_marked(cell) { @is_marked(cell) }
+  }
+
   @persisted.cells.extend(cells)
   for cell in copy @persisted.cells {
     if cell.object >= start.memory.object_count() { continue }
