@@ -838,3 +838,34 @@ test "other state that the restart stores in what persists is still checked" {
     """)
     == [("bag", :forgotten)]
 }
+
+fn pygame_left(start: Str, change: Str, restart: Str) -> Text {
+  labels(findings_of("""
+    import pygame
+    class Bat(pygame.sprite.Sprite): x = 0
+    it = pygame.{start}
+    def play(): {change}
+    def restart(): {restart}
+    """))
+}
+
+test "a rectangle's size is part of its value, whichever way it's set" {
+  rect = "Rect(1, 2, 8, 6)"
+  for change in ["it.inflate_ip(2, 2)", "it.update(0, 0, 1, 1)", "it.w = 1", "it[3] = 1"] {
+    expect pygame_left(rect, change, "it.topleft = 1, 2") == "it"
+    expect pygame_left(rect, change, "it.topleft = 1, 2; it.size = 8, 6") == ""
+    expect pygame_left(rect, change, "it.update(1, 2, 8, 6)") == ""
+  }
+}
+
+test "a vector's sum is a vector" {
+  expect pygame_left("Vector2(1, 2) + (2, 2)", "it.x += 1", "it.y = 4") == "it"
+  expect pygame_left("Vector2(1, 2) + (2, 2)", "it.x += 1", "it.update(3, 4)") == ""
+}
+
+test "a GroupSingle's sprite is checked" {
+  group = "sprite.GroupSingle(Bat())"
+  expect pygame_left(group, "it.sprite.x += 1", "pass") == "it"
+  expect pygame_left(group, "it.sprite.x += 1", "it.sprite.x = 0") == ""
+  expect pygame_left(group, "it.sprite.x += 1", "it.add(Bat())") == ""
+}

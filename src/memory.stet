@@ -17,10 +17,13 @@ pub table Variety | class: Str    | setting: Str? {
   ordered_dict    | "OrderedDict" | none
   frozen_set      | "frozenset"   | none
   group           | "Group"       | none
+  single_group    | "GroupSingle" | none
   range           | ""            | none
   iterator        | ""            | none
   view            | ""            | none
 }
+
+pub fn Variety.is_group(self) -> Bool { self is :group | :single_group }
 
 pub type Kind =
   | module(Size)

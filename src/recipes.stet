@@ -161,8 +161,8 @@ fn Recipes.assignment(self, place: Place, value: [Text], take snippet: Snippet) 
       and @start.contents(id) == Items { each: [] })
   code = match refill {
     none => "{target} = {text}"
-    some(:container(_, :group)) if text.ends_with("()") => "{target}.empty()"
-    some(:container(_, :group)) => "{target}.empty()\n{target}.add({text})"
+    some(:container(_, :group | :single_group)) if text.ends_with("()") => "{target}.empty()"
+    some(:container(_, :group | :single_group)) => "{target}.empty()\n{target}.add({text})"
     some(_) if is_empty => "{target}.clear()"
     some(:container(:list, :plain)) if text.starts_with("[") => "{target}[:] = {text}"
     some(:container(:list, _)) => "{target}.clear()\n{target}.extend({text})"

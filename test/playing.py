@@ -12,7 +12,7 @@ def run(source, **library):
 
     def load(name, *rest):
         if f"{name}.py" not in files and name != "__main__":
-            return library.get(name) or __import__(name, *rest)
+            return library.get(name.partition(".")[0]) or __import__(name, *rest)
         if name not in modules:
             modules[name] = sys.modules[name] = types.ModuleType(name)
             modules[name].__builtins__ = {**vars(builtins), **library, "__import__": load}

@@ -83,7 +83,7 @@ fn Tracer.bind(edit self, found: Atom, receiver: Id) -> Value {
 }
 
 fn Tracer.object_attribute(edit self, id: Id, name: Str) -> Value {
-  if @get_anchor(id, name) is some(coordinates) { return coordinates }
+  if @get_computed(id, name) is some(coordinates) { return coordinates }
   own = @read(attribute(id, name))
   kind = @memory.kind(id)
   if not own.has(:absent) and kind is not :class(_) { return own }
@@ -114,7 +114,7 @@ fn Tracer.object_attribute(edit self, id: Id, name: Str) -> Value {
 
 fn Tracer.set_attribute_of(edit self, owner: Atom, name: Str, value: Value) {
   match owner {
-    :object(id) => if not @set_anchor(id, name, value)
+    :object(id) => if not @set_computed(id, name, value)
         and @call_special(owner, "<setter>{name}", [value]) is none {
       @write(attribute(id, name), value)
     }

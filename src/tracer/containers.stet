@@ -259,6 +259,7 @@ fn Tracer.set_item_of(edit self, owner: Atom, index: Value, value: Value) {
   if owner is :member(id, "__dict__") { return @set_named(just(:object(id)), index, value) }
   (:object(id) | :member(id, _)) = owner else return
   if @is_keyed(id) { return @set_entry(id, index, value) }
+  if @has_position(id) { return @set_number(id, index, value) }
   if value.has(:absent) { return @remove_at(id, index) }
   if @exact_cell(id, index) is some(cell) { return @write(cell, value) }
   @write_any_item(id, index, value)

@@ -136,6 +136,7 @@ fn Tracer.operate(edit self, operator: Str, operands: [Value]) -> Value {
       }
     }
     [left, right] => {
+      if @vector_arithmetic(operator, operands) is some(made) { return made }
       if @combine(operator, left, right) is some(made) { return made }
       if left.any(atom => @has_operator(atom, operator)) {
         return @for_atoms(left, (edit tracer, atom) => {

@@ -23,6 +23,19 @@ table anchors(name: Str) -> (Anchor?, Anchor?) {
   else              => (none, none)
 }
 
+const rect_fields: List<Text> = ["x", "y", "width", "height"]
+
+// These change a rectangle's size, as well as its position.
+const resizing_methods = words("inflate_ip scale_by_ip union_ip unionall_ip")
+
+fn size_fields(name: Str) -> [Text] {
+  match name {
+    "w" => rect_fields[2..3]
+    "h" => rect_fields[3..]
+    else => rect_fields[2..]
+  }
+}
+
 data Axis { position: Str, size: Str, anchor: Anchor }
 
 fn axes(name: Str) -> List<Axis> {
@@ -35,6 +48,31 @@ fn axes(name: Str) -> List<Axis> {
 
 fn Tracer.has_position(self, id: Id) -> Bool {
   @memory.kind(id) is :foreign and not @memory.get(attribute(id, "<positioned>")).has(:absent)
+}
+
+fn Tracer.is_rect(self, id: Id) -> Bool {
+  @has_position(id) and @memory.get(shape_of(id)).has(:term("Rect"))
+}
+
+fn Tracer.is_vector(self, id: Id) -> Bool { @has_position(id) and not @is_rect(id) }
+
+// The numbers that a rectangle or a vector is made of.
+fn Tracer.number_fields(self, id: Id) -> [Text] {
+  if @is_rect(id) { rect_fields } else { rect_fields[..2] }
+}
+
+fn Tracer.set_numbers(edit self, id: Id, fields: [Text], arguments: [Value]) {
+  for at, number in @numbers(arguments, fields.size) { @write(attribute(id, fields[at]), number) }
+}
+
+// Follows `position[index] = value`.
+fn Tracer.set_number(edit self, id: Id, index: Value, value: Value) {
+  fields = copy @number_fields(id)
+  if only_whole(index) is some(at) and fields.get(at) is some(field) {
+    return @write(attribute(id, field), value)
+  }
+
+  for field in fields { @write_maybe(attribute(id, field), value) }
 }
 
 fn Tracer.new_positioned(edit self, path: Str, fields: [(Str, Value)]) -> Id {
@@ -54,8 +92,20 @@ fn Tracer.shift(edit self, id: Id, axis: Axis, coordinate: Value, operator: Str)
   }
 }
 
-fn Tracer.get_anchor(edit self, id: Id, name: Str) -> Value? {
-  if not @has_position(id) or axes(name).is_empty() { return none }
+// Follows the reading of an attribute that pygame works out from others.
+fn Tracer.get_computed(edit self, id: Id, name: Str) -> Value? {
+  if name == "sprite" and @variety(id) is :single_group {
+    return @contents(id).any().union(if @size_of(id) == 1 { Value() } else { none_value() })
+  }
+
+  if not @has_position(id) { return none }
+  if name is "w" | "h" | "size" and @is_rect(id) {
+    var sides = List<Value>()
+    for field in size_fields(name) { sides.push(@read(attribute(id, field))) }
+    return if sides.size == 1 { copy sides[0] } else { @new_tuple(sides) }
+  }
+
+  if axes(name).is_empty() { return none }
   var coordinates = List<Value>()
   for axis in axes(name) {
     coordinates.push(@shift(id, axis, @read(attribute(id, axis.position)), "+"))
@@ -64,9 +114,21 @@ fn Tracer.get_anchor(edit self, id: Id, name: Str) -> Value? {
   if coordinates.size == 1 { copy coordinates[0] } else { @new_tuple(coordinates) }
 }
 
-fn Tracer.set_anchor(edit self, id: Id, name: Str, value: Value) -> Bool {
+// Returns false if the attribute is an ordinary one.
+fn Tracer.set_computed(edit self, id: Id, name: Str, value: Value) -> Bool {
+  if name == "sprite" and @variety(id) is :single_group {
+    @refill(id, Items { each: if usable(value).is_empty() { [] } else { [value] } })
+    return true
+  }
+
+  if not @has_position(id) { return false }
+  if name is "w" | "h" | "size" and @is_rect(id) {
+    @set_numbers(id, size_fields(name), [value])
+    return true
+  }
+
   all = axes(name)
-  if not @has_position(id) or all.is_empty() { return false }
+  if all.is_empty() { return false }
   coordinates = if all.size == 1 { [value] } else { @numbers([value], 2) }
   for at, axis in all {
     @write(attribute(id, axis.position), @shift(id, axis, coordinates[at], "-"))
@@ -79,6 +141,7 @@ fn Tracer.set_anchor(edit self, id: Id, name: Str, value: Value) -> Bool {
 fn Tracer.numbers(edit self, arguments: [Value], count: Size) -> List<Value> {
   if arguments.size == count { return arguments }
   if arguments.is_empty() { return List.filled(count, whole(0)) }
+  if arguments is [only] and only_literal(only) is not none { return List.filled(count, only) }
   share = count / arguments.size
   if share * arguments.size != count {
     return List.filled(count, @derive_call("number", arguments))
@@ -87,7 +150,7 @@ fn Tracer.numbers(edit self, arguments: [Value], count: Size) -> List<Value> {
   var numbers = List<Value>()
   for argument in arguments {
     source = only_object(argument)
-    for at, name in ["x", "y", "width", "height"][..share] {
+    for at, name in rect_fields[..share] {
       is_positioned = source is some(id) and @has_position(id)
       numbers.push(
         if is_positioned { @get_attribute(argument, name) } else { @get_item(argument, whole(at)) }
@@ -116,6 +179,7 @@ fn Tracer.call_pygame(edit self, path: Str, arguments: Arguments) -> Value? {
     }
     "Group" | "RenderPlain" | "RenderUpdates" | "LayeredUpdates" | "OrderedUpdates" =>
       @new_container(:list, @sprites_in(arguments), :group)
+    "GroupSingle" => @new_container(:list, @sprites_in(arguments), :single_group)
     "spritecollideany" => @picked(@items_of(arguments.at(1)), unknown())
     "spritecollide" =>
       @collisions(arguments.at(1), arguments.keywords.get("dokill") else arguments.at(2))
@@ -180,9 +244,9 @@ fn Tracer.call_pygame_method(edit self, id: Id, name: Str, arguments: Arguments)
         @clear(group)
       }
     }
-  } else if @variety(id) is :group {
+  } else if @variety(id).is_group() {
     match name {
-      "add" => @extend(id, @sprites_in(arguments))
+      "add" => @add_sprites(id, @sprites_in(arguments))
       "empty" => @clear(id)
       "sprites" => return @new_container(:list, @contents(id))
       "copy" => return @shallow_copy(id)
@@ -196,12 +260,16 @@ fn Tracer.call_pygame_method(edit self, id: Id, name: Str, arguments: Arguments)
     for argument in arguments.all() {
       targets =
         values.objects(argument).flat_map(each => [each] + values.objects(@contents(each).any()))
-      for group in targets.filter(each => @variety(each) is :group) {
-        @extend(group, Items { each: [copy itself] })
+      for group in targets.filter(each => @variety(each).is_group()) {
+        @add_sprites(group, Items { each: [copy itself] })
       }
     }
+  } else if @memory.kind(id) is :instance(_) and name == "remove" and @is_sprite(id) {
+    for group in values.objects(values.either(arguments.all())) {
+      if @variety(group).is_group() { @remove_at(group, @index_of(group, itself)) }
+    }
   } else if @has_position(id) and name == "update" {
-    _ = @set_anchor(id, "topleft", @new_tuple(@numbers(arguments.positional, 2)))
+    @set_numbers(id, copy @number_fields(id), arguments.positional)
   } else if @has_position(id) and (name.ends_with("_ip") or name == "scale_to_length") {
     @move(id, name, arguments.all())
   } else {
@@ -209,6 +277,58 @@ fn Tracer.call_pygame_method(edit self, id: Id, name: Str, arguments: Arguments)
   }
 
   none_value()
+}
+
+fn Tracer.is_sprite(self, id: Id) -> Bool {
+  @memory.kind(id) is :instance(class)
+    and @library_bases(class).any(base => base.ends_with("Sprite"))
+}
+
+fn Tracer.add_sprites(edit self, group: Id, sprites: Items) {
+  @extend(group, sprites)
+  @drop_overflow(group)
+}
+
+// Returns none unless the operator makes a new vector. Two of them multiply to a number.
+fn Tracer.vector_arithmetic(edit self, operator: Str, operands: [Value]) -> Value? {
+  if operator is not "+" | "-" | "*" | "/" { return none }
+  objects = operands.flat_map(values.objects)
+  if objects.is_empty() or objects.any(id => @memory.kind(id) is :instance(_)) { return none }
+  vectors = operands.count(each => {
+    values.objects(each).any(id => @is_vector(id)) and @first_container(each) is none
+  })
+
+  // What a library returns is taken for a vector if it's added to a tuple.
+  is_offset = operator == "+"
+    and objects.any(id => @memory.kind(id) is :foreign)
+    and objects.any(id => @memory.kind(id) is :container(:tuple, _))
+  if vectors == 0 and is_offset {
+    sum = @derive_code(operands, texts => "({texts.join(" + ")})")
+    return @new_foreign(sum, Arguments { positional: operands })
+  }
+
+  if vectors == 0 or (vectors == 2 and operator == "*") { return none }
+  var fields = List<(Str, Value)>()
+  for at, name in rect_fields[..2] {
+    parts = [@coordinate(operands[0], at), @coordinate(operands[1], at)]
+    fields.push(
+      (
+        name,
+        @fold(operator, parts) else @derive_code(parts, texts => "({texts.join(" {operator} ")})"),
+      )
+    )
+  }
+
+  just(:object(@new_positioned("Vector2", fields)))
+}
+
+// A number stands for both of a vector's coordinates.
+fn Tracer.coordinate(edit self, value: Value, at: Size) -> Value {
+  @for_atoms(value, (edit tracer, atom) => match atom {
+    :object(id) if tracer.has_position(id) => tracer.read(attribute(id, rect_fields[at]))
+    :object(_) => tracer.item_of(atom, whole(at))
+    else => just(atom)
+  })
 }
 
 fn Tracer.rect_of(edit self, surface: Value, arguments: Arguments) -> Value {
@@ -224,7 +344,7 @@ fn Tracer.rect_of(edit self, surface: Value, arguments: Arguments) -> Value {
 }
 
 fn Tracer.move(edit self, id: Id, how: Str, operands: [Value]) {
-  for name in ["x", "y"] {
+  for name in if resizing_methods.has(how) { rect_fields[..] } else { rect_fields[..2] } {
     @write(attribute(id, name), @derive_call(how, [@memory.get(attribute(id, name))] + operands))
   }
 }

@@ -156,7 +156,7 @@ fn Tracer.allocate(edit self, kind: Kind, take shape: Value) -> Id {
     @memory.allocate(kind, shape)
   }
 
-  if kind is :container(_, :group) { @groups.add(id) }
+  if kind is :container(_, :group | :single_group) { @groups.add(id) }
   id
 }
 

@@ -29,10 +29,11 @@ fn Tracer.new_like(edit self, model: Id, items: Items) -> Value {
   @new_container(container, items, variety, @setting(model))
 }
 
-// A full deque loses items from the end that wasn't added to. In play, its size is never known.
+// A full deque loses items from the end that wasn't added to, and a GroupSingle holds one sprite.
+// In play, their sizes are never known.
 fn Tracer.drop_overflow(edit self, id: Id, keeps_first: Bool = false) {
-  if @variety(id) is not :deque or @is_playing() { return }
-  most = only_whole(@setting(id)) else return
+  if @variety(id) is not :deque | :single_group or @is_playing() { return }
+  most = if @variety(id) is :single_group { 1 } else { only_whole(@setting(id)) else return }
   size = @exact_size(id) else return
   if most < 0 or size <= most { return }
   each = @contents(id).each
