@@ -869,3 +869,16 @@ test "a GroupSingle's sprite is checked" {
   expect pygame_left(group, "it.sprite.x += 1", "it.sprite.x = 0") == ""
   expect pygame_left(group, "it.sprite.x += 1", "it.add(Bat())") == ""
 }
+
+test "a name that a module only passes on is checked, if play uses it from there" {
+  expect labels(findings_of("""
+    import settings
+    def play(): settings.lives -= 1
+    def restart(): pass
+    --- settings.py
+    from defaults import lives
+    --- defaults.py
+    lives = 3
+    """))
+    == "settings.lives"
+}

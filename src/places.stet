@@ -146,10 +146,11 @@ fn globals(start: Tracer, after: Tracer) -> List<Place> {
     for key in keys_in_either(start, module, after, module) {
       :attribute(name) = key else continue
       cell = Cell { object: module, key }
-      if name.starts_with("<")
-          or not (state_names.has(name) or start.memory.get(cell) == just(:absent)) {
-        continue
-      }
+
+      // A name that a module only imports is state if another reads it from there.
+      is_state =
+        state_names.has(name) or after.reads.has(cell) or start.memory.get(cell) == just(:absent)
+      if name.starts_with("<") or not is_state { continue }
 
       label = if module == 0 { copy name } else { "{source.name}.{name}" }
       places.push(Place { root: :module(module), keys: [key], label, name, start_cell: cell })
