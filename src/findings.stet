@@ -1,6 +1,7 @@
 // Plays round after round until nothing new turns up, and works out what the restart leaves over
 // and why. Later rounds show what goes wrong only after a restart, as when the restart hands play a
 // template and not a copy of it.
+import ./certainty { surely_differs }
 import ./comparison { Comparison, Remnant, owned, visible }
 import ./entries { Entries }
 import ./game { Game }
@@ -25,10 +26,11 @@ pub type Reason =
 pub data Leftover {
   place: Place,
   reason: Reason,
-  start_value: Text?,   // None if it can't be shown, as for a wrong value.
-  change: Change?,      // One of play's changes to it.
-  is_indirect: Bool,    // That change doesn't use its name.
-  aliases: List<Text>,  // Other places that hold what was changed.
+  is_certain: Bool = true,  // False if the restart may restore it, in a way that can't be followed.
+  start_value: Text?,       // None if it can't be shown, as for a wrong value.
+  change: Change?,          // One of play's changes to it.
+  is_indirect: Bool,        // That change doesn't use its name.
+  aliases: List<Text>,      // Other places that hold what was changed.
   is_template: Bool,
 }
 
@@ -281,6 +283,7 @@ type Review {
   touched: Set<Size>,                // The places that the restart writes to, or into.
   // The places whose reason is :some_paths, with its lines.
   partial: Map<Size, List<Size>> = Map(),
+  certain: Map<Size, Bool> = Map(),  // For the places whose paths were looked into.
 }
 
 fn Review.new(comparison: Comparison, run: read RestartRun) -> Review {
@@ -332,12 +335,17 @@ fn Review.trace_paths(edit self, differing: [Size]) {
   var traced = Paths.new(@comparison, @run), wanted = List<Size>()
   for (at, written) in unsure {
     lines = traced.exits_without(written, @place(at))
-    if lines.is_empty() { wanted.push(at) } else { @partial[at] = lines }
+    if lines.is_empty() {
+      wanted.push(at)
+    } else {
+      @partial[at] = lines
+      @certain[at] = true
+    }
   }
 
-  restored = traced.ever_restored(wanted.map(at => copy @place(at)))
-  for at in wanted {
-    if restored.has(@place(at).label) { @partial[at] = [] }
+  for position, tally in traced.tally(wanted.map(at => copy @place(at))) {
+    if tally.is_ever_restored { @partial[wanted[position]] = [] }
+    @certain[wanted[position]] = tally.is_certain()
   }
 }
 
@@ -355,9 +363,12 @@ fn Review.leftover(self, at: Size) -> Leftover? {
     change = after.changes[found.change]
   }
 
+  reason = @reason(at, cell, remnant)
   var leftover = Leftover {
     place,
-    reason: @reason(at, cell, remnant),
+    is_certain: reason is not :some_paths(_) | :incomplete | :wrong_value(_)
+      or (@certain.get(at) else surely_differs(@comparison, place)),
+    reason,
     start_value: start.show(visible(start, place.start_cell)),
     change,
     is_indirect: false,

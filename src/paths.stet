@@ -1,5 +1,6 @@
 // Finds out which paths through the restart restore a place, so that a reason says only what's
 // true.
+import ./certainty { surely_differs }
 import ./comparison { Comparison }
 import ./memory { Cell }
 import ./places { Place }
@@ -14,35 +15,54 @@ pub fn Paths.new(comparison: Comparison, run: read RestartRun) -> Paths {
   Paths { comparison, run, state: copy comparison.after }
 }
 
-fn Paths.is_restored(self, place: Place) -> Bool {
-  Comparison { ..@comparison, after: @state }.is_restored(place)
+// What the routes through the restart were seen to do to a place.
+pub data Tally {
+  is_ever_restored: Bool = false,
+  is_ever_left: Bool = false,
+  has_doubt: Bool = false,  // Some route may do either, or wasn't tried.
 }
 
-// The lines at which the restart can leave without having written the cell or restored the place.
+fn Tally.is_mixed(self) -> Bool { @is_ever_restored and @is_ever_left }
+
+// Whether it's certain that only some paths restore the place, or else that none does.
+pub fn Tally.is_certain(self) -> Bool { @is_ever_left and (@is_ever_restored or not @has_doubt) }
+
+fn Paths.now(self) -> Comparison { Comparison { ..@comparison, after: @state } }
+
+// The lines at which the restart is sure to be able to leave without having written the cell or
+// restored the place.
 pub fn Paths.exits_without(edit self, cell: Cell, place: Place) -> List<Size> {
   var lines = List<Size>()
   for exit in @run.exits {
     span = exit.span else continue
     if exit.paths.any(writes => writes.has(cell)) { continue }
     @state.go_to(@run.mark, exit.paths)
-    if not @is_restored(place) { lines.push(span.line) }
+    if surely_differs(@now(), place) { lines.push(span.line) }
   }
 
   lines
 }
 
-// Returns the labels of the places that some route is seen to restore. Routes with fewer detours
-// are tried first.
-pub fn Paths.ever_restored(edit self, wanted: [Place]) -> Set<Text> {
-  var restored = Set<Text>(), routes = Way.all.map(usual => Route { usual }), next = 0
-  while next < routes.size and restored.size < wanted.size {
+// Returns a tally for each place. Routes with fewer detours are tried first.
+pub fn Paths.tally(edit self, wanted: [Place]) -> List<Tally> {
+  var tallies = wanted.map(place => Tally { is_ever_left: surely_differs(@comparison, place) })
+  var routes = Way.all.map(usual => Route { usual }), next = 0
+  while next < routes.size and not tallies.all(tally => tally.is_mixed()) {
     route = copy routes[next]
     next += 1
     @state.undo(@run.mark)
     (crossings, has_ended) = @state.restart_along(route)
-    for place in wanted {
-      if has_ended and not restored.has(place.label) and @is_restored(place) {
-        restored.add(place.label)
+
+    // A loop may never really take just one turn, so such a route can't show that a place is left.
+    is_real = crossings.all(each => each.sort is not :turns or route.way_at(each) is not :first)
+    for at, edit tally in tallies {
+      if not has_ended or tally.is_mixed() { continue }
+      if @now().is_restored(wanted[at]) {
+        tally.is_ever_restored = true
+      } else if is_real and surely_differs(@now(), wanted[at]) {
+        tally.is_ever_left = true
+      } else if is_real and route.is_single() {
+        tally.has_doubt = true
       }
     }
 
@@ -56,5 +76,5 @@ pub fn Paths.ever_restored(edit self, wanted: [Place]) -> Set<Text> {
     }
   }
 
-  restored
+  tallies.map(tally => Tally { ..tally, has_doubt: tally.has_doubt or routes.size == most_routes })
 }

@@ -70,14 +70,17 @@ fn reason_line(leftover: Leftover, restart: Str) -> Text {
   }
 
   match leftover.reason {
+    :wrong_value(some(value)) if leftover.start_value != value and quote(value) != start => {
+      verdict = if leftover.is_certain { "and not" } else { "which may not be" }
+      "{restart} leaves it as {quote(value)}, {verdict} {start}"
+    }
+    _ if not leftover.is_certain => "{restart} changes it, and may not restore it to {start}"
     :forgotten => "{restart} never restores it to {start}"
     :some_paths([]) => "Only some paths through {restart} restore it to {start}"
     :some_paths([line, ..]) => "{restart} can leave at line {line} without restoring it to {start}"
     :local_instead(line) =>
       "{restart} assigns a local of that name at line {line}, for want of `global`"
     :built_from(label) => "{restart} makes it from {quote(label)}, which play has changed"
-    :wrong_value(some(value)) if leftover.start_value != value and quote(value) != start =>
-      "{restart} leaves it as {quote(value)}, and not {start}"
     :incomplete | :wrong_value(_) => "{restart} changes it, but not back to {start}"
     :replaced(local) => "{restart} replaces it, but play still holds the old one as {quote(local)}"
     :only_in_play => "Play holds it from before its loop, and {restart} can leave it changed"

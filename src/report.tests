@@ -73,3 +73,17 @@ test "some paths are only said to restore it if one does" {
   expect reason_for("1 if ask() else 2", "if ask(): x = 1 if ask() else 2")
     == "Only some paths through restart() restore it to 1 or 2"
 }
+
+test "a value is only said not to be restored if that's certain" {
+  for restart in ["x *= 0", "x = min(x, 0)", "x += 0 - x"] {
+    expect reason_for("0", restart) == "restart() changes it, and may not restore it to 0"
+  }
+
+  expect reason_for("0", "x += 1") == "restart() changes it, but not back to 0"
+  expect reason_for("[0, 0]", "x = [0, 0]\nx.reverse()")
+    == "restart() changes it, and may not restore it to [0, 0]"
+  expect reason_for("10", `x = int("12", base=8)`)
+    == `restart() leaves it as int("12", base=8), which may not be 10`
+  expect reason_for("pygame.K_UP", "x = pygame.K_DOWN")
+    == "restart() leaves it as pygame.K_DOWN, and not pygame.K_UP"
+}

@@ -171,7 +171,7 @@ class Group:
             sprite.update()
 
     def __repr__(self):
-        return f"Group({sorted(map(repr, self))})"  # A group has no order.
+        return f"{type(self).__name__}({sorted(map(repr, self))})"  # A group has no order.
 
 
 class GroupSingle(Group):

@@ -5,6 +5,7 @@ Usage: sprites.py [FIRST_SEED [COUNT]]
 """
 import collections
 import random
+import re
 
 import fake_pygame
 from checker import check
@@ -80,14 +81,14 @@ def make_game(rng):
     )
 
 
-def really_differing(source):
+def really_differing(source, calls=("play", "restart")):
     differing = set()
     for answer in False, True:
         game = run(source, pygame=fake_pygame, flip=lambda: answer)
         start = {name: repr(vars(game)[name]) for name in ["it", "FIRST"]}
         for _ in range(3):
-            game.play()
-            game.restart()
+            for call in calls:
+                vars(game)[call]()
             differing |= {name for name, value in start.items() if repr(vars(game)[name]) != value}
     return differing
 
@@ -100,6 +101,11 @@ for seed in seeds(150):
     differing = really_differing(source)
     assert differing <= {*result.reasons, *result.by_restart}, f"a leftover is missed: {context}"
     assert really_differing(result.patched) <= {*result.by_hand, *result.by_restart}, f"it isn't fixed: {context}"
+
+    # Play is taken to make any of its changes, or none, so a reason is judged if it's wrong either way.
+    changed, spoiled = really_differing(source, ["play"]), really_differing(source, ["restart"])
+    for name in set(result.reasons) & changed - differing - spoiled:
+        assert not re.search("not back to|, and not ", result.reasons[name]), f"a false reason: {context}"
     outcomes.update("by hand" if name in result.by_hand else "patched" for name in differing & set(result.reasons))
     outcomes.update("unconfirmed" for name in set(result.reasons) - differing)
     outcomes["clear"] += not result.reasons

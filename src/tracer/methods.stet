@@ -88,7 +88,16 @@ fn Tracer.extend(edit self, id: Id, items: Items) {
   }
 
   @write_maybe(Cell { object: id, key: :others }, items.any())
-  @reshape(id, "extend", [items.shape else whole(items.each.size)])
+  @lengthen(id, "extend", items.shape else whole(items.each.size))
+}
+
+// Where the size has a limit, the new items may push out what play left.
+fn Tracer.lengthen(edit self, id: Id, how: Str, operand: Value) {
+  if @setting(id) != none_value() or @variety(id) is :single_group {
+    return @reshape(id, how, [operand])
+  }
+
+  @add_to(operand, (edit tracer) => tracer.reshape(id, how, [operand]))
 }
 
 fn Tracer.insert(edit self, id: Id, index: Value, item: Value) {
@@ -99,7 +108,7 @@ fn Tracer.insert(edit self, id: Id, index: Value, item: Value) {
   }
 
   @write_maybe(Cell { object: id, key: :others }, item)
-  @reshape(id, "insert", [index])
+  @lengthen(id, "insert", index)
 }
 
 fn Tracer.index_of(self, id: Id, item: Value) -> Value {

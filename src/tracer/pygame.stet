@@ -46,7 +46,7 @@ fn axes(name: Str) -> List<Axis> {
   result
 }
 
-fn Tracer.has_position(self, id: Id) -> Bool {
+pub fn Tracer.has_position(self, id: Id) -> Bool {
   @memory.kind(id) is :foreign and not @memory.get(attribute(id, "<positioned>")).has(:absent)
 }
 
@@ -117,7 +117,7 @@ fn Tracer.get_computed(edit self, id: Id, name: Str) -> Value? {
 // Returns false if the attribute is an ordinary one.
 fn Tracer.set_computed(edit self, id: Id, name: Str, value: Value) -> Bool {
   if name == "sprite" and @variety(id) is :single_group {
-    @refill(id, Items { each: if usable(value).is_empty() { [] } else { [value] } })
+    if usable(value).is_empty() { @clear(id) } else { @add_sprites(id, Items { each: [value] }) }
     return true
   }
 
@@ -284,9 +284,18 @@ fn Tracer.is_sprite(self, id: Id) -> Bool {
     and @library_bases(class).any(base => base.ends_with("Sprite"))
 }
 
+// A GroupSingle only keeps the last.
 fn Tracer.add_sprites(edit self, group: Id, sprites: Items) {
-  @extend(group, sprites)
-  @drop_overflow(group)
+  if @variety(group) is not :single_group or sprites.shape is not none {
+    return @extend(group, sprites)
+  }
+
+  last = sprites.each.last() else return
+  if @exact_size(group) == 1 {
+    @write(Cell { object: group, key: index_key(0) }, last)
+  } else {
+    @refill(group, Items { each: [copy last] })
+  }
 }
 
 // Returns none unless the operator makes a new vector. Two of them multiply to a number.

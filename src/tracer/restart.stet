@@ -14,6 +14,9 @@ pub data RestartRun {
   // The cells that some path writes, each with the first of the restart's own statements to do so.
   touched: Map<Cell, Span> = Map(),
   written: Writes = Map(),  // All that any path writes to each cell, other than plain values.
+  // The cells that some path works out from what play left, other than by only adding to it.
+  recomputed: Set<Cell> = Set(),
+  is_adding: Bool = false,
   reads: Set<Cell> = Set(),
   crossings: Set<Crossing> = Set(),  // Only noted along a route.
 }
@@ -46,6 +49,31 @@ pub fn Tracer.restart(edit self) -> RestartRun {
   @memory.merge(@restart_run.mark, @restart_run.exits.flat_map(exit => copy exit.paths))
   @settle()
   @restart_run
+}
+
+// These are about the latest restart.
+pub fn Tracer.has_written(self, cell: Cell) -> Bool { @restart_run.touched.has(cell) }
+
+pub fn Tracer.has_written_to(self, id: Id) -> Bool {
+  @memory.keys_ever(id).any(key => @has_written(Cell { object: id, key }))
+}
+
+pub fn Tracer.has_recomputed(self, cell: Cell) -> Bool { @restart_run.recomputed.has(cell) }
+
+fn Tracer.note_recomputing(edit self, cell: Cell, value: Value) {
+  if first_stale(value) is none or @restart_run.is_adding { return }
+
+  // What's worked out from a stale value is a single atom, so this is the likes of `x = x`.
+  is_put_back = value.size > 1 and value == @memory.get(cell) and @route?.is_single() == true
+  if not is_put_back { @restart_run.recomputed.add(cell) }
+}
+
+// Follows a write that adds `amount` to a number or to a list's size. Unless the amount depends on
+// play, that can't make up for whatever play did.
+fn Tracer.add_to<E>(edit self, amount: Value, write: fn(edit Tracer) fails E) {
+  @restart_run.is_adding = first_stale(amount) is none
+  write(edit self)
+  @restart_run.is_adding = false
 }
 
 // Whether the code being followed is the restart's own, and not that of a function that it calls.

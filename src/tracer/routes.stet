@@ -16,6 +16,13 @@ pub type Way = first | second | both
 // A route goes the same way each time that it comes to a crossing.
 pub data Route { usual: Way, detours: Map<Crossing, Way> = Map() }
 
+pub fn Route.way_at(self, crossing: Crossing) -> Way { @detours.get(crossing) else @usual }
+
+// Whether it never goes both ways, so that no values are merged at a crossing.
+pub fn Route.is_single(self) -> Bool {
+  @usual is not :both and @detours.all((_, way) => way is not :both)
+}
+
 // Like `restart`. Returns the crossings that it came to, and whether it got to an end.
 pub fn Tracer.restart_along(edit self, take route: Route) -> (Set<Crossing>, Bool) {
   @route = route
@@ -34,5 +41,5 @@ fn Tracer.way(edit self, sort: CrossingSort) -> Way {
   route = @route else return :both
   crossing = Crossing { source: @here().source, start: @here().span.start, sort }
   @restart_run.crossings.add(crossing)
-  route.detours.get(crossing) else route.usual
+  route.way_at(crossing)
 }

@@ -75,6 +75,14 @@ fn Tracer.update(edit self, site: Site, target: Expression, operator: Str, opera
     return @write_variable(name, after)
   }
 
+  if operator is "+" | "-" {
+    @add_to(amount, (edit tracer) => tracer.put_back(target, after))
+  } else {
+    @put_back(target, after)
+  }
+}
+
+fn Tracer.put_back(edit self, target: Expression, after: Value) {
   :item(_, owner, index) = target else return @assign(target, after)
 
   // The key was just read, so this can't add one.

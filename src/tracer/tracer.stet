@@ -187,6 +187,7 @@ fn Tracer.activation(self, code: Code, frame: Id) -> Activation {
 fn Tracer.write(edit self, cell: Cell, take value: Value) {
   if @phase is :restart and @is_live and not value.all(values.is_plain) {
     @restart_run.written.get_or_insert(cell, Value()).add_all(value)
+    @note_recomputing(cell, value)
   }
 
   @store(cell, value)
