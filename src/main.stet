@@ -4,6 +4,7 @@
 import cli
 import io
 import system
+import tasks
 import ./entries { EntryError }
 import ./findings { Findings, UnknownState }
 import ./game { Game, NotPython }
@@ -18,8 +19,10 @@ data Options {
   restart: Text,  // the function that begins a new game
   persisting: List<Text> = [],  // state to leave alone, as a "# persist" comment does
   is_patch_only: Bool,  // print only the patch, to apply with "patch -p1" in the script's folder
+  time_limit: TimeLimit = 60s,  // give up after this much processor time
 }
 
+type TimeLimit = Duration where it >= 100ms, "has to be at least 100ms"
 type Names = List<Text> where it.size > 0, "has to be given"
 
 Options is cli.Cli {
@@ -27,8 +30,12 @@ Options is cli.Cli {
   plays as "--play NAME",
   restart as "--restart NAME",
   persisting as "--persist NAME",
-  is_patch_only as "--patch"
+  is_patch_only as "--patch",
+  time_limit as "--time-limit TIME"
 }
+
+// The largest game in the tests takes a small part of this.
+const memory_limit = 4 << 30
 
 fn read_game(script: cli.File) -> Game {
   folder: Path = "{script.setting().parent_folder()}"
@@ -43,17 +50,37 @@ fn check(loaded: Game, options: Options) -> Findings {
   findings.check(loaded, entries.find(loaded, options.plays, options.restart), options.persisting)
 }
 
-fn run(options: Options) -> u8 {
-  found = check(read_game(options.script), options)
-  proposal = patch.propose(found, changed => check(changed, options))
-  if options.is_patch_only {
-    io.write_stdout(proposal.diff)
-    if not proposal.remaining.is_empty() { io.print_error(report.remaining(proposal).trim()) }
-  } else {
-    io.write_stdout(report.leftovers(found) + report.patch(proposal))
-  }
+data Answer { output: Text, warning: Text = "", has_leftovers: Bool }
 
-  if found.leftovers.is_empty() { 0 } else { 1 }
+fn answer(loaded: Game, options: Options) -> Answer {
+  found = check(loaded, options)
+  proposal = patch.propose(found, changed => check(changed, options))
+  has_leftovers = not found.leftovers.is_empty()
+  if options.is_patch_only {
+    Answer { output: proposal.diff, warning: report.remaining(proposal).trim(), has_leftovers }
+  } else {
+    Answer { output: report.leftovers(found) + report.patch(proposal), has_leftovers }
+  }
+}
+
+fn run(options: Options) -> u8 {
+  loaded = read_game(options.script)
+
+  // The work can grow exponentially, as with very reflective code or calls that branch deeply.
+  limits = tasks.Limits { cpu: :total(options.time_limit), memory: memory_limit }
+  given = tasks.isolated(limits, () => answer(loaded, options))
+  io.write_stdout(given.output)
+  if not given.warning.is_empty() { io.print_error(given.warning) }
+  if given.has_leftovers { 1 } else { 0 }
+}
+
+fn stop_message(stop: tasks.StopReport, options: Options) -> Text {
+  match stop.reason {
+    :cpu => "gave up after {options.time_limit} of work; --time-limit allows more"
+    :memory => "gave up, as the game takes too much memory to follow"
+    :canceled | :shutdown => "the check was stopped"
+    :panic => panic("the check has a bug, which the runtime has logged")
+  }
 }
 
 fn entry_message(problem: EntryError) -> Text {
@@ -75,6 +102,7 @@ fn main() -> u8 {
       UnknownState(state) => "there's no state named {state.name} to persist"
       NeverDefined(function) => "the script starts play before it has defined {function.name}"
       NeverReturns(function) => "every path through {function.name} raises an error or exits"
+      tasks.StopReport(stop) => stop_message(stop, options)
     }
 
     io.report(2, "reset-check: {system.unquoted_line(message)}")

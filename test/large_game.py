@@ -1,7 +1,6 @@
 #!/usr/bin/env python3
-"""Checks and patches a game that's far larger than a jam's, with $PROGRAM."""
-import os
-import subprocess
+"""Checks and patches a game that's far larger than a jam's, with and without a loop that calls the restart."""
+from checker import check
 
 KINDS = 60
 source = """\
@@ -39,21 +38,22 @@ class Actor{n}:
 source += """\
 def play():
     actors.append(Actor0(0))
+    held = stars
     while True:
         for actor in actors:
             actor.update()
-        for star in stars:
+        for star in held:
             star[1] += 1
+        ENDING
 def restart():
     for row in tiles:
         for tile in row:
             tile.is_dug = False
 """
-with open("game.py", "w") as file:
-    file.write(source)
 
-command = [os.environ["PROGRAM"], "game.py", "--play", "play", "--restart", "restart"]
-report = subprocess.run(command, capture_output=True, text=True).stdout
-assert report.startswith(f"{2 * KINDS + 2} leftovers"), report[:2000]
-subprocess.run(["patch", "-s", "-p1"], input=report, text=True, check=True)
-subprocess.run(command, check=True)
+# With no restart in the loop, the first actor is play's change. With one, it's part of the start.
+for ending in "pass", "if over(): restart()":
+    result = check(source.replace("ENDING", ending), "--time-limit", "40s")
+    labels = {"stars", "actors", *(f"kills_{n}" for n in range(KINDS)), *(f"Actor{n}.spawned" for n in range(KINDS))}
+    assert set(result.reasons) == labels and not result.by_hand, result.context[len(source):][:4000]
+    assert not check(result.patched, "--time-limit", "40s").reasons
