@@ -644,3 +644,11 @@ test "nor is a list reset because the loop clears it after restarting" with scen
     """
   expect_report(source, "--restart reset", 1, report)
 }
+
+test "a check has a time limit, even if none is given" with scenarios {
+  with_game(() => {
+    expect run_command("--help").stdout.contains("processor time (60s by default)")
+    expect run_command("jam/game.py --play play --restart restart --time-limit 0s")
+      == refusal("--time-limit: has to be at least 100ms (see --help)")
+  })
+}

@@ -3,12 +3,13 @@
 
 Usage: against_python.py [FIRST_SEED [COUNT]]
 """
-import os
 import random
 import re
-import subprocess
 import sys
 import types
+
+import checker
+from playing import seeds
 
 NUMBERS, LISTS, ROWS, DICTS, ACTORS = ["a", "b", "c"], ["xs", "ys"], ["T", "rows"], ["D", "d"], ["P", "p"]
 GLOBALS = NUMBERS + LISTS + ROWS + DICTS + ACTORS
@@ -119,11 +120,6 @@ def roots(labels):
     return {re.match(r"\w+", label).group() for label in labels}
 
 
-def listed(report, heading):
-    line = re.search(f"^{heading}.*?: (.*)$", report, re.MULTILINE)
-    return roots(line.group(1).split(", ")) if line else set()
-
-
 def with_aliases(names, source):
     """An object with two names is reported under just one."""
     for older, newer in [("D", "d"), ("P", "p")]:
@@ -135,25 +131,15 @@ def with_aliases(names, source):
 def check(seed):
     """Returns how many leftovers were reported, and how many of those the patch leaves."""
     source = make_game(random.Random(seed))
-    with open("game.py", "w") as file:
-        file.write(source)
-    command = [os.environ["PROGRAM"], "game.py", "--play", "play", "--restart", "restart"]
-    run = subprocess.run(command, capture_output=True, text=True, timeout=60)
-    report = run.stdout
-    context = f"seed {seed}\n{source}\n{report}{run.stderr}"
-    leftovers = roots(re.findall(r"^(\S+)\n  (?:Play|It|restart|Only)", report, re.MULTILINE))
-    assert run.returncode == (1 if leftovers else 0), context
-    by_restart = listed(report, "Changed by")
+    result = checker.check(source)
+    context = f"seed {seed}{result.context}"
+    leftovers, by_restart, remaining = map(roots, [result.reasons, result.by_restart, result.by_hand])
 
     differing, bests = really_differing(source)
     missed = differing - with_aliases(leftovers | by_restart, source)
     assert not missed, f"{missed} isn't reported, with {context}"
 
-    if "\n--- a/" in report:
-        subprocess.run(["patch", "-s", "-p1"], input=report, text=True, check=True)
-    with open("game.py") as file:
-        still_differing, patched_bests = really_differing(file.read())
-    remaining = listed(report, "Not fixed")
+    still_differing, patched_bests = really_differing(result.patched)
     unfixed = still_differing - with_aliases(remaining | by_restart, source)
     assert not unfixed, f"the patch doesn't fix {unfixed}, with {context}"
     assert patched_bests == bests, f"the patch changes what persists, with {context}"
@@ -161,8 +147,7 @@ def check(seed):
 
 
 if __name__ == "__main__":
-    first, count = (list(map(int, sys.argv[1:])) + [0, 120][len(sys.argv) - 1:])
-    reported, unpatched, unconfirmed = map(sum, zip(*map(check, range(first, first + count))))
+    reported, unpatched, unconfirmed = map(sum, zip(*map(check, seeds(120))))
     print(f"{reported} leftovers, of which {unpatched} were left to fix by hand and {unconfirmed} never showed in play")
 
     # Reporting everything, or drafting nothing, would pass the checks above.

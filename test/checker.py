@@ -65,6 +65,6 @@ def check(source, *options):
         return line[1].split(", ") if line else []
 
     return types.SimpleNamespace(
-        reasons=reasons, by_hand=listed("Not fixed"), by_restart=listed("Changed by"), kept=listed("Left alone"),
+        reasons=reasons, by_hand=listed("Not fixed"), by_restart=listed("Changed by"),
         patched="".join(f"--- {name}\n" * (name != "game.py") + read(name) for name in files), context=context,
     )
