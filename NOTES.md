@@ -1,6 +1,10 @@
 # Notes
 
 ## Open questions
+- **Should a reason sound certain when play's change isn't?** Play may make any of its changes, or
+  none, so with `bricks.clear()` in play and `bricks.append(...)` in the restart, I say "changes it, but
+  not back to". That's false of a game whose every round ends with no bricks.
+- **Is a minute the right time limit?** The spec gives none. The largest test game takes about 4 s.
 - **Is a setup still setup when it runs again?** If play calls itself, or its loop can end and the
   script calls it in a loop or leaves that to a library, I take a plain `lives = 5` there as setup
   again, but `stars.append(star)` on an older list as play's change, so that rule 1 holds.
@@ -37,10 +41,14 @@
 - A value is restored if it's equal to the starting one, or made in the same way from things that
   play hasn't changed. So a new `random.randint(1, 6)` counts.
 - A container's kind is part of its value, and so are a deque's `maxlen` and a defaultdict's factory.
-  A frozenset isn't a set, and a range, an iterator or a group of sprites isn't a list.
+  A frozenset isn't a set, a GroupSingle isn't a Group, and a range, an iterator or a group of sprites
+  isn't a list.
 - A value other than the starting one is reported even if the restart sets it on purpose, such as
   `state = "playing"` in a game that starts in its menu. Mark it to persist if it's meant.
 - State is marked to persist by a `# persist` comment on a line that assigns it, or `--persist NAME`.
+- What's worked out from something that persists is judged as if that had its starting value, whether
+  play or the restart has changed it.
+- No line is drafted, not even a `global`, that would make anew what holds something that persists.
 - Play may take any branch. When it calls the restart, what that does isn't play's change.
 - Every `if` in the restart's own body may go either way, except in a loop or with an `is` test.
   Elsewhere a test is worked out from constants, unless it reads what persists, or a global or a
@@ -68,11 +76,14 @@
 - What only the restart changes, such as a count of rounds, is mentioned but isn't a leftover.
 - Something that play creates, and that has no starting value, is a leftover unless the restart
   overwrites it. No line is drafted for it.
-- "Only some paths" is said once a path has been found that restores the value. The search tries 200
-  routes, and if none does, the reason is that the restart changes it, or makes it from a leftover.
+- "Only some paths" is said once one path has been found that restores the value, and one that surely
+  doesn't. "But not back to" and "and not" are said if no path can. Otherwise, or if 200 routes don't
+  settle it, the reason is "changes it, and may not restore it to", or "leaves it as X, which may not
+  be Y". A value that a library makes, such as `get_ticks()`, is never sure to differ from another.
 - The report only shows a value that reads as Python, or as a position such as `Rect at (100, 100)`.
   Otherwise it says "its starting value". If the value that's left can't be shown, or would read the
   same as the starting one, it says "changes it, but not back to" that.
+- A name that a module only imports isn't state, unless a function reads it from that module.
 - An object with two names has its fields reported under just one of them.
 - Reset lines go just before each way out of the restart, so that its own code can still read the
   last round's score. The exceptions are a missing `global`, a line that empties what the restart

@@ -35,6 +35,8 @@ To apply the patch, here to a copy of the example:
   that the restart is given, such as `self`. That's listed under the restart's name for it, as
   `self.enemies`, `state["lives"]` or `snake`, and is restored in place.
 - It exits with 0 if nothing is left over, 1 if something is, and 2 if the game couldn't be checked.
+- It gives up, with 2, after a minute of processor time or 4 GiB of memory. `--time-limit 5m` allows
+  more time.
 
 ## A game that's set up above its loop
 
@@ -74,28 +76,61 @@ These aren't followed:
 Closures' variables, `exec`, and what a library keeps inside itself, such as a turtle's position or the
 random seed. It does know Python's containers, including their kinds and a deque's `maxlen`, and
 pygame's rectangles, vectors and groups. A game takes from a tenth of a second to some seconds, but
-very reflective code, like Python's own `copy` module, can take far longer.
+very reflective code, like Python's own `copy` module, can run into the time limit.
 
 When it isn't sure, it lists the value. So it may list one that every path does restore, as when one
-path refills a list and another replaces it.
+path refills a list and another replaces it. The reason then says "may not restore it" or "which may
+not be".
+
+Play is taken to make any of its changes, in any order and any number of times. So a value that play
+can't really change, or always changes in just the way that the restart undoes, may be listed with a
+reason that sounds certain.
 
 ## What's proved, and what's tested
 
-- **Proved:** given what each reset line depends on, the lines are put in an order where each comes
-  after those, none is repeated, and one is only left out if something it depends on is. Working
-  out what a line depends on is only tested.
-- **Proved:** where the values from several paths are merged, what play left is gone only if every
-  path has overwritten it, and no leftover is made up. Finding the paths and their writes is only
+**Proved**
+
+- The patch only adds to your file: every byte of it is still there, in order, and the diff is made
+  from just that change. That the new text means what it should, and goes only into the restart, is
+  only tested, as is printing the diff.
+- Nothing is among the leftovers, or what only the restart changes, if `--persist` gives its exact
+  label or it's been found to have a mark. In a game with no marks, that drops no leftover. Finding
+  the marks, shorter names, and that what persists is never the reason for another leftover are only
   tested.
-- **Checked on every run:** each reset line is traced before it's used. The patched game is then
-  checked from scratch, and whatever still differs is listed to reset by hand. The runtime lets the
-  program read files and nothing more.
-- **Only tested:** everything else, including finding play's changes, comparing values and leaving
-  alone what persists. test/against_python.py makes up games and really plays them, to see that no
-  leftover is missed, that the patch fixes what it says, and that the high score is untouched. Python
-  also judges loops that restart and carry on (test/running_loops.py), games that are set up above
-  such a loop (test/setups.py), containers' kinds (test/kinds.py) and whether the report's reasons are
-  true (test/reasons.py). test/moved_setup.py checks that moving a setup there changes no answer.
+- Each reset line has been traced first, and is only used if that trace wrote to nothing that has a
+  mark. The tracing itself is only tested. So is not losing what persists in another way: by making
+  anew what holds it, or by adding a `global`.
+- Given what each reset line depends on, the lines are put in an order where each comes after those,
+  none is repeated, and one is only left out if something it depends on is. Working out what a line
+  depends on is only tested.
+- Where the values from several paths are merged, what play left is gone only if every path has
+  overwritten it, and no leftover is made up. Finding and counting the paths and their writes is only
+  tested.
+
+**Checked on every run**
+
+- The patched game is checked from scratch, and whatever still differs is listed to reset by hand.
+- The runtime lets the program read files and nothing more, and enforces the limits on time and memory.
+
+**Only tested:** everything else, including finding play's changes, comparing values and the report's
+reasons. These scripts in test/ have real Python judge the answers. Each also sees that the game's
+files are left alone, that the patch applies, and that the syntax tree only grows inside the restart.
+
+| Script | Its games | What it checks |
+|-|-|-|
+| against_python.py | Globals, templates, classes and defaults | No leftover is missed, and the patch fixes what it says |
+| running_loops.py | Loops that restart and carry on | The same |
+| setups.py | A setup above such a loop | The same |
+| kinds.py | Each kind of container | The same, and no kind is swapped |
+| modules.py | Three modules | The same |
+| sprites.py | Rectangles, vectors and groups | The same, on a stand-in that's not pygame itself |
+| persisting.py | A table of high scores | It's never listed, a reason or reset |
+| reasons.py | Globals, `self.xs` and `state["xs"]` | Each reason is true, over every path |
+| layouts.py | One-line ifs, tabs and the like | The restart's own code does what it did |
+
+test/moved_setup.py checks that moving a setup changes no answer, test/large_game.py has a large game
+with and without a loop that restarts, and test/endless.py runs into the time limit. No test reaches
+the limit on memory.
 
 ## How it works
 
@@ -103,4 +138,5 @@ src/python.py turns the source into a small tree, with `ast` and `symtable`. src
 through the startup, play and the restart, and src/findings.stet compares the result with the start.
 If a first round finds a loop that carries on, src/tracer/setup.stet starts again and runs up to it.
 src/holdings.stet adds what the play loop holds, and src/paths.stet finds the paths that restore a value.
+src/certainty.stet decides whether a reason can be given as certain.
 src/recipes.stet proposes reset lines, and src/drafts.stet keeps those that work.
