@@ -47,7 +47,7 @@
   `state = "playing"` in a game that starts in its menu. Mark it to persist if it's meant.
 - State is marked to persist by a `# persist` comment on a line that assigns it, or `--persist NAME`.
 - What's worked out from something that persists is judged as if that had its starting value, whether
-  play or the restart has changed it.
+  play or the restart has changed it. The exception is when the restart stores other state in it.
 - No line is drafted, not even a `global`, that would make anew what holds something that persists.
 - Play may take any branch. When it calls the restart, what that does isn't play's change.
 - Every `if` in the restart's own body may go either way, except in a loop or with an `is` test.

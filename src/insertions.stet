@@ -16,6 +16,7 @@ pub fn insert_all(original: Str, insertions: [Insertion]) -> Text {
 
   var text = "", copied = 0
   for insertion in insertions.sorted_by(each => each.at) {
+    // The text so far has all that's been copied.
     invariant 0 <= copied <= original.size and only_adds(original.bytes[..copied], text.bytes)
 
     kept = original[copied..insertion.at]
@@ -44,11 +45,7 @@ proof fn one_grows(before: [u8], after: [u8], more: [u8]) {
   if more.size > 0 { one_grows(before, after, more[..more.size - 1]) }
 }
 
-pub proof fn adds_nothing(text: [u8]) {
-  claim only_adds(text, text)
-
-  both_grow([], [], text)
-}
+pub proof fn adds_nothing(text: [u8]) { claim only_adds(text, text) }
 
 pub proof fn adds_twice(first: [u8], second: [u8], third: [u8]) {
   require only_adds(first, second), only_adds(second, third)

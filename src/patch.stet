@@ -54,6 +54,8 @@ fn add_resets<E>(original: Version, check: fn(Game) -> Findings fails E) -> Vers
   prepared = add_blanks(declared, check)
   proof grows_twice(original, declared, prepared)
   patched = apply(prepared, drafts.draft(prepared.found), check)
+
+  // Each round of lines only adds, and so all three together do.
   proof grows_twice(original, prepared, patched)
   patched
 }
