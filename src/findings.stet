@@ -60,11 +60,13 @@ pub data UnknownState { name: Text }
 fn cells_named(names: [Text], start: Tracer, after: Tracer) -> List<Cell> {
   if names.is_empty() { return [] }
   survey = places.survey(start, after)
+  at_start = places.survey(start, start)
   all = survey.places
     + survey.kept
     + survey.records
     + survey.renamed
-    + places.survey(start, start).places
+    + at_start.places
+    + at_start.records
     + after.holds()
       .map(holdings.place_of)
       .flat_map(local => [copy local] + places.inside(start, local))

@@ -905,3 +905,16 @@ test "adding to what play left can't restore it, but taking from it may" {
   expect not is_certain("[]", "xs = xs + [2]", "xs.clear()")
   expect not is_certain("[]", "xs.append(2)", "if ask(): xs.clear()\nelse: xs = []")
 }
+
+test "--persist marks an entry itself, even in a dictionary that play adds keys to" {
+  found = findings_of(
+    """
+      state = \{"best": \{"ann": 1}}
+      def play(): state["key"] = 1
+      def restart(): pass
+      """,
+    [`state["best"]`],
+  )
+  state = only_object(found.start.memory.get(attribute(0, "state"))) else panic("it's one object")
+  expect found.after.persists(Cell { object: state, key: :item(:literal(:text("best"))) })
+}
