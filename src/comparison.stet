@@ -144,7 +144,8 @@ fn Comparison.sequences_match(self, before: Id, now: Id, edit assumed: Set<(Id, 
 // The objects that belong to a value: those that it leads to, short of any that were opened.
 pub fn owned(state: Tracer, value: Value, opened: Set<Id>) -> Set<Id> {
   graph.reachable(held(state, value, opened), id => {
-    state.memory.keys(id).flat_map(key => held(state, state.memory.at(id, key), opened))
+    state.memory.parts(id)
+      .filter(part => state.memory.kind(part).is_data() and not opened.has(part))
   })
 }
 

@@ -107,6 +107,18 @@ pub fn Memory.keys(self, id: Id) -> List<Key> {
   })
 }
 
+// The objects that an object's cells hold, or hold a part of.
+pub fn Memory.parts(self, id: Id) -> List<Id> {
+  var parts = List<Id>()
+  for _, value in @objects[id].cells {
+    for atom in value {
+      if atom is :object(part) | :member(part, _) { parts.push(part) }
+    }
+  }
+
+  parts
+}
+
 // As `keys`, with those that the object has lost.
 pub fn Memory.keys_ever(self, id: Id) -> List<Key> { @objects[id].cells.keys() }
 

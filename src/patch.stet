@@ -15,7 +15,7 @@ pub data Patch {
 }
 
 // The restart's file with the lines that have been added so far, and what a check of that finds.
-data Version { source: Source, found: Findings }
+data Version { source: Source, found: Frozen<Findings> }
 
 spec fn grows_into(before: Version, after: Version) -> Bool {
   only_adds(before.source.text.bytes, after.source.text.bytes)
@@ -37,7 +37,7 @@ pub fn propose<E>(found: Findings, check: fn(Game) -> Findings fails E) -> Patch
   }
 
   original = home(found)
-  patched = add_resets(Version { source: original, found }, check)
+  patched = add_resets(Version { source: original, found: Frozen.of(found) }, check)
   Patch {
     text: patched.source.text,
     diff: unified_diff(original.file, original.text, patched.source.text),
@@ -122,7 +122,7 @@ fn apply<E>(before: Version, draft: Draft, check: fn(Game) -> Findings fails E) 
 
   var changed = copy start.game
   changed.sources[restart.source] = source
-  Version { source, found: check(changed) }
+  Version { source, found: Frozen.of(check(changed)) }
 }
 
 fn unified_diff(file: Str, before: Str, after: Str) -> Text {
