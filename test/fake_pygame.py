@@ -1,4 +1,4 @@
-"""As much of pygame's rectangles, vectors and groups as the made-up games use, written from its manual."""
+"""As much of pygame's rectangles, vectors and groups as the made-up games use. It was never compared with pygame."""
 import sys
 
 
