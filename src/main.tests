@@ -346,11 +346,14 @@ test "so is a play loop that ends before the restart" with scenarios {
 }
 
 // Checks a game of one file, whose play is named main.
-fn expect_report(source: Str, options: Str, exit_code: u8, report: Str) {
+fn expect_check(source: Str, options: Str, exit_code: u8, report: Str) {
   scenarios.run(main, autostart: false, files: [("game.py", source.bytes)], () => {
-    expect run_command("game.py --play main {options}")
-      == CommandResult { exit_code, stdout: report }
+    expect run_command("game.py {options}") == CommandResult { exit_code, stdout: report }
   })
+}
+
+fn expect_report(source: Str, options: Str, exit_code: u8, report: Str) {
+  expect_check(source, "--play main {options}", exit_code, report)
 }
 
 test "a game that's made above the loop has a starting value" with scenarios {
@@ -651,4 +654,202 @@ test "a check has a time limit, even if none is given" with scenarios {
     expect run_command("jam/game.py --play play --restart restart --time-limit 0s")
       == refusal("--time-limit: has to be at least 100ms (see --help)")
   })
+}
+
+test "a frame's changes above its inner loop aren't the start" with scenarios {
+  source = """
+    score = 0
+    foes = []
+    def restart():
+        global score
+        score = 0
+        foes.clear()
+    def update():
+        global score
+        score += 1
+        foes.append(score)
+        i = 0
+        while i < len(foes):
+            if foes[i] > 100:
+                restart()
+            i += 1
+    while True:
+        update()
+
+    """
+  report = "No leftovers: restart() restores all that play changes.\n"
+  expect_check(source, "--play update --restart restart", 0, report)
+}
+
+test "nor are they when a library calls the frame" with scenarios {
+  source = """
+    import pgzrun
+    score = 0
+    speed = 1
+    foes = []
+    def restart():
+        global score
+        score = 0
+        foes.clear()
+    def update():
+        global score, speed
+        score += 1
+        speed += 0.01
+        foes.append(1)
+        i = 0
+        while i < len(foes):
+            if foes[i] > 3:
+                restart()
+            i += 1
+    pgzrun.go()
+
+    """
+  report = """
+    1 leftover after restart():
+
+    speed
+      Play changes it, at game.py:12: speed += 0.01
+      restart() never restores it to 1
+
+    --- a/game.py
+    +++ b/game.py
+    @@ -3,9 +3,10 @@
+     speed = 1
+     foes = []
+     def restart():
+    -    global score
+    +    global score, speed
+         score = 0
+         foes.clear()
+    +    speed = 1
+     def update():
+         global score, speed
+         score += 1
+
+    """
+  expect_check(source, "--play update --restart restart", 1, report)
+}
+
+test "nor when the frame books the next one" with scenarios {
+  source = """
+    import tkinter as tk
+    root = tk.Tk()
+    score = 0
+    foes = []
+    def restart():
+        global score
+        score = 0
+    def tick():
+        global score
+        score += 1
+        foes.append(score)
+        i = 0
+        while i < len(foes):
+            if foes[i] > 100:
+                restart()
+            i += 1
+        root.after(16, tick)
+    tick()
+    root.mainloop()
+
+    """
+  report = """
+    1 leftover after restart():
+
+    foes
+      Play changes it, at game.py:11: foes.append(score)
+      restart() never restores it to []
+
+    --- a/game.py
+    +++ b/game.py
+    @@ -3,8 +3,9 @@
+     score = 0
+     foes = []
+     def restart():
+    -    global score
+    +    global score, foes
+         score = 0
+    +    foes = []
+     def tick():
+         global score
+         score += 1
+
+    """
+  expect_check(source, "--play tick --restart restart", 1, report)
+}
+
+test "what a frame works out from its changes is a change too" with scenarios {
+  source = """
+    y = 100
+    top = 95
+    foes = [40, 80]
+    def restart():
+        global y
+        y = 100
+    def update():
+        global y, top
+        y += 2
+        top = y - 5
+        i = 0
+        while i < len(foes):
+            if foes[i] + 100 < top:
+                restart()
+            i += 1
+    while True:
+        update()
+
+    """
+  report = """
+    1 leftover after restart():
+
+    top
+      Play changes it, at game.py:10: top = y - 5
+      restart() never restores it to 95
+
+    --- a/game.py
+    +++ b/game.py
+    @@ -2,8 +2,9 @@
+     top = 95
+     foes = [40, 80]
+     def restart():
+    -    global y
+    +    global y, top
+         y = 100
+    +    top = 95
+     def update():
+         global y, top
+         y += 2
+
+    """
+  expect_check(source, "--play update --restart restart", 1, report)
+}
+
+test "a game that a menu calls again keeps its setup" with scenarios {
+  source = """
+    lives = 3
+    foes = []
+    def restart():
+        global lives, foes
+        lives = 5
+        foes = ["boss"]
+    def main():
+        global lives, foes
+        lives = 5
+        foes = []
+        foes.append("boss")
+        while True:
+            key = input()
+            if key == "q":
+                break
+            lives -= 1
+            foes.append(key)
+            if key == "r":
+                restart()
+    while True:
+        input("Press Enter to play")
+        main()
+
+    """
+  report = "No leftovers: restart() restores all that play changes.\n"
+  expect_check(source, "--play main --restart restart", 0, report)
 }
