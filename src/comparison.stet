@@ -34,6 +34,12 @@ pub fn Comparison.is_intact(self, id: Id, apart_from: Set<Id>) -> Bool {
   id < @start.memory.object_count() and @objects_match(id, id, edit assumed)
 }
 
+// Whether two cells hold equal values, even if they persist or have none.
+pub fn Comparison.is_same(self, before: Cell, now: Cell) -> Bool {
+  var assumed = Set<(Id, Id)>()
+  @values_match(@start.memory.get(before), @after.memory.get(now), edit assumed)
+}
+
 // `assumed` has the pairs of objects that match, or are being compared further up.
 fn Comparison.cells_match(self, before: Cell, now: Cell, edit assumed: Set<(Id, Id)>) -> Bool {
   if @after.persists(before) { return true }

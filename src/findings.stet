@@ -9,6 +9,7 @@ import ./holdings { Held, Holdings }
 import ./memory { Cell, attribute }
 import ./paths { Paths }
 import ./places { Place, Survey }
+import ./repeats
 import ./tracer/tracer { Change, RestartRun, Tracer }
 import ./values { Id, Value, first_stale, just, only_object, present }
 
@@ -77,23 +78,38 @@ fn cells_named(names: [Text], start: Tracer, after: Tracer) -> List<Cell> {
   })
 }
 
-fn after_play(take state: Tracer) -> Tracer {
-  state.play()
+fn after_play(take state: Tracer, is_probing: Bool = false) -> Tracer {
+  state.play(is_probing)
   state
 }
 
 // Returns the starting state, and the one that the first round leaves. It takes a round to find out
 // whether play has a setup.
-fn first_round(game: Game, entries: Entries) -> (Tracer, Tracer) {
+fn first_round(game: Game, entries: Entries, persisting: [Text]) -> (Tracer, Tracer) {
   var at_call = Tracer.new(game, entries)
   at_call.start_up()
   played = after_play(at_call)
   var start = played.start_at_loop() else return (at_call, played)
-  var after = after_play(start)
-  arguments = after.arguments_for(entries.restart)
+  var after = after_play(start, is_probing: true)
+  if after.may_play_again() {
+    if carried_over(start, after, persisting) is some(cells) { start.carry_over(cells) }
+    after = after_play(start)
+  }
+
+  note_given(edit start, edit after)
+  (start, after)
+}
+
+fn note_given(edit start: Tracer, edit after: Tracer) {
+  arguments = after.arguments_for(after.entries.restart)
   start.note_given(arguments)
   after.note_given(arguments)
-  (start, after)
+}
+
+fn carried_over(take start: Tracer, take probed: Tracer, persisting: [Text]) -> Set<Cell>? {
+  note_given(edit start, edit probed)
+  (_, run) = restart_keeping(cells_named(persisting, start, probed), start, edit probed)
+  repeats.carried_over(start, probed, run)
 }
 
 // Follows the restart once play's changes to what persists have been taken back. Also returns the
@@ -143,7 +159,7 @@ fn is_left_alone(place: Place, state: Tracer, persisting: [Text]) -> Bool {
 }
 
 fn play_rounds(game: Game, entries: Entries, persisting: [Text]) -> Findings {
-  (start, first_played) = first_round(game, entries)
+  (start, first_played) = first_round(game, entries, persisting)
   var after = first_played
   var leftovers = Map<Text, Leftover>()
   var changed_by_restart = Map<Text, Place>()

@@ -918,3 +918,105 @@ test "--persist marks an entry itself, even in a dictionary that play adds keys 
   state = only_object(found.start.memory.get(attribute(0, "state"))) else panic("it's one object")
   expect found.after.persists(Cell { object: state, key: :item(:literal(:text("best"))) })
 }
+
+// Play has these lines above a loop that adds to `score`, and the script calls it over and over.
+fn frame(top: Str, above: Str, restart: Str = "pass") -> Text {
+  """
+    import pygame
+    class Hero:
+        def __init__(self, hp=3): self.hp, self.bag = hp, []
+    score = 0
+    {top}
+    def restart():
+        global score, it, other
+        score = 0
+        {restart}
+    def play():
+        global score, it, other
+        {above.replace("\n", "\n    ")}
+        while ask():
+            score += 1
+            if ask(): restart()
+    while True: play()
+    """
+}
+
+// Each leftover, with its starting value if that can be shown.
+fn starts(source: Str, persisting: [Text] = []) -> Text {
+  findings_of(source, persisting).leftovers
+    .map(each => "{each.place.label}={each.start_value else "?"}")
+    .join(" ")
+}
+
+test "what a press or a later call may set above the loop starts as it was before" {
+  for above in [
+    "if keyboard.space: it = 1",
+    "if input(): it = 1",
+    "for event in pygame.event.get(): it = 1",
+    "if score < 5: it = 1\nelse: it = 2",
+    "if score > 5: it = 1",
+    "it = it * 0.5\nif input(): it -= 1",
+  ] {
+    expect starts(frame("it = 0", above)) == "it=0"
+    expect starts(frame("it = 0", above, "it = 0")) == ""
+  }
+}
+
+test "what only the restart changes is also left by an earlier call" {
+  expect starts(frame("it, other = 0, 1", "it = other * 2", "other += 1")) == "it=0"
+  expect starts(frame("it, other = 0, 1", "it = other * 2", "other = 1")) == ""
+  expect starts(frame("it = None", "if it is None: it = Hero()", "it = None")) == ""
+}
+
+test "what only the first call makes is setup, until something changes it" {
+  expect starts(frame("it = None", "if it is None: it = pygame.font.Font(None, 9)")) == ""
+  expect starts(frame("it = False", "if not it: it = True")) == ""
+  expect starts(frame("it = None", "if it is None: it = Hero()\nif input(): it.hp -= 1"))
+    == "it=None"
+}
+
+test "what may fail to load is setup" {
+  expect starts(frame("it = 0", "try: it = int(read())\nexcept OSError: pass")) == ""
+}
+
+test "a set that's added to above the loop is play's change, unless it's emptied first" {
+  expect starts(frame("it = set()", "it.add(1)")) == "it=set()"
+  expect starts(frame("it = set()", "it.clear(); it.add(1)")) == ""
+}
+
+test "each field is set up or carried over for itself, even if the restart replaces its object" {
+  above = "it.hp = 5; it.bag.append(1)"
+  expect starts(frame("it = Hero()", above)) == "it.bag=[]"
+  expect findings_of(frame("it = Hero()", above, "it = Hero(5)")).differing() == []
+  expect findings_of(frame("it = Hero()", above, "it = Hero()")).differing() == ["it.hp"]
+}
+
+test "what persists doesn't keep what's made from it from being setup" {
+  for (top, above) in [
+    ("other = 0", "other += 1\nit = other"),
+    ("other = 0", "it = other\nother += 1"),
+    ("other = []", "other.append(1); other = other[-3:]\nit = len(other)"),
+  ] {
+    expect starts(frame("it = 9\n{top}  # persist", above)) == ""
+    expect starts(frame("it = 9\n{top}", above), ["other"]) == ""
+    expect starts(frame("it = 9\n{top}", above)).starts_with("it=9 other=")
+  }
+}
+
+test "a module that's imported above the loop gives the starting values" {
+  expect starts(
+    frame("", "import world\nworld.n += 1; world.xs.append(1)") + "\n--- world.py\nn, xs = 0, []"
+  ) == "world.n=0 world.xs=[]"
+}
+
+test "what has no value before the first call has no starting value" {
+  expect reasons(frame("", "it = score - 5")) == [("it", :no_start)]
+  expect reasons(frame("", "it = score - 5", "it = 9")) == []
+}
+
+test "play that runs once, or whose loop can't end, keeps all of its setup" {
+  source = frame("it = 0", "it += 1", "it = 0").replace("score += 1", "it += 1")
+  expect starts(source) == ""
+  expect starts(source.replace("while True: play()", "play()")) == "it=1"
+  expect starts(source.replace("while ask()", "while True")) == "it=1"
+}

@@ -11,7 +11,7 @@ pub data Step {
   is_finished: Bool = false,  // False for those that are still running when play begins.
 }
 
-pub data Write { cell: Cell, step: Size, replaced: Literal? }
+pub data Write { cell: Cell, step: Size, replaced: Literal?, is_setups: Bool }
 
 pub data History {
   steps: List<Step> = [],
@@ -44,7 +44,16 @@ fn Tracer.end_step(edit self) {
 fn Tracer.record_write(edit self, cell: Cell) {
   step = @history.current else return
   if @memory.kind(cell.object) is :frame and not @setup.is_running { return }
-  @history.writes.push(Write { cell, step, replaced: only_literal(@memory.get(cell)) })
+  replaced = only_literal(@memory.get(cell))
+  @history.writes.push(Write { cell, step, replaced, is_setups: @is_in_setups_own_code() })
+}
+
+fn History.drop_setup_writes(edit self, cells: Set<Cell>) {
+  if edit @first_restart is some(count) {
+    count -= @writes[..count].count(write => write.is_setups and cells.has(write.cell))
+  }
+
+  @writes.retain(write => not (write.is_setups and cells.has(write.cell)))
 }
 
 // The cells that don't exist yet when the startup itself calls the restart.

@@ -13,6 +13,8 @@ type Round {
   calls: List<(Code, Id, Map<Text, Value>)> = [],  // Each play function, and its arguments.
   first_new: Id = 0,
   stage: Stage = :rounds,
+  is_probing: Bool = false,
+  is_called_again: Bool = false,  // Play's setup is followed for a later call.
   made: Map<(Stage, Birthplace), Id> = Map(),
   taken_over: Map<Id, Id> = Map(),  // The setup's frame in which each of these went on.
   followed: Set<Id> = Set(),        // The frames whose code has been followed in this pass.
@@ -37,7 +39,9 @@ fn unknown() -> Value { just(:term("?")) }
 
 fn Tracer.is_playing(self) -> Bool { @phase is :play }
 
-pub fn Tracer.play(edit self) {
+// A probing round comes before it's known what a later call of play sets up. So it takes all that
+// such a call does above the loop as a change, unless that's to assign something afresh.
+pub fn Tracer.play(edit self, is_probing: Bool = false) {
   @settle()
   @phase = :play
   calls = @entries.plays.map(code => {
@@ -45,7 +49,12 @@ pub fn Tracer.play(edit self) {
     (code, function, @arguments_for(code))
   })
 
-  @round = Round { calls, first_new: @memory.object_count() }
+  @round = Round {
+    calls,
+    first_new: @memory.object_count(),
+    is_probing: is_probing and @setup.can_end,
+  }
+
   for is_guessing in [false, true] {
     @round.is_guessing = is_guessing
     @follow_plays()
@@ -129,6 +138,7 @@ fn Tracer.accumulate(edit self, cell: Cell, value: Value) {
 fn Tracer.call_in_play(edit self, id: Id, code: Code, arguments: Arguments) -> Value {
   was_in_rounds = @round.stage is :rounds
   @round.stage = @stage_of_call(code)
+  if @round.stage is :setup_again and code == @setups_play() { @round.is_called_again = true }
   result = @follow_call(id, code, arguments)
   if was_in_rounds { @round.stage = :rounds }
   result

@@ -19,19 +19,26 @@ type Setup {
   depth: Size? = none,  // Of play in the stack.
   first_new: Id = 0,
   open_forks: Int = 0,
+  turn_budget: Int = 0,
 
   is_running: Bool = false,
   reads: Set<Cell> = Set(),
-  assigned: Set<Cell> = Set(),      // Those that it always assigns, before it reads them.
+  overwritten: Map<Cell, Overwritten> = Map(),
+  imported: Set<Id> = Set(),        // The objects that modules have made since it began.
   callbacks: List<Arguments> = [],  // Of the calls that gave a library one of the game's functions.
   sightings: Sightings? = none,
 
   reached: Map<Spot, Map<Code, Caller>> = Map(),  // The loops that it has come to, in order.
   frames: Set<Id> = Set(),  // Those of their callers.
   outer_loop: Spot? = none,  // A loop of play's around the first. Its later turns aren't setup.
-  is_repeated: Bool = false,  // Play may be called again once that loop is over.
+  can_end: Bool = false,  // The first loop can.
+  is_repeated: Bool = false,  // The script or a library may call play again once that loop is over.
   stand_in: Id? = none,  // For the restart's `self`, if the setup made none.
   given: Id? = none,  // A frame for the restart's arguments. It's the start's last object.
+
+  // It sets these up each time that it runs.
+  assigned: Set<Cell> = Set(),
+  refilled: Set<Id> = Set(),
 }
 
 // These have finished with a function by the time that they return.
@@ -85,6 +92,7 @@ fn Tracer.run_setup(edit self, take activation: Activation, body: [Statement]) {
   @presses.waiting_since = none
   @setup.first_new = @memory.object_count()
   @setup.open_forks = @open_forks
+  @setup.turn_budget = @turn_budget
   if @stack.any(call => not call.loops.is_empty()) { @setup.is_repeated = true }
   _ = @run_body(activation, body)
   fail Started {}
@@ -104,7 +112,8 @@ fn Tracer.reach_loop(edit self, test: Expression, the_loop: Loop) -> Bool {
   @setup.frames.extend(callers.values().map(caller => caller.frame))
   if @setup.reached.is_empty() {
     @setup.outer_loop = outer_loop
-    if is_always_true(test) and not may_jump(the_loop.body) { @setup.is_repeated = false }
+    @setup.can_end = not is_always_true(test) or may_jump(the_loop.body)
+    if not @setup.can_end { @setup.is_repeated = false }
     @settle_names()
   }
 
@@ -125,12 +134,11 @@ fn Tracer.settle_names(edit self) {
 }
 
 fn Tracer.note_setup_write(edit self, cell: Cell) {
-  if @setup.reached.is_empty()
-      and cell.key is :attribute(_) | :item(_)
-      and @open_forks == @setup.open_forks
-      and not @setup.reads.has(cell) {
-    @setup.assigned.add(cell)
-  }
+  if not @setup.reached.is_empty() { return }
+  is_sure = cell.key is :attribute(_) | :item(_) and @open_forks == @setup.open_forks
+  is_unread = not @setup.reads.has(cell)
+  if is_sure and is_unread { @setup.assigned.add(cell) }
+  @note_overwritten(cell, is_sure and (is_unread or usable(@memory.get(cell)).is_empty()))
 }
 
 fn Tracer.locals_in(self, frame: Id) -> Map<Text, Value> {

@@ -146,7 +146,14 @@ fn Tracer.import_module(edit self, name: Str) -> Value {
     @set_attribute(@import_module(package), own_name, just(:object(source)))
   }
 
-  if present(@memory.get(attribute(source, "__name__"))).is_empty() { @run_module(source) }
+  if present(@memory.get(attribute(source, "__name__"))).is_empty() {
+    first_new = @memory.object_count()
+    @run_module(source)
+    if @setup.depth is not none {
+      for id in first_new..@memory.object_count() { @setup.imported.add(id) }
+    }
+  }
+
   just(:object(source))
 }
 

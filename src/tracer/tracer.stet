@@ -1,6 +1,7 @@
 // Follows a game's code without running it. Constants are worked out exactly, what a library
 // returns is known by how it was made, and a branch that can't be decided is followed both ways.
 part aftermath
+part again
 part calls
 part classes
 part containers
