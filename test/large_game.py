@@ -1,5 +1,5 @@
 #!/usr/bin/env python3
-"""Checks and patches a game that's far larger than a jam's, with and without a loop that calls the restart."""
+"""Checks and patches a game that's far larger than a jam's, with and without a loop that calls the restart, and as one frame."""
 from checker import check
 
 KINDS = 60
@@ -52,8 +52,25 @@ def restart():
 """
 
 # With no restart in the loop, the first actor is play's change. With one, it's part of the start.
-for ending in "pass", "if over(): restart()":
-    result = check(source.replace("ENDING", ending), "--time-limit", "40s")
+games = [source.replace("ENDING", ending) for ending in ["pass", "if over(): restart()"]]
+games.append(source.replace("while True:", "if ready():").replace("ENDING", "while over(): restart()"))
+for game in games:
+    result = check(game, "--time-limit", "40s")
     labels = {"stars", "actors", *(f"kills_{n}" for n in range(KINDS)), *(f"Actor{n}.spawned" for n in range(KINDS))}
     assert set(result.reasons) == labels and not result.by_hand, result.context[len(source):][:4000]
     assert not check(result.patched, "--time-limit", "40s").reasons
+
+# A later frame may have any of these hurt any other, and each of those a third.
+crowd = "actors = []\nscore = 0\n" + "".join(f"""\
+class Actor{n}:
+    def hurt(self):
+        global score
+        score += 1
+        for other in actors:
+            if touch(self, other): other.hurt()
+""" for n in range(30))
+crowd += "def restart(): actors.clear()\ndef play():\n"
+crowd += "".join(f"    if score == {n}: actors.append(Actor{n}())\n" for n in range(30))
+crowd += "    for actor in actors: actor.hurt()\n    while over(): restart()\n"
+result = check(crowd, "--time-limit", "20s")
+assert list(result.reasons) == ["score"] and "    score = 0\n" in result.patched, result.context

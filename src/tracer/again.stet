@@ -3,6 +3,12 @@
 // setup.
 part of tracer
 
+// How many more times than the first a second call of play follows a function from one statement.
+const most_extra_calls = 8
+
+// How often each function is called from each statement of play's, which is known by its start.
+type CallCounts = Map<(Size, Code), Int>
+
 // A cell that the setup wrote, with what it had before and the first statement to write it.
 data Overwritten {
   value: Value,
@@ -31,6 +37,18 @@ fn Tracer.note_overwritten(edit self, cell: Cell, is_afresh: Bool) {
 
   overwritten = Overwritten { value: @memory.get(cell), change: @change_here(cell), is_afresh }
   @setup.overwritten[cell] = overwritten
+}
+
+// Counts a call that the setup makes in a loop or a fork, and returns whether to skip it. A second
+// call of play may meet all that the game can make, and following every encounter would take ages.
+fn Tracer.is_called_too_often(edit self, code: Code) -> Bool {
+  if not @setup.is_running { return false }
+  calls = @stack[(@setup.depth else panic("the setup has begun"))..]
+  if @open_forks == @setup.open_forks and calls.all(call => call.loops.is_empty()) { return false }
+  key = (calls[0].span.start, code)
+  @setup.call_counts.increment(key)
+  first_counts = @setup.first_counts else return false
+  @setup.call_counts[key] > (first_counts.get(key) else 0) + most_extra_calls
 }
 
 // Whether play is at the statement that first gave the cell a value afresh.
@@ -110,7 +128,7 @@ pub fn Tracer.call_again(edit self, earlier: Tracer) -> Bool {
   @phase = :startup
   @presses = Presses {}
   @turn_budget = @setup.turn_budget
-  @setup = Setup { loops: @setup.loops, plays: @setup.plays }
+  @setup = Setup { loops: @setup.loops, plays: @setup.plays, first_counts: @setup.call_counts }
   _ = @call_function(id, code, Arguments { keywords: @arguments_for(code) }) catch Started(_) {
     Value()
   }

@@ -142,7 +142,9 @@ fn Tracer.call_function(edit self, id: Id, code: Code, arguments: Arguments) -> 
     return Value()
   }
 
-  if @is_too_recursive(code) { return @derive_call(@function(code).name, arguments.all()) }
+  if @is_too_recursive(code) or @is_called_too_often(code) {
+    return @derive_call(@function(code).name, arguments.all())
+  }
 
   frame = @new_frame(id, code, arguments)
   syntax = @syntax(code.source)

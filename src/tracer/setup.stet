@@ -14,6 +14,7 @@ type Setup {
   plays: Set<Code> = Set(),     // The play functions that lead to them.
   looks_further: Bool = false,  // There are several, and they change objects that play makes.
   constructions: Map<Kind, Arguments> = Map(),
+  first_counts: CallCounts? = none,  // Those of the first setup, if this is a second.
 
   // These are of the moment when it began.
   depth: Size? = none,  // Of play in the stack.
@@ -23,6 +24,7 @@ type Setup {
 
   is_running: Bool = false,
   reads: Set<Cell> = Set(),
+  call_counts: CallCounts = Map(),
   overwritten: Map<Cell, Overwritten> = Map(),
   imported: Set<Id> = Set(),        // The objects that modules have made since it began.
   callbacks: List<Arguments> = [],  // Of the calls that gave a library one of the game's functions.
