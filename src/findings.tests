@@ -1020,3 +1020,25 @@ test "play that runs once, or whose loop can't end, keeps all of its setup" {
   expect starts(source.replace("while True: play()", "play()")) == "it=1"
   expect starts(source.replace("while ask()", "while True")) == "it=1"
 }
+
+test "a local that's worked out from what a call left may have more in it next time" {
+  expect starts("""
+    class Bat:
+        def bite(self): wounds.append(1)
+    class Rat:
+        def bite(self): pass
+    foes, wounds, shown = [Rat()], [], 1
+    def restart(): foes[:] = [Rat()]
+    def play():
+        global shown
+        if len(foes) > 1: foes.append(Bat())
+        todo, count, i = foes[:], len(foes), 0
+        foes.append(Rat())
+        while i < count:
+            todo[i].bite()
+            shown = count
+            i += 1
+            if ask(): restart()
+    """)
+    == "wounds=[] shown=1"
+}

@@ -23,7 +23,15 @@ pub fn carried_over(start: Tracer, take state: Tracer, run: RestartRun) -> Set<C
   })
 
   wholes = wholes_around(differing, earlier)
-  written.filter(cell => differing.has(cell) or wholes.has(cell.object))
+  var carried = written.filter(cell => differing.has(cell) or wholes.has(cell.object))
+  later_locals = state.setup_locals()
+  for name, cell in start.setup_locals() {
+    if later_locals.get(name) is some(later) and not comparison.is_same(cell, later) {
+      carried.add(cell)
+    }
+  }
+
+  carried
 }
 
 // With this, an object that's older than the setup matches itself, whatever has been done to it.

@@ -62,7 +62,17 @@ pub fn Tracer.overwritten_cells(self) -> List<Cell> {
   @setup.overwritten.keys().filter(cell => not @is_made_by_setup(cell.object))
 }
 
-// The start, with those cells as they were before play's first call.
+// The cell of each local that the first loop sees, by its function and its name.
+pub fn Tracer.setup_locals(self) -> Map<(Code, Text), Cell> {
+  var cells = Map<(Code, Text), Cell>()
+  for code, caller in @setup.reached.value_at(0) {
+    for name, _ in caller.locals { cells[(code, name)] = attribute(caller.frame, name) }
+  }
+
+  cells
+}
+
+// The start, with what the setup overwrote as it was before play's first call.
 pub fn Tracer.before_setup(self) -> Tracer {
   var earlier = copy self
   for cell, first in @setup.overwritten {
@@ -152,4 +162,5 @@ pub fn Tracer.carry_over(edit self, cells: Set<Cell>) {
   }
 
   @history.drop_setup_writes(cells)
+  @setup.varying = cells.filter(cell => @is_setup_frame(cell.object))
 }

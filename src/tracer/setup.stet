@@ -41,6 +41,8 @@ type Setup {
   // It sets these up each time that it runs.
   assigned: Set<Cell> = Set(),
   refilled: Set<Id> = Set(),
+
+  varying: Set<Cell> = Set(),  // The locals that a later call may give other values.
 }
 
 // These have finished with a function by the time that they return.

@@ -46,10 +46,17 @@ fn Tracer.take_over_frames(edit self, stage: Stage) {
     for name, original in caller.locals {
       var value = copy original
 
-      // A later call of play may fetch other objects.
+      // A later call of play may fetch other objects, or work out other values.
       if stage is :setup_again {
         current = call.recent.get(name) else @memory.get(attribute(call.frame, name))
-        value.add_all(current.filter(atom => atom is :object(id) and id < @round.first_new))
+        is_varying = @setup.varying.has(attribute(caller.frame, name))
+        value.add_all(current.filter(atom => {
+          if is_varying {
+            atom is not :absent
+          } else {
+            atom is :object(id) and id < @round.first_new
+          }
+        }))
       }
 
       call.recent[name] = value
