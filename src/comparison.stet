@@ -105,13 +105,22 @@ fn Comparison.atoms_match(self, before: Atom, now: Atom, edit assumed: Set<(Id, 
   }
 }
 
+// A class that wasn't opened may have been defined again, by a later call of play.
+pub fn Comparison.is_same_kind(self, before: Id, now: Id) -> Bool {
+  match (@start.memory.kind(before), @after.memory.kind(now)) {
+    (:instance(a), :instance(b)) if a != b and not @survey.opened.has(a) =>
+      @start.memory.kind(a) == @after.memory.kind(b)
+    (a, b) => a == b
+  }
+}
+
 fn Comparison.objects_match(self, before: Id, now: Id, edit assumed: Set<(Id, Id)>) -> Bool {
   kind = @start.memory.kind(before)
   if kind is :function(a) and @after.memory.kind(now) is :function(b) {
     return @start.source_of(a) == @after.source_of(b)
   }
 
-  if kind != @after.memory.kind(now) { return false }
+  if not @is_same_kind(before, now) { return false }
 
   // An opened object's fields are places of their own.
   if not kind.is_data() or @survey.opened.get(before) == now { return true }

@@ -1042,3 +1042,39 @@ test "a local that's worked out from what a call left may have more in it next t
     """)
     == "wounds=[] shown=1"
 }
+
+test "an object that's first made above the loop is setup, apart from the fields that vary" {
+  expect reasons(frame("", "it = Hero(score)")) == [("it.hp", :no_start)]
+  expect reasons(frame("", "it = Hero(score)", "it.hp = 0")) == []
+  expect starts(
+    frame("", "it = Hero(score)", "it.hp = 0").replace("score += 1", "score += it.bag.pop()")
+  ) == "it.bag=[]"
+  expect starts(frame("it = None", "it = Hero(score)")) == "it=None"
+  expect reasons("""
+    class Game:
+        def __init__(self): self.lives, self.speed, self.foes = 3, level, [Foe(level)]
+        def restart(self): self.foes = []
+    class Foe:
+        def __init__(self, hp): self.hp = hp
+        def bite(self): wounds.append(1)
+    level, wounds = 1, []
+    def play():
+        global level
+        game = Game()
+        while ask():
+            level += 1
+            game.lives -= 1
+            for foe in game.foes: foe.bite()
+            if ask(): game.restart()
+    """)
+    == [
+      ("level", :forgotten),
+      ("wounds", :forgotten),
+      ("self.lives", :forgotten),
+      ("self.speed", :no_start),
+    ]
+}
+
+test "a class that's defined above the loop is the same in each call" {
+  expect starts(frame("it = []", "class Bat: pass\nit = [Bat()]")) == ""
+}

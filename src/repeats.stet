@@ -4,7 +4,7 @@ import ./comparison { Comparison, owned }
 import ./memory { Cell }
 import ./places { Survey }
 import ./tracer/tracer { RestartRun, Tracer }
-import ./values { Id }
+import ./values { Id, just, only_object }
 
 // `state` is the one after a probing round of play, and then the restart's `run`. Returns none if a
 // second call wouldn't get to the loop.
@@ -23,15 +23,56 @@ pub fn carried_over(start: Tracer, take state: Tracer, run: RestartRun) -> Set<C
   })
 
   wholes = wholes_around(differing, earlier)
-  var carried = written.filter(cell => differing.has(cell) or wholes.has(cell.object))
-  later_locals = state.setup_locals()
-  for name, cell in start.setup_locals() {
-    if later_locals.get(name) is some(later) and not comparison.is_same(cell, later) {
+  var carried = Set<Cell>(), seen = Set<Id>()
+  for cell in written.filter(each => differing.has(each) or wholes.has(each.object)) {
+    is_new = earlier.memory.get(cell) == just(:absent) and not wholes.has(cell.object)
+    if not (is_new and add_fields(comparison, cell, cell, edit seen, edit carried)) {
       carried.add(cell)
     }
   }
 
+  later_locals = state.setup_locals()
+  for name, cell in start.setup_locals() {
+    if later_locals.get(name) is some(later) and not comparison.is_same(cell, later) {
+      carried.add(cell)
+      _ = add_fields(comparison, cell, later, edit seen, edit carried)
+    }
+  }
+
   carried
+}
+
+// Where there was nothing before, and each call makes an object, only the fields that differ are
+// carried over. Returns false unless the two cells hold such objects.
+fn add_fields(
+  comparison: Comparison,
+  first: Cell,
+  second: Cell,
+  edit seen: Set<Id>,
+  edit carried: Set<Cell>,
+) -> Bool {
+  Comparison { start, after, .. } = comparison
+  made = only_object(start.memory.get(first)) else return false
+  remade = only_object(after.memory.get(second)) else return false
+  if not start.is_made_by_setup(made)
+      or remade == made
+      or start.memory.kind(made) is not :instance(_)
+      or not comparison.is_same_kind(made, remade) {
+    return false
+  }
+
+  if not seen.add(made) { return true }
+  for key in start.memory.keys(made) {
+    (field, later) = (Cell { object: made, key }, Cell { object: remade, key })
+    if key is :attribute(_)
+        and not after.persists(field)
+        and not comparison.is_same(field, later)
+        and not add_fields(comparison, field, later, edit seen, edit carried) {
+      carried.add(field)
+    }
+  }
+
+  true
 }
 
 // With this, an object that's older than the setup matches itself, whatever has been done to it.

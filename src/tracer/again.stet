@@ -156,11 +156,24 @@ pub fn Tracer.carry_over(edit self, cells: Set<Cell>) {
       continue
     }
 
+    if @is_made_by_setup(cell.object) {
+      @setup.varying_fields.push((first.change, @memory.get(cell).filter(values.is_reference)))
+    }
+
     @memory.set(cell, first.value)
     @setup.assigned.swap_remove(cell)
     if cell.key is :attribute(name) { @reassigned.add(name) }
   }
 
   @history.drop_setup_writes(cells)
-  @setup.varying = cells.filter(cell => @is_setup_frame(cell.object))
+  @setup.varying_locals = cells.filter(cell => @is_setup_frame(cell.object))
+}
+
+// Play only changes its own copy of an object that the setup makes. So it has to be told of the
+// fields that a later call gives other values.
+fn Tracer.change_varying_fields(edit self) {
+  for (change, objects) in copy @setup.varying_fields {
+    @memory.overwrite(change.cell, @memory.get(change.cell).union(objects))
+    @leave_change(change)
+  }
 }

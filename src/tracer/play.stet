@@ -55,6 +55,7 @@ pub fn Tracer.play(edit self, is_probing: Bool = false) {
     is_probing: is_probing and @setup.can_end,
   }
 
+  @change_varying_fields()
   for is_guessing in [false, true] {
     @round.is_guessing = is_guessing
     @follow_plays()

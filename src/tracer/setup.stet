@@ -42,7 +42,9 @@ type Setup {
   assigned: Set<Cell> = Set(),
   refilled: Set<Id> = Set(),
 
-  varying: Set<Cell> = Set(),  // The locals that a later call may give other values.
+  // A later call may give these other values. Each field comes with the objects that it first had.
+  varying_locals: Set<Cell> = Set(),
+  varying_fields: List<(Change, Value)> = [],
 }
 
 // These have finished with a function by the time that they return.

@@ -49,7 +49,7 @@ fn Tracer.take_over_frames(edit self, stage: Stage) {
       // A later call of play may fetch other objects, or work out other values.
       if stage is :setup_again {
         current = call.recent.get(name) else @memory.get(attribute(call.frame, name))
-        is_varying = @setup.varying.has(attribute(caller.frame, name))
+        is_varying = @setup.varying_locals.has(attribute(caller.frame, name))
         value.add_all(current.filter(atom => {
           if is_varying {
             atom is not :absent
