@@ -1078,3 +1078,22 @@ test "an object that's first made above the loop is setup, apart from the fields
 test "a class that's defined above the loop is the same in each call" {
   expect starts(frame("it = []", "class Bat: pass\nit = [Bat()]")) == ""
 }
+
+test "play is also left to a library if the script only starts it off" {
+  source = frame("it = 0", "it += 1")
+  for script in [
+    "play()\nclock.schedule(play)",
+    "def tick():\n  play()\n  root.after(16, tick)\ntick()",
+    "def tick():\n  play()\n  ontimer(lambda: tick(), 16)\ntick()",
+    "class App:\n  def tick(self):\n    play()\n    root.after(16, func=self.tick)\nApp().tick()",
+  ] {
+    expect starts(source.replace("while True: play()", script)) == "it=0"
+  }
+
+  for script in [
+    "def timed(function): function()\ntimed(play)",
+    "def draw(game): show(game)\ndef game(): play()\ngame()",
+  ] {
+    expect starts(source.replace("while True: play()", script)) == ""
+  }
+}

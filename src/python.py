@@ -164,6 +164,7 @@ class Reader:
         self.functions = []
         self.imports = []
         self.reassigned = []
+        self.passed = []  # The last name of each function that's called, with a name that it's given.
         self.statement_start = 0
         self.state_names = set()
         self.mentions = {}
@@ -175,7 +176,9 @@ class Reader:
         self.state_names.update(assigned_once(tree))
         imports = list(dict.fromkeys(self.imports))
         mentions = [self.mentions[start] for start in sorted(self.mentions)]
-        return Module(body, self.functions, imports, self.reassigned, sorted(self.state_names), mentions)
+        own = {function.name.rpartition(".")[2] for function in self.functions}
+        callbacks = sorted({name for callee, name in self.passed if callee not in own})
+        return Module(body, self.functions, imports, self.reassigned, callbacks, sorted(self.state_names), mentions)
 
     def span(self, node):
         start = self.line_starts[node.lineno - 1] + node.col_offset
@@ -635,7 +638,17 @@ class Reader:
     def get_Lambda(self, node):
         return self.function(node, "<lambda>", Role.plain)
 
+    def note_passed(self, callee, node):
+        if isinstance(node, ast.Lambda) and isinstance(node.body, ast.Call):
+            node = node.body.func
+        if isinstance(node, ast.Name) and not any(node.id in level.local_names for level in self.levels):
+            self.passed.append((last_name(callee), node.id))
+        elif isinstance(node, ast.Attribute) and last_name(node.value) == "self" and len(self.levels) > 2:
+            self.passed.append((last_name(callee), f"{self.levels[1].name}.{node.attr}"))
+
     def get_Call(self, node):
+        for argument in node.args + [each.value for each in node.keywords]:
+            self.note_passed(node.func, argument)
         arguments = [Argument("", self.value(argument)) for argument in node.args]
         arguments += [Argument(each.arg or "**", self.value(each.value)) for each in node.keywords]
         is_in_method = len(self.levels) > 2 and self.levels[-2].is_class and self.levels[-1].parameters

@@ -104,6 +104,7 @@ pub data Module {
   functions: List<Function>,
   imports: List<Text>,           // Every dotted name that might be a module.
   reassigned: List<Assignment>,  // Those that its functions make to globals and attributes.
+  callbacks: List<Text>,         // The names, such as Game.tick, that it passes to others' code.
 
   // Its globals, less the variables of top-level loops and the imports that no function uses.
   state_names: List<Text>,

@@ -92,6 +92,11 @@ fn Tracer.spot(self) -> Spot { Spot { source: @here().source, start: @here().spa
 
 fn Tracer.is_setup_due(self, play: Code) -> Bool { @setup.depth is none and @setup.plays.has(play) }
 
+// The script may only make the first call, and leave the rest to a library.
+fn Tracer.is_called_back(self, call: Activation) -> Bool {
+  call.code is some(code) and @syntax(code.source).callbacks.has(@function(code).name)
+}
+
 fn Tracer.run_setup(edit self, take activation: Activation, body: [Statement]) {
   @setup.depth = @stack.size
   @setup.is_running = true
@@ -99,7 +104,11 @@ fn Tracer.run_setup(edit self, take activation: Activation, body: [Statement]) {
   @setup.first_new = @memory.object_count()
   @setup.open_forks = @open_forks
   @setup.turn_budget = @turn_budget
-  if @stack.any(call => not call.loops.is_empty()) { @setup.is_repeated = true }
+  if @stack.any(call => not call.loops.is_empty() or @is_called_back(call))
+      or @is_called_back(activation) {
+    @setup.is_repeated = true
+  }
+
   _ = @run_body(activation, body)
   fail Started {}
 }
