@@ -853,3 +853,84 @@ test "a game that a menu calls again keeps its setup" with scenarios {
   report = "No leftovers: restart() restores all that play changes.\n"
   expect_check(source, "--play main --restart restart", 0, report)
 }
+
+test "a mark that ends a constructor isn't the constructor's" with scenarios {
+  source = """
+    class Game:
+        def __init__(self):
+            self.score = 0
+            self.foes = []
+            self.best = 0  # persist
+        def update(self):
+            self.score += 1
+            self.foes.append(1)
+            self.best = max(self.best, self.score)
+        def reset(self):
+            self.score = 0
+    g = Game()
+
+    """
+  report = """
+    1 leftover after Game.reset():
+
+    self.foes
+      Play changes it, at game.py:8: self.foes.append(1)
+      Game.reset() never restores it to []
+
+    Left alone, as marked to persist: self.best
+
+    --- a/game.py
+    +++ b/game.py
+    @@ -9,4 +9,5 @@
+             self.best = max(self.best, self.score)
+         def reset(self):
+             self.score = 0
+    +        self.foes = []
+     g = Game()
+
+    """
+  expect_check(source, "--play Game.update --restart Game.reset", 1, report)
+}
+
+test "nor is one that ends a class the class's" with scenarios {
+  source = """
+    class Enemy:
+        speed = 2
+        best = 0  # persist
+    def play():
+        Enemy.speed += 1
+        Enemy.best += 1
+    def restart():
+        Enemy.speed = 2
+
+    """
+  report = """
+    No leftovers: restart() restores all that play changes.
+
+    Left alone, as marked to persist: Enemy.best
+
+    """
+  expect_check(source, "--play play --restart restart", 0, report)
+}
+
+test "nor one that ends play play's" with scenarios {
+  source = """
+    score = 0
+    best = 0
+    def play():
+        global score, best
+        score += 1
+        best = max(best, score)  # persist
+    def restart():
+        global score
+        score = 0
+
+    """
+  report = """
+    No leftovers: restart() restores all that play changes.
+
+    Left alone, as marked to persist: best
+
+    """
+  expect_check(source, "--play play --restart restart", 0, report)
+}
