@@ -1097,3 +1097,66 @@ test "play is also left to a library if the script only starts it off" {
     expect starts(source.replace("while True: play()", script)) == ""
   }
 }
+
+// Each line of a game, with all the state that a mark on it stands for.
+const marking_lines: List<(Str, Str)> = [
+  ("from dataclasses import dataclass", ""),
+  ("START = (0, 0)", "START"),
+  ("spot = START", "spot"),
+  ("foes = [\{'hp': 3}]", "foes"),
+  ("seen = foes", "seen"),
+  ("count = len([foe for foe in foes])", "count"),
+  ("is_on = foes and True", "is_on"),
+  ("stats = \{'shots': 0,", `stats["shots"]`),
+  ("         'wins': 0}", `stats["wins"]`),
+  ("class Enemy:", "Enemy"),
+  ("    speed = 2", "Enemy.speed"),
+  ("    class Boss:", "Enemy.Boss"),
+  ("        best = 0", "Enemy.Boss.best"),
+  ("class Bat: wings = 2", "Bat.wings"),
+  ("class Game:", "Game"),
+  ("    def __init__(self):", "Game.__init__"),
+  ("        self.lives = 3", "game.lives"),
+  ("        self.top = 0", "game.top"),
+  ("game = Game()", "game"),
+  ("@dataclass", ""),
+  ("class Hero:", "Hero"),
+  ("    coins: int = 0", "Hero.coins hero.coins"),
+  ("hero = Hero()", "hero"),
+  ("def note(item, log=[]):", "note(log=)"),
+  ("    log.append(item)", ""),
+  ("def hunt(item,", "hunt"),
+  ("         prey=foes):", "hunt(prey=)"),
+  ("    pass", ""),
+  ("def each_foe():", "each_foe"),
+  ("    yield from foes", ""),
+  ("for foe in each_foe():", ""),
+  ("    pass", ""),
+  ("match foes:", ""),
+  ("    case [_]:", ""),
+  ("        mode = 1", "mode"),
+  ("def save():", "save"),
+  ("    global count", ""),
+  ("    try:", ""),
+  ("        return 1", ""),
+  ("    finally:", ""),
+  ("        count = 2", "count"),
+  ("def restart(): pass", ""),
+  ("def play():", "play"),
+  ("    global spot, mode", ""),
+  ("    note(save())", ""),
+  ("    spot = (1, 1)", "spot"),
+  ("    mode += 1", "mode"),
+]
+
+test "a mark stands for what its own line assigns, and for nothing else" {
+  at = each(0..marking_lines.size)
+  (line, marked) = marking_lines[at]
+  var lines = marking_lines.map(each => copy each.0)
+  lines[at] = each("{line}  # persist", "# persist\n{line}")
+  found = findings_of(lines.join("\n"))
+  expect (line, found.kept.map(place => copy place.label).sorted().join(" ")) == (line, marked)
+
+  // Whatever else play changes is still listed.
+  expect found.labels().has("spot") == (marked != "spot")
+}
