@@ -32,6 +32,7 @@ NONE = Expression.literal(Literal.nothing)
 TRUE = Expression.literal(Literal.truth(True))
 FALSE = Expression.literal(Literal.truth(False))
 PERSIST = re.compile(r"#\s*persist", re.IGNORECASE)
+ASSIGNMENTS = (ast.Assign, ast.AnnAssign, ast.AugAssign, ast.Import, ast.ImportFrom)
 OPERATORS = {
     ast.Add: "+", ast.Sub: "-", ast.Mult: "*", ast.Div: "/", ast.FloorDiv: "//", ast.Mod: "%",
     ast.Pow: "**", ast.MatMult: "@", ast.LShift: "<<", ast.RShift: ">>", ast.BitOr: "|",
@@ -248,14 +249,24 @@ class Reader:
             first = len(bound)
             actions = list(getattr(self, "do_" + type(node).__name__, self.do_nothing)(node))
             binds = list(dict.fromkeys(bound[first:]))
+            persists = self.is_marked_assignment(node)
             statements += [
-                each if isinstance(each, Statement) else self.statement(node, each, binds) for each in actions
+                each if isinstance(each, Statement) else self.statement(node, each, binds, persists) for each in actions
             ]
         self.statement_start = outer_start
         return statements
 
-    def statement(self, node, action, binds=()):
-        return Statement(self.span(node), action, list(binds), self.persists(node))
+    def statement(self, node, action, binds=(), persists=False):
+        return Statement(self.span(node), action, list(binds), persists)
+
+    def is_marked_assignment(self, node):
+        if not isinstance(node, (ast.FunctionDef, ast.AsyncFunctionDef, ast.ClassDef)):
+            return isinstance(node, ASSIGNMENTS) and self.persists(node)
+        # A mark is only about a definition on its first line, unless that has a default or the body too.
+        inner_lines = [node.body[0].lineno]
+        if not isinstance(node, ast.ClassDef):
+            inner_lines += [each.lineno for each in node.args.defaults + node.args.kw_defaults if each]
+        return node.lineno in self.marked_lines and node.lineno not in inner_lines
 
     def persists(self, node):
         lines = self.marked_lines & {node.lineno, node.end_lineno}
@@ -372,10 +383,7 @@ class Reader:
 
     def do_With(self, node):
         # This stays one statement, so that a patch never repeats the body without what it opens.
-        steps = [
-            each if isinstance(each, Statement) else Statement(self.span(node), each, [], False)
-            for each in self.with_steps(node)
-        ]
+        steps = [each if isinstance(each, Statement) else self.statement(node, each) for each in self.with_steps(node)]
         yield Action.branch([Arm(TRUE, steps)], [])
 
     def with_steps(self, node):
@@ -494,7 +502,8 @@ class Reader:
             if declaration.value or defaults:
                 defaults.append(default)
             parameters.append(Parameter(name, Passing.positional, self.span(declaration) if defaults else None, False))
-            body.append(self.statement(declaration, Action.assign([Expression.attribute(instance, name)], value, None)))
+            action = Action.assign([Expression.attribute(instance, name)], value, None)
+            body.append(self.statement(declaration, action, persists=self.persists(declaration)))
         body.append(self.statement(node, Action.evaluate(self.method_call(instance, "__post_init__"))))
         self.define(node, Role.plain, parameters, body, [])
         index = len(self.functions) - 1
@@ -688,7 +697,7 @@ class Reader:
                 action = Action.assign([target], self.value(value), self.span(value))
             else:
                 action = Action.evaluate(self.method_call(entries, "update", self.value(value)))
-            steps.append(self.statement(value, action))
+            steps.append(self.statement(value, action, persists=self.persists(value)))
         return Expression.block(steps, entries)
 
     def get_BoolOp(self, node):
@@ -703,7 +712,7 @@ class Reader:
     def get_NamedExpr(self, node):
         target = self.value(node.target)
         action = Action.assign([target], self.value(node.value), self.span(node.value))
-        return Expression.block([self.statement(node, action)], target)
+        return Expression.block([self.statement(node, action, persists=self.persists(node))], target)
 
     def get_Yield(self, node):
         adding = "append" if isinstance(node, ast.Yield) else "extend"

@@ -41,7 +41,7 @@ pub data Statement {
   span: Span,
   action: Action,
   binds: List<Text>,  // The names that it assigns, at any depth.
-  persists: Bool,     // It has a `# persist` comment.
+  persists: Bool,     // It's one of the game's own assignments, with a `# persist` comment.
 }
 
 pub type Action =
