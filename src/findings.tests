@@ -572,6 +572,8 @@ test "a list that the restart is given has the restart's name for it, wherever i
   ] {
     expect labels(found) == "" and found.kept.size == 1
   }
+
+  expect kept_labels(findings_of(game_giving(top, setup), ["snake"])) == "snake"
 }
 
 test "a global that the restart is given may still be replaced, since the loop doesn't hold it" {
@@ -1123,7 +1125,7 @@ const marking_lines: List<(Str, Str)> = [
   ("class Hero:", "Hero"),
   ("    coins: int = 0", "Hero.coins hero.coins"),
   ("hero = Hero()", "hero"),
-  ("def note(item, log=[]):", "note(log=)"),
+  ("def note(item, log=[], times=1):", "note(log=)"),
   ("    log.append(item)", ""),
   ("def hunt(item,", "hunt"),
   ("         prey=foes):", "hunt(prey=)"),
@@ -1159,4 +1161,17 @@ test "a mark stands for what its own line assigns, and for nothing else" {
 
   // Whatever else play changes is still listed.
   expect found.labels().has("spot") == (marked != "spot")
+}
+
+test "what's marked as a local persists under the first name that it gets" {
+  found = findings_of("""
+    def load():
+        table = []  # persist
+        return table
+    scores = load()
+    shown = scores
+    def play(): shown.append(1)
+    def restart(): pass
+    """)
+  expect labels(found) == "" and kept_labels(found) == "scores"
 }

@@ -102,6 +102,7 @@ pub fn survey(start: Tracer, after: Tracer) -> Survey {
     result.add_given(start, after, name)
   }
 
+  result.drop_other_names(start, after)
   result.places = oldest_first(result.places, start)
   result.replacements = Set.of(result.opened.values())
   result
@@ -127,16 +128,34 @@ fn Survey.add_given(edit self, start: Tracer, after: Tracer, name: Str) {
   others = (@places + @kept).filter(place => start.memory.get(place.start_cell) == value)
   if others.any(place => {
     place.default_span is not none
-      or @kept.has(place)
+      or after.persists(place.start_cell)
       or place.object_in(after) != only_object(value)
   }) {
     return
   }
 
   @places.retain(place => not others.has(place))
+  @kept.retain(place => not others.has(place))
   @renamed.append(others)
   place = Place { root: :given(cell.object), keys: [cell.key], label: name, name, start_cell: cell }
   if is_kept(start, after, place) { @kept.push(place) } else { @places.push(place) }
+}
+
+// An object that persists is kept under the name that has the mark, or else its oldest. Any other
+// name for it is checked, since play may give that something else.
+fn Survey.drop_other_names(edit self, start: Tracer, after: Tracer) {
+  unmarked = @kept.filter(place => not after.persists(place.start_cell))
+  if unmarked.is_empty() { return }
+  var named = Set<Id>()
+  for place in @kept.filter(each => not unmarked.has(each)) + oldest_first(unmarked, start) {
+    held = values.objects(start.memory.get(place.start_cell))
+    if unmarked.has(place) and held.all(id => named.has(id)) {
+      @kept.retain(each => each != place)
+      @places.push(place)
+    }
+
+    for id in held { named.add_all(start.parts_of(id)) }
+  }
 }
 
 fn globals(start: Tracer, after: Tracer) -> List<Place> {

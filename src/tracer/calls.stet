@@ -89,11 +89,7 @@ fn Tracer.define(edit self, code: Code, operands: [Expression]) -> Value {
   }
 
   for at, parameter in defaulted {
-    if parameter.persists {
-      @persisted.objects.add_all(
-        Set.of(values.objects(evaluated[at]).flat_map(held => @parts_of(held).into_list()))
-      )
-    }
+    if parameter.persists { @mark_default(id, parameter, at, evaluated[at]) }
   }
 
   just(:object(id))

@@ -83,7 +83,7 @@ fn Tracer.takes_back(edit self, cell: Cell, value: Value) -> Bool {
 }
 
 // An object's parts don't include older instances, such as the game that it belongs to.
-fn Tracer.parts_of(self, whole: Id) -> Set<Id> {
+pub fn Tracer.parts_of(self, whole: Id) -> Set<Id> {
   if not @memory.kind(whole).is_data() { return Set() }
   graph.reachable([whole], id => {
     @memory.keys(id).flat_map(key => values.objects(@memory.at(id, key))).filter(part => {
@@ -109,6 +109,19 @@ fn Tracer.mark_target(edit self, target: Expression) {
     :display(_, _, targets) => for each in targets { @mark_target(each) }
     else => {}
   }
+}
+
+// Only a default that's an object can change. `at` is its position among the function's defaults.
+fn Tracer.mark_default(edit self, function: Id, parameter: Parameter, at: Size, value: Value) {
+  if values.objects(value).is_empty() { return }
+  (holder, key) = if parameter.passing is :positional {
+    (attribute(function, "__defaults__"), index_key(at))
+  } else {
+    (attribute(function, "__kwdefaults__"), Key.item(:literal(:text(parameter.name))))
+  }
+
+  for object in values.objects(@memory.get(holder)) { @persisted.cells.add(Cell { object, key }) }
+  for held in values.objects(value) { @persisted.objects.add_all(@parts_of(held)) }
 }
 
 fn Tracer.mark_statement(edit self, action: Action) {

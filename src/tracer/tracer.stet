@@ -34,8 +34,8 @@ import /src/game { Game, Source }
 import /src/literals
 import /src/memory { Cell, Code, Key, Kind, Mark, Memory, Variety, Writes, attribute }
 import /src/python {
-  Action, Argument, Arm, Container, Expression, Function, Literal, Loop, Module, Name, Site, Span,
-  Statement,
+  Action, Argument, Arm, Container, Expression, Function, Literal, Loop, Module, Name, Parameter,
+  Site, Span, Statement,
 }
 import /src/values {
   Atom, Id, Value, first_stale, just, none_value, only_atom, only_literal, only_object, only_whole,
