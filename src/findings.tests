@@ -1175,3 +1175,20 @@ test "what's marked as a local persists under the first name that it gets" {
     """)
   expect labels(found) == "" and kept_labels(found) == "scores"
 }
+
+test "a setup may use a field that's the same in whatever replaces its object" {
+  above = "it.bag = [it.hp]"
+  replaced = frame("it = Hero()", above, "it = Hero(); {above}")
+  expect starts(replaced.replace("score += 1", "it = Hero()")) == ""
+  expect starts(replaced.replace("score += 1", "it = Hero(4)")) == "it.bag=[]"
+  expect starts(frame("it = Hero()", above, "it = Hero()").replace("score += 1", "it.bag.pop()"))
+    == "it.bag=[3]"
+
+  rect = frame("it = pygame.Rect(0, 0, 4, 4)", "it.center = 9, 9", "it = pygame.Rect(7, 7, 4, 4)")
+  expect starts(rect.replace("score += 1", "it = it.move(1, 1)")) == ""
+}
+
+test "what's carried over doesn't take along the setup of what it used to refer to" {
+  source = frame("other = Hero()\nit = [other]", "other.hp = 5\nit = it + [1]")
+  expect starts(source.replace("score += 1", "other.hp -= 1")) == "other.hp=5 it=[Hero(...)]"
+}

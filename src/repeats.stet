@@ -3,6 +3,7 @@
 import ./comparison { Comparison, owned }
 import ./memory { Cell }
 import ./places { Survey }
+import ./python { Span }
 import ./tracer/tracer { RestartRun, Tracer }
 import ./values { Id, just, only_object }
 
@@ -17,62 +18,70 @@ pub fn carried_over(start: Tracer, take state: Tracer, run: RestartRun) -> Set<C
 
   comparison = Comparison { start, after: state, survey }
   written = Set.of(start.overwritten_cells())
-  differing = written.union(Set.of(state.overwritten_cells())).filter(cell => {
+  rewritten = Set.of(state.overwritten_cells())
+  differing = written.union(rewritten).filter(cell => {
     not start.is_made_by_setup(cell.object)
       and (not comparison.is_same(cell, cell) or adds_to_set(start, cell, written))
   })
 
-  wholes = wholes_around(differing, earlier)
+  wholes = wholes_around(differing, Set.of(rewritten.map(cell => cell.object)), earlier)
   var carried = Set<Cell>(), seen = Set<Id>()
   for cell in written.filter(each => differing.has(each) or wholes.has(each.object)) {
-    is_new = earlier.memory.get(cell) == just(:absent) and not wholes.has(cell.object)
-    if not (is_new and add_fields(comparison, cell, cell, edit seen, edit carried)) {
+    // Where there was nothing before, an object that's made there is setup, field by field.
+    if earlier.memory.get(cell) == just(:absent) and not wholes.has(cell.object) {
+      carried.extend(
+        differences(comparison, cell, cell, edit seen, id => is_new_instance(start, id))
+      )
+    } else {
       carried.add(cell)
     }
   }
 
   later_locals = state.setup_locals()
   for name, cell in start.setup_locals() {
-    if later_locals.get(name) is some(later) and not comparison.is_same(cell, later) {
-      carried.add(cell)
-      _ = add_fields(comparison, cell, later, edit seen, edit carried)
-    }
+    later = later_locals.get(name) else continue
+    if comparison.is_same(cell, later) { continue }
+    carried.add(cell)
+    carried.extend(
+      differences(comparison, cell, later, edit seen, id => is_new_instance(start, id))
+    )
   }
 
   carried
 }
 
-// Where there was nothing before, and each call makes an object, only the fields that differ are
-// carried over. Returns false unless the two cells hold such objects.
-fn add_fields(
+// The start's cells that differ from a later one's. Where that has a new record in place of one
+// that `is_opened`, these are the fields that differ.
+fn differences(
   comparison: Comparison,
   first: Cell,
   second: Cell,
   edit seen: Set<Id>,
-  edit carried: Set<Cell>,
-) -> Bool {
+  is_opened: fn(Id) -> Bool,
+) -> List<Cell> {
   Comparison { start, after, .. } = comparison
-  made = only_object(start.memory.get(first)) else return false
-  remade = only_object(after.memory.get(second)) else return false
-  if not start.is_made_by_setup(made)
-      or remade == made
-      or start.memory.kind(made) is not :instance(_)
-      or not comparison.is_same_kind(made, remade) {
-    return false
+  if comparison.is_same(first, second) { return [] }
+  before = only_object(start.memory.get(first)) else return [first]
+  now = only_object(after.memory.get(second)) else return [first]
+  if now < start.memory.object_count()
+      or not is_opened(before)
+      or not comparison.is_same_kind(before, now) {
+    return [first]
   }
 
-  if not seen.add(made) { return true }
-  for key in start.memory.keys(made) {
-    (field, later) = (Cell { object: made, key }, Cell { object: remade, key })
-    if key is :attribute(_)
-        and not after.persists(field)
-        and not comparison.is_same(field, later)
-        and not add_fields(comparison, field, later, edit seen, edit carried) {
-      carried.add(field)
-    }
+  if not seen.add(before) { return [] }
+  var cells = List<Cell>()
+  for key in start.memory.keys(before) {
+    field = Cell { object: before, key }
+    if after.persists(field) { continue }
+    cells.append(differences(comparison, field, Cell { object: now, key }, edit seen, is_opened))
   }
 
-  true
+  cells
+}
+
+fn is_new_instance(start: Tracer, id: Id) -> Bool {
+  start.is_made_by_setup(id) and start.memory.kind(id) is :instance(_)
 }
 
 // With this, an object that's older than the setup matches itself, whatever has been done to it.
@@ -85,11 +94,15 @@ fn older_objects(start: Tracer) -> Survey {
 // does.
 fn undo_restart(start: Tracer, survey: Survey, edit state: Tracer, run: RestartRun) {
   comparison = Comparison { start, after: state, survey }
-  changed = run.touched.filter((cell, _) => {
-    cell.object < start.memory.object_count()
-      and not state.persists(cell)
-      and not comparison.is_same(cell, cell)
-  })
+  var changed = Map<Cell, Span>(), seen = Set<Id>()
+  for cell, span in run.touched {
+    if cell.object >= start.memory.object_count() or state.persists(cell) { continue }
+    parts = differences(comparison, cell, cell, edit seen, id => {
+      start.memory.kind(id) is :instance(_) or start.has_position(id)
+    })
+
+    for part in parts { changed[part] = span }
+  }
 
   state.undo(run.mark)
   for cell, span in changed { state.leave_restart_change(cell, span) }
@@ -102,7 +115,8 @@ fn adds_to_set(start: Tracer, cell: Cell, written: Set<Cell>) -> Bool {
 }
 
 // What's checked as a whole is carried over as a whole, if any part of it is. Returns the objects.
-fn wholes_around(differing: Set<Cell>, earlier: Tracer) -> Set<Id> {
+// `revisited` has those that the second call wrote to.
+fn wholes_around(differing: Set<Cell>, revisited: Set<Id>, earlier: Tracer) -> Set<Id> {
   if differing.is_empty() { return Set() }
   survey = places.survey(earlier, earlier)
   opened = Set.of(survey.opened.keys())
@@ -112,7 +126,10 @@ fn wholes_around(differing: Set<Cell>, earlier: Tracer) -> Set<Id> {
     value = earlier.memory.get(place.start_cell)
 
     // A later call may no longer reach what the first one changed, and then let go of.
-    if differing.has(place.start_cell) { wholes.add_all(owned(earlier, value, Set())) }
+    if differing.has(place.start_cell) {
+      wholes.add_all(owned(earlier, value, Set()).difference(revisited))
+    }
+
     parts = owned(earlier, value, opened)
     if parts.has_any(altered) { wholes.add_all(parts) }
   }

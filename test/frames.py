@@ -61,7 +61,7 @@ SET_UP = [
         "NAME = [Actor() for _ in walls]",
     ], "NAME.append(2)"),
     ("None", ["NAME = Actor()", "NAME = Actor(); NAME.hit(); NAME.bag.append(1)"], "NAME.hit()"),
-    ("Actor()", ["NAME.hp = 5"], "NAME.hit()"),
+    ("Actor()", ["NAME.hp = 5", "NAME.hp = len(NAME.bag) + 5"], "NAME.hit()"),
     ("{7}", ["NAME.clear(); NAME.add(1)"], "NAME.add(2)"),
 ]
 

@@ -95,27 +95,43 @@ pub fn Tracer.leave_restart_change(edit self, cell: Cell, span: Span) {
 
 // A write through a name that may hold several objects seems to miss each of them, though it never
 // misses the one that's there. So where the setup writes into an object that play may replace, that
-// object stands for any of them, and all that's in it is stale instead.
+// object stands for any of them, and is stale wherever they may differ from it.
 pub fn Tracer.merge_replacements(edit self, start: Tracer) {
   written = Set.of(start.overwritten_cells().map(cell => cell.object))
   if written.is_empty() { return }
   var merged = Set<Id>()
   for at, change in copy @changes {
-    if change.cell.object >= start.memory.object_count() or @persists(change.cell) { continue }
-    var waiting: List<Cell> = [change.cell]
-    while waiting.pop() is some(cell) {
+    if change.cell.object >= start.memory.object_count() { continue }
+
+    // Each cell comes with what the replacements have in its place.
+    var waiting: List<(Cell, Value)> = [(change.cell, @memory.get(change.cell))]
+    while waiting.pop() is some((cell, others)) {
       original = start.memory.get(cell)
+      if original.has_all(others) or @persists(cell) { continue }
       if only_object(original) is some(id)
           and not @setup.overwritten.has(cell)
           and start.parts_of(id).has_any(written) {
         @memory.set(cell, original)
-        if merged.add(id) {
-          waiting.extend(@memory.keys(id).map(key => Cell { object: id, key }))
+        if not merged.add(id) { continue }
+        for key in @memory.keys(id) {
+          part = Cell { object: id, key }
+          waiting.push((part, @counterpart(part, values.objects(others.difference(original)))))
         }
-      } else if cell != change.cell and not @persists(cell) {
+      } else if first_stale(@memory.get(cell)) is none {
         @memory.set(cell, @memory.get(cell).union(just(:stale(at))))
       }
     }
+  }
+}
+
+// What some other objects have for a cell's key. A rectangle that's been moved has kept its size.
+fn Tracer.counterpart(self, cell: Cell, objects: [Id]) -> Value {
+  if objects.is_empty() or @memory.kind(cell.object) is :container(_, _) { return unknown() }
+  value = values.either(objects.map(id => @memory.at(id, cell.key)))
+  if @is_rect(cell.object) and cell.key is :attribute("width" | "height") {
+    present(value)
+  } else {
+    value
   }
 }
 
