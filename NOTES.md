@@ -1,19 +1,11 @@
 # Notes
 
 ## Open questions
-- **Should a reason sound certain when play's change isn't?** Play may make any of its changes, or
-  none, so with `bricks.clear()` in play and `bricks.append(...)` in the restart, I say "changes it, but
-  not back to". That's false of a game whose every round ends with no bricks.
-- **Is a minute the right time limit?** The spec gives none. The largest test game takes about 4 s.
-- **Is a setup still setup when it runs again?** If play calls itself, or its loop can end and the
-  script calls it in a loop or leaves that to a library, I take a plain `lives = 5` there as setup
-  again, but `stars.append(star)` on an older list as play's change, so that rule 1 holds.
-- **Should a play function that's called on each frame have a setup?** By the rule it does, if it has
-  `while events: ... restart()`. A `score += 1` above that loop is then in the starting state, so a
-  restart that sets 0 is told to set 1. Naming the function with the outer loop avoids that.
-- **What's the starting value of something that the loop itself makes and gives to the restart?** For
-  `self`, I take a new object of its class, made from the constants that play passes. A list or a
-  dictionary has none, and isn't checked, since the loop's assignment lets go of it.
+- **Should a frame's `while` loop hold its list?** Say a frame adds to a list that it has as a parameter
+  or a local, and the restart gives that list's global a new one. The rest of the loop still has the
+  old list, so it's listed by rule 1, though with `for` it isn't. I let rule 1 outrank rule 9 there.
+- **Is `# persistent sparks` a mark?** Any comment that begins with "persist" is one, in either case,
+  so prose can mark a line by accident.
 
 ## Rules that must always hold
 1. If play can leave something changed for the next round, I'm told, even when it changed it through
@@ -29,6 +21,9 @@
 7. My game is never run, and my files are never changed.
 8. Moving the setup of my globals from the top of the script to just above play's loop changes neither
    which leftovers are listed nor what the patch resets.
+9. When my play function is one frame, going through a list with `while` or with `for` changes neither
+   which globals are listed for what it counts up or adds to, nor what the patch resets them to.
+10. The report only says that something is marked to persist if I marked it.
 
 ## Other rules
 - If play has no setup, the starting state is the one that it first sees, with nothing pressed on the
@@ -38,6 +33,19 @@
   events. A screen that waits for a press is passed, and only gives values to what had none or None.
 - A function that the setup gives to a library, such as a key's handler, is part of play. So is what
   comes after the loop, and all of a loop that's around it, from its second turn.
+- Play is also left to a library if its own file passes it, or a function that's calling it, to one,
+  as in `root.after(16, tick)`. A call of itself from a loop that can't end doesn't make it run again,
+  but adding to an older list above that loop is still play's change.
+- A second call of play can build on what play or the restart changes, but not on what persists or
+  on what only the script changes. Nothing is pressed in it, as in the first.
+- Above the loop of a play that may run again, a value that's only sometimes assigned is play's change,
+  and so is adding to a list or a set that wasn't emptied first. What only the first call assigns, as
+  in `if font is None`, is setup unless play or the restart changes it.
+- A list or another value that's checked whole is play's change there if any part of it is. Fields and
+  a dictionary's named entries are judged one by one. That includes the fields of an object that's made
+  there, for a local or a name that didn't exist, where a field that varies has no starting value.
+- A `self` that only the loop makes starts as a new object of its class, made from the constants that
+  play passes.
 - A value is restored if it's equal to the starting one, or made in the same way from things that
   play hasn't changed. So a new `random.randint(1, 6)` counts.
 - A container's kind is part of its value, and so are a deque's `maxlen` and a defaultdict's factory.
@@ -46,6 +54,11 @@
 - A value other than the starting one is reported even if the restart sets it on purpose, such as
   `state = "playing"` in a game that starts in its menu. Mark it to persist if it's meant.
 - State is marked to persist by a `# persist` comment on a line that assigns it, or `--persist NAME`.
+- A mark on a `def` or a `class` line is on that name alone, and not on what's inside. If the line has
+  a default argument or the body too, the mark is on those instead.
+- What a marked name holds at the start persists under any name. But another name for it isn't marked,
+  so it's listed if play gives it something else. What's marked as a local is reported under its first
+  other name.
 - What's worked out from something that persists is judged as if that had its starting value, whether
   play or the restart has changed it. The exception is when the restart stores other state in it.
 - No line is drafted, not even a `global`, that would make anew what holds something that persists.

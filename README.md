@@ -47,6 +47,28 @@ that the loop first sees, with nothing pressed on the way.
 **If several loops fit, it's the first that play reaches,** and so the outer of two. An object that
 play only makes after that starts as the next such loop first sees it.
 
+## When play runs again
+
+The code can't always show whether play is one frame or a whole game, so there's a rule:
+
+- Play may run again if its loop can end, and it calls itself, the script calls it in a loop, or it's
+  left to a library.
+- Then state that a second call could leave differently above the loop, because it builds on what an
+  earlier call left, isn't set up there. That covers `score += 1`, `foes.append(score)`, and
+  `top = y - 5` if play changes `y`. Those are play's changes, and the starting value is the one from
+  before play's first call.
+- All else above the loop is still setup, such as `lives = 5`, or a list that's made anew and then
+  filled. So a `main()` that a menu calls again keeps its setup, and one that runs only once keeps all
+  of it.
+
+**The rule's limit** is that it can be wrong either way:
+
+- A frame's plain `speed = 2` above its loop is taken for setup, so the restart has to set 2, whatever
+  the script began with. So is all that a frame does there, if it's called again in some other way.
+- A whole game's `stars.append(star)` on an older list, or its `foes = make_wave(level)` before it has
+  reset `level`, is taken for play's change. The patch then resets it to what it was before the first
+  call, such as `[]`. To keep it as setup, empty the list or set `level` first.
+
 ## How far locals are followed
 
 In such a loop, play still holds whatever its parameters and locals held before it, unless the loop
@@ -95,8 +117,8 @@ reason that sounds certain.
   only tested, as is printing the diff.
 - Nothing is among the leftovers, or what only the restart changes, if `--persist` gives its exact
   label or it's been found to have a mark. In a game with no marks, that drops no leftover. Finding
-  the marks, shorter names, and that what persists is never the reason for another leftover are only
-  tested.
+  the marks, shorter names, that only what you marked is said to be, and that what persists is never
+  the reason for another leftover are only tested.
 - Each reset line has been traced first, and is only used if that trace wrote to nothing that has a
   mark. The tracing itself is only tested. So is not losing what persists in another way: by making
   anew what holds it, or by adding a `global`.
@@ -121,6 +143,7 @@ files are left alone, that the patch applies, and that the syntax tree only grow
 | against_python.py | Globals, templates, classes and defaults | No leftover is missed, and the patch fixes what it says |
 | running_loops.py | Loops that restart and carry on | The same |
 | setups.py | A setup above such a loop | The same |
+| frames.py | A play that's called again | Just the right globals are listed and patched, and `for` agrees with `while` |
 | kinds.py | Each kind of container | The same, and no kind is swapped |
 | modules.py | Three modules | The same |
 | sprites.py | Rectangles, vectors and groups | The same, on a stand-in that's not pygame itself |
@@ -129,14 +152,15 @@ files are left alone, that the patch applies, and that the syntax tree only grow
 | layouts.py | One-line ifs, tabs and the like | The restart's own code does what it did |
 
 test/moved_setup.py checks that moving a setup changes no answer, test/large_game.py has a large game
-with and without a loop that restarts, and test/endless.py runs into the time limit. No test reaches
-the limit on memory.
+with and without a loop that restarts and as one frame, and test/endless.py runs into the time limit.
+No test reaches the limit on memory.
 
 ## How it works
 
 src/python.py turns the source into a small tree, with `ast` and `symtable`. src/tracer/ follows that
 through the startup, play and the restart, and src/findings.stet compares the result with the start.
 If a first round finds a loop that carries on, src/tracer/setup.stet starts again and runs up to it.
+If play may run again, src/repeats.stet compares that with a second call, to see what isn't setup.
 src/holdings.stet adds what the play loop holds, and src/paths.stet finds the paths that restore a value.
 src/certainty.stet decides whether a reason can be given as certain.
 src/recipes.stet proposes reset lines, and src/drafts.stet keeps those that work.
