@@ -1192,3 +1192,20 @@ test "what's carried over doesn't take along the setup of what it used to refer 
   source = frame("other = Hero()\nit = [other]", "other.hp = 5\nit = it + [1]")
   expect starts(source.replace("score += 1", "other.hp -= 1")) == "other.hp=5 it=[Hero(...)]"
 }
+
+test "calling an inner play function again doesn't make play run again" {
+  game = game_of("""
+    foes = []
+    def restart(): pass
+    def level():
+        global foes
+        foes = []
+        foes.append(1)
+        while ask(): restart()
+    def play():
+        level()
+        level()
+    play()
+    """)
+  expect check(game, entries.find(game, ["play", "level"], "restart")).labels() == []
+}

@@ -85,7 +85,7 @@ pub fn Tracer.before_setup(self) -> Tracer {
 // The function that the setup began in. Call this once it has reached a loop.
 fn Tracer.setups_play(self) -> Code { @setup.reached.value_at(0).key_at(0) }
 
-// Call this after a probing round.
+// Whether a probing round has found a later call of play.
 pub fn Tracer.may_play_again(self) -> Bool { @round.is_probing and @round.is_called_again }
 
 // Takes the cell to be changed by the restart, which has been followed and undone.

@@ -9,7 +9,7 @@ type Stage = setup | setup_again | rounds
 fn Tracer.is_setting_up(self, cell: Cell) -> Bool {
   cell.object < @round.first_new and match @round.stage {
     :setup => true
-    :setup_again if @round.is_probing => @is_assigning_afresh(cell)
+    :setup_again if @may_play_again() => @is_assigning_afresh(cell)
     :setup_again => @is_made_by_setup(cell.object)
       or @setup.assigned.has(cell)
       or @setup.refilled.has(cell.object)
