@@ -1209,3 +1209,42 @@ test "calling an inner play function again doesn't make play run again" {
     """)
   expect check(game, entries.find(game, ["play", "level"], "restart")).labels() == []
 }
+
+test "a sprite joins its groups when it calls Sprite.__init__ by name" {
+  expect reasons("""
+    import pygame
+    mobs = pygame.sprite.Group()
+    class Mob(pygame.sprite.Sprite):
+        def __init__(self): pygame.sprite.Sprite.__init__(self, mobs)
+    def play(): Mob()
+    def restart(): pass
+    """)
+    == [("mobs", :forgotten)]
+}
+
+test "a group of my own class is a group" {
+  (restart, left) = each(("pass", "mobs"), ("mobs.empty()", ""))
+  expect labels(findings_of("""
+    import pygame
+    class Camera(pygame.sprite.Group): pass
+    class Mob(pygame.sprite.Sprite): pass
+    mobs = Camera()
+    def play(): {each("mobs.add(Mob())", "Mob(mobs)")}
+    def restart(): {restart}
+    """))
+    == left
+}
+
+test "a restart's self is checked if it's a container that no global holds" {
+  (change, left) = each(("self.append(2)", "self"), ("self.fed = 1", "self"), ("pass", ""))
+  expect labels(findings_of("""
+    class Snake(list):
+        def __init__(self):
+            super().__init__([1])
+            self.fed = 0
+        def play(self): {change}
+        def restart(self): pass
+    Snake().play()
+    """))
+    == left
+}
