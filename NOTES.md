@@ -51,6 +51,8 @@
 - A container's kind is part of its value, and so are a deque's `maxlen` and a defaultdict's factory.
   A frozenset isn't a set, a GroupSingle isn't a Group, and a range, an iterator or a group of sprites
   isn't a list.
+- An instance of a class that's built on a container, such as a camera on a Group, is checked whole, with
+  its fields, unless it's empty both at the start and after the restart.
 - A value other than the starting one is reported even if the restart sets it on purpose, such as
   `state = "playing"` in a game that starts in its menu. Mark it to persist if it's meant.
 - State is marked to persist by a `# persist` comment on a line that assigns it, or `--persist NAME`.

@@ -1,7 +1,7 @@
 // Divides a game's state into the places that are checked one by one: globals, class attributes,
 // default arguments, and the fields of the objects that those hold.
 import ./literals
-import ./memory { Cell, Key }
+import ./memory { Cell, Key, attribute }
 import ./python { Span }
 import ./tracer/tracer { Tracer }
 import ./values { Id, Value, just, only_object }
@@ -119,7 +119,7 @@ pub fn inside(start: Tracer, place: Place) -> List<Place> {
 
 // Adds a place for an argument of the restart's that wasn't opened, such as a list.
 fn Survey.add_given(edit self, start: Tracer, after: Tracer, name: Str) {
-  cell = start.given_cell(name) else return
+  cell = start.given_cell(name) else @stray_receiver(start, after, name) else return
   value = start.memory.get(cell)
   if values.objects(value).any(id => @opened.has(id)) { return }
 
@@ -139,6 +139,25 @@ fn Survey.add_given(edit self, start: Tracer, after: Tracer, name: Str) {
   @renamed.append(others)
   place = Place { root: :given(cell.object), keys: [cell.key], label: name, name, start_cell: cell }
   if is_kept(start, after, place) { @kept.push(place) } else { @places.push(place) }
+}
+
+// An instance that has items is checked whole. If nothing else leads to it, this finds a call of
+// the startup's that had it under the restart's name for it.
+fn Survey.stray_receiver(self, start: Tracer, after: Tracer, name: Str) -> Cell? {
+  value = try after.arguments_for(after.entries.restart).get(name)
+  id = try only_object(value)
+  if @opened.has(id)
+      or after.memory.kind(id) is not :instance(_)
+      or (@places + @kept).any(place => start.memory.get(place.start_cell) == value) {
+    return none
+  }
+
+  for frame in 0..start.memory.object_count() {
+    cell = attribute(frame, name)
+    if start.memory.kind(frame) is :frame and start.memory.get(cell) == value { return cell }
+  }
+
+  none
 }
 
 // An object that persists is kept under the name that has the mark, or else its oldest. Any other

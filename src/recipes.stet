@@ -142,7 +142,7 @@ fn Recipes.refilled_as(self, place: Place) -> Kind? {
     or @found.is_held(place)
     or (try @holders.get(id)).size > 1
   if not is_shared or @after.memory.get(try place.cell_in(@after)) != value { return none }
-  match @start.memory.kind(id) {
+  match @start.acts_as(id) {
     :container(:tuple, _) | :container(_, :frozen_set | :range | :iterator | :view) => none
     :container(container, variety) => :container(container, variety)
     else => none

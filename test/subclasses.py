@@ -12,6 +12,8 @@ class Bat(Sprite):
         self.hp = 3
     def update(self):
         self.hp -= 1
+class Boss(Bat):
+    pass
 class Rat(Sprite):
     def __init__(self, group):
         pygame.sprite.Sprite.__init__(self, group)
@@ -28,8 +30,8 @@ KINDS = [
     ("dict", "a=[1]", DICT, "it$.clear(); it$['a'] = [1]"),
     ("OrderedDict", "a=[1]", DICT, "it$.clear(); it$['a'] = [1]"),
     ("defaultdict", "list, a=[1]", DICT + ["it$['b'].append(1)"], "it$.clear(); it$['a'] = [1]"),
-    ("Group", "Bat()", GROUP, "it$.empty(); it$.add(Bat())"),
-    ("GroupSingle", "Bat()", GROUP, "it$.empty(); it$.add(Bat())"),
+    ("Group", "Boss()", GROUP, "it$.empty(); it$.add(Boss())"),
+    ("GroupSingle", "Boss()", GROUP, "it$.empty(); it$.add(Boss())"),
 ]
 CLASSES = [
     "Mine$ = BASE",

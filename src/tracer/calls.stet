@@ -208,9 +208,8 @@ fn Tracer.bind_parameters(edit self, id: Id, code: Code, frame: Id, arguments: A
         value = @new_container(:tuple, items)
       }
       :extra_keywords => {
-        keywords = arguments.keywords.filter(
-          (label, _) => function.parameters.all(each => each.name != label)
-        )
+        named = function.parameters.filter(each => each.passing is :positional | :keyword_only)
+        keywords = arguments.keywords.filter((label, _) => named.all(each => each.name != label))
         value = @new_dict(Arguments { keywords })
       }
     }

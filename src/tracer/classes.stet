@@ -13,6 +13,7 @@ fn Tracer.define_class(edit self, code: Code, bases: [Value]) -> Value {
   id = @allocate(:class(code), whole(0))
   @write(Cell { object: id, key: :parent }, just(:object(@here().frame)))
   @write(Cell { object: id, key: :bases }, values.either(bases))
+  @note_base(id)
   syntax = @syntax(code.source)
   body = Activation { source: code.source, module: @here().module, frame: id, returns: @exits() }
   _ = @run_body(body, syntax.functions[code.index].body)

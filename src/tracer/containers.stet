@@ -28,10 +28,10 @@ fn constant_key(atom: Atom) -> Key? {
 }
 
 // A set is kept as a dictionary whose values are its keys.
-pub fn Tracer.is_keyed(self, id: Id) -> Bool { @memory.kind(id) is :container(:dict | :set, _) }
+pub fn Tracer.is_keyed(self, id: Id) -> Bool { @acts_as(id) is :container(:dict | :set, _) }
 
 fn Tracer.exact_size(self, id: Id) -> Int? {
-  if @memory.kind(id) is :container(:list | :tuple, _) {
+  if @acts_as(id) is :container(:list | :tuple, _) {
     only_whole(@memory.get(shape_of(id)))
   } else {
     none
@@ -157,7 +157,7 @@ fn Tracer.items_of_atom(edit self, atom: Atom) -> Items {
   match atom {
     :literal(:text(text)) => Items { each: text.char_list().map(char => text_value("{char}")) }
     :object(id) if @is_keyed(id) => @keys_of(id)
-    :object(id) if @memory.kind(id) is :container(_, _) => @contents(id)
+    :object(id) if @acts_as(id) is :container(_, _) => @contents(id)
     else => {
       if @call_special(atom, "__iter__", []) is some(iterator)
           and @first_container(iterator) is not none {
@@ -221,7 +221,10 @@ fn Tracer.get_item(edit self, owner: Value, index: Value) -> Value {
 }
 
 fn Tracer.item_of(edit self, owner: Atom, index: Value) -> Value {
-  if @call_special(owner, "__getitem__", [index]) is some(item) { return item }
+  @call_special(owner, "__getitem__", [index]) else @own_item_of(owner, index)
+}
+
+fn Tracer.own_item_of(edit self, owner: Atom, index: Value) -> Value {
   if owner is :member(id, "__dict__") { return @get_named(just(:object(id)), index) }
   :object(id) = owner else {
     items = @items_of_atom(owner)
@@ -232,7 +235,7 @@ fn Tracer.item_of(edit self, owner: Atom, index: Value) -> Value {
     return @picked(items, index)
   }
 
-  if @memory.kind(id) is not :container(_, _) { return @picked(@items_of_atom(owner), index) }
+  if @acts_as(id) is not :container(_, _) { return @picked(@items_of_atom(owner), index) }
   @supply_default(id, index)
   @entry(id, index)
 }
@@ -255,7 +258,12 @@ fn Tracer.set_item(edit self, owner: Value, index: Value, value: Value) {
 }
 
 fn Tracer.set_item_of(edit self, owner: Atom, index: Value, value: Value) {
-  if @call_special(owner, "__setitem__", [index, value]) is not none { return }
+  if @call_special(owner, "__setitem__", [index, value]) is none {
+    @set_own_item_of(owner, index, value)
+  }
+}
+
+fn Tracer.set_own_item_of(edit self, owner: Atom, index: Value, value: Value) {
   if owner is :member(id, "__dict__") { return @set_named(just(:object(id)), index, value) }
   (:object(id) | :member(id, _)) = owner else return
   if @is_keyed(id) { return @set_entry(id, index, value) }
@@ -264,7 +272,7 @@ fn Tracer.set_item_of(edit self, owner: Atom, index: Value, value: Value) {
   if @exact_cell(id, index) is some(cell) { return @write(cell, value) }
   @write_any_item(id, index, value)
   if @exact_size(id) is none { @write_maybe(Cell { object: id, key: :others }, value) }
-  if @memory.kind(id) is not :container(_, _) { @reshape(id, "set", [index]) }
+  if @acts_as(id) is not :container(_, _) { @reshape(id, "set", [index]) }
 }
 
 fn Tracer.write_any_item(edit self, id: Id, index: Value, value: Value) {

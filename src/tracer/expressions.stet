@@ -110,7 +110,7 @@ fn Tracer.truth_of(self, atom: Atom) -> Bool? {
   match atom {
     :literal(literal) => literals.truth(literal)
     :method(_, _) => true
-    :object(id) => match @memory.kind(id) {
+    :object(id) => match @acts_as(id) {
       :foreign => none
       :container(_, _) => (try @size_of(id)) > 0
       :instance(class)

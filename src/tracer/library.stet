@@ -28,6 +28,7 @@ fn last_part(dotted: Str) -> Str { dotted.cut_last('.').1 else dotted }
 
 fn Tracer.call_library(edit self, path: Str, arguments: Arguments) -> Value {
   if @call_builtin(path, arguments) is some(result) { return result }
+  if @call_unbound(path, arguments) is some(result) { return result }
   if @call_pygame(path, arguments) is some(result) { return result }
 
   // Nobody has pressed anything before the game starts.
@@ -200,7 +201,7 @@ fn Tracer.change(edit self, target: Value, how: Str, added: Value) -> Value {
 fn Tracer.new_foreign(edit self, shape: Value, arguments: Arguments) -> Value {
   id = @allocate(:foreign, shape)
   for source in values.objects(values.either(arguments.all())) {
-    if @memory.kind(source) is not :container(_, _) { continue }
+    if @acts_as(source) is not :container(_, _) { continue }
     held = @contents(source).any().filter(atom => atom is :object(_))
     if not held.is_empty() { @write_maybe(Cell { object: id, key: :others }, held) }
   }
@@ -217,9 +218,9 @@ fn is_inert(method: Str) -> Bool {
 }
 
 fn Tracer.call_member(edit self, id: Id, name: Str, arguments: Arguments) -> Value {
+  if name == "__init__" and @initialize_base(id, arguments) { return none_value() }
   if @call_pygame_method(id, name, arguments) is some(result) { return result }
-  if @memory.kind(id) is :container(_, _)
-      and @container_method(id, name, arguments) is some(result) {
+  if @acts_as(id) is :container(_, _) and @container_method(id, name, arguments) is some(result) {
     return result
   }
 

@@ -9,7 +9,8 @@ fn Tracer.container_method(edit self, id: Id, name: Str, arguments: Arguments) -
   match name {
     "clear" => @clear(id)
     "copy" => return @shallow_copy(id)
-    "__setitem__" => @set_item_of(:object(id), first, arguments.at(1))
+    "__getitem__" => return @own_item_of(:object(id), first)
+    "__setitem__" => @set_own_item_of(:object(id), first, arguments.at(1))
     else => {
       return if @is_keyed(id) {
         @keyed_method(id, name, arguments)
@@ -36,7 +37,7 @@ fn Tracer.list_method(edit self, id: Id, name: Str, arguments: Arguments) -> Val
         copy first
       }
 
-      taken = @item_of(:object(id), index)
+      taken = @own_item_of(:object(id), index)
       @remove_at(id, index)
       return taken
     }
@@ -123,7 +124,7 @@ fn Tracer.index_of(self, id: Id, item: Value) -> Value {
 
 fn Tracer.update_entries(edit self, id: Id, arguments: Arguments) {
   for source in arguments.positional {
-    if @memory.kind(id) is :container(:set, _) {
+    if @acts_as(id) is :container(:set, _) {
       @fill(id, @items_of(source))
     } else {
       _ = @for_atoms(source, (edit tracer, atom) => {
@@ -162,8 +163,12 @@ fn Tracer.copy_entries(edit self, id: Id, source: Atom) {
 
 fn Tracer.shallow_copy(edit self, id: Id) -> Value {
   twin = @allocate(@memory.kind(id), @memory.get(shape_of(id)))
-  for key in @memory.keys(id) { @write(Cell { object: twin, key }, @memory.at(id, key)) }
+  @copy_cells(id, twin)
   just(:object(twin))
+}
+
+fn Tracer.copy_cells(edit self, from: Id, to: Id) {
+  for key in @memory.keys(from) { @write(Cell { object: to, key }, @memory.at(from, key)) }
 }
 
 // Returns a tuple for each position that all the columns have.
@@ -214,7 +219,7 @@ fn Tracer.set_slice(edit self, owner: Value, bounds: [Value], value: Value) {
   items = if value.has(:absent) { Items { each: [] } } else { @items_of(value) }
   _ = @for_atoms(usable(owner), (edit tracer, atom) => {
     (:object(id) | :member(id, _)) = atom else return Value()
-    if is_whole_slice(bounds) and tracer.memory.kind(id) is :container(_, _) {
+    if is_whole_slice(bounds) and tracer.acts_as(id) is :container(_, _) {
       tracer.refill(id, items)
     } else {
       tracer.write_maybe(Cell { object: id, key: :others }, items.any())
@@ -227,7 +232,7 @@ fn Tracer.set_slice(edit self, owner: Value, bounds: [Value], value: Value) {
 
 fn Tracer.first_container(self, value: Value) -> Id? {
   for id in values.objects(value) {
-    if @memory.kind(id) is :container(_, _) { return id }
+    if @acts_as(id) is :container(_, _) { return id }
   }
 
   none
@@ -236,7 +241,7 @@ fn Tracer.first_container(self, value: Value) -> Id? {
 // Returns none unless the operator makes a new container.
 fn Tracer.combine(edit self, operator: Str, left: Value, right: Value) -> Value? {
   model = try (@first_container(left) else @first_container(right))
-  :container(container, _) = @memory.kind(model) else panic("the model is a container")
+  :container(container, _) = @acts_as(model) else panic("the model is a container")
   match (operator, container) {
     ("+", :list | :tuple) | ("|", :set) => {
       @new_like(model, @concatenate([@items_of(left), @items_of(right)]))
@@ -287,7 +292,7 @@ fn Tracer.repeated(self, items: Items, count: Value) -> Items {
 // Follows `+=` and its like, where they change an object and don't make a new one.
 fn Tracer.update_in_place(edit self, target: Atom, operator: Str, operand: Value) -> Bool {
   :object(id) = target else return false
-  match (@memory.kind(id), operator) {
+  match (@acts_as(id), operator) {
     (:container(:tuple, _) | :container(_, :frozen_set), _) => return false
     (:container(:list, _), "+") => @extend(id, @items_of(operand))
     (:container(:dict | :set, _), "|") => @update_entries(id, Arguments { positional: [operand] })

@@ -163,6 +163,10 @@ fn Tracer.numbers(edit self, arguments: [Value], count: Size) -> List<Value> {
 
 // Returns none if the function isn't one of pygame's that need special care.
 fn Tracer.call_pygame(edit self, path: Str, arguments: Arguments) -> Value? {
+  if container_class(last_part(path)) is some((_, variety)) and variety.is_group() {
+    return @new_container(:list, @sprites_in(arguments), variety)
+  }
+
   match last_part(path) {
     "Rect" | "FRect" => {
       n = @numbers(arguments.positional, 4)
@@ -177,9 +181,6 @@ fn Tracer.call_pygame(edit self, path: Str, arguments: Arguments) -> Value? {
       n = @numbers(arguments.positional, 2)
       just(:object(@new_positioned("Vector2", [("x", n[0]), ("y", n[1])])))
     }
-    "Group" | "RenderPlain" | "RenderUpdates" | "LayeredUpdates" | "OrderedUpdates" =>
-      @new_container(:list, @sprites_in(arguments), :group)
-    "GroupSingle" => @new_container(:list, @sprites_in(arguments), :single_group)
     "spritecollideany" => @picked(@items_of(arguments.at(1)), unknown())
     "spritecollide" =>
       @collisions(arguments.at(1), arguments.keywords.get("dokill") else arguments.at(2))
@@ -254,9 +255,9 @@ fn Tracer.call_pygame_method(edit self, id: Id, name: Str, arguments: Arguments)
       "clear" => {}  // This one only draws.
       else => return none
     }
-  } else if @memory.kind(id) is :instance(_) and name == "kill" {
+  } else if @acts_as(id) is :instance(_) and name == "kill" {
     for group in @groups_with(itself) { @remove_at(group, @index_of(group, itself)) }
-  } else if @memory.kind(id) is :instance(_) and name is "__init__" | "add" {
+  } else if @acts_as(id) is :instance(_) and name is "__init__" | "add" {
     for argument in arguments.all() {
       targets =
         values.objects(argument).flat_map(each => [each] + values.objects(@contents(each).any()))
@@ -264,7 +265,7 @@ fn Tracer.call_pygame_method(edit self, id: Id, name: Str, arguments: Arguments)
         @add_sprites(group, Items { each: [copy itself] })
       }
     }
-  } else if @memory.kind(id) is :instance(_) and name == "remove" and @is_sprite(id) {
+  } else if @acts_as(id) is :instance(_) and name == "remove" and @is_sprite(id) {
     for group in values.objects(values.either(arguments.all())) {
       if @variety(group).is_group() { @remove_at(group, @index_of(group, itself)) }
     }

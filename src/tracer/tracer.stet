@@ -24,6 +24,7 @@ part showing
 part sightings
 part startup
 part statements
+part subclasses
 part takeover
 part trials
 part varieties
@@ -56,6 +57,7 @@ pub type Tracer {
   persisted: Persisted = Persisted {},
   module_count: Size,
   groups: Set<Id> = Set(),             // The lists that stand for groups of sprites.
+  bases: Map<Id, Base> = Map(),        // For the classes that are built on containers.
   spellings: Map<Text, Text> = Map(),  // Python source, for the terms that have any.
   phase: Phase = :startup,
   setup: Setup = Setup {},
@@ -157,7 +159,7 @@ fn Tracer.allocate(edit self, kind: Kind, take shape: Value) -> Id {
     @memory.allocate(kind, shape)
   }
 
-  if kind is :container(_, :group | :single_group) { @groups.add(id) }
+  if @variety(id).is_group() { @groups.add(id) }
   id
 }
 
@@ -280,7 +282,7 @@ fn Tracer.stale_in(self, value: Value) -> Size? {
   while next < seen.size {
     id = seen.key_at(next)
     next += 1
-    if @memory.kind(id) is not :container(_, _) | :foreign { continue }
+    if @acts_as(id) is not :container(_, _) | :foreign { continue }
     for key in @memory.keys(id) {
       held = @memory.at(id, key)
       if first_stale(held) is some(change) { return change }

@@ -2,7 +2,7 @@
 part of tracer
 
 pub fn Tracer.variety(self, id: Id) -> Variety {
-  if @memory.kind(id) is :container(_, variety) { variety } else { :plain }
+  if @acts_as(id) is :container(_, variety) { variety } else { :plain }
 }
 
 // A deque's maxlen or a defaultdict's factory, and None for any other container.
@@ -25,7 +25,7 @@ fn Tracer.new_deque(edit self, arguments: Arguments) -> Value {
 
 // Makes a container of the same kind as another.
 fn Tracer.new_like(edit self, model: Id, items: Items) -> Value {
-  :container(container, variety) = @memory.kind(model) else panic("the model is a container")
+  :container(container, variety) = @acts_as(model) else panic("the model is a container")
   @new_container(container, items, variety, @setting(model))
 }
 
