@@ -419,3 +419,42 @@ test "nor is a list, if that would drop an object with a field that persists" {
   expect added(source.replace("FIRST", "hero = Player()\nplayers = [hero]"))
     == ["global players", "players = [hero]"]
 }
+
+test "a turtle is reset in place, since a new one would have lost its shape" {
+  expect added("""
+    head = turtle.Turtle()
+    head.shape("square")
+    head.direction = "stop"
+    label = tkinter.Label(root, text="0")
+    label.pack()
+    def play():
+        head.direction = "up"
+        label["text"] = "1"
+    def restart():
+        head.goto(0, 0)
+    """)
+    == [`head.direction = "stop"`, "still label"]
+}
+
+test "a frozen dataclass's field isn't assigned" {
+  expect added("""
+    @dataclass(frozen=True)
+    class Level:
+        coins: list
+    level = Level([1])
+    def play(): level.coins.pop()
+    def restart():
+        pass
+    """)
+    == ["level.coins[:] = [1]"]
+}
+
+test "a line doesn't call a built-in function that the restart hides" {
+  expect added("""
+    deck = list(range(3))
+    def play(): deck.pop()
+    def restart():
+        list = ask()
+    """)
+    == ["global deck", "deck = [0, 1, 2]"]
+}
