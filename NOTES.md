@@ -64,6 +64,8 @@
 - What's worked out from something that persists is judged as if that had its starting value, whether
   play or the restart has changed it. The exception is when the restart stores other state in it.
 - No line is drafted, not even a `global`, that would make anew what holds something that persists.
+- A library's object that the startup set up by calling its methods, as in `head.shape("square")`, has
+  its attributes set again in place. It's only made anew by lines that repeat all of those calls.
 - Play may take any branch. When it calls the restart, what that does isn't play's change.
 - Every `if` in the restart's own body may go either way, except in a loop or with an `is` test.
   Elsewhere a test is worked out from constants, unless it reads what persists, or a global or a

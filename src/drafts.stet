@@ -97,7 +97,8 @@ pub fn blanks(found: Findings) -> List<Blank> {
     before = rebinding(found, place) else first_write(found, survey, place) else continue
     candidate = compile(found, recipes.blank(place) else continue) else continue
     mark = state.memory.mark()
-    if try_sparing(candidate, arguments, edit state) is not none {
+    if try_sparing(candidate, arguments, edit state) is some(trial)
+        and not does_harm(found, place, trial, state) {
       result.push(Blank { place, snippet: candidate.snippet, before })
     }
 
@@ -130,6 +131,17 @@ fn try_sparing(candidate: Candidate, arguments: Map<Text, Value>, edit state: Tr
 
   trial = state.try_out(candidate.code, arguments)
   if trial.writes.any(cell => state.persists(cell)) { none } else { trial }
+}
+
+// Whether some lines for a place only seem to work. Python would refuse them, or they've made a
+// library's object anew without the commands that the startup gave the old one.
+fn does_harm(found: Findings, place: Place, trial: Trial, state: Tracer) -> Bool {
+  if trial.writes.any(cell => state.is_frozen(cell.object)) { return true }
+  cell = place.cell_in(state) else return false
+  before = owned(found.start, found.start.memory.get(place.start_cell), Set())
+  now = owned(state, state.memory.get(cell), Set())
+  lost = found.start.commands_to(before.difference(now))
+  not state.commands_to(now.difference(before)).has_all(lost)
 }
 
 // The statement after which the restart's parameter may no longer lead to the place.
@@ -296,6 +308,7 @@ fn Drafter.attempt(
   }
 
   is_sound = @is_restored(@jobs[job].place, state)
+    and not does_harm(@found, @jobs[job].place, trial, state)
     and @jobs[job].has_keepers(state)
     and not in_place.any(held => held.is_replaced(state, @survey, trial.writes))
     and not trial.reads.any(cell => undefined.has(cell) and not trial.writes.has(cell))

@@ -51,6 +51,11 @@ pub fn Place.object_in(self, state: Tracer) -> Id? {
   object
 }
 
+// An attribute of the object that a place holds, where that's otherwise checked whole.
+pub fn Place.field(self, name: Str, start_cell: Cell) -> Place {
+  Place { root: @root, keys: @keys + [start_cell.key], label: "{@label}.{name}", name, start_cell }
+}
+
 // Python source for the keys, such as `.stats["hp"]`.
 pub fn spell_keys(keys: [Key]) -> Text {
   keys

@@ -469,9 +469,15 @@ class Reader:
     def do_ClassDef(self, node):
         bases = self.values(node.bases)
         with self.inside(node, node.name):
-            body = self.block(node.body) + self.dataclass_constructor(node)
+            body = self.block(node.body) + self.dataclass_constructor(node) + self.freezing(node)
             definition = self.define(node, Role.class_body, [], body, bases)
         yield Action.assign([self.binding(node.name)], self.decorated(definition, node.decorator_list), None)
+
+    def freezing(self, node):
+        """Returns the statement that gives a class the attribute <frozen>, if its fields can't be assigned."""
+        options = [ast.unparse(keyword) for each in node.decorator_list for keyword in getattr(each, "keywords", [])]
+        target = Expression.variable(Name("<frozen>", Scope.local(0)))
+        return [self.statement(node, Action.assign([target], TRUE, None))] * ("frozen=True" in options)
 
     def dataclass_constructor(self, node):
         """Returns the statement that defines a dataclass's __init__, if it needs one."""

@@ -9,6 +9,9 @@ import ./tracer/tracer { Items, Step, Tracer, Write }
 import ./values { Id, Value, only_object, present }
 import ./wording { Snippet, Wording }
 
+// A library's objects may refer to each other in a circle.
+const deepest_attribute = 4
+
 pub type Recipes {
   found: read Findings,
   start: read Tracer,
@@ -54,6 +57,7 @@ pub fn Recipes.for_place(self, place: Place) -> List<Snippet> {
   if present(value).is_empty() { return [] }
   var recipes = List<Snippet?>()
   recipes.push(@from_other_name(place))
+  for is_literal in [false, true] { recipes.push(@from_attributes(place, is_literal)) }
   if @binding(@first_cell(place)) is some(at) {
     binding = @start.history.writes[at].step
     for builders in @ways_of_building(value, at) {
@@ -132,14 +136,35 @@ fn Recipes.from_other_name(self, place: Place) -> Snippet? {
   Snippet { ..snippet, lines: [line] }
 }
 
+// A library's object that has been given commands has a life of its own, as a turtle does on the
+// screen. So it's kept, and the attributes that the game gave it are set again.
+fn Recipes.from_attributes(self, place: Place, is_literal: Bool) -> Snippet? {
+  id = try only_object(@start.memory.get(place.start_cell))
+  if @start.commands_to(Set.of([id])).is_empty() or place.keys.size > deepest_attribute {
+    return none
+  }
+
+  var snippet = Snippet {}
+  for key in @start.memory.keys(id) {
+    :attribute(name) = key else continue
+    cell = Cell { object: id, key }
+    if @after.memory.get(cell) == @start.memory.get(cell) { continue }
+    ways = @for_place(place.field(name, cell))
+    snippet.append(try ways.get(if is_literal { ways.size - 1 } else { 0 }))
+  }
+
+  if snippet.lines.is_empty() { none } else { snippet }
+}
+
 // A container that has other names is refilled, so that they all see it reset. So is a default,
-// and one that the play loop holds or gives to the restart.
+// a frozen object's field, and one that the play loop holds or gives to the restart.
 fn Recipes.refilled_as(self, place: Place) -> Kind? {
   value = @start.memory.get(place.start_cell)
   id = try only_object(value)
   is_shared = place.default_span is not none
     or place.root is :given(_)
     or @found.is_held(place)
+    or @start.is_frozen(place.start_cell.object)
     or (try @holders.get(id)).size > 1
   if not is_shared or @after.memory.get(try place.cell_in(@after)) != value { return none }
   match @start.acts_as(id) {

@@ -14,6 +14,12 @@ pub data Snippet {
   imports: List<Text> = [],
 }
 
+pub fn Snippet.append(edit self, more: Snippet) {
+  @lines.extend(more.lines)
+  for name in more.globals { @globals.push_unique(name) }
+  for line in more.imports { @imports.push_unique(line) }
+}
+
 pub type Wording {
   start: read Tracer,
   restart: read Function,
@@ -48,7 +54,8 @@ pub fn Wording.path(
 ) -> Text? {
   match (root, keys) {
     (:module(module), [:attribute(name), ..]) => {
-      @global(module, name, is_assigned and keys.size == 1, edit snippet) + spell_keys(keys[1..])
+      first = try @global(module, name, is_assigned and keys.size == 1, edit snippet)
+      first + spell_keys(keys[1..])
     }
     (:given(_), [:attribute(name)]) if not is_assigned => name
     (:parameter(name, _), _) => name + spell_keys(keys)
@@ -56,9 +63,10 @@ pub fn Wording.path(
   }
 }
 
-fn Wording.global(self, module: Id, name: Str, is_assigned: Bool, edit snippet: Snippet) -> Text {
+fn Wording.global(self, module: Id, name: Str, is_assigned: Bool, edit snippet: Snippet) -> Text? {
   is_hidden = @restart.outline.locals.has(name)
   if module == @home {
+    if is_hidden and not @can_see_built_in("globals") { return none }
     if is_hidden { return "globals()[{literals.spell(:text(name))}]" }
     if is_assigned { snippet.globals.push_unique(name) }
     return name
@@ -158,10 +166,13 @@ fn Wording.library(self, path: Str, edit snippet: Snippet) -> Text? {
       "{module}.{class}"
     }
     ("bool" | "dict" | "float" | "frozenset" | "int" | "list" | "set" | "str" | "tuple", none)
-      if @start.memory.get(attribute(@home, path)).has(:absent)
-        and not @restart.outline.locals.has(path) => path
+      if @can_see_built_in(path) => path
     else => none
   }
+}
+
+fn Wording.can_see_built_in(self, name: Str) -> Bool {
+  @start.memory.get(attribute(@home, name)).has(:absent) and not @restart.outline.locals.has(name)
 }
 
 fn Wording.object(self, id: Id, edit snippet: Snippet) -> Text? {
@@ -218,7 +229,7 @@ fn Wording.name(
     is_state = @start.game.sources[step.source].syntax.state_names.has(name)
     if is_assigned and not is_state { return temporary }
     if mention.is_built_in and @start.memory.get(attribute(step.source, name)).has(:absent) {
-      return name
+      return if @can_see_built_in(name) { name } else { none }
     }
 
     return @global(step.source, name, is_assigned, edit snippet)

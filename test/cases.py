@@ -72,7 +72,9 @@ def judge(prelude, cases, **library):
 
         source = game_of(prelude, batch)
         result = check(source)
-        differing, listed, by_hand = map(having, [really_differing(source, **library), result.reasons, result.by_hand])
+        differing = having(really_differing(source, **library))
+        listed = having([*result.reasons, *result.by_restart])
+        by_hand = having(result.by_hand + result.by_restart)
         unfixed = having(really_differing(result.patched, **library)) - by_hand
         for case in batch:
             if case in differing:

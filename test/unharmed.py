@@ -51,8 +51,9 @@ outcomes = judge(PRELUDE, [
     for startup, pen in PENS for change in ["PEN.dx *= -1", "PEN.dy = PEN.dx = 1", "PEN = Pen()"]
     for restart in ["pass", "PEN.dx = 2", "PEN.dx = 3"]
 ], Pen=Pen)
-assert len(outcomes["by hand"]) < len(outcomes["patched"])
-assert not [case for case in outcomes["by hand"] if case[1] == "it$.dx *= -1"], outcomes["by hand"]
+
+# A pen that has a name can be reset in place, unless play has replaced it or given it a new attribute.
+assert not [case for case in outcomes["by hand"] if "*=" in case[1] and "[0]" not in case[1]], outcomes["by hand"]
 
 outcomes = judge(PRELUDE, [
     (f"it$ = {start}", change, restart)

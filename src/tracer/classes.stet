@@ -54,6 +54,11 @@ fn Tracer.library_bases(self, class: Id) -> List<Text> {
   }))
 }
 
+// Whether Python refuses to assign the object's attributes, as it does a frozen dataclass's.
+pub fn Tracer.is_frozen(self, id: Id) -> Bool {
+  @memory.kind(id) is :instance(class) and not @inherited(@lineage(class), "<frozen>").is_empty()
+}
+
 // Looks in each class until one is sure to have the attribute.
 pub fn Tracer.inherited(self, classes: [Id], name: Str) -> Value {
   var found = Value()

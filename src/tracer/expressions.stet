@@ -16,12 +16,7 @@ fn Tracer.evaluate(edit self, expression: Expression) -> Value {
       @new_container(container, items)
     }
     :starred(inner) => @items_of(@evaluate(inner)).any()
-    :call(site, callee, arguments) => {
-      function = @evaluate_callee(callee)
-      evaluated = @evaluate_arguments(arguments)
-      @site = site
-      @call(function, evaluated)
-    }
+    :call(site, callee, arguments) => @evaluate_call(site, callee, arguments)
     :operation(site, operator, operands) => {
       evaluated = @evaluate_all(operands)
       @site = site
@@ -56,6 +51,21 @@ fn Tracer.evaluate_item(edit self, site: Site, owner: Value, index: Expression) 
   evaluated = @evaluate_all(bounds)
   @site = site
   @get_slice(owner, evaluated)
+}
+
+// A command is a call whose result isn't used.
+fn Tracer.evaluate_call(
+  edit self,
+  site: Site,
+  callee: Expression,
+  arguments: [Argument],
+  is_command: Bool = false,
+) -> Value {
+  function = @evaluate_callee(callee)
+  evaluated = @evaluate_arguments(arguments)
+  @site = site
+  if is_command { @note_command(function, evaluated) }
+  @call(function, evaluated)
 }
 
 fn Tracer.evaluate_callee(edit self, callee: Expression) -> Value {

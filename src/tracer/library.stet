@@ -217,6 +217,22 @@ fn is_inert(method: Str) -> Bool {
       | "__enter__"
 }
 
+// A call such as `pen.shape("square")` must do something, though what it does can't be followed.
+fn Tracer.note_command(edit self, callee: Value, arguments: Arguments) {
+  for atom in callee {
+    :member(id, name) = atom else continue
+    if not @is_library_part(atom) or @has_position(id) { continue }
+    command = @describe(@derive_call(name, arguments.all()))
+    @commands.get_or_insert(id, Set()).add(command)
+  }
+}
+
+pub fn Tracer.commands_to(self, objects: Set<Id>) -> Set<Text> {
+  var all = Set<Text>()
+  for id in objects { all.add_all(@commands.get(id) else continue) }
+  all
+}
+
 fn Tracer.call_member(edit self, id: Id, name: Str, arguments: Arguments) -> Value {
   if name == "__init__" and @initialize_base(id, arguments) { return none_value() }
   if @call_pygame_method(id, name, arguments) is some(result) { return result }

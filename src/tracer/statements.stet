@@ -19,6 +19,8 @@ fn Tracer.run_all(edit self, statements: [Statement]) {
 
 fn Tracer.run(edit self, statement: Statement) {
   match statement.action {
+    :evaluate(:call(site, callee, arguments)) =>
+      _ = @evaluate_call(site, callee, arguments, is_command: true)
     :evaluate(expression) => _ = @evaluate(expression)
     :assign(targets, expression, _) => {
       value = @evaluate(expression)

@@ -56,8 +56,10 @@ pub type Tracer {
   pub readonly history: History = History {},
   persisted: Persisted = Persisted {},
   module_count: Size,
-  groups: Set<Id> = Set(),             // The lists that stand for groups of sprites.
-  bases: Map<Id, Base> = Map(),        // For the classes that are built on containers.
+  groups: Set<Id> = Set(),       // The lists that stand for groups of sprites.
+  bases: Map<Id, Base> = Map(),  // For the classes that are built on containers.
+  // The calls that were made on each of a library's objects just for their effects.
+  commands: Map<Id, Set<Text>> = Map(),
   spellings: Map<Text, Text> = Map(),  // Python source, for the terms that have any.
   phase: Phase = :startup,
   setup: Setup = Setup {},
