@@ -1248,3 +1248,39 @@ test "a restart's self is checked if it's a container that no global holds" {
     """))
     == left
 }
+
+test "a template is spotted through a library's record" {
+  making = each("SimpleNamespace(foes=WAVE)", "Level(WAVE)", "replace(FIRST)")
+  expect labels(findings_of("""
+    from collections import namedtuple
+    from dataclasses import dataclass, replace
+    from types import SimpleNamespace
+    Level = namedtuple("Level", "foes")
+    @dataclass
+    class Stage:
+        foes: list
+    WAVE = [1]
+    FIRST = Stage(WAVE)
+    level = {making}
+    def play(): level.foes.pop()
+    def restart():
+        global level
+        level = {making}
+    """))
+    .starts_with("WAVE")
+}
+
+test "a NamedTuple with other numbers isn't the starting one" {
+  expect labels(findings_of("""
+    class Point(typing.NamedTuple):
+        x: int
+    head = Point(1)
+    def play():
+        global head
+        head = Point(head.x + 1)
+    def restart():
+        global head
+        head = Point(5)
+    """))
+    == "head"
+}
