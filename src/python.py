@@ -480,8 +480,9 @@ class Reader:
         return [self.statement(node, Action.assign([target], TRUE, None))] * ("frozen=True" in options)
 
     def dataclass_constructor(self, node):
-        """Returns the statement that defines a dataclass's __init__, if it needs one."""
-        if "dataclass" not in [last_name(getattr(each, "func", each)) for each in node.decorator_list]:
+        """Returns the statement that defines a dataclass's __init__, if it needs one, or a NamedTuple's."""
+        is_tuple = "NamedTuple" in map(last_name, node.bases)
+        if not is_tuple and "dataclass" not in [last_name(getattr(each, "func", each)) for each in node.decorator_list]:
             return []
         fields = {}
         for base in node.bases:
@@ -510,6 +511,8 @@ class Reader:
             parameters.append(Parameter(name, Passing.positional, self.span(declaration) if defaults else None, False))
             action = Action.assign([Expression.attribute(instance, name)], value, None)
             body.append(self.statement(declaration, action, persists=self.persists(declaration)))
+            if is_tuple:
+                body.append(self.statement(declaration, Action.evaluate(self.method_call(instance, "append", value))))
         body.append(self.statement(node, Action.evaluate(self.method_call(instance, "__post_init__"))))
         self.define(node, Role.plain, parameters, body, [])
         index = len(self.functions) - 1

@@ -14,6 +14,8 @@ class Data:
 class Typed(NamedTuple):
     hp: int
     bag: list
+class Built(namedtuple("Built", "hp")):
+    pass
 Spaced, Listed = namedtuple("Spaced", "hp, bag"), namedtuple("Listed", ["hp", "bag"])
 """
 TUPLES = [
@@ -38,5 +40,6 @@ outcomes = judge(PRELUDE, [
     for restart in [made(record, "3", bag), made(record, "4", bag), "pass"]
     + ["it$.hp = 3; it$.bag[:] = [1]"] * (record in OTHERS)
 ])
+assert judge(PRELUDE, [("it$ = Built(3)", "it$ = None", "it$ = Built(4)")])["patched"]
 assert not outcomes["unconfirmed"], outcomes["unconfirmed"]
 assert len(outcomes["by hand"]) * 10 < len(outcomes["patched"])

@@ -29,6 +29,7 @@ fn last_part(dotted: Str) -> Str { dotted.cut_last('.').1 else dotted }
 fn Tracer.call_library(edit self, path: Str, arguments: Arguments) -> Value {
   if @call_builtin(path, arguments) is some(result) { return result }
   if @call_unbound(path, arguments) is some(result) { return result }
+  if @call_for_record(path, arguments) is some(result) { return result }
   if @call_pygame(path, arguments) is some(result) { return result }
 
   // Nobody has pressed anything before the game starts.
@@ -214,7 +215,7 @@ fn is_inert(method: Str) -> Bool {
   not changing_methods.has(method)
     and not method.ends_with("_ip")
     and method is not "update" | "scale_to_length" | "copy" | "get" | "values" | "items"
-      | "__enter__"
+      | "__enter__" | "_replace"
 }
 
 // A call such as `pen.shape("square")` must do something, though what it does can't be followed.
@@ -234,12 +235,17 @@ pub fn Tracer.commands_to(self, objects: Set<Id>) -> Set<Text> {
 }
 
 fn Tracer.call_member(edit self, id: Id, name: Str, arguments: Arguments) -> Value {
-  if name == "__init__" and @initialize_base(id, arguments) { return none_value() }
+  if name == "__init__" and @memory.kind(id) is :instance(class) and not @is_sprite(id) {
+    @initialize_base(id, class, arguments)
+    return none_value()
+  }
+
   if @call_pygame_method(id, name, arguments) is some(result) { return result }
   if @acts_as(id) is :container(_, _) and @container_method(id, name, arguments) is some(result) {
     return result
   }
 
+  if name == "_replace" { return @changed_copy(just(:object(id)), arguments) }
   if name == "__dict__.update" {
     entries = only_object(@new_dict(arguments)) else panic("a new dictionary is one object")
     for key in @memory.keys(entries) {

@@ -4,6 +4,7 @@ part of tracer
 
 table container_class(name: Str) -> (Container, Variety)? {
   "list"        => (:list, :plain)
+  "NamedTuple"  => (:tuple, :plain)
   "deque"       => (:list, :deque)
   "set"         => (:set, :plain)
   "dict"        => (:dict, :plain)
@@ -32,13 +33,19 @@ pub fn Tracer.acts_as(self, id: Id) -> Kind {
   if kind is :instance(class) and @bases.get(class) is some(base) { base.kind } else { kind }
 }
 
-// Follows the container's __init__, and returns false if the object isn't built on one.
-fn Tracer.initialize_base(edit self, id: Id, arguments: Arguments) -> Bool {
-  :instance(class) = @memory.kind(id) else return false
-  base = copy @bases.get(class) else return false
+// Follows the __init__ of a library's class. Unless that's a container, all that's known of it is
+// what it was given.
+fn Tracer.initialize_base(edit self, id: Id, class: Id, arguments: Arguments) {
+  base = copy @bases.get(class) else {
+    if not arguments.all().is_empty() {
+      @write(shape_of(id), @derive_call("init", arguments.all()))
+    }
+
+    return
+  }
+
   if base.kind is not :container(:dict, _) { @clear(id) }
   for made in values.objects(@call_library(base.path, arguments)) { @copy_cells(made, id) }
-  true
 }
 
 // Follows a method that's called by its class's name, as in `Sprite.__init__(self, groups)`.

@@ -16,6 +16,7 @@ part persist
 part play
 part presses
 part pygame
+part records
 part restart
 part routes
 part sequels
