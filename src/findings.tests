@@ -1284,3 +1284,25 @@ test "a NamedTuple with other numbers isn't the starting one" {
     """))
     == "head"
 }
+
+test "a change is seen when it goes through Python's library" {
+  (start, change) = each(
+    (`"a b".split()`, "state.clear()"),
+    ("json.load(file)", `state["coins"].clear()`),
+    ("[1, 2]", "random.Random(1).shuffle(state)"),
+    ("Foe()", "min(state, Foe(), key=distance).hp -= 1"),
+    ("[]\nspawn = functools.partial(add, state)", "spawn()"),
+    ("[1]", "assert state.pop()"),
+    ("numpy.random.randint(0, 2, (9, 9))", "state[1, 1] = 1"),
+  )
+
+  expect labels(findings_of("""
+    import functools, json, numpy, random
+    class Foe: hp = 3
+    def add(foes): foes.append(1)
+    state = {start}
+    def play(): {change}
+    def restart(): pass
+    """))
+    .starts_with("state")
+}
