@@ -53,7 +53,7 @@ def runs(prelude, case, **library):
     try:
         really_differing(game_of(prelude, [case]), **library)
         return True
-    except (ArithmeticError, AttributeError, LookupError, StopIteration, TypeError, ValueError):
+    except Exception:
         return False
 
 
