@@ -368,7 +368,11 @@ class Reader:
     def do_Continue(self, node):
         return [*self.finalizers(False), Action.next_turn]
 
+    def do_Assert(self, node):
+        yield Action.evaluate(self.value(node.test))
+
     def do_Raise(self, node):
+        yield Action.evaluate(self.value(node.exc))
         yield Action.throw
 
     def do_Try(self, node):

@@ -68,4 +68,6 @@ cases += [
 ]
 
 outcomes = judge(PRELUDE, cases)
-assert len(outcomes["patched"]) > 200 and len(outcomes["unconfirmed"]) * 2 < len(outcomes["clear"])
+
+# Reporting everything, or drafting nothing, would pass those checks.
+assert len(outcomes["by hand"]) * 10 < len(outcomes["patched"]) and len(outcomes["unconfirmed"]) * 2 < len(outcomes["clear"])

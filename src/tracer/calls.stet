@@ -119,7 +119,10 @@ fn Tracer.call_atom(edit self, callee: Atom, arguments: Arguments) -> Value {
       :function(code) => return @call_function(id, code, arguments)
       :class(_) => return @construct(id, arguments)
       :instance(_) => return @call(@object_attribute(id, "__call__"), arguments)
-      :foreign => if @construct_named_tuple(id, arguments) is some(made) { return made }
+      :foreign => if (@construct_named_tuple(id, arguments) else @call_partial(id, arguments))
+          is some(result) {
+        return result
+      }
       else => {}
     }
     :member(id, name) => return @call_member(id, name, arguments)

@@ -65,7 +65,9 @@ fn Tracer.evaluate_call(
   evaluated = @evaluate_arguments(arguments)
   @site = site
   if is_command { @note_command(function, evaluated) }
-  @call(function, evaluated)
+  result = @call(function, evaluated)
+  if not function.any(atom => @is_game_code(atom)) { @note_loaded(callee, result) }
+  result
 }
 
 fn Tracer.evaluate_callee(edit self, callee: Expression) -> Value {

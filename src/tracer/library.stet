@@ -41,7 +41,7 @@ fn Tracer.call_library(edit self, path: Str, arguments: Arguments) -> Value {
   name = last_part(path)
   first = arguments.at(0)
   if @fold(path, arguments.all()) is some(folded) { return folded }
-  if scalar_functions.has(name) or path.starts_with("math.") {
+  if (scalar_functions.has(name) and not path.starts_with("numpy.")) or path.starts_with("math.") {
     return @derive_outside_call(:library(path), arguments)
   }
 
@@ -64,6 +64,9 @@ fn Tracer.call_library(edit self, path: Str, arguments: Arguments) -> Value {
       }
     })
     "choice" => @picked(@items_of(first), @derive_call(path, [first]))
+    "from_iterable" => @new_iterator(@flattened(first, @derive_call(path, [first])))
+    "reduce" => @one_of(path, arguments, @items_of(arguments.at(1)).any().union(arguments.at(2)))
+    "partial" => @new_partial(path, arguments)
     "deque" => @new_deque(arguments)
     "OrderedDict" => @new_dict(arguments, :ordered_dict)
     "defaultdict" => {
@@ -108,6 +111,14 @@ fn Tracer.call_builtin(edit self, name: Str, arguments: Arguments) -> Value? {
       end = @operate("+", [start, items.shape else whole(items.each.size)])
       @new_iterator(@zip([@range([start, end]), items]))
     }
+    "zip" if not arguments.spread.is_empty() => {
+      items = Items {
+        each: [@items_of(values.either(arguments.all())).any()],
+        shape: @derive_call(name, arguments.all()),
+      }
+
+      @new_iterator(Items { each: [@new_container(:tuple, items)], shape: items.shape })
+    }
     "zip" => {
       var columns = List<Items>()
       for column in arguments.positional { columns.push(@items_of(column)) }
@@ -123,10 +134,16 @@ fn Tracer.call_builtin(edit self, name: Str, arguments: Arguments) -> Value? {
       items = @items_of(first)
       items.shape else whole(items.each.size)
     }
-    "min" | "max" if arguments.positional.size == 1 =>
-      @picked(@items_of(first), @derive_call(name, [first]))
-    "min" | "max" =>
-      @fold(name, arguments.all()) else @derive_outside_call(:library(name), arguments)
+    "min" | "max" if arguments.positional.size == 1 => {
+      fallback = arguments.keywords.get("default") else Value()
+      @picked(@items_of(first), @derive_call(name, [first])).union(fallback)
+    }
+    "min" | "max" => @fold(name, arguments.all())
+      else @one_of(name, arguments, values.either(arguments.positional + [arguments.spread]))
+    "sum" if @first_container(second) is some(model) => {
+      items = @flattened(first, @derive_call(name, [first, second]))
+      @new_like(model, Items { ..items, each: @items_of(second).each + items.each })
+    }
     "next" => @change(first, name, Value()).union(second)
     "int" if first.is_empty() => whole(0)
     "super" => @super_of(first, second)
@@ -134,8 +151,9 @@ fn Tracer.call_builtin(edit self, name: Str, arguments: Arguments) -> Value? {
       just(:object(class))
     "type" => @get_attribute(first, "__class__")
     "getattr" => @get_named(first, second).union(arguments.at(2))
-    "setattr" => {
-      @set_named(first, second, arguments.at(2))
+    "setattr" | "delattr" => {
+      value = if name == "setattr" { arguments.at(2) } else { just(:absent) }
+      @set_named(first, second, value)
       none_value()
     }
     "vars" if not first.is_empty() => @get_attribute(first, "__dict__")
@@ -143,6 +161,20 @@ fn Tracer.call_builtin(edit self, name: Str, arguments: Arguments) -> Value? {
     "quit" => @exit()
     else => none
   }
+}
+
+// The result of a call that returns one of some candidates. What a library made may be a number.
+fn Tracer.one_of(edit self, path: Str, arguments: Arguments, candidates: Value) -> Value {
+  @derive_outside_call(:library(path), arguments).union(candidates.filter(atom => {
+    atom is :object(id) and (@memory.kind(id) is not :foreign or @has_position(id))
+  }))
+}
+
+// The items of each of a collection's items.
+fn Tracer.flattened(edit self, rows: Value, take shape: Value) -> Items {
+  var each = List<Value>()
+  for row in @items_of(rows).each { each.append(@items_of(row).each) }
+  Items { each, shape }
 }
 
 fn Tracer.exit(edit self) -> Value {
@@ -261,6 +293,7 @@ fn Tracer.call_member(edit self, id: Id, name: Str, arguments: Arguments) -> Val
   owner = just(:object(id))
   is_changing = changing_methods.has(method)
     or method.ends_with("_ip")
+    or @changes_loaded(id, method)
     or (method == "update" and not arguments.all().is_empty() and @memory.kind(id) is :foreign)
   if is_changing {
     return @change(owner, method, values.either(arguments.all()))
@@ -268,6 +301,8 @@ fn Tracer.call_member(edit self, id: Id, name: Str, arguments: Arguments) -> Val
 
   match method {
     "copy" if @memory.kind(id) is :foreign => @shallow_copy(id)
+    "shuffle" | "choice" | "choices" | "sample" if @memory.kind(id) is :foreign =>
+      @call_library("random.{method}", arguments)
     "get" | "values" | "items" | "__enter__" => @part_of(:object(id))
     else => @new_foreign(@derive_call(name, [owner] + arguments.all()), arguments)
   }
@@ -294,6 +329,7 @@ fn Tracer.deep_copy(edit self, value: Value, edit copies: Map<Id, Id>) -> Value 
     if @memory.kind(id).is_data() and not copies.has(id) {
       twin = @allocate(@memory.kind(id), @memory.get(shape_of(id)))
       copies[id] = twin
+      if @loaded.has(id) { @loaded.add(twin) }
       for key in @memory.keys(id) {
         @write(Cell { object: twin, key }, @deep_copy(@memory.at(id, key), edit copies))
       }

@@ -68,7 +68,18 @@ fn Tracer.keyed_method(edit self, id: Id, name: Str, arguments: Arguments) -> Va
       if name == "setdefault" and not is_there { @set_entry(id, first, result) }
       return result
     }
-    "popitem" | "subtract" | "move_to_end" => @reshape(id, name, arguments.all())
+    "popitem" => {
+      pair = [@keys_of(id), @contents(id)].map(items => @picked(items, text_value(name)))
+      @reshape(id, name, arguments.all())
+      return @new_tuple(pair)
+    }
+    "union" | "intersection" | "difference" | "symmetric_difference" => {
+      sets = [just(:object(id))] + arguments.all()
+      var each = List<Value>()
+      for set in sets { each.append(@items_of(set).each) }
+      return @new_like(id, Items { each, shape: @derive_call(name, sets) })
+    }
+    "subtract" | "move_to_end" => @reshape(id, name, arguments.all())
     else => if name.ends_with("_update") {
       @reshape(id, name, arguments.all())
     } else {
@@ -164,6 +175,7 @@ fn Tracer.copy_entries(edit self, id: Id, source: Atom) {
 fn Tracer.shallow_copy(edit self, id: Id) -> Value {
   twin = @allocate(@memory.kind(id), @memory.get(shape_of(id)))
   @copy_cells(id, twin)
+  if @loaded.has(id) { @loaded.add(twin) }
   just(:object(twin))
 }
 

@@ -98,6 +98,7 @@ fn Tracer.put_back(edit self, target: Expression, after: Value) {
 }
 
 fn Tracer.updated(edit self, before: Value, operator: Str, amount: Value) -> Value {
+  @update_loaded(before, operator, amount)
   if values.objects(before).is_empty() { return @operate(operator, [before, amount]) }
   @for_atoms(before, (edit tracer, atom) => {
     if tracer.update_in_place(atom, operator, amount) { return just(atom) }

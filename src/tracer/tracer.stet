@@ -10,8 +10,10 @@ part given
 part history
 part holding
 part library
+part loaded
 part loops
 part methods
+part partials
 part persist
 part play
 part presses
@@ -61,6 +63,7 @@ pub type Tracer {
   bases: Map<Id, Base> = Map(),  // For the classes that are built on containers.
   // The calls that were made on each of a library's objects just for their effects.
   commands: Map<Id, Set<Text>> = Map(),
+  loaded: Set<Id> = Set(),             // The containers that a library made.
   spellings: Map<Text, Text> = Map(),  // Python source, for the terms that have any.
   phase: Phase = :startup,
   setup: Setup = Setup {},
