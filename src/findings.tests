@@ -1306,3 +1306,38 @@ test "a change is seen when it goes through Python's library" {
     """))
     .starts_with("state")
 }
+
+test "a value isn't restored by lines that only look like the startup's" {
+  (start, restart) = each(
+    ("[1, 2]; state.sort()", "state = [1, 2]; state.sort(reverse=True)"),
+    ("[1, 2]; state.reverse()", "state = [2, 1]; state.reverse()"),
+    ("[1, 2][::2]", "state = [2, 1][::2]"),
+    ("Actor(x=1, y=2)", "state = Actor(y=1, x=2)"),
+    ("0", "with suppress(OSError): save(); state = 0"),
+  )
+
+  expect labels(findings_of("""
+    state = {start}
+    def play():
+        global state
+        state = None
+    def restart():
+        global state
+        {restart}
+    """))
+    == "state"
+}
+
+test "a sprite's own kill may leave it in its groups" {
+  (body, left) = each(("self.dying = True", "mobs"), ("super().kill()", ""))
+  expect labels(findings_of("""
+    import pygame
+    class Mob(pygame.sprite.Sprite):
+        def kill(self): {body}
+    mobs = pygame.sprite.Group()
+    def play(): mobs.add(Mob())
+    def restart():
+        for mob in mobs: mob.kill()
+    """))
+    == left
+}
