@@ -73,7 +73,8 @@
 - A guard such as `if not game_over: return` is a path, so the patch resets the state there too. A
   crew that calls its restart on every frame should move the guard to the caller.
 - A path through the restart ends at a return, at its end, or where it calls play. One that raises an
-  error or exits doesn't count, and a handler may start anywhere in its `try`.
+  error or exits doesn't count, and a handler may start anywhere in its `try`. A `with suppress(...)`
+  may end anywhere too.
 - A loop carries on after the restart unless every path from that call returns, breaks, raises, exits
   or has set the loop's flag to a constant that ends it. A restart that always calls play itself
   begins the next round afresh.

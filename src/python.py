@@ -400,6 +400,8 @@ class Reader:
             closings.insert(0, self.statement(node, Action.evaluate(self.method_call(manager, "__exit__"))))
         with self.exit_through(closings):
             body = self.block(node.body)
+        if any(last_name(getattr(item.context_expr, "func", None)) == "suppress" for item in node.items):
+            body = [self.statement(node, Action.attempt(body, [[]], []))]
         yield from body + closings
 
     def do_Match(self, node):
@@ -618,7 +620,8 @@ class Reader:
 
     def get_FormattedValue(self, node):
         if node.format_spec or node.conversion != -1:
-            return self.operation("format", self.values([node.value, node.format_spec]))
+            conversion = Expression.literal(literal(node.conversion))
+            return self.operation("format", [*self.values([node.value, node.format_spec]), conversion])
         return self.operation("str", [self.value(node.value)])
 
     def get_Constant(self, node):

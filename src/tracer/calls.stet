@@ -15,6 +15,11 @@ fn Arguments.all(self) -> List<Value> {
   all
 }
 
+// As `all`, with what tells `f(x=1)` from `f(y=1)`.
+fn Arguments.with_labels(self) -> List<Value> {
+  if @keywords.is_empty() { @all() } else { @all() + [text_value(@keywords.keys().join(" "))] }
+}
+
 fn Arguments.after(self, receiver: Value) -> Arguments {
   Arguments { ..self, positional: [receiver] + @positional }
 }

@@ -95,7 +95,21 @@ fn Tracer.refill(edit self, id: Id, items: Items) {
 
 // Records a change whose effect on the number or the order of an object's items isn't known.
 fn Tracer.reshape(edit self, id: Id, how: Str, operands: [Value]) {
-  @write(shape_of(id), @derive_call(how, [@memory.get(shape_of(id))] + operands))
+  before = if @exact_size(id) is none {
+    @memory.get(shape_of(id))
+  } else {
+    @order_of(@contents(id))
+  }
+
+  @write(shape_of(id), @derive_call(how, [before] + operands))
+}
+
+// What the number and the order of some items depend on. Once they're in an unknown order, only
+// this tells [1, 2] from [2, 1].
+fn Tracer.order_of(self, items: Items) -> Value {
+  if items.shape is some(shape) { return shape }
+  if @is_playing() { return unknown() }
+  just(values.term(items.each.map(item => @describe(item)).join(", ")))
 }
 
 // A write that may or may not reach this cell.

@@ -164,7 +164,7 @@ fn Tracer.operate(edit self, operator: Str, operands: [Value]) -> Value {
     return @derive_code(operands, texts => "{operator}({texts[0]})")
   }
 
-  if operands.size != 2 or operator == "format" { return @derive_call(operator, operands) }
+  if operands.size != 2 { return @derive_call(operator, operands) }
   result = @derive_code(operands, texts => "({texts.join(" {operator} ")})")
 
   // Arithmetic on a library's objects, such as vectors, makes another that play could change.

@@ -114,7 +114,7 @@ fn Tracer.call_builtin(edit self, name: Str, arguments: Arguments) -> Value? {
     "zip" if not arguments.spread.is_empty() => {
       items = Items {
         each: [@items_of(values.either(arguments.all())).any()],
-        shape: @derive_call(name, arguments.all()),
+        shape: @derive_call(name, arguments.with_labels()),
       }
 
       @new_iterator(Items { each: [@new_container(:tuple, items)], shape: items.shape })
@@ -213,7 +213,7 @@ fn Tracer.range(self, bounds: [Value]) -> Items {
 
 fn Tracer.selection(edit self, name: Str, source: Value, arguments: Arguments) -> Value {
   each = @items_of(source).each
-  items = Items { each, shape: @derive_call(name, arguments.all()) }
+  items = Items { each, shape: @derive_call(name, arguments.with_labels()) }
   @new_container(:list, items, if name == "filter" { :iterator } else { :plain })
 }
 
@@ -255,7 +255,7 @@ fn Tracer.note_command(edit self, callee: Value, arguments: Arguments) {
   for atom in callee {
     :member(id, name) = atom else continue
     if not @is_library_part(atom) or @has_position(id) { continue }
-    command = @describe(@derive_call(name, arguments.all()))
+    command = @describe(@derive_call(name, arguments.with_labels()))
     @commands.get_or_insert(id, Set()).add(command)
   }
 }
@@ -304,7 +304,7 @@ fn Tracer.call_member(edit self, id: Id, name: Str, arguments: Arguments) -> Val
     "shuffle" | "choice" | "choices" | "sample" if @memory.kind(id) is :foreign =>
       @call_library("random.{method}", arguments)
     "get" | "values" | "items" | "__enter__" => @part_of(:object(id))
-    else => @new_foreign(@derive_call(name, [owner] + arguments.all()), arguments)
+    else => @new_foreign(@derive_call(name, [owner] + arguments.with_labels()), arguments)
   }
 }
 

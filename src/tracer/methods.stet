@@ -42,7 +42,7 @@ fn Tracer.list_method(edit self, id: Id, name: Str, arguments: Arguments) -> Val
       return taken
     }
     "remove" => @remove_at(id, @index_of(id, first))
-    "sort" | "reverse" | "rotate" => @reshape(id, name, [])
+    "sort" | "reverse" | "rotate" => @reshape(id, name, arguments.with_labels())
     else => return none
   }
 
@@ -217,7 +217,7 @@ fn Tracer.get_slice(edit self, owner: Value, bounds: [Value]) -> Value {
       and slice_bound(bounds[1], size, size) is some(end) {
     items.each = copy items.each[start..max(start, end)]
   } else if not is_whole_slice(bounds) {
-    items.shape = @derive_call("slice", [items.shape else whole(size)] + bounds)
+    items.shape = @derive_call("slice", [@order_of(items)] + bounds)
   }
 
   if @first_container(owner) is some(model) and not @is_keyed(model) {
@@ -235,7 +235,7 @@ fn Tracer.set_slice(edit self, owner: Value, bounds: [Value], value: Value) {
       tracer.refill(id, items)
     } else {
       tracer.write_maybe(Cell { object: id, key: :others }, items.any())
-      tracer.reshape(id, "splice", bounds)
+      tracer.reshape(id, "splice", bounds + [tracer.order_of(items)])
     }
 
     Value()

@@ -239,7 +239,7 @@ fn Tracer.call_pygame_method(edit self, id: Id, name: Str, arguments: Arguments)
   }
 
   if name == "<kill all>" {
-    doomed = @contents(id).any()
+    doomed = @contents(id).any().filter(atom => not @outlives_kill(atom))
     for group in @groups_with(doomed) {
       if values.objects(@contents(group).any()).all(sprite => doomed.has(:object(sprite))) {
         @clear(group)
@@ -278,6 +278,15 @@ fn Tracer.call_pygame_method(edit self, id: Id, name: Str, arguments: Arguments)
   }
 
   none_value()
+}
+
+// A class's own `kill` may only begin an animation, and not call the library's.
+fn Tracer.outlives_kill(self, sprite: Atom) -> Bool {
+  :object(id) = sprite else return false
+  :instance(class) = @memory.kind(id) else return false
+  values.objects(@inherited(@lineage(class), "kill")).any(method => {
+    @memory.kind(method) is :function(code) and not @source_of(code).contains(".kill(")
+  })
 }
 
 fn Tracer.is_sprite(self, id: Id) -> Bool {

@@ -59,7 +59,7 @@ fn Tracer.changed_copy(edit self, record: Value, changes: Arguments) -> Value {
     }
 
     if tracer.memory.kind(id) is :foreign {
-      tracer.reshape(twin, "replace", changes.keywords.values())
+      tracer.reshape(twin, "replace", Arguments { keywords: changes.keywords }.with_labels())
     }
 
     just(:object(twin))

@@ -66,10 +66,9 @@ fn Tracer.derive_code(edit self, operands: [Value], spell: fn([Text]) -> Text) -
 
 // Returns the term for a call that the game's source makes, of code that isn't the game's.
 fn Tracer.derive_outside_call(edit self, callee: Atom, arguments: Arguments) -> Value {
-  operands = arguments.all()
-  made = @derive_call(@describe_atom(callee), operands)
+  made = @derive_call(@describe_atom(callee), arguments.with_labels())
   if @is_playing() or not arguments.spread.is_empty() { return made }
-  @note_spelling(made, [just(callee)] + operands, texts => {
+  @note_spelling(made, [just(callee)] + arguments.all(), texts => {
     var parts = copy texts[1..=arguments.positional.size]
     for label, _ in arguments.keywords { parts.push("{label}={texts[parts.size + 1]}") }
     "{texts[0]}({parts.join(", ")})"

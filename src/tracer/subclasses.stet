@@ -38,7 +38,7 @@ pub fn Tracer.acts_as(self, id: Id) -> Kind {
 fn Tracer.initialize_base(edit self, id: Id, class: Id, arguments: Arguments) {
   base = copy @bases.get(class) else {
     if not arguments.all().is_empty() {
-      @write(shape_of(id), @derive_call("init", arguments.all()))
+      @write(shape_of(id), @derive_call("init", arguments.with_labels()))
     }
 
     return

@@ -316,6 +316,7 @@ fn Tracer.describe_atom(self, atom: Atom, depth: Int = deepest_description) -> T
     :member(owner, name) => "{@describe_atom(:object(owner), depth)}.{name}"
     :object(id) => match @memory.kind(id) {
       :module(source) => @game.sources[source].name
+      :function(code) if @function(code).name.ends_with("<lambda>") => "<{@source_of(code)}>"
       :class(code) | :function(code) => @function(code).name
       :instance(class) => "{@describe_atom(:object(class))}(...)"
       :container(container, _) => @describe_container(id, container, depth)
