@@ -1341,3 +1341,9 @@ test "a sprite's own kill may leave it in its groups" {
     """))
     == left
 }
+
+test "prose isn't a mark, and nor is a marked line that's commented out" {
+  lines = each("sparks = []  # persistent sparks", "# best = 0  # persist\nsparks = []")
+  expect labels(findings_of("{lines}\ndef play(): sparks.append(1)\ndef restart(): pass"))
+    == "sparks"
+}
