@@ -1347,3 +1347,17 @@ test "prose isn't a mark, and nor is a marked line that's commented out" {
   expect labels(findings_of("{lines}\ndef play(): sparks.append(1)\ndef restart(): pass"))
     == "sparks"
 }
+
+type Word = persist | persists | persistent | persistence | sparks | hash
+
+test "a comment is a mark just if it begins with the word" (words: List<Word>, is_above: Bool) {
+  comment = "# {words.map(word => if word is :hash { "#" } else { word.name }).join(" ")}"
+  lines = if is_above { "{comment}\nsparks = []" } else { "sparks = []  {comment}" }
+
+  // After code, it may follow another comment, such as a linter's.
+  comments = words.split_where(word => word is :hash).map(part => part.first() == Word.persist)
+  is_mark = if is_above { comments.first() == true } else { comments.has(true) }
+  found = findings_of("{lines}\ndef play(): sparks.append(1)\ndef restart(): pass")
+  expect (kept_labels(found), labels(found))
+    == if is_mark { ("sparks", "") } else { ("", "sparks") }
+}
