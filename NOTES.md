@@ -4,8 +4,6 @@
 - **Should a frame's `while` loop hold its list?** Say a frame adds to a list that it has as a parameter
   or a local, and the restart gives that list's global a new one. The rest of the loop still has the
   old list, so it's listed by rule 1, though with `for` it isn't. I let rule 1 outrank rule 9 there.
-- **Is `# persistent sparks` a mark?** Any comment that begins with "persist" is one, in either case,
-  so prose can mark a line by accident.
 
 ## Rules that must always hold
 1. If play can leave something changed for the next round, I'm told, even when it changed it through
@@ -56,6 +54,8 @@
 - A value other than the starting one is reported even if the restart sets it on purpose, such as
   `state = "playing"` in a game that starts in its menu. Mark it to persist if it's meant.
 - State is marked to persist by a `# persist` comment on a line that assigns it, or `--persist NAME`.
+  The comment has to begin with that whole word, in either case, so `# persistent sparks` isn't a mark.
+  After code it may follow another comment, as in `# noqa  # persist`.
 - A mark on a `def` or a `class` line is on that name alone, and not on what's inside. If the line has
   a default argument or the body too, the mark is on those instead.
 - What a marked name holds at the start persists under any name. But another name for it isn't marked,

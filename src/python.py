@@ -31,7 +31,7 @@ DEEPEST_TREE = 250
 NONE = Expression.literal(Literal.nothing)
 TRUE = Expression.literal(Literal.truth(True))
 FALSE = Expression.literal(Literal.truth(False))
-PERSIST = re.compile(r"#\s*persist", re.IGNORECASE)
+PERSIST = re.compile(r"#\s*persist\b", re.IGNORECASE)
 ASSIGNMENTS = (ast.Assign, ast.AnnAssign, ast.AugAssign, ast.Import, ast.ImportFrom)
 OPERATORS = {
     ast.Add: "+", ast.Sub: "-", ast.Mult: "*", ast.Div: "/", ast.FloorDiv: "//", ast.Mod: "%",
@@ -95,14 +95,15 @@ def last_name(node):
 
 
 def lines_marked_to_persist(source):
-    """A comment marks its own line, or the next one if it's alone on its line."""
+    """A comment marks its own line, or the next one if it's alone on its line and isn't code that's commented out."""
     if not PERSIST.search(source):
         return set()
-    return {
-        token.start[0] + token.line.lstrip().startswith("#")
-        for token in tokenize.generate_tokens(io.StringIO(source.removeprefix("\ufeff"), newline=None).readline)
-        if token.type == tokenize.COMMENT and PERSIST.search(token.string)
-    }
+    lines = set()
+    for token in tokenize.generate_tokens(io.StringIO(source.removeprefix("\ufeff"), newline=None).readline):
+        is_alone = token.line.lstrip().startswith("#")
+        if token.type == tokenize.COMMENT and (PERSIST.match if is_alone else PERSIST.search)(token.string):
+            lines.add(token.start[0] + is_alone)
+    return lines
 
 
 def assigned_once(node):
