@@ -1,0 +1,11 @@
+#!/usr/bin/env python3
+"""Checks games whose map has 100 by 100 tiles."""
+from checker import check
+
+MAPS = [
+    "tiles = {(x, y): 0 for x in range(100) for y in range(100)}",
+]
+
+for startup in MAPS:
+    result = check(f"{startup}\ndef play(): tiles.clear()\ndef restart(): pass\n")
+    assert list(result.reasons) == ["tiles"] and not result.by_hand, result.context
