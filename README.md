@@ -158,7 +158,7 @@ files are left alone, that the patch applies, and that the syntax tree only grow
 
 test/moved_setup.py checks that moving a setup changes no answer, test/large_game.py has a large game
 with and without a loop that restarts and as one frame, and test/endless.py runs into the time limit.
-No test reaches the limit on memory.
+test/large_map.py and slow/random_map.py have maps of 100 by 100 tiles. No test reaches the limit on memory.
 
 ## How it works
 

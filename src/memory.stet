@@ -50,9 +50,13 @@ pub data Cell { object: Id, key: Key }
 
 type Object { kind: Kind, cells: Map<Key, Value> }
 
+// What a cell held before a write. A container's unknown items are added one at a time, and keeping
+// a copy for each would take the square of their number, so only that number is kept.
+type Replaced = nothing | value(Value) | first_atoms(Size)
+
 pub type Memory {
   objects: List<Object> = [],
-  trail: List<(Cell, Value?)> = [],  // Each write, with what it replaced.
+  trail: List<(Cell, Replaced)> = [],  // Each write, with what it replaced.
 }
 
 // A moment that can be gone back to.
@@ -98,6 +102,11 @@ pub fn Memory.has_all(self, cell: Cell, value: Value) -> Bool {
   @objects[cell.object].cells.get(cell.key) is some(held) and held.has_all(value)
 }
 
+// Whether the cell is sure to hold something.
+pub fn Memory.is_set(self, cell: Cell) -> Bool {
+  @objects[cell.object].cells.get(cell.key) is some(held) and not held.has(:absent)
+}
+
 pub fn Memory.at(self, object: Id, key: Key) -> Value { @get(Cell { object, key }) }
 
 // The keys that an object may have, oldest first.
@@ -123,7 +132,37 @@ pub fn Memory.parts(self, id: Id) -> List<Id> {
 pub fn Memory.keys_ever(self, id: Id) -> List<Key> { @objects[id].cells.keys() }
 
 pub fn Memory.set(edit self, cell: Cell, take value: Value) {
-  @trail.push((cell, @objects[cell.object].cells.put(cell.key, value)))
+  edit cells = @objects[cell.object].cells
+  replaced = if cell.key is :others | :other_keys
+      and cells.get(cell.key) is some(held)
+      and starts_with(value, held) {
+    size = held.size
+    cells[cell.key] = value
+    Replaced.first_atoms(size)
+  } else if cells.put(cell.key, value) is some(held) {
+    :value(held)
+  } else {
+    :nothing
+  }
+
+  @trail.push((cell, replaced))
+}
+
+// Adds to what a cell holds, without copying that.
+pub fn Memory.add(edit self, cell: Cell, more: Value) {
+  edit held = @objects[cell.object].cells.get(cell.key) else panic("the cell has been set")
+  size = held.size
+  held.add_all(more)
+  @trail.push((cell, :first_atoms(size)))
+}
+
+fn starts_with(value: Value, first: Value) -> Bool {
+  if first.size > value.size { return false }
+  for at in 0..first.size {
+    if value.key_at(at) != first.key_at(at) { return false }
+  }
+
+  true
 }
 
 // A write that can't be undone, and so takes no room to remember.
@@ -148,7 +187,14 @@ pub fn Memory.writes_since(self, mark: Mark) -> Writes {
 pub fn Memory.undo(edit self, mark: Mark) {
   for (cell, replaced) in take @trail.split_off(mark.write_count).reversed() {
     edit cells = @objects[cell.object].cells
-    if take replaced is some(value) { cells[cell.key] = value } else { cells.swap_remove(cell.key) }
+    match take replaced {
+      :nothing => cells.swap_remove(cell.key)
+      :value(value) => cells[cell.key] = value
+      :first_atoms(size) => {
+        edit held = cells.get(cell.key) else panic("the write is still there")
+        while held.size > size { held.swap_remove(copy held.key_at(held.size - 1)) }
+      }
+    }
   }
 }
 
@@ -203,9 +249,9 @@ pub fn Memory.first_writes(self) -> Map<Cell, Int> {
   firsts
 }
 
-// The cells that have had the atom, and have been written since.
+// The cells with known keys that have had the atom, and have been written since.
 pub fn Memory.former_holders(self, atom: Atom) -> Set<Cell> {
-  Set.of(@trail.filter_map(((cell, replaced)) => if replaced is some(value) and value.has(atom) {
+  Set.of(@trail.filter_map(((cell, replaced)) => if replaced is :value(value) and value.has(atom) {
     copy cell
   } else {
     none

@@ -43,3 +43,28 @@ test "many constants become one term, but what play left is kept" {
   value = values.either(outcomes)
   expect value.size == 2 and value.has(:stale(7))
 }
+
+test "undoing gives back each earlier value of a cell" (
+  writes: List<List<Small>>,
+  is_adding: Bool,
+) {
+  var memory = Memory.new(), earlier = List<(Mark, Value)>()
+  cell = Cell { object: memory.allocate(:foreign, whole(0)), key: :others }
+  for numbers in writes {
+    before = memory.get(cell)
+    earlier.push((memory.mark(), before))
+    value = values.either(numbers.map(n => whole(n)))
+    if is_adding and memory.is_set(cell) {
+      memory.add(cell, value)
+    } else {
+      memory.set(cell, value)
+    }
+
+    expect memory.get(cell).has_all(value)
+  }
+
+  for (mark, value) in earlier.reversed() {
+    memory.undo(mark)
+    expect memory.get(cell).into_list() == value.into_list()
+  }
+}

@@ -1,12 +1,11 @@
 #!/usr/bin/env python3
-"""Checks games whose map has 100 by 100 tiles, in each kind of container whose keys or order can't be known."""
+"""Checks games whose map has 100 by 100 tiles, in each kind of container whose keys can't be known."""
 from checker import check
 
 MAPS = [
     "tiles = {(x, y): 0 for x in range(100) for y in range(100)}",
     "class Tile: pass\ntiles = {(x, y): Tile() for x in range(100) for y in range(100) if x != y}",
     "tiles = {(x, y) for x in range(100) for y in range(100)}",
-    "tiles = [[x, y] for x in range(100) for y in range(100) if flip()]",
 ]
 
 for startup in MAPS:

@@ -114,6 +114,11 @@ fn Tracer.order_of(self, items: Items) -> Value {
 
 // A write that may or may not reach this cell.
 fn Tracer.write_maybe(edit self, cell: Cell, value: Value) {
+  is_added = cell.key is :others | :other_keys
+    and not @is_playing()
+    and @memory.is_set(cell)
+    and value.all(values.is_reference)
+  if is_added { return @write(cell, value, is_added) }
   before = if cell.key is :item(_) { @memory.get(cell) } else { present(@memory.get(cell)) }
   @write(cell, values.either([before, value]))
 }

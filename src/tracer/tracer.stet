@@ -193,17 +193,18 @@ fn Tracer.activation(self, code: Code, frame: Id) -> Activation {
   }
 }
 
-fn Tracer.write(edit self, cell: Cell, take value: Value) {
+// With `is_added`, the cell also keeps what it had.
+fn Tracer.write(edit self, cell: Cell, take value: Value, is_added: Bool = false) {
   if @phase is :restart and @is_live and not value.all(values.is_plain) {
     @restart_run.written.get_or_insert(cell, Value()).add_all(value)
     @note_recomputing(cell, value)
   }
 
-  @store(cell, value)
+  @store(cell, value, is_added)
 }
 
 // Unlike a write, this may only be putting back what the cell had, in case some code didn't run.
-fn Tracer.store(edit self, cell: Cell, take value: Value) {
+fn Tracer.store(edit self, cell: Cell, take value: Value, is_added: Bool = false) {
   if @is_playing() { return @accumulate(cell, value) }
   if not @is_live { return }
   if @presses.waiting_since is some(first_new) and not @accept_press(cell, first_new) { return }
@@ -219,7 +220,7 @@ fn Tracer.store(edit self, cell: Cell, take value: Value) {
 
   if @setup.is_running { @note_setup_write(cell) }
   @record_write(cell)
-  @memory.set(cell, value)
+  if is_added { @memory.add(cell, value) } else { @memory.set(cell, value) }
 }
 
 // Follows each of several alternatives from the current state, and merges what they do and return.
