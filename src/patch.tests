@@ -458,3 +458,19 @@ test "a line doesn't call a built-in function that the restart hides" {
     """)
     == ["global deck", "deck = [0, 1, 2]"]
 }
+
+test "an object whose list a helper filled is made again with that helper" {
+  expect added("""
+    class Actor:
+        def __init__(self): self.bag = []
+    def grow(items): items.append(1)
+    hero = Actor()
+    grow(hero.bag)
+    def play():
+        global hero
+        hero = Actor()
+    def restart():
+        pass
+    """)
+    == ["global hero", "hero = Actor()", "grow(hero.bag)"]
+}
