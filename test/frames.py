@@ -60,7 +60,9 @@ SET_UP = [
         "NAME = []; NAME.append(1)", "NAME = []; grow(NAME)", "NAME.clear(); NAME.append(1)", "NAME[:] = walls",
         "NAME = [Actor() for _ in walls]",
     ], "NAME.append(2)"),
-    ("None", ["NAME = Actor()", "NAME = Actor(); NAME.hit(); NAME.bag.append(1)"], "NAME.hit()"),
+    ("None", [
+        "NAME = Actor()", "NAME = Actor(); NAME.hit(); NAME.bag.append(1)", "NAME = Actor(); grow(NAME.bag)",
+    ], "NAME.hit()"),
     ("Actor()", ["NAME.hp = 5", "NAME.hp = len(NAME.bag) + 5"], "NAME.hit()"),
     ("{7}", ["NAME.clear(); NAME.add(1)"], "NAME.add(2)"),
 ]
