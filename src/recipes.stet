@@ -270,10 +270,11 @@ fn Recipes.lift(self, start: Size, is_far: Bool) -> Size {
 
 // The steps that changed a value after the write that bound it. They're given both as the
 // statements that made the changes and as those that led to them, with the shorter list first.
+// Those where a helper changed a part of the value are only added in a last list.
 fn Recipes.ways_of_building(self, value: Value, bound_at: Size) -> List<List<Size>> {
   binding_at = @start.history.writes[bound_at].step
   binding = @step(binding_at)
-  var later = List<Size>()
+  var later = List<Size>(), all_later = List<Size>()
   for id in owned(@start, value, @opened) {
     for at in @writes_to.get(id) else continue {
       frame = @step(@start.history.writes[at].step).frame
@@ -281,16 +282,22 @@ fn Recipes.ways_of_building(self, value: Value, bound_at: Size) -> List<List<Siz
         or frame == binding.frame
         or @start.memory.kind(frame) is :module(_)
         or @start.is_setup_frame(frame)
-      if at > bound_at and is_own { later.push(at) }
+      if at <= bound_at { continue }
+      all_later.push(at)
+      if is_own { later.push(at) }
     }
   }
 
-  steps = later.sorted().map(at => @start.history.writes[at].step)
-  near = Set.of(steps.map(step => @lift(step, false))).into_list()
-  far = Set.of(steps.map(step => @lift(step, true))).into_list()
-  if far.any(step => @is_within(binding_at, step)) {
-    [near]
-  } else {
-    [near, far].sorted_by(way => way.size)
-  }
+  var ways: List<List<Size>> = [@steps_of(later, false)]
+  far = @steps_of(later, true)
+  if not far.any(step => @is_within(binding_at, step)) { ways.push(far) }
+  ways.sort_by(way => way.size)
+  with_helpers = @steps_of(all_later, true)
+  if not with_helpers.any(step => @is_within(binding_at, step)) { ways.push_unique(with_helpers) }
+  ways
+}
+
+// The statements around some writes, in order.
+fn Recipes.steps_of(self, writes: [Size], is_far: Bool) -> List<Size> {
+  Set.of(writes.sorted().map(at => @lift(@start.history.writes[at].step, is_far))).into_list()
 }
