@@ -1361,3 +1361,20 @@ test "a comment is a mark just if it begins with the word" (words: List<Word>, i
   expect (kept_labels(found), labels(found))
     == if is_mark { ("sparks", "") } else { ("", "sparks") }
 }
+
+test "a change is seen when Python reaches the state by a hook" {
+  (start, change) = each(
+    (
+      "class One:\n  def __new__(cls): return state\nstate = object.__new__(One)\nstate.hp = 3",
+      "One().hp -= 1",
+    ),
+    (
+      "state = []\nclass Proxy:\n  def __getattr__(self, name): return state",
+      "Proxy().foes.append(1)",
+    ),
+    ("@functools.lru_cache\ndef load(): return [1]\nstate = load()", "load().pop()"),
+  )
+
+  expect labels(findings_of("{start}\ndef play(): {change}\ndef restart(): pass"))
+    .starts_with("state")
+}

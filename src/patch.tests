@@ -474,3 +474,18 @@ test "an object whose list a helper filled is made again with that helper" {
     """)
     == ["global hero", "hero = Actor()", "grow(hero.bag)"]
 }
+
+test "a property that's made by a call is followed" {
+  expect added("""
+    class Hero:
+        def __init__(self): self._hp = 3
+        def get_hp(self): return self._hp
+        def set_hp(self, hp): self._hp = hp
+        hp = property(get_hp, set_hp)
+    hero = Hero()
+    def play(): hero.hp -= 1
+    def restart():
+        pass
+    """)
+    == ["hero._hp = 3"]
+}
