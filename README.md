@@ -150,6 +150,7 @@ files are left alone, that the patch applies, and that the syntax tree only grow
 | records.py | Namespaces, named tuples and `replace` | No leftover is missed or made up, and the patch fixes what it says |
 | library.py | Python's own functions and methods | No leftover is missed, and the patch fixes what it says |
 | lookalikes.py | A restart that resembles the startup | The same |
+| hooks.py | Properties, `__new__`, caches and the like | The same |
 | modules.py | Three modules | The same |
 | sprites.py | Rectangles, vectors and groups | The same, on a stand-in that's not pygame itself |
 | persisting.py | A table of high scores | It's never listed, a reason or reset |

@@ -286,9 +286,28 @@ class Reader:
         yield Action.evaluate(self.value(node.value))
 
     def do_Assign(self, node):
+        is_property = last_name(getattr(node.value, "func", None)) == "property"
+        if is_property and self.levels[-1].is_class and isinstance(node.targets[0], ast.Name):
+            yield from self.spelled_out_property(node, node.targets[0].id)
+            return
         is_unpacked = any(isinstance(target, (ast.Tuple, ast.List)) for target in node.targets)
         span = None if is_unpacked else self.span(node.value)
         yield Action.assign(self.values(node.targets), self.value(node.value), span)
+
+    def spelled_out_property(self, node, name):
+        """Rewrites `name = property(get, set)` as the decorators would have it."""
+        given = dict(zip(["fget", "fset"], node.value.args)) | {each.arg: each.value for each in node.value.keywords}
+        for role, label in [("getter", "fget"), ("setter", "fset")]:
+            target = Expression.variable(Name(f"<{role}>{name}", Scope.local(0)))
+            if label in given:
+                yield Action.assign([target], self.value(given[label]), None)
+        self.levels.append(Level(name, start=self.span(node).start))
+        instance = Argument("", Expression.variable(Name("self", Scope.local(0))))
+        call = Expression.call(self.site(), Expression.variable(Name(f"<getter>{name}", Scope.local(1))), [instance])
+        parameters = [Parameter("self", Passing.positional, None, False)]
+        getter = self.define(node, Role.getter, parameters, [self.statement(node, Action.give_back(call))], [])
+        self.levels.pop()
+        yield Action.assign([self.binding(name)], getter, None)
 
     def do_AnnAssign(self, node):
         if node.value:
@@ -537,6 +556,8 @@ class Reader:
 
     def decorated(self, definition, decorators):
         for decorator in reversed(decorators):
+            if last_name(getattr(decorator, "func", decorator)) in ("cache", "lru_cache"):
+                definition = self.operation("cache", [definition])
             definition = self.operation("decorate", [self.value(decorator), definition])
         return definition
 
@@ -576,7 +597,7 @@ class Reader:
         return Expression.definition(len(self.functions) - 1, operands)
 
     def outline(self, node):
-        if isinstance(node, ast.Lambda):
+        if isinstance(node, (ast.Lambda, ast.Assign)):
             return Outline(self.span(node), None, self.span(node), [], [])
         spans = [self.statement_span(each) for each in node.body]
         code = spans[ast.get_docstring(node) is not None:]

@@ -121,7 +121,7 @@ fn Tracer.call_atom(edit self, callee: Atom, arguments: Arguments) -> Value {
     :method(function, receiver) =>
       return @call_atom(:object(function), arguments.after(just(:object(receiver))))
     :object(id) => match @memory.kind(id) {
-      :function(code) => return @call_function(id, code, arguments)
+      :function(code) => return @call_cached(id, code, arguments)
       :class(_) => return @construct(id, arguments)
       :instance(_) => return @call(@object_attribute(id, "__call__"), arguments)
       :foreign => if (@construct_named_tuple(id, arguments) else @call_partial(id, arguments))

@@ -109,6 +109,10 @@ fn Tracer.object_attribute(edit self, id: Id, name: Str) -> Value {
   }
 
   if not found.is_empty() { return found }
+  if not name.starts_with("__")
+      and @call_special(:object(id), "__getattr__", [text_value(name)]) is some(supplied) {
+    return supplied
+  }
 
   // A module may have got the name from a library, by `import *`.
   if kind is :module(_) and name != "__dict__" {
@@ -144,9 +148,27 @@ fn Tracer.call_operator(edit self, left: Atom, prefix: Str, operator: Str, right
 }
 
 fn Tracer.construct(edit self, class: Id, arguments: Arguments) -> Value {
+  maker = @inherited(@lineage(class), "__new__")
+  if not maker.is_empty() {
+    made = @call(maker, arguments.after(just(:object(class))))
+    instances = made.filter(atom => atom is :object(each) and @memory.kind(each) is :instance(_))
+    if not instances.is_empty() { _ = @call(@get_attribute(instances, "__init__"), arguments) }
+    return made
+  }
+
   id = @allocate(:instance(class), whole(0))
   _ = @call(@object_attribute(id, "__init__"), arguments)
   if @is_playing() { @with_stand_in(id, class, arguments) } else { just(:object(id)) }
+}
+
+// Follows `object.__new__(class)`.
+fn Tracer.blank_instance(edit self, classes: Value) -> Value {
+  var made = Value()
+  for class in values.objects(classes) {
+    if @memory.kind(class) is :class(_) { made.put(:object(@allocate(:instance(class), whole(0)))) }
+  }
+
+  made
 }
 
 // Follows `super(class, receiver)`.

@@ -67,6 +67,7 @@ fn Tracer.call_library(edit self, path: Str, arguments: Arguments) -> Value {
     "from_iterable" => @new_iterator(@flattened(first, @derive_call(path, [first])))
     "reduce" => @one_of(path, arguments, @items_of(arguments.at(1)).any().union(arguments.at(2)))
     "partial" => @new_partial(path, arguments)
+    "__new__" => @blank_instance(first)
     "deque" => @new_deque(arguments)
     "OrderedDict" => @new_dict(arguments, :ordered_dict)
     "defaultdict" => {
@@ -277,6 +278,8 @@ fn Tracer.call_member(edit self, id: Id, name: Str, arguments: Arguments) -> Val
     return result
   }
 
+  if name == "__new__" { return @blank_instance(arguments.at(0)) }
+  if name == "cache_clear" and @memory.kind(id) is :function(_) { @empty_cache(id) }
   if name == "_replace" { return @changed_copy(just(:object(id)), arguments) }
   if name == "__dict__.update" {
     entries = only_object(@new_dict(arguments)) else panic("a new dictionary is one object")

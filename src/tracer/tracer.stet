@@ -2,6 +2,7 @@
 // returns is known by how it was made, and a branch that can't be decided is followed both ways.
 part aftermath
 part again
+part caches
 part calls
 part classes
 part containers
