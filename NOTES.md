@@ -4,6 +4,20 @@
 - **Should a frame's `while` loop hold its list?** Say a frame adds to a list that it has as a parameter
   or a local, and the restart gives that list's global a new one. The rest of the loop still has the
   old list, so it's listed by rule 1, though with `for` it isn't. I let rule 1 outrank rule 9 there.
+- **Should `--persist score` also mark `player.score`?** A short name marks all that it fits, even if it's
+  a global's whole name, and the report lists each. The alternative is for an exact name to mark only itself.
+- **Is the script always the file that's run?** A module's `import game` is taken for the running script.
+  If game.py is run, Python makes a second copy, and `game.score = 0` resets the wrong one unnoticed.
+  Taking it for a copy would be wrong for a crew whose main.py imports game.py.
+- **What should `return score` in the restart give?** Reset lines go before it, so it gives 0 once it's
+  patched. That suits `return enemies`, but not a caller that keeps the last score. The alternative is to
+  leave what a return reads to reset by hand.
+- **May the patch repeat a line that has other effects,** such as `name = input()` or a `setup()` that
+  empties a file? It does, since a loader or a constructor can't be told from those. The alternative is
+  to write out the value wherever it's known, which loses the crew's own names for things.
+- **Is a crowded frame worth a slower check?** A second call of play follows a function at most 8 more
+  times per statement than the first did. So `threat = 0` above the loop passes for setup if only the
+  12th foe of a list that was empty raises it, though not if the 5th does.
 
 ## Rules that must always hold
 1. If play can leave something changed for the next round, I'm told, even when it changed it through

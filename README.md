@@ -98,7 +98,20 @@ These aren't followed:
 Closures' variables, `exec`, and what a library keeps inside itself, such as a turtle's position or the
 random seed. It does know Python's containers, including their kinds and a deque's `maxlen`, and
 pygame's rectangles, vectors and groups. A game takes from a tenth of a second to some seconds, but
-very reflective code, like Python's own `copy` module, can run into the time limit.
+very reflective code, like Python's own `copy` module, can run into the time limit. A list that the
+startup may or may not add to 10,000 times takes half a minute.
+
+It can also miss a leftover in these ways:
+
+- Play reaches it through a `cached_property`, an enum member's `value`, a caught exception's fields,
+  or a cached function that only play calls. Or play only takes from a `queue.Queue`.
+- The restart leaves its work to a generator, a `map` or a coroutine, and never runs that. Each is
+  taken to run where it's made.
+- A module imports the script by its own name. That's taken to be the running script, though Python
+  makes a second copy if the script is the one that you start.
+
+**Read the patch before you apply it.** It repeats the startup's own lines, with all else that they
+do, such as asking for a name or making turtles. It doesn't take the old turtles off the screen.
 
 When it isn't sure, it lists the value. So it may list one that every path does restore, as when one
 path refills a list and another replaces it. The reason then says "may not restore it" or "which may
@@ -120,11 +133,11 @@ reason that sounds certain.
   the marks, shorter names, that only what you marked is said to be, and that what persists is never
   the reason for another leftover are only tested.
 - Each reset line has been traced first, and is only used if that trace wrote to nothing that has a
-  mark. The tracing itself is only tested. So is not losing what persists in another way: by making
-  anew what holds it, or by adding a `global`.
+  mark. That the trace is of just that line, and the tracing itself, are only tested. So is not losing
+  what persists in another way: by making anew what holds it, or by adding a `global`.
 - Given what each reset line depends on, the lines are put in an order where each comes after those,
   none is repeated, and one is only left out if something it depends on is. Working out what a line
-  depends on is only tested.
+  depends on, and that the patch keeps that order, are only tested.
 - Where the values from several paths are merged, what play left is gone only if every path has
   overwritten it, and no leftover is made up. Finding and counting the paths and their writes is only
   tested.
@@ -133,6 +146,7 @@ reason that sounds certain.
 
 - The patched game is checked from scratch, and whatever still differs is listed to reset by hand.
 - The runtime lets the program read files and nothing more, and enforces the limits on time and memory.
+  Those don't cover Python's parsing of the source.
 
 **Only tested:** everything else, including finding play's changes, comparing values and the report's
 reasons. These scripts in test/ have real Python judge the answers. Each also sees that the game's
@@ -145,21 +159,22 @@ files are left alone, that the patch applies, and that the syntax tree only grow
 | setups.py | A setup above such a loop | The same |
 | frames.py | A play that's called again | Just the right globals are listed and patched, and `for` agrees with `while` |
 | kinds.py | Each kind of container | The same, and no kind is swapped |
-| subclasses.py | Classes that are built on containers | No leftover is missed or made up, and each is patched |
-| unharmed.py | A library's objects, frozen classes and hidden names | The patched game runs, and is as it began |
-| records.py | Namespaces, named tuples and `replace` | No leftover is missed or made up, and the patch fixes what it says |
-| library.py | Python's own functions and methods | No leftover is missed, and the patch fixes what it says |
-| lookalikes.py | A restart that resembles the startup | The same |
-| hooks.py | Properties, `__new__`, caches and the like | The same |
 | modules.py | Three modules | The same |
 | sprites.py | Rectangles, vectors and groups | The same, on a stand-in that's not pygame itself |
 | persisting.py | A table of high scores | It's never listed, a reason or reset |
 | reasons.py | Globals, `self.xs` and `state["xs"]` | Each reason is true, over every path |
 | layouts.py | One-line ifs, tabs and the like | The restart's own code does what it did |
+| library.py | Python's own functions and methods | No leftover is missed, and the patched game runs and is fixed |
+| lookalikes.py | A restart that resembles the startup | The same |
+| unharmed.py | A library's objects, frozen classes and hidden names | The same |
+| subclasses.py | Classes that are built on containers | The same, and nothing else is listed |
+| records.py | Namespaces, named tuples and `replace` | The same |
+| hooks.py | Properties, `__new__`, caches and the like | The same |
 
 test/moved_setup.py checks that moving a setup changes no answer, test/large_game.py has a large game
 with and without a loop that restarts and as one frame, and test/endless.py runs into the time limit.
-test/large_map.py and slow/random_map.py have maps of 100 by 100 tiles. No test reaches the limit on memory.
+test/large_map.py and slow/random_map.py have maps of 100 by 100 tiles. No test reaches the limit on
+memory.
 
 ## How it works
 
