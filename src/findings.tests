@@ -1378,3 +1378,14 @@ test "a change is seen when Python reaches the state by a hook" {
   expect labels(findings_of("{start}\ndef play(): {change}\ndef restart(): pass"))
     .starts_with("state")
 }
+
+test "a singleton isn't changed by calling its class" {
+  expect labels(findings_of("""
+    class Board:
+        def __new__(cls, name): return board
+    board = object.__new__(Board)
+    def play(): Board("main")
+    def restart(): pass
+    """))
+    == ""
+}

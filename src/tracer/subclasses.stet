@@ -34,10 +34,10 @@ pub fn Tracer.acts_as(self, id: Id) -> Kind {
 }
 
 // Follows the __init__ of a library's class. Unless that's a container, all that's known of it is
-// what it was given.
+// what it was given, and play doesn't work that out.
 fn Tracer.initialize_base(edit self, id: Id, class: Id, arguments: Arguments) {
   base = copy @bases.get(class) else {
-    if not arguments.all().is_empty() {
+    if not arguments.all().is_empty() and not @is_playing() {
       @write(shape_of(id), @derive_call("init", arguments.with_labels()))
     }
 
