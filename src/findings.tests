@@ -1389,3 +1389,17 @@ test "a singleton isn't changed by calling its class" {
     """))
     == ""
 }
+
+test "a restart that play never calls is given the starting instance, and not one of play's" {
+  expect labels(findings_of("""
+    class Game:
+        def __init__(self): self.lives, self.score = 3, 0
+        def play(self):
+            self.lives -= 1
+            self.score += 1
+            preview = Game()
+        def restart(self): self.score = 0
+    {each("Game().play()", "game = Game()", "")}
+    """))
+    == "self.lives"
+}
