@@ -1403,3 +1403,33 @@ test "a restart that play never calls is given the starting instance, and not on
     """))
     == "self.lives"
 }
+
+fn game_making(extra: Str, startup: Str, restart: Str) -> Text {
+  """
+    class Game:
+        def __init__(self): self.lives, self.foes = 3, []
+        def play(self):
+            self.lives -= 1
+            self.foes.append(1)
+            {extra}
+        def draw(self): pass
+        def restart(self): {restart}
+    class Demo(Game): pass
+    {startup}
+    """
+}
+
+test "an instance that play makes and drops changes no answer" {
+  extra = each(
+    "Game()",
+    "Demo()",
+    "copy.copy(self)",
+    "copy.deepcopy(self)",
+    "input().draw()",
+    "(a + b).draw()",
+  )
+  startup = each("", "Game().play()", "game = Game()", "game = Demo()", "games = [Game()]")
+  restart = each("pass", "self.lives = 3", "self.__init__()", "self.foes = FOES")
+  expect reasons(game_making(extra, startup, restart))
+    == reasons(game_making("pass", startup, restart))
+}
