@@ -56,6 +56,8 @@
 - A list or another value that's checked whole is play's change there if any part of it is. Fields and
   a dictionary's named entries are judged one by one. That includes the fields of an object that's made
   there, for a local or a name that didn't exist, where a field that varies has no starting value.
+- If play never calls a restart that's a method, its `self` is play's, or else the class's newest instance
+  at the start.
 - A `self` that only the loop makes starts as a new object of its class, made from the constants that
   play passes.
 - A value is restored if it's equal to the starting one, or made in the same way from things that

@@ -44,6 +44,7 @@ fn Tracer.is_playing(self) -> Bool { @phase is :play }
 pub fn Tracer.play(edit self, is_probing: Bool = false) {
   @settle()
   @phase = :play
+  if @start_count is none { @start_count = @memory.object_count() }
   calls = @entries.plays.map(code => {
     function = @function_object(code) else fail NeverDefined { name: @function(code).name }
     (code, function, @arguments_for(code))

@@ -123,22 +123,24 @@ fn Tracer.assume(edit self, test: Expression) {
 
 fn Tracer.exists(self, id: Id) -> Bool { not @memory.get(shape_of(id)).has(:absent) }
 
-fn Tracer.newest(self, is_wanted: fn(Kind) -> Bool) -> Id? {
-  for id in reverse 0..@memory.object_count() {
+fn Tracer.newest(self, count: Size, is_wanted: fn(Kind) -> Bool) -> Id? {
+  for id in reverse 0..count {
     if is_wanted(@memory.kind(id)) and @exists(id) { return id }
   }
 
   none
 }
 
-pub fn Tracer.function_object(self, code: Code) -> Id? { @newest(kind => kind == :function(code)) }
+pub fn Tracer.function_object(self, code: Code) -> Id? {
+  @newest(@memory.object_count(), kind => kind == :function(code))
+}
 
 fn Tracer.class_of(self, code: Code) -> Id? {
   scope = try only_object(@memory.at(try @function_object(code), :parent))
   if @memory.kind(scope) is :class(_) { scope } else { none }
 }
 
-// The instance that play was called on if it fits, and otherwise the class's newest.
+// The instance that play was called on if it fits, and otherwise the class's newest at the start.
 fn Tracer.receiver_for(self, class: Id) -> Id? {
   for _, arguments in @seen_arguments {
     for id in arguments.values().flat_map(values.objects) {
@@ -146,7 +148,10 @@ fn Tracer.receiver_for(self, class: Id) -> Id? {
     }
   }
 
-  @newest(kind => kind is :instance(own) and @lineage(own).has(class))
+  @newest(
+    @start_count else @memory.object_count(),
+    kind => kind is :instance(own) and @lineage(own).has(class),
+  )
 }
 
 fn Tracer.note_arguments(edit self, code: Code, frame: Id) {

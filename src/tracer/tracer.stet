@@ -60,6 +60,7 @@ pub type Tracer {
   pub readonly history: History = History {},
   persisted: Persisted = Persisted {},
   module_count: Size,
+  start_count: Size? = none,     // How many objects there were when play began.
   groups: Set<Id> = Set(),       // The lists that stand for groups of sprites.
   bases: Map<Id, Base> = Map(),  // For the classes that are built on containers.
   // The calls that were made on each of a library's objects just for their effects.
