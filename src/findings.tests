@@ -1433,3 +1433,32 @@ test "an instance that play makes and drops changes no answer" {
   expect reasons(game_making(extra, startup, restart))
     == reasons(game_making("pass", startup, restart))
 }
+
+fn game_with_level(startup: Str, play: Str, restart: Str) -> Text {
+  """
+    from functools import cache, cached_property
+    @cache
+    def load_wave(number): return ["bat", "rat"]
+    class Level:
+        @cached_property
+        def coins(self): return [1, 2]
+    level = Level()
+    {startup}
+    def play(): {play}
+    def restart(): {restart}
+    """
+}
+
+test "what play does to a cached result is left over" {
+  startup = each("", "load_wave(1)", "level.coins")
+  expect reasons(game_with_level(startup, "load_wave(1).pop()", "pass"))
+    == [("load_wave", :forgotten)]
+  expect reasons(game_with_level(startup, "level.coins.pop()", "pass"))
+    == [("level.coins", :forgotten)]
+}
+
+test "only reading one isn't a change" {
+  reading = "print(load_wave(1), load_wave(ask()), level.coins)"
+  found = findings_of(game_with_level(each("", reading), reading, each("pass", reading)))
+  expect found.differing() == []
+}

@@ -934,3 +934,41 @@ test "nor one that ends play play's" with scenarios {
     """
   expect_check(source, "--play play --restart restart", 0, report)
 }
+
+test "a cache is cleared if play changes what it gave out" with scenarios {
+  source = """
+    from functools import cache, lru_cache
+
+    @cache
+    def load_wave(number):
+        return ["bat", "rat"]
+
+    @lru_cache(maxsize=None)
+    def load_picture(name):
+        return [name, name]
+
+    def restart():
+        print("Again!")
+
+    def play():
+        foes = load_wave(1)
+        print(load_picture(foes.pop()))
+
+    """
+
+  stdout = """
+    --- a/game.py
+    +++ b/game.py
+    @@ -10,6 +10,7 @@
+     
+     def restart():
+         print("Again!")
+    +    load_wave.cache_clear()
+     
+     def play():
+         foes = load_wave(1)
+
+    """
+
+  expect_result(source, CommandResult { exit_code: 1, stdout }, "--patch")
+}
