@@ -37,16 +37,21 @@ def spell(value):
     return f"{type(value).__name__}({items}, {sorted(fields.items())})"
 
 
+def state_of(game):
+    """The cases' globals. For state that no global shows, every case defines look$(), which is asked instead."""
+    named = {name: value for name, value in vars(game).items() if re.fullmatch(r"\w+_\d+", name)}
+    seen = {name: look() for name, look in named.items() if name.startswith("look_")}
+    return {name: spell(value) for name, value in (seen or named).items()}
+
+
 def really_differing(source, **library):
     game = run(source, pygame=fake_pygame, **library)
-
-    def state():
-        return {name: spell(value) for name, value in vars(game).items() if re.fullmatch(r"\w+_\d+", name)}
-
-    start = state()
+    start = state_of(game)
+    if "def look_" in source:  # Looking may have filled a cache.
+        game = run(source, pygame=fake_pygame, **library)
     game.play()
     game.restart()
-    return {name for name, value in state().items() if value != start.get(name)}
+    return {name for name, value in state_of(game).items() if value != start.get(name)}
 
 
 def runs(prelude, case, **library):
