@@ -67,6 +67,10 @@
   isn't a list.
 - An instance of a class that's built on a container, such as a camera on a Group, is checked whole, with
   its fields, unless it's empty both at the start and after the restart.
+- A function's cache is only listed if play calls the function, other than once in its setup. A result
+  starts as its call would give it at the start, and it's reset by dropping it or by restoring it in
+  place. Dropping it doesn't count if the startup changed it too. No line clears a cache that's under
+  another decorator. To mark a cache to persist, mark its `def` line or give its name.
 - A value other than the starting one is reported even if the restart sets it on purpose, such as
   `state = "playing"` in a game that starts in its menu. Mark it to persist if it's meant.
 - State is marked to persist by a `# persist` comment on a line that assigns it, or `--persist NAME`.

@@ -34,6 +34,9 @@ To apply the patch, here to a copy of the example:
 - It checks globals, class attributes, default arguments, the objects that those hold, and an object
   that the restart is given, such as `self`. That's listed under the restart's name for it, as
   `self.enemies`, `state["lives"]` or `snake`, and is restored in place.
+- It checks what a `@cache` or `@lru_cache` function and a `cached_property` give out, if play changes
+  that. A cache is listed under its function's name and gets `load_wave.cache_clear()`, and a property
+  gets `level.__dict__.pop("coins", None)`.
 - It exits with 0 if nothing is left over, 1 if something is, and 2 if the game couldn't be checked.
 - It gives up, with 2, after a minute of processor time or 4 GiB of memory. `--time-limit 5m` allows
   more time.
@@ -103,8 +106,9 @@ startup may or may not add to 10,000 times takes half a minute.
 
 It can also miss a leftover in these ways:
 
-- Play reaches it through a `cached_property`, an enum member's `value`, a caught exception's fields,
-  or a cached function that only play calls. Or play only takes from a `queue.Queue`.
+- Play only reads a cached result, but that was worked out from something that play had changed.
+- Play reaches it through an enum member's `value` or a caught exception's fields. Or play only takes
+  from a `queue.Queue`.
 - The restart leaves its work to a generator, a `map` or a coroutine, and never runs that. Each is
   taken to run where it's made.
 - A module imports the script by its own name. That's taken to be the running script, though Python
@@ -170,6 +174,7 @@ files are left alone, that the patch applies, and that the syntax tree only grow
 | subclasses.py | Classes that are built on containers | The same, and nothing else is listed |
 | records.py | Namespaces, named tuples and `replace` | The same |
 | hooks.py | Properties, `__new__`, caches and the like | The same |
+| caches.py | Cached functions and properties | The same |
 
 test/moved_setup.py checks that moving a setup changes no answer, test/large_game.py has a large game
 with and without a loop that restarts and as one frame, and test/endless.py runs into the time limit.

@@ -12,7 +12,7 @@ pub data Comparison { start: read Tracer, after: read Tracer, survey: read Surve
 pub fn visible(state: Tracer, cell: Cell) -> Value {
   own = state.memory.get(cell)
   :attribute(name) = cell.key else return own
-  if not own.has(:absent) { return own }
+  if not own.has(:absent) or state.is_cached(cell) { return own }
   inherited = match state.memory.kind(cell.object) {
     :instance(class) => state.inherited(state.lineage(class), name)
     :class(_) => state.inherited(state.lineage(cell.object), name)
@@ -43,6 +43,7 @@ pub fn Comparison.is_same(self, before: Cell, now: Cell) -> Bool {
 // `assumed` has the pairs of objects that match, or are being compared further up.
 fn Comparison.cells_match(self, before: Cell, now: Cell, edit assumed: Set<(Id, Id)>) -> Bool {
   if @after.persists(before) { return true }
+  if @start.is_cached(before) { return @results_match(before, now, edit assumed) }
   start_value = visible(@start, before)
 
   // A name with no starting value only has to be rid of what play left in it.
@@ -57,6 +58,15 @@ fn Comparison.cells_match(self, before: Cell, now: Cell, edit assumed: Set<(Id, 
   }
 
   @values_match(start_value, visible(@after, now), edit assumed)
+}
+
+// A result that isn't cached will be made when it's needed, which is as good as one that's new.
+fn Comparison.results_match(self, before: Cell, now: Cell, edit assumed: Set<(Id, Id)>) -> Bool {
+  first = present(@start.memory.get(before))
+  if first.is_empty() { return @first_leftover(now) is none }
+  if not @after.memory.is_set(now) and not @start.is_as_cached(before) { return false }
+  latest = present(@after.memory.get(now))
+  latest.is_empty() or @values_match(first, latest, edit assumed)
 }
 
 // Two values match if each thing that one may be is something that the other may be.

@@ -138,6 +138,9 @@ fn try_sparing(candidate: Candidate, arguments: Map<Text, Value>, edit state: Tr
 fn does_harm(found: Findings, place: Place, trial: Trial, state: Tracer) -> Bool {
   if trial.writes.any(cell => state.is_frozen(cell.object)) { return true }
   cell = place.cell_in(state) else return false
+
+  // A cached call gives its own commands again.
+  if place.is_cache() or (state.is_cached(cell) and not state.memory.is_set(cell)) { return false }
   before = owned(found.start, found.start.memory.get(place.start_cell), Set())
   now = owned(state, state.memory.get(cell), Set())
   lost = found.start.commands_to(before.difference(now))

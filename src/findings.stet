@@ -89,7 +89,7 @@ fn first_round(game: Game, entries: Entries, persisting: [Text]) -> (Tracer, Tra
   var at_call = Tracer.new(game, entries)
   at_call.start_up()
   played = after_play(at_call)
-  var start = played.start_at_loop() else return (at_call, played)
+  var start = played.start_at_loop() else return with_cached_results(at_call, played)
   var after = after_play(start, is_probing: true)
   if after.may_play_again() {
     if carried_over(start, after, persisting) is some(cells) { start.carry_over(cells) }
@@ -97,7 +97,20 @@ fn first_round(game: Game, entries: Entries, persisting: [Text]) -> (Tracer, Tra
   }
 
   note_given(edit start, edit after)
-  (start, after)
+  with_cached_results(start, after)
+}
+
+// A cached result that play changes starts as its call would give it at the start. If play then
+// seems to leave it alone, the call depends on what play does first, and it has no starting value.
+fn with_cached_results(take start: Tracer, take played: Tracer) -> (Tracer, Tracer) {
+  if not played.has_cached_calls() { return (start, played) }
+  var filled = copy start
+  cells = filled.cache_ahead(played)
+  if cells.is_empty() { return (start, played) }
+  var replayed = after_play(filled)
+  if not replayed.has_changed_all(cells) { return (start, played) }
+  note_given(edit filled, edit replayed)
+  (filled, replayed)
 }
 
 fn note_given(edit start: Tracer, edit after: Tracer) {
@@ -477,7 +490,7 @@ fn Review.find_aliases(self, at: Size, change: Change, edit leftover: Leftover) 
 
 // The name that a direct change would use: a constant's if the place is in one, and else its last.
 fn own_name(place: Place) -> Text {
-  if place.default_span is not none { return place.name }
+  if place.default_span is not none or place.is_cache() { return place.name }
   names = place.keys.filter_map(key => if key is :attribute(name) { copy name } else { none })
   names.first_where(name => name == name.upper_ascii()) else names.last() else place.name
 }

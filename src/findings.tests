@@ -1363,20 +1363,21 @@ test "a comment is a mark just if it begins with the word" (words: List<Word>, i
 }
 
 test "a change is seen when Python reaches the state by a hook" {
-  (start, change) = each(
+  (start, change, left) = each(
     (
       "class One:\n  def __new__(cls): return state\nstate = object.__new__(One)\nstate.hp = 3",
       "One().hp -= 1",
+      "state.hp",
     ),
     (
       "state = []\nclass Proxy:\n  def __getattr__(self, name): return state",
       "Proxy().foes.append(1)",
+      "state",
     ),
-    ("@functools.lru_cache\ndef load(): return [1]\nstate = load()", "load().pop()"),
+    ("@functools.lru_cache\ndef load(): return [1]\nstate = load()", "load().pop()", "load state"),
   )
 
-  expect labels(findings_of("{start}\ndef play(): {change}\ndef restart(): pass"))
-    .starts_with("state")
+  expect labels(findings_of("{start}\ndef play(): {change}\ndef restart(): pass")) == left
 }
 
 test "a singleton isn't changed by calling its class" {
@@ -1461,4 +1462,43 @@ test "only reading one isn't a change" {
   reading = "print(load_wave(1), load_wave(ask()), level.coins)"
   found = findings_of(game_with_level(each("", reading), reading, each("pass", reading)))
   expect found.differing() == []
+}
+
+test "a cache can be marked to persist, and then isn't the reason for a leftover" {
+  argument = each("1", "ask()")
+  (mark, names) = each<(Text, List<Text>)>(("  # persist", []), ("", ["load"]))
+  found = findings_of(
+    """
+      @functools.cache
+      def load(n):{mark}
+          return [n]
+      foes = [1]
+      def play(): load({argument}).pop()
+      def restart(): foes[:] = load(1)
+      """,
+    names,
+  )
+  expect (found.differing(), kept_labels(found)) == ([], "load")
+}
+
+test "only some paths may clear a cache" {
+  play = each("load_wave(1).pop()", "load_wave(ask()).pop()")
+  found = findings_of(game_with_level("", play, "ask() and load_wave.cache_clear()"))
+  expect found.leftovers.map(each => (copy each.reason, each.is_certain))
+    == [(:some_paths([]), true)]
+}
+
+test "a cached result that's made from what play has set up is still checked" {
+  expect labels(findings_of("""
+    class Level:
+        size = 0
+        @functools.cached_property
+        def coins(self): return [\{"taken": False} for _ in range(self.size)]
+    level = Level()
+    def play():
+        level.size = 5
+        for coin in level.coins: coin["taken"] = True
+    def restart(): level.size = 0
+    """))
+    == "level.coins"
 }

@@ -960,11 +960,11 @@ test "a cache is cleared if play changes what it gave out" with scenarios {
     --- a/game.py
     +++ b/game.py
     @@ -10,6 +10,7 @@
-     
+    {" "}
      def restart():
          print("Again!")
     +    load_wave.cache_clear()
-     
+    {" "}
      def play():
          foes = load_wave(1)
 

@@ -21,6 +21,7 @@ pub table Variety | class: Str    | setting: Str? {
   range           | ""            | none
   iterator        | ""            | none
   view            | ""            | none
+  cache           | ""            | none
 }
 
 pub fn Variety.is_group(self) -> Bool { self is :group | :single_group }

@@ -489,3 +489,37 @@ test "a property that's made by a call is followed" {
     """)
     == ["hero._hp = 3"]
 }
+
+fn game_loading(top: Str, play: Str) -> Text {
+  """
+    from functools import cache, cached_property
+    {top}
+    def load(n): return [n]
+    class Level:
+        @cached_property
+        def coins(self): return [1, 2]
+    level, foes = Level(), []
+    def play():
+        {play}
+    def restart():
+        pass
+    """
+}
+
+test "a cached result is dropped, before what's made from it is made again" {
+  expect added(game_loading("@cache", "level.coins.pop()")) == [`level.__dict__.pop("coins", None)`]
+  expect added(game_loading("@cache", "load(ask()).pop()") + "\nfoes = load(1)")
+    == ["global foes", "load.cache_clear()", "foes = load(1)"]
+}
+
+test "a cache isn't cleared where that wouldn't work" {
+  expect added(game_loading("@timed\n@cache", "load(1).pop()")) == ["still load"]
+  expect added(game_loading("@cache", "load(1).pop()") + "\nload(1).append(2)") == ["still load"]
+}
+
+test "nor is a result dropped that play's loop still holds" {
+  loop_lines = "\n    while True:\n        held.pop()\n        if ask(): restart()"
+  expect added(game_loading("@cache", "held = level.coins{loop_lines}"))
+    == ["level.coins[:] = [1, 2]"]
+  expect added(game_loading("@cache", "held = load(1){loop_lines}; load(1)")) == ["still load"]
+}

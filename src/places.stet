@@ -1,9 +1,9 @@
 // Divides a game's state into the places that are checked one by one: globals, class attributes,
-// default arguments, and the fields of the objects that those hold.
+// default arguments, caches, and the fields of the objects that those hold.
 import ./literals
 import ./memory { Cell, Key, attribute }
 import ./python { Span }
-import ./tracer/tracer { Tracer }
+import ./tracer/tracer { Tracer, cache_key }
 import ./values { Id, Value, just, only_object }
 
 pub type Root =
@@ -26,6 +26,8 @@ pub data Place {
   start_cell: Cell,
   default_span: Span? = none,  // The source of its starting value, if it's a default argument.
 }
+
+pub fn Place.is_cache(self) -> Bool { @start_cell.key == cache_key }
 
 // The cell that the place is in some state, unless an object on the way is no longer known.
 pub fn Place.cell_in(self, state: Tracer) -> Cell? {
@@ -259,6 +261,7 @@ fn can_open(start: Tracer, before: Id, after: Tracer, now: Id) -> Bool {
   match kind {
     :class(_) | :function(_) => before == now
     :instance(_) => keys.all(key => key is :shape | :attribute(_))
+    :container(_, :cache) => false
     :container(:dict, _) => keys.size > 1 and keys.all(key => {
       key is :shape
         or (key is :item(:literal(:text(_)))
@@ -285,6 +288,14 @@ fn fields(
   var places = List<Place>()
   for key in keys_in_either(start, before, after, now) {
     (:attribute(name) | :item(:literal(:text(name)))) = key else continue
+    start_cell = Cell { object: before, key }
+
+    // A cache goes by its function's name. If that's marked, it has been kept already.
+    if key == cache_key and after.has_played_cache(now) and not after.persists(start_cell) {
+      own_name = label.cut_last('.').1 else label
+      places.push(Place { root, keys: path + [key], label, name: own_name, start_cell })
+    }
+
     if key is :attribute(_) and name.starts_with("<") { continue }
     if key is :attribute("__defaults__" | "__kwdefaults__")
         and after.memory.at(now, key) == start.memory.at(before, key) {
@@ -292,7 +303,6 @@ fn fields(
       continue
     }
 
-    start_cell = Cell { object: before, key }
     places.push(Place {
       root,
       keys: path + [key],

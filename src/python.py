@@ -42,7 +42,7 @@ OPERATORS = {
 }
 ROLES = {
     "staticmethod": Role.static_method, "classmethod": Role.class_method,
-    "property": Role.getter, "cached_property": Role.getter,
+    "property": Role.getter, "cached_property": Role.cached_getter,
 }
 
 
@@ -556,8 +556,6 @@ class Reader:
 
     def decorated(self, definition, decorators):
         for decorator in reversed(decorators):
-            if last_name(getattr(decorator, "func", decorator)) in ("cache", "lru_cache"):
-                definition = self.operation("cache", [definition])
             definition = self.operation("decorate", [self.value(decorator), definition])
         return definition
 

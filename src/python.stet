@@ -66,7 +66,7 @@ pub data Loop { body: List<Statement>, otherwise: List<Statement> }
 
 pub type Passing = positional | keyword_only | extra_positional | extra_keywords
 pub data Parameter { name: Text, passing: Passing, default_span: Span?, persists: Bool }
-pub type Role = plain | static_method | class_method | getter | class_body
+pub type Role = plain | static_method | class_method | getter | cached_getter | class_body
 
 pub data Function {
   name: Text,  // With the classes and functions around it, as in Game.run.

@@ -54,8 +54,8 @@ pub fn Recipes.new(found: read Findings, survey: read places.Survey) -> Recipes 
 
 pub fn Recipes.for_place(self, place: Place) -> List<Snippet> {
   value = visible(@start, place.start_cell)
-  if present(value).is_empty() { return [] }
-  var recipes = List<Snippet?>()
+  var recipes: List<Snippet?> = [@from_emptying(place)]
+  if place.is_cache() or present(value).is_empty() { return recipes.filter_map(each => copy each) }
   recipes.push(@from_other_name(place))
   for is_literal in [false, true] { recipes.push(@from_attributes(place, is_literal)) }
   if @binding(@first_cell(place)) is some(at) {
@@ -125,6 +125,21 @@ pub fn Recipes.is_counter(self, place: Place) -> Bool {
   at = @binding(place.start_cell) else return false
   write = @start.history.writes[at]
   @step(write.step).value is none and write.replaced is not none
+}
+
+// What's cached is dropped, to be made anew. `del` would fail on a property that hasn't been read.
+fn Recipes.from_emptying(self, place: Place) -> Snippet? {
+  emptying = if place.is_cache() {
+    try @start.spell_clearing(place.start_cell.object)
+  } else if @start.is_cached(place.start_cell) {
+    ".__dict__.pop({literals.spell(:text(place.name))}, None)"
+  } else {
+    return none
+  }
+
+  var snippet = Snippet {}
+  holder = try @wording.path(place.root, place.keys[..place.keys.size - 1], false, edit snippet)
+  Snippet { ..snippet, lines: [holder + emptying] }
 }
 
 fn Recipes.from_other_name(self, place: Place) -> Snippet? {

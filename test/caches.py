@@ -31,7 +31,10 @@ CACHES = [
     (METHOD.replace("DECORATORS", "@cached_property"), "level$.load", "vars(level$).pop('load', None)"),
     (METHOD.replace("DECORATORS", "@cached_property"), "level$.load", "level$.__dict__.clear()"),
     (METHOD.replace("DECORATORS", "@functools.cached_property"), "level$.load", "level$ = Level$()"),
-    (METHOD.replace("DECORATORS", "@cached_property") + "\nlevel$ = [level$]", "level$[0].load", "level$ = [Level$()]"),
+    (
+        METHOD.replace("DECORATORS", "@cached_property").replace("Level$()", "[Level$()]"),
+        "level$[0].load", "level$ = [Level$()]",
+    ),
 ]
 
 # A result, a change to it, and how to undo that.

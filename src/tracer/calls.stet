@@ -100,10 +100,22 @@ fn Tracer.define(edit self, code: Code, operands: [Expression]) -> Value {
   just(:object(id))
 }
 
-// A library's decorator is taken to leave the function as it is.
+// A library's decorator is taken to leave the function as it is, unless it's to give it a cache.
+// But it may hide the `cache_clear` of one that has a cache already.
 fn Tracer.decorate(edit self, decorator: Value, decorated: Value) -> Value {
-  if not decorator.any(atom => @is_game_code(atom)) { return decorated }
-  @call(decorator, Arguments { positional: [decorated] })
+  if decorator.any(atom => @is_game_code(atom)) {
+    return @call(decorator, Arguments { positional: [decorated] })
+  }
+
+  for id in values.objects(decorated) {
+    if decorator.any(atom => atom is :library(path) and is_caching_function(path)) {
+      @empty_cache(id)
+    } else if @memory.is_set(cache_of(id)) {
+      @caches.wrapped.add(id)
+    }
+  }
+
+  decorated
 }
 
 fn Tracer.is_game_code(self, atom: Atom) -> Bool {

@@ -17,6 +17,7 @@ fn Tracer.define_class(edit self, code: Code, bases: [Value]) -> Value {
   syntax = @syntax(code.source)
   body = Activation { source: code.source, module: @here().module, frame: id, returns: @exits() }
   _ = @run_body(body, syntax.functions[code.index].body)
+  @note_cached_properties(id)
   if @library_bases(id).any(base => base.ends_with("Enum") or base.ends_with("Flag")) {
     @name_members(id, syntax.functions[code.index].name)
   }
@@ -83,13 +84,15 @@ fn Tracer.bind(edit self, found: Atom, receiver: Id) -> Value {
   match (@function(code).role, @memory.kind(receiver)) {
     (:class_method, :instance(class)) => just(:method(function, class))
     (:class_method, _) | (:plain, :instance(_)) => just(:method(function, receiver))
-    (:getter, :instance(_)) => @call(just(:method(function, receiver)), Arguments {})
+    (:getter | :cached_getter, :instance(_)) =>
+      @call(just(:method(function, receiver)), Arguments {})
     else => just(found)
   }
 }
 
 fn Tracer.object_attribute(edit self, id: Id, name: Str) -> Value {
   if @get_computed(id, name) is some(coordinates) { return coordinates }
+  if @read_cached(id, name) is some(result) { return result }
   own = @read(attribute(id, name))
   kind = @memory.kind(id)
   if not own.has(:absent) and kind is not :class(_) { return own }

@@ -139,10 +139,6 @@ fn Tracer.operate(edit self, operator: Str, operands: [Value]) -> Value {
   match operands {
     [] if operator == "generator" => return @new_iterator(Items { each: [] })
     [decorator, decorated] if operator == "decorate" => return @decorate(decorator, decorated)
-    [function] if operator == "cache" => {
-      for id in values.objects(function) { @empty_cache(id) }
-      return function
-    }
     [only] if operator == "not" => if @truth(only) is some(is_true) {
       return truth_value(not is_true)
     }

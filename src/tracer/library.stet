@@ -45,6 +45,7 @@ fn Tracer.call_library(edit self, path: Str, arguments: Arguments) -> Value {
     return @derive_outside_call(:library(path), arguments)
   }
 
+  if is_caching_function(path) and @with_cache(first) is some(result) { return result }
   if selecting_functions.has(path) {
     return @selection(path, if path == "filter" { arguments.at(1) } else { first }, arguments)
   }
@@ -279,7 +280,7 @@ fn Tracer.call_member(edit self, id: Id, name: Str, arguments: Arguments) -> Val
   }
 
   if name == "__new__" { return @blank_instance(arguments.at(0)) }
-  if name == "cache_clear" and @memory.kind(id) is :function(_) { @empty_cache(id) }
+  if last_part(name) == "cache_clear" and @memory.is_set(cache_of(id)) { @empty_cache(id) }
   if name == "_replace" { return @changed_copy(just(:object(id)), arguments) }
   if name == "__dict__.update" {
     entries = only_object(@new_dict(arguments)) else panic("a new dictionary is one object")
@@ -294,6 +295,18 @@ fn Tracer.call_member(edit self, id: Id, name: Str, arguments: Arguments) -> Val
 
   method = last_part(name)
   owner = just(:object(id))
+  if name == "__dict__.pop" and only_literal(arguments.at(0)) is some(:text(field)) {
+    return @take_attribute(id, field).union(arguments.at(1))
+  }
+
+  if name == "__dict__.clear" {
+    for key in @memory.keys(id) {
+      if key is :attribute(field) { _ = @take_attribute(id, field) }
+    }
+
+    return none_value()
+  }
+
   is_changing = changing_methods.has(method)
     or method.ends_with("_ip")
     or @changes_loaded(id, method)
@@ -309,6 +322,13 @@ fn Tracer.call_member(edit self, id: Id, name: Str, arguments: Arguments) -> Val
     "get" | "values" | "items" | "__enter__" => @part_of(:object(id))
     else => @new_foreign(@derive_call(name, [owner] + arguments.with_labels()), arguments)
   }
+}
+
+// Removes an object's own attribute, and returns what it held.
+fn Tracer.take_attribute(edit self, id: Id, name: Str) -> Value {
+  taken = present(@memory.get(attribute(id, name)))
+  @write(attribute(id, name), just(:absent))
+  taken
 }
 
 // Gives a defaultdict an entry for the key, unless it's sure to have one.

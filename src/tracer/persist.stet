@@ -43,6 +43,7 @@ pub fn Tracer.keep(edit self, cells: [Cell], start: Tracer) {
   }
 
   @persisted.cells.extend(cells)
+  @persisted.cells.extend(@marked_caches(start))
   for cell in copy @persisted.cells {
     if cell.object >= start.memory.object_count() { continue }
     for held in values.objects(start.memory.get(cell)) {
@@ -56,6 +57,16 @@ pub fn Tracer.keep(edit self, cells: [Cell], start: Tracer) {
     value = if is_original { start.memory.get(change.cell) } else { @memory.get(change.cell) }
     @memory.set(change.cell, value.filter(atom => atom is not :stale(_)))
   }
+}
+
+// A cache goes by its function's name, and so has that name's mark.
+fn Tracer.marked_caches(self, start: Tracer) -> List<Cell> {
+  if @caches.played.is_empty() { return [] }
+  @persisted.cells.keys()
+    .filter(cell => cell.object < start.memory.object_count())
+    .flat_map(cell => values.objects(start.memory.get(cell)))
+    .filter(id => @has_played_cache(id))
+    .map(cache_of)
 }
 
 // How many of the start's cells are marked.

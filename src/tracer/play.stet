@@ -15,7 +15,7 @@ type Round {
   stage: Stage = :rounds,
   is_probing: Bool = false,
   is_called_again: Bool = false,  // Play's setup is followed for a later call.
-  made: Map<(Stage, Birthplace), Id> = Map(),
+  made: Map<(Stage, Cell?, Birthplace), Id> = Map(),
   taken_over: Map<Id, Id> = Map(),  // The setup's frame in which each of these went on.
   followed: Set<Id> = Set(),        // The frames whose code has been followed in this pass.
   has_grown: Bool = false,
@@ -33,6 +33,12 @@ type Round {
   constructions: Map<Kind, Arguments> = Map(),  // The constants that each class was last given.
   sequels: Map<SequelId, Sequel> = Map(),
   restored_by: Map<SequelId, Set<Cell>> = Map(),  // Empty until the sequels have been tried.
+
+  // What a cached call makes is kept apart from all else, so that changing it later can be seen.
+  maker: Cell? = none,  // The cache whose call is being followed.
+  makers: Map<Id, Cell> = Map(),
+  alterations: Map<Id, Change> = Map(),
+  cached_calls: Map<Cell, CachedCall> = Map(),
 }
 
 fn unknown() -> Value { just(:term("?")) }
@@ -63,6 +69,7 @@ pub fn Tracer.play(edit self, is_probing: Bool = false) {
   }
 
   @leave_loop_changes()
+  @leave_cached_results()
   @settle_restart_arguments()
 }
 
@@ -82,11 +89,13 @@ fn Tracer.follow_plays(edit self) {
 }
 
 fn Tracer.made_at(edit self, place: Birthplace, take shape: Value) -> Id {
-  earlier = copy @round.made.get((@round.stage, place))
+  key = (@round.stage, copy @round.maker, place)
+  earlier = copy @round.made.get(key)
   id = earlier else @memory.allocate(place.kind, shape)
   for edit watch in @round.watches { watch.made.add(id) }
   if earlier is none {
-    @round.made[(@round.stage, place)] = id
+    @round.made[key] = id
+    if copy @round.maker is some(maker) { @round.makers[id] = maker }
   } else {
     @accumulate(shape_of(id), shape)
   }
@@ -102,6 +111,7 @@ fn Tracer.accumulate(edit self, cell: Cell, value: Value) {
   if @is_setting_up(cell) { return }
   is_new = cell.object >= @round.first_new or @is_setup_frame(cell.object)
   @note_loop_change(cell)
+  @note_alteration(cell, value)
   if (if is_new { @memory.has_all(cell, value) } else { @memory.covers(cell, value) }) { return }
   before = @memory.get(cell)
   var after = copy before

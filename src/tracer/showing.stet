@@ -39,7 +39,10 @@ fn Tracer.show_data(self, id: Id, depth: Int) -> Text? {
   }
 
   items = @contents(id)
-  if depth == 0 or items.shape is not none or variety is :range | :iterator | :view { return none }
+  if depth == 0 or items.shape is not none or variety is :range | :iterator | :view | :cache {
+    return none
+  }
+
   var texts = try @show_each(items.each, depth - 1)
   if container is :dict {
     for at, key in try @show_each(@keys_of(id).each, depth - 1) { texts[at] = "{key}: {texts[at]}" }

@@ -59,6 +59,7 @@ pub type Tracer {
   pub readonly reads: Set<Cell> = Set(),
   pub readonly history: History = History {},
   persisted: Persisted = Persisted {},
+  caches: Caches = Caches {},
   module_count: Size,
   start_count: Size? = none,     // How many objects there were when play began.
   groups: Set<Id> = Set(),       // The lists that stand for groups of sprites.

@@ -57,7 +57,7 @@ pub fn enclose(
   }
 
   match variety {
-    :plain | :range | :iterator | :view => plain
+    :plain | :range | :iterator | :view | :cache => plain
     :deque if setting == "None" => "{class}({plain})"
     :deque => "{class}({plain}, maxlen={setting})"
     :default_dict if items.is_empty() => "{class}({setting})"
