@@ -1502,3 +1502,14 @@ test "a cached result that's made from what play has set up is still checked" {
     """))
     == "level.coins"
 }
+
+test "what play does to an enum member's value is left over" {
+  expect reasons("""
+    class Gun(enum.Enum):
+        PISTOL = \{"ammo": 6}
+        RIFLE = \{"ammo": 30}
+    def play(): Gun.PISTOL.value["ammo"] -= 1
+    def restart(): pass
+    """)
+    == [(`Gun.PISTOL.value["ammo"]`, :forgotten)]
+}
