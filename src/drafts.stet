@@ -136,7 +136,7 @@ fn try_sparing(candidate: Candidate, arguments: Map<Text, Value>, edit state: Tr
 // Whether some lines for a place only seem to work. Python would refuse them, or they've made a
 // library's object anew without the commands that the startup gave the old one.
 fn does_harm(found: Findings, place: Place, trial: Trial, state: Tracer) -> Bool {
-  if trial.writes.any(cell => state.is_frozen(cell.object)) { return true }
+  if trial.writes.any(cell => state.is_read_only(cell)) { return true }
   cell = place.cell_in(state) else return false
 
   // A cached call gives its own commands again.

@@ -104,8 +104,14 @@ fn Recipes.writes_of(self, cell: Cell) -> List<Size> {
   (@writes_to.get(cell.object) else return []).filter(at => @start.history.writes[at].cell == cell)
 }
 
-// Where the startup put the place's value. What the restart is given was made under another name.
+// Where the startup put the place's value. What the restart is given was made under another name,
+// and an enum member's value under the member's.
 fn Recipes.first_cell(self, place: Place) -> Cell {
+  if @start.is_members_value(place.start_cell)
+      and place.holding_cells(@start).last() is some(cell) {
+    return cell
+  }
+
   if place.root is not :given(_) { return place.start_cell }
   value = @start.memory.get(place.start_cell)
   write = @start.history.writes.first_where(each => {
@@ -172,14 +178,14 @@ fn Recipes.from_attributes(self, place: Place, is_literal: Bool) -> Snippet? {
 }
 
 // A container that has other names is refilled, so that they all see it reset. So is a default,
-// a frozen object's field, and one that the play loop holds or gives to the restart.
+// one that can't be assigned, and one that the play loop holds or gives to the restart.
 fn Recipes.refilled_as(self, place: Place) -> Kind? {
   value = @start.memory.get(place.start_cell)
   id = try only_object(value)
   is_shared = place.default_span is not none
     or place.root is :given(_)
     or @found.is_held(place)
-    or @start.is_frozen(place.start_cell.object)
+    or @start.is_read_only(place.start_cell)
     or (try @holders.get(id)).size > 1
   if not is_shared or @after.memory.get(try place.cell_in(@after)) != value { return none }
   match @start.acts_as(id) {

@@ -131,7 +131,7 @@ fn Tracer.call(edit self, callee: Value, arguments: Arguments) -> Value {
 fn Tracer.call_atom(edit self, callee: Atom, arguments: Arguments) -> Value {
   match callee {
     :method(function, receiver) =>
-      return @call_atom(:object(function), arguments.after(just(:object(receiver))))
+      return @call_atom(:object(function), arguments.after(just(@as_seen(receiver))))
     :object(id) => match @memory.kind(id) {
       :function(code) => return @call_cached(id, code, arguments)
       :class(_) => return @construct(id, arguments)

@@ -18,20 +18,8 @@ fn Tracer.define_class(edit self, code: Code, bases: [Value]) -> Value {
   body = Activation { source: code.source, module: @here().module, frame: id, returns: @exits() }
   _ = @run_body(body, syntax.functions[code.index].body)
   @note_cached_properties(id)
-  if @library_bases(id).any(base => base.ends_with("Enum") or base.ends_with("Flag")) {
-    @name_members(id, syntax.functions[code.index].name)
-  }
-
+  @make_members(id, syntax.functions[code.index].name)
   just(:object(id))
-}
-
-// An enum's members are constants, known by their names.
-fn Tracer.name_members(edit self, class: Id, class_name: Str) {
-  for key in @memory.keys(class) {
-    :attribute(name) = key else continue
-    if @memory.at(class, key).any(atom => @is_game_code(atom)) { continue }
-    @write(attribute(class, name), just(:library("{class_name}.{name}")))
-  }
 }
 
 // The class and those above it, in the order that Python searches them in all but rare cases.
@@ -80,7 +68,7 @@ fn Tracer.look_up(edit self, classes: [Id], name: Str, receiver: Id) -> Value {
 // Returns what a class's attribute is when it's reached through an instance, or through a class.
 fn Tracer.bind(edit self, found: Atom, receiver: Id) -> Value {
   :object(function) = found else return just(found)
-  :function(code) = @memory.kind(function) else return just(found)
+  :function(code) = @memory.kind(function) else return just(@as_seen(function))
   match (@function(code).role, @memory.kind(receiver)) {
     (:class_method, :instance(class)) => just(:method(function, class))
     (:class_method, _) | (:plain, :instance(_)) => just(:method(function, receiver))
@@ -98,6 +86,8 @@ fn Tracer.object_attribute(edit self, id: Id, name: Str) -> Value {
   if not own.has(:absent) and kind is not :class(_) { return own }
   var receiver = id
   found = match kind {
+    :class(_) if name == "__members__" and @members_of(id) is some(members) =>
+      @members_by_name(members)
     :class(_) => @look_up(@lineage(id), name, id)
     :instance(class) if name == "__class__" => just(:object(class))
     :instance(class) => present(own).union(@look_up(@lineage(class), name, id))
@@ -151,6 +141,7 @@ fn Tracer.call_operator(edit self, left: Atom, prefix: Str, operator: Str, right
 }
 
 fn Tracer.construct(edit self, class: Id, arguments: Arguments) -> Value {
+  if @members_of(class) is some(members) { return @picked(members, arguments.at(0)) }
   maker = @inherited(@lineage(class), "__new__")
   if not maker.is_empty() {
     made = @call(maker, arguments.after(just(:object(class))))

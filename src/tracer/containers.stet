@@ -177,6 +177,7 @@ fn Tracer.items_of_atom(edit self, atom: Atom) -> Items {
     :literal(:text(text)) => Items { each: text.char_list().map(char => text_value("{char}")) }
     :object(id) if @is_keyed(id) => @keys_of(id)
     :object(id) if @acts_as(id) is :container(_, _) => @contents(id)
+    :object(id) if @members_of(id) is some(members) => members
     else => {
       if @call_special(atom, "__iter__", []) is some(iterator)
           and @first_container(iterator) is not none {
@@ -252,6 +253,10 @@ fn Tracer.own_item_of(edit self, owner: Atom, index: Value) -> Value {
     }
 
     return @picked(items, index)
+  }
+
+  if @enums.classes.has(id) and only_literal(index) is some(:text(name)) {
+    return @object_attribute(id, name)
   }
 
   if @acts_as(id) is not :container(_, _) { return @picked(@items_of_atom(owner), index) }

@@ -241,6 +241,7 @@ fn Tracer.get_attribute(edit self, owner: Value, name: Str) -> Value {
 }
 
 fn Tracer.attribute_of(edit self, owner: Atom, name: Str) -> Value {
+  if @attribute_of_member(owner, name) is some(value) { return value }
   match owner {
     :object(id) => @object_attribute(id, name)
     :method(function, _) => @object_attribute(function, name)
@@ -254,7 +255,8 @@ fn Tracer.attribute_of(edit self, owner: Atom, name: Str) -> Value {
 
 fn Tracer.set_attribute(edit self, owner: Value, name: Str, value: Value) {
   _ = @for_atoms(usable(owner), (edit tracer, atom) => {
-    tracer.set_attribute_of(atom, name, value)
+    holder = if tracer.member_named(atom) is some(id) { Atom.object(id) } else { copy atom }
+    tracer.set_attribute_of(holder, name, value)
     Value()
   })
 }

@@ -168,7 +168,8 @@ fn Tracer.call_builtin(edit self, name: Str, arguments: Arguments) -> Value? {
 // The result of a call that returns one of some candidates. What a library made may be a number.
 fn Tracer.one_of(edit self, path: Str, arguments: Arguments, candidates: Value) -> Value {
   @derive_outside_call(:library(path), arguments).union(candidates.filter(atom => {
-    atom is :object(id) and (@memory.kind(id) is not :foreign or @has_position(id))
+    @is_member(atom)
+      or (atom is :object(id) and (@memory.kind(id) is not :foreign or @has_position(id)))
   }))
 }
 
@@ -236,8 +237,8 @@ fn Tracer.change(edit self, target: Value, how: Str, added: Value) -> Value {
 fn Tracer.new_foreign(edit self, shape: Value, arguments: Arguments) -> Value {
   id = @allocate(:foreign, shape)
   for source in values.objects(values.either(arguments.all())) {
-    if @acts_as(source) is not :container(_, _) { continue }
-    held = @contents(source).any().filter(atom => atom is :object(_))
+    if @acts_as(source) is not :container(_, _) and not @enums.classes.has(source) { continue }
+    held = @contents(source).any().filter(atom => atom is :object(_) or @is_member(atom))
     if not held.is_empty() { @write_maybe(Cell { object: id, key: :others }, held) }
   }
 

@@ -112,13 +112,19 @@ fn Tracer.accumulate(edit self, cell: Cell, value: Value) {
   is_new = cell.object >= @round.first_new or @is_setup_frame(cell.object)
   @note_loop_change(cell)
   @note_alteration(cell, value)
-  if (if is_new { @memory.has_all(cell, value) } else { @memory.covers(cell, value) }) { return }
+  is_known = if is_new {
+    @memory.has_all(cell, value)
+  } else {
+    @memory.covers(cell, value) and not value.any(atom => @is_member(atom))
+  }
+
+  if is_known { return }
   before = @memory.get(cell)
   var after = copy before
   if is_new {
     after.add_all(value)
-    if after.count(atom => atom is :library(_)) > values.most_plain_atoms {
-      after.retain(atom => atom is not :library(_) or before.has(atom))
+    if after.count(atom => atom is :library(_) and not @is_member(atom)) > values.most_plain_atoms {
+      after.retain(atom => atom is not :library(_) or before.has(atom) or @is_member(atom))
       after.add_all(unknown())
     }
 
@@ -135,7 +141,7 @@ fn Tracer.accumulate(edit self, cell: Cell, value: Value) {
     if after.is_empty() { return }
   } else {
     if not value.is_empty() and before.has_all(value) and not value.has(:term("?")) { return }
-    after.add_all(value.filter(values.is_reference))
+    after.add_all(value.filter(atom => values.is_reference(atom) or @is_member(atom)))
     if first_stale(before) is none {
       after.put(:stale(@changes.size))
       @changes.push(@change_here(cell))
@@ -192,7 +198,7 @@ fn Tracer.call_all(edit self, callee: Value, arguments: Arguments) -> Value {
   for atom in callee {
     match atom {
       :method(function, receiver) => {
-        receivers.get_or_insert(function, Value()).put(:object(receiver))
+        receivers.get_or_insert(function, Value()).put(@as_seen(receiver))
         continue
       }
       :member(id, name) => {

@@ -6,6 +6,7 @@ part caches
 part calls
 part classes
 part containers
+part enums
 part expressions
 part given
 part history
@@ -60,6 +61,7 @@ pub type Tracer {
   pub readonly history: History = History {},
   persisted: Persisted = Persisted {},
   caches: Caches = Caches {},
+  enums: Enums = Enums {},
   module_count: Size,
   start_count: Size? = none,     // How many objects there were when play began.
   groups: Set<Id> = Set(),       // The lists that stand for groups of sprites.
