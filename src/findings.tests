@@ -1513,3 +1513,16 @@ test "what play does to an enum member's value is left over" {
     """)
     == [(`Gun.PISTOL.value["ammo"]`, :forgotten)]
 }
+
+test "what play does through a caught exception is left over" {
+  expect reasons("""
+    class Hit(Exception):
+        def __init__(self, foe): self.foe = foe
+    boss = \{"hp": 3}
+    def play():
+        try: raise Hit(boss)
+        except Hit as hit: hit.foe["hp"] -= 1
+    def restart(): pass
+    """)
+    == [(`boss["hp"]`, :forgotten)]
+}
