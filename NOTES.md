@@ -73,6 +73,8 @@
   another decorator. To mark a cache to persist, mark its `def` line or give its name.
 - An enum member's value and fields are state, as `Gun.PISTOL.value["ammo"]`. Python refuses to assign a
   `value`, so that's restored in place, or else listed to reset by hand.
+- A handler may be given any exception of its class that the round raises, even outside its `try`. If
+  its class is a library's, it may be given any at all.
 - A value other than the starting one is reported even if the restart sets it on purpose, such as
   `state = "playing"` in a game that starts in its menu. Mark it to persist if it's meant.
 - State is marked to persist by a `# persist` comment on a line that assigns it, or `--persist NAME`.

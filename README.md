@@ -107,7 +107,7 @@ startup may or may not add to 10,000 times takes half a minute.
 It can also miss a leftover in these ways:
 
 - Play only reads a cached result, but that was worked out from something that play had changed.
-- Play reaches it through a caught exception's fields. Or play only takes from a `queue.Queue`.
+- Play only takes from a `queue.Queue`.
 - The restart leaves its work to a generator, a `map` or a coroutine, and never runs that. Each is
   taken to run where it's made.
 - A module imports the script by its own name. That's taken to be the running script, though Python
@@ -175,6 +175,7 @@ files are left alone, that the patch applies, and that the syntax tree only grow
 | hooks.py | Properties, `__new__`, caches and the like | The same |
 | caches.py | Cached functions and properties | The same |
 | enums.py | Enums whose members hold state | The same |
+| raised.py | Exceptions that carry a list | The same |
 
 test/moved_setup.py checks that moving a setup changes no answer, test/large_game.py has a large game
 with and without a loop that restarts and as one frame, and test/endless.py runs into the time limit.

@@ -151,6 +151,7 @@ fn Tracer.construct(edit self, class: Id, arguments: Arguments) -> Value {
   }
 
   id = @allocate(:instance(class), whole(0))
+  if @is_exception_class(class) { @set_args(id, arguments) }
   _ = @call(@object_attribute(id, "__init__"), arguments)
   if @is_playing() { @with_stand_in(id, class, arguments) } else { just(:object(id)) }
 }

@@ -139,6 +139,11 @@ fn Tracer.operate(edit self, operator: Str, operands: [Value]) -> Value {
   match operands {
     [] if operator == "generator" => return @new_iterator(Items { each: [] })
     [decorator, decorated] if operator == "decorate" => return @decorate(decorator, decorated)
+    [thrown] if operator == "raise" => {
+      @raise(thrown)
+      return thrown
+    }
+    [wanted] if operator == "catch" => return @caught(wanted)
     [only] if operator == "not" => if @truth(only) is some(is_true) {
       return truth_value(not is_true)
     }

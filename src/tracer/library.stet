@@ -77,6 +77,7 @@ fn Tracer.call_library(edit self, path: Str, arguments: Arguments) -> Value {
     }
     "Counter" if first.is_empty() => @new_dict(arguments, :counter, just(:library("int")))
     "exit" | "_exit" | "execv" | "execl" => @exit()
+    _ if is_exception_name(name) => @new_library_exception(path, arguments)
     else => @new_foreign(@derive_outside_call(:library(path), arguments), arguments)
   }
 }

@@ -52,6 +52,7 @@ fn Tracer.settle(edit self) {
   @presses.waiting_since = none
   @turn_budget = most_turns
   @attempts.clear()
+  @raised.clear()
   @history.current = none
 }
 

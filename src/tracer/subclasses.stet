@@ -37,6 +37,7 @@ pub fn Tracer.acts_as(self, id: Id) -> Kind {
 // what it was given, and play doesn't work that out.
 fn Tracer.initialize_base(edit self, id: Id, class: Id, arguments: Arguments) {
   base = copy @bases.get(class) else {
+    if @is_exception_class(class) { @set_args(id, arguments) }
     if not arguments.all().is_empty() and not @is_playing() {
       @write(shape_of(id), @derive_call("init", arguments.with_labels()))
     }

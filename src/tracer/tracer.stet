@@ -7,6 +7,7 @@ part calls
 part classes
 part containers
 part enums
+part exceptions
 part expressions
 part given
 part history
@@ -89,6 +90,7 @@ pub type Tracer {
   is_seeking: Bool = false,  // True while a loop is searched for the call of play.
   seen_arguments: Map<Code, Map<Text, Value>> = Map(),  // Of play and of the restart.
   attempts: List<Writes> = [],  // For each open `try`, all that its body has written.
+  raised: Value = Value(),  // The exceptions of the startup, the round or the restart so far.
 }
 
 type Phase = startup | play | restart
