@@ -972,3 +972,59 @@ test "a cache is cleared if play changes what it gave out" with scenarios {
 
   expect_result(source, CommandResult { exit_code: 1, stdout }, "--patch")
 }
+
+test "a queue that play takes from is left over, and so is what an exception hands it"
+    with scenarios {
+  source = """
+    import queue
+
+    class Hit(Exception):
+        def __init__(self, foe):
+            self.foe = foe
+
+    spawns = queue.Queue()
+    spawns.put("bat")
+    boss = \{"hp": 3}
+
+    def restart():
+        print("Again!")
+
+    def play():
+        print(spawns.get())
+        try:
+            raise Hit(boss)
+        except Hit as hit:
+            hit.foe["hp"] -= 1
+
+    """
+
+  stdout = """
+    2 leftovers after restart():
+
+    spawns
+      Play changes it, at game.py:15: print(spawns.get())
+      restart() never restores it to its starting value
+
+    boss["hp"]
+      Play changes it, at game.py:19: hit.foe["hp"] -= 1
+      restart() never restores it to 3
+
+    --- a/game.py
+    +++ b/game.py
+    @@ -9,7 +9,11 @@
+     boss = \{"hp": 3}
+    {" "}
+     def restart():
+    +    global spawns
+         print("Again!")
+    +    spawns = queue.Queue()
+    +    spawns.put("bat")
+    +    boss["hp"] = 3
+    {" "}
+     def play():
+         print(spawns.get())
+
+    """
+
+  expect_result(source, CommandResult { exit_code: 1, stdout })
+}
