@@ -75,6 +75,9 @@
   `value`, so that's restored in place, or else listed to reset by hand.
 - A handler may be given any exception of its class that the round raises, even outside its `try`. If
   its class is a library's, it may be given any at all.
+- A queue is restored if it's made anew, or emptied by `while not q.empty(): q.get()` or
+  `q.queue.clear()`, and then given the same items in the same order. Taking from one that the game's
+  own code never fills isn't a change.
 - A value other than the starting one is reported even if the restart sets it on purpose, such as
   `state = "playing"` in a game that starts in its menu. Mark it to persist if it's meant.
 - State is marked to persist by a `# persist` comment on a line that assigns it, or `--persist NAME`.

@@ -99,15 +99,14 @@ These aren't followed:
 ## What it can't see
 
 Closures' variables, `exec`, and what a library keeps inside itself, such as a turtle's position or the
-random seed. It does know Python's containers, including their kinds and a deque's `maxlen`, and
-pygame's rectangles, vectors and groups. A game takes from a tenth of a second to some seconds, but
-very reflective code, like Python's own `copy` module, can run into the time limit. A list that the
-startup may or may not add to 10,000 times takes half a minute.
+random seed. It does know Python's containers, including their kinds and a deque's `maxlen`, its
+queues, and pygame's rectangles, vectors and groups. A game takes from a tenth of a second to some
+seconds, but very reflective code, like Python's own `copy` module, can run into the time limit. A list
+that the startup may or may not add to 10,000 times takes half a minute.
 
 It can also miss a leftover in these ways:
 
 - Play only reads a cached result, but that was worked out from something that play had changed.
-- Play only takes from a `queue.Queue`.
 - The restart leaves its work to a generator, a `map` or a coroutine, and never runs that. Each is
   taken to run where it's made.
 - A module imports the script by its own name. That's taken to be the running script, though Python
@@ -176,6 +175,7 @@ files are left alone, that the patch applies, and that the syntax tree only grow
 | caches.py | Cached functions and properties | The same |
 | enums.py | Enums whose members hold state | The same |
 | raised.py | Exceptions that carry a list | The same |
+| queues.py | Each kind of queue | The same |
 
 test/moved_setup.py checks that moving a setup changes no answer, test/large_game.py has a large game
 with and without a loop that restarts and as one frame, and test/endless.py runs into the time limit.

@@ -346,6 +346,8 @@ class Reader:
         holder = call.func.value
         name = ast.unparse(holder)
         if isinstance(node, ast.While):
+            if header == f"not {name}.empty()" and call.func.attr in ("get", "get_nowait"):
+                yield Action.evaluate(self.method_call(self.value(holder), "<drain>"))
             is_emptied = header in (name, f"len({name}) > 0") and call.func.attr in ("pop", "popleft", "popitem")
         else:
             item = ast.unparse(node.target)

@@ -78,7 +78,11 @@ fn Tracer.call_library(edit self, path: Str, arguments: Arguments) -> Value {
     "Counter" if first.is_empty() => @new_dict(arguments, :counter, just(:library("int")))
     "exit" | "_exit" | "execv" | "execl" => @exit()
     _ if is_exception_name(name) => @new_library_exception(path, arguments)
-    else => @new_foreign(@derive_outside_call(:library(path), arguments), arguments)
+    else => {
+      made = @new_foreign(@derive_outside_call(:library(path), arguments), arguments)
+      for id in values.objects(made) { @note_queue(id, path) }
+      made
+    }
   }
 }
 
@@ -281,6 +285,7 @@ fn Tracer.call_member(edit self, id: Id, name: Str, arguments: Arguments) -> Val
     return result
   }
 
+  if @queue_method(id, name, arguments) is some(result) { return result }
   if name == "__new__" { return @blank_instance(arguments.at(0)) }
   if last_part(name) == "cache_clear" and @memory.is_set(cache_of(id)) { @empty_cache(id) }
   if name == "_replace" { return @changed_copy(just(:object(id)), arguments) }

@@ -207,6 +207,7 @@ fn Tracer.call_all(edit self, callee: Value, arguments: Arguments) -> Value {
         // Such a call gives the same answer for every receiver, and there may be thousands.
         if @memory.kind(id) is :foreign
             and not @changes_loaded(id, last_part(name))
+            and not @empty_queues.has(id)
             and is_inert(last_part(name))
             and not inert_methods.add(name) {
           continue

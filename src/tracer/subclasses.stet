@@ -42,6 +42,7 @@ fn Tracer.initialize_base(edit self, id: Id, class: Id, arguments: Arguments) {
       @write(shape_of(id), @derive_call("init", arguments.with_labels()))
     }
 
+    for path in @library_bases(class) { @note_queue(id, path) }
     return
   }
 

@@ -21,6 +21,7 @@ part persist
 part play
 part presses
 part pygame
+part queues
 part records
 part restart
 part routes
@@ -69,8 +70,9 @@ pub type Tracer {
   bases: Map<Id, Base> = Map(),  // For the classes that are built on containers.
   // The calls that were made on each of a library's objects just for their effects.
   commands: Map<Id, Set<Text>> = Map(),
-  loaded: Set<Id> = Set(),             // The containers that a library made.
-  spellings: Map<Text, Text> = Map(),  // Python source, for the terms that have any.
+  loaded: Set<Id> = Set(),               // The containers that a library made.
+  empty_queues: Map<Id, Value> = Map(),  // The shape that each queue has when it's empty.
+  spellings: Map<Text, Text> = Map(),    // Python source, for the terms that have any.
   phase: Phase = :startup,
   setup: Setup = Setup {},
   presses: Presses = Presses {},
