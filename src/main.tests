@@ -1028,3 +1028,98 @@ test "a queue that play takes from is left over, and so is what an exception han
 
   expect_result(source, CommandResult { exit_code: 1, stdout })
 }
+
+test "a coroutine that the restart doesn't await does nothing" with scenarios {
+  source = """
+    import asyncio
+
+    score = 0
+    lives = 3
+
+    async def clear_score():
+        global score
+        score = 0
+
+    async def clear_lives():
+        global lives
+        lives = 3
+
+    async def restart():
+        clear_score()
+        await clear_lives()
+
+    async def play():
+        global score, lives
+        score += 10
+        lives -= 1
+        await asyncio.sleep(0)
+
+    """
+
+  stdout = """
+    1 leftover after restart():
+
+    score
+      Play changes it, at game.py:20: score += 10
+      restart() never restores it to 0
+
+    --- a/game.py
+    +++ b/game.py
+    @@ -12,8 +12,10 @@
+         lives = 3
+    {" "}
+     async def restart():
+    +    global score
+         clear_score()
+         await clear_lives()
+    +    score = 0
+    {" "}
+     async def play():
+         global score, lives
+
+    """
+
+  expect_result(source, CommandResult { exit_code: 1, stdout })
+}
+
+test "nor does a map that it drops" with scenarios {
+  source = """
+    class Foe:
+        def __init__(self):
+            self.hp = 3
+
+        def reset(self):
+            self.hp = 3
+
+    bats = [Foe(), Foe()]
+    rats = [Foe(), Foe()]
+
+    def restart():
+        map(Foe.reset, bats)
+        list(map(Foe.reset, rats))
+
+    def play():
+        bats[0].hp -= 1
+        rats[0].hp -= 1
+
+    """
+
+  stdout = """
+    --- a/game.py
+    +++ b/game.py
+    @@ -9,8 +9,10 @@
+     rats = [Foe(), Foe()]
+    {" "}
+     def restart():
+    +    global bats
+         map(Foe.reset, bats)
+         list(map(Foe.reset, rats))
+    +    bats = [Foe(), Foe()]
+    {" "}
+     def play():
+         bats[0].hp -= 1
+
+    """
+
+  expect_result(source, CommandResult { exit_code: 1, stdout }, "--patch")
+}
