@@ -78,6 +78,8 @@
 - A queue is restored if it's made anew, or emptied by `while not q.empty(): q.get()` or
   `q.queue.clear()`, and then given the same items in the same order. Taking from one that the game's
   own code never fills isn't a change.
+- A coroutine or the like that's dropped does nothing in the restart's helpers and in the startup too.
+  In play it's taken to run.
 - A value other than the starting one is reported even if the restart sets it on purpose, such as
   `state = "playing"` in a game that starts in its menu. Mark it to persist if it's meant.
 - State is marked to persist by a `# persist` comment on a line that assigns it, or `--persist NAME`.

@@ -107,8 +107,9 @@ that the startup may or may not add to 10,000 times takes half a minute.
 It can also miss a leftover in these ways:
 
 - Play only reads a cached result, but that was worked out from something that play had changed.
-- The restart leaves its work to a generator, a `map` or a coroutine, and never runs that. Each is
-  taken to run where it's made.
+- The restart leaves its work to a coroutine, a generator, a `map` or a `filter` that it stores or
+  passes on, and never runs that. Such a one is taken to run where it's made. Only one that's dropped
+  as a statement of its own, as `clear_score()` is without its `await`, is known to do nothing.
 - A module imports the script by its own name. That's taken to be the running script, though Python
   makes a second copy if the script is the one that you start.
 
@@ -176,6 +177,7 @@ files are left alone, that the patch applies, and that the syntax tree only grow
 | enums.py | Enums whose members hold state | The same |
 | raised.py | Exceptions that carry a list | The same |
 | queues.py | Each kind of queue | The same |
+| dropped.py | Coroutines, generators, `map` and `filter` | The same |
 
 test/moved_setup.py checks that moving a setup changes no answer, test/large_game.py has a large game
 with and without a loop that restarts and as one frame, and test/endless.py runs into the time limit.

@@ -283,7 +283,12 @@ class Reader:
         return []
 
     def do_Expr(self, node):
-        yield Action.evaluate(self.value(node.value))
+        if isinstance(node.value, ast.GeneratorExp):
+            yield Action.drop(self.value(node.value), self.value(node.value.generators[0].iter))
+        elif isinstance(node.value, ast.Call):
+            yield Action.drop(self.value(node.value), None)
+        else:
+            yield Action.evaluate(self.value(node.value))
 
     def do_Assign(self, node):
         is_property = last_name(getattr(node.value, "func", None)) == "property"
@@ -600,7 +605,8 @@ class Reader:
 
     def define(self, node, role, parameters, body, operands):
         name = ".".join(level.name for level in self.levels[1:])
-        self.functions.append(Function(name, self.span(node), role, parameters, body, self.outline(node)))
+        is_lazy = isinstance(node, ast.AsyncFunctionDef) or isinstance(node, ast.FunctionDef) and is_generator(node)
+        self.functions.append(Function(name, self.span(node), role, is_lazy, parameters, body, self.outline(node)))
         return Expression.definition(len(self.functions) - 1, operands)
 
     def outline(self, node):

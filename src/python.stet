@@ -46,6 +46,9 @@ pub data Statement {
 
 pub type Action =
   | evaluate(Expression)
+  // A call or a generator expression that's a statement of its own. The second is what the
+  // generator goes through, which is worked out even if it never runs.
+  | drop(Expression, Expression?)
   | assign(List<Expression>, Expression, Span?)  // The span is the value's, if it can be reused.
   | update(Site, Expression, Text, Expression)
   | delete(Expression)
@@ -72,6 +75,7 @@ pub data Function {
   name: Text,  // With the classes and functions around it, as in Game.run.
   span: Span,
   role: Role,
+  is_lazy: Bool,  // Calling it only makes a coroutine or a generator.
   parameters: List<Parameter>,
   body: List<Statement>,
   outline: Outline,

@@ -122,6 +122,19 @@ fn Tracer.is_game_code(self, atom: Atom) -> Bool {
   atom is :method(_, _) or (atom is :object(id) and @memory.kind(id) is :function(_) | :class(_))
 }
 
+// Whether calling it only makes something that has yet to be run.
+fn Tracer.is_lazy(self, callee: Atom) -> Bool {
+  (:object(id) | :method(id, _)) = callee else return callee is :library("map" | "filter")
+  inner = match @memory.kind(id) {
+    :function(code) => return @function(code).is_lazy
+    :instance(class) => @inherited(@lineage(class), "__call__")
+    else => @memory.get(attribute(id, "<function>"))
+  }
+
+  // What it calls is older, which keeps this from going in circles.
+  inner.any(atom => (values.referent(atom) else 0) < id and @is_lazy(atom))
+}
+
 fn Tracer.call(edit self, callee: Value, arguments: Arguments) -> Value {
   if @is_playing() { return @call_all(callee, arguments) }
   if @setup.is_running { @note_callbacks(callee, arguments) }

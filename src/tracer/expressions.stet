@@ -53,18 +53,26 @@ fn Tracer.evaluate_item(edit self, site: Site, owner: Value, index: Expression) 
   @get_slice(owner, evaluated)
 }
 
-// A command is a call whose result isn't used.
+// A command is a call whose result isn't used. One that's dropped isn't even awaited.
+type CallUse = value | command | dropped
+
 fn Tracer.evaluate_call(
   edit self,
   site: Site,
   callee: Expression,
   arguments: [Argument],
-  is_command: Bool = false,
+  use: CallUse = :value,
 ) -> Value {
   function = @evaluate_callee(callee)
   evaluated = @evaluate_arguments(arguments)
   @site = site
-  if is_command { @note_command(function, evaluated) }
+  if use is not :value { @note_command(function, evaluated) }
+  if use is :dropped and function.any(atom => @is_lazy(atom)) {
+    return @for_atoms(function, (edit tracer, atom) => {
+      if tracer.is_lazy(atom) { Value() } else { tracer.call(just(atom), evaluated) }
+    })
+  }
+
   result = @call(function, evaluated)
   if not function.any(atom => @is_game_code(atom)) { @note_loaded(callee, result) }
   result

@@ -46,6 +46,7 @@ fn Tracer.call_library(edit self, path: Str, arguments: Arguments) -> Value {
   }
 
   if is_caching_function(path) and @with_cache(first) is some(result) { return result }
+  if path == "filter" { @run_filter(first, arguments.at(1)) }
   if selecting_functions.has(path) {
     return @selection(path, if path == "filter" { arguments.at(1) } else { first }, arguments)
   }
@@ -217,6 +218,12 @@ fn Tracer.range(self, bounds: [Value]) -> Items {
   Items {
     each: List.filled_by(Int(max(count, 0)), at => whole(Int(i128(start) + i128(at) * i128(step)))),
   }
+}
+
+// Play follows any function that a library is given.
+fn Tracer.run_filter(edit self, test: Value, source: Value) {
+  if @is_playing() or not test.any(values.is_reference) { return }
+  for item in @items_of(source).each { _ = @call(test, Arguments { positional: [item] }) }
 }
 
 fn Tracer.selection(edit self, name: Str, source: Value, arguments: Arguments) -> Value {

@@ -318,7 +318,7 @@ fn Tracer.run_in_play(edit self, statement: Statement) -> Bool {
       continues = @jump(copy @here().jumps.continues)
       @here().jumps.continues = continues
     }
-    :evaluate(expression) => {
+    :evaluate(expression) | :drop(expression, _) => {
       if @evaluate(expression) == exiting() { @here().aftermath = none }
       return true
     }

@@ -69,7 +69,8 @@ fn Tracer.reach_play(edit self, take activation: Activation, body: [Statement]) 
 }
 
 fn is_call_of(statement: Statement, name: Str) -> Bool {
-  :evaluate(:call(_, callee, _)) = statement.action else return false
+  (:evaluate(:call(_, callee, _)) | :drop(:call(_, callee, _), _)) =
+    statement.action else return false
   match callee {
     :variable(variable) => variable.id == name
     :attribute(_, method) => method == name

@@ -20,8 +20,11 @@ fn Tracer.run_all(edit self, statements: [Statement]) {
 fn Tracer.run(edit self, statement: Statement) {
   match statement.action {
     :evaluate(:call(site, callee, arguments)) =>
-      _ = @evaluate_call(site, callee, arguments, is_command: true)
+      _ = @evaluate_call(site, callee, arguments, :command)
+    :drop(:call(site, callee, arguments), _) =>
+      _ = @evaluate_call(site, callee, arguments, :dropped)
     :evaluate(expression) => _ = @evaluate(expression)
+    :drop(generator, source) => _ = @evaluate(source else generator)
     :assign(targets, expression, _) => {
       value = @evaluate(expression)
       for target in targets { @assign(target, value) }
