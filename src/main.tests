@@ -1123,3 +1123,47 @@ test "nor does a map that it drops" with scenarios {
 
   expect_result(source, CommandResult { exit_code: 1, stdout }, "--patch")
 }
+
+test "a global's name marks only that global to persist" with scenarios {
+  source = """
+    class Player:
+        def __init__(self):
+            self.score = 0
+
+    score = 0
+    player = Player()
+
+    def restart():
+        print("Again!")
+
+    def play():
+        global score
+        player.score += 10
+        score = max(score, player.score)
+
+    """
+
+  stdout = """
+    1 leftover after restart():
+
+    player.score
+      Play changes it, at game.py:13: player.score += 10
+      restart() never restores it to 0
+
+    Left alone, as marked to persist: score
+
+    --- a/game.py
+    +++ b/game.py
+    @@ -7,6 +7,7 @@
+    {" "}
+     def restart():
+         print("Again!")
+    +    player.score = 0
+    {" "}
+     def play():
+         global score
+
+    """
+
+  expect_result(source, CommandResult { exit_code: 1, stdout }, "--persist score")
+}
