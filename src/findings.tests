@@ -1526,3 +1526,76 @@ test "what play does through a caught exception is left over" {
     """)
     == [(`boss["hp"]`, :forgotten)]
 }
+
+// Pieces of state whose labels overlap, each with its startup and play's change.
+table Namesake | label: Str          | startup: Str                     | change: Str {
+  global       | "score"             | "score = 0"                      | "global score; score += 1"
+  field        | "player.score"      | "player.score = 0"               | "player.score += 1"
+  inner_field  | "team.player.score" | "team.player.score = 0"          | "team.player.score += 1"
+  in_module    | "world.score"       | "world.score = 0"                | "world.score += 1"
+  like_module  | "player.spawned"    | "from player import spawn"       | "spawn()"
+  of_class     | "Hero.score"        | "Hero.score = 0"                 | "Hero.score += 1"
+  of_instance  | "rival.score"       | "rival = Hero(); Hero.score = 0" | "rival.score += 1"
+}
+
+fn game_with_namesakes(present: [Namesake]) -> Text {
+  """
+    import world
+    class Hero: pass
+    class Team: pass
+    player, team = Team(), Team()
+    team.player = Team()
+    {present.map(each => copy each.startup).join("\n")}
+    def play(): pass; {present.map(each => copy each.change).join("; ")}
+    def restart(): pass
+    --- world.py
+    pass
+    --- player.py
+    spawned = 0
+    def spawn():
+        global spawned
+        spawned += 1
+    """
+}
+
+test "a whole label marks only its own state, and a shorter name all that it fits" (
+  chosen: Set<Namesake>,
+) {
+  present = Namesake.all.filter(each => chosen.has(each))
+  source = game_with_namesakes(present)
+  all = Set.of(present.map(each => copy each.label))
+  expect Set.of(findings_of(source).labels()) == all
+  for label in all {
+    expect Set.of(findings_of(source, [label]).labels()) == all.filter(each => each != label)
+  }
+
+  // An object's name covers its own fields.
+  expect Set.of(findings_of(source, ["player"]).labels())
+    == all.filter(each => each != "player.score")
+  if not all.has("score") and all.any(label => label.ends_with(".score")) {
+    expect Set.of(findings_of(source, ["score"]).labels())
+      == all.filter(each => each == "player.spawned")
+  }
+}
+
+test "a function's or an import's name isn't state, but one that only the restart assigns is" {
+  (top, restart, left) = each(
+    ("def time(): pass", "pass", ""),
+    ("import time", "time.sleep(1)", ""),
+    ("", "global time; time = game.time", "game.time"),
+  )
+
+  expect labels(
+    findings_of(
+      """
+        {top}
+        class Game: pass
+        game = Game()
+        game.time = 0
+        def play(): game.time += 1
+        def restart(): {restart}
+        """,
+      ["time"],
+    )
+  ) == left
+}
