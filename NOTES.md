@@ -4,8 +4,6 @@
 - **Should a frame's `while` loop hold its list?** Say a frame adds to a list that it has as a parameter
   or a local, and the restart gives that list's global a new one. The rest of the loop still has the
   old list, so it's listed by rule 1, though with `for` it isn't. I let rule 1 outrank rule 9 there.
-- **Should `--persist score` also mark `player.score`?** A short name marks all that it fits, even if it's
-  a global's whole name, and the report lists each. The alternative is for an exact name to mark only itself.
 - **Is the script always the file that's run?** A module's `import game` is taken for the running script.
   If game.py is run, Python makes a second copy, and `game.score = 0` resets the wrong one unnoticed.
   Taking it for a copy would be wrong for a crew whose main.py imports game.py.
@@ -36,6 +34,7 @@
 9. When my play function is one frame, going through a list with `while` or with `for` changes neither
    which globals are listed for what it counts up or adds to, nor what the patch resets them to.
 10. The report only says that something is marked to persist if I marked it.
+11. A `--persist` name that's the whole label of some state marks nothing else.
 
 ## Other rules
 - If play has no setup, the starting state is the one that it first sees, with nothing pressed on the
@@ -85,6 +84,9 @@
 - State is marked to persist by a `# persist` comment on a line that assigns it, or `--persist NAME`.
   The comment has to begin with that whole word, in either case, so `# persistent sparks` isn't a mark.
   After code it may follow another comment, as in `# noqa  # persist`.
+- The name of a function, a class or an import isn't the whole label of any state, so `--persist time`
+  marks `game.time` despite `import time`. A mark on a class's attribute covers the instances that assign
+  their own, unless it's given by its whole label.
 - A mark on a `def` or a `class` line is on that name alone, and not on what's inside. If the line has
   a default argument or the body too, the mark is on those instead.
 - What a marked name holds at the start persists under any name. But another name for it isn't marked,

@@ -30,7 +30,9 @@ To apply the patch, here to a copy of the example:
 - A function's name may be `update`, `Game.run` or `world.reset`. Repeat `--play` for each event
   handler that the play loop doesn't call itself.
 - To leave something alone, put `# persist` on a line that assigns it, or just above one, or pass
-  `--persist high_score`. That works for fields, dictionary entries and default arguments too.
+  `--persist high_score`. That works for fields, dictionary entries and default arguments too. A name
+  that's the whole label of some state marks only that, with its parts. Any other marks all that it
+  fits, so `score` is `player.score` and `rival.score` if there's no global `score`.
 - It checks globals, class attributes, default arguments, the objects that those hold, and an object
   that the restart is given, such as `self`. That's listed under the restart's name for it, as
   `self.enemies`, `state["lives"]` or `snake`, and is restored in place.

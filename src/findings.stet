@@ -40,6 +40,7 @@ pub data Findings {
   leftovers: List<Leftover>,
   changed_by_restart: List<Place>,  // These differ from the start too, but play has no part in it.
   kept: List<Place>,                // These are marked to persist.
+  whole_labels: Set<Text>,          // Among the names that were given to persist.
   held: List<Held>,                 // These have to stay in their places.
   start: Tracer,
   after: Tracer,
@@ -58,8 +59,16 @@ pub fn Findings.differing(self) -> List<Text> {
 // A name that was given to persist, and that fits no place.
 pub data UnknownState { name: Text }
 
-fn cells_named(names: [Text], start: Tracer, after: Tracer) -> List<Cell> {
-  if names.is_empty() { return [] }
+// What the names that were given to persist stand for.
+data Named {
+  whole_labels: Set<Text> = Set(),  // Those of them that are the whole label of some state.
+  exact_cells: List<Cell> = [],     // What those mark.
+  cells: List<Cell> = [],           // What the others do.
+}
+
+fn state_named(names: [Text], start: Tracer, after: Tracer) -> Named {
+  var named = Named {}
+  if names.is_empty() { return named }
   survey = places.survey(start, after)
   at_start = places.survey(start, start)
   all = survey.places
@@ -71,11 +80,17 @@ fn cells_named(names: [Text], start: Tracer, after: Tracer) -> List<Cell> {
     + after.holds()
       .map(holdings.place_of)
       .flat_map(local => [copy local] + places.inside(start, local))
-  names.flat_map(name => {
-    cells = all.filter(place => place.answers_to(name)).map(place => place.start_cell)
-    if cells.is_empty() { fail UnknownState { name } }
-    cells
-  })
+    + places.assigned_globals(start.game).filter(place => names.has(place.label))
+  for name in names {
+    is_whole = all.any(place => place.label == name and not place.is_definition(start, after))
+    if is_whole { named.whole_labels.add(name) }
+    fitting = all.filter(place => place.answers_to(name, named.whole_labels))
+    if fitting.is_empty() { fail UnknownState { name } }
+    edit cells = if is_whole { named.exact_cells } else { named.cells }
+    cells.extend(fitting.map(place => place.start_cell))
+  }
+
+  named
 }
 
 fn after_play(take state: Tracer, is_probing: Bool = false) -> Tracer {
@@ -121,15 +136,16 @@ fn note_given(edit start: Tracer, edit after: Tracer) {
 
 fn carried_over(take start: Tracer, take probed: Tracer, persisting: [Text]) -> Set<Cell>? {
   note_given(edit start, edit probed)
-  (_, run) = restart_keeping(cells_named(persisting, start, probed), start, edit probed)
+  (_, run) = restart_keeping(state_named(persisting, start, probed), start, edit probed)
   repeats.carried_over(start, probed, run)
 }
 
 // Follows the restart once play's changes to what persists have been taken back. Also returns the
 // state before it, if play holds anything.
-fn restart_keeping(named: [Cell], start: Tracer, edit state: Tracer) -> (Tracer?, RestartRun) {
+fn restart_keeping(named: Named, start: Tracer, edit state: Tracer) -> (Tracer?, RestartRun) {
+  state.mark_exactly(named.exact_cells.filter(cell => not named.cells.has(cell)))
   loop {
-    state.keep(named, start)
+    state.keep(named.cells, start)
     played: Tracer? = if state.holds().is_empty() { none } else { copy state }
     marked = state.marked_count(start)
     run = state.restart()
@@ -158,8 +174,12 @@ pub fn check(game: Game, entries: Entries, persisting: [Text] = []) -> Findings 
   var found = play_rounds(game, entries, persisting)
 
   // A later round may find a mark on something that an earlier one listed.
-  found.leftovers.retain(leftover => not is_left_alone(leftover.place, found.after, persisting))
-  found.changed_by_restart.retain(place => not is_left_alone(place, found.after, persisting))
+  found.leftovers.retain(
+    leftover => not is_left_alone(leftover.place, found.after, persisting, found.whole_labels)
+  )
+  found.changed_by_restart.retain(
+    place => not is_left_alone(place, found.after, persisting, found.whole_labels)
+  )
   found
 }
 
@@ -167,19 +187,19 @@ spec fn is_unmarked(place: Place, state: Tracer, persisting: [Text]) -> Bool {
   not state.is_marked(place.start_cell) and every name in persisting { name != place.label }
 }
 
-fn is_left_alone(place: Place, state: Tracer, persisting: [Text]) -> Bool {
-  state.persists(place.start_cell) or persisting.any(name => place.answers_to(name))
+fn is_left_alone(place: Place, state: Tracer, persisting: [Text], whole_labels: Set<Text>) -> Bool {
+  state.persists(place.start_cell) or persisting.any(name => place.answers_to(name, whole_labels))
 }
 
 fn play_rounds(game: Game, entries: Entries, persisting: [Text]) -> Findings {
   (start, first_played) = first_round(game, entries, persisting)
+  named = state_named(persisting, start, first_played)
   var after = first_played
   var leftovers = Map<Text, Leftover>()
   var changed_by_restart = Map<Text, Place>()
   var round = 0, discoveries = 0, sharings = List<Sharing>()
   loop {
     if round > 0 { after.play() }
-    named = if round == 0 { cells_named(persisting, start, after) } else { List<Cell>() }
     (played, run) = restart_keeping(named, start, edit after)
     survey = places.survey(start, after)
     var review = Review.new(Comparison { start, after, survey }, run)
@@ -200,7 +220,7 @@ fn play_rounds(game: Game, entries: Entries, persisting: [Text]) -> Findings {
     }
 
     holding = if played is some(state) {
-      holdings.find(review.comparison, state, run, persisting)
+      holdings.find(review.comparison, state, run, persisting, named.whole_labels)
     } else {
       Holdings {}
     }
@@ -227,6 +247,7 @@ fn play_rounds(game: Game, entries: Entries, persisting: [Text]) -> Findings {
       leftovers: leftovers.values(),
       changed_by_restart: changed_by_restart.values(),
       kept: survey.kept + holding.kept,
+      whole_labels: named.whole_labels,
       held: holding.held,
       start,
       after,

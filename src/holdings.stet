@@ -57,6 +57,7 @@ type Search {
   played: read Tracer,
   writes: Set<Cell>,  // The restart's.
   persisting: [Text],
+  whole_labels: read Set<Text>,
   places: List<Place>,
   part_of: Map<Id, List<Size>> = Map(),  // The places that own each object at the start.
   seen: Set<Atom> = Set(),
@@ -72,6 +73,7 @@ pub fn find(
   played: Tracer,
   run: RestartRun,
   persisting: [Text],
+  whole_labels: Set<Text>,
 ) -> Holdings {
   // A restart that always calls play itself begins the next round afresh.
   if not run.comes_back { return Holdings {} }
@@ -81,6 +83,7 @@ pub fn find(
     played,
     writes: Set.of(run.touched.keys()),
     persisting,
+    whole_labels,
     places: survey.places + survey.records + survey.kept,
   }
 
@@ -133,7 +136,8 @@ fn Search.follow(edit self, hold: Hold) {
 fn Search.judge(edit self, hold: Hold, own_cells: [Cell]) {
   Comparison { start, after, .. } = @comparison
   place = place_of(hold)
-  if after.persists(place.start_cell) or @persisting.any(name => place.answers_to(name)) {
+  if after.persists(place.start_cell)
+      or @persisting.any(name => place.answers_to(name, @whole_labels)) {
     @kept.push_unique(place)
     return
   }

@@ -1,5 +1,6 @@
 // Divides a game's state into the places that are checked one by one: globals, class attributes,
 // default arguments, caches, and the fields of the objects that those hold.
+import ./game { Game, Source }
 import ./literals
 import ./memory { Cell, Key, attribute }
 import ./python { Span }
@@ -196,13 +197,17 @@ fn globals(start: Tracer, after: Tracer) -> List<Place> {
       is_state =
         state_names.has(name) or after.reads.has(cell) or start.memory.get(cell) == just(:absent)
       if name.starts_with("<") or not is_state { continue }
-
-      label = if module == 0 { copy name } else { "{source.name}.{name}" }
-      places.push(Place { root: :module(module), keys: [key], label, name, start_cell: cell })
+      places.push(global(module, source, name))
     }
   }
 
   oldest_first(places, start)
+}
+
+fn global(module: Id, source: Source, name: Str) -> Place {
+  start_cell = attribute(module, name)
+  label = if module == 0 { "{name}" } else { "{source.name}.{name}" }
+  Place { root: :module(module), keys: [start_cell.key], label, name, start_cell }
 }
 
 pub fn oldest_first(places: [Place], start: Tracer) -> List<Place> {
@@ -241,12 +246,45 @@ fn is_kept(start: Tracer, after: Tracer, place: Place) -> Bool {
 }
 
 // Whether a name that the crew gave is the place's label, or that of something that it's part of.
-// The name may leave out what comes before a dot, such as the module.
-pub fn Place.answers_to(self, name: Str) -> Bool {
+// Unless it's among the whole labels, it may leave out what comes before a dot, such as the module.
+pub fn Place.answers_to(self, name: Str, whole_labels: Set<Text>) -> Bool {
   claim if name == @label { result }
+  claim if result and whole_labels.has(name) { @label.starts_with(name) }
+
+  if name == @label { return true }
+  if whole_labels.has(name) {
+    // A module may be named like the object, as player.py is, but its globals aren't the object's.
+    is_modules =
+      @root is :module(module) and module != 0 and not name.contains(spell_keys(@keys[..1]))
+    return @label.starts_with(name) and @label[name.size] is '.' | '[' | '(' and not is_modules
+  }
 
   label = ".{@label}."
   [".", "[", "("].any(next => label.contains(".{name}{next}"))
+}
+
+// Whether the place is only the name of a function, a class or an import, which play leaves alone.
+pub fn Place.is_definition(self, start: Tracer, after: Tracer) -> Bool {
+  if @start_cell.object >= start.memory.object_count() { return false }
+  value = start.memory.get(@start_cell)
+  values.only_atom(value) is some(atom)
+    and (atom is :library(_) or (atom is :object(id) and not start.memory.kind(id).is_data()))
+    and start.describe(value).split('.').last() == @name
+    and after.memory.get(@start_cell) == value
+}
+
+// The globals that the game's code assigns, even those that no survey has seen yet.
+pub fn assigned_globals(game: Game) -> List<Place> {
+  var places = List<Place>()
+  for module, source in game.sources {
+    state_names = Set.of(source.syntax.state_names)
+    assigned = source.syntax.mentions.filter(each => each.is_assigned and each.owner is none)
+    for name in Set.of(assigned.map(each => copy each.id)).intersection(state_names) {
+      places.push(global(module, source, name))
+    }
+  }
+
+  places
 }
 
 // An object is opened if it's a record of fields, and is still the same sort of record.

@@ -2,7 +2,11 @@
 // anything that the restart works out from it.
 part of tracer
 
-pub type Persisted { cells: Set<Cell> = Set(), objects: Set<Id> = Set() }
+pub type Persisted {
+  cells: Set<Cell> = Set(),
+  exact: Set<Cell> = Set(),  // Those of them whose marks cover no other.
+  objects: Set<Id> = Set(),
+}
 
 // Whether the cell has a mark of its own, or is in an object that a marked cell held at the start.
 pub spec fn Tracer.is_marked(self, cell: Cell) -> Bool {
@@ -27,7 +31,16 @@ pub fn Tracer.persists(self, cell: Cell) -> Bool {
     else => return false
   }
 
-  @lineage(class).any(object => @persisted.cells.has(Cell { object, key: cell.key }))
+  @lineage(class)
+    .map(object => Cell { object, key: cell.key })
+    .any(above => @persisted.cells.has(above) and not @persisted.exact.has(above))
+}
+
+// Marks the cells, but not the instances and subclasses that have their own. Call `keep` next.
+pub fn Tracer.mark_exactly(edit self, cells: [Cell]) {
+  for cell in cells {
+    if @persisted.cells.add(cell) { @persisted.exact.add(cell) }
+  }
 }
 
 pub fn Tracer.has_persisting_part(self, id: Id) -> Bool {
