@@ -1167,3 +1167,54 @@ test "a global's name marks only that global to persist" with scenarios {
 
   expect_result(source, CommandResult { exit_code: 1, stdout }, "--persist score")
 }
+
+test "a leftover that the restart returns is left to reset by hand" with scenarios {
+  source = """
+    score = 0
+    lives = 3
+
+    def restart():
+        print("Again!")
+        return score
+
+    def play():
+        global score, lives
+        score += 10
+        lives -= 1
+
+    for turn in range(2):
+        play()
+        print("You scored", restart())
+
+    """
+
+  stdout = """
+    2 leftovers after restart():
+
+    score
+      Play changes it, at game.py:10: score += 10
+      restart() never restores it to 0
+
+    lives
+      Play changes it, at game.py:11: lives -= 1
+      restart() never restores it to 3
+
+    Not fixed by the patch, so reset by hand: score
+
+    --- a/game.py
+    +++ b/game.py
+    @@ -2,7 +2,9 @@
+     lives = 3
+    {" "}
+     def restart():
+    +    global lives
+         print("Again!")
+    +    lives = 3
+         return score
+    {" "}
+     def play():
+
+    """
+
+  expect_result(source, CommandResult { exit_code: 1, stdout })
+}
