@@ -7,9 +7,6 @@
 - **Is the script always the file that's run?** A module's `import game` is taken for the running script.
   If game.py is run, Python makes a second copy, and `game.score = 0` resets the wrong one unnoticed.
   Taking it for a copy would be wrong for a crew whose main.py imports game.py.
-- **What should `return score` in the restart give?** Reset lines go before it, so it gives 0 once it's
-  patched. That suits `return enemies`, but not a caller that keeps the last score. The alternative is to
-  leave what a return reads to reset by hand.
 - **May the patch repeat a line that has other effects,** such as `name = input()` or a `setup()` that
   empties a file? It does, since a loader or a constructor can't be told from those. The alternative is
   to write out the value wherever it's known, which loses the crew's own names for things.
@@ -138,5 +135,7 @@
   last round's score. The exceptions are a missing `global`, a line that empties what the restart
   then adds to, and one that resets an argument before the restart assigns its name. A line that
   sets a wrong value is kept, and the right one follows it.
+- A `return` names what it reads, by any name, but a part of it that can never run names nothing. No
+  line for another leftover may change what it names either.
 - A `--persist` name that fits nothing is an error. So is naming a function that's nested in another.
 - Source has to be UTF-8. An import is the game's own if its file is in or below the script's folder.

@@ -115,6 +115,11 @@ It can also miss a leftover in these ways:
 - A module imports the script by its own name. That's taken to be the running script, though Python
   makes a second copy if the script is the one that you start.
 
+**A leftover that a `return` in the restart names gets no line,** as with `return score` or
+`return self.score + 1`, since that would change what the restart returns. It's listed to reset by hand,
+and the others are still patched. `return self` names no field, and a `return` that calls play names
+nothing. Nor does a helper or a property that the `return` calls, so the patch may change what those give.
+
 **Read the patch before you apply it.** It repeats the startup's own lines, with all else that they
 do, such as asking for a name or making turtles. It doesn't take the old turtles off the screen.
 
@@ -180,6 +185,7 @@ files are left alone, that the patch applies, and that the syntax tree only grow
 | raised.py | Exceptions that carry a list | The same |
 | queues.py | Each kind of queue | The same |
 | dropped.py | Coroutines, generators, `map` and `filter` | The same |
+| returns.py | A restart that returns state | The patch leaves its answer as it was |
 
 test/moved_setup.py checks that moving a setup changes no answer, test/large_game.py has a large game
 with and without a loop that restarts and as one frame, and test/endless.py runs into the time limit.

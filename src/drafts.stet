@@ -9,6 +9,7 @@ import ./order
 import ./places { Place, Survey }
 import ./python { Span }
 import ./recipes { Recipes }
+import ./returned { Returned }
 import ./tracer/tracer { Exit, Tracer, Trial }
 import ./values { Id, Value }
 import ./wording { Snippet }
@@ -28,6 +29,7 @@ type Drafter {
   found: read Findings,
   survey: read Survey,
   arguments: Map<Text, Value>,
+  named: Returned,
   jobs: List<Job>,
   job_of: Map<Cell, Size>,  // By the job's cell, both at the start and after the restart.
 }
@@ -90,6 +92,7 @@ pub fn blanks(found: Findings) -> List<Blank> {
   recipes = Recipes.new(found, survey)
   opened = Set.of(survey.opened.keys())
   arguments = found.after.arguments_for(found.after.entries.restart)
+  named = returned.find(found, survey)
   var state = copy found.after, result = List<Blank>()
   for leftover in unfinished {
     place = leftover.place
@@ -98,7 +101,7 @@ pub fn blanks(found: Findings) -> List<Blank> {
     candidate = compile(found, recipes.blank(place) else continue) else continue
     mark = state.memory.mark()
     if try_sparing(candidate, arguments, edit state) is some(trial)
-        and not does_harm(found, place, trial, state) {
+        and not does_harm(found, named, place, trial, state) {
       result.push(Blank { place, snippet: candidate.snippet, before })
     }
 
@@ -133,10 +136,11 @@ fn try_sparing(candidate: Candidate, arguments: Map<Text, Value>, edit state: Tr
   if trial.writes.any(cell => state.persists(cell)) { none } else { trial }
 }
 
-// Whether some lines for a place only seem to work. Python would refuse them, or they've made a
-// library's object anew without the commands that the startup gave the old one.
-fn does_harm(found: Findings, place: Place, trial: Trial, state: Tracer) -> Bool {
-  if trial.writes.any(cell => state.is_read_only(cell)) { return true }
+// Whether some lines for a place only seem to work. Python would refuse them, or they'd change what
+// the restart returns, or they've made a library's object anew without the commands that the
+// startup gave the old one.
+fn does_harm(found: Findings, named: Returned, place: Place, trial: Trial, state: Tracer) -> Bool {
+  if trial.writes.any(cell => state.is_read_only(cell) or named.has(cell)) { return true }
   cell = place.cell_in(state) else return false
 
   // A cached call gives its own commands again.
@@ -206,6 +210,7 @@ fn Drafter.new(found: read Findings, survey: read Survey) -> Drafter {
     found,
     survey,
     arguments: found.after.arguments_for(found.after.entries.restart),
+    named: returned.find(found, survey),
     jobs,
     job_of,
   }
@@ -311,7 +316,7 @@ fn Drafter.attempt(
   }
 
   is_sound = @is_restored(@jobs[job].place, state)
-    and not does_harm(@found, @jobs[job].place, trial, state)
+    and not does_harm(@found, @named, @jobs[job].place, trial, state)
     and @jobs[job].has_keepers(state)
     and not in_place.any(held => held.is_replaced(state, @survey, trial.writes))
     and not trial.reads.any(cell => undefined.has(cell) and not trial.writes.has(cell))

@@ -382,7 +382,7 @@ class Reader:
             yield from (statement.action for statement in finalizer or [])
 
     def do_Return(self, node):
-        result = self.levels[-1].yielded or self.value(node.value)
+        result = self.levels[-1].yielded or Expression.returned(self.value(node.value))
         if finalizers := list(self.finalizers(True)):
             kept = self.temporary()
             yield from [Action.assign([kept], result, None), *finalizers]

@@ -27,6 +27,7 @@ pub type Expression =
   | choice(Expression, Expression, Expression)
   | display(Site, Container, List<Expression>)
   | starred(Expression)
+  | returned(Expression)  // What a `return` gives, which may be worked out before a `finally`.
   | block(List<Statement>, Expression)
   | definition(Size, List<Expression>)  // A function and its defaults, or a class and its bases.
   | enclosing(Size)                     // The class whose body is this many levels out.

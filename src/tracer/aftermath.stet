@@ -108,6 +108,7 @@ fn Tracer.known(edit self, expression: Expression) -> Literal? {
   if @here().aftermath is none { return none }
   cell = match expression {
     :literal(literal) => return literal
+    :returned(inner) => return @known(inner)
     :operation(_, operator, operands) => {
       var constants = List<Literal>()
       for operand in operands { constants.push(try @known(operand)) }

@@ -16,6 +16,7 @@ fn Tracer.evaluate(edit self, expression: Expression) -> Value {
       @new_container(container, items)
     }
     :starred(inner) => @items_of(@evaluate(inner)).any()
+    :returned(inner) => @evaluate_returned(inner)
     :call(site, callee, arguments) => @evaluate_call(site, callee, arguments)
     :operation(site, operator, operands) => {
       evaluated = @evaluate_all(operands)

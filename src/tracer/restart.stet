@@ -19,6 +19,21 @@ pub data RestartRun {
   is_adding: Bool = false,
   reads: Set<Cell> = Set(),
   crossings: Set<Crossing> = Set(),  // Only noted along a route.
+
+  // What each of the restart's own returns reads, other than in the functions that it calls.
+  returned: Map<Span, Set<Cell>> = Map(),
+  is_returning: Bool = false,
+  play_calls: Set<Span> = Set(),  // The statements that call play.
+}
+
+// The cells that the restart's returns name, apart from those that call play.
+pub fn RestartRun.returned_cells(self) -> Set<Cell> {
+  var all = Set<Cell>()
+  for span, cells in @returned {
+    if not @play_calls.has(span) { all.add_all(cells) }
+  }
+
+  all
 }
 
 // Every path through the restart raises an error or ends the program.
@@ -79,9 +94,24 @@ fn Tracer.add_to<E>(edit self, amount: Value, write: fn(edit Tracer) fails E) {
 // Whether the code being followed is the restart's own, and not that of a function that it calls.
 fn Tracer.is_in_restart(self) -> Bool { @phase is :restart and @stack.size == 1 }
 
+fn Tracer.evaluate_returned(edit self, expression: Expression) -> Value {
+  if not @is_in_restart() { return @evaluate(expression) }
+  @restart_run.is_returning = true
+  value = @evaluate(expression)
+  @restart_run.is_returning = false
+  value
+}
+
+fn Tracer.note_returned(edit self, cell: Cell) {
+  if not @restart_run.is_returning or not @is_in_restart() { return }
+  span = @here().span
+  @restart_run.returned.get_or_insert(span, Set()).add(cell)
+}
+
 fn Tracer.leave_restart(edit self, span: Span?, calls_play: Bool = false) {
   if not @is_live { return }
   if not calls_play { @restart_run.comes_back = true }
+  if calls_play and span is some(statement) { @restart_run.play_calls.add(statement) }
   writes = @memory.writes_since(@restart_run.mark)
   if edit @restart_run.exits.first_where(exit => exit.span == span) is some(exit) {
     exit.paths.push(writes)

@@ -186,6 +186,7 @@ fn Tracer.read(edit self, cell: Cell) -> Value {
     if @phase is :restart { @restart_run.reads.add(cell) }
   }
 
+  @note_returned(cell)
   if @setup.is_running { @setup.reads.add(cell) }
   if @is_unsettled(cell) { @unsettled_reads += 1 }
   @memory.get(cell)
