@@ -103,8 +103,9 @@ These aren't followed:
 Closures' variables, `exec`, and what a library keeps inside itself, such as a turtle's position or the
 random seed. It does know Python's containers, including their kinds and a deque's `maxlen`, its
 queues, and pygame's rectangles, vectors and groups. A game takes from a tenth of a second to some
-seconds, but very reflective code, like Python's own `copy` module, can run into the time limit. A list
-that the startup may or may not add to 10,000 times takes half a minute.
+seconds, but very reflective code, like Python's own `copy` module, can run into the time limit. A map
+of 100 by 100 tiles that's filled at random takes about two seconds, and one of 200 by 200 under ten, with
+2 or 3 GiB. It takes far longer if each tile searches the list so far, as `(x, y) not in walls` does.
 
 It can also miss a leftover in these ways:
 
@@ -189,8 +190,8 @@ files are left alone, that the patch applies, and that the syntax tree only grow
 
 test/moved_setup.py checks that moving a setup changes no answer, test/large_game.py has a large game
 with and without a loop that restarts and as one frame, and test/endless.py runs into the time limit.
-test/large_map.py and slow/random_map.py have maps of 100 by 100 tiles. No test reaches the limit on
-memory.
+test/large_map.py and test/random_map.py have maps of up to 200 by 200 tiles. No test reaches the limit
+on memory.
 
 ## How it works
 

@@ -338,7 +338,7 @@ fn Drafter.disturbs_nothing(self, job: Size, trial: Trial, mark: Mark, edit stat
     @survey.places.filter(each => not @is_restored(each, state))
   }
 
-  writes = state.memory.writes_since(mark)
+  path = state.memory.path_since(mark)
   state.undo(mark)
   is_harmless = needs.all(other => @is_restored(@jobs[other].place, state))
     and differing.all(each => not @is_restored(each, state))
@@ -346,6 +346,6 @@ fn Drafter.disturbs_nothing(self, job: Size, trial: Trial, mark: Mark, edit stat
     and not @found.changed_by_restart.any(
       each => each.cell_in(state) is some(cell) and side_effects.has(cell)
     )
-  state.go_to(mark, [writes])
+  state.go_to(mark, [path])
   is_harmless
 }

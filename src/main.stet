@@ -53,7 +53,7 @@ fn check(loaded: Game, options: Options) -> Findings {
 data Answer { output: Text, warning: Text = "", has_leftovers: Bool }
 
 fn answer(loaded: Game, options: Options) -> Answer {
-  found = check(loaded, options)
+  found = Frozen.of(check(loaded, options))
   proposal = patch.propose(found, changed => check(changed, options))
   has_leftovers = not found.leftovers.is_empty()
   if options.is_patch_only {

@@ -1,7 +1,7 @@
 // The game's objects, as the tracer knows them. Modules, classes and the frames of calls are
 // objects too, so every piece of state is a cell of some object. Writes can be undone, which lets
 // the tracer follow each arm of a branch from the same state and then merge what they did.
-import ./python { Container }
+import ./python { Container, Literal }
 import ./values { Atom, Id, Value, just }
 
 // A function or a class body: the position of its source in the game, and its own in that source.
@@ -63,14 +63,19 @@ pub type Memory {
 // A moment that can be gone back to.
 pub data Mark { write_count: Size, object_count: Size }
 
-// What one path through some code wrote, since a Mark.
 pub type Writes = Map<Cell, Value>
+
+// What one path through some code did, since a Mark. Where it only added to what a cell may hold,
+// it has just the additions, so that a branch costs no more as a container grows.
+pub data Path { writes: Writes = Map(), additions: Writes = Map() }
+
+pub fn Path.has(self, cell: Cell) -> Bool { @writes.has(cell) or @additions.has(cell) }
 
 pub fn attribute(object: Id, name: Str) -> Cell { Cell { object, key: :attribute(name) } }
 
 pub fn Memory.new() -> Memory { Memory {} }
 
-// Every object has a shape, so a path created just the objects whose shapes are in its Writes.
+// Every object has a shape, so a path created just the objects whose shapes it wrote.
 pub fn Memory.allocate(edit self, kind: Kind, take shape: Value) -> Id {
   id = @objects.size
   @objects.push(Object { kind, cells: Map() })
@@ -103,9 +108,18 @@ pub fn Memory.has_all(self, cell: Cell, value: Value) -> Bool {
   @objects[cell.object].cells.get(cell.key) is some(held) and held.has_all(value)
 }
 
+// Whether the cell may hold something.
+pub fn Memory.may_be_set(self, cell: Cell) -> Bool {
+  @objects[cell.object].cells.get(cell.key) is some(held) and held.any(atom => atom is not :absent)
+}
+
 // Whether the cell is sure to hold something.
 pub fn Memory.is_set(self, cell: Cell) -> Bool {
   @objects[cell.object].cells.get(cell.key) is some(held) and not held.has(:absent)
+}
+
+pub fn Memory.only_literal(self, cell: Cell) -> Literal? {
+  values.only_literal(try @objects[cell.object].cells.get(cell.key))
 }
 
 pub fn Memory.at(self, object: Id, key: Key) -> Value { @get(Cell { object, key }) }
@@ -149,6 +163,12 @@ pub fn Memory.set(edit self, cell: Cell, take value: Value) {
   @trail.push((cell, replaced))
 }
 
+// Whether `add` would give the same as `values.either`, which limits how many atoms are plain.
+pub fn Memory.can_add(self, cell: Cell, more: Value) -> Bool {
+  @objects[cell.object].cells.get(cell.key) is some(held)
+    and more.all(atom => not values.is_plain(atom) or held.has(atom))
+}
+
 // Adds to what a cell holds, without copying that.
 pub fn Memory.add(edit self, cell: Cell, more: Value) {
   edit held = @objects[cell.object].cells.get(cell.key) else panic("the cell has been set")
@@ -184,9 +204,41 @@ pub fn Memory.writes_since(self, mark: Mark) -> Writes {
   writes
 }
 
-// Objects that were made since the mark keep their ids, since a path's Writes may refer to them.
+pub fn Memory.path_since(self, mark: Mark) -> Path {
+  // How many atoms each cell had, if it has only been added to.
+  var sizes = Map<Cell, Size?>()
+  for (cell, replaced) in @trail[mark.write_count..] {
+    if replaced is :first_atoms(size) {
+      _ = sizes.get_or_insert(cell, size)
+    } else {
+      sizes[cell] = none
+    }
+  }
+
+  var path = Path {}
+  for cell, size in sizes {
+    if size is some(first) and @references_from(cell, first) is some(added) {
+      path.additions[cell] = added
+    } else {
+      path.writes[cell] = @get(cell)
+    }
+  }
+
+  path
+}
+
+// A cell's atoms from some position on, if they're all references.
+fn Memory.references_from(self, cell: Cell, first: Size) -> Value? {
+  held = try @objects[cell.object].cells.get(cell.key)
+  var added = Value()
+  for at in first..held.size { added.put(held.key_at(at)) }
+  if added.all(values.is_reference) { added } else { none }
+}
+
+// Objects that were made since the mark keep their ids, since a Path may refer to them.
 pub fn Memory.undo(edit self, mark: Mark) {
-  for (cell, replaced) in take @trail.split_off(mark.write_count).reversed() {
+  while @trail.size > mark.write_count and @trail.pop() is some(write) {
+    (cell, replaced) = take write
     edit cells = @objects[cell.object].cells
     match take replaced {
       :nothing => cells.swap_remove(cell.key)
@@ -200,12 +252,12 @@ pub fn Memory.undo(edit self, mark: Mark) {
 }
 
 // Goes back to the mark, and makes the state that of having taken any one of the paths.
-pub fn Memory.merge(edit self, mark: Mark, take paths: List<Writes>) {
+pub fn Memory.merge(edit self, mark: Mark, paths: [Path]) {
   @undo(mark)
   path_count = paths.size
   var outcomes = Map<Cell, List<Value>>(), makers = Map<Id, Int>()
-  for writes in take paths {
-    for cell, value in writes {
+  for path in paths {
+    for cell, value in path.writes {
       if cell.key is :shape and cell.object >= mark.object_count { makers.increment(cell.object) }
       outcomes.get_or_insert(cell, []).push(value)
     }
@@ -214,7 +266,18 @@ pub fn Memory.merge(edit self, mark: Mark, take paths: List<Writes>) {
   for cell, written in outcomes {
     // An object that one path made doesn't exist on the others, so they have no say in its cells.
     voters = makers.get(cell.object) else path_count
-    @set(cell, if voters == 1 { written[0] } else { merged(@get(cell), written, voters) })
+    if voters == 1 {
+      @set(cell, written[0])
+    } else if written.size < voters and written.all(value => @can_add(cell, value)) {
+      for value in written { @add(cell, value) }
+    } else {
+      @set(cell, merged(@get(cell), written, voters))
+    }
+  }
+
+  // These paths have kept what the cell had, so they weren't counted as writing it.
+  for path in paths {
+    for cell, added in path.additions { @add(cell, added) }
   }
 }
 

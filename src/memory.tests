@@ -10,10 +10,10 @@ test "a merge holds exactly what some path would leave" (paths: Paths) {
   for slot in Slot.all { memory.set(attribute(module, slot.name), just(:stale(0))) }
 
   mark = memory.mark()
-  var outcomes = List<Writes>()
+  var outcomes = List<Path>()
   for path in paths {
     for (slot, n) in path { memory.set(attribute(module, slot.name), whole(n)) }
-    outcomes.push(memory.writes_since(mark))
+    outcomes.push(memory.path_since(mark))
     memory.undo(mark)
   }
 
@@ -33,7 +33,7 @@ test "an object that only one path makes keeps its exact contents" {
   mark = memory.mark()
   made = memory.allocate(:foreign, whole(0))
   memory.set(attribute(made, "x"), whole(5))
-  memory.merge(mark, [memory.writes_since(mark), Writes()])
+  memory.merge(mark, [memory.path_since(mark), Path {}])
   expect memory.get(attribute(made, "x")) == whole(5)
 }
 
@@ -67,4 +67,35 @@ test "undoing gives back each earlier value of a cell" (
     memory.undo(mark)
     expect memory.get(cell).into_list() == value.into_list()
   }
+}
+
+type Step = add(Small) | replace(Small)
+type Routes = List<List<Step>> where 1 <= it.size <= 5
+
+test "a merge of paths that add to a container's items holds just what some path would" (
+  routes: Routes,
+) {
+  var memory = Memory.new()
+  cell = Cell { object: memory.allocate(:foreign, whole(0)), key: :others }
+  first = Set.of([Atom.stale(0), Atom.object(0)])
+  memory.set(cell, first)
+  mark = memory.mark()
+  var paths = List<Path>(), expected = Value()
+  for route in routes {
+    for step in route {
+      match step {
+        :add(n) => memory.add(cell, just(:object(n)))
+        :replace(n) => memory.set(cell, just(:object(n)))
+      }
+    }
+
+    expected.add_all(memory.get(cell))
+    paths.push(memory.path_since(mark))
+    memory.undo(mark)
+  }
+
+  memory.merge(mark, paths)
+  expect memory.get(cell) == expected
+  memory.undo(mark)
+  expect memory.get(cell) == first
 }

@@ -29,7 +29,7 @@ proof fn grows_twice(first: Version, second: Version, third: Version) {
 }
 
 // `check` finds the leftovers of a changed copy of the game.
-pub fn propose<E>(found: Findings, check: fn(Game) -> Findings fails E) -> Patch {
+pub fn propose<E>(found: Frozen<Findings>, check: fn(Game) -> Findings fails E) -> Patch {
   // The patch only adds to the restart's file, and the diff is of just that change.
   claim if succeeds { only_adds(home(found).text.bytes, result.text.bytes) }
   claim if succeeds {
@@ -37,7 +37,7 @@ pub fn propose<E>(found: Findings, check: fn(Game) -> Findings fails E) -> Patch
   }
 
   original = home(found)
-  patched = add_resets(Version { source: original, found: Frozen.of(found) }, check)
+  patched = add_resets(Version { source: original, found }, check)
   Patch {
     text: patched.source.text,
     diff: unified_diff(original.file, original.text, patched.source.text),

@@ -1,6 +1,6 @@
 import ./samples { game_of }
 
-fn patch_for(source: Str) -> Patch { propose(checked(game_of(source)), checked) }
+fn patch_for(source: Str) -> Patch { propose(Frozen.of(checked(game_of(source))), checked) }
 
 fn checked(loaded: Game) -> Findings {
   findings.check(loaded, entries.find(loaded, ["play"], "restart"))

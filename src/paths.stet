@@ -35,7 +35,7 @@ pub fn Paths.exits_without(edit self, cell: Cell, place: Place) -> List<Size> {
   var lines = List<Size>()
   for exit in @run.exits {
     span = exit.span else continue
-    if exit.paths.any(writes => writes.has(cell)) { continue }
+    if exit.paths.any(path => path.has(cell)) { continue }
     @state.go_to(@run.mark, exit.paths)
     if surely_differs(@now(), place) { lines.push(span.line) }
   }

@@ -221,7 +221,7 @@ fn Wording.name(
 
   // A file that the startup has read can't be read again without opening it again.
   if not is_assigned
-      and @start.describe(@start.memory.get(attribute(holder, name))).starts_with("open(") {
+      and @start.describe(@start.memory.get(attribute(holder, name)), 0).starts_with("open(") {
     return none
   }
 

@@ -40,7 +40,8 @@ for startup in [
     "walls = {(x, y) for x in range(100) for y in range(100) if flip()}",
     f"walls = {{}}\n{TILES}if flip(): walls[x, y] = [3]",
     f"walls = []\n{TILES}if flip(): continue\n    walls.append((x, y))",
-    f"walls = [None]\n{TILES}if flip(): walls.append([x, y] if flip() else None)\n    elif flip(): walls += [(x, y)]",
+    f"walls = [None]\n{TILES}if flip(): walls.append([x, y] if flip() else None)\n    elif flip(): walls.extend([(x, y)])",
+    f"walls = []\n{TILES}if flip(): wall = {{'x': x}}; walls.append(wall)\n    elif flip(): wall = [y]; walls.append(wall)",
     f"class Wall: pass\ndef build():\n  if flip(): return\n  walls.append(Wall())\nwalls = []\n{TILES}build()",
     "walls = []\ntry:\n  [walls.append((x, y)) for x in range(100) for y in range(100) if flip()]\nfinally: pass",
 ]:

@@ -116,8 +116,9 @@ fn Tracer.order_of(self, items: Items) -> Value {
 fn Tracer.write_maybe(edit self, cell: Cell, value: Value) {
   is_added = cell.key is :others | :other_keys
     and not @is_playing()
-    and @memory.is_set(cell)
-    and value.all(values.is_reference)
+    and @memory.may_be_set(cell)
+    and @memory.can_add(cell, value)
+    and not value.has(:absent)
   if is_added { return @write(cell, value, is_added) }
   before = if cell.key is :item(_) { @memory.get(cell) } else { present(@memory.get(cell)) }
   @write(cell, values.either([before, value]))

@@ -27,14 +27,14 @@ fn Tracer.close_loop(edit self, otherwise: [Statement]) {
 }
 
 fn Tracer.leave_loop(edit self) {
-  writes = @memory.writes_since(@innermost_loop().breaks.mark)
-  @innermost_loop().breaks.paths.push(writes)
+  path = @memory.path_since(@innermost_loop().breaks.mark)
+  @innermost_loop().breaks.paths.push(path)
   @is_live = false
 }
 
 fn Tracer.next_turn(edit self) {
-  writes = @memory.writes_since(@innermost_loop().continues.mark)
-  @innermost_loop().continues.paths.push(writes)
+  path = @memory.path_since(@innermost_loop().continues.mark)
+  @innermost_loop().continues.paths.push(path)
   @is_live = false
 }
 
@@ -201,7 +201,7 @@ fn Tracer.run_try(
 
   var exits = Exits { mark }
   for handler in handlers {
-    if @is_live { exits.paths.push(@memory.writes_since(mark)) }
+    if @is_live { exits.paths.push(@memory.path_since(mark)) }
     @memory.undo(mark)
     @is_live = true
     for cell, value in attempted {

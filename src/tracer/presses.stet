@@ -89,7 +89,7 @@ fn Tracer.run_unpressed(edit self, arms: [Arm], otherwise: [Statement]) {
   @run_branch(arms[1..], otherwise)
 
   writes = pressed else return
-  if not @is_live { return @join(Exits { mark, paths: [writes] }) }
+  if not @is_live { return @join(Exits { mark, paths: [Path { writes }] }) }
   @presses.filled.clear()
   for cell, value in writes {
     if cell.object >= mark.object_count {

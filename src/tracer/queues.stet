@@ -13,7 +13,7 @@ fn Tracer.note_queue(edit self, id: Id, class: Str) {
 fn Tracer.queue_method(edit self, id: Id, name: Str, arguments: Arguments) -> Value? {
   empty = copy @empty_queues.get(id) else return none
   items = Cell { object: id, key: :others }
-  is_empty = present(@memory.get(items)).is_empty()
+  is_empty = not @memory.may_be_set(items)
   match name {
     "put" | "put_nowait" => {
       item = arguments.keywords.get("item") else arguments.at(0)

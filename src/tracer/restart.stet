@@ -2,7 +2,7 @@
 part of tracer
 
 // A way out of the restart: a return, a call of play, or with no span the end of its body.
-pub data Exit { span: Span?, paths: List<Writes> }
+pub data Exit { span: Span?, paths: List<Path> }
 
 pub data RestartRun {
   mark: Mark,
@@ -112,11 +112,11 @@ fn Tracer.leave_restart(edit self, span: Span?, calls_play: Bool = false) {
   if not @is_live { return }
   if not calls_play { @restart_run.comes_back = true }
   if calls_play and span is some(statement) { @restart_run.play_calls.add(statement) }
-  writes = @memory.writes_since(@restart_run.mark)
+  path = @memory.path_since(@restart_run.mark)
   if edit @restart_run.exits.first_where(exit => exit.span == span) is some(exit) {
-    exit.paths.push(writes)
+    exit.paths.push(path)
   } else {
-    @restart_run.exits.push(Exit { span, paths: [writes] })
+    @restart_run.exits.push(Exit { span, paths: [path] })
   }
 
   @is_live = false

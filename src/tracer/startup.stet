@@ -108,7 +108,7 @@ fn Tracer.seek_in_branch(edit self, arms: [Arm], otherwise: [Statement]) {
     @is_live = true
     if is_true and not is_likely { @assume(test) }
     if is_true { @run_all(arms[0].body) } else { @run_branch(arms[1..], otherwise) }
-    if @is_live and exits.paths.is_empty() { exits.paths.push(@memory.writes_since(exits.mark)) }
+    if @is_live and exits.paths.is_empty() { exits.paths.push(@memory.path_since(exits.mark)) }
   }
 
   @is_live = false

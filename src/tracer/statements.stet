@@ -128,8 +128,8 @@ fn Tracer.run_branch(edit self, arms: [Arm], otherwise: [Statement]) {
 fn Tracer.give_back(edit self, value: Value) {
   if @is_in_restart() { return @leave_restart(@here().span) }
   if not @is_live { return }
-  writes = @memory.writes_since(@here().returns.mark)
-  @here().returns.paths.push(writes)
+  path = @memory.path_since(@here().returns.mark)
+  @here().returns.paths.push(path)
   @here().result.add_all(value)
   @is_live = false
 }

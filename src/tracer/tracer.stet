@@ -40,7 +40,7 @@ import graph
 import /src/entries { Entries }
 import /src/game { Game, Source }
 import /src/literals
-import /src/memory { Cell, Code, Key, Kind, Mark, Memory, Variety, Writes, attribute }
+import /src/memory { Cell, Code, Key, Kind, Mark, Memory, Path, Variety, Writes, attribute }
 import /src/python {
   Action, Argument, Arm, Container, Expression, Function, Literal, Loop, Module, Name, Parameter,
   Site, Span, Statement,
@@ -124,7 +124,7 @@ type Activation {
 }
 
 // The paths that have jumped to one spot, such as the end of a call.
-type Exits { mark: Mark, paths: List<Writes> = [] }
+type Exits { mark: Mark, paths: List<Path> = [] }
 
 pub fn Tracer.new(take game: Game, take entries: Entries) -> Tracer {
   var memory = Memory.new()
@@ -225,7 +225,11 @@ fn Tracer.store(edit self, cell: Cell, take value: Value, is_added: Bool = false
 
   for edit attempted in @attempts {
     edit so_far = attempted.get_or_insert(cell, Value())
-    so_far = values.either([so_far, copy value])
+    if not value.any(values.is_plain) {
+      so_far.add_all(value)
+    } else {
+      so_far = values.either([so_far, copy value])
+    }
   }
 
   if @setup.is_running { @note_setup_write(cell) }
@@ -250,7 +254,7 @@ fn Tracer.fork<E>(edit self, count: Int, follow: fn(edit Tracer, Int) -> Value f
     @is_live = true
     result = follow(edit self, alternative)
     if @is_live {
-      exits.paths.push(@memory.writes_since(exits.mark))
+      exits.paths.push(@memory.path_since(exits.mark))
       results.push(result)
     }
   }
@@ -273,7 +277,7 @@ fn Tracer.for_atoms<E>(
 // Goes on from the paths that jumped here, and from the current one if it's still live.
 fn Tracer.join(edit self, take exits: Exits) {
   if exits.paths.is_empty() { return }
-  if @is_live { exits.paths.push(@memory.writes_since(exits.mark)) }
+  if @is_live { exits.paths.push(@memory.path_since(exits.mark)) }
   @memory.merge(exits.mark, exits.paths)
   @is_live = true
 }

@@ -7,7 +7,7 @@ pub data Trial { reads: Set<Cell>, writes: Set<Cell> }
 pub fn Tracer.undo(edit self, mark: Mark) { @memory.undo(mark) }
 
 // Makes the state that of having taken any one of some paths from a mark.
-pub fn Tracer.go_to(edit self, mark: Mark, take paths: List<Writes>) { @memory.merge(mark, paths) }
+pub fn Tracer.go_to(edit self, mark: Mark, paths: [Path]) { @memory.merge(mark, paths) }
 
 // Follows the last function in `lines`, which is given the same arguments as the restart.
 pub fn Tracer.try_out(edit self, take lines: Source, arguments: Map<Text, Value>) -> Trial {
