@@ -1218,3 +1218,42 @@ test "a leftover that the restart returns is left to reset by hand" with scenari
 
   expect_result(source, CommandResult { exit_code: 1, stdout })
 }
+
+test "a map in triple quotes is repeated as it was written" with scenarios {
+  source = """
+    grid = [list(row) for row in \"""
+    #####
+    # o #
+    #####
+    \""".strip().splitlines()]
+
+    def restart():
+        print("Again!")
+
+    def play():
+        grid[1][2] = " "
+
+    """
+
+  stdout = """
+    --- a/game.py
+    +++ b/game.py
+    @@ -5,7 +5,13 @@
+     \""".strip().splitlines()]
+    {" "}
+     def restart():
+    +    global grid
+         print("Again!")
+    +    grid = [list(row) for row in \"""
+    +#####
+    +# o #
+    +#####
+    +\""".strip().splitlines()]
+    {" "}
+     def play():
+         grid[1][2] = " "
+
+    """
+
+  expect_result(source, CommandResult { exit_code: 1, stdout }, "--patch")
+}
