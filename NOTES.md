@@ -32,6 +32,7 @@
    which globals are listed for what it counts up or adds to, nor what the patch resets them to.
 10. The report only says that something is marked to persist if I marked it.
 11. A `--persist` name that's the whole label of some state marks nothing else.
+12. The patch never changes the text inside my quotes.
 
 ## Other rules
 - If play has no setup, the starting state is the one that it first sees, with nothing pressed on the
@@ -137,5 +138,7 @@
   sets a wrong value is kept, and the right one follows it.
 - A `return` names what it reads, by any name, but a part of it that can never run names nothing. No
   line for another leftover may change what it names either.
+- What's in an f-string's braces is code, so a name there is reworded like any other that the restart
+  can't see. A string's line endings follow those of the restart's file.
 - A `--persist` name that fits nothing is an error. So is naming a function that's nested in another.
 - Source has to be UTF-8. An import is the game's own if its file is in or below the script's folder.

@@ -122,7 +122,8 @@ and the others are still patched. `return self` names no field, and a `return` t
 nothing. Nor does a helper or a property that the `return` calls, so the patch may change what those give.
 
 **Read the patch before you apply it.** It repeats the startup's own lines, with all else that they
-do, such as asking for a name or making turtles. It doesn't take the old turtles off the screen.
+do, such as asking for a name or making turtles. It doesn't take the old turtles off the screen. Text
+in triple quotes is repeated as you wrote it, and so isn't indented.
 
 When it isn't sure, it lists the value. So it may list one that every path does restore, as when one
 path refills a list and another replaces it. The reason then says "may not restore it" or "which may
@@ -187,6 +188,7 @@ files are left alone, that the patch applies, and that the syntax tree only grow
 | queues.py | Each kind of queue | The same |
 | dropped.py | Coroutines, generators, `map` and `filter` | The same |
 | returns.py | A restart that returns state | The patch leaves its answer as it was |
+| quotes.py | Text that runs over several lines | The patch repeats it unchanged, and fixes the game |
 
 test/moved_setup.py checks that moving a setup changes no answer, test/large_game.py has a large game
 with and without a loop that restarts and as one frame, and test/endless.py runs into the time limit.

@@ -4,7 +4,8 @@ import ./insertions { Insertion, only_adds }
 import ./python { Function, Span }
 
 // Lines to add before a statement, or with no span at the end of the function. A line's own
-// indentation is counted from the statement's.
+// indentation is counted from the statement's. What follows a line feed in it is inside a string,
+// and so isn't indented.
 pub data Addition { before: Span?, lines: List<Text> }
 
 // Returns the file's new text. `globals` are names for the function to declare.
@@ -44,7 +45,8 @@ fn lay_out(
   }
 
   for addition in additions {
-    waiting.get_or_insert(addition.before, []).extend(addition.lines)
+    waiting.get_or_insert(addition.before, [])
+      .extend(addition.lines.map(line => line.replace("\n", layout.newline)))
   }
 
   for before, lines in waiting {

@@ -94,12 +94,16 @@ def last_name(node):
     return getattr(node, "attr", None) or getattr(node, "id", None)
 
 
+def tokens(source):
+    return tokenize.generate_tokens(io.StringIO(source.removeprefix("\ufeff"), newline=None).readline)
+
+
 def lines_marked_to_persist(source):
     """A comment marks its own line, or the next one if it's alone on its line and isn't code that's commented out."""
     if not PERSIST.search(source):
         return set()
     lines = set()
-    for token in tokenize.generate_tokens(io.StringIO(source.removeprefix("\ufeff"), newline=None).readline):
+    for token in tokens(source):
         is_alone = token.line.lstrip().startswith("#")
         if token.type == tokenize.COMMENT and (PERSIST.match if is_alone else PERSIST.search)(token.string):
             lines.add(token.start[0] + is_alone)
@@ -180,11 +184,28 @@ class Reader:
         mentions = [self.mentions[start] for start in sorted(self.mentions)]
         own = {function.name.rpartition(".")[2] for function in self.functions}
         callbacks = sorted({name for callee, name in self.passed if callee not in own})
-        return Module(body, self.functions, imports, self.reassigned, callbacks, sorted(self.state_names), mentions)
+        return Module(
+            body, self.functions, imports, self.reassigned, callbacks, sorted(self.state_names), mentions,
+            self.long_strings(),
+        )
 
     def span(self, node):
         start = self.line_starts[node.lineno - 1] + node.col_offset
         return Span(start, self.line_starts[node.end_lineno - 1] + node.end_col_offset, node.lineno)
+
+    def offset(self, line, column):
+        """Where a token's position is. Its column counts characters, where a node's counts bytes."""
+        start = self.line_starts[line - 1]
+        return start + len(self.source[start:self.line_starts[line]].decode()[:column].encode())
+
+    def long_strings(self):
+        if not re.search(rb"\"\"\"|'''|\\[\r\n]", self.source):
+            return []
+        return [
+            Span(self.offset(*token.start), self.offset(*token.end), token.start[0])
+            for token in tokens(self.source.decode())
+            if token.start[0] != token.end[0]
+        ]
 
     def site(self):
         return next(self.sites)

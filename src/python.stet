@@ -113,7 +113,8 @@ pub data Module {
 
   // Its globals, less the variables of top-level loops and the imports that no function uses.
   state_names: List<Text>,
-  mentions: List<Mention>,  // In order.
+  mentions: List<Mention>,   // In order.
+  long_strings: List<Span>,  // Those that run over several lines.
 }
 
 pub data BadSyntax { line: Int, message: Text }

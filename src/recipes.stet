@@ -1,7 +1,7 @@
 // Proposes ways to give a place its starting value, best first. These are guesses from how the
 // startup built it, and drafts.stet only uses one that it has seen to work.
 import ./comparison { owned, visible }
-import ./findings { Findings, identifiers }
+import ./findings { Findings }
 import ./literals
 import ./memory { Cell, Key, Kind }
 import ./places { Place }
@@ -205,18 +205,26 @@ fn Recipes.assignment(self, place: Place, value: [Text], take snippet: Snippet) 
     or (only_object(@start.memory.get(place.start_cell)) is some(id)
       and @start.variety(id) is not :plain
       and @start.contents(id) == Items { each: [] })
-  code = match refill {
-    none => "{target} = {text}"
-    some(:container(_, :group | :single_group)) if text.ends_with("()") => "{target}.empty()"
-    some(:container(_, :group | :single_group)) => "{target}.empty()\n{target}.add({text})"
-    some(_) if is_empty => "{target}.clear()"
-    some(:container(:list, :plain)) if text.starts_with("[") => "{target}[:] = {text}"
-    some(:container(:list, _)) => "{target}.clear()\n{target}.extend({text})"
-    some(_) => "{target}.clear()\n{target}.update({text})"
-  }
+  clearing = "{target}.clear()"
+  snippet.lines.append(match refill {
+    none => surround("{target} = ", value, "")
+    some(:container(_, :group | :single_group)) if text.ends_with("()") => ["{target}.empty()"]
+    some(:container(_, :group | :single_group)) =>
+      ["{target}.empty()"] + surround("{target}.add(", value, ")")
+    some(_) if is_empty => [clearing]
+    some(:container(:list, :plain)) if text.starts_with("[") =>
+      surround("{target}[:] = ", value, "")
+    some(:container(:list, _)) => [clearing] + surround("{target}.extend(", value, ")")
+    some(_) => [clearing] + surround("{target}.update(", value, ")")
+  })
 
-  snippet.lines.append(code.lines().map(line => copy line))
   snippet
+}
+
+fn surround(before: Str, take lines: List<Text>, after: Str) -> List<Text> {
+  lines[0].insert(0, before)
+  lines[lines.size - 1].add(after)
+  lines
 }
 
 // Repeats the value that a step assigned, and then the steps that built on it.
@@ -244,7 +252,7 @@ fn Recipes.add_steps(self, take snippet: Snippet, steps: [Size]) -> Snippet? {
     lines = try @wording.restate(@step(at), @step(at).span, edit snippet)
 
     // Definitions and imports would make locals, and the restart mustn't call itself.
-    if lines.flat_map(identifiers)
+    if @wording.words(@step(at), @step(at).span)
         .any(word => word is "def" | "class" | "import" or word == restart_name) {
       return none
     }

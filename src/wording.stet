@@ -7,7 +7,7 @@ import ./python { Function, Mention, Span }
 import ./tracer/tracer { Step, Tracer, enclose }
 import ./values { Atom, Id, Value, just, only_atom, only_object, present }
 
-// Lines for the restart, with what they need there.
+// Lines for the restart, with what they need there. A line only has a line feed inside a string.
 pub data Snippet {
   lines: List<Text> = [],
   globals: List<Text> = [],  // The restart has to declare these.
@@ -183,7 +183,7 @@ fn Wording.object(self, id: Id, edit snippet: Snippet) -> Text? {
 // Returns the lines of some source in a step's scope, or none if they use what the restart can't.
 pub fn Wording.restate(self, step: Step, span: Span, edit snippet: Snippet) -> List<Text>? {
   source = @start.game.sources[step.source]
-  if identifiers(source.text[span.start..span.end])
+  if @words(step, span)
       .any(word => word is "return" | "yield" | "await" | "global" | "nonlocal" | "super") {
     return none
   }
@@ -205,7 +205,34 @@ pub fn Wording.restate(self, step: Step, span: Span, edit snippet: Snippet) -> L
   text.add(source.text[copied..span.end])
   line = source.text[..span.start].cut_last('\n').1 else source.text[..span.start]
   margin = line[..line.size - line.trim_start().size]
-  text.lines().map(each => copy each.trim_prefix(margin))
+
+  // Rewording has left the line feeds as they were.
+  var lines = List<Text>(), start = span.start
+  originals = source.text[span.start..span.end].split('\n').list()
+  for at, each in text.lines() {
+    if at > 0 and source.syntax.long_strings.any(string => string.start < start <= string.end) {
+      lines[lines.size - 1].add("\n{each}")
+    } else {
+      lines.push(each.trim_prefix(margin))
+    }
+
+    start += originals[at].size + 1
+  }
+
+  lines
+}
+
+// The words in some source, apart from those in a string that runs over several lines.
+pub fn Wording.words(self, step: Step, span: Span) -> List<Text> {
+  source = @start.game.sources[step.source]
+  var words = List<Text>(), start = span.start
+  for string in source.syntax.long_strings {
+    if string.start < span.start or string.end > span.end { continue }
+    words.append(identifiers(source.text[start..string.start]))
+    start = string.end
+  }
+
+  words + identifiers(source.text[start..span.end])
 }
 
 fn Wording.name(
