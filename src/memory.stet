@@ -169,8 +169,19 @@ pub fn Memory.can_add(self, cell: Cell, more: Value) -> Bool {
     and more.all(atom => not values.is_plain(atom) or held.has(atom))
 }
 
+spec fn Memory.has(self, cell: Cell, atom: Atom) -> Bool {
+  @objects.get(cell.object) is some(object)
+    and object.cells.get(cell.key) is some(held)
+    and held.has(atom)
+}
+
 // Adds to what a cell holds, without copying that.
 pub fn Memory.add(edit self, cell: Cell, more: Value) {
+  // Nothing of play's is lost this way, and nothing is made up.
+  claim every atom: Atom {
+    @has(cell, atom) == ((old self).has(cell, atom) or more.has(atom))
+  }
+
   edit held = @objects[cell.object].cells.get(cell.key) else panic("the cell has been set")
   size = held.size
   held.add_all(more)
