@@ -420,7 +420,8 @@ class Reader:
         yield Action.evaluate(self.value(node.test))
 
     def do_Raise(self, node):
-        yield Action.evaluate(self.operation("raise", [self.value(node.exc)]))
+        for exception in filter(None, [node.exc, node.cause]):
+            yield Action.evaluate(self.operation("raise", [self.value(exception)]))
         yield Action.throw
 
     def do_Try(self, node):
@@ -429,15 +430,15 @@ class Reader:
             # No handler can start before the statements that can't fail have run.
             safe = list(itertools.takewhile(cannot_fail, node.body))
             before, body = self.block(safe), self.block(node.body[len(safe):])
-            handlers = [self.catching(handler) + self.block(handler.body) for handler in node.handlers]
+            handlers = [self.catching(node, handler) + self.block(handler.body) for handler in node.handlers]
             attempt = Action.attempt(body, handlers, self.block(node.orelse))
         return [*before, attempt, *finalizer]
 
-    def catching(self, handler):
+    def catching(self, node, handler):
         """Returns the statement that gives a handler's name its exception, if it has one."""
         if not handler.name:
             return []
-        caught = self.operation("catch", [self.value(handler.type)])
+        caught = self.operation("catch" if isinstance(node, ast.Try) else "catch group", [self.value(handler.type)])
         return [self.statement(handler, Action.assign([self.binding(handler.name)], caught, None))]
 
     def do_With(self, node):

@@ -4,7 +4,7 @@ import itertools
 
 from cases import judge
 
-PRELUDE = "class Miss(Exception): pass\n"
+PRELUDE = "import sys\nclass Miss(Exception): pass\n"
 
 # The exception's class, how it's made, and where it has the list.
 EXCEPTIONS = [
@@ -34,6 +34,18 @@ for (classes, made, held), raising, handler in itertools.product(EXCEPTIONS, RAI
     # Another exception's list isn't this one's.
     if handler == "Hit$" and "KeyError" not in classes:
         restored += [(startup, f"try: raise Miss(other$)\nexcept Miss: pass\n{handling}{held}.append(2)", "it$[:] = [1]")]
+
+# A handler may come by the exception in other ways.
+startup = f"it$ = [1]\n{EXCEPTIONS[0][0]}\ndef look$(): return it$"
+for raising, handler, caught in [
+    ("raise Hit$(it$)", "except* Hit$ as group$x", "group$x.exceptions[0]"),
+    ("raise ExceptionGroup('', [Hit$(it$)])", "except* Hit$ as group$x", "group$x.exceptions[0]"),
+    ("raise Hit$(it$)", "except Hit$", "sys.exc_info()[1]"),
+    ("raise Hit$(it$)", "except Hit$", "sys.exception()"),
+    ("try: raise Hit$(it$)\n    except Hit$: raise Miss", "except Miss as miss$x", "miss$x.__context__"),
+    ("raise Miss from Hit$(it$)", "except Miss as miss$x", "miss$x.__cause__"),
+]:
+    assert judge(PRELUDE, [(startup, f"try:\n    {raising}\n{handler}: {caught}.foes.pop()", "pass")])["patched"]
 
 assert sum(map(len, judge(PRELUDE, cases).values())) == len(cases)
 assert judge(PRELUDE, restored)["clear"] == restored

@@ -102,6 +102,7 @@ fn Tracer.object_attribute(edit self, id: Id, name: Str) -> Value {
   }
 
   if not found.is_empty() { return found }
+  if name is "__cause__" | "__context__" and not @raised.is_empty() { return @raised }
   if not name.starts_with("__")
       and @call_special(:object(id), "__getattr__", [text_value(name)]) is some(supplied) {
     return supplied

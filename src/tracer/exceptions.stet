@@ -44,3 +44,9 @@ fn Tracer.caught(self, wanted: Value) -> Value {
       and @lineage(class).any(each => classes.has(:object(each)))
   })
 }
+
+// What `except*` gives: a group that was raised, or a new one around what was.
+fn Tracer.caught_group(edit self) -> Value {
+  raised = copy @raised
+  raised.union(@new_foreign(unknown(), Arguments { positional: [@new_tuple([copy raised])] }))
+}

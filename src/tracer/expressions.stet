@@ -153,6 +153,7 @@ fn Tracer.operate(edit self, operator: Str, operands: [Value]) -> Value {
       return thrown
     }
     [wanted] if operator == "catch" => return @caught(wanted)
+    [_] if operator == "catch group" => return @caught_group()
     [only] if operator == "not" => if @truth(only) is some(is_true) {
       return truth_value(not is_true)
     }

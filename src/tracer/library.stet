@@ -165,6 +165,8 @@ fn Tracer.call_builtin(edit self, name: Str, arguments: Arguments) -> Value? {
       none_value()
     }
     "vars" if not first.is_empty() => @get_attribute(first, "__dict__")
+    "sys.exception" if not @raised.is_empty() => @raised
+    "sys.exc_info" if not @raised.is_empty() => @new_tuple([unknown(), copy @raised, unknown()])
     "globals" => just(:member(@here().module, "__dict__"))
     "quit" => @exit()
     else => none
