@@ -63,10 +63,28 @@ fn Comparison.cells_match(self, before: Cell, now: Cell, edit assumed: Set<(Id, 
 // A result that isn't cached will be made when it's needed, which is as good as one that's new.
 fn Comparison.results_match(self, before: Cell, now: Cell, edit assumed: Set<(Id, Id)>) -> Bool {
   first = present(@start.memory.get(before))
-  if first.is_empty() { return @first_leftover(now) is none }
+  if first.is_empty() { return @is_clean(@after.memory.get(now), edit assumed) }
   if not @after.memory.is_set(now) and not @start.is_as_cached(before) { return false }
   latest = present(@after.memory.get(now))
   latest.is_empty() or @values_match(first, latest, edit assumed)
+}
+
+// Whether nothing of play's is in the value, or in the objects that belong to it. Every tile of a
+// map may lead to all the rest, so each clean object is noted, by pairing it with the script's
+// module.
+fn Comparison.is_clean(self, value: Value, edit assumed: Set<(Id, Id)>) -> Bool {
+  if first_stale(value) is not none { return false }
+  var waiting = held(@after, value, @survey.replacements)
+  while waiting.pop() is some(id) {
+    if not assumed.add((0, id)) { continue }
+    for key in @after.memory.keys(id) {
+      part = @after.memory.at(id, key)
+      if first_stale(part) is not none { return false }
+      waiting.append(held(@after, part, @survey.replacements))
+    }
+  }
+
+  true
 }
 
 // Two values match if each thing that one may be is something that the other may be.

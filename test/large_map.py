@@ -11,3 +11,19 @@ MAPS = [
 for startup in MAPS:
     result = check(f"{startup}\ndef play(): tiles.clear()\ndef restart(): pass\n")
     assert list(result.reasons) == ["tiles"] and not result.by_hand, result.context
+
+# Each tile's cached neighbours lead to all the others.
+result = check("""\
+import functools
+class Tile:
+    def __init__(self): self.lit, self.tiles = False, tiles
+    @functools.cached_property
+    def near(self): return [self.tiles[0], self]
+tiles = []
+for _ in range(2500): tiles.append(Tile())
+def play():
+    for tile in tiles: tile.lit = draw(tile.near)
+def restart():
+    for tile in tiles: tile.lit = False
+""", "--time-limit", "8s")
+assert not result.reasons, result.context

@@ -84,24 +84,26 @@ pub fn Tracer.is_as_cached(self, cell: Cell) -> Bool {
 }
 
 fn Tracer.original(self, cell: Cell, first_new: Id) -> Original {
-  result = present(@memory.get(cell))
-  made = graph.reachable(values.objects(result).filter(id => id >= first_new), id => {
-    @memory.parts(id).filter(part => part >= first_new and @memory.kind(part).is_data())
-  })
-
   var cells = Writes()
-  cells[cell] = result
-  for object in made {
+  cells[cell] = present(@memory.get(cell))
+  for object in @made_since(@memory.get(cell), first_new) {
     for key in @memory.keys(object) { cells[Cell { object, key }] = @memory.at(object, key) }
   }
 
   Original { first_new, cells }
 }
 
-fn Tracer.holds_stale(self, value: Value) -> Bool {
-  first_stale(value) is not none or @reachable(values.objects(value)).any(id => {
-    @memory.kind(id).is_data()
-      and @memory.keys(id).any(key => first_stale(@memory.at(id, key)) is not none)
+// The data that a value leads to, short of any older object. One of those may lead to all the game.
+fn Tracer.made_since(self, value: Value, first_new: Id) -> Set<Id> {
+  starts = value.filter_map(values.referent)
+  graph.reachable(starts.filter(id => id >= first_new and @memory.kind(id).is_data()), id => {
+    @memory.parts(id).filter(part => part >= first_new and @memory.kind(part).is_data())
+  })
+}
+
+fn Tracer.holds_stale(self, value: Value, first_new: Id = 0) -> Bool {
+  first_stale(value) is not none or @made_since(value, first_new).any(id => {
+    @memory.keys(id).any(key => first_stale(@memory.at(id, key)) is not none)
   })
 }
 
@@ -185,7 +187,7 @@ fn Tracer.recall(edit self, cell: Cell, maker: Cell, call: CachedCall) -> Value 
   result = @call_function(call.function, code, call.arguments).union(present(earlier))
 
   // Only reading isn't a change, even if the result is worked out from what play left.
-  if @phase is :restart and @holds_stale(result) { return result }
+  if @phase is :restart and @holds_stale(result, first_new) { return result }
   @write(cell, result)
   if @phase is :startup { @caches.originals[cell] = @original(cell, first_new) }
   result
@@ -200,16 +202,23 @@ fn Tracer.note_alteration(edit self, cell: Cell, value: Value) {
   _ = @round.alterations.get_or_insert(cell.object, change)
 }
 
-// Puts the results that play has changed in their cells, once its passes are over. The rest are as
-// good as new. One result may be a part of another.
+// Puts the results that play has changed in their cells, once its passes are over, and those that
+// hold older state. The rest are as good as new. One result may be a part of another.
 fn Tracer.leave_cached_results(edit self) {
   var waiting = copy @round.cached_calls
   loop {
     count = waiting.size
     for cell, call in copy waiting {
-      parts = @reachable(call.result.filter_map(values.referent))
+      parts = @made_since(call.result, @round.first_new)
       alteration = parts.filter_map(id => copy @round.alterations.get(id)).first()
-      if alteration is none and not @holds_stale(call.result) { continue }
+      held =
+        call.result.filter_map(values.referent) + parts.keys().flat_map(id => @memory.parts(id))
+      if alteration is none
+          and not held.any(id => id < @round.first_new and @memory.kind(id).is_data())
+          and not @holds_stale(call.result, @round.first_new) {
+        continue
+      }
+
       @memory.overwrite(cell, @memory.get(cell).union(call.result))
       if alteration is some(change) { @leave_change(Change { ..change, cell }) }
       waiting.swap_remove(cell)
