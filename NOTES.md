@@ -1,22 +1,11 @@
 # Notes
 
 ## Open questions
-- **Should a frame's `while` loop hold its list?** Say a frame adds to a list that it has as a parameter
-  or a local, and the restart gives that list's global a new one. The rest of the loop still has the
-  old list, so it's listed by rule 1, though with `for` it isn't. I let rule 1 outrank rule 9 there.
-- **Is the script always the file that's run?** A module's `import game` is taken for the running script.
-  If game.py is run, Python makes a second copy, and `game.score = 0` resets the wrong one unnoticed.
-  Taking it for a copy would be wrong for a crew whose main.py imports game.py.
-- **May the patch repeat a line that has other effects,** such as `name = input()` or a `setup()` that
-  empties a file? It does, since a loader or a constructor can't be told from those. The alternative is
-  to write out the value wherever it's known, which loses the crew's own names for things.
-- **Is a crowded frame worth a slower check?** A second call of play follows a function at most 8 more
-  times per statement than the first did. So `threat = 0` above the loop passes for setup if only the
-  12th foe of a list that was empty raises it, though not if the 5th does.
+None.
 
 ## Rules that must always hold
-1. If play can leave something changed for the next round, I'm told, even when it changed it through
-   another name, or holds it in a local while its loop goes on into the next round.
+1. If play can leave something changed for the next round, I'm told, however it reached it, and even
+   when it holds it in a local while its loop goes on into the next round.
 2. Nothing counts as reset unless every path through my restart gives it its starting value,
    wherever it was made.
 3. What I marked to persist is never listed as a leftover, nor the reason that something is, and the
@@ -30,6 +19,7 @@
    which leftovers are listed nor what the patch resets.
 9. When my play function is one frame, going through a list with `while` or with `for` changes neither
    which globals are listed for what it counts up or adds to, nor what the patch resets them to.
+   Rule 1 outranks this for a list that the `while` holds.
 10. The report only says that something is marked to persist if I marked it.
 11. A `--persist` name that's the whole label of some state marks nothing else.
 12. The patch never changes the text inside my quotes.

@@ -74,6 +74,9 @@ The code can't always show whether play is one frame or a whole game, so there's
   reset `level`, is taken for play's change. The patch then resets it to what it was before the first
   call, such as `[]`. To keep it as setup, empty the list or set `level` first.
 
+A second call of play follows a function at most 8 more times per statement than the first did. So
+`threat = 0` above the loop passes for setup if only the 12th foe of a list that was empty raises it.
+
 ## How far locals are followed
 
 In such a loop, play still holds whatever its parameters and locals held before it, unless the loop
@@ -85,6 +88,9 @@ assigns them again. If play changes such an object, only restoring it in place r
   it in place yourself, or fetch the local again in the loop.
 - If only play has it, as with `bullets = []` above the loop, it's listed as `play.bullets`, unless
   the loop gives it its starting value after every restart.
+
+That goes for a `while` in a single frame too. If it adds to a list that the frame has as a parameter or
+a local, and the restart gives that list's global a new one, it's listed, though with `for` it isn't.
 
 A local that's fetched on each frame is fine, and so is a loop that ends before play is called afresh.
 These aren't followed:
@@ -104,17 +110,19 @@ Closures' variables, `exec`, and what a library keeps inside itself, such as a t
 random seed. It does know Python's containers, including their kinds and a deque's `maxlen`, its
 queues, and pygame's rectangles, vectors and groups. A game takes from a tenth of a second to some
 seconds, but very reflective code, like Python's own `copy` module, can run into the time limit. A map
-of 100 by 100 tiles that's filled at random takes about two seconds, and one of 200 by 200 under ten, with
-2 or 3 GiB. It takes far longer if each tile searches the list so far, as `(x, y) not in walls` does.
+of 100 by 100 tiles that's filled at random takes about two seconds, and one of 200 by 200 about ten,
+with 2 or 3 GiB. It takes far longer if each tile searches the list so far, as `(x, y) not in walls`
+does, or if the list gets a `random.choice` of things that differ from tile to tile.
 
 It can also miss a leftover in these ways:
 
 - Play only reads a cached result, but that was worked out from something that play had changed.
+- `cached_property` is imported under another name, or an enum's own `__new__` makes the state.
 - The restart leaves its work to a coroutine, a generator, a `map` or a `filter` that it stores or
   passes on, and never runs that. Such a one is taken to run where it's made. Only one that's dropped
   as a statement of its own, as `clear_score()` is without its `await`, is known to do nothing.
-- A module imports the script by its own name. That's taken to be the running script, though Python
-  makes a second copy if the script is the one that you start.
+- A module imports the script by its own name, as in `import game`. That's taken to be the running
+  script, though Python makes a second copy if the script is the one that you start.
 
 **A leftover that a `return` in the restart names gets no line,** as with `return score` or
 `return self.score + 1`, since that would change what the restart returns. It's listed to reset by hand,
@@ -142,8 +150,8 @@ reason that sounds certain.
   only tested, as is printing the diff.
 - Nothing is among the leftovers, or what only the restart changes, if `--persist` gives its exact
   label or it's been found to have a mark. In a game with no marks, that drops no leftover. Finding
-  the marks, shorter names, that only what you marked is said to be, and that what persists is never
-  the reason for another leftover are only tested.
+  the marks, shorter names, that a whole label marks nothing else, that only what you marked is said to
+  be, and that what persists is never the reason for another leftover are only tested.
 - Each reset line has been traced first, and is only used if that trace wrote to nothing that has a
   mark. That the trace is of just that line, and the tracing itself, are only tested. So is not losing
   what persists in another way: by making anew what holds it, or by adding a `global`.
@@ -151,8 +159,8 @@ reason that sounds certain.
   none is repeated, and one is only left out if something it depends on is. Working out what a line
   depends on, and that the patch keeps that order, are only tested.
 - Where the values from several paths are merged, what play left is gone only if every path has
-  overwritten it, and no leftover is made up. Finding and counting the paths and their writes is only
-  tested.
+  overwritten it, and no leftover is made up. Finding and counting the paths and their writes, and
+  telling which of them only add to a value, are only tested.
 
 **Checked on every run**
 
@@ -203,4 +211,5 @@ If a first round finds a loop that carries on, src/tracer/setup.stet starts agai
 If play may run again, src/repeats.stet compares that with a second call, to see what isn't setup.
 src/holdings.stet adds what the play loop holds, and src/paths.stet finds the paths that restore a value.
 src/certainty.stet decides whether a reason can be given as certain.
-src/recipes.stet proposes reset lines, and src/drafts.stet keeps those that work.
+src/recipes.stet proposes reset lines, and src/drafts.stet keeps those that work and that leave alone
+what src/returned.stet finds in the restart's returns.
