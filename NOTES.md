@@ -23,6 +23,10 @@ None.
 10. The report only says that something is marked to persist if I marked it.
 11. A `--persist` name that's the whole label of some state marks nothing else.
 12. The patch never changes the text inside my quotes.
+13. Nothing is passed over as scratch if a later turn can read a value that it had before the restart.
+14. In my script's own loop, writing the restart as a block or as a function changes neither which
+    leftovers are listed nor what the patch resets.
+15. Where I name a line, a drafted line never spoils another variable.
 
 ## Other rules
 - If play has no setup, the starting state is the one that it first sees, with nothing pressed on the
@@ -132,3 +136,17 @@ None.
   can't see. A string's line endings follow those of the restart's file.
 - A `--persist` name that fits nothing is an error. So is naming a function that's nested in another.
 - Source has to be UTF-8. An import is the game's own if its file is in or below the script's folder.
+
+## Rules for a loop or a restart that's named by its line
+- `--play LINE` names a `while` of the script's that's outside every function, class and other loop.
+  The starting state is the one that it first sees, and what follows it isn't play.
+- `--restart LINE` names the block under an `if`, `elif`, `else` or `case` of the script's. It's in the
+  named loop, or in a function that play is or calls. Its test is play, and what it does isn't.
+- Any other line is refused, and so is a second line for `--play`.
+- A path through a block ends at its end, or at a `continue`, `break` or `return` out of it. One that
+  breaks out of the script's loop doesn't count.
+- A block in a function is given its parameters. If it's in a `while` there, the function's locals are
+  state on each path that goes on with the loop, and start as the loop first sees them.
+- A variable that such a loop's own lines assign is scratch, and is never mentioned, if no turn can read
+  it before assigning it. That goes for each inner `while` that carries on too. Nor is a flag mentioned
+  that play only sets to end the outermost such loop.
