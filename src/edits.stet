@@ -20,6 +20,32 @@ pub fn add_lines(
   insertions.insert_all(source.text, lay_out(source, function, globals, additions))
 }
 
+// The number that a line of the file has once `add_lines` has added to it.
+pub fn moved_line(
+  line: Size,
+  source: Source,
+  function: Function,
+  globals: [Text],
+  additions: [Addition],
+) -> Size {
+  start = start_of_line(source.text, line)
+  line
+    + lay_out(source, function, globals, additions)
+      .filter(insertion => insertion.at <= start)
+      .sum(insertion => insertion.text.count("\n"))
+}
+
+// As in Python, a carriage return on its own ends a line too.
+fn start_of_line(text: Str, line: Size) -> Size {
+  var number = 1
+  for at, byte in text.bytes {
+    if number == line { return at }
+    if byte == '\n' or (byte == '\r' and text.bytes.get(at + 1) != '\n') { number += 1 }
+  }
+
+  text.size
+}
+
 fn lay_out(
   source: Source,
   function: Function,

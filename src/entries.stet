@@ -1,19 +1,58 @@
-// The functions that the crew has named as its play loop and its restart.
+// What the crew has named as its play loop and its restart, by a function's name or by a line.
 import ./game { Game }
 import ./memory { Code }
+import ./python { Lines }
 
-pub data Entries { plays: List<Code>, restart: Code }
+pub data Entries {
+  plays: List<Code>,
+  restart: Code,
+  script_loop: Code?,  // The play that was named by its line. The others are then its handlers.
+}
 
-pub type EntryError = unknown(Text) | ambiguous(Text, List<Text>) | nested(Text) | both_roles(Text)
+pub type EntryError =
+  | unknown(Text)
+  | ambiguous(Text, List<Text>)
+  | nested(Text)
+  | both_roles(Text)
+  | not_a_loop(Text)  // These hold the line.
+  | second_loop(Text)
+
+fn is_line(name: Str) -> Bool {
+  not name.is_empty() and name.bytes.all(byte => byte.is_digit())
+}
+
+// No file has a line whose number is too large for this.
+fn line_in(name: Str) -> Size? {
+  if is_line(name) { Size.of(try name.to_int()) } else { none }
+}
+
+// The lines that the script has to be read with.
+pub fn lines(plays: [Text], restart: Str) -> Lines {
+  loops = plays.filter(name => is_line(name))
+  if loops.size > 1 { fail EntryError.second_loop(loops[1]) }
+  Lines { play: if loops is [only] { line_in(only) } else { none }, restart: line_in(restart) }
+}
 
 pub fn find(game: Game, plays: [Text], restart: Str) -> Entries {
+  script = game.sources[0].syntax
+  script_loop = script.named_loop.map(named => Code { source: 0, index: named.function })
   entries = Entries {
-    plays: plays.map(name => find_function(game, name)),
+    plays: plays.map(name => if is_line(name) {
+      script_loop else fail EntryError.not_a_loop(name)
+    } else {
+      find_function(game, name)
+    }),
     restart: find_function(game, restart),
+    script_loop,
   }
 
   if entries.plays.has(entries.restart) { fail EntryError.both_roles(restart) }
   entries
+}
+
+// Whether calling it begins play. The script's loop can't be begun by one of its handlers.
+pub fn Entries.begins_play(self, code: Code) -> Bool {
+  if @script_loop is some(own) { code == own } else { @plays.has(code) }
 }
 
 // A name may leave out the module and the class, as long as only one function fits.

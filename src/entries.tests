@@ -23,3 +23,29 @@ test "a function is found by as much of its name as tells it apart" {
   expect restart_named("again") fails :nested("again")
   expect restart_named("play") fails :both_roles("play")
 }
+
+const loops = """
+  def restart():
+      while a: pass
+  class Game:
+      while a: pass
+  for n in range(3):
+      while a: pass
+  if a:
+      with a:
+          try:
+              while a:
+                  while b: pass
+          finally: pass
+  """
+
+fn by_lines(source: Str, plays: [Text], restart: Str) -> Entries {
+  find(game_of(source, lines(plays, restart)), plays, restart)
+}
+
+test "a line for play is that of a while outside every function, class and other loop" {
+  expect by_lines(loops, ["10"], "restart").script_loop is not none
+  line = each("0", "2", "4", "5", "6", "7", "11", "99", "99999999999999999999")
+  expect by_lines(loops, [line], "restart") fails :not_a_loop(line)
+  expect by_lines(loops, ["10", line], "restart") fails :second_loop(line)
+}

@@ -1,10 +1,11 @@
 // A game's source files: its main script, and the modules of its own that it imports.
-import ./python { Module, Python }
+import ./python { Lines, Module, Python }
 
 pub data Source {
   name: Text,  // The dotted name that imports it.
   file: Text,  // Its path from the main script's folder.
   text: Text,
+  lines: Lines,
   syntax: Frozen<Module>,
 }
 
@@ -13,20 +14,20 @@ pub data Game { sources: List<Source> }
 
 pub data NotPython { file: Text, line: Int, message: Text }
 
-pub fn parse(name: Str, file: Str, text: Str) -> Source {
+pub fn parse(name: Str, file: Str, text: Str, lines: Lines = Lines {}) -> Source {
   (above, last) = name.cut_last('.')
   package = if file.ends_with("/__init__.py") { name } else if last is none { "" } else { above }
-  syntax = Python.parse(text, package) catch e {
+  syntax = Python.parse(text, package, lines) catch e {
     fail NotPython { file, line: e.line, message: e.message }
   }
 
-  Source { name, file, text, syntax: Frozen.of(syntax) }
+  Source { name, file, text, lines, syntax: Frozen.of(syntax) }
 }
 
 // `read_file` returns the text of a file in the script's folder, or none if there's no such file.
 // An import that has no file there is a library's.
-pub fn load<E>(file: Str, text: Str, read_file: fn(Str) -> Text? fails E) -> Game {
-  var game = Game { sources: [parse(file.trim_suffix(".py"), file, text)] }
+pub fn load<E>(file: Str, text: Str, lines: Lines, read_file: fn(Str) -> Text? fails E) -> Game {
+  var game = Game { sources: [parse(file.trim_suffix(".py"), file, text, lines)] }
   var tried = Set<Text>(), next = 0
   while next < game.sources.size {
     for name in copy game.sources[next].syntax.imports {

@@ -25,6 +25,7 @@ test "Python reads a spelled literal back" (text: Text, x: F64) {
   var literals: List<Literal> = [:text(text), :text("a\"\\\n\r\t\u{0}é"), :nothing, :truth(true)]
   if not x.is_nan() { literals.push(:real(x.abs().bits())) }
   for literal in literals {
-    expect Python.parse(spell(literal), "").body[0].action == :evaluate(:literal(literal))
+    expect Python.parse(spell(literal), "", python.Lines {}).body[0].action
+      == :evaluate(:literal(literal))
   }
 }

@@ -1,4 +1,4 @@
-// reset-check GAME.py --play NAME --restart NAME
+// reset-check GAME.py --play NAME|LINE --restart NAME
 //
 // Exits with 0 if nothing is left over, 1 if something is, and 2 if the game couldn't be checked.
 import cli
@@ -9,13 +9,14 @@ import ./entries { EntryError }
 import ./findings { Findings, UnknownState }
 import ./game { Game, NotPython }
 import ./patch
+import ./python { Lines }
 import ./report
 import ./tracer/tracer { NeverDefined, NeverReturns }
 
 // Finds the state that play changes and a restart forgets to restore, and drafts the missing lines.
 data Options {
   script: cli.File,
-  plays: Names,  // the play loop, such as update or Game.run; repeat it for each event handler
+  plays: Names,  // the play loop, such as Game.run or the line of a while; repeat it for handlers
   restart: Text,  // the function that begins a new game
   persisting: List<Text> = [],  // state to leave alone, as a "# persist" comment does
   is_patch_only: Bool,  // print only the patch, to apply with "patch -p1" in the script's folder
@@ -37,10 +38,11 @@ Options is cli.Cli {
 // The largest game in the tests takes a small part of this.
 const memory_limit = 4 << 30
 
-fn read_game(script: cli.File) -> Game {
+fn file_name(script: cli.File) -> Text { script.text().cut_last('/').1 else script.text() }
+
+fn read_game(script: cli.File, lines: Lines) -> Game {
   folder: Path = "{script.setting().parent_folder()}"
-  name = script.text().cut_last('/').1 else script.text()
-  game.load(name, io.read_text(script.path()), file => {
+  game.load(file_name(script), io.read_text(script.path()), lines, file => {
     path = try folder.inside(file)
     io.read_text(path) catch io.Error { reason: :missing | :not_folder, .. } { return none }
   })
@@ -64,7 +66,7 @@ fn answer(loaded: Game, options: Options) -> Answer {
 }
 
 fn run(options: Options) -> u8 {
-  loaded = read_game(options.script)
+  loaded = read_game(options.script, entries.lines(options.plays, options.restart))
 
   // The work can grow exponentially, as with very reflective code or calls that branch deeply.
   limits = tasks.Limits { cpu: :total(options.time_limit), memory: memory_limit }
@@ -83,12 +85,16 @@ fn stop_message(stop: tasks.StopReport, options: Options) -> Text {
   }
 }
 
-fn entry_message(problem: EntryError) -> Text {
+fn entry_message(problem: EntryError, file: Str) -> Text {
   match problem {
     :unknown(name) => "there's no function named {name} in the script or its imports"
     :ambiguous(name, choices) => "{name} could be {choices.join(" or ")}; name one of those"
     :nested(name) => "{name} is inside another function, whose variables can't be checked"
     :both_roles(name) => "{name} can't be both the play loop and the restart"
+    :not_a_loop(line) => "{file}:{line}: --play expects a `while` on line {line}, "
+      + "outside every function, class and other loop"
+    :second_loop(line) => "{file}:{line}: --play can only name one `while` by its line, "
+      + "so it expects a function's name in place of line {line}"
   }
 }
 
@@ -98,7 +104,7 @@ fn main() -> u8 {
     message = match e {
       io.Error(problem) => "{problem.unquoted()}"
       NotPython(problem) => "{problem.file}:{problem.line}: {problem.message}"
-      EntryError(problem) => entry_message(problem)
+      EntryError(problem) => entry_message(problem, file_name(options.script))
       UnknownState(state) => "there's no state named {state.name} to persist"
       NeverDefined(function) => "the script starts play before it has defined {function.name}"
       NeverReturns(function) => "every path through {function.name} raises an error or exits"

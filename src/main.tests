@@ -1257,3 +1257,36 @@ test "a map in triple quotes is repeated as it was written" with scenarios {
 
   expect_result(source, CommandResult { exit_code: 1, stdout }, "--patch")
 }
+
+fn expect_answer(source: Str, options: Str, expected: CommandResult) {
+  scenarios.run(main, autostart: false, files: [("game.py", source.bytes)], () => {
+    expect run_command("game.py {options}") == expected
+  })
+}
+
+test "a line that can't be play is refused, with what was expected there" with scenarios {
+  source = """
+    score = 0
+    while True:
+        while score < 9:
+            score += 1
+            if input() == "r":
+                score = 0
+
+    """
+  expect_answer(
+    source,
+    "--play 3 --restart 5",
+    refusal(
+      "game.py:3: --play expects a `while` on line 3, outside every function, class and other loop"
+    ),
+  )
+  expect_answer(
+    source,
+    "--play 2 --play 3 --restart 5",
+    refusal(
+      "game.py:3: --play can only name one `while` by its line, so it expects a function's name in "
+        + "place of line 3"
+    ),
+  )
+}

@@ -116,7 +116,11 @@ fn apply<E>(before: Version, draft: Draft, check: fn(Game) -> Findings fails E) 
   restart = start.entries.restart
   text = edits.add_lines(before.source, start.function(restart), draft.globals, draft.additions)
   if text == before.source.text { return before }
-  source = game.parse(before.source.name, before.source.file, text) catch NotPython(_) {
+  lines = before.source.lines.map(line => {
+    edits.moved_line(line, before.source, start.function(restart), draft.globals, draft.additions)
+  })
+
+  source = game.parse(before.source.name, before.source.file, text, lines) catch NotPython(_) {
     return before
   }
 

@@ -16,7 +16,7 @@ from dataclasses import dataclass, field
 
 from stet import (
     Action, Argument, Arm, Assignment, BadSyntax, Container, Expression, Function, Literal, Loop, Mention,
-    Module, Name, Outline, Parameter, Passing, Role, Scope, Span, Statement,
+    Module, Name, NamedLoop, Outline, Parameter, Passing, Role, Scope, Span, Statement,
 )
 
 # Warnings about the game's style are no concern of this program's.
@@ -31,6 +31,7 @@ DEEPEST_TREE = 250
 NONE = Expression.literal(Literal.nothing)
 TRUE = Expression.literal(Literal.truth(True))
 FALSE = Expression.literal(Literal.truth(False))
+NAMED_LOOP = Expression.variable(Name("<loop>", Scope.module))
 PERSIST = re.compile(r"#\s*persist\b", re.IGNORECASE)
 ASSIGNMENTS = (ast.Assign, ast.AnnAssign, ast.AugAssign, ast.Import, ast.ImportFrom)
 OPERATORS = {
@@ -46,12 +47,12 @@ ROLES = {
 }
 
 
-def parse(source, package):
+def parse(source, package, lines):
     text = source.removeprefix("\ufeff")
     try:
         # Only the compiler rejects such things as a break outside a loop. Its code is thrown away.
         compile(text, "game", "exec", dont_inherit=True)
-        module = Reader(source, symtable.symtable(text, "game", "exec"), package).module(ast.parse(text))
+        module = Reader(source, symtable.symtable(text, "game", "exec"), package, lines).module(ast.parse(text))
         check_depth(module, 0, 1)
         return module
     except SyntaxError as error:
@@ -157,8 +158,10 @@ class Level:
 
 
 class Reader:
-    def __init__(self, source, table, package):
+    def __init__(self, source, table, package, named_lines):
         self.package = package
+        self.named_lines = named_lines
+        self.named_loop = None
         self.tables = {(each.get_name(), each.get_lineno()): each for each in tables_below(table)}
         self.source = source.encode()
         lines = self.source.splitlines(keepends=True)
@@ -179,6 +182,9 @@ class Reader:
 
     def module(self, tree):
         body = self.block(tree.body)
+        if self.named_loop:
+            loop = Expression.definition(self.named_loop.function, [])
+            body.insert(0, self.statement(tree.body[0], Action.assign([NAMED_LOOP], loop, None)))
         self.state_names.update(assigned_once(tree))
         imports = list(dict.fromkeys(self.imports))
         mentions = [self.mentions[start] for start in sorted(self.mentions)]
@@ -186,7 +192,7 @@ class Reader:
         callbacks = sorted({name for callee, name in self.passed if callee not in own})
         return Module(
             body, self.functions, imports, self.reassigned, callbacks, sorted(self.state_names), mentions,
-            self.long_strings(),
+            self.long_strings(), self.named_loop,
         )
 
     def span(self, node):
@@ -354,8 +360,23 @@ class Reader:
         yield Action.branch(arms, self.block(rest))
 
     def do_While(self, node):
+        if node.lineno == self.named_lines.play and len(self.levels) == 1 and None not in self.levels[0].exits:
+            yield self.call_of_named_loop(node)
+            yield from self.block(node.orelse)
+            return
         yield Action.repeat(self.value(node.test), self.loop(node))
         yield from self.emptying(node, node.test)
+
+    def call_of_named_loop(self, node):
+        """Makes the script's loop a function, all of whose variables are global. Its `else` isn't part of it."""
+        self.levels.append(Level(start=self.span(node).start))
+        with self.exit_through(None):
+            action = Action.repeat(self.value(node.test), Loop(self.block(node.body), []))
+        body = [self.statement(node, action, dict.fromkeys(self.levels.pop().bound))]
+        outline = Outline(self.span(node), None, self.span(node), [], [])
+        self.named_loop = NamedLoop(len(self.functions))
+        self.functions.append(Function("<loop>", self.span(node), Role.plain, False, [], body, outline))
+        return Action.evaluate(Expression.call(self.site(), NAMED_LOOP, []))
 
     def do_For(self, node):
         yield Action.for_each(self.value(node.target), self.value(node.iter), self.loop(node))
@@ -626,7 +647,7 @@ class Reader:
         return [first, *self.block(node.body), self.statement(node, Action.give_back(items))]
 
     def define(self, node, role, parameters, body, operands):
-        name = ".".join(level.name for level in self.levels[1:])
+        name = ".".join(level.name for level in self.levels if level.name)
         is_lazy = isinstance(node, ast.AsyncFunctionDef) or isinstance(node, ast.FunctionDef) and is_generator(node)
         self.functions.append(Function(name, self.span(node), role, is_lazy, parameters, body, self.outline(node)))
         return Expression.definition(len(self.functions) - 1, operands)

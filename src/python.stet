@@ -104,6 +104,16 @@ pub data Mention {
 // `start` is where its statement starts.
 pub data Assignment { name: Text, start: Size }
 
+// The lines of the script that the crew has named as play and as the restart.
+pub data Lines { play: Size? = none, restart: Size? = none }
+
+pub fn Lines.map(self, change: fn(Size) -> Size) -> Lines {
+  Lines { play: @play.map(change), restart: @restart.map(change) }
+}
+
+// The `while` that's named as play is made a function, which the script calls where the loop was.
+pub data NamedLoop { function: Size }
+
 pub data Module {
   body: List<Statement>,
   functions: List<Function>,
@@ -115,11 +125,12 @@ pub data Module {
   state_names: List<Text>,
   mentions: List<Mention>,   // In order.
   long_strings: List<Span>,  // Those that run over several lines.
+  named_loop: NamedLoop?,
 }
 
 pub data BadSyntax { line: Int, message: Text }
 
 pub port Python {
   // `package` is the dotted name that relative imports start from.
-  parse(source: Str, package: Str) readonly -> Module fails BadSyntax
+  parse(source: Str, package: Str, lines: Lines) readonly -> Module fails BadSyntax
 }

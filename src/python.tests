@@ -1,4 +1,4 @@
-fn parse(source: Str) -> Module { Python.parse(source, "") }
+fn parse(source: Str) -> Module { Python.parse(source, "", Lines {}) }
 
 // The names that a function's statements assign directly.
 fn assigned(function: Function) -> List<Name> {
@@ -35,7 +35,7 @@ test "spans count bytes, after a byte-order mark and CR LF" {
 }
 
 test "relative imports start from the package" {
-  module = Python.parse("from ..world import map\nimport os.path", "game.actors")
+  module = Python.parse("from ..world import map\nimport os.path", "game.actors", Lines {})
   expect module.imports == ["game.world", "game.world.map", "os.path", "os"]
 }
 

@@ -1,8 +1,9 @@
 // Builds games for the other modules' tests.
 import ./game { Game }
+import ./python { Lines }
 
 // A line such as "--- world.py" begins another file. What comes before the first is game.py.
-pub fn game_of(text: Str) -> Game {
+pub fn game_of(text: Str, lines: Lines = Lines {}) -> Game {
   var files = Map<Text, Text>(), current: Text = "game.py"
   for line in text.lines() {
     if line.strip_prefix("--- ") is some(file) {
@@ -12,5 +13,5 @@ pub fn game_of(text: Str) -> Game {
     }
   }
 
-  game.load("game.py", files["game.py"], file => files.get(file))
+  game.load("game.py", files["game.py"], lines, file => files.get(file))
 }

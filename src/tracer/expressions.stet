@@ -225,7 +225,7 @@ fn Tracer.holders(self, name: Name) -> List<Id> {
 
 fn Tracer.read_variable(edit self, name: Name) -> Value {
   @note_use(name)
-  if name.scope == :local(0) and @here().recent.get(name.id) is some(latest) { return latest }
+  if @is_own(name) and @here().recent.get(name.id) is some(latest) { return latest }
   var value = Value()
   holders = @holders(name)
   for holder in holders { value.add_all(present(@read(attribute(holder, name.id)))) }
@@ -241,7 +241,7 @@ fn Tracer.write_variable(edit self, name: Name, value: Value) {
   for holder in @holders(name) { @write(attribute(holder, name.id), value) }
   if not @is_playing() { return }
   match name.scope {
-    :local(0) => if not @here().is_in_expression {
+    _ if @is_own(name) => if not @here().is_in_expression {
       @here().recent[name.id] = present(value)
     } else {
       @forget([name.id])

@@ -20,6 +20,7 @@ type Round {
   followed: Set<Id> = Set(),        // The frames whose code has been followed in this pass.
   has_grown: Bool = false,
   is_guessing: Bool = false,
+  shared_names: Set<Text> = Set(),      // The globals that code outside the script's loop assigns.
   restart_calls: Int = 0,               // Direct or not.
   endings: Map<Id, Knowledge> = Map(),  // The aftermath in which each frame may return.
   open_whiles: Int = 0,
@@ -109,6 +110,7 @@ fn Tracer.change_here(self, cell: Cell) -> Change {
 
 fn Tracer.accumulate(edit self, cell: Cell, value: Value) {
   if @is_setting_up(cell) { return }
+  @note_global_write(cell)
   is_new = cell.object >= @round.first_new or @is_setup_frame(cell.object)
   @note_loop_change(cell)
   @note_alteration(cell, value)

@@ -55,8 +55,10 @@ pub fn Tracer.start_at_loop(self) -> Tracer? {
   if @round.lasting_loops.is_empty() { return none }
 
   // A restart that always calls play itself begins the next round afresh.
-  var restarted = copy self
-  if not restarted.restart().comes_back { return none }
+  if @entries.script_loop is none {
+    var restarted = copy self
+    if not restarted.restart().comes_back { return none }
+  }
 
   var start = Tracer.new(@game, @entries)
   loops = Set.of(@round.lasting_loops.keys().map(each => each.1))
@@ -65,7 +67,7 @@ pub fn Tracer.start_at_loop(self) -> Tracer? {
       and @round.loop_changes.any((cell, _) => cell.object >= @round.first_new),
     loops,
     constructions: @round.constructions,
-    plays: Set.of(@round.lasting_loops.values()),
+    plays: Set.of(@round.lasting_loops.values()).filter(code => @entries.begins_play(code)),
   }
 
   start.start_up()

@@ -25,6 +25,7 @@ part queues
 part records
 part restart
 part routes
+part script
 part sequels
 part setup
 part showing

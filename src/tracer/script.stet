@@ -1,0 +1,37 @@
+// The script's own loop, when it's named by its line. Its variables are globals, but play follows
+// their latest values as it does a function's locals. Otherwise a name such as `each`, which goes
+// through several lists, would seem to change them all.
+part of tracer
+
+fn Tracer.is_in_script_loop(self) -> Bool {
+  @entries.script_loop is some(own) and @here().code == own
+}
+
+// It's always taken to carry on, so that the starting state is the one that it first sees.
+fn Tracer.is_at_script_loop(self) -> Bool {
+  @entries.script_loop is some(own)
+    and @spot() == Spot { source: own.source, start: @function(own).span.start }
+}
+
+// Whether the name is among those whose latest value the current call may know.
+fn Tracer.is_own(self, name: Name) -> Bool {
+  name.scope == :local(0)
+    or (name.scope is :module and @is_in_script_loop() and not @round.shared_names.has(name.id))
+}
+
+// The cell of a name that the current call knows the latest value of.
+fn Tracer.own_cell(self, name: Str) -> Cell {
+  is_global = @is_in_script_loop() and not name.starts_with("<")
+  attribute(if is_global { @here().module } else { @here().frame }, name)
+}
+
+// The loop can't know the latest value of a global that other code assigns.
+fn Tracer.note_global_write(edit self, cell: Cell) {
+  if @entries.script_loop is none or cell.object != 0 { return }
+  :attribute(name) = cell.key else return
+  if @is_in_script_loop() {
+    @forget([copy name])
+  } else if @round.shared_names.add(name) {
+    @round.has_grown = true
+  }
+}
