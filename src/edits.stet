@@ -1,36 +1,35 @@
 // Adds lines to the restart, in the file's own indentation and line endings.
 import ./game { Source }
 import ./insertions { Insertion, only_adds }
-import ./python { Function, Span }
+import ./python { Outline, Span }
 
 // Lines to add before a statement, or with no span at the end of the function. A line's own
 // indentation is counted from the statement's. What follows a line feed in it is inside a string,
 // and so isn't indented.
 pub data Addition { before: Span?, lines: List<Text> }
 
-// Returns the file's new text. `globals` are names for the function to declare.
-pub fn add_lines(
-  source: Source,
-  function: Function,
-  globals: [Text],
-  additions: [Addition],
-) -> Text {
+// The restart's own statements, and those of the function that declares its globals. The script's
+// top level has none.
+pub data Target { body: Outline, scope: Outline? }
+
+// Returns the file's new text. `globals` are names for the restart to declare.
+pub fn add_lines(source: Source, restart: Target, globals: [Text], additions: [Addition]) -> Text {
   claim only_adds(source.text.bytes, result.bytes)
 
-  insertions.insert_all(source.text, lay_out(source, function, globals, additions))
+  insertions.insert_all(source.text, lay_out(source, restart, globals, additions))
 }
 
 // The number that a line of the file has once `add_lines` has added to it.
 pub fn moved_line(
   line: Size,
   source: Source,
-  function: Function,
+  restart: Target,
   globals: [Text],
   additions: [Addition],
 ) -> Size {
   start = start_of_line(source.text, line)
   line
-    + lay_out(source, function, globals, additions)
+    + lay_out(source, restart, globals, additions)
       .filter(insertion => insertion.at <= start)
       .sum(insertion => insertion.text.count("\n"))
 }
@@ -48,7 +47,7 @@ fn start_of_line(text: Str, line: Size) -> Size {
 
 fn lay_out(
   source: Source,
-  function: Function,
+  restart: Target,
   globals: [Text],
   additions: [Addition],
 ) -> List<Insertion> {
@@ -57,17 +56,19 @@ fn lay_out(
     newline: if source.text.contains("\r\n") { "\r\n" } else { "\n" },
   }
 
-  outline = function.outline
-  undeclared = Set.of(globals).filter(name => not outline.globals.has(name)).into_list()
+  Target { body, scope } = restart
+  undeclared = Set.of(globals)
+    .filter(name => scope is some(outline) and not outline.globals.has(name))
+    .into_list()
   if undeclared.is_empty() and additions.all(each => each.lines.is_empty()) { return [] }
 
-  // The first statement always has an entry, so that a one-line function is split.
+  // The first statement always has an entry, so that a one-line body is split.
   var waiting = Map<Span?, List<Text>>(), edits = List<Insertion>()
-  waiting[outline.first] = []
-  if outline.first_code is some(span) and source.text[span.start..].starts_with("global ") {
+  waiting[body.first] = []
+  if scope?.first_code is some(span) and source.text[span.start..].starts_with("global ") {
     edits.push(Insertion { at: span.end, text: undeclared.map(name => ", {name}").join("") })
   } else if not undeclared.is_empty() {
-    waiting[outline.first_code] = ["global {undeclared.join(", ")}"]
+    waiting[scope?.first_code] = ["global {undeclared.join(", ")}"]
   }
 
   for addition in additions {
@@ -80,7 +81,7 @@ fn lay_out(
       if before is some(span) {
         layout.before(span, lines)
       } else {
-        layout.after(outline.last, outline.first, lines)
+        layout.after(body.last, body.first, lines)
       }
     )
   }

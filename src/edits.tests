@@ -16,7 +16,7 @@ fn with_reset(text: Str) -> Text {
   function = source.syntax.functions[0]
   add_lines(
     source,
-    function,
+    Target { body: function.outline, scope: function.outline },
     ["x"],
     [Addition { before: first_return(function.body), lines: ["x = 0"] }],
   )

@@ -6,6 +6,7 @@ import ./python { Lines }
 pub data Entries {
   plays: List<Code>,
   restart: Code,
+  host: Code,  // The function that the restart's lines are in, which is itself unless it's a block.
   script_loop: Code?,  // The play that was named by its line. The others are then its handlers.
 }
 
@@ -16,6 +17,8 @@ pub type EntryError =
   | both_roles(Text)
   | not_a_loop(Text)  // These hold the line.
   | second_loop(Text)
+  | not_a_block(Text)
+  | nested_block(Text)
 
 fn is_line(name: Str) -> Bool {
   not name.is_empty() and name.bytes.all(byte => byte.is_digit())
@@ -36,19 +39,30 @@ pub fn lines(plays: [Text], restart: Str) -> Lines {
 pub fn find(game: Game, plays: [Text], restart: Str) -> Entries {
   script = game.sources[0].syntax
   script_loop = script.named_loop.map(named => Code { source: 0, index: named.function })
-  entries = Entries {
-    plays: plays.map(name => if is_line(name) {
-      script_loop else fail EntryError.not_a_loop(name)
-    } else {
-      find_function(game, name)
-    }),
-    restart: find_function(game, restart),
-    script_loop,
+  found = plays.map(name => if is_line(name) {
+    script_loop else fail EntryError.not_a_loop(name)
+  } else {
+    find_function(game, name)
+  })
+
+  if is_line(restart) {
+    block = script.block else fail EntryError.not_a_block(restart)
+    host = Code { source: 0, index: block.host }
+    if is_nested(game, host) { fail EntryError.nested_block(restart) }
+    return Entries {
+      plays: found,
+      restart: Code { ..host, index: block.function },
+      host,
+      script_loop,
+    }
   }
 
-  if entries.plays.has(entries.restart) { fail EntryError.both_roles(restart) }
-  entries
+  function = find_function(game, restart)
+  if found.has(function) { fail EntryError.both_roles(restart) }
+  Entries { plays: found, restart: function, host: function, script_loop }
 }
+
+pub fn Entries.has_block(self) -> Bool { @restart != @host }
 
 // Whether calling it begins play. The script's loop can't be begun by one of its handlers.
 pub fn Entries.begins_play(self, code: Code) -> Bool {
@@ -72,15 +86,13 @@ fn find_function(game: Game, name: Str) -> Code {
   in_script = found.get("{game.sources[0].name}.{name}")
   if in_script is none and found.size > 1 { fail EntryError.ambiguous(name, found.keys()) }
   code = in_script else found.value_at(0)
+  if is_nested(game, code) { fail EntryError.nested(name) }
+  code
+}
 
-  // The variables around a nested function aren't checked, so a clean report would mislead.
+// The variables around a nested function aren't checked, so a clean report would mislead.
+fn is_nested(game: Game, code: Code) -> Bool {
   functions = game.sources[code.source].syntax.functions
   own_name = functions[code.index].name
-  if functions.any(
-    outer => outer.role is not :class_body and own_name.starts_with("{outer.name}.")
-  ) {
-    fail EntryError.nested(name)
-  }
-
-  code
+  functions.any(outer => outer.role is not :class_body and own_name.starts_with("{outer.name}."))
 }

@@ -49,3 +49,8 @@ test "a line for play is that of a while outside every function, class and other
   expect by_lines(loops, [line], "restart") fails :not_a_loop(line)
   expect by_lines(loops, ["10", line], "restart") fails :second_loop(line)
 }
+
+test "a block in a nested function is refused, as such a function's name is" {
+  source = "def play():\n  def on_key():\n    if a: pass\n  on_key()"
+  expect by_lines(source, ["play"], "3") fails :nested_block("3")
+}

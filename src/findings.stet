@@ -3,7 +3,7 @@
 // template and not a copy of it.
 import ./certainty { surely_differs }
 import ./comparison { Comparison, Remnant, owned, visible }
-import ./entries { Entries }
+import ./entries { Entries, EntryError }
 import ./game { Game }
 import ./holdings { Held, Holdings }
 import ./memory { Cell, attribute }
@@ -104,6 +104,10 @@ fn first_round(game: Game, entries: Entries, persisting: [Text]) -> (Tracer, Tra
   var at_call = Tracer.new(game, entries)
   at_call.start_up()
   played = after_play(at_call)
+  if entries.has_block() and not played.has_met_block() {
+    fail EntryError.not_a_block("{played.function(entries.restart).span.line}")
+  }
+
   var start = played.start_at_loop() else return with_cached_results(at_call, played)
   var after = after_play(start, is_probing: true)
   if after.may_play_again() {
@@ -435,10 +439,9 @@ fn Review.leftover(self, at: Size) -> Leftover? {
 fn Review.reason(self, at: Size, cell: Cell, remnant: Remnant?) -> Reason {
   Comparison { start, after, .. } = @comparison
   place = @place(at)
-  restart = after.function(after.entries.restart)
   is_global = place.root == :module(after.entries.restart.source) and place.keys.size == 1
   if is_global
-      and not restart.parameters.any(parameter => parameter.name == place.name)
+      and not has_own_local(after, place.name)
       and @run.touched.get(attribute(@run.frame, place.name)) is some(span) {
     return :local_instead(span.line)
   }
@@ -451,6 +454,21 @@ fn Review.reason(self, at: Size, cell: Cell, remnant: Remnant?) -> Reason {
   if sources.first() == at { return :incomplete }
   source = sources.first_where(each => @is_made_from(at, each, found)) else return :incomplete
   :built_from(@place(source).label)
+}
+
+// Whether the restart's local of this name is meant to be one. A `global` would spoil a variable
+// that the function around a block assigns for itself.
+fn has_own_local(state: Tracer, name: Str) -> Bool {
+  Entries { restart, host, .. } = state.entries
+  own = state.function(restart).span
+  function = state.function(host)
+  function.parameters.any(parameter => parameter.name == name)
+    or state.game.sources[host.source].syntax.mentions.any(each => {
+      each.id == name
+        and each.is_assigned
+        and each.owner == function.span.start
+        and not (own.start <= each.start < own.end)
+    })
 }
 
 // Sharing what play changed isn't enough. The restart has to read the source, and to put the

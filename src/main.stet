@@ -1,4 +1,4 @@
-// reset-check GAME.py --play NAME|LINE --restart NAME
+// reset-check GAME.py --play NAME|LINE --restart NAME|LINE
 //
 // Exits with 0 if nothing is left over, 1 if something is, and 2 if the game couldn't be checked.
 import cli
@@ -17,7 +17,7 @@ import ./tracer/tracer { NeverDefined, NeverReturns }
 data Options {
   script: cli.File,
   plays: Names,  // the play loop, such as Game.run or the line of a while; repeat it for handlers
-  restart: Text,  // the function that begins a new game
+  restart: Text,  // the function that begins a new game, or the line of its if, elif, else or case
   persisting: List<Text> = [],  // state to leave alone, as a "# persist" comment does
   is_patch_only: Bool,  // print only the patch, to apply with "patch -p1" in the script's folder
   time_limit: TimeLimit = 60s,  // give up after this much processor time
@@ -95,6 +95,10 @@ fn entry_message(problem: EntryError, file: Str) -> Text {
       + "outside every function, class and other loop"
     :second_loop(line) => "{file}:{line}: --play can only name one `while` by its line, "
       + "so it expects a function's name in place of line {line}"
+    :not_a_block(line) => "{file}:{line}: --restart expects an `if`, `elif`, `else` or `case` on "
+      + "line {line}, in the loop that --play names or in a function that play is or calls"
+    :nested_block(line) => "{file}:{line}: --restart expects a block that isn't in a nested "
+      + "function, as line {line} is, since the variables around that can't be checked"
   }
 }
 

@@ -1290,3 +1290,75 @@ test "a line that can't be play is refused, with what was expected there" with s
     ),
   )
 }
+
+test "a block's paths end at its jumps, and one that breaks out of the script's loop doesn't count"
+    with scenarios {
+  source = """
+    score = 0
+    lives = 3
+    while True:
+        score += 1
+        lives -= 1
+        if lives <= 0:
+            answer = input()
+            if answer == "no":
+                break
+            score = 0
+            if answer == "quick":
+                continue
+            lives = 3
+    print(score)
+
+    """
+  expect_answer(source, "--play 3 --restart 6", CommandResult {
+    exit_code: 1,
+    stdout: """
+      1 leftover after the restart at game.py:6:
+
+      lives
+        Play changes it, at game.py:5: lives -= 1
+        The restart can leave at line 12 without restoring it to 3
+
+      --- a/game.py
+      +++ b/game.py
+      @@ -9,6 +9,7 @@
+                   break
+               score = 0
+               if answer == "quick":
+      +            lives = 3
+                   continue
+               lives = 3
+       print(score)
+
+      """,
+  })
+}
+
+test "a line that can't be the restart is refused, with what was expected there" with scenarios {
+  source = """
+    def unused():
+        if input(): pass
+    if input(): pass
+    while True:
+        x = (1 if input()
+            else 2)
+        if x: break
+    else:
+        pass
+
+    """
+  line = each(0, 1, 2, 3, 4, 5, 6, 8, 10)
+  expect_answer(
+    source,
+    "--play 4 --restart {line}",
+    refusal(
+      "game.py:{line}: --restart expects an `if`, `elif`, `else` or `case` on line {line}, "
+        + "in the loop that --play names or in a function that play is or calls"
+    ),
+  )
+  expect_answer(
+    source,
+    "--play 4 --restart 7",
+    refusal("every path through the restart at line 7 raises an error or exits"),
+  )
+}

@@ -113,11 +113,16 @@ fn apply<E>(before: Version, draft: Draft, check: fn(Game) -> Findings fails E) 
 
   proof insertions.adds_nothing(before.source.text.bytes)
   start = before.found.start
-  restart = start.entries.restart
-  text = edits.add_lines(before.source, start.function(restart), draft.globals, draft.additions)
+  Entries { restart, host, script_loop, .. } = start.entries
+  target = edits.Target {
+    body: start.function(restart).outline,
+    scope: if script_loop == host { none } else { start.function(host).outline },
+  }
+
+  text = edits.add_lines(before.source, target, draft.globals, draft.additions)
   if text == before.source.text { return before }
   lines = before.source.lines.map(line => {
-    edits.moved_line(line, before.source, start.function(restart), draft.globals, draft.additions)
+    edits.moved_line(line, before.source, target, draft.globals, draft.additions)
   })
 
   source = game.parse(before.source.name, before.source.file, text, lines) catch NotPython(_) {

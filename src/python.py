@@ -15,8 +15,8 @@ from contextlib import contextmanager
 from dataclasses import dataclass, field
 
 from stet import (
-    Action, Argument, Arm, Assignment, BadSyntax, Container, Expression, Function, Literal, Loop, Mention,
-    Module, Name, NamedLoop, Outline, Parameter, Passing, Role, Scope, Span, Statement,
+    Action, Argument, Arm, Assignment, BadSyntax, Block, Container, Ending, Expression, Function, Literal, Loop,
+    Mention, Module, Name, NamedLoop, Outline, Parameter, Passing, Role, Scope, Span, Statement,
 )
 
 # Warnings about the game's style are no concern of this program's.
@@ -32,6 +32,7 @@ NONE = Expression.literal(Literal.nothing)
 TRUE = Expression.literal(Literal.truth(True))
 FALSE = Expression.literal(Literal.truth(False))
 NAMED_LOOP = Expression.variable(Name("<loop>", Scope.module))
+RESTART = object()  # Stands for the named block, among what a jump may leave.
 PERSIST = re.compile(r"#\s*persist\b", re.IGNORECASE)
 ASSIGNMENTS = (ast.Assign, ast.AnnAssign, ast.AugAssign, ast.Import, ast.ImportFrom)
 OPERATORS = {
@@ -153,8 +154,12 @@ class Level:
     parameters: list = field(default_factory=list)
     bound: list = field(default_factory=list)
     renamed: dict = field(default_factory=dict)  # The variables of the comprehensions being read.
-    exits: list = field(default_factory=list)  # The open finally blocks, with None for each loop.
+    exits: list = field(default_factory=list)  # The open finally blocks, loops' nodes and RESTART.
+    index: int = None  # Among the functions, once it has been read.
     yielded: object = None  # The list that stands for a generator's items.
+
+    def loops(self):
+        return [each for each in self.exits if isinstance(each, ast.stmt)]
 
 
 class Reader:
@@ -162,6 +167,7 @@ class Reader:
         self.package = package
         self.named_lines = named_lines
         self.named_loop = None
+        self.restart = None  # The named block's level, nodes and statements.
         self.tables = {(each.get_name(), each.get_lineno()): each for each in tables_below(table)}
         self.source = source.encode()
         lines = self.source.splitlines(keepends=True)
@@ -185,6 +191,7 @@ class Reader:
         if self.named_loop:
             loop = Expression.definition(self.named_loop.function, [])
             body.insert(0, self.statement(tree.body[0], Action.assign([NAMED_LOOP], loop, None)))
+        block = self.restart and self.named_block(*self.restart)
         self.state_names.update(assigned_once(tree))
         imports = list(dict.fromkeys(self.imports))
         mentions = [self.mentions[start] for start in sorted(self.mentions)]
@@ -192,7 +199,7 @@ class Reader:
         callbacks = sorted({name for callee, name in self.passed if callee not in own})
         return Module(
             body, self.functions, imports, self.reassigned, callbacks, sorted(self.state_names), mentions,
-            self.long_strings(), self.named_loop,
+            self.long_strings(), self.named_loop, block,
         )
 
     def span(self, node):
@@ -355,12 +362,48 @@ class Reader:
     def do_If(self, node):
         arms, rest = [], [node]
         while len(rest) == 1 and isinstance(rest[0], ast.If):
-            arms.append(Arm(self.value(rest[0].test), self.block(rest[0].body)))
-            rest = rest[0].orelse
-        yield Action.branch(arms, self.block(rest))
+            last = rest[0]
+            arms.append(Arm(self.value(last.test), self.block_under(last.lineno, last.body)))
+            rest = last.orelse if self.else_line(last.body, last.orelse) is None else []
+        yield Action.branch(arms, self.otherwise(last))
+
+    def keyword_line(self, keyword, first, last):
+        """Returns the named line, if it's in the range and begins with the keyword. ast doesn't say where those are."""
+        line = self.named_lines.restart
+        if line is not None and first <= line <= last:
+            text = self.source[self.line_starts[line - 1]:self.line_starts[line]]
+            return line if re.match(rb"\s*" + keyword + rb"\b", text) else None
+
+    def else_line(self, above, below):
+        return self.keyword_line(b"else", above[-1].end_lineno + 1, below[0].lineno) if below else None
+
+    def otherwise(self, node):
+        return self.block_under(self.else_line(getattr(node, "handlers", node.body), node.orelse), node.orelse)
+
+    def block_under(self, line, nodes):
+        level = self.levels[-1]
+        if line is None or line != self.named_lines.restart or len(self.levels) == 1 or level.is_class:
+            return self.block(nodes)
+        first = len(level.bound)
+        with self.exit_through(RESTART):
+            body = [*self.block(nodes), self.statement(nodes[-1], Action.end_restart(Ending.last_line))]
+        self.restart = (level, nodes, body)
+        return [Statement(self.block_span(nodes), Action.restart(body), list(dict.fromkeys(level.bound[first:])), False)]
+
+    def block_span(self, nodes):
+        return Span(self.statement_span(nodes[0]).start, self.span(nodes[-1]).end, self.named_lines.restart)
+
+    def named_block(self, level, nodes, body):
+        host = self.functions[level.index]
+        given = [each for each in host.parameters if each.passing in (Passing.positional, Passing.keyword_only)]
+        parameters = [Parameter(each.name, each.passing, None, False) for each in given]
+        first, last = self.statement_span(nodes[0]), self.statement_span(nodes[-1])
+        outline = Outline(first, first, last, host.outline.globals, host.outline.locals)
+        self.functions.append(Function("<restart>", self.block_span(nodes), Role.plain, False, parameters, body, outline))
+        return Block(len(self.functions) - 1, level.index)
 
     def do_While(self, node):
-        if node.lineno == self.named_lines.play and len(self.levels) == 1 and None not in self.levels[0].exits:
+        if node.lineno == self.named_lines.play and len(self.levels) == 1 and not self.levels[0].loops():
             yield self.call_of_named_loop(node)
             yield from self.block(node.orelse)
             return
@@ -369,12 +412,15 @@ class Reader:
 
     def call_of_named_loop(self, node):
         """Makes the script's loop a function, all of whose variables are global. Its `else` isn't part of it."""
-        self.levels.append(Level(start=self.span(node).start))
-        with self.exit_through(None):
+        level = Level(start=self.span(node).start)
+        self.levels.append(level)
+        with self.exit_through(node):
             action = Action.repeat(self.value(node.test), Loop(self.block(node.body), []))
-        body = [self.statement(node, action, dict.fromkeys(self.levels.pop().bound))]
+        self.levels.pop()
+        body = [self.statement(node, action, dict.fromkeys(level.bound))]
         outline = Outline(self.span(node), None, self.span(node), [], [])
-        self.named_loop = NamedLoop(len(self.functions))
+        level.index = len(self.functions)
+        self.named_loop = NamedLoop(level.index)
         self.functions.append(Function("<loop>", self.span(node), Role.plain, False, [], body, outline))
         return Action.evaluate(Expression.call(self.site(), NAMED_LOOP, []))
 
@@ -406,9 +452,9 @@ class Reader:
             yield Action.evaluate(self.method_call(self.value(holder), "clear"))
 
     def loop(self, node):
-        with self.exit_through(None):
+        with self.exit_through(node):
             body = self.block(node.body)
-        return Loop(body, self.block(node.orelse))
+        return Loop(body, self.otherwise(node))
 
     @contextmanager
     def exit_through(self, finalizer):
@@ -416,26 +462,34 @@ class Reader:
         yield
         self.levels[-1].exits.pop()
 
-    def finalizers(self, is_leaving_function):
-        """Yields the finally blocks that a return, or else a break or a continue, passes through."""
-        for finalizer in reversed(self.levels[-1].exits):
-            if finalizer is None and not is_leaving_function:
+    def finalizers(self, jump):
+        """Yields the finally blocks that a return, a break or a continue passes through, and the restart's end."""
+        for each in reversed(self.levels[-1].exits):
+            if each is RESTART:
+                yield Action.end_restart(self.ending(jump))
+            elif isinstance(each, list):
+                yield from (statement.action for statement in each)
+            elif not isinstance(jump, ast.Return):
                 return
-            yield from (statement.action for statement in finalizer or [])
+
+    def ending(self, jump):
+        level = self.levels[-1]
+        is_quitting = isinstance(jump, ast.Break) and not level.name and len(level.loops()) == 1
+        return Ending.quit if is_quitting else Ending.jump
 
     def do_Return(self, node):
         result = self.levels[-1].yielded or Expression.returned(self.value(node.value))
-        if finalizers := list(self.finalizers(True)):
+        if finalizers := list(self.finalizers(node)):
             kept = self.temporary()
             yield from [Action.assign([kept], result, None), *finalizers]
             result = kept
         yield Action.give_back(result)
 
     def do_Break(self, node):
-        return [*self.finalizers(False), Action.leave_loop]
+        return [*self.finalizers(node), Action.leave_loop]
 
     def do_Continue(self, node):
-        return [*self.finalizers(False), Action.next_turn]
+        return [*self.finalizers(node), Action.next_turn]
 
     def do_Assert(self, node):
         yield Action.evaluate(self.value(node.test))
@@ -452,7 +506,7 @@ class Reader:
             safe = list(itertools.takewhile(cannot_fail, node.body))
             before, body = self.block(safe), self.block(node.body[len(safe):])
             handlers = [self.catching(node, handler) + self.block(handler.body) for handler in node.handlers]
-            attempt = Action.attempt(body, handlers, self.block(node.orelse))
+            attempt = Action.attempt(body, handlers, self.otherwise(node))
         return [*before, attempt, *finalizer]
 
     def catching(self, node, handler):
@@ -485,12 +539,13 @@ class Reader:
         subject = self.temporary()
         yield Action.assign([subject], self.value(node.subject), None)
         arms = []
-        for case in node.cases:
+        for above, case in zip([node.subject, *(each.body[-1] for each in node.cases)], node.cases):
+            line = self.keyword_line(b"case", above.end_lineno + 1, case.pattern.lineno)
             test = self.pattern_test(case.pattern, subject)
             body = [self.statement(node, each) for each in self.captures(case.pattern, subject)]
             if case.guard:
                 test = Expression.block(body, Expression.choice(test, self.value(case.guard), FALSE))
-            arms.append(Arm(test, body + self.block(case.body)))
+            arms.append(Arm(test, body + self.block_under(line, case.body)))
         yield Action.branch(arms, [])
 
     def pattern_test(self, pattern, subject):
@@ -649,6 +704,7 @@ class Reader:
     def define(self, node, role, parameters, body, operands):
         name = ".".join(level.name for level in self.levels if level.name)
         is_lazy = isinstance(node, ast.AsyncFunctionDef) or isinstance(node, ast.FunctionDef) and is_generator(node)
+        self.levels[-1].index = len(self.functions)
         self.functions.append(Function(name, self.span(node), role, is_lazy, parameters, body, self.outline(node)))
         return Expression.definition(len(self.functions) - 1, operands)
 

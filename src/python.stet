@@ -62,6 +62,11 @@ pub type Action =
   | next_turn
   | throw
   | import_all(Text)
+  | restart(List<Statement>)  // The block that's named as the restart.
+  | end_restart(Ending)       // Every path out of that block has one, unless it raises an error.
+
+// A jump is a return, a continue or a break. One that breaks out of the script's loop quits.
+pub type Ending = last_line | jump | quit
 
 // An `if` or an `elif`.
 pub data Arm { test: Expression, body: List<Statement> }
@@ -114,6 +119,10 @@ pub fn Lines.map(self, change: fn(Size) -> Size) -> Lines {
 // The `while` that's named as play is made a function, which the script calls where the loop was.
 pub data NamedLoop { function: Size }
 
+// The block that's named as the restart is given as a function too, whose span has the named line.
+// It has the parameters and the variables of its host: the function or the named loop that it's in.
+pub data Block { function: Size, host: Size }
+
 pub data Module {
   body: List<Statement>,
   functions: List<Function>,
@@ -126,6 +135,7 @@ pub data Module {
   mentions: List<Mention>,   // In order.
   long_strings: List<Span>,  // Those that run over several lines.
   named_loop: NamedLoop?,
+  block: Block?,
 }
 
 pub data BadSyntax { line: Int, message: Text }

@@ -11,17 +11,26 @@ const widest_quote = 72
 
 pub fn leftovers(found: Findings) -> Text {
   game = found.start.game
-  restart = "{found.start.function(found.start.entries.restart).name}()"
-  var text = if found.leftovers.is_empty() {
-    "No leftovers: {restart} restores all that play changes.\n"
+  function = found.start.function(found.start.entries.restart)
+  is_block = found.start.entries.has_block()
+  restart = if is_block { "the restart" } else { "{function.name}()" }
+  subject = if is_block { "The restart" } else { copy restart }
+  title = if is_block {
+    "{restart} at {quote(game.sources[0].file)}:{function.span.line}"
   } else {
-    "{found.leftovers.size.with_noun("leftover", "leftovers")} after {restart}:\n"
+    copy restart
+  }
+
+  var text = if found.leftovers.is_empty() {
+    "No leftovers: {title} restores all that play changes.\n"
+  } else {
+    "{found.leftovers.size.with_noun("leftover", "leftovers")} after {title}:\n"
   }
 
   for leftover in found.leftovers {
     text.add("\n{quote(leftover.place.label)}\n")
     if leftover.change is some(change) { text.add("  {change_line(game, leftover, change)}\n") }
-    text.add("  {reason_line(leftover, restart)}\n")
+    text.add("  {reason_line(leftover, restart, subject)}\n")
   }
 
   text
@@ -63,7 +72,8 @@ fn change_line(game: Game, leftover: Leftover, change: Change) -> Text {
   "{what}, at {quote(source.file)}:{change.span.line}: {quote(code)}"
 }
 
-fn reason_line(leftover: Leftover, restart: Str) -> Text {
+// `subject` is how the restart is named at the start of a sentence.
+fn reason_line(leftover: Leftover, restart: Str, subject: Str) -> Text {
   start = match leftover.start_value {
     some(text) if text.size <= widest_quote and not text.contains("...") => quote(text)
     else => "its starting value"
@@ -72,17 +82,17 @@ fn reason_line(leftover: Leftover, restart: Str) -> Text {
   match leftover.reason {
     :wrong_value(some(value)) if leftover.start_value != value and quote(value) != start => {
       verdict = if leftover.is_certain { "and not" } else { "which may not be" }
-      "{restart} leaves it as {quote(value)}, {verdict} {start}"
+      "{subject} leaves it as {quote(value)}, {verdict} {start}"
     }
-    _ if not leftover.is_certain => "{restart} changes it, and may not restore it to {start}"
-    :forgotten => "{restart} never restores it to {start}"
+    _ if not leftover.is_certain => "{subject} changes it, and may not restore it to {start}"
+    :forgotten => "{subject} never restores it to {start}"
     :some_paths([]) => "Only some paths through {restart} restore it to {start}"
-    :some_paths([line, ..]) => "{restart} can leave at line {line} without restoring it to {start}"
+    :some_paths([line, ..]) => "{subject} can leave at line {line} without restoring it to {start}"
     :local_instead(line) =>
-      "{restart} assigns a local of that name at line {line}, for want of `global`"
-    :built_from(label) => "{restart} makes it from {quote(label)}, which play has changed"
-    :incomplete | :wrong_value(_) => "{restart} changes it, but not back to {start}"
-    :replaced(local) => "{restart} replaces it, but play still holds the old one as {quote(local)}"
+      "{subject} assigns a local of that name at line {line}, for want of `global`"
+    :built_from(label) => "{subject} makes it from {quote(label)}, which play has changed"
+    :incomplete | :wrong_value(_) => "{subject} changes it, but not back to {start}"
+    :replaced(local) => "{subject} replaces it, but play still holds the old one as {quote(local)}"
     :only_in_play => "Play holds it from before its loop, and {restart} can leave it changed"
     :no_start => "It doesn't exist at the start, and {restart} keeps what play put there"
   }

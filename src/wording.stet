@@ -24,7 +24,7 @@ pub type Wording {
   start: read Tracer,
   restart: read Function,
   home: Id,                           // The restart's module.
-  taken: Set<Text>,                   // Every word in the restart.
+  taken: Set<Text>,                   // Every word in the restart's host.
   paths: Map<Id, (Root, List<Key>)>,  // How to reach each object that has a name.
 }
 
@@ -40,7 +40,7 @@ pub fn Wording.new(start: read Tracer, take places: List<Place>) -> Wording {
     }
   }
 
-  taken = Set.of(identifiers(start.game.sources[home].text[restart.span.start..restart.span.end]))
+  taken = Set.of(identifiers(start.source_of(start.entries.host)))
   Wording { start, restart, home, taken, paths }
 }
 

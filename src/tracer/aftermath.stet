@@ -53,8 +53,7 @@ fn Tracer.come_back(edit self, frame: Id, site: Site, ending: Aftermath) {
     known.constants[call_cell(here, site)] = result
   }
 
-  // The restart may have assigned any global.
-  if @is_in_script_loop() { @here().recent.retain((name, _) => name.starts_with("<")) }
+  if @is_in_script_loop() { @forget(@round.restart_names.keys()) }
   for name, value in @here().recent {
     if only_literal(value) is some(literal) { known.constants[@own_cell(name)] = literal }
   }

@@ -109,7 +109,7 @@ fn Tracer.holds_stale(self, value: Value, first_new: Id = 0) -> Bool {
 
 fn Tracer.call_cached(edit self, id: Id, code: Code, arguments: Arguments) -> Value {
   if not @memory.is_set(cache_of(id)) { return @call_function(id, code, arguments) }
-  if @is_playing() and @round.stage is not :setup { @caches.played.add(id) }
+  if @is_playing() and @round.stage is not :setup | :restart { @caches.played.add(id) }
   key = @entry_key(arguments)
   caches = values.objects(@read(cache_of(id)))
   @fork(caches.size, (edit tracer, at) => {
@@ -175,7 +175,7 @@ fn Tracer.recall(edit self, cell: Cell, maker: Cell, call: CachedCall) -> Value 
     made = @call_function(call.function, code, call.arguments)
     @round.maker = outer
     if not earlier.has(:absent) { return earlier }
-    if @round.stage is not :setup {
+    if @round.stage is not :setup | :restart {
       @round.cached_calls.get_or_insert(cell, call).result.add_all(made.filter(values.is_reference))
     }
 

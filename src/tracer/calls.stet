@@ -183,10 +183,7 @@ fn Tracer.call_function(edit self, id: Id, code: Code, arguments: Arguments) -> 
   if @is_setup_due(code) { @run_setup(@activation(code, frame), body) }
   if is_play and not @setup.is_running { @reach_play(@activation(code, frame), body) }
   result = @run_body(@activation(code, frame), body)
-  if @phase is :startup and code == @entries.restart and @history.first_restart is none {
-    @history.first_restart = @history.writes.size
-  }
-
+  if code == @entries.restart { @note_first_restart() }
   result
 }
 

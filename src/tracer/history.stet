@@ -48,6 +48,12 @@ fn Tracer.record_write(edit self, cell: Cell) {
   @history.writes.push(Write { cell, step, replaced, is_setups: @is_in_setups_own_code() })
 }
 
+fn Tracer.note_first_restart(edit self) {
+  if @phase is :startup and @history.first_restart is none {
+    @history.first_restart = @history.writes.size
+  }
+}
+
 fn History.drop_setup_writes(edit self, cells: Set<Cell>) {
   if edit @first_restart is some(count) {
     count -= @writes[..count].count(write => write.is_setups and cells.has(write.cell))

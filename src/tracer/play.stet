@@ -20,8 +20,11 @@ type Round {
   followed: Set<Id> = Set(),        // The frames whose code has been followed in this pass.
   has_grown: Bool = false,
   is_guessing: Bool = false,
-  shared_names: Set<Text> = Set(),      // The globals that code outside the script's loop assigns.
-  restart_calls: Int = 0,               // Direct or not.
+  shared_names: Set<Text> = Set(),  // The globals that code outside the script's loop assigns.
+  restart_names: Set<Text> = Set(),  // Those that the restart does.
+  restart_objects: Set<Id> = Set(),  // Those that were made while the restart was followed.
+  block_frame: Id? = none,  // It has all that the variables of a block's host may hold there.
+  restart_calls: Int = 0,  // Direct or not.
   endings: Map<Id, Knowledge> = Map(),  // The aftermath in which each frame may return.
   open_whiles: Int = 0,
   // Those that carry on after a restart, by frame and spot, each with a play that leads to it.
@@ -96,6 +99,7 @@ fn Tracer.made_at(edit self, place: Birthplace, take shape: Value) -> Id {
   for edit watch in @round.watches { watch.made.add(id) }
   if earlier is none {
     @round.made[key] = id
+    if @round.stage is :restart { @round.restart_objects.add(id) }
     if copy @round.maker is some(maker) { @round.makers[id] = maker }
   } else {
     @accumulate(shape_of(id), shape)
@@ -111,6 +115,7 @@ fn Tracer.change_here(self, cell: Cell) -> Change {
 fn Tracer.accumulate(edit self, cell: Cell, value: Value) {
   if @is_setting_up(cell) { return }
   @note_global_write(cell)
+  if @round.stage is :restart and not @round.restart_objects.has(cell.object) { return }
   is_new = cell.object >= @round.first_new or @is_setup_frame(cell.object)
   @note_loop_change(cell)
   @note_alteration(cell, value)
@@ -156,6 +161,11 @@ fn Tracer.accumulate(edit self, cell: Cell, value: Value) {
 }
 
 fn Tracer.call_in_play(edit self, id: Id, code: Code, arguments: Arguments) -> Value {
+  if @round.stage is :restart and @entries.begins_play(code) {
+    @here().aftermath = none
+    return unknown()
+  }
+
   was_in_rounds = @round.stage is :rounds
   @round.stage = @stage_of_call(code)
   if @round.stage is :setup_again and code == @setups_play() { @round.is_called_again = true }
@@ -175,7 +185,7 @@ fn Tracer.follow_call(edit self, id: Id, code: Code, arguments: Arguments) -> Va
   // What the restart does isn't play's doing.
   if is_restart {
     if @round.stage is :rounds { @note_arguments(code, frame) }
-    @come_back(frame, call_site, Knowledge {})
+    @come_back(frame, call_site, @ending_of_restart(frame))
     return unknown()
   }
 
@@ -311,6 +321,7 @@ fn Tracer.run_in_play(edit self, statement: Statement) -> Bool {
       @here().result.add_all(result)
       @return_in_play(@known(expression))
     }
+    :restart(body) => @pass_block(body)
     :throw => @return_in_play(none)
     :leave_loop => {
       breaks = @jump(copy @here().jumps.breaks)

@@ -1,7 +1,7 @@
 // Follows every path through the restart, from the state that play may have left.
 part of tracer
 
-// A way out of the restart: a return, a call of play, or with no span the end of its body.
+// A way out of the restart: a jump, a call of play, or with no span the end of its body.
 pub data Exit { span: Span?, paths: List<Path> }
 
 pub data RestartRun {
@@ -42,7 +42,8 @@ pub data NeverReturns { name: Text }
 // Leaves the state as that of having taken any one of the paths.
 pub fn Tracer.restart(edit self) -> RestartRun {
   code = @entries.restart
-  id = @function_object(code) else fail NeverDefined { name: @function(code).name }
+  id = @function_object(@entries.host)
+    else fail NeverDefined { name: @function(@entries.host).name }
   @settle()
   @phase = :restart
   @restart_run = RestartRun { mark: @memory.mark() }
@@ -52,6 +53,7 @@ pub fn Tracer.restart(edit self) -> RestartRun {
     only_in_startup()
   }
 
+  @give_host_locals(@restart_run.frame)
   @stack = [@activation(code, @restart_run.frame)]
   syntax = @syntax(code.source)
   for statement in syntax.functions[code.index].body {
@@ -60,10 +62,15 @@ pub fn Tracer.restart(edit self) -> RestartRun {
   }
 
   @leave_restart(none)
-  if @restart_run.exits.is_empty() { fail NeverReturns { name: @function(code).name } }
+  if @restart_run.exits.is_empty() { fail NeverReturns { name: @restart_name() } }
   @memory.merge(@restart_run.mark, @restart_run.exits.flat_map(exit => copy exit.paths))
   @settle()
   @restart_run
+}
+
+fn Tracer.restart_name(self) -> Text {
+  function = @function(@entries.restart)
+  if @entries.has_block() { "the restart at line {function.span.line}" } else { function.name }
 }
 
 // These are about the latest restart.

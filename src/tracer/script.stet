@@ -29,9 +29,7 @@ fn Tracer.own_cell(self, name: Str) -> Cell {
 fn Tracer.note_global_write(edit self, cell: Cell) {
   if @entries.script_loop is none or cell.object != 0 { return }
   :attribute(name) = cell.key else return
-  if @is_in_script_loop() {
-    @forget([copy name])
-  } else if @round.shared_names.add(name) {
-    @round.has_grown = true
-  }
+  if @is_in_script_loop() { return @forget([copy name]) }
+  edit names = if @round.stage is :restart { @round.restart_names } else { @round.shared_names }
+  if names.add(name) { @round.has_grown = true }
 }

@@ -70,3 +70,17 @@ test "the script's loop is the start, even if only a loop that it calls restarts
     """)
     == ["def restart():", "global wave", "pass", "wave = 1"]
 }
+
+test "a restart on the way doesn't hide which list a name is in" {
+  expect leftovers("""
+    walls, shots = [[0]], [[0]]
+    def restart(): pass
+    while True:  # play
+        for it in walls: print(it)
+        for it in shots:
+            if input(): restart()
+            it[0] += 1
+    """)
+      .filter(label => label != "it")
+    == ["shots"]
+}

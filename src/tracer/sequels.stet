@@ -14,6 +14,7 @@ fn may_jump(statements: [Statement], is_in_own_loop: Bool = false) -> Bool {
   statements.any(statement => match statement.action {
     :give_back(_) | :throw => true
     :leave_loop | :next_turn => not is_in_own_loop
+    :restart(body) => may_jump(body, is_in_own_loop)
     :branch(arms, otherwise) =>
       arms.any(arm => may_jump(arm.body, is_in_own_loop)) or may_jump(otherwise, is_in_own_loop)
     :repeat(_, inner) | :for_each(_, _, inner) =>
@@ -29,6 +30,7 @@ fn may_jump(statements: [Statement], is_in_own_loop: Bool = false) -> Bool {
 // many that is.
 fn Tracer.note_sequel(edit self, statements: [Statement]) -> Size {
   if @here().aftermath is none or @here().is_in_expression or @round.watches.is_empty() { return 0 }
+  if @round.stage is :restart { return 0 }
   code = @here().code else return 0
   size = statements.find_where(statement => may_jump([copy statement])) else statements.size
   if size == 0 { return 0 }

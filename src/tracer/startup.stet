@@ -27,7 +27,7 @@ pub fn Tracer.start_up(edit self) {
     @settle()
   }
 
-  @provide_receiver(@entries.restart)
+  @provide_receiver(@entries.host)
 }
 
 fn Tracer.provide_receiver(edit self, method: Code) {
@@ -35,7 +35,7 @@ fn Tracer.provide_receiver(edit self, method: Code) {
   if @function(method).role is not :plain or @receiver_for(class) is not none { return }
   arguments = copy @setup.constructions.get(@memory.kind(class)) else Arguments {}
   receiver = @construct(class, arguments) catch Started(_) { Value() }
-  if method == @entries.restart and not @setup.reached.is_empty() {
+  if method == @entries.host and not @setup.reached.is_empty() {
     @setup.stand_in = only_object(receiver)
   }
 
@@ -166,6 +166,7 @@ fn Tracer.note_arguments(edit self, code: Code, frame: Id) {
 // object of the same name among the other's arguments or the globals.
 pub fn Tracer.arguments_for(self, code: Code) -> Map<Text, Value> {
   if @seen_arguments.get(code) is some(seen) { return seen }
+  if code == @entries.restart and @entries.has_block() { return @arguments_for(@entries.host) }
   function = @function(code)
   var guessed = Map<Text, Value>()
   for at, parameter in function.parameters {

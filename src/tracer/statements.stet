@@ -40,6 +40,8 @@ fn Tracer.run(edit self, statement: Statement) {
     :leave_loop => @leave_loop()
     :next_turn => @next_turn()
     :attempt(body, handlers, otherwise) => @run_try(body, handlers, otherwise)
+    :restart(body) => @run_block(body)
+    :end_restart(ending) => @end_block(ending)
   }
 }
 

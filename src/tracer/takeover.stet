@@ -3,7 +3,8 @@ part of tracer
 
 // Play is followed from its top, to find its way to the loop. Until then it changes nothing.
 // If play is called again, though, its setup may change what the last round left.
-type Stage = setup | setup_again | rounds
+// A restart changes nothing either, and is only followed to see where play goes next.
+type Stage = setup | setup_again | rounds | restart
 
 // Whether a write in play is only the setup's way of giving a cell its starting value.
 fn Tracer.is_setting_up(self, cell: Cell) -> Bool {
@@ -13,7 +14,7 @@ fn Tracer.is_setting_up(self, cell: Cell) -> Bool {
     :setup_again => @is_made_by_setup(cell.object)
       or @setup.assigned.has(cell)
       or @setup.refilled.has(cell.object)
-    :rounds => false
+    :rounds | :restart => false
   }
 }
 
@@ -33,6 +34,7 @@ fn Tracer.stage_of_call(self, code: Code) -> Stage {
 fn Tracer.take_over_setup(edit self) {
   spot = @spot()
   if not @setup.loops.has(spot) and @setup.outer_loop != spot { return }
+  if @round.stage is :restart { return }
   stage = replace(edit @round.stage, :rounds)
   if stage is not :rounds { @take_over_frames(stage) }
   if copy @setup.reached.get(spot) is some(callers) { @add_originals(callers) }

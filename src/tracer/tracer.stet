@@ -2,6 +2,7 @@
 // returns is known by how it was made, and a branch that can't be decided is followed both ways.
 part aftermath
 part again
+part block
 part caches
 part calls
 part classes
@@ -43,8 +44,8 @@ import /src/game { Game, Source }
 import /src/literals
 import /src/memory { Cell, Code, Key, Kind, Mark, Memory, Path, Variety, Writes, attribute }
 import /src/python {
-  Action, Argument, Arm, Container, Expression, Function, Literal, Loop, Module, Name, Parameter,
-  Site, Span, Statement,
+  Action, Argument, Arm, Container, Ending, Expression, Function, Literal, Loop, Module, Name,
+  Parameter, Site, Span, Statement,
 }
 import /src/values {
   Atom, Id, Value, first_stale, just, none_value, only_atom, only_literal, only_object, only_whole,

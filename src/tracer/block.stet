@@ -1,0 +1,71 @@
+// A restart that's a block. Play passes it as it does a call of a restart, which is given all the
+// variables of the function that the block is in.
+part of tracer
+
+// Whether the latest play came to the block.
+pub fn Tracer.has_met_block(self) -> Bool { @round.block_frame is not none }
+
+fn Tracer.pass_block(edit self, body: [Statement]) {
+  code = @entries.restart
+  frame = @made_at(Birthplace { frame: none, source: 0, site: 0, kind: :frame, code }, whole(0))
+  if @round.stage is :rounds {
+    for name, value in @latest_locals() { @write(attribute(frame, name), value) }
+    @round.block_frame = frame
+    @note_arguments(code, frame)
+  }
+
+  @come_back(frame, 0, Knowledge {})
+  stage = replace(edit @round.stage, :restart)
+  @run_all(body)
+  @round.stage = stage
+}
+
+// What each of the current call's locals may hold at this point in play.
+fn Tracer.latest_locals(self) -> Map<Text, Value> {
+  var locals = @locals_in(@here().frame)
+  if @is_in_script_loop() { return locals }
+  for name, value in @here().recent {
+    if not name.starts_with("<") { locals[name] = value }
+  }
+
+  locals
+}
+
+// How play comes back from a restart that's a function. In the script's loop it's followed as a
+// block is, so that a flag that it sets counts in the same way.
+fn Tracer.ending_of_restart(edit self, frame: Id) -> Aftermath {
+  if @entries.script_loop is none { return Knowledge {} }
+  if @round.followed.add(frame) {
+    code = @entries.restart
+    syntax = @syntax(code.source)
+    stage = replace(edit @round.stage, :restart)
+    activation = Activation { ..@activation(code, frame), aftermath: Knowledge {} }
+    _ = @run_body(activation, syntax.functions[code.index].body)
+    @round.stage = stage
+  }
+
+  @round.endings.get(frame)
+}
+
+// A block may use any local of its host's, though only the parameters are checked.
+fn Tracer.give_host_locals(edit self, frame: Id) {
+  for name, value in @locals_in(@round.block_frame else return) {
+    cell = attribute(frame, name)
+    if not @memory.is_set(cell) { @memory.set(cell, value) }
+  }
+}
+
+// Follows the block where it stands, as the startup does.
+fn Tracer.run_block(edit self, body: [Statement]) {
+  @run_all(body)
+  @note_first_restart()
+}
+
+fn Tracer.end_block(edit self, ending: Ending) {
+  if not @is_in_restart() { return }
+  match ending {
+    :last_line => @leave_restart(none)
+    :jump => @leave_restart(@here().span)
+    :quit => @is_live = false
+  }
+}
