@@ -165,6 +165,11 @@ fn Scan.assignment(edit self, targets: [Expression], value: Expression) {
         @found.named.get_or_insert(each, []).push(Code { source: @source, index })
       }
 
+      // A decorator may keep a class as well as a function.
+      if value is :operation(_, _, [decorator, _]) and not @is_dataclass(decorator) {
+        @kept.add(handle)
+      }
+
       return @expression(value, :inspected)
     }
   }
@@ -175,6 +180,11 @@ fn Scan.assignment(edit self, targets: [Expression], value: Expression) {
   }
 
   @expression(value, :kept)
+}
+
+fn Scan.is_dataclass(self, decorator: Expression) -> Bool {
+  if decorator is :call(_, callee, _) { return @is_dataclass(callee) }
+  @handle(decorator) is some(:global("dataclass") | :field("dataclass"))
 }
 
 fn Scan.defined_by(self, value: Expression) -> Size? {

@@ -57,6 +57,8 @@ test "so may what a library or Python itself calls" {
 test "a class that's kept may be made at any time, and a method that's looked up be called" {
   class = "class Foe:\n  def __init__(self): pass\n  def move(self): self.move()\n"
   expect loose("{class}kinds = [Foe]") == ["Foe.__init__"]
+  expect loose("@register\n{class}") == ["Foe.__init__"]
+  expect loose("@dataclass(order=True)\n{class}") == []
   expect loose("{class}getattr(foe, 'move')") == ["Foe.move"]
   expect loose("{class}getattr(foe, name)") == ["Foe.__init__", "Foe.move"]
 }

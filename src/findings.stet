@@ -10,6 +10,7 @@ import ./memory { Cell, attribute }
 import ./paths { Paths }
 import ./places { Place, Survey }
 import ./repeats
+import ./scratch
 import ./tracer/tracer { Change, RestartRun, Tracer }
 import ./values { Id, Value, first_stale, just, only_object, present }
 
@@ -73,6 +74,7 @@ fn state_named(names: [Text], start: Tracer, after: Tracer) -> Named {
   at_start = places.survey(start, start)
   all = survey.places
     + survey.kept
+    + survey.passed_over
     + survey.records
     + survey.renamed
     + at_start.places
@@ -196,9 +198,10 @@ fn is_left_alone(place: Place, state: Tracer, persisting: [Text], whole_labels: 
 }
 
 fn play_rounds(game: Game, entries: Entries, persisting: [Text]) -> Findings {
-  (start, first_played) = first_round(game, entries, persisting)
-  named = state_named(persisting, start, first_played)
-  var after = first_played
+  var (start, after) = first_round(game, entries, persisting)
+  start.passed_over = scratch.find(after)
+  after.passed_over = start.passed_over
+  named = state_named(persisting, start, after)
   var leftovers = Map<Text, Leftover>()
   var changed_by_restart = Map<Text, Place>()
   var round = 0, discoveries = 0, sharings = List<Sharing>()

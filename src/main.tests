@@ -1362,3 +1362,88 @@ test "a line that can't be the restart is refused, with what was expected there"
     refusal("every path through the restart at line 7 raises an error or exits"),
   )
 }
+
+test "what a later turn may read is state, even in a function, and the rest is scratch"
+    with scenarios {
+  source = """
+    stars = []
+    for i in range(3):
+        stars.append(i * 10)
+    last = None
+    streak = 0
+    def repeated():
+        return key == last
+    while True:
+        for i in range(3):
+            print(stars[i])
+        key = input()
+        if repeated():
+            streak += 1
+        last = key
+        if key == "aim":
+            target = input()
+        if key == "fire":
+            print(target)
+        if key == "r":
+            streak = 0
+
+    """
+  expect_answer(source, "--play 8 --restart 19", CommandResult {
+    exit_code: 1,
+    stdout: """
+      2 leftovers after the restart at game.py:19:
+
+      last
+        Play changes it, at game.py:14: last = key
+        The restart never restores it to None
+
+      target
+        Play changes it, at game.py:16: target = input()
+        It doesn't exist at the start, and the restart keeps what play put there
+
+      Not fixed by the patch, so reset by hand: target
+
+      --- a/game.py
+      +++ b/game.py
+      @@ -18,3 +18,4 @@
+               print(target)
+           if key == "r":
+               streak = 0
+      +        last = None
+
+      """,
+  })
+}
+
+test "a case is a restart, and a change through a scratch variable counts" with scenarios {
+  source = """
+    FIRST_WAVE = [\{"hp": 3}]
+    foes = list(FIRST_WAVE)
+    if __name__ == "__main__":
+        while True:
+            match input():
+                case "r":
+                    foes = list(FIRST_WAVE)
+                case _:
+                    for foe in foes:
+                        foe["hp"] -= 1
+
+    """
+  expect_answer(source, "--play 4 --restart 6 --patch", CommandResult {
+    exit_code: 1,
+    stdout: """
+      --- a/game.py
+      +++ b/game.py
+      @@ -5,6 +5,8 @@
+               match input():
+                   case "r":
+                       foes = list(FIRST_WAVE)
+      +                FIRST_WAVE = [\{"hp": 3}]
+      +                foes = list(FIRST_WAVE)
+                   case _:
+                       for foe in foes:
+                           foe["hp"] -= 1
+
+      """,
+  })
+}

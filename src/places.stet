@@ -73,7 +73,8 @@ pub fn spell_keys(keys: [Key]) -> Text {
 pub data Survey {
   places: List<Place> = [],  // Of two names for the same thing, the older comes first.
 
-  kept: List<Place> = [],     // These are marked to persist.
+  kept: List<Place> = [],  // These are marked to persist.
+  passed_over: List<Place> = [],  // These are scratch variables or flags.
   records: List<Place> = [],  // These hold the objects that were opened.
   renamed: List<Place> = [],  // These hold what the restart is given, and its name is used instead.
 
@@ -218,6 +219,11 @@ pub fn oldest_first(places: [Place], start: Tracer) -> List<Place> {
 
 fn Survey.open_all(edit self, start: Tracer, after: Tracer, edit waiting: Deque<Place>) {
   while waiting.pop_front() is some(place) {
+    if start.passed_over.has(place.start_cell) {
+      @passed_over.push(place)
+      continue
+    }
+
     if is_kept(start, after, place) {
       @kept.push(place)
       continue

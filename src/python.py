@@ -16,7 +16,7 @@ from dataclasses import dataclass, field
 
 from stet import (
     Action, Argument, Arm, Assignment, BadSyntax, Block, Container, Ending, Expression, Function, Literal, Loop,
-    Mention, Module, Name, NamedLoop, Outline, Parameter, Passing, Role, Scope, Span, Statement,
+    Mention, Module, Name, NamedLoop, Outline, OwnLoop, Parameter, Passing, Role, Scope, Span, Statement,
 )
 
 # Warnings about the game's style are no concern of this program's.
@@ -155,6 +155,7 @@ class Level:
     bound: list = field(default_factory=list)
     renamed: dict = field(default_factory=dict)  # The variables of the comprehensions being read.
     exits: list = field(default_factory=list)  # The open finally blocks, loops' nodes and RESTART.
+    bound_by_restart: range = range(0)  # Positions in `bound`.
     index: int = None  # Among the functions, once it has been read.
     yielded: object = None  # The list that stands for a generator's items.
 
@@ -167,7 +168,8 @@ class Reader:
         self.package = package
         self.named_lines = named_lines
         self.named_loop = None
-        self.restart = None  # The named block's level, nodes and statements.
+        self.restart = None  # The named block's level, nodes and statements, and the `while` loops around it.
+        self.own_loops = {}
         self.tables = {(each.get_name(), each.get_lineno()): each for each in tables_below(table)}
         self.source = source.encode()
         lines = self.source.splitlines(keepends=True)
@@ -387,40 +389,50 @@ class Reader:
         first = len(level.bound)
         with self.exit_through(RESTART):
             body = [*self.block(nodes), self.statement(nodes[-1], Action.end_restart(Ending.last_line))]
-        self.restart = (level, nodes, body)
+        level.bound_by_restart = range(first, len(level.bound))
+        whiles = [each for each in level.loops() if isinstance(each, ast.While) and level.name]
+        self.restart = (level, nodes, body, whiles)
         return [Statement(self.block_span(nodes), Action.restart(body), list(dict.fromkeys(level.bound[first:])), False)]
 
     def block_span(self, nodes):
         return Span(self.statement_span(nodes[0]).start, self.span(nodes[-1]).end, self.named_lines.restart)
 
-    def named_block(self, level, nodes, body):
+    def named_block(self, level, nodes, body, whiles):
         host = self.functions[level.index]
         given = [each for each in host.parameters if each.passing in (Passing.positional, Passing.keyword_only)]
         parameters = [Parameter(each.name, each.passing, None, False) for each in given]
         first, last = self.statement_span(nodes[0]), self.statement_span(nodes[-1])
         outline = Outline(first, first, last, host.outline.globals, host.outline.locals)
         self.functions.append(Function("<restart>", self.block_span(nodes), Role.plain, False, parameters, body, outline))
-        return Block(len(self.functions) - 1, level.index)
+        return Block(len(self.functions) - 1, level.index, [self.own_loops[each] for each in whiles])
 
     def do_While(self, node):
         if node.lineno == self.named_lines.play and len(self.levels) == 1 and not self.levels[0].loops():
             yield self.call_of_named_loop(node)
             yield from self.block(node.orelse)
             return
-        yield Action.repeat(self.value(node.test), self.loop(node))
+        first, test = len(self.levels[-1].bound), self.value(node.test)
+        yield Action.repeat(test, self.loop(node))
+        if self.restart and node in self.restart[-1]:
+            self.own_loops[node] = self.own_loop(node, test, self.levels[-1], first)
         yield from self.emptying(node, node.test)
+
+    def own_loop(self, node, test, level, first):
+        binds = [name for at, name in enumerate(level.bound) if at >= first and at not in level.bound_by_restart]
+        return OwnLoop(self.span(node), test, list(dict.fromkeys(binds)))
 
     def call_of_named_loop(self, node):
         """Makes the script's loop a function, all of whose variables are global. Its `else` isn't part of it."""
         level = Level(start=self.span(node).start)
         self.levels.append(level)
         with self.exit_through(node):
-            action = Action.repeat(self.value(node.test), Loop(self.block(node.body), []))
+            test = self.value(node.test)
+            action = Action.repeat(test, Loop(self.block(node.body), []))
         self.levels.pop()
         body = [self.statement(node, action, dict.fromkeys(level.bound))]
         outline = Outline(self.span(node), None, self.span(node), [], [])
         level.index = len(self.functions)
-        self.named_loop = NamedLoop(level.index)
+        self.named_loop = NamedLoop(level.index, self.own_loop(node, test, level, 0))
         self.functions.append(Function("<loop>", self.span(node), Role.plain, False, [], body, outline))
         return Action.evaluate(Expression.call(self.site(), NAMED_LOOP, []))
 

@@ -117,11 +117,18 @@ pub fn Lines.map(self, change: fn(Size) -> Size) -> Lines {
 }
 
 // The `while` that's named as play is made a function, which the script calls where the loop was.
-pub data NamedLoop { function: Size }
+pub data NamedLoop { function: Size, own: OwnLoop }
+
+// A `while` that's named, or is around the named block. `binds` leaves out what only that assigns.
+pub data OwnLoop { span: Span, test: Expression, binds: List<Text> }
 
 // The block that's named as the restart is given as a function too, whose span has the named line.
 // It has the parameters and the variables of its host: the function or the named loop that it's in.
-pub data Block { function: Size, host: Size }
+pub data Block {
+  function: Size,
+  host: Size,
+  loops: List<OwnLoop>,  // Those around it, outermost first, if its host is really a function.
+}
 
 pub data Module {
   body: List<Statement>,

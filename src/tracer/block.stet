@@ -5,6 +5,20 @@ part of tracer
 // Whether the latest play came to the block.
 pub fn Tracer.has_met_block(self) -> Bool { @round.block_frame is not none }
 
+// The outermost `while` around the block in its function.
+pub fn Tracer.host_loop(self) -> read OwnLoop? { (try @game.sources[0].syntax.block).loops.first() }
+
+// The script's loop and then the host's, each with the function that it's in.
+pub fn Tracer.own_loops(self) -> List<(Code, OwnLoop)> {
+  var loops = List<(Code, OwnLoop)>()
+  if @syntax(0).named_loop is some(named) {
+    loops.push((Code { source: 0, index: named.function }, named.own))
+  }
+
+  if @host_loop() is some(own) { loops.push((@entries.host, own)) }
+  loops
+}
+
 fn Tracer.pass_block(edit self, body: [Statement]) {
   code = @entries.restart
   frame = @made_at(Birthplace { frame: none, source: 0, site: 0, kind: :frame, code }, whole(0))

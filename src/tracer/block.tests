@@ -41,7 +41,6 @@ test "a jump only ends a path if it leaves the block" {
         if ask():
           break
     """))
-      .filter(line => line != "still _")
     == ["b = 0", "b = 0"]
 }
 

@@ -16,6 +16,11 @@ pub data Hold {
 // What the latest play may take past a restart.
 pub fn Tracer.holds(self) -> [Hold] { @round.holds }
 
+// The loops that carry on after a restart, in the latest play.
+pub fn Tracer.lasting_loops(self) -> Set<Spot> {
+  Set.of(@round.lasting_loops.keys().map(each => each.1))
+}
+
 // The first change to a cell that such a loop makes, or a handler while it runs.
 pub fn Tracer.loop_change(self, cell: Cell) -> Change? { @round.loop_changes.get(cell) }
 

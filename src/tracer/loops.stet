@@ -109,7 +109,7 @@ fn Tracer.run_uncounted(edit self, target: Expression, items: Items, body: [Stat
   @widen(mark, items.shape else Value(), @reachable(visited))
 }
 
-fn is_always_true(test: Expression) -> Bool {
+pub fn is_always_true(test: Expression) -> Bool {
   test is :literal(literal) and literals.truth(literal) == true
 }
 

@@ -34,7 +34,6 @@ test "a name that goes through several lists only changes the one that it's in" 
         for it in shots: it[0] += 1
         if input(): restart()
     """)
-      .filter(label => label != "it")
     == ["shots"]
 }
 
@@ -52,7 +51,6 @@ test "a global that other code assigns may be either object" {
         if input(): swap()
         it.append(1)
     """)
-      .filter(label => label != "it")
       .sorted()
     == ["shots", "walls"]
 }
@@ -81,6 +79,5 @@ test "a restart on the way doesn't hide which list a name is in" {
             if input(): restart()
             it[0] += 1
     """)
-      .filter(label => label != "it")
     == ["shots"]
 }

@@ -3,7 +3,7 @@
 part of tracer
 
 // Where a statement is.
-data Spot { source: Size, start: Size }
+pub data Spot { source: Size, start: Size }
 
 // A call that's in progress when the setup gets to the loop.
 data Caller { frame: Id, locals: Map<Text, Value> }
@@ -61,7 +61,7 @@ pub fn Tracer.start_at_loop(self) -> Tracer? {
   }
 
   var start = Tracer.new(@game, @entries)
-  loops = Set.of(@round.lasting_loops.keys().map(each => each.1))
+  loops = @lasting_loops()
   start.setup = Setup {
     looks_further: loops.size > 1
       and @round.loop_changes.any((cell, _) => cell.object >= @round.first_new),

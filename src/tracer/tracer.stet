@@ -45,7 +45,7 @@ import /src/literals
 import /src/memory { Cell, Code, Key, Kind, Mark, Memory, Path, Variety, Writes, attribute }
 import /src/python {
   Action, Argument, Arm, Container, Ending, Expression, Function, Literal, Loop, Module, Name,
-  Parameter, Site, Span, Statement,
+  OwnLoop, Parameter, Site, Span, Statement,
 }
 import /src/values {
   Atom, Id, Value, first_stale, just, none_value, only_atom, only_literal, only_object, only_whole,
@@ -63,6 +63,8 @@ pub type Tracer {
   // The cells that have been read since the startup, or in a trial.
   pub readonly reads: Set<Cell> = Set(),
   pub readonly history: History = History {},
+  // The scratch variables and the flags, which are neither checked nor mentioned.
+  pub passed_over: Set<Cell> = Set(),
   persisted: Persisted = Persisted {},
   caches: Caches = Caches {},
   enums: Enums = Enums {},
