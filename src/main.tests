@@ -1447,3 +1447,105 @@ test "a case is a restart, and a change through a scratch variable counts" with 
       """,
   })
 }
+
+test "the script's loop is named by its line, and its scratch and its flag aren't mentioned"
+    with scenarios {
+  source = """
+    import pygame
+    score = 0
+    enemies = []
+    def restart():
+        global score
+        score = 0
+    running = True
+    while running:
+        for event in pygame.event.get():
+            if event.type == pygame.QUIT:
+                running = False
+            elif event.type == pygame.KEYDOWN:
+                restart()
+        keys = pygame.key.get_pressed()
+        if keys[pygame.K_SPACE]:
+            enemies.append(score)
+        score += 1
+
+    """
+  expect_answer(source, "--play 8 --restart restart", CommandResult {
+    exit_code: 1,
+    stdout: """
+      1 leftover after restart():
+
+      enemies
+        Play changes it, at game.py:16: enemies.append(score)
+        restart() never restores it to []
+
+      --- a/game.py
+      +++ b/game.py
+      @@ -2,8 +2,9 @@
+       score = 0
+       enemies = []
+       def restart():
+      -    global score
+      +    global score, enemies
+           score = 0
+      +    enemies = []
+       running = True
+       while running:
+           for event in pygame.event.get():
+
+      """,
+  })
+}
+
+test "the restart is a block in the script's loop" with scenarios {
+  source = """
+    import pygame
+    pipes = []
+    speed = 3
+    score = 0
+    best = 0  # persist
+    running = True
+    while running:
+        for event in pygame.event.get():
+            if event.type == pygame.QUIT:
+                running = False
+            elif event.type == pygame.KEYDOWN and event.key == pygame.K_r:
+                score = 0
+        pipes.append(400)
+        score += 1
+        if score % 10 == 0:
+            speed += 1
+        best = max(best, score)
+    pygame.quit()
+
+    """
+  expect_answer(source, "--play 7 --restart 11", CommandResult {
+    exit_code: 1,
+    stdout: """
+      2 leftovers after the restart at game.py:11:
+
+      pipes
+        Play changes it, at game.py:13: pipes.append(400)
+        The restart never restores it to []
+
+      speed
+        Play changes it, at game.py:16: speed += 1
+        The restart never restores it to 3
+
+      Left alone, as marked to persist: best
+
+      --- a/game.py
+      +++ b/game.py
+      @@ -10,6 +10,8 @@
+                   running = False
+               elif event.type == pygame.KEYDOWN and event.key == pygame.K_r:
+                   score = 0
+      +            pipes = []
+      +            speed = 3
+           pipes.append(400)
+           score += 1
+           if score % 10 == 0:
+
+      """,
+  })
+}

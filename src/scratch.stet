@@ -1,4 +1,5 @@
-// The variables that are never mentioned, in a loop that's named by its line or is around a block.
+// What's never mentioned, in a loop that's named by its line or is around a block: its scratch
+// variables, and the flags that only end it.
 import ./callees
 import ./entries { Entries }
 import ./liveness { Turns }
@@ -45,7 +46,7 @@ pub fn find(played: Tracer) -> Set<Cell> {
     if not changed.has(cell) and not turns.may_read_old(name) { cells.add(cell) }
   }
 
-  cells.difference(state)
+  cells.difference(state).union(played.ending_flags())
 }
 
 // The script's globals, among some names in a function.

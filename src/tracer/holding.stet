@@ -47,6 +47,7 @@ fn Tracer.watch_while(edit self, statement: Statement, test: Expression, the_loo
   for at, hold in holds { probes.push(@add_probe(hold, at)) }
   if is_watched { @round.watches.push(Watch {}) }
   @forget(statement.binds)
+  if @round.stage is :rounds { @watch_flags(test) }
   if @setup.loops.has(spot.1) { @call_setup_callbacks() }
   @round.open_whiles += 1
   aftermath = @run_while_in_play(test, the_loop)

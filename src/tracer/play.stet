@@ -24,7 +24,9 @@ type Round {
   restart_names: Set<Text> = Set(),  // Those that the restart does.
   restart_objects: Set<Id> = Set(),  // Those that were made while the restart was followed.
   block_frame: Id? = none,  // It has all that the variables of a block's host may hold there.
-  restart_calls: Int = 0,  // Direct or not.
+  flag_writes: Map<Cell, Value> = Map(),  // All that play gives each flag of its own loops.
+  ending_flags: Set<Cell> = Set(),
+  restart_calls: Int = 0,               // Direct or not.
   endings: Map<Id, Knowledge> = Map(),  // The aftermath in which each frame may return.
   open_whiles: Int = 0,
   // Those that carry on after a restart, by frame and spot, each with a play that leads to it.
@@ -116,6 +118,7 @@ fn Tracer.accumulate(edit self, cell: Cell, value: Value) {
   if @is_setting_up(cell) { return }
   @note_global_write(cell)
   if @round.stage is :restart and not @round.restart_objects.has(cell.object) { return }
+  @note_flag_write(cell, value)
   is_new = cell.object >= @round.first_new or @is_setup_frame(cell.object)
   @note_loop_change(cell)
   @note_alteration(cell, value)

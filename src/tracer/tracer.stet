@@ -10,6 +10,7 @@ part containers
 part enums
 part exceptions
 part expressions
+part flags
 part given
 part history
 part holding
