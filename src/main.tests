@@ -1549,3 +1549,92 @@ test "the restart is a block in the script's loop" with scenarios {
       """,
   })
 }
+
+test "the locals of a function are state if its while has the restart as a block" with scenarios {
+  source = """
+    wave = 1
+    def next_wave():
+        global wave
+        wave += 1
+    def main():
+        lives = 3
+        score = 0
+        while True:
+            print(wave, lives, score)
+            key = input()
+            if key == "r":
+                score = 0
+            elif key == "hit":
+                lives -= 1
+            else:
+                score += 10
+                next_wave()
+    main()
+
+    """
+  expect_answer(source, "--play main --restart 11", CommandResult {
+    exit_code: 1,
+    stdout: """
+      2 leftovers after the restart at game.py:11:
+
+      wave
+        Play changes it, at game.py:4: wave += 1
+        The restart never restores it to 1
+
+      lives
+        Play changes it, at game.py:14: lives -= 1
+        The restart never restores it to 3
+
+      --- a/game.py
+      +++ b/game.py
+      @@ -3,6 +3,7 @@
+           global wave
+           wave += 1
+       def main():
+      +    global wave
+           lives = 3
+           score = 0
+           while True:
+      @@ -10,6 +11,8 @@
+               key = input()
+               if key == "r":
+                   score = 0
+      +            wave = 1
+      +            lives = 3
+               elif key == "hit":
+                   lives -= 1
+               else:
+
+      """,
+  })
+}
+
+test "a block in a method is given self" with scenarios {
+  source = """
+    class Game:
+        def __init__(self):
+            self.score = 0
+            self.rounds = 0
+        def run(self):
+            shots = []
+            while True:
+                key = input()
+                if key != "r":
+                    self.score += 1
+                    shots = shots + [key]
+                else:
+                    self.score = 0
+                    self.rounds += 1
+                    shots = []
+    Game().run()
+
+    """
+  expect_answer(source, "--play Game.run --restart 12", CommandResult {
+    stdout: """
+      No leftovers: the restart at game.py:12 restores all that play changes.
+
+      Changed by the restart, but not by play: self.rounds
+
+      """,
+  })
+}

@@ -9,13 +9,14 @@ import ./values { Id, Value, just, only_object }
 
 pub type Root =
   | module(Id)
+  | locals(Id)  // The frame of the function whose loop has the restart as a block.
   | parameter(Text, Id)  // An object that the restart is given, such as self.
   | given(Id)  // A frame with the restart's arguments, for those that are checked whole.
   | unnamed(Id)  // A function or a class that no global leads to, such as one that's been wrapped.
 
 pub fn Root.object(self) -> Id {
   match self {
-    :module(id) | :parameter(_, id) | :given(id) | :unnamed(id) => id
+    :module(id) | :locals(id) | :parameter(_, id) | :given(id) | :unnamed(id) => id
   }
 }
 
@@ -89,12 +90,20 @@ pub fn survey(start: Tracer, after: Tracer) -> Survey {
     id = only_object(value) else continue
     if id >= start.memory.object_count() or not can_open(start, id, after, id) { continue }
     result.opened[id] = id
-    for place in fields(start, after, :parameter(name, id), [], name, id, id) {
+    for place in fields(
+      start,
+      after,
+      :parameter(name, id),
+      [],
+      local_label(start, name, value),
+      id,
+      id,
+    ) {
       waiting.push_back(place)
     }
   }
 
-  for place in globals(start, after) { waiting.push_back(place) }
+  for place in globals(start, after) + locals(start, after) { waiting.push_back(place) }
   result.open_all(start, after, edit waiting)
   for id in 0..start.memory.object_count() {
     (:function(code) | :class(code)) = start.memory.kind(id) else continue
@@ -146,7 +155,14 @@ fn Survey.add_given(edit self, start: Tracer, after: Tracer, name: Str) {
   @places.retain(place => not others.has(place))
   @kept.retain(place => not others.has(place))
   @renamed.append(others)
-  place = Place { root: :given(cell.object), keys: [cell.key], label: name, name, start_cell: cell }
+  place = Place {
+    root: :given(cell.object),
+    keys: [cell.key],
+    label: local_label(start, name, value),
+    name,
+    start_cell: cell,
+  }
+
   if is_kept(start, after, place) { @kept.push(place) } else { @places.push(place) }
 }
 
@@ -209,6 +225,32 @@ fn global(module: Id, source: Source, name: Str) -> Place {
   start_cell = attribute(module, name)
   label = if module == 0 { "{name}" } else { "{source.name}.{name}" }
   Place { root: :module(module), keys: [start_cell.key], label, name, start_cell }
+}
+
+fn locals(start: Tracer, after: Tracer) -> List<Place> {
+  frame = start.host_frame else return []
+  names = start.state_locals()
+  found = keys_in_either(start, frame, after, frame).filter_map(key => {
+    :attribute(name) = key else return none
+    if not names.has(name) { return none }
+    label = local_label(start, name)
+    Place { root: :locals(frame), keys: [key], label, name, start_cell: attribute(frame, name) }
+  })
+
+  oldest_first(found, start)
+}
+
+// A variable of a block's function is named with that if a global has its name too. A parameter
+// isn't if it's `given` that very global.
+fn local_label(start: Tracer, name: Str, given: Value? = none) -> Text {
+  value = start.memory.get(attribute(0, name))
+  is_shared = start.entries.has_block()
+    and given != value
+    and (value != just(:absent) or start.game.sources[0].syntax.mentions.any(each => {
+      each.id == name and each.is_assigned and each.owner is none
+    }))
+
+  if is_shared { "{start.function(start.entries.host).name}.{name}" } else { name }
 }
 
 pub fn oldest_first(places: [Place], start: Tracer) -> List<Place> {

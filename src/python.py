@@ -149,6 +149,7 @@ class Level:
     name: str = ""
     is_class: bool = False
     start: int = 0
+    node: object = None
     local_names: set = field(default_factory=set)
     global_names: set = field(default_factory=set)
     parameters: list = field(default_factory=list)
@@ -264,7 +265,7 @@ class Reader:
 
     @contextmanager
     def inside(self, node, name):
-        level = Level(name, isinstance(node, ast.ClassDef), self.span(node).start)
+        level = Level(name, isinstance(node, ast.ClassDef), self.span(node).start, node)
         if not isinstance(node, ast.Lambda):
             for symbol in self.tables[name, node.lineno].get_symbols():
                 if symbol.is_declared_global():
@@ -399,12 +400,28 @@ class Reader:
 
     def named_block(self, level, nodes, body, whiles):
         host = self.functions[level.index]
-        given = [each for each in host.parameters if each.passing in (Passing.positional, Passing.keyword_only)]
-        parameters = [Parameter(each.name, each.passing, None, False) for each in given]
+        state_names = self.state_locals(level, whiles[0]) if whiles else set()
+        parameters = [
+            Parameter(each.name, each.passing, None, False) for each in host.parameters
+            if each.passing in (Passing.positional, Passing.keyword_only) and each.name not in state_names
+        ]
         first, last = self.statement_span(nodes[0]), self.statement_span(nodes[-1])
         outline = Outline(first, first, last, host.outline.globals, host.outline.locals)
         self.functions.append(Function("<restart>", self.block_span(nodes), Role.plain, False, parameters, body, outline))
-        return Block(len(self.functions) - 1, level.index, [self.own_loops[each] for each in whiles])
+        return Block(len(self.functions) - 1, level.index, [self.own_loops[each] for each in whiles], sorted(state_names))
+
+    def state_locals(self, level, loop):
+        """Leaves out the variables of other loops, and the parameters that the loop never assigns."""
+        span = self.span(loop)
+        inner = [each.span for each in self.functions if level.start < each.span.start < self.span(level.node).end]
+        uses = [
+            mention for mention in self.mentions.values()
+            if mention.owner == level.start and any(each.start <= mention.start < each.end for each in [span, *inner])
+        ]
+        assigned = {*self.own_loops[loop].binds, *(level.bound[at] for at in level.bound_by_restart)}
+        assigned.update(mention.id for mention in uses if mention.is_assigned)
+        others = {*assigned_once(level.node), *(mention.id for mention in uses)} - set(level.parameters)
+        return (assigned | others) & level.local_names
 
     def do_While(self, node):
         if node.lineno == self.named_lines.play and len(self.levels) == 1 and not self.levels[0].loops():

@@ -127,7 +127,8 @@ pub data OwnLoop { span: Span, test: Expression, binds: List<Text> }
 pub data Block {
   function: Size,
   host: Size,
-  loops: List<OwnLoop>,  // Those around it, outermost first, if its host is really a function.
+  loops: List<OwnLoop>,     // Those around it, outermost first, if its host is really a function.
+  state_names: List<Text>,  // The locals that are state in those. They aren't given as parameters.
 }
 
 pub data Module {

@@ -49,13 +49,15 @@ pub fn find(played: Tracer) -> Set<Cell> {
   cells.difference(state).union(played.ending_flags())
 }
 
-// The script's globals, among some names in a function.
+// The script's globals and the locals that are state, among some names in a function.
 fn variables(played: Tracer, code: Code, names: [Text]) -> Map<Cell, Name> {
   var found = Map<Cell, Name>()
   for id in names {
     if code.source != 0 or id.starts_with("<") { continue }
     if not played.function(code).outline.locals.has(id) {
       found[attribute(0, id)] = Name { id, scope: :module }
+    } else if played.host_frame is some(frame) {
+      found[attribute(frame, id)] = Name { id, scope: :local(0) }
     }
   }
 

@@ -57,6 +57,7 @@ pub fn Wording.path(
       first = try @global(module, name, is_assigned and keys.size == 1, edit snippet)
       first + spell_keys(keys[1..])
     }
+    (:locals(_), [:attribute(name), ..]) => name + spell_keys(keys[1..])
     (:given(_), [:attribute(name)]) if not is_assigned => name
     (:parameter(name, _), _) => name + spell_keys(keys)
     else => none
@@ -268,6 +269,10 @@ fn Wording.name(
     return "{try @object(step.frame, edit snippet)}.{name}"
   }
 
+  is_state = @start.host_frame == step.frame
+    and @start.state_locals().has(name)
+    and not @start.passed_over.has(attribute(step.frame, name))
+  if is_state { return name }
   if is_assigned { return temporary }
 
   // A local stands for the value that it was left with.

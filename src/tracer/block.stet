@@ -19,6 +19,11 @@ pub fn Tracer.own_loops(self) -> List<(Code, OwnLoop)> {
   loops
 }
 
+// Whether a restart that calls the function has gone back to play, as it has by a block's own loop.
+fn Tracer.begins_round(self, code: Code) -> Bool {
+  @entries.begins_play(code) or (code == @entries.host and @host_loop() is not none)
+}
+
 fn Tracer.pass_block(edit self, body: [Statement]) {
   code = @entries.restart
   frame = @made_at(Birthplace { frame: none, source: 0, site: 0, kind: :frame, code }, whole(0))

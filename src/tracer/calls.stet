@@ -167,7 +167,7 @@ fn Tracer.call_atom(edit self, callee: Atom, arguments: Arguments) -> Value {
 fn Tracer.call_function(edit self, id: Id, code: Code, arguments: Arguments) -> Value {
   if @is_playing() { return @call_in_play(id, code, arguments) }
   is_play = @entries.begins_play(code)
-  if is_play and @phase is :restart {
+  if @phase is :restart and @begins_round(code) {
     @leave_restart(@stack[0].span, calls_play: true)
     return Value()
   }

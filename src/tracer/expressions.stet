@@ -228,7 +228,12 @@ fn Tracer.read_variable(edit self, name: Name) -> Value {
   if @is_own(name) and @here().recent.get(name.id) is some(latest) { return latest }
   var value = Value()
   holders = @holders(name)
-  for holder in holders { value.add_all(present(@read(attribute(holder, name.id)))) }
+  for holder in holders {
+    cell = attribute(holder, name.id)
+    value.add_all(present(@read(cell)))
+    if @host_frame == holder { value.add_all(@spare_value(cell)) }
+  }
+
   if not value.is_empty() { return value }
   if name.scope is :module { return just(:library(name.id)) }
 

@@ -34,7 +34,6 @@ type Watch {
 
 // A loop is only watched in the passes after the one that finds it to carry on.
 fn Tracer.watch_while(edit self, statement: Statement, test: Expression, the_loop: Loop) {
-  @take_over_setup()
   spot = (@here().frame, @spot())
   is_watched = @round.lasting_loops.has(spot)
   var holds = if is_watched {
@@ -126,6 +125,7 @@ fn Tracer.is_library_part(self, atom: Atom) -> Bool {
 }
 
 fn Tracer.locals_of(self, activation: Activation) -> List<Hold> {
+  if @host_frame == activation.frame { return [] }
   function = @function(activation.code else return [])
   names = Set.of(function.parameters.map(each => copy each.name)).union(activation.assigned)
   names.filter(name => not name.starts_with("<")).map(name => {

@@ -26,6 +26,8 @@ type Round {
   block_frame: Id? = none,  // It has all that the variables of a block's host may hold there.
   flag_writes: Map<Cell, Value> = Map(),  // All that play gives each flag of its own loops.
   ending_flags: Set<Cell> = Set(),
+  open_host_loops: Int = 0,
+  spare_frame: Id? = none,
   restart_calls: Int = 0,               // Direct or not.
   endings: Map<Id, Knowledge> = Map(),  // The aftermath in which each frame may return.
   open_whiles: Int = 0,
@@ -118,8 +120,10 @@ fn Tracer.accumulate(edit self, cell: Cell, value: Value) {
   if @is_setting_up(cell) { return }
   @note_global_write(cell)
   if @round.stage is :restart and not @round.restart_objects.has(cell.object) { return }
+  is_state = @is_host_local(cell)
+  if is_state and @round.open_host_loops == 0 { return @accumulate(@spare_cell(cell), value) }
   @note_flag_write(cell, value)
-  is_new = cell.object >= @round.first_new or @is_setup_frame(cell.object)
+  is_new = cell.object >= @round.first_new or (@is_setup_frame(cell.object) and not is_state)
   @note_loop_change(cell)
   @note_alteration(cell, value)
   is_known = if is_new {
@@ -164,7 +168,7 @@ fn Tracer.accumulate(edit self, cell: Cell, value: Value) {
 }
 
 fn Tracer.call_in_play(edit self, id: Id, code: Code, arguments: Arguments) -> Value {
-  if @round.stage is :restart and @entries.begins_play(code) {
+  if @round.stage is :restart and @begins_round(code) {
     @here().aftermath = none
     return unknown()
   }
@@ -292,7 +296,12 @@ fn Tracer.run_in_play(edit self, statement: Statement) -> Bool {
       @run_apart(otherwise)
       @rejoin(taken)
     }
-    :repeat(test, the_loop) => @watch_while(statement, test, the_loop)
+    :repeat(test, the_loop) => {
+      @take_over_setup()
+      is_hosts = @enter_host_loop()
+      @watch_while(statement, test, the_loop)
+      if is_hosts { @round.open_host_loops -= 1 }
+    }
     :for_each(target, source, the_loop) => {
       @take_over_setup()
       item = @items_of(@evaluate(source)).any()

@@ -42,18 +42,10 @@ pub data NeverReturns { name: Text }
 // Leaves the state as that of having taken any one of the paths.
 pub fn Tracer.restart(edit self) -> RestartRun {
   code = @entries.restart
-  id = @function_object(@entries.host)
-    else fail NeverDefined { name: @function(@entries.host).name }
   @settle()
   @phase = :restart
   @restart_run = RestartRun { mark: @memory.mark() }
-  @restart_run.frame = @new_frame(id, code, Arguments {
-    keywords: @arguments_for(code),
-  }) catch Started(_) {
-    only_in_startup()
-  }
-
-  @give_host_locals(@restart_run.frame)
+  @restart_run.frame = @host_frame else @new_restart_frame()
   @stack = [@activation(code, @restart_run.frame)]
   syntax = @syntax(code.source)
   for statement in syntax.functions[code.index].body {
@@ -66,6 +58,19 @@ pub fn Tracer.restart(edit self) -> RestartRun {
   @memory.merge(@restart_run.mark, @restart_run.exits.flat_map(exit => copy exit.paths))
   @settle()
   @restart_run
+}
+
+fn Tracer.new_restart_frame(edit self) -> Id {
+  Entries { restart, host, .. } = copy @entries
+  id = @function_object(host) else fail NeverDefined { name: @function(host).name }
+  frame = @new_frame(id, restart, Arguments {
+    keywords: @arguments_for(restart),
+  }) catch Started(_) {
+    only_in_startup()
+  }
+
+  @give_host_locals(frame)
+  frame
 }
 
 fn Tracer.restart_name(self) -> Text {

@@ -62,16 +62,19 @@ pub fn Tracer.start_at_loop(self) -> Tracer? {
 
   var start = Tracer.new(@game, @entries)
   loops = @lasting_loops()
+  has_state_locals = loops.any(spot => @is_host_loop(spot))
   start.setup = Setup {
     looks_further: loops.size > 1
-      and @round.loop_changes.any((cell, _) => cell.object >= @round.first_new),
+      and (has_state_locals
+        or @round.loop_changes.any((cell, _) => cell.object >= @round.first_new)),
     loops,
     constructions: @round.constructions,
     plays: Set.of(@round.lasting_loops.values()).filter(code => @entries.begins_play(code)),
   }
 
   start.start_up()
-  if start.setup.reached.is_empty() { return none }
+  if has_state_locals { start.find_host_frame() }
+  if start.setup.frames.is_empty() { return none }
   start.drop_temporaries()
   start.reassigned.add_all(start.presses.names)
   start.setup.given = start.memory.allocate(:frame, whole(0))

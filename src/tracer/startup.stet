@@ -166,7 +166,11 @@ fn Tracer.note_arguments(edit self, code: Code, frame: Id) {
 // object of the same name among the other's arguments or the globals.
 pub fn Tracer.arguments_for(self, code: Code) -> Map<Text, Value> {
   if @seen_arguments.get(code) is some(seen) { return seen }
-  if code == @entries.restart and @entries.has_block() { return @arguments_for(@entries.host) }
+  if code == @entries.restart and @entries.has_block() {
+    own = @function(code).parameters
+    return @arguments_for(@entries.host).filter((name, _) => own.any(each => each.name == name))
+  }
+
   function = @function(code)
   var guessed = Map<Text, Value>()
   for at, parameter in function.parameters {

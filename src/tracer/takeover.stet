@@ -74,6 +74,7 @@ fn Tracer.take_over_frames(edit self, stage: Stage) {
 fn Tracer.add_originals(edit self, callers: Map<Code, Caller>) {
   for at in 0..@stack.size {
     caller = callers.get(@stack[at].code else continue) else continue
+    if @host_frame == @stack[at].frame { continue }
     for name, original in caller.locals {
       cell = attribute(@stack[at].frame, name)
       current = @stack[at].recent.get(name) else @memory.get(cell)

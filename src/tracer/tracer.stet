@@ -16,6 +16,7 @@ part history
 part holding
 part library
 part loaded
+part locals
 part loops
 part methods
 part partials
@@ -66,6 +67,8 @@ pub type Tracer {
   pub readonly history: History = History {},
   // The scratch variables and the flags, which are neither checked nor mentioned.
   pub passed_over: Set<Cell> = Set(),
+  // The frame whose locals are state, if the restart is a block in a `while` that carries on.
+  pub readonly host_frame: Id? = none,
   persisted: Persisted = Persisted {},
   caches: Caches = Caches {},
   enums: Enums = Enums {},
@@ -186,7 +189,7 @@ fn Tracer.allocate(edit self, kind: Kind, take shape: Value) -> Id {
 fn Tracer.read(edit self, cell: Cell) -> Value {
   if @phase is not :startup
       and @round.stage is :rounds
-      and @memory.kind(cell.object) is not :frame {
+      and (@memory.kind(cell.object) is not :frame or @is_host_local(cell)) {
     @reads.add(cell)
     if @phase is :restart { @restart_run.reads.add(cell) }
   }

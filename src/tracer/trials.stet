@@ -19,8 +19,11 @@ pub fn Tracer.try_out(edit self, take lines: Source, arguments: Map<Text, Value>
   mark = @memory.mark()
   @restart_run = RestartRun { mark }
   @reads.clear()
-  frame = @memory.allocate(:frame, whole(0))
-  for name, value in arguments { @memory.set(attribute(frame, name), value) }
+  frame = @host_frame else @memory.allocate(:frame, whole(0))
+  if @host_frame is none {
+    for name, value in arguments { @memory.set(attribute(frame, name), value) }
+  }
+
   _ = @run_body(@activation(code, frame), syntax.functions[code.index].body) catch Started(_) {
     only_in_startup()
   }
@@ -28,7 +31,8 @@ pub fn Tracer.try_out(edit self, take lines: Source, arguments: Map<Text, Value>
   Trial {
     reads: @reads.filter(cell => cell.object < mark.object_count),
     writes: Set.of(@restart_run.touched.keys()).filter(cell => {
-      cell.object < mark.object_count and @memory.kind(cell.object) is not :frame
+      cell.object < mark.object_count
+        and (@memory.kind(cell.object) is not :frame or @is_host_local(cell))
     }),
   }
 }
