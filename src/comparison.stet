@@ -23,6 +23,10 @@ pub fn visible(state: Tracer, cell: Cell) -> Value {
 }
 
 pub fn Comparison.is_restored(self, place: Place) -> Bool {
+  place.is_left_behind(@after) or @has_start_value(place)
+}
+
+pub fn Comparison.has_start_value(self, place: Place) -> Bool {
   cell = place.cell_in(@after) else return false
   var assumed = Set<(Id, Id)>()
   @cells_match(place.start_cell, cell, edit assumed)

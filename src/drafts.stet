@@ -49,7 +49,7 @@ pub fn draft(found: Findings) -> Draft {
   sequence = order.dependencies_first(drafter.needs())
   var result = Draft {}, state = copy found.after
   for exit in found.run.exits {
-    state.go_to(found.run.mark, exit.paths)
+    state.go_out(found.run.mark, [copy exit])
     chosen = drafter.choose_all(sequence, edit state)
     imports = Set.of(chosen.flat_map(snippet => copy snippet.imports)).into_list()
     result.globals.append(chosen.flat_map(snippet => copy snippet.globals))
@@ -316,8 +316,10 @@ fn Drafter.attempt(
     return false
   }
 
+  // A local's line never comes before a return, which leaves its loop.
+  named = if @jobs[job].place.root is :locals(_) { Returned {} } else { copy @named }
   is_sound = @is_restored(@jobs[job].place, state)
-    and not does_harm(@found, @named, @jobs[job].place, trial, state)
+    and not does_harm(@found, named, @jobs[job].place, trial, state)
     and @jobs[job].has_keepers(state)
     and not in_place.any(held => held.is_replaced(state, @survey, trial.writes))
     and not trial.reads.any(cell => undefined.has(cell) and not trial.writes.has(cell))

@@ -36,8 +36,8 @@ pub fn Paths.exits_without(edit self, cell: Cell, place: Place) -> List<Size> {
   for exit in @run.exits {
     span = exit.span else continue
     if exit.paths.any(path => path.has(cell)) { continue }
-    @state.go_to(@run.mark, exit.paths)
-    if surely_differs(@now(), place) { lines.push(span.line) }
+    @state.go_out(@run.mark, [copy exit])
+    if not place.is_left_behind(@state) and surely_differs(@now(), place) { lines.push(span.line) }
   }
 
   lines
@@ -57,8 +57,10 @@ pub fn Paths.tally(edit self, wanted: [Place]) -> List<Tally> {
     is_real = crossings.all(each => each.sort is not :turns or route.way_at(each) is not :first)
     for at, edit tally in tallies {
       if not has_ended or tally.is_mixed() { continue }
-      if @now().is_restored(wanted[at]) {
+      if @now().has_start_value(wanted[at]) {
         tally.is_ever_restored = true
+      } else if wanted[at].is_left_behind(@state) {
+        continue
       } else if is_real and surely_differs(@now(), wanted[at]) {
         tally.is_ever_left = true
       } else if is_real and route.is_single() {

@@ -31,6 +31,11 @@ pub data Place {
 
 pub fn Place.is_cache(self) -> Bool { @start_cell.key == cache_key }
 
+// Whether it's among the locals of a loop that the restart has left, and so doesn't matter.
+pub fn Place.is_left_behind(self, state: Tracer) -> Bool {
+  @root is :locals(_) and state.has_left_loop
+}
+
 // The cell that the place is in some state, unless an object on the way is no longer known.
 pub fn Place.cell_in(self, state: Tracer) -> Cell? {
   var holder = @root.object()

@@ -503,8 +503,10 @@ class Reader:
 
     def ending(self, jump):
         level = self.levels[-1]
-        is_quitting = isinstance(jump, ast.Break) and not level.name and len(level.loops()) == 1
-        return Ending.quit if is_quitting else Ending.jump
+        left = {ast.Return: level.loops(), ast.Break: level.loops()[-1:], ast.Continue: []}[type(jump)]
+        if not level.name and left == level.loops():
+            return Ending.quit
+        return Ending.jump(sum(isinstance(each, ast.While) for each in left))
 
     def do_Return(self, node):
         result = self.levels[-1].yielded or Expression.returned(self.value(node.value))

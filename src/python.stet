@@ -65,8 +65,9 @@ pub type Action =
   | restart(List<Statement>)  // The block that's named as the restart.
   | end_restart(Ending)       // Every path out of that block has one, unless it raises an error.
 
-// A jump is a return, a continue or a break. One that breaks out of the script's loop quits.
-pub type Ending = last_line | jump | quit
+// A jump is a return, a continue or a break, with the number of `while` loops that it leaves. One
+// that breaks out of the script's loop quits.
+pub type Ending = last_line | jump(Size) | quit
 
 // An `if` or an `elif`.
 pub data Arm { test: Expression, body: List<Statement> }

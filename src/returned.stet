@@ -7,7 +7,7 @@ import ./places { Survey }
 import ./values { Id }
 
 // The cells that lead to those leftovers, and the objects that belong to them.
-pub type Returned { cells: Set<Cell> = Set(), objects: Set<Id> = Set() }
+pub data Returned { cells: Set<Cell> = Set(), objects: Set<Id> = Set() }
 
 pub fn Returned.has(self, cell: Cell) -> Bool { @cells.has(cell) or @objects.has(cell.object) }
 

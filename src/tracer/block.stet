@@ -83,8 +83,8 @@ fn Tracer.run_block(edit self, body: [Statement]) {
 fn Tracer.end_block(edit self, ending: Ending) {
   if not @is_in_restart() { return }
   match ending {
-    :last_line => @leave_restart(none)
-    :jump => @leave_restart(@here().span)
+    :last_line => @leave_restart(none, goes_on: @may_go_on(0))
+    :jump(loops_left) => @leave_restart(@here().span, goes_on: @may_go_on(loops_left))
     :quit => @is_live = false
   }
 }

@@ -2,7 +2,11 @@
 part of tracer
 
 // A way out of the restart: a jump, a call of play, or with no span the end of its body.
-pub data Exit { span: Span?, paths: List<Path> }
+pub data Exit {
+  span: Span?,
+  paths: List<Path> = [],
+  going_on: List<Size> = [],  // The positions of those that may go on with the host's loop.
+}
 
 pub data RestartRun {
   mark: Mark,
@@ -47,15 +51,14 @@ pub fn Tracer.restart(edit self) -> RestartRun {
   @restart_run = RestartRun { mark: @memory.mark() }
   @restart_run.frame = @host_frame else @new_restart_frame()
   @stack = [@activation(code, @restart_run.frame)]
-  syntax = @syntax(code.source)
-  for statement in syntax.functions[code.index].body {
+  for statement in with_own_tails(@function(code).body, [], @host_flags()) {
     @outermost = statement.span
     @run_all([statement]) catch Started(_) { only_in_startup() }
   }
 
   @leave_restart(none)
   if @restart_run.exits.is_empty() { fail NeverReturns { name: @restart_name() } }
-  @memory.merge(@restart_run.mark, @restart_run.exits.flat_map(exit => copy exit.paths))
+  @go_out(@restart_run.mark, @restart_run.exits)
   @settle()
   @restart_run
 }
@@ -120,17 +123,15 @@ fn Tracer.note_returned(edit self, cell: Cell) {
   @restart_run.returned.get_or_insert(span, Set()).add(cell)
 }
 
-fn Tracer.leave_restart(edit self, span: Span?, calls_play: Bool = false) {
+fn Tracer.leave_restart(edit self, span: Span?, calls_play: Bool = false, goes_on: Bool = false) {
   if not @is_live { return }
   if not calls_play { @restart_run.comes_back = true }
   if calls_play and span is some(statement) { @restart_run.play_calls.add(statement) }
   path = @memory.path_since(@restart_run.mark)
-  if edit @restart_run.exits.first_where(exit => exit.span == span) is some(exit) {
-    exit.paths.push(path)
-  } else {
-    @restart_run.exits.push(Exit { span, paths: [path] })
-  }
-
+  if @restart_run.exits.all(exit => exit.span != span) { @restart_run.exits.push(Exit { span }) }
+  edit exit = @restart_run.exits.first_where(each => each.span == span) else panic("it was added")
+  if goes_on { exit.going_on.push(exit.paths.size) }
+  exit.paths.push(path)
   @is_live = false
 }
 

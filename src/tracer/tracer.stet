@@ -14,6 +14,7 @@ part flags
 part given
 part history
 part holding
+part leaving
 part library
 part loaded
 part locals
@@ -69,6 +70,8 @@ pub type Tracer {
   pub passed_over: Set<Cell> = Set(),
   // The frame whose locals are state, if the restart is a block in a `while` that carries on.
   pub readonly host_frame: Id? = none,
+  // No path that the state stands for goes on with that loop.
+  pub readonly has_left_loop: Bool = false,
   persisted: Persisted = Persisted {},
   caches: Caches = Caches {},
   enums: Enums = Enums {},
