@@ -49,8 +49,7 @@ pub fn draft(found: Findings) -> Draft {
   sequence = order.dependencies_first(drafter.needs())
   var result = Draft {}, state = copy found.after
   for exit in found.run.exits {
-    state.go_out(found.run.mark, [copy exit])
-    chosen = drafter.choose_all(sequence, edit state)
+    chosen = drafter.choose_for(exit, sequence, edit state)
     imports = Set.of(chosen.flat_map(snippet => copy snippet.imports)).into_list()
     result.globals.append(chosen.flat_map(snippet => copy snippet.globals))
     result.additions.push(Addition {
@@ -124,16 +123,23 @@ fn first_write(found: Findings, survey: Survey, place: Place) -> Span? {
   spans.min_by(span => span.start)
 }
 
-// Traces a candidate's lines. Returns none if they'd write to anything that persists.
+// Traces a candidate's lines. Returns none if they'd write to anything that persists, or to a
+// scratch variable or a flag, which the rest of the turn may still need.
 fn try_sparing(candidate: Candidate, arguments: Map<Text, Value>, edit state: Tracer) -> Trial? {
   claim if result is not none {
     last Tracer.try_out(_, code, _) returned trial
       and identical(code, candidate.code)
-      and every cell in trial.writes { not state.is_marked(cell) }
+      and every cell in trial.writes {
+        not state.is_marked(cell) and not state.passed_over.has(cell)
+      }
   }
 
   trial = state.try_out(candidate.code, arguments)
-  if trial.writes.any(cell => state.persists(cell)) { none } else { trial }
+  if trial.writes.any(cell => state.persists(cell) or state.passed_over.has(cell)) {
+    none
+  } else {
+    trial
+  }
 }
 
 // Whether some lines for a place only seem to work. Python would refuse them, or they'd change what
@@ -141,6 +147,7 @@ fn try_sparing(candidate: Candidate, arguments: Map<Text, Value>, edit state: Tr
 // startup gave the old one.
 fn does_harm(found: Findings, named: Returned, place: Place, trial: Trial, state: Tracer) -> Bool {
   if trial.writes.any(cell => state.is_read_only(cell) or named.has(cell)) { return true }
+  if trial.reads_unset and state.entries.has_line() { return true }
   cell = place.cell_in(state) else return false
 
   // A cached call gives its own commands again.
@@ -275,7 +282,53 @@ fn Drafter.is_restored(self, place: Place, state: Tracer) -> Bool {
   Comparison { start: @found.start, after: state, survey: @survey }.is_restored(place)
 }
 
-fn Drafter.choose_all(self, sequence: [Int], edit state: Tracer) -> List<Snippet> {
+// What a chosen snippet wrote, and the job that it was for.
+data Effect { snippet: Snippet, job: Size, writes: Set<Cell> }
+
+fn Drafter.choose_for(self, exit: Exit, sequence: [Int], edit state: Tracer) -> List<Snippet> {
+  claim every snippet in result {
+    any try_sparing(candidate, _, _) returned some(_) { candidate.snippet == snippet }
+  }
+
+  var banned = List<Snippet>()
+  loop {
+    state.go_out(@found.run.mark, [copy exit])
+    var effects = List<Effect>()
+    chosen = @choose_all(sequence, banned, edit effects, edit state)
+    banned.push(@first_spoiler(effects, state) else return chosen)
+  }
+}
+
+// A line may write to another leftover, since that's usually reset later. This finds one that has
+// done so where it isn't.
+fn Drafter.first_spoiler(self, effects: [Effect], state: Tracer) -> Snippet? {
+  if not state.entries.has_line() { return none }
+  left = @jobs.filter_map(job => if @is_restored(job.place, state) {
+    none
+  } else {
+    job.place.cell_in(state)
+  })
+
+  parts =
+    owned(state, values.either(left.map(cell => state.memory.get(cell))), @survey.replacements)
+  for effect in effects {
+    others = effect.writes.filter(cell => left.has(cell) or parts.has(cell.object))
+    if others.is_empty() { continue }
+    own = @jobs[effect.job].place.cell_in(state) else return effect.snippet
+    own_parts = owned(state, state.memory.get(own), @survey.replacements)
+    if others.any(cell => cell != own and not own_parts.has(cell.object)) { return effect.snippet }
+  }
+
+  none
+}
+
+fn Drafter.choose_all(
+  self,
+  sequence: [Int],
+  banned: [Snippet],
+  edit effects: List<Effect>,
+  edit state: Tracer,
+) -> List<Snippet> {
   claim every snippet in result {
     any try_sparing(candidate, _, _) returned some(_) { candidate.snippet == snippet }
   }
@@ -284,10 +337,11 @@ fn Drafter.choose_all(self, sequence: [Int], edit state: Tracer) -> List<Snippet
   for job in sequence {
     if @is_restored(@jobs[job].place, state) { continue }
     for candidate in @jobs[job].candidates {
-      if @attempt(job, candidate, edit state, edit undefined) {
-        chosen.push(candidate.snippet)
-        break
-      }
+      if banned.has(candidate.snippet) { continue }
+      writes = @attempt(job, candidate, edit state, edit undefined) else continue
+      chosen.push(candidate.snippet)
+      effects.push(Effect { snippet: candidate.snippet, job, writes })
+      break
     }
   }
 
@@ -300,7 +354,8 @@ fn Drafter.holds_opened_object(self, cell: Cell, state: Tracer) -> Bool {
   values.objects(state.memory.get(cell)).any(id => @survey.replacements.has(id))
 }
 
-// Leaves the candidate's effects in the state if it works, and otherwise takes them back.
+// Leaves the candidate's effects in the state if it works, and returns the cells that it wrote.
+// Otherwise it takes them back.
 // `undefined` has the cells that the restart can't read when the startup calls it.
 fn Drafter.attempt(
   self,
@@ -308,12 +363,12 @@ fn Drafter.attempt(
   candidate: Candidate,
   edit state: Tracer,
   edit undefined: Set<Cell>,
-) -> Bool {
+) -> Set<Cell>? {
   mark = state.memory.mark()
   in_place = @found.held.filter(held => not held.is_replaced(state, @survey, Set()))
   trial = try_sparing(candidate, @arguments, edit state) else {
     state.undo(mark)
-    return false
+    return none
   }
 
   // A local's line never comes before a return, which leaves its loop.
@@ -325,7 +380,7 @@ fn Drafter.attempt(
     and not trial.reads.any(cell => undefined.has(cell) and not trial.writes.has(cell))
     and @disturbs_nothing(job, trial, mark, edit state)
   if is_sound { undefined.remove_all(trial.writes) } else { state.undo(mark) }
-  is_sound
+  if is_sound { trial.writes } else { none }
 }
 
 // Compares the state after a trial with the one at `mark`, before it.

@@ -64,6 +64,8 @@ pub fn find(game: Game, plays: [Text], restart: Str) -> Entries {
 
 pub fn Entries.has_block(self) -> Bool { @restart != @host }
 
+pub fn Entries.has_line(self) -> Bool { @has_block() or @script_loop is not none }
+
 // Whether calling it begins play. The script's loop can't be begun by one of its handlers.
 pub fn Entries.begins_play(self, code: Code) -> Bool {
   if @script_loop is some(own) { code == own } else { @plays.has(code) }

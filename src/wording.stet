@@ -1,7 +1,8 @@
 // Rewrites code from elsewhere in the game so that it means the same inside the restart.
+import ./entries { Entries }
 import ./findings { identifiers }
 import ./literals
-import ./memory { Key, attribute }
+import ./memory { Cell, Key, attribute }
 import ./places { Place, Root, spell_keys }
 import ./python { Function, Mention, Span }
 import ./tracer/tracer { Step, Tracer, enclose }
@@ -24,7 +25,8 @@ pub type Wording {
   start: read Tracer,
   restart: read Function,
   home: Id,                           // The restart's module.
-  taken: Set<Text>,                   // Every word in the restart's host.
+  taken: Set<Text>,                   // The names that a line can't use for its own ends.
+  file_words: Set<Text>,              // Every word in the restart's file, if a line was named.
   paths: Map<Id, (Root, List<Key>)>,  // How to reach each object that has a name.
 }
 
@@ -40,8 +42,31 @@ pub fn Wording.new(start: read Tracer, take places: List<Place>) -> Wording {
     }
   }
 
-  taken = Set.of(identifiers(start.source_of(start.entries.host)))
-  Wording { start, restart, home, taken, paths }
+  text = start.game.sources[home].text
+  file_words = if start.entries.has_line() { Set.of(identifiers(text)) } else { Set<Text>() }
+  Wording { start, restart, home, taken: taken_names(start), file_words, paths }
+}
+
+// A block shares its variables with the code around it, and with every function if they're globals.
+// Those that only the setup's loops have used are free.
+fn taken_names(start: Tracer) -> Set<Text> {
+  Entries { host, script_loop, .. } = start.entries
+  source = start.game.sources[host.source]
+  span = start.function(host).span
+  if not start.entries.has_line() { return Set.of(identifiers(start.source_of(host))) }
+  first = if start.host_frame is none {
+    span.start
+  } else {
+    start.host_loop()?.span.start else span.start
+  }
+
+  end = if script_loop == host { source.text.size } else { span.end }
+  Set.of(
+    identifiers(source.text[first..end])
+      + source.syntax.state_names
+      + start.state_locals()
+      + start.function(host).parameters.map(each => copy each.name)
+  )
 }
 
 // Returns source for what the keys lead to, or none if the restart can't reach it.
@@ -244,8 +269,10 @@ fn Wording.name(
   edit snippet: Snippet,
 ) -> Text? {
   name = mention.id
-  temporary = if @taken.has(name) { "{name}_" } else { copy name }
+  var temporary = if @taken.has(name) { "{name}_" } else { copy name }
+  while temporary != name and @file_words.has(temporary) { temporary.add("_") }
   holder = if mention.owner is none { step.source } else { step.frame }
+  is_borrowed = is_assigned and @only_borrows(step, attribute(holder, name))
 
   // A file that the startup has read can't be read again without opening it again.
   if not is_assigned
@@ -255,7 +282,7 @@ fn Wording.name(
 
   if mention.owner is none {
     is_state = @start.game.sources[step.source].syntax.state_names.has(name)
-    if is_assigned and not is_state { return temporary }
+    if is_borrowed or (is_assigned and not is_state) { return temporary }
     if mention.is_built_in and @start.memory.get(attribute(step.source, name)).has(:absent) {
       return if @can_see_built_in(name) { name } else { none }
     }
@@ -271,7 +298,8 @@ fn Wording.name(
 
   is_state = @start.host_frame == step.frame
     and @start.state_locals().has(name)
-    and not @start.passed_over.has(attribute(step.frame, name))
+    and not is_borrowed
+    and (is_assigned or not @start.passed_over.has(attribute(step.frame, name)))
   if is_state { return name }
   if is_assigned { return temporary }
 
@@ -282,4 +310,16 @@ fn Wording.name(
   }
 
   @value(value, edit snippet)
+}
+
+// Whether a loop or the like in the setup assigns a variable that has another job in the game, as
+// `for x in range(9)` does the player's `x`. Its starting value then comes from somewhere else.
+fn Wording.only_borrows(self, step: Step, cell: Cell) -> Bool {
+  if not @start.entries.has_line() { return false }
+  words = @words(step, step.span)
+  if words.first() is not some("for" | "while" | "with" | "if" | "try") { return false }
+  if @start.passed_over.has(cell) { return true }
+  write = @start.history.writes.last_where(each => each.cell == cell) else return true
+  last = @start.history.steps[write.step]
+  last.source != step.source or not (step.span.start <= last.span.start < step.span.end)
 }

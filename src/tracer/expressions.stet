@@ -231,6 +231,10 @@ fn Tracer.read_variable(edit self, name: Name) -> Value {
   for holder in holders {
     cell = attribute(holder, name.id)
     value.add_all(present(@read(cell)))
+    if @here().source >= @module_count and name.scope is :local(_) and not @memory.is_set(cell) {
+      @restart_run.reads_unset = true
+    }
+
     if @host_frame == holder { value.add_all(@spare_value(cell)) }
   }
 

@@ -36,9 +36,9 @@ test "locals are listed and patched like globals, from the lines that set them u
     "delay = 120 // level",
     "player.x, player.hp = 0, 3",
     "grid = []",
-    "for n_ in range(2):",
-    "row_ = [n_]",
-    "grid.append(row_)",
+    "for n in range(2):",
+    "row = [n]",
+    "grid.append(row)",
   ]
 }
 

@@ -22,6 +22,7 @@ pub data RestartRun {
   recomputed: Set<Cell> = Set(),
   is_adding: Bool = false,
   reads: Set<Cell> = Set(),
+  reads_unset: Bool = false,         // Only noted in a trial.
   crossings: Set<Crossing> = Set(),  // Only noted along a route.
 
   // What each of the restart's own returns reads, other than in the functions that it calls.

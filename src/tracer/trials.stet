@@ -2,7 +2,11 @@
 part of tracer
 
 // The cells that some lines used, among those that existed before them.
-pub data Trial { reads: Set<Cell>, writes: Set<Cell> }
+pub data Trial {
+  reads: Set<Cell>,
+  writes: Set<Cell>,
+  reads_unset: Bool,  // They may read a local that has no value.
+}
 
 pub fn Tracer.undo(edit self, mark: Mark) { @memory.undo(mark) }
 
@@ -29,6 +33,7 @@ pub fn Tracer.try_out(edit self, take lines: Source, arguments: Map<Text, Value>
   }
 
   Trial {
+    reads_unset: @restart_run.reads_unset,
     reads: @reads.filter(cell => cell.object < mark.object_count),
     writes: Set.of(@restart_run.touched.keys()).filter(cell => {
       cell.object < mark.object_count
