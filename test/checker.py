@@ -1,4 +1,7 @@
-"""Runs $PROGRAM on a game whose functions are named play and restart, for the scripts beside this."""
+"""Runs $PROGRAM on a game, for the scripts beside this.
+
+Play and the restart are the lines that end in "# play" and "# restart", or else the functions of those names.
+"""
 import ast
 import os
 import re
@@ -15,6 +18,22 @@ def files_of(source):
 def read(name):
     with open(name, "rb") as file:
         return file.read().decode()
+
+
+def entry(source, word):
+    marked = [at for at, line in enumerate(source.splitlines(), 1) if line.endswith(f"# {word}")]
+    return str(marked[0]) if marked else word
+
+
+def tree_of(text):
+    """A block that's the restart is wrapped in a function of that name, which takes over its host's `global`."""
+    tree, line = ast.parse(text.encode()), entry(text, "restart")
+    for node in list(ast.walk(tree)) if line != "restart" else []:
+        if isinstance(node, ast.FunctionDef) and node.lineno < int(line) <= node.end_lineno:
+            node.body = [each for each in node.body if not isinstance(each, ast.Global)]
+        if isinstance(node, ast.If) and node.lineno == int(line):
+            node.body = [ast.FunctionDef("restart", None, node.body, [], None, None)]
+    return tree
 
 
 def has_only_grown(old, new, is_in_restart=False):
@@ -46,7 +65,8 @@ def check(source, *options):
     for name, text in files.items():
         with open(name, "wb") as file:
             file.write(text.encode())
-    command = [os.environ["PROGRAM"], "game.py", "--play", "play", "--restart", "restart", *options]
+    command = [os.environ["PROGRAM"], "game.py", "--play", entry(source, "play"), "--restart", entry(source, "restart")]
+    command += options
     run = subprocess.run(command, capture_output=True, timeout=120)
     output = run.stdout.decode()
     context = f"\n{source}\n{output}{run.stderr.decode()}"
@@ -58,7 +78,7 @@ def check(source, *options):
     if patch:
         subprocess.run(["patch", "-s", "-p1", "--binary", "--fuzz=0"], input=run.stdout, check=True)
     for name, text in files.items():
-        assert has_only_grown(ast.parse(text.encode()), ast.parse(read(name).encode())), f"more than adds: {context}"
+        assert has_only_grown(tree_of(text), tree_of(read(name))), f"more than adds: {context}"
 
     def listed(heading):
         line = re.search(f"^{heading}.*?: (.*)", report, re.MULTILINE)
