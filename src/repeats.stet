@@ -42,6 +42,9 @@ pub fn carried_over(start: Tracer, take state: Tracer, run: RestartRun) -> Set<C
     later = later_locals.get(name) else continue
     if comparison.is_same(cell, later) { continue }
     carried.add(cell)
+
+    // A local that's state starts as the loop first sees it, with all of its fields.
+    if start.host_frame == cell.object and start.state_locals().has(name.1) { continue }
     carried.extend(
       differences(comparison, cell, later, edit seen, id => is_new_instance(start, id))
     )

@@ -182,3 +182,20 @@ test "locals aren't state in a for, or in a while that the block always leaves" 
     """)
     == []
 }
+
+test "a local's fields start as the loop first sees them, though a later call gives them others" {
+  expect leftovers("""
+    best = 0
+    class Banner:
+        def __init__(self, text): self.text = text
+    def play():
+        global best
+        banner = Banner(best)
+        while ask():
+            best += 1
+            print(banner.text)
+            if ask(): pass  # restart
+    while True: play()
+    """)
+    == ["best"]
+}
