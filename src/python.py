@@ -406,7 +406,10 @@ class Reader:
             if each.passing in (Passing.positional, Passing.keyword_only) and each.name not in state_names
         ]
         first, last = self.statement_span(nodes[0]), self.statement_span(nodes[-1])
-        outline = Outline(first, first, last, host.outline.globals, host.outline.locals)
+        # Python doesn't let the block use a name that's declared global further down, so that's hidden as a local is.
+        below = [each for each in ast.walk(level.node or nodes[0]) if isinstance(each, ast.Global) and each.lineno > last.line]
+        hidden = {name for each in below for name in each.names} & level.global_names
+        outline = Outline(first, first, last, host.outline.globals, sorted(hidden.union(host.outline.locals)))
         self.functions.append(Function("<restart>", self.block_span(nodes), Role.plain, False, parameters, body, outline))
         return Block(len(self.functions) - 1, level.index, [self.own_loops[each] for each in whiles], sorted(state_names))
 

@@ -109,3 +109,15 @@ test "a block ends where it calls play" {
     """)
     == ["score = 0"]
 }
+
+test "a global that's only declared below the block is still reset" {
+  expect added("""
+    score = 0
+    def play():
+        if ask():  # restart
+            print()
+        global score
+        score += 1
+    """)
+    == [`globals()["score"] = 0`]
+}
