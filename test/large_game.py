@@ -1,5 +1,7 @@
 #!/usr/bin/env python3
-"""Checks and patches a game that's far larger than a jam's, with and without a loop that calls the restart, and as one frame."""
+"""Checks and patches a game that's far larger than a jam's, with and without a loop that calls the restart, as one frame, and by its lines."""
+import textwrap
+
 from checker import check
 
 KINDS = 60
@@ -74,3 +76,13 @@ crowd += "".join(f"    if score == {n}: actors.append(Actor{n}())\n" for n in ra
 crowd += "    for actor in actors: actor.hurt()\n    while over(): restart()\n"
 result = check(crowd, "--time-limit", "20s")
 assert list(result.reasons) == ["score"] and "    score = 0\n" in result.patched, result.context
+
+# The same game with its loop and its restart named by their lines, and many scratch variables.
+setup, _, rest = source.partition("def play():\n")
+play, _, resets = rest.partition("def restart():\n")
+scratch = "".join(f"key_{n} = ask({n})\n        print(key_{n})\n        " for n in range(200))
+play = play.replace("ENDING\n", scratch + "if over():  # restart\n" + textwrap.indent(resets, "        "))
+for game in [setup + textwrap.dedent(play).replace("while True:", "while True:  # play"), f"{setup}def play():\n{play}"]:
+    result = check(game, "--time-limit", "40s")
+    assert set(result.reasons) == labels | {"held"} and not result.by_hand, result.context[len(game):][:4000]
+    assert not check(result.patched, "--time-limit", "40s").reasons
