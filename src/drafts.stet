@@ -244,9 +244,13 @@ fn Job.has_keepers(self, state: Tracer) -> Bool {
 
 // Returns none if the lines aren't valid Python, as when a name in an f-string has been reworded.
 fn compile(found: Findings, snippet: Snippet) -> Candidate? {
-  parameters = found.start.function(found.start.entries.restart).parameters
-      .map(each => copy each.name)
-    + found.start.state_locals()
+  host = found.start.function(found.start.entries.host)
+  parameters = if found.start.host_frame is none {
+    found.start.function(found.start.entries.restart).parameters.map(each => copy each.name)
+  } else {
+    copy host.outline.locals
+  }
+
   body = snippet.globals.map(name => "global {name}") + snippet.imports + snippet.lines
   text = "def trial({parameters.join(", ")}):\n{body.map(line => "    {line}\n").join("")}"
   code = game.parse("<trial>", "<trial>", text) catch NotPython(_) { return none }

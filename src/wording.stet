@@ -296,11 +296,14 @@ fn Wording.name(
     return "{try @object(step.frame, edit snippet)}.{name}"
   }
 
-  is_state = @start.host_frame == step.frame
-    and @start.state_locals().has(name)
-    and not is_borrowed
-    and (is_assigned or not @start.passed_over.has(attribute(step.frame, name)))
-  if is_state { return name }
+  // A block sees its own function's locals, though a scratch one has lost the setup's value.
+  is_visible = if is_assigned {
+    @start.state_locals().has(name) and not is_borrowed
+  } else {
+    not @start.passed_over.has(attribute(step.frame, name))
+  }
+
+  if @start.host_frame == step.frame and is_visible { return name }
   if is_assigned { return temporary }
 
   // A local stands for the value that it was left with.

@@ -199,3 +199,16 @@ test "a local's fields start as the loop first sees them, though a later call gi
     """)
     == ["best"]
 }
+
+test "a line may use what the function imports for itself" {
+  expect added("""
+    def play():
+        import random
+        x = random.random()
+        while True:
+            x += 1
+            if ask():  # restart
+                print()
+    """)
+    == ["x = random.random()"]
+}
