@@ -138,15 +138,28 @@ None.
 - Source has to be UTF-8. An import is the game's own if its file is in or below the script's folder.
 
 ## Rules for a loop or a restart that's named by its line
-- `--play LINE` names a `while` of the script's that's outside every function, class and other loop.
-  The starting state is the one that it first sees, and what follows it isn't play.
-- `--restart LINE` names the block under an `if`, `elif`, `else` or `case` of the script's. It's in the
-  named loop, or in a function that play is or calls. Its test is play, and what it does isn't.
-- Any other line is refused, and so is a second line for `--play`.
-- A path through a block ends at its end, or at a `continue`, `break` or `return` out of it. One that
-  breaks out of the script's loop doesn't count.
-- A block in a function is given its parameters. If it's in a `while` there, the function's locals are
-  state on each path that goes on with the loop, and start as the loop first sees them.
-- A variable that such a loop's own lines assign is scratch, and is never mentioned, if no turn can read
-  it before assigning it. That goes for each inner `while` that carries on too. Nor is a flag mentioned
-  that play only sets to end the outermost such loop.
+README.md gives the main ones.
+- The `else` of a loop or a `try` can be the restart too. The named loop's own `else` follows it.
+- A function that the script gives to a library isn't play unless it's named, but its reads count
+  against scratch. With the script's loop, a handler that the startup or the restart calls is just a
+  function, and doesn't begin play.
+- A `finally` around a block isn't part of it. A call of a block's own function ends a path, as a call
+  of play does, if the block is in a `while` there.
+- A path doesn't go on with a function's loop if it returns, breaks out of it, calls play, or sets a
+  flag that ends it and that play never sets back. What comes after the block only counts if it ends the
+  loop on every path. In the script's loop, a path that only sets the flag still counts.
+- A local that only an inner `while` sees starts as that first sees it, but a global has no starting
+  value then. If no way to a function's loop is found, its locals have none.
+- A parameter that the loop assigns is a local like any other. A local that only the setup's loops use
+  isn't state.
+- A block only gets a `global` for a name that the rest of its function doesn't assign. Otherwise the
+  line is `globals()["lives"] = 3`.
+- A variable that's never read is scratch. One that an inner `while` only sometimes assigns is state if
+  it's read after that loop, within the outer one.
+- The restart's own lines count as the loop's for scratch, whether it's a block or a function, but
+  only for a variable that play doesn't change.
+- If a handler or a library may call the restart, every inner `while` is taken to carry on after it.
+- A flag may be a field, as `self.running` is, and a called function or a handler may set it. Each value
+  that play gives it has to be a constant that ends the loop.
+- No line is drafted that writes to a scratch variable, to such a flag, or to another leftover that the
+  patch doesn't then fix.

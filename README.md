@@ -43,6 +43,76 @@ To apply the patch, here to a copy of the example:
 - It gives up, with 2, after a minute of processor time or 4 GiB of memory. `--time-limit 5m` allows
   more time.
 
+## A game whose loop and restart aren't functions
+
+Name them by their lines in the script. Here's part of examples/flappy.py:
+
+    11  running = True
+    12  while running:
+    13      for event in pygame.event.get():
+    14          if event.type == pygame.QUIT:
+    15              running = False
+    16          elif event.type == pygame.KEYDOWN and event.key == pygame.K_r:
+    17              score = 0
+
+The `while` on line 12 is play, and the block under line 16 is the restart:
+
+    tmp/reset-check examples/flappy.py --play 12 --restart 16
+
+That prints:
+
+    2 leftovers after the restart at flappy.py:16:
+
+    pipes
+      Play changes it, at flappy.py:22: pipes.append({"x": 400})
+      The restart never restores it to []
+
+    speed
+      Play changes it, at flappy.py:23: speed += 1
+      The restart never restores it to 3
+
+    Left alone, as marked to persist: best
+
+    --- a/flappy.py
+    +++ b/flappy.py
+    @@ -15,6 +15,8 @@
+                 running = False
+             elif event.type == pygame.KEYDOWN and event.key == pygame.K_r:
+                 score = 0
+    +            pipes = []
+    +            speed = 3
+         for pipe in pipes:
+             pipe["x"] -= speed
+         score += 1
+
+- **`--play LINE`** names a `while` that's outside every function, class and other loop. It may be
+  under an `if`, a `try` or a `with`. The starting state is the one that it first sees, and what follows
+  it isn't play. Add its handlers by name, with more `--play` options.
+- **`--restart LINE`** names an `if`, `elif`, `else` or `case`, in that loop or in a function that play
+  is or calls. The block under it is the restart, and its test isn't. Either option works with a name
+  for the other. Any other line is refused, and so is one in a nested function.
+- **A path** through a block ends at its end, or at a `continue`, `break` or `return` out of it, and
+  reset lines go before each. One that breaks out of the script's loop doesn't count.
+- **Locals.** A block in a function is given `self` and the other parameters. If it's also in a `while`
+  there, the function's locals are state on each path that goes on with the loop. They start as the
+  loop first sees them, and are listed, marked and patched like globals: as `lives` or `player.x`, or as
+  `main.lives` if a global has that name too. A `global` that's needed goes at the top of the function.
+- **Scratch variables,** such as `event`, `pipe` and `i`, are never mentioned. One is scratch if the
+  loop's own lines assign it, and no turn can read it before assigning it. That has to be so for each
+  inner `while` that carries on after the restart too. A change through one is still a change to what
+  it holds. Nor is a flag mentioned that play only sets to end the loop, as in `running = False`.
+- Where a line repeats a loop of the setup's, its variables get new names if the game uses them, as in
+  `for x_ in range(9)`.
+
+**The rest of the turn that restarts may still see an old scratch value.** If the turn has worked out
+`damage` before the restart and subtracts it afterwards, the new round starts with that damage, and
+you aren't told. End the block with `continue` to avoid that.
+
+Where it can't tell, a variable is state. Calls are matched to functions by name, and it's state if
+it's read by a handler, or by other code that may run at any time. That's a generator, a special method
+such as `__str__`, a method that the game never calls, or a function that's stored, decorated or passed
+on. Nothing is scratch in a game that uses `globals()`, other than as `globals()["name"]`.
+
 ## A game that's set up above its loop
 
 When a `while` loop in play calls the restart, directly or not, and carries on afterwards, what play
@@ -78,6 +148,8 @@ A second call of play follows a function at most 8 more times per statement than
 `threat = 0` above the loop passes for setup if only the 12th foe of a list that was empty raises it.
 
 ## How far locals are followed
+
+This is about a restart that's a function, and the locals of whatever calls a block's function.
 
 In such a loop, play still holds whatever its parameters and locals held before it, unless the loop
 assigns them again. If play changes such an object, only restoring it in place resets it:
@@ -146,15 +218,16 @@ reason that sounds certain.
 **Proved**
 
 - The patch only adds to your file: every byte of it is still there, in order, and the diff is made
-  from just that change. That the new text means what it should, and goes only into the restart, is
-  only tested, as is printing the diff.
+  from just that change. That the new text means what it should, and goes only into the restart or
+  its function's `global`, is only tested, as is printing the diff.
 - Nothing is among the leftovers, or what only the restart changes, if `--persist` gives its exact
   label or it's been found to have a mark. In a game with no marks, that drops no leftover. Finding
   the marks, shorter names, that a whole label marks nothing else, that only what you marked is said to
   be, and that what persists is never the reason for another leftover are only tested.
 - Each reset line has been traced first, and is only used if that trace wrote to nothing that has a
-  mark. That the trace is of just that line, and the tracing itself, are only tested. So is not losing
-  what persists in another way: by making anew what holds it, or by adding a `global`.
+  mark, or that was found to be a scratch variable or the loop's flag. Finding those, that the trace is
+  of just that line, and the tracing itself, are only tested. So are not spoiling other variables, and
+  not losing what persists in another way: by making anew what holds it, or by adding a `global`.
 - Given what each reset line depends on, the lines are put in an order where each comes after those,
   none is repeated, and one is only left out if something it depends on is. Working out what a line
   depends on, and that the patch keeps that order, are only tested.
@@ -170,13 +243,16 @@ reason that sounds certain.
 
 **Only tested:** everything else, including finding play's changes, comparing values and the report's
 reasons. These scripts in test/ have real Python judge the answers. Each also sees that the game's
-files are left alone, that the patch applies, and that the syntax tree only grows inside the restart.
+files are left alone, that the patch applies, and that the syntax tree only grows inside the restart,
+apart from a `global` for a block.
 
 | Script | Its games | What it checks |
 |-|-|-|
 | against_python.py | Globals, templates, classes and defaults | No leftover is missed, and the patch fixes what it says |
 | running_loops.py | Loops that restart and carry on | The same |
 | setups.py | A setup above such a loop | The same |
+| blocks.py | A restart as a function, as a block, and as a block among locals | The same, nothing is spoiled, and the script's block and function agree |
+| scratch.py | Loops that assign and read in many orders | Nothing that a later turn reads is passed over, and little else is listed |
 | frames.py | A play that's called again | Just the right globals are listed and patched, and `for` agrees with `while` |
 | kinds.py | Each kind of container | The same, and no kind is swapped |
 | modules.py | Three modules | The same |
@@ -199,8 +275,8 @@ files are left alone, that the patch applies, and that the syntax tree only grow
 | quotes.py | Text that runs over several lines | The patch repeats it unchanged, and fixes the game |
 
 test/moved_setup.py checks that moving a setup changes no answer, test/large_game.py has a large game
-with and without a loop that restarts and as one frame, and test/endless.py runs into the time limit.
-test/large_map.py and test/random_map.py have maps of up to 200 by 200 tiles. No test reaches the limit
+with and without a loop that restarts, as one frame and by its lines, and test/endless.py runs into the
+time limit. test/large_map.py and test/random_map.py have maps of up to 200 by 200 tiles. No test reaches the limit
 on memory.
 
 ## How it works
@@ -209,6 +285,8 @@ src/python.py turns the source into a small tree, with `ast` and `symtable`. src
 through the startup, play and the restart, and src/findings.stet compares the result with the start.
 If a first round finds a loop that carries on, src/tracer/setup.stet starts again and runs up to it.
 If play may run again, src/repeats.stet compares that with a second call, to see what isn't setup.
+A named loop and a named block are read as functions, and src/tracer/locals.stet makes locals state.
+src/scratch.stet finds what's passed over, by asking src/liveness.stet what a later turn may read.
 src/holdings.stet adds what the play loop holds, and src/paths.stet finds the paths that restore a value.
 src/certainty.stet decides whether a reason can be given as certain.
 src/recipes.stet proposes reset lines, and src/drafts.stet keeps those that work and that leave alone
