@@ -179,7 +179,7 @@ fn Scan.assignment(edit self, targets: [Expression], value: Expression) {
     if spelled_global(target) is none { @expression(target, :inspected) }
   }
 
-  @expression(value, :kept)
+  @expression(value, if targets is [:display(_, _, _)] { :consumed } else { :kept })
 }
 
 fn Scan.is_dataclass(self, decorator: Expression) -> Bool {

@@ -15,6 +15,7 @@ test "a function that's only ever called can't run at other times" {
     "print(sum(f() for x in xs))",
     "max(xs, key=lambda x: f())",
     "g = lambda: f()",
+    "a, b = (f() for x in xs)",
     "globals()['f']()",
   )
   expect loose("def f(): pass\n{use}") == []
