@@ -276,8 +276,8 @@ apart from a `global` for a block.
 
 test/moved_setup.py checks that moving a setup changes no answer, test/large_game.py has a large game
 with and without a loop that restarts, as one frame and by its lines, and test/endless.py runs into the
-time limit. test/large_map.py and test/random_map.py have maps of up to 200 by 200 tiles. No test reaches the limit
-on memory.
+time limit. test/large_map.py and test/random_map.py have maps of up to 200 by 200 tiles. No test
+reaches the limit on memory.
 
 ## How it works
 

@@ -393,7 +393,8 @@ class Reader:
         level.bound_by_restart = range(first, len(level.bound))
         whiles = [each for each in level.loops() if isinstance(each, ast.While) and level.name]
         self.restart = (level, nodes, body, whiles)
-        return [Statement(self.block_span(nodes), Action.restart(body), list(dict.fromkeys(level.bound[first:])), False)]
+        binds = list(dict.fromkeys(level.bound[first:]))
+        return [Statement(self.block_span(nodes), Action.restart(body), binds, False)]
 
     def block_span(self, nodes):
         return Span(self.statement_span(nodes[0]).start, self.span(nodes[-1]).end, self.named_lines.restart)
@@ -407,11 +408,13 @@ class Reader:
         ]
         first, last = self.statement_span(nodes[0]), self.statement_span(nodes[-1])
         # Python doesn't let the block use a name that's declared global further down, so that's hidden as a local is.
-        below = [each for each in ast.walk(level.node or nodes[0]) if isinstance(each, ast.Global) and each.lineno > last.line]
-        hidden = {name for each in below for name in each.names} & level.global_names
+        declarations = [each for each in ast.walk(level.node or nodes[0]) if isinstance(each, ast.Global)]
+        hidden = {name for each in declarations if each.lineno > last.line for name in each.names} & level.global_names
         outline = Outline(first, first, last, host.outline.globals, sorted(hidden.union(host.outline.locals)))
-        self.functions.append(Function("<restart>", self.block_span(nodes), Role.plain, False, parameters, body, outline))
-        return Block(len(self.functions) - 1, level.index, [self.own_loops[each] for each in whiles], sorted(state_names))
+        function = Function("<restart>", self.block_span(nodes), Role.plain, False, parameters, body, outline)
+        self.functions.append(function)
+        loops = [self.own_loops[each] for each in whiles]
+        return Block(len(self.functions) - 1, level.index, loops, sorted(state_names))
 
     def state_locals(self, level, loop):
         """Leaves out the variables of other loops, and the parameters that the loop never assigns."""
