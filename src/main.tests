@@ -1638,3 +1638,125 @@ test "a block in a method is given self" with scenarios {
       """,
   })
 }
+
+test "a game that waits on its title screen starts as its restart leaves it" with scenarios {
+  source = """
+    import pygame
+    active = False
+    lives = 0
+    rocks = []
+    while True:
+        for event in pygame.event.get():
+            if not active and event.type == pygame.KEYDOWN:
+                active = True
+                lives = 3
+        if active:
+            rocks.append(400)
+            lives -= 1
+            if lives == 0:
+                active = False
+
+    """
+  expect_answer(source, "--play 5 --restart 7", CommandResult {
+    exit_code: 1,
+    stdout: """
+      1 leftover after the restart at game.py:7:
+
+      rocks
+        Play changes it, at game.py:11: rocks.append(400)
+        The restart never restores it to []
+
+      --- a/game.py
+      +++ b/game.py
+      @@ -7,6 +7,7 @@
+               if not active and event.type == pygame.KEYDOWN:
+                   active = True
+                   lives = 3
+      +            rocks = []
+           if active:
+               rocks.append(400)
+               lives -= 1
+
+      """,
+  })
+}
+
+test "so does one whose first frame restarts" with scenarios {
+  source = """
+    level = 1
+    score = 0
+    game_over = True
+    def new_game():
+        global game_over, score
+        game_over = False
+        score = 0
+    def main():
+        global level, score, game_over
+        while True:
+            if game_over:
+                new_game()
+            score += 10
+            level += 1
+            if input() == "die":
+                game_over = True
+    main()
+
+    """
+  expect_answer(source, "--play main --restart new_game", CommandResult {
+    exit_code: 1,
+    stdout: """
+      1 leftover after new_game():
+
+      level
+        Play changes it, at game.py:14: level += 1
+        new_game() never restores it to 1
+
+      --- a/game.py
+      +++ b/game.py
+      @@ -2,9 +2,10 @@
+       score = 0
+       game_over = True
+       def new_game():
+      -    global game_over, score
+      +    global game_over, score, level
+           game_over = False
+           score = 0
+      +    level = 1
+       def main():
+           global level, score, game_over
+           while True:
+
+      """,
+  })
+}
+
+test "but not one that has to be played before it can restart" with scenarios {
+  source = """
+    lives = 3
+    while True:
+        if input() == "hit":
+            lives -= 1
+        if lives == 0:
+            lives = 5
+
+    """
+  expect_answer(source, "--play 2 --restart 5", CommandResult {
+    exit_code: 1,
+    stdout: """
+      1 leftover after the restart at game.py:5:
+
+      lives
+        Play changes it, at game.py:4: lives -= 1
+        The restart leaves it as 5, and not 3
+
+      --- a/game.py
+      +++ b/game.py
+      @@ -4,3 +4,4 @@
+               lives -= 1
+           if lives == 0:
+               lives = 5
+      +        lives = 3
+
+      """,
+  })
+}
