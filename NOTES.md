@@ -1,7 +1,8 @@
 # Notes
 
 ## Open questions
-None.
+- Does a call stand under a test that leaves early above it, as `if active: continue` does? It's taken
+  not to, so such a game starts as it's set up. README.md lists that among the rule's limits.
 
 ## Rules that must always hold
 1. If play can leave something changed for the next round, I'm told, however it reached it, and even
@@ -27,6 +28,7 @@ None.
 14. In my script's own loop, writing the restart as a block or as a function changes neither which
     leftovers are listed nor what the patch resets.
 15. Where I name a line, a drafted line never spoils another variable.
+16. The patch never makes a game that starts switched off stay off, or restart on every frame.
 
 ## Other rules
 - If play has no setup, the starting state is the one that it first sees, with nothing pressed on the
@@ -72,7 +74,14 @@ None.
 - A coroutine or the like that's dropped does nothing in the restart's helpers and in the startup too.
   In play it's taken to run.
 - A value other than the starting one is reported even if the restart sets it on purpose, such as
-  `state = "playing"` in a game that starts in its menu. Mark it to persist if it's meant.
+  `state = "playing"` in a game that starts in its menu, unless the game starts switched off. Mark it
+  to persist if it's meant.
+- For starting switched off, the tests are those of an `if`, a `case`, a `while` other than the script's
+  named loop, and an `and`, an `or` or a conditional around the call. Those around each call that leads
+  there count too, from play, a handler or the script, and all of them have to let play through.
+- A part of such a test counts as a press if it can't be worked out either before the restart or after
+  it. So does a variable that starts as None, False or "", and that play sets and the restart doesn't.
+- A value that only some paths of the restart give a switch counts, except in a `while` test.
 - State is marked to persist by a `# persist` comment on a line that assigns it, or `--persist NAME`.
   The comment has to begin with that whole word, in either case, so `# persistent sparks` isn't a mark.
   After code it may follow another comment, as in `# noqa  # persist`.

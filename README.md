@@ -122,6 +122,28 @@ that the loop first sees, with nothing pressed on the way.
 **If several loops fit, it's the first that play reaches,** and so the outer of two. An object that
 play only makes after that starts as the next such loop first sees it.
 
+## A game that starts switched off
+
+A game may begin with `active = False` and wait for its restart, or with `game_over = True` so that its
+first frame calls it. It *starts switched off* if a variable's known starting value lets play through to
+the restart, presses aside, and the value that the restart gives it doesn't. That goes by the tests that
+the block, or any one call of the restart, stands under, including the block's own.
+
+**Its starting state is then what the restart leaves** when it's run once from the setup's values, just
+as when it's called before the loop. Any other game starts as it's set up, so `lives = 5` under
+`if lives == 0:` is listed if you began with 3.
+
+**The rule's limit** is that a game also starts as it's set up where the check can't tell, and its patch
+may then switch it off again. Call the restart once before your loop, or mark the switch to persist, if:
+
+- its starting value, or the one that the restart gives it, is only known at run time
+- the restart's caller flips the switch, and not the restart
+- the test isn't above the call, but leaves early, as `if active: continue` does
+- the test goes through a local that the loop works out, or a function that does more than `return`
+
+The other way round, a game that does start switched off isn't told that its restart's values differ
+from its setup's.
+
 ## When play runs again
 
 The code can't always show whether play is one frame or a whole game, so there's a rule:
@@ -253,6 +275,7 @@ apart from a `global` for a block.
 | setups.py | A setup above such a loop | The same |
 | blocks.py | A restart as a function, as a block, and as a block among locals | The same, nothing is spoiled, and the script's block and function agree |
 | scratch.py | Loops that assign and read in many orders | Nothing that a later turn reads is passed over, and little else is listed |
+| switched_off.py | A restart under tests of a switch | The patched game restarts on the same frames, and each round starts as the first did |
 | frames.py | A play that's called again | Just the right globals are listed and patched, and `for` agrees with `while` |
 | kinds.py | Each kind of container | The same, and no kind is swapped |
 | modules.py | Three modules | The same |
@@ -285,6 +308,7 @@ src/python.py turns the source into a small tree, with `ast` and `symtable`. src
 through the startup, play and the restart, and src/findings.stet compares the result with the start.
 If a first round finds a loop that carries on, src/tracer/setup.stet starts again and runs up to it.
 If play may run again, src/repeats.stet compares that with a second call, to see what isn't setup.
+src/switches.stet tells whether the game starts switched off, by the tests that src/approaches.stet finds.
 A named loop and a named block are read as functions, and src/tracer/locals.stet makes locals state.
 src/scratch.stet finds what's passed over, by asking src/liveness.stet what a later turn may read.
 src/holdings.stet adds what the play loop holds, and src/paths.stet finds the paths that restore a value.

@@ -11,6 +11,7 @@ import ./paths { Paths }
 import ./places { Place, Survey }
 import ./repeats
 import ./scratch
+import ./switches
 import ./tracer/tracer { Change, RestartRun, Tracer }
 import ./values { Id, Value, first_stale, just, only_object, present }
 
@@ -100,9 +101,19 @@ fn after_play(take state: Tracer, is_probing: Bool = false) -> Tracer {
   state
 }
 
-// Returns the starting state, and the one that the first round leaves. It takes a round to find out
-// whether play has a setup.
+// Returns the starting state, and the one that the first round leaves.
 fn first_round(game: Game, entries: Entries, persisting: [Text]) -> (Tracer, Tracer) {
+  var (start, after) = round_from_setup(game, entries, persisting)
+  if switches.turn_on(edit start, after) {
+    after = after_play(start)
+    note_given(edit start, edit after)
+  }
+
+  with_cached_results(start, after)
+}
+
+// It takes a round to find out whether play has a setup.
+fn round_from_setup(game: Game, entries: Entries, persisting: [Text]) -> (Tracer, Tracer) {
   var at_call = Tracer.new(game, entries)
   at_call.start_up()
   played = after_play(at_call)
@@ -110,7 +121,7 @@ fn first_round(game: Game, entries: Entries, persisting: [Text]) -> (Tracer, Tra
     fail EntryError.not_a_block("{played.function(entries.restart).span.line}")
   }
 
-  var start = played.start_at_loop() else return with_cached_results(at_call, played)
+  var start = played.start_at_loop() else return (at_call, played)
   var after = after_play(start, is_probing: true)
   if after.may_play_again() {
     if carried_over(start, after, persisting) is some(cells) { start.carry_over(cells) }
@@ -118,7 +129,7 @@ fn first_round(game: Game, entries: Entries, persisting: [Text]) -> (Tracer, Tra
   }
 
   note_given(edit start, edit after)
-  with_cached_results(start, after)
+  (start, after)
 }
 
 // A cached result that play changes starts as its call would give it at the start. If play then

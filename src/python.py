@@ -588,6 +588,11 @@ class Reader:
     def pattern_test(self, pattern, subject):
         if isinstance(pattern, ast.MatchValue):
             return self.operation("==", [subject, self.value(pattern.value)])
+        if isinstance(pattern, ast.MatchSingleton):
+            return self.operation("==", [subject, Expression.literal(literal(pattern.value))])
+        if isinstance(pattern, ast.MatchOr) and all(isinstance(each, ast.MatchValue) for each in pattern.patterns):
+            choices = Expression.display(self.site(), Container.tuple, self.values(each.value for each in pattern.patterns))
+            return self.operation("in", [subject, choices])
         if isinstance(pattern, ast.MatchAs):
             return self.pattern_test(pattern.pattern, subject) if pattern.pattern else TRUE
         return self.operation("matches", [subject])

@@ -172,6 +172,12 @@ fn Tracer.call_function(edit self, id: Id, code: Code, arguments: Arguments) -> 
     return Value()
   }
 
+  if @switching is :restarting and @begins_round(code) {
+    @end_switching()
+    return Value()
+  }
+
+  if @is_too_long_to_weigh(code) { return unknown() }
   if @is_too_recursive(code) or @is_called_too_often(code) {
     return @derive_call(@function(code).name, arguments.all())
   }

@@ -145,6 +145,10 @@ fn Tracer.truth_of(self, atom: Atom) -> Bool? {
 
 fn Tracer.operate(edit self, operator: Str, operands: [Value]) -> Value {
   if @fold(operator, operands) is some(folded) { return folded }
+  if @switching is :weighing and @weigh_comparison(operator, operands) is some(is_true) {
+    return truth_value(is_true)
+  }
+
   match operands {
     [] if operator == "generator" => return @new_iterator(Items { each: [] })
     [decorator, decorated] if operator == "decorate" => return @decorate(decorator, decorated)

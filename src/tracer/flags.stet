@@ -14,7 +14,7 @@ fn flags_in(test: Expression) -> List<Expression> {
 }
 
 // Takes apart what `a and b` or `a or b` was rewritten as. The first part is true for `or`.
-fn as_and_or(test: Expression) -> (Bool, Expression, Expression)? {
+pub fn as_and_or(test: Expression) -> (Bool, Expression, Expression)? {
   :block([step], :choice(first, if_true, if_false)) = test else return none
   :assign(_, left, _) = step.action else return none
   if if_true == first { (true, left, if_false) } else { (false, left, if_true) }

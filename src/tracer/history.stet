@@ -43,7 +43,8 @@ fn Tracer.end_step(edit self) {
 
 fn Tracer.record_write(edit self, cell: Cell) {
   step = @history.current else return
-  if @memory.kind(cell.object) is :frame and not @setup.is_running { return }
+  is_passing = @memory.kind(cell.object) is :frame and not @is_host_local(cell)
+  if is_passing and not @setup.is_running { return }
   replaced = if cell.key is :others | :other_keys { none } else { @memory.only_literal(cell) }
   @history.writes.push(Write { cell, step, replaced, is_setups: @is_in_setups_own_code() })
 }

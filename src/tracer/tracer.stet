@@ -37,11 +37,13 @@ part sightings
 part startup
 part statements
 part subclasses
+part switching
 part takeover
 part trials
 part varieties
 
 import graph
+import /src/approaches { Approach }
 import /src/entries { Entries }
 import /src/game { Game, Source }
 import /src/literals
@@ -87,6 +89,7 @@ pub type Tracer {
   phase: Phase = :startup,
   setup: Setup = Setup {},
   presses: Presses = Presses {},
+  switching: Switching = :not_now,
   round: Round = Round {},
   restart_run: RestartRun,
   route: Route? = none,
