@@ -1760,3 +1760,137 @@ test "but not one that has to be played before it can restart" with scenarios {
       """,
   })
 }
+
+test "a name that the restart links is linked again after the patch's line" with scenarios {
+  source = """
+    class Player:
+        def __init__(self, name):
+            self.name = name
+            self.score = 0
+    players = [Player("red"), Player("blue")]
+    current = players[0]
+    while True:
+        word = input()
+        if word == "r":
+            current = players[0]
+            continue
+        current.score += len(word)
+        current = players[1] if current is players[0] else players[0]
+        print([player.score for player in players])
+
+    """
+  expect_answer(source, "--play 7 --restart 9 --patch", CommandResult {
+    exit_code: 1,
+    stdout: """
+      --- a/game.py
+      +++ b/game.py
+      @@ -8,6 +8,8 @@
+           word = input()
+           if word == "r":
+               current = players[0]
+      +        players = [Player("red"), Player("blue")]
+      +        current = players[0]
+               continue
+           current.score += len(word)
+           current = players[1] if current is players[0] else players[0]
+
+      """,
+  })
+}
+
+test "a name that the restart leaves cut off is listed in place of its fields" with scenarios {
+  source = """
+    class Fighter:
+        def __init__(self):
+            self.hp = 10
+    party = [Fighter(), Fighter()]
+    leader = party[0]
+    def restart():
+        global party
+        party = [Fighter(), Fighter()]
+    def play():
+        party[0].hp -= 1
+        print(leader.hp)
+
+    """
+  expect_answer(source, "--play play --restart restart", CommandResult {
+    exit_code: 1,
+    stdout: """
+      1 leftover after restart():
+
+      leader
+        Play changes it, at game.py:10: party[0].hp -= 1
+        restart() leaves it cut off from party
+
+      --- a/game.py
+      +++ b/game.py
+      @@ -4,8 +4,9 @@
+       party = [Fighter(), Fighter()]
+       leader = party[0]
+       def restart():
+      -    global party
+      +    global party, leader
+           party = [Fighter(), Fighter()]
+      +    leader = party[0]
+       def play():
+           party[0].hp -= 1
+           print(leader.hp)
+
+      """,
+  })
+}
+
+test "a link between locals is kept too" with scenarios {
+  source = """
+    class Fighter:
+        def __init__(self):
+            self.hp = 10
+    def main():
+        party = [Fighter(), Fighter()]
+        leader = party[0]
+        while True:
+            for fighter in party:
+                fighter.hp -= 1
+            if leader.hp == 0:
+                print("Again!")
+    main()
+
+    """
+  expect_answer(source, "--play main --restart 10 --patch", CommandResult {
+    exit_code: 1,
+    stdout: """
+      --- a/game.py
+      +++ b/game.py
+      @@ -9,4 +9,6 @@
+                   fighter.hp -= 1
+               if leader.hp == 0:
+                   print("Again!")
+      +            party = [Fighter(), Fighter()]
+      +            leader = party[0]
+       main()
+
+      """,
+  })
+}
+
+test "a template that play doesn't read isn't linked" with scenarios {
+  source = """
+    import copy
+    WAVE = [\{"hp": 3}]
+    foes = list(WAVE)
+    def restart():
+        global foes, WAVE
+        WAVE = [\{"hp": 3}]
+        foes = copy.deepcopy(WAVE)
+    def play():
+        for foe in foes:
+            foe["hp"] -= 1
+
+    """
+  expect_answer(source, "--play play --restart restart", CommandResult {
+    stdout: """
+      No leftovers: restart() restores all that play changes.
+
+      """,
+  })
+}
