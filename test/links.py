@@ -1,0 +1,139 @@
+#!/usr/bin/env python3
+"""Makes up games whose names share objects, and has Python say which still do after each restart.
+
+Usage: links.py [FIRST_SEED [COUNT]]
+"""
+import collections
+import itertools
+import random
+import re
+import textwrap
+
+from checker import check
+from playing import seeds
+
+PRELUDE = """\
+class Unit:
+    def __init__(self):
+        self.hp = 10
+        self.bag = []
+class Camera:
+    def __init__(self, target):
+        self.target = target
+        self.x = 0
+"""
+
+# Each name's ways of being set up, and the changes that play may make through it.
+THINGS = {
+    "hero": (["Unit()"], ["hero.hp -= 1", "hero.bag.append(1)"]),
+    "party": (
+        ["[Unit(), Unit()]", "[Unit() for _ in range(2)]", "[hero, Unit()]"],
+        ["party[0].hp -= 1", "for unit in party: unit.hp -= 1", "party[1].bag.append(2)"],
+    ),
+    "leader": (
+        ["party[0]", "party[-1]", "hero", "Unit()", "party[0]; leader.hp = 20"],
+        ["leader.hp -= 1", "leader.bag.append(3)", "leader = party[1]"],
+    ),
+    "camera": (["Camera(party[1])", "Camera(leader)", "Camera(Unit())"], ["camera.x += 1", "camera.target.hp -= 1"]),
+    "team": (["party", "list(party)", "[leader]"], ["team[0].hp -= 1"]),
+    "grid": (["[[0], [0]]"], ["grid[0][0] += 1", "grid[1].append(1)"]),
+    "row": (["grid[0]", "grid[1][:]", "leader.bag"], ["row.append(4)"]),
+}
+NAME = re.compile(rf"\b({'|'.join(THINGS)})\b")
+WRAPPERS = ["{0}"] * 4 + ["if flip():\n    {0}", "if flip():\n    {0}\nelse:\n    {0}"]
+HOMES = ["function", "script", "locals", "method"]
+
+
+def indent(code):
+    return textwrap.indent(code, "    ")
+
+
+def make_game(rng):
+    starts = [f"{name} = {rng.choice(ways)}" for name, (ways, _) in THINGS.items()]
+    changes = rng.sample([change for _, each in THINGS.values() for change in each], rng.randint(1, 4))
+    share = rng.choice([0, 0.3, 0.7, 1])
+    resets = [rng.choice(WRAPPERS).format(line) for line in starts if rng.random() < share]
+    setup, play, resets = ("".join(f"{line}\n" for line in lines) for lines in [starts, changes, ["pass", *resets]])
+    turn = f"key = see({', '.join(THINGS)})\n"
+    loop = "while True:\n" + indent(f"{turn}{play}if key:  # restart\n{indent(resets)}")
+    calling = "while True:\n" + indent(f"{turn}{play}if key: restart()\n")
+    declaration = f"    global {', '.join(THINGS)}\n"
+    methods = f"def __init__(self):\n{indent(setup)}def restart(self):\n{indent(resets)}def play(self):\n{indent(calling)}"
+    return PRELUDE + {
+        "function": f"{setup}def restart():\n{declaration}{indent(resets)}def play():\n{declaration}{indent(calling)}play()\n",
+        "script": setup + loop.replace("True:", "True:  # play"),
+        "locals": f"def play():\n{indent(setup + loop)}play()\n",
+        "method": "class Game:\n" + indent(NAME.sub(r"self.\1", methods).replace(": restart", ": self.restart")) + "Game().play()\n",
+    }[rng.choice(HOMES)]
+
+
+def parts(thing):
+    """The objects that something is or holds."""
+    if isinstance(thing, int):
+        return []
+    return [thing] + [each for part in getattr(thing, "__dict__", None) and vars(thing).values() or thing for each in parts(part)]
+
+
+def spell(thing):
+    return repr([sorted(vars(each)) + [vars(each).get("hp"), vars(each).get("x")] if hasattr(each, "__dict__")
+                 else [item for item in each if isinstance(item, int)] for each in parts(thing)])
+
+
+def really_played(source):
+    """Returns the pairs that are linked at the start, those that some restart cuts, and the names that it leaves changed."""
+    linked, cut, differing = set(), set(), set()
+    for seed in range(24):
+        dice, turns, first, firsts = random.Random(seed), itertools.count(), {}, []
+
+        def see(*things):
+            turn, named = next(turns), dict(zip(THINGS, things))
+            ids = {name: set(map(id, parts(thing))) for name, thing in named.items()}
+            if turn == 0:
+                first.update({name: (spell(thing), ids[name]) for name, thing in named.items()})
+                firsts.extend((part, spell(part)) for thing in things for part in parts(thing))
+            elif turn == 1:
+                changed = {id(part) for part, text in firsts if spell(part) != text}
+                linked.update((a, b) for a, b in itertools.combinations(THINGS, 2) if first[a][1] & first[b][1] & changed)
+            elif turn % 2 == 0:
+                cut.update((a, b) for a, b in linked if not ids[a] & ids[b])
+                differing.update(name for name, thing in named.items() if spell(thing) != first[name][0])
+            if turn == 4:
+                raise SystemExit
+            return turn % 2 == 1
+
+        try:
+            exec(source, {"see": see, "flip": lambda: dice.random() < 0.5})
+        except SystemExit:
+            pass
+    return linked, cut, differing
+
+
+def roots(labels):
+    return {NAME.search(label)[0] for label in labels}
+
+
+def with_linked(names, linked):
+    """An object with several names is reported under just one."""
+    return names | {name for pair in linked if names & set(pair) for name in pair}
+
+
+outcomes = collections.Counter()
+for seed in seeds(150):
+    source = make_game(random.Random(seed))
+    result = check(source)
+    context = f"seed {seed}{result.context}"
+    linked, cut, differing = really_played(source)
+    listed, by_hand = roots(result.reasons), roots(result.by_hand)
+    assert all(listed & set(pair) for pair in cut), f"of {cut}, a link that's cut isn't reported, with {context}"
+    assert cut or differing or not listed, f"a correct restart is listed, with {context}"
+
+    _, still_cut, still_differing = really_played(result.patched)
+    assert all(by_hand & set(pair) for pair in still_cut), f"the patch leaves {still_cut} cut, with {context}"
+    assert still_cut <= cut, f"the patch cuts {still_cut - cut}, with {context}"
+    unfixed = still_differing - with_linked(by_hand | roots(result.by_restart), linked)
+    assert not unfixed, f"the patch doesn't fix {unfixed}, with {context}"
+    outcomes["by hand" if by_hand else "linked again" if cut else "patched" if listed else "clear"] += 1
+
+# Leaving everything to reset by hand would pass the checks above.
+print(dict(outcomes))
+assert outcomes["by hand"] * 10 < outcomes.total()
