@@ -29,6 +29,8 @@
     leftovers are listed nor what the patch resets.
 15. Where I name a line, a drafted line never spoils another variable.
 16. The patch never makes a game that starts switched off stay off, or restart on every frame.
+17. Names that are linked at the start are linked after the patched restart, unless I'm told to reset one
+    by hand.
 
 ## Other rules
 - If play has no setup, the starting state is the one that it first sees, with nothing pressed on the
@@ -135,6 +137,14 @@
   same as the starting one, it says "changes it, but not back to" that.
 - A name that a module only imports isn't state, unless a function reads it from that module.
 - An object with two names has its fields reported under just one of them.
+- A name that's cut off keeps its other reason if it has one. Where several names share an object, each
+  is said to be cut off from the one that had it first.
+- A link is still there if the name has another of the other's objects, as `party[1]` for `party[0]`. A
+  list that play may have taken the object out of is a leftover itself, and doesn't cut the name off.
+- Play uses a field if it reads it, goes through its dictionary, or gives its object to a library. A
+  default argument isn't linked, nor is what persists, nor a field that leads back to its own holder.
+- Where the setup's line linked a field to a parameter or a local, the patch names that by the other, as
+  in `camera.target = party[0]`. A name that only some paths make anew is made anew before it's linked.
 - Reset lines go just before each way out of the restart, so that its own code can still read the
   last round's score. The exceptions are a missing `global`, a line that empties what the restart
   then adds to, and one that resets an argument before the restart assigns its name. A line that

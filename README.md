@@ -144,6 +144,22 @@ may then switch it off again. Call the restart once before your loop, or mark th
 The other way round, a game that does start switched off isn't told that its restart's values differ
 from its setup's.
 
+## Names that share an object
+
+After `leader = party[0]`, a restart that makes `party` anew has to give `leader` its new first member.
+Two names or fields are *linked* if, at the start, one is or holds an object that the other is or holds,
+play changes that object, and play uses both. A template that only the setup and the restart read isn't.
+
+A link has to be there after every path through the restart, even if the values are equal. If it isn't,
+the one that the setup gave the object to second is listed, in place of its fields:
+
+    leader
+      Play changes it, at game.py:10: party[0].hp -= 1
+      restart() leaves it cut off from party
+
+The patch repeats the setup's line that linked them, after any line that makes the other anew. Where it
+can't, it doesn't cut the link, and what's left is listed to reset by hand.
+
 ## When play runs again
 
 The code can't always show whether play is one frame or a whole game, so there's a rule:
@@ -276,6 +292,7 @@ apart from a `global` for a block.
 | blocks.py | A restart as a function, as a block, and as a block among locals | The same, nothing is spoiled, and the script's block and function agree |
 | scratch.py | Loops that assign and read in many orders | Nothing that a later turn reads is passed over, and little else is listed |
 | switched_off.py | A restart under tests of a switch | The patched game restarts on the same frames, and each round starts as the first did |
+| links.py | Names that share objects | Each cut link is listed, none is made up, and the patch cuts none |
 | frames.py | A play that's called again | Just the right globals are listed and patched, and `for` agrees with `while` |
 | kinds.py | Each kind of container | The same, and no kind is swapped |
 | modules.py | Three modules | The same |
@@ -312,6 +329,7 @@ src/switches.stet tells whether the game starts switched off, by the tests that 
 A named loop and a named block are read as functions, and src/tracer/locals.stet makes locals state.
 src/scratch.stet finds what's passed over, by asking src/liveness.stet what a later turn may read.
 src/holdings.stet adds what the play loop holds, and src/paths.stet finds the paths that restore a value.
+src/links.stet finds the names that share an object, and src/relinking.stet those that may need a line.
 src/certainty.stet decides whether a reason can be given as certain.
 src/recipes.stet proposes reset lines, and src/drafts.stet keeps those that work and that leave alone
 what src/returned.stet finds in the restart's returns.

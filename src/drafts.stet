@@ -1,5 +1,6 @@
 // Chooses the reset lines for each way out of the restart. A recipe is only used if, when it's
 // traced from there, it restores its place and disturbs nothing else.
+import graph
 import ./comparison { Comparison, owned }
 import ./edits { Addition }
 import ./findings { Findings }
@@ -9,6 +10,7 @@ import ./order
 import ./places { Place, Survey }
 import ./python { Span }
 import ./recipes { Recipes }
+import ./relinking { Duty }
 import ./returned { Returned }
 import ./tracer/tracer { Exit, Tracer, Trial }
 import ./values { Id, Value }
@@ -16,13 +18,20 @@ import ./wording { Snippet }
 
 pub data Draft { globals: List<Text> = [], additions: List<Addition> = [] }
 
-data Candidate { snippet: Snippet, code: Source }
+data Candidate {
+  snippet: Snippet,
+  code: Source,
+  relinked: List<Place> = [],  // Other names that it's meant to assign.
+}
 
-// A leftover, and the ways that it might be reset.
+// A leftover or a linked name, and the ways that it might be reset.
 data Job {
   place: Place,
   candidates: List<Candidate>,
   keepers: List<Id>,  // The objects with persisting fields that the place has to go on leading to.
+  links: List<Size>,  // These are as in its Duty.
+  renewing: List<Size>,
+  is_only_link: Bool,  // It only needs a line while one of those is cut.
 }
 
 type Drafter {
@@ -30,6 +39,7 @@ type Drafter {
   survey: read Survey,
   arguments: Map<Text, Value>,
   named: Returned,
+  minds_links: Bool,
   jobs: List<Job>,
   job_of: Map<Cell, Size>,  // By the job's cell, both at the start and after the restart.
 }
@@ -44,12 +54,27 @@ pub fn draft(found: Findings) -> Draft {
     }
   }
 
+  // Restoring the values usually keeps the links, and then needs no lines for them.
   survey = places.survey(found.start, found.after)
-  drafter = Drafter.new(found, survey)
-  sequence = order.dependencies_first(drafter.needs())
-  var result = Draft {}, state = copy found.after
-  for exit in found.run.exits {
-    chosen = drafter.choose_for(exit, sequence, edit state)
+  (plain, cuts_link) = Drafter.new(found, survey, false).draft()
+  if cuts_link { Drafter.new(found, survey, true).draft().0 } else { plain }
+}
+
+// Also returns whether some link is still cut.
+fn Drafter.draft(self) -> (Draft, Bool) {
+  claim every addition in result.0.additions {
+    every line in addition.lines {
+      any try_sparing(candidate, _, _) returned some(_) {
+        candidate.snippet.lines.has(line) or candidate.snippet.imports.has(line)
+      }
+    }
+  }
+
+  sequence = order.dependencies_first(@needs())
+  var result = Draft {}, state = copy @found.after, cuts_link = false
+  for exit in @found.run.exits {
+    chosen = @choose_for(exit, sequence, edit state)
+    if not @cut_in(state, @found.cut).is_empty() { cuts_link = true }
     imports = Set.of(chosen.flat_map(snippet => copy snippet.imports)).into_list()
     result.globals.append(chosen.flat_map(snippet => copy snippet.globals))
     result.additions.push(Addition {
@@ -58,13 +83,15 @@ pub fn draft(found: Findings) -> Draft {
     })
   }
 
-  result
+  (result, cuts_link)
 }
 
-// The names that the restart assigns as locals, where it means the globals.
-pub fn declarations(found: Findings) -> Draft {
+// The names that the restart assigns as locals, where it means the globals. Those `spared` are left
+// out.
+pub fn declarations(found: Findings, spared: [Text]) -> Draft {
   meant = found.leftovers.filter(each => {
     each.reason is :local_instead(_)
+      and not spared.has(each.place.label)
       and not found.is_held(each.place)
       and not holds_kept_state(found, each.place, Set())
   })
@@ -182,29 +209,43 @@ pub fn combine(chosen: [Blank]) -> Draft {
   }
 }
 
-fn Drafter.new(found: read Findings, survey: read Survey) -> Drafter {
+fn Drafter.new(found: read Findings, survey: read Survey, minds_links: Bool) -> Drafter {
   recipes = Recipes.new(found, survey)
-  labels = Set.of(found.labels())
+  link_recipes: Recipes? = if minds_links { recipes.for_links() } else { none }
+  labels = Set.of(found.unrestored().map(place => copy place.label))
   opened = Set.of(survey.opened.keys())
   replaced =
     found.leftovers.filter(each => each.reason is :replaced(_)).map(each => copy each.place.label)
+  var wanted = survey.places.filter(each => labels.has(each.label))
+  needed = if minds_links { relinking.find(found, survey) } else { Map<Cell, Duty>() }
+  for cell, duty in needed {
+    if wanted.all(each => each.start_cell != cell) { wanted.push(duty.place) }
+  }
+
+  if minds_links { wanted = places.oldest_first(wanted, found.start) }
   var jobs = List<Job>(), job_of = Map<Cell, Size>()
-  for place in survey.places
-      .filter(each => labels.has(each.label))
-      .sorted_by(each => recipes.is_counter(each)) {
+  for place in wanted.sorted_by(each => recipes.is_counter(each)) {
     job_of[place.start_cell] = jobs.size
     if place.cell_in(found.after) is some(cell) { job_of[cell] = jobs.size }
-    snippets = if replaced.has(place.label)
-        or rebinding(found, place) is not none
-        or holds_kept_state(found, place, opened) {
-      List<Snippet>()
-    } else {
-      recipes.for_place(place)
+    is_only_link = not labels.has(place.label)
+    duty = copy needed.get(place.start_cell) else Duty { place }
+    var candidates = List<Candidate>()
+    if not replaced.has(place.label)
+        and rebinding(found, place) is none
+        and not holds_kept_state(found, place, opened) {
+      if not is_only_link {
+        candidates = recipes.for_place(place).filter_map(snippet => compile(found, snippet))
+      }
+
+      if link_recipes is some(more) { candidates.append(link_candidates(found, more, duty)) }
     }
 
     jobs.push(Job {
       place,
-      candidates: snippets.filter_map(snippet => compile(found, snippet)),
+      candidates,
+      links: duty.links,
+      renewing: duty.renewing,
+      is_only_link,
       keepers: if found.after.marked_count(found.start) == 0 {
         []
       } else {
@@ -218,9 +259,32 @@ fn Drafter.new(found: read Findings, survey: read Survey) -> Drafter {
     survey,
     arguments: found.after.arguments_for(found.after.entries.restart),
     named: returned.find(found, survey),
+    minds_links,
     jobs,
     job_of,
   }
+}
+
+fn link_candidates(found: Findings, recipes: Recipes, duty: Duty) -> List<Candidate> {
+  place = duty.place
+  var snippets = List<Snippet>()
+  if not duty.links.is_empty() or not duty.renewing.is_empty() {
+    firsts = duty.links.map(at => copy found.links.all[at].first)
+    for snippet in recipes.relinking(place, firsts) { snippets.push_unique(snippet) }
+  }
+
+  var candidates = snippets.filter_map(snippet => compile(found, snippet))
+  others = found.links.all
+    .filter(link => link.first.start_cell == place.start_cell)
+    .filter(link => link.second.object_in(found.start) is some(id) and link.shared.has(id))
+    .map(link => copy link.second)
+  if others.is_empty() or holds_kept_state(found, place, Set()) { return candidates }
+  for snippet in recipes.with_other_names(place, others) {
+    candidate = compile(found, snippet) else continue
+    candidates.push(Candidate { ..candidate, relinked: others })
+  }
+
+  candidates
 }
 
 // Making such a value anew would lose the part of it that's meant to persist.
@@ -279,15 +343,51 @@ fn Drafter.needs(self) -> List<List<Int>> {
     state.undo(mark)
   }
 
+  if @minds_links { @with_link_needs(needs) } else { needs }
+}
+
+// A second name's line also comes after the first's, and a field's after its object's. None of the
+// needs that links bring is kept if it would close a circle, and so lose a leftover its line.
+fn Drafter.with_link_needs(self, take needs: List<List<Int>>) -> List<List<Int>> {
+  var wishes = List<(Size, Int)>(), reads = List<(Size, Int)>()
+  for at, job in @jobs {
+    followed = job.links.map(link => copy @found.links.all[link].first) + [copy job.place]
+    for other, each in @jobs {
+      if followed.any(place => place.is_within(each.place)) { wishes.push((at, other)) }
+    }
+
+    for other in copy needs[at] {
+      if not job.is_only_link and not @jobs[other].is_only_link { continue }
+      needs[at].retain(each => each != other)
+      reads.push((at, other))
+    }
+  }
+
+  for (at, other) in wishes + reads {
+    if not graph.reachable([other], each => copy needs[each]).has(at) { needs[at].push(other) }
+  }
+
   needs
+}
+
+fn Drafter.cut_in(self, state: Tracer, doubted: Set<Size>) -> Set<Size> {
+  @found.links.cut_in(@found.start, state, doubted)
+}
+
+// No line is drafted for a field of what's cut off, since that object is to be dropped.
+fn Drafter.needs_line(self, job: Job, cut: Set<Size>, state: Tracer) -> Bool {
+  if (job.links + job.renewing).any(link => cut.has(link)) { return true }
+  not job.is_only_link
+    and not cut.any(link => job.place.is_within(@found.links.all[link].second))
+    and not @is_restored(job.place, state)
 }
 
 fn Drafter.is_restored(self, place: Place, state: Tracer) -> Bool {
   Comparison { start: @found.start, after: state, survey: @survey }.is_restored(place)
 }
 
-// What a chosen snippet wrote, and the job that it was for.
-data Effect { snippet: Snippet, job: Size, writes: Set<Cell> }
+// What a chosen snippet wrote, the job that it was for, and the links that are cut after it.
+data Effect { snippet: Snippet, job: Size, writes: Set<Cell>, cut: Set<Size> }
 
 fn Drafter.choose_for(self, exit: Exit, sequence: [Int], edit state: Tracer) -> List<Snippet> {
   claim every snippet in result {
@@ -298,9 +398,17 @@ fn Drafter.choose_for(self, exit: Exit, sequence: [Int], edit state: Tracer) -> 
   loop {
     state.go_out(@found.run.mark, [copy exit])
     var effects = List<Effect>()
-    chosen = @choose_all(sequence, banned, edit effects, edit state)
-    banned.push(@first_spoiler(effects, state) else return chosen)
+    cut = if @minds_links { @cut_in(state, @found.cut) } else { Set<Size>() }
+    chosen = @choose_all(sequence, banned, cut, edit effects, edit state)
+    banned.push(first_cutter(effects, cut) else @first_spoiler(effects, state) else return chosen)
   }
+}
+
+// A line may cut a link, since that's usually made again later. This finds one that has done so
+// where it isn't. `cut` has those that were cut before any line.
+fn first_cutter(effects: [Effect], cut: Set<Size>) -> Snippet? {
+  lost = (try effects.last()).cut.difference(cut)
+  copy effects.first_where(effect => effect.cut.has_any(lost))?.snippet
 }
 
 // A line may write to another leftover, since that's usually reset later. This finds one that has
@@ -330,6 +438,7 @@ fn Drafter.choose_all(
   self,
   sequence: [Int],
   banned: [Snippet],
+  take cut: Set<Size>,
   edit effects: List<Effect>,
   edit state: Tracer,
 ) -> List<Snippet> {
@@ -339,12 +448,12 @@ fn Drafter.choose_all(
 
   var chosen = List<Snippet>(), undefined = @found.start.history.late_cells()
   for job in sequence {
-    if @is_restored(@jobs[job].place, state) { continue }
+    if not @needs_line(@jobs[job], cut, state) { continue }
     for candidate in @jobs[job].candidates {
       if banned.has(candidate.snippet) { continue }
-      writes = @attempt(job, candidate, edit state, edit undefined) else continue
+      writes = @attempt(job, candidate, edit state, edit undefined, edit cut) else continue
       chosen.push(candidate.snippet)
-      effects.push(Effect { snippet: candidate.snippet, job, writes })
+      effects.push(Effect { snippet: candidate.snippet, job, writes, cut })
       break
     }
   }
@@ -367,6 +476,7 @@ fn Drafter.attempt(
   candidate: Candidate,
   edit state: Tracer,
   edit undefined: Set<Cell>,
+  edit cut: Set<Size>,
 ) -> Set<Cell>? {
   mark = state.memory.mark()
   in_place = @found.held.filter(held => not held.is_replaced(state, @survey, Set()))
@@ -382,13 +492,44 @@ fn Drafter.attempt(
     and @jobs[job].has_keepers(state)
     and not in_place.any(held => held.is_replaced(state, @survey, trial.writes))
     and not trial.reads.any(cell => undefined.has(cell) and not trial.writes.has(cell))
-    and @disturbs_nothing(job, trial, mark, edit state)
+    and @disturbs_nothing(job, candidate, trial, mark, edit state)
+    and @mends_own_links(@jobs[job], trial, state, edit cut)
   if is_sound { undefined.remove_all(trial.writes) } else { state.undo(mark) }
   if is_sound { trial.writes } else { none }
 }
 
+// If a trial leaves none of its job's links cut, this brings `cut` up to date.
+fn Drafter.mends_own_links(
+  self,
+  job: Job,
+  trial: Trial,
+  state: Tracer,
+  edit cut: Set<Size>,
+) -> Bool {
+  if not @minds_links { return true }
+  moves_nothing = trial.writes.all(cell => {
+    cell.key is :attribute(_)
+      and cell.object < @found.start.memory.object_count()
+      and not @found.start.memory.get(cell).union(state.memory.get(cell)).any(values.is_reference)
+  })
+
+  now = if moves_nothing { copy cut } else { @cut_in(state, cut.difference(Set.of(job.links))) }
+  if job.links.any(link => now.has(link)) { return false }
+  cut = now
+  true
+}
+
 // Compares the state after a trial with the one at `mark`, before it.
-fn Drafter.disturbs_nothing(self, job: Size, trial: Trial, mark: Mark, edit state: Tracer) -> Bool {
+fn Drafter.disturbs_nothing(
+  self,
+  job: Size,
+  candidate: Candidate,
+  trial: Trial,
+  mark: Mark,
+  edit state: Tracer,
+) -> Bool {
+  if not candidate.relinked.all(place => @is_restored(place, state)) { return false }
+  relinked = candidate.relinked.filter_map(place => place.cell_in(state))
   own_cell = @jobs[job].place.cell_in(state)
   side_effects = trial.writes.filter(cell => cell != own_cell)
   needs = @jobs_read(job, trial)
@@ -404,7 +545,7 @@ fn Drafter.disturbs_nothing(self, job: Size, trial: Trial, mark: Mark, edit stat
   state.undo(mark)
   is_harmless = needs.all(other => @is_restored(@jobs[other].place, state))
     and differing.all(each => not @is_restored(each, state))
-    and not side_effects.any(cell => @holds_opened_object(cell, state))
+    and not side_effects.any(cell => @holds_opened_object(cell, state) and not relinked.has(cell))
     and not @found.changed_by_restart.any(
       each => each.cell_in(state) is some(cell) and side_effects.has(cell)
     )

@@ -6,6 +6,7 @@ import ./comparison { Comparison, Remnant, owned, visible }
 import ./entries { Entries, EntryError }
 import ./game { Game }
 import ./holdings { Held, Holdings }
+import ./links { Link, Links }
 import ./memory { Cell, attribute }
 import ./paths { Paths }
 import ./places { Place, Survey }
@@ -25,6 +26,7 @@ pub type Reason =
   | no_start
   | replaced(Text)  // The local in which play still holds the old object.
   | only_in_play    // The place is one of play's own locals.
+  | cut_off(Text)   // The place that it was linked to at the start.
 
 pub data Leftover {
   place: Place,
@@ -44,6 +46,9 @@ pub data Findings {
   kept: List<Place>,                // These are marked to persist.
   whole_labels: Set<Text>,          // Among the names that were given to persist.
   held: List<Held>,                 // These have to stay in their places.
+  links: Links,
+  cut: Set<Size>,             // The positions of the links that the restart may cut.
+  covered: List<Place> = [],  // These are left over too, but are fields of what's cut off.
   start: Tracer,
   after: Tracer,
   run: RestartRun,
@@ -52,6 +57,18 @@ pub data Findings {
 pub fn Findings.labels(self) -> List<Text> { @leftovers.map(leftover => copy leftover.place.label) }
 
 pub fn Findings.is_held(self, place: Place) -> Bool { @held.any(each => each.place == place) }
+
+pub fn Findings.intact_links(self) -> List<Link> {
+  List
+    .filled_by(@links.all.size, at => Size(at))
+    .filter(at => not @cut.has(at))
+    .map(at => copy @links.all[at])
+}
+
+// The leftovers whose values differ from the start.
+pub fn Findings.unrestored(self) -> List<Place> {
+  @leftovers.filter(each => each.reason is not :cut_off(_)).map(each => copy each.place) + @covered
+}
 
 // Every place that differs from the start.
 pub fn Findings.differing(self) -> List<Text> {
@@ -216,11 +233,15 @@ fn play_rounds(game: Game, entries: Entries, persisting: [Text]) -> Findings {
   var leftovers = Map<Text, Leftover>()
   var changed_by_restart = Map<Text, Place>()
   var round = 0, discoveries = 0, sharings = List<Sharing>()
+  used = places.used(start, after)
+  var linked = Links {}, cut = Set<Size>()
   loop {
     if round > 0 { after.play() }
     (played, run) = restart_keeping(named, start, edit after)
     survey = places.survey(start, after)
     var review = Review.new(Comparison { start, after, survey }, run)
+    if round == 0 { linked = links.find(start, used, after) }
+    cut.extend(paths.cut_links(review.comparison, run, linked, cut))
     differing = List.filled_by(survey.places.size, at => Size(at)).filter(at => {
       not leftovers.has(survey.places[at].label)
         and not review.comparison.is_restored(survey.places[at])
@@ -261,16 +282,57 @@ fn play_rounds(game: Game, entries: Entries, persisting: [Text]) -> Findings {
     if is_sharing_new or discoveries > discoveries_before { continue }
 
     changed_by_restart.retain((label, _) => not leftovers.has(label))
-    return Findings {
+    return with_cut_off(Findings {
       leftovers: leftovers.values(),
       changed_by_restart: changed_by_restart.values(),
       kept: survey.kept + holding.kept,
       whole_labels: named.whole_labels,
       held: holding.held,
+      links: linked,
+      cut,
       start,
       after,
       run,
+    })
+  }
+}
+
+// Lists the second name of each link that's cut in place of its fields, unless it's listed already.
+fn with_cut_off(take found: Findings) -> Findings {
+  var added = List<Leftover>()
+  for link in found.cut.keys().sorted().map(at => copy found.links.all[at]) {
+    if found.leftovers.any(each => link.second.is_within(each.place))
+        or added.any(each => link.second.is_within(each.place)) {
+      continue
     }
+
+    added.retain(each => not each.place.is_within(link.second))
+    added.push(cut_off(link))
+  }
+
+  if added.is_empty() { return found }
+  found.covered = found.leftovers
+    .map(each => copy each.place)
+    .filter(place => added.any(each => place.is_within(each.place)))
+  found.changed_by_restart.retain(place => not added.any(each => place.is_within(each.place)))
+  all = Map.of(
+    found.leftovers.filter(each => not found.covered.has(each.place)) + added,
+    each => (copy each.place.label, copy each),
+  )
+  found.leftovers = places.oldest_first(all.values().map(each => copy each.place), found.start)
+    .map(place => copy all[place.label])
+  found
+}
+
+fn cut_off(link: Link) -> Leftover {
+  Leftover {
+    place: link.second,
+    reason: :cut_off(link.first.label),
+    start_value: none,
+    change: link.change,
+    is_indirect: false,
+    aliases: [],
+    is_template: false,
   }
 }
 

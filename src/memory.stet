@@ -324,6 +324,13 @@ pub fn Memory.first_writes(self) -> Map<Cell, Int> {
   firsts
 }
 
+// For each cell, how many writes came before its last.
+pub fn Memory.last_writes(self) -> Map<Cell, Int> {
+  var lasts = Map<Cell, Int>()
+  for at, (cell, _) in @trail { lasts[cell] = at }
+  lasts
+}
+
 // The cells with known keys that have had the atom, and have been written since.
 pub fn Memory.former_holders(self, atom: Atom) -> Set<Cell> {
   Set.of(@trail.filter_map(((cell, replaced)) => if replaced is :value(value) and value.has(atom) {

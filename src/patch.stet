@@ -37,7 +37,7 @@ pub fn propose<E>(found: Frozen<Findings>, check: fn(Game) -> Findings fails E) 
   }
 
   original = home(found)
-  patched = add_resets(Version { source: original, found }, check)
+  patched = add_resets_keeping_links(Version { source: original, found }, check)
   Patch {
     text: patched.source.text,
     diff: unified_diff(original.file, original.text, patched.source.text),
@@ -45,13 +45,37 @@ pub fn propose<E>(found: Frozen<Findings>, check: fn(Game) -> Findings fails E) 
   }
 }
 
-fn add_resets<E>(original: Version, check: fn(Game) -> Findings fails E) -> Version {
+// A `global` or a blank makes a value anew, and isn't traced along with the lines that link it
+// again. So if the patched game has lost a link, its names do without those.
+fn add_resets_keeping_links<E>(original: Version, check: fn(Game) -> Findings fails E) -> Version {
+  claim if succeeds { grows_into(original, result) }
+
+  patched = add_resets(original, [], check)
+  lost = original.found.intact_links().filter(link => {
+    not patched.found.intact_links().any(each => each.labels() == link.labels())
+  })
+
+  spared = original.found.leftovers
+    .map(each => copy each.place)
+    .filter(place => lost.any(link => link.first.is_within(place) or link.second.is_within(place)))
+  if spared.is_empty() {
+    patched
+  } else {
+    add_resets(original, spared.map(place => copy place.label), check)
+  }
+}
+
+fn add_resets<E>(
+  original: Version,
+  spared: [Text],
+  check: fn(Game) -> Findings fails E,
+) -> Version {
   claim if succeeds { grows_into(original, result) }
 
   proof insertions.adds_nothing(original.source.text.bytes)
   if original.found.leftovers.is_empty() { return original }
-  declared = apply(original, drafts.declarations(original.found), check)
-  prepared = add_blanks(declared, check)
+  declared = apply(original, drafts.declarations(original.found, spared), check)
+  prepared = add_blanks(declared, spared, check)
   proof grows_twice(original, declared, prepared)
   patched = apply(prepared, drafts.draft(prepared.found), check)
 
@@ -73,11 +97,11 @@ fn unsettled(before: Findings, patched: Findings) -> List<Text> {
 }
 
 // A loop of the restart's that appends to a list would do its job if the list were emptied first.
-fn add_blanks<E>(before: Version, check: fn(Game) -> Findings fails E) -> Version {
+fn add_blanks<E>(before: Version, spared: [Text], check: fn(Game) -> Findings fails E) -> Version {
   claim if succeeds { grows_into(before, result) }
 
   proof insertions.adds_nothing(before.source.text.bytes)
-  blanks = drafts.blanks(before.found)
+  blanks = drafts.blanks(before.found).filter(blank => not spared.has(blank.place.label))
   if blanks.is_empty() { return before }
 
   all_tried = apply(before, drafts.combine(blanks), check)

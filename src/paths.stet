@@ -2,9 +2,10 @@
 // true.
 import ./certainty { surely_differs }
 import ./comparison { Comparison }
+import ./links { Link, Links, Standing, View }
 import ./memory { Cell }
 import ./places { Place }
-import ./tracer/tracer { RestartRun, Route, Tracer, Way }
+import ./tracer/tracer { Crossing, RestartRun, Route, Tracer, Way }
 
 // The number of routes doubles with each `if`, so the search for one has to stop somewhere.
 const most_routes = 200
@@ -79,4 +80,69 @@ pub fn Paths.tally(edit self, wanted: [Place]) -> List<Tally> {
   }
 
   tallies.map(tally => Tally { ..tally, has_doubt: tally.has_doubt or routes.size == most_routes })
+}
+
+// The positions of the links that some path through the restart cuts, apart from those `known`.
+pub fn cut_links(
+  comparison: Comparison,
+  run: RestartRun,
+  links: Links,
+  known: Set<Size>,
+) -> List<Size> {
+  if links.all.is_empty() { return [] }
+  var view = View.new(links, comparison.start, comparison.after)
+  var cut = List<Size>(), unsure = List<Size>()
+  for at, link in links.all {
+    if known.has(at) { continue }
+    standing = view.standing(link)
+    if standing.is_broken and standing.choices == 0 {
+      cut.push(at)
+    } else if not standing.is_sure {
+      unsure.push(at)
+    }
+  }
+
+  if unsure.is_empty() { return cut }
+  var traced = Paths.new(comparison, run)
+  for at in unsure {
+    var splits_left = most_routes
+    if traced.may_cut(links, links.all[at], Route { usual: :both }, edit splits_left) {
+      cut.push(at)
+    }
+  }
+
+  cut
+}
+
+// Only splits a route at a crossing that makes a difference to the link.
+fn Paths.may_cut(edit self, links: Links, link: Link, route: Route, edit splits_left: Int) -> Bool {
+  (standing, crossings) = @standing_along(links, link, route)
+  if standing.is_sure { return false }
+  if splits_left == 0 or (standing.is_broken and standing.choices == 0) { return true }
+  for crossing in crossings.filter(each => not route.detours.has(each)) {
+    var first = copy route, second = copy route
+    first.detours[crossing] = :first
+    second.detours[crossing] = :second
+    if @standing_along(links, link, first).0 != standing
+        or @standing_along(links, link, second).0 != standing {
+      splits_left -= 1
+      return @may_cut(links, link, first, edit splits_left)
+        or @may_cut(links, link, second, edit splits_left)
+    }
+  }
+
+  standing.is_broken
+}
+
+fn Paths.standing_along(
+  edit self,
+  links: Links,
+  link: Link,
+  route: Route,
+) -> (Standing, Set<Crossing>) {
+  @state.undo(@run.mark)
+  (crossings, has_ended) = @state.restart_along(route)
+  if not has_ended { return (Standing { is_sure: true }, crossings) }
+  var view = View.new(links, @comparison.start, @state)
+  (view.standing(link), crossings)
 }

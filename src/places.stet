@@ -65,6 +65,12 @@ pub fn Place.field(self, name: Str, start_cell: Cell) -> Place {
   Place { root: @root, keys: @keys + [start_cell.key], label: "{@label}.{name}", name, start_cell }
 }
 
+// Whether the place is the other one, or is among its fields at any depth.
+pub fn Place.is_within(self, other: Place) -> Bool {
+  if other.root is :given(_) and @root is :parameter(name, _) { return name == other.name }
+  @root == other.root and @keys.first_items(other.keys.size) == other.keys
+}
+
 // Python source for the keys, such as `.stats["hp"]`.
 pub fn spell_keys(keys: [Key]) -> Text {
   keys
@@ -91,24 +97,8 @@ pub data Survey {
 
 pub fn survey(start: Tracer, after: Tracer) -> Survey {
   var result = Survey {}, waiting = Deque<Place>()
-  for name, value in after.arguments_for(after.entries.restart) {
-    id = only_object(value) else continue
-    if id >= start.memory.object_count() or not can_open(start, id, after, id) { continue }
-    result.opened[id] = id
-    for place in fields(
-      start,
-      after,
-      :parameter(name, id),
-      [],
-      local_label(start, name, value),
-      id,
-      id,
-    ) {
-      waiting.push_back(place)
-    }
-  }
-
-  for place in globals(start, after) + locals(start, after) { waiting.push_back(place) }
+  given = result.open_given(start, after, after.arguments_for(after.entries.restart))
+  for place in given + globals(start, after) + locals(start, after) { waiting.push_back(place) }
   result.open_all(start, after, edit waiting)
   for id in 0..start.memory.object_count() {
     (:function(code) | :class(code)) = start.memory.kind(id) else continue
@@ -129,6 +119,57 @@ pub fn survey(start: Tracer, after: Tracer) -> Survey {
   result.places = oldest_first(result.places, start)
   result.replacements = Set.of(result.opened.values())
   result
+}
+
+// Returns the fields of the records among the restart's arguments.
+fn Survey.open_given(
+  edit self,
+  start: Tracer,
+  after: Tracer,
+  arguments: Map<Text, Value>,
+) -> List<Place> {
+  var found = List<Place>()
+  for name, value in arguments {
+    id = only_object(value) else continue
+    if id >= start.memory.object_count() or not can_open(start, id, after, id) { continue }
+    @opened[id] = id
+    found.append(
+      fields(start, after, :parameter(name, id), [], local_label(start, name, value), id, id)
+    )
+  }
+
+  found
+}
+
+// The start's places that a round of play uses, along with all those on the way to them. Call this
+// before the restart is followed.
+pub fn used(start: Tracer, played: Tracer) -> Survey {
+  browsed = played.browsed(start)
+  arguments = played.arguments_for(played.entries.restart)
+  var result = Survey {}, waiting = Deque<Place>()
+  given = result.open_given(start, start, arguments)
+  for place in given + globals(start, played) + locals(start, played) { waiting.push_back(place) }
+  while waiting.pop_front() is some(place) {
+    value = start.memory.get(place.start_cell)
+    is_class = only_object(value) is some(id) and start.memory.kind(id) is :class(_)
+    if is_class or played.reads.has(place.start_cell) or browsed.has(place.start_cell.object) {
+      result.open(start, start, place, edit waiting)
+    }
+  }
+
+  // What the restart is given may have no other name.
+  named = (result.places + result.records).map(each => start.memory.get(each.start_cell))
+  for name, value in arguments {
+    cell = start.given_cell(name) else continue
+    if not named.has(value) { result.places.push(given_place(start, name, cell)) }
+  }
+
+  result
+}
+
+fn given_place(start: Tracer, name: Str, cell: Cell) -> Place {
+  label = local_label(start, name, start.memory.get(cell))
+  Place { root: :given(cell.object), keys: [cell.key], label, name, start_cell: cell }
 }
 
 // The places inside one that no survey comes to, as they are at the start.
@@ -160,14 +201,7 @@ fn Survey.add_given(edit self, start: Tracer, after: Tracer, name: Str) {
   @places.retain(place => not others.has(place))
   @kept.retain(place => not others.has(place))
   @renamed.append(others)
-  place = Place {
-    root: :given(cell.object),
-    keys: [cell.key],
-    label: local_label(start, name, value),
-    name,
-    start_cell: cell,
-  }
-
+  place = given_place(start, name, cell)
   if is_kept(start, after, place) { @kept.push(place) } else { @places.push(place) }
 }
 
@@ -265,30 +299,31 @@ pub fn oldest_first(places: [Place], start: Tracer) -> List<Place> {
 }
 
 fn Survey.open_all(edit self, start: Tracer, after: Tracer, edit waiting: Deque<Place>) {
-  while waiting.pop_front() is some(place) {
-    if start.passed_over.has(place.start_cell) {
-      @passed_over.push(place)
-      continue
-    }
+  while waiting.pop_front() is some(place) { @open(start, after, place, edit waiting) }
+}
 
-    if is_kept(start, after, place) {
-      @kept.push(place)
-      continue
+// Sorts out a place. If it holds a record, its fields join those that are waiting.
+fn Survey.open(
+  edit self,
+  start: Tracer,
+  after: Tracer,
+  take place: Place,
+  edit waiting: Deque<Place>,
+) {
+  if start.passed_over.has(place.start_cell) { return @passed_over.push(place) }
+  if is_kept(start, after, place) { return @kept.push(place) }
+  cell = place.cell_in(after) else panic("a place's holders were opened")
+  if only_object(start.memory.get(place.start_cell)) is some(before)
+      and only_object(after.memory.get(cell)) is some(now)
+      and not @opened.has(before)
+      and can_open(start, before, after, now) {
+    @opened[before] = now
+    @records.push(place)
+    for field in fields(start, after, place.root, place.keys, place.label, before, now) {
+      waiting.push_back(field)
     }
-
-    cell = place.cell_in(after) else panic("a place's holders were opened")
-    if only_object(start.memory.get(place.start_cell)) is some(before)
-        and only_object(after.memory.get(cell)) is some(now)
-        and not @opened.has(before)
-        and can_open(start, before, after, now) {
-      @opened[before] = now
-      @records.push(place)
-      for field in fields(start, after, place.root, place.keys, place.label, before, now) {
-        waiting.push_back(field)
-      }
-    } else {
-      @places.push(place)
-    }
+  } else {
+    @places.push(place)
   }
 }
 

@@ -58,18 +58,7 @@ pub fn Recipes.for_place(self, place: Place) -> List<Snippet> {
   if place.is_cache() or present(value).is_empty() { return recipes.filter_map(each => copy each) }
   recipes.push(@from_other_name(place))
   for is_literal in [false, true] { recipes.push(@from_attributes(place, is_literal)) }
-  if @binding(@first_cell(place)) is some(at) {
-    binding = @start.history.writes[at].step
-    for builders in @ways_of_building(value, at) {
-      for rewinds in [false, true] {
-        recipes.push(@from_value(place, binding, builders, rewinds))
-        if place.default_span is none {
-          recipes.push(@from_steps(place, [@lift(binding, false)] + builders, rewinds))
-        }
-      }
-    }
-  }
-
+  recipes.append(@from_setup(place))
   var snippet = Snippet {}
   if @wording.value(value, edit snippet) is some(text) {
     recipes.push(@assignment(place, [text], snippet))
@@ -78,6 +67,58 @@ pub fn Recipes.for_place(self, place: Place) -> List<Snippet> {
   var distinct = List<Snippet>()
   for recipe in recipes.filter_map(each => copy each) { distinct.push_unique(recipe) }
   distinct
+}
+
+fn Recipes.from_setup(self, place: Place) -> List<Snippet?> {
+  at = @binding(@first_cell(place)) else return []
+  binding = @start.history.writes[at].step
+  var recipes = List<Snippet?>()
+  for builders in @ways_of_building(visible(@start, place.start_cell), at) {
+    for rewinds in [false, true] {
+      recipes.push(@from_value(place, binding, builders, rewinds))
+      if place.default_span is none {
+        recipes.push(@from_steps(place, [@lift(binding, false)] + builders, rewinds))
+      }
+    }
+  }
+
+  recipes
+}
+
+// These word a shared object by the first name that it has, as it's the second that has lost it.
+pub fn Recipes.for_links(self) -> Recipes {
+  var recipes = copy self
+  recipes.wording.prefer(@found.links.paths(@start), @found.links.all.map(link => copy link.second))
+  recipes
+}
+
+// Ways to give a place what it shared with some others, starting with the setup's own.
+pub fn Recipes.relinking(self, place: Place, firsts: [Place]) -> List<Snippet> {
+  id = place.object_in(@start)
+  aliases = firsts.filter(first => id is not none and first.object_in(@start) == id)
+  @from_setup(place).filter_map(each => copy each)
+    + aliases.filter_map(first => @from_name(place, first))
+    + @with_other_names(place, [])
+}
+
+// The setup may have gone on to build a value through other names for its parts, as with
+// `leader = party[0]` and then `leader.hp = 20`. These repeat all of that.
+pub fn Recipes.with_other_names(self, place: Place, others: [Place]) -> List<Snippet> {
+  bound_at = @binding(place.start_cell) else return []
+  var parts = owned(@start, @start.memory.get(place.start_cell), @opened)
+  for name in [place] + others {
+    if name.object_in(@start) is some(id) { parts.add_all(@start.parts_of(id)) }
+  }
+
+  writes = (
+    others.filter_map(other => @binding(other.start_cell))
+      + parts.keys().flat_map(id => copy @writes_to.get(id) else [])
+  ).filter(at => at > bound_at)
+  [false, true].filter_map(is_far => {
+    steps = [@lift(@start.history.writes[bound_at].step, false)] + @steps_of(writes, is_far)
+    if steps[1..].any(step => step != steps[0] and @is_within(steps[0], step)) { return none }
+    @from_steps(place, steps, false)
+  })
 }
 
 // The line that first gave the place a value, if that reads no other state, as `enemies = []`
@@ -151,6 +192,10 @@ fn Recipes.from_emptying(self, place: Place) -> Snippet? {
 fn Recipes.from_other_name(self, place: Place) -> Snippet? {
   first = @places[(try @holders.get(try only_object(@start.memory.get(place.start_cell))))[0]]
   if first.start_cell == place.start_cell or place.default_span is not none { return none }
+  @from_name(place, first)
+}
+
+fn Recipes.from_name(self, place: Place, first: Place) -> Snippet? {
   var snippet = Snippet {}
   target = try @wording.path(place.root, place.keys, true, edit snippet)
   line = "{target} = {try @wording.path(first.root, first.keys, false, edit snippet)}"

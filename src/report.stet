@@ -94,6 +94,7 @@ fn reason_line(leftover: Leftover, restart: Str, subject: Str) -> Text {
     :incomplete | :wrong_value(_) => "{subject} changes it, but not back to {start}"
     :replaced(local) => "{subject} replaces it, but play still holds the old one as {quote(local)}"
     :only_in_play => "Play holds it from before its loop, and {restart} can leave it changed"
+    :cut_off(other) => "{subject} leaves it cut off from {quote(other)}"
     :no_start => "It doesn't exist at the start, and {restart} keeps what play put there"
   }
 }

@@ -19,8 +19,7 @@ pub fn find(found: Findings, survey: Survey) -> Returned {
     .filter(cell => read.has(cell))
     .flat_map(cell => values.objects(after.memory.get(cell)))
   var result = Returned {}
-  for leftover in found.leftovers {
-    place = leftover.place
+  for place in found.leftovers.map(leftover => copy leftover.place) + found.covered {
     cell = place.cell_in(after) else continue
     is_given =
       place.object_in(after) is some(id) and given.has(id) and not survey.replacements.has(id)

@@ -47,6 +47,18 @@ pub fn Wording.new(start: read Tracer, take places: List<Place>) -> Wording {
   Wording { start, restart, home, taken: taken_names(start), file_words, paths }
 }
 
+// Reaches these objects by their paths, if they have no name that's outside the `avoided` places.
+pub fn Wording.prefer(edit self, paths: Map<Id, Place>, avoided: [Place]) {
+  for id, path in paths {
+    if @paths.get(id) is some((root, keys)) {
+      known = Place { ..path, root, keys }
+      if not avoided.any(place => known.is_within(place)) { continue }
+    }
+
+    @paths[id] = (path.root, path.keys)
+  }
+}
+
 // A block shares its variables with the code around it, and with every function if they're globals.
 // Those that only the setup's loops have used are free.
 fn taken_names(start: Tracer) -> Set<Text> {

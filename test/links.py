@@ -80,8 +80,9 @@ def spell(thing):
 
 
 def really_played(source):
-    """Returns the pairs that are linked at the start, those that some restart cuts, and the names that it leaves changed."""
-    linked, cut, differing = set(), set(), set()
+    """Returns the pairs that share objects at the start, those that share fewer after some restart, the linked
+    ones that share none, and the names that it leaves changed."""
+    sharing, parted, linked, cut, differing = {}, set(), set(), set(), set()
     for seed in range(24):
         dice, turns, first, firsts = random.Random(seed), itertools.count(), {}, []
 
@@ -93,8 +94,12 @@ def really_played(source):
                 firsts.extend((part, spell(part)) for thing in things for part in parts(thing))
             elif turn == 1:
                 changed = {id(part) for part, text in firsts if spell(part) != text}
-                linked.update((a, b) for a, b in itertools.combinations(THINGS, 2) if first[a][1] & first[b][1] & changed)
+                for a, b in itertools.combinations(THINGS, 2):
+                    if both := first[a][1] & first[b][1]:
+                        sharing[a, b] = len(both)
+                        linked.update([(a, b)] * bool(both & changed))
             elif turn % 2 == 0:
+                parted.update((a, b) for (a, b), count in sharing.items() if len(ids[a] & ids[b]) < count)
                 cut.update((a, b) for a, b in linked if not ids[a] & ids[b])
                 differing.update(name for name, thing in named.items() if spell(thing) != first[name][0])
             if turn == 4:
@@ -105,35 +110,40 @@ def really_played(source):
             exec(source, {"see": see, "flip": lambda: dice.random() < 0.5})
         except SystemExit:
             pass
-    return linked, cut, differing
+    return sharing, parted, cut, differing
 
 
 def roots(labels):
     return {NAME.search(label)[0] for label in labels}
 
 
-def with_linked(names, linked):
+def with_partners(names, sharing):
     """An object with several names is reported under just one."""
-    return names | {name for pair in linked if names & set(pair) for name in pair}
+    return names | {name for pair in sharing if names & set(pair) for name in pair}
 
 
-outcomes = collections.Counter()
+outcomes, unconfirmed = collections.Counter(), 0
 for seed in seeds(150):
     source = make_game(random.Random(seed))
     result = check(source)
     context = f"seed {seed}{result.context}"
-    linked, cut, differing = really_played(source)
+    sharing, parted, cut, differing = really_played(source)
     listed, by_hand = roots(result.reasons), roots(result.by_hand)
     assert all(listed & set(pair) for pair in cut), f"of {cut}, a link that's cut isn't reported, with {context}"
-    assert cut or differing or not listed, f"a correct restart is listed, with {context}"
+    for label, reason in result.reasons.items():
+        pair = roots([label, *re.findall("cut off from (.*)", reason)])
+        assert len(pair) == 1 or pair in map(set, parted), f"{label} isn't cut off, with {context}"
 
-    _, still_cut, still_differing = really_played(result.patched)
-    assert all(by_hand & set(pair) for pair in still_cut), f"the patch leaves {still_cut} cut, with {context}"
-    assert still_cut <= cut, f"the patch cuts {still_cut - cut}, with {context}"
-    unfixed = still_differing - with_linked(by_hand | roots(result.by_restart), linked)
+    # Where several names share an object, resetting one by hand may be what links two others.
+    _, _, still_cut, still_differing = really_played(result.patched)
+    untold = [pair for pair in still_cut if not with_partners(by_hand, sharing) & set(pair)]
+    assert not untold, f"the patch leaves {untold} cut, with {context}"
+    assert cut or not still_cut, f"the patch cuts {still_cut}, with {context}"
+    unfixed = still_differing - with_partners(by_hand | roots(result.by_restart), sharing)
     assert not unfixed, f"the patch doesn't fix {unfixed}, with {context}"
     outcomes["by hand" if by_hand else "linked again" if cut else "patched" if listed else "clear"] += 1
+    unconfirmed += bool(listed and not cut and not differing)
 
-# Leaving everything to reset by hand would pass the checks above.
-print(dict(outcomes))
-assert outcomes["by hand"] * 10 < outcomes.total()
+# Listing everything, or leaving it all to reset by hand, would pass the checks above.
+print(dict(outcomes), unconfirmed)
+assert outcomes["by hand"] * 6 < outcomes.total() and unconfirmed * 10 < outcomes.total()

@@ -266,7 +266,11 @@ fn Tracer.own_item_of(edit self, owner: Atom, index: Value) -> Value {
 }
 
 fn Tracer.entry(edit self, id: Id, index: Value) -> Value {
-  cell = @exact_cell(id, index) else return @picked(@contents(id), index)
+  cell = @exact_cell(id, index) else {
+    if @is_keyed(id) { @note_browsed(just(:object(id))) }
+    return @picked(@contents(id), index)
+  }
+
   present(@read(cell).union(@memory.at(id, :others)))
 }
 

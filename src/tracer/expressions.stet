@@ -145,6 +145,7 @@ fn Tracer.truth_of(self, atom: Atom) -> Bool? {
 
 fn Tracer.operate(edit self, operator: Str, operands: [Value]) -> Value {
   if @fold(operator, operands) is some(folded) { return folded }
+  if operator is "str" | "format" { @note_browsed(operands[0]) }
   if @switching is :weighing and @weigh_comparison(operator, operands) is some(is_true) {
     return truth_value(is_true)
   }

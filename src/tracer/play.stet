@@ -36,6 +36,7 @@ type Round {
   watches: List<Watch> = [],  // One for each of those that is open.
   holds: List<Hold> = [],
   probes: Set<Id> = Set(),
+  browsed: Set<Id> = Set(),
   loop_changes: Map<Cell, Change> = Map(),
   let_go: Map<Cell, Change> = Map(),  // The locals that were held until such a loop assigned them.
   constructions: Map<Kind, Arguments> = Map(),  // The constants that each class was last given.
@@ -236,6 +237,7 @@ fn Tracer.call_all(edit self, callee: Value, arguments: Arguments) -> Value {
       else => reaches_library = true
     }
 
+    @note_browsing_call(atom, arguments)
     result.add_all(@call_atom(atom, arguments))
   }
 

@@ -40,6 +40,7 @@ part subclasses
 part switching
 part takeover
 part trials
+part uses
 part varieties
 
 import graph
