@@ -1894,3 +1894,26 @@ test "a template that play doesn't read isn't linked" with scenarios {
       """,
   })
 }
+
+test "a list that play makes anew is restored by emptying it" with scenarios {
+  source = """
+    pipes = []
+    timers = \{}
+    while True:
+        if input() == "r":
+            pipes.clear()
+            timers.clear()
+            continue
+        pipes.append(400)
+        pipes = [p - 5 for p in pipes if p > 0]
+        timers["shield"] = 5
+        timers = \{name: left - 1 for name, left in timers.items() if left > 0}
+
+    """
+  expect_answer(source, "--play 3 --restart 4", CommandResult {
+    stdout: """
+      No leftovers: the restart at game.py:4 restores all that play changes.
+
+      """,
+  })
+}
