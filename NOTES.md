@@ -60,6 +60,8 @@
 - A container's kind is part of its value, and so are a deque's `maxlen` and a defaultdict's factory.
   A frozenset isn't a set, a GroupSingle isn't a Group, and a range, an iterator or a group of sprites
   isn't a list.
+- Restoring a name in place doesn't count if play may give it None, what a library makes, another name's
+  container, or one that it gives to another name too. Nor does it if play's loop holds the first one.
 - An instance of a class that's built on a container, such as a camera on a Group, is checked whole, with
   its fields, unless it's empty both at the start and after the restart.
 - A function's cache is only listed if play calls the function, other than once in its setup. A result

@@ -39,6 +39,8 @@ To apply the patch, here to a copy of the example:
 - It checks what a `@cache` or `@lru_cache` function and a `cached_property` give out, if play changes
   that. A cache is listed under its function's name and gets `load_wave.cache_clear()`, and a property
   gets `level.__dict__.pop("coins", None)`.
+- Where play only gives a name new containers of its own kind, as `pipes = [p for p in pipes if p > 0]`
+  does, restoring it in place counts. It's still listed if play may give it another kind.
 - It exits with 0 if nothing is left over, 1 if something is, and 2 if the game couldn't be checked.
 - It gives up, with 2, after a minute of processor time or 4 GiB of memory. `--time-limit 5m` allows
   more time.
@@ -293,6 +295,7 @@ apart from a `global` for a block.
 | scratch.py | Loops that assign and read in many orders | Nothing that a later turn reads is passed over, and little else is listed |
 | switched_off.py | A restart under tests of a switch | The patched game restarts on the same frames, and each round starts as the first did |
 | links.py | Names that share objects | Each cut link is listed, none is made up, and the patch cuts none |
+| in_place.py | New containers, and a restore in place | Just the right names are listed, and the patch fixes them |
 | frames.py | A play that's called again | Just the right globals are listed and patched, and `for` agrees with `while` |
 | kinds.py | Each kind of container | The same, and no kind is swapped |
 | modules.py | Three modules | The same |

@@ -237,7 +237,8 @@ fn play_rounds(game: Game, entries: Entries, persisting: [Text]) -> Findings {
   var linked = Links {}, cut = Set<Size>()
   loop {
     if round > 0 { after.play() }
-    (played, run) = restart_keeping(named, start, edit after)
+    var (played, run) = restart_keeping(named, start, edit after)
+    if after.merge_renewals(start) { (played, run) = restart_keeping(named, start, edit after) }
     survey = places.survey(start, after)
     var review = Review.new(Comparison { start, after, survey }, run)
     if round == 0 { linked = links.find(start, used, after) }

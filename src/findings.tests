@@ -904,7 +904,7 @@ test "adding to what play left can't restore it, but taking from it may" {
   expect not is_certain("[1]", "xs.pop()", "while len(xs) < 1: xs.append(1)")
   expect not is_certain("deque([1], 1)", "xs.append(2)", "xs.append(1)")
   expect not is_certain("box.move(1, 1)", "xs.x += 1", "xs.topleft = 1, 1")
-  expect not is_certain("[]", "xs = xs + [2]", "xs.clear()")
+  expect not is_certain("[]", "xs = load()", "xs.clear()")
   expect not is_certain("[]", "xs.append(2)", "if ask(): xs.clear()\nelse: xs = []")
 }
 

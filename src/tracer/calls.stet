@@ -263,7 +263,10 @@ fn Tracer.run_body(edit self, take activation: Activation, body: [Statement]) ->
   @run_all(body)
   @return_in_play(Literal.nothing)
   var finished = @stack.pop() else panic("the call was just pushed")
-  if @is_live { finished.result.add_all(none_value()) }
+  if @is_live and not @only_returns_containers(finished.result, body) {
+    finished.result.add_all(none_value())
+  }
+
   @join(finished.returns)
   finished.result
 }

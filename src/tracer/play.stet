@@ -37,6 +37,7 @@ type Round {
   holds: List<Hold> = [],
   probes: Set<Id> = Set(),
   browsed: Set<Id> = Set(),
+  renewals: Map<Cell, Bool> = Map(),  // Whether each cell has only been given containers.
   loop_changes: Map<Cell, Change> = Map(),
   let_go: Map<Cell, Change> = Map(),  // The locals that were held until such a loop assigned them.
   constructions: Map<Kind, Arguments> = Map(),  // The constants that each class was last given.
@@ -127,6 +128,7 @@ fn Tracer.accumulate(edit self, cell: Cell, value: Value) {
   is_new = cell.object >= @round.first_new or (@is_setup_frame(cell.object) and not is_state)
   @note_loop_change(cell)
   @note_alteration(cell, value)
+  if not is_new { @note_renewal(cell, value) }
   is_known = if is_new {
     @memory.has_all(cell, value)
   } else {

@@ -27,6 +27,7 @@ part presses
 part pygame
 part queues
 part records
+part renewals
 part restart
 part routes
 part script
@@ -204,6 +205,10 @@ fn Tracer.read(edit self, cell: Cell) -> Value {
   @note_returned(cell)
   if @setup.is_running { @setup.reads.add(cell) }
   if @is_unsettled(cell) { @unsettled_reads += 1 }
+  if @is_playing() and @is_renewed(cell) {
+    return @memory.get(cell).filter(atom => atom is not :stale(_))
+  }
+
   @memory.get(cell)
 }
 

@@ -1,0 +1,172 @@
+// Play may keep giving a name new containers, as `pipes = [p for p in pipes if p > 0]` does. A
+// write through that name seems to miss each of them, though it never misses the one that's there.
+// So for a restart that makes such a write, one container stands for them all.
+part of tracer
+
+// Call this before play writes to a cell that's older than the round.
+fn Tracer.note_renewal(edit self, cell: Cell, value: Value) {
+  if cell.key is not :attribute(_) | :item(_) { return }
+  is_renewal = value.all(atom => {
+    @is_container(atom) or (atom is :stale(change) and @changes[change].cell == cell)
+  })
+
+  if not @round.renewals.has(cell) {
+    @round.renewals[cell] = is_renewal and first_stale(@memory.get(cell)) is none
+  } else if not is_renewal and @is_renewed(cell) {
+    @round.renewals[cell] = false
+    @round.has_grown = true
+  }
+}
+
+fn Tracer.is_container(self, atom: Atom) -> Bool {
+  atom is :object(id) and @memory.kind(id) is :container(_, _)
+}
+
+// Whether the cell's stale atom only stands for the containers that it lists.
+fn Tracer.is_renewed(self, cell: Cell) -> Bool { @round.renewals.get(cell) == true }
+
+// Play follows all of a function, and so comes to its end even if each path returns a container.
+fn Tracer.only_returns_containers(self, result: Value, body: [Statement]) -> Bool {
+  @is_playing() and result.all(atom => @is_container(atom)) and always_returns(body)
+}
+
+fn always_returns(body: [Statement]) -> Bool {
+  match (body.last() else return false).action {
+    :give_back(_) | :throw => true
+    :branch(arms, otherwise) =>
+      arms.all(arm => always_returns(arm.body)) and always_returns(otherwise)
+    else => false
+  }
+}
+
+// If the latest restart wrote into any name's new containers, this takes it back, gives each such
+// name one container, and returns true.
+pub fn Tracer.merge_renewals(edit self, start: Tracer) -> Bool {
+  // The restart has come by such a name if it wrote to what play made, or to what it was given.
+  given = @arguments_for(@entries.restart).values().flat_map(values.objects)
+  written = Set.of(@restart_run.touched.keys().map(cell => cell.object)).filter(id => {
+    (@round.first_new <= id < @restart_run.mark.object_count or given.has(id))
+      and @is_container(:object(id))
+  })
+
+  if written.is_empty() { return false }
+  run = copy @restart_run
+  doubtful =
+    Set.of(run.touched.keys().filter(cell => @memory.get(cell).size > 1).map(cell => cell.object))
+
+  outcome = @memory.path_since(run.mark)
+  @memory.undo(run.mark)
+  shared = @shared_renewals(run)
+  cells = @round.renewals.keys().filter(cell => {
+    containers = @renewed_containers(cell, start) else return false
+    containers.any(id => written.has(id)) and not containers.any(id => shared.has(id))
+  })
+
+  if cells.is_empty() {
+    @memory.merge(run.mark, [outcome])
+    return false
+  }
+
+  var stand_ins = Map<Id, Value>()
+  for cell in cells {
+    older = values.objects(@memory.get(cell)).filter(id => id < @round.first_new)
+    merged = @merge_containers(cell)
+    for id in older.filter(each => doubtful.has(each)) {
+      stand_ins.get_or_insert(id, Value()).add_all(merged)
+    }
+  }
+
+  @share_stand_ins(stand_ins)
+  true
+}
+
+// The cell's containers, if play has only given it new ones of its own kind.
+fn Tracer.renewed_containers(self, cell: Cell, start: Tracer) -> List<Id>? {
+  if not @is_renewed(cell) { return none }
+  first_new = start.memory.object_count()
+  own = if cell.object < first_new { start.memory.get(cell) } else { Value() }
+  value = @memory.get(cell)
+  containers = values.objects(value)
+  model = try containers.first()
+  is_alike = containers.all(id => {
+    @memory.kind(id) == @memory.kind(model)
+      and @setting(id) == @setting(model)
+      and (id >= first_new or own.has(:object(id)))
+  })
+
+  is_whole = first_stale(value) is not none and value.size == containers.size + 1
+  if is_alike and is_whole and not @passed_over.has(cell) and not is_temporary(cell) {
+    containers
+  } else {
+    none
+  }
+}
+
+fn is_temporary(cell: Cell) -> Bool { cell.key is :attribute(name) and name.starts_with("<") }
+
+// The containers that play's loop holds, and those that it may have given to two names which both
+// keep them, as `foes = shots = []` does.
+fn Tracer.shared_renewals(self, run: RestartRun) -> Set<Id> {
+  var shared = Set.of(@round.holds.flat_map(hold => values.objects(hold.value)))
+  var names = Map<Id, Key>()
+  for cell, _ in @round.renewals {
+    if cell.key is not :attribute(_) or is_temporary(cell) { continue }
+    if @passed_over.has(cell) or run.touched.has(cell) { continue }
+    for id in values.objects(@memory.get(cell)) {
+      if id >= @round.first_new and names.get_or_insert(id, cell.key) != cell.key { shared.add(id) }
+    }
+  }
+
+  shared
+}
+
+// Gives the cell a container that may have whatever any of its own do. Only its size can be known,
+// since play doesn't keep track of which items one that it has made may lack.
+fn Tracer.merge_containers(edit self, cell: Cell) -> Value {
+  value = @memory.get(cell)
+  containers = values.objects(value)
+  change = first_stale(value) else panic("play has changed the cell")
+  id = @memory.allocate(@memory.kind(containers[0]), whole(0))
+  if @variety(id).is_group() { @groups.add(id) }
+  for key in Set.of(containers.flat_map(each => @memory.keys(each))) {
+    part = Cell { object: id, key }
+    options = containers.map(each => @memory.at(each, key))
+    var all = values.either(options).filter(atom => atom is not :stale(_))
+    if key is :attribute(_) | :shape and all.size == 1 and options.all(each => each == all) {
+      @memory.set(part, all)
+    } else if key is :shape {
+      @memory.set(part, all)
+      @leave_change(Change { ..@changes[change], cell: part })
+    } else {
+      if key is :item(_) and @is_keyed(id) { all.put(:absent) }
+      @memory.set(part, all.union(just(:stale(change))))
+    }
+  }
+
+  merged = just(:object(id))
+  @memory.set(cell, merged)
+  if edit @seen_arguments.get(@entries.restart) is some(arguments) {
+    for _, edit argument in arguments {
+      given = values.objects(argument)
+      if not given.is_empty() and given.all(each => containers.has(each)) { argument = merged }
+    }
+  }
+
+  merged
+}
+
+// Whatever else holds one of the older containers may see what's done to its stand-in.
+fn Tracer.share_stand_ins(edit self, stand_ins: Map<Id, Value>) {
+  if stand_ins.is_empty() { return }
+  for object in 0..@memory.object_count() {
+    if @memory.kind(object) is :frame and @host_frame != object { continue }
+    if not @memory.parts(object).any(id => stand_ins.has(id)) { continue }
+    for cell in @memory.keys(object).map(key => Cell { object, key }) {
+      value = @memory.get(cell)
+      more = values.objects(value).filter_map(id => copy stand_ins.get(id))
+      if not more.is_empty() and not is_temporary(cell) {
+        @memory.set(cell, values.either([value] + more))
+      }
+    }
+  }
+}

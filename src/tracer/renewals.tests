@@ -1,0 +1,94 @@
+import /src/findings { Reason }
+import /src/marked { added, findings_of, leftovers }
+
+fn game_with(setup: Str, turn: Str, resets: Str) -> Text {
+  """
+    {setup}
+    while True:  # play
+        {turn.replace("\n", "\n    ")}
+        if ask():  # restart
+            {resets.replace("\n", "\n        ")}
+    """
+}
+
+const moving = "pipes.append(400)\npipes = [p - 5 for p in pipes]"
+
+fn reasons(source: Str) -> List<(Text, Reason)> {
+  findings_of(source).leftovers.map(leftover => (copy leftover.place.label, copy leftover.reason))
+}
+
+test "a name that play may give something else is still listed" {
+  other = each("None", "load()", "tuple(pipes)", "filter(None, pipes)", "coins", "maybe(pipes)")
+  setup = "def maybe(xs):\n  if xs: return list(xs)\npipes, coins = [], []"
+  source = game_with(setup, "{moving}\nif ask(): pipes = {other}", "pipes.clear()")
+  expect leftovers(source).has("pipes")
+}
+
+test "so are two names that play gives one container" {
+  source = game_with("a, b = [], []", "a.append(len(b))\na = b = [1]", "a.clear()\nb.clear()")
+  expect leftovers(source) == ["a", "b"]
+}
+
+test "it has to be restored on every path" {
+  source = game_with("pipes = []", moving, "if ask(): pipes.clear()")
+  expect reasons(source) == [("pipes", :some_paths([]))]
+  expect added(source) == ["pipes = []"]
+}
+
+test "what's worked out from it afterwards is restored too" {
+  resets = "pipes.clear()\ncount = len(pipes)"
+  expect leftovers(game_with("pipes, count = [], 0", "{moving}\ncount += 1", resets)) == []
+}
+
+test "items can be set one by one where its size never changes" {
+  (setup, turn) = ("at = [0, 0]", "at = [at[0] + 1, at[1] + 1]")
+  expect leftovers(game_with(setup, turn, "at[0] = at[1] = 0")) == []
+  expect leftovers(game_with(setup, turn, "at[0] = 0")) == ["at"]
+}
+
+test "each item's field can be emptied" {
+  setup = "class Ship:\n  def __init__(self): self.shots = []\nships = [Ship(), Ship()]"
+  turn = "for ship in ships: ship.shots = ship.shots + [1]"
+  expect leftovers(game_with(setup, turn, "for ship in ships: ship.shots.clear()")) == []
+}
+
+test "a template that it began as is only changed if the restart may change it" {
+  (setup, turn) = ("FIRST = [1]\npipes = FIRST", "pipes = pipes + [2]")
+  expect findings_of(game_with(setup, turn, "pipes[:] = FIRST")).differing() == []
+  expect findings_of(game_with(setup, turn, "pipes.clear()\npipes.extend(FIRST)"))
+    .labels()
+    .has("pipes")
+}
+
+test "another name for the first list is cut off" {
+  source =
+    game_with("pipes = []\nseen = pipes", "{moving}\nprint(seen)", "seen.clear()\npipes.clear()")
+  expect reasons(source) == [("seen", :cut_off("pipes"))]
+  expect added(source) == ["seen = pipes"]
+}
+
+test "the restart may be given the list" {
+  expect leftovers("""
+    pipes = []
+    def restart(items): items.clear()
+    while True:  # play
+        pipes = pipes + [1]
+        if ask(): restart(pipes)
+    """)
+    == []
+}
+
+test "but play's loop may still hold the first one" {
+  expect leftovers("""
+    pipes = []
+    def restart(): pipes.clear()
+    def play():
+        global pipes
+        first = pipes
+        while True:
+            first.append(1)
+            pipes = pipes + [1]
+            if ask(): restart()
+    """)
+    == ["pipes"]
+}
