@@ -37,7 +37,8 @@ type Round {
   holds: List<Hold> = [],
   probes: Set<Id> = Set(),
   browsed: Set<Id> = Set(),
-  renewals: Map<Cell, Bool> = Map(),  // Whether each cell has only been given containers.
+  renewals: Map<Cell, Bool> = Map(),         // Whether each cell has only been given containers.
+  spills: Map<Cell, (Value, Span)> = Map(),  // What the restart may do to those that were merged.
   loop_changes: Map<Cell, Change> = Map(),
   let_go: Map<Cell, Change> = Map(),  // The locals that were held until such a loop assigned them.
   constructions: Map<Kind, Arguments> = Map(),  // The constants that each class was last given.

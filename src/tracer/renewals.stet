@@ -51,10 +51,7 @@ pub fn Tracer.merge_renewals(edit self, start: Tracer) -> Bool {
 
   if written.is_empty() { return false }
   run = copy @restart_run
-  doubtful =
-    Set.of(run.touched.keys().filter(cell => @memory.get(cell).size > 1).map(cell => cell.object))
-
-  outcome = @memory.path_since(run.mark)
+  outcome = @memory.writes_since(run.mark)
   @memory.undo(run.mark)
   shared = @shared_renewals(run)
   cells = @round.renewals.keys().filter(cell => {
@@ -63,20 +60,21 @@ pub fn Tracer.merge_renewals(edit self, start: Tracer) -> Bool {
   })
 
   if cells.is_empty() {
-    @memory.merge(run.mark, [outcome])
+    @overlay(outcome)
     return false
   }
 
-  var stand_ins = Map<Id, Value>()
-  for cell in cells {
-    older = values.objects(@memory.get(cell)).filter(id => id < @round.first_new)
-    merged = @merge_containers(cell)
-    for id in older.filter(each => doubtful.has(each)) {
-      stand_ins.get_or_insert(id, Value()).add_all(merged)
+  older = Set.of(cells.flat_map(cell => values.objects(@memory.get(cell))))
+    .filter(id => id < @round.first_new)
+  for cell in cells { @merge_containers(cell) }
+  for cell, value in outcome {
+    if cell.object >= run.mark.object_count {
+      @memory.set(cell, value)
+    } else if older.has(cell.object) and value.size > 1 and run.touched.get(cell) is some(span) {
+      @round.spills[cell] = (value, span)
     }
   }
 
-  @share_stand_ins(stand_ins)
   true
 }
 
@@ -122,7 +120,7 @@ fn Tracer.shared_renewals(self, run: RestartRun) -> Set<Id> {
 
 // Gives the cell a container that may have whatever any of its own do. Only its size can be known,
 // since play doesn't keep track of which items one that it has made may lack.
-fn Tracer.merge_containers(edit self, cell: Cell) -> Value {
+fn Tracer.merge_containers(edit self, cell: Cell) {
   value = @memory.get(cell)
   containers = values.objects(value)
   change = first_stale(value) else panic("play has changed the cell")
@@ -151,22 +149,13 @@ fn Tracer.merge_containers(edit self, cell: Cell) -> Value {
       if not given.is_empty() and given.all(each => containers.has(each)) { argument = merged }
     }
   }
-
-  merged
 }
 
-// Whatever else holds one of the older containers may see what's done to its stand-in.
-fn Tracer.share_stand_ins(edit self, stand_ins: Map<Id, Value>) {
-  if stand_ins.is_empty() { return }
-  for object in 0..@memory.object_count() {
-    if @memory.kind(object) is :frame and @host_frame != object { continue }
-    if not @memory.parts(object).any(id => stand_ins.has(id)) { continue }
-    for cell in @memory.keys(object).map(key => Cell { object, key }) {
-      value = @memory.get(cell)
-      more = values.objects(value).filter_map(id => copy stand_ins.get(id))
-      if not more.is_empty() and not is_temporary(cell) {
-        @memory.set(cell, values.either([value] + more))
-      }
-    }
+// Something else may hold one of the older containers, and so see what's done to its stand-in.
+// Call this as the restart begins.
+fn Tracer.spill_into_older(edit self) {
+  for cell, (value, span) in copy @round.spills {
+    @outermost = span
+    @store(cell, value)
   }
 }

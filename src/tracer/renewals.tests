@@ -92,3 +92,9 @@ test "but play's loop may still hold the first one" {
     """)
     == ["pipes"]
 }
+
+test "what holds the first list isn't blamed on play for the restart's change to that" {
+  source = game_with("pipes = []\nlanes = [pipes]", "pipes = pipes + [1]", "pipes.append(2)")
+  expect leftovers(source) == ["pipes"]
+  expect findings_of(source).differing() == ["pipes", "lanes"]
+}

@@ -52,6 +52,7 @@ pub fn Tracer.restart(edit self) -> RestartRun {
   @restart_run = RestartRun { mark: @memory.mark() }
   @restart_run.frame = @host_frame else @new_restart_frame()
   @stack = [@activation(code, @restart_run.frame)]
+  @spill_into_older()
   for statement in with_own_tails(@function(code).body, [], @host_flags()) {
     @outermost = statement.span
     @run_all([statement]) catch Started(_) { only_in_startup() }
