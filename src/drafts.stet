@@ -274,14 +274,18 @@ fn link_candidates(found: Findings, recipes: Recipes, duty: Duty) -> List<Candid
   }
 
   var candidates = snippets.filter_map(snippet => compile(found, snippet))
-  others = found.links.all
-    .filter(link => link.first.start_cell == place.start_cell)
-    .filter(link => link.second.object_in(found.start) is some(id) and link.shared.has(id))
-    .map(link => copy link.second)
-  if others.is_empty() or holds_kept_state(found, place, Set()) { return candidates }
-  for snippet in recipes.with_other_names(place, others) {
-    candidate = compile(found, snippet) else continue
-    candidates.push(Candidate { ..candidate, relinked: others })
+  if holds_kept_state(found, place, Set()) { return candidates }
+
+  // The names that are its parts come first, and then those that only hold some of them too.
+  own = found.links.all.filter(link => link.first.start_cell == place.start_cell)
+  parts = own.filter(link => link.second.object_in(found.start) is some(id) and link.shared.has(id))
+  for at, links in [parts, own] {
+    if links.is_empty() or (at > 0 and parts.size == own.size) { continue }
+    others = links.map(link => copy link.second)
+    for snippet in recipes.with_other_names(place, others) {
+      candidate = compile(found, snippet) else continue
+      candidates.push(Candidate { ..candidate, relinked: copy others })
+    }
   }
 
   candidates

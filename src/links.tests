@@ -170,3 +170,15 @@ test "a sprite that adds itself to a group is put back in it" {
   expect findings_of(source).labels() == ["ship"]
   expect added(source) == ["global sprites, ship", "ship = Ship(sprites)"]
 }
+
+test "a line is repeated alone if the setup went on to build through the other name" {
+  setup = "party = [1]\nleader = [party]\nparty.append(2)"
+  expect added(game_with(setup, "party.append(len(leader))", "pass"))
+    == ["party = [1]", "party.append(2)", "leader = [party]"]
+}
+
+test "or in its turn, if the other has grown since" {
+  setup = "party = [[1]]\nleader = list(party)\nparty.append([2])"
+  expect added(game_with(setup, "party[0].append(len(leader))", "pass"))
+    == ["party = [[1]]", "leader = list(party)", "party.append([2])"]
+}

@@ -96,7 +96,12 @@ pub fn Recipes.for_links(self) -> Recipes {
 pub fn Recipes.relinking(self, place: Place, firsts: [Place]) -> List<Snippet> {
   id = place.object_in(@start)
   aliases = firsts.filter(first => id is not none and first.object_in(@start) == id)
-  @from_setup(place).filter_map(each => copy each)
+
+  // What the setup did to the value later, it may have done through one of the others.
+  bare = @binding(place.start_cell).map(at => @lift(@start.history.writes[at].step, false))
+  (
+    @from_setup(place) + [if bare is some(step) { @from_steps(place, [step], false) } else { none }]
+  ).filter_map(each => copy each)
     + aliases.filter_map(first => @from_name(place, first))
     + @with_other_names(place, [])
 }
