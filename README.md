@@ -160,7 +160,8 @@ the one that the setup gave the object to second is listed, in place of its fiel
       restart() leaves it cut off from party
 
 The patch repeats the setup's line that linked them, after any line that makes the other anew. Where it
-can't, it doesn't cut the link, and what's left is listed to reset by hand.
+can't, it doesn't cut the link, and what's left is listed to reset by hand. A link is taken to be cut if
+200 of the restart's branches that bear on it don't settle that.
 
 ## When play runs again
 
@@ -333,6 +334,7 @@ A named loop and a named block are read as functions, and src/tracer/locals.stet
 src/scratch.stet finds what's passed over, by asking src/liveness.stet what a later turn may read.
 src/holdings.stet adds what the play loop holds, and src/paths.stet finds the paths that restore a value.
 src/links.stet finds the names that share an object, and src/relinking.stet those that may need a line.
+src/tracer/renewals.stet lets one container stand for all the new ones that play gives a name.
 src/certainty.stet decides whether a reason can be given as certain.
 src/recipes.stet proposes reset lines, and src/drafts.stet keeps those that work and that leave alone
 what src/returned.stet finds in the restart's returns.
