@@ -1,8 +1,9 @@
 # Notes
 
 ## Open questions
-- Does a call stand under a test that leaves early above it, as `if active: continue` does? It's taken
-  not to, so such a game starts as it's set up. README.md lists that among the rule's limits.
+- Does the startup go on after the script first calls a play function? For finding handlers it's taken
+  to, since `tick()` often comes before `root.bind(...)`. So a handler that's only bound once a whole
+  game has returned counts too. One that's bound after the script's own named loop doesn't.
 
 ## Rules that must always hold
 1. If play can leave something changed for the next round, I'm told, however it reached it, and even
@@ -31,6 +32,9 @@
 16. The patch never makes a game that starts switched off stay off, or restart on every frame.
 17. Names that are linked at the start are linked after the patched restart, unless I'm told to reset one
     by hand.
+18. If a handler that my script binds can leave something changed for the next round, I'm told, without
+    naming it.
+19. Looking for handlers changes nothing in the answer for a game whose script binds none.
 
 ## Other rules
 - If play has no setup, the starting state is the one that it first sees, with nothing pressed on the
@@ -82,7 +86,8 @@
   to persist if it's meant.
 - For starting switched off, the tests are those of an `if`, a `case`, a `while` other than the script's
   named loop, and an `and`, an `or` or a conditional around the call. Those around each call that leads
-  there count too, from play, a handler or the script, and all of them have to let play through.
+  there count too, from play, a handler or the script, and all of them have to let play through. A call
+  doesn't stand under a test that leaves early above it.
 - A part of such a test counts as a press if it can't be worked out either before the restart or after
   it. So does a variable that starts as None, False or "", and that play sets and the restart doesn't.
 - A value that only some paths of the restart give a switch counts, except in a `while` test.
@@ -158,12 +163,21 @@
 - A `--persist` name that fits nothing is an error. So is naming a function that's nested in another.
 - Source has to be UTF-8. An import is the game's own if its file is in or below the script's folder.
 
+## Rules for handlers
+README.md says which are found.
+- A handler is a function, a method or a lambda that the script's startup hands to a library to be called
+  later. What it changes is play's change, and the restart may be a block in it.
+- Where both play and a handler change something, the report gives play's line, and otherwise that of
+  the handler that was bound first.
+- A handler that the startup or the restart calls is just a function there, and doesn't begin play.
+- Naming a handler that would have been found changes nothing.
+
 ## Rules for a loop or a restart that's named by its line
 README.md gives the main ones.
 - The `else` of a loop or a `try` can be the restart too. The named loop's own `else` follows it.
-- A function that the script gives to a library isn't play unless it's named, but its reads count
-  against scratch. With the script's loop, a handler that the startup or the restart calls is just a
-  function, and doesn't begin play.
+- A function that's given to a library has its reads count against scratch, even if it isn't found to be
+  a handler. With the script's loop, a named function that the startup or the restart calls doesn't
+  begin play.
 - A `finally` around a block isn't part of it. A call of a block's own function ends a path, as a call
   of play does, if the block is in a `while` there.
 - A path doesn't go on with a function's loop if it returns, breaks out of it, calls play, or sets a
