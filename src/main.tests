@@ -1917,3 +1917,309 @@ test "a list that play makes anew is restored by emptying it" with scenarios {
       """,
   })
 }
+
+test "a key's handler is found without being named" with scenarios {
+  source = """
+    import turtle
+    wn = turtle.Screen()
+    heading = "stop"
+    y = 0
+    def go_up():
+        global heading
+        heading = "up"
+    wn.listen()
+    wn.onkeypress(go_up, "w")
+    while True:
+        wn.update()
+        if heading == "up":
+            y += 20
+        if y > 290:
+            y = 0
+
+    """
+  expect_answer(source, "--play 10 --restart 14", CommandResult {
+    exit_code: 1,
+    stdout: """
+      1 leftover after the restart at game.py:14:
+
+      heading
+        Play changes it, at game.py:7: heading = "up"
+        The restart never restores it to "stop"
+
+      --- a/game.py
+      +++ b/game.py
+      @@ -13,3 +13,4 @@
+               y += 20
+           if y > 290:
+               y = 0
+      +        heading = "stop"
+
+      """,
+  })
+}
+
+test "a handler is found when play is a function" with scenarios {
+  source = """
+    import tkinter as tk
+    root = tk.Tk()
+    score = 0
+    shots = []
+    def fire(event):
+        shots.append(event.x)
+    def restart():
+        global score
+        score = 0
+    def tick():
+        global score
+        score += len(shots)
+        if score > 99:
+            restart()
+        root.after(16, tick)
+    root.bind("<Button-1>", fire)
+    tick()
+    root.mainloop()
+
+    """
+  expect_answer(source, "--play tick --restart restart", CommandResult {
+    exit_code: 1,
+    stdout: """
+      1 leftover after restart():
+
+      shots
+        Play changes it, at game.py:6: shots.append(event.x)
+        restart() never restores it to []
+
+      --- a/game.py
+      +++ b/game.py
+      @@ -5,8 +5,9 @@
+       def fire(event):
+           shots.append(event.x)
+       def restart():
+      -    global score
+      +    global score, shots
+           score = 0
+      +    shots = []
+       def tick():
+           global score
+           score += len(shots)
+
+      """,
+  })
+}
+
+test "a method that a constructor binds by keyword is a handler" with scenarios {
+  source = """
+    import tkinter as tk
+    class Game:
+        def __init__(self, root):
+            self.root = root
+            self.score = 0
+            self.paused = False
+            tk.Button(root, text="Pause", command=self.pause).pack()
+        def pause(self):
+            self.paused = not self.paused
+        def reset(self):
+            self.score = 0
+        def tick(self):
+            if not self.paused:
+                self.score += 1
+            if self.score > 99:
+                self.reset()
+            self.root.after(16, self.tick)
+    root = tk.Tk()
+    game = Game(root)
+    game.tick()
+    root.mainloop()
+
+    """
+  expect_answer(source, "--play Game.tick --restart Game.reset", CommandResult {
+    exit_code: 1,
+    stdout: """
+      1 leftover after Game.reset():
+
+      self.paused
+        Play changes it, at game.py:9: self.paused = not self.paused
+        Game.reset() never restores it to False
+
+      --- a/game.py
+      +++ b/game.py
+      @@ -9,6 +9,7 @@
+               self.paused = not self.paused
+           def reset(self):
+               self.score = 0
+      +        self.paused = False
+           def tick(self):
+               if not self.paused:
+                   self.score += 1
+
+      """,
+  })
+}
+
+test "a lambda that a helper binds is a handler" with scenarios {
+  source = """
+    import turtle
+    wn = turtle.Screen()
+    x = 0
+    step = 1
+    def turn(to):
+        global step
+        step = to
+    def bind_keys():
+        wn.onkey(lambda: turn(-1), "a")
+    def restart():
+        global x
+        x = 0
+    bind_keys()
+    while True:
+        wn.update()
+        x += step
+        if abs(x) > 290:
+            restart()
+
+    """
+  expect_answer(source, "--play 14 --restart restart --patch", CommandResult {
+    exit_code: 1,
+    stdout: """
+      --- a/game.py
+      +++ b/game.py
+      @@ -8,8 +8,9 @@
+       def bind_keys():
+           wn.onkey(lambda: turn(-1), "a")
+       def restart():
+      -    global x
+      +    global x, step
+           x = 0
+      +    step = 1
+       bind_keys()
+       while True:
+           wn.update()
+
+      """,
+  })
+}
+
+test "a function that's never bound isn't play" with scenarios {
+  source = """
+    import turtle
+    wn = turtle.Screen()
+    y = 0
+    lives = 3
+    muted = False  # persist
+    def jump():
+        global y
+        y += 20
+    def mute():
+        global muted
+        muted = not muted
+    def cheat():
+        global lives
+        lives = 99
+    wn.onkey(jump, "space")
+    wn.onkey(mute, "m")
+    while True:
+        wn.update()
+        if y > 290:
+            y = 0
+
+    """
+  expect_answer(source, "--play 17 --restart 19", CommandResult {
+    stdout: """
+      No leftovers: the restart at game.py:19 restores all that play changes.
+
+      Left alone, as marked to persist: muted
+
+      """,
+  })
+}
+
+test "the restart may be a block in a handler" with scenarios {
+  source = """
+    import tkinter as tk
+    root = tk.Tk()
+    score = 0
+    speed = 1
+    def on_key(event):
+        global score, speed
+        if event.char == "r":
+            score = 0
+        elif event.char == "f":
+            speed += 1
+    root.bind("<Key>", on_key)
+    while True:
+        root.update()
+        score += speed
+
+    """
+  expect_answer(source, "--play 12 --restart 7", CommandResult {
+    exit_code: 1,
+    stdout: """
+      1 leftover after the restart at game.py:7:
+
+      speed
+        Play changes it, at game.py:10: speed += 1
+        The restart never restores it to 1
+
+      --- a/game.py
+      +++ b/game.py
+      @@ -6,6 +6,7 @@
+           global score, speed
+           if event.char == "r":
+               score = 0
+      +        speed = 1
+           elif event.char == "f":
+               speed += 1
+       root.bind("<Key>", on_key)
+
+      """,
+  })
+}
+
+test "a handler that's named too is listed once" with scenarios {
+  source = """
+    import tkinter as tk
+    root = tk.Tk()
+    score = 0
+    shots = []
+    def fire(event):
+        shots.append(event.x)
+    def restart():
+        global score
+        score = 0
+    def tick():
+        global score
+        score += len(shots)
+        if score > 99:
+            restart()
+        root.after(16, tick)
+    root.bind("<Button-1>", fire)
+    tick()
+    root.mainloop()
+
+    """
+  expect_answer(source, "--play tick --play fire --restart restart", CommandResult {
+    exit_code: 1,
+    stdout: """
+      1 leftover after restart():
+
+      shots
+        Play changes it, at game.py:6: shots.append(event.x)
+        restart() never restores it to []
+
+      --- a/game.py
+      +++ b/game.py
+      @@ -5,8 +5,9 @@
+       def fire(event):
+           shots.append(event.x)
+       def restart():
+      -    global score
+      +    global score, shots
+           score = 0
+      +    shots = []
+       def tick():
+           global score
+           score += len(shots)
+
+      """,
+  })
+}

@@ -138,6 +138,7 @@ fn Tracer.is_lazy(self, callee: Atom) -> Bool {
 fn Tracer.call(edit self, callee: Value, arguments: Arguments) -> Value {
   if @is_playing() { return @call_all(callee, arguments) }
   if @setup.is_running { @note_callbacks(callee, arguments) }
+  @note_handlers(callee, arguments)
   @for_atoms(callee, (edit tracer, atom) => tracer.call_atom(atom, arguments))
 }
 
@@ -182,6 +183,7 @@ fn Tracer.call_function(edit self, id: Id, code: Code, arguments: Arguments) -> 
     return @derive_call(@function(code).name, arguments.all())
   }
 
+  if is_play { @handlers.is_listening = false }
   frame = @new_frame(id, code, arguments)
   syntax = @syntax(code.source)
   body = syntax.functions[code.index].body

@@ -10,7 +10,7 @@ pub data Change { cell: Cell, source: Size, span: Span }
 data Birthplace { frame: Id?, source: Size, site: Site, kind: Kind, code: Code? = none }
 
 type Round {
-  calls: List<(Code, Id, Map<Text, Value>)> = [],  // Each play function, and its arguments.
+  calls: List<Handler> = [],  // Of the play functions, and then of the script's handlers.
   first_new: Id = 0,
   stage: Stage = :rounds,
   is_probing: Bool = false,
@@ -64,11 +64,11 @@ pub fn Tracer.play(edit self, is_probing: Bool = false) {
   if @start_count is none { @start_count = @memory.object_count() }
   calls = @entries.plays.map(code => {
     function = @function_object(code) else fail NeverDefined { name: @function(code).name }
-    (code, function, @arguments_for(code))
+    Handler { function, code, arguments: Arguments { keywords: @arguments_for(code) } }
   })
 
   @round = Round {
-    calls,
+    calls: calls + @handlers.found,
     first_new: @memory.object_count(),
     is_probing: is_probing and @setup.can_end,
   }
@@ -89,8 +89,8 @@ fn Tracer.follow_plays(edit self) {
     @round.has_grown = false
     @round.followed.clear()
     @round.holds.clear()
-    for (code, function, keywords) in copy @round.calls {
-      _ = @call_function(function, code, Arguments { keywords }) catch Started(_) {
+    for call in copy @round.calls {
+      _ = @call_function(call.function, call.code, call.arguments) catch Started(_) {
         only_in_startup()
       }
     }

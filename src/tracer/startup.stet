@@ -8,9 +8,11 @@ fn only_in_startup() -> never { panic("only the startup stops when it gets to pl
 
 // If the script never calls play itself, as when a library does, play comes at the script's end.
 pub fn Tracer.start_up(edit self) {
+  @handlers.is_listening = true
   @run_module(0) catch Started(_) {}
   @settle()
   for source in 1..@game.sources.size {
+    @handlers.is_listening = true
     _ = @import_module(@game.sources[source].name) catch Started(_) { Value() }
     @settle()
   }
@@ -48,6 +50,7 @@ fn Tracer.settle(edit self) {
   @stack = [Activation { source: 0, module: 0, frame: 0, returns: @exits() }]
   @is_live = true
   @is_seeking = false
+  @handlers.is_listening = false
   @setup.is_running = false
   @presses.waiting_since = none
   @turn_budget = most_turns

@@ -12,6 +12,7 @@ part exceptions
 part expressions
 part flags
 part given
+part handlers
 part history
 part holding
 part leaving
@@ -90,6 +91,7 @@ pub type Tracer {
   spellings: Map<Text, Text> = Map(),    // Python source, for the terms that have any.
   phase: Phase = :startup,
   setup: Setup = Setup {},
+  handlers: Handlers = Handlers {},
   presses: Presses = Presses {},
   switching: Switching = :not_now,
   round: Round = Round {},

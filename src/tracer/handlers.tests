@@ -1,0 +1,107 @@
+import /src/marked { added, leftovers }
+
+// A game whose `fire` changes `shots`, with some lines of startup above its loop.
+fn with_startup(lines: Str) -> Text {
+  """
+    import collections, curses, dataclasses, functools, heapq, queue, random, re, tkinter, types
+    from turtle import *
+    shots = []
+    walls = []
+    def fire(*args): shots.append(1)
+    def restart(): pass
+    wn = Screen()
+    {lines}
+    while True:  # play
+        if input(): restart()
+    """
+}
+
+test "a function is a handler wherever the startup gives it to a library" {
+  binding = each(
+    "onkey(fire, 'a')",
+    "wn.canvas.master.bind('a', func=fire)",
+    "tkinter.Button(**\{'command': fire})",
+    "wn.on('a')(fire)",
+    "for key, action in \{'a': fire}.items(): wn.onkey(action, key)",
+    "if wn.has_keys(): wn.onkey(fire, 'a')",
+    "def bind(f): wn.onkey(lambda: f(), 'a')\nbind(fire)",
+    "def bound(f): wn.onkey(f, 'a')\n@bound\ndef shoot(): fire()",
+    "wn.onkey(lambda: wn.onkey(fire, 'b'), 'a')",
+    "class App(tkinter.Tk):\n  def __init__(self): self.bind('a', fire)\nApp()",
+    "class B(tkinter.Button):\n  def __init__(self): super().__init__(command=fire)\nB()",
+    "class Gun:\n  @classmethod\n  def shoot(cls): fire()\nwn.onkey(Gun.shoot, 'a')",
+  )
+  expect added(with_startup(binding)).has("shots = []")
+}
+
+test "a function that no library will call later isn't a handler" {
+  use = each(
+    "actions = [fire]; actions.append(fire); print(fire, len(actions), callable(fire))",
+    "sorted([], key=fire); [].sort(key=fire); wn.shapes().sort(key=fire); max([1], key=fire)",
+    "functools.reduce(fire, []); heapq.nlargest(1, [], key=fire); re.compile('a').sub(fire, '')",
+    "later = functools.partial(fire, 1); functools.wraps(fire)(fire); random.choice([fire])",
+    "types.SimpleNamespace(f=fire); collections.namedtuple('A', 'f')(fire); dict(f=fire)",
+    "dataclasses.field(default_factory=fire); queue.Queue().put(fire); curses.wrapper(fire)",
+    "class Hand(list): pass\nHand().append(fire)",
+    "class Keep:\n  def __call__(self, f): pass\nKeep()(fire)",
+    "def never_called(): wn.onkey(fire, 'a')",
+    "DEBUG = False\nif DEBUG: wn.onkey(fire, 'a')",
+    "@wn.event\ndef on_key(): fire()",
+  )
+  expect leftovers(with_startup(use)) == []
+}
+
+test "a handler that's bound after the script's loop isn't play" {
+  expect leftovers(with_startup("") + "\nwn.onkey(fire, 'a')") == []
+}
+
+test "a module may bind a handler" {
+  expect leftovers("""
+    import keys
+    def play(): pass
+    def restart(): pass
+    --- keys.py
+    held = []
+    window.bind("a", lambda event: held.append(event))
+    """)
+    == ["keys.held"]
+}
+
+test "a method only changes the object that it's bound to" {
+  expect leftovers(with_startup("""
+    class Ship:
+        def __init__(self): self.x = 0
+        def move(self): self.x += 1
+    mine, theirs = Ship(), Ship()
+    wn.onkey(mine.move, "a")
+    """))
+    == ["mine.x"]
+}
+
+test "binding the restart doesn't make play of what it does" {
+  expect leftovers("""
+    rounds = 0
+    def play(): pass
+    def restart():
+        global rounds
+        rounds += 1
+    window.onkey({each("restart", "lambda: restart()")}, "r")
+    """)
+    == []
+}
+
+test "a handler may change what play's loop holds" {
+  expect leftovers("""
+    shots = []
+    def play(held):
+        while True:
+            print(held)
+            if input(): restart()
+    def restart():
+        global shots
+        shots = []
+    window.onkey(lambda: shots.append(1), "a")
+    play(shots)
+    """)
+    == ["shots"]
+}
