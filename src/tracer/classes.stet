@@ -117,6 +117,7 @@ fn Tracer.object_attribute(edit self, id: Id, name: Str) -> Value {
 }
 
 fn Tracer.set_attribute_of(edit self, owner: Atom, name: Str, value: Value) {
+  @note_assigned_handler(owner, name, value)
   match owner {
     :object(id) => if not @set_computed(id, name, value)
         and @call_special(owner, "<setter>{name}", [value]) is none {

@@ -288,6 +288,10 @@ fn Tracer.set_item(edit self, owner: Value, index: Value, value: Value) {
 
 fn Tracer.set_item_of(edit self, owner: Atom, index: Value, value: Value) {
   if @call_special(owner, "__setitem__", [index, value]) is none {
+    if values.referent(owner) is some(id) and only_literal(index) is some(:text(name)) {
+      @note_assigned_handler(:member(id, "__setitem__"), name, value)
+    }
+
     @set_own_item_of(owner, index, value)
   }
 }

@@ -51,17 +51,48 @@ fn Tracer.note_handlers(edit self, callee: Value, arguments: Arguments) {
     return
   }
 
-  for value in arguments.all() {
-    for atom in value {
-      (:object(function) | :method(function, _)) = atom else continue
-      :function(code) = @memory.kind(function) else continue
-      positional: List<Value> = if atom is :method(_, receiver) {
-        [just(@as_seen(receiver))]
-      } else {
-        []
-      }
+  for value in arguments.all() { @handlers.found.append(@handlers_in(value)) }
+}
 
-      @handlers.found.push(Handler { function, code, arguments: Arguments { positional } })
-    }
+// Follows `button.on_click = fire` and `button["command"] = fire`. The name is all that tells those
+// from a function that the game keeps on a library's object for itself.
+fn Tracer.note_assigned_handler(edit self, owner: Atom, name: Str, value: Value) {
+  if not @handlers.is_listening or not @is_live { return }
+  is_hook = ["on", "when_"].any(start => name.starts_with(start))
+    or ["command", "callback", "handler"].any(end => name.ends_with(end))
+  if is_hook and @may_bind(owner) { @handlers.found.append(@handlers_in(value)) }
+}
+
+// The functions that a value is, or wraps, or has among its items.
+fn Tracer.handlers_in(edit self, value: Value) -> List<Handler> {
+  var found = List<Handler>()
+  for atom in graph.reachable(value.keys(), each => {
+    :object(id) = each else return []
+    if @memory.kind(id) is not :container(_, _) { return [] }
+    @contents(id).each.flat_map(item => item.filter(values.is_reference).into_list())
+  }) {
+    found.append(@as_handlers(atom, Arguments {}))
   }
+
+  found
+}
+
+fn Tracer.as_handlers(edit self, callee: Atom, arguments: Arguments) -> List<Handler> {
+  if callee is :method(function, receiver) {
+    return @as_handlers(:object(function), arguments.after(just(@as_seen(receiver))))
+  }
+
+  :object(id) = callee else return []
+  (inner, bound) = match @memory.kind(id) {
+    :function(code) => return [Handler { function: id, code, arguments }]
+    :instance(class) => (
+      @inherited(@lineage(class), "__call__").filter(atom => @is_callback(atom)),
+      arguments.after(just(callee)),
+    )
+    else => @open_partial(id, arguments) else return []
+  }
+
+  var found = List<Handler>()
+  for atom in inner { found.append(@as_handlers(atom, bound)) }
+  found
 }

@@ -105,3 +105,27 @@ test "a handler may change what play's loop holds" {
     """)
     == ["shots"]
 }
+
+test "a handler may be wrapped, be among some items, or be assigned" {
+  binding = each(
+    "def add(xs, n): xs.append(n)\nwn.onkey(functools.partial(add, shots, n=1), 'a')",
+    "wn.onkey(functools.partial(functools.partial(fire), 1), 'a')",
+    "class Gun:\n  def __call__(self): fire()\nwn.onkey(Gun(), 'a')",
+    "wn.hotkeys(\{'a': fire})",
+    "menu = [('Fire', fire)]\nmenu.append(menu)\nwn.menu(menu)",
+    "tkinter.Button()['command'] = fire",
+    "class B(tkinter.Button): pass\nB()['command'] = fire",
+    "wn.button.on_click = fire",
+  )
+  expect leftovers(with_startup(binding)) == ["shots"]
+}
+
+test "a function that the game only keeps somewhere isn't a handler" {
+  use = each(
+    "head = Turtle()\nhead.bonus = fire",
+    "hooks = \{}\nhooks['on_hit'] = fire",
+    "hooks = types.SimpleNamespace()\nhooks.on_hit = fire",
+    "class Ship: pass\nship = Ship()\nship.on_hit = fire\nwn.draw(ship)",
+  )
+  expect leftovers(with_startup(use)) == []
+}

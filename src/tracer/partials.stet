@@ -12,6 +12,12 @@ fn Tracer.new_partial(edit self, path: Str, arguments: Arguments) -> Value {
 
 // Returns none if the object isn't a partial.
 fn Tracer.call_partial(edit self, id: Id, more: Arguments) -> Value? {
+  (function, arguments) = try @open_partial(id, more)
+  @call(function, arguments)
+}
+
+// What a call of the object comes to, if it's a partial.
+fn Tracer.open_partial(edit self, id: Id, more: Arguments) -> (Value, Arguments)? {
   var function = present(@memory.get(attribute(id, "<function>")))
   if function.is_empty() { return none }
 
@@ -26,5 +32,5 @@ fn Tracer.call_partial(edit self, id: Id, more: Arguments) -> Value? {
 
   @spread_keywords(@memory.get(attribute(id, "keywords")), edit arguments)
   for label, value in more.keywords { arguments.keywords[label] = value }
-  @call(function, arguments)
+  (function, arguments)
 }
