@@ -30,7 +30,7 @@ pub fn Tracer.originals(self, value: Value) -> Value {
 // set, that's how the loop changes it.
 fn Tracer.settle_restart_arguments(edit self) {
   for name, given in copy @seen_arguments.get(@entries.restart) else return {
-    var value = @originals(given)
+    var value = @as_bound(@originals(given))
     for cell, change in copy @round.let_go {
       local = @memory.get(cell)
       original = only_object(@originals(local)) else continue

@@ -2,7 +2,7 @@
 // follows each of them, after the functions that were named.
 part of tracer
 
-// `arguments` are those that it's bound with, such as a method's `self`.
+// A function, with what it's called with.
 data Handler { function: Id, code: Code, arguments: Arguments }
 
 type Handlers {
@@ -51,7 +51,16 @@ fn Tracer.note_handlers(edit self, callee: Value, arguments: Arguments) {
     return
   }
 
-  for value in arguments.all() { @handlers.found.append(@handlers_in(value)) }
+  for at, value in arguments.all() {
+    handlers = @handlers_in(value)
+    if handlers.is_empty() { continue }
+    later = arguments.positional[min(at + 1, arguments.positional.size)..]
+    @add_handlers(handlers, @handed_on(callee, later, arguments.keywords))
+  }
+}
+
+fn Tracer.add_handlers(edit self, handlers: [Handler], handed: Arguments) {
+  for handler in handlers { @handlers.found.append(@calls_of(handler, handed)) }
 }
 
 // Follows `button.on_click = fire` and `button["command"] = fire`. The name is all that tells those
@@ -60,7 +69,7 @@ fn Tracer.note_assigned_handler(edit self, owner: Atom, name: Str, value: Value)
   if not @handlers.is_listening or not @is_live { return }
   is_hook = ["on", "when_"].any(start => name.starts_with(start))
     or ["command", "callback", "handler"].any(end => name.ends_with(end))
-  if is_hook and @may_bind(owner) { @handlers.found.append(@handlers_in(value)) }
+  if is_hook and @may_bind(owner) { @add_handlers(@handlers_in(value), Arguments {}) }
 }
 
 // The functions that a value is, or wraps, or has among its items.

@@ -129,3 +129,67 @@ test "a function that the game only keeps somewhere isn't a handler" {
   )
   expect leftovers(with_startup(use)) == []
 }
+
+test "a handler gets the objects that the library is to pass on, each in its place" {
+  binding = each(
+    "wn.after(16, move, shots, walls)",
+    "wn.schedule_interval(timed, 0.1, shots, walls)",
+    "wn.schedule(timed, shots, walls)",
+    "wn.every(1).do(move, ys=walls, xs=shots)",
+    "wn.Thread(target=move, args=(shots, walls))",
+    "wn.Thread(target=move, kwargs=\{'xs': shots, 'ys': walls})",
+    "wn.Timer(1, move, [shots, walls])",
+    "wn.after(16, lambda *args: move(*args), shots, walls)",
+    "wn.add_button(callback=lambda sender, xs: move(xs, walls), user_data=shots)",
+    "tkinter.Button(wn, walls, command=lambda xs=shots: move(xs, walls))",
+  )
+  expect leftovers(with_startup("""
+    def move(xs, ys): xs.append(len(ys))
+    def timed(dt, xs, ys): move(xs, ys)
+    {binding}
+    """))
+      .filter(label => not label.contains("<lambda>"))
+    == ["shots"]
+}
+
+test "a library may pass something for a function's default, but a lambda's keeps its value" {
+  expect leftovers(with_startup("""
+    last = None
+    stats = \{"hp": 1, "best": 1}
+    def press(event=None):
+        global last
+        last = event
+    def bump(name): stats[name] += 1
+    wn.bind("a", press)
+    for name in ["hp"]: tkinter.Button(command=lambda name=name: bump(name))
+    """))
+    == ["last", `stats["hp"]`]
+}
+
+test "a restart that's bound keeps its defaults" {
+  expect leftovers("""
+    lives = 3
+    def play():
+        global lives
+        lives -= 1
+    def restart(start=3):
+        global lives
+        lives = start
+    window.onkey(restart, "r")
+    """)
+    == []
+}
+
+test "an object that only a binding gives to play goes on to the restart" {
+  binding = each("root.after(16, play, world)", "root.after(16, lambda: play(world))")
+  expect leftovers("""
+    world = \{"score": 0, "lives": 3}
+    def play(state):
+        state["score"] += 1
+        state["lives"] -= 1
+        if input(): restart(state)
+    def restart(state): state["score"] = 0
+    {binding}
+    """)
+    == [`state["lives"]`]
+}

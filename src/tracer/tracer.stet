@@ -12,6 +12,7 @@ part exceptions
 part expressions
 part flags
 part given
+part handed
 part handlers
 part history
 part holding
