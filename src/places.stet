@@ -100,12 +100,16 @@ pub fn survey(start: Tracer, after: Tracer) -> Survey {
   given = result.open_given(start, after, after.arguments_for(after.entries.restart))
   for place in given + globals(start, after) + locals(start, after) { waiting.push_back(place) }
   result.open_all(start, after, edit waiting)
+  handlers = start.handler_functions().filter(id => not result.opened.has(id))
+  named = if handlers.is_empty() { Set<Id>() } else { result.objects_in(after) }
   for id in 0..start.memory.object_count() {
     (:function(code) | :class(code)) = start.memory.kind(id) else continue
     if result.opened.has(id) { continue }
     result.opened[id] = id
     for place in fields(start, after, :unnamed(id), [], start.function(code).name, id, id) {
-      waiting.push_back(place)
+      // The default in `lambda p=p: p.hit()` isn't state of its own while the game has that object.
+      is_shared = handlers.has(id) and place.object_in(after) is some(held) and named.has(held)
+      if not is_shared { waiting.push_back(place) }
     }
 
     result.open_all(start, after, edit waiting)
@@ -119,6 +123,13 @@ pub fn survey(start: Tracer, after: Tracer) -> Survey {
   result.places = oldest_first(result.places, start)
   result.replacements = Set.of(result.opened.values())
   result
+}
+
+// The objects that the places so far lead to.
+fn Survey.objects_in(self, state: Tracer) -> Set<Id> {
+  cells = (@places + @kept + @records).filter_map(place => place.cell_in(state))
+  held = cells.flat_map(cell => values.objects(state.memory.get(cell)))
+  state.reachable(held + @opened.values())
 }
 
 // Returns the fields of the records among the restart's arguments.

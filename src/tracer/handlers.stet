@@ -105,3 +105,7 @@ fn Tracer.as_handlers(edit self, callee: Atom, arguments: Arguments) -> List<Han
   for atom in inner { found.append(@as_handlers(atom, bound)) }
   found
 }
+
+pub fn Tracer.handler_functions(self) -> Set<Id> {
+  Set.of(@handlers.found.map(handler => handler.function))
+}

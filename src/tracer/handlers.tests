@@ -148,7 +148,6 @@ test "a handler gets the objects that the library is to pass on, each in its pla
     def timed(dt, xs, ys): move(xs, ys)
     {binding}
     """))
-      .filter(label => not label.contains("<lambda>"))
     == ["shots"]
 }
 
@@ -192,4 +191,27 @@ test "an object that only a binding gives to play goes on to the restart" {
     {binding}
     """)
     == [`state["lives"]`]
+}
+
+test "what a lambda keeps in a default is listed under the game's own name for it" {
+  expect leftovers(with_startup("""
+    class Ship:
+        def __init__(self): self.hp = 3
+        def hit(self): self.hp -= 1
+    ships = [Ship(), Ship()]
+    for ship in ships: tkinter.Button(command=lambda it=ship: it.hit())
+    """))
+    == ["ships"]
+}
+
+test "a lambda's default is listed if the restart leaves it with the last round's object" {
+  expect leftovers("""
+    board = []
+    def play(): pass
+    def restart():
+        global board
+        board = []
+    window.onkey(lambda old=board: old.append(len(old)), "a")
+    """)
+    == ["<lambda>(old=)"]
 }
