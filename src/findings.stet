@@ -288,7 +288,7 @@ fn play_rounds(game: Game, entries: Entries, persisting: [Text]) -> Findings {
       changed_by_restart: changed_by_restart.values(),
       kept: survey.kept + holding.kept,
       whole_labels: named.whole_labels,
-      held: holding.held,
+      held: holding.held + holdings.of_handlers(review.comparison, run),
       links: linked,
       cut,
       start,

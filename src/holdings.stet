@@ -67,17 +67,14 @@ type Search {
   kept: List<Place> = [],
 }
 
-// `played` is the state before the restart.
-pub fn find(
+fn Search.new(
   comparison: Comparison,
-  played: Tracer,
+  played: read Tracer,
   run: RestartRun,
   persisting: [Text],
-  whole_labels: Set<Text>,
-) -> Holdings {
-  // A restart that always calls play itself begins the next round afresh.
-  if not run.comes_back { return Holdings {} }
-  Comparison { start, after, survey } = comparison
+  whole_labels: read Set<Text>,
+) -> Search {
+  Comparison { start, survey, .. } = comparison
   var search = Search {
     comparison,
     played,
@@ -94,6 +91,21 @@ pub fn find(
     }
   }
 
+  search
+}
+
+// `played` is the state before the restart.
+pub fn find(
+  comparison: Comparison,
+  played: Tracer,
+  run: RestartRun,
+  persisting: [Text],
+  whole_labels: Set<Text>,
+) -> Holdings {
+  // A restart that always calls play itself begins the next round afresh.
+  if not run.comes_back { return Holdings {} }
+  Comparison { after, survey, .. } = comparison
+  var search = Search.new(comparison, played, run, persisting, whole_labels)
   for hold in played.holds() { search.follow(hold) }
   search.drop_restored()
   held = search.held.filter(each => not survey.kept.has(each.place))
@@ -103,6 +115,25 @@ pub fn find(
     held,
     kept: search.kept,
   }
+}
+
+// A handler keeps what it was bound with, so a line that made that anew would cut the handler off.
+// What the restart itself replaces is left out, since the restart may bind it again.
+pub fn of_handlers(found: Comparison, run: RestartRun) -> List<Held> {
+  bound = found.start.bound_objects()
+  if bound.is_empty() { return [] }
+  no_labels = Set<Text>()
+  var search = Search.new(found, found.after, run, [], no_labels), held_places = Set<Size>()
+  for id, name in bound {
+    // One part is enough to keep a place, which may have thousands.
+    owners = copy search.part_of.get(id) else []
+    if not owners.is_empty() and owners.all(at => held_places.has(at)) { continue }
+    count = search.held.size
+    _ = search.place(:object(id), name)
+    if search.held.size > count { held_places.extend(owners) }
+  }
+
+  search.held.filter(each => not each.is_replaced(found.after, found.survey, search.writes))
 }
 
 // Goes through the objects that only play has, such as a list of its own, to the game's state.

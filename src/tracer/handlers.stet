@@ -109,3 +109,43 @@ fn Tracer.as_handlers(edit self, callee: Atom, arguments: Arguments) -> List<Han
 pub fn Tracer.handler_functions(self) -> Set<Id> {
   Set.of(@handlers.found.map(handler => handler.function))
 }
+
+// The data that the handlers have other than by a global: as their arguments, as their defaults, or
+// from a function around them. Each object comes with the name of a handler that has it.
+pub fn Tracer.bound_objects(self) -> Map<Id, Text> {
+  var bound = Map<Id, Text>(), outer_names = Map<Code, Set<Text>>()
+  for handler in @handlers.found {
+    function = @function(handler.code)
+    var held = handler.arguments.all()
+    for name in ["__defaults__", "__kwdefaults__"] {
+      for id in values.objects(@memory.get(attribute(handler.function, name))) {
+        held.append(@contents(id).each)
+      }
+    }
+
+    names = outer_names.get_or_insert_by(handler.code, () => @outer_names(handler.code))
+    for scope in @scopes_of(handler.function) {
+      if @memory.kind(scope) is not :frame { continue }
+      for name in names { held.push(@memory.get(attribute(scope, name))) }
+    }
+
+    for id in held.flat_map(value => value.filter_map(values.referent)) {
+      if @memory.kind(id).is_data() { _ = bound.get_or_insert(id, function.name) }
+    }
+  }
+
+  bound
+}
+
+fn Tracer.scopes_of(self, function: Id) -> Set<Id> {
+  graph.reachable([function], id => values.objects(@memory.at(id, :parent)))
+}
+
+// The variables that a function uses from those around it.
+fn Tracer.outer_names(self, code: Code) -> Set<Text> {
+  span = @function(code).span
+  Set.of(@syntax(code.source).mentions.filter_map(each => {
+    is_outer = each.owner is some(owner) and owner < span.start
+    if is_outer and span.start <= each.start < span.end { copy each.id } else { none }
+  }))
+}

@@ -215,3 +215,25 @@ test "a lambda's default is listed if the restart leaves it with the last round'
     """)
     == ["<lambda>(old=)"]
 }
+
+test "what a handler was bound with is restored in place, so that the handler still reaches it" {
+  binding = each(
+    "wn.onkey(functools.partial(add, shots), 'a')",
+    "wn.after(16, add, shots)",
+    "wn.onkey(lambda xs=shots: add(xs), 'a')",
+    "def bind(xs, ys): wn.onkey(lambda: add(xs), 'a')\nbind(shots, walls)",
+  )
+  game = with_startup("def add(xs): xs.append(1)\n{binding}\nwn.onkey(lambda: add(walls), 'b')")
+  expect added(game) == ["def restart():", "global walls", "pass", "shots.clear()", "walls = []"]
+}
+
+test "a list of objects whose methods are bound isn't made anew" {
+  expect added(with_startup("""
+    class Ship:
+        def __init__(self): self.hp = 3
+        def hit(self): self.hp -= 1
+    ships = [Ship(), Ship()]
+    wn.onkey(ships[1].hit, "a")
+    """))
+    == ["still ships"]
+}
