@@ -8,6 +8,9 @@ data Handler { function: Id, code: Code, arguments: Arguments }
 type Handlers {
   is_listening: Bool = false,  // The code being followed is the script's, and not play's.
   found: List<Handler> = [],
+  object_count: Size = 0,  // When the latest was bound.
+  // The cells of what was made on paths that bound some, and were undone.
+  taken_back: Writes = Map(),
 }
 
 // Python's own functions and modules that only call a function at once, or store it, or look at it.
@@ -61,6 +64,43 @@ fn Tracer.note_handlers(edit self, callee: Value, arguments: Arguments) {
 
 fn Tracer.add_handlers(edit self, handlers: [Handler], handed: Arguments) {
   for handler in handlers { @handlers.found.append(@calls_of(handler, handed)) }
+  if not handlers.is_empty() { @handlers.object_count = @memory.object_count() }
+}
+
+// Call this before undoing a path that the script may really take, as a menu's other choices are.
+fn Tracer.save_bindings(edit self, mark: Mark) {
+  if not @handlers.is_listening or @handlers.object_count <= mark.object_count { return }
+  for cell, value in @memory.writes_since(mark) {
+    if cell.object >= mark.object_count { @handlers.taken_back[cell] = value }
+  }
+}
+
+// Brings back what a handler needs if it was only bound on such paths.
+fn Tracer.revive_handlers(edit self) {
+  kept = Set.of(@handlers.found.filter(each => @is_whole(each)).map(each => each.code))
+  @handlers.found = @handlers.found.filter(each => @is_whole(each) or not kept.has(each.code))
+  var cells = Map<Id, List<(Cell, Value)>>()
+  for cell, value in replace(edit @handlers.taken_back, Map()) {
+    cells.get_or_insert(cell.object, []).push((cell, value))
+  }
+
+  var waiting = @handlers.found.flat_map(each => each.objects())
+  while waiting.pop() is some(id) {
+    if @exists(id) { continue }
+    for (cell, value) in cells.swap_remove(id) else continue {
+      @memory.set(cell, value)
+      waiting.extend(objects_in(value))
+    }
+  }
+}
+
+fn Tracer.is_whole(self, handler: Handler) -> Bool { handler.objects().all(id => @exists(id)) }
+
+fn Handler.objects(self) -> List<Id> { [@function] + @arguments.all().flat_map(objects_in) }
+
+fn objects_in(value: Value) -> List<Id> {
+  value.filter_map(values.referent)
+    + value.filter_map(atom => if atom is :method(id, _) { id } else { none })
 }
 
 // Follows `button.on_click = fire` and `button["command"] = fire`. The name is all that tells those

@@ -237,3 +237,27 @@ test "a list of objects whose methods are bound isn't made anew" {
     """))
     == ["still ships"]
 }
+
+test "a handler is found on any path that the script may take" {
+  startup = each(
+    "while True:\n  if input(): bind(shots)\n  else: break",
+    "while True:\n  if input(): break\n  elif input(): bind(shots)",
+    "while True:\n  bind(shots)\n  if input(): play()",
+    "while True:\n  if input(): play()\n  elif input(): bind(shots)",
+    "if input():\n  bind(shots)\n  window.mainloop()\n  exit()",
+    "try: bind(shots)\nexcept OSError: pass",
+  )
+  expect leftovers("""
+    shots = []
+    class Gun:
+        def __init__(self, magazine): self.magazine = magazine
+        def fire(self): self.magazine.append(1)
+    def bind(xs):
+        gun = Gun(xs)
+        window.onkey({each("gun.fire", "lambda: gun.fire()", "lambda it=xs: it.append(1)")}, "a")
+    def play(): pass
+    def restart(): pass
+    {startup}
+    """)
+    == ["shots"]
+}

@@ -17,6 +17,7 @@ pub fn Tracer.start_up(edit self) {
     @settle()
   }
 
+  @revive_handlers()
   for code in copy @entries.plays { @provide_receiver(code) }
   for code in copy @entries.plays {
     if not @is_setup_due(code) { continue }
@@ -95,6 +96,7 @@ fn Tracer.seek_play(edit self, body: [Statement], keeps_turn: Bool = false) {
   @is_seeking = was_seeking
   @here() = before
   if keeps_turn and @is_live { return }
+  @save_bindings(mark)
   @history.writes.truncate(write_count)
   @history.first_restart = first_restart
   @memory.undo(mark)
@@ -111,6 +113,7 @@ fn Tracer.seek_in_branch(edit self, arms: [Arm], otherwise: [Statement]) {
     @is_live = true
     if is_true and not is_likely { @assume(test) }
     if is_true { @run_all(arms[0].body) } else { @run_branch(arms[1..], otherwise) }
+    @save_bindings(exits.mark)
     if @is_live and exits.paths.is_empty() { exits.paths.push(@memory.path_since(exits.mark)) }
   }
 

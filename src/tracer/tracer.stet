@@ -279,6 +279,8 @@ fn Tracer.fork<E>(edit self, count: Int, follow: fn(edit Tracer, Int) -> Value f
     if @is_live {
       exits.paths.push(@memory.path_since(exits.mark))
       results.push(result)
+    } else {
+      @save_bindings(exits.mark)
     }
   }
 
