@@ -178,12 +178,12 @@ fn Tracer.call_function(edit self, id: Id, code: Code, arguments: Arguments) -> 
     return Value()
   }
 
+  if is_play and @handlers.is_listening { return @pass_play(id, code, arguments) }
   if @is_too_long_to_weigh(code) { return unknown() }
   if @is_too_recursive(code) or @is_called_too_often(code) {
     return @derive_call(@function(code).name, arguments.all())
   }
 
-  if is_play { @handlers.is_listening = false }
   frame = @new_frame(id, code, arguments)
   syntax = @syntax(code.source)
   body = syntax.functions[code.index].body

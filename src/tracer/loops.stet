@@ -38,8 +38,10 @@ fn Tracer.next_turn(edit self) {
   @is_live = false
 }
 
+// One call of play is enough for the rest of a loop's turns to be followed as one.
 fn Tracer.early_exit_count(self) -> Int {
   @innermost_loop().breaks.paths.size
+    + @late.play_calls * most_early_exits
     + @here().returns.paths.size
     + @restart_run.exits.sum(exit => exit.paths.size)
 }

@@ -26,7 +26,7 @@ type Setup {
   reads: Set<Cell> = Set(),
   call_counts: CallCounts = Map(),
   overwritten: Map<Cell, Overwritten> = Map(),
-  imported: Set<Id> = Set(),        // The objects that modules have made since it began.
+  imported: Set<Id> = Set(),        // The objects that modules and the script have made since.
   callbacks: List<Arguments> = [],  // Of the calls that gave a library one of the game's functions.
   sightings: Sightings? = none,
 

@@ -10,11 +10,11 @@ fn only_in_startup() -> never { panic("only the startup stops when it gets to pl
 pub fn Tracer.start_up(edit self) {
   @handlers.is_listening = true
   @run_module(0) catch Started(_) {}
-  @settle()
+  @return_to_play()
   for source in 1..@game.sources.size {
     @handlers.is_listening = true
     _ = @import_module(@game.sources[source].name) catch Started(_) { Value() }
-    @settle()
+    @return_to_play()
   }
 
   @revive_handlers()

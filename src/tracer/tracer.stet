@@ -16,6 +16,7 @@ part handed
 part handlers
 part history
 part holding
+part late
 part leaving
 part library
 part loaded
@@ -48,6 +49,7 @@ part varieties
 
 import graph
 import /src/approaches { Approach }
+import /src/callees
 import /src/entries { Entries }
 import /src/game { Game, Source }
 import /src/literals
@@ -93,6 +95,7 @@ pub type Tracer {
   phase: Phase = :startup,
   setup: Setup = Setup {},
   handlers: Handlers = Handlers {},
+  late: Late = Late {},
   presses: Presses = Presses {},
   switching: Switching = :not_now,
   round: Round = Round {},
