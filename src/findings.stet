@@ -131,8 +131,7 @@ fn first_round(game: Game, entries: Entries, persisting: [Text]) -> (Tracer, Tra
 
 // It takes a round to find out whether play has a setup.
 fn round_from_setup(game: Game, entries: Entries, persisting: [Text]) -> (Tracer, Tracer) {
-  var at_call = Tracer.new(game, entries)
-  at_call.start_up()
+  at_call = tracer.run_startup(game, entries)
   played = after_play(at_call)
   if entries.has_block() and not played.has_met_block() {
     fail EntryError.not_a_block("{played.function(entries.restart).span.line}")

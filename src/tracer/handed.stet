@@ -46,13 +46,6 @@ fn Tracer.calls_of(self, handler: Handler, handed: Arguments) -> List<Handler> {
     _ = call.arguments.keywords.get_or_insert(parameter.name, value)
   }
 
-  // A library may pass something in place of a default. But a lambda's is there to keep a value, as
-  // in `lambda i=i: pick(i)`, and those of play and the restart are taken at their word.
-  is_entry = handler.code == @entries.restart or @entries.begins_play(handler.code)
-  if handed.positional.is_empty() and not is_entry and not function.name.ends_with("<lambda>") {
-    call.arguments.spread.add_all(unknown())
-  }
-
   needed = function.parameters.count(each => {
     each.passing is :positional
       and each.default_span is none
@@ -68,6 +61,20 @@ fn Tracer.calls_of(self, handler: Handler, handed: Arguments) -> List<Handler> {
   // What would take a default's place may not be meant for the handler.
   call.arguments.positional.extend(handed.positional.first_items(room))
   if call == fullest { [call] } else { [call, fullest] }
+}
+
+// A library may pass something in place of a default. But a lambda's is there to keep a value, as
+// in `lambda i=i: pick(i)`, and those of play and the restart are taken at their word.
+fn Tracer.with_any_event(self, take handler: Handler) -> Handler {
+  function = @function(handler.code)
+  is_entry = handler.code == @entries.restart or @entries.plays.has(handler.code)
+  has_room = handler.arguments.positional.size
+    <= function.parameters.count(each => each.passing is :positional)
+  if has_room and not is_entry and not function.name.ends_with("<lambda>") {
+    handler.arguments.spread.add_all(unknown())
+  }
+
+  handler
 }
 
 // Play is also followed as it's named, where a parameter that only a binding fills isn't known. So

@@ -8,7 +8,8 @@ data Handler { function: Id, code: Code, arguments: Arguments }
 type Handlers {
   is_listening: Bool = false,  // The code being followed is the script's, and not play's.
   found: List<Handler> = [],
-  object_count: Size = 0,  // When the latest was bound.
+  plays_called: Set<Code> = Set(),  // By the script.
+  object_count: Size = 0,           // When the latest was bound.
   // The cells of what was made on paths that bound some, and were undone.
   taken_back: Writes = Map(),
 }

@@ -10,6 +10,7 @@ type Late {
 // Follows the script's own call of play. Only the first is entered.
 fn Tracer.pass_play(edit self, id: Id, code: Code, arguments: Arguments) -> Value {
   @late.play_calls += 1
+  @handlers.plays_called.add(code)
   if @late.at_play is not none { return unknown() }
   @handlers.is_listening = false
   if not @may_bind_after(code) { return @call_function(id, code, arguments) }
@@ -54,6 +55,7 @@ fn Tracer.return_to_play(edit self) {
   var start = take at_play.value
   start.late = Late {}
   if start.handlers.found.size == @handlers.found.size {
+    start.handlers.plays_called = @handlers.plays_called
     self = start
     return @settle()
   }

@@ -68,7 +68,7 @@ pub fn Tracer.play(edit self, is_probing: Bool = false) {
   })
 
   @round = Round {
-    calls: calls + @handlers.found,
+    calls: calls + @handlers.found.map(handler => @with_any_event(handler)),
     first_new: @memory.object_count(),
     is_probing: is_probing and @setup.can_end,
   }

@@ -23,6 +23,7 @@ part loaded
 part locals
 part loops
 part methods
+part naming
 part partials
 part persist
 part play
