@@ -2,6 +2,9 @@
 // the startup goes on past that call to look for them, and then comes back to what play first saw.
 part of tracer
 
+// The rest of a loop that calls play may draw a whole map, which needn't be followed tile by tile.
+const most_turns_beside_play = 32
+
 type Late {
   at_play: Box<Tracer>? = none,
   play_calls: Int = 0,  // Those that have been passed.
@@ -25,7 +28,8 @@ fn Tracer.pass_play(edit self, id: Id, code: Code, arguments: Arguments) -> Valu
   @stack.truncate(depth)
   @attempts.truncate(attempts)
   @open_forks = open_forks
-  @turn_budget = turn_budget
+  is_in_loop = @stack.any(call => not call.loops.is_empty())
+  @turn_budget = if is_in_loop { min(turn_budget, most_turns_beside_play) } else { turn_budget }
   @is_seeking = is_seeking
   @history.current = step
   @presses.waiting_since = waiting_since
