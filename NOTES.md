@@ -170,7 +170,14 @@ README.md says which are found.
 - Where both play and a handler change something, the report gives play's line, and otherwise that of
   the handler that was bound first.
 - A handler that the startup or the restart calls is just a function there, and doesn't begin play.
-- Naming a handler that would have been found changes nothing.
+- Naming a handler that would have been found changes nothing. If the play loop is bound too, it's told
+  from the handlers as the first named that the script calls and doesn't bind, or else the first with a
+  `while` or that passes itself on, or else the first that isn't bound, or else the first.
+- A handler counts if any path of the startup may bind it, and even if it's unbound later.
+- It's given the game's objects that follow it in the binding, or are in `args`, `kwargs`, `user_data` or
+  a keyword that names its parameter. Its other parameters may be anything, but a default is kept if it's
+  a lambda's, play's or the restart's.
+- A bound lambda's default is only listed if the game has no other name for its object after the restart.
 
 ## Rules for a loop or a restart that's named by its line
 README.md gives the main ones.

@@ -27,8 +27,8 @@ To apply the patch, here to a copy of the example:
     cp examples/invaders.py tmp/
     tmp/reset-check tmp/invaders.py --play play --restart restart --patch | patch -p1 -d tmp
 
-- A function's name may be `update`, `Game.run` or `world.reset`. Repeat `--play` for each event
-  handler that the play loop doesn't call itself.
+- A function's name may be `update`, `Game.run` or `world.reset`. The handlers that your script binds
+  are found for you. Repeat `--play` for each [that isn't](#which-handlers-are-found).
 - To leave something alone, put `# persist` on a line that assigns it, or just above one, or pass
   `--persist high_score`. That works for fields, dictionary entries and default arguments too. A name
   that's the whole label of some state marks only that, with its parts. Any other marks all that it
@@ -44,6 +44,41 @@ To apply the patch, here to a copy of the example:
 - It exits with 0 if nothing is left over, 1 if something is, and 2 if the game couldn't be checked.
 - It gives up, with 2, after a minute of processor time or 4 GiB of memory. `--time-limit 5m` allows
   more time.
+
+## Which handlers are found
+
+A *handler* is a function, a method or a lambda of yours that the script's startup hands to a library to
+be called later, as for a key, a click, a button or a timer. What it changes is play's change. You still
+give `--play` for the loop, and naming a handler that's found changes nothing.
+
+**These are found,** whether the script's own lines bind them or anything that those call or import:
+
+- one that's passed by position or by keyword, as in `wn.onkeypress(go_up, "w")` and
+  `Button(command=self.pause)`
+- one in a `partial`, or in a list or a dictionary that's passed, and a passed object's `__call__`
+- one that's assigned, as in `button["command"] = fire`, if that name begins with `on` or `when_`, or ends
+  with `command`, `callback` or `handler`
+- one that's bound after the script's first call of play, as in `tick(); root.bind("a", fire)`
+
+**These still have to be named:**
+
+- one that the library finds by its name, such as Pygame Zero's `on_key_down` or a method that overrides
+  the library's, even if you assign it, as in `ship.update = steer`
+- one that's bound by a library's decorator, such as `@window.event`
+- the `__init__` of a class that's bound, as in `wn.onkey(Bullet, "space")`
+- one that only the restart binds, if the startup doesn't call the restart
+
+A function that's never bound, called or named isn't play. Giving it to `sorted`, `random.choice`,
+`functools` and the like doesn't bind it, but any library that the check doesn't know is taken to call it
+later. Python's own methods aren't handlers, so write `lambda: shots.clear()` to have that checked.
+
+**The patch restores in place what a handler was bound with,** such as the list in `partial(add, shots)`
+or `root.after(16, spawn, foes)`, or else lists it to reset by hand. But if your own restart makes such an
+object anew, as `ship = Ship()` does after `wn.onkey(ship.jump, "w")`, it has to bind the key again, and
+you aren't told if it doesn't.
+
+Where the script binds a handler after calling play, the start also has the names that it only then gives
+values to. Its other changes after that call aren't seen, such as adding to a list that was already there.
 
 ## A game whose loop and restart aren't functions
 
@@ -89,10 +124,10 @@ That prints:
 
 - **`--play LINE`** names a `while` that's outside every function, class and other loop. It may be
   under an `if`, a `try` or a `with`. The starting state is the one that it first sees, and what follows
-  it isn't play. Add its handlers by name, with more `--play` options.
-- **`--restart LINE`** names an `if`, `elif`, `else` or `case`, in that loop or in a function that play
-  is or calls. The block under it is the restart, and its test isn't. Either option works with a name
-  for the other. Any other line is refused, and so is one in a nested function.
+  it isn't play. Add any handlers that aren't found by name, with more `--play` options.
+- **`--restart LINE`** names an `if`, `elif`, `else` or `case`, in that loop, in a handler, or in a
+  function that play is or calls. The block under it is the restart, and its test isn't. Either option
+  works with a name for the other. Any other line is refused, and so is one in a nested function.
 - **A path** through a block ends at its end, or at a `continue`, `break` or `return` out of it, and
   reset lines go before each. One that breaks out of the script's loop doesn't count.
 - **Locals.** A block in a function is given `self` and the other parameters. If it's also in a `while`
@@ -294,6 +329,7 @@ apart from a `global` for a block.
 | setups.py | A setup above such a loop | The same |
 | blocks.py | A restart as a function, as a block, and as a block among locals | The same, nothing is spoiled, and the script's block and function agree |
 | scratch.py | Loops that assign and read in many orders | Nothing that a later turn reads is passed over, and little else is listed |
+| handlers.py | Functions that are bound in many ways, or not at all | Just the right names are listed, naming them changes nothing, and the patched game's keys still work |
 | switched_off.py | A restart under tests of a switch | The patched game restarts on the same frames, and each round starts as the first did |
 | links.py | Names that share objects | Each cut link is listed, none is made up, and the patch cuts none |
 | in_place.py | New containers, and a restore in place | Just the right names are listed, and the patch fixes them |
@@ -330,6 +366,7 @@ through the startup, play and the restart, and src/findings.stet compares the re
 If a first round finds a loop that carries on, src/tracer/setup.stet starts again and runs up to it.
 If play may run again, src/repeats.stet compares that with a second call, to see what isn't setup.
 src/switches.stet tells whether the game starts switched off, by the tests that src/approaches.stet finds.
+src/tracer/handlers.stet notes what the startup binds, and src/tracer/late.stet looks past play for more.
 A named loop and a named block are read as functions, and src/tracer/locals.stet makes locals state.
 src/scratch.stet finds what's passed over, by asking src/liveness.stet what a later turn may read.
 src/holdings.stet adds what the play loop holds, and src/paths.stet finds the paths that restore a value.

@@ -16,7 +16,8 @@ import ./tracer/tracer { NeverDefined, NeverReturns }
 // Finds the state that play changes and a restart forgets to restore, and drafts the missing lines.
 data Options {
   script: cli.File,
-  plays: Names,  // the play loop, such as Game.run or the line of a while, and each event handler
+  // the play loop, such as Game.run or the line of a while, and handlers that aren't found
+  plays: Names,
   restart: Text,  // the function that begins a new game, or the line of its if, elif, else or case
   persisting: List<Text> = [],  // state to leave alone, as a "# persist" comment does
   is_patch_only: Bool,  // print only the patch, to apply with "patch -p1" in the script's folder
