@@ -261,3 +261,16 @@ test "a handler is found on any path that the script may take" {
     """)
     == ["shots"]
 }
+
+test "a module that the startup doesn't import binds nothing" {
+  expect leftovers("""
+    DEBUG = False
+    if DEBUG: import cheats
+    def play(): pass
+    def restart(): pass
+    --- cheats.py
+    used = []
+    window.bind("a", lambda event: used.append(event))
+    """)
+    == []
+}

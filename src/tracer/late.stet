@@ -52,7 +52,7 @@ fn Tracer.may_bind_after(self, play: Code) -> Bool {
     and callees.find(@game).loose.any(code => @entries.plays != [code])
 }
 
-// Ends a module's startup. If it bound a handler after calling play, the start gains what it made
+// Ends the script's startup. If it bound a handler after calling play, the start gains what it made
 // after that call, and the names that it gave to those things. Nothing else of that is kept.
 fn Tracer.return_to_play(edit self) {
   at_play = replace(edit @late, Late {}).at_play else return @settle()

@@ -12,9 +12,8 @@ pub fn Tracer.start_up(edit self) {
   @run_module(0) catch Started(_) {}
   @return_to_play()
   for source in 1..@game.sources.size {
-    @handlers.is_listening = true
     _ = @import_module(@game.sources[source].name) catch Started(_) { Value() }
-    @return_to_play()
+    @settle()
   }
 
   @revive_handlers()
