@@ -106,7 +106,7 @@ fn Tracer.added_since(self, earlier: Tracer) -> Writes {
         value = present(@memory.get(cell))
         is_filled = before == none_value()
           and only_object(value) is some(made)
-          and @memory.kind(made) is :instance(_)
+          and @memory.kind(made) is :instance(_) | :container(_, _)
         if before == just(:absent) or is_filled { added[cell] = value }
       }
     }

@@ -88,3 +88,9 @@ test "nothing is bound after a play that never ends" {
     """)
     == []
 }
+
+test "a name that's None until after play's call starts as the list that it's then given" {
+  game = frame.replace("shots = []", "shots = None")
+  expect added("{game}\nplay()\nshots = []\nroot.bind('a', fire)")
+    == ["def restart():", "global shots", "pass", "shots = []"]
+}
