@@ -66,7 +66,7 @@ give `--play` for the loop, and naming a handler that's found changes nothing.
   the library's, even if you assign it, as in `ship.update = steer`
 - one that's bound by a library's decorator, such as `@window.event`
 - the `__init__` of a class that's bound, as in `wn.onkey(Bullet, "space")`
-- one that only the restart binds, if the startup doesn't call the restart
+- one that only the restart binds, or only a module's top level, if the startup doesn't run that code
 
 A function that's never bound, called or named isn't play. Giving it to `sorted`, `random.choice`,
 `functools` and the like doesn't bind it, but any library that the check doesn't know is taken to call it
