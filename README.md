@@ -293,23 +293,30 @@ reason that sounds certain.
 
 **Proved**
 
-- The patch only adds to your file: every byte of it is still there, in order, and the diff is made
-  from just that change. That the new text means what it should, and goes only into the restart or
-  its function's `global`, is only tested, as is printing the diff.
-- Nothing is among the leftovers, or what only the restart changes, if `--persist` gives its exact
-  label or it's been found to have a mark. In a game with no marks, that drops no leftover. Finding
-  the marks, shorter names, that a whole label marks nothing else, that only what you marked is said to
-  be, and that what persists is never the reason for another leftover are only tested.
-- Each reset line has been traced first, and is only used if that trace wrote to nothing that has a
-  mark, or that was found to be a scratch variable or the loop's flag. Finding those, that the trace is
-  of just that line, and the tracing itself, are only tested. So are not spoiling other variables, and
-  not losing what persists in another way: by making anew what holds it, or by adding a `global`.
-- Given what each reset line depends on, the lines are put in an order where each comes after those,
-  none is repeated, and one is only left out if something it depends on is. Working out what a line
-  depends on, and that the patch keeps that order, are only tested.
-- Where the values from several paths are merged, what play left is gone only if every path has
-  overwritten it, and no leftover is made up. Finding and counting the paths and their writes, and
-  telling which of them only add to a value, are only tested.
+These are single steps of the check. It isn't proved that every leftover is found, that each one listed
+is real, or that the patched game plays as it did.
+
+- **The patch only adds to your file.** Every byte of the file is still there, in order, and the diff is
+  made from just that change. What the new text means, that it goes only into the restart or its
+  function's `global`, and printing the diff are only tested.
+- **What you marked to persist isn't listed,** as a leftover or as changed by the restart. That's proved
+  for a `--persist` name that's spelled just as the report spells it, and for each mark that the check
+  has found. If nothing is marked, this step drops no leftover. Finding the marks, matching shorter
+  names, marking no more than you meant, and never blaming a leftover on what persists are only tested.
+- **A reset line is only used if a trial of it wrote to nothing that has to be left alone.** That's
+  whatever was found to be marked, a scratch variable or the loop's flag. The trial traces the line and
+  doesn't run it. Finding those things, the tracing, and not spoiling other variables are only tested.
+- **Reset lines are sorted so that each comes after those that it depends on.** None is repeated, and the
+  sorting only leaves one out along with something that it depends on. Working out what a line depends
+  on, and that the patch keeps that order, are only tested.
+- **Where branches of your code meet, play's change is kept unless every branch overwrote it.** That's
+  proved for combining the values of one variable. Finding and counting the branches and their writes,
+  and passing those to this step, are only tested.
+
+**A patch can still cost you what persists.** A reset line may come before the restart's own code has
+used the old value, so that the last round never reaches your high score. REVIEWS.md has such games, and
+checking the patched game doesn't catch them. That the patch doesn't lose what persists by making anew
+what holds it, or by adding a `global`, is only tested.
 
 **Checked on every run**
 
