@@ -2223,3 +2223,61 @@ test "a handler that's named too is listed once" with scenarios {
       """,
   })
 }
+
+test "a loop that empties a list as it counts it has restored that" with scenarios {
+  source = """
+    coins = []
+    bank = 0  # persist
+    def restart():
+        global bank
+        while coins:
+            bank += coins.pop()
+    def play():
+        coins.append(5)
+
+    """
+  expect_answer(source, "--play play --restart restart", CommandResult {
+    stdout: """
+      No leftovers: restart() restores all that play changes.
+
+      Left alone, as marked to persist: bank
+
+      """,
+  })
+}
+
+test "a list isn't emptied above a loop that goes through it" with scenarios {
+  source = """
+    import tkinter as tk
+    canvas = tk.Canvas()
+    shots = []
+    def restart():
+        for shot in list(shots):
+            if canvas.coords(shot)[1] > 0:
+                canvas.delete(shot)
+                shots.remove(shot)
+    def play():
+        shots.append(canvas.create_oval(0, 0, 4, 4))
+
+    """
+  expect_answer(source, "--play play --restart restart --patch", CommandResult {
+    exit_code: 1,
+    stdout: """
+      --- a/game.py
+      +++ b/game.py
+      @@ -2,9 +2,11 @@
+       canvas = tk.Canvas()
+       shots = []
+       def restart():
+      +    global shots
+           for shot in list(shots):
+               if canvas.coords(shot)[1] > 0:
+                   canvas.delete(shot)
+                   shots.remove(shot)
+      +    shots = []
+       def play():
+           shots.append(canvas.create_oval(0, 0, 4, 4))
+
+      """,
+  })
+}
