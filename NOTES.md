@@ -1,9 +1,7 @@
 # Notes
 
 ## Open questions
-- Does the startup go on after the script first calls a play function? For finding handlers it's taken
-  to, since `tick()` often comes before `root.bind(...)`. So a handler that's only bound once a whole
-  game has returned counts too. One that's bound after the script's own named loop doesn't.
+None.
 
 ## Rules that must always hold
 1. If play can leave something changed for the next round, I'm told, however it reached it, and even
@@ -35,6 +33,7 @@
 18. If a handler that my script binds can leave something changed for the next round, I'm told, without
     naming it.
 19. Looking for handlers changes nothing in the answer for a game whose script binds none.
+20. After a round and a restart, what I marked to persist is the same with the patch as without it.
 
 ## Other rules
 - If play has no setup, the starting state is the one that it first sees, with nothing pressed on the
@@ -152,10 +151,21 @@
   default argument isn't linked, nor is what persists, nor a field that leads back to its own holder.
 - Where the setup's line linked a field to a parameter or a local, the patch names that by the other, as
   in `camera.target = party[0]`. A name that only some paths make anew is made anew before it's linked.
+- A `while` that tests for a collection's being empty, as `while coins:` and `while len(coins) > 0:` do,
+  has emptied it unless it breaks. So has a `for` over a whole copy, if every turn takes an item out
+  and does nothing else to it.
 - Reset lines go just before each way out of the restart, so that its own code can still read the
   last round's score. The exceptions are a missing `global`, a line that empties what the restart
   then adds to, and one that resets an argument before the restart assigns its name. A line that
   sets a wrong value is kept, and the right one follows it.
+- No line goes above code that needs the last round's value: code that reads it, and then changes what
+  persists or calls a library in a way that may depend on it. A list is emptied after such code, if the
+  restart adds to it later, and otherwise reset at the end.
+- If a `finally` needs it, the lines for the jumps that pass through go at the end of that `finally`.
+  It's listed to reset by hand if that's in a loop or a `with`, or if later code needs it too. So it is
+  if it's needed by an `__exit__`, by a function that a `return` calls, or on the way to calling play.
+- A missing `global` isn't added if a function would then save the new value in what persists. The line
+  is `globals()["score"] = 0` instead.
 - A `return` names what it reads, by any name, but a part of it that can never run names nothing. No
   line for another leftover may change what it names either.
 - What's in an f-string's braces is code, so a name there is reworded like any other that the restart
@@ -173,6 +183,8 @@ README.md says which are found.
 - Naming a handler that would have been found changes nothing. If the play loop is bound too, it's told
   from the handlers as the first named that the script calls and doesn't bind, or else the first with a
   `while` or that passes itself on, or else the first that isn't bound, or else the first.
+- For finding handlers, the startup goes on after play's first call. So one that's only bound once a whole
+  game has returned counts too. One that's bound after the script's own named loop doesn't.
 - A handler counts if any path of the startup may bind it, and even if it's unbound later.
 - It's given the game's objects that follow it in the binding, or are in `args`, `kwargs`, `user_data` or
   a keyword that names its parameter. Its other parameters may be anything, but a default is kept if it's

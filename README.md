@@ -277,6 +277,10 @@ It can also miss a leftover in these ways:
 and the others are still patched. `return self` names no field, and a `return` that calls play names
 nothing. Nor does a helper or a property that the `return` calls, so the patch may change what those give.
 
+**A line goes after any code of the restart's that saves or shows the last round's value,** such as a loop
+that banks your coins or takes your shapes off the screen, or a `finally` that records the high score.
+Where there's no such place, as with `return save()`, the leftover is listed to reset by hand.
+
 **Read the patch before you apply it.** It repeats the startup's own lines, with all else that they
 do, such as asking for a name or making turtles. It doesn't take the old turtles off the screen. Text
 in triple quotes is repeated as you wrote it, and so isn't indented.
@@ -359,6 +363,7 @@ apart from a `global` for a block.
 | queues.py | Each kind of queue | The same |
 | dropped.py | Coroutines, generators, `map` and `filter` | The same |
 | returns.py | A restart that returns state | The patch leaves its answer as it was |
+| last_round.py | A restart that saves or shows the last round | It does just the same once patched, and a loop that empties a list isn't listed |
 | quotes.py | Text that runs over several lines | The patch repeats it unchanged, and fixes the game |
 
 test/moved_setup.py checks that moving a setup changes no answer, test/large_game.py has a large game
@@ -381,4 +386,4 @@ src/links.stet finds the names that share an object, and src/relinking.stet thos
 src/tracer/renewals.stet lets one container stand for all the new ones that play gives a name.
 src/certainty.stet decides whether a reason can be given as certain.
 src/recipes.stet proposes reset lines, and src/drafts.stet keeps those that work and that leave alone
-what src/returned.stet finds in the restart's returns.
+what src/spared.stet finds that the restart still needs. src/tracer/looks.stet notes what that sees.

@@ -8,11 +8,11 @@ import ./game { NotPython, Source }
 import ./memory { Cell, Mark, attribute }
 import ./order
 import ./places { Place, Survey }
-import ./python { Span }
+import ./python { Finalizer, Span }
 import ./recipes { Recipes }
 import ./relinking { Duty }
-import ./returned { Returned }
-import ./tracer/tracer { Exit, Tracer, Trial }
+import ./spared { Spared }
+import ./tracer/tracer { Exit, Look, Tracer, Trial }
 import ./values { Id, Value }
 import ./wording { Snippet }
 
@@ -38,13 +38,18 @@ type Drafter {
   found: read Findings,
   survey: read Survey,
   arguments: Map<Text, Value>,
-  named: Returned,
+  named: Spared,
   minds_links: Bool,
   jobs: List<Job>,
   job_of: Map<Cell, Size>,  // By the job's cell, both at the start and after the restart.
 }
 
-pub fn draft(found: Findings) -> Draft {
+// Somewhere to put lines, the ways out that pass it, and the leftovers that are seen after it.
+data Stop { before: Span?, ending: Finalizer? = none, exits: List<Exit>, seen: List<Place> }
+
+// The lines go just before each way out, or with `is_after_finally` at the end of each `finally`
+// that has to see a leftover.
+pub fn draft(found: Findings, is_after_finally: Bool = false) -> Draft {
   // Each line has been traced, and was seen to leave alone what persists.
   claim every addition in result.additions {
     every line in addition.lines {
@@ -54,14 +59,47 @@ pub fn draft(found: Findings) -> Draft {
     }
   }
 
-  // Restoring the values usually keeps the links, and then needs no lines for them.
+  if is_after_finally and finalizers(found).is_empty() { return Draft {} }
   survey = places.survey(found.start, found.after)
-  (plain, cuts_link) = Drafter.new(found, survey, false).draft()
-  if cuts_link { Drafter.new(found, survey, true).draft().0 } else { plain }
+  stops = if is_after_finally {
+    finalizers(found).filter_map(finalizer => stop_after(found, survey, finalizer))
+  } else {
+    found.run.exits.map(exit => Stop {
+      before: exit.span,
+      exits: [copy exit],
+      seen: seen_leaving(found, survey, exit),
+    })
+  }
+
+  // Restoring the values usually keeps the links, and then needs no lines for them.
+  (plain, cuts_link) = Drafter.new(found, survey, false).draft(stops)
+  if cuts_link { Drafter.new(found, survey, true).draft(stops).0 } else { plain }
+}
+
+fn finalizers(found: Findings) -> List<Finalizer> {
+  restart = found.start.entries.restart
+  span = found.start.function(restart).span
+  found.start.game.sources[restart.source].syntax.finalizers.filter(
+    each => span.start <= each.start < span.end
+  )
+}
+
+// Returns none if lines can go before the jumps that pass through it.
+fn stop_after(found: Findings, survey: Survey, finalizer: Finalizer) -> Stop? {
+  exits = found.run.exits.filter(exit => {
+    exit.span is some(span)
+      and finalizer.start <= span.start < finalizer.first.start
+      and not found.run.play_calls.has(span)
+  })
+
+  if exits.all(exit => seen_leaving(found, survey, exit).is_empty()) { return none }
+  later = found.run.looks.needed().filter(look => look.statement.start >= finalizer.last.end)
+  seen = spared.seen(found, survey, later.map(look => copy look.sight))
+  Stop { before: none, ending: finalizer, exits, seen }
 }
 
 // Also returns whether some link is still cut.
-fn Drafter.draft(self) -> (Draft, Bool) {
+fn Drafter.draft(self, stops: [Stop]) -> (Draft, Bool) {
   claim every addition in result.0.additions {
     every line in addition.lines {
       any try_sparing(candidate, _, _) returned some(_) {
@@ -72,13 +110,15 @@ fn Drafter.draft(self) -> (Draft, Bool) {
 
   sequence = order.dependencies_first(@needs())
   var result = Draft {}, state = copy @found.after, cuts_link = false
-  for exit in @found.run.exits {
-    chosen = @choose_for(exit, sequence, edit state)
+  for stop in stops {
+    seen = spared.of_places(@found, @survey, stop.seen)
+    chosen = @choose_for(stop.exits, seen, sequence, edit state)
     if not @cut_in(state, @found.cut).is_empty() { cuts_link = true }
     imports = Set.of(chosen.flat_map(snippet => copy snippet.imports)).into_list()
     result.globals.append(chosen.flat_map(snippet => copy snippet.globals))
     result.additions.push(Addition {
-      before: exit.span,
+      before: stop.before,
+      ending: stop.ending,
       lines: imports + chosen.flat_map(snippet => copy snippet.lines),
     })
   }
@@ -86,12 +126,32 @@ fn Drafter.draft(self) -> (Draft, Bool) {
   (result, cuts_link)
 }
 
-// The names that the restart assigns as locals, where it means the globals. Those `spared` are left
-// out.
-pub fn declarations(found: Findings, spared: [Text]) -> Draft {
+// The leftovers that the restart still has to see once it has begun to leave.
+fn seen_leaving(found: Findings, survey: Survey, exit: Exit) -> List<Place> {
+  spared.seen(found, survey, found.run.looks.needed_to_leave(exit.span else return []))
+}
+
+// Whether a statement, or one that comes after it, has any of these looks at a leftover.
+fn is_seen_from(found: Findings, survey: Survey, looks: [Look], first: Span, place: Place) -> Bool {
+  sights = looks.filter(look => look.statement.start >= first.start).map(look => copy look.sight)
+  spared.seen(found, survey, sights).has(place)
+}
+
+// With a `global`, the restart's own line would reset it before a function saves it.
+fn is_saved_after_local(found: Findings, place: Place) -> Bool {
+  looks = found.run.looks.saved()
+  first = found.run.touched.get(attribute(found.run.frame, place.name)) else return false
+  looks.any(look => look.statement.start >= first.start)
+    and is_seen_from(found, places.survey(found.start, found.after), looks, first, place)
+}
+
+// The names that the restart assigns as locals, where it means the globals. Those `skipped` are
+// left out.
+pub fn declarations(found: Findings, skipped: [Text]) -> Draft {
   meant = found.leftovers.filter(each => {
     each.reason is :local_instead(_)
-      and not spared.has(each.place.label)
+      and not skipped.has(each.place.label)
+      and not is_saved_after_local(found, each.place)
       and not found.is_held(each.place)
       and not holds_kept_state(found, each.place, Set())
   })
@@ -118,12 +178,12 @@ pub fn blanks(found: Findings) -> List<Blank> {
   recipes = Recipes.new(found, survey)
   opened = Set.of(survey.opened.keys())
   arguments = found.after.arguments_for(found.after.entries.restart)
-  named = returned.find(found, survey)
+  named = spared.returned(found, survey)
   var state = copy found.after, result = List<Blank>()
   for leftover in unfinished {
     place = leftover.place
     if holds_kept_state(found, place, opened) { continue }
-    before = rebinding(found, place) else first_write(found, survey, place) else continue
+    before = blank_spot(found, survey, place) else continue
     candidate = compile(found, recipes.blank(place) else continue) else continue
     mark = state.memory.mark()
     if try_sparing(candidate, arguments, edit state) is some(trial)
@@ -137,17 +197,33 @@ pub fn blanks(found: Findings) -> List<Blank> {
   result
 }
 
-// The first of the restart's statements that writes to the place, or into it.
-fn first_write(found: Findings, survey: Survey, place: Place) -> Span? {
-  cell = try place.cell_in(found.after)
-  parts = owned(found.after, found.after.memory.get(cell), survey.replacements)
-  spans = found.run.touched.filter_map((each, span) => if each == cell or parts.has(each.object) {
-    span
+// The statement that a blank goes before, which comes after all that need the last round's value.
+fn blank_spot(found: Findings, survey: Survey, place: Place) -> Span? {
+  looks = found.run.looks
+  needed = looks.needed()
+  if rebinding(found, place) is some(span) {
+    return if is_seen_from(found, survey, needed, span, place) { none } else { span }
+  }
+
+  first = try writers(found, survey, place, looks.writes)
+    .first_where(span => not is_seen_from(found, survey, needed, span, place))
+
+  // A restart that only goes through it, or takes from it, has no use for an empty one.
+  is_added_to =
+    writers(found, survey, place, looks.additions).any(span => span.start >= first.start)
+  if is_added_to or not is_seen_from(found, survey, looks.seen(), first, place) {
+    first
   } else {
     none
-  })
+  }
+}
 
-  spans.min_by(span => span.start)
+// The statements that make any of these writes to the place, or into it, in order.
+fn writers(found: Findings, survey: Survey, place: Place, writes: Set<(Span, Cell)>) -> List<Span> {
+  cell = place.cell_in(found.after) else return []
+  parts = owned(found.after, found.after.memory.get(cell), survey.replacements)
+  own = writes.keys().filter(((_, each)) => each == cell or parts.has(each.object))
+  Set.of(own.map(((span, _)) => span)).into_list().sorted_by(span => span.start)
 }
 
 // Traces a candidate's lines. Returns none if they'd write to anything that persists, or to a
@@ -172,7 +248,7 @@ fn try_sparing(candidate: Candidate, arguments: Map<Text, Value>, edit state: Tr
 // Whether some lines for a place only seem to work. Python would refuse them, or they'd change what
 // the restart returns, or they've made a library's object anew without the commands that the
 // startup gave the old one.
-fn does_harm(found: Findings, named: Returned, place: Place, trial: Trial, state: Tracer) -> Bool {
+fn does_harm(found: Findings, named: Spared, place: Place, trial: Trial, state: Tracer) -> Bool {
   if trial.writes.any(cell => state.is_read_only(cell) or named.has(cell)) { return true }
   if trial.reads_unset and state.entries.has_line() { return true }
   cell = place.cell_in(state) else return false
@@ -258,7 +334,7 @@ fn Drafter.new(found: read Findings, survey: read Survey, minds_links: Bool) -> 
     found,
     survey,
     arguments: found.after.arguments_for(found.after.entries.restart),
-    named: returned.find(found, survey),
+    named: spared.returned(found, survey),
     minds_links,
     jobs,
     job_of,
@@ -393,17 +469,23 @@ fn Drafter.is_restored(self, place: Place, state: Tracer) -> Bool {
 // What a chosen snippet wrote, the job that it was for, and the links that are cut after it.
 data Effect { snippet: Snippet, job: Size, writes: Set<Cell>, cut: Set<Size> }
 
-fn Drafter.choose_for(self, exit: Exit, sequence: [Int], edit state: Tracer) -> List<Snippet> {
+fn Drafter.choose_for(
+  self,
+  exits: [Exit],
+  seen: Spared,
+  sequence: [Int],
+  edit state: Tracer,
+) -> List<Snippet> {
   claim every snippet in result {
     any try_sparing(candidate, _, _) returned some(_) { candidate.snippet == snippet }
   }
 
   var banned = List<Snippet>()
   loop {
-    state.go_out(@found.run.mark, [copy exit])
+    state.go_out(@found.run.mark, exits)
     var effects = List<Effect>()
     cut = if @minds_links { @cut_in(state, @found.cut) } else { Set<Size>() }
-    chosen = @choose_all(sequence, banned, cut, edit effects, edit state)
+    chosen = @choose_all(seen, sequence, banned, cut, edit effects, edit state)
     banned.push(first_cutter(effects, cut) else @first_spoiler(effects, state) else return chosen)
   }
 }
@@ -440,6 +522,7 @@ fn Drafter.first_spoiler(self, effects: [Effect], state: Tracer) -> Snippet? {
 
 fn Drafter.choose_all(
   self,
+  seen: Spared,
   sequence: [Int],
   banned: [Snippet],
   take cut: Set<Size>,
@@ -455,7 +538,7 @@ fn Drafter.choose_all(
     if not @needs_line(@jobs[job], cut, state) { continue }
     for candidate in @jobs[job].candidates {
       if banned.has(candidate.snippet) { continue }
-      writes = @attempt(job, candidate, edit state, edit undefined, edit cut) else continue
+      writes = @attempt(job, candidate, seen, edit state, edit undefined, edit cut) else continue
       chosen.push(candidate.snippet)
       effects.push(Effect { snippet: candidate.snippet, job, writes, cut })
       break
@@ -478,6 +561,7 @@ fn Drafter.attempt(
   self,
   job: Size,
   candidate: Candidate,
+  seen: Spared,
   edit state: Tracer,
   edit undefined: Set<Cell>,
   edit cut: Set<Size>,
@@ -490,9 +574,10 @@ fn Drafter.attempt(
   }
 
   // A local's line never comes before a return, which leaves its loop.
-  named = if @jobs[job].place.root is :locals(_) { Returned {} } else { copy @named }
+  named = if @jobs[job].place.root is :locals(_) { Spared {} } else { copy @named }
   is_sound = @is_restored(@jobs[job].place, state)
     and not does_harm(@found, named, @jobs[job].place, trial, state)
+    and not trial.writes.any(cell => seen.has(cell))
     and @jobs[job].has_keepers(state)
     and not in_place.any(held => held.is_replaced(state, @survey, trial.writes))
     and not trial.reads.any(cell => undefined.has(cell) and not trial.writes.has(cell))

@@ -1,12 +1,12 @@
 // Adds lines to the restart, in the file's own indentation and line endings.
 import ./game { Source }
 import ./insertions { Insertion, only_adds }
-import ./python { Outline, Span }
+import ./python { Finalizer, Outline, Span }
 
-// Lines to add before a statement, or with no span at the end of the function. A line's own
-// indentation is counted from the statement's. What follows a line feed in it is inside a string,
-// and so isn't indented.
-pub data Addition { before: Span?, lines: List<Text> }
+// Lines to add before a statement, or with no span at the end of the function or of a `finally`. A
+// line's own indentation is counted from the statement's. What follows a line feed in it is inside
+// a string, and so isn't indented.
+pub data Addition { before: Span?, lines: List<Text>, ending: Finalizer? = none }
 
 // The restart's own statements, and those of the function that declares its globals. The script's
 // top level has none.
@@ -72,8 +72,13 @@ fn lay_out(
   }
 
   for addition in additions {
-    waiting.get_or_insert(addition.before, [])
-      .extend(addition.lines.map(line => line.replace("\n", layout.newline)))
+    lines = addition.lines.map(line => line.replace("\n", layout.newline))
+    if addition.ending is some(finalizer) and not lines.is_empty() {
+      _ = waiting.get_or_insert(finalizer.first, [])
+      edits.push(layout.after(finalizer.last, finalizer.first, lines))
+    } else {
+      waiting.get_or_insert(addition.before, []).extend(lines)
+    }
   }
 
   for before, lines in waiting {

@@ -1599,3 +1599,21 @@ test "a function's or an import's name isn't state, but one that only the restar
     )
   ) == left
 }
+
+test "a loop over a copy empties it if each item takes itself out" {
+  (start, adding, taking) =
+    each(("[]", "append", "foe.destroy()"), ("pygame.sprite.Group()", "add", "foe.kill()"))
+  game = """
+    class Foe(pygame.sprite.Sprite):
+        def destroy(self): foes.remove(self)
+    foes = {start}
+    def play(): foes.{adding}(Foe())
+    def restart():
+        for foe in list(foes):
+            print(foe)
+            TAKING
+    """
+  expect labels(findings_of(game.replace("TAKING", taking))) == ""
+  expect labels(findings_of(game.replace("TAKING", "if ask(): {taking}"))) == "foes"
+  expect labels(findings_of(game.replace("TAKING", "{taking}; foes.{adding}(Foe())"))) == "foes"
+}

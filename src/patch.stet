@@ -77,10 +77,12 @@ fn add_resets<E>(
   declared = apply(original, drafts.declarations(original.found, spared), check)
   prepared = add_blanks(declared, spared, check)
   proof grows_twice(original, declared, prepared)
-  patched = apply(prepared, drafts.draft(prepared.found), check)
+  closed = apply(prepared, drafts.draft(prepared.found, is_after_finally: true), check)
+  proof grows_twice(original, prepared, closed)
+  patched = apply(closed, drafts.draft(closed.found), check)
 
-  // Each round of lines only adds, and so all three together do.
-  proof grows_twice(original, prepared, patched)
+  // Each round of lines only adds, and so all four together do.
+  proof grows_twice(original, closed, patched)
   patched
 }
 

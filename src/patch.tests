@@ -523,3 +523,42 @@ test "nor is a result dropped that play's loop still holds" {
     == ["level.coins[:] = [1, 2]"]
   expect added(game_loading("@cache", "held = load(1){loop_lines}; load(1)")) == ["still load"]
 }
+
+test "a list is emptied after the code that goes through it, and before what adds to it" {
+  expect patch_for("""
+    bricks = []
+    def play(): bricks.pop()
+    def restart():
+        global bricks
+        for brick in list(bricks):
+            if canvas.coords(brick): canvas.delete(brick); bricks.remove(brick)
+        for n in range(3): bricks.append(canvas.create_oval(n))
+    restart()
+    """).text
+    .contains("bricks.remove(brick)\n    bricks = []\n    for n in range(3)")
+}
+
+test "a list that's only added to, shuffled or topped up is still emptied first" {
+  filling = each("deck.append(1)\n    random.shuffle(deck)", "while len(deck) < 3: deck.append(1)")
+  top = "deck = []\ndef play(): deck.pop()\ndef restart():\n    global deck\n"
+  rest = "    {filling}\n    print('Go')\nrestart()\n"
+  expect patch_for(top + rest).text == "{top}    deck = []\n{rest}"
+}
+
+test "a missing `global` isn't added if a function would then save the new score" {
+  game = """
+    score = 0
+    best = 0  # persist
+    def play():
+        global score
+        score += 1
+    def save():
+        global best
+        best = SAVED
+    def restart():
+        score = 0
+        save()
+    """
+  expect added(game.replace("SAVED", "max(best, score)")) == [`globals()["score"] = 0`]
+  expect added(game.replace("SAVED", "best + 1; print(score)")) == ["global score"]
+}

@@ -15,8 +15,8 @@ from contextlib import contextmanager
 from dataclasses import dataclass, field
 
 from stet import (
-    Action, Argument, Arm, Assignment, BadSyntax, Block, Container, Ending, Expression, Function, Literal, Loop,
-    Mention, Module, Name, NamedLoop, Outline, OwnLoop, Parameter, Passing, Role, Scope, Span, Statement,
+    Action, Argument, Arm, Assignment, BadSyntax, Block, Container, Ending, Expression, Finalizer, Function, Literal,
+    Loop, Mention, Module, Name, NamedLoop, Outline, OwnLoop, Parameter, Passing, Role, Scope, Span, Statement,
 )
 
 # Warnings about the game's style are no concern of this program's.
@@ -171,6 +171,7 @@ class Reader:
         self.named_loop = None
         self.restart = None  # The named block's level, nodes and statements, and the `while` loops around it.
         self.own_loops = {}
+        self.last_finalizers = []
         self.tables = {(each.get_name(), each.get_lineno()): each for each in tables_below(table)}
         self.source = source.encode()
         lines = self.source.splitlines(keepends=True)
@@ -202,7 +203,7 @@ class Reader:
         callbacks = sorted({name for callee, name in self.passed if callee not in own})
         return Module(
             body, self.functions, imports, self.reassigned, callbacks, sorted(self.state_names), mentions,
-            self.long_strings(), self.named_loop, block,
+            self.long_strings(), self.last_finalizers, self.named_loop, block,
         )
 
     def span(self, node):
@@ -538,6 +539,10 @@ class Reader:
 
     def do_Try(self, node):
         finalizer = self.block(node.finalbody)
+        around = itertools.takewhile(lambda each: each is not RESTART, reversed(self.levels[-1].exits))
+        if node.finalbody and not any(around):
+            first, last = self.statement_span(node.finalbody[0]), self.statement_span(node.finalbody[-1])
+            self.last_finalizers.append(Finalizer(self.span(node).start, first, last))
         with self.exit_through(finalizer):
             # No handler can start before the statements that can't fail have run.
             safe = list(itertools.takewhile(cannot_fail, node.body))

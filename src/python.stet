@@ -132,6 +132,10 @@ pub data Block {
   state_names: List<Text>,  // The locals that are state in those. They aren't given as parameters.
 }
 
+// A `finally` that's the last code on every way out of its function or of the named block, from a
+// `try` that's in no loop. The spans are of its own statements, and `start` is the `try`'s.
+pub data Finalizer { start: Size, first: Span, last: Span }
+
 pub data Module {
   body: List<Statement>,
   functions: List<Function>,
@@ -143,6 +147,7 @@ pub data Module {
   state_names: List<Text>,
   mentions: List<Mention>,   // In order.
   long_strings: List<Span>,  // Those that run over several lines.
+  finalizers: List<Finalizer>,
   named_loop: NamedLoop?,
   block: Block?,
 }

@@ -139,6 +139,7 @@ fn Tracer.call(edit self, callee: Value, arguments: Arguments) -> Value {
   if @is_playing() { return @call_all(callee, arguments) }
   if @setup.is_running { @note_callbacks(callee, arguments) }
   @note_handlers(callee, arguments)
+  @look_at_call(callee, arguments)
   @for_atoms(callee, (edit tracer, atom) => tracer.call_atom(atom, arguments))
 }
 
@@ -156,9 +157,15 @@ fn Tracer.call_atom(edit self, callee: Atom, arguments: Arguments) -> Value {
       }
       else => {}
     }
-    :member(id, name) => return @call_member(id, name, arguments)
+    :member(id, name) => return @take_from(
+      @drained_by(id, name, arguments),
+      (edit tracer) => tracer.call_member(id, name, arguments),
+    )
     :library(path) => return @call_library(path, arguments)
-    :stale(_) => return just(callee)
+    :stale(_) => {
+      @take_as_instances_did(callee)
+      return just(callee)
+    }
     else => {}
   }
 

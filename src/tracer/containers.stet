@@ -174,6 +174,7 @@ fn Tracer.items_of(edit self, value: Value) -> Items {
 }
 
 fn Tracer.items_of_atom(edit self, atom: Atom) -> Items {
+  if atom is :object(_) { @look_at(just(atom)) }
   match atom {
     :literal(:text(text)) => Items { each: text.char_list().map(char => text_value("{char}")) }
     :object(id) if @is_keyed(id) => @keys_of(id)
@@ -238,7 +239,9 @@ fn Tracer.exact_cell(self, id: Id, index: Value) -> Cell? {
 }
 
 fn Tracer.get_item(edit self, owner: Value, index: Value) -> Value {
-  @for_atoms(usable(owner), (edit tracer, atom) => tracer.item_of(atom, index))
+  item = @for_atoms(usable(owner), (edit tracer, atom) => tracer.item_of(atom, index))
+  @look_at_item(owner, index, item)
+  item
 }
 
 fn Tracer.item_of(edit self, owner: Atom, index: Value) -> Value {
@@ -280,6 +283,7 @@ fn Tracer.picked(self, items: Items, how: Value) -> Value {
 }
 
 fn Tracer.set_item(edit self, owner: Value, index: Value, value: Value) {
+  if value.has(:absent) { @look_at(owner) } else { @note_addition(owner) }
   _ = @for_atoms(usable(owner), (edit tracer, atom) => {
     tracer.set_item_of(atom, index, value)
     Value()
@@ -292,7 +296,11 @@ fn Tracer.set_item_of(edit self, owner: Atom, index: Value, value: Value) {
       @note_assigned_handler(:member(id, "__setitem__"), name, value)
     }
 
-    @set_own_item_of(owner, index, value)
+    drained: Id? = if owner is :object(id) and value.has(:absent) { id } else { none }
+    _ = @take_from(drained, (edit tracer) => {
+      tracer.set_own_item_of(owner, index, value)
+      Value()
+    })
   }
 }
 

@@ -98,6 +98,7 @@ fn Tracer.decide(edit self, test: Expression) -> Bool? { @weigh(test).1 }
 fn Tracer.weigh(edit self, test: Expression) -> (Value, Bool?) {
   unsettled_before = @unsettled_reads
   condition = @evaluate(test)
+  @steer_by(condition)
   is_open = @is_playing() or @unsettled_reads > unsettled_before
   answer = if is_open { none } else { @truth(condition) }
   (condition, answer)
@@ -145,6 +146,7 @@ fn Tracer.truth_of(self, atom: Atom) -> Bool? {
 
 fn Tracer.operate(edit self, operator: Str, operands: [Value]) -> Value {
   if @fold(operator, operands) is some(folded) { return folded }
+  @look_at_operands(operator, operands)
   if operator is "str" | "format" { @note_browsed(operands[0]) }
   if @switching is :weighing and @weigh_comparison(operator, operands) is some(is_true) {
     return truth_value(is_true)

@@ -236,7 +236,7 @@ fn Tracer.selection(edit self, name: Str, source: Value, arguments: Arguments) -
 
 // Changes the objects in some way that's only known by its name. Returns one of their items.
 fn Tracer.change(edit self, target: Value, how: Str, added: Value) -> Value {
-  taken = @picked(@items_of(target), text_value(how))
+  taken = @picked(@unseen_items_of(target), text_value(how))
   _ = @for_atoms(target, (edit tracer, atom) => {
     (:object(id) | :member(id, _)) = atom else return Value()
     if not tracer.memory.kind(id).is_data() { return Value() }

@@ -59,35 +59,44 @@ fn Tracer.turn(edit self, body: [Statement], turn_count: Int) {
 }
 
 fn Tracer.run_for(edit self, target: Expression, source: Expression, the_loop: Loop) {
-  items = @items_of(@evaluate(source))
+  collection = @evaluate(source)
+  @steer_by(collection)
+  items = @items_of(collection)
   if @here().is_main_loop and items.shape is not none {
     @assign(target, items.any())
     return @seek_play(the_loop.body)
   }
 
+  drained = @begin_drain(source)
   @open_loop()
   count = items.each.size
   var done = 0
   if items.shape is none and count <= @turn_budget {
     most_exits = @early_exit_count() + most_early_exits
     while done < count and @is_live and @early_exit_count() < most_exits {
-      @assign(target, items.each[done])
-      @turn(the_loop.body, count)
+      @turn_with(target, items.each[done], the_loop.body, count, drained)
       done += 1
     }
   }
 
   if @is_live and done < count {
     shape = items.shape else @derive_call("turns", [whole(count - done)])
-    @run_uncounted(target, Items { each: items.each[done..], shape }, the_loop.body)
+    @run_uncounted(target, Items { each: items.each[done..], shape }, the_loop.body, drained)
   }
 
+  if drained is some(id) { @end_drain(id) }
   @close_loop(the_loop.otherwise)
 }
 
 // Each object that the loop may see gets a turn of its own. So `for e in enemies: e.hp = 3` is
 // known to reach every enemy, even if their number isn't known, unless play has changed the list.
-fn Tracer.run_uncounted(edit self, target: Expression, items: Items, body: [Statement]) {
+fn Tracer.run_uncounted(
+  edit self,
+  target: Expression,
+  items: Items,
+  body: [Statement],
+  drained: Id?,
+) {
   mark = @memory.mark()
   any_item = items.any()
   var visited = values.objects(any_item)
@@ -102,13 +111,17 @@ fn Tracer.run_uncounted(edit self, target: Expression, items: Items, body: [Stat
   if not rest.is_empty() { turns.push(rest) }
 
   for item in turns {
-    @assign(target, item)
-    @turn(body, turns.size)
+    @turn_with(target, item, body, turns.size, drained)
     if not @is_live { break }
   }
 
   if first_stale(any_item) is not none { visited.clear() }
-  @widen(mark, items.shape else Value(), @reachable(visited))
+
+  // Widening writes to the collection too.
+  _ = @take_from(drained, (edit tracer) => {
+    tracer.widen(mark, items.shape else Value(), tracer.reachable(visited))
+    Value()
+  })
 }
 
 pub fn is_always_true(test: Expression) -> Bool {
@@ -133,6 +146,7 @@ fn Tracer.run_turns(edit self, test: Expression, the_loop: Loop, most: Int) {
   var turns_left = if is_endless { 0 } else { most }
   while @is_live {
     condition = @evaluate(test)
+    @steer_by(condition)
     answer = @truth(condition)
     if answer == false { break }
     if answer is none or turns_left == 0 or @early_exit_count() >= most_exits {
@@ -141,7 +155,7 @@ fn Tracer.run_turns(edit self, test: Expression, the_loop: Loop, most: Int) {
       is_repeating = @is_live
       @widen(mark, condition, Set())
       if is_endless and is_repeating { @turn(the_loop.body, 1) }
-      if is_endless { @is_live = false }
+      if is_endless { @is_live = false } else { @empty_tested(test, mark) }
       break
     }
 

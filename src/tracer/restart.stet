@@ -29,6 +29,7 @@ pub data RestartRun {
   returned: Map<Span, Set<Cell>> = Map(),
   is_returning: Bool = false,
   play_calls: Set<Span> = Set(),  // The statements that call play.
+  looks: Looks = Looks {},
 }
 
 // The cells that the restart's returns name, apart from those that call play.
@@ -129,6 +130,7 @@ fn Tracer.leave_restart(edit self, span: Span?, calls_play: Bool = false, goes_o
   if not @is_live { return }
   if not calls_play { @restart_run.comes_back = true }
   if calls_play and span is some(statement) { @restart_run.play_calls.add(statement) }
+  if span is some(statement) { @restart_run.looks.leave(statement) }
   path = @memory.path_since(@restart_run.mark)
   if @restart_run.exits.all(exit => exit.span != span) { @restart_run.exits.push(Exit { span }) }
   edit exit = @restart_run.exits.first_where(each => each.span == span) else panic("it was added")

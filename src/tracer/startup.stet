@@ -55,6 +55,7 @@ fn Tracer.settle(edit self) {
   @presses.waiting_since = none
   @turn_budget = most_turns
   @attempts.clear()
+  @drains.clear()
   @raised.clear()
   @history.current = none
 }

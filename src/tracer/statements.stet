@@ -8,9 +8,12 @@ fn Tracer.run_all(edit self, statements: [Statement]) {
     restart_calls = @round.restart_calls
     outer = @here().span
     if not @here().is_in_expression { @here().span = statement.span }
+    is_restarts = @is_in_restart() and not @here().is_in_expression
+    if is_restarts { @restart_run.looks.open.push(statement.span) }
     @begin_step(statement)
     if not (@is_playing() and @run_in_play(statement)) { @run(statement) }
     @end_step()
+    if is_restarts { _ = @restart_run.looks.open.pop() }
     if statement.persists { @mark_statement(statement.action) }
     @here().span = outer
     if @round.restart_calls > restart_calls { sequel_end = 0 }
@@ -128,7 +131,11 @@ fn Tracer.run_branch(edit self, arms: [Arm], otherwise: [Statement]) {
 }
 
 fn Tracer.give_back(edit self, value: Value) {
-  if @is_in_restart() { return @leave_restart(@here().span) }
+  if @is_in_restart() {
+    @leave_restart(@here().span)
+    return @note_showing([value])
+  }
+
   if not @is_live { return }
   path = @memory.path_since(@here().returns.mark)
   @here().returns.paths.push(path)

@@ -7,6 +7,7 @@ part caches
 part calls
 part classes
 part containers
+part emptying
 part enums
 part exceptions
 part expressions
@@ -21,6 +22,7 @@ part leaving
 part library
 part loaded
 part locals
+part looks
 part loops
 part methods
 part naming
@@ -115,6 +117,7 @@ pub type Tracer {
   is_seeking: Bool = false,  // True while a loop is searched for the call of play.
   seen_arguments: Map<Code, Map<Text, Value>> = Map(),  // Of play and of the restart.
   attempts: List<Writes> = [],  // For each open `try`, all that its body has written.
+  drains: Map<Id, Drain> = Map(),  // For the collections that an open `for` may yet empty.
   raised: Value = Value(),  // The exceptions of the startup, the round or the restart so far.
 }
 
@@ -210,6 +213,7 @@ fn Tracer.read(edit self, cell: Cell) -> Value {
   }
 
   @note_returned(cell)
+  @look_in_cell(cell)
   if @setup.is_running { @setup.reads.add(cell) }
   if @is_unsettled(cell) { @unsettled_reads += 1 }
   if @is_playing() and @is_renewed(cell) {
@@ -247,9 +251,11 @@ fn Tracer.store(edit self, cell: Cell, take value: Value, is_added: Bool = false
   if @presses.waiting_since is some(first_new) and not @accept_press(cell, first_new) { return }
   if @phase is :restart {
     _ = @restart_run.touched.get_or_insert(cell, @outermost)
+    @look_at_write(cell, value)
     if @takes_back(cell, value) { return }
   }
 
+  @drains.swap_remove(cell.object)
   for edit attempted in @attempts {
     edit so_far = attempted.get_or_insert(cell, Value())
     if not value.any(values.is_plain) {
