@@ -2281,3 +2281,43 @@ test "a list isn't emptied above a loop that goes through it" with scenarios {
       """,
   })
 }
+
+test "a round that's been saved is replaced, and not wiped" with scenarios {
+  source = """
+    class Run:
+        def __init__(self):
+            self.score = 0
+    run = Run()
+    history = []  # persist
+    def restart():
+        history.append(run)
+    def play():
+        run.score += 1
+
+    """
+  expect_answer(source, "--play play --restart restart", CommandResult {
+    exit_code: 1,
+    stdout: """
+      1 leftover after restart():
+
+      run.score
+        Play changes it, at game.py:9: run.score += 1
+        restart() never restores it to 0
+
+      Left alone, as marked to persist: history
+
+      --- a/game.py
+      +++ b/game.py
+      @@ -4,6 +4,8 @@
+       run = Run()
+       history = []  # persist
+       def restart():
+      +    global run
+           history.append(run)
+      +    run = Run()
+       def play():
+           run.score += 1
+
+      """,
+  })
+}
