@@ -103,6 +103,9 @@ None.
   other name.
 - What's worked out from something that persists is judged as if that had its starting value, whether
   play or the restart has changed it. The exception is when the restart stores other state in it.
+- No line changes an object that play or the restart may have stored in something marked, or one that it
+  holds, other than the game that has the mark. The setup's line makes it anew instead, unless that would
+  lose a field that persists or that only the restart changes.
 - No line is drafted, not even a `global`, that would make anew what holds something that persists.
 - A library's object that the startup set up by calling its methods, as in `head.shape("square")`, has
   its attributes set again in place. It's only made anew by lines that repeat all of those calls.

@@ -281,6 +281,9 @@ nothing. Nor does a helper or a property that the `return` calls, so the patch m
 that banks your coins or takes your shapes off the screen, or a `finally` that records the high score.
 Where there's no such place, as with `return save()`, the leftover is listed to reset by hand.
 
+**An object that you've saved isn't changed.** After `history.append(run)` or `best = stats`, where that
+name is marked to persist, the patch repeats the setup's `run = Run()`, or else lists it to reset by hand.
+
 **Read the patch before you apply it.** It repeats the startup's own lines, with all else that they
 do, such as asking for a name or making turtles. It doesn't take the old turtles off the screen. Text
 in triple quotes is repeated as you wrote it, and so isn't indented.
@@ -364,6 +367,7 @@ apart from a `global` for a block.
 | dropped.py | Coroutines, generators, `map` and `filter` | The same |
 | returns.py | A restart that returns state | The patch leaves its answer as it was |
 | last_round.py | A restart that saves or shows the last round | It does just the same once patched, and a loop that empties a list isn't listed |
+| saving.py | State that's stored in what persists | What persists is the same once patched, and the game is fixed |
 | quotes.py | Text that runs over several lines | The patch repeats it unchanged, and fixes the game |
 
 test/moved_setup.py checks that moving a setup changes no answer, test/large_game.py has a large game

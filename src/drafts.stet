@@ -39,6 +39,7 @@ type Drafter {
   survey: read Survey,
   arguments: Map<Text, Value>,
   named: Spared,
+  saved: Set<Id>,
   minds_links: Bool,
   jobs: List<Job>,
   job_of: Map<Cell, Size>,  // By the job's cell, both at the start and after the restart.
@@ -72,8 +73,9 @@ pub fn draft(found: Findings, is_after_finally: Bool = false) -> Draft {
   }
 
   // Restoring the values usually keeps the links, and then needs no lines for them.
-  (plain, cuts_link) = Drafter.new(found, survey, false).draft(stops)
-  if cuts_link { Drafter.new(found, survey, true).draft(stops).0 } else { plain }
+  saved = spared.saved(found)
+  (plain, cuts_link) = Drafter.new(found, survey, saved, false).draft(stops)
+  if cuts_link { Drafter.new(found, survey, saved, true).draft(stops).0 } else { plain }
 }
 
 fn finalizers(found: Findings) -> List<Finalizer> {
@@ -110,6 +112,7 @@ fn Drafter.draft(self, stops: [Stop]) -> (Draft, Bool) {
 
   sequence = order.dependencies_first(@needs())
   var result = Draft {}, state = copy @found.after, cuts_link = false
+  state.saved = @saved
   for stop in stops {
     seen = spared.of_places(@found, @survey, stop.seen)
     chosen = @choose_for(stop.exits, seen, sequence, edit state)
@@ -180,6 +183,7 @@ pub fn blanks(found: Findings) -> List<Blank> {
   arguments = found.after.arguments_for(found.after.entries.restart)
   named = spared.returned(found, survey)
   var state = copy found.after, result = List<Blank>()
+  state.saved = spared.saved(found)
   for leftover in unfinished {
     place = leftover.place
     if holds_kept_state(found, place, opened) { continue }
@@ -226,19 +230,23 @@ fn writers(found: Findings, survey: Survey, place: Place, writes: Set<(Span, Cel
   Set.of(own.map(((span, _)) => span)).into_list().sorted_by(span => span.start)
 }
 
-// Traces a candidate's lines. Returns none if they'd write to anything that persists, or to a
-// scratch variable or a flag, which the rest of the turn may still need.
+// Traces a candidate's lines. Returns none if they'd write to anything that persists or has been
+// saved there, or to a scratch variable or a flag, which the rest of the turn may still need.
 fn try_sparing(candidate: Candidate, arguments: Map<Text, Value>, edit state: Tracer) -> Trial? {
   claim if result is not none {
     last Tracer.try_out(_, code, _) returned trial
       and identical(code, candidate.code)
       and every cell in trial.writes {
-        not state.is_marked(cell) and not state.passed_over.has(cell)
+        not state.is_marked(cell)
+          and not state.saved.has(cell.object)
+          and not state.passed_over.has(cell)
       }
   }
 
   trial = state.try_out(candidate.code, arguments)
-  if trial.writes.any(cell => state.persists(cell) or state.passed_over.has(cell)) {
+  if trial.writes.any(
+    cell => state.persists(cell) or state.saved.has(cell.object) or state.passed_over.has(cell)
+  ) {
     none
   } else {
     trial
@@ -285,7 +293,12 @@ pub fn combine(chosen: [Blank]) -> Draft {
   }
 }
 
-fn Drafter.new(found: read Findings, survey: read Survey, minds_links: Bool) -> Drafter {
+fn Drafter.new(
+  found: read Findings,
+  survey: read Survey,
+  saved: Set<Id>,
+  minds_links: Bool,
+) -> Drafter {
   recipes = Recipes.new(found, survey)
   link_recipes: Recipes? = if minds_links { recipes.for_links() } else { none }
   labels = Set.of(found.unrestored().map(place => copy place.label))
@@ -310,7 +323,11 @@ fn Drafter.new(found: read Findings, survey: read Survey, minds_links: Bool) -> 
         and rebinding(found, place) is none
         and not holds_kept_state(found, place, opened) {
       if not is_only_link {
-        candidates = recipes.for_place(place).filter_map(snippet => compile(found, snippet))
+        candidates = if place.cell_in(found.after) is some(cell) and saved.has(cell.object) {
+          remaking_candidates(found, survey, recipes, place)
+        } else {
+          recipes.for_place(place).filter_map(snippet => compile(found, snippet))
+        }
       }
 
       if link_recipes is some(more) { candidates.append(link_candidates(found, more, duty)) }
@@ -335,10 +352,30 @@ fn Drafter.new(found: read Findings, survey: read Survey, minds_links: Bool) -> 
     survey,
     arguments: found.after.arguments_for(found.after.entries.restart),
     named: spared.returned(found, survey),
+    saved,
     minds_links,
     jobs,
     job_of,
   }
+}
+
+// A field of an object that's been saved is reset by making that anew, or else what holds it. That
+// mustn't lose a field that the patch has no business with.
+fn remaking_candidates(
+  found: Findings,
+  survey: Survey,
+  recipes: Recipes,
+  field: Place,
+) -> List<Candidate> {
+  others = found.changed_by_restart + survey.kept + survey.passed_over
+  survey.records
+    .filter(record => field.is_within(record) and not others.any(each => each.is_within(record)))
+    .reversed()
+    .flat_map(record => {
+      inner = survey.records.filter(each => each.is_within(record))
+      recipes.for_place(record)
+        .filter_map(snippet => Candidate { ..try compile(found, snippet), relinked: copy inner })
+    })
 }
 
 fn link_candidates(found: Findings, recipes: Recipes, duty: Duty) -> List<Candidate> {

@@ -562,3 +562,39 @@ test "a missing `global` isn't added if a function would then save the new score
   expect added(game.replace("SAVED", "max(best, score)")) == [`globals()["score"] = 0`]
   expect added(game.replace("SAVED", "best + 1; print(score)")) == ["global score"]
 }
+
+test "the game that a saved round leads back to is still reset in place" {
+  saving = each("self.run", "vars(self.run)")
+  expect added("""
+    class Run:
+        def __init__(self, game): self.game, self.score = game, 0
+    class Game:
+        def __init__(self):
+            self.history = []  # persist
+            self.run = Run(self)
+            self.lives = 3
+        def restart(self):
+            self.history.append({saving})
+        def play(self):
+            self.run.score += 1
+            self.lives -= 1
+    Game().play()
+    """)
+    == ["self.run = Run(self)", "self.lives = 3"]
+}
+
+test "a saved object isn't made anew if play's loop holds it, or the restart counts in it" {
+  game = """
+    stats = \{"score": 0, "rounds": 0}
+    history = []  # persist
+    def play(held):
+        while True:
+            CHANGED["score"] += 1
+            restart()
+    def restart():
+        history.append(stats)
+    """
+  expect added(game.replace("CHANGED", "held") + "\nplay(stats)") == [`still stats["score"]`]
+  expect added(game.replace("CHANGED", "stats") + "\n    stats['rounds'] = ask()")
+    == [`still stats["score"]`]
+}

@@ -17,6 +17,7 @@ pub type Recipes {
   start: read Tracer,
   after: read Tracer,
   places: [Place],
+  records: [Place],
   opened: Set<Id>,
   wording: Wording,
   writes_to: Map<Id, List<Size>>,  // For each object, positions in the history's writes.
@@ -41,6 +42,7 @@ pub fn Recipes.new(found: read Findings, survey: read places.Survey) -> Recipes 
     start,
     after,
     places: survey.places,
+    records: survey.records,
     opened: Set.of(survey.opened.keys()),
     wording,
     writes_to,
@@ -73,7 +75,7 @@ fn Recipes.from_setup(self, place: Place) -> List<Snippet?> {
   at = @binding(@first_cell(place)) else return []
   binding = @start.history.writes[at].step
   var recipes = List<Snippet?>()
-  for builders in @ways_of_building(visible(@start, place.start_cell), at) {
+  for builders in @ways_of_building(place, at) {
     for rewinds in [false, true] {
       recipes.push(@from_value(place, binding, builders, rewinds))
       if place.default_span is none {
@@ -197,6 +199,9 @@ fn Recipes.from_emptying(self, place: Place) -> Snippet? {
 fn Recipes.from_other_name(self, place: Place) -> Snippet? {
   first = @places[(try @holders.get(try only_object(@start.memory.get(place.start_cell))))[0]]
   if first.start_cell == place.start_cell or place.default_span is not none { return none }
+
+  // A record is its object's first name.
+  if @records.has(place) { return none }
   @from_name(place, first)
 }
 
@@ -347,14 +352,22 @@ fn Recipes.lift(self, start: Size, is_far: Bool) -> Size {
   at
 }
 
+// A record that's made anew takes in its fields, though they're places of their own.
+fn Recipes.parts_of(self, place: Place, value: Value) -> Set<Id> {
+  if not values.objects(value).any(id => @opened.has(id)) { return owned(@start, value, @opened) }
+  inner = @records.filter(each => each.is_within(place)).filter_map(each => each.object_in(@start))
+  owned(@start, value, @opened.difference(Set.of(inner)))
+}
+
 // The steps that changed a value after the write that bound it. They're given both as the
 // statements that made the changes and as those that led to them, with the shorter list first.
 // Those where a helper changed a part of the value are only added in a last list.
-fn Recipes.ways_of_building(self, value: Value, bound_at: Size) -> List<List<Size>> {
+fn Recipes.ways_of_building(self, place: Place, bound_at: Size) -> List<List<Size>> {
+  value = visible(@start, place.start_cell)
   binding_at = @start.history.writes[bound_at].step
   binding = @step(binding_at)
   var later = List<Size>(), all_later = List<Size>()
-  for id in owned(@start, value, @opened) {
+  for id in @parts_of(place, value) {
     for at in @writes_to.get(id) else continue {
       frame = @step(@start.history.writes[at].step).frame
       is_own = value.has(:object(id))

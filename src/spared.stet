@@ -1,11 +1,12 @@
-// What a reset line has to leave alone, because the restart's own code still needs it.
+// What a reset line has to leave alone, because the restart's own code still needs it, or because
+// it has been saved.
 import graph
 import ./comparison { owned }
 import ./findings { Findings }
-import ./memory { Cell, attribute }
+import ./memory { Cell, Writes, attribute }
 import ./places { Place, Survey }
 import ./tracer/tracer { Sight, Tracer }
-import ./values { Id }
+import ./values { Id, Value }
 
 // The cells that lead to some leftovers, and the objects that belong to them.
 pub data Spared { cells: Set<Cell> = Set(), objects: Set<Id> = Set() }
@@ -70,5 +71,48 @@ pub fn seen(found: Findings, survey: Survey, sights: [Sight]) -> List<Place> {
     cell = place.cell_in(found.after) else return false
     parts = owned(found.after, found.after.memory.get(cell), survey.replacements)
     cells.has(cell) or wholes.has(cell.object) or parts.has_any(objects) or parts.has_any(wholes)
+  })
+}
+
+// The objects that play or the restart may have stored in something that's marked to persist.
+pub fn saved(found: Findings) -> Set<Id> {
+  if found.after.stored_references().is_empty() { return Set() }
+  var again = copy found.after
+  again.restart_keeping_all()
+
+  // What the restart makes has other ids the second time.
+  stored_in(found, found.after)
+    .union(stored_in(found, again).filter(id => id < found.run.mark.object_count))
+}
+
+// What's stored may lead back to the game that has the mark, and doesn't make that part of it.
+fn stored_in(found: Findings, state: Tracer) -> Set<Id> {
+  var stored = state.stored_references(), result = Set<Id>()
+  for place in found.kept {
+    if place.start_cell.object >= found.start.memory.object_count() { continue }
+    parts = values.objects(found.start.memory.get(place.start_cell))
+      .flat_map(id => found.start.parts_of(id).keys())
+    own = stored.filter((cell, _) => cell == place.start_cell or parts.has(cell.object))
+    stored.retain((cell, _) => not own.has(cell))
+    holders = (place.holding_cells(found.start) + [place.start_cell]).map(cell => cell.object)
+    result.add_all(held_by(state, own, holders))
+  }
+
+  result.union(held_by(state, stored, []))
+}
+
+fn held_by(state: Tracer, stored: Writes, apart_from: [Id]) -> Set<Id> {
+  graph.reachable(stored.values().flat_map(value => data_in(state, value)), id => {
+    state.memory.keys(id)
+      .flat_map(key => data_in(state, state.memory.at(id, key)))
+      .filter(part => not apart_from.has(part))
+  })
+}
+
+// What `vars(run)` gives changes along with the object.
+fn data_in(state: Tracer, value: Value) -> List<Id> {
+  value.filter_map(atom => {
+    (:object(id) | :member(id, "__dict__")) = atom else return none
+    if state.memory.kind(id).is_data() { id } else { none }
   })
 }

@@ -6,6 +6,8 @@ pub type Persisted {
   cells: Set<Cell> = Set(),
   exact: Set<Cell> = Set(),  // Those of them whose marks cover no other.
   objects: Set<Id> = Set(),
+  stored: Writes = Map(),  // All that play and the restart have put there, even if it's taken back.
+  keeps_all: Bool = false,  // Nothing is.
 }
 
 // Whether the cell has a mark of its own, or is in an object that a marked cell held at the start.
@@ -67,9 +69,35 @@ pub fn Tracer.keep(edit self, cells: [Cell], start: Tracer) {
   for change in copy @changes {
     if not @persists(change.cell) { continue }
     is_original = change.cell.object < start.memory.object_count()
-    value = if is_original { start.memory.get(change.cell) } else { @memory.get(change.cell) }
+    played = @memory.get(change.cell)
+    value = if is_original { start.memory.get(change.cell) } else { copy played }
+    @note_stored(change.cell, if is_original { played.difference(value) } else { copy played })
     @memory.set(change.cell, value.filter(atom => atom is not :stale(_)))
   }
+}
+
+fn Tracer.note_stored(edit self, cell: Cell, value: Value) {
+  claim @persisted.cells == (old self).persisted.cells
+  claim @persisted.objects == (old self).persisted.objects
+
+  @persisted.stored.get_or_insert(cell, Value()).add_all(value)
+}
+
+// The references that play or the restart may have put in each cell that persists.
+pub fn Tracer.stored_references(self) -> Writes {
+  @persisted.stored.filter((_, value) => value.any(values.is_reference))
+}
+
+// Follows the latest restart again, with nothing taken back. Otherwise there's no seeing that
+// `games[name].append(run)` stores anything, if that list wasn't there at the start.
+pub fn Tracer.restart_keeping_all(edit self) {
+  @memory.undo(@restart_run.mark)
+  for cell, value in copy @persisted.stored {
+    @memory.set(cell, values.either([@memory.get(cell), value]))
+  }
+
+  @persisted.keeps_all = true
+  _ = @restart() catch _ { return }
 }
 
 // A cache goes by its function's name, and so has that name's mark.
@@ -91,6 +119,8 @@ pub fn Tracer.marked_count(self, start: Tracer) -> Int {
 // it did. One that stores other state there has to stay, since play may reach that state by it.
 fn Tracer.takes_back(edit self, cell: Cell, value: Value) -> Bool {
   if not @persists(cell) { return false }
+  @note_stored(cell, value)
+  if @persisted.keeps_all { return false }
   if first_stale(value) is not none { return true }
   first_new = @restart_run.mark.object_count
   is_first = cell.key is :attribute(_) and @memory.get(cell).has(:absent)
