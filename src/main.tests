@@ -2321,3 +2321,79 @@ test "a round that's been saved is replaced, and not wiped" with scenarios {
       """,
   })
 }
+
+test "a mark on a keyword's line is on that entry" with scenarios {
+  source = """
+    state = dict(
+        score=0,
+        best=0,  # persist
+    )
+    def restart():
+        print("Again!")
+    def play():
+        state["score"] += 1
+        state["best"] = max(state["best"], state["score"])
+
+    """
+  expect_answer(source, "--play play --restart restart", CommandResult {
+    exit_code: 1,
+    stdout: """
+      1 leftover after restart():
+
+      state["score"]
+        Play changes it, at game.py:8: state["score"] += 1
+        restart() never restores it to 0
+
+      Left alone, as marked to persist: state["best"]
+
+      --- a/game.py
+      +++ b/game.py
+      @@ -4,6 +4,7 @@
+       )
+       def restart():
+           print("Again!")
+      +    state["score"] = 0
+       def play():
+           state["score"] += 1
+           state["best"] = max(state["best"], state["score"])
+
+      """,
+  })
+}
+
+test "a namespace's field can be named to persist" with scenarios {
+  source = """
+    from types import SimpleNamespace
+    state = SimpleNamespace(score=0, best=0)
+    def restart():
+        print("Again!")
+    def play():
+        state.score += 1
+        state.best = max(state.best, state.score)
+
+    """
+  expect_answer(source, "--play play --restart restart --persist state.best", CommandResult {
+    exit_code: 1,
+    stdout: """
+      1 leftover after restart():
+
+      state.score
+        Play changes it, at game.py:6: state.score += 1
+        restart() never restores it to 0
+
+      Left alone, as marked to persist: state.best
+
+      --- a/game.py
+      +++ b/game.py
+      @@ -2,6 +2,7 @@
+       state = SimpleNamespace(score=0, best=0)
+       def restart():
+           print("Again!")
+      +    state.score = 0
+       def play():
+           state.score += 1
+           state.best = max(state.best, state.score)
+
+      """,
+  })
+}
