@@ -98,6 +98,10 @@ None.
   their own, unless it's given by its whole label.
 - A mark on a `def` or a `class` line is on that name alone, and not on what's inside. If the line has
   a default argument or the body too, the mark is on those instead.
+- A keyword has its own line if that's below the one where its call opens. If it names no entry or field of
+  what the call makes, as `maxlen=5` doesn't, a mark on the assignment's last line is on the assignment.
+- A `SimpleNamespace` is checked whole, unless it has a marked field, or holds a record with one that has
+  no other name. Then it's checked field by field.
 - What a marked name holds at the start persists under any name. But another name for it isn't marked,
   so it's listed if play gives it something else. What's marked as a local is reported under its first
   other name.

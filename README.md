@@ -33,6 +33,8 @@ To apply the patch, here to a copy of the example:
   `--persist high_score`. That works for fields, dictionary entries and default arguments too. A name
   that's the whole label of some state marks only that, with its parts. Any other marks all that it
   fits, so `score` is `player.score` and `rival.score` if there's no global `score`.
+- A mark on a keyword's own line, as on `best=0,` inside `dict(...)`, `SimpleNamespace(...)` or a call of
+  your own class, is on just the entry or field of that name.
 - It checks globals, class attributes, default arguments, the objects that those hold, and an object
   that the restart is given, such as `self`. That's listed under the restart's name for it, as
   `self.enemies`, `state["lives"]` or `snake`, and is restored in place.
@@ -368,6 +370,7 @@ apart from a `global` for a block.
 | returns.py | A restart that returns state | The patch leaves its answer as it was |
 | last_round.py | A restart that saves or shows the last round | It does just the same once patched, and a loop that empties a list isn't listed |
 | saving.py | State that's stored in what persists | What persists is the same once patched, and the game is fixed |
+| marks.py | A mark on one field of each kind of record | Just that field is left alone, and the others are patched |
 | quotes.py | Text that runs over several lines | The patch repeats it unchanged, and fixes the game |
 
 test/moved_setup.py checks that moving a setup changes no answer, test/large_game.py has a large game

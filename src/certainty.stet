@@ -28,10 +28,10 @@ fn Search.cells_differ(edit self, before: Cell, now: Cell) -> Bool {
   if after.persists(before) { return false }
   if @is_as_play_left(now) { return true }
 
-  // A library's object has attributes that the tracer doesn't know of, and a cache fills itself.
+  // A cache fills itself.
   start_value = visible(start, before)
   value = visible(after, now)
-  if (start.memory.kind(before.object) is :foreign or start.is_cached(before))
+  if (@comparison.has_unknown_fields(before.object) or start.is_cached(before))
       and (start_value.has(:absent) or value.has(:absent)) {
     return false
   }

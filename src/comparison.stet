@@ -53,7 +53,7 @@ fn Comparison.cells_match(self, before: Cell, now: Cell, edit assumed: Set<(Id, 
   // A name with no starting value only has to be rid of what play left in it.
   if before.key is :attribute(_)
       and present(start_value).is_empty()
-      and @start.memory.kind(before.object) is not :foreign {
+      and not @has_unknown_fields(before.object) {
     return @first_leftover(now) is none
   }
 
@@ -62,6 +62,11 @@ fn Comparison.cells_match(self, before: Cell, now: Cell, edit assumed: Set<(Id, 
   }
 
   @values_match(start_value, visible(@after, now), edit assumed)
+}
+
+// A library's object may have attributes that the tracer doesn't know of.
+pub fn Comparison.has_unknown_fields(self, id: Id) -> Bool {
+  @start.memory.kind(id) is :foreign and not @survey.opened.has(id)
 }
 
 // A result that isn't cached will be made when it's needed, which is as good as one that's new.

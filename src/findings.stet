@@ -90,6 +90,7 @@ fn state_named(names: [Text], start: Tracer, after: Tracer) -> Named {
   if names.is_empty() { return named }
   survey = places.survey(start, after)
   at_start = places.survey(start, start)
+  divided = [places.survey_of_namespaces(start, after), places.survey_of_namespaces(start, start)]
   all = survey.places
     + survey.kept
     + survey.passed_over
@@ -97,6 +98,7 @@ fn state_named(names: [Text], start: Tracer, after: Tracer) -> Named {
     + survey.renamed
     + at_start.places
     + at_start.records
+    + divided.flat_map(each => each.places + each.kept + each.records)
     + after.holds()
       .map(holdings.place_of)
       .flat_map(local => [copy local] + places.inside(start, local))
@@ -173,12 +175,16 @@ fn carried_over(take start: Tracer, take probed: Tracer, persisting: [Text]) -> 
   repeats.carried_over(start, probed, run)
 }
 
+fn keep(named: Named, start: Tracer, edit state: Tracer) {
+  state.mark_exactly(named.exact_cells.filter(cell => not named.cells.has(cell)))
+  state.keep(named.cells, start)
+}
+
 // Follows the restart once play's changes to what persists have been taken back. Also returns the
 // state before it, if play holds anything.
 fn restart_keeping(named: Named, start: Tracer, edit state: Tracer) -> (Tracer?, RestartRun) {
-  state.mark_exactly(named.exact_cells.filter(cell => not named.cells.has(cell)))
   loop {
-    state.keep(named.cells, start)
+    keep(named, start, edit state)
     played: Tracer? = if state.holds().is_empty() { none } else { copy state }
     marked = state.marked_count(start)
     run = state.restart()
@@ -232,6 +238,7 @@ fn play_rounds(game: Game, entries: Entries, persisting: [Text]) -> Findings {
   var leftovers = Map<Text, Leftover>()
   var changed_by_restart = Map<Text, Place>()
   var round = 0, discoveries = 0, sharings = List<Sharing>()
+  keep(named, start, edit after)
   used = places.used(start, after)
   var linked = Links {}, cut = Set<Size>()
   loop {

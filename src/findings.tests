@@ -1617,3 +1617,17 @@ test "a loop over a copy empties it if each item takes itself out" {
   expect labels(findings_of(game.replace("TAKING", "if ask(): {taking}"))) == "foes"
   expect labels(findings_of(game.replace("TAKING", "{taking}; foes.{adding}(Foe())"))) == "foes"
 }
+
+test "a namespace is checked whole unless a field is marked, even one that play adds" {
+  game = """
+    from types import SimpleNamespace
+    class Hero:
+        def __init__(self): self.wins = 0  # persist
+    hero = Hero()
+    state = SimpleNamespace(score=0, owner=hero)
+    def play(): state.score = state.best = ask()
+    def restart(): pass
+    """
+  expect labels(findings_of(game)) == "state"
+  expect labels(findings_of(game, ["state.best"])) == "state.score"
+}

@@ -1,5 +1,6 @@
 // Divides a game's state into the places that are checked one by one: globals, class attributes,
 // default arguments, caches, and the fields of the objects that those hold.
+import graph
 import ./game { Game, Source }
 import ./literals
 import ./memory { Cell, Key, attribute }
@@ -93,10 +94,20 @@ pub data Survey {
   // The objects that are checked field by field: each at the start, and what has taken its place.
   opened: Map<Id, Id> = Map(),
   replacements: Set<Id> = Set(),  // The values of `opened`.
+  marked: Set<Id> = Set(),  // A namespace is only opened if it's one of these, or leads to one.
 }
 
 pub fn survey(start: Tracer, after: Tracer) -> Survey {
-  var result = Survey {}, waiting = Deque<Place>()
+  survey_with(start, after, after.partly_marked())
+}
+
+// As if every namespace had a mark on one of its fields.
+pub fn survey_of_namespaces(start: Tracer, after: Tracer) -> Survey {
+  if start.namespaces.is_empty() { Survey {} } else { survey_with(start, after, start.namespaces) }
+}
+
+fn survey_with(start: Tracer, after: Tracer, marked: Set<Id>) -> Survey {
+  var result = Survey { marked }, waiting = Deque<Place>()
   given = result.open_given(start, after, after.arguments_for(after.entries.restart))
   for place in given + globals(start, after) + locals(start, after) { waiting.push_back(place) }
   result.open_all(start, after, edit waiting)
@@ -142,7 +153,7 @@ fn Survey.open_given(
   var found = List<Place>()
   for name, value in arguments {
     id = only_object(value) else continue
-    if id >= start.memory.object_count() or not can_open(start, id, after, id) { continue }
+    if id >= start.memory.object_count() or not @can_open(start, id, after, id) { continue }
     @opened[id] = id
     found.append(
       fields(start, after, :parameter(name, id), [], local_label(start, name, value), id, id)
@@ -157,7 +168,7 @@ fn Survey.open_given(
 pub fn used(start: Tracer, played: Tracer) -> Survey {
   browsed = played.browsed(start)
   arguments = played.arguments_for(played.entries.restart)
-  var result = Survey {}, waiting = Deque<Place>()
+  var result = Survey { marked: played.partly_marked() }, waiting = Deque<Place>()
   given = result.open_given(start, start, arguments)
   for place in given + globals(start, played) + locals(start, played) { waiting.push_back(place) }
   while waiting.pop_front() is some(place) {
@@ -186,10 +197,12 @@ fn given_place(start: Tracer, name: Str, cell: Cell) -> Place {
 // The places inside one that no survey comes to, as they are at the start.
 pub fn inside(start: Tracer, place: Place) -> List<Place> {
   if place.start_cell.object >= start.memory.object_count() { return [] }
-  var result = Survey {}, waiting = Deque<Place>()
+  var result = Survey { marked: start.namespaces }, waiting = Deque<Place>()
   waiting.push_back(place)
   result.open_all(start, start, edit waiting)
-  (result.places + result.kept).filter(each => each != place)
+  namespaces =
+    result.records.filter(each => each.object_in(start) is some(id) and start.namespaces.has(id))
+  (result.places + result.kept + namespaces).filter(each => each != place)
 }
 
 // Adds a place for an argument of the restart's that wasn't opened, such as a list.
@@ -327,7 +340,7 @@ fn Survey.open(
   if only_object(start.memory.get(place.start_cell)) is some(before)
       and only_object(after.memory.get(cell)) is some(now)
       and not @opened.has(before)
-      and can_open(start, before, after, now) {
+      and @can_open(start, before, after, now) {
     @opened[before] = now
     @records.push(place)
     for field in fields(start, after, place.root, place.keys, place.label, before, now) {
@@ -387,7 +400,8 @@ pub fn assigned_globals(game: Game) -> List<Place> {
 }
 
 // An object is opened if it's a record of fields, and is still the same sort of record.
-fn can_open(start: Tracer, before: Id, after: Tracer, now: Id) -> Bool {
+fn Survey.can_open(self, start: Tracer, before: Id, after: Tracer, now: Id) -> Bool {
+  if start.namespaces.has(before) { return @can_open_namespace(start, before, after, now) }
   kind = start.memory.kind(before)
   if kind != after.memory.kind(now)
       or start.memory.at(before, :shape) != after.memory.at(now, :shape) {
@@ -407,6 +421,29 @@ fn can_open(start: Tracer, before: Id, after: Tracer, now: Id) -> Bool {
     })
     else => false
   }
+}
+
+// A new namespace's shape only says what its fields were made from.
+fn Survey.can_open_namespace(self, start: Tracer, before: Id, after: Tracer, now: Id) -> Bool {
+  after.namespaces.has(now)
+    and (before != now or start.memory.at(before, :shape) == after.memory.at(now, :shape))
+    and keys_in_either(start, before, after, now).all(key => key is :shape | :attribute(_))
+    and @leads_to_mark(start, before)
+}
+
+// A record that has been opened already has a name of its own, and so isn't part of this one.
+fn Survey.leads_to_mark(self, start: Tracer, record: Id) -> Bool {
+  not @marked.is_empty()
+    and graph.first_reachable(
+      [record],
+      id => @marked.has(id),
+      id => {
+        start.memory.keys(id)
+          .filter(key => key is :attribute(_) | :item(:literal(:text(_))))
+          .filter_map(key => only_object(start.memory.at(id, key)))
+          .filter(part => start.memory.kind(part).is_data() and not @opened.has(part))
+      },
+    ) is not none
 }
 
 pub fn keys_in_either(start: Tracer, before: Id, after: Tracer, now: Id) -> List<Key> {

@@ -15,8 +15,9 @@ from contextlib import contextmanager
 from dataclasses import dataclass, field
 
 from stet import (
-    Action, Argument, Arm, Assignment, BadSyntax, Block, Container, Ending, Expression, Finalizer, Function, Literal,
-    Loop, Mention, Module, Name, NamedLoop, Outline, OwnLoop, Parameter, Passing, Role, Scope, Span, Statement,
+    Action, Argument, Arm, Assignment, BadSyntax, Block, Container, Ending, Expression, Finalizer, Function, Keyword,
+    Literal, Loop, Marking, Mention, Module, Name, NamedLoop, Outline, OwnLoop, Parameter, Passing, Role, Scope, Span,
+    Statement,
 )
 
 # Warnings about the game's style are no concern of this program's.
@@ -89,6 +90,14 @@ def literal(value):
     if isinstance(value, str) and not any("\ud800" <= char <= "\udfff" for char in value):
         return Literal.text(value)
     return Literal.other(ascii(value))
+
+
+def by_position(value):
+    return Argument("", value, None)
+
+
+def keywords_on_own_lines(call):
+    return [each for each in call.keywords if each.arg and each.lineno > call.func.end_lineno]
 
 
 def last_name(node):
@@ -288,26 +297,27 @@ class Reader:
             first = len(bound)
             actions = list(getattr(self, "do_" + type(node).__name__, self.do_nothing)(node))
             binds = list(dict.fromkeys(bound[first:]))
-            persists = self.is_marked_assignment(node)
+            marking = self.assignment_marking(node)
             statements += [
-                each if isinstance(each, Statement) else self.statement(node, each, binds, persists) for each in actions
+                each if isinstance(each, Statement) else self.statement(node, each, binds, marking) for each in actions
             ]
         self.statement_start = outer_start
         return statements
 
-    def statement(self, node, action, binds=(), persists=False):
-        return Statement(self.span(node), action, list(binds), persists)
+    def statement(self, node, action, binds=(), marking=Marking.unmarked):
+        return Statement(self.span(node), action, list(binds), marking)
 
-    def is_marked_assignment(self, node):
+    def assignment_marking(self, node):
         if not isinstance(node, (ast.FunctionDef, ast.AsyncFunctionDef, ast.ClassDef)):
-            return isinstance(node, ASSIGNMENTS) and self.persists(node)
+            return self.marking(node) if isinstance(node, ASSIGNMENTS) else Marking.unmarked
         # A mark is only about a definition on its first line, unless that has a default or the body too.
         inner_lines = [node.body[0].lineno]
         if not isinstance(node, ast.ClassDef):
             inner_lines += [each.lineno for each in node.args.defaults + node.args.kw_defaults if each]
-        return node.lineno in self.marked_lines and node.lineno not in inner_lines
+        is_marked = node.lineno in self.marked_lines and node.lineno not in inner_lines
+        return Marking.marked if is_marked else Marking.unmarked
 
-    def persists(self, node):
+    def marking(self, node):
         lines = self.marked_lines & {node.lineno, node.end_lineno}
         if lines and node.lineno != node.end_lineno:
             # In a dictionary that's spread over several lines, a comment is about its own entry.
@@ -315,7 +325,11 @@ class Reader:
                 value.lineno for each in ast.walk(node) if isinstance(each, ast.Dict) for value in each.values
                 if value is not node
             }
-        return bool(lines)
+            calls = [each for each in ast.walk(node) if isinstance(each, ast.Call)]
+            keyword_lines = {each.lineno for call in calls for each in keywords_on_own_lines(call)}
+            if lines == {node.end_lineno} and node.end_lineno in keyword_lines:
+                return Marking.unless_taken(node.end_lineno)
+        return Marking.marked if lines else Marking.unmarked
 
     def do_nothing(self, node):
         return []
@@ -345,7 +359,7 @@ class Reader:
             if label in given:
                 yield Action.assign([target], self.value(given[label]), None)
         self.levels.append(Level(name, start=self.span(node).start))
-        instance = Argument("", Expression.variable(Name("self", Scope.local(0))))
+        instance = by_position(Expression.variable(Name("self", Scope.local(0))))
         call = Expression.call(self.site(), Expression.variable(Name(f"<getter>{name}", Scope.local(1))), [instance])
         parameters = [Parameter("self", Passing.positional, None, False)]
         getter = self.define(node, Role.getter, parameters, [self.statement(node, Action.give_back(call))], [])
@@ -395,7 +409,7 @@ class Reader:
         whiles = [each for each in level.loops() if isinstance(each, ast.While) and level.name]
         self.restart = (level, nodes, body, whiles)
         binds = list(dict.fromkeys(level.bound[first:]))
-        return [Statement(self.block_span(nodes), Action.restart(body), binds, False)]
+        return [Statement(self.block_span(nodes), Action.restart(body), binds, Marking.unmarked)]
 
     def block_span(self, nodes):
         return Span(self.statement_span(nodes[0]).start, self.span(nodes[-1]).end, self.named_lines.restart)
@@ -695,7 +709,7 @@ class Reader:
                 defaults.append(default)
             parameters.append(Parameter(name, Passing.positional, self.span(declaration) if defaults else None, False))
             action = Action.assign([Expression.attribute(instance, name)], value, None)
-            body.append(self.statement(declaration, action, persists=self.persists(declaration)))
+            body.append(self.statement(declaration, action, marking=self.marking(declaration)))
             if is_tuple:
                 body.append(self.statement(declaration, Action.evaluate(self.method_call(instance, "append", value))))
         body.append(self.statement(node, Action.evaluate(self.method_call(instance, "__post_init__"))))
@@ -731,7 +745,10 @@ class Reader:
         default_values = self.values(default for _, _, default in declared if default)
         with self.inside(node, name) as level:
             parameters = [
-                Parameter(self.mangled(argument.arg), passing, default and self.span(default), self.persists(argument))
+                Parameter(
+                    self.mangled(argument.arg), passing, default and self.span(default),
+                    self.marking(argument) != Marking.unmarked,
+                )
                 for argument, passing, default in declared
                 if argument
             ]
@@ -785,7 +802,7 @@ class Reader:
         return Expression.operation(self.site(), operator, operands)
 
     def method_call(self, receiver, name, *operands):
-        arguments = [Argument("", operand) for operand in operands]
+        arguments = [by_position(operand) for operand in operands]
         return Expression.call(self.site(), Expression.attribute(receiver, name), arguments)
 
     def empty(self, container):
@@ -855,12 +872,15 @@ class Reader:
     def get_Call(self, node):
         for argument in node.args + [each.value for each in node.keywords]:
             self.note_passed(node.func, argument)
-        arguments = [Argument("", self.value(argument)) for argument in node.args]
-        arguments += [Argument(each.arg or "**", self.value(each.value)) for each in node.keywords]
+        arguments = [by_position(self.value(argument)) for argument in node.args]
+        for each in node.keywords:
+            marking = self.marking(each) if each in keywords_on_own_lines(node) else Marking.unmarked
+            keyword = each.arg and Keyword(each.lineno, self.span(each.value), marking)
+            arguments.append(Argument(each.arg or "**", self.value(each.value), keyword))
         is_in_method = len(self.levels) > 2 and self.levels[-2].is_class and self.levels[-1].parameters
         if getattr(node.func, "id", None) == "super" and is_in_method and not arguments:
             receiver = Expression.variable(Name(self.levels[-1].parameters[0], Scope.local(0)))
-            arguments = [Argument("", Expression.enclosing(1)), Argument("", receiver)]
+            arguments = [by_position(Expression.enclosing(1)), by_position(receiver)]
         return Expression.call(self.site(), self.value(node.func), arguments)
 
     def get_BinOp(self, node):
@@ -894,7 +914,7 @@ class Reader:
                 action = Action.assign([target], self.value(value), self.span(value))
             else:
                 action = Action.evaluate(self.method_call(entries, "update", self.value(value)))
-            steps.append(self.statement(value, action, persists=self.persists(value)))
+            steps.append(self.statement(value, action, marking=self.marking(value)))
         return Expression.block(steps, entries)
 
     def get_BoolOp(self, node):
@@ -909,7 +929,7 @@ class Reader:
     def get_NamedExpr(self, node):
         target = self.value(node.target)
         action = Action.assign([target], self.value(node.value), self.span(node.value))
-        return Expression.block([self.statement(node, action, persists=self.persists(node))], target)
+        return Expression.block([self.statement(node, action, marking=self.marking(node))], target)
 
     def get_Yield(self, node):
         adding = "append" if isinstance(node, ast.Yield) else "extend"

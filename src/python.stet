@@ -36,13 +36,20 @@ pub type Expression =
 pub type Site = Size
 
 // The label is "" for a positional argument, and "**" for a dictionary that's spread.
-pub data Argument { label: Text, value: Expression }
+pub data Argument { label: Text, value: Expression, keyword: Keyword? }
+
+// `line` is the one that it starts on, and `span` is its value's.
+pub data Keyword { line: Size, span: Span, marking: Marking }
+
+// Whether something has a `# persist` comment. One on its last line may be meant for a keyword
+// there, and is if that names a field of what its call makes.
+pub type Marking = unmarked | marked | unless_taken(Size)
 
 pub data Statement {
   span: Span,
   action: Action,
   binds: List<Text>,  // The names that it assigns, at any depth.
-  persists: Bool,     // It's one of the game's own assignments, with a `# persist` comment.
+  marking: Marking,   // Only the game's own assignments have one.
 }
 
 pub type Action =

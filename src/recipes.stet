@@ -66,6 +66,7 @@ pub fn Recipes.for_place(self, place: Place) -> List<Snippet> {
     recipes.push(@assignment(place, [text], snippet))
   }
 
+  recipes.push(@from_keyword(place))
   var distinct = List<Snippet>()
   for recipe in recipes.filter_map(each => copy each) { distinct.push_unique(recipe) }
   distinct
@@ -294,6 +295,15 @@ fn Recipes.from_value(
   step = @step(binding)
   lines = try @wording.restate(step, try (place.default_span else step.value), edit snippet)
   @add_steps(try @assignment(place, lines, snippet), builders)
+}
+
+// A record with a field that persists can't be made anew, so this repeats one keyword of its call.
+fn Recipes.from_keyword(self, place: Place) -> Snippet? {
+  (step, span) = try @start.history.keywords.get(place.start_cell)
+  if not @after.has_persisting_part(place.start_cell.object) { return none }
+  var snippet = Snippet {}
+  lines = try @wording.restate(@step(step), span, edit snippet)
+  @assignment(place, lines, snippet)
 }
 
 fn Recipes.from_steps(self, place: Place, steps: [Size], rewinds: Bool) -> Snippet? {

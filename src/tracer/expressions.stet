@@ -76,6 +76,8 @@ fn Tracer.evaluate_call(
 
   result = @call(function, evaluated)
   if not function.any(atom => @is_game_code(atom)) { @note_loaded(callee, result) }
+  @mark_keywords(arguments, result)
+  @record_keywords(arguments, result)
   result
 }
 

@@ -16,6 +16,8 @@ pub data Write { cell: Cell, step: Size, replaced: Literal?, is_setups: Bool }
 pub data History {
   steps: List<Step> = [],
   writes: List<Write> = [],
+  // The step and the source of the keyword that gave each field its first value.
+  keywords: Map<Cell, (Size, Span)> = Map(),
   current: Size? = none,
   // How many writes there had been when the startup first finished a restart.
   first_restart: Size? = none,
@@ -47,6 +49,17 @@ fn Tracer.record_write(edit self, cell: Cell) {
   if is_passing and not @setup.is_running { return }
   replaced = if cell.key is :others | :other_keys { none } else { @memory.only_literal(cell) }
   @history.writes.push(Write { cell, step, replaced, is_setups: @is_in_setups_own_code() })
+}
+
+fn Tracer.record_keywords(edit self, arguments: [Argument], made: Value) {
+  step = @history.current else return
+  id = only_object(made) else return
+  for argument in arguments {
+    keyword = argument.keyword else continue
+    if @field_named(id, argument.label) is some(cell) {
+      @history.keywords[cell] = (step, keyword.span)
+    }
+  }
 }
 
 fn Tracer.note_first_restart(edit self) {

@@ -368,7 +368,7 @@ fn Tracer.deep_copy(edit self, value: Value, edit copies: Map<Id, Id>) -> Value 
     if @memory.kind(id).is_data() and not copies.has(id) {
       twin = @allocate(@memory.kind(id), @memory.get(shape_of(id)))
       copies[id] = twin
-      if @loaded.has(id) { @loaded.add(twin) }
+      @note_copy(id, twin)
       for key in @memory.keys(id) {
         @write(Cell { object: twin, key }, @deep_copy(@memory.at(id, key), edit copies))
       }

@@ -175,8 +175,13 @@ fn Tracer.copy_entries(edit self, id: Id, source: Atom) {
 fn Tracer.shallow_copy(edit self, id: Id) -> Value {
   twin = @allocate(@memory.kind(id), @memory.get(shape_of(id)))
   @copy_cells(id, twin)
-  if @loaded.has(id) { @loaded.add(twin) }
+  @note_copy(id, twin)
   just(:object(twin))
+}
+
+fn Tracer.note_copy(edit self, id: Id, twin: Id) {
+  if @loaded.has(id) { @loaded.add(twin) }
+  if @namespaces.has(id) { @namespaces.add(twin) }
 }
 
 fn Tracer.copy_cells(edit self, from: Id, to: Id) {

@@ -6,6 +6,7 @@ pub type Persisted {
   cells: Set<Cell> = Set(),
   exact: Set<Cell> = Set(),  // Those of them whose marks cover no other.
   objects: Set<Id> = Set(),
+  taken_lines: Set<(Size, Size)> = Set(),  // Those whose marks are a keyword's, by source.
   stored: Writes = Map(),  // All that play and the restart have put there, even if it's taken back.
   keeps_all: Bool = false,  // Nothing is.
 }
@@ -176,6 +177,31 @@ fn Tracer.mark_default(edit self, function: Id, parameter: Parameter, at: Size, 
 
   for object in values.objects(@memory.get(holder)) { @persisted.cells.add(Cell { object, key }) }
   for held in values.objects(value) { @persisted.objects.add_all(@parts_of(held)) }
+}
+
+fn Tracer.is_own_mark(self, marking: Marking) -> Bool {
+  match marking {
+    :unmarked => false
+    :marked => true
+    :unless_taken(line) => not @persisted.taken_lines.has((@here().source, line))
+  }
+}
+
+// Marks the entries or fields that a call's marked keywords name, in what it has made.
+fn Tracer.mark_keywords(edit self, arguments: [Argument], made: Value) {
+  for argument in arguments {
+    keyword = argument.keyword else continue
+    if not @is_own_mark(keyword.marking) { continue }
+    for cell in values.objects(made).filter_map(id => @field_named(id, argument.label)) {
+      @persisted.cells.add(cell)
+      if keyword.marking is :marked { @persisted.taken_lines.add((@here().source, keyword.line)) }
+    }
+  }
+}
+
+// The objects that have a mark on some of their fields, and not on the whole.
+pub fn Tracer.partly_marked(self) -> Set<Id> {
+  Set.of(@persisted.cells.map(cell => cell.object)).difference(@persisted.objects)
 }
 
 fn Tracer.mark_statement(edit self, action: Action) {

@@ -4,7 +4,11 @@ part of tracer
 // Returns none if the function doesn't make one, or a class of them.
 fn Tracer.call_for_record(edit self, path: Str, arguments: Arguments) -> Value? {
   match path {
-    "types.SimpleNamespace" => @new_record(:library(path), [], arguments)
+    "types.SimpleNamespace" => {
+      made = @new_record(:library(path), [], arguments)
+      @namespaces.extend(values.objects(made))
+      made
+    }
     "dataclasses.replace" => @changed_copy(arguments.at(0), arguments)
     "collections.namedtuple" => {
       class = @allocate(:foreign, @derive_outside_call(:library(path), arguments))
@@ -13,6 +17,18 @@ fn Tracer.call_for_record(edit self, path: Str, arguments: Arguments) -> Value? 
       just(:object(class))
     }
     else => none
+  }
+}
+
+// The object's entry or field of that name, if it has one.
+fn Tracer.field_named(self, id: Id, name: Str) -> Cell? {
+  entry = Cell { object: id, key: :item(:literal(:text(name))) }
+  if @memory.may_be_set(entry) { return entry }
+  field = attribute(id, name)
+  if @memory.kind(id) is :instance(_) | :foreign and @memory.may_be_set(field) {
+    field
+  } else {
+    none
   }
 }
 

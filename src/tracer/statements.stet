@@ -14,7 +14,7 @@ fn Tracer.run_all(edit self, statements: [Statement]) {
     if not (@is_playing() and @run_in_play(statement)) { @run(statement) }
     @end_step()
     if is_restarts { _ = @restart_run.looks.open.pop() }
-    if statement.persists { @mark_statement(statement.action) }
+    if @is_own_mark(statement.marking) { @mark_statement(statement.action) }
     @here().span = outer
     if @round.restart_calls > restart_calls { sequel_end = 0 }
   }

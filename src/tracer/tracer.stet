@@ -58,8 +58,8 @@ import /src/game { Game, Source }
 import /src/literals
 import /src/memory { Cell, Code, Key, Kind, Mark, Memory, Path, Variety, Writes, attribute }
 import /src/python {
-  Action, Argument, Arm, Container, Ending, Expression, Function, Literal, Loop, Module, Name,
-  OwnLoop, Parameter, Site, Span, Statement,
+  Action, Argument, Arm, Container, Ending, Expression, Function, Literal, Loop, Marking, Module,
+  Name, OwnLoop, Parameter, Site, Span, Statement,
 }
 import /src/values {
   Atom, Id, Value, first_stale, just, none_value, only_atom, only_literal, only_object, only_whole,
@@ -94,7 +94,8 @@ pub type Tracer {
   bases: Map<Id, Base> = Map(),  // For the classes that are built on containers.
   // The calls that were made on each of a library's objects just for their effects.
   commands: Map<Id, Set<Text>> = Map(),
-  loaded: Set<Id> = Set(),               // The containers that a library made.
+  loaded: Set<Id> = Set(),  // The containers that a library made.
+  pub readonly namespaces: Set<Id> = Set(),
   empty_queues: Map<Id, Value> = Map(),  // The shape that each queue has when it's empty.
   spellings: Map<Text, Text> = Map(),    // Python source, for the terms that have any.
   phase: Phase = :startup,
