@@ -2397,3 +2397,47 @@ test "a namespace's field can be named to persist" with scenarios {
       """,
   })
 }
+
+test "making an endless generator returns at once" with scenarios {
+  source = """
+    def frames():
+        while True:
+            yield "left.png"
+            yield "right.png"
+    class Ship:
+        def __init__(self):
+            self.walk = frames()
+            self.hp = 3
+    ship = Ship()
+    foes = []
+    while True:
+        if input() == "r":
+            ship = Ship()
+        print(next(ship.walk))
+        ship.hp -= 1
+        foes.append(ship.hp)
+
+    """
+  expect_answer(source, "--play 11 --restart 12", CommandResult {
+    exit_code: 1,
+    stdout: """
+      1 leftover after the restart at game.py:12:
+
+      foes
+        Play changes it, at game.py:16: foes.append(ship.hp)
+        The restart never restores it to []
+
+      --- a/game.py
+      +++ b/game.py
+      @@ -11,6 +11,7 @@
+       while True:
+           if input() == "r":
+               ship = Ship()
+      +        foes = []
+           print(next(ship.walk))
+           ship.hp -= 1
+           foes.append(ship.hp)
+
+      """,
+  })
+}
