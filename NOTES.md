@@ -34,6 +34,7 @@ None.
     naming it.
 19. Looking for handlers changes nothing in the answer for a game whose script binds none.
 20. After a round and a restart, what I marked to persist is the same with the patch as without it.
+21. Making a generator never hides a leftover.
 
 ## Other rules
 - If play has no setup, the starting state is the one that it first sees, with nothing pressed on the
@@ -80,6 +81,9 @@ None.
   own code never fills isn't a change.
 - A coroutine or the like that's dropped does nothing in the restart's helpers and in the startup too.
   In play it's taken to run.
+- Making a generator always returns, even if its body would go on for ever, raise an error or exit. An
+  endless one's body is taken to run when it's first used. When play advances any generator, what its
+  body changes is play's change.
 - A value other than the starting one is reported even if the restart sets it on purpose, such as
   `state = "playing"` in a game that starts in its menu, unless the game starts switched off. Mark it
   to persist if it's meant.

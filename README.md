@@ -270,7 +270,9 @@ It can also miss a leftover in these ways:
 - `cached_property` is imported under another name, or an enum's own `__new__` makes the state.
 - The restart leaves its work to a coroutine, a generator, a `map` or a `filter` that it stores or
   passes on, and never runs that. Such a one is taken to run where it's made. Only one that's dropped
-  as a statement of its own, as `clear_score()` is without its `await`, is known to do nothing.
+  as a statement of its own, as `clear_score()` is without its `await`, is known to do nothing, and
+  so is an endless generator until it's used. An endless coroutine is taken never to return, even if it's
+  only given to `create_task`.
 - A module imports the script by its own name, as in `import game`. That's taken to be the running
   script, though Python makes a second copy if the script is the one that you start.
 
@@ -371,6 +373,7 @@ apart from a `global` for a block.
 | last_round.py | A restart that saves or shows the last round | It does just the same once patched, and a loop that empties a list isn't listed |
 | saving.py | State that's stored in what persists | What persists is the same once patched, and the game is fixed |
 | marks.py | A mark on one field of each kind of record | Just that field is left alone, and the others are patched |
+| generators.py | Generators that never end | No leftover is missed, the patch fixes the game, and the answer is that of one that ends |
 | quotes.py | Text that runs over several lines | The patch repeats it unchanged, and fixes the game |
 
 test/moved_setup.py checks that moving a setup changes no answer, test/large_game.py has a large game

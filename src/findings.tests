@@ -1631,3 +1631,19 @@ test "a namespace is checked whole unless a field is marked, even one that play 
   expect labels(findings_of(game)) == "state"
   expect labels(findings_of(game, ["state.best"])) == "state.score"
 }
+
+test "an endless generator only begins play once it's used" {
+  expect findings_of("""
+    def rounds():
+        while True:
+            play()
+            yield
+    def play(): foes.append(1)
+    def restart(): foes.clear()
+    game = rounds()
+    foes = [2]
+    for _ in game: pass
+    """).leftovers
+      .map(each => copy each.start_value)
+    == ["[2]"]
+}

@@ -175,6 +175,8 @@ fn Tracer.call_atom(edit self, callee: Atom, arguments: Arguments) -> Value {
 fn Tracer.call_function(edit self, id: Id, code: Code, arguments: Arguments) -> Value {
   if @is_playing() { return @call_in_play(id, code, arguments) }
   is_play = @entries.begins_play(code)
+  is_entry = @begins_round(code) or code == @entries.restart
+  if is_entry and @holds_back(id) { return unknown() }
   if @phase is :restart and @begins_round(code) {
     @leave_restart(@stack[0].span, calls_play: true)
     return Value()
@@ -189,6 +191,10 @@ fn Tracer.call_function(edit self, id: Id, code: Code, arguments: Arguments) -> 
   if @is_too_long_to_weigh(code) { return unknown() }
   if @is_too_recursive(code) or @is_called_too_often(code) {
     return @derive_call(@function(code).name, arguments.all())
+  }
+
+  if is_generator(@function(code)) and not is_entry and @is_live {
+    return @make_generator(Handler { function: id, code, arguments })
   }
 
   frame = @new_frame(id, code, arguments)

@@ -178,7 +178,7 @@ fn Tracer.items_of_atom(edit self, atom: Atom) -> Items {
   match atom {
     :literal(:text(text)) => Items { each: text.char_list().map(char => text_value("{char}")) }
     :object(id) if @is_keyed(id) => @keys_of(id)
-    :object(id) if @acts_as(id) is :container(_, _) => @contents(id)
+    :object(id) if @acts_as(id) is :container(_, _) => @advance(id)
     :object(id) if @members_of(id) is some(members) => members
     else => {
       if @call_special(atom, "__iter__", []) is some(iterator)

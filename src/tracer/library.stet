@@ -289,6 +289,7 @@ fn Tracer.call_member(edit self, id: Id, name: Str, arguments: Arguments) -> Val
     return none_value()
   }
 
+  if name is "send" | "__next__" | "__enter__" and @variety(id) is :iterator { _ = @advance(id) }
   if @call_pygame_method(id, name, arguments) is some(result) { return result }
   if @acts_as(id) is :container(_, _) and @container_method(id, name, arguments) is some(result) {
     return result

@@ -141,9 +141,9 @@ fn Tracer.run_while(edit self, test: Expression, the_loop: Loop) {
 // Follows a `while` loop turn by turn for up to `most` turns, and the rest as one.
 fn Tracer.run_turns(edit self, test: Expression, the_loop: Loop, most: Int) {
   @open_loop()
-  is_endless = is_always_true(test)
+  is_endless = is_always_true(test) and not @is_generating(test, the_loop)
   most_exits = @early_exit_count() + most_early_exits
-  var turns_left = if is_endless { 0 } else { most }
+  var turns_left = if is_always_true(test) { 0 } else { most }
   while @is_live {
     condition = @evaluate(test)
     @steer_by(condition)
