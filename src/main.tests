@@ -2441,3 +2441,72 @@ test "making an endless generator returns at once" with scenarios {
       """,
   })
 }
+
+test "a restart that makes a board's rows one is told so" with scenarios {
+  source = """
+    board = [[" "] * 3 for _ in range(3)]
+    def restart():
+        global board
+        board = [[" "] * 3] * 3
+    def play():
+        board[int(input())][int(input())] = "X"
+
+    """
+  expect_answer(source, "--play play --restart restart", CommandResult {
+    exit_code: 1,
+    stdout: """
+      1 leftover after restart():
+
+      board
+        Play changes it, at game.py:6: board[int(input())][int(input())] = "X"
+        restart() leaves it holding one object twice
+
+      --- a/game.py
+      +++ b/game.py
+      @@ -2,5 +2,6 @@
+       def restart():
+           global board
+           board = [[" "] * 3] * 3
+      +    board = [[" "] * 3 for _ in range(3)]
+       def play():
+           board[int(input())][int(input())] = "X"
+
+      """,
+  })
+}
+
+test "a restart that makes two lists one is told so" with scenarios {
+  source = """
+    shots = []
+    foes = []
+    def restart():
+        global shots, foes
+        shots = foes = []
+    def play():
+        foes.append("bat")
+        shots.append("arrow")
+
+    """
+  expect_answer(source, "--play play --restart restart", CommandResult {
+    exit_code: 1,
+    stdout: """
+      1 leftover after restart():
+
+      foes
+        Play changes it, at game.py:7: foes.append("bat")
+        restart() leaves it sharing an object with shots
+
+      --- a/game.py
+      +++ b/game.py
+      @@ -3,6 +3,7 @@
+       def restart():
+           global shots, foes
+           shots = foes = []
+      +    foes = []
+       def play():
+           foes.append("bat")
+           shots.append("arrow")
+
+      """,
+  })
+}
