@@ -1,7 +1,9 @@
 # Notes
 
 ## Open questions
-None.
+- Should a generator that can end do nothing until it's used, too? An earlier ticket says that one which
+  the restart stores or passes on is taken to run, and that's kept. So if its body resets something, and
+  it's never run, rule 21 doesn't hold. Only one with a `while True` that can't be left waits to be used.
 
 ## Rules that must always hold
 1. If play can leave something changed for the next round, I'm told, however it reached it, and even
