@@ -37,6 +37,7 @@
 19. Looking for handlers changes nothing in the answer for a game whose script binds none.
 20. After a round and a restart, what I marked to persist is the same with the patch as without it.
 21. Making a generator never hides a leftover.
+22. If things that play changes start separate, and my restart can make them one, I'm told.
 
 ## Other rules
 - If play has no setup, the starting state is the one that it first sees, with nothing pressed on the
@@ -160,6 +161,10 @@
   is said to be cut off from the one that had it first.
 - A link is still there if the name has another of the other's objects, as `party[1]` for `party[0]`. A
   list that play may have taken the object out of is a leftover itself, and doesn't cut the name off.
+- Two objects that have become one are a leftover if play changes either. Two fields or named entries count
+  as two names, and the later is the one that first got a value later. A name that both holds one object
+  twice and shares one is told the first. What persists is left out, and so is a name that has only taken
+  another object of one that it already shared with.
 - Play uses a field if it reads it, goes through its dictionary, or gives its object to a library. A
   default argument isn't linked, nor is what persists, nor a field that leads back to its own holder.
 - Where the setup's line linked a field to a parameter or a local, the patch names that by the other, as

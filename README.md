@@ -200,6 +200,11 @@ The patch repeats the setup's line that linked them, after any line that makes t
 can't, it doesn't cut the link, and what's left is listed to reset by hand. A link is taken to be cut if
 200 of the restart's branches that bear on it don't settle that.
 
+**The other way round, objects that start separate have to stay so,** if play changes them. After
+`board = [[" "] * 3] * 3` you're told that the restart "leaves it holding one object twice". After
+`shots = foes = []`, the one that's set up later is listed, as "sharing an object with shots". A leftover
+that has another reason keeps that.
+
 ## When play runs again
 
 The code can't always show whether play is one frame or a whole game, so there's a rule:
@@ -374,6 +379,7 @@ apart from a `global` for a block.
 | saving.py | State that's stored in what persists | What persists is the same once patched, and the game is fixed |
 | marks.py | A mark on one field of each kind of record | Just that field is left alone, and the others are patched |
 | generators.py | Generators that never end | No leftover is missed, the patch fixes the game, and the answer is that of one that ends |
+| separate.py | Equal values that share objects, or don't | Each name whose objects become one is listed, none is made up, and the patch parts them |
 | quotes.py | Text that runs over several lines | The patch repeats it unchanged, and fixes the game |
 
 test/moved_setup.py checks that moving a setup changes no answer, test/large_game.py has a large game
@@ -393,6 +399,7 @@ A named loop and a named block are read as functions, and src/tracer/locals.stet
 src/scratch.stet finds what's passed over, by asking src/liveness.stet what a later turn may read.
 src/holdings.stet adds what the play loop holds, and src/paths.stet finds the paths that restore a value.
 src/links.stet finds the names that share an object, and src/relinking.stet those that may need a line.
+src/merges.stet finds the separate objects that the restart makes one.
 src/tracer/renewals.stet lets one container stand for all the new ones that play gives a name.
 src/certainty.stet decides whether a reason can be given as certain.
 src/recipes.stet proposes reset lines, and src/drafts.stet keeps those that work and that leave alone

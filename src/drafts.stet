@@ -306,6 +306,12 @@ fn Drafter.new(
   replaced =
     found.leftovers.filter(each => each.reason is :replaced(_)).map(each => copy each.place.label)
   var wanted = survey.places.filter(each => labels.has(each.label))
+  merged = survey.records.filter(each => found.merges.any(merge => merge.place == each))
+  if not merged.is_empty() {
+    wanted =
+      places.oldest_first(wanted + merged.filter(each => labels.has(each.label)), found.start)
+  }
+
   needed = if minds_links { relinking.find(found, survey) } else { Map<Cell, Duty>() }
   for cell, duty in needed {
     if wanted.all(each => each.start_cell != cell) { wanted.push(duty.place) }
@@ -460,7 +466,22 @@ fn Drafter.needs(self) -> List<List<Int>> {
     state.undo(mark)
   }
 
-  if @minds_links { @with_link_needs(needs) } else { needs }
+  @with_merge_needs(if @minds_links { @with_link_needs(needs) } else { needs })
+}
+
+// Until two records are separate again, a line for a field of one would change both.
+fn Drafter.with_merge_needs(self, take needs: List<List<Int>>) -> List<List<Int>> {
+  for merge in @found.merges {
+    later = Int(@job_of.get(merge.place.start_cell) else continue)
+    for at, job in @jobs {
+      is_field = merge.names().any(name => job.place != name and job.place.is_within(name))
+      if is_field and not graph.reachable([later], each => copy needs[each]).has(at) {
+        needs[at].push(later)
+      }
+    }
+  }
+
+  needs
 }
 
 // A second name's line also comes after the first's, and a field's after its object's. None of the
@@ -500,7 +521,9 @@ fn Drafter.needs_line(self, job: Job, cut: Set<Size>, state: Tracer) -> Bool {
 }
 
 fn Drafter.is_restored(self, place: Place, state: Tracer) -> Bool {
-  Comparison { start: @found.start, after: state, survey: @survey }.is_restored(place)
+  now = Comparison { start: @found.start, after: state, survey: @survey }
+  now.is_restored(place)
+    and not @found.merges.any(merge => merge.place == place and merge.in_state(now) is not none)
 }
 
 // What a chosen snippet wrote, the job that it was for, and the links that are cut after it.

@@ -8,6 +8,7 @@ import ./game { Game }
 import ./holdings { Held, Holdings }
 import ./links { Link, Links }
 import ./memory { Cell, attribute }
+import ./merges { Merge }
 import ./paths { Paths }
 import ./places { Place, Survey }
 import ./repeats
@@ -27,6 +28,8 @@ pub type Reason =
   | replaced(Text)  // The local in which play still holds the old object.
   | only_in_play    // The place is one of play's own locals.
   | cut_off(Text)   // The place that it was linked to at the start.
+  | holding_twice
+  | sharing_with(Text)  // An older place, whose object was separate at the start.
 
 pub data Leftover {
   place: Place,
@@ -49,6 +52,7 @@ pub data Findings {
   links: Links,
   cut: Set<Size>,             // The positions of the links that the restart may cut.
   covered: List<Place> = [],  // These are left over too, but are fields of what's cut off.
+  merges: List<Merge>,        // Their places may be listed for other reasons.
   start: Tracer,
   after: Tracer,
   run: RestartRun,
@@ -65,7 +69,7 @@ pub fn Findings.intact_links(self) -> List<Link> {
     .map(at => copy @links.all[at])
 }
 
-// The leftovers whose values differ from the start.
+// The leftovers whose values differ from the start, or whose objects have become one.
 pub fn Findings.unrestored(self) -> List<Place> {
   @leftovers.filter(each => each.reason is not :cut_off(_)).map(each => copy each.place) + @covered
 }
@@ -240,7 +244,7 @@ fn play_rounds(game: Game, entries: Entries, persisting: [Text]) -> Findings {
   var round = 0, discoveries = 0, sharings = List<Sharing>()
   keep(named, start, edit after)
   used = places.used(start, after)
-  var linked = Links {}, cut = Set<Size>()
+  var linked = Links {}, cut = Set<Size>(), merged = List<Merge>()
   loop {
     if round > 0 { after.play() }
     var (played, run) = restart_keeping(named, start, edit after)
@@ -249,6 +253,7 @@ fn play_rounds(game: Game, entries: Entries, persisting: [Text]) -> Findings {
     var review = Review.new(Comparison { start, after, survey }, run)
     if round == 0 { linked = links.find(start, used, after) }
     cut.extend(paths.cut_links(review.comparison, run, linked, cut))
+    merged.append(paths.new_merges(review.comparison, run, merged))
     differing = List.filled_by(survey.places.size, at => Size(at)).filter(at => {
       not leftovers.has(survey.places[at].label)
         and not review.comparison.is_restored(survey.places[at])
@@ -289,7 +294,7 @@ fn play_rounds(game: Game, entries: Entries, persisting: [Text]) -> Findings {
     if is_sharing_new or discoveries > discoveries_before { continue }
 
     changed_by_restart.retain((label, _) => not leftovers.has(label))
-    return with_cut_off(Findings {
+    return with_merged(with_cut_off(Findings {
       leftovers: leftovers.values(),
       changed_by_restart: changed_by_restart.values(),
       kept: survey.kept + holding.kept,
@@ -297,10 +302,11 @@ fn play_rounds(game: Game, entries: Entries, persisting: [Text]) -> Findings {
       held: holding.held + holdings.of_handlers(review.comparison, run),
       links: linked,
       cut,
+      merges: merged,
       start,
       after,
       run,
-    })
+    }))
   }
 }
 
@@ -314,7 +320,7 @@ fn with_cut_off(take found: Findings) -> Findings {
     }
 
     added.retain(each => not each.place.is_within(link.second))
-    added.push(cut_off(link))
+    added.push(for_identity(link.second, :cut_off(link.first.label), link.change))
   }
 
   if added.is_empty() { return found }
@@ -322,21 +328,50 @@ fn with_cut_off(take found: Findings) -> Findings {
     .map(each => copy each.place)
     .filter(place => added.any(each => place.is_within(each.place)))
   found.changed_by_restart.retain(place => not added.any(each => place.is_within(each.place)))
-  all = Map.of(
-    found.leftovers.filter(each => not found.covered.has(each.place)) + added,
-    each => (copy each.place.label, copy each),
-  )
+  found.leftovers.retain(each => not found.covered.has(each.place))
+  with_more(found, added)
+}
+
+// Lists the later name of each merge, unless it's listed already or is a field of what is.
+fn with_merged(take found: Findings) -> Findings {
+  var added = List<Leftover>()
+  for merge in found.merges {
+    is_field =
+      found.merges.any(each => each.place != merge.place and merge.place.is_within(each.place))
+    if is_field
+        or found.leftovers.any(each => merge.place.is_within(each.place))
+        or added.any(each => each.place == merge.place) {
+      continue
+    }
+
+    reason: Reason = if merge.other is some(other) {
+      :sharing_with(other.label)
+    } else {
+      :holding_twice
+    }
+
+    added.push(for_identity(merge.place, reason, merge.change))
+  }
+
+  if added.is_empty() { return found }
+  found.changed_by_restart.retain(place => not added.any(each => place.is_within(each.place)))
+  with_more(found, added)
+}
+
+fn with_more(take found: Findings, added: [Leftover]) -> Findings {
+  all = Map.of(found.leftovers + added, each => (copy each.place.label, copy each))
   found.leftovers = places.oldest_first(all.values().map(each => copy each.place), found.start)
     .map(place => copy all[place.label])
   found
 }
 
-fn cut_off(link: Link) -> Leftover {
+// A leftover for which objects a place has, and not for their values.
+fn for_identity(place: Place, reason: Reason, change: Change) -> Leftover {
   Leftover {
-    place: link.second,
-    reason: :cut_off(link.first.label),
+    place,
+    reason,
     start_value: none,
-    change: link.change,
+    change,
     is_indirect: false,
     aliases: [],
     is_template: false,

@@ -2,8 +2,9 @@
 // true.
 import ./certainty { surely_differs }
 import ./comparison { Comparison }
-import ./links { Link, Links, Standing, View }
+import ./links { Links, Standing, View }
 import ./memory { Cell }
+import ./merges { Merge }
 import ./places { Place }
 import ./tracer/tracer { Crossing, RestartRun, Route, Tracer, Way }
 
@@ -106,28 +107,55 @@ pub fn cut_links(
   var traced = Paths.new(comparison, run)
   for at in unsure {
     var splits_left = most_routes
-    if traced.may_cut(links, links.all[at], Route { usual: :both }, edit splits_left) {
-      cut.push(at)
-    }
+    is_cut = traced.may_break(Route { usual: :both }, edit splits_left, now => {
+      var own = View.new(links, now.start, now.after)
+      own.standing(links.all[at])
+    })
+
+    if is_cut { cut.push(at) }
   }
 
   cut
 }
 
-// Only splits a route at a crossing that makes a difference to the link.
-fn Paths.may_cut(edit self, links: Links, link: Link, route: Route, edit splits_left: Int) -> Bool {
-  (standing, crossings) = @standing_along(links, link, route)
+// The merges that some path through the restart makes, apart from those `known`.
+pub fn new_merges(comparison: Comparison, run: RestartRun, known: [Merge]) -> List<Merge> {
+  found = merges.find(comparison)
+    .filter(merge => known.all(each => each.place != merge.place or each.other != merge.other))
+  if found.all(merge => merge.choices == 0) { return found }
+  var traced = Paths.new(comparison, run), real = List<Merge>()
+  for merge in found {
+    var splits_left = most_routes
+    is_real = merge.choices == 0
+      or traced.may_break(Route { usual: :both }, edit splits_left, now => {
+        again = merge.in_state(now) else return Standing { is_sure: true }
+        Standing { is_broken: true, choices: again.choices }
+      })
+
+    if is_real { real.push(merge) }
+  }
+
+  real
+}
+
+// Only splits a route at a crossing that makes a difference to how something stands.
+fn Paths.may_break(
+  edit self,
+  route: Route,
+  edit splits_left: Int,
+  judge: fn(Comparison) -> Standing,
+) -> Bool {
+  (standing, crossings) = @standing_along(route, judge)
   if standing.is_sure { return false }
   if splits_left == 0 or (standing.is_broken and standing.choices == 0) { return true }
   for crossing in crossings.filter(each => not route.detours.has(each)) {
     var first = copy route, second = copy route
     first.detours[crossing] = :first
     second.detours[crossing] = :second
-    if @standing_along(links, link, first).0 != standing
-        or @standing_along(links, link, second).0 != standing {
+    if @standing_along(first, judge).0 != standing or @standing_along(second, judge).0 != standing {
       splits_left -= 1
-      return @may_cut(links, link, first, edit splits_left)
-        or @may_cut(links, link, second, edit splits_left)
+      return @may_break(first, edit splits_left, judge)
+        or @may_break(second, edit splits_left, judge)
     }
   }
 
@@ -136,13 +164,10 @@ fn Paths.may_cut(edit self, links: Links, link: Link, route: Route, edit splits_
 
 fn Paths.standing_along(
   edit self,
-  links: Links,
-  link: Link,
   route: Route,
+  judge: fn(Comparison) -> Standing,
 ) -> (Standing, Set<Crossing>) {
   @state.undo(@run.mark)
   (crossings, has_ended) = @state.restart_along(route)
-  if not has_ended { return (Standing { is_sure: true }, crossings) }
-  var view = View.new(links, @comparison.start, @state)
-  (view.standing(link), crossings)
+  (if has_ended { judge(@now()) } else { Standing { is_sure: true } }, crossings)
 }

@@ -95,6 +95,8 @@ fn reason_line(leftover: Leftover, restart: Str, subject: Str) -> Text {
     :replaced(local) => "{subject} replaces it, but play still holds the old one as {quote(local)}"
     :only_in_play => "Play holds it from before its loop, and {restart} can leave it changed"
     :cut_off(other) => "{subject} leaves it cut off from {quote(other)}"
+    :holding_twice => "{subject} leaves it holding one object twice"
+    :sharing_with(other) => "{subject} leaves it sharing an object with {quote(other)}"
     :no_start => "It doesn't exist at the start, and {restart} keeps what play put there"
   }
 }

@@ -168,6 +168,7 @@ fn Tracer.run_turns(edit self, test: Expression, the_loop: Loop, most: Int) {
 
 // Turns the effect of one turn into that of any number of turns, which may be none.
 fn Tracer.widen(edit self, mark: Mark, count: Value, spared: Set<Id>) {
+  for id in mark.object_count..@memory.object_count() { @repeated.add(id) }
   if @way(:turns) is :first { return }
   writes = if @is_live { @memory.writes_since(mark) } else { Writes() }
   @memory.undo(mark)

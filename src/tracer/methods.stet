@@ -182,6 +182,7 @@ fn Tracer.shallow_copy(edit self, id: Id) -> Value {
 fn Tracer.note_copy(edit self, id: Id, twin: Id) {
   if @loaded.has(id) { @loaded.add(twin) }
   if @namespaces.has(id) { @namespaces.add(twin) }
+  if @repeated.has(id) { @repeated.add(twin) }
 }
 
 fn Tracer.copy_cells(edit self, from: Id, to: Id) {
@@ -265,7 +266,7 @@ fn Tracer.combine(edit self, operator: Str, left: Value, right: Value) -> Value?
     }
     ("*", :list | :tuple) => {
       (sequence, count) = if @first_container(left) is none { (right, left) } else { (left, right) }
-      @new_like(model, @repeated(@items_of(sequence), count))
+      @new_like(model, @repetition(@items_of(sequence), count))
     }
     ("|", :dict) => {
       // A subclass of dict has its way, on whichever side it is.
@@ -292,7 +293,7 @@ fn Tracer.new_dict(
   just(:object(id))
 }
 
-fn Tracer.repeated(self, items: Items, count: Value) -> Items {
+fn Tracer.repetition(self, items: Items, count: Value) -> Items {
   if items.shape is none
       and only_whole(count) is some(n)
       and 0 <= n <= longest_exact_list

@@ -91,6 +91,8 @@ pub fn Tracer.has_written_to(self, id: Id) -> Bool {
   @memory.keys_ever(id).any(key => @has_written(Cell { object: id, key }))
 }
 
+pub fn Tracer.written_to(self, cell: Cell) -> Value { @restart_run.written.get(cell) else Value() }
+
 pub fn Tracer.has_recomputed(self, cell: Cell) -> Bool { @restart_run.recomputed.has(cell) }
 
 fn Tracer.note_recomputing(edit self, cell: Cell, value: Value) {

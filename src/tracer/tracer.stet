@@ -98,6 +98,8 @@ pub type Tracer {
   commands: Map<Id, Set<Text>> = Map(),
   loaded: Set<Id> = Set(),  // The containers that a library made.
   pub readonly namespaces: Set<Id> = Set(),
+  // Those that a loop makes on each of its turns, where one has been followed for them all.
+  pub readonly repeated: Set<Id> = Set(),
   empty_queues: Map<Id, Value> = Map(),  // The shape that each queue has when it's empty.
   spellings: Map<Text, Text> = Map(),    // Python source, for the terms that have any.
   phase: Phase = :startup,
