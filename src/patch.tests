@@ -598,3 +598,19 @@ test "a saved object isn't made anew if play's loop holds it, or the restart cou
   expect added(game.replace("CHANGED", "stats") + "\n    stats['rounds'] = ask()")
     == [`still stats["score"]`]
 }
+
+test "nor is a wrong value mended before a `return` has saved it" {
+  expect added("""
+    lives = 3
+    log = []  # persist
+    def play():
+        global lives
+        lives -= 1
+    def save(): log.append(lives)
+    def restart():
+        global lives
+        lives = 5
+        return save()
+    """)
+    == ["still lives"]
+}
