@@ -20,6 +20,10 @@ pub type Looks {
   saving: Size = 0,
   steered_in: Span? = none,  // The outermost statement of the latest such test.
 
+  // The looks at what the restart itself has written, and how many came before it saved something.
+  rereads: Set<Look> = Set(),
+  saved_rereads: Size = 0,
+
   // What each way out needs to see. A `return` includes any `finally` that it passes through.
   leaving: Map<Span, Set<Sight>> = Map(),
   pub readonly writes: Set<(Span, Cell)> = Set(),     // By the outermost statement.
@@ -44,7 +48,9 @@ pub fn Looks.saved(self) -> List<Look> { copy @all.keys()[..@saving] }
 pub fn Looks.needed_to_leave(self, exit: Span) -> List<Sight> { @leaving.get(exit)?.keys() else [] }
 
 fn Looks.leave(edit self, exit: Span) {
-  sights = @needed().filter(look => look.statement == exit).map(look => copy look.sight)
+  sights = (@needed() + @rereads.keys()[..@saved_rereads])
+    .filter(look => look.statement == exit)
+    .map(look => copy look.sight)
   @leaving.get_or_insert(exit, Set()).extend(sights)
 }
 
@@ -64,6 +70,11 @@ fn Tracer.note_sight(edit self, sight: Sight) {
 // An object that's read by its name is only seen by what's then done with it.
 fn Tracer.look_in_cell(edit self, cell: Cell) {
   if not @is_looking() or cell.object >= @restart_run.mark.object_count { return }
+  if @has_written(cell) {
+    edit looks = @restart_run.looks
+    for statement in looks.open { looks.rereads.add(Look { statement, sight: :cell(cell) }) }
+  }
+
   value = @memory.get(cell)
   if first_stale(value) is not none and not value.any(atom => @is_container(atom)) {
     @note_sight(:cell(cell))
@@ -128,6 +139,7 @@ fn Tracer.note_saving(edit self, operands: [Value]) {
   is_plays = operands.any(each => @may_come_from_play(each))
   edit looks = @restart_run.looks
   looks.saving = if is_plays { looks.all.size } else { max(looks.saving, looks.steering) }
+  looks.saved_rereads = looks.rereads.size
 }
 
 // For a call that has had its look already, or like `shuffle` needs none.
