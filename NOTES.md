@@ -177,11 +177,12 @@
   then adds to, and one that resets an argument before the restart assigns its name. A line that
   sets a wrong value is kept, and the right one follows it.
 - No line goes above code that needs the last round's value: code that reads it, and then changes what
-  persists or calls a library in a way that may depend on it. A list is emptied after such code, if the
-  restart adds to it later, and otherwise reset at the end.
+  persists, calls a library or returns an answer in a way that may depend on it. A list is emptied after
+  such code, if the restart adds to it later, and otherwise reset at the end.
 - If a `finally` needs it, the lines for the jumps that pass through go at the end of that `finally`.
   It's listed to reset by hand if that's in a loop or a `with`, or if later code needs it too. So it is
-  if it's needed by an `__exit__`, by a function that a `return` calls, or on the way to calling play.
+  if it's needed by an `__exit__`, by a function that a `return` calls, by the `except` of a `return`
+  that may raise an error, or on the way to calling play.
 - A missing `global` isn't added if a function would then save the new value in what persists. The line
   is `globals()["score"] = 0` instead.
 - A `return` names what it reads, by any name, but a part of it that can never run names nothing. No

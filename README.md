@@ -284,7 +284,7 @@ It can also miss a leftover in these ways:
 **A leftover that a `return` in the restart names gets no line,** as with `return score` or
 `return self.score + 1`, since that would change what the restart returns. It's listed to reset by hand,
 and the others are still patched. `return self` names no field, and a `return` that calls play names
-nothing. Nor does a helper or a property that the `return` calls, so the patch may change what those give.
+nothing. A leftover is listed in the same way if a helper or a property works out the answer from it.
 
 **A line goes after any code of the restart's that saves or shows the last round's value,** such as a loop
 that banks your coins or takes your shapes off the screen, or a `finally` that records the high score.
@@ -320,8 +320,9 @@ is real, or that the patched game plays as it did.
   has found. If nothing is marked, this step drops no leftover. Finding the marks, matching shorter
   names, marking no more than you meant, and never blaming a leftover on what persists are only tested.
 - **A reset line is only used if a trial of it wrote to nothing that has to be left alone.** That's
-  whatever was found to be marked, a scratch variable or the loop's flag. The trial traces the line and
-  doesn't run it. Finding those things, the tracing, and not spoiling other variables are only tested.
+  whatever was found to be marked or stored in something marked, a scratch variable or the loop's flag.
+  The trial traces the line and doesn't run it. Finding those things, the tracing, and not spoiling other
+  variables are only tested.
 - **Reset lines are sorted so that each comes after those that it depends on.** None is repeated, and the
   sorting only leaves one out along with something that it depends on. Working out what a line depends
   on, and that the patch keeps that order, are only tested.
@@ -329,10 +330,10 @@ is real, or that the patched game plays as it did.
   proved for combining the values of one variable. Finding and counting the branches and their writes,
   and passing those to this step, are only tested.
 
-**A patch can still cost you what persists.** A reset line may come before the restart's own code has
-used the old value, so that the last round never reaches your high score. REVIEWS.md has such games, and
-checking the patched game doesn't catch them. That the patch doesn't lose what persists by making anew
-what holds it, or by adding a `global`, is only tested.
+**It's only tested that what persists is the same with the patch as without it.** That covers putting each
+line after the code that saves the old value, and not losing what persists by making anew what holds it or
+by adding a `global`. Checking the patched game wouldn't catch a slip there. Only the restart's own code
+is looked at, so if play saves the score just after calling the restart, it then saves the new one.
 
 **Checked on every run**
 

@@ -618,7 +618,10 @@ test "nor is a wrong value mended before a `return` has saved it" {
 test "nor does a line go above a `return` whose helper or handler needs the last round's score" {
   (body, lines): (Str, List<Text>) = each(
     ("return summary()", ["still score"]),
-    ("try: return int(ask())\n    except ValueError: print(score)", ["score = 0", "still score"]),
+    (
+      "try:\n      return int(ask())\n    except ValueError: print(score)",
+      ["score = 0", "still score"],
+    ),
     ("try:\n      return\n    except ValueError: print(score)", ["score = 0", "score = 0"]),
   )
   expect added("""

@@ -54,6 +54,13 @@ fn Looks.leave(edit self, exit: Span) {
   @leaving.get_or_insert(exit, Set()).extend(sights)
 }
 
+// A `return` that works something out may raise an error, and so lead to its handlers' looks.
+fn Looks.handle(edit self, exit: Span, first_look: Size) {
+  needed = @needed()
+  sights = needed[min(first_look, needed.size)..].map(look => copy look.sight)
+  @leaving.get_or_insert(exit, Set()).extend(sights)
+}
+
 fn Tracer.is_looking(self) -> Bool {
   @phase is :restart and not @restart_run.looks.open.is_empty()
 }

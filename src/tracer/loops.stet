@@ -209,14 +209,17 @@ fn Tracer.run_try(
 ) {
   way = if handlers.is_empty() { Way.first } else { @way(:handlers) }
   mark = @memory.mark()
+  earlier_returns = @restart_run.returned.size
   @attempts.push(Writes())
   @run_all(body)
+  returns = copy @restart_run.returned.keys()[earlier_returns..]
   attempted = @attempts.pop() else panic("the attempt was just pushed")
   if way is :second { @is_live = false }
   @run_all(otherwise)
   if way is :first { return }
 
   var exits = Exits { mark }
+  first_look = @restart_run.looks.all.size
   for handler in handlers {
     if @is_live { exits.paths.push(@memory.path_since(mark)) }
     @memory.undo(mark)
@@ -232,5 +235,6 @@ fn Tracer.run_try(
     @run_all(handler)
   }
 
+  for span in returns { @restart_run.looks.handle(span, first_look) }
   @join(exits)
 }

@@ -132,8 +132,8 @@ fn Tracer.run_branch(edit self, arms: [Arm], otherwise: [Statement]) {
 
 fn Tracer.give_back(edit self, value: Value) {
   if @is_in_restart() {
-    @leave_restart(@here().span)
-    return @note_showing([value])
+    if only_literal(value) is none { @note_showing([value]) }
+    return @leave_restart(@here().span)
   }
 
   if not @is_live { return }
