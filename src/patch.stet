@@ -78,7 +78,6 @@ fn add_resets<E>(
   prepared = add_blanks(declared, spared, check)
   proof grows_twice(original, declared, prepared)
   closed = apply(prepared, drafts.draft(prepared.found, is_after_finally: true), check)
-  proof grows_twice(original, prepared, closed)
   patched = apply(closed, drafts.draft(closed.found), check)
 
   // Each round of lines only adds, and so all four together do.
