@@ -114,7 +114,7 @@ fn Drafter.draft(self, stops: [Stop]) -> (Draft, Bool) {
   var result = Draft {}, state = copy @found.after, cuts_link = false
   state.saved = @saved
   for stop in stops {
-    seen = spared.of_places(@found, @survey, stop.seen)
+    seen = spared.of_seen(@found, @survey, stop.seen)
     chosen = @choose_for(stop.exits, seen, sequence, edit state)
     if not @cut_in(state, @found.cut).is_empty() { cuts_link = true }
     imports = Set.of(chosen.flat_map(snippet => copy snippet.imports)).into_list()

@@ -13,13 +13,24 @@ pub data Spared { cells: Set<Cell> = Set(), objects: Set<Id> = Set() }
 
 pub fn Spared.has(self, cell: Cell) -> Bool { @cells.has(cell) or @objects.has(cell.object) }
 
-pub fn of_places(found: Findings, survey: Survey, leftovers: [Place]) -> Spared {
+fn of_places(found: Findings, survey: Survey, leftovers: [Place]) -> Spared {
   var result = Spared {}
   for place in leftovers {
     cell = place.cell_in(found.after) else continue
     result.cells.extend(place.holding_cells(found.after) + [cell])
     result.objects.add_all(owned(found.after, found.after.memory.get(cell), survey.replacements))
   }
+
+  result
+}
+
+// For leftovers that are yet to be seen. A global that the restart never reads is only another name
+// for what's seen, and so can be given something else.
+pub fn of_seen(found: Findings, survey: Survey, leftovers: [Place]) -> Spared {
+  var result = of_places(found, survey, leftovers)
+  result.cells.retain(cell => {
+    found.run.reads.has(cell) or found.after.memory.kind(cell.object) is not :module(_)
+  })
 
   result
 }
