@@ -2,8 +2,8 @@
 // changes it. So this goes through each name then and now, and pairs up what's in the same
 // position.
 import ./comparison { Comparison, visible }
-import ./memory { Cell }
-import ./places { Place, keys_in_either }
+import ./memory { Cell, Key }
+import ./places { Place }
 import ./tracer/tracer { Change, Tracer }
 import ./values { Id, Value }
 
@@ -24,21 +24,22 @@ pub fn Merge.in_state(self, comparison: Comparison) -> Merge? {
     .first_where(each => each.place == @place and each.other == @other)
 }
 
-// A spot in a name's value, with an object that it may have now and those that it may have had.
+// A spot in a name's value, with the objects that it may have had and those that it may have now.
 data Position {
   name: Size,
-  now: Id,
-  before: List<Id>,
-  choices: Int,
-  is_many: Bool,  // It stands for each item of a list whose length isn't known.
+  before: Set<Id> = Set(),
+  now: List<Id> = [],
+  choices: Int = 0,
+  is_many: Bool = false,  // It stands for each item of a list whose length isn't known.
 }
 
 type Search {
   comparison: Comparison,
   names: [Place],
-  first_changes: Map<Id, Size>,
-  holdings: Set<(Size, Id)> = Set(),  // The objects that each name had at the start.
-  positions: Map<Id, List<Position>> = Map(),
+  first_changes: Map<Id, Size> = Map(),
+  holdings: Set<(Size, Id)> = Set(),          // The objects that each name had at the start.
+  positions: List<Position> = [],             // In the order of their names.
+  changes: Map<Size, Size?> = Map(),          // For those of them that have been asked about.
   found: Map<(Size, Size), Pairing> = Map(),  // By the later name and the earlier.
 }
 
@@ -56,7 +57,7 @@ pub fn find(comparison: Comparison) -> List<Merge> {
 // The names are given oldest first.
 fn among(comparison: Comparison, names: [Place]) -> List<Merge> {
   after = comparison.after
-  var search = Search { comparison, names, first_changes: Map() }
+  var search = Search { comparison, names }
   for at, change in after.changes {
     if not after.persists(change.cell) {
       _ = search.first_changes.get_or_insert(change.cell.object, at)
@@ -64,8 +65,13 @@ fn among(comparison: Comparison, names: [Place]) -> List<Merge> {
   }
 
   for name in 0..names.size { search.go_through(name) }
-  positions = replace(edit search.positions, Map())
-  for _, each in positions { search.compare(each) }
+  var sharers = Map<Id, List<Size>>()
+  for at, position in search.positions {
+    for id in position.now { sharers.get_or_insert(id, []).push(at) }
+  }
+
+  groups = Set.of(sharers.map((id, each) => (copy each, not after.repeated.has(id))))
+  for (group, is_single) in groups { search.compare(group, is_single) }
 
   // A name that holds one object twice is told that first.
   search.found.keys()
@@ -93,107 +99,121 @@ fn Search.go_through(edit self, name: Size) {
   Comparison { start, after, survey } = @comparison
   place = @names[name]
   own = place.cell_in(after) else return
-  if place.is_left_behind(after) or after.persists(place.start_cell) { return }
-  var waiting = @pair(
-    Position { name, now: 0, before: [], choices: 0, is_many: false },
-    [place.start_cell],
-    own,
-  )
-  var seen = Set<(Id, List<Id>)>()
-  while waiting.pop() is some(position) {
-    if not seen.add((position.now, copy position.before)) { continue }
-    @holdings.extend(position.before.map(id => (name, id)))
-    @positions.get_or_insert(position.now, []).push(position)
+  if place.is_left_behind(after) { return }
+  var waiting: List<Position> = [@pair(Position { name }, [place.start_cell], [own]) else return]
+  var seen = Set<(Id, Id?)>()
+  while waiting.pop() is some(next) {
+    only: Id? = if next.before.size == 1 { next.before.key_at(0) } else { none }
+    unseen = next.now.filter(id => not seen.has((id, only)))
+    if unseen.is_empty() and only is not none { continue }
+    seen.extend(unseen.map(id => (id, only)))
+    @holdings.extend(next.before.map(id => (name, id)))
+    @positions.push(next)
 
     // An opened object's fields are names of their own.
-    if position.before.any(id => survey.opened.has(id)) { continue }
-    for key in keys_in_either(start, position.before[0], after, position.now) {
-      if key is :other_keys { continue }
-      cells = position.before.map(object => Cell { object, key })
-      waiting.append(@pair(position, cells, Cell { object: position.now, key }))
+    if unseen.is_empty() or next.before.any(id => survey.opened.has(id)) { continue }
+    before = cells_by_key(start, next.before.keys())
+    for key, cells in cells_by_key(after, unseen) {
+      first = before.get(key) else continue
+      if @pair(next, first, cells) is some(position) { waiting.push(position) }
     }
   }
 }
 
-// The positions in one cell of a holder, given the cells that it had there at the start.
-fn Search.pair(self, holder: Position, cells: [Cell], cell: Cell) -> List<Position> {
+fn cells_by_key(state: Tracer, objects: [Id]) -> Map<Key, List<Cell>> {
+  var cells = Map<Key, List<Cell>>()
+  for object in objects {
+    for key in state.memory.keys(object) {
+      if key is :attribute(_) | :item(_) | :others {
+        cells.get_or_insert(key, []).push(Cell { object, key })
+      }
+    }
+  }
+
+  cells
+}
+
+// A position in a holder, given its cells at the start and now. What persists is left out.
+fn Search.pair(self, holder: Position, firsts: [Cell], cells: [Cell]) -> Position? {
   Comparison { start, after, .. } = @comparison
-  value = @left_in(cell)
-  objects = data_in(after, value)
-  if objects.is_empty() { return [] }
-  before = cells
+  var value = Value()
+  for cell in cells { value.add_all(@left_in(cell)) }
+  now = data_in(after, value)
+  if now.is_empty() { return none }
+  before = firsts
     .filter(each => not after.persists(each))
     .flat_map(each => data_in(start, visible(start, each)))
     .filter(id => not after.persists(Cell { object: id, key: :shape }))
-  if before.is_empty() { return [] }
-  shape = start.memory.at(cells[0].object, :shape)
+  if before.is_empty() { return none }
+  shape = start.memory.at(firsts[0].object, :shape)
   is_among_many = holder.is_many
-    or (values.only_whole(shape) is none and shape == after.memory.at(cell.object, :shape))
-  is_many = is_among_many and before.all(id => start.repeated.has(id))
-  distinct = Set.of(before).into_list()
-  choices = holder.choices + min(value.size - 1, 1)
-  objects.map(now => Position { name: holder.name, now, before: copy distinct, choices, is_many })
+    or (values.only_whole(shape) is none and shape == after.memory.at(cells[0].object, :shape))
+  Position {
+    name: holder.name,
+    before: Set.of(before),
+    now,
+    choices: holder.choices + min(value.size - 1, 1),
+    is_many: is_among_many and before.all(id => start.repeated.has(id)),
+  }
 }
 
-// Play's first change to what was there. A record counts as changed along with its parts.
-fn Search.change_to(self, position: Position) -> Size? {
+// Play's first change to what was in a position. A record counts as changed along with its parts.
+fn Search.change_to(edit self, at: Size) -> Size? {
+  if @changes.get(at) is some(known) { return known }
   Comparison { start, survey, .. } = @comparison
-  position.before
+  change = @positions[at].before.keys()
     .flat_map(id => if survey.opened.has(id) { start.parts_of(id).keys() } else { [id] })
     .filter_map(id => copy @first_changes.get(id))
     .min()
+  @changes[at] = change
+  change
 }
 
-// The positions all have one object now, and are in the order of their names.
-fn Search.compare(edit self, positions: [Position]) {
-  is_single = not @comparison.after.repeated.has(positions[0].now)
-  if positions.all(
-    each => each.before == positions[0].before and not (is_single and each.is_many)
-  ) {
-    return
+// These positions may all have one object now. It isn't single if it stands for many.
+fn Search.compare(edit self, group: [Size], is_single: Bool) {
+  for at in group {
+    if is_single and @positions[at].is_many { @note(at, at) }
   }
 
-  changes = positions.map(position => @change_to(position))
-  if changes.all(change => change is none) { return }
+  if group[1..].all(at => @positions[at].before == @positions[group[0]].before) { return }
 
-  // A whole map may have become one tile, so each name only stands in by its first and its first
-  // that's changed.
-  var samples = List<Size>()
-  for at, position in positions {
-    if is_single and position.is_many { @note(position, position, changes[at], none) }
-    for other in copy samples {
-      if @were_separate(position, positions[other]) {
-        @note(position, positions[other], changes[at], changes[other])
-      }
+  // A whole map may have become one tile, so each name only stands in by its first position and by
+  // its first that's changed.
+  var samples = List<(Size, Bool)>()
+  for at in group {
+    for (other, _) in samples {
+      if @were_separate(@positions[at], @positions[other]) { @note(at, other) }
     }
 
-    own = samples.filter(other => positions[other].name == position.name)
-    if own.is_empty() or (changes[at] is not none and own.all(other => changes[other] is none)) {
-      samples.push(at)
-    }
+    is_changed = @change_to(at) is not none
+    is_like_sample = samples.any(((other, was_changed)) => {
+      @positions[other].name == @positions[at].name and (was_changed or not is_changed)
+    })
+
+    if not is_like_sample { samples.push((at, is_changed)) }
   }
 }
 
 // A name may have another of its partner's objects, as `party[1]` for `party[0]`.
 fn Search.were_separate(self, a: Position, b: Position) -> Bool {
+  if a.before.size > b.before.size { return @were_separate(b, a) }
   if a.name == b.name { return not a.before.any(id => b.before.has(id)) }
   not a.before.any(id => @holdings.has((b.name, id)))
     and not b.before.any(id => @holdings.has((a.name, id)))
 }
 
-fn Search.note(edit self, later: Position, earlier: Position, own: Size?, others: Size?) {
-  is_own = later.name == earlier.name
-  change = (if is_own { [own, others].filter_map(each => each).min() } else { own else others })
-    else return
-  new = Pairing {
-    choices: later.choices + earlier.choices,
-    is_others_change: not is_own and own is none,
-    change,
-  }
-
-  edit best = @found.get_or_insert((later.name, earlier.name), new)
-  best.choices = min(best.choices, new.choices)
-  if (new.is_others_change, new.change) < (best.is_others_change, best.change) {
-    best = Pairing { ..new, choices: best.choices }
+// Notes that two positions have become one, if play changes either. The later's change is the
+// better.
+fn Search.note(edit self, later: Size, earlier: Size) {
+  (own, others) = (@change_to(later), @change_to(earlier))
+  names = (@positions[later].name, @positions[earlier].name)
+  choices = @positions[later].choices + @positions[earlier].choices
+  for (change, is_others_change) in [(own, false), (others, names.0 != names.1)] {
+    first = change else continue
+    edit best = @found.get_or_insert(names, Pairing { choices, is_others_change, change: first })
+    best.choices = min(best.choices, choices)
+    if (is_others_change, first) < (best.is_others_change, best.change) {
+      best = Pairing { choices: best.choices, is_others_change, change: first }
+    }
   }
 }

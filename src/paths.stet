@@ -7,6 +7,7 @@ import ./memory { Cell }
 import ./merges { Merge }
 import ./places { Place }
 import ./tracer/tracer { Crossing, RestartRun, Route, Tracer, Way }
+import ./values
 
 // The number of routes doubles with each `if`, so the search for one has to stop somewhere.
 const most_routes = 200
@@ -120,6 +121,7 @@ pub fn cut_links(
 
 // The merges that some path through the restart makes, apart from those `known`.
 pub fn new_merges(comparison: Comparison, run: RestartRun, known: [Merge]) -> List<Merge> {
+  if not run.written.any((_, value) => value.any(values.is_reference)) { return [] }
   found = merges.find(comparison)
     .filter(merge => known.all(each => each.place != merge.place or each.other != merge.other))
   if found.all(merge => merge.choices == 0) { return found }
