@@ -1647,3 +1647,9 @@ test "an endless generator only begins play once it's used" {
       .map(each => copy each.start_value)
     == ["[2]"]
 }
+
+test "a loop doesn't empty a dictionary by dropping keys that may not be there" {
+  (source, left) = each(("list(d)", ""), ("list(d.values())", "d"), ("range(len(d))", "d"))
+  game = "d = \{}\ndef play(): d[ask()] = ask()\ndef restart():\n  for k in {source}: d.pop(k, 0)"
+  expect labels(findings_of(game)) == left
+}

@@ -6,6 +6,7 @@ part of tracer
 type Drain {
   marker: Cell,           // It's true on the paths of this turn that have taken an item out.
   item: Value = Value(),  // This turn's.
+  gives_members: Bool,    // Its items are the collection's own, or its keys.
   has_taken_instance: Bool = false,
 }
 
@@ -74,6 +75,16 @@ fn counted_collection(source: Expression) -> (Expression, Bool)? {
   (collection, is_copy or is_copied)
 }
 
+fn gives_members(source: Expression) -> Bool {
+  match source {
+    :call(_, :variable(callee), [argument]) =>
+      callee.id != "range" and gives_members(argument.value)
+    :call(_, :attribute(owner, name), _) => name != "values" and gives_members(owner)
+    :item(_, owner, _) => gives_members(owner)
+    else => true
+  }
+}
+
 // Returns the collection that a `for` may empty. A group of sprites is copied for any loop over it.
 fn Tracer.begin_drain(edit self, source: Expression) -> Id? {
   (collection, is_copied) = try counted_collection(source)
@@ -83,7 +94,11 @@ fn Tracer.begin_drain(edit self, source: Expression) -> Id? {
     return none
   }
 
-  @drains[id] = Drain { marker: attribute(@here().frame, "<taken from {id}>") }
+  @drains[id] = Drain {
+    marker: attribute(@here().frame, "<taken from {id}>"),
+    gives_members: gives_members(source),
+  }
+
   id
 }
 
@@ -124,7 +139,7 @@ fn Tracer.end_drain(edit self, id: Id) {
 // error.
 fn Tracer.drained_by(self, id: Id, name: Str, arguments: Arguments) -> Id? {
   for collection, drain in @drains {
-    is_own_item = arguments.at(0) == drain.item
+    is_own_item = drain.gives_members and arguments.at(0) == drain.item
     is_sure = if @variety(collection).is_group() {
       name == "kill" and drain.item == just(:object(id))
     } else {
