@@ -2510,3 +2510,245 @@ test "a restart that makes two lists one is told so" with scenarios {
       """,
   })
 }
+
+test "a restart may set what its new generator would set at its end" with scenarios {
+  source = """
+    frozen = True
+    def countdown():
+        global frozen
+        for n in (3, 2, 1):
+            yield n
+        frozen = False
+    timer = countdown()
+    def restart():
+        global timer, frozen
+        timer = countdown()
+        frozen = True
+    def play():
+        next(timer, None)
+
+    """
+  expect_answer(source, "--play play --restart restart", CommandResult {
+    exit_code: 0,
+    stdout: "No leftovers: restart() restores all that play changes.\n",
+  })
+}
+
+test "what a generator sets at its end is left over if the restart forgets it" with scenarios {
+  source = """
+    frozen = True
+    def countdown():
+        global frozen
+        for n in (3, 2, 1):
+            yield n
+        frozen = False
+    timer = countdown()
+    def restart():
+        global timer
+        timer = countdown()
+    def play():
+        next(timer, None)
+
+    """
+  expect_answer(source, "--play play --restart restart", CommandResult {
+    exit_code: 1,
+    stdout: """
+      1 leftover after restart():
+
+      frozen
+        Play changes it, at game.py:6: frozen = False
+        restart() never restores it to True
+
+      --- a/game.py
+      +++ b/game.py
+      @@ -6,7 +6,8 @@
+           frozen = False
+       timer = countdown()
+       def restart():
+      -    global timer
+      +    global timer, frozen
+           timer = countdown()
+      +    frozen = True
+       def play():
+           next(timer, None)
+
+      """,
+  })
+}
+
+test "what a level script changes starts with the value that was set up" with scenarios {
+  source = """
+    class Game:
+        def __init__(self):
+            self.wave = 0
+            self.foes = []
+            self.script = self.level()
+        def level(self):
+            for n in range(1, 4):
+                self.wave += 1
+                self.foes.append(self.wave)
+                yield
+        def restart(self):
+            self.script = self.level()
+            self.wave = 0
+        def play(self):
+            next(self.script, None)
+    game = Game()
+
+    """
+  expect_answer(source, "--play Game.play --restart Game.restart", CommandResult {
+    exit_code: 1,
+    stdout: """
+      1 leftover after Game.restart():
+
+      self.foes
+        Play changes it, at game.py:9: self.foes.append(self.wave)
+        Game.restart() never restores it to []
+
+      --- a/game.py
+      +++ b/game.py
+      @@ -11,6 +11,7 @@
+           def restart(self):
+               self.script = self.level()
+               self.wave = 0
+      +        self.foes = []
+           def play(self):
+               next(self.script, None)
+       game = Game()
+
+      """,
+  })
+}
+
+test "a restart may make a generator before it resets what the body reads" with scenarios {
+  source = """
+    made = 0
+    def numbers():
+        global made
+        while True:
+            made += 1
+            yield made
+    source = numbers()
+    def restart():
+        global source, made
+        source = numbers()
+        made = 0
+    def play():
+        print(next(source))
+
+    """
+  expect_answer(source, "--play play --restart restart", CommandResult {
+    exit_code: 0,
+    stdout: "No leftovers: restart() restores all that play changes.\n",
+  })
+}
+
+test "a generator that's only stored resets nothing" with scenarios {
+  source = """
+    score = 0
+    effect = None
+    def fade():
+        global score
+        for _ in range(3):
+            yield
+            score = 0
+    def restart():
+        global effect
+        effect = fade()
+    def play():
+        global score
+        score += 1
+
+    """
+  expect_answer(source, "--play play --restart restart", CommandResult {
+    exit_code: 1,
+    stdout: """
+      1 leftover after restart():
+
+      score
+        Play changes it, at game.py:13: score += 1
+        restart() never restores it to 0
+
+      Changed by restart(), but not by play: effect
+
+      --- a/game.py
+      +++ b/game.py
+      @@ -6,8 +6,9 @@
+               yield
+               score = 0
+       def restart():
+      -    global effect
+      +    global effect, score
+           effect = fade()
+      +    score = 0
+       def play():
+           global score
+           score += 1
+
+      """,
+  })
+}
+
+test "a generator that's gone through does its work there" with scenarios {
+  source = """
+    foes = []
+    def fill():
+        foes.clear()
+        for n in range(3):
+            foes.append(n)
+            yield n
+    list(fill())
+    def restart():
+        steps = fill()
+        for n in steps:
+            print(n)
+    def play():
+        foes.pop()
+
+    """
+  expect_answer(source, "--play play --restart restart", CommandResult {
+    exit_code: 0,
+    stdout: "No leftovers: restart() restores all that play changes.\n",
+  })
+}
+
+test "a generator's argument that play has changed makes it a leftover" with scenarios {
+  source = """
+    speed = 1
+    def steps(size):
+        for n in range(3):
+            yield n * size
+    path = steps(speed)
+    def restart():
+        global path, speed
+        path = steps(speed)
+        speed = 1
+    def play():
+        global speed
+        speed += 1
+        print(next(path, None))
+
+    """
+  expect_answer(source, "--play play --restart restart", CommandResult {
+    exit_code: 1,
+    stdout: """
+      1 leftover after restart():
+
+      path
+        Play changes it, at game.py:13: print(next(path, None))
+        restart() makes it from speed, which play has changed
+
+      --- a/game.py
+      +++ b/game.py
+      @@ -7,6 +7,7 @@
+           global path, speed
+           path = steps(speed)
+           speed = 1
+      +    path = steps(speed)
+       def play():
+           global speed
+           speed += 1
+
+      """,
+  })
+}
