@@ -1,9 +1,7 @@
 # Notes
 
 ## Open questions
-- Should a generator that can end do nothing until it's used, too? An earlier ticket says that one which
-  the restart stores or passes on is taken to run, and that's kept. So if its body resets something, and
-  it's never run, rule 21 doesn't hold. Only one with a `while True` that can't be left waits to be used.
+None.
 
 ## Rules that must always hold
 1. If play can leave something changed for the next round, I'm told, however it reached it, and even
@@ -36,8 +34,10 @@
     naming it.
 19. Looking for handlers changes nothing in the answer for a game whose script binds none.
 20. After a round and a restart, what I marked to persist is the same with the patch as without it.
-21. Making a generator never hides a leftover.
+21. Calling a generator function, without using the generator, never changes a starting value and never
+    hides a leftover.
 22. If things that play changes start separate, and my restart can make them one, I'm told.
+23. If only play advances my generator, the same leftovers are listed whether or not it can end.
 
 ## Other rules
 - If play has no setup, the starting state is the one that it first sees, with nothing pressed on the
@@ -84,9 +84,11 @@
   own code never fills isn't a change.
 - A coroutine or the like that's dropped does nothing in the restart's helpers and in the startup too.
   In play it's taken to run.
-- Making a generator always returns, even if its body would go on for ever, raise an error or exit. An
-  endless one's body is taken to run when it's first used. When play advances any generator, what its
-  body changes is play's change.
+- A generator is restored if it's made anew by the same function from equal arguments, and is taken as
+  far. Play changes it by advancing it in any way, unless it's play itself. An `async def` with a `yield`
+  is a generator function too.
+- Where the restart uses a generator that's older than itself, the body may or may not run, since an
+  earlier round may have used it up. So that resets nothing.
 - A value other than the starting one is reported even if the restart sets it on purpose, such as
   `state = "playing"` in a game that starts in its menu, unless the game starts switched off. Mark it
   to persist if it's meant.

@@ -230,6 +230,27 @@ The code can't always show whether play is one frame or a whole game, so there's
 A second call of play follows a function at most 8 more times per statement than the first did. So
 `threat = 0` above the loop passes for setup if only the 12th foe of a list that was empty raises it.
 
+## Generators
+
+In the startup and the restart, calling a generator function of yours only works out its arguments. Its
+body changes nothing and reads nothing until the generator is used, whether or not it can end.
+
+- What it changes when play advances it is play's change, and starts with the value that you set up. In
+  play, a generator function is also taken to run where it's called.
+- The restart may make it before resetting what its body reads. But it's a leftover if it's made from an
+  argument that play has changed, such as an old `speed`, or a list that the restart then replaces.
+- One that's only stored, or given to a library that the check doesn't know, resets nothing.
+- One that's gone through, as by `for`, `list`, `sum`, `join` or `in`, does its work there.
+
+**There are two limits,** and either can give a wrong starting value or hide a leftover:
+
+- Where the startup or the restart takes only some of its items, as with `next`, its whole body is taken
+  to run. An endless loop in it takes any number of turns.
+- A generator expression, a coroutine, a `map` or a `filter` is taken to run where it's made, along with
+  any generator that it goes through, even if it's only stored. Only one that's dropped as a statement of
+  its own, as `clear_score()` is without its `await`, is known to do nothing. An endless coroutine is taken
+  never to return, even if it's only given to `create_task`.
+
 ## How far locals are followed
 
 This is about a restart that's a function, and the locals of whatever calls a block's function.
@@ -273,11 +294,8 @@ It can also miss a leftover in these ways:
 
 - Play only reads a cached result, but that was worked out from something that play had changed.
 - `cached_property` is imported under another name, or an enum's own `__new__` makes the state.
-- The restart leaves its work to a coroutine, a generator, a `map` or a `filter` that it stores or
-  passes on, and never runs that. Such a one is taken to run where it's made. Only one that's dropped
-  as a statement of its own, as `clear_score()` is without its `await`, is known to do nothing, and
-  so is an endless generator until it's used. An endless coroutine is taken never to return, even if it's
-  only given to `create_task`.
+- The restart leaves its work to a coroutine, a generator expression, a `map` or a `filter`, or to the
+  rest of a generator that it has begun, and [never runs that](#generators).
 - A module imports the script by its own name, as in `import game`. That's taken to be the running
   script, though Python makes a second copy if the script is the one that you start.
 

@@ -20,6 +20,7 @@ pub table Variety | class: Str    | setting: Str? {
   single_group    | "GroupSingle" | none
   range           | ""            | none
   iterator        | ""            | none
+  generator       | ""            | "<given>"
   view            | ""            | none
   cache           | ""            | none
 }

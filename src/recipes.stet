@@ -245,7 +245,8 @@ fn Recipes.refilled_as(self, place: Place) -> Kind? {
     or (try @holders.get(id)).size > 1
   if not is_shared or @after.memory.get(try place.cell_in(@after)) != value { return none }
   match @start.acts_as(id) {
-    :container(:tuple, _) | :container(_, :frozen_set | :range | :iterator | :view) => none
+    :container(:tuple, _) | :container(_, :frozen_set | :range | :iterator | :generator | :view) =>
+      none
     :container(container, variety) => :container(container, variety)
     else => none
   }

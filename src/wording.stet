@@ -184,7 +184,7 @@ pub fn Wording.value(self, value: Value, edit snippet: Snippet, inside: [Id] = [
     :frozen_set => try @library(variety.class, edit snippet)
     :deque | :default_dict | :counter | :ordered_dict =>
       try @library("collections.{variety.class}", edit snippet)
-    :group | :single_group | :range | :iterator | :view | :cache => return none
+    :group | :single_group | :range | :iterator | :generator | :view | :cache => return none
   }
 
   setting = match only_atom(@start.setting(id)) {

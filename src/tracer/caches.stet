@@ -108,7 +108,7 @@ fn Tracer.holds_stale(self, value: Value, first_new: Id = 0) -> Bool {
 }
 
 fn Tracer.call_cached(edit self, id: Id, code: Code, arguments: Arguments) -> Value {
-  if not @memory.is_set(cache_of(id)) { return @call_function(id, code, arguments) }
+  if not @memory.is_set(cache_of(id)) { return @call_or_defer(id, code, arguments) }
   if @is_playing() and @round.stage is not :setup | :restart { @caches.played.add(id) }
   key = @entry_key(arguments)
   caches = values.objects(@read(cache_of(id)))
@@ -184,7 +184,7 @@ fn Tracer.recall(edit self, cell: Cell, maker: Cell, call: CachedCall) -> Value 
 
   if not earlier.has(:absent) { return earlier }
   first_new = @memory.object_count()
-  result = @call_function(call.function, code, call.arguments).union(present(earlier))
+  result = @call_or_defer(call.function, code, call.arguments).union(present(earlier))
 
   // Only reading isn't a change, even if the result is worked out from what play left.
   if @phase is :restart and @holds_stale(result, first_new) { return result }

@@ -144,6 +144,14 @@ fn Tracer.call(edit self, callee: Value, arguments: Arguments) -> Value {
 }
 
 fn Tracer.call_atom(edit self, callee: Atom, arguments: Arguments) -> Value {
+  if arguments.positional.any(value => @has_generator(value)) and goes_through(callee) {
+    return @dispatch(callee, @all_gone_through(arguments))
+  }
+
+  @dispatch(callee, arguments)
+}
+
+fn Tracer.dispatch(edit self, callee: Atom, arguments: Arguments) -> Value {
   match callee {
     :method(function, receiver) =>
       return @call_atom(:object(function), arguments.after(just(@as_seen(receiver))))
@@ -175,8 +183,6 @@ fn Tracer.call_atom(edit self, callee: Atom, arguments: Arguments) -> Value {
 fn Tracer.call_function(edit self, id: Id, code: Code, arguments: Arguments) -> Value {
   if @is_playing() { return @call_in_play(id, code, arguments) }
   is_play = @entries.begins_play(code)
-  is_entry = @begins_round(code) or code == @entries.restart
-  if is_entry and @holds_back(id) { return unknown() }
   if @phase is :restart and @begins_round(code) {
     @leave_restart(@stack[0].span, calls_play: true)
     return Value()
@@ -191,10 +197,6 @@ fn Tracer.call_function(edit self, id: Id, code: Code, arguments: Arguments) -> 
   if @is_too_long_to_weigh(code) { return unknown() }
   if @is_too_recursive(code) or @is_called_too_often(code) {
     return @derive_call(@function(code).name, arguments.all())
-  }
-
-  if is_generator(@function(code)) and not is_entry and @is_live {
-    return @make_generator(Handler { function: id, code, arguments })
   }
 
   frame = @new_frame(id, code, arguments)

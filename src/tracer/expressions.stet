@@ -136,6 +136,7 @@ fn Tracer.truth_of(self, atom: Atom) -> Bool? {
     :method(_, _) => true
     :object(id) => match @acts_as(id) {
       :foreign => none
+      :container(_, :generator) => true
       :container(_, _) => (try @size_of(id)) > 0
       :instance(class)
         if ["__bool__", "__len__"].any(name => not @inherited(@lineage(class), name).is_empty()) =>
@@ -170,6 +171,10 @@ fn Tracer.operate(edit self, operator: Str, operands: [Value]) -> Value {
       if @are_identical(left, right) is some(is_same) {
         return truth_value(is_same == (operator is "is" | "=="))
       }
+    }
+    [item, source] if operator is "in" | "not in" and @has_generator(source) => {
+      operands_used = [copy item, @gone_through(source)]
+      return @derive_code(operands_used, texts => "({texts.join(" {operator} ")})")
     }
     [left, right] => {
       if @vector_arithmetic(operator, operands) is some(made) { return made }

@@ -153,6 +153,7 @@ fn Tracer.call_builtin(edit self, name: Str, arguments: Arguments) -> Value? {
       @new_like(model, Items { ..items, each: @items_of(second).each + items.each })
     }
     "next" => @change(first, name, Value()).union(second)
+    "anext" if @has_generator(first) => @change(first, "next", Value()).union(second)
     "int" if first.is_empty() => whole(0)
     "super" => @super_of(first, second)
     "type" if only_object(first) is some(id) and @memory.kind(id) is :instance(class) =>
@@ -239,7 +240,7 @@ fn Tracer.change(edit self, target: Value, how: Str, added: Value) -> Value {
   taken = @picked(@unseen_items_of(target), text_value(how))
   _ = @for_atoms(target, (edit tracer, atom) => {
     (:object(id) | :member(id, _)) = atom else return Value()
-    if not tracer.memory.kind(id).is_data() { return Value() }
+    if not tracer.memory.kind(id).is_data() or tracer.is_play_itself(id) { return Value() }
     if not added.is_empty() { tracer.write_maybe(Cell { object: id, key: :others }, added) }
     tracer.reshape(id, how, [])
     Value()
@@ -289,7 +290,14 @@ fn Tracer.call_member(edit self, id: Id, name: Str, arguments: Arguments) -> Val
     return none_value()
   }
 
-  if name is "send" | "__next__" | "__enter__" and @variety(id) is :iterator { _ = @advance(id) }
+  if @generators.has(id) {
+    if name is "send" | "asend" | "__next__" | "__anext__" {
+      return @change(just(:object(id)), "next", Value())
+    }
+
+    if name == "__enter__" or @is_playing() { _ = @advance(id) }
+  }
+
   if @call_pygame_method(id, name, arguments) is some(result) { return result }
   if @acts_as(id) is :container(_, _) and @container_method(id, name, arguments) is some(result) {
     return result

@@ -122,7 +122,6 @@ fn Tracer.run_setup(edit self, take activation: Activation, body: [Statement]) {
 fn Tracer.reach_loop(edit self, test: Expression, the_loop: Loop) -> Bool {
   spot = @spot()
   if not @setup.is_running or not @setup.loops.has(spot) { return false }
-  if @holds_back(@here().module) { return true }
   if @setup.reached.has(spot) { return true }
   calls = @stack[(@setup.depth else panic("the setup has begun"))..]
   callers = Map.of_pairs(calls.filter_map(call => {

@@ -39,7 +39,9 @@ fn Tracer.show_data(self, id: Id, depth: Int) -> Text? {
   }
 
   items = @contents(id)
-  if depth == 0 or items.shape is not none or variety is :range | :iterator | :view | :cache {
+  if depth == 0
+      or items.shape is not none
+      or variety is :range | :iterator | :generator | :view | :cache {
     return none
   }
 

@@ -163,9 +163,7 @@ fn Tracer.import_module(edit self, name: Str) -> Value {
 
   if present(@memory.get(attribute(source, "__name__"))).is_empty() {
     first_new = @memory.object_count()
-    making = @generators.first_new.take()
     @run_module(source)
-    @generators.first_new = making
     if @setup.depth is not none {
       for id in first_new..@memory.object_count() { @setup.imported.add(id) }
     }

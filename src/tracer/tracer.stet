@@ -89,7 +89,7 @@ pub type Tracer {
   persisted: Persisted = Persisted {},
   caches: Caches = Caches {},
   enums: Enums = Enums {},
-  generators: Generators = Generators {},
+  generators: Map<Id, Handler> = Map(),  // The call that made each one, outside play.
   module_count: Size,
   start_count: Size? = none,     // How many objects there were when play began.
   groups: Set<Id> = Set(),       // The lists that stand for groups of sprites.
@@ -254,7 +254,7 @@ fn Tracer.write(edit self, cell: Cell, take value: Value, is_added: Bool = false
 // Unlike a write, this may only be putting back what the cell had, in case some code didn't run.
 fn Tracer.store(edit self, cell: Cell, take value: Value, is_added: Bool = false) {
   if @is_playing() { return @accumulate(cell, value) }
-  if not @is_live or @holds_back(cell.object) { return }
+  if not @is_live { return }
   if @presses.waiting_since is some(first_new) and not @accept_press(cell, first_new) { return }
   if @phase is :restart {
     _ = @restart_run.touched.get_or_insert(cell, @outermost)

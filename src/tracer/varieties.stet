@@ -5,7 +5,8 @@ pub fn Tracer.variety(self, id: Id) -> Variety {
   if @acts_as(id) is :container(_, variety) { variety } else { :plain }
 }
 
-// A deque's maxlen or a defaultdict's factory, and None for any other container.
+// A deque's maxlen, a defaultdict's factory, or a tuple of a generator's function and arguments.
+// It's None for any other container.
 pub fn Tracer.setting(self, id: Id) -> Value {
   @memory.get(attribute(id, @variety(id).setting else return none_value()))
 }
@@ -58,6 +59,7 @@ pub fn enclose(
 
   match variety {
     :plain | :range | :iterator | :view | :cache => plain
+    :generator => "generator{setting}{plain}"
     :deque if setting == "None" => "{class}({plain})"
     :deque => "{class}({plain}, maxlen={setting})"
     :default_dict if items.is_empty() => "{class}({setting})"
