@@ -239,7 +239,8 @@ body changes nothing and reads nothing until the generator is used, whether or n
   play, a generator function is also taken to run where it's called.
 - The restart may make it before resetting what its body reads. But it's a leftover if it's made from an
   argument that play has changed, such as an old `speed`, or a list that the restart then replaces.
-- One that's only stored, or given to a library that the check doesn't know, resets nothing.
+- One that's only stored, or given to a library that the check doesn't know, resets nothing. Wrapping it
+  in `iter`, `enumerate`, `zip` or the likes of `itertools.cycle` doesn't use it either.
 - One that's gone through, as by `for`, `list`, `sum`, `join` or `in`, does its work there.
 
 **There are two limits,** and either can give a wrong starting value or hide a leftover:
@@ -296,6 +297,9 @@ It can also miss a leftover in these ways:
 - `cached_property` is imported under another name, or an enum's own `__new__` makes the state.
 - The restart leaves its work to a coroutine, a generator expression, a `map` or a `filter`, or to the
   rest of a generator that it has begun, and [never runs that](#generators).
+- A library that the check doesn't know runs a generator that the startup or the restart gave it, as in
+  `engine.start(intro())`. That's only seen if play itself gives it the generator, or takes items from
+  what the library made of it.
 - A module imports the script by its own name, as in `import game`. That's taken to be the running
   script, though Python makes a second copy if the script is the one that you start.
 
@@ -398,6 +402,7 @@ apart from a `global` for a block.
 | saving.py | State that's stored in what persists | What persists is the same once patched, and the game is fixed |
 | marks.py | A mark on one field of each kind of record | Just that field is left alone, and the others are patched |
 | generators.py | Generators that never end | No leftover is missed, the patch fixes the game, and the answer is that of one that ends |
+| unused_generators.py | Generators that are stored, wrapped, advanced or gone through | Just the games with a leftover are told of one, whether or not it can end, and the patch fixes them |
 | separate.py | Equal values that share objects, or don't | Each name whose objects become one is listed, none is made up, and the patch parts them |
 | quotes.py | Text that runs over several lines | The patch repeats it unchanged, and fixes the game |
 

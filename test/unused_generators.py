@@ -25,8 +25,8 @@ ENGINE.finish = list
 ENGINE.show_progress = lambda generator: (each for each in generator)
 
 # Each is repeated by a loop that can end, and by one that can't.
-TURNS = ["frozen$ = False\nout.append(step)\nyield len(out)", "frozen$ = not frozen$\nfoes$.append(pace$)\nyield step"]
-LOOPS = ["for _ in range(3):", "while True:"]
+TURNS = ["frozen$ = False\nout.append(step)\nyield (n := n + 1)", "frozen$ = None\nfoes$.append(pace$)\nyield (n := n + step)"]
+LOOPS = ["n = 0\nfor _ in range(3):", "n = 0\nwhile True:"]
 MADE = "script$(foes$, pace$)"
 RESETS = ["frozen$ = True", "foes$[:] = [0]", "pace$ = 1"]
 
@@ -38,7 +38,7 @@ WRAPPED = [
 ]
 UNUSED = [*WRAPPED, "[MADE]", "{'intro': MADE}", "engine.start(MADE)", "engine.show_progress(MADE)", "bool(MADE)"]
 ADVANCING = [
-    "next(it$)", "it$.send(None)", "it$.__next__()", "for _ in it$: break", "any(it$)", "1 in it$ or 2 in it$",
+    "next(it$)", "it$.send(None)", "it$.__next__()", "for _ in it$: break", "any(it$)", "1 in it$",
     "next(iter(it$))", "list(itertools.islice(it$, 1))", "engine.finish(zip([0], it$))",
 ]
 GOING_THROUGH = [
@@ -78,14 +78,14 @@ bodies = [looped(loop, turn) for loop in LOOPS for turn in TURNS]
 expect_exact([
     case for body in bodies for wrapped, advancing in [
         *[(each, ADVANCING[0]) for each in [*WRAPPED, "engine.show_progress(MADE)"]],
-        *[("MADE", each) for each in ADVANCING[1:] if "while" not in body or " in it$ or" not in each],
+        *[("MADE", each) for each in ADVANCING[1:]],
     ]
     for case in advanced_by_play(body, wrapped, advancing)
 ])
 
 # What it's given is worked out at once, and a list that it's given stays that list.
 expect_exact([
-    (startup_of(looped(loop, TURNS[0]), "it$ = MADE"), "next(it$)\npace$ += 1", "\n".join(lines))
+    (startup_of(looped(loop, TURNS[0]), "it$ = MADE"), "next(it$)\npace$ += len(foes$)", "\n".join(lines))
     for loop in LOOPS for lines in itertools.permutations([f"it$ = {MADE}", "foes$ = [0]", RESETS[0], RESETS[2]])
 ])
 

@@ -144,7 +144,7 @@ fn Tracer.call(edit self, callee: Value, arguments: Arguments) -> Value {
 }
 
 fn Tracer.call_atom(edit self, callee: Atom, arguments: Arguments) -> Value {
-  if arguments.positional.any(value => @has_generator(value)) and goes_through(callee) {
+  if goes_through(callee) and arguments.positional.any(value => @has_generator(value)) {
     return @dispatch(callee, @all_gone_through(arguments))
   }
 
@@ -169,7 +169,7 @@ fn Tracer.dispatch(edit self, callee: Atom, arguments: Arguments) -> Value {
       @drained_by(id, name, arguments),
       (edit tracer) => tracer.call_member(id, name, arguments),
     )
-    :library(path) => return @call_library(path, arguments)
+    :library(path) => return @defer_wrapping(path, arguments) else @call_library(path, arguments)
     :stale(_) => {
       @take_as_instances_did(callee)
       return just(callee)

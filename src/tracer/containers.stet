@@ -188,7 +188,8 @@ fn Tracer.items_of_atom(edit self, atom: Atom) -> Items {
         )
       }
 
-      Items { each: [@part_of(atom)], shape: @derive_call("size", [just(atom)]) }
+      item = @lent_items(atom).union(@part_of(atom))
+      Items { each: [item], shape: @derive_call("size", [just(atom)]) }
     }
   }
 }

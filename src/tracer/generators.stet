@@ -14,6 +14,20 @@ const consuming_methods = words("""
   intersection_update symmetric_difference_update _make enter_context
   """)
 
+// Given a generator, these only make another, which goes through it when it's used itself.
+const wrapping_functions = words("""
+  iter enumerate zip accumulate batched chain chain.from_iterable compress cycle dropwhile
+  filterfalse groupby islice pairwise starmap takewhile zip_longest
+  """)
+
+// The call that's followed when a generator is used.
+type Deferred = body(Handler) | wrapper(Text, Arguments)
+
+const given_key = Key.attribute(Variety.generator.setting else panic("a generator has a setting"))
+
+// The generators that a library's object was made from.
+fn generators_of(id: Id) -> Cell { attribute(id, "<generators>") }
+
 // The shape of a generator whose body has yet to be followed.
 const unstarted = Atom.term("<unstarted>")
 
@@ -56,13 +70,33 @@ fn Tracer.call_or_defer(edit self, id: Id, code: Code, arguments: Arguments) -> 
   frame = @new_frame(id, code, arguments)
   if @phase is :startup and @entries.begins_play(code) { @note_arguments(code, frame) }
   given = @function(code).parameters.map(each => @memory.get(attribute(frame, each.name)))
-  setting = @new_tuple([just(:object(id))] + given)
-  made = @new_container(:list, Items { each: [], shape: just(unstarted) }, :generator, setting)
-  for each in values.objects(made) {
-    @generators[each] = Handler { function: id, code, arguments }
+  @new_generator(:body(Handler { function: id, code, arguments }), [just(:object(id))] + given)
+}
+
+// Returns none unless the call only wraps a generator, as `enumerate(steps())` does.
+fn Tracer.defer_wrapping(edit self, path: Str, arguments: Arguments) -> Value? {
+  if @is_playing() or not wrapping_functions.has(path.trim_prefix("itertools.")) { return none }
+  first = arguments.at(0)
+  if path == "iter" and only_object(first) is some(id) and @generators.has(id) { return first }
+  var sources = copy arguments.positional
+  if last_part(path) == "from_iterable" and @first_container(first) is some(id) {
+    sources.append(@contents(id).each)
   }
 
+  if not sources.any(value => @has_generator(value)) { return none }
+  @new_generator(:wrapper(path, arguments), [just(:library(path))] + arguments.with_labels())
+}
+
+fn Tracer.new_generator(edit self, call: Deferred, take given: List<Value>) -> Value {
+  setting = @new_tuple(given)
+  made = @new_container(:list, Items { each: [], shape: just(unstarted) }, :generator, setting)
+  for id in values.objects(made) { @generators[id] = call }
   made
+}
+
+// A generator's function, and all of its arguments.
+fn Tracer.given_to(self, generator: Id) -> Value {
+  values.either(values.objects(@setting(generator)).map(id => @contents(id).any()))
 }
 
 // Follows what using a container does, if it's a generator, and returns its items.
@@ -71,7 +105,7 @@ fn Tracer.advance(edit self, id: Id) -> Items {
   if @is_playing() {
     if @is_play_itself(id) { return Items { each: [unknown()], shape: unknown() } }
     @reshape(id, "advance", [])
-    later = @items_of(@call_in_play(call.function, call.code, call.arguments))
+    later = @items_of(@run_generator(call))
     return Items { each: @contents(id).each + later.each, shape: unknown() }
   }
 
@@ -92,11 +126,19 @@ fn Tracer.advance(edit self, id: Id) -> Items {
 
 // If play is a generator, how far it has got isn't state.
 fn Tracer.is_play_itself(self, id: Id) -> Bool {
-  @generators.get(id) is some(call) and @begins_round(call.code)
+  @generators.get(id) is some(:body(call)) and @begins_round(call.code)
+}
+
+fn Tracer.run_generator(edit self, deferred: Deferred) -> Value {
+  match deferred {
+    :body(call) if @is_playing() => @call_in_play(call.function, call.code, call.arguments)
+    :body(call) => @run_generator_body(call)
+    :wrapper(path, arguments) => @call_library(path, @all_gone_through(arguments))
+  }
 }
 
 // If every path raises an error or exits, nothing is known of how far it gets.
-fn Tracer.run_generator(edit self, call: Handler) -> Value {
+fn Tracer.run_generator_body(edit self, call: Handler) -> Value {
   (mark, was_live) = (@memory.mark(), copy @is_live)
   made = @call_function(call.function, call.code, call.arguments)
   if @is_live or not was_live or @begins_round(call.code) { return made }
@@ -106,8 +148,36 @@ fn Tracer.run_generator(edit self, call: Handler) -> Value {
   @new_iterator(Items { each: [copy term], shape: term })
 }
 
+// Whether a value may be a generator, or an instance whose `__iter__` makes one.
 fn Tracer.has_generator(self, value: Value) -> Bool {
-  not @generators.is_empty() and values.objects(value).any(id => @generators.has(id))
+  values.objects(value).any(id => {
+    :instance(class) = @memory.kind(id) else return @generators.has(id)
+    values.objects(@inherited(@lineage(class), "__iter__"))
+      .any(method => @memory.kind(method) is :function(code) and is_generator(@function(code)))
+  })
+}
+
+// A library that isn't known may advance a generator at once, or when its own object is used. Only
+// play is taken to do either.
+fn Tracer.lend_generators(edit self, borrower: Id, given: Value) {
+  lent = given.filter(atom => {
+    atom is :object(id) and (@generators.has(id) or @memory.may_be_set(generators_of(id)))
+  })
+
+  if lent.is_empty() { return }
+  @write(generators_of(borrower), lent)
+  _ = @lent_items(:object(borrower))
+}
+
+fn Tracer.lent_items(edit self, borrower: Atom) -> Value {
+  if not @is_playing() or @generators.is_empty() { return Value() }
+  first = values.referent(borrower) else return Value()
+  var items = Value()
+  for id in graph.reachable([first], each => values.objects(@memory.get(generators_of(each)))) {
+    if @generators.has(id) { items.add_all(@advance(id).any()) }
+  }
+
+  items
 }
 
 fn goes_through(callee: Atom) -> Bool {

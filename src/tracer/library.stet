@@ -251,7 +251,9 @@ fn Tracer.change(edit self, target: Value, how: Str, added: Value) -> Value {
 
 fn Tracer.new_foreign(edit self, shape: Value, arguments: Arguments) -> Value {
   id = @allocate(:foreign, shape)
-  for source in values.objects(values.either(arguments.all())) {
+  given = values.either(arguments.all())
+  @lend_generators(id, given)
+  for source in values.objects(given) {
     if @acts_as(source) is not :container(_, _) and not @enums.classes.has(source) { continue }
     held = @contents(source).any().filter(atom => atom is :object(_) or @is_member(atom))
     if not held.is_empty() { @write_maybe(Cell { object: id, key: :others }, held) }

@@ -89,7 +89,7 @@ pub type Tracer {
   persisted: Persisted = Persisted {},
   caches: Caches = Caches {},
   enums: Enums = Enums {},
-  generators: Map<Id, Handler> = Map(),  // The call that made each one, outside play.
+  generators: Map<Id, Deferred> = Map(),  // Those that were made outside play.
   module_count: Size,
   start_count: Size? = none,     // How many objects there were when play began.
   groups: Set<Id> = Set(),       // The lists that stand for groups of sprites.
@@ -347,9 +347,12 @@ fn Tracer.stale_in(self, value: Value) -> Size? {
     next += 1
     if @acts_as(id) is not :container(_, _) | :foreign { continue }
     for key in @memory.keys(id) {
-      held = @memory.at(id, key)
+      is_given = key == given_key
+      held = if is_given { @given_to(id) } else { @memory.at(id, key) }
       if first_stale(held) is some(change) { return change }
-      seen.extend(values.objects(held))
+
+      // A generator only looks inside its arguments once it's used.
+      if not is_given { seen.extend(values.objects(held)) }
     }
   }
 
@@ -396,5 +399,6 @@ fn Tracer.describe_container(self, id: Id, container: Container, depth: Int) -> 
 
   if items.shape is not none { texts.push("...") }
   variety = @variety(id)
-  enclose(container, variety, texts, variety.class, @describe(@setting(id), depth - 1))
+  setting = @describe(@setting(id), if variety is :generator { 1 } else { depth - 1 })
+  enclose(container, variety, texts, variety.class, setting)
 }
