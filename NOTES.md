@@ -88,7 +88,11 @@ None.
   far. Play changes it by advancing it in any way, unless it's play itself. An `async def` with a `yield`
   is a generator function too.
 - Where the restart uses a generator that's older than itself, the body may or may not run, since an
-  earlier round may have used it up. So that resets nothing.
+  earlier round may have used it up. So that only resets things on some paths.
+- A generator holds its arguments, and can be linked by them, but a mark on it doesn't cover them. What a
+  nested one has from the function around it counts as an argument, unless the restart is a block there.
+- A `while` in a generator isn't a loop that carries on, unless that generator is play or the restart is a
+  block in that loop. A play that's a generator begins when it's first used.
 - A value other than the starting one is reported even if the restart sets it on purpose, such as
   `state = "playing"` in a game that starts in its menu, unless the game starts switched off. Mark it
   to persist if it's meant.

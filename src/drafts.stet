@@ -410,10 +410,15 @@ fn link_candidates(found: Findings, recipes: Recipes, duty: Duty) -> List<Candid
   candidates
 }
 
-// Making such a value anew would lose the part of it that's meant to persist.
+// Making such a value anew would lose the part of it that's meant to persist. But what a marked
+// name holds isn't lost along with a generator that was given it.
 fn holds_kept_state(found: Findings, place: Place, opened: Set<Id>) -> Bool {
-  owned(found.start, found.start.memory.get(place.start_cell), opened)
-    .any(id => found.after.has_persisting_part(id))
+  Findings { start, after, .. } = found
+  value = start.memory.get(place.start_cell)
+  kept = owned(start, value, opened).filter(id => after.has_persisting_part(id))
+  if kept.is_empty() { return false }
+  kept.any(id => not after.persists(Cell { object: id, key: :shape }))
+    or kept.has_any(owned(start, value, opened.union(start.generator_settings())))
 }
 
 fn keepers(found: Findings, survey: Survey, place: Place) -> List<Id> {

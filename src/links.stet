@@ -34,9 +34,14 @@ pub fn find(start: Tracer, used: Survey, after: Tracer) -> Links {
 
   var holders = Map<Id, List<Size>>()
   for at, name in names {
-    for id in held(start, objects_at(name, start), links.opened, false) {
-      holders.get_or_insert(id, []).push(at)
+    var objects = held(start, objects_at(name, start), links.opened, false)
+
+    // The generator in `self.script = self.level()` only leads back to its holder.
+    if objects.any(id => start.variety(id) is :generator) {
+      for cell in name.holding_cells(start) + [name.start_cell] { objects.swap_remove(cell.object) }
     }
+
+    for id in objects { holders.get_or_insert(id, []).push(at) }
   }
 
   holders.retain((_, each) => each.size > 1)

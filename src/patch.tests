@@ -636,3 +636,33 @@ test "nor does a line go above a `return` whose helper or handler needs the last
     """)
     == lines
 }
+
+test "a generator is made anew without what the startup later did to its argument" {
+  expect added("""
+    foes = []
+    def spawn(crowd): yield crowd.append(1)
+    script = spawn(foes)
+    foes.append(9)
+    def play(): print(next(script), foes)
+    def restart():
+        foes[:] = [9]
+    """)
+    == ["global script", "script = spawn(foes)"]
+}
+
+test "a generator is made anew from what persists, unless only it has that" {
+  (argument, lines) =
+    each(("scores", "global banner; banner = scroll(scores)"), ("Stats()", "still banner"))
+  expect added("""
+    scores = []  # persist
+    class Stats:
+        def __init__(self): self.best = 0  # persist
+    def scroll(table): yield 1
+    banner = scroll({argument})
+    def play(): scores.append(next(banner))
+    def restart():
+        pass
+    """)
+      .join("; ")
+    == lines
+}

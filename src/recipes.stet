@@ -19,6 +19,7 @@ pub type Recipes {
   places: [Place],
   records: [Place],
   opened: Set<Id>,
+  not_parts: Set<Id>,  // Those, and what leads from a generator to its arguments.
   wording: Wording,
   writes_to: Map<Id, List<Size>>,  // For each object, positions in the history's writes.
   holders: Map<Id, List<Size>>,    // For each object, the places that hold it at the start.
@@ -44,6 +45,7 @@ pub fn Recipes.new(found: read Findings, survey: read places.Survey) -> Recipes 
     places: survey.places,
     records: survey.records,
     opened: Set.of(survey.opened.keys()),
+    not_parts: Set.of(survey.opened.keys()).union(start.generator_settings()),
     wording,
     writes_to,
     holders,
@@ -365,9 +367,12 @@ fn Recipes.lift(self, start: Size, is_far: Bool) -> Size {
 
 // A record that's made anew takes in its fields, though they're places of their own.
 fn Recipes.parts_of(self, place: Place, value: Value) -> Set<Id> {
-  if not values.objects(value).any(id => @opened.has(id)) { return owned(@start, value, @opened) }
+  if not values.objects(value).any(id => @opened.has(id)) {
+    return owned(@start, value, @not_parts)
+  }
+
   inner = @records.filter(each => each.is_within(place)).filter_map(each => each.object_in(@start))
-  owned(@start, value, @opened.difference(Set.of(inner)))
+  owned(@start, value, @not_parts.difference(Set.of(inner)))
 }
 
 // The steps that changed a value after the write that bound it. They're given both as the

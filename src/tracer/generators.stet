@@ -62,6 +62,11 @@ fn Tracer.is_generating(self, test: Expression, the_loop: Loop) -> Bool {
     and not may_leave_loop(the_loop.body)
 }
 
+// A loop there hands control back on each turn, and so isn't play's own.
+fn Tracer.is_in_plain_generator(self) -> Bool {
+  @here().code is some(code) and is_generator(@function(code)) and not @begins_round(code)
+}
+
 fn Tracer.call_or_defer(edit self, id: Id, code: Code, arguments: Arguments) -> Value {
   if @is_playing() or not is_generator(@function(code)) {
     return @call_function(id, code, arguments)
@@ -70,7 +75,21 @@ fn Tracer.call_or_defer(edit self, id: Id, code: Code, arguments: Arguments) -> 
   frame = @new_frame(id, code, arguments)
   if @phase is :startup and @entries.begins_play(code) { @note_arguments(code, frame) }
   given = @function(code).parameters.map(each => @memory.get(attribute(frame, each.name)))
+    + @enclosed_values(id, code)
   @new_generator(:body(Handler { function: id, code, arguments }), [just(:object(id))] + given)
+}
+
+// What a nested function has from those around it counts as its arguments, since the restart has no
+// other way to reset that. But a block can reset its own function's variables.
+fn Tracer.enclosed_values(self, function: Id, code: Code) -> List<Value> {
+  frames = @scopes_of(function).keys().filter(id => @memory.kind(id) is :frame)
+  if frames.is_empty() { return [] }
+  (own, host) = (@function(code).span, @function(@entries.host).span)
+  if @entries.has_block() and code.source == 0 and host.start < own.start < host.end { return [] }
+  @outer_names(code)
+    .keys()
+    .flat_map(name => frames.map(id => @memory.get(attribute(id, name))))
+    .filter(value => value != just(:absent))
 }
 
 // Returns none unless the call only wraps a generator, as `enumerate(steps())` does.
@@ -99,12 +118,21 @@ fn Tracer.given_to(self, generator: Id) -> Value {
   values.either(values.objects(@setting(generator)).map(id => @contents(id).any()))
 }
 
+// The tuples that hold those. What's in them is only lent, and so isn't a part of its generator.
+pub fn Tracer.generator_settings(self) -> Set<Id> {
+  Set.of(@generators.keys().flat_map(id => values.objects(@setting(id))))
+}
+
 // Follows what using a container does, if it's a generator, and returns its items.
 fn Tracer.advance(edit self, id: Id) -> Items {
   call = copy @generators.get(id) else return @contents(id)
   if @is_playing() {
-    if @is_play_itself(id) { return Items { each: [unknown()], shape: unknown() } }
-    @reshape(id, "advance", [])
+    // Play is followed in any case, and going on with it isn't calling it again.
+    if call is :body(body) and @entries.begins_play(body.code) {
+      return Items { each: [unknown()], shape: unknown() }
+    }
+
+    if not @is_play_itself(id) { @reshape(id, "advance", []) }
     later = @items_of(@run_generator(call))
     return Items { each: @contents(id).each + later.each, shape: unknown() }
   }
@@ -118,13 +146,16 @@ fn Tracer.advance(edit self, id: Id) -> Items {
   }
 
   // Another path may have used it up, or else play or an earlier restart may have.
-  made = @fork(2, (edit tracer, arm) => if arm == 0 { tracer.run_generator(call) } else { Value() })
+  made = @choose(none, :expression, (edit tracer, is_run) => {
+    if is_run { tracer.run_generator(call) } else { Value() }
+  })
+
   @write_maybe(Cell { object: id, key: :others }, @items_of(made).any())
   @reshape(id, "advance", [])
   @contents(id)
 }
 
-// If play is a generator, how far it has got isn't state.
+// If play's own loop is in a generator, how far that has got isn't state.
 fn Tracer.is_play_itself(self, id: Id) -> Bool {
   @generators.get(id) is some(:body(call)) and @begins_round(call.code)
 }

@@ -52,7 +52,7 @@ fn Tracer.watch_while(edit self, statement: Statement, test: Expression, the_loo
   aftermath = @run_while_in_play(test, the_loop)
   @round.open_whiles -= 1
   if not is_watched {
-    if aftermath is none and not @is_at_script_loop() { return }
+    if (aftermath is none and not @is_at_script_loop()) or @is_in_plain_generator() { return }
     @round.lasting_loops[spot] = @current_play()
     @round.has_grown = true
     return

@@ -137,11 +137,13 @@ fn Tracer.takes_back(edit self, cell: Cell, value: Value) -> Bool {
   not holds_other_state
 }
 
-// An object's parts don't include older instances, such as the game that it belongs to.
+// An object's parts don't include older instances, such as the game that it belongs to, nor
+// a generator's its arguments.
 pub fn Tracer.parts_of(self, whole: Id) -> Set<Id> {
   if not @memory.kind(whole).is_data() { return Set() }
   graph.reachable([whole], id => {
-    @memory.keys(id).flat_map(key => values.objects(@memory.at(id, key))).filter(part => {
+    keys = @memory.keys(id).filter(key => key != given_key)
+    keys.flat_map(key => values.objects(@memory.at(id, key))).filter(part => {
       @memory.kind(part).is_data() and (part > whole or @memory.kind(part) is not :instance(_))
     })
   })
