@@ -1752,3 +1752,29 @@ test "a play that's a generator begins when it's used, and isn't left over itsel
     """)
     == [("foes", :forgotten)]
 }
+
+test "a chain of generators may lead back to itself" {
+  expect labels(findings_of("""
+    import itertools
+    def steps(): yield 1
+    plans = [steps()]
+    route = itertools.chain.from_iterable(plans)
+    plans.append(route)
+    def play(): engine.follow(route)
+    def restart(): next(route)
+    """))
+    == "plans route"
+}
+
+test "the larger of two things that can be gone through is still one of them" {
+  expect labels(findings_of("""
+    class Foe:
+        def __init__(self): self.hp = 3
+        def __iter__(self): yield self.hp
+    bat, rat = Foe(), Foe()
+    target = max(bat, rat, key=sum)
+    def play(): target.hp -= 1
+    def restart(): pass
+    """))
+    == "bat.hp rat.hp"
+}

@@ -34,7 +34,7 @@ RESETS = ["frozen$ = True", "foes$[:] = [0]", "pace$ = 1"]
 WRAPPED = [
     "MADE", "iter(MADE)", "enumerate(MADE)", "zip(range(9), MADE)", "iter(Level$())", "itertools.cycle(MADE)",
     "itertools.chain(MADE, [7])", "itertools.islice(enumerate(MADE), 9)", "itertools.chain.from_iterable([MADE])",
-    "(lambda: MADE)()", "MADE or None",
+    "itertools.cycle(itertools.chain(MADE))", "(lambda: MADE)()", "MADE or None",
 ]
 UNUSED = [*WRAPPED, "[MADE]", "{'intro': MADE}", "engine.start(MADE)", "engine.show_progress(MADE)", "bool(MADE)"]
 ADVANCING = [

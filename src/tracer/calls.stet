@@ -144,7 +144,7 @@ fn Tracer.call(edit self, callee: Value, arguments: Arguments) -> Value {
 }
 
 fn Tracer.call_atom(edit self, callee: Atom, arguments: Arguments) -> Value {
-  if goes_through(callee) and arguments.positional.any(value => @has_generator(value)) {
+  if arguments.positional.any(value => @has_generator(value)) and goes_through(callee) {
     return @dispatch(callee, @all_gone_through(arguments))
   }
 

@@ -102,7 +102,7 @@ fn Tracer.defer_wrapping(edit self, path: Str, arguments: Arguments) -> Value? {
     sources.append(@contents(id).each)
   }
 
-  if not sources.any(value => @has_generator(value)) { return none }
+  if not sources.any(value => @has_generator(value) or @iterates_lazily(value)) { return none }
   @new_generator(:wrapper(path, arguments), [just(:library(path))] + arguments.with_labels())
 }
 
@@ -126,17 +126,30 @@ pub fn Tracer.generator_settings(self) -> Set<Id> {
 // Follows what using a container does, if it's a generator, and returns its items.
 fn Tracer.advance(edit self, id: Id) -> Items {
   call = copy @generators.get(id) else return @contents(id)
-  if @is_playing() {
-    // Play is followed in any case, and going on with it isn't calling it again.
-    if call is :body(body) and @entries.begins_play(body.code) {
-      return Items { each: [unknown()], shape: unknown() }
-    }
 
-    if not @is_play_itself(id) { @reshape(id, "advance", []) }
-    later = @items_of(@run_generator(call))
-    return Items { each: @contents(id).each + later.each, shape: unknown() }
+  // Python refuses to advance one that's running.
+  if not @advancing.add(id) { return @contents(id) }
+  items = if @is_playing() { @advance_in_play(id, call) } else { @advance_once(id, call) }
+  @advancing.swap_remove(id)
+  items
+}
+
+fn Tracer.advance_in_play(edit self, id: Id, call: Deferred) -> Items {
+  if not @is_play_itself(id) { @reshape(id, "advance", []) }
+  later = match call {
+    // Play is followed in any case, and going on with it isn't calling it again.
+    :body(body) if @entries.begins_play(body.code) => Items { each: [unknown()] }
+    :body(body) => @items_of(@call_in_play(body.function, body.code, body.arguments))
+    :wrapper(path, arguments) if last_part(path) == "from_iterable" =>
+      @flattened(arguments.at(0), unknown())
+    :wrapper(path, arguments) =>
+      @items_of(@call_builtin(path, arguments) else values.either(arguments.all()))
   }
 
+  Items { each: @contents(id).each + later.each, shape: unknown() }
+}
+
+fn Tracer.advance_once(edit self, id: Id, call: Deferred) -> Items {
   shape = @memory.get(shape_of(id))
   if not shape.has(unstarted) { return @contents(id) }
   if shape.size == 1 and not (@phase is :restart and @is_last_rounds(id)) {
@@ -162,7 +175,6 @@ fn Tracer.is_play_itself(self, id: Id) -> Bool {
 
 fn Tracer.run_generator(edit self, deferred: Deferred) -> Value {
   match deferred {
-    :body(call) if @is_playing() => @call_in_play(call.function, call.code, call.arguments)
     :body(call) => @run_generator_body(call)
     :wrapper(path, arguments) => @call_library(path, @all_gone_through(arguments))
   }
@@ -179,10 +191,14 @@ fn Tracer.run_generator_body(edit self, call: Handler) -> Value {
   @new_iterator(Items { each: [copy term], shape: term })
 }
 
-// Whether a value may be a generator, or an instance whose `__iter__` makes one.
 fn Tracer.has_generator(self, value: Value) -> Bool {
+  not @generators.is_empty() and values.objects(value).any(id => @generators.has(id))
+}
+
+// Whether a value may be an instance whose `__iter__` is a generator function.
+fn Tracer.iterates_lazily(self, value: Value) -> Bool {
   values.objects(value).any(id => {
-    :instance(class) = @memory.kind(id) else return @generators.has(id)
+    :instance(class) = @memory.kind(id) else return false
     values.objects(@inherited(@lineage(class), "__iter__"))
       .any(method => @memory.kind(method) is :function(code) and is_generator(@function(code)))
   })
@@ -191,6 +207,7 @@ fn Tracer.has_generator(self, value: Value) -> Bool {
 // A library that isn't known may advance a generator at once, or when its own object is used. Only
 // play is taken to do either.
 fn Tracer.lend_generators(edit self, borrower: Id, given: Value) {
+  if @generators.is_empty() { return }
   lent = given.filter(atom => {
     atom is :object(id) and (@generators.has(id) or @memory.may_be_set(generators_of(id)))
   })

@@ -56,6 +56,7 @@ fn Tracer.settle(edit self) {
   @turn_budget = most_turns
   @attempts.clear()
   @drains.clear()
+  @advancing.clear()
   @raised.clear()
   @history.current = none
 }

@@ -90,6 +90,7 @@ pub type Tracer {
   caches: Caches = Caches {},
   enums: Enums = Enums {},
   generators: Map<Id, Deferred> = Map(),  // Those that were made outside play.
+  advancing: Set<Id> = Set(),             // Those of them that are being followed.
   module_count: Size,
   start_count: Size? = none,     // How many objects there were when play began.
   groups: Set<Id> = Set(),       // The lists that stand for groups of sprites.
