@@ -1778,3 +1778,30 @@ test "the larger of two things that can be gone through is still one of them" {
     """))
     == "bat.hp rat.hp"
 }
+
+test "play's loop carries on after a generator from its setup has called the restart" {
+  head = each("while True:", "for _ in range(9):")
+  expect findings_of("""
+    def level():
+        global lives
+        {head}
+            lives -= 1
+            if lives == 0: restart()
+            yield
+    def play():
+        global score, lives, script
+        script = level()
+        score, lives, foes[:] = 0, 3, [1]
+        while True:
+            score += 1
+            next(script)
+    def restart():
+        global lives, script
+        script = level()
+        lives = 3
+    foes = []
+    play()
+    """).leftovers
+      .map(leftover => (copy leftover.place.label, copy leftover.start_value))
+    == [("score", "0")]
+}

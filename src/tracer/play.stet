@@ -28,8 +28,9 @@ type Round {
   ending_flags: Set<Cell> = Set(),
   open_host_loops: Int = 0,
   spare_frame: Id? = none,
-  restart_calls: Int = 0,               // Direct or not.
-  endings: Map<Id, Knowledge> = Map(),  // The aftermath in which each frame may return.
+  restart_calls: Int = 0,                 // Direct or not.
+  endings: Map<Id, Knowledge> = Map(),    // The aftermath in which each frame may return.
+  generator_frames: Map<Id, Id> = Map(),  // For the generators that play makes.
   open_whiles: Int = 0,
   // Those that carry on after a restart, by frame and spot, each with a play that leads to it.
   lasting_loops: Map<(Id, Spot), Code> = Map(),
@@ -209,7 +210,12 @@ fn Tracer.follow_call(edit self, id: Id, code: Code, arguments: Arguments) -> Va
 
   last_frame = @round.taken_over.get(frame) else frame
   @come_back(last_frame, call_site, copy @round.endings.get(last_frame))
-  present(@memory.get(result))
+  made = present(@memory.get(result))
+  if is_generator(@function(code)) {
+    for generator in values.objects(made) { @round.generator_frames[generator] = last_frame }
+  }
+
+  made
 }
 
 // Calls each function once, with all of the receivers that it's bound to.
