@@ -1,7 +1,9 @@
 # Notes
 
 ## Open questions
-None.
+- Should a generator run if the startup goes through what an unknown library made of it, as in
+  `for tile in tqdm(load())`? It's taken not to, as in the restart. If it really fills a list there, that
+  list is taken to start empty.
 
 ## Rules that must always hold
 1. If play can leave something changed for the next round, I'm told, however it reached it, and even

@@ -276,7 +276,7 @@ These aren't followed:
   the setup made its object and the restart is given that, it's still checked
 - a list or a dictionary that's first made inside the innermost such loop, even if the restart is
   given it
-- the locals of whatever calls play, and a loop that's a `for`
+- the locals of whatever calls play, and a loop that's a `for` or is in a generator other than play
 - a restart that's only called by a library, as a key binding that's made before the loop is
 - a part of a library's object, such as `level["enemies"]` from a JSON file, unless the loop changes
   it through that local
@@ -419,6 +419,7 @@ If a first round finds a loop that carries on, src/tracer/setup.stet starts agai
 If play may run again, src/repeats.stet compares that with a second call, to see what isn't setup.
 src/switches.stet tells whether the game starts switched off, by the tests that src/approaches.stet finds.
 src/tracer/handlers.stet notes what the startup binds, and src/tracer/late.stet looks past play for more.
+src/tracer/generators.stet keeps a generator's body waiting until it's used.
 A named loop and a named block are read as functions, and src/tracer/locals.stet makes locals state.
 src/scratch.stet finds what's passed over, by asking src/liveness.stet what a later turn may read.
 src/holdings.stet adds what the play loop holds, and src/paths.stet finds the paths that restore a value.
