@@ -82,10 +82,10 @@ test "a game that can't be checked is refused" with scenarios {
   })
 }
 
-// Checks a game of one file, whose functions are named play and restart.
-fn expect_result(source: Str, expected: CommandResult, options: Str = "") {
+// Runs the command on a game of one file.
+fn expect_answer(source: Str, options: Str, expected: CommandResult) {
   scenarios.run(main, autostart: false, files: [("game.py", source.bytes)], () => {
-    expect run_command("game.py --play play --restart restart {options}") == expected
+    expect run_command("game.py {options}") == expected
   })
 }
 
@@ -102,7 +102,7 @@ test "a list doesn't pass for a deque" with scenarios {
         snake = [(5, 5), (4, 5)]
 
     """
-  expect_result(source, CommandResult {
+  expect_answer(source, "--play play --restart restart", CommandResult {
     exit_code: 1,
     stdout: """
       1 leftover after restart():
@@ -139,7 +139,7 @@ test "a deque's maxlen and a defaultdict's factory are compared and shown" with 
         bag = \{}
 
     """
-  expect_result(source, CommandResult {
+  expect_answer(source, "--play play --restart restart", CommandResult {
     exit_code: 1,
     stdout: """
       2 leftovers after restart():
@@ -185,7 +185,7 @@ test "a level that's loaded from a file gets a true and readable reason" with sc
         enemies = level["enemies"]
 
     """
-  expect_result(source, CommandResult {
+  expect_answer(source, "--play play --restart restart", CommandResult {
     exit_code: 1,
     stdout: """
       2 leftovers after restart():
@@ -240,7 +240,10 @@ test "a list that the play loop holds is restored in place" with scenarios {
          while True:
 
     """
-  expect_result(source, CommandResult { exit_code: 1, stdout: patch }, "--patch")
+  expect_answer(source, "--play play --restart restart --patch", CommandResult {
+    exit_code: 1,
+    stdout: patch,
+  })
 }
 
 test "replacing a list that the play loop holds doesn't reset it" with scenarios {
@@ -261,7 +264,7 @@ test "replacing a list that the play loop holds doesn't reset it" with scenarios
     play()
 
     """
-  expect_result(source, CommandResult {
+  expect_answer(source, "--play play --restart restart", CommandResult {
     exit_code: 1,
     stdout: """
       1 leftover after restart():
@@ -298,7 +301,10 @@ test "nor does replacing a player that it holds" with scenarios {
 
     """
   stderr = "Not fixed by the patch, so reset by hand: player\n"
-  expect_result(source, CommandResult { exit_code: 1, stderr }, "--patch")
+  expect_answer(source, "--play play --restart restart --patch", CommandResult {
+    exit_code: 1,
+    stderr,
+  })
 }
 
 const all_clear = "No leftovers: restart() restores all that play changes.\n"
@@ -322,7 +328,7 @@ test "a local that's fetched on each frame is fine" with scenarios {
     play()
 
     """
-  expect_result(source, CommandResult { stdout: all_clear })
+  expect_answer(source, "--play play --restart restart", CommandResult { stdout: all_clear })
 }
 
 test "so is a play loop that ends before the restart" with scenarios {
@@ -342,18 +348,7 @@ test "so is a play loop that ends before the restart" with scenarios {
         restart()
 
     """
-  expect_result(source, CommandResult { stdout: all_clear })
-}
-
-// Checks a game of one file, whose play is named main.
-fn expect_check(source: Str, options: Str, exit_code: u8, report: Str) {
-  scenarios.run(main, autostart: false, files: [("game.py", source.bytes)], () => {
-    expect run_command("game.py {options}") == CommandResult { exit_code, stdout: report }
-  })
-}
-
-fn expect_report(source: Str, options: Str, exit_code: u8, report: Str) {
-  expect_check(source, "--play main {options}", exit_code, report)
+  expect_answer(source, "--play play --restart restart", CommandResult { stdout: all_clear })
 }
 
 test "a game that's made above the loop has a starting value" with scenarios {
@@ -393,7 +388,10 @@ test "a game that's made above the loop has a starting value" with scenarios {
          game = Game()
 
     """
-  expect_report(source, "--restart Game.reset", 1, report)
+  expect_answer(source, "--play main --restart Game.reset", CommandResult {
+    exit_code: 1,
+    stdout: report,
+  })
 }
 
 test "its restart may give it a new player" with scenarios {
@@ -429,7 +427,7 @@ test "its restart may give it a new player" with scenarios {
     No leftovers: Game.reset() restores all that play changes.
 
     """
-  expect_report(source, "--restart Game.reset", 0, report)
+  expect_answer(source, "--play main --restart Game.reset", CommandResult { stdout: report })
 }
 
 test "its fields can be marked to persist" with scenarios {
@@ -460,7 +458,9 @@ test "its fields can be marked to persist" with scenarios {
     Left alone, as marked to persist: self.best
 
     """
-  expect_report(source, "--restart Game.reset --persist best", 0, report)
+  expect_answer(source, "--play main --restart Game.reset --persist best", CommandResult {
+    stdout: report,
+  })
 }
 
 test "globals that are set above the loop aren't play's changes" with scenarios {
@@ -492,7 +492,7 @@ test "globals that are set above the loop aren't play's changes" with scenarios 
     No leftovers: reset() restores all that play changes.
 
     """
-  expect_report(source, "--restart reset", 0, report)
+  expect_answer(source, "--play main --restart reset", CommandResult { stdout: report })
 }
 
 test "each field that the restart forgets is named and patched" with scenarios {
@@ -543,7 +543,10 @@ test "each field that the restart forgets is named and patched" with scenarios {
              self.wave += 1
 
     """
-  expect_report(source, "--restart Game.reset", 1, report)
+  expect_answer(source, "--play main --restart Game.reset", CommandResult {
+    exit_code: 1,
+    stdout: report,
+  })
 }
 
 test "so is each entry of a dictionary that it's given" with scenarios {
@@ -580,7 +583,10 @@ test "so is each entry of a dictionary that it's given" with scenarios {
          state = \{"score": 0, "lives": 3}
 
     """
-  expect_report(source, "--restart reset", 1, report)
+  expect_answer(source, "--play main --restart reset", CommandResult {
+    exit_code: 1,
+    stdout: report,
+  })
 }
 
 test "a list that the restart is given has to get its items back" with scenarios {
@@ -616,7 +622,10 @@ test "a list that the restart is given has to get its items back" with scenarios
          snake = [(5, 5), (4, 5)]
 
     """
-  expect_report(source, "--restart reset", 1, report)
+  expect_answer(source, "--play main --restart reset", CommandResult {
+    exit_code: 1,
+    stdout: report,
+  })
 }
 
 test "nor is a list reset because the loop clears it after restarting" with scenarios {
@@ -645,7 +654,10 @@ test "nor is a list reset because the loop clears it after restarting" with scen
     Not fixed by the patch, so reset by hand: main.snake
 
     """
-  expect_report(source, "--restart reset", 1, report)
+  expect_answer(source, "--play main --restart reset", CommandResult {
+    exit_code: 1,
+    stdout: report,
+  })
 }
 
 test "a check has a time limit, even if none is given" with scenarios {
@@ -678,7 +690,7 @@ test "a frame's changes above its inner loop aren't the start" with scenarios {
 
     """
   report = "No leftovers: restart() restores all that play changes.\n"
-  expect_check(source, "--play update --restart restart", 0, report)
+  expect_answer(source, "--play update --restart restart", CommandResult { stdout: report })
 }
 
 test "nor are they when a library calls the frame" with scenarios {
@@ -727,7 +739,10 @@ test "nor are they when a library calls the frame" with scenarios {
          score += 1
 
     """
-  expect_check(source, "--play update --restart restart", 1, report)
+  expect_answer(source, "--play update --restart restart", CommandResult {
+    exit_code: 1,
+    stdout: report,
+  })
 }
 
 test "nor when the frame books the next one" with scenarios {
@@ -775,7 +790,10 @@ test "nor when the frame books the next one" with scenarios {
          score += 1
 
     """
-  expect_check(source, "--play tick --restart restart", 1, report)
+  expect_answer(source, "--play tick --restart restart", CommandResult {
+    exit_code: 1,
+    stdout: report,
+  })
 }
 
 test "what a frame works out from its changes is a change too" with scenarios {
@@ -821,7 +839,10 @@ test "what a frame works out from its changes is a change too" with scenarios {
          y += 2
 
     """
-  expect_check(source, "--play update --restart restart", 1, report)
+  expect_answer(source, "--play update --restart restart", CommandResult {
+    exit_code: 1,
+    stdout: report,
+  })
 }
 
 test "a game that a menu calls again keeps its setup" with scenarios {
@@ -851,7 +872,7 @@ test "a game that a menu calls again keeps its setup" with scenarios {
 
     """
   report = "No leftovers: restart() restores all that play changes.\n"
-  expect_check(source, "--play main --restart restart", 0, report)
+  expect_answer(source, "--play main --restart restart", CommandResult { stdout: report })
 }
 
 test "a mark that ends a constructor isn't the constructor's" with scenarios {
@@ -889,7 +910,10 @@ test "a mark that ends a constructor isn't the constructor's" with scenarios {
      g = Game()
 
     """
-  expect_check(source, "--play Game.update --restart Game.reset", 1, report)
+  expect_answer(source, "--play Game.update --restart Game.reset", CommandResult {
+    exit_code: 1,
+    stdout: report,
+  })
 }
 
 test "nor is one that ends a class the class's" with scenarios {
@@ -910,7 +934,7 @@ test "nor is one that ends a class the class's" with scenarios {
     Left alone, as marked to persist: Enemy.best
 
     """
-  expect_check(source, "--play play --restart restart", 0, report)
+  expect_answer(source, "--play play --restart restart", CommandResult { stdout: report })
 }
 
 test "nor one that ends play play's" with scenarios {
@@ -932,7 +956,7 @@ test "nor one that ends play play's" with scenarios {
     Left alone, as marked to persist: best
 
     """
-  expect_check(source, "--play play --restart restart", 0, report)
+  expect_answer(source, "--play play --restart restart", CommandResult { stdout: report })
 }
 
 test "a cache is cleared if play changes what it gave out" with scenarios {
@@ -970,7 +994,10 @@ test "a cache is cleared if play changes what it gave out" with scenarios {
 
     """
 
-  expect_result(source, CommandResult { exit_code: 1, stdout }, "--patch")
+  expect_answer(source, "--play play --restart restart --patch", CommandResult {
+    exit_code: 1,
+    stdout,
+  })
 }
 
 test "a queue that play takes from is left over, and so is what an exception hands it"
@@ -1026,7 +1053,7 @@ test "a queue that play takes from is left over, and so is what an exception han
 
     """
 
-  expect_result(source, CommandResult { exit_code: 1, stdout })
+  expect_answer(source, "--play play --restart restart", CommandResult { exit_code: 1, stdout })
 }
 
 test "a coroutine that the restart doesn't await does nothing" with scenarios {
@@ -1079,7 +1106,7 @@ test "a coroutine that the restart doesn't await does nothing" with scenarios {
 
     """
 
-  expect_result(source, CommandResult { exit_code: 1, stdout })
+  expect_answer(source, "--play play --restart restart", CommandResult { exit_code: 1, stdout })
 }
 
 test "nor does a map that it drops" with scenarios {
@@ -1121,7 +1148,10 @@ test "nor does a map that it drops" with scenarios {
 
     """
 
-  expect_result(source, CommandResult { exit_code: 1, stdout }, "--patch")
+  expect_answer(source, "--play play --restart restart --patch", CommandResult {
+    exit_code: 1,
+    stdout,
+  })
 }
 
 test "a global's name marks only that global to persist" with scenarios {
@@ -1165,7 +1195,10 @@ test "a global's name marks only that global to persist" with scenarios {
 
     """
 
-  expect_result(source, CommandResult { exit_code: 1, stdout }, "--persist score")
+  expect_answer(source, "--play play --restart restart --persist score", CommandResult {
+    exit_code: 1,
+    stdout,
+  })
 }
 
 test "a leftover that the restart returns is left to reset by hand" with scenarios {
@@ -1216,7 +1249,7 @@ test "a leftover that the restart returns is left to reset by hand" with scenari
 
     """
 
-  expect_result(source, CommandResult { exit_code: 1, stdout })
+  expect_answer(source, "--play play --restart restart", CommandResult { exit_code: 1, stdout })
 }
 
 test "a map in triple quotes is repeated as it was written" with scenarios {
@@ -1255,12 +1288,9 @@ test "a map in triple quotes is repeated as it was written" with scenarios {
 
     """
 
-  expect_result(source, CommandResult { exit_code: 1, stdout }, "--patch")
-}
-
-fn expect_answer(source: Str, options: Str, expected: CommandResult) {
-  scenarios.run(main, autostart: false, files: [("game.py", source.bytes)], () => {
-    expect run_command("game.py {options}") == expected
+  expect_answer(source, "--play play --restart restart --patch", CommandResult {
+    exit_code: 1,
+    stdout,
   })
 }
 
