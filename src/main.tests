@@ -2782,3 +2782,280 @@ test "a generator's argument that play has changed makes it a leftover" with sce
       """,
   })
 }
+
+test "a template is restored before the list that's copied from it is made again" with scenarios {
+  source = """
+    WAVE = [\{"hp": 3}]
+    foes = list(WAVE)
+    def restart():
+        global foes
+        foes = list(WAVE)
+    def play():
+        for foe in foes:
+            foe["hp"] -= 1
+
+    """
+  expect_answer(source, "--play play --restart restart", CommandResult {
+    exit_code: 1,
+    stdout: """
+      2 leftovers after restart():
+
+      WAVE
+        It's a template, and play alters it through foes, at game.py:8: foe["hp"] -= 1
+        restart() never restores it to [\{"hp": 3}]
+
+      foes
+        Play changes it through another name, at game.py:8: foe["hp"] -= 1
+        restart() makes it from WAVE, which play has changed
+
+      --- a/game.py
+      +++ b/game.py
+      @@ -1,7 +1,9 @@
+       WAVE = [\{"hp": 3}]
+       foes = list(WAVE)
+       def restart():
+      -    global foes
+      +    global foes, WAVE
+      +    foes = list(WAVE)
+      +    WAVE = [\{"hp": 3}]
+           foes = list(WAVE)
+       def play():
+           for foe in foes:
+
+      """,
+  })
+}
+
+test "an early return gets a line of its own, and a missing global is added" with scenarios {
+  source = """
+    score = 0
+    lives = 3
+    def restart():
+        global score
+        lives = 3
+        if input() == "quick":
+            return
+        score = 0
+    def play():
+        global score, lives
+        score += 1
+        lives -= 1
+
+    """
+  expect_answer(source, "--play play --restart restart", CommandResult {
+    exit_code: 1,
+    stdout: """
+      2 leftovers after restart():
+
+      score
+        Play changes it, at game.py:11: score += 1
+        restart() can leave at line 7 without restoring it to 0
+
+      lives
+        Play changes it, at game.py:12: lives -= 1
+        restart() assigns a local of that name at line 5, for want of `global`
+
+      --- a/game.py
+      +++ b/game.py
+      @@ -1,9 +1,10 @@
+       score = 0
+       lives = 3
+       def restart():
+      -    global score
+      +    global score, lives
+           lives = 3
+           if input() == "quick":
+      +        score = 0
+               return
+           score = 0
+       def play():
+
+      """,
+  })
+}
+
+test "a class attribute in a second module is reset through that module" with scenarios {
+  source = """
+    import world
+    def restart():
+        world.foes.clear()
+    def play():
+        world.foes.append(world.Foe())
+
+    """
+  module = """
+    foes = []
+    class Foe:
+        count = 0
+        def __init__(self):
+            Foe.count += 1
+
+    """
+  files = [("game.py", source.bytes), ("world.py", module.bytes)]
+  scenarios.run(main, autostart: false, files: files, () => {
+    expect run_command("game.py --play play --restart restart") == CommandResult {
+      exit_code: 1,
+      stdout: """
+        1 leftover after restart():
+
+        world.Foe.count
+          Play changes it, at world.py:5: Foe.count += 1
+          restart() never restores it to 0
+
+        --- a/game.py
+        +++ b/game.py
+        @@ -1,5 +1,6 @@
+         import world
+         def restart():
+             world.foes.clear()
+        +    world.Foe.count = 0
+         def play():
+             world.foes.append(world.Foe())
+
+        """,
+    }
+  })
+}
+
+test "a line goes at the end of a finally that saves the last round's score" with scenarios {
+  source = """
+    score = 0
+    best = 0  # persist
+    def restart():
+        global best
+        try:
+            if not input():
+                return
+            print("Bye")
+        finally:
+            best = max(best, score)
+    def play():
+        global score
+        score += 1
+
+    """
+  expect_answer(source, "--play play --restart restart", CommandResult {
+    exit_code: 1,
+    stdout: """
+      1 leftover after restart():
+
+      score
+        Play changes it, at game.py:13: score += 1
+        restart() never restores it to 0
+
+      Left alone, as marked to persist: best
+
+      --- a/game.py
+      +++ b/game.py
+      @@ -1,13 +1,14 @@
+       score = 0
+       best = 0  # persist
+       def restart():
+      -    global best
+      +    global best, score
+           try:
+               if not input():
+                   return
+               print("Bye")
+           finally:
+               best = max(best, score)
+      +        score = 0
+       def play():
+           global score
+           score += 1
+
+      """,
+  })
+}
+
+test "a patch is indented with tabs if the restart is" with scenarios {
+  source = """
+    shots = []
+    def restart():
+    \tprint("Again")
+    def play():
+    \tshots.append(1)
+
+    """
+  expect_answer(source, "--play play --restart restart", CommandResult {
+    exit_code: 1,
+    stdout: """
+      1 leftover after restart():
+
+      shots
+        Play changes it, at game.py:5: shots.append(1)
+        restart() never restores it to []
+
+      --- a/game.py
+      +++ b/game.py
+      @@ -1,5 +1,7 @@
+       shots = []
+       def restart():
+      +\tglobal shots
+       \tprint("Again")
+      +\tshots = []
+       def play():
+       \tshots.append(1)
+
+      """,
+  })
+}
+
+test "what a wrapped generator changes in play is left over" with scenarios {
+  source = """
+    wave = 0
+    def level():
+        global wave
+        for n in range(3):
+            wave += 1
+            yield n
+    script = enumerate(level())
+    def restart():
+        global script
+        script = enumerate(level())
+    def play():
+        next(script, None)
+
+    """
+  expect_answer(source, "--play play --restart restart", CommandResult {
+    exit_code: 1,
+    stdout: """
+      1 leftover after restart():
+
+      wave
+        Play changes it, at game.py:5: wave += 1
+        restart() never restores it to 0
+
+      --- a/game.py
+      +++ b/game.py
+      @@ -6,7 +6,8 @@
+               yield n
+       script = enumerate(level())
+       def restart():
+      -    global script
+      +    global script, wave
+           script = enumerate(level())
+      +    wave = 0
+       def play():
+           next(script, None)
+
+      """,
+  })
+}
+
+test "a name to persist that fits no state is refused" with scenarios {
+  source = """
+    best = 0
+    def restart():
+        pass
+    def play():
+        global best
+        best += 1
+
+    """
+  expect_answer(
+    source,
+    "--play play --restart restart --persist hiscore",
+    refusal("there's no state named hiscore to persist"),
+  )
+}
