@@ -1,4 +1,4 @@
-import ./marked { added }
+import ./samples { added }
 
 // The lines that are added to a script with this setup and play, whose restart is a block. The
 // same game has to get the same lines for a function, and with its loop in a function.

@@ -1,13 +1,4 @@
-import ./samples { game_of }
-
-fn findings_of(source: Str, persisting: [Text] = []) -> Findings {
-  game = game_of(source)
-  check(game, entries.find(game, ["play"], "restart"), persisting)
-}
-
-fn reasons(source: Str) -> List<(Text, Reason)> {
-  findings_of(source).leftovers.map(leftover => (copy leftover.place.label, copy leftover.reason))
-}
+import ./samples { findings_of, game_of, reasons }
 
 fn templates(source: Str) -> List<(Text, List<Text>)> {
   findings_of(source).leftovers

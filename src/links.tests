@@ -1,5 +1,4 @@
-import ./findings { Reason }
-import ./marked { added, findings_of }
+import ./samples { added, findings_of, reasons }
 
 const party = "party = [Unit(), Unit()]"
 const linked = "{party}\nleader = party[0]"
@@ -16,10 +15,6 @@ fn game_with(setup: Str, turn: Str, resets: Str) -> Text {
         {turn.replace("\n", "\n    ")}
     {setup}
     """
-}
-
-fn reasons(source: Str) -> List<(Text, Reason)> {
-  findings_of(source).leftovers.map(leftover => (copy leftover.place.label, copy leftover.reason))
 }
 
 test "equal values don't make up for a link" {

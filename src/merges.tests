@@ -1,4 +1,4 @@
-import ./marked { added, findings_of, leftovers }
+import ./samples { added, findings_of, leftovers }
 
 fn game_with(setup: Str, play: Str, restart: Str) -> Text {
   lines = restart.replace("\n", "\n    ")

@@ -1,19 +1,4 @@
-import ./samples { game_of }
-
-fn patch_for(source: Str) -> Patch { propose(Frozen.of(checked(game_of(source))), checked) }
-
-fn checked(loaded: Game) -> Findings {
-  findings.check(loaded, entries.find(loaded, ["play"], "restart"))
-}
-
-// The lines that the patch adds, without their indentation, and then what it leaves over.
-fn added(source: Str) -> List<Text> {
-  patch = patch_for(source)
-  patch.diff.lines()
-      .filter(line => line.starts_with("+") and not line.starts_with("+++"))
-      .map(line => copy line[1..].trim())
-    + patch.remaining.map(label => "still {label}")
-}
+import ./samples { added, patch_for }
 
 test "a line comes after the values that it depends on" {
   expect added("""

@@ -1,9 +1,8 @@
-import ./entries
-import ./samples { game_of }
+import ./samples { findings_of }
 
 // The reason that's given for `x`, which play replaces.
 fn reason_for(start: Str, restart: Str) -> Text {
-  game = game_of("""
+  found = findings_of("""
     import json, pygame, random
     x = {start}
     def play():
@@ -13,7 +12,7 @@ fn reason_for(start: Str, restart: Str) -> Text {
         global x
         {restart.replace("\n", "\n    ")}
     """)
-  text = leftovers(findings.check(game, entries.find(game, ["play"], "restart")))
+  text = leftovers(found)
   text.lines()[4].trim()
 }
 

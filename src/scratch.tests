@@ -1,12 +1,13 @@
-import ./marked { findings_of, leftovers }
+import ./samples { findings_of, leftovers }
 
 // Whether `x` is listed, in a script whose loop has these lines. RESTART stands for a call of the
 // restart, and then for a block, which have to agree.
-fn is_state(lines: Str, above: Str = "") -> Bool {
+fn is_state(lines: Str, above: Str = "", handlers: [Text] = []) -> Bool {
   turn = if lines.contains("RESTART") { copy lines } else { "{lines}\nRESTART" }
   script = "x = 0\n{above}\nwhile True:  # play\n  {turn.replace("\n", "\n  ")}\nprint(x)"
-  by_name = leftovers("def restart(): pass\n" + script.replace("RESTART", "if ask(): restart()"))
-  expect leftovers(script.replace("RESTART", "if ask(): pass  # restart")) == by_name
+  by_name =
+    leftovers("def restart(): pass\n" + script.replace("RESTART", "if ask(): restart()"), handlers)
+  expect leftovers(script.replace("RESTART", "if ask(): pass  # restart"), handlers) == by_name
   by_name.has("x")
 }
 
@@ -77,10 +78,10 @@ test "a function may assign it first, if that's sure to be the one that's called
 }
 
 test "a read that may come at any time makes it state" {
+  expect is_state("x = ask()", "def handler(): print(x)", handlers: ["handler"])
   expect is_state(
     "x = ask()",
     each(
-      "def handler(): print(x)",
       "def f(): print(x)\nscreen.onkey(f)",
       "def f(): print(x)\nscreen.onkey(lambda: f())",
       "class A:\n  def __str__(self): return x",

@@ -1,4 +1,4 @@
-import ./marked { added, leftovers }
+import ./samples { added, leftovers }
 
 // A game whose restart gives `lives` another value than its setup does. That's only listed if the
 // game doesn't start switched off.

@@ -1,4 +1,4 @@
-import /src/marked { added, findings_of, leftovers }
+import /src/samples { added, findings_of, leftovers }
 
 // A script whose loop counts up `a` and `b`, and then has these lines.
 fn in_loop(lines: Str) -> Text {

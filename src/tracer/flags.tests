@@ -1,4 +1,4 @@
-import /src/marked { leftovers }
+import /src/samples { leftovers }
 
 // The leftovers of a script that starts with `x` as some value, and whose play assigns it.
 fn with_flag(start: Str, condition: Str, assignment: Str) -> List<Text> {

@@ -1,4 +1,4 @@
-import /src/marked { added, leftovers }
+import /src/samples { added, leftovers }
 
 // A game whose `fire` changes `shots`, with some lines of startup above its loop.
 fn with_startup(lines: Str) -> Text {

@@ -1,4 +1,4 @@
-import /src/marked { added, leftovers }
+import /src/samples { added, leftovers }
 
 const frame = """
   shots = []

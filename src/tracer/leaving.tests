@@ -1,5 +1,4 @@
-import /src/findings { Reason }
-import /src/marked { added, findings_of }
+import /src/samples { added, findings_of, reasons }
 
 // A function whose loop changes a global and three locals, and has these lines as its restart.
 fn with_block(lines: Str) -> Text {
@@ -23,10 +22,6 @@ fn with_block(lines: Str) -> Text {
 }
 
 const resets = "lives = 3\nshots.clear()\nship['x'] = 0\nwave = 1"
-
-fn reasons(source: Str) -> List<(Text, Reason)> {
-  findings_of(source).leftovers.map(leftover => (copy leftover.place.label, copy leftover.reason))
-}
 
 test "a path that leaves the loop has to reset the globals, but not the locals" {
   leaving = each("return", "return lives", "break", "play()", "running = False\n  continue")

@@ -1,4 +1,4 @@
-import /src/marked { added, findings_of, leftovers }
+import /src/samples { added, findings_of, leftovers }
 
 test "locals are listed and patched like globals, from the lines that set them up" {
   source = """

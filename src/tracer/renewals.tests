@@ -1,5 +1,4 @@
-import /src/findings { Reason }
-import /src/marked { added, findings_of, leftovers }
+import /src/samples { added, findings_of, leftovers, reasons }
 
 fn game_with(setup: Str, turn: Str, resets: Str) -> Text {
   """
@@ -12,10 +11,6 @@ fn game_with(setup: Str, turn: Str, resets: Str) -> Text {
 }
 
 const moving = "pipes.append(400)\npipes = [p - 5 for p in pipes]"
-
-fn reasons(source: Str) -> List<(Text, Reason)> {
-  findings_of(source).leftovers.map(leftover => (copy leftover.place.label, copy leftover.reason))
-}
 
 test "a name that play may give something else is still listed" {
   other = each("None", "load()", "tuple(pipes)", "filter(None, pipes)", "coins", "maybe(pipes)")

@@ -1,27 +1,29 @@
-import /src/marked { added, leftovers }
+import /src/samples { added, leftovers }
 
 test "the script's loop starts from what it first sees, and what follows it isn't play" {
-  expect added("""
-    import pygame
-    score = lives = speed = 0
-    def restart():
-        print("again")
-    def handler():
-        global speed
-        speed += 1
-    while not input():
-        lives = 7
-    handler()
-    if __name__ == "__main__":
-        lives = 3
-        while lives > 0:  # play
-            lives -= 1
-            if input(): restart()
-        else:
-            score += 1
-    score += 1
-    """)
-    == ["global lives, speed", "lives = 3", "speed = 1"]
+  expect added(
+    """
+      import pygame
+      score = lives = speed = 0
+      def restart():
+          print("again")
+      def handler():
+          global speed
+          speed += 1
+      while not input():
+          lives = 7
+      handler()
+      if __name__ == "__main__":
+          lives = 3
+          while lives > 0:  # play
+              lives -= 1
+              if input(): restart()
+          else:
+              score += 1
+      score += 1
+      """,
+    handlers: ["handler"],
+  ) == ["global lives, speed", "lives = 3", "speed = 1"]
 }
 
 test "a name that goes through several lists only changes the one that it's in" {
