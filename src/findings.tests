@@ -1,4 +1,4 @@
-import ./samples { findings_of, game_of, reasons }
+import ./samples { findings_of, game_of, kept_labels, labels, reasons }
 
 fn templates(source: Str) -> List<(Text, List<Text>)> {
   findings_of(source).leftovers
@@ -125,8 +125,6 @@ fn game_with_records(mark: Str) -> Text {
         player.hp = 3 + player.coins
     """
 }
-
-fn labels(found: Findings) -> Text { found.labels().join(" ") }
 
 test "what's marked to persist is left alone, and the rest isn't" {
   expect labels(findings_of(game_with_records("")))
@@ -349,276 +347,13 @@ test "nor is it if the restart only may have replaced it" {
     == [("xs", :incomplete), ("ys", :incomplete)]
 }
 
-fn game_holding(before: Str, change: Str, restart: Str) -> Text {
-  """
-    class Hero:
-        def __init__(self): self.hp, self.bag = 3, []
-    score, enemies, hero = 0, [\{"hp": 3}], Hero()
-    def restart():
-        global score, enemies, hero
-        {restart}
-    def play():
-        {before}
-        while True:
-            {change}
-            if ask(): restart()
-    """
-}
-
-test "what play holds and changes isn't reset by a new object" {
-  anew = `enemies, hero = [{"hp": 3}], Hero()`
-  for (before, change, label) in [
-    ("it = enemies", `for e in it: e["hp"] -= 1`, "enemies"),
-    ("it = enemies", "enemies.pop()", "enemies"),
-    ("it = enemies[0]", `it["hp"] -= 1`, "enemies"),
-    ("it = enemies.pop", "it()", "enemies"),
-    ("it = [enemies, 1]", "it[0].pop()", "enemies"),
-    ("it = hero", "it.bag.append(1)", "hero"),
-    ("it = hero.bag", "it.append(1)", "hero.bag"),
-  ] {
-    expect reasons(game_holding(before, change, anew)) == [(label, :replaced("it"))]
-  }
-
-  for restart in ["enemies.clear(); {anew}", "if ask(): {anew}"] {
-    expect reasons(game_holding("it = enemies", "it.pop()", restart))
-      == [("enemies", :replaced("it"))]
-  }
-}
-
-test "it's fine if it's restored in place, never changed, or passed to play afresh" {
-  expect reasons(game_holding("it = enemies", "it.pop()", `enemies[:] = [{"hp": 3}]`)) == []
-  expect reasons(game_holding("it = hero", "it.bag.append(1)", "hero.bag = []")) == []
-  expect reasons(game_holding("it = hero", "enemies.pop()", `enemies, hero = [{"hp": 3}], Hero()`))
-    == []
-  expect reasons(game_holding("it = hero", "it.hp -= 1", "hero = Hero(); play()")) == []
-  expect labels(findings_of(game_holding("it = hero", "it.hp -= 1", "hero = Hero()"), ["hp"])) == ""
-}
-
 test "what play is given isn't a template" {
   expect templates("foes = []\ndef play(it): it.append(1)\ndef restart(): pass\nplay(foes)") == []
-}
-
-test "an object that only play has is a leftover if its loop changes it" {
-  for (before, change) in [
-    ("it = []", "it.append(1)"),
-    ("it = list(enemies)", "it.pop()"),
-    ("it = Hero()", "it.bag.append(Hero())"),
-  ] {
-    expect reasons(game_holding(before, change, "pass")) == [("play.it", :only_in_play)]
-    expect reasons(game_holding("{before}  # persist", change, "pass")) == []
-    expect labels(findings_of(game_holding(before, change, "pass"), ["it"])) == ""
-  }
-
-  expect reasons(game_holding("it = Hero(); it.hp = 5", "print(it, Hero())", "pass")) == []
-  expect reasons(game_holding("it = []", "it = [1]; it.pop()", "pass")) == []
-  expect reasons(
-    game_holding("it = []; enemies.append(it)", "enemies[-1].clear()", `enemies[:] = [{"hp": 3}]`)
-  ) == []
-  expect reasons(game_holding("it = []", "it.append(1)", "pass") + "; it.clear()") == []
-  expect reasons(game_holding("it = Hero()", "it.hp -= 1", "pass") + "; it.hp = 3") == []
-  expect reasons("""
-    def restart(it): it.clear()
-    def play(given):
-        made = []
-        while True:
-            given.append(1)
-            made.append(1)
-            restart(made)
-    play([])
-    """)
-    == [("play.given", :only_in_play)]
-}
-
-test "an object is still known by the name that it had before play's first restart" {
-  expect reasons("""
-    enemies = []
-    def restart():
-        global enemies
-        enemies = []
-    def play(foes):
-        restart()
-        while True: foes.append(restart())
-    play(enemies)
-    """)
-    == [("enemies", :replaced("foes"))]
-}
-
-test "a number that's read from a loaded level isn't taken for a part of it" {
-  (hurt, label) = each((`level["foes"]`, ""), ("foes", "level"))
-  expect labels(findings_of("""
-    level = json.load(file)
-    def restart():
-        global level
-        level = json.load(file)
-    def hurt(bats):
-        for bat in bats: bat["hp"] -= 1
-    def play():
-        width, foes = level["width"], level["foes"]
-        while True:
-            draw(width + 1)
-            hurt({hurt})
-            restart()
-    """))
-    == label
 }
 
 test "extendleft changes a deque" {
   expect reasons("snake = deque([1])\ndef play(): snake.extendleft([2])\ndef restart(): pass")
     == [("snake", :forgotten)]
-}
-
-// Play changes `lives` in a loop that comes after the setup, and the restart sets it to 5.
-fn game_with_setup(setup: Str, script: Str = "play()") -> Text {
-  """
-    lives, keys, stars = 3, [], []
-    def restart():
-        global lives
-        lives = 5
-    def press(): keys.append(1)
-    def run():
-        global lives
-        while ask():
-            lives -= 1
-            if ask(): restart()
-    def play():
-        global lives, screen
-        {setup.replace("\n", "\n    ")}
-    {script}
-    """
-}
-
-fn left_after(setup: Str, script: Str = "play()") -> Text {
-  labels(findings_of(game_with_setup(setup, script)))
-}
-
-test "what play does before its loop is setup, whoever calls play" {
-  script = each("play()", "curses.wrapper(play)", "while True: play()")
-  expect left_after("lives, screen = 5, make_screen()\nrun()", script) == ""
-  expect left_after("lives = 4\nrun()", script) == "lives"
-}
-
-test "what it does after the loop isn't, and nor is anything if there's no such loop" {
-  expect left_after("lives = 5\nstars.append(1)\nrun()\npress()") == "keys"
-  expect left_after("lives = 5\nstars.append(1)\nwhile ask(): lives -= 1") == "lives stars"
-}
-
-test "a function that the setup gives to a library is still part of play" {
-  expect left_after("lives = 5\nwindow.bind('a', press)\nrun()") == "keys"
-  expect left_after("lives = 5\nsorted([1], key=lambda n: press())\nrun()") == ""
-  expect reasons(game_holding("it = []; bind(lambda: it.append(1))", "print(it)", "pass"))
-    == [("play.it", :only_in_play)]
-}
-
-test "what only play has may change once its loop is over" {
-  expect reasons(game_holding("it = []", "print(it)", "pass") + "\n    it.append(1)") == []
-}
-
-test "a setting that only the setup assigns decides a helper's test" {
-  (menu, left) = each(("", ""), ("def menu():\n  global hard\n  hard = True", "lives"))
-  expect labels(findings_of("""
-    class Config: cheats = None
-    def refill():
-        global lives
-        if not hard and not Config.cheats: lives = 3
-    def restart(): refill()
-    def play():
-        global lives, hard
-        lives, hard = 3, False
-        Config.cheats = False
-        while True:
-            lives -= 1
-            restart()
-    {menu}
-    """))
-    == left
-}
-
-test "a local that a loop in the setup has finished with holds nothing" {
-  anew = `enemies = [{"hp": 3}]`
-  expect reasons(game_holding("for it in enemies: pass", `enemies[0]["hp"] -= 1`, anew)) == []
-}
-
-// The loop changes `body`, and gives it to a restart that calls it `snake`.
-fn game_giving(top: Str, setup: Str, restart: Str = "pass") -> Text {
-  """
-    {top}
-    def restart(snake):
-        {restart}
-    def play():
-        {setup}
-        while True:
-            body.append(1)
-            if ask(): restart(body)
-    """
-}
-
-test "a list that the restart is given has the restart's name for it, wherever it was made" {
-  (top, setup) = each(("body = []", "pass"), ("", "global body; body = []"), ("", "body = []"))
-  expect reasons(game_giving(top, setup)) == [("snake", :forgotten)]
-  expect reasons(game_giving(top, setup, "snake.clear()")) == []
-  for found in [
-    findings_of(game_giving(top, setup), ["snake"]),
-    findings_of(game_giving(top, setup), ["body"]),
-    findings_of(game_giving(top, setup).replace("[]", "[]  # persist")),
-  ] {
-    expect labels(found) == "" and found.kept.size == 1
-  }
-
-  expect kept_labels(findings_of(game_giving(top, setup), ["snake"])) == "snake"
-}
-
-test "a global that the restart is given may still be replaced, since the loop doesn't hold it" {
-  expect reasons(game_giving("body = []", "pass", "global body; body = []")) == []
-}
-
-// Whether a snake that only play has is listed, if each turn of the loop ends with these lines.
-fn is_snake_listed(ending: Str) -> Bool {
-  labels(findings_of("""
-    def restart(): pass
-    def play_round(snake):
-        while ask(): snake.pop()
-    def play():
-        snake = [5, 4]
-        while True:
-            snake.insert(0, 6)
-            {ending.replace("\n", "\n        ")}
-    """))
-    == "play.snake"
-}
-
-test "the loop only resets an object of its own by giving it its starting value, on every path" {
-  for ending in [
-    "if ask(): restart(); snake[:] = [5, 4]",
-    "if ask():\n  restart()\n  snake.clear()\n  for n in 5, 4: snake.append(n)\nsnake.pop()",
-    "if ask():\n  restart()\n  if ask(): snake[:] = [5, 4]\n  else: snake[:] = 5, 4",
-    "if ask(): restart(); snake[:] = [5, 4]\nif ask(): restart(); snake[:] = [5, 4]",
-    "if ask(): restart(); break\nif ask(): restart(); snake[:] = [5, 4]",
-    "restart()\nsnake[:] = [5, 4]\nplay_round(snake)",
-  ] {
-    expect not is_snake_listed(ending)
-  }
-
-  for ending in [
-    "if ask(): restart(); snake[:] = [5]",
-    "if ask(): restart(); snake[:] = [5, 4]; snake.append(3)",
-    "if ask():\n  restart()\n  snake[:] = [5, 4]\n  if ask(): snake.pop()",
-    "if ask():\n  restart()\n  if ask(): continue\n  snake[:] = [5, 4]",
-    "if ask(): restart(); snake[:] = [5, 4]\nif ask(): restart()",
-    "if ask(): snake[:] = [5, 4]; restart()\nelse: snake[:] = [5, 4]; snake.pop(); restart()",
-    "try:\n  restart()\n  save()\n  snake[:] = [5, 4]\nexcept OSError: pass",
-  ] {
-    expect is_snake_listed(ending)
-  }
-}
-
-fn kept_labels(found: Findings) -> Text { found.kept.map(place => copy place.label).join(" ") }
-
-test "a field of an object that only play has can be marked to persist" {
-  (change, field) = each(("it.hp -= 1", "hp"), ("it.bag.append(1)", "bag"))
-  found = findings_of(game_holding("it = Hero()", change, "pass"), [field])
-  expect labels(found) == "" and kept_labels(found) == "hero.{field} play.it.{field}"
-  expect labels(findings_of(game_holding("it = Hero()", "it.hp = it.bag = 0", "pass"), [field]))
-    == "play.it"
 }
 
 test "a change to what persists doesn't make a leftover of what only the restart changes" {
@@ -628,173 +363,6 @@ test "a change to what persists doesn't make a leftover of what only the restart
     def restart(): rounds.append(1)
     """)
   expect labels(found) == "" and found.differing() == ["rounds"]
-}
-
-test "what the restart is given is still checked if the loop makes it again" {
-  filtering = game_giving("", "body = [1]", "RESET").replace("body.append(1)", "body = [2] + body")
-  expect reasons(filtering.replace("RESET", "pass")) == [("snake", :forgotten)]
-  expect reasons(filtering.replace("RESET", "snake[:] = [1]")) == []
-  expect reasons("""
-    class Game:
-        def __init__(self): self.lives, self.width = 3, 640
-        def restart(self): self.lives = 2
-    def play():
-        game = Game()
-        while True:
-            game.lives -= 1
-            if ask(): game = Game()
-            if ask(): game.restart()
-    """)
-    == [("self.lives", :wrong_value("2"))]
-}
-
-test "a setup that runs again is a change, where it builds on what the last round left" {
-  setup = "lives, screen = 5, []\nscreen.append(1)\nstars.append(1)\nrun()"
-  expect left_after(setup) == ""
-  expect left_after(setup, each("while True: play()", "window.on_frame(play)")) == "stars"
-  expect left_after("{setup}\nif ask(): play()") == "stars"
-  expect labels(
-    findings_of(game_with_setup(setup, "while True: play()").replace("while ask()", "while True"))
-  ) == ""
-}
-
-test "nor is the rest of a loop around it setup, once it has been reached" {
-  expect left_after("lives = 5\nstars.append(1)\nfor level in 1, 2:\n  press()\n  run()") == "keys"
-  expect labels(findings_of("""
-    first, second = [1], [1]
-    def restart(): first[:] = [1]
-    def play():
-        for level in first, second:
-            shots = [0]
-            while ask():
-                level.pop()
-                shots.pop()
-                if ask(): restart(); shots[:] = [0]
-    """))
-    == "second"
-}
-
-test "nothing is pressed on the way to the loop" {
-  for menu in [
-    "if input(): lives = 1",
-    "keys_down = pygame.key.get_pressed()\nif keys_down[K_h]: lives = 1",
-    "lives = 0\nif input() == 'hard': lives = 1\nelse: lives = 5",
-    "lives = 0\nif input(): lives = 5\nelse: return",
-    "for event in pygame.event.get(): lives = 1",
-    "while input(): lives += 1",
-    "lives = 0\nwhile True:\n  lives = 5\n  if input(): break",
-    "waiting = True\nwhile waiting:\n  for event in pygame.event.get():\n    lives, waiting = 1, False",
-    "def title():\n  while True:\n    for event in pygame.event.get():\n      press()\n      return\ntitle()",
-  ] {
-    source = game_with_setup("lives = 5\n{menu}\nrun()\nlives -= 1")
-    expect labels(findings_of("import pygame\n{source}")) == ""
-  }
-
-  expect left_after("if input():\n  lives = 5\n  run()") == ""
-  expect left_after("lives = 5\nif coin(): lives = 1\nrun()") == "lives"
-}
-
-test "but what a press makes or sets isn't overlooked" {
-  menu = each("if input():\n    MENU", "while True:\n    if input():\n      MENU\n      break")
-  expect labels(findings_of("""
-    boss, hard, score = None, False, 0
-    def clear():
-      global score
-      if not hard: score = 0
-    def restart(): clear()
-    def play():
-      global boss, hard, score
-      {menu.replace("MENU", "boss, hard = [3], True")}
-      while True:
-        score += boss.pop()
-        restart()
-    """))
-    == "boss score"
-}
-
-test "menus on the way to the loop that all lead to each other are traced quickly" {
-  (header, press) =
-    each(("while True", "input()"), ("while True", "button()"), ("if ask()", "input()"))
-  var menus: Text = ""
-  for screen in 0..12 {
-    menus.add("def screen{screen}():\n  {header}:\n    if {press}: return\n")
-    for other in 0..12 { menus.add("    if {press}: screen{other}()\n") }
-  }
-
-  expect left_after("lives = 5\nscreen0()\nrun()", "{menus}play()") == ""
-}
-
-test "of several loops the first gives the start, and a later one that of what's made for it" {
-  (lives, left) = each(("3", ""), ("2", "self.lives"))
-  expect labels(findings_of("""
-    import pygame
-    score = 0
-    class Game:
-        def __init__(self): self.lives = 3
-        def restart(self):
-            global score
-            score, self.lives = 0, {lives}
-    def title():
-        while True:
-            for event in pygame.event.get(): return
-    def play():
-        global score
-        while True:
-            title()
-            score += 1
-            game = Game()
-            while ask():
-                game.lives -= 1
-                if ask(): game.restart()
-    play()
-    """))
-    == left
-}
-
-test "an object whose starting value isn't found never counts as reset" {
-  expect reasons("""
-    def restart(snake): snake.clear()
-    def loop():
-        snake = [1]
-        while True: restart(snake.append(2) or snake)
-    def play(): timer.start(loop)
-    """)
-    == [("loop.snake", :only_in_play)]
-}
-
-test "a game that only the loop makes starts as it's made" {
-  (lives, left) = each(("5", ""), ("3", "self.lives"))
-  expect labels(findings_of("""
-    class Game:
-        def __init__(self, screen, lives=3): self.screen, self.lives = screen, lives
-        def restart(self): self.lives = {lives}
-    def play():
-        screen, game = make_screen(), None
-        while True:
-            for event in events(): game = Game(screen, 5)
-            game.lives -= 1
-            if ask(): game.restart()
-    play()
-    """))
-    == left
-}
-
-test "a menu's event may be the only way to the setup" {
-  menu = "while True:\n  for event in pygame.event.get():\n    if event.key: START"
-  expect left_after("lives = 5\nrun()", "import pygame\n{menu.replace("START", "play()")}") == ""
-  expect left_after("import pygame\n{menu.replace("START", "lives = 5; return run()")}") == ""
-  expect reasons("""
-    import pygame
-    def restart(snake): snake.clear()
-    def run():
-      snake = [1]
-      while ask():
-        snake.append(1)
-        restart(snake)
-    def play():
-      {menu.replace("START", "run()").replace("\n", "\n  ")}
-    """)
-    == [("snake", :wrong_value("[]"))]
 }
 
 // Play changes `shown`, and the restart works it out from `table` again.
@@ -1226,20 +794,6 @@ test "a group of my own class is a group" {
     == left
 }
 
-test "a restart's self is checked if it's a container that no global holds" {
-  (change, left) = each(("self.append(2)", "self"), ("self.fed = 1", "self"), ("pass", ""))
-  expect labels(findings_of("""
-    class Snake(list):
-        def __init__(self):
-            super().__init__([1])
-            self.fed = 0
-        def play(self): {change}
-        def restart(self): pass
-    Snake().play()
-    """))
-    == left
-}
-
 test "a template is spotted through a library's record" {
   making = each("SimpleNamespace(foes=WAVE)", "Level(WAVE)", "replace(FIRST)")
   expect labels(findings_of("""
@@ -1380,50 +934,6 @@ test "a singleton isn't changed by calling its class" {
     def restart(): pass
     """))
     == ""
-}
-
-test "a restart that play never calls is given the starting instance, and not one of play's" {
-  expect labels(findings_of("""
-    class Game:
-        def __init__(self): self.lives, self.score = 3, 0
-        def play(self):
-            self.lives -= 1
-            self.score += 1
-            preview = Game()
-        def restart(self): self.score = 0
-    {each("Game().play()", "game = Game()", "")}
-    """))
-    == "self.lives"
-}
-
-fn game_making(extra: Str, startup: Str, restart: Str) -> Text {
-  """
-    class Game:
-        def __init__(self): self.lives, self.foes = 3, []
-        def play(self):
-            self.lives -= 1
-            self.foes.append(1)
-            {extra}
-        def draw(self): pass
-        def restart(self): {restart}
-    class Demo(Game): pass
-    {startup}
-    """
-}
-
-test "an instance that play makes and drops changes no answer" {
-  extra = each(
-    "Game()",
-    "Demo()",
-    "copy.copy(self)",
-    "copy.deepcopy(self)",
-    "input().draw()",
-    "(a + b).draw()",
-  )
-  startup = each("", "Game().play()", "game = Game()", "game = Demo()", "games = [Game()]")
-  restart = each("pass", "self.lives = 3", "self.__init__()", "self.foes = FOES")
-  expect reasons(game_making(extra, startup, restart))
-    == reasons(game_making("pass", startup, restart))
 }
 
 fn game_with_level(startup: Str, play: Str, restart: Str) -> Text {

@@ -42,6 +42,12 @@ pub fn leftovers(source: Str, handlers: [Text] = []) -> List<Text> {
   findings_of(source, [], handlers).labels()
 }
 
+// The leftovers' labels, with spaces between them.
+pub fn labels(found: Findings) -> Text { found.labels().join(" ") }
+
+// Likewise for what's left alone, as marked to persist.
+pub fn kept_labels(found: Findings) -> Text { found.kept.map(place => copy place.label).join(" ") }
+
 pub fn reasons(source: Str) -> List<(Text, Reason)> {
   findings_of(source).leftovers.map(leftover => (copy leftover.place.label, copy leftover.reason))
 }
