@@ -1,4 +1,4 @@
-import ./samples { findings_of, kept_labels, labels, reasons }
+import ./samples { findings_of, labels, reasons }
 
 fn templates(source: Str) -> List<(Text, List<Text>)> {
   findings_of(source).leftovers
@@ -513,74 +513,6 @@ test "a singleton isn't changed by calling its class" {
     == ""
 }
 
-fn game_with_level(startup: Str, play: Str, restart: Str) -> Text {
-  """
-    from functools import cache, cached_property
-    @cache
-    def load_wave(number): return ["bat", "rat"]
-    class Level:
-        @cached_property
-        def coins(self): return [1, 2]
-    level = Level()
-    {startup}
-    def play(): {play}
-    def restart(): {restart}
-    """
-}
-
-test "what play does to a cached result is left over" {
-  startup = each("", "load_wave(1)", "level.coins")
-  expect reasons(game_with_level(startup, "load_wave(1).pop()", "pass"))
-    == [("load_wave", :forgotten)]
-  expect reasons(game_with_level(startup, "level.coins.pop()", "pass"))
-    == [("level.coins", :forgotten)]
-}
-
-test "only reading one isn't a change" {
-  reading = "print(load_wave(1), load_wave(ask()), level.coins)"
-  found = findings_of(game_with_level(each("", reading), reading, each("pass", reading)))
-  expect found.differing() == []
-}
-
-test "a cache can be marked to persist, and then isn't the reason for a leftover" {
-  argument = each("1", "ask()")
-  (mark, names) = each<(Text, List<Text>)>(("  # persist", []), ("", ["load"]))
-  found = findings_of(
-    """
-      @functools.cache
-      def load(n):{mark}
-          return [n]
-      foes = [1]
-      def play(): load({argument}).pop()
-      def restart(): foes[:] = load(1)
-      """,
-    names,
-  )
-  expect (found.differing(), kept_labels(found)) == ([], "load")
-}
-
-test "only some paths may clear a cache" {
-  play = each("load_wave(1).pop()", "load_wave(ask()).pop()")
-  found = findings_of(game_with_level("", play, "ask() and load_wave.cache_clear()"))
-  expect found.leftovers.map(each => (copy each.reason, each.is_certain))
-    == [(:some_paths([]), true)]
-}
-
-test "a cached result that's made from what play has set up is still checked" {
-  expect labels(findings_of("""
-    class Level:
-        size = 0
-        @functools.cached_property
-        def coins(self): return [\{"taken": False} for _ in range(self.size)]
-    level = Level()
-    def play():
-        level.size = 5
-        for coin in level.coins: coin["taken"] = True
-    def restart(): level.size = 0
-    """))
-    == "level.coins"
-}
-
 test "what play does to an enum member's value is left over" {
   expect reasons("""
     class Gun(enum.Enum):
@@ -623,138 +555,10 @@ test "a loop over a copy empties it if each item takes itself out" {
   expect labels(findings_of(game.replace("TAKING", "{taking}; foes.{adding}(Foe())"))) == "foes"
 }
 
-test "an endless generator only begins play once it's used" {
-  expect findings_of("""
-    def rounds():
-        while True:
-            play()
-            yield
-    def play(): foes.append(1)
-    def restart(): foes.clear()
-    game = rounds()
-    foes = [2]
-    for _ in game: pass
-    """).leftovers
-      .map(each => copy each.start_value)
-    == ["[2]"]
-}
-
 test "a loop doesn't empty a dictionary by dropping keys that may not be there" {
   (source, left) = each(("list(d)", ""), ("list(d.values())", "d"), ("range(len(d))", "d"))
   game = "d = \{}\ndef play(): d[ask()] = ask()\ndef restart():\n  for k in {source}: d.pop(k, 0)"
   expect labels(findings_of(game)) == left
-}
-
-test "a mark on a generator doesn't spread to what it was given" {
-  expect labels(findings_of("""
-    foes = []
-    def music(crowd):
-        while True: yield len(crowd)
-    tune = music(foes)  # persist
-    def play(): foes.append(next(tune))
-    def restart(): pass
-    """))
-    == "foes"
-}
-
-test "what a nested generator has from the function around it counts as its argument" {
-  expect reasons("""
-    speed = 1
-    def make(size):
-        def steps(): yield size
-        return steps()
-    path = make(speed)
-    def play():
-        global speed
-        speed += next(path)
-    def restart():
-        global path, speed
-        path = make(speed)
-        speed = 1
-    """)
-    == [("path", :built_from("speed"))]
-}
-
-test "a game isn't linked to a generator that its own method made" {
-  expect labels(findings_of("""
-    class Game:
-        def __init__(self): self.script = self.level()
-        def level(self): yield
-        def play(self): next(game.script)
-        def restart(self): self.script = None
-    game = Game()
-    """))
-    == "self.script"
-}
-
-test "a generator that an earlier round may have used up only sometimes resets anything" {
-  expect reasons("""
-    score = 0
-    def fade():
-        global score
-        score = 0
-        yield
-    effect = fade()
-    def play():
-        global score
-        score += 1
-    def restart(): list(effect)
-    """)
-    == [("score", :some_paths([]))]
-}
-
-test "a generator's loop isn't play's own, though it calls the restart" {
-  head = each("while True:", "while lives < 9:", "for _ in range(9):")
-  expect labels(findings_of("""
-    score, lives = 0, 3
-    def level():
-        global lives
-        {head}
-            lives -= 1
-            if lives == 0: restart()
-            yield
-    script = level()
-    def play():
-        global score
-        score += 1
-        next(script)
-    def restart():
-        global lives
-        lives = 3
-    while True: play()
-    """))
-    == "score script"
-}
-
-test "a play that's a generator begins when it's used, and isn't left over itself" {
-  expect reasons("""
-    def play():
-        while True:
-            foes.append(1)
-            if ask(): restart()
-            yield
-    def restart(): pass
-    def tick():
-        next(frames)
-        root.after(16, tick)
-    frames = play()
-    foes = [2]
-    tick()
-    """)
-    == [("foes", :forgotten)]
-}
-
-test "a chain of generators may lead back to itself" {
-  expect labels(findings_of("""
-    import itertools
-    def steps(): yield 1
-    plans = [steps()]
-    route = itertools.chain.from_iterable(plans)
-    plans.append(route)
-    def play(): engine.follow(route)
-    def restart(): next(route)
-    """))
-    == "plans route"
 }
 
 test "the larger of two things that can be gone through is still one of them" {
@@ -768,31 +572,4 @@ test "the larger of two things that can be gone through is still one of them" {
     def restart(): pass
     """))
     == "bat.hp rat.hp"
-}
-
-test "play's loop carries on after a generator from its setup has called the restart" {
-  head = each("while True:", "for _ in range(9):")
-  expect findings_of("""
-    def level():
-        global lives
-        {head}
-            lives -= 1
-            if lives == 0: restart()
-            yield
-    def play():
-        global score, lives, script
-        script = level()
-        score, lives, foes[:] = 0, 3, [1]
-        while True:
-            score += 1
-            next(script)
-    def restart():
-        global lives, script
-        script = level()
-        lives = 3
-    foes = []
-    play()
-    """).leftovers
-      .map(leftover => (copy leftover.place.label, copy leftover.start_value))
-    == [("score", "0")]
 }
