@@ -1,5 +1,5 @@
 import ./entries
-import ./samples { game_of }
+import ./samples { findings_of, game_of, labels }
 
 // The places that differ from the start after one round and a restart.
 fn differing(source: Str) -> Text {
@@ -72,4 +72,53 @@ test "lists of unknown length match if they're made in the same way" {
         emptied.clear()
     """)
     == "emptied"
+}
+
+test "two lambdas with the same code are the same value" {
+  expect labels(findings_of("""
+    move = aim = lambda x: x + 1
+    def play():
+        global move, aim
+        move = aim = None
+    def restart():
+        global move, aim
+        move, aim = lambda x: x + 1, lambda x: x + 2
+    """))
+    == "aim"
+}
+
+test "a NamedTuple with other numbers isn't the starting one" {
+  expect labels(findings_of("""
+    class Point(typing.NamedTuple):
+        x: int
+    head = Point(1)
+    def play():
+        global head
+        head = Point(head.x + 1)
+    def restart():
+        global head
+        head = Point(5)
+    """))
+    == "head"
+}
+
+test "a value isn't restored by lines that only look like the startup's" {
+  (start, restart) = each(
+    ("[1, 2]; state.sort()", "state = [1, 2]; state.sort(reverse=True)"),
+    ("[1, 2]; state.reverse()", "state = [2, 1]; state.reverse()"),
+    ("[1, 2][::2]", "state = [2, 1][::2]"),
+    ("Actor(x=1, y=2)", "state = Actor(y=1, x=2)"),
+    ("0", "with suppress(OSError): save(); state = 0"),
+  )
+
+  expect labels(findings_of("""
+    state = {start}
+    def play():
+        global state
+        state = None
+    def restart():
+        global state
+        {restart}
+    """))
+    == "state"
 }

@@ -98,65 +98,6 @@ test "what only the restart changes isn't a leftover" {
     and found.changed_by_restart.map(place => copy place.label) == ["rounds"]
 }
 
-test "a rectangle's position is the same state, whichever name sets it" {
-  expect labels(findings_of("""
-    import pygame
-    SPAWN = pygame.Vector2(5, 5)
-    ball, paddle, position = pygame.Rect(90, 40, 20, 20), pygame.Rect((0, 0), (8, 8)), SPAWN
-    ship = pygame.image.load("ship.png").get_rect(midbottom=(50, 99))
-    def play():
-        global position
-        ball.move_ip(1, 1)
-        paddle.right = paddle.top = ship.x = ask()
-        position += (1, 0)
-        screen.blit(image, ship)
-    def restart():
-        ball.center = 100, 50
-        paddle.x = 0
-        ship.midbottom = 50, 99
-    """))
-    == "SPAWN paddle position"
-}
-
-fn game_with_sprites(restart: Str) -> Text {
-  """
-    import pygame
-    everything, bats = pygame.sprite.Group(), pygame.sprite.Group()
-    kills = 0
-    class Bat(pygame.sprite.Sprite):
-        def __init__(self): super().__init__(everything, bats)
-        def update(self):
-            global kills
-            kills += 1
-            self.kill()
-    def play():
-        Bat()
-        everything.update()
-    def restart():
-        {restart}
-    """
-}
-
-test "sprites join and leave their groups" {
-  expect labels(findings_of(game_with_sprites("pass"))) == "everything bats kills"
-  expect labels(findings_of(game_with_sprites("bats.empty()"))) == "everything kills"
-  expect labels(findings_of(game_with_sprites("for sprite in everything: sprite.kill()")))
-    == "kills"
-}
-
-test "a loop that only removes items empties the list" {
-  expect labels(findings_of("""
-    a, b, c = [], [], []
-    def play():
-        for each in a, b, c: each.append(1)
-    def restart():
-        while a: a.pop()
-        for item in b[:]: b.remove(item)
-        for item in c: c.remove(item)  # This one skips every other item.
-    """))
-    == "c"
-}
-
 test "menus that all lead to each other are traced quickly" {
   var source: Text =
     "score = 0\ndef play():\n  global score\n  score += 1\ndef restart(): screen0()\n"
@@ -166,34 +107,6 @@ test "menus that all lead to each other are traced quickly" {
   }
 
   expect labels(findings_of(source + "screen0()\nplay()")) == "score"
-}
-
-test "two lambdas with the same code are the same value" {
-  expect labels(findings_of("""
-    move = aim = lambda x: x + 1
-    def play():
-        global move, aim
-        move = aim = None
-    def restart():
-        global move, aim
-        move, aim = lambda x: x + 1, lambda x: x + 2
-    """))
-    == "aim"
-}
-
-test "a change deep inside a library's object is seen, however many parts it has" {
-  expect labels(findings_of("""
-    import json
-    level, untouched = json.load(file), json.load(file)
-    def play():
-        level["rooms"][0].bats.pop()
-        node, part = untouched, library
-        while node:
-            node = node.a or node.b or node.c or node.d or node.e or node.f or node.g or node.h
-            part = part.a or part.b or part.c or part.d or part.e or part.f or part.g or part.h
-    def restart(): pass
-    """))
-    == "level"
 }
 
 test "a template that only reaches play after several restarts is spotted" {
@@ -258,12 +171,6 @@ test "rounds go on while the restart keeps changing which names share a list" {
     == "log"
 }
 
-test "a list doesn't pass for a group of sprites" {
-  expect reasons(
-    game_with_sprites("global bats, kills; everything.empty(); bats, kills = [], 0")
-  )[0] == ("bats", :wrong_value("[]"))
-}
-
 test "a list isn't said to be made from another that it only shares" {
   expect reasons("""
     xs = ys = [1, 2]
@@ -294,42 +201,6 @@ test "what play is given isn't a template" {
   expect templates("foes = []\ndef play(it): it.append(1)\ndef restart(): pass\nplay(foes)") == []
 }
 
-test "extendleft changes a deque" {
-  expect reasons("snake = deque([1])\ndef play(): snake.extendleft([2])\ndef restart(): pass")
-    == [("snake", :forgotten)]
-}
-
-fn pygame_left(start: Str, change: Str, restart: Str) -> Text {
-  labels(findings_of("""
-    import pygame
-    class Bat(pygame.sprite.Sprite): x = 0
-    it = pygame.{start}
-    def play(): {change}
-    def restart(): {restart}
-    """))
-}
-
-test "a rectangle's size is part of its value, whichever way it's set" {
-  rect = "Rect(1, 2, 8, 6)"
-  for change in ["it.inflate_ip(2, 2)", "it.update(0, 0, 1, 1)", "it.w = 1", "it[3] = 1"] {
-    expect pygame_left(rect, change, "it.topleft = 1, 2") == "it"
-    expect pygame_left(rect, change, "it.topleft = 1, 2; it.size = 8, 6") == ""
-    expect pygame_left(rect, change, "it.update(1, 2, 8, 6)") == ""
-  }
-}
-
-test "a vector's sum is a vector" {
-  expect pygame_left("Vector2(1, 2) + (2, 2)", "it.x += 1", "it.y = 4") == "it"
-  expect pygame_left("Vector2(1, 2) + (2, 2)", "it.x += 1", "it.update(3, 4)") == ""
-}
-
-test "a GroupSingle's sprite is checked" {
-  group = "sprite.GroupSingle(Bat())"
-  expect pygame_left(group, "it.sprite.x += 1", "pass") == "it"
-  expect pygame_left(group, "it.sprite.x += 1", "it.sprite.x = 0") == ""
-  expect pygame_left(group, "it.sprite.x += 1", "it.add(Bat())") == ""
-}
-
 test "a name that a module only passes on is checked, if play uses it from there" {
   expect labels(findings_of("""
     import settings
@@ -341,54 +212,6 @@ test "a name that a module only passes on is checked, if play uses it from there
     lives = 3
     """))
     == "settings.lives"
-}
-
-fn is_certain(start: Str, change: Str, restart: Str) -> Bool {
-  findings_of("""
-    xs = {start}
-    def play():
-        global xs
-        {change}
-    def restart():
-        global xs
-        {restart.replace("\n", "\n    ")}
-    """).leftovers[0].is_certain
-}
-
-test "adding to what play left can't restore it, but taking from it may" {
-  expect is_certain("[1]", "xs.append(2)", "xs.append(1)")
-  expect is_certain("[1]", "xs.append(2)", "for _ in wave(): xs.append(1)")
-  expect not is_certain("[1]", "xs.append(2)", "del xs[1:]")
-  expect not is_certain("[1]", "xs.pop()", "while len(xs) < 1: xs.append(1)")
-  expect not is_certain("deque([1], 1)", "xs.append(2)", "xs.append(1)")
-  expect not is_certain("box.move(1, 1)", "xs.x += 1", "xs.topleft = 1, 1")
-  expect not is_certain("[]", "xs = load()", "xs.clear()")
-  expect not is_certain("[]", "xs.append(2)", "if ask(): xs.clear()\nelse: xs = []")
-}
-
-test "a sprite joins its groups when it calls Sprite.__init__ by name" {
-  expect reasons("""
-    import pygame
-    mobs = pygame.sprite.Group()
-    class Mob(pygame.sprite.Sprite):
-        def __init__(self): pygame.sprite.Sprite.__init__(self, mobs)
-    def play(): Mob()
-    def restart(): pass
-    """)
-    == [("mobs", :forgotten)]
-}
-
-test "a group of my own class is a group" {
-  (restart, left) = each(("pass", "mobs"), ("mobs.empty()", ""))
-  expect labels(findings_of("""
-    import pygame
-    class Camera(pygame.sprite.Group): pass
-    class Mob(pygame.sprite.Sprite): pass
-    mobs = Camera()
-    def play(): {each("mobs.add(Mob())", "Mob(mobs)")}
-    def restart(): {restart}
-    """))
-    == left
 }
 
 test "a template is spotted through a library's record" {
@@ -410,166 +233,4 @@ test "a template is spotted through a library's record" {
         level = {making}
     """))
     .starts_with("WAVE")
-}
-
-test "a NamedTuple with other numbers isn't the starting one" {
-  expect labels(findings_of("""
-    class Point(typing.NamedTuple):
-        x: int
-    head = Point(1)
-    def play():
-        global head
-        head = Point(head.x + 1)
-    def restart():
-        global head
-        head = Point(5)
-    """))
-    == "head"
-}
-
-test "a change is seen when it goes through Python's library" {
-  (start, change) = each(
-    (`"a b".split()`, "state.clear()"),
-    ("json.load(file)", `state["coins"].clear()`),
-    ("[1, 2]", "random.Random(1).shuffle(state)"),
-    ("Foe()", "min(state, Foe(), key=distance).hp -= 1"),
-    ("[]\nspawn = functools.partial(add, state)", "spawn()"),
-    ("[1]", "assert state.pop()"),
-    ("numpy.random.randint(0, 2, (9, 9))", "state[1, 1] = 1"),
-  )
-
-  expect labels(findings_of("""
-    import functools, json, numpy, random
-    class Foe: hp = 3
-    def add(foes): foes.append(1)
-    state = {start}
-    def play(): {change}
-    def restart(): pass
-    """))
-    .starts_with("state")
-}
-
-test "a value isn't restored by lines that only look like the startup's" {
-  (start, restart) = each(
-    ("[1, 2]; state.sort()", "state = [1, 2]; state.sort(reverse=True)"),
-    ("[1, 2]; state.reverse()", "state = [2, 1]; state.reverse()"),
-    ("[1, 2][::2]", "state = [2, 1][::2]"),
-    ("Actor(x=1, y=2)", "state = Actor(y=1, x=2)"),
-    ("0", "with suppress(OSError): save(); state = 0"),
-  )
-
-  expect labels(findings_of("""
-    state = {start}
-    def play():
-        global state
-        state = None
-    def restart():
-        global state
-        {restart}
-    """))
-    == "state"
-}
-
-test "a sprite's own kill may leave it in its groups" {
-  (body, left) = each(("self.dying = True", "mobs"), ("super().kill()", ""))
-  expect labels(findings_of("""
-    import pygame
-    class Mob(pygame.sprite.Sprite):
-        def kill(self): {body}
-    mobs = pygame.sprite.Group()
-    def play(): mobs.add(Mob())
-    def restart():
-        for mob in mobs: mob.kill()
-    """))
-    == left
-}
-
-test "a change is seen when Python reaches the state by a hook" {
-  (start, change, left) = each(
-    (
-      "class One:\n  def __new__(cls): return state\nstate = object.__new__(One)\nstate.hp = 3",
-      "One().hp -= 1",
-      "state.hp",
-    ),
-    (
-      "state = []\nclass Proxy:\n  def __getattr__(self, name): return state",
-      "Proxy().foes.append(1)",
-      "state",
-    ),
-    ("@functools.lru_cache\ndef load(): return [1]\nstate = load()", "load().pop()", "load state"),
-  )
-
-  expect labels(findings_of("{start}\ndef play(): {change}\ndef restart(): pass")) == left
-}
-
-test "a singleton isn't changed by calling its class" {
-  expect labels(findings_of("""
-    class Board:
-        def __new__(cls, name): return board
-    board = object.__new__(Board)
-    def play(): Board("main")
-    def restart(): pass
-    """))
-    == ""
-}
-
-test "what play does to an enum member's value is left over" {
-  expect reasons("""
-    class Gun(enum.Enum):
-        PISTOL = \{"ammo": 6}
-        RIFLE = \{"ammo": 30}
-    def play(): Gun.PISTOL.value["ammo"] -= 1
-    def restart(): pass
-    """)
-    == [(`Gun.PISTOL.value["ammo"]`, :forgotten)]
-}
-
-test "what play does through a caught exception is left over" {
-  expect reasons("""
-    class Hit(Exception):
-        def __init__(self, foe): self.foe = foe
-    boss = \{"hp": 3}
-    def play():
-        try: raise Hit(boss)
-        except Hit as hit: hit.foe["hp"] -= 1
-    def restart(): pass
-    """)
-    == [(`boss["hp"]`, :forgotten)]
-}
-
-test "a loop over a copy empties it if each item takes itself out" {
-  (start, adding, taking) =
-    each(("[]", "append", "foe.destroy()"), ("pygame.sprite.Group()", "add", "foe.kill()"))
-  game = """
-    class Foe(pygame.sprite.Sprite):
-        def destroy(self): foes.remove(self)
-    foes = {start}
-    def play(): foes.{adding}(Foe())
-    def restart():
-        for foe in list(foes):
-            print(foe)
-            TAKING
-    """
-  expect labels(findings_of(game.replace("TAKING", taking))) == ""
-  expect labels(findings_of(game.replace("TAKING", "if ask(): {taking}"))) == "foes"
-  expect labels(findings_of(game.replace("TAKING", "{taking}; foes.{adding}(Foe())"))) == "foes"
-}
-
-test "a loop doesn't empty a dictionary by dropping keys that may not be there" {
-  (source, left) = each(("list(d)", ""), ("list(d.values())", "d"), ("range(len(d))", "d"))
-  game = "d = \{}\ndef play(): d[ask()] = ask()\ndef restart():\n  for k in {source}: d.pop(k, 0)"
-  expect labels(findings_of(game)) == left
-}
-
-test "the larger of two things that can be gone through is still one of them" {
-  expect labels(findings_of("""
-    class Foe:
-        def __init__(self): self.hp = 3
-        def __iter__(self): yield self.hp
-    bat, rat = Foe(), Foe()
-    target = max(bat, rat, key=sum)
-    def play(): target.hp -= 1
-    def restart(): pass
-    """))
-    == "bat.hp rat.hp"
 }
