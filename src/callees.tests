@@ -21,7 +21,7 @@ test "a function that's only ever called can't run at other times" {
   expect loose("def f(): pass\n{use}") == []
 }
 
-test "one that's kept may" {
+test "a function that's kept may run at other times" {
   use = each(
     "screen.onkey(f)",
     "keys = \{'r': f}",
@@ -36,7 +36,7 @@ test "one that's kept may" {
   expect loose("def f(): pass\n{use}") == ["f"]
 }
 
-test "so may what a library or Python itself calls" {
+test "what a library or Python itself calls may run at other times" {
   expect loose("""
     @window.event
     def on_key(): pass

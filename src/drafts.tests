@@ -23,7 +23,7 @@ test "a repeated loop gets a name of its own for a variable that the game uses" 
   expect lines_for(stars, "stars.pop()\nx = x_ = ask()")[1] == "for x__ in range(9):"
 }
 
-test "it keeps a name that only the setup uses" {
+test "a repeated loop keeps a variable's name if only the setup uses it" {
   expect lines_for(stars.replace("x", "n"), "stars.pop()")[1] == "for n in range(9):"
 }
 

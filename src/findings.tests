@@ -67,7 +67,7 @@ test "a copy that's deep enough leaves nothing over" {
   expect reasons(game_with_template("copy.deepcopy(WAVE)", "[dict(e) for e in WAVE]", hurt)) == []
 }
 
-test "a template's field is spotted too" {
+test "a template is spotted when play alters a field of it" {
   expect templates("""
     START = \{"hp": 3}
     stats = START
@@ -183,7 +183,7 @@ test "a list isn't said to be made from another that it only shares" {
     == [("xs", :incomplete), ("ys", :incomplete)]
 }
 
-test "nor is it if the restart only may have replaced it" {
+test "a list isn't said to be made from another that the restart only may have replaced" {
   expect reasons("""
     xs = ys = [1, 2]
     def play(): xs.append(7)

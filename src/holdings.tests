@@ -36,7 +36,7 @@ test "what play holds and changes isn't reset by a new object" {
   }
 }
 
-test "it's fine if it's restored in place, never changed, or passed to play afresh" {
+test "what play holds is fine if it's restored in place, never changed, or passed to play afresh" {
   expect reasons(game_holding("it = enemies", "it.pop()", `enemies[:] = [{"hp": 3}]`)) == []
   expect reasons(game_holding("it = hero", "it.bag.append(1)", "hero.bag = []")) == []
   expect reasons(game_holding("it = hero", "enemies.pop()", `enemies, hero = [{"hp": 3}], Hero()`))

@@ -23,7 +23,7 @@ test "equal values don't make up for a link" {
   expect added(source) == ["leader = party[0]"]
 }
 
-test "any of the other's objects will do" {
+test "a name is still linked if it has any of the other's objects" {
   expect reasons(game_with(linked, fight, "{party}\nleader = party[1]")) == []
 }
 
@@ -58,7 +58,7 @@ test "a link has to be there on every path" {
   expect added(source) == ["leader = party[0]"]
 }
 
-test "each path may make it in its own way, however many other paths there are" {
+test "each path may make a link in its own way, however many other paths there are" {
   others = "if ask(): print()\n".repeat(12)
   resets = "{others}if ask(): {party}\nelse: {party}\nleader = party[0]\n{others}"
   expect reasons(game_with(linked, fight, resets)) == []
@@ -97,12 +97,12 @@ test "a link that can't be made again isn't cut" {
   expect added(source) == ["leader.hp = 10", "still party"]
 }
 
-test "nor is one to a field that persists" {
+test "a link to an object with a field that persists isn't cut" {
   source = game_with("{linked}\nleader.best = 0  # persist", "{fight}\nleader.best += 1", "pass")
   expect added(source) == ["leader.hp = 10", "still party"]
 }
 
-test "nor is one cut by a line that empties a list, or by a global" {
+test "a link isn't cut by a line that empties a list, or by a global" {
   resets = each("party.extend([Unit(), Unit()])", party)
   source = game_with(
     "party = []\nat = 0\nparty += [Unit(), Unit()]\nleader = party[at]\ndel at",
@@ -112,7 +112,7 @@ test "nor is one cut by a line that empties a list, or by a global" {
   expect added(source) == ["leader.hp = 10", "still party"]
 }
 
-test "nor one between the locals that the restart is given" {
+test "a link between the locals that the restart is given isn't cut" {
   expect added("""
     class Unit:
         def __init__(self): self.hp = 10
@@ -166,13 +166,13 @@ test "a sprite that adds itself to a group is put back in it" {
   expect added(source) == ["global sprites, ship", "ship = Ship(sprites)"]
 }
 
-test "a line is repeated alone if the setup went on to build through the other name" {
+test "a linking line is repeated alone if the setup went on to build through the other name" {
   setup = "party = [1]\nleader = [party]\nparty.append(2)"
   expect added(game_with(setup, "party.append(len(leader))", "pass"))
     == ["party = [1]", "party.append(2)", "leader = [party]"]
 }
 
-test "or in its turn, if the other has grown since" {
+test "a linking line is repeated in its turn if the other name has grown since" {
   setup = "party = [[1]]\nleader = list(party)\nparty.append([2])"
   expect added(game_with(setup, "party[0].append(len(leader))", "pass"))
     == ["party = [[1]]", "leader = list(party)", "party.append([2])"]

@@ -279,7 +279,7 @@ test "replacing a list that the play loop holds doesn't reset it" with scenarios
   })
 }
 
-test "nor does replacing a player that it holds" with scenarios {
+test "replacing a player that the play loop holds doesn't reset it" with scenarios {
   source = """
     class Player:
         def __init__(self):
@@ -331,7 +331,7 @@ test "a local that's fetched on each frame is fine" with scenarios {
   expect_answer(source, "--play play --restart restart", CommandResult { stdout: all_clear })
 }
 
-test "so is a play loop that ends before the restart" with scenarios {
+test "a play loop that ends before the restart is fine" with scenarios {
   source = """
     enemies = []
 
@@ -394,7 +394,7 @@ test "a game that's made above the loop has a starting value" with scenarios {
   })
 }
 
-test "its restart may give it a new player" with scenarios {
+test "the restart may give a new player to a game that's made above the loop" with scenarios {
   source = """
     class Player:
         def __init__(self):
@@ -430,7 +430,7 @@ test "its restart may give it a new player" with scenarios {
   expect_answer(source, "--play main --restart Game.reset", CommandResult { stdout: report })
 }
 
-test "its fields can be marked to persist" with scenarios {
+test "the fields of a game that's made above the loop can be marked to persist" with scenarios {
   source = """
     class Game:
         def __init__(self):
@@ -549,7 +549,8 @@ test "each field that the restart forgets is named and patched" with scenarios {
   })
 }
 
-test "so is each entry of a dictionary that it's given" with scenarios {
+test "each forgotten entry of a dictionary that the restart is given is named and patched"
+    with scenarios {
   source = """
     def reset(state):
         state["score"] = 0
@@ -628,7 +629,7 @@ test "a list that the restart is given has to get its items back" with scenarios
   })
 }
 
-test "nor is a list reset because the loop clears it after restarting" with scenarios {
+test "a list isn't reset just because the loop clears it after restarting" with scenarios {
   source = """
     def reset():
         print("New game")
@@ -693,7 +694,8 @@ test "a frame's changes above its inner loop aren't the start" with scenarios {
   expect_answer(source, "--play update --restart restart", CommandResult { stdout: report })
 }
 
-test "nor are they when a library calls the frame" with scenarios {
+test "a frame's changes above its inner loop aren't the start if a library calls it"
+    with scenarios {
   source = """
     import pgzrun
     score = 0
@@ -745,7 +747,7 @@ test "nor are they when a library calls the frame" with scenarios {
   })
 }
 
-test "nor when the frame books the next one" with scenarios {
+test "a frame's changes above its inner loop aren't the start if it books the next" with scenarios {
   source = """
     import tkinter as tk
     root = tk.Tk()
@@ -916,7 +918,7 @@ test "a mark that ends a constructor isn't the constructor's" with scenarios {
   })
 }
 
-test "nor is one that ends a class the class's" with scenarios {
+test "a mark that ends a class isn't the class's" with scenarios {
   source = """
     class Enemy:
         speed = 2
@@ -937,7 +939,7 @@ test "nor is one that ends a class the class's" with scenarios {
   expect_answer(source, "--play play --restart restart", CommandResult { stdout: report })
 }
 
-test "nor one that ends play play's" with scenarios {
+test "a mark that ends play isn't play's" with scenarios {
   source = """
     score = 0
     best = 0
@@ -1109,7 +1111,7 @@ test "a coroutine that the restart doesn't await does nothing" with scenarios {
   expect_answer(source, "--play play --restart restart", CommandResult { exit_code: 1, stdout })
 }
 
-test "nor does a map that it drops" with scenarios {
+test "a map that the restart drops does nothing" with scenarios {
   source = """
     class Foe:
         def __init__(self):
@@ -1711,7 +1713,7 @@ test "a game that waits on its title screen starts as its restart leaves it" wit
   })
 }
 
-test "so does one whose first frame restarts" with scenarios {
+test "a game whose first frame restarts starts as its restart leaves it" with scenarios {
   source = """
     level = 1
     score = 0
@@ -1760,7 +1762,7 @@ test "so does one whose first frame restarts" with scenarios {
   })
 }
 
-test "but not one that has to be played before it can restart" with scenarios {
+test "a game that has to be played before it can restart starts as it's set up" with scenarios {
   source = """
     lives = 3
     while True:
@@ -1870,7 +1872,7 @@ test "a name that the restart leaves cut off is listed in place of its fields" w
   })
 }
 
-test "a link between locals is kept too" with scenarios {
+test "a link between locals is kept" with scenarios {
   source = """
     class Fighter:
         def __init__(self):

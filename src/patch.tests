@@ -389,7 +389,7 @@ test "a dictionary isn't made anew if play adds an entry that persists" {
     == ["still state"]
 }
 
-test "nor is a list, if that would drop an object with a field that persists" {
+test "a list isn't made anew if that would drop an object with a field that persists" {
   source = """
     class Player:
         def __init__(self):
@@ -502,7 +502,7 @@ test "a cache isn't cleared where that wouldn't work" {
   expect added(game_loading("@cache", "load(1).pop()") + "\nload(1).append(2)") == ["still load"]
 }
 
-test "nor is a result dropped that play's loop still holds" {
+test "a cached result that play's loop still holds isn't dropped" {
   loop_lines = "\n    while True:\n        held.pop()\n        if ask(): restart()"
   expect added(game_loading("@cache", "held = level.coins{loop_lines}"))
     == ["level.coins[:] = [1, 2]"]
@@ -584,7 +584,7 @@ test "a saved object isn't made anew if play's loop holds it, or the restart cou
     == [`still stats["score"]`]
 }
 
-test "nor is a wrong value mended before a `return` has saved it" {
+test "a wrong value isn't mended before a `return` has saved it" {
   expect added("""
     lives = 3
     log = []  # persist
@@ -600,7 +600,7 @@ test "nor is a wrong value mended before a `return` has saved it" {
     == ["still lives"]
 }
 
-test "nor does a line go above a `return` whose helper or handler needs the last round's score" {
+test "no line goes above a `return` whose helper or handler needs the last round's score" {
   (body, lines): (Str, List<Text>) = each(
     ("return summary()", ["still score"]),
     (

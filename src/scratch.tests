@@ -34,7 +34,7 @@ test "a variable that's assigned before it's read, on every path, is scratch" {
   )
 }
 
-test "one that some path reads first is state" {
+test "a variable that some path reads first is state" {
   expect is_state(
     each(
       "x += 1",
@@ -71,13 +71,13 @@ test "a read in a function counts from where it's called" {
   expect not is_state("x = ask()\n{call}", above)
 }
 
-test "a function may assign it first, if that's sure to be the one that's called" {
+test "a function may assign a scratch variable first, if it's sure to be the one that's called" {
   above = "def f():\n  global x\n  x = ask()"
   expect not is_state("f()\nx = x.lower()", above)
   expect is_state("f()\nx = x.lower()", "{above}\nif ask(): f = print")
 }
 
-test "a read that may come at any time makes it state" {
+test "a read that may come at any time makes a variable state" {
   expect is_state("x = ask()", "def handler(): print(x)", handlers: ["handler"])
   expect is_state(
     "x = ask()",
@@ -104,7 +104,7 @@ test "a read that may come at any time makes it state" {
     == ["x"]
 }
 
-test "it has to be scratch in each inner while that carries on" {
+test "a variable has to be scratch in each inner while that carries on" {
   expect is_state("x = 3\nwhile x:\n  x -= 1\n  RESTART")
   expect is_state("x = 0\nwhile ask():\n  if ask(): x = 1\n  RESTART\nprint(x)")
   expect not is_state("x = 3\nwhile x:\n  x -= 1\n  if ask():\n    RESTART\n    break")
@@ -112,7 +112,7 @@ test "it has to be scratch in each inner while that carries on" {
   expect not is_state("x = ask()\nwhile ask():\n  RESTART\nprint(x)")
 }
 
-test "that goes for a loop in a function, and for any loop if a library calls the restart" {
+test "a function's loop can make a variable state, and so can any if a library calls the restart" {
   expect leftovers("""
     def restart(): pass
     def level():

@@ -21,7 +21,7 @@ fn game_with(setup: Str, turn: Str, resets: Str = "on = True") -> Text {
 
 fn is_off(source: Str) -> Bool { not leftovers(source).has("lives") }
 
-test "the tests of the calls on the way count too" {
+test "the tests of the calls on the way to the restart count for starting switched off" {
   helper = "on = False\ndef begin(): restart()"
   expect is_off(game_with(helper, "if ask(): begin()\nif not on: begin()"))
   expect not is_off(game_with(helper, "if ask(): begin()"))
@@ -41,7 +41,7 @@ test "a game starts as it's set up if a value isn't known" {
   expect not is_off(game_with("on = False", "if not on: restart()", "on = load()"))
 }
 
-test "or if its restart doesn't shut the way" {
+test "a game starts as it's set up if its restart doesn't shut the way" {
   expect not is_off(game_with("on = False", "if not on:\n  restart()\n  on = True", "pass"))
 }
 

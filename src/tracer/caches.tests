@@ -23,7 +23,7 @@ test "what play does to a cached result is left over" {
     == [("level.coins", :forgotten)]
 }
 
-test "only reading one isn't a change" {
+test "only reading a cached result isn't a change" {
   reading = "print(load_wave(1), load_wave(ask()), level.coins)"
   found = findings_of(game_with_level(each("", reading), reading, each("pass", reading)))
   expect found.differing() == []

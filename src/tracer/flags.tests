@@ -36,7 +36,7 @@ test "a flag that play only sets to end the loop isn't mentioned" {
   expect with_flag(start, condition, assignment) == []
 }
 
-test "one that the loop may go on with is state" {
+test "a flag that the loop may go on with is state" {
   (start, condition, assignment) = each(
     ("True", "x or ask()", "x = False"),
     ("True", "x", "x = ask()"),
@@ -48,7 +48,7 @@ test "one that the loop may go on with is state" {
   expect with_flag(start, condition, assignment) == ["x"]
 }
 
-test "so is the flag of an inner loop" {
+test "the flag of an inner loop is state" {
   expect leftovers("""
     alive = True
     while True:  # play

@@ -35,7 +35,7 @@ test "a path that sets the loop's flag leaves it, though it ends where the other
   expect findings_of(source).differing() == ["wave"]
 }
 
-test "but not if the rest of the turn may set it back" {
+test "a path that sets the loop's flag doesn't leave it if the rest of the turn may set it back" {
   source = with_block("if ask():\n  running = False\n  continue\n{resets}").replace(
     "if ask(): running = False\n        if ask():  #",
     "running = ask()\n        if ask():  #",

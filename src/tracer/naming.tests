@@ -43,7 +43,7 @@ test "naming a handler that's found changes nothing, whoever else calls it" {
   expect answer(source, plays) == answer(source, ["tick"])
 }
 
-test "so does naming a timer's function that the script sets going" {
+test "naming a timer's function that the script sets going changes nothing" {
   source = "{functions}\ndef restart(): pass\n{each("drip()\ntick()", "tick()\ndrip()")}"
   expect answer(source, ["tick", "drip"]) == answer(source, ["tick"])
   expect answer(source, ["tick"]).contains("shots.insert(0, 1)")

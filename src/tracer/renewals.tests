@@ -19,35 +19,35 @@ test "a name that play may give something else is still listed" {
   expect leftovers(source).has("pipes")
 }
 
-test "so are two names that play gives one container" {
+test "two names that play gives one container are still listed" {
   source = game_with("a, b = [], []", "a.append(len(b))\na = b = [1]", "a.clear()\nb.clear()")
   expect leftovers(source) == ["a", "b"]
 }
 
-test "it has to be restored on every path" {
+test "a list that play makes anew has to be restored on every path" {
   source = game_with("pipes = []", moving, "if ask(): pipes.clear()")
   expect reasons(source) == [("pipes", :some_paths([]))]
   expect added(source) == ["pipes = []"]
 }
 
-test "what's worked out from it afterwards is restored too" {
+test "what's worked out from a renewed list once it's restored is restored too" {
   resets = "pipes.clear()\ncount = len(pipes)"
   expect leftovers(game_with("pipes, count = [], 0", "{moving}\ncount += 1", resets)) == []
 }
 
-test "items can be set one by one where its size never changes" {
+test "a renewed list's items can be set one by one if its size never changes" {
   (setup, turn) = ("at = [0, 0]", "at = [at[0] + 1, at[1] + 1]")
   expect leftovers(game_with(setup, turn, "at[0] = at[1] = 0")) == []
   expect leftovers(game_with(setup, turn, "at[0] = 0")) == ["at"]
 }
 
-test "each item's field can be emptied" {
+test "a renewed list can be emptied in each item's field" {
   setup = "class Ship:\n  def __init__(self): self.shots = []\nships = [Ship(), Ship()]"
   turn = "for ship in ships: ship.shots = ship.shots + [1]"
   expect leftovers(game_with(setup, turn, "for ship in ships: ship.shots.clear()")) == []
 }
 
-test "a template that it began as is only changed if the restart may change it" {
+test "the template that a renewed list began as is only changed if the restart may change it" {
   (setup, turn) = ("FIRST = [1]\npipes = FIRST", "pipes = pipes + [2]")
   expect findings_of(game_with(setup, turn, "pipes[:] = FIRST")).differing() == []
   expect findings_of(game_with(setup, turn, "pipes.clear()\npipes.extend(FIRST)"))
@@ -55,14 +55,14 @@ test "a template that it began as is only changed if the restart may change it" 
     .has("pipes")
 }
 
-test "another name for the first list is cut off" {
+test "another name for a renewed list's first object is cut off" {
   source =
     game_with("pipes = []\nseen = pipes", "{moving}\nprint(seen)", "seen.clear()\npipes.clear()")
   expect reasons(source) == [("seen", :cut_off("pipes"))]
   expect added(source) == ["seen = pipes"]
 }
 
-test "the restart may be given the list" {
+test "the restart may be given a renewed list" {
   expect leftovers("""
     pipes = []
     def restart(items): items.clear()
@@ -73,7 +73,7 @@ test "the restart may be given the list" {
     == []
 }
 
-test "but play's loop may still hold the first one" {
+test "play's loop may still hold a renewed list's first object" {
   expect leftovers("""
     pipes = []
     def restart(): pipes.clear()
@@ -88,7 +88,7 @@ test "but play's loop may still hold the first one" {
     == ["pipes"]
 }
 
-test "what holds the first list isn't blamed on play for the restart's change to that" {
+test "what holds a renewed list's first object isn't blamed on play for the restart's change to it" {
   source = game_with("pipes = []\nlanes = [pipes]", "pipes = pipes + [1]", "pipes.append(2)")
   expect leftovers(source) == ["pipes"]
   expect findings_of(source).differing() == ["pipes", "lanes"]

@@ -30,7 +30,7 @@ test "what play does before its loop is setup, whoever calls play" {
   expect left_after("lives = 4\nrun()", script) == "lives"
 }
 
-test "what it does after the loop isn't, and nor is anything if there's no such loop" {
+test "what play does after its loop isn't setup, and nothing is if no loop restarts" {
   expect left_after("lives = 5\nstars.append(1)\nrun()\npress()") == "keys"
   expect left_after("lives = 5\nstars.append(1)\nwhile ask(): lives -= 1") == "lives stars"
 }
@@ -70,7 +70,7 @@ test "a setup that runs again is a change, where it builds on what the last roun
   ) == ""
 }
 
-test "nor is the rest of a loop around it setup, once it has been reached" {
+test "the rest of an outer loop isn't setup, once the loop that restarts has been reached" {
   expect left_after("lives = 5\nstars.append(1)\nfor level in 1, 2:\n  press()\n  run()") == "keys"
   expect labels(findings_of("""
     first, second = [1], [1]
@@ -106,7 +106,7 @@ test "nothing is pressed on the way to the loop" {
   expect left_after("lives = 5\nif coin(): lives = 1\nrun()") == "lives"
 }
 
-test "but what a press makes or sets isn't overlooked" {
+test "what a press makes or sets on the way to the loop isn't overlooked" {
   menu = each("if input():\n    MENU", "while True:\n    if input():\n      MENU\n      break")
   expect labels(findings_of("""
     boss, hard, score = None, False, 0
