@@ -4,7 +4,6 @@
 Usage: against_python.py [FIRST_SEED [COUNT]]
 """
 import random
-import re
 import sys
 import types
 
@@ -116,10 +115,6 @@ def really_differing(source):
     return differing, bests
 
 
-def roots(labels):
-    return {re.match(r"\w+", label).group() for label in labels}
-
-
 def with_aliases(names, source):
     """An object with two names is reported under just one."""
     for older, newer in [("D", "d"), ("P", "p")]:
@@ -133,7 +128,7 @@ def check(seed):
     source = make_game(random.Random(seed))
     result = checker.check(source)
     context = f"seed {seed}{result.context}"
-    leftovers, by_restart, remaining = map(roots, [result.reasons, result.by_restart, result.by_hand])
+    leftovers, by_restart, remaining = map(checker.roots, [result.reasons, result.by_restart, result.by_hand])
 
     differing, bests = really_differing(source)
     missed = differing - with_aliases(leftovers | by_restart, source)

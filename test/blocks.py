@@ -10,8 +10,8 @@ import sys
 import textwrap
 import types
 
-from against_python import GLOBALS, PRELUDE, STARTS, body, change, reset, roots, snapshot, with_aliases
-from checker import check
+from against_python import GLOBALS, PRELUDE, STARTS, body, change, reset, snapshot, with_aliases
+from checker import check, roots
 from playing import seeds
 
 # More setup, whose loops use names that the game has other jobs for.

@@ -9,7 +9,11 @@ from playing import run
 
 
 def game_of(prelude, cases):
-    """A case is its startup, its play and its restart. Its globals end in $, which becomes its number."""
+    """A case is its startup, its play and its restart. Its globals end in $, which becomes its number.
+
+    A name that ends in $x, as `gun$x` does, is a case's own too. But since it doesn't end in the number, it
+    isn't declared global or compared with its starting value. So in play or the restart it's a local.
+    """
     def part(at):
         return "".join(case[at].replace("$", f"_{n}") + "\n" for n, case in enumerate(cases))
 

@@ -6,6 +6,7 @@ import ast
 import os
 import re
 import subprocess
+import textwrap
 import types
 
 
@@ -13,6 +14,15 @@ def files_of(source):
     """A line such as "--- world.py" begins another file. What comes before the first is game.py."""
     parts = ["game.py", *re.split(r"^--- (\S+)\n", source, flags=re.MULTILINE)]
     return dict(zip(parts[::2], parts[1::2]))
+
+
+def indent(code):
+    return textwrap.indent(code, "    ")
+
+
+def roots(labels):
+    """The name that each of a report's labels begins with, as `ship` for `ship.hp`."""
+    return {re.match(r"\w+", label)[0] for label in labels}
 
 
 def read(name):

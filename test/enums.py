@@ -38,9 +38,13 @@ ROUTES = [
     ("held$ = Gun$.G10", "held$ = Gun$.PISTOL; gun = held$; held$ = Gun$.G10"),
 ]
 
+# Each enum has 20 spare members before PISTOL. In play, the tracer stops listing a value's constants once it
+# has more than 16 (`most_plain_atoms`), and a loop over the enum mustn't lose PISTOL that way.
+SPARES = range(10, 30)
+
 changes, harmless = [], []
 for value, more, held, change, undo in HOLDINGS:
-    members = [f"G{n} = {value.replace('N', str(n))}" for n in range(10, 30)] + [f"PISTOL = {value.replace('N', '6')}"]
+    members = [f"G{n} = {value.replace('N', str(n))}" for n in SPARES] + [f"PISTOL = {value.replace('N', '6')}"]
     gun = "\n    ".join(["class Gun$(enum.Enum):", *members, more])
     gun += f"\ndef look$(): return {held.replace('IT', 'Gun$.PISTOL')}\n"
     for startup, route in ROUTES:
@@ -49,7 +53,7 @@ for value, more, held, change, undo in HOLDINGS:
         play = route.replace("gun", "gun$x")
         changes.append((gun + startup, f"{play}\n{change.replace('IT', 'gun$x')}", restart))
         harmless.append((gun + startup, f"{play}\nstr({held.replace('IT', 'gun$x')})", restart))
-    change, loop = change.replace("IT", "Gun$.PISTOL"), "for each in [*Gun$][20:]: " + undo.replace("IT", "each")
+    change, loop = change.replace("IT", "Gun$.PISTOL"), f"for each in [*Gun$][{len(SPARES)}:]: " + undo.replace("IT", "each")
     harmless += [(gun, change, each) for each in [undo.replace("IT", "Gun$.PISTOL"), undo.replace("IT", "Gun$['PISTOL']"), loop]]
 
     # Python refuses to assign a member or its value, so the patch mustn't either.

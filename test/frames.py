@@ -7,9 +7,8 @@ Usage: frames.py [FIRST_SEED [COUNT]]
 """
 import collections
 import random
-import re
 
-from checker import check
+from checker import check, roots
 from playing import run, seeds
 
 PRELUDE = """\
@@ -126,10 +125,6 @@ def really_played(source):
         )
     except SystemExit:
         return seen
-
-
-def roots(labels):
-    return {re.match(r"\w+", label).group() for label in labels}
 
 
 def unlike(starts, source):

@@ -3,9 +3,8 @@
 import collections
 import itertools
 import re
-import textwrap
 
-from checker import check
+from checker import check, indent
 
 PRELUDE = """\
 from collections import deque
@@ -36,10 +35,6 @@ SETS = (
 DEQUES = (["deque(maxlen=3)"], ["it = deque([7], maxlen=3)", "it = deque([7], maxlen=4)", "it = deque([7])"], ["it.clear()"])
 CASES = [case for kind in [LISTS, DICTS, SETS, DEQUES] for case in itertools.product(*kind)]
 HELPER = "def empty(items): items.clear()\n"
-
-
-def indent(code):
-    return textwrap.indent(code, "    ")
 
 
 def games(cases):

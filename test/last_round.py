@@ -5,10 +5,9 @@ What persists, and what the restart tells the screen, have to be the same with t
 """
 import collections
 import itertools
-import textwrap
 import types
 
-from checker import check
+from checker import check, indent
 from playing import run
 
 GAME = """\
@@ -79,10 +78,6 @@ BODIES = [
     ("try:\n    if flip(): return\nfinally:\n    use()\nuse()", False),
     ("return use()", False), ("with Till(): return", False), ("again()", False),
 ]
-
-
-def indent(code):
-    return textwrap.indent(code, "    ")
 
 
 def game_of(start, grow, use, body):

@@ -7,9 +7,8 @@ import collections
 import itertools
 import random
 import re
-import textwrap
 
-from checker import check
+from checker import check, indent
 from playing import seeds
 
 PRELUDE = """\
@@ -42,10 +41,6 @@ THINGS = {
 NAME = re.compile(rf"\b({'|'.join(THINGS)})\b")
 WRAPPERS = ["{0}"] * 4 + ["if flip():\n    {0}", "if flip():\n    {0}\nelse:\n    {0}"]
 HOMES = ["function", "script", "locals", "method"]
-
-
-def indent(code):
-    return textwrap.indent(code, "    ")
 
 
 def make_game(rng):
@@ -113,7 +108,8 @@ def really_played(source):
     return sharing, parted, cut, differing
 
 
-def roots(labels):
+def things_in(labels):
+    """Which of THINGS each label is about. That needn't be its first word, as it isn't in `self.party`."""
     return {NAME.search(label)[0] for label in labels}
 
 
@@ -128,10 +124,10 @@ for seed in seeds(150):
     result = check(source)
     context = f"seed {seed}{result.context}"
     sharing, parted, cut, differing = really_played(source)
-    listed, by_hand = roots(result.reasons), roots(result.by_hand)
+    listed, by_hand = things_in(result.reasons), things_in(result.by_hand)
     assert all(listed & set(pair) for pair in cut), f"of {cut}, a link that's cut isn't reported, with {context}"
     for label, reason in result.reasons.items():
-        pair = roots([label, *re.findall("cut off from (.*)", reason)])
+        pair = things_in([label, *re.findall("cut off from (.*)", reason)])
         assert len(pair) == 1 or pair in map(set, parted), f"{label} isn't cut off, with {context}"
 
     # Where several names share an object, resetting one by hand may be what links two others.
@@ -139,7 +135,7 @@ for seed in seeds(150):
     untold = [pair for pair in still_cut if not with_partners(by_hand, sharing) & set(pair)]
     assert not untold, f"the patch leaves {untold} cut, with {context}"
     assert cut or not still_cut, f"the patch cuts {still_cut}, with {context}"
-    unfixed = still_differing - with_partners(by_hand | roots(result.by_restart), sharing)
+    unfixed = still_differing - with_partners(by_hand | things_in(result.by_restart), sharing)
     assert not unfixed, f"the patch doesn't fix {unfixed}, with {context}"
     outcomes["by hand" if by_hand else "linked again" if cut else "patched" if listed else "clear"] += 1
     unconfirmed += bool(listed and not cut and not differing)

@@ -5,11 +5,11 @@ Usage: moved_setup.py [FIRST_SEED [COUNT]]
 """
 import random
 import re
-import sys
 import textwrap
 
 from against_python import GLOBALS, PRELUDE, STARTS, body, change, reset
 from checker import check
+from playing import seeds
 
 # More setup, to follow the lines that first assign the globals.
 EXTRAS = [
@@ -39,11 +39,11 @@ def verdict(result):
     return list(result.reasons), result.by_hand, re.search(r"def restart.*\n(?: .*\n)+", result.patched).group()
 
 
-first, count = (list(map(int, sys.argv[1:])) + [0, 60][len(sys.argv) - 1:])
+games = seeds(60)
 listed = 0
-for seed in range(first, first + count):
+for seed in games:
     at_top, moved = map(check, make_games(random.Random(seed)))
     assert verdict(at_top) == verdict(moved), f"seed {seed} differs, with {at_top.context}\n{moved.context}"
     listed += bool(moved.reasons)
 
-assert listed >= count // 2
+assert listed >= len(games) // 2

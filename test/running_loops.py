@@ -5,9 +5,9 @@ Usage: running_loops.py [FIRST_SEED [COUNT]]
 """
 import collections
 import random
-import sys
 
 from checker import check
+from playing import seeds
 
 PRELUDE = """\
 import json
@@ -110,9 +110,9 @@ def is_spoiled(source):
 
 with open("level.json", "w") as file:
     file.write('{"foes": [{"hp": 3}]}')
-first, count = (list(map(int, sys.argv[1:])) + [0, 150][len(sys.argv) - 1:])
+games = seeds(150)
 outcomes = collections.Counter()
-for seed in range(first, first + count):
+for seed in games:
     source = make_game(random.Random(seed))
     result = check(source)
     assert is_spoiled(source) == bool(result.reasons), f"seed {seed} is misjudged, with {result.context}"
@@ -122,4 +122,4 @@ for seed in range(first, first + count):
     outcomes["by hand" if result.by_hand else "patched" if result.reasons else "clear"] += 1
 
 print(dict(outcomes))
-assert len(outcomes) == 3 and min(outcomes.values()) >= count // 10
+assert len(outcomes) == 3 and min(outcomes.values()) >= len(games) // 10

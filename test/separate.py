@@ -9,7 +9,7 @@ import random
 import re
 import textwrap
 
-from checker import check
+from checker import check, roots
 from playing import run, seeds
 
 PRELUDE = """\
@@ -103,10 +103,6 @@ def really_merged(source):
             if start[a] is not start[b] and after[a] is after[b] and changed & {a, b}:
                 merged.add(frozenset([a[0], b[0]]))
     return merged
-
-
-def roots(labels):
-    return {re.match(r"\w+", label)[0] for label in labels}
 
 
 outcomes = collections.Counter()

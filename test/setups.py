@@ -5,9 +5,9 @@ Usage: setups.py [FIRST_SEED [COUNT]]
 """
 import collections
 import random
-import sys
 
 from checker import check
+from playing import seeds
 
 PRELUDE = """\
 from collections import deque
@@ -87,7 +87,8 @@ def start_again(it):
 """
 
 
-def indent(code):
+def indent_rest(code):
+    """Indents every line but the first, which goes where a template has its margin already."""
     return code.replace("\n", "\n    ")
 
 
@@ -104,22 +105,22 @@ def make_game(rng):
     parameters, arguments = "it" if home == "given" else "", "" if home == "global" else "it"
     ending = rng.choice(ENDINGS).replace("RESET", reset) if home == "own" else f"if over(): restart({parameters})"
     declaration = "global it" if home == "global" else "pass"
-    loop = LOOP.format(change=change, ending=indent(ending))
+    loop = LOOP.format(change=change, ending=indent_rest(ending))
     layout = rng.choice(LAYOUTS).replace("ARGUMENTS", arguments)
-    setup = making + "\n" + layout.replace("    PLAY", "    " + indent(loop)).replace("PLAY", loop)
+    setup = making + "\n" + layout.replace("    PLAY", "    " + indent_rest(loop)).replace("PLAY", loop)
     if home != "global" and rng.random() < 0.3:
         other = rng.choice(OTHER_LOOPS if home == "own" else OTHER_LOOPS[:1])
-        setup = other.replace("    SETUP", "    " + indent(setup)).replace("SETUP", setup)
+        setup = other.replace("    SETUP", "    " + indent_rest(setup)).replace("SETUP", setup)
 
     source = PRELUDE + (HELPERS.format(reset=reset) if home == "own" else "") + f"""\
 def restart({parameters}):
     {"pass" if home == "own" else reset}
 def run({arguments}):
     {declaration}
-    {indent(loop) if "PLAY" not in layout else "pass"}
+    {indent_rest(loop) if "PLAY" not in layout else "pass"}
 def play():
     {declaration}
-    {indent(setup)}
+    {indent_rest(setup)}
 {rng.choice(SCRIPTS)}
 """
     return source, options, ("play.it", "run.it") if home == "own" else "it"
@@ -142,9 +143,9 @@ def is_spoiled(source):
         return len(set(frames[::2])) > 1
 
 
-first, count = (list(map(int, sys.argv[1:])) + [0, 150][len(sys.argv) - 1:])
+games = seeds(150)
 outcomes = collections.Counter()
-for seed in range(first, first + count):
+for seed in games:
     source, options, label = make_game(random.Random(seed))
     result = check(source, *options)
     context = f"seed {seed}, with {options} {result.context}"
@@ -158,4 +159,4 @@ for seed in range(first, first + count):
     outcomes["listed" if result.reasons else "clear"] += 1
 
 print(dict(outcomes))
-assert len(outcomes) == 2 and min(outcomes.values()) >= count // 4
+assert len(outcomes) == 2 and min(outcomes.values()) >= len(games) // 4

@@ -11,7 +11,7 @@ import random
 import re
 import textwrap
 
-from checker import check
+from checker import check, indent
 from playing import seeds
 
 PRELUDE = """\
@@ -47,10 +47,6 @@ CALLS = [
 HOMES = ["script block", "script function", "function", "helper", "locals", "method", "method block", "frame"]
 NAME = re.compile(r"\b(on|ammo|rocks)\b")
 KEYS = "..r...x...r...x...r..."
-
-
-def indent(code):
-    return textwrap.indent(code, "    ")
 
 
 def make_game(rng):
