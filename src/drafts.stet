@@ -1,28 +1,22 @@
 // Chooses the reset lines for each way out of the restart. A recipe is only used if, when it's
 // traced from there, it restores its place and disturbs nothing else.
 import graph
+import ./candidates { Candidate, compile, does_harm, rebinding, try_sparing }
 import ./comparison { Comparison, owned }
 import ./edits { Addition }
 import ./findings { Findings }
-import ./game { NotPython, Source }
-import ./memory { Cell, Mark, attribute }
+import ./memory { Cell, Mark }
 import ./order
 import ./places { Place, Survey }
 import ./python { Finalizer, Span }
 import ./recipes { Recipes }
 import ./relinking { Duty }
-import ./spared { Spared }
-import ./tracer/tracer { Exit, Look, Tracer, Trial }
+import ./spared { Spared, holds_kept_state }
+import ./tracer/tracer { Exit, Tracer, Trial }
 import ./values { Id, Value }
 import ./wording { Snippet }
 
 pub data Draft { globals: List<Text> = [], additions: List<Addition> = [] }
-
-data Candidate {
-  snippet: Snippet,
-  code: Source,
-  relinked: List<Place> = [],  // Other names that it's meant to assign.
-}
 
 // A leftover or a linked name, and the ways that it might be reset.
 data Job {
@@ -132,165 +126,6 @@ fn Drafter.draft(self, stops: [Stop]) -> (Draft, Bool) {
 // The leftovers that the restart still has to see once it has begun to leave.
 fn seen_leaving(found: Findings, survey: Survey, exit: Exit) -> List<Place> {
   spared.seen(found, survey, found.run.looks.needed_to_leave(exit.span else return []))
-}
-
-// Whether a statement, or one that comes after it, has any of these looks at a leftover.
-fn is_seen_from(found: Findings, survey: Survey, looks: [Look], first: Span, place: Place) -> Bool {
-  sights = looks.filter(look => look.statement.start >= first.start).map(look => copy look.sight)
-  spared.seen(found, survey, sights).has(place)
-}
-
-// With a `global`, the restart's own line would reset it before a function saves it.
-fn is_saved_after_local(found: Findings, place: Place) -> Bool {
-  looks = found.run.looks.saved()
-  first = found.run.touched.get(attribute(found.run.frame, place.name)) else return false
-  looks.any(look => look.statement.start >= first.start)
-    and is_seen_from(found, places.survey(found.start, found.after), looks, first, place)
-}
-
-// The names that the restart assigns as locals, where it means the globals. Those `skipped` are
-// left out.
-pub fn declarations(found: Findings, skipped: [Text]) -> Draft {
-  meant = found.leftovers.filter(each => {
-    each.reason is :local_instead(_)
-      and not skipped.has(each.place.label)
-      and not is_saved_after_local(found, each.place)
-      and not found.is_held(each.place)
-      and not holds_kept_state(found, each.place, Set())
-  })
-
-  Draft { globals: meant.map(each => copy each.place.name) }
-}
-
-// A line that empties a place, to go before the first of the restart's statements that adds to it.
-// Or it resets an argument before the restart gives that name to something else.
-pub data Blank { place: Place, snippet: Snippet, before: Span }
-
-pub fn blanks(found: Findings) -> List<Blank> {
-  // Each has been traced, and was seen to leave alone what persists.
-  claim every blank in result {
-    any try_sparing(candidate, _, _) returned some(_) { candidate.snippet == blank.snippet }
-  }
-
-  unfinished = found.leftovers.filter(leftover => {
-    leftover.reason is :incomplete or rebinding(found, leftover.place) is not none
-  })
-
-  if unfinished.is_empty() { return [] }
-  survey = places.survey(found.start, found.after)
-  recipes = Recipes.new(found, survey)
-  opened = Set.of(survey.opened.keys())
-  arguments = found.after.arguments_for(found.after.entries.restart)
-  named = spared.returned(found, survey)
-  var state = copy found.after, result = List<Blank>()
-  state.saved = spared.saved(found)
-  for leftover in unfinished {
-    place = leftover.place
-    if holds_kept_state(found, place, opened) { continue }
-    before = blank_spot(found, survey, place) else continue
-    candidate = compile(found, recipes.blank(place) else continue) else continue
-    mark = state.memory.mark()
-    if try_sparing(candidate, arguments, edit state) is some(trial)
-        and not does_harm(found, named, place, trial, state) {
-      result.push(Blank { place, snippet: candidate.snippet, before })
-    }
-
-    state.undo(mark)
-  }
-
-  result
-}
-
-// The statement that a blank goes before, which comes after all that need the last round's value.
-fn blank_spot(found: Findings, survey: Survey, place: Place) -> Span? {
-  looks = found.run.looks
-  needed = looks.needed()
-  if rebinding(found, place) is some(span) {
-    return if is_seen_from(found, survey, needed, span, place) { none } else { span }
-  }
-
-  first = try writers(found, survey, place, looks.writes)
-    .first_where(span => not is_seen_from(found, survey, needed, span, place))
-
-  // A restart that only goes through it, or takes from it, has no use for an empty one.
-  is_added_to =
-    writers(found, survey, place, looks.additions).any(span => span.start >= first.start)
-  if is_added_to or not is_seen_from(found, survey, looks.seen(), first, place) {
-    first
-  } else {
-    none
-  }
-}
-
-// The statements that make any of these writes to the place, or into it, in order.
-fn writers(found: Findings, survey: Survey, place: Place, writes: Set<(Span, Cell)>) -> List<Span> {
-  cell = place.cell_in(found.after) else return []
-  parts = owned(found.after, found.after.memory.get(cell), survey.replacements)
-  own = writes.keys().filter(((_, each)) => each == cell or parts.has(each.object))
-  Set.of(own.map(((span, _)) => span)).into_list().sorted_by(span => span.start)
-}
-
-// Traces a candidate's lines. Returns none if they'd write to anything that persists or has been
-// saved there, or to a scratch variable or a flag, which the rest of the turn may still need.
-fn try_sparing(candidate: Candidate, arguments: Map<Text, Value>, edit state: Tracer) -> Trial? {
-  claim if result is not none {
-    last Tracer.try_out(_, code, _) returned trial
-      and identical(code, candidate.code)
-      and every cell in trial.writes {
-        not state.is_marked(cell)
-          and not state.saved.has(cell.object)
-          and not state.passed_over.has(cell)
-      }
-  }
-
-  trial = state.try_out(candidate.code, arguments)
-  if trial.writes.any(
-    cell => state.persists(cell) or state.saved.has(cell.object) or state.passed_over.has(cell)
-  ) {
-    none
-  } else {
-    trial
-  }
-}
-
-// Whether some lines for a place only seem to work. Python would refuse them, or they'd change what
-// the restart returns, or they've made a library's object anew without the commands that the
-// startup gave the old one.
-fn does_harm(found: Findings, named: Spared, place: Place, trial: Trial, state: Tracer) -> Bool {
-  if trial.writes.any(cell => state.is_read_only(cell) or named.has(cell)) { return true }
-  if trial.reads_unset and state.entries.has_line() { return true }
-  cell = place.cell_in(state) else return false
-
-  // A cached call gives its own commands again.
-  if place.is_cache() or (state.is_cached(cell) and not state.memory.is_set(cell)) { return false }
-  before = owned(found.start, found.start.memory.get(place.start_cell), Set())
-  now = owned(state, state.memory.get(cell), Set())
-  lost = found.start.commands_to(before.difference(now))
-  not state.commands_to(now.difference(before)).has_all(lost)
-}
-
-// The statement after which the restart's parameter may no longer lead to the place.
-fn rebinding(found: Findings, place: Place) -> Span? {
-  name = match place.root {
-    :parameter(parameter, _) => parameter
-    :given(_) => place.name
-    else => return none
-  }
-
-  given = found.start.memory.get(try found.start.given_cell(name))
-  if found.after.memory.get(attribute(found.run.frame, name)) == given { return none }
-  found.start.function(found.start.entries.restart).body
-    .first_where(each => each.binds.has(name))?.span
-}
-
-pub fn combine(chosen: [Blank]) -> Draft {
-  Draft {
-    globals: chosen.flat_map(blank => copy blank.snippet.globals),
-    additions: chosen.map(blank => Addition {
-      before: blank.before,
-      lines: blank.snippet.imports + blank.snippet.lines,
-    }),
-  }
 }
 
 fn Drafter.new(
@@ -410,17 +245,6 @@ fn link_candidates(found: Findings, recipes: Recipes, duty: Duty) -> List<Candid
   candidates
 }
 
-// Making such a value anew would lose the part of it that's meant to persist. But what a marked
-// name holds isn't lost along with a generator that was given it.
-fn holds_kept_state(found: Findings, place: Place, opened: Set<Id>) -> Bool {
-  Findings { start, after, .. } = found
-  value = start.memory.get(place.start_cell)
-  kept = owned(start, value, opened).filter(id => after.has_persisting_part(id))
-  if kept.is_empty() { return false }
-  kept.any(id => not after.persists(Cell { object: id, key: :shape }))
-    or kept.has_any(owned(start, value, opened.union(start.generator_settings())))
-}
-
 fn keepers(found: Findings, survey: Survey, place: Place) -> List<Id> {
   owned(found.start, found.start.memory.get(place.start_cell), Set())
     .filter(id => found.after.has_persisting_part(id))
@@ -432,21 +256,6 @@ fn Job.has_keepers(self, state: Tracer) -> Bool {
   cell = @place.cell_in(state) else return false
   parts = owned(state, state.memory.get(cell), Set())
   @keepers.all(id => parts.has(id))
-}
-
-// Returns none if the lines aren't valid Python, as when a name in an f-string has been reworded.
-fn compile(found: Findings, snippet: Snippet) -> Candidate? {
-  host = found.start.function(found.start.entries.host)
-  parameters = if found.start.host_frame is none {
-    found.start.function(found.start.entries.restart).parameters.map(each => copy each.name)
-  } else {
-    copy host.outline.locals
-  }
-
-  body = snippet.globals.map(name => "global {name}") + snippet.imports + snippet.lines
-  text = "def trial({parameters.join(", ")}):\n{body.map(line => "    {line}\n").join("")}"
-  code = game.parse("<trial>", "<trial>", text) catch NotPython(_) { return none }
-  Candidate { snippet, code }
 }
 
 // The other jobs whose places some lines read, and don't set for themselves.

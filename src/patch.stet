@@ -1,5 +1,7 @@
 // Drafts a patch for the restart, and checks the patched game from scratch to see what it fixes.
 import diff
+import ./blanks
+import ./declarations
 import ./drafts { Draft }
 import ./edits
 import ./entries { Entries }
@@ -55,27 +57,28 @@ fn add_resets_keeping_links<E>(original: Version, check: fn(Game) -> Findings fa
     not patched.found.intact_links().any(each => each.labels() == link.labels())
   })
 
-  spared = original.found.leftovers
+  skipped = original.found.leftovers
     .map(each => copy each.place)
     .filter(place => lost.any(link => link.first.is_within(place) or link.second.is_within(place)))
-  if spared.is_empty() {
+  if skipped.is_empty() {
     patched
   } else {
-    add_resets(original, spared.map(place => copy place.label), check)
+    add_resets(original, skipped.map(place => copy place.label), check)
   }
 }
 
+// The leftovers whose labels are `skipped` get no `global` and no blank.
 fn add_resets<E>(
   original: Version,
-  spared: [Text],
+  skipped: [Text],
   check: fn(Game) -> Findings fails E,
 ) -> Version {
   claim if succeeds { grows_into(original, result) }
 
   proof insertions.adds_nothing(original.source.text.bytes)
   if original.found.leftovers.is_empty() { return original }
-  declared = apply(original, drafts.declarations(original.found, spared), check)
-  prepared = add_blanks(declared, spared, check)
+  declared = apply(original, declarations.draft(original.found, skipped), check)
+  prepared = add_blanks(declared, skipped, check)
   proof grows_twice(original, declared, prepared)
   closed = apply(prepared, drafts.draft(prepared.found, is_after_finally: true), check)
   patched = apply(closed, drafts.draft(closed.found), check)
@@ -98,19 +101,19 @@ fn unsettled(before: Findings, patched: Findings) -> List<Text> {
 }
 
 // A loop of the restart's that appends to a list would do its job if the list were emptied first.
-fn add_blanks<E>(before: Version, spared: [Text], check: fn(Game) -> Findings fails E) -> Version {
+fn add_blanks<E>(before: Version, skipped: [Text], check: fn(Game) -> Findings fails E) -> Version {
   claim if succeeds { grows_into(before, result) }
 
   proof insertions.adds_nothing(before.source.text.bytes)
-  blanks = drafts.blanks(before.found).filter(blank => not spared.has(blank.place.label))
-  if blanks.is_empty() { return before }
+  proposed = blanks.find(before.found).filter(blank => not skipped.has(blank.place.label))
+  if proposed.is_empty() { return before }
 
-  all_tried = apply(before, drafts.combine(blanks), check)
-  working = blanks.filter(blank => is_mended(blank.place, before.found, all_tried.found))
-  mended = if working.size == blanks.size {
+  all_tried = apply(before, blanks.draft(proposed), check)
+  working = proposed.filter(blank => is_mended(blank.place, before.found, all_tried.found))
+  mended = if working.size == proposed.size {
     all_tried
   } else {
-    apply(before, drafts.combine(working), check)
+    apply(before, blanks.draft(working), check)
   }
 
   if is_no_worse(before.found, mended.found) { mended } else { before }

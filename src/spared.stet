@@ -5,7 +5,8 @@ import ./comparison { owned }
 import ./findings { Findings }
 import ./memory { Cell, Writes, attribute }
 import ./places { Place, Survey }
-import ./tracer/tracer { Sight, Tracer }
+import ./python { Span }
+import ./tracer/tracer { Look, Sight, Tracer }
 import ./values { Id, Value }
 
 // The cells that lead to some leftovers, and the objects that belong to them.
@@ -85,6 +86,18 @@ pub fn seen(found: Findings, survey: Survey, sights: [Sight]) -> List<Place> {
   })
 }
 
+// Whether a statement, or one that comes after it, has any of these looks at a leftover.
+pub fn is_seen_from(
+  found: Findings,
+  survey: Survey,
+  looks: [Look],
+  first: Span,
+  place: Place,
+) -> Bool {
+  sights = looks.filter(look => look.statement.start >= first.start).map(look => copy look.sight)
+  seen(found, survey, sights).has(place)
+}
+
 // The objects that play or the restart may have stored in something that's marked to persist.
 pub fn saved(found: Findings) -> Set<Id> {
   if found.after.stored_references().is_empty() { return Set() }
@@ -126,4 +139,15 @@ fn data_in(state: Tracer, value: Value) -> List<Id> {
     (:object(id) | :member(id, "__dict__")) = atom else return none
     if state.memory.kind(id).is_data() { id } else { none }
   })
+}
+
+// Making such a value anew would lose the part of it that's meant to persist. But what a marked
+// name holds isn't lost along with a generator that was given it.
+pub fn holds_kept_state(found: Findings, place: Place, opened: Set<Id>) -> Bool {
+  Findings { start, after, .. } = found
+  value = start.memory.get(place.start_cell)
+  kept = owned(start, value, opened).filter(id => after.has_persisting_part(id))
+  if kept.is_empty() { return false }
+  kept.any(id => not after.persists(Cell { object: id, key: :shape }))
+    or kept.has_any(owned(start, value, opened.union(start.generator_settings())))
 }
