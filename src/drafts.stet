@@ -8,10 +8,10 @@ import ./findings { Findings }
 import ./memory { Cell, Mark }
 import ./order
 import ./places { Place, Survey }
-import ./python { Finalizer, Span }
 import ./recipes { Recipes }
 import ./relinking { Duty }
 import ./spared { Spared, holds_kept_state }
+import ./stops { Stop }
 import ./tracer/tracer { Exit, Tracer, Trial }
 import ./values { Id, Value }
 import ./wording { Snippet }
@@ -39,12 +39,8 @@ type Drafter {
   job_of: Map<Cell, Size>,  // By the job's cell, both at the start and after the restart.
 }
 
-// Somewhere to put lines, the ways out that pass it, and the leftovers that are seen after it.
-data Stop { before: Span?, ending: Finalizer? = none, exits: List<Exit>, seen: List<Place> }
-
-// The lines go just before each way out, or with `is_after_finally` at the end of each `finally`
-// that has to see a leftover.
-pub fn draft(found: Findings, is_after_finally: Bool = false) -> Draft {
+// Drafts the lines that go just before each way out.
+pub fn before_exits(found: Findings) -> Draft {
   // Each line has been traced, and was seen to leave alone what persists.
   claim every addition in result.additions {
     every line in addition.lines {
@@ -54,48 +50,44 @@ pub fn draft(found: Findings, is_after_finally: Bool = false) -> Draft {
     }
   }
 
-  if is_after_finally and finalizers(found).is_empty() { return Draft {} }
   survey = places.survey(found.start, found.after)
-  stops = if is_after_finally {
-    finalizers(found).filter_map(finalizer => stop_after(found, survey, finalizer))
-  } else {
-    found.run.exits.map(exit => Stop {
-      before: exit.span,
-      exits: [copy exit],
-      seen: seen_leaving(found, survey, exit),
-    })
+  draft_at(found, survey, found.run.exits.map(exit => stops.before_exit(found, survey, exit)))
+}
+
+// Drafts the lines that go at the end of each `finally` that has to see a leftover.
+pub fn after_finalizers(found: Findings) -> Draft {
+  // Each line has been traced, and was seen to leave alone what persists.
+  claim every addition in result.additions {
+    every line in addition.lines {
+      any try_sparing(candidate, _, _) returned some(_) {
+        candidate.snippet.lines.has(line) or candidate.snippet.imports.has(line)
+      }
+    }
+  }
+
+  finalizers = stops.finalizers(found)
+  if finalizers.is_empty() { return Draft {} }
+  survey = places.survey(found.start, found.after)
+  draft_at(found, survey, finalizers.filter_map(each => stops.at_end_of(found, survey, each)))
+}
+
+fn draft_at(found: Findings, survey: Survey, wanted: [Stop]) -> Draft {
+  claim every addition in result.additions {
+    every line in addition.lines {
+      any try_sparing(candidate, _, _) returned some(_) {
+        candidate.snippet.lines.has(line) or candidate.snippet.imports.has(line)
+      }
+    }
   }
 
   // Restoring the values usually keeps the links, and then needs no lines for them.
   saved = spared.saved(found)
-  (plain, cuts_link) = Drafter.new(found, survey, saved, false).draft(stops)
-  if cuts_link { Drafter.new(found, survey, saved, true).draft(stops).0 } else { plain }
-}
-
-fn finalizers(found: Findings) -> List<Finalizer> {
-  restart = found.start.entries.restart
-  span = found.start.function(restart).span
-  found.start.game.sources[restart.source].syntax.finalizers.filter(
-    each => span.start <= each.start < span.end
-  )
-}
-
-// Returns none if lines can go before the jumps that pass through it.
-fn stop_after(found: Findings, survey: Survey, finalizer: Finalizer) -> Stop? {
-  exits = found.run.exits.filter(exit => {
-    exit.span is some(span)
-      and finalizer.start <= span.start < finalizer.first.start
-      and not found.run.play_calls.has(span)
-  })
-
-  if exits.all(exit => seen_leaving(found, survey, exit).is_empty()) { return none }
-  later = found.run.looks.needed().filter(look => look.statement.start >= finalizer.last.end)
-  seen = spared.seen(found, survey, later.map(look => copy look.sight))
-  Stop { before: none, ending: finalizer, exits, seen }
+  (plain, cuts_link) = Drafter.new(found, survey, saved, false).draft(wanted)
+  if cuts_link { Drafter.new(found, survey, saved, true).draft(wanted).0 } else { plain }
 }
 
 // Also returns whether some link is still cut.
-fn Drafter.draft(self, stops: [Stop]) -> (Draft, Bool) {
+fn Drafter.draft(self, wanted: [Stop]) -> (Draft, Bool) {
   claim every addition in result.0.additions {
     every line in addition.lines {
       any try_sparing(candidate, _, _) returned some(_) {
@@ -107,7 +99,7 @@ fn Drafter.draft(self, stops: [Stop]) -> (Draft, Bool) {
   sequence = order.dependencies_first(@needs())
   var result = Draft {}, state = copy @found.after, cuts_link = false
   state.saved = @saved
-  for stop in stops {
+  for stop in wanted {
     seen = spared.of_seen(@found, @survey, stop.seen)
     chosen = @choose_for(stop.exits, seen, sequence, edit state)
     if not @cut_in(state, @found.cut).is_empty() { cuts_link = true }
@@ -121,11 +113,6 @@ fn Drafter.draft(self, stops: [Stop]) -> (Draft, Bool) {
   }
 
   (result, cuts_link)
-}
-
-// The leftovers that the restart still has to see once it has begun to leave.
-fn seen_leaving(found: Findings, survey: Survey, exit: Exit) -> List<Place> {
-  spared.seen(found, survey, found.run.looks.needed_to_leave(exit.span else return []))
 }
 
 fn Drafter.new(

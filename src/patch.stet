@@ -80,8 +80,8 @@ fn add_resets<E>(
   declared = apply(original, declarations.draft(original.found, skipped), check)
   prepared = add_blanks(declared, skipped, check)
   proof grows_twice(original, declared, prepared)
-  closed = apply(prepared, drafts.draft(prepared.found, is_after_finally: true), check)
-  patched = apply(closed, drafts.draft(closed.found), check)
+  closed = apply(prepared, drafts.after_finalizers(prepared.found), check)
+  patched = apply(closed, drafts.before_exits(closed.found), check)
 
   // Each round of lines only adds, and so all four together do.
   proof grows_twice(original, closed, patched)
