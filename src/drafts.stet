@@ -1,16 +1,13 @@
 // Chooses the reset lines for each way out of the restart. A recipe is only used if, when it's
 // traced from there, it restores its place and disturbs nothing else.
-import graph
-import ./candidates { Candidate, compile, does_harm, rebinding, try_sparing }
+import ./candidates { Candidate, does_harm, try_sparing }
 import ./comparison { Comparison, owned }
 import ./edits { Addition }
 import ./findings { Findings }
+import ./jobs { Job, Jobs }
 import ./memory { Cell, Mark }
-import ./order
 import ./places { Place, Survey }
-import ./recipes { Recipes }
-import ./relinking { Duty }
-import ./spared { Spared, holds_kept_state }
+import ./spared { Spared }
 import ./stops { Stop }
 import ./tracer/tracer { Exit, Tracer, Trial }
 import ./values { Id, Value }
@@ -18,25 +15,23 @@ import ./wording { Snippet }
 
 pub data Draft { globals: List<Text> = [], additions: List<Addition> = [] }
 
-// A leftover or a linked name, and the ways that it might be reset.
-data Job {
-  place: Place,
-  candidates: List<Candidate>,
-  keepers: List<Id>,  // The objects with persisting fields that the place has to go on leading to.
-  links: List<Size>,  // These are as in its Duty.
-  renewing: List<Size>,
-  is_only_link: Bool,  // It only needs a line while one of those is cut.
-}
-
 type Drafter {
   found: read Findings,
   survey: read Survey,
   arguments: Map<Text, Value>,
   named: Spared,
   saved: Set<Id>,
-  minds_links: Bool,
-  jobs: List<Job>,
-  job_of: Map<Cell, Size>,  // By the job's cell, both at the start and after the restart.
+  jobs: Jobs,
+}
+
+fn Drafter.new(
+  found: read Findings,
+  survey: read Survey,
+  saved: Set<Id>,
+  take plan: Jobs,
+) -> Drafter {
+  arguments = found.after.arguments_for(found.after.entries.restart)
+  Drafter { found, survey, arguments, named: spared.returned(found, survey), saved, jobs: plan }
 }
 
 // Drafts the lines that go just before each way out.
@@ -82,8 +77,10 @@ fn draft_at(found: Findings, survey: Survey, wanted: [Stop]) -> Draft {
 
   // Restoring the values usually keeps the links, and then needs no lines for them.
   saved = spared.saved(found)
-  (plain, cuts_link) = Drafter.new(found, survey, saved, false).draft(wanted)
-  if cuts_link { Drafter.new(found, survey, saved, true).draft(wanted).0 } else { plain }
+  (plain, cuts_link) =
+    Drafter.new(found, survey, saved, jobs.for_values(found, survey, saved)).draft(wanted)
+  if not cuts_link { return plain }
+  Drafter.new(found, survey, saved, jobs.for_values_and_links(found, survey, saved)).draft(wanted).0
 }
 
 // Also returns whether some link is still cut.
@@ -96,7 +93,7 @@ fn Drafter.draft(self, wanted: [Stop]) -> (Draft, Bool) {
     }
   }
 
-  sequence = order.dependencies_first(@needs())
+  sequence = @jobs.in_order(@found, @arguments)
   var result = Draft {}, state = copy @found.after, cuts_link = false
   state.saved = @saved
   for stop in wanted {
@@ -113,200 +110,6 @@ fn Drafter.draft(self, wanted: [Stop]) -> (Draft, Bool) {
   }
 
   (result, cuts_link)
-}
-
-fn Drafter.new(
-  found: read Findings,
-  survey: read Survey,
-  saved: Set<Id>,
-  minds_links: Bool,
-) -> Drafter {
-  recipes = Recipes.new(found, survey)
-  link_recipes: Recipes? = if minds_links { recipes.for_links() } else { none }
-  labels = Set.of(found.unrestored().map(place => copy place.label))
-  opened = Set.of(survey.opened.keys())
-  replaced =
-    found.leftovers.filter(each => each.reason is :replaced(_)).map(each => copy each.place.label)
-  var wanted = survey.places.filter(each => labels.has(each.label))
-  merged = survey.records.filter(each => found.merges.any(merge => merge.place == each))
-  if not merged.is_empty() {
-    wanted =
-      places.oldest_first(wanted + merged.filter(each => labels.has(each.label)), found.start)
-  }
-
-  needed = if minds_links { relinking.find(found, survey) } else { Map<Cell, Duty>() }
-  for cell, duty in needed {
-    if wanted.all(each => each.start_cell != cell) { wanted.push(duty.place) }
-  }
-
-  if minds_links { wanted = places.oldest_first(wanted, found.start) }
-  var jobs = List<Job>(), job_of = Map<Cell, Size>()
-  for place in wanted.sorted_by(each => recipes.is_counter(each)) {
-    job_of[place.start_cell] = jobs.size
-    if place.cell_in(found.after) is some(cell) { job_of[cell] = jobs.size }
-    is_only_link = not labels.has(place.label)
-    duty = copy needed.get(place.start_cell) else Duty { place }
-    var candidates = List<Candidate>()
-    if not replaced.has(place.label)
-        and rebinding(found, place) is none
-        and not holds_kept_state(found, place, opened) {
-      if not is_only_link {
-        candidates = if place.cell_in(found.after) is some(cell) and saved.has(cell.object) {
-          remaking_candidates(found, survey, recipes, place)
-        } else {
-          recipes.for_place(place).filter_map(snippet => compile(found, snippet))
-        }
-      }
-
-      if link_recipes is some(more) { candidates.append(link_candidates(found, more, duty)) }
-    }
-
-    jobs.push(Job {
-      place,
-      candidates,
-      links: duty.links,
-      renewing: duty.renewing,
-      is_only_link,
-      keepers: if found.after.marked_count(found.start) == 0 {
-        []
-      } else {
-        keepers(found, survey, place)
-      },
-    })
-  }
-
-  Drafter {
-    found,
-    survey,
-    arguments: found.after.arguments_for(found.after.entries.restart),
-    named: spared.returned(found, survey),
-    saved,
-    minds_links,
-    jobs,
-    job_of,
-  }
-}
-
-// A field of an object that's been saved is reset by making that anew, or else what holds it. That
-// mustn't lose a field that the patch has no business with.
-fn remaking_candidates(
-  found: Findings,
-  survey: Survey,
-  recipes: Recipes,
-  field: Place,
-) -> List<Candidate> {
-  others = found.changed_by_restart + survey.kept + survey.passed_over
-  survey.records
-    .filter(record => field.is_within(record) and not others.any(each => each.is_within(record)))
-    .reversed()
-    .flat_map(record => {
-      inner = survey.records.filter(each => each.is_within(record))
-      recipes.for_place(record)
-        .filter_map(snippet => Candidate { ..try compile(found, snippet), relinked: copy inner })
-    })
-}
-
-fn link_candidates(found: Findings, recipes: Recipes, duty: Duty) -> List<Candidate> {
-  place = duty.place
-  var snippets = List<Snippet>()
-  if not duty.links.is_empty() or not duty.renewing.is_empty() {
-    firsts = duty.links.map(at => copy found.links.all[at].first)
-    for snippet in recipes.relinking(place, firsts) { snippets.push_unique(snippet) }
-  }
-
-  var candidates = snippets.filter_map(snippet => compile(found, snippet))
-  if holds_kept_state(found, place, Set()) { return candidates }
-
-  // The names that are its parts come first, and then those that only hold some of them too.
-  own = found.links.all.filter(link => link.first.start_cell == place.start_cell)
-  parts = own.filter(link => link.second.object_in(found.start) is some(id) and link.shared.has(id))
-  for at, links in [parts, own] {
-    if links.is_empty() or (at > 0 and parts.size == own.size) { continue }
-    others = links.map(link => copy link.second)
-    for snippet in recipes.with_other_names(place, others) {
-      candidate = compile(found, snippet) else continue
-      candidates.push(Candidate { ..candidate, relinked: copy others })
-    }
-  }
-
-  candidates
-}
-
-fn keepers(found: Findings, survey: Survey, place: Place) -> List<Id> {
-  owned(found.start, found.start.memory.get(place.start_cell), Set())
-    .filter(id => found.after.has_persisting_part(id))
-    .filter_map(id => copy survey.opened.get(id))
-}
-
-fn Job.has_keepers(self, state: Tracer) -> Bool {
-  if @keepers.is_empty() { return true }
-  cell = @place.cell_in(state) else return false
-  parts = owned(state, state.memory.get(cell), Set())
-  @keepers.all(id => parts.has(id))
-}
-
-// The other jobs whose places some lines read, and don't set for themselves.
-fn Drafter.jobs_read(self, job: Size, trial: Trial) -> List<Int> {
-  trial.reads.filter_map(cell => {
-    other = try @job_of.get(cell)
-    if other == job or trial.writes.has(cell) { none } else { Int(other) }
-  })
-}
-
-// What each job's best candidate depends on.
-fn Drafter.needs(self) -> List<List<Int>> {
-  var state = copy @found.start, needs = List<List<Int>>()
-  for at, job in @jobs {
-    mark = state.memory.mark()
-    best = job.candidates.first() else {
-      needs.push([])
-      continue
-    }
-
-    needs.push(@jobs_read(at, state.try_out(best.code, @arguments)))
-    state.undo(mark)
-  }
-
-  @with_merge_needs(if @minds_links { @with_link_needs(needs) } else { needs })
-}
-
-// Until two records are separate again, a line for a field of one would change both.
-fn Drafter.with_merge_needs(self, take needs: List<List<Int>>) -> List<List<Int>> {
-  for merge in @found.merges {
-    later = Int(@job_of.get(merge.place.start_cell) else continue)
-    for at, job in @jobs {
-      is_field = merge.names().any(name => job.place != name and job.place.is_within(name))
-      if is_field and not graph.reachable([later], each => copy needs[each]).has(at) {
-        needs[at].push(later)
-      }
-    }
-  }
-
-  needs
-}
-
-// A second name's line also comes after the first's, and a field's after its object's. None of the
-// needs that links bring is kept if it would close a circle, and so lose a leftover its line.
-fn Drafter.with_link_needs(self, take needs: List<List<Int>>) -> List<List<Int>> {
-  var wishes = List<(Size, Int)>(), reads = List<(Size, Int)>()
-  for at, job in @jobs {
-    followed = job.links.map(link => copy @found.links.all[link].first) + [copy job.place]
-    for other, each in @jobs {
-      if followed.any(place => place.is_within(each.place)) { wishes.push((at, other)) }
-    }
-
-    for other in copy needs[at] {
-      if not job.is_only_link and not @jobs[other].is_only_link { continue }
-      needs[at].retain(each => each != other)
-      reads.push((at, other))
-    }
-  }
-
-  for (at, other) in wishes + reads {
-    if not graph.reachable([other], each => copy needs[each]).has(at) { needs[at].push(other) }
-  }
-
-  needs
 }
 
 fn Drafter.cut_in(self, state: Tracer, doubted: Set<Size>) -> Set<Size> {
@@ -345,7 +148,7 @@ fn Drafter.choose_for(
   loop {
     state.go_out(@found.run.mark, exits)
     var effects = List<Effect>()
-    cut = if @minds_links { @cut_in(state, @found.cut) } else { Set<Size>() }
+    cut = if @jobs.minds_links { @cut_in(state, @found.cut) } else { Set<Size>() }
     chosen = @choose_all(seen, sequence, banned, cut, edit effects, edit state)
     banned.push(first_cutter(effects, cut) else @first_spoiler(effects, state) else return chosen)
   }
@@ -362,7 +165,7 @@ fn first_cutter(effects: [Effect], cut: Set<Size>) -> Snippet? {
 // done so where it isn't.
 fn Drafter.first_spoiler(self, effects: [Effect], state: Tracer) -> Snippet? {
   if not state.entries.has_line() { return none }
-  left = @jobs.filter_map(job => if @is_restored(job.place, state) {
+  left = @jobs.all.filter_map(job => if @is_restored(job.place, state) {
     none
   } else {
     job.place.cell_in(state)
@@ -373,7 +176,7 @@ fn Drafter.first_spoiler(self, effects: [Effect], state: Tracer) -> Snippet? {
   for effect in effects {
     others = effect.writes.filter(cell => left.has(cell) or parts.has(cell.object))
     if others.is_empty() { continue }
-    own = @jobs[effect.job].place.cell_in(state) else return effect.snippet
+    own = @jobs.all[effect.job].place.cell_in(state) else return effect.snippet
     own_parts = owned(state, state.memory.get(own), @survey.replacements)
     if others.any(cell => cell != own and not own_parts.has(cell.object)) { return effect.snippet }
   }
@@ -396,8 +199,8 @@ fn Drafter.choose_all(
 
   var chosen = List<Snippet>(), undefined = @found.start.history.late_cells()
   for job in sequence {
-    if not @needs_line(@jobs[job], cut, state) { continue }
-    for candidate in @jobs[job].candidates {
+    if not @needs_line(@jobs.all[job], cut, state) { continue }
+    for candidate in @jobs.all[job].candidates {
       if banned.has(candidate.snippet) { continue }
       writes = @attempt(job, candidate, seen, edit state, edit undefined, edit cut) else continue
       chosen.push(candidate.snippet)
@@ -435,15 +238,15 @@ fn Drafter.attempt(
   }
 
   // A local's line never comes before a return, which leaves its loop.
-  named = if @jobs[job].place.root is :locals(_) { Spared {} } else { copy @named }
-  is_sound = @is_restored(@jobs[job].place, state)
-    and not does_harm(@found, named, @jobs[job].place, trial, state)
+  named = if @jobs.all[job].place.root is :locals(_) { Spared {} } else { copy @named }
+  is_sound = @is_restored(@jobs.all[job].place, state)
+    and not does_harm(@found, named, @jobs.all[job].place, trial, state)
     and not trial.writes.any(cell => seen.has(cell))
-    and @jobs[job].has_keepers(state)
+    and @jobs.all[job].has_keepers(state)
     and not in_place.any(held => held.is_replaced(state, @survey, trial.writes))
     and not trial.reads.any(cell => undefined.has(cell) and not trial.writes.has(cell))
     and @disturbs_nothing(job, candidate, trial, mark, edit state)
-    and @mends_own_links(@jobs[job], trial, state, edit cut)
+    and @mends_own_links(@jobs.all[job], trial, state, edit cut)
   if is_sound { undefined.remove_all(trial.writes) } else { state.undo(mark) }
   if is_sound { trial.writes } else { none }
 }
@@ -456,7 +259,7 @@ fn Drafter.mends_own_links(
   state: Tracer,
   edit cut: Set<Size>,
 ) -> Bool {
-  if not @minds_links { return true }
+  if not @jobs.minds_links { return true }
   moves_nothing = trial.writes.all(cell => {
     cell.key is :attribute(_)
       and cell.object < @found.start.memory.object_count()
@@ -480,9 +283,9 @@ fn Drafter.disturbs_nothing(
 ) -> Bool {
   if not candidate.relinked.all(place => @is_restored(place, state)) { return false }
   relinked = candidate.relinked.filter_map(place => place.cell_in(state))
-  own_cell = @jobs[job].place.cell_in(state)
+  own_cell = @jobs.all[job].place.cell_in(state)
   side_effects = trial.writes.filter(cell => cell != own_cell)
-  needs = @jobs_read(job, trial)
+  needs = @jobs.read_by(job, trial)
   if side_effects.is_empty() and needs.is_empty() { return true }
 
   differing = if side_effects.is_empty() {
@@ -493,7 +296,7 @@ fn Drafter.disturbs_nothing(
 
   path = state.memory.path_since(mark)
   state.undo(mark)
-  is_harmless = needs.all(other => @is_restored(@jobs[other].place, state))
+  is_harmless = needs.all(other => @is_restored(@jobs.all[other].place, state))
     and differing.all(each => not @is_restored(each, state))
     and not side_effects.any(cell => @holds_opened_object(cell, state) and not relinked.has(cell))
     and not @found.changed_by_restart.any(
