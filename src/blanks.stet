@@ -18,7 +18,7 @@ pub data Blank { place: Place, snippet: Snippet, before: Span }
 pub fn find(found: Findings) -> List<Blank> {
   // Each has been traced, and was seen to leave alone what persists.
   claim every blank in result {
-    any try_sparing(candidate, _, _) returned some(_) { candidate.snippet == blank.snippet }
+    any try_sparing(candidate, _, _, _) returned some(_) { candidate.snippet == blank.snippet }
   }
 
   unfinished = found.leftovers.filter(leftover => {
@@ -30,17 +30,17 @@ pub fn find(found: Findings) -> List<Blank> {
   recipes = Recipes.new(found, survey)
   opened = Set.of(survey.opened.keys())
   arguments = found.after.arguments_for(found.after.entries.restart)
-  named = spared.returned(found, survey)
+  returned = spared.returned(found, survey)
+  saved = spared.saved(found)
   var state = copy found.after, result = List<Blank>()
-  state.saved = spared.saved(found)
   for leftover in unfinished {
     place = leftover.place
     if holds_kept_state(found, place, opened) { continue }
     before = blank_spot(found, survey, place) else continue
     candidate = compile(found, recipes.blank(place) else continue) else continue
     mark = state.memory.mark()
-    if try_sparing(candidate, arguments, edit state) is some(trial)
-        and not does_harm(found, named, place, trial, state) {
+    if try_sparing(candidate, arguments, saved, edit state) is some(trial)
+        and not does_harm(found, returned, place, trial, state) {
       result.push(Blank { place, snippet: candidate.snippet, before })
     }
 

@@ -7,7 +7,7 @@ import ./places { Place }
 import ./python { Span }
 import ./spared { Spared }
 import ./tracer/tracer { Tracer, Trial }
-import ./values { Value }
+import ./values { Id, Value }
 import ./wording { Snippet }
 
 pub data Candidate {
@@ -36,21 +36,20 @@ pub fn compile(found: Findings, snippet: Snippet) -> Candidate? {
 pub fn try_sparing(
   candidate: Candidate,
   arguments: Map<Text, Value>,
+  saved: Set<Id>,
   edit state: Tracer,
 ) -> Trial? {
   claim if result is not none {
     last Tracer.try_out(_, code, _) returned trial
       and identical(code, candidate.code)
       and every cell in trial.writes {
-        not state.is_marked(cell)
-          and not state.saved.has(cell.object)
-          and not state.passed_over.has(cell)
+        not state.is_marked(cell) and not saved.has(cell.object) and not state.passed_over.has(cell)
       }
   }
 
   trial = state.try_out(candidate.code, arguments)
   if trial.writes.any(
-    cell => state.persists(cell) or state.saved.has(cell.object) or state.passed_over.has(cell)
+    cell => state.persists(cell) or saved.has(cell.object) or state.passed_over.has(cell)
   ) {
     none
   } else {
@@ -63,12 +62,12 @@ pub fn try_sparing(
 // startup gave the old one.
 pub fn does_harm(
   found: Findings,
-  named: Spared,
+  returned: Spared,
   place: Place,
   trial: Trial,
   state: Tracer,
 ) -> Bool {
-  if trial.writes.any(cell => state.is_read_only(cell) or named.has(cell)) { return true }
+  if trial.writes.any(cell => state.is_read_only(cell) or returned.has(cell)) { return true }
   if trial.reads_unset and state.entries.has_line() { return true }
   cell = place.cell_in(state) else return false
 

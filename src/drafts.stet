@@ -1,5 +1,5 @@
-// Chooses the reset lines for each way out of the restart. A recipe is only used if, when it's
-// traced from there, it restores its place and disturbs nothing else.
+// Chooses the reset lines for each stop. A candidate is only used if, when it's traced from there,
+// it restores its place and disturbs nothing else.
 import ./candidates { Candidate, does_harm, try_sparing }
 import ./comparison { Comparison, owned }
 import ./edits { Addition }
@@ -19,7 +19,7 @@ type Drafter {
   found: read Findings,
   survey: read Survey,
   arguments: Map<Text, Value>,
-  named: Spared,
+  returned: Spared,  // spared.stet says what these two are.
   saved: Set<Id>,
   jobs: Jobs,
 }
@@ -31,7 +31,7 @@ fn Drafter.new(
   take plan: Jobs,
 ) -> Drafter {
   arguments = found.after.arguments_for(found.after.entries.restart)
-  Drafter { found, survey, arguments, named: spared.returned(found, survey), saved, jobs: plan }
+  Drafter { found, survey, arguments, returned: spared.returned(found, survey), saved, jobs: plan }
 }
 
 // Drafts the lines that go just before each way out.
@@ -39,7 +39,7 @@ pub fn before_exits(found: Findings) -> Draft {
   // Each line has been traced, and was seen to leave alone what persists.
   claim every addition in result.additions {
     every line in addition.lines {
-      any try_sparing(candidate, _, _) returned some(_) {
+      any try_sparing(candidate, _, _, _) returned some(_) {
         candidate.snippet.lines.has(line) or candidate.snippet.imports.has(line)
       }
     }
@@ -54,7 +54,7 @@ pub fn after_finalizers(found: Findings) -> Draft {
   // Each line has been traced, and was seen to leave alone what persists.
   claim every addition in result.additions {
     every line in addition.lines {
-      any try_sparing(candidate, _, _) returned some(_) {
+      any try_sparing(candidate, _, _, _) returned some(_) {
         candidate.snippet.lines.has(line) or candidate.snippet.imports.has(line)
       }
     }
@@ -69,7 +69,7 @@ pub fn after_finalizers(found: Findings) -> Draft {
 fn draft_at(found: Findings, survey: Survey, wanted: [Stop]) -> Draft {
   claim every addition in result.additions {
     every line in addition.lines {
-      any try_sparing(candidate, _, _) returned some(_) {
+      any try_sparing(candidate, _, _, _) returned some(_) {
         candidate.snippet.lines.has(line) or candidate.snippet.imports.has(line)
       }
     }
@@ -87,7 +87,7 @@ fn draft_at(found: Findings, survey: Survey, wanted: [Stop]) -> Draft {
 fn Drafter.draft(self, wanted: [Stop]) -> (Draft, Bool) {
   claim every addition in result.0.additions {
     every line in addition.lines {
-      any try_sparing(candidate, _, _) returned some(_) {
+      any try_sparing(candidate, _, _, _) returned some(_) {
         candidate.snippet.lines.has(line) or candidate.snippet.imports.has(line)
       }
     }
@@ -95,7 +95,6 @@ fn Drafter.draft(self, wanted: [Stop]) -> (Draft, Bool) {
 
   sequence = @jobs.in_order(@found, @arguments)
   var result = Draft {}, state = copy @found.after, cuts_link = false
-  state.saved = @saved
   for stop in wanted {
     seen = spared.of_seen(@found, @survey, stop.seen)
     chosen = @choose_for(stop.exits, seen, sequence, edit state)
@@ -141,7 +140,7 @@ fn Drafter.choose_for(
   edit state: Tracer,
 ) -> List<Snippet> {
   claim every snippet in result {
-    any try_sparing(candidate, _, _) returned some(_) { candidate.snippet == snippet }
+    any try_sparing(candidate, _, _, _) returned some(_) { candidate.snippet == snippet }
   }
 
   var banned = List<Snippet>()
@@ -194,7 +193,7 @@ fn Drafter.choose_all(
   edit state: Tracer,
 ) -> List<Snippet> {
   claim every snippet in result {
-    any try_sparing(candidate, _, _) returned some(_) { candidate.snippet == snippet }
+    any try_sparing(candidate, _, _, _) returned some(_) { candidate.snippet == snippet }
   }
 
   var chosen = List<Snippet>(), undefined = @found.start.history.late_cells()
@@ -232,17 +231,17 @@ fn Drafter.attempt(
 ) -> Set<Cell>? {
   mark = state.memory.mark()
   in_place = @found.held.filter(held => not held.is_replaced(state, @survey, Set()))
-  trial = try_sparing(candidate, @arguments, edit state) else {
+  trial = try_sparing(candidate, @arguments, @saved, edit state) else {
     state.undo(mark)
     return none
   }
 
   // A local's line never comes before a return, which leaves its loop.
-  named = if @jobs.all[job].place.root is :locals(_) { Spared {} } else { copy @named }
+  returned = if @jobs.all[job].place.root is :locals(_) { Spared {} } else { copy @returned }
   is_sound = @is_restored(@jobs.all[job].place, state)
-    and not does_harm(@found, named, @jobs.all[job].place, trial, state)
+    and not does_harm(@found, returned, @jobs.all[job].place, trial, state)
     and not trial.writes.any(cell => seen.has(cell))
-    and @jobs.all[job].has_keepers(state)
+    and @jobs.all[job].has_persisting_parts(state)
     and not in_place.any(held => held.is_replaced(state, @survey, trial.writes))
     and not trial.reads.any(cell => undefined.has(cell) and not trial.writes.has(cell))
     and @disturbs_nothing(job, candidate, trial, mark, edit state)

@@ -17,7 +17,8 @@ import ./wording { Snippet }
 pub data Job {
   place: Place,
   candidates: List<Candidate>,
-  keepers: List<Id>,  // The objects with persisting fields that the place has to go on leading to.
+  // The objects with persisting fields that the place has to go on leading to.
+  persisting_parts: List<Id>,
   links: List<Size> = [],  // These are as in its Duty.
   renewing: List<Size> = [],
   is_only_link: Bool = false,  // It only needs a line while one of those is cut.
@@ -110,7 +111,7 @@ fn Planner.value_job(self, place: Place) -> Job {
   Job {
     place,
     candidates: if @may_have_line(place) { @value_candidates(place) } else { [] },
-    keepers: @keepers(place),
+    persisting_parts: @persisting_parts(place),
   }
 }
 
@@ -125,7 +126,7 @@ fn Planner.linking_job(self, place: Place, duty: Duty, link_recipes: Recipes) ->
   Job {
     place,
     candidates: proposed,
-    keepers: @keepers(place),
+    persisting_parts: @persisting_parts(place),
     links: duty.links,
     renewing: duty.renewing,
     is_only_link,
@@ -180,7 +181,7 @@ fn link_candidates(found: Findings, recipes: Recipes, duty: Duty) -> List<Candid
   candidates
 }
 
-fn Planner.keepers(self, place: Place) -> List<Id> {
+fn Planner.persisting_parts(self, place: Place) -> List<Id> {
   Findings { start, after, .. } = @found
   if after.marked_count(start) == 0 { return [] }
   owned(start, start.memory.get(place.start_cell), Set())
@@ -188,11 +189,11 @@ fn Planner.keepers(self, place: Place) -> List<Id> {
     .filter_map(id => copy @survey.opened.get(id))
 }
 
-pub fn Job.has_keepers(self, state: Tracer) -> Bool {
-  if @keepers.is_empty() { return true }
+pub fn Job.has_persisting_parts(self, state: Tracer) -> Bool {
+  if @persisting_parts.is_empty() { return true }
   cell = @place.cell_in(state) else return false
   parts = owned(state, state.memory.get(cell), Set())
-  @keepers.all(id => parts.has(id))
+  @persisting_parts.all(id => parts.has(id))
 }
 
 // Returns the jobs' positions, each after those that it depends on. `arguments` are the restart's.

@@ -1,5 +1,21 @@
-// What a reset line has to leave alone, because the restart's own code still needs it, or because
-// it has been saved.
+// What a reset line has to leave alone. `try_sparing` refuses any line that writes to these, and is
+// proved to:
+// - What's marked to persist, which the tracer knows.
+// - `saved`: the objects that may have been stored in that, as `run` is by `history.append(run)`.
+//   A name that holds one may still be given a new object.
+// - `Tracer.passed_over`: the scratch variables and the loop's flags. They aren't state, but the
+//   rest of the turn may need them.
+//
+// These are leftovers whose old values the restart's own code still needs:
+// - `returned`: those that any `return` names. They're the same wherever a line goes, and
+//   `does_harm` tests them.
+// - `seen`: those that code after one spot goes on to save or show. So they depend on where the
+//   line goes, and each Stop has its own.
+//
+// A line can also lose what persists without writing to it, by dropping the object that has it:
+// - `holds_kept_state` finds the places that get no line for that reason.
+// - A place may hold such an object that has another name too. Those are `Job.persisting_parts`,
+//   and its line has to leave it holding them.
 import graph
 import ./comparison { owned }
 import ./findings { Findings }

@@ -80,8 +80,6 @@ pub type Tracer {
   pub readonly history: History = History {},
   // The scratch variables and the flags, which are neither checked nor mentioned.
   pub passed_over: Set<Cell> = Set(),
-  // The objects that may have been stored in what persists. They're only found to draft a patch.
-  pub saved: Set<Id> = Set(),
   // The frame whose locals are state, if the restart is a block in a `while` that carries on.
   pub readonly host_frame: Id? = none,
   // No path that the state stands for goes on with that loop.
