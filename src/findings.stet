@@ -3,17 +3,18 @@
 // template and not a copy of it.
 import ./certainty { surely_differs }
 import ./comparison { Comparison, Remnant, owned, visible }
-import ./entries { Entries, EntryError }
+import ./entries { Entries }
+import ./first_round
 import ./game { Game }
 import ./holdings { Held, Holdings }
+import ./keeping { keep, restart_keeping, state_named }
 import ./links { Link, Links }
 import ./memory { Cell, attribute }
 import ./merges { Merge }
 import ./paths { Paths }
 import ./places { Place, Survey }
-import ./repeats
+import ./python { identifiers }
 import ./scratch
-import ./switches
 import ./tracer/tracer { Change, RestartRun, Tracer }
 import ./values { Id, Value, first_stale, just, only_object, present }
 
@@ -79,126 +80,6 @@ pub fn Findings.differing(self) -> List<Text> {
   @labels() + @changed_by_restart.map(place => copy place.label)
 }
 
-// A name that was given to persist, and that fits no place.
-pub data UnknownState { name: Text }
-
-// What the names that were given to persist stand for.
-data Named {
-  whole_labels: Set<Text> = Set(),  // Those of them that are the whole label of some state.
-  exact_cells: List<Cell> = [],     // What those mark.
-  cells: List<Cell> = [],           // What the others do.
-}
-
-fn state_named(names: [Text], start: Tracer, after: Tracer) -> Named {
-  var named = Named {}
-  if names.is_empty() { return named }
-  survey = places.survey(start, after)
-  at_start = places.survey(start, start)
-  divided = [places.survey_of_namespaces(start, after), places.survey_of_namespaces(start, start)]
-  all = survey.places
-    + survey.kept
-    + survey.passed_over
-    + survey.records
-    + survey.renamed
-    + at_start.places
-    + at_start.records
-    + divided.flat_map(each => each.places + each.kept + each.records)
-    + after.holds()
-      .map(holdings.place_of)
-      .flat_map(local => [copy local] + places.inside(start, local))
-    + places.assigned_globals(start.game).filter(place => names.has(place.label))
-  for name in names {
-    is_whole = all.any(place => place.label == name and not place.is_definition(start, after))
-    if is_whole { named.whole_labels.add(name) }
-    fitting = all.filter(place => place.answers_to(name, named.whole_labels))
-    if fitting.is_empty() { fail UnknownState { name } }
-    edit cells = if is_whole { named.exact_cells } else { named.cells }
-    cells.extend(fitting.map(place => place.start_cell))
-  }
-
-  named
-}
-
-fn after_play(take state: Tracer, is_probing: Bool = false) -> Tracer {
-  state.play(is_probing)
-  state
-}
-
-// Returns the starting state, and the one that the first round leaves.
-fn first_round(game: Game, entries: Entries, persisting: [Text]) -> (Tracer, Tracer) {
-  var (start, after) = round_from_setup(game, entries, persisting)
-  if switches.turn_on(edit start, after) {
-    after = after_play(start)
-    note_given(edit start, edit after)
-  }
-
-  with_cached_results(start, after)
-}
-
-// It takes a round to find out whether play has a setup.
-fn round_from_setup(game: Game, entries: Entries, persisting: [Text]) -> (Tracer, Tracer) {
-  at_call = tracer.run_startup(game, entries)
-  played = after_play(at_call)
-  if entries.has_block() and not played.has_met_block() {
-    fail EntryError.not_a_block("{played.function(entries.restart).span.line}")
-  }
-
-  var start = played.start_at_loop() else return (at_call, played)
-  var after = after_play(start, is_probing: true)
-  if after.may_play_again() {
-    if carried_over(start, after, persisting) is some(cells) { start.carry_over(cells) }
-    after = after_play(start)
-  }
-
-  note_given(edit start, edit after)
-  (start, after)
-}
-
-// A cached result that play changes starts as its call would give it at the start. If play then
-// seems to leave it alone, the call depends on what play does first, and it has no starting value.
-fn with_cached_results(take start: Tracer, take played: Tracer) -> (Tracer, Tracer) {
-  if not played.has_cached_calls() { return (start, played) }
-  var filled = copy start
-  cells = filled.cache_ahead(played)
-  if cells.is_empty() { return (start, played) }
-  var replayed = after_play(filled)
-  if not replayed.has_changed_all(cells) { return (start, played) }
-  note_given(edit filled, edit replayed)
-  (filled, replayed)
-}
-
-fn note_given(edit start: Tracer, edit after: Tracer) {
-  arguments = after.arguments_for(after.entries.restart)
-  start.note_given(arguments)
-  after.note_given(arguments)
-}
-
-fn carried_over(take start: Tracer, take probed: Tracer, persisting: [Text]) -> Set<Cell>? {
-  note_given(edit start, edit probed)
-  (_, run) = restart_keeping(state_named(persisting, start, probed), start, edit probed)
-  repeats.carried_over(start, probed, run)
-}
-
-fn keep(named: Named, start: Tracer, edit state: Tracer) {
-  state.mark_exactly(named.exact_cells.filter(cell => not named.cells.has(cell)))
-  state.keep(named.cells, start)
-}
-
-// Follows the restart once play's changes to what persists have been taken back. Also returns the
-// state before it, if play holds anything.
-fn restart_keeping(named: Named, start: Tracer, edit state: Tracer) -> (Tracer?, RestartRun) {
-  loop {
-    keep(named, start, edit state)
-    played: Tracer? = if state.holds().is_empty() { none } else { copy state }
-    marked = state.marked_count(start)
-    run = state.restart()
-
-    // A mark in the restart is only found by following it.
-    if state.marked_count(start) == marked { return (played, run) }
-    state.undo(run.mark)
-  }
-}
-
 pub fn check(game: Game, entries: Entries, persisting: [Text] = []) -> Findings {
   // Nothing that's marked to persist, or that `--persist` names, is listed.
   claim if succeeds {
@@ -235,7 +116,7 @@ fn is_left_alone(place: Place, state: Tracer, persisting: [Text], whole_labels: 
 }
 
 fn play_rounds(game: Game, entries: Entries, persisting: [Text]) -> Findings {
-  var (start, after) = first_round(game, entries, persisting)
+  var (start, after) = first_round.play(game, entries, persisting)
   start.passed_over = scratch.find(after)
   after.passed_over = start.passed_over
   named = state_named(persisting, start, after)
@@ -650,13 +531,4 @@ fn own_name(place: Place) -> Text {
   if place.default_span is not none or place.is_cache() { return place.name }
   names = place.keys.filter_map(key => if key is :attribute(name) { copy name } else { none })
   names.first_where(name => name == name.upper_ascii()) else names.last() else place.name
-}
-
-fn is_in_name(byte: u8) -> Bool {
-  byte.is_letter() or byte.is_digit() or byte == '_' or byte >= 0x80
-}
-
-// The words in some source, which include every name that it uses.
-pub fn identifiers(source: Str) -> List<Text> {
-  source.bytes.split_where(byte => not is_in_name(byte)).map(word => word.utf8_lossy())
 }

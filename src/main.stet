@@ -6,8 +6,9 @@ import io
 import system
 import tasks
 import ./entries { EntryError }
-import ./findings { Findings, UnknownState }
+import ./findings { Findings }
 import ./game { Game, NotPython }
+import ./keeping { UnknownState }
 import ./patch
 import ./python { Lines }
 import ./report

@@ -159,6 +159,15 @@ pub data Module {
   block: Block?,
 }
 
+// The words in some source, which include every name that it uses.
+pub fn identifiers(source: Str) -> List<Text> {
+  source.bytes.split_where(byte => not is_in_name(byte)).map(word => word.utf8_lossy())
+}
+
+fn is_in_name(byte: u8) -> Bool {
+  byte.is_letter() or byte.is_digit() or byte == '_' or byte >= 0x80
+}
+
 pub data BadSyntax { line: Int, message: Text }
 
 pub port Python {

@@ -1,10 +1,9 @@
 // Rewrites code from elsewhere in the game so that it means the same inside the restart.
 import ./entries { Entries }
-import ./findings { identifiers }
 import ./literals
 import ./memory { Cell, Key, attribute }
 import ./places { Place, Root, spell_keys }
-import ./python { Function, Mention, Span }
+import ./python { Function, Mention, Span, identifiers }
 import ./tracer/tracer { Step, Tracer, enclose }
 import ./values { Atom, Id, Value, just, only_atom, only_object, present }
 

@@ -1,4 +1,4 @@
-import /src/findings { UnknownState }
+import /src/keeping { UnknownState }
 import /src/samples { findings_of, kept_labels, labels, reasons }
 
 fn game_with_records(mark: Str) -> Text {
