@@ -1,6 +1,7 @@
 // Words the findings for the crew.
 import printf
-import ./findings { Findings, Leftover }
+import ./explanations { Leftover }
+import ./findings { Findings }
 import ./game { Game }
 import ./patch { Patch }
 import ./places { Place }

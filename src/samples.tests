@@ -1,7 +1,8 @@
 // Builds and checks games for the other modules' tests. Play and the restart are the lines that end
 // in "# play" and "# restart", or else the functions of those names.
 import ./entries
-import ./findings { Findings, Reason }
+import ./explanations { Reason }
+import ./findings { Findings }
 import ./game { Game }
 import ./patch { Patch }
 import ./python { Lines }
