@@ -37,7 +37,7 @@ pub data Leftover {
 }
 
 pub type Review {
-  pub readonly comparison: Comparison,
+  comparison: Comparison,
   run: read RestartRun,
   owners: Owners,
   first_changes: Map<Size, Change>,  // For each place that play changes.

@@ -95,75 +95,103 @@ fn play_rounds(game: Game, entries: Entries, persisting: [Text]) -> Findings {
   start.passed_over = scratch.find(after)
   after.passed_over = start.passed_over
   named = state_named(persisting, start, after)
-  var leftovers = Map<Text, Leftover>()
-  var changed_by_restart = Map<Text, Place>()
-  var round = 0, discoveries = 0, sharings = List<Sharing>()
   keep(named, start, edit after)
   used = places.used(start, after)
-  var linked = Links {}, cut = Set<Size>(), merged = List<Merge>()
+  var progress = Progress {}
   loop {
-    if round > 0 { after.play() }
     var (played, run) = restart_keeping(named, start, edit after)
     if after.merge_renewals(start) { (played, run) = restart_keeping(named, start, edit after) }
     survey = places.survey(start, after)
-    var review = Review.new(Comparison { start, after, survey }, run)
-    if round == 0 { linked = links.find(start, used, after) }
-    cut.extend(paths.cut_links(review.comparison, run, linked, cut))
-    merged.append(paths.new_merges(review.comparison, run, merged))
-    differing = List.filled_by(survey.places.size, at => Size(at)).filter(at => {
-      not leftovers.has(survey.places[at].label)
-        and not review.comparison.is_restored(survey.places[at])
-    })
-
-    review.trace_paths(differing)
-    var fresh = Map<Text, Leftover>()
-    for at in differing {
-      place = survey.places[at]
-      if review.leftover(at) is some(leftover) {
-        fresh[place.label] = leftover
-      } else {
-        changed_by_restart[place.label] = place
-      }
-    }
-
+    comparison = Comparison { start, after, survey }
     holding = if played is some(state) {
-      holdings.find(review.comparison, state, run, persisting, named.whole_labels)
+      holdings.find(comparison, state, run, persisting, named.whole_labels)
     } else {
       Holdings {}
     }
 
-    for leftover in held_leftovers(holding, leftovers, start) {
-      fresh[leftover.place.label] = leftover
+    if progress.is_first_round() { progress.links = links.find(start, used, after) }
+    progress.add_identities(comparison, run)
+    progress.add_values(comparison, run, holding)
+    has_found_more = progress.end_round(comparison)
+    if not has_found_more {
+      progress.changed_by_restart.retain((label, _) => not progress.leftovers.has(label))
+      return with_merged(with_cut_off(Findings {
+        leftovers: progress.leftovers.values(),
+        changed_by_restart: progress.changed_by_restart.values(),
+        kept: survey.kept + holding.kept,
+        whole_labels: named.whole_labels,
+        held: holding.held + holdings.of_handlers(comparison, run),
+        links: progress.links,
+        cut: progress.cut,
+        merges: progress.merges,
+        start,
+        after,
+        run,
+      }))
     }
 
-    for place in places.oldest_first(fresh.values().map(leftover => copy leftover.place), start) {
-      leftovers[place.label] = fresh.get(place.label) else panic("the place came from there")
-    }
-
-    // These counts only grow, and the game has only so many objects, names and places.
-    discoveries_before = discoveries
-    discoveries = altered_count(start, after) + leftovers.size + changed_by_restart.size
-    round += 1
-    latest = sharing(review.comparison)
-    is_sharing_new = not sharings.has(latest)
-    sharings.push(latest)
-    if is_sharing_new or discoveries > discoveries_before { continue }
-
-    changed_by_restart.retain((label, _) => not leftovers.has(label))
-    return with_merged(with_cut_off(Findings {
-      leftovers: leftovers.values(),
-      changed_by_restart: changed_by_restart.values(),
-      kept: survey.kept + holding.kept,
-      whole_labels: named.whole_labels,
-      held: holding.held + holdings.of_handlers(review.comparison, run),
-      links: linked,
-      cut,
-      merges: merged,
-      start,
-      after,
-      run,
-    }))
+    after.play()
   }
+}
+
+// What the rounds so far have found. The maps are by label.
+type Progress {
+  leftovers: Map<Text, Leftover> = Map(),
+  changed_by_restart: Map<Text, Place> = Map(),
+  links: Links = Links {},
+  cut: Set<Size> = Set(),
+  merges: List<Merge> = [],
+
+  // These show whether a round has found anything new.
+  discoveries: Int = 0,
+  sharings: List<Sharing> = [],  // One for each round that has ended.
+}
+
+fn Progress.is_first_round(self) -> Bool { @sharings.is_empty() }
+
+// Adds the links that this round's restart cuts, and the objects that it makes one.
+fn Progress.add_identities(edit self, comparison: Comparison, run: RestartRun) {
+  @cut.extend(paths.cut_links(comparison, run, @links, @cut))
+  @merges.append(paths.new_merges(comparison, run, @merges))
+}
+
+// Adds the places that this round leaves differing from the start, and those that play still holds.
+fn Progress.add_values(edit self, comparison: Comparison, run: RestartRun, holding: Holdings) {
+  Comparison { start, survey, .. } = comparison
+  differing = List.filled_by(survey.places.size, at => Size(at)).filter(at => {
+    not @leftovers.has(survey.places[at].label) and not comparison.is_restored(survey.places[at])
+  })
+
+  var review = Review.new(comparison, run), fresh = Map<Text, Leftover>()
+  review.trace_paths(differing)
+  for at in differing {
+    place = survey.places[at]
+    if review.leftover(at) is some(leftover) {
+      fresh[place.label] = leftover
+    } else {
+      @changed_by_restart[place.label] = place
+    }
+  }
+
+  for leftover in held_leftovers(holding, @leftovers, start) {
+    fresh[leftover.place.label] = leftover
+  }
+
+  for place in places.oldest_first(fresh.values().map(leftover => copy leftover.place), start) {
+    @leftovers[place.label] = fresh.get(place.label) else panic("the place came from there")
+  }
+}
+
+// Returns whether the round found anything new. In the end one won't, since the counts only grow,
+// and the game has only so many objects, names and places.
+fn Progress.end_round(edit self, comparison: Comparison) -> Bool {
+  count =
+    altered_count(comparison.start, comparison.after) + @leftovers.size + @changed_by_restart.size
+  latest = sharing(comparison)
+  is_new = count > @discoveries or not @sharings.has(latest)
+  @discoveries = count
+  @sharings.push(latest)
+  is_new
 }
 
 // Lists the second name of each link that's cut in place of its fields, unless it's listed already.
