@@ -29,11 +29,11 @@ pub data Leftover {
   place: Place,
   reason: Reason,
   is_certain: Bool = true,  // False if the restart may restore it, in a way that can't be followed.
-  start_value: Text?,       // None if it can't be shown, as for a wrong value.
-  change: Change?,          // One of play's changes to it.
-  is_indirect: Bool,        // That change doesn't use its name.
-  aliases: List<Text>,      // Other places that hold what was changed.
-  is_template: Bool,
+  start_value: Text? = none,  // None if it can't be shown, or the reason isn't about the value.
+  change: Change?,  // One of play's changes to it.
+  is_indirect: Bool = false,  // That change doesn't use its name.
+  aliases: List<Text> = [],  // Other places that hold what was changed.
+  is_template: Bool = false,
 }
 
 pub type Review {
@@ -132,9 +132,6 @@ pub fn Review.leftover(self, at: Size) -> Leftover? {
     reason,
     start_value: start.show(visible(start, place.start_cell)),
     change,
-    is_indirect: false,
-    aliases: [],
-    is_template: false,
   }
 
   if change is some(made) { @find_aliases(at, made, edit leftover) }
@@ -249,15 +246,7 @@ pub fn held_leftovers(
 }
 
 fn held_leftover(place: Place, reason: Reason, change: Change, start: Tracer) -> Leftover {
-  Leftover {
-    place,
-    reason,
-    start_value: none,
-    change,
-    is_indirect: not words_of(change, start).has(own_name(place)),
-    aliases: [],
-    is_template: false,
-  }
+  Leftover { place, reason, change, is_indirect: not words_of(change, start).has(own_name(place)) }
 }
 
 fn words_of(change: Change, state: Tracer) -> Set<Text> {

@@ -3,7 +3,7 @@
 // template and not a copy of it.
 import ./comparison { Comparison }
 import ./entries { Entries }
-import ./explanations { Leftover, Reason, Review, held_leftovers }
+import ./explanations { Leftover, Review, held_leftovers }
 import ./first_round
 import ./game { Game }
 import ./holdings { Held, Holdings }
@@ -15,7 +15,7 @@ import ./owners { Owners }
 import ./paths
 import ./places { Place }
 import ./scratch
-import ./tracer/tracer { Change, RestartRun, Tracer }
+import ./tracer/tracer { RestartRun, Tracer }
 import ./values { Id }
 
 // The states that a check went through. `after` and `run` are those of the last restart.
@@ -194,72 +194,57 @@ fn Progress.end_round(edit self, comparison: Comparison) -> Bool {
   is_new
 }
 
-// Lists the second name of each link that's cut in place of its fields, unless it's listed already.
+// Lists the second name of each link that's cut, in place of its fields.
 fn with_cut_off(take found: Findings) -> Findings {
-  var added = List<Leftover>()
-  for link in found.cut.keys().sorted().map(at => copy found.links.all[at]) {
-    if found.leftovers.any(each => link.second.is_within(each.place))
-        or added.any(each => link.second.is_within(each.place)) {
-      continue
-    }
+  added = unlisted(found, found.cut.keys().sorted().map(at => {
+    link = found.links.all[at]
+    Leftover { place: link.second, reason: :cut_off(link.first.label), change: link.change }
+  }))
 
-    added.retain(each => not each.place.is_within(link.second))
-    added.push(for_identity(link.second, :cut_off(link.first.label), link.change))
-  }
-
-  if added.is_empty() { return found }
-  found.covered = found.leftovers
-    .map(each => copy each.place)
-    .filter(place => added.any(each => place.is_within(each.place)))
-  found.changed_by_restart.retain(place => not added.any(each => place.is_within(each.place)))
+  found.covered =
+    found.leftovers.map(each => copy each.place).filter(place => is_within_any(place, added))
   found.leftovers.retain(each => not found.covered.has(each.place))
   with_more(found, added)
 }
 
-// Lists the later name of each merge, unless it's listed already or is a field of what is.
+// Lists the later name of each merge. Its fields stay listed too.
 fn with_merged(take found: Findings) -> Findings {
-  var added = List<Leftover>()
-  for merge in found.merges {
-    is_field =
-      found.merges.any(each => each.place != merge.place and merge.place.is_within(each.place))
-    if is_field
-        or found.leftovers.any(each => merge.place.is_within(each.place))
-        or added.any(each => each.place == merge.place) {
-      continue
-    }
+  added = unlisted(found, found.merges.map(merge => Leftover {
+    place: merge.place,
+    reason: if merge.other is some(other) { :sharing_with(other.label) } else { :holding_twice },
+    change: merge.change,
+  }))
 
-    reason: Reason = if merge.other is some(other) {
-      :sharing_with(other.label)
-    } else {
-      :holding_twice
-    }
-
-    added.push(for_identity(merge.place, reason, merge.change))
-  }
-
-  if added.is_empty() { return found }
-  found.changed_by_restart.retain(place => not added.any(each => place.is_within(each.place)))
   with_more(found, added)
 }
 
+// Leaves out each whose place is listed already, or is a field of one that is or will be. Of two
+// for one place, it keeps the first.
+fn unlisted(found: Findings, proposed: [Leftover]) -> List<Leftover> {
+  var kept = List<Leftover>()
+  for leftover in proposed {
+    if is_within_any(leftover.place, found.leftovers) or is_within_any(leftover.place, kept) {
+      continue
+    }
+
+    kept.retain(each => not each.place.is_within(leftover.place))
+    kept.push(leftover)
+  }
+
+  kept
+}
+
+fn is_within_any(place: Place, leftovers: [Leftover]) -> Bool {
+  leftovers.any(each => place.is_within(each.place))
+}
+
 fn with_more(take found: Findings, added: [Leftover]) -> Findings {
+  if added.is_empty() { return found }
+  found.changed_by_restart.retain(place => not is_within_any(place, added))
   all = Map.of(found.leftovers + added, each => (copy each.place.label, copy each))
   found.leftovers = places.oldest_first(all.values().map(each => copy each.place), found.start)
     .map(place => copy all[place.label])
   found
-}
-
-// A leftover for which objects a place has, and not for their values.
-fn for_identity(place: Place, reason: Reason, change: Change) -> Leftover {
-  Leftover {
-    place,
-    reason,
-    start_value: none,
-    change,
-    is_indirect: false,
-    aliases: [],
-    is_template: false,
-  }
 }
 
 // Which places hold the same object after a restart, and which object that is if it's a starting
