@@ -83,13 +83,13 @@ fn Comparison.results_match(self, before: Cell, now: Cell, edit assumed: Set<(Id
 // module.
 fn Comparison.is_clean(self, value: Value, edit assumed: Set<(Id, Id)>) -> Bool {
   if first_stale(value) is not none { return false }
-  var waiting = held(@after, value, @survey.replacements)
+  var waiting = unopened_data(@after, value, @survey.replacements)
   while waiting.pop() is some(id) {
     if not assumed.add((0, id)) { continue }
     for key in @after.memory.keys(id) {
       part = @after.memory.at(id, key)
       if first_stale(part) is not none { return false }
-      waiting.append(held(@after, part, @survey.replacements))
+      waiting.append(unopened_data(@after, part, @survey.replacements))
     }
   }
 
@@ -195,13 +195,13 @@ fn Comparison.sequences_match(self, before: Id, now: Id, edit assumed: Set<(Id, 
 
 // The objects that belong to a value: those that it leads to, short of any that were opened.
 pub fn owned(state: Tracer, value: Value, opened: Set<Id>) -> Set<Id> {
-  graph.reachable(held(state, value, opened), id => {
+  graph.reachable(unopened_data(state, value, opened), id => {
     state.memory.parts(id)
       .filter(part => state.memory.kind(part).is_data() and not opened.has(part))
   })
 }
 
-fn held(state: Tracer, value: Value, opened: Set<Id>) -> List<Id> {
+fn unopened_data(state: Tracer, value: Value, opened: Set<Id>) -> List<Id> {
   value.filter_map(atom => {
     (:object(id) | :member(id, _)) = atom else return none
     if state.memory.kind(id).is_data() and not opened.has(id) { id } else { none }

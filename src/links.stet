@@ -1,6 +1,7 @@
 // Two names are linked if, at the start, both are or hold an object that play changes, and play
 // uses both. Equal values don't make up for losing that, so links are checked apart from values.
 import graph
+import ./first_changes { FirstChanges }
 import ./memory { Cell, Key }
 import ./places { Place, Survey }
 import ./tracer/tracer { Change, Tracer }
@@ -34,7 +35,7 @@ pub fn find(start: Tracer, used: Survey, after: Tracer) -> Links {
 
   var holders = Map<Id, List<Size>>()
   for at, name in names {
-    var objects = held(start, objects_at(name, start), links.opened, false)
+    var objects = objects_held(start, objects_at(name, start), links.opened, false)
 
     // The generator in `self.script = self.level()` only leads back to its holder.
     if objects.any(id => start.variety(id) is :generator) {
@@ -45,7 +46,7 @@ pub fn find(start: Tracer, used: Survey, after: Tracer) -> Links {
   }
 
   holders.retain((_, each) => each.size > 1)
-  changes = first_changes(start, holders.keys(), links.opened, after)
+  changes = changed_objects(start, holders.keys(), links.opened, after)
   if changes.is_empty() { return links }
 
   ages = start.memory.last_writes()
@@ -83,18 +84,15 @@ fn leads_back(place: Place, start: Tracer) -> Bool {
 
 fn are_apart(a: Place, b: Place) -> Bool { not a.is_within(b) and not b.is_within(a) }
 
-// Play's first change to each of the objects, or to a part of one that's a record, in their order.
-fn first_changes(start: Tracer, objects: [Id], opened: Set<Id>, after: Tracer) -> Map<Id, Change> {
-  var firsts = Map<Id, Size>()
-  for at, change in after.changes {
-    if not after.persists(change.cell) { _ = firsts.get_or_insert(change.cell.object, at) }
-  }
-
-  found = objects.filter_map(id => {
-    parts = if opened.has(id) { start.parts_of(id) } else { Set.of([id]) }
-    (try parts.filter_map(part => copy firsts.get(part)).min(), id)
-  })
-
+// Those of the objects that play changes, each with its first change, in the order of those.
+fn changed_objects(
+  start: Tracer,
+  objects: [Id],
+  opened: Set<Id>,
+  after: Tracer,
+) -> Map<Id, Change> {
+  firsts = FirstChanges.new(after)
+  found = objects.filter_map(id => (try firsts.to(id, start, opened.has(id)), id))
   Map.of(found.sorted(), ((at, id)) => (id, copy after.changes[at]))
 }
 
@@ -144,7 +142,7 @@ fn objects_at(name: Place, state: Tracer) -> Set<Id> {
 }
 
 // The objects that a value may be or hold, or with `is_sure` those that it does on every path.
-fn held(state: Tracer, objects: Set<Id>, records: Set<Id>, is_sure: Bool) -> Set<Id> {
+fn objects_held(state: Tracer, objects: Set<Id>, records: Set<Id>, is_sure: Bool) -> Set<Id> {
   if is_sure and objects.size > 1 { return Set() }
   graph.reachable(objects.keys(), id => {
     if records.has(id) { return [] }
@@ -218,7 +216,7 @@ pub fn View.may_hold(edit self, name: Place, objects: Set<Id>) -> Bool {
 fn View.holds(edit self, name: Place, objects: Set<Id>, is_sure: Bool) -> Bool {
   key = (copy name.start_cell, is_sure)
   if not @holdings.has(key) {
-    @holdings[key] = held(@state, objects_at(name, @state), @records, is_sure)
+    @holdings[key] = objects_held(@state, objects_at(name, @state), @records, is_sure)
   }
 
   @holdings[key].has_all(objects)

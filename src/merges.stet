@@ -2,6 +2,7 @@
 // changes it. So this goes through each name then and now, and pairs up what's in the same
 // position.
 import ./comparison { Comparison, visible }
+import ./first_changes { FirstChanges }
 import ./memory { Cell, Key }
 import ./places { Place }
 import ./tracer/tracer { Change, Tracer }
@@ -36,7 +37,7 @@ data Position {
 type Search {
   comparison: Comparison,
   names: [Place],
-  first_changes: Map<Id, Size> = Map(),
+  firsts: FirstChanges,
   holdings: Set<(Size, Id)> = Set(),          // The objects that each name had at the start.
   positions: List<Position> = [],             // In the order of their names.
   changes: Map<Size, Size?> = Map(),          // For those of them that have been asked about.
@@ -48,7 +49,7 @@ data Pairing { choices: Int, is_others_change: Bool, change: Size }
 pub fn find(comparison: Comparison) -> List<Merge> {
   Comparison { start, survey, .. } = comparison
   names = (survey.places + survey.records).filter(place => {
-    not data_in(start, visible(start, place.start_cell)).is_empty()
+    not data_objects(start, visible(start, place.start_cell)).is_empty()
   })
 
   among(comparison, places.oldest_first(names, start))
@@ -57,13 +58,7 @@ pub fn find(comparison: Comparison) -> List<Merge> {
 // The names are given oldest first.
 fn among(comparison: Comparison, names: [Place]) -> List<Merge> {
   after = comparison.after
-  var search = Search { comparison, names }
-  for at, change in after.changes {
-    if not after.persists(change.cell) {
-      _ = search.first_changes.get_or_insert(change.cell.object, at)
-    }
-  }
-
+  var search = Search { comparison, names, firsts: FirstChanges.new(after) }
   for name in 0..names.size { search.go_through(name) }
   var sharers = Map<Id, List<Size>>()
   for at, position in search.positions {
@@ -84,7 +79,7 @@ fn among(comparison: Comparison, names: [Place]) -> List<Merge> {
     })
 }
 
-fn data_in(state: Tracer, value: Value) -> List<Id> {
+fn data_objects(state: Tracer, value: Value) -> List<Id> {
   values.objects(value).filter(id => state.memory.kind(id).is_data())
 }
 
@@ -138,11 +133,11 @@ fn Search.pair(self, holder: Position, firsts: [Cell], cells: [Cell]) -> Positio
   Comparison { start, after, .. } = @comparison
   var value = Value()
   for cell in cells { value.add_all(@left_in(cell)) }
-  now = data_in(after, value)
+  now = data_objects(after, value)
   if now.is_empty() { return none }
   before = firsts
     .filter(each => not after.persists(each))
-    .flat_map(each => data_in(start, visible(start, each)))
+    .flat_map(each => data_objects(start, visible(start, each)))
     .filter(id => not after.persists(Cell { object: id, key: :shape }))
   if before.is_empty() { return none }
   shape = start.memory.at(firsts[0].object, :shape)
@@ -157,13 +152,12 @@ fn Search.pair(self, holder: Position, firsts: [Cell], cells: [Cell]) -> Positio
   }
 }
 
-// Play's first change to what was in a position. A record counts as changed along with its parts.
+// Play's first change to what was in a position.
 fn Search.change_to(edit self, at: Size) -> Size? {
   if @changes.get(at) is some(known) { return known }
   Comparison { start, survey, .. } = @comparison
   change = @positions[at].before.keys()
-    .flat_map(id => if survey.opened.has(id) { start.parts_of(id).keys() } else { [id] })
-    .filter_map(id => copy @first_changes.get(id))
+    .filter_map(id => @firsts.to(id, start, survey.opened.has(id)))
     .min()
   @changes[at] = change
   change

@@ -142,15 +142,15 @@ fn stored_in(found: Findings, state: Tracer) -> Set<Id> {
 }
 
 fn held_by(state: Tracer, stored: Writes, apart_from: [Id]) -> Set<Id> {
-  graph.reachable(stored.values().flat_map(value => data_in(state, value)), id => {
+  graph.reachable(stored.values().flat_map(value => data_or_its_vars(state, value)), id => {
     state.memory.keys(id)
-      .flat_map(key => data_in(state, state.memory.at(id, key)))
+      .flat_map(key => data_or_its_vars(state, state.memory.at(id, key)))
       .filter(part => not apart_from.has(part))
   })
 }
 
 // What `vars(run)` gives changes along with the object.
-fn data_in(state: Tracer, value: Value) -> List<Id> {
+fn data_or_its_vars(state: Tracer, value: Value) -> List<Id> {
   value.filter_map(atom => {
     (:object(id) | :member(id, "__dict__")) = atom else return none
     if state.memory.kind(id).is_data() { id } else { none }

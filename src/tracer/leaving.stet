@@ -69,7 +69,7 @@ pub fn Tracer.go_out(edit self, mark: Mark, exits: [Exit]) {
   if going_on.is_empty() or going_on.size == paths.size { return @memory.merge(mark, paths) }
 
   @memory.merge(mark, going_on)
-  own = @reachable(@data_in(frame)).union(Set.of([frame]))
+  own = @reachable(@data_parts(frame)).union(Set.of([frame]))
   written = paths.flat_map(path => path.writes.keys() + path.additions.keys())
   outcomes =
     Map.of(written.filter(cell => own.has(cell.object)), cell => (copy cell, @memory.get(cell)))
@@ -84,12 +84,12 @@ pub fn Tracer.go_out(edit self, mark: Mark, exits: [Exit]) {
 fn Tracer.outlasting_objects(self) -> Set<Id> {
   var starts = @arguments_for(@entries.restart).values().flat_map(values.objects)
   for id in 0..@memory.object_count() {
-    if @memory.kind(id) is :module(_) | :class(_) | :function(_) { starts.append(@data_in(id)) }
+    if @memory.kind(id) is :module(_) | :class(_) | :function(_) { starts.append(@data_parts(id)) }
   }
 
   @reachable(starts)
 }
 
-fn Tracer.data_in(self, id: Id) -> List<Id> {
+fn Tracer.data_parts(self, id: Id) -> List<Id> {
   @memory.parts(id).filter(part => @memory.kind(part).is_data())
 }

@@ -290,7 +290,7 @@ test "a helper's test is decided, unless a menu may have changed what it reads" 
 }
 
 // The names of the locals that play holds across a restart, if it has this body.
-fn held(body: Str) -> Text {
+fn locals_held(body: Str) -> Text {
   var tracer = started("""
     import sys
     enemies, on = [], True
@@ -313,7 +313,7 @@ fn held(body: Str) -> Text {
 }
 
 fn looping(test: Str, body: Str) -> Text {
-  held("going = True\nwhile {test}:\n  {body.replace("\n", "\n  ")}")
+  locals_held("going = True\nwhile {test}:\n  {body.replace("\n", "\n  ")}")
 }
 
 test "play holds its parameters while a loop calls the restart and carries on" {
@@ -356,16 +356,17 @@ test "a loop that ends after the restart holds nothing" {
 
   expect looping("on", "restart()\non = False") == ""
   expect looping("not died()", "pass") == ""
-  expect held("restart()\nwhile ask(): pass\nrestart()") == ""
+  expect locals_held("restart()\nwhile ask(): pass\nrestart()") == ""
 }
 
 test "a local is held if it's assigned before the loop, and not in it" {
-  expect held("a = b = enemies\nn = 1\nwhile True:\n  restart()\n  b = enemies\nc = enemies")
+  expect locals_held("a = b = enemies\nn = 1\nwhile True:\n  restart()\n  b = enemies\nc = enemies")
     == "foes a"
-  expect held("add = enemies.append\nwhile True: add(restart())") == "add foes"
-  expect held("run(enemies)") == "things foes"
-  expect held("def fetch():\n  nonlocal foes\n  foes = enemies\nwhile True: fetch(restart())")
-    == "fetch"
+  expect locals_held("add = enemies.append\nwhile True: add(restart())") == "add foes"
+  expect locals_held("run(enemies)") == "things foes"
+  expect locals_held(
+    "def fetch():\n  nonlocal foes\n  foes = enemies\nwhile True: fetch(restart())"
+  ) == "fetch"
 
   // An inner loop only holds what it uses.
   expect looping("True", "foes = enemies\nwhile events(): restart()") == ""
