@@ -453,7 +453,7 @@ class Reader:
         yield Action.repeat(test, self.loop(node))
         if self.restart and node in self.restart[-1]:
             self.own_loops[node] = self.own_loop(node, test, self.levels[-1], first)
-        yield from self.emptying(node, node.test)
+        yield from self.calls_after(node, node.test)
 
     def own_loop(self, node, test, level, first):
         binds = [name for at, name in enumerate(level.bound) if at >= first and at not in level.bound_by_restart]
@@ -476,10 +476,13 @@ class Reader:
 
     def do_For(self, node):
         yield Action.for_each(self.value(node.target), self.value(node.iter), self.loop(node))
-        yield from self.emptying(node, node.iter)
+        yield from self.calls_after(node, node.iter)
 
-    def emptying(self, node, source):
-        """Spells out the effect of a loop whose only job is to remove everything from a collection."""
+    def calls_after(self, node, source):
+        """Yields the calls that sum up a loop whose whole body takes an item out, such as `xs.clear()`.
+
+        tracer/emptying.stet works out which loops empty a collection, and says why it needs these too.
+        """
         if len(node.body) != 1 or not isinstance(node.body[0], ast.Expr):
             return
         header, body = ast.unparse(source), ast.unparse(node.body[0])

@@ -1,4 +1,11 @@
 // A loop may be sure to empty a collection, however many turns it takes and whatever else it does.
+// This file sees that by following the loop, so its body may be anything. But the collection has to
+// be a container or a queue that a plain path such as `self.foes` leads to.
+//
+// It can't follow `while foes(): foes().pop()`, the same on a class of the game's own, or
+// `for foe in foes: foe.kill()` where that's no group. Those are only known by their form, which is
+// a body of one call. So `calls_after` in python.py follows such a loop with a call of `clear`, or
+// of the made-up `<drain>` or `<kill all>`. Where both apply, the second finds nothing left to do.
 part of tracer
 
 // A `for` that takes a turn for each item of a collection. If every turn takes an item out, and

@@ -36,3 +36,30 @@ test "a loop doesn't empty a dictionary by dropping keys that may not be there" 
   game = "d = \{}\ndef play(): d[ask()] = ask()\ndef restart():\n  for k in {source}: d.pop(k, 0)"
   expect labels(findings_of(game)) == left
 }
+
+test "a loop of one call is known by its form, where the collection can't be followed" {
+  (start, play, restart) = each(
+    ("xs = []", "xs.append(1)", "while get(): get().pop()"),
+    ("xs = []", "xs.append(1)", "for x in list(get()): get().remove(x)"),
+    ("xs = queue.Queue()", "xs.put(1)", "while not get().empty(): get().get()"),
+    ("xs = Stack()", "xs.items.append(1)", "while xs: xs.pop()"),
+    ("xs, ys = Group(), Group()", "xs.add(Foe()); ys.add(Foe())", "for x in [*xs, *ys]: x.kill()"),
+  )
+  game = """
+    import queue
+    from pygame.sprite import Group, Sprite
+    class Foe(Sprite): pass
+    class Stack:
+        def __init__(self): self.items = []
+        def __len__(self): return len(self.items)
+        def pop(self): return self.items.pop()
+        def clear(self): self.items = []
+    def get(): return xs
+    {start}
+    def play(): {play}
+    def restart():
+        RESTART
+    """
+  expect labels(findings_of(game.replace("RESTART", restart))) == ""
+  expect labels(findings_of(game.replace("RESTART", "pass"))) != ""
+}
