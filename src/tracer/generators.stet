@@ -35,25 +35,6 @@ fn is_generator(function: Function) -> Bool {
   function.body.first()?.action is some(:assign(_, :operation(_, "generator", _), _))
 }
 
-fn blocks_of(statement: Statement) -> List<List<Statement>> {
-  match statement.action {
-    :branch(arms, otherwise) => arms.map(arm => copy arm.body) + [otherwise]
-    :repeat(_, inner) | :for_each(_, _, inner) => [inner.body, inner.otherwise]
-    :attempt(body, handlers, otherwise) => handlers + [body, otherwise]
-    else => []
-  }
-}
-
-fn may_leave_loop(statements: [Statement], is_in_own_loop: Bool = false) -> Bool {
-  statements.any(statement => match statement.action {
-    :give_back(_) => true
-    :leave_loop => not is_in_own_loop
-    :repeat(_, inner) | :for_each(_, _, inner) =>
-      may_leave_loop(inner.body, true) or may_leave_loop(inner.otherwise, is_in_own_loop)
-    else => blocks_of(statement).any(block => may_leave_loop(block, is_in_own_loop))
-  })
-}
-
 // An endless loop in a generator takes as many turns as that's asked for.
 fn Tracer.is_generating(self, test: Expression, the_loop: Loop) -> Bool {
   @here().code is some(code)

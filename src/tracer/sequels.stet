@@ -9,23 +9,6 @@ data Sequel { code: Code, recent: Map<Text, Value>, statements: List<Statement> 
 // A sequel's frame, its first statement and its length.
 data SequelId { frame: Id, first: Span, size: Size }
 
-// A jump is a return, a raise, or a break or a continue of a loop around the statements.
-fn may_jump(statements: [Statement], is_in_own_loop: Bool = false) -> Bool {
-  statements.any(statement => match statement.action {
-    :give_back(_) | :throw => true
-    :leave_loop | :next_turn => not is_in_own_loop
-    :restart(body) => may_jump(body, is_in_own_loop)
-    :branch(arms, otherwise) =>
-      arms.any(arm => may_jump(arm.body, is_in_own_loop)) or may_jump(otherwise, is_in_own_loop)
-    :repeat(_, inner) | :for_each(_, _, inner) =>
-      may_jump(inner.body, true) or may_jump(inner.otherwise, is_in_own_loop)
-    :attempt(body, handlers, otherwise) => may_jump(body, is_in_own_loop)
-      or handlers.any(handler => may_jump(handler, is_in_own_loop))
-      or may_jump(otherwise, is_in_own_loop)
-    else => false
-  })
-}
-
 // Notes the statements up to the first that may jump, if a path to them has restarted. Returns how
 // many that is.
 fn Tracer.note_sequel(edit self, statements: [Statement]) -> Size {

@@ -18,6 +18,7 @@ part handed
 part handlers
 part history
 part holding
+part jumps
 part late
 part leaving
 part library
