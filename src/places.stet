@@ -4,7 +4,7 @@ import graph
 import ./game { Game, Source }
 import ./literals
 import ./memory { Cell, Key, attribute }
-import ./python { Span }
+import ./python { Span, is_made_up }
 import ./tracer/tracer { Tracer, cache_key }
 import ./values { Id, Value, just, only_object }
 
@@ -276,7 +276,7 @@ fn globals(start: Tracer, after: Tracer) -> List<Place> {
       // A name that a module only imports is state if another reads it from there.
       is_state =
         state_names.has(name) or after.reads.has(cell) or start.memory.get(cell) == just(:absent)
-      if name.starts_with("<") or not is_state { continue }
+      if is_made_up(name) or not is_state { continue }
       places.push(global(module, source, name))
     }
   }
@@ -470,7 +470,7 @@ fn fields(
       places.push(Place { root, keys: path + [key], label, name: own_name, start_cell })
     }
 
-    if key is :attribute(_) and name.starts_with("<") { continue }
+    if key is :attribute(_) and is_made_up(name) { continue }
     if key is :attribute("__defaults__" | "__kwdefaults__")
         and after.memory.at(now, key) == start.memory.at(before, key) {
       places.append(defaults(start, root, path + [key], label, before))

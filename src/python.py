@@ -267,7 +267,8 @@ class Reader:
             self.reassigned.append(Assignment(resolved.id, self.statement_start))
         return Expression.variable(resolved)
 
-    def temporary(self):
+    def made_up_variable(self):
+        """Its name begins with "<", which is how `is_made_up` in python.stet tells it from the game's."""
         scope = Scope.local(0) if len(self.levels) > 1 else Scope.module
         name = Name(f"<{self.site()}>", scope)
         self.levels[-1].bound.append(name.id)
@@ -535,7 +536,7 @@ class Reader:
     def do_Return(self, node):
         result = self.levels[-1].yielded or Expression.returned(self.value(node.value))
         if finalizers := list(self.finalizers(node)):
-            kept = self.temporary()
+            kept = self.made_up_variable()
             yield from [Action.assign([kept], result, None), *finalizers]
             result = kept
         yield Action.give_back(result)
@@ -583,9 +584,9 @@ class Reader:
     def with_steps(self, node):
         closings = []
         for item in node.items:
-            manager = self.temporary()
+            manager = self.made_up_variable()
             yield Action.assign([manager], self.value(item.context_expr), None)
-            target = self.value(item.optional_vars) if item.optional_vars else self.temporary()
+            target = self.value(item.optional_vars) if item.optional_vars else self.made_up_variable()
             yield Action.assign([target], self.method_call(manager, "__enter__"), None)
             closings.insert(0, self.statement(node, Action.evaluate(self.method_call(manager, "__exit__"))))
         with self.exit_through(closings):
@@ -595,7 +596,7 @@ class Reader:
         yield from body + closings
 
     def do_Match(self, node):
-        subject = self.temporary()
+        subject = self.made_up_variable()
         yield Action.assign([subject], self.value(node.subject), None)
         arms = []
         for above, case in zip([node.subject, *(each.body[-1] for each in node.cases)], node.cases):
@@ -764,7 +765,7 @@ class Reader:
             return [self.statement(node, Action.give_back(self.value(node.body)))]
         if not is_generator(node):
             return self.block(node.body)
-        items = self.levels[-1].yielded = self.temporary()
+        items = self.levels[-1].yielded = self.made_up_variable()
         first = self.statement(node, Action.assign([items], self.operation("generator", []), None))
         return [first, *self.block(node.body), self.statement(node, Action.give_back(items))]
 
@@ -909,7 +910,7 @@ class Reader:
         return Expression.display(self.site(), Container.set, self.values(node.elts))
 
     def get_Dict(self, node):
-        entries = self.temporary()
+        entries = self.made_up_variable()
         steps = [self.statement(node, Action.assign([entries], self.empty(Container.dict), None))]
         for key, value in zip(node.keys, node.values):
             if key:
@@ -923,7 +924,7 @@ class Reader:
     def get_BoolOp(self, node):
         result = self.value(node.values[-1])
         for operand in reversed(node.values[:-1]):
-            first = self.temporary()
+            first = self.made_up_variable()
             arms = (result, first) if isinstance(node.op, ast.And) else (first, result)
             step = self.statement(operand, Action.assign([first], self.value(operand), None))
             result = Expression.block([step], Expression.choice(first, *arms))
@@ -953,7 +954,7 @@ class Reader:
         return self.comprehension(node, self.empty(Container.dict), "__setitem__", node.key, node.value)
 
     def comprehension(self, node, empty, adding, *parts):
-        level, result = self.levels[-1], self.temporary()
+        level, result = self.levels[-1], self.made_up_variable()
         outer_names = dict(level.renamed)
         clauses = []
         for clause in node.generators:

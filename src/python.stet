@@ -10,8 +10,11 @@ pub type Literal = nothing | truth(Bool) | whole(Int) | real(u64) | text(Text) |
 // A local belongs to the function or class body that is this many levels out.
 pub type Scope = module | local(Size)
 
-// Names that the rewriting makes up begin with "<".
 pub data Name { id: Text, scope: Scope }
+
+// Whether a name isn't the game's, but was made up by the rewriting or by the tracer, as `<12>` and
+// `<cache>` are. No name in Python can begin that way.
+pub fn is_made_up(name: Str) -> Bool { name.starts_with("<") }
 
 pub type Container = list | tuple | dict | set
 

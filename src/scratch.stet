@@ -4,7 +4,7 @@ import ./callees
 import ./entries { Entries }
 import ./liveness { Turns }
 import ./memory { Cell, Code, attribute }
-import ./python { Name }
+import ./python { Name, is_made_up }
 import ./tracer/tracer { Spot, Tracer }
 
 // `played` is the state after a round of play.
@@ -53,7 +53,7 @@ pub fn find(played: Tracer) -> Set<Cell> {
 fn variables(played: Tracer, code: Code, names: [Text]) -> Map<Cell, Name> {
   var found = Map<Cell, Name>()
   for id in names {
-    if code.source != 0 or id.starts_with("<") { continue }
+    if code.source != 0 or is_made_up(id) { continue }
     if not played.function(code).outline.locals.has(id) {
       found[attribute(0, id)] = Name { id, scope: :module }
     } else if played.host_frame is some(frame) {

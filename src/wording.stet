@@ -280,8 +280,8 @@ fn Wording.name(
   edit snippet: Snippet,
 ) -> Text? {
   name = mention.id
-  var temporary = if @taken.has(name) { "{name}_" } else { copy name }
-  while temporary != name and @file_words.has(temporary) { temporary.add("_") }
+  var free_name = if @taken.has(name) { "{name}_" } else { copy name }
+  while free_name != name and @file_words.has(free_name) { free_name.add("_") }
   holder = if mention.owner is none { step.source } else { step.frame }
   is_borrowed = is_assigned and @only_borrows(step, attribute(holder, name))
 
@@ -293,7 +293,7 @@ fn Wording.name(
 
   if mention.owner is none {
     is_state = @start.game.sources[step.source].syntax.state_names.has(name)
-    if is_borrowed or (is_assigned and not is_state) { return temporary }
+    if is_borrowed or (is_assigned and not is_state) { return free_name }
     if mention.is_built_in and @start.memory.get(attribute(step.source, name)).has(:absent) {
       return if @can_see_built_in(name) { name } else { none }
     }
@@ -315,7 +315,7 @@ fn Wording.name(
   }
 
   if @start.host_frame == step.frame and is_visible { return name }
-  if is_assigned { return temporary }
+  if is_assigned { return free_name }
 
   // A local stands for the value that it was left with.
   value = present(@start.memory.get(attribute(step.frame, name)))

@@ -44,7 +44,7 @@ fn Tracer.latest_locals(self) -> Map<Text, Value> {
   var locals = @locals_in(@here().frame)
   if @is_in_script_loop() { return locals }
   for name, value in @here().recent {
-    if not name.starts_with("<") { locals[name] = value }
+    if not is_made_up(name) { locals[name] = value }
   }
 
   locals

@@ -15,7 +15,7 @@ fn Tracer.make_members(edit self, class: Id, class_name: Str) {
   for key in @memory.keys(class) {
     :attribute(name) = key else continue
     value = @memory.at(class, key)
-    if name.starts_with("<") or value.any(atom => @is_game_code(atom)) { continue }
+    if is_made_up(name) or value.any(atom => @is_game_code(atom)) { continue }
     path = "{class_name}.{name}"
     if @is_playing() or (name.starts_with("_") and name.ends_with("_")) {
       @write(attribute(class, name), just(:library(path)))

@@ -8,7 +8,7 @@ pub data Hold {
   name: Text,
   label: Text,
   value: Value,
-  is_temporary: Bool,
+  is_setup_loop_variable: Bool,
   is_used: Bool = false,
   is_restored: Bool = false,  // By the loop itself, after each restart.
 }
@@ -79,7 +79,7 @@ fn Tracer.watch_while(edit self, statement: Statement, test: Expression, the_loo
     if @round.open_whiles > 0 and not is_used { continue }
 
     // A loop in the setup may leave a local behind, such as the last `row` that it added to a grid.
-    if not is_used and hold.is_temporary { continue }
+    if not is_used and hold.is_setup_loop_variable { continue }
 
     // A frame has every value that a local has had, even one that only this loop makes.
     value = hold.value.filter(atom => values.referent(atom) is some(id) and not watch.made.has(id))
@@ -128,14 +128,14 @@ fn Tracer.locals_of(self, activation: Activation) -> List<Hold> {
   if @host_frame == activation.frame { return [] }
   function = @function(activation.code else return [])
   names = Set.of(function.parameters.map(each => copy each.name)).union(activation.assigned)
-  names.filter(name => not name.starts_with("<")).map(name => {
+  names.filter(name => not is_made_up(name)).map(name => {
     cell = attribute(activation.frame, name)
     Hold {
       cell,
       name,
       label: "{function.name}.{name}",
       value: activation.recent.get(name) else @memory.get(cell),
-      is_temporary: activation.temporaries.has(name),
+      is_setup_loop_variable: activation.setup_loop_variables.has(name),
     }
   })
 }

@@ -4,7 +4,7 @@
 part of tracer
 
 fn Tracer.is_host_local(self, cell: Cell) -> Bool {
-  @host_frame == cell.object and cell.key is :attribute(name) and not name.starts_with("<")
+  @host_frame == cell.object and cell.key is :attribute(name) and not is_made_up(name)
 }
 
 // The names of those locals.

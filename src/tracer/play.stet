@@ -373,7 +373,7 @@ fn Tracer.run_in_play(edit self, statement: Statement) -> Bool {
 
   @forget(statement.binds)
   if @round.stage is not :rounds and statement.action is :repeat(_, _) | :for_each(_, _, _) {
-    @here().temporaries.extend(statement.binds)
+    @here().setup_loop_variables.extend(statement.binds)
   }
 
   true

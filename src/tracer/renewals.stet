@@ -93,14 +93,14 @@ fn Tracer.renewed_containers(self, cell: Cell, start: Tracer) -> List<Id>? {
   })
 
   is_whole = first_stale(value) is not none and value.size == containers.size + 1
-  if is_alike and is_whole and not @passed_over.has(cell) and not is_temporary(cell) {
+  if is_alike and is_whole and not @passed_over.has(cell) and not has_made_up_name(cell) {
     containers
   } else {
     none
   }
 }
 
-fn is_temporary(cell: Cell) -> Bool { cell.key is :attribute(name) and name.starts_with("<") }
+fn has_made_up_name(cell: Cell) -> Bool { cell.key is :attribute(name) and is_made_up(name) }
 
 // The containers that play's loop holds, and those that it may have given to two names which both
 // keep them, as `foes = shots = []` does.
@@ -108,7 +108,7 @@ fn Tracer.shared_renewals(self, run: RestartRun) -> Set<Id> {
   var shared = Set.of(@round.holds.flat_map(hold => values.objects(hold.value)))
   var names = Map<Id, Key>()
   for cell, _ in @round.renewals {
-    if cell.key is not :attribute(_) or is_temporary(cell) { continue }
+    if cell.key is not :attribute(_) or has_made_up_name(cell) { continue }
     if @passed_over.has(cell) or run.touched.has(cell) { continue }
     for id in values.objects(@memory.get(cell)) {
       if id >= @round.first_new and names.get_or_insert(id, cell.key) != cell.key { shared.add(id) }

@@ -21,7 +21,7 @@ fn Tracer.is_own(self, name: Name) -> Bool {
 
 // The cell of a name that the current call knows the latest value of.
 fn Tracer.own_cell(self, name: Str) -> Cell {
-  is_global = @is_in_script_loop() and not name.starts_with("<")
+  is_global = @is_in_script_loop() and not is_made_up(name)
   attribute(if is_global { @here().module } else { @here().frame }, name)
 }
 

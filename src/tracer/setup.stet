@@ -75,18 +75,18 @@ pub fn Tracer.start_at_loop(self) -> Tracer? {
   start.start_up()
   if has_state_locals { start.find_host_frame() }
   if start.setup.frames.is_empty() { return none }
-  start.drop_temporaries()
+  start.drop_made_up_locals()
   start.reassigned.add_all(start.presses.names)
   start.setup.given = start.memory.allocate(:frame, whole(0))
   start
 }
 
-// A line such as `it = {"hp": 3}` fills a temporary. If it ran again, it would seem to fill the old
-// one.
-fn Tracer.drop_temporaries(edit self) {
+// A line such as `it = {"hp": 3}` fills a made-up local. If it ran again, it would seem to fill
+// the old one.
+fn Tracer.drop_made_up_locals(edit self) {
   for frame in copy @setup.frames {
     for key in @memory.keys(frame) {
-      if key is :attribute(name) and name.starts_with("<") {
+      if key is :attribute(name) and is_made_up(name) {
         @memory.set(Cell { object: frame, key }, just(:absent))
       }
     }
@@ -164,7 +164,7 @@ fn Tracer.note_setup_write(edit self, cell: Cell) {
 fn Tracer.locals_in(self, frame: Id) -> Map<Text, Value> {
   Map.of_pairs(@memory.keys(frame).filter_map(key => {
     :attribute(name) = key else return none
-    if name.starts_with("<") { return none }
+    if is_made_up(name) { return none }
     (copy name, present(@memory.at(frame, key)))
   }))
 }

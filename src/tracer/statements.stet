@@ -176,7 +176,7 @@ fn Tracer.import_all(edit self, name: Str) {
   module = only_object(@import_module(name)) else return
   for key in @memory.keys(module) {
     :attribute(id) = key else continue
-    if id.starts_with("_") or id.starts_with("<") { continue }
+    if id.starts_with("_") or is_made_up(id) { continue }
     @write(attribute(@here().module, id), @read(attribute(module, id)))
   }
 }

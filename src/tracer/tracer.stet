@@ -61,7 +61,7 @@ import /src/literals
 import /src/memory { Cell, Code, Key, Kind, Mark, Memory, Path, Variety, Writes, attribute }
 import /src/python {
   Action, Argument, Arm, Container, Ending, Expression, Function, Literal, Loop, Marking, Module,
-  Name, OwnLoop, Parameter, Site, Span, Statement,
+  Name, OwnLoop, Parameter, Site, Span, Statement, is_made_up,
 }
 import /src/values {
   Atom, Id, Value, first_stale, just, none_value, only_atom, only_literal, only_object, only_whole,
@@ -150,8 +150,8 @@ type Activation {
 
   // In play, the locals whose latest value is known. The frame has every value that they've had.
   recent: Map<Text, Value> = Map(),
-  assigned: Set<Text> = Set(),     // In play, the locals that have been assigned so far.
-  temporaries: Set<Text> = Set(),  // Those of them that a loop in the setup assigns.
+  assigned: Set<Text> = Set(),              // In play, the locals that have been assigned so far.
+  setup_loop_variables: Set<Text> = Set(),  // Those of them that a loop in the setup assigns.
   aftermath: Aftermath = none,
   jumps: Jumps = Jumps {},  // In play, those of the innermost loop.
 }
