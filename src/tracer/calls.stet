@@ -24,6 +24,16 @@ fn Arguments.after(self, receiver: Value) -> Arguments {
   Arguments { ..self, positional: [receiver] + @positional }
 }
 
+// A call that's to be followed later: of play, of a handler, or of a generator's body.
+data PendingCall { function: Id, code: Code, arguments: Arguments }
+
+fn PendingCall.objects(self) -> List<Id> { [@function] + @arguments.all().flat_map(objects_in) }
+
+fn objects_in(value: Value) -> List<Id> {
+  value.filter_map(values.referent)
+    + value.filter_map(atom => if atom is :method(id, _) { id } else { none })
+}
+
 fn Tracer.evaluate_arguments(edit self, arguments: [Argument]) -> Arguments {
   var result = Arguments {}
   for argument in arguments {

@@ -21,7 +21,7 @@ const wrapping_functions = words("""
   """)
 
 // The call that's followed when a generator is used.
-type Deferred = body(Handler) | wrapper(Text, Arguments)
+type Deferred = body(PendingCall) | wrapper(Text, Arguments)
 
 const given_key = Key.attribute(Variety.generator.setting else panic("a generator has a setting"))
 
@@ -57,7 +57,7 @@ fn Tracer.call_or_defer(edit self, id: Id, code: Code, arguments: Arguments) -> 
   if @phase is :startup and @entries.begins_play(code) { @note_arguments(code, frame) }
   given = @function(code).parameters.map(each => @memory.get(attribute(frame, each.name)))
     + @enclosed_values(id, code)
-  @new_generator(:body(Handler { function: id, code, arguments }), [just(:object(id))] + given)
+  @new_generator(:body(PendingCall { function: id, code, arguments }), [just(:object(id))] + given)
 }
 
 // What a nested function has from those around it counts as its arguments, since the restart has no
@@ -167,7 +167,7 @@ fn Tracer.run_generator(edit self, deferred: Deferred) -> Value {
 }
 
 // If every path raises an error or exits, nothing is known of how far it gets.
-fn Tracer.run_generator_body(edit self, call: Handler) -> Value {
+fn Tracer.run_generator_body(edit self, call: PendingCall) -> Value {
   (mark, was_live) = (@memory.mark(), copy @is_live)
   made = @call_function(call.function, call.code, call.arguments)
   if @is_live or not was_live or @begins_round(call.code) { return made }

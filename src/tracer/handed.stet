@@ -38,7 +38,7 @@ fn Tracer.has_data(self, value: Value) -> Bool {
 }
 
 // The calls that a library may make of a handler.
-fn Tracer.calls_of(self, handler: Handler, handed: Arguments) -> List<Handler> {
+fn Tracer.calls_of(self, handler: PendingCall, handed: Arguments) -> List<PendingCall> {
   function = @function(handler.code)
   var call = copy handler
   for parameter in function.parameters {
@@ -65,7 +65,7 @@ fn Tracer.calls_of(self, handler: Handler, handed: Arguments) -> List<Handler> {
 
 // A library may pass something in place of a default. But a lambda's is there to keep a value, as
 // in `lambda i=i: pick(i)`, and those of play and the restart are taken at their word.
-fn Tracer.with_any_event(self, take handler: Handler) -> Handler {
+fn Tracer.with_any_event(self, take handler: PendingCall) -> PendingCall {
   function = @function(handler.code)
   is_entry = handler.code == @entries.restart or @entries.plays.has(handler.code)
   has_room = handler.arguments.positional.size

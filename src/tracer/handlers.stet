@@ -2,12 +2,9 @@
 // follows each of them, after the functions that were named.
 part of tracer
 
-// A function, with what it's called with.
-data Handler { function: Id, code: Code, arguments: Arguments }
-
 type Handlers {
   is_listening: Bool = false,  // The code being followed is the script's, and not play's.
-  found: List<Handler> = [],
+  found: List<PendingCall> = [],
   plays_called: Set<Code> = Set(),  // By the script.
   object_count: Size = 0,           // When the latest was bound.
   // The cells of what was made on paths that bound some, and were undone.
@@ -63,7 +60,7 @@ fn Tracer.note_handlers(edit self, callee: Value, arguments: Arguments) {
   }
 }
 
-fn Tracer.add_handlers(edit self, handlers: [Handler], handed: Arguments) {
+fn Tracer.add_handlers(edit self, handlers: [PendingCall], handed: Arguments) {
   for handler in handlers { @handlers.found.append(@calls_of(handler, handed)) }
   if not handlers.is_empty() { @handlers.object_count = @memory.object_count() }
 }
@@ -95,14 +92,7 @@ fn Tracer.revive_handlers(edit self) {
   }
 }
 
-fn Tracer.is_whole(self, handler: Handler) -> Bool { handler.objects().all(id => @exists(id)) }
-
-fn Handler.objects(self) -> List<Id> { [@function] + @arguments.all().flat_map(objects_in) }
-
-fn objects_in(value: Value) -> List<Id> {
-  value.filter_map(values.referent)
-    + value.filter_map(atom => if atom is :method(id, _) { id } else { none })
-}
+fn Tracer.is_whole(self, handler: PendingCall) -> Bool { handler.objects().all(id => @exists(id)) }
 
 // Follows `button.on_click = fire` and `button["command"] = fire`. The name is all that tells those
 // from a function that the game keeps on a library's object for itself.
@@ -114,8 +104,8 @@ fn Tracer.note_assigned_handler(edit self, owner: Atom, name: Str, value: Value)
 }
 
 // The functions that a value is, or wraps, or has among its items.
-fn Tracer.handlers_in(edit self, value: Value) -> List<Handler> {
-  var found = List<Handler>()
+fn Tracer.handlers_in(edit self, value: Value) -> List<PendingCall> {
+  var found = List<PendingCall>()
   for atom in graph.reachable(value.keys(), each => {
     :object(id) = each else return []
     if @memory.kind(id) is not :container(_, _) { return [] }
@@ -127,14 +117,14 @@ fn Tracer.handlers_in(edit self, value: Value) -> List<Handler> {
   found
 }
 
-fn Tracer.as_handlers(edit self, callee: Atom, arguments: Arguments) -> List<Handler> {
+fn Tracer.as_handlers(edit self, callee: Atom, arguments: Arguments) -> List<PendingCall> {
   if callee is :method(function, receiver) {
     return @as_handlers(:object(function), arguments.after(just(@as_seen(receiver))))
   }
 
   :object(id) = callee else return []
   (inner, bound) = match @memory.kind(id) {
-    :function(code) => return [Handler { function: id, code, arguments }]
+    :function(code) => return [PendingCall { function: id, code, arguments }]
     :instance(class) => (
       @inherited(@lineage(class), "__call__").filter(atom => @is_callback(atom)),
       arguments.after(just(callee)),
@@ -142,7 +132,7 @@ fn Tracer.as_handlers(edit self, callee: Atom, arguments: Arguments) -> List<Han
     else => @open_partial(id, arguments) else return []
   }
 
-  var found = List<Handler>()
+  var found = List<PendingCall>()
   for atom in inner { found.append(@as_handlers(atom, bound)) }
   found
 }

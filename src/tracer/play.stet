@@ -10,7 +10,7 @@ pub data Change { cell: Cell, source: Size, span: Span }
 data Birthplace { frame: Id?, source: Size, site: Site, kind: Kind, code: Code? = none }
 
 type Round {
-  calls: List<Handler> = [],  // Of the play functions, and then of the script's handlers.
+  calls: List<PendingCall> = [],  // Of the play functions, and then of the script's handlers.
   first_new: Id = 0,
   stage: Stage = :rounds,
   is_probing: Bool = false,
@@ -65,7 +65,7 @@ pub fn Tracer.play(edit self, is_probing: Bool = false) {
   if @start_count is none { @start_count = @memory.object_count() }
   calls = @entries.plays.map(code => {
     function = @function_object(code) else fail NeverDefined { name: @function(code).name }
-    Handler { function, code, arguments: Arguments { keywords: @arguments_for(code) } }
+    PendingCall { function, code, arguments: Arguments { keywords: @arguments_for(code) } }
   })
 
   @round = Round {
