@@ -2,6 +2,13 @@
 // next round from one that's left by a return, a break or a flag.
 part of tracer
 
+// What a round has found of play's calls of the restart.
+type Restarts {
+  calls: Int = 0,                         // Direct or not.
+  endings: Map<Id, Knowledge> = Map(),    // The aftermath in which each frame may return.
+  generator_frames: Map<Id, Id> = Map(),  // For the generators that play makes.
+}
+
 // What's known on every path that has called the restart, or none if no path has.
 type Aftermath = Knowledge?
 
@@ -40,9 +47,9 @@ fn Tracer.rejoin(edit self, other: Aftermath) {
 // Follows code that may raise an error anywhere. Returns the aftermath that a handler would have.
 fn Tracer.run_attempted(edit self, body: [Statement]) -> Aftermath {
   before = without_constants(@here().aftermath)
-  calls_before = @round.restart_calls
+  calls_before = @round.restarts.calls
   @run_apart(body)
-  if @round.restart_calls > calls_before { Knowledge {} } else { before }
+  if @round.restarts.calls > calls_before { Knowledge {} } else { before }
 }
 
 // A call may have called the restart. `ending` is how it comes back if it has.
@@ -53,12 +60,12 @@ fn Tracer.come_back(edit self, frame: Id, site: Site, ending: Aftermath) {
     known.constants[call_cell(here, site)] = result
   }
 
-  if @is_in_script_loop() { @forget(@round.restart_names.keys()) }
+  if @is_in_script_loop() { @forget(@round.script_names.of_restart.keys()) }
   for name, value in @here().recent {
     if only_literal(value) is some(literal) { known.constants[@own_cell(name)] = literal }
   }
 
-  @round.restart_calls += 1
+  @round.restarts.calls += 1
   @rejoin(known)
 }
 
@@ -71,8 +78,8 @@ fn Tracer.return_in_play(edit self, result: Literal?) {
   if @here().aftermath is none { return }
   frame = @here().frame
   @learn(result_of(frame), result)
-  ending = @jump(copy @round.endings.get(frame)) else panic("this path has restarted")
-  if @round.endings.put(frame, ending) != ending { @round.has_grown = true }
+  ending = @jump(copy @round.restarts.endings.get(frame)) else panic("this path has restarted")
+  if @round.restarts.endings.put(frame, ending) != ending { @round.pass.has_grown = true }
 }
 
 fn Tracer.learn(edit self, cell: Cell, literal: Literal?) {

@@ -3,6 +3,12 @@
 // setup.
 part of tracer
 
+// What a round finds out about play's being called again.
+type LaterCall {
+  is_probing: Bool = false,  // It isn't yet known what such a call sets up.
+  is_found: Bool = false,    // Play's setup has been followed for one.
+}
+
 // How many more times than the first a second call of play follows a function from one statement.
 const most_extra_calls = 8
 
@@ -86,7 +92,9 @@ pub fn Tracer.before_setup(self) -> Tracer {
 fn Tracer.setups_play(self) -> Code { @setup.reached.value_at(0).key_at(0) }
 
 // Whether a probing round has found a later call of play.
-pub fn Tracer.may_play_again(self) -> Bool { @round.is_probing and @round.is_called_again }
+pub fn Tracer.may_play_again(self) -> Bool {
+  @round.later_call.is_probing and @round.later_call.is_found
+}
 
 // Takes the cell to be changed by the restart, which has been followed and undone.
 pub fn Tracer.leave_restart_change(edit self, cell: Cell, span: Span) {

@@ -2,8 +2,15 @@
 // variables of the function that the block is in.
 part of tracer
 
+// What a round has found of the function that the block is in.
+type Host {
+  block_frame: Id? = none,  // It has all that the host's variables may hold at the block.
+  open_loops: Int = 0,      // How many calls of the host are in its outermost loop.
+  spare_frame: Id? = none,  // It has what its locals may hold outside that loop.
+}
+
 // Whether the latest play came to the block.
-pub fn Tracer.has_met_block(self) -> Bool { @round.block_frame is not none }
+pub fn Tracer.has_met_block(self) -> Bool { @round.host.block_frame is not none }
 
 // The outermost `while` around the block in its function.
 pub fn Tracer.host_loop(self) -> read OwnLoop? { (try @game.sources[0].syntax.block).loops.first() }
@@ -29,7 +36,7 @@ fn Tracer.pass_block(edit self, body: [Statement]) {
   frame = @made_at(Birthplace { frame: none, source: 0, site: 0, kind: :frame, code }, whole(0))
   if @round.stage is :rounds {
     for name, value in @latest_locals() { @write(attribute(frame, name), value) }
-    @round.block_frame = frame
+    @round.host.block_frame = frame
     @note_arguments(code, frame)
   }
 
@@ -54,7 +61,7 @@ fn Tracer.latest_locals(self) -> Map<Text, Value> {
 // block is, so that a flag that it sets counts in the same way.
 fn Tracer.ending_of_restart(edit self, frame: Id) -> Aftermath {
   if @entries.script_loop is none { return Knowledge {} }
-  if @round.followed.add(frame) {
+  if @round.pass.followed.add(frame) {
     code = @entries.restart
     syntax = @syntax(code.source)
     stage = replace(edit @round.stage, :restart)
@@ -63,12 +70,12 @@ fn Tracer.ending_of_restart(edit self, frame: Id) -> Aftermath {
     @round.stage = stage
   }
 
-  @round.endings.get(frame)
+  @round.restarts.endings.get(frame)
 }
 
 // A block may use any local of its host's, though only the parameters are checked.
 fn Tracer.give_host_locals(edit self, frame: Id) {
-  for name, value in @locals_in(@round.block_frame else return) {
+  for name, value in @locals_in(@round.host.block_frame else return) {
     cell = attribute(frame, name)
     if not @memory.is_set(cell) { @memory.set(cell, value) }
   }

@@ -10,6 +10,15 @@ type Caches {
   originals: Map<Cell, Original> = Map(),  // For the results that the startup cached.
 }
 
+// In a round, what a cached call makes is kept apart from all else, so that changing it later can
+// be seen.
+type Caching {
+  maker: Cell? = none,                   // The cache whose call is being followed.
+  makers: Map<Id, Cell> = Map(),         // For the objects that such calls have made.
+  alterations: Map<Id, Change> = Map(),  // The first later change to each of those.
+  calls: Map<Cell, CachedCall> = Map(),
+}
+
 // A result as it was when it was cached, with the objects that its call made.
 data Original { first_new: Id, cells: Writes }
 
@@ -171,12 +180,13 @@ fn Tracer.recall(edit self, cell: Cell, maker: Cell, call: CachedCall) -> Value 
   :function(code) = @memory.kind(call.function) else panic("only a function is cached")
   earlier = @memory.get(cell)
   if @is_playing() {
-    outer = replace(edit @round.maker, maker)
+    outer = replace(edit @round.caching.maker, maker)
     made = @call_function(call.function, code, call.arguments)
-    @round.maker = outer
+    @round.caching.maker = outer
     if not earlier.has(:absent) { return earlier }
     if @round.stage is not :setup | :restart {
-      @round.cached_calls.get_or_insert(cell, call).result.add_all(made.filter(values.is_reference))
+      @round.caching.calls.get_or_insert(cell, call).result
+        .add_all(made.filter(values.is_reference))
     }
 
     return made.union(present(earlier))
@@ -195,22 +205,22 @@ fn Tracer.recall(edit self, cell: Cell, maker: Cell, call: CachedCall) -> Value 
 
 // Call this for each of play's writes. It alters a cached result if that call isn't running.
 fn Tracer.note_alteration(edit self, cell: Cell, value: Value) {
-  maker = @round.makers.get(cell.object) else return
-  if maker == @round.maker or not @memory.kind(cell.object).is_data() { return }
+  maker = @round.caching.makers.get(cell.object) else return
+  if maker == @round.caching.maker or not @memory.kind(cell.object).is_data() { return }
   if value.size == 1 and value != unknown() and value == @memory.get(cell) { return }
   change = @change_here(cell)
-  _ = @round.alterations.get_or_insert(cell.object, change)
+  _ = @round.caching.alterations.get_or_insert(cell.object, change)
 }
 
 // Puts the results that play has changed in their cells, once its passes are over, and those that
 // hold older state. The rest are as good as new. One result may be a part of another.
 fn Tracer.leave_cached_results(edit self) {
-  var waiting = copy @round.cached_calls
+  var waiting = copy @round.caching.calls
   loop {
     count = waiting.size
     for cell, call in copy waiting {
       parts = @made_since(call.result, @round.first_new)
-      alteration = parts.filter_map(id => copy @round.alterations.get(id)).first()
+      alteration = parts.filter_map(id => copy @round.caching.alterations.get(id)).first()
       held =
         call.result.filter_map(values.referent) + parts.keys().flat_map(id => @memory.parts(id))
       if alteration is none
@@ -228,7 +238,7 @@ fn Tracer.leave_cached_results(edit self) {
   }
 }
 
-pub fn Tracer.has_cached_calls(self) -> Bool { not @round.cached_calls.is_empty() }
+pub fn Tracer.has_cached_calls(self) -> Bool { not @round.caching.calls.is_empty() }
 
 // Call this on the start. It caches the results that play made and then changed, so that they have
 // starting values for a restart to give back. Returns their cells.
@@ -236,7 +246,7 @@ pub fn Tracer.cache_ahead(edit self, played: Tracer) -> List<Cell> {
   count = @memory.object_count()
   write_count = @history.writes.size
   var cells = List<Cell>()
-  for cell, call in played.round.cached_calls {
+  for cell, call in played.round.caching.calls {
     objects = call.arguments.all().flat_map(values.objects) + [cell.object, call.function]
     if cell.key is :others
         or first_stale(played.memory.get(cell)) is none

@@ -29,7 +29,7 @@ fn Tracer.raise(edit self, thrown: Value) {
       just(:object(id))
     }
 
-    if not @raised.has_all(made) and @is_playing() { @round.has_grown = true }
+    if not @raised.has_all(made) and @is_playing() { @round.pass.has_grown = true }
     @raised.add_all(made)
   }
 }

@@ -1,8 +1,14 @@
 // A flag is a variable or a field that a loop's test reads, as `running` and `self.done` are.
 part of tracer
 
+// What a round has found of the flags of play's own loops.
+type Flags {
+  writes: Map<Cell, Value> = Map(),  // All that play gives each.
+  ending: Set<Cell> = Set(),
+}
+
 // The flags that the latest play only sets to end the outermost of its own loops.
-pub fn Tracer.ending_flags(self) -> Set<Cell> { @round.ending_flags }
+pub fn Tracer.ending_flags(self) -> Set<Cell> { @round.flags.ending }
 
 fn flags_in(test: Expression) -> List<Expression> {
   if as_and_or(test) is some((_, left, right)) { return flags_in(left) + flags_in(right) }
@@ -27,9 +33,9 @@ fn Tracer.watch_flags(edit self, test: Expression) {
     else return
   for flag in flags_in(test) {
     for cell in @flag_cells(flag) {
-      written = copy @round.flag_writes.get(cell) else {
-        @round.flag_writes[cell] = Value()
-        @round.has_grown = true
+      written = copy @round.flags.writes.get(cell) else {
+        @round.flags.writes[cell] = Value()
+        @round.pass.has_grown = true
         continue
       }
 
@@ -38,16 +44,16 @@ fn Tracer.watch_flags(edit self, test: Expression) {
         if @outcome(test, [(flag, just(atom))]) != false { is_ending = false }
       }
 
-      if is_ending { @round.ending_flags.add(cell) } else { @round.ending_flags.swap_remove(cell) }
+      if is_ending { @round.flags.ending.add(cell) } else { @round.flags.ending.swap_remove(cell) }
     }
   }
 }
 
 fn Tracer.note_flag_write(edit self, cell: Cell, value: Value) {
-  edit written = @round.flag_writes.get(cell) else return
+  edit written = @round.flags.writes.get(cell) else return
   if written.has_all(value) { return }
   written.add_all(value)
-  @round.has_grown = true
+  @round.pass.has_grown = true
 }
 
 // What a test is sure to give if some of its flags have these values. This runs none of its calls.

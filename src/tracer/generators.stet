@@ -107,8 +107,8 @@ pub fn Tracer.generator_settings(self) -> Set<Id> {
 // Follows what using a container does, if it's a generator, and returns its items.
 fn Tracer.advance(edit self, id: Id) -> Items {
   // The body of one that play made has been followed already, but it's here that it may restart.
-  if @is_playing() and copy @round.generator_frames.get(id) is some(frame) {
-    @come_back(frame, @site, without_constants(copy @round.endings.get(frame)))
+  if @is_playing() and copy @round.restarts.generator_frames.get(id) is some(frame) {
+    @come_back(frame, @site, without_constants(copy @round.restarts.endings.get(frame)))
   }
 
   call = copy @generators.get(id) else return @contents(id)

@@ -31,7 +31,7 @@ pub fn Tracer.originals(self, value: Value) -> Value {
 fn Tracer.settle_restart_arguments(edit self) {
   for name, given in copy @seen_arguments.get(@entries.restart) else return {
     var value = @as_bound(@originals(given))
-    for cell, change in copy @round.let_go {
+    for cell, change in copy @round.holding.let_go {
       local = @memory.get(cell)
       original = only_object(@originals(local)) else continue
       if local.size == 1 or not local.has_all(given) { continue }

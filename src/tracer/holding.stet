@@ -2,6 +2,18 @@
 // locals held before the loop, unless the loop assigns them again.
 part of tracer
 
+// What a round has found of its `while` loops.
+type Holding {
+  open_whiles: Int = 0,
+  // Those that carry on after a restart, by frame and spot, each with a play that leads to it.
+  lasting_loops: Map<(Id, Spot), Code> = Map(),
+  watches: List<Watch> = [],  // One for each of those that is open.
+  holds: List<Hold> = [],
+  probes: Set<Id> = Set(),  // The stand-ins that `add_probe` has made.
+  loop_changes: Map<Cell, Change> = Map(),
+  let_go: Map<Cell, Change> = Map(),  // The locals that were held until such a loop assigned them.
+}
+
 // `cell` is the parameter or the local, and `label` names it along with its function.
 pub data Hold {
   cell: Cell,
@@ -14,15 +26,15 @@ pub data Hold {
 }
 
 // What the latest play may take past a restart.
-pub fn Tracer.holds(self) -> [Hold] { @round.holds }
+pub fn Tracer.holds(self) -> [Hold] { @round.holding.holds }
 
 // The loops that carry on after a restart, in the latest play.
 pub fn Tracer.lasting_loops(self) -> Set<Spot> {
-  Set.of(@round.lasting_loops.keys().map(each => each.1))
+  Set.of(@round.holding.lasting_loops.keys().map(each => each.1))
 }
 
 // The first change to a cell that such a loop makes, or a handler while it runs.
-pub fn Tracer.loop_change(self, cell: Cell) -> Change? { @round.loop_changes.get(cell) }
+pub fn Tracer.loop_change(self, cell: Cell) -> Change? { @round.holding.loop_changes.get(cell) }
 
 // What's noted while such a loop is followed.
 type Watch {
@@ -35,7 +47,7 @@ type Watch {
 // A loop is only watched in the passes after the one that finds it to carry on.
 fn Tracer.watch_while(edit self, statement: Statement, test: Expression, the_loop: Loop) {
   spot = (@here().frame, @spot())
-  is_watched = @round.lasting_loops.has(spot)
+  is_watched = @round.holding.lasting_loops.has(spot)
   var holds = if is_watched {
     @stack.reversed().flat_map(each => @locals_of(each))
   } else {
@@ -44,23 +56,25 @@ fn Tracer.watch_while(edit self, statement: Statement, test: Expression, the_loo
 
   var probes = List<Id?>()
   for at, hold in holds { probes.push(@add_probe(hold, at)) }
-  if is_watched { @round.watches.push(Watch {}) }
+  if is_watched { @round.holding.watches.push(Watch {}) }
   @forget(statement.binds)
   if @round.stage is :rounds { @watch_flags(test) }
   if @setup.loops.has(spot.1) { @call_setup_callbacks() }
-  @round.open_whiles += 1
+  @round.holding.open_whiles += 1
   aftermath = @run_while_in_play(test, the_loop)
-  @round.open_whiles -= 1
+  @round.holding.open_whiles -= 1
   if not is_watched {
     if (aftermath is none and not @is_at_script_loop()) or @is_in_plain_generator() { return }
-    @round.lasting_loops[spot] = @current_play()
-    @round.has_grown = true
+    @round.holding.lasting_loops[spot] = @current_play()
+    @round.pass.has_grown = true
     return
   }
 
-  watch = @round.watches.pop() else panic("the watch was pushed")
+  watch = @round.holding.watches.pop() else panic("the watch was pushed")
   for cell, change in watch.changes {
-    if not watch.made.has(cell.object) { _ = @round.loop_changes.get_or_insert(cell, change) }
+    if not watch.made.has(cell.object) {
+      _ = @round.holding.loop_changes.get_or_insert(cell, change)
+    }
   }
 
   for at, edit hold in holds {
@@ -70,13 +84,13 @@ fn Tracer.watch_while(edit self, statement: Statement, test: Expression, the_loo
 
   for hold in holds.sorted_by(each => not watch.used.has(each.cell)) {
     if watch.assigned.get(hold.cell) is some(change) {
-      @round.let_go[hold.cell] = change
+      @round.holding.let_go[hold.cell] = change
       continue
     }
 
     // A loop around this one may fetch again what this one doesn't use, so that's left to it.
     is_used = watch.used.has(hold.cell)
-    if @round.open_whiles > 0 and not is_used { continue }
+    if @round.holding.open_whiles > 0 and not is_used { continue }
 
     // A loop in the setup may leave a local behind, such as the last `row` that it added to a grid.
     if not is_used and hold.is_setup_loop_variable { continue }
@@ -85,7 +99,7 @@ fn Tracer.watch_while(edit self, statement: Statement, test: Expression, the_loo
     value = hold.value.filter(atom => values.referent(atom) is some(id) and not watch.made.has(id))
     is_restored = aftermath is some(known) and known.restored.has(hold.cell)
     if not value.is_empty() {
-      @round.holds.push(Hold { ..hold, value, is_used, is_restored })
+      @round.holding.holds.push(Hold { ..hold, value, is_used, is_restored })
     }
   }
 }
@@ -106,7 +120,7 @@ fn Tracer.add_probe(edit self, hold: Hold, position: Size) -> Id? {
   }
 
   probe = @made_at(place, unknown())
-  @round.probes.add(probe)
+  @round.holding.probes.add(probe)
   @write(hold.cell, just(:member(probe, "[]")))
   for edit activation in @stack {
     if activation.frame == hold.cell.object
@@ -118,7 +132,9 @@ fn Tracer.add_probe(edit self, hold: Hold, position: Size) -> Id? {
   probe
 }
 
-fn Tracer.is_probe(self, atom: Atom) -> Bool { atom is :member(id, _) and @round.probes.has(id) }
+fn Tracer.is_probe(self, atom: Atom) -> Bool {
+  atom is :member(id, _) and @round.holding.probes.has(id)
+}
 
 fn Tracer.is_library_part(self, atom: Atom) -> Bool {
   atom is :member(id, name) and @memory.kind(id) is :foreign and is_inert(last_part(name))
@@ -144,27 +160,29 @@ fn Tracer.locals_of(self, activation: Activation) -> List<Hold> {
 fn Tracer.note_assignment(edit self, name: Name) {
   if not @is_playing() or name.scope is :module { return }
   if name.scope == :local(0) { @here().assigned.add(name.id) }
-  if @round.watches.is_empty() { return }
+  if @round.holding.watches.is_empty() { return }
   cells = @holders(name).map(holder => attribute(holder, name.id))
   for change in cells.map(cell => @change_here(cell)) {
-    for edit watch in @round.watches { _ = watch.assigned.get_or_insert(change.cell, change) }
+    for edit watch in @round.holding.watches {
+      _ = watch.assigned.get_or_insert(change.cell, change)
+    }
   }
 }
 
 fn Tracer.note_use(edit self, name: Name) {
-  if @round.watches.is_empty() or name.scope is :module { return }
+  if @round.holding.watches.is_empty() or name.scope is :module { return }
   cells = @holders(name).map(holder => attribute(holder, name.id))
-  for edit watch in @round.watches { watch.used.extend(cells) }
+  for edit watch in @round.holding.watches { watch.used.extend(cells) }
 }
 
 fn Tracer.note_loop_change(edit self, cell: Cell) {
-  if @round.lasting_loops.is_empty() or not @memory.kind(cell.object).is_data() { return }
+  if @round.holding.lasting_loops.is_empty() or not @memory.kind(cell.object).is_data() { return }
   change = @change_here(cell)
   if cell.object < @round.first_new and not @has_setup(@current_play()) {
-    _ = @round.loop_changes.get_or_insert(cell, change)
+    _ = @round.holding.loop_changes.get_or_insert(cell, change)
   }
 
-  for edit watch in @round.watches {
+  for edit watch in @round.holding.watches {
     if not watch.made.has(cell.object) { _ = watch.changes.get_or_insert(cell, change) }
   }
 }
@@ -172,7 +190,7 @@ fn Tracer.note_loop_change(edit self, cell: Cell) {
 // What play made before such a loop outlasts the round, so the loop's changes to it are stale too.
 // The passes have to be over, since they take stale atoms out of what play has made.
 fn Tracer.leave_loop_changes(edit self) {
-  for change in @round.loop_changes.values() {
+  for change in @round.holding.loop_changes.values() {
     if change.cell.object >= @round.first_new { @leave_change(change) }
   }
 }

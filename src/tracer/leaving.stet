@@ -11,7 +11,7 @@ fn Tracer.may_go_on(edit self, loops_left: Size) -> Bool {
     var given = List<(Expression, Value)>()
     for flag in flags_in(own.test) {
       var value = @evaluate(flag)
-      for cell in @flag_cells(flag) { value.add_all(@round.flag_writes.get(cell) else continue) }
+      for cell in @flag_cells(flag) { value.add_all(@round.flags.writes.get(cell) else continue) }
       given.push((flag, value))
     }
 

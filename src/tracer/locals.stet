@@ -66,7 +66,7 @@ fn Tracer.enter_host_loop(edit self) -> Bool {
   own = replace(edit @here().frame, frame)
   if own != frame { @round.taken_over[own] = frame }
   @here().recent.clear()
-  @round.open_host_loops += 1
+  @round.host.open_loops += 1
   true
 }
 
@@ -74,12 +74,12 @@ fn Tracer.enter_host_loop(edit self) -> Bool {
 // it's given after the loop.
 fn Tracer.spare_cell(edit self, cell: Cell) -> Cell {
   place = Birthplace { frame: cell.object, source: 0, site: 0, kind: :frame }
-  frame = @round.spare_frame else @made_at(place, whole(0))
-  @round.spare_frame = frame
+  frame = @round.host.spare_frame else @made_at(place, whole(0))
+  @round.host.spare_frame = frame
   Cell { object: frame, key: cell.key }
 }
 
 fn Tracer.spare_value(self, cell: Cell) -> Value {
   if not @is_playing() or not @is_host_local(cell) { return Value() }
-  present(@memory.at(@round.spare_frame else return Value(), cell.key))
+  present(@memory.at(@round.host.spare_frame else return Value(), cell.key))
 }

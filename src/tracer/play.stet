@@ -9,48 +9,37 @@ pub data Change { cell: Cell, source: Size, span: Span }
 // Where an object is made: in which frame if that matters, in which source, and at which site.
 data Birthplace { frame: Id?, source: Size, site: Site, kind: Kind, code: Code? = none }
 
+// What's noted in one round of play. Each part is defined in the file that keeps it.
 type Round {
   calls: List<PendingCall> = [],  // Of the play functions, and then of the script's handlers.
-  first_new: Id = 0,
   stage: Stage = :rounds,
-  is_probing: Bool = false,
-  is_called_again: Bool = false,  // Play's setup is followed for a later call.
-  made: Map<(Stage, Cell?, Birthplace), Id> = Map(),
-  taken_over: Map<Id, Id> = Map(),  // The setup's frame in which each of these went on.
-  followed: Set<Id> = Set(),        // The frames whose code has been followed in this pass.
-  has_grown: Bool = false,
-  is_guessing: Bool = false,
-  shared_names: Set<Text> = Set(),  // The globals that code outside the script's loop assigns.
-  restart_names: Set<Text> = Set(),  // Those that the restart does.
-  restart_objects: Set<Id> = Set(),  // Those that were made while the restart was followed.
-  block_frame: Id? = none,  // It has all that the variables of a block's host may hold there.
-  flag_writes: Map<Cell, Value> = Map(),  // All that play gives each flag of its own loops.
-  ending_flags: Set<Cell> = Set(),
-  open_host_loops: Int = 0,
-  spare_frame: Id? = none,
-  restart_calls: Int = 0,                 // Direct or not.
-  endings: Map<Id, Knowledge> = Map(),    // The aftermath in which each frame may return.
-  generator_frames: Map<Id, Id> = Map(),  // For the generators that play makes.
-  open_whiles: Int = 0,
-  // Those that carry on after a restart, by frame and spot, each with a play that leads to it.
-  lasting_loops: Map<(Id, Spot), Code> = Map(),
-  watches: List<Watch> = [],  // One for each of those that is open.
-  holds: List<Hold> = [],
-  probes: Set<Id> = Set(),
-  browsed: Set<Id> = Set(),
-  renewals: Map<Cell, Bool> = Map(),         // Whether each cell has only been given containers.
-  spills: Map<Cell, (Value, Span)> = Map(),  // What the restart may do to those that were merged.
-  loop_changes: Map<Cell, Change> = Map(),
-  let_go: Map<Cell, Change> = Map(),  // The locals that were held until such a loop assigned them.
-  constructions: Map<Kind, Arguments> = Map(),  // The constants that each class was last given.
-  sequels: Map<SequelId, Sequel> = Map(),
-  restored_by: Map<SequelId, Set<Cell>> = Map(),  // Empty until the sequels have been tried.
+  pass: Pass = Pass {},
 
-  // What a cached call makes is kept apart from all else, so that changing it later can be seen.
-  maker: Cell? = none,  // The cache whose call is being followed.
-  makers: Map<Id, Cell> = Map(),
-  alterations: Map<Id, Change> = Map(),
-  cached_calls: Map<Cell, CachedCall> = Map(),
+  // The objects that play makes, and its frames.
+  first_new: Id = 0,
+  made: Map<(Stage, Cell?, Birthplace), Id> = Map(),
+  restart_objects: Set<Id> = Set(),  // Those that were made while the restart was followed.
+  taken_over: Map<Id, Id> = Map(),  // The setup's frame in which each of these went on.
+  constructions: Map<Kind, Arguments> = Map(),  // The constants that each class was last given.
+
+  browsed: Set<Id> = Set(),                    // The objects that play goes through whole.
+  later_call: LaterCall = LaterCall {},        // again.stet
+  restarts: Restarts = Restarts {},            // aftermath.stet
+  host: Host = Host {},                        // block.stet
+  caching: Caching = Caching {},               // caches.stet
+  flags: Flags = Flags {},                     // flags.stet
+  holding: Holding = Holding {},               // holding.stet
+  renewals: Renewals = Renewals {},            // renewals.stet
+  script_names: ScriptNames = ScriptNames {},  // script.stet
+  sequels: Sequels = Sequels {},               // sequels.stet
+}
+
+// One time through all of play's code.
+type Pass {
+  followed: Set<Id> = Set(),  // The frames whose code has been followed.
+  has_grown: Bool = false,    // It has found something new, so there has to be another.
+  // A method of a receiver that's been lost track of may be any of its name.
+  is_guessing: Bool = false,
 }
 
 fn unknown() -> Value { just(:term("?")) }
@@ -71,12 +60,12 @@ pub fn Tracer.play(edit self, is_probing: Bool = false) {
   @round = Round {
     calls: calls + @handlers.found.map(handler => @with_any_event(handler)),
     first_new: @memory.object_count(),
-    is_probing: is_probing and @setup.can_end,
+    later_call: LaterCall { is_probing: is_probing and @setup.can_end },
   }
 
   @change_varying_fields()
   for is_guessing in [false, true] {
-    @round.is_guessing = is_guessing
+    @round.pass.is_guessing = is_guessing
     @follow_plays()
   }
 
@@ -87,28 +76,28 @@ pub fn Tracer.play(edit self, is_probing: Bool = false) {
 
 fn Tracer.follow_plays(edit self) {
   loop {
-    @round.has_grown = false
-    @round.followed.clear()
-    @round.holds.clear()
+    @round.pass.has_grown = false
+    @round.pass.followed.clear()
+    @round.holding.holds.clear()
     for call in copy @round.calls {
       _ = @call_function(call.function, call.code, call.arguments) catch Started(_) {
         only_in_startup()
       }
     }
 
-    if not @round.has_grown { return }
+    if not @round.pass.has_grown { return }
   }
 }
 
 fn Tracer.made_at(edit self, place: Birthplace, take shape: Value) -> Id {
-  key = (@round.stage, copy @round.maker, place)
+  key = (@round.stage, copy @round.caching.maker, place)
   earlier = copy @round.made.get(key)
   id = earlier else @memory.allocate(place.kind, shape)
-  for edit watch in @round.watches { watch.made.add(id) }
+  for edit watch in @round.holding.watches { watch.made.add(id) }
   if earlier is none {
     @round.made[key] = id
     if @round.stage is :restart { @round.restart_objects.add(id) }
-    if copy @round.maker is some(maker) { @round.makers[id] = maker }
+    if copy @round.caching.maker is some(maker) { @round.caching.makers[id] = maker }
   } else {
     @accumulate(shape_of(id), shape)
   }
@@ -125,7 +114,7 @@ fn Tracer.accumulate(edit self, cell: Cell, value: Value) {
   @note_global_write(cell)
   if @round.stage is :restart and not @round.restart_objects.has(cell.object) { return }
   is_state = @is_host_local(cell)
-  if is_state and @round.open_host_loops == 0 { return @accumulate(@spare_cell(cell), value) }
+  if is_state and @round.host.open_loops == 0 { return @accumulate(@spare_cell(cell), value) }
   @note_flag_write(cell, value)
   is_new = cell.object >= @round.first_new or (@is_setup_frame(cell.object) and not is_state)
   @note_loop_change(cell)
@@ -169,7 +158,7 @@ fn Tracer.accumulate(edit self, cell: Cell, value: Value) {
 
   if after == before { return }
   @memory.overwrite(cell, after)
-  @round.has_grown = true
+  @round.pass.has_grown = true
 }
 
 fn Tracer.call_in_play(edit self, id: Id, code: Code, arguments: Arguments) -> Value {
@@ -180,7 +169,7 @@ fn Tracer.call_in_play(edit self, id: Id, code: Code, arguments: Arguments) -> V
 
   was_in_rounds = @round.stage is :rounds
   @round.stage = @stage_of_call(code)
-  if @round.stage is :setup_again and code == @setups_play() { @round.is_called_again = true }
+  if @round.stage is :setup_again and code == @setups_play() { @round.later_call.is_found = true }
   result = @follow_call(id, code, arguments)
   if was_in_rounds { @round.stage = :rounds }
   result
@@ -202,17 +191,19 @@ fn Tracer.follow_call(edit self, id: Id, code: Code, arguments: Arguments) -> Va
   }
 
   result = result_of(frame)
-  if @round.followed.add(frame) {
+  if @round.pass.followed.add(frame) {
     syntax = @syntax(code.source)
     @write(result, @run_body(@activation(code, frame), syntax.functions[code.index].body))
     @site = call_site
   }
 
   last_frame = @round.taken_over.get(frame) else frame
-  @come_back(last_frame, call_site, copy @round.endings.get(last_frame))
+  @come_back(last_frame, call_site, copy @round.restarts.endings.get(last_frame))
   made = present(@memory.get(result))
   if is_generator(@function(code)) {
-    for generator in values.objects(made) { @round.generator_frames[generator] = last_frame }
+    for generator in values.objects(made) {
+      @round.restarts.generator_frames[generator] = last_frame
+    }
   }
 
   made
@@ -274,7 +265,7 @@ fn Tracer.is_callback(self, atom: Atom) -> Bool {
 
 // If the receiver has been lost track of, a call may be of any of the game's methods of that name.
 fn Tracer.guess_methods(edit self, owner: Value, name: Str) -> Value {
-  if not @is_playing() or not @round.is_guessing { return Value() }
+  if not @is_playing() or not @round.pass.is_guessing { return Value() }
   if not owner.all(atom => atom is :term(_) | :stale(_) | :literal(:nothing)) { return Value() }
   var methods = Value()
   for id in 0..@memory.object_count() {
@@ -311,7 +302,7 @@ fn Tracer.run_in_play(edit self, statement: Statement) -> Bool {
       @take_over_setup()
       is_hosts = @enter_host_loop()
       @watch_while(statement, test, the_loop)
-      if is_hosts { @round.open_host_loops -= 1 }
+      if is_hosts { @round.host.open_loops -= 1 }
     }
     :for_each(target, source, the_loop) => {
       @take_over_setup()

@@ -3,6 +3,12 @@
 // So for a restart that makes such a write, one container stands for them all.
 part of tracer
 
+// What a round has found of such names.
+type Renewals {
+  cells: Map<Cell, Bool> = Map(),            // Whether each cell has only been given containers.
+  spills: Map<Cell, (Value, Span)> = Map(),  // What the restart may do to those that were merged.
+}
+
 // Call this before play writes to a cell that's older than the round.
 fn Tracer.note_renewal(edit self, cell: Cell, value: Value) {
   if cell.key is not :attribute(_) | :item(_) { return }
@@ -10,11 +16,11 @@ fn Tracer.note_renewal(edit self, cell: Cell, value: Value) {
     @is_container(atom) or (atom is :stale(change) and @changes[change].cell == cell)
   })
 
-  if not @round.renewals.has(cell) {
-    @round.renewals[cell] = is_renewal and first_stale(@memory.get(cell)) is none
+  if not @round.renewals.cells.has(cell) {
+    @round.renewals.cells[cell] = is_renewal and first_stale(@memory.get(cell)) is none
   } else if not is_renewal and @is_renewed(cell) {
-    @round.renewals[cell] = false
-    @round.has_grown = true
+    @round.renewals.cells[cell] = false
+    @round.pass.has_grown = true
   }
 }
 
@@ -23,7 +29,7 @@ fn Tracer.is_container(self, atom: Atom) -> Bool {
 }
 
 // Whether the cell's stale atom only stands for the containers that it lists.
-fn Tracer.is_renewed(self, cell: Cell) -> Bool { @round.renewals.get(cell) == true }
+fn Tracer.is_renewed(self, cell: Cell) -> Bool { @round.renewals.cells.get(cell) == true }
 
 // Play follows all of a function, and so comes to its end even if each path returns a container.
 fn Tracer.only_returns_containers(self, result: Value, body: [Statement]) -> Bool {
@@ -54,7 +60,7 @@ pub fn Tracer.merge_renewals(edit self, start: Tracer) -> Bool {
   outcome = @memory.writes_since(run.mark)
   @memory.undo(run.mark)
   shared = @shared_renewals(run)
-  cells = @round.renewals.keys().filter(cell => {
+  cells = @round.renewals.cells.keys().filter(cell => {
     containers = @renewed_containers(cell, start) else return false
     containers.any(id => written.has(id)) and not containers.any(id => shared.has(id))
   })
@@ -71,7 +77,7 @@ pub fn Tracer.merge_renewals(edit self, start: Tracer) -> Bool {
     if cell.object >= run.mark.object_count {
       @memory.set(cell, value)
     } else if older.has(cell.object) and value.size > 1 and run.touched.get(cell) is some(span) {
-      @round.spills[cell] = (value, span)
+      @round.renewals.spills[cell] = (value, span)
     }
   }
 
@@ -105,9 +111,9 @@ fn has_made_up_name(cell: Cell) -> Bool { cell.key is :attribute(name) and is_ma
 // The containers that play's loop holds, and those that it may have given to two names which both
 // keep them, as `foes = shots = []` does.
 fn Tracer.shared_renewals(self, run: RestartRun) -> Set<Id> {
-  var shared = Set.of(@round.holds.flat_map(hold => values.objects(hold.value)))
+  var shared = Set.of(@round.holding.holds.flat_map(hold => values.objects(hold.value)))
   var names = Map<Id, Key>()
-  for cell, _ in @round.renewals {
+  for cell, _ in @round.renewals.cells {
     if cell.key is not :attribute(_) or has_made_up_name(cell) { continue }
     if @passed_over.has(cell) or run.touched.has(cell) { continue }
     for id in values.objects(@memory.get(cell)) {
@@ -154,7 +160,7 @@ fn Tracer.merge_containers(edit self, cell: Cell) {
 // Something else may hold one of the older containers, and so see what's done to its stand-in.
 // Call this as the restart begins.
 fn Tracer.spill_into_older(edit self) {
-  for cell, (value, span) in copy @round.spills {
+  for cell, (value, span) in copy @round.renewals.spills {
     @outermost = span
     @store(cell, value)
   }

@@ -3,6 +3,12 @@
 // through several lists, would seem to change them all.
 part of tracer
 
+// The globals that a round has found to be assigned outside that loop.
+type ScriptNames {
+  shared: Set<Text> = Set(),  // By the rest of play.
+  of_restart: Set<Text> = Set(),
+}
+
 fn Tracer.is_in_script_loop(self) -> Bool {
   @entries.script_loop is some(own) and @here().code == own
 }
@@ -16,7 +22,9 @@ fn Tracer.is_at_script_loop(self) -> Bool {
 // Whether the name is among those whose latest value the current call may know.
 fn Tracer.is_own(self, name: Name) -> Bool {
   name.scope == :local(0)
-    or (name.scope is :module and @is_in_script_loop() and not @round.shared_names.has(name.id))
+    or (name.scope is :module
+      and @is_in_script_loop()
+      and not @round.script_names.shared.has(name.id))
 }
 
 // The cell of a name that the current call knows the latest value of.
@@ -30,6 +38,11 @@ fn Tracer.note_global_write(edit self, cell: Cell) {
   if @entries.script_loop is none or cell.object != 0 { return }
   :attribute(name) = cell.key else return
   if @is_in_script_loop() { return @forget([copy name]) }
-  edit names = if @round.stage is :restart { @round.restart_names } else { @round.shared_names }
-  if names.add(name) { @round.has_grown = true }
+  edit names = if @round.stage is :restart {
+    @round.script_names.of_restart
+  } else {
+    @round.script_names.shared
+  }
+
+  if names.add(name) { @round.pass.has_grown = true }
 }

@@ -3,6 +3,12 @@
 // is, and play is followed again to see whether every path has some that restore the object.
 part of tracer
 
+// The sequels of one round.
+type Sequels {
+  found: Map<SequelId, Sequel> = Map(),
+  restored_by: Map<SequelId, Set<Cell>> = Map(),  // Empty until they've been tried.
+}
+
 // Statements that run one after another once the restart has been called.
 data Sequel { code: Code, recent: Map<Text, Value>, statements: List<Statement> }
 
@@ -12,7 +18,10 @@ data SequelId { frame: Id, first: Span, size: Size }
 // Notes the statements up to the first that may jump, if a path to them has restarted. Returns how
 // many that is.
 fn Tracer.note_sequel(edit self, statements: [Statement]) -> Size {
-  if @here().aftermath is none or @here().is_in_expression or @round.watches.is_empty() { return 0 }
+  if @here().aftermath is none or @here().is_in_expression or @round.holding.watches.is_empty() {
+    return 0
+  }
+
   if @round.stage is :restart { return 0 }
   code = @here().code else return 0
   size = statements.find_where(statement => may_jump([copy statement])) else statements.size
@@ -20,8 +29,8 @@ fn Tracer.note_sequel(edit self, statements: [Statement]) -> Size {
 
   id = SequelId { frame: @here().frame, first: statements[0].span, size }
   sequel = Sequel { code, recent: @here().recent, statements: statements[..size] }
-  @round.sequels[id] = sequel
-  restored = copy @round.restored_by.get(id) else return size
+  @round.sequels.found[id] = sequel
+  restored = copy @round.sequels.restored_by.get(id) else return size
   if edit @here().aftermath is some(known) { known.restored.add_all(restored) }
   size
 }
@@ -34,7 +43,7 @@ pub fn Tracer.restored_by_loop(
   restored_in: fn(Tracer) -> Set<Cell>,
 ) -> Set<Cell> {
   var state = copy after, restored_by = Map<SequelId, Set<Cell>>()
-  for id, sequel in @round.sequels {
+  for id, sequel in @round.sequels.found {
     mark = state.memory.mark()
     restored = state.try_sequel(id.frame, sequel, restored_in)
     state.undo(mark)
@@ -43,8 +52,8 @@ pub fn Tracer.restored_by_loop(
 
   if restored_by.is_empty() { return Set() }
   state = copy self
-  state.round.restored_by = restored_by
-  state.round.endings.clear()
+  state.round.sequels.restored_by = restored_by
+  state.round.restarts.endings.clear()
   state.follow_plays()
   Set.of(@holds().map(hold => hold.cell)).filter(cell => {
     state.holds().all(hold => hold.cell != cell or not hold.is_used or hold.is_restored)

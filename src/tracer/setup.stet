@@ -52,7 +52,7 @@ const prompt_callers = words("map filter sorted min max defaultdict")
 
 // Call this after play. Returns the state that its loop first sees, if it has such a loop.
 pub fn Tracer.start_at_loop(self) -> Tracer? {
-  if @round.lasting_loops.is_empty() { return none }
+  if @round.holding.lasting_loops.is_empty() { return none }
 
   // A restart that always calls play itself begins the next round afresh.
   if @entries.script_loop is none {
@@ -66,10 +66,10 @@ pub fn Tracer.start_at_loop(self) -> Tracer? {
   start.setup = Setup {
     looks_further: loops.size > 1
       and (has_state_locals
-        or @round.loop_changes.any((cell, _) => cell.object >= @round.first_new)),
+        or @round.holding.loop_changes.any((cell, _) => cell.object >= @round.first_new)),
     loops,
     constructions: @round.constructions,
-    plays: Set.of(@round.lasting_loops.values()).filter(code => @entries.begins_play(code)),
+    plays: Set.of(@round.holding.lasting_loops.values()).filter(code => @entries.begins_play(code)),
   }
 
   start.start_up()

@@ -5,7 +5,7 @@ fn Tracer.run_all(edit self, statements: [Statement]) {
   for at, statement in statements {
     if not @is_live { return }
     if @is_playing() and at >= sequel_end { sequel_end = at + @note_sequel(statements[at..]) }
-    restart_calls = @round.restart_calls
+    restart_calls = @round.restarts.calls
     outer = @here().span
     if not @here().is_in_expression { @here().span = statement.span }
     is_restarts = @is_in_restart() and not @here().is_in_expression
@@ -16,7 +16,7 @@ fn Tracer.run_all(edit self, statements: [Statement]) {
     if is_restarts { _ = @restart_run.looks.open.pop() }
     if @is_own_mark(statement.marking) { @mark_statement(statement.action) }
     @here().span = outer
-    if @round.restart_calls > restart_calls { sequel_end = 0 }
+    if @round.restarts.calls > restart_calls { sequel_end = 0 }
   }
 }
 

@@ -30,7 +30,7 @@ pub fn Tracer.restart_once(edit self, played: Tracer, takes_presses: Bool) -> Bo
   for _, edit value in keywords { value = @known_at_start(value) }
   {
     frame = @host_frame else @new_frame(id, restart, Arguments { keywords })
-    if @host_frame is none and played.round.block_frame is some(block_frame) {
+    if @host_frame is none and played.round.host.block_frame is some(block_frame) {
       for name, value in played.locals_in(block_frame) {
         if not keywords.has(name) { @memory.set(attribute(frame, name), @known_at_start(value)) }
       }
