@@ -109,6 +109,9 @@ fn Tracer.change_here(self, cell: Cell) -> Change {
   Change { cell, source: @here().source, span: @here().span }
 }
 
+// All of play's writes come here. Each only adds to what its cell may hold, and calls for another
+// pass if that's news. A write isn't play's if it's the setup's, or the restart's to something
+// older.
 fn Tracer.accumulate(edit self, cell: Cell, value: Value) {
   if @is_setting_up(cell) { return }
   @note_global_write(cell)
@@ -116,48 +119,61 @@ fn Tracer.accumulate(edit self, cell: Cell, value: Value) {
   is_state = @is_host_local(cell)
   if is_state and @round.host.open_loops == 0 { return @accumulate(@spare_cell(cell), value) }
   @note_flag_write(cell, value)
-  is_new = cell.object >= @round.first_new or (@is_setup_frame(cell.object) and not is_state)
   @note_loop_change(cell)
   @note_alteration(cell, value)
-  if not is_new { @note_renewal(cell, value) }
-  is_known = if is_new {
-    @memory.has_all(cell, value)
-  } else {
-    @memory.covers(cell, value) and not value.any(atom => @is_member(atom))
-  }
 
-  if is_known { return }
+  // The setup's frames are older than the round, but most of their locals aren't state.
+  if cell.object >= @round.first_new or (@is_setup_frame(cell.object) and not is_state) {
+    @add_to_own(cell, value)
+  } else {
+    @note_renewal(cell, value)
+    @add_to_older(cell, value)
+  }
+}
+
+// A cell of play's own keeps the values themselves, until there are too many to list. An enum's
+// members are always kept, since they lead to state.
+fn Tracer.add_to_own(edit self, cell: Cell, value: Value) {
+  if @memory.has_all(cell, value) { return }
   before = @memory.get(cell)
   var after = copy before
-  if is_new {
-    after.add_all(value)
-    if after.count(atom => atom is :library(_) and not @is_member(atom)) > values.most_plain_atoms {
-      after.retain(atom => atom is not :library(_) or before.has(atom) or @is_member(atom))
-      after.add_all(unknown())
-    }
-
-    after = present(after)
-    if after.count(values.is_plain) > values.most_plain_atoms or after.has(:term("?")) {
-      after = after.filter(atom => not values.is_plain(atom)).union(unknown())
-    }
-
-    // A stale atom here would only be replaced on its way to an older cell.
-    if first_stale(after) is not none {
-      after = after.filter(atom => atom is not :stale(_)).union(unknown())
-    }
-
-    if after.is_empty() { return }
-  } else {
-    if not value.is_empty() and before.has_all(value) and not value.has(:term("?")) { return }
-    after.add_all(value.filter(atom => values.is_reference(atom) or @is_member(atom)))
-    if first_stale(before) is none {
-      after.put(:stale(@changes.size))
-      @changes.push(@change_here(cell))
-    }
+  after.add_all(value)
+  if after.count(atom => atom is :library(_) and not @is_member(atom)) > values.most_plain_atoms {
+    after.retain(atom => atom is not :library(_) or before.has(atom) or @is_member(atom))
+    after.add_all(unknown())
   }
 
-  if after == before { return }
-  @memory.overwrite(cell, after)
+  after = present(after)
+  if after.count(values.is_plain) > values.most_plain_atoms or after.has(:term("?")) {
+    after = after.filter(atom => not values.is_plain(atom)).union(unknown())
+  }
+
+  // A stale atom here would only be replaced on its way to an older cell.
+  if first_stale(after) is not none {
+    after = after.filter(atom => atom is not :stale(_)).union(unknown())
+  }
+
+  if not after.is_empty() and after != before { @grow(cell, after) }
+}
+
+// A cell that's older than the round gets a stale atom, which stands for any plain value. So only
+// what leads to other state is added beside that.
+fn Tracer.add_to_older(edit self, cell: Cell, value: Value) {
+  if @memory.covers(cell, value) and not value.any(atom => @is_member(atom)) { return }
+  before = @memory.get(cell)
+  if not value.is_empty() and before.has_all(value) and not value.has(:term("?")) { return }
+  var after = copy before
+  after.add_all(value.filter(atom => values.is_reference(atom) or @is_member(atom)))
+  if first_stale(before) is none {
+    after.put(:stale(@changes.size))
+    @changes.push(@change_here(cell))
+  }
+
+  if after != before { @grow(cell, after) }
+}
+
+fn Tracer.grow(edit self, cell: Cell, take value: Value) {
+  @memory.overwrite(cell, value)
   @round.pass.has_grown = true
 }
 
