@@ -151,7 +151,7 @@ fn Tracer.run_turn_in_play(edit self, body: [Statement]) -> Aftermath {
 }
 
 // Follows a `while` loop. Returns the aftermath in which it takes another turn.
-fn Tracer.run_while_in_play(edit self, test: Expression, the_loop: Loop) -> Aftermath {
+fn Tracer.run_while_for_aftermath(edit self, test: Expression, the_loop: Loop) -> Aftermath {
   var leaving = without_constants(@jump(none))
   _ = @evaluate(test)
   leaving = either_aftermath(leaving, @pass_test(test))

@@ -38,47 +38,33 @@ pub fn Tracer.loop_change(self, cell: Cell) -> Change? { @round.holding.loop_cha
 
 // What's noted while such a loop is followed.
 type Watch {
+  holds: List<Hold>,  // Every local that play had before it.
+  probes: List<Id?>,  // One for each of those.
   assigned: Map<Cell, Change> = Map(),
   used: Set<Cell> = Set(),
   made: Set<Id> = Set(),
   changes: Map<Cell, Change> = Map(),  // To the objects that were there before the loop.
 }
 
-// A loop is only watched in the passes after the one that finds it to carry on.
-fn Tracer.watch_while(edit self, statement: Statement, test: Expression, the_loop: Loop) {
-  spot = (@here().frame, @spot())
-  is_watched = @round.holding.lasting_loops.has(spot)
-  var holds = if is_watched {
-    @stack.reversed().flat_map(each => @locals_of(each))
-  } else {
-    List<Hold>()
-  }
-
+fn Tracer.begin_watch(edit self) {
+  holds = @stack.reversed().flat_map(each => @locals_of(each))
   var probes = List<Id?>()
   for at, hold in holds { probes.push(@add_probe(hold, at)) }
-  if is_watched { @round.holding.watches.push(Watch {}) }
-  @forget(statement.binds)
-  if @round.stage is :rounds { @watch_flags(test) }
-  if @setup.loops.has(spot.1) { @call_setup_callbacks() }
-  @round.holding.open_whiles += 1
-  aftermath = @run_while_in_play(test, the_loop)
-  @round.holding.open_whiles -= 1
-  if not is_watched {
-    if (aftermath is none and not @is_at_script_loop()) or @is_in_plain_generator() { return }
-    @round.holding.lasting_loops[spot] = @current_play()
-    @round.pass.has_grown = true
-    return
-  }
+  @round.holding.watches.push(Watch { holds, probes })
+}
 
-  watch = @round.holding.watches.pop() else panic("the watch was pushed")
+// Notes what the loop has changed, and what it still holds. It takes another turn in `aftermath`.
+fn Tracer.end_watch(edit self, aftermath: Aftermath) {
+  var watch = @round.holding.watches.pop() else panic("the watch was pushed")
   for cell, change in watch.changes {
     if not watch.made.has(cell.object) {
       _ = @round.holding.loop_changes.get_or_insert(cell, change)
     }
   }
 
+  var holds = take watch.holds
   for at, edit hold in holds {
-    is_changed = watch.changes.any((cell, _) => probes[at] == cell.object)
+    is_changed = watch.changes.any((cell, _) => watch.probes[at] == cell.object)
     hold.value.retain(atom => not @is_probe(atom) and (is_changed or not @is_library_part(atom)))
   }
 

@@ -314,12 +314,7 @@ fn Tracer.run_in_play(edit self, statement: Statement) -> Bool {
       @run_apart(otherwise)
       @rejoin(taken)
     }
-    :repeat(test, the_loop) => {
-      @take_over_setup()
-      is_hosts = @enter_host_loop()
-      @watch_while(statement, test, the_loop)
-      if is_hosts { @round.host.open_loops -= 1 }
-    }
+    :repeat(test, the_loop) => @run_while_in_play(statement, test, the_loop)
     :for_each(target, source, the_loop) => {
       @take_over_setup()
       item = @items_of(@evaluate(source)).any()
@@ -384,6 +379,32 @@ fn Tracer.run_in_play(edit self, statement: Statement) -> Bool {
   }
 
   true
+}
+
+// Every `while` of play's is followed here. One that carries on after a restart is also watched for
+// what it holds, though only in the passes after the one that finds it to carry on.
+fn Tracer.run_while_in_play(edit self, statement: Statement, test: Expression, the_loop: Loop) {
+  @take_over_setup()
+  is_hosts = @enter_host_loop()
+  spot = (@here().frame, @spot())
+  is_watched = @round.holding.lasting_loops.has(spot)
+  if is_watched { @begin_watch() }
+  @forget(statement.binds)
+  if @round.stage is :rounds { @watch_flags(test) }
+  if @setup.loops.has(spot.1) { @call_setup_callbacks() }
+
+  @round.holding.open_whiles += 1
+  aftermath = @run_while_for_aftermath(test, the_loop)
+  @round.holding.open_whiles -= 1
+
+  if is_watched {
+    @end_watch(aftermath)
+  } else if (aftermath is not none or @is_at_script_loop()) and not @is_in_plain_generator() {
+    @round.holding.lasting_loops[spot] = @current_play()
+    @round.pass.has_grown = true
+  }
+
+  if is_hosts { @round.host.open_loops -= 1 }
 }
 
 fn Tracer.run_apart(edit self, statements: [Statement]) {
