@@ -286,78 +286,6 @@ pub fn Tracer.commands_to(self, objects: Set<Id>) -> Set<Text> {
   all
 }
 
-fn Tracer.call_member(edit self, id: Id, name: Str, arguments: Arguments) -> Value {
-  if name == "__init__" and @memory.kind(id) is :instance(class) and not @is_sprite(id) {
-    @initialize_base(id, class, arguments)
-    return none_value()
-  }
-
-  if @generators.has(id) {
-    if name is "send" | "asend" | "__next__" | "__anext__" {
-      return @change(just(:object(id)), "next", Value())
-    }
-
-    if name == "__enter__" or @is_playing() { _ = @advance(id) }
-  }
-
-  if @call_pygame_method(id, name, arguments) is some(result) { return result }
-  if @acts_as(id) is :container(_, _) and @container_method(id, name, arguments) is some(result) {
-    return result
-  }
-
-  if @queue_method(id, name, arguments) is some(result) { return result }
-  if name == "__new__" { return @blank_instance(arguments.at(0)) }
-  if last_part(name) == "cache_clear" and @memory.is_set(cache_of(id)) { @empty_cache(id) }
-  if name == "_replace" { return @changed_copy(just(:object(id)), arguments) }
-  if name == "__dict__.update" {
-    entries = only_object(@new_dict(arguments)) else panic("a new dictionary is one object")
-    for key in @memory.keys(entries) {
-      if key is :item(label) {
-        @set_named(just(:object(id)), just(label), @memory.at(entries, key))
-      }
-    }
-
-    return none_value()
-  }
-
-  method = last_part(name)
-  owner = just(:object(id))
-  if name == "__dict__.pop" and only_literal(arguments.at(0)) is some(:text(field)) {
-    return @take_attribute(id, field).union(arguments.at(1))
-  }
-
-  if name == "__dict__.clear" {
-    for key in @memory.keys(id) {
-      if key is :attribute(field) { _ = @take_attribute(id, field) }
-    }
-
-    return none_value()
-  }
-
-  is_changing = changing_methods.has(method)
-    or method.ends_with("_ip")
-    or @changes_loaded(id, method)
-    or (method == "update" and not arguments.all().is_empty() and @memory.kind(id) is :foreign)
-  if is_changing {
-    return @change(owner, method, values.either(arguments.all()))
-  }
-
-  match method {
-    "copy" if @memory.kind(id) is :foreign => @shallow_copy(id)
-    "shuffle" | "choice" | "choices" | "sample" if @memory.kind(id) is :foreign =>
-      @call_library("random.{method}", arguments)
-    "get" | "values" | "items" | "__enter__" => @part_of(:object(id))
-    else => @new_foreign(@derive_call(name, [owner] + arguments.with_labels()), arguments)
-  }
-}
-
-// Removes an object's own attribute, and returns what it held.
-fn Tracer.take_attribute(edit self, id: Id, name: Str) -> Value {
-  taken = present(@memory.get(attribute(id, name)))
-  @write(attribute(id, name), just(:absent))
-  taken
-}
-
 // Gives a defaultdict an entry for the key, unless it's sure to have one.
 fn Tracer.supply_default(edit self, id: Id, key: Value) {
   factory = usable(@memory.get(attribute(id, "default_factory")))

@@ -26,6 +26,7 @@ part loaded
 part locals
 part looks
 part loops
+part members
 part methods
 part naming
 part partials
