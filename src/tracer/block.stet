@@ -88,7 +88,7 @@ fn Tracer.run_block(edit self, body: [Statement]) {
 }
 
 fn Tracer.end_block(edit self, ending: Ending) {
-  if @switching is :restarting and ending is :quit { @is_live = false }
+  if @switching is :restarting(_) and ending is :quit { @is_live = false }
   if not @is_in_restart() { return }
   match ending {
     :last_line => @leave_restart(none, goes_on: @may_go_on(0))

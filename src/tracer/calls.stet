@@ -198,7 +198,7 @@ fn Tracer.call_function(edit self, id: Id, code: Code, arguments: Arguments) -> 
     return Value()
   }
 
-  if @switching is :restarting and @begins_round(code) {
+  if @switching is :restarting(_) and @begins_round(code) {
     @end_switching()
     return Value()
   }

@@ -21,7 +21,7 @@ fn Tracer.pass_play(edit self, id: Id, code: Code, arguments: Arguments) -> Valu
   depth = @stack.size
   attempts = @attempts.size
   (open_forks, turn_budget, is_seeking) = (copy @open_forks, copy @turn_budget, copy @is_seeking)
-  (step, waiting_since) = (copy @history.current, copy @presses.waiting_since)
+  (step, pressing) = (copy @history.current, copy @presses.pressing)
   _ = @call_function(id, code, arguments) catch Started(_) { Value() }
   @late.at_play = Box.of(copy self)
 
@@ -32,7 +32,7 @@ fn Tracer.pass_play(edit self, id: Id, code: Code, arguments: Arguments) -> Valu
   @turn_budget = if is_in_loop { min(turn_budget, most_turns_beside_play) } else { turn_budget }
   @is_seeking = is_seeking
   @history.current = step
-  @presses.waiting_since = waiting_since
+  @presses.pressing = pressing
   @setup.is_running = false
   @is_live = true
   @handlers.is_listening = true

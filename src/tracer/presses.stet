@@ -7,17 +7,29 @@ const polling_functions: List<Text> = [
   "input", "event.get", "event.poll", "event.wait", "get_pressed",
 ]
 
+// What the player is taken to be doing.
+type Pressing =
+  | nothing
+  // In a loop that waits for a press, with the first object that it makes. `accept_press` says
+  // which of its writes are kept.
+  | awaited(Id)
+  // There are events, and all that they lead to is kept. That's only to look for play's loop.
+  | anything
+
 type Presses {
-  polls: Int = 0,             // How many calls of those there have been.
-  waiting_since: Id? = none,  // In a loop that waits for a press, the first object that it makes.
-  filled: Set<Cell> = Set(),  // The cells that had no value until that loop.
+  polls: Int = 0,  // How many calls of those there have been.
+  pressing: Pressing = :nothing,
+  filled: Set<Cell> = Set(),  // The cells that had no value until a press was awaited.
   names: Set<Text> = Set(),   // Of the globals and attributes that a press would have assigned.
 }
 
-fn Tracer.is_on_way_to_loop(self) -> Bool { @phase is :startup and not @setup.loops.is_empty() }
+// Whether the startup is heading for a loop that carries on, and so takes nothing to be pressed.
+fn Tracer.is_on_way_to_loop(self) -> Bool {
+  @phase is :startup and not @setup.loops.is_empty() and not @switching.allows_presses()
+}
 
 fn Tracer.has_no_events(self) -> Bool {
-  (@is_seeking or @is_on_way_to_loop()) and @presses.waiting_since is none
+  (@is_seeking or @is_on_way_to_loop()) and @presses.pressing is :nothing
 }
 
 fn Tracer.note_poll(edit self, path: Str) {
@@ -49,17 +61,17 @@ fn Tracer.wait_for_press(edit self, test: Expression, the_loop: Loop) -> Bool {
   @seek_with_events(the_loop.body)
   if is_entered { @seek_play(the_loop.body, keeps_turn: true) }
   @presses.filled.clear()
-  @presses.waiting_since = @memory.object_count()
+  @presses.pressing = :awaited(@memory.object_count())
   @run_turns(test, the_loop, 0)
-  @presses.waiting_since = none
+  @presses.pressing = :nothing
   true
 }
 
 // A menu may only lead to play's loop when there's an event. What's done on that way is all kept.
 fn Tracer.seek_with_events(edit self, body: [Statement]) {
-  before = replace(edit @presses.waiting_since, Id(0))
+  before = replace(edit @presses.pressing, :anything)
   @seek_play(body)
-  @presses.waiting_since = before
+  @presses.pressing = before
 }
 
 fn Tracer.is_press(self, condition: Value) -> Bool {

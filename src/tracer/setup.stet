@@ -105,7 +105,7 @@ fn Tracer.is_called_back(self, call: Activation) -> Bool {
 fn Tracer.run_setup(edit self, take activation: Activation, body: [Statement]) {
   @setup.depth = @stack.size
   @setup.is_running = true
-  @presses.waiting_since = none
+  @presses.pressing = :nothing
   @setup.first_new = @memory.object_count()
   @setup.open_forks = @open_forks
   @setup.turn_budget = @turn_budget

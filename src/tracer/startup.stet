@@ -52,7 +52,7 @@ fn Tracer.settle(edit self) {
   @is_seeking = false
   @handlers.is_listening = false
   @setup.is_running = false
-  @presses.waiting_since = none
+  @presses.pressing = :nothing
   @turn_budget = most_turns
   @attempts.clear()
   @drains.clear()

@@ -2,7 +2,15 @@
 // to the starting state, as if the startup had gone on to do it.
 part of tracer
 
-type Switching = not_now | weighing | restarting
+type Switching =
+  | not_now
+  | weighing
+  | restarting(Bool)  // True if it takes presses.
+
+// A test that's weighed may go either way on a press. The restart is first tried with nothing
+// pressed, as if the setup had called it, and then with presses, since it may only switch the game
+// on by one.
+fn Switching.allows_presses(self) -> Bool { self is :weighing | :restarting(true) }
 
 // Makes the start what one run of the restart leaves. `played` is the state after a round from it.
 pub fn Tracer.switch_on(edit self, played: Tracer, takes_presses: Bool) {
@@ -23,9 +31,7 @@ pub fn Tracer.restart_once(edit self, played: Tracer, takes_presses: Bool) -> Bo
   Entries { restart, host, .. } = copy @entries
   id = @function_object(host) else return false
   @settle()
-  loops = copy @setup.loops
-  if takes_presses { @setup.loops.clear() }
-  @switching = :restarting
+  @switching = :restarting(takes_presses)
   var keywords = played.arguments_for(restart)
   for _, edit value in keywords { value = @known_at_start(value) }
   {
@@ -48,7 +54,6 @@ pub fn Tracer.restart_once(edit self, played: Tracer, takes_presses: Bool) -> Bo
 
   has_ended = @is_live
   @switching = :not_now
-  @setup.loops = loops
   @settle()
   has_ended
 }
@@ -99,13 +104,11 @@ pub fn Tracer.answer(edit self, test: Expression, subject: Statement?, way: Appr
 fn Tracer.weigh_at(edit self, way: Approach, ask: fn(edit Tracer) -> Bool? fails Started) -> Bool? {
   @settle()
   mark = @memory.mark()
-  loops = replace(edit @setup.loops, Set())
   @switching = :weighing
   frame = if way.caller is some(code) { @frame_at_start(code) } else { way.source }
   @stack.push(Activation { source: way.source, module: way.source, frame, returns: @exits() })
   answer = ask(edit self) catch Started(_) { panic("play isn't followed from a test") }
   @switching = :not_now
-  @setup.loops = loops
   @memory.undo(mark)
   answer
 }

@@ -256,7 +256,7 @@ fn Tracer.write(edit self, cell: Cell, take value: Value, is_added: Bool = false
 fn Tracer.store(edit self, cell: Cell, take value: Value, is_added: Bool = false) {
   if @is_playing() { return @accumulate(cell, value) }
   if not @is_live { return }
-  if @presses.waiting_since is some(first_new) and not @accept_press(cell, first_new) { return }
+  if @presses.pressing is :awaited(first_new) and not @accept_press(cell, first_new) { return }
   if @phase is :restart {
     _ = @restart_run.touched.get_or_insert(cell, @outermost)
     @look_at_write(cell, value)
