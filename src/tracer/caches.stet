@@ -254,6 +254,7 @@ pub fn Tracer.cache_ahead(edit self, played: Tracer) -> List<Cell> {
       continue
     }
 
+    // Unlike `take_back`, this leaves `history.first_restart` as the call left it.
     mark = @memory.mark()
     _ = @recall(cell, cell, call) catch Started(_) { Value() }
     writes = @memory.writes_since(mark)
@@ -269,6 +270,7 @@ pub fn Tracer.cache_ahead(edit self, played: Tracer) -> List<Cell> {
     cells.push(cell)
   }
 
+  // No line of the startup's made those writes, so a patch has none to repeat.
   @history.writes.truncate(write_count)
   cells
 }

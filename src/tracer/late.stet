@@ -18,23 +18,16 @@ fn Tracer.pass_play(edit self, id: Id, code: Code, arguments: Arguments) -> Valu
   @handlers.is_listening = false
   if not @may_bind_after(code) { return @call_function(id, code, arguments) }
 
-  depth = @stack.size
-  attempts = @attempts.size
-  (open_forks, turn_budget, is_seeking) = (copy @open_forks, copy @turn_budget, copy @is_seeking)
-  (step, pressing) = (copy @history.current, copy @presses.pressing)
+  position = @position()
   _ = @call_function(id, code, arguments) catch Started(_) { Value() }
   @late.at_play = Box.of(copy self)
 
-  @stack.truncate(depth)
-  @attempts.truncate(attempts)
-  @open_forks = open_forks
-  is_in_loop = @stack.any(call => not call.loops.is_empty())
-  @turn_budget = if is_in_loop { min(turn_budget, most_turns_beside_play) } else { turn_budget }
-  @is_seeking = is_seeking
-  @history.current = step
-  @presses.pressing = pressing
-  @setup.is_running = false
-  @is_live = true
+  // What the call did stays for now. `return_to_play` sorts that out at the script's end.
+  @return_to(position)
+  if @stack.any(call => not call.loops.is_empty()) {
+    @turn_budget = min(@turn_budget, most_turns_beside_play)
+  }
+
   @handlers.is_listening = true
   unknown()
 }

@@ -87,17 +87,13 @@ fn Tracer.is_press(self, condition: Value) -> Bool {
 
 // Follows a branch whose first arm takes a press. That arm is only kept if the rest lead nowhere.
 fn Tracer.run_unpressed(edit self, arms: [Arm], otherwise: [Statement]) {
-  mark = @memory.mark()
-  write_count = @history.writes.size
-  first_restart = @history.first_restart
+  checkpoint = @checkpoint()
+  mark = checkpoint.mark
   @open_forks += 1
   @run_all(arms[0].body)
   @open_forks -= 1
   pressed: Writes? = if @is_live { @memory.writes_since(mark) } else { none }
-  @memory.undo(mark)
-  @history.writes.truncate(write_count)
-  @history.first_restart = first_restart
-  @is_live = true
+  @take_back(checkpoint)
   @run_branch(arms[1..], otherwise)
 
   writes = pressed else return

@@ -44,23 +44,6 @@ fn Tracer.provide_receiver(edit self, method: Code) {
   @settle()
 }
 
-// Forgets the calls that were in progress, and goes back to the script's top level.
-fn Tracer.settle(edit self) {
-  @return_to_sightings()
-  @stack = [Activation { source: 0, module: 0, frame: 0, returns: @exits() }]
-  @is_live = true
-  @is_seeking = false
-  @handlers.is_listening = false
-  @setup.is_running = false
-  @presses.pressing = :nothing
-  @turn_budget = most_turns
-  @attempts.clear()
-  @drains.clear()
-  @advancing.clear()
-  @raised.clear()
-  @history.current = none
-}
-
 // A play function that calls the restart before its loop starts from what that call leaves.
 fn Tracer.reach_play(edit self, take activation: Activation, body: [Statement]) {
   restart_name = last_part(@function(@entries.restart).name)
@@ -86,10 +69,8 @@ fn is_call_of(statement: Statement, name: Str) -> Bool {
 // Looks through a main loop for the call of play, as if the player had pressed nothing on the way.
 // If there's none, it leaves the state as it was, or with `keeps_turn` as a whole turn leaves it.
 fn Tracer.seek_play(edit self, body: [Statement], keeps_turn: Bool = false) {
-  mark = @memory.mark()
+  checkpoint = @checkpoint()
   before = copy @here()
-  write_count = @history.writes.size
-  first_restart = @history.first_restart
   was_seeking = replace(edit @is_seeking, true)
   @here().is_main_loop = true
   @open_loop()
@@ -97,11 +78,8 @@ fn Tracer.seek_play(edit self, body: [Statement], keeps_turn: Bool = false) {
   @is_seeking = was_seeking
   @here() = before
   if keeps_turn and @is_live { return }
-  @save_bindings(mark)
-  @history.writes.truncate(write_count)
-  @history.first_restart = first_restart
-  @memory.undo(mark)
-  @is_live = true
+  @save_bindings(checkpoint.mark)
+  @take_back(checkpoint)
 }
 
 // In a main loop, either arm may lead to play. If neither does, only the likelier one is kept.

@@ -26,7 +26,8 @@ pub fn Tracer.switch_on(edit self, played: Tracer, takes_presses: Bool) {
   }
 }
 
-// Returns whether any path gets to an end.
+// Returns whether any path gets to an end. Nothing is taken back, since the memory and the history
+// may be wanted as the new start.
 pub fn Tracer.restart_once(edit self, played: Tracer, takes_presses: Bool) -> Bool {
   Entries { restart, host, .. } = copy @entries
   id = @function_object(host) else return false
@@ -100,7 +101,8 @@ pub fn Tracer.answer(edit self, test: Expression, subject: Statement?, way: Appr
 }
 
 // Of the caller's locals, this knows those that are state, and the objects that it has at the
-// start.
+// start. It only undoes the memory, so it's for a spare copy of the start, whose history isn't
+// used.
 fn Tracer.weigh_at(edit self, way: Approach, ask: fn(edit Tracer) -> Bool? fails Started) -> Bool? {
   @settle()
   mark = @memory.mark()

@@ -38,6 +38,7 @@ part queues
 part records
 part renewals
 part restart
+part resuming
 part routes
 part script
 part sequels
