@@ -1,40 +1,111 @@
 # New Game Reset Check
 
-Finds the state in a Python game that play changes and the restart forgets to restore, and drafts the
-missing lines. It reads the script and the modules beside it, and never runs or changes them.
+In many a Python game, the second round starts with the first round's enemies, because the restart forgot
+to reset something. This command finds the state that play changes and the restart doesn't restore, which
+it calls *leftovers*, and drafts the missing lines as a patch. It reads your script and the modules beside
+it, and never runs or changes them.
 
-Build it, and name your play loop and your restart:
+## Running it
+
+This game is in examples/bats.py. Its restart resets the score and forgets the enemies. The best score is
+meant to last, so it has a `# persist` comment.
+
+    enemies = []
+    score = 0
+    best = 0  # persist
+
+    def play():
+        global score, best
+        enemies.append("bat")
+        score += 10
+        best = max(best, score)
+
+    def restart():
+        global score
+        print("New game")
+        score = 0
+
+From the top of this project, build the command. Then give it the script, and name the function that plays
+and the one that restarts:
 
     stet build -o tmp/reset-check
-    tmp/reset-check examples/invaders.py --play play --restart restart
+    tmp/reset-check examples/bats.py --play play --restart restart
 
-It lists the leftovers, and then a patch. Here are some of each:
+It prints each leftover with its reason, and then the patch:
 
-    FIRST_WAVE
-      It's a template, and play alters it through enemies, at invaders.py:28: enemy["hp"] -= 1
-      restart() never restores it to [{"x": 100, "hp": 3}, {"x": 300, "hp": 3}]
+    1 leftover after restart():
 
-    score
-      Play changes it, at invaders.py:29: score += 10
-      Only some paths through restart() restore it to 0
+    enemies
+      Play changes it, at bats.py:7: enemies.append("bat")
+      restart() never restores it to []
 
-    +    FIRST_WAVE = [{"x": 100, "hp": 3}, {"x": 300, "hp": 3}]
-    +    enemies = list(FIRST_WAVE)
-    +    score = 0
+    Left alone, as marked to persist: best
 
-To apply the patch, here to a copy of the example:
+    --- a/bats.py
+    +++ b/bats.py
+    @@ -9,6 +9,7 @@
+         best = max(best, score)
+     
+     def restart():
+    -    global score
+    +    global score, enemies
+         print("New game")
+         score = 0
+    +    enemies = []
 
-    cp examples/invaders.py tmp/
-    tmp/reset-check tmp/invaders.py --play play --restart restart --patch | patch -p1 -d tmp
+With `--patch` it prints only the patch. Read that before you apply it. These commands apply it to a copy of
+the example:
 
-- A function's name may be `update`, `Game.run` or `world.reset`. The handlers that your script binds
-  are found for you. Repeat `--play` for each [that isn't](#which-handlers-are-found).
-- To leave something alone, put `# persist` on a line that assigns it, or just above one, or pass
-  `--persist high_score`. That works for fields, dictionary entries and default arguments too. A name
-  that's the whole label of some state marks only that, with its parts. Any other marks all that it
-  fits, so `score` is `player.score` and `rival.score` if there's no global `score`.
-- A mark on a keyword's own line, as on `best=0,` inside `dict(...)`, `SimpleNamespace(...)` or a call of
-  your own class, is on just the entry or field of that name.
+    cp examples/bats.py tmp/
+    tmp/reset-check tmp/bats.py --play play --restart restart --patch | patch -p1 -d tmp
+
+The command exits with 0 if nothing is left over, 1 if something is, and 2 if the game couldn't be checked.
+You can run it in the same way on examples/invaders.py, which has eight leftovers of several kinds.
+
+A function's name may be written as `update`, `Game.run` or `world.reset`. If your loop and restart aren't
+functions, [name them by their lines](#a-game-whose-loop-and-restart-arent-functions).
+
+## What's proved, and what's only tested
+
+It isn't proved that every leftover is found, that each one listed is real, or that the patched game plays as
+it did. The check can get those wrong, and the ways that are known are under [Limits](#limits).
+
+**These single steps of the check are proved:**
+
+- **The patch only adds to your file.** Every byte of the file is still there, in order, and the diff is
+  made from just that change. What the new text means, that it goes only into the restart or its
+  function's `global`, and printing the diff are only tested.
+- **What you marked to persist isn't listed,** as a leftover or as changed by the restart. That's proved
+  for a `--persist` name that's spelled just as the report spells it, and for each mark that the check
+  has found. If nothing is marked, this step drops no leftover. Finding the marks, matching shorter
+  names, marking no more than you meant, and never blaming a leftover on what persists are only tested.
+- **A reset line is only used if a trial of it wrote to nothing that has to be left alone.** That's
+  whatever was found to be marked or stored in something marked, a scratch variable or the loop's flag.
+  The trial traces the line and doesn't run it. Finding those things, passing them to this step, the tracing,
+  and not spoiling other variables are only tested.
+- **Reset lines are sorted so that each comes after those that it depends on.** None is repeated, and the
+  sorting only leaves one out along with something that it depends on. Working out what a line depends
+  on, and that the patch keeps that order, are only tested.
+- **Where branches of your code meet, play's change is kept unless every branch overwrote it.** That's
+  proved for combining the values of one variable. Finding and counting the branches and their writes,
+  and passing those to this step, are only tested.
+
+**These are checked on every run:**
+
+- The patched game is checked from scratch, and whatever still differs is listed to reset by hand.
+- The runtime lets the program read files and nothing more, and enforces the limits on time and memory.
+
+**Everything else is only tested.** That includes finding play's changes, comparing values and the report's
+reasons. [The tests](#the-tests) make up thousands of games, and have real Python judge the answers.
+
+It's also only tested that what persists is the same with the patch as without it. That covers putting each
+line after the code that saves the old value, and not losing what persists by making anew what holds it or
+by adding a `global`. Checking the patched game wouldn't catch a slip there.
+
+## The finer rules
+
+### What's checked
+
 - It checks globals, class attributes, default arguments, the objects that those hold, and an object
   that the restart is given, such as `self`. That's listed under the restart's name for it, as
   `self.enemies`, `state["lives"]` or `snake`, and is restored in place.
@@ -43,11 +114,17 @@ To apply the patch, here to a copy of the example:
   gets `level.__dict__.pop("coins", None)`.
 - Where play only gives a name new containers of its own kind, as `pipes = [p for p in pipes if p > 0]`
   does, restoring it in place counts. It's still listed if play may give it another kind.
-- It exits with 0 if nothing is left over, 1 if something is, and 2 if the game couldn't be checked.
-- It gives up, with 2, after a minute of processor time or 4 GiB of memory. `--time-limit 5m` allows
-  more time.
 
-## Which handlers are found
+### Marking what persists
+
+- To leave something alone, put `# persist` on a line that assigns it, or just above one, or pass
+  `--persist high_score`. That works for fields, dictionary entries and default arguments too. A name
+  that's the whole label of some state marks only that, with its parts. Any other marks all that it
+  fits, so `score` is `player.score` and `rival.score` if there's no global `score`.
+- A mark on a keyword's own line, as on `best=0,` inside `dict(...)`, `SimpleNamespace(...)` or a call of
+  your own class, is on just the entry or field of that name.
+
+### Which handlers are found
 
 A *handler* is a function, a method or a lambda of yours that the script's startup hands to a library to
 be called later, as for a key, a click, a button or a timer. What it changes is play's change. You still
@@ -62,27 +139,14 @@ give `--play` for the loop, and naming a handler that's found changes nothing.
   with `command`, `callback` or `handler`
 - one that's bound after the script's first call of play, as in `tick(); root.bind("a", fire)`
 
-**These still have to be named:**
-
-- one that the library finds by its name, such as Pygame Zero's `on_key_down` or a method that overrides
-  the library's, even if you assign it, as in `ship.update = steer`
-- one that's bound by a library's decorator, such as `@window.event`
-- the `__init__` of a class that's bound, as in `wn.onkey(Bullet, "space")`
-- one that only the restart binds, or only a module's top level, if the startup doesn't run that code
-
-A function that's never bound, called or named isn't play. Giving it to `sorted`, `random.choice`,
-`functools` and the like doesn't bind it, but any library that the check doesn't know is taken to call it
-later. Python's own methods aren't handlers, so write `lambda: shots.clear()` to have that checked.
-
-**The patch restores in place what a handler was bound with,** such as the list in `partial(add, shots)`
-or `root.after(16, spawn, foes)`, or else lists it to reset by hand. But if your own restart makes such an
-object anew, as `ship = Ship()` does after `wn.onkey(ship.jump, "w")`, it has to bind the key again, and
-you aren't told if it doesn't.
+Repeat `--play` for each handler [that isn't found](#handlers-that-arent-found). A function that's never bound,
+called or named isn't play. Giving it to `sorted`, `random.choice`, `functools` and the like doesn't bind it,
+but any library that the check doesn't know is taken to call it later.
 
 Where the script binds a handler after calling play, the start also has the names that it only then gives
-values to. Its other changes after that call aren't seen, such as adding to a list that was already there.
+values to.
 
-## A game whose loop and restart aren't functions
+### A game whose loop and restart aren't functions
 
 Name them by their lines in the script. Here's part of examples/flappy.py:
 
@@ -143,16 +207,12 @@ That prints:
 - Where a line repeats a loop of the setup's, its variables get new names if the game uses them, as in
   `for x_ in range(9)`.
 
-**The rest of the turn that restarts may still see an old scratch value.** If the turn has worked out
-`damage` before the restart and subtracts it afterwards, the new round starts with that damage, and
-you aren't told. End the block with `continue` to avoid that.
-
 Where it can't tell, a variable is state. Calls are matched to functions by name, and it's state if
 it's read by a handler, or by other code that may run at any time. That's a generator, a special method
 such as `__str__`, a method that the game never calls, or a function that's stored, decorated or passed
 on. Nothing is scratch in a game that uses `globals()`, other than as `globals()["name"]`.
 
-## A game that's set up above its loop
+### A game that's set up above its loop
 
 When a `while` loop in play calls the restart, directly or not, and carries on afterwards, what play
 does before it first reaches that loop is setup, as `game = Game()` is. The starting state is the one
@@ -161,7 +221,7 @@ that the loop first sees, with nothing pressed on the way.
 **If several loops fit, it's the first that play reaches,** and so the outer of two. An object that
 play only makes after that starts as the next such loop first sees it.
 
-## A game that starts switched off
+### A game that starts switched off
 
 A game may begin with `active = False` and wait for its restart, or with `game_over = True` so that its
 first frame calls it. It *starts switched off* if a variable's known starting value lets play through to
@@ -172,18 +232,7 @@ the block, or any one call of the restart, stands under, including the block's o
 as when it's called before the loop. Any other game starts as it's set up, so `lives = 5` under
 `if lives == 0:` is listed if you began with 3.
 
-**The rule's limit** is that a game also starts as it's set up where the check can't tell, and its patch
-may then switch it off again. Call the restart once before your loop, or mark the switch to persist, if:
-
-- its starting value, or the one that the restart gives it, is only known at run time
-- the restart's caller flips the switch, and not the restart
-- the test isn't above the call, but leaves early, as `if active: continue` does
-- the test goes through a local that the loop works out, or a function that does more than `return`
-
-The other way round, a game that does start switched off isn't told that its restart's values differ
-from its setup's.
-
-## Names that share an object
+### Names that share an object
 
 After `leader = party[0]`, a restart that makes `party` anew has to give `leader` its new first member.
 Two names or fields are *linked* if, at the start, one is or holds an object that the other is or holds,
@@ -197,15 +246,14 @@ the one that the setup gave the object to second is listed, in place of its fiel
       restart() leaves it cut off from party
 
 The patch repeats the setup's line that linked them, after any line that makes the other anew. Where it
-can't, it doesn't cut the link, and what's left is listed to reset by hand. A link is taken to be cut if
-200 of the restart's branches that bear on it don't settle that.
+can't, it doesn't cut the link, and what's left is listed to reset by hand.
 
 **The other way round, objects that start separate have to stay so,** if play changes them. After
 `board = [[" "] * 3] * 3` you're told that the restart "leaves it holding one object twice". After
 `shots = foes = []`, the one that's set up later is listed, as "sharing an object with shots". A leftover
 that has another reason keeps that.
 
-## When play runs again
+### When play runs again
 
 The code can't always show whether play is one frame or a whole game, so there's a rule:
 
@@ -219,18 +267,7 @@ The code can't always show whether play is one frame or a whole game, so there's
   filled. So a `main()` that a menu calls again keeps its setup, and one that runs only once keeps all
   of it.
 
-**The rule's limit** is that it can be wrong either way:
-
-- A frame's plain `speed = 2` above its loop is taken for setup, so the restart has to set 2, whatever
-  the script began with. So is all that a frame does there, if it's called again in some other way.
-- A whole game's `stars.append(star)` on an older list, or its `foes = make_wave(level)` before it has
-  reset `level`, is taken for play's change. The patch then resets it to what it was before the first
-  call, such as `[]`. To keep it as setup, empty the list or set `level` first.
-
-A second call of play follows a function at most 8 more times per statement than the first did. So
-`threat = 0` above the loop passes for setup if only the 12th foe of a list that was empty raises it.
-
-## Generators
+### Generators
 
 In the startup and the restart, calling a generator function of yours only works out its arguments. Its
 body changes nothing and reads nothing until the generator is used, whether or not it can end.
@@ -243,21 +280,13 @@ body changes nothing and reads nothing until the generator is used, whether or n
   in `iter`, `enumerate`, `zip` or the likes of `itertools.cycle` doesn't use it either.
 - One that's gone through, as by `for`, `list`, `sum`, `join` or `in`, does its work there.
 
-**There are two limits,** and either can give a wrong starting value or hide a leftover:
-
-- Where the startup or the restart takes only some of its items, as with `next`, its whole body is taken
-  to run. An endless loop in it takes any number of turns.
-- A generator expression, a coroutine, a `map` or a `filter` is taken to run where it's made, along with
-  any generator that it goes through, even if it's only stored. Only one that's dropped as a statement of
-  its own, as `clear_score()` is without its `await`, is known to do nothing. An endless coroutine is taken
-  never to return, even if it's only given to `create_task`.
-
-## How far locals are followed
+### What play holds in its locals
 
 This is about a restart that's a function, and the locals of whatever calls a block's function.
 
-In such a loop, play still holds whatever its parameters and locals held before it, unless the loop
-assigns them again. If play changes such an object, only restoring it in place resets it:
+In a loop that restarts and carries on, play still holds whatever its parameters and locals held before it,
+unless the loop assigns them again. If play changes such an object, only restoring it in place
+resets it:
 
 - If the restart forgets it, the patch restores it in place, as with `enemies.clear()`, or else lists
   it to reset by hand.
@@ -270,38 +299,11 @@ That goes for a `while` in a single frame too. If it adds to a list that the fra
 a local, and the restart gives that list's global a new one, it's listed, though with `for` it isn't.
 
 A local that's fetched on each frame is fine, and so is a loop that ends before play is called afresh.
-These aren't followed:
 
-- a local that the loop assigns anywhere, even from its old value, so no number or text is. But if
-  the setup made its object and the restart is given that, it's still checked
-- a list or a dictionary that's first made inside the innermost such loop, even if the restart is
-  given it
-- the locals of whatever calls play, and a loop that's a `for` or is in a generator other than play
-- a restart that's only called by a library, as a key binding that's made before the loop is
-- a part of a library's object, such as `level["enemies"]` from a JSON file, unless the loop changes
-  it through that local
+### What the patch does
 
-## What it can't see
-
-Closures' variables, `exec`, and what a library keeps inside itself, such as a turtle's position or the
-random seed. It does know Python's containers, including their kinds and a deque's `maxlen`, its
-queues, and pygame's rectangles, vectors and groups. A game takes from a tenth of a second to some
-seconds, but very reflective code, like Python's own `copy` module, can run into the time limit. A map
-of 100 by 100 tiles that's filled at random takes about two seconds, and one of 200 by 200 about ten,
-with 2 or 3 GiB. It takes far longer if each tile searches the list so far, as `(x, y) not in walls`
-does, or if the list gets a `random.choice` of things that differ from tile to tile.
-
-It can also miss a leftover in these ways:
-
-- Play only reads a cached result, but that was worked out from something that play had changed.
-- `cached_property` is imported under another name, or an enum's own `__new__` makes the state.
-- The restart leaves its work to a coroutine, a generator expression, a `map` or a `filter`, or to the
-  rest of a generator that it has begun, and [never runs that](#generators).
-- A library that the check doesn't know runs a generator that the startup or the restart gave it, as in
-  `engine.start(intro())`. That's only seen if play itself gives it the generator, or takes items from
-  what the library made of it.
-- A module imports the script by its own name, as in `import game`. That's taken to be the running
-  script, though Python makes a second copy if the script is the one that you start.
+It repeats the startup's own lines where it can. Text in triple quotes is repeated as you wrote it, and so
+isn't indented.
 
 **A leftover that a `return` in the restart names gets no line,** as with `return score` or
 `return self.score + 1`, since that would change what the restart returns. It's listed to reset by hand,
@@ -315,58 +317,160 @@ Where there's no such place, as with `return save()`, the leftover is listed to 
 **An object that you've saved isn't changed.** After `history.append(run)` or `best = stats`, where that
 name is marked to persist, the patch repeats the setup's `run = Run()`, or else lists it to reset by hand.
 
-**Read the patch before you apply it.** It repeats the startup's own lines, with all else that they
-do, such as asking for a name or making turtles. It doesn't take the old turtles off the screen. Text
-in triple quotes is repeated as you wrote it, and so isn't indented.
+**The patch restores in place what a handler was bound with,** such as the list in `partial(add, shots)`
+or `root.after(16, spawn, foes)`, or else lists it to reset by hand.
+
+## Limits
+
+"No leftovers" means that none was found. You aren't warned when one of these limits may have hidden something.
+
+### State that isn't seen
+
+It doesn't see closures' variables, `exec`, or what a library keeps inside itself, such as a turtle's position
+or the random seed. It does know Python's containers, including their kinds and a deque's `maxlen`, its queues,
+and pygame's rectangles, vectors and groups. It can also miss a leftover in these ways:
+
+- Play only reads a cached result, but that was worked out from something that play had changed.
+- `cached_property` is imported under another name, or an enum's own `__new__` makes the state.
+- With a loop that's named by its line, the rest of the turn that restarts may still see an old scratch value.
+  If the turn has worked out `damage` before the restart and subtracts it afterwards, the new round starts
+  with that damage. End the block with `continue` to avoid that.
+- A module imports the script by its own name, as in `import game`. That's taken to be the running
+  script, though Python makes a second copy if the script is the one that you start.
+
+### Handlers that aren't found
+
+You have to name these with `--play`:
+
+- one that the library finds by its name, such as Pygame Zero's `on_key_down` or a method that overrides
+  the library's, even if you assign it, as in `ship.update = steer`
+- one that's bound by a library's decorator, such as `@window.event`
+- the `__init__` of a class that's bound, as in `wn.onkey(Bullet, "space")`
+- one that only the restart binds, or only a module's top level, if the startup doesn't run that code
+
+Python's own methods aren't handlers, so write `lambda: shots.clear()` to have that checked.
+
+If your own restart makes anew an object that a handler was bound with, as `ship = Ship()` does after
+`wn.onkey(ship.jump, "w")`, it has to bind the key again, and you aren't told if it doesn't.
+
+### Generators that are misjudged
+
+Each of these can give a wrong starting value or hide a leftover:
+
+- Where the startup or the restart takes only some of its items, as with `next`, its whole body is taken
+  to run. An endless loop in it takes any number of turns.
+- A generator expression, a coroutine, a `map` or a `filter` is taken to run where it's made, along with
+  any generator that it goes through, even if it's only stored. Only one that's dropped as a statement of
+  its own, as `clear_score()` is without its `await`, is known to do nothing. An endless coroutine is taken
+  never to return, even if it's only given to `create_task`.
+- So a leftover is missed if the restart leaves its work to one of those, or to the rest of a generator that
+  it has begun, and never runs that.
+- A library that the check doesn't know may run a generator that the startup or the restart gave it, as in
+  `engine.start(intro())`. That's only seen if play itself gives it the generator, or takes items from
+  what the library made of it.
+
+### Locals that aren't followed
+
+Where the restart is a function, or for whatever calls a block's function, these aren't followed:
+
+- a local that the loop assigns anywhere, even from its old value, so no number or text is. But if
+  the setup made its object and the restart is given that, it's still checked
+- a list or a dictionary that's first made inside the innermost such loop, even if the restart is
+  given it
+- the locals of whatever calls play, and a loop that's a `for` or is in a generator other than play
+- a restart that's only called by a library, as a key binding that's made before the loop is
+- a part of a library's object, such as `level["enemies"]` from a JSON file, unless the loop changes
+  it through that local
+
+### Starting values that may be wrong
+
+**After the script has called play,** the values that it gives to new names may count, but its other changes
+aren't seen, such as adding to a list that was already there.
+
+**A game that starts switched off** is taken to start as it's set up where the check can't tell, and its patch
+may then switch it off again. Call the restart once before your loop, or mark the switch to persist, if:
+
+- its starting value, or the one that the restart gives it, is only known at run time
+- the restart's caller flips the switch, and not the restart
+- the test isn't above the call, but leaves early, as `if active: continue` does
+- the test goes through a local that the loop works out, or a function that does more than `return`
+
+The other way round, a game that does start switched off isn't told that its restart's values differ
+from its setup's.
+
+**The rule for a play that runs again** can be wrong either way:
+
+- A frame's plain `speed = 2` above its loop is taken for setup, so the restart has to set 2, whatever
+  the script began with. So is all that a frame does there, if it's called again in some other way.
+- A whole game's `stars.append(star)` on an older list, or its `foes = make_wave(level)` before it has
+  reset `level`, is taken for play's change. The patch then resets it to what it was before the first
+  call, such as `[]`. To keep it as setup, empty the list or set `level` first.
+
+A second call of play follows a function at most 8 more times per statement than the first did. So
+`threat = 0` above the loop passes for setup if only the 12th foe of a list that was empty raises it.
+
+### What may be listed wrongly
 
 When it isn't sure, it lists the value. So it may list one that every path does restore, as when one
 path refills a list and another replaces it. The reason then says "may not restore it" or "which may
-not be".
+not be". A link is taken to be cut if 200 of the restart's branches that bear on it don't settle that.
 
 Play is taken to make any of its changes, in any order and any number of times. So a value that play
 can't really change, or always changes in just the way that the restart undoes, may be listed with a
 reason that sounds certain.
 
-## What's proved, and what's tested
+### What a patch may spoil
 
-**Proved**
+- The startup's lines are repeated with all else that they do, such as asking for a name or making turtles.
+  The patch doesn't take the old turtles off the screen.
+- Only the restart's own code is looked at for what it saves. So if play saves the score just after calling
+  the restart, it then saves the new one.
 
-These are single steps of the check. It isn't proved that every leftover is found, that each one listed
-is real, or that the patched game plays as it did.
+### Time and memory
 
-- **The patch only adds to your file.** Every byte of the file is still there, in order, and the diff is
-  made from just that change. What the new text means, that it goes only into the restart or its
-  function's `global`, and printing the diff are only tested.
-- **What you marked to persist isn't listed,** as a leftover or as changed by the restart. That's proved
-  for a `--persist` name that's spelled just as the report spells it, and for each mark that the check
-  has found. If nothing is marked, this step drops no leftover. Finding the marks, matching shorter
-  names, marking no more than you meant, and never blaming a leftover on what persists are only tested.
-- **A reset line is only used if a trial of it wrote to nothing that has to be left alone.** That's
-  whatever was found to be marked or stored in something marked, a scratch variable or the loop's flag.
-  The trial traces the line and doesn't run it. Finding those things, the tracing, and not spoiling other
-  variables are only tested.
-- **Reset lines are sorted so that each comes after those that it depends on.** None is repeated, and the
-  sorting only leaves one out along with something that it depends on. Working out what a line depends
-  on, and that the patch keeps that order, are only tested.
-- **Where branches of your code meet, play's change is kept unless every branch overwrote it.** That's
-  proved for combining the values of one variable. Finding and counting the branches and their writes,
-  and passing those to this step, are only tested.
+The check gives up, with exit code 2, after a minute of processor time or 4 GiB of memory. `--time-limit 5m`
+allows more time. Those limits don't cover Python's parsing of the source.
 
-**It's only tested that what persists is the same with the patch as without it.** That covers putting each
-line after the code that saves the old value, and not losing what persists by making anew what holds it or
-by adding a `global`. Checking the patched game wouldn't catch a slip there. Only the restart's own code
-is looked at, so if play saves the score just after calling the restart, it then saves the new one.
+A game takes from a tenth of a second to some seconds, but very reflective code, like Python's own `copy`
+module, can run into the time limit. A map of 100 by 100 tiles that's filled at random takes about two
+seconds, and one of 200 by 200 about ten, with 2 or 3 GiB. It takes far longer if each tile searches the list
+so far, as `(x, y) not in walls` does, or if the list gets a `random.choice` of things that differ from tile
+to tile.
 
-**Checked on every run**
+## For its programmers
 
-- The patched game is checked from scratch, and whatever still differs is listed to reset by hand.
-- The runtime lets the program read files and nothing more, and enforces the limits on time and memory.
-  Those don't cover Python's parsing of the source.
+NOTES.md has the rules that must always hold, and those that are too fine for this page. A change has to pass
+`stet prove --thorough`, and then `stet test --thorough --scripts`.
 
-**Only tested:** everything else, including finding play's changes, comparing values and the report's
-reasons. These scripts in test/ have real Python judge the answers. Each also sees that the game's
-files are left alone, that the patch applies, and that the syntax tree only grows inside the restart,
-apart from a `global` for a block.
+### How it works
+
+1. **Reading.** src/python.py turns the source into a small tree, with `ast` and `symtable`. A named loop and a
+   named block are read as functions.
+2. **Tracing.** src/tracer/ follows that tree through the startup, play and the restart. Each of its files
+   has one subject, such as handlers, generators or a function's locals.
+3. **Finding the start.** src/first_round.stet plays a first round. If that finds a loop that carries on,
+   src/tracer/setup.stet starts again and runs up to it. If play may run again, src/repeats.stet compares that
+   with a second call, to see what isn't setup. src/switches.stet tells whether the game starts switched off,
+   by the tests that src/approaches.stet finds.
+4. **Leaving things out.** src/keeping.stet finds what `--persist` names. src/scratch.stet finds what's passed
+   over, by asking src/liveness.stet what a later turn may read.
+5. **Comparing.** src/findings.stet plays round after round, and compares each with the start.
+   src/holdings.stet adds what the play loop holds, src/links.stet the names that share an object, and
+   src/merges.stet the separate objects that the restart makes one.
+6. **Explaining.** src/explanations.stet gives each leftover its reason. src/paths.stet finds the paths that
+   restore a value, and src/certainty.stet decides whether a reason can be given as certain.
+7. **Patching.** src/patch.stet adds the missing globals from src/declarations.stet, then the lines that go
+   first from src/blanks.stet, and then the rest. For those, src/stops.stet finds where they go, src/jobs.stet
+   gathers what src/recipes.stet proposes, and src/drafts.stet keeps the lines that work. src/spared.stet says
+   what a line has to leave alone.
+
+### The tests
+
+A module's tests are in the .tests file beside it, and src/samples.tests has the helpers that they share.
+
+The scripts in test/ have real Python judge the answers. Each also sees that the game's files are left alone,
+that the patch applies, and that the syntax tree only grows inside the restart, apart from a `global` for a
+block.
 
 | Script | Its games | What it checks |
 |-|-|-|
@@ -410,22 +514,3 @@ test/moved_setup.py checks that moving a setup changes no answer, test/large_gam
 with and without a loop that restarts, as one frame and by its lines, and test/endless.py runs into the
 time limit. test/large_map.py and test/random_map.py have maps of up to 200 by 200 tiles. No test
 reaches the limit on memory.
-
-## How it works
-
-src/python.py turns the source into a small tree, with `ast` and `symtable`. src/tracer/ follows that
-through the startup, play and the restart, and src/findings.stet compares the result with the start.
-If a first round finds a loop that carries on, src/tracer/setup.stet starts again and runs up to it.
-If play may run again, src/repeats.stet compares that with a second call, to see what isn't setup.
-src/switches.stet tells whether the game starts switched off, by the tests that src/approaches.stet finds.
-src/tracer/handlers.stet notes what the startup binds, and src/tracer/late.stet looks past play for more.
-src/tracer/generators.stet keeps a generator's body waiting until it's used.
-A named loop and a named block are read as functions, and src/tracer/locals.stet makes locals state.
-src/scratch.stet finds what's passed over, by asking src/liveness.stet what a later turn may read.
-src/holdings.stet adds what the play loop holds, and src/paths.stet finds the paths that restore a value.
-src/links.stet finds the names that share an object, and src/relinking.stet those that may need a line.
-src/merges.stet finds the separate objects that the restart makes one.
-src/tracer/renewals.stet lets one container stand for all the new ones that play gives a name.
-src/certainty.stet decides whether a reason can be given as certain.
-src/recipes.stet proposes reset lines, and src/drafts.stet keeps those that work and that leave alone
-what src/spared.stet finds that the restart still needs. src/tracer/looks.stet notes what that sees.
