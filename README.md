@@ -330,13 +330,42 @@ It doesn't see closures' variables, `exec`, or what a library keeps inside itsel
 or the random seed. It does know Python's containers, including their kinds and a deque's `maxlen`, its queues,
 and pygame's rectangles, vectors and groups. It can also miss a leftover in these ways:
 
+- A library hands your own object back, as with `event.widget`, a field of an event that play posted,
+  typing's `cast` or a `weakref.ref`.
+- Play changes something by `globals().update(...)`, through `sys.modules[__name__]`, by a `setattr` of a new
+  field whose name is worked out, or in a function that it finds by `globals().get(...)`.
+- Play changes an object that `case Hit(who):` took from a dataclass, or the restart gets the same singleton
+  back from a metaclass's `__call__`.
+- Play uses `heapq.heappushpop`, a `for` on a stored `iter([...])`, `set` on a `threading.Event`, `kill` on a
+  plain `pygame.sprite.Sprite()`, `+=` on a `pygame.Vector3` template, or `fill` or a row's `+=` on a NumPy array.
+- The restart's value passes for the starting one, as `4.0` does for `4`, a dictionary does in another order,
+  and a file that play has rewritten does when it's read again.
 - Play only reads a cached result, but that was worked out from something that play had changed.
 - `cached_property` is imported under another name, or an enum's own `__new__` makes the state.
 - With a loop that's named by its line, the rest of the turn that restarts may still see an old scratch value.
   If the turn has worked out `damage` before the restart and subtracts it afterwards, the new round starts
   with that damage. End the block with `continue` to avoid that.
-- A module imports the script by its own name, as in `import game`. That's taken to be the running
-  script, though Python makes a second copy if the script is the one that you start.
+
+### Code that isn't followed
+
+- **An override of play or the restart is ignored.** With `--play Game.play`, a subclass's `Hard.play` isn't
+  followed, even if the game only makes a `Hard`. Name the override.
+- **A decorator of your own on play or the restart is ignored.** So a wrapper's `frames += 1` is missed, and so
+  is a wrapper that only sometimes calls the restart. One on a function that they call is followed.
+- If the script's own loop calls play, its other lines aren't play, as in `while True: update(); frames += 1`.
+  Name that loop by its line.
+- A module is taken for a library if it's only reached by `sys.path` or `importlib`, or if the script is inside
+  a package and imports it as `from . import cfg` or `from mygame import cfg`.
+- A module may import the script by its own name, as in `import game`. That's taken to be the running script,
+  though Python makes a second copy if the script is the one that you start.
+
+### Marks that surprise
+
+- **A `# persist` comment that marks nothing gives no warning,** and the patch may reset what you meant to keep.
+  That happens on `table.append(score)`, on `best: int` with no value, on a list's item, and further above than
+  one line.
+- A mark covers all that its name holds at the start. After `settings = {"owner": player}  # persist`, `player`
+  is left alone too, and is reported as marked.
 
 ### Handlers that aren't found
 
@@ -346,9 +375,11 @@ You have to name these with `--play`:
   the library's, even if you assign it, as in `ship.update = steer`
 - one that's bound by a library's decorator, such as `@window.event`
 - the `__init__` of a class that's bound, as in `wn.onkey(Bullet, "space")`
+- a coroutine that the startup hands to asyncio, as in `asyncio.gather(spawn(), play())` or `create_task`
 - one that only the restart binds, or only a module's top level, if the startup doesn't run that code
 
-Python's own methods aren't handlers, so write `lambda: shots.clear()` to have that checked.
+Python's own methods aren't handlers, and nor is `partial(setattr, ...)`. Write `lambda: shots.clear()` to
+have one checked.
 
 If your own restart makes anew an object that a handler was bound with, as `ship = Ship()` does after
 `wn.onkey(ship.jump, "w")`, it has to bind the key again, and you aren't told if it doesn't.
@@ -357,21 +388,24 @@ If your own restart makes anew an object that a handler was bound with, as `ship
 
 Each of these can give a wrong starting value or hide a leftover:
 
-- Where the startup or the restart takes only some of its items, as with `next`, its whole body is taken
-  to run. An endless loop in it takes any number of turns.
+- Where the startup or the restart takes only some of a generator's items, as with `next`, its whole body is
+  taken to run. An endless loop in it takes any number of turns.
 - A generator expression, a coroutine, a `map` or a `filter` is taken to run where it's made, along with
   any generator that it goes through, even if it's only stored. Only one that's dropped as a statement of
   its own, as `clear_score()` is without its `await`, is known to do nothing. An endless coroutine is taken
   never to return, even if it's only given to `create_task`.
-- So a leftover is missed if the restart leaves its work to one of those, or to the rest of a generator that
-  it has begun, and never runs that.
+- The restart may leave its work to one of those, or to the rest of a generator that it has begun, and never
+  run that.
+- A generator that the startup only goes through by way of an unknown library, as in `for tile in tqdm(load())`,
+  is taken not to run. The patch may then wrongly empty a list that it filled. Writing `tqdm(list(load()))`
+  avoids that.
 - A library that the check doesn't know may run a generator that the startup or the restart gave it, as in
   `engine.start(intro())`. That's only seen if play itself gives it the generator, or takes items from
   what the library made of it.
 
 ### Locals that aren't followed
 
-Where the restart is a function, or for whatever calls a block's function, these aren't followed:
+Of [what play holds](#what-play-holds-in-its-locals) in a loop that restarts and carries on, these aren't followed:
 
 - a local that the loop assigns anywhere, even from its old value, so no number or text is. But if
   the setup made its object and the restart is given that, it's still checked
@@ -384,8 +418,14 @@ Where the restart is a function, or for whatever calls a block's function, these
 
 ### Starting values that may be wrong
 
+**Two players are patched to one start** if play and the restart are methods of their class, as with
+`--play Player.update --restart Player.reset`. Only one instance is checked, so the patch gives both that one's
+`self.x = 100`. Name functions that play and restart both of them instead.
+
+**`from cfg import *` ignores `__all__`,** so a name that it leaves out still overwrites the script's own.
+
 **After the script has called play,** the values that it gives to new names may count, but its other changes
-aren't seen, such as adding to a list that was already there.
+aren't seen, such as a later `speed = 5` or adding to a list that was already there.
 
 **A game that starts switched off** is taken to start as it's set up where the check can't tell, and its patch
 may then switch it off again. Call the restart once before your loop, or mark the switch to persist, if:
@@ -436,6 +476,9 @@ module, can run into the time limit. A map of 100 by 100 tiles that's filled at 
 seconds, and one of 200 by 200 about ten, with 2 or 3 GiB. It takes far longer if each tile searches the list
 so far, as `(x, y) not in walls` does, or if the list gets a `random.choice` of things that differ from tile
 to tile.
+
+A dictionary that's written out with 600 entries, any of which play may change, takes half a minute, though a
+comprehension that makes them is quick. A loop of 10,000 turns in the restart can use up the memory.
 
 ## For its programmers
 
