@@ -1,5 +1,5 @@
-// Plays round after round until nothing new turns up, and works out what the restart leaves over
-// and why. Later rounds show what goes wrong only after a restart, as when the restart hands play a
+// Plays round after round until nothing new turns up, and gathers what the restart leaves over.
+// Later rounds show what goes wrong only after a restart, as when the restart hands play a
 // template and not a copy of it.
 import ./comparison { Comparison }
 import ./entries { Entries }

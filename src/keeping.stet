@@ -1,5 +1,5 @@
-// Finds the state that `--persist` names, and keeps play's changes to what persists from the
-// restart.
+// Finds the state that `--persist` names. Play's changes to what persists are taken back before the
+// restart is followed, so that they aren't blamed for anything.
 import ./holdings
 import ./memory { Cell }
 import ./places

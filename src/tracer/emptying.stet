@@ -5,7 +5,8 @@
 // It can't follow `while foes(): foes().pop()`, the same on a class of the game's own, or
 // `for foe in foes: foe.kill()` where that's no group. Those are only known by their form, which is
 // a body of one call. So `calls_after` in python.py follows such a loop with a call of `clear`, or
-// of the made-up `<drain>` or `<kill all>`. Where both apply, the second finds nothing left to do.
+// of the made-up `<drain>` or `<kill all>`. Such a call does no harm if this file has already
+// emptied the collection.
 part of tracer
 
 // A `for` that takes a turn for each item of a collection. If every turn takes an item out, and
