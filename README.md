@@ -466,6 +466,10 @@ reason that sounds certain.
 - Only the restart's own code is looked at for what it saves. So if play saves the score just after calling
   the restart, it then saves the new one.
 
+### A known crash
+
+The check can panic, with exit code 101, if a cached function calls the restart and play changes its result.
+
 ### Time and memory
 
 The check gives up, with exit code 2, after a minute of processor time or 4 GiB of memory. `--time-limit 5m`

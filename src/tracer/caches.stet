@@ -254,7 +254,8 @@ pub fn Tracer.cache_ahead(edit self, played: Tracer) -> List<Cell> {
       continue
     }
 
-    // Unlike `take_back`, this leaves `history.first_restart` as the call left it.
+    // Unlike `take_back`, this leaves `history.first_restart` as the call left it. That's a known
+    // bug: if the call restarts, the count is past the history's end, and `late_cells` panics.
     mark = @memory.mark()
     _ = @recall(cell, cell, call) catch Started(_) { Value() }
     writes = @memory.writes_since(mark)
